@@ -1,0 +1,157 @@
+// The line that a terminal's cursor is on, with all the rows that it has wrapped onto. Programs
+// edit that line in place, so this is what gives the text that was finally left there.
+import unicode
+
+// More marks than this on one character get cells of their own, which bounds a cell's size.
+const max_cluster_bytes = 64
+const tab_width = 8
+
+pub type Columns = Int where 1 <= it <= 0xffff
+
+// A covered cell is the rest of the tab or the wide character before it.
+type Cell = blank | covered | char(Char) | cluster(Text)
+
+pub type Cells {
+  pub columns: Columns,
+  cells: List<Cell> = [],
+  at: Size = 0,
+  // The cursor stays on a row's last cell after writing it, and moves on at the next character.
+  is_wrap_pending: Bool = false,
+}
+
+pub fn Cells.new(columns: Columns) -> Cells { Cells { columns } }
+
+pub fn Cells.size(self) -> Size { @cells.size }
+
+// The cell that the next character will go in.
+pub fn Cells.cursor(self) -> Size {
+  if @is_wrap_pending { @at + 1 } else { @at }
+}
+
+pub fn Cells.column(self) -> Size { @at % @columns }
+
+fn Cells.row_start(self) -> Size { @at - @column() }
+
+fn Cells.row_end(self) -> Size { @row_start() + @columns }
+
+pub fn Cells.text(self) -> Text {
+  last = @cells.find_last_where(cell => cell is not :blank) else return ""
+  @text_before(last + 1)
+}
+
+pub fn Cells.text_before(self, end: Size) -> Text {
+  var text = ""
+  for cell in @cells.first_items(end) {
+    match cell {
+      :blank => text.push(' ')
+      :covered => {}
+      :char(char) => text.push_char(char)
+      :cluster(cluster) => text.add(cluster)
+    }
+  }
+
+  text
+}
+
+pub fn Cells.put(edit self, char: Char) {
+  width = if char is ' '..='~' { 1 } else { unicode.char_width(char) }
+  if width == 0 and @attach_mark(char) { return }
+  if width == 2 and @cursor() % @columns == @columns - 1 { @write(:covered) }
+  @write(:char(char))
+  if width == 2 { @write(:covered) }
+}
+
+fn Cells.write(edit self, take cell: Cell) {
+  @at = @cursor()
+  if @at < @cells.size {
+    @cells[@at] = cell
+  } else {
+    @cells.grow_to(@at, :blank)
+    @cells.push(cell)
+  }
+
+  @is_wrap_pending = @column() == @columns - 1
+  if not @is_wrap_pending { @at += 1 }
+}
+
+fn Cells.attach_mark(edit self, mark: Char) -> Bool {
+  before = @cells.first_items(@cursor())
+  base = before.find_last_where(cell => cell is not :covered) else return false
+  match @cells[base] {
+    :char(char) => @cells[base] = :cluster("{char}{mark}")
+    :cluster(text) if text.size < max_cluster_bytes => @cells[base] = :cluster("{text}{mark}")
+    else => return false
+  }
+
+  true
+}
+
+// A tab stays a tab at the end of the line. Anywhere else it only moves the cursor.
+pub fn Cells.tab(edit self) {
+  distance = tab_width - @cursor() % @columns % tab_width
+  if @cursor() < @cells.size { return @move_to_column(@column() + distance) }
+  @write(:char('\t'))
+  for _ in 1..distance { @write(:covered) }
+}
+
+// The cursor stops at the row's edges, as it does in a terminal.
+pub fn Cells.move_to_column(edit self, column: Int) {
+  @at = @row_start() + column.clamp(0, @columns - 1)
+  @is_wrap_pending = false
+}
+
+// Returns false, and doesn't move, if the row isn't one of this line's.
+pub fn Cells.move_rows(edit self, rows: Int) -> Bool {
+  start = @row_start() + rows * @columns
+  if start < 0 or start >= @cells.size { return false }
+  @at = start + @column()
+  @is_wrap_pending = false
+  true
+}
+
+fn Cells.erase(edit self, from: Size, to: Size) {
+  if to >= @cells.size { return @cells.truncate(from) }
+  for at in from..to { @cells[at] = :blank }
+}
+
+// After a full row, this keeps the last character, as most terminals do.
+pub fn Cells.erase_right(edit self, count: Size) {
+  @erase(@cursor(), min(@cursor() + count, @row_end()))
+}
+
+pub fn Cells.erase_left(edit self) { @erase(@row_start(), @at + 1) }
+
+pub fn Cells.erase_below(edit self) { @cells.truncate(@cursor()) }
+
+// Pulls the rest of the row to the left, over the cells at the cursor.
+pub fn Cells.delete(edit self, count: Size) {
+  end = min(@row_end(), @cells.size)
+  for at in @at..end {
+    @cells[at] = if at + count < end { @cells[at + count] } else { :blank }
+  }
+}
+
+// Pushes the rest of the row to the right, and off its edge.
+pub fn Cells.insert(edit self, count: Size) {
+  if @at >= @cells.size { return }
+  end = min(@row_end(), @cells.size + count)
+  @cells.grow_to(end, :blank)
+  for at in reverse @at..end {
+    @cells[at] = if at - count >= @at { @cells[at - count] } else { :blank }
+  }
+}
+
+pub fn Cells.clear(edit self) {
+  @cells.clear()
+  @at = 0
+  @is_wrap_pending = false
+}
+
+// Removes the rows above the cursor's, and returns their text.
+pub fn Cells.take_earlier_rows(edit self) -> Text {
+  end = @row_start()
+  text = @text_before(end)
+  @cells.remove_range(0, min(end, @cells.size))
+  @at -= end
+  text
+}
