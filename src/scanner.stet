@@ -1,0 +1,242 @@
+// Turns a program's output into plain lines, and follows the terminal modes that it sets.
+import ./cells { Cells, Columns }
+
+// A line that outgrows this is passed on in pieces, so that it needn't fit in memory.
+const max_line_cells = 64 << 10
+
+// Only this much of an escape sequence is kept. Those that we act on are far shorter.
+const max_sequence_bytes = 4096
+
+pub type Ending =
+  | line_break
+  | cursor_moved  // The cursor jumped elsewhere, as it does in a redraw.
+  | overflow      // The next Line continues this one.
+  | unfinished    // The cursor is still on it.
+
+// A line editor turns bracketed paste on just before it prints its prompt, and off once it has a
+// command. `is_editing` says that it's on, and `editor_start` where in this line that happened.
+pub data Line {
+  text: Text,
+  cursor: Size,  // This and `editor_start` are offsets in the text.
+  ending: Ending,
+  is_editing: Bool = false,
+  editor_start: Size? = none,
+}
+
+pub data Modes {
+  is_full_screen: Bool = false,
+  has_bracketed_paste: Bool = false,
+  shows_cursor: Bool = true,
+  wraps: Bool = true,
+}
+
+type State = text | character | escape | control_sequence | string
+
+pub type Scanner {
+  pub readonly modes: Modes = Modes {},
+  // The start of an escape sequence or a character whose end hasn't arrived.
+  pub readonly unfinished: List<u8> = [],
+  state: State = :text,
+  cells: Cells,
+  editor_cell: Size? = none,
+  lines: List<Line> = [],
+}
+
+pub fn Scanner.new(columns: Columns) -> Scanner { Scanner { cells: Cells.new(columns) } }
+
+pub fn Scanner.resize(edit self, columns: Columns) { @cells.columns = columns }
+
+// Returns the lines that the bytes finish. What's drawn on the alternate screen isn't among them.
+pub fn Scanner.push(edit self, bytes: [u8]) -> List<Line> {
+  for byte in bytes { @read(byte) }
+  replace(edit @lines, [])
+}
+
+pub fn Scanner.current_line(self) -> Line { @line(:unfinished) }
+
+// For when a program has died on the alternate screen, and left the shell there.
+pub fn Scanner.forget_full_screen(edit self) { @modes.is_full_screen = false }
+
+fn Scanner.line(self, ending: Ending) -> Line {
+  text = @cells.text()
+  Line {
+    cursor: @offset(@cells.cursor(), text),
+    editor_start: @editor_cell.map(cell => @offset(cell, text)),
+    text,
+    ending,
+    is_editing: @modes.has_bracketed_paste,
+  }
+}
+
+// The text leaves out the blank cells at the line's end, so a cell can be past it.
+fn Scanner.offset(self, cell: Size, text: Str) -> Size {
+  min(@cells.text_before(cell).size, text.size)
+}
+
+fn Scanner.finish_line(edit self, ending: Ending) {
+  line = @line(ending)
+  if not @modes.is_full_screen and (ending is :line_break or not line.text.is_blank()) {
+    @lines.push(line)
+  }
+
+  @cells.clear()
+  @editor_cell = none
+}
+
+fn Scanner.read(edit self, byte: u8) {
+  match @state {
+    :text => @read_text(byte)
+    :character => @read_character(byte)
+    :string if byte == 0x07 => @enter(:text)
+    _ if byte is 0x1b | 0x18 | 0x1a => @read_text(byte)  // ESC, CAN and SUB end any sequence.
+    :string => @keep(byte)
+    _ if byte < ' ' => @read_control(byte)
+    :escape => @read_escape(byte)
+    :control_sequence => {
+      @keep(byte)
+      if byte >= '@' {
+        @run_control_sequence(copy @unfinished[2..@unfinished.size - 1], byte)
+        @enter(:text)
+      }
+    }
+  }
+}
+
+fn Scanner.enter(edit self, state: State) {
+  @state = state
+  @unfinished.clear()
+}
+
+fn Scanner.keep(edit self, byte: u8) {
+  if @unfinished.size < max_sequence_bytes { @unfinished.push(byte) }
+}
+
+fn Scanner.read_text(edit self, byte: u8) {
+  match byte {
+    ' '..='~' => @put(Char(byte))
+    0x1b | 0xc2..=0xf4 => {
+      @enter(if byte == 0x1b { :escape } else { :character })
+      @keep(byte)
+    }
+    0x18 | 0x1a => @enter(:text)
+    0x80..=0xff => @put('\u{fffd}')
+    else => @read_control(byte)
+  }
+}
+
+fn Scanner.read_character(edit self, byte: u8) {
+  if byte is not 0x80..=0xbf {
+    @enter(:text)
+    @put('\u{fffd}')
+    return @read_text(byte)
+  }
+
+  @keep(byte)
+  size = match @unfinished[0] {
+    0..=0xdf => 2
+    0xe0..=0xef => 3
+    else => 4
+  }
+
+  if @unfinished.size < size { return }
+  char = if @unfinished.decode_char(0) is some((decoded, _)) { decoded } else { '\u{fffd}' }
+  @enter(:text)
+  if char is not '\u{80}'..='\u{9f}' { @put(char) }
+}
+
+fn Scanner.put(edit self, char: Char) {
+  @cells.put(char)
+  @limit_line()
+}
+
+fn Scanner.limit_line(edit self) {
+  if @cells.cursor() <= max_line_cells { return }
+  text = @cells.take_earlier_rows()
+  @editor_cell = none
+  if not @modes.is_full_screen { @lines.push(Line { text, cursor: 0, ending: :overflow }) }
+}
+
+fn Scanner.read_control(edit self, byte: u8) {
+  match byte {
+    '\n' | 0x0b | 0x0c => if not @cells.move_rows(1) { @finish_line(:line_break) }
+    '\r' => @cells.move_to_column(0)
+    0x08 => @cells.move_to_column(@cells.column() - 1)
+    '\t' => {
+      @cells.tab()
+      @limit_line()
+    }
+    else => {}
+  }
+}
+
+fn Scanner.read_escape(edit self, byte: u8) {
+  @keep(byte)
+  if byte < '0' { return }  // There's more, as in ESC ( B.
+  if @unfinished.size > 2 { return @enter(:text) }
+  match byte {
+    '[' => @state = :control_sequence
+    ']' | 'P' | 'X' | '^' | '_' | 'k' => @state = :string
+    else => {
+      if byte == 'M' { @move_rows(-1) }
+      if byte is 'D' | 'E' { @finish_line(:line_break) }
+      if byte == 'c' {
+        @finish_line(:cursor_moved)
+        @modes = Modes {}
+      }
+
+      @enter(:text)
+    }
+  }
+}
+
+fn Scanner.run_control_sequence(edit self, parameters: [u8], command: u8) {
+  if parameters.strip_prefix("?") is some(numbers) and command is 'h' | 'l' {
+    for number in numbers.split(';') { @set_mode(number.to_int(), command == 'h') }
+    return
+  }
+
+  (first, _) = parameters.cut(';')
+  number = if first.is_empty() { 0 } else { u16.of(first.parse_digits(10) else return) else return }
+  count = max(Int(number), 1)
+  match command {
+    'A' => @move_rows(-count)
+    'B' => @move_rows(count)
+    'C' => @cells.move_to_column(@cells.column() + count)
+    'D' => @cells.move_to_column(@cells.column() - count)
+    'E' | 'F' => {
+      @move_rows(if command == 'E' { count } else { -count })
+      @cells.move_to_column(0)
+    }
+    'G' => @cells.move_to_column(count - 1)
+    'H' | 'f' | 'd' => @finish_line(:cursor_moved)
+    'J' if number == 0 => @cells.erase_below()
+    'K' => {
+      if number != 1 { @cells.erase_right(@cells.columns) }
+      if number != 0 { @cells.erase_left() }
+    }
+    'P' => @cells.delete(count)
+    'X' => @cells.erase_right(count)
+    '@' => @cells.insert(count)
+    else => {}
+  }
+}
+
+fn Scanner.move_rows(edit self, rows: Int) {
+  if not @cells.move_rows(rows) { @finish_line(:cursor_moved) }
+}
+
+fn Scanner.set_mode(edit self, number: Int?, is_on: Bool) {
+  match number {
+    some(7) => @modes.wraps = is_on
+    some(25) => @modes.shows_cursor = is_on
+    some(47 | 1047 | 1049) => {
+      @finish_line(:cursor_moved)
+      @modes.is_full_screen = is_on
+    }
+    some(2004) => {
+      @modes.has_bracketed_paste = is_on
+      if is_on { @editor_cell = @cells.cursor() }
+    }
+    else => {}
+  }
+}

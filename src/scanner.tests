@@ -1,0 +1,74 @@
+import extra/tui
+
+fn texts(output: [u8]) -> List<Text> {
+  var scanner = Scanner.new(20)
+  scanner.push(output).map(line => line.text)
+}
+
+expect texts("one\r\n\r\ntwo \r\nunfinished") == ["one", "", "two "]
+expect texts("\u{1b}[1;31mred\u{1b}(B\u{1b}[m\r\n") == ["red"]
+expect texts("\u{1b}]0;title\u{7}a\u{1b}]8;;http://x\u{1b}\\b\r\n") == ["ab"]
+expect texts("10%\r50%\r\u{1b}[Kdone\r\n") == ["done"]
+expect texts("$ lx\u{8}\u{1b}[Ks\r\n") == ["$ ls"]
+expect texts("top\u{1b}[H\u{1b}[2Jnew\r\n") == ["top", "new"]
+expect texts("a\r\n\u{1b}[?1049hvim\r\n~\u{1b}[?1049lb\r\n") == ["a", "b"]
+expect texts(['a', 0xff, 0xe2, 0x82, 'b', '\n']) == ["a\u{fffd}\u{fffd}b"]
+
+test "the line editor's start and the cursor are offsets in the text" {
+  var scanner = Scanner.new(20)
+  _ = scanner.push("é\u{1b}[?2004h$ ls\u{8}")
+  expect scanner.current_line()
+    == Line { text: "é$ ls", cursor: 5, ending: :unfinished, is_editing: true, editor_start: 2 }
+}
+
+test "a huge line comes in pieces that add up to it" {
+  var scanner = Scanner.new(each(1, 80, 0xffff))
+  huge = "0123456789".repeat(20_000)
+  lines = scanner.push("{huge}\r\n")
+  expect lines.size > 1 and lines.count(line => line.ending is not :overflow) == 1
+  expect lines.map(line => line.text).join("") == huge
+}
+
+table Piece   | bytes: Str {
+  letters     | "abc"
+  wide        | "日"
+  mark        | "\u{301}"
+  tab         | "\t"
+  back        | "\u{8}"
+  row_start   | "\r"
+  line_break  | "\r\n"
+  up          | "\u{1b}[A"
+  left        | "\u{1b}[2D"
+  right       | "\u{1b}[3C"
+  erase       | "\u{1b}[K"
+  erase_left  | "\u{1b}[1K"
+  erase_row   | "\u{1b}[2K"
+  delete      | "\u{1b}[2P"
+  insert      | "\u{1b}[2@"
+  editor      | "\u{1b}[?2004h"
+  full_screen | "\u{1b}[?1049h"
+  title       | "\u{1b}]0;"
+  escape      | "\u{1b}"
+  sequence    | "\u{1b}["
+}
+
+test "where the output is split makes no difference" (pieces: List<Piece>, junk: List<u8>) {
+  output = concat([pieces.map(piece => piece.bytes).join(""), junk])
+  var whole = Scanner.new(7), split = Scanner.new(7)
+  lines = whole.push(output)
+  expect output.flat_map(byte => split.push([byte])) == lines
+  expect split.current_line() == whole.current_line()
+  expect lines.all(line => line.text.bytes.all(byte => byte >= ' ' or byte == '\t'))
+}
+
+type Edit = Piece
+  where it is :letters | :back | :row_start | :left | :right | :erase | :erase_left | :erase_row
+    | :delete | :insert
+
+test "edits to a row agree with a full terminal emulator" (edits: List<Edit>) {
+  output = edits.first_items(60).map(each_edit => each_edit.bytes).join("")
+  var scanner = Scanner.new(400), pane = tui.Pane.new(400, 1, 0)
+  _ = scanner.push(output)
+  _ = pane.push(output)
+  expect scanner.current_line().text == pane.frame(0).text().trim_end()
+}
