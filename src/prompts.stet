@@ -1,0 +1,80 @@
+// What a prompt looks like. Looks alone never end a block: see tracker.stet for the rest.
+import ./scanner { Line }
+
+const marks = "$#%>❯➜»λ"
+
+// A line, split into the output that had no line break, the prompt, and the start of a command.
+pub data Found { output: Text, prompt: Text, typed: Text }
+
+// The symbols that a prompt ends with, which stay the same when its folder or its clock changes.
+pub fn mark(prompt: Str) -> Text {
+  chars = prompt.trim_end().char_list()
+  before = chars.find_last_where(char => not marks.contains("{char}"))
+  chars[if before is some(at) { at + 1 } else { 0 }..].map(char => "{char}").join("")
+}
+
+pub fn looks_like_prompt(text: Str) -> Bool {
+  word = text.strip_suffix(" ") else return false
+  if word.strip_suffix("%") is some(number) and number.bytes.last() is some('0'..='9') {
+    return false  // It's a percentage.
+  }
+
+  is_debugger = word.starts_with("(") and word.ends_with(")") and not word.contains(" ")
+  is_notebook = word.starts_with("In [") and word.ends_with("]:")
+  is_debugger or is_notebook or not mark(word).is_empty()
+}
+
+// Whether it asks for the rest of a command, as in sh, zsh, Python, sqlite3 and psql.
+pub fn is_continuation(prompt: Str) -> Bool {
+  word = prompt.trim()
+  word is ">" | "..." | "...>" | "for>" | "if>" | "then>" | "while>" | "heredoc>" | "pipe>"
+    or ["quote>", "...:", "-#", "->"].any(ending => word.ends_with(ending))
+}
+
+// Looks for a prompt before the cursor. `known` is the console's last prompt, or empty, and `typed`
+// is what the user has typed ahead, of which the console may have shown any start.
+pub fn find(line: Line, known: Str, typed: Str) -> Found? {
+  editor_start = editor_prompt_start(line)
+  output = line.text[..editor_start else 0]
+  shown = line.text[output.size..line.cursor]
+  if editor_start is not none and not known.is_empty() and shown.strip_prefix(known) is some(rest) {
+    return Found { output, prompt: known, typed: rest }
+  }
+
+  for size in reverse 0..=min(typed.size, shown.size) {
+    echo = typed.first_bytes(size)
+    prompt = shown.strip_suffix(echo) else continue
+    if editor_start is none and output_before(prompt, known) is some(before) {
+      return Found { output: before, prompt: known, typed: echo }
+    }
+
+    if looks_like_prompt(prompt) or is_continuation(prompt) or ends_alike(prompt, known) {
+      return Found { output, prompt, typed: echo }
+    }
+  }
+
+  // A line editor has just started, so this is its prompt however it looks.
+  if line.is_editing and line.editor_start is not none and not shown.is_blank() {
+    return Found { output, prompt: shown, typed: "" }
+  }
+
+  none
+}
+
+// Readline starts before its prompt, but zsh after it, which says nothing of where it begins.
+fn editor_prompt_start(line: Line) -> Size? {
+  start = try line.editor_start
+  if start < line.cursor and not looks_like_prompt(line.text[..start]) { start } else { none }
+}
+
+fn output_before(text: Str, known: Str) -> Str? {
+  if known.is_empty() { return none }
+  before = try text.strip_suffix(known)
+  is_environment_name = before.starts_with("(") and before.ends_with(") ")
+  if is_environment_name { none } else { before }
+}
+
+fn ends_alike(text: Str, known: Str) -> Bool {
+  ending = mark(known)
+  not ending.is_empty() and known.ends_with(ending) and text.ends_with(ending)
+}
