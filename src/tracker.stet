@@ -1,0 +1,203 @@
+// Works out where commands begin and end. A command begins when the user enters a line at a
+// console's prompt. It ends when that console holds the terminal again and rests at a prompt.
+import ./cells { Columns }
+import ./outline { Command, Group, Outline }
+import ./prompts { Found }
+import ./scanner { Line, Scanner }
+import ./typing { TypedLine, Typing }
+
+// Output that stops for this long has come to rest.
+const settle_time = 30ms
+
+// What the kernel says about the child's terminal at one moment.
+pub data Status {
+  holder: Group,
+  now: MonotonicTime,
+  hides_lines: Bool = false,  // It's reading a password.
+}
+
+// A console: any program that takes commands. Its blocks' depth is its place in the list.
+data Shell { group: Group, prompt: Text }
+
+type PromptKind =
+  | known     // A known console wants its next command.
+  | possible  // It may be a new console's, which only an entered line can confirm.
+
+// A prompt that's waiting for its command.
+data Waiting {
+  kind: PromptKind,
+  depth: Size,
+  group: Group,
+  found: Found,
+  right_prompt: Text,
+  has_keys: Bool = false,  // The user has typed on the line that the cursor is on.
+  entered: Size? = none,   // The first of the typed lines that was entered at this prompt.
+}
+
+pub type Tracker {
+  pub readonly outline: Outline = Outline.new(),
+  pub readonly scanner: Scanner,
+  typing: Typing = Typing.new(),
+  typed: List<TypedLine> = [],  // Lines that no console has shown as a command yet.
+  consoles: List<Shell> = [],
+  waiting: Waiting? = none,
+  last_output: Status? = none,  // This is none once the output has settled.
+}
+
+pub fn Tracker.new(columns: Columns) -> Tracker { Tracker { scanner: Scanner.new(columns) } }
+
+pub fn Tracker.resize(edit self, columns: Columns) { @scanner.resize(columns) }
+
+pub fn Tracker.take_text(edit self) -> List<u8> { @outline.take_text() }
+
+// `status` has to be taken after the bytes were read.
+pub fn Tracker.read_output(edit self, bytes: [u8], status: Status) {
+  for line in @scanner.push(bytes) { @read_line(line, status) }
+  if @scanner.modes.is_full_screen { @outline.note_full_screen() }
+  @last_output = status
+}
+
+// How long the relay may wait, if nothing happens, before it calls `rest`.
+pub fn Tracker.patience(self, now: MonotonicTime) -> Duration {
+  output = @last_output else return forever
+  max(output.now + settle_time - now, 0s)
+}
+
+// Call this when there's no output left to read. `status` has to be taken before that was found, or
+// a job's last words could be taken for the prompt of the console that follows it. Keys that are
+// about to be sent mean that the user has seen enough, so there's no need to wait.
+pub fn Tracker.rest(edit self, status: Status, has_keys: Bool) {
+  output = @last_output else return
+  if not has_keys and status.now - output.now < settle_time { return }
+  @last_output = none
+  if output.holder == status.holder
+      and not status.hides_lines
+      and not @scanner.modes.is_full_screen {
+    @look_for_prompt(output)
+  }
+}
+
+pub fn Tracker.read_keys(edit self, keys: [u8], status: Status) {
+  lines = @typing.push(keys)
+  if status.hides_lines or @scanner.modes.is_full_screen {
+    @typing.draft = TypedLine {}
+    return
+  }
+
+  if edit @waiting is some(waiting) {
+    if waiting.group != status.holder { return }  // A key has started a job, such as a file picker.
+    waiting.has_keys = true
+    if waiting.entered is none and not lines.is_empty() { waiting.entered = @typed.size }
+  }
+
+  @typed.extend(lines)
+}
+
+fn Tracker.look_for_prompt(edit self, status: Status) {
+  line = @scanner.current_line()
+  if @waiting is some(waiting) {
+    is_unchanged = waiting.has_keys or waiting.after_prompt(line.text) is not none
+    if waiting.group == status.holder and is_unchanged { return }
+    if waiting.kind is :possible { @waiting = none }
+  }
+
+  typed = @typing.draft.text
+  waiting = @prompt_in(line, typed, status) else return
+  if @wait_at(waiting, status) { @typing.draft.text = waiting.found.typed }
+}
+
+fn Tracker.prompt_in(self, line: Line, typed: Str, status: Status) -> Waiting? {
+  console = @consoles.first() else {
+    found = prompts.find(line, "", typed) else try first_prompt(line)
+    return Waiting.new(:possible, 0, found, line, status)
+  }
+
+  if console.group != status.holder { return none }
+  Waiting.new(:known, 0, try prompts.find(line, console.prompt, typed), line, status)
+}
+
+// The program is meant to be a console, so any text that it waits after will do, but a question.
+fn first_prompt(line: Line) -> Found? {
+  prompt = line.text[..line.cursor]
+  if prompt.is_blank() or not prompt.ends_with(" ") or prompt.ends_with("? ") { return none }
+  Found { output: "", prompt, typed: "" }
+}
+
+fn Waiting.new(
+  kind: PromptKind,
+  depth: Size,
+  take found: Found,
+  line: Line,
+  status: Status,
+) -> Waiting {
+  after_cursor = line.text[line.cursor..]
+  right_prompt = if after_cursor.starts_with("  ") { after_cursor.trim() } else { "" }
+  Waiting { kind, depth, group: status.holder, found, right_prompt }
+}
+
+// A line editor that redraws the line leaves out the output that was before its prompt.
+fn Waiting.after_prompt(self, text: Str) -> Str? {
+  text.strip_prefix("{@found.output}{@found.prompt}") else text.strip_prefix(@found.prompt)
+}
+
+// This is the only place where text ends a block. Returns false if the outline refuses.
+fn Tracker.wait_at(edit self, take waiting: Waiting, status: Status) -> Bool {
+  if waiting.kind is :known {
+    @save_text(waiting.found.output, status)
+    if not @outline.end_at_prompt(waiting.depth, status.holder, status.now) { return false }
+    @consoles[waiting.depth].prompt = waiting.found.prompt
+  }
+
+  @waiting = waiting
+  true
+}
+
+fn Tracker.read_line(edit self, line: Line, status: Status) {
+  waiting = @waiting else return @save(line, status)
+  after_prompt = waiting.after_prompt(line.text)
+  text = (after_prompt else line.text).trim_end().trim_suffix(waiting.right_prompt).trim_end()
+  if line.ending is :line_break and waiting.entered is some(index) {
+    @typed.remove_range(0, index + 1)
+    return @begin(waiting, text, status)
+  }
+
+  // The line is a draft that was abandoned or is being redrawn, or else a background job's output.
+  @waiting = Waiting { ..waiting, has_keys: waiting.entered is not none }
+  if waiting.kind is :possible and not waiting.has_keys and @typing.draft.text.is_empty() {
+    @waiting = none
+    @save(line, status)
+  } else if line.ending is not :cursor_moved and not text.is_blank() and not text.ends_with("^C") {
+    @save(
+      if after_prompt is some(rest) {
+        Line { text: rest, cursor: 0, ending: line.ending }
+      } else {
+        line
+      },
+      status,
+    )
+  }
+}
+
+fn Tracker.begin(edit self, waiting: Waiting, text: Str, status: Status) {
+  @waiting = none
+  if waiting.kind is :possible {
+    @save_text(waiting.found.output, status)
+    @consoles.push(Shell { group: waiting.group, prompt: waiting.found.prompt })
+  }
+
+  if not text.is_blank() {
+    @outline.begin(
+      Command { prompt: waiting.found.prompt, text: text.trim() },
+      waiting.group,
+      status.now,
+    )
+  }
+}
+
+fn Tracker.save(edit self, line: Line, status: Status) {
+  @outline.add_line(line.text, line.ending is :overflow, status.now)
+}
+
+fn Tracker.save_text(edit self, text: Str, status: Status) {
+  if not text.is_blank() { @outline.add_line(text, false, status.now) }
+}

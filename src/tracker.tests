@@ -1,0 +1,150 @@
+import tasks
+
+const shell = 100
+const job = 200
+
+// A tracker, and the terminal that it watches.
+type Watched { tracker: Tracker = Tracker.new(80), status: Status, saved: List<u8> = [] }
+
+fn at_first_prompt(prompt: Str = "$ ") -> Watched {
+  var watched = Watched { status: Status { holder: shell, now: Clock.monotonic() } }
+  watched.show(shell, prompt)
+  watched
+}
+
+// Output that more follows at once.
+fn Watched.print(edit self, holder: Group, text: Str) {
+  @status.holder = holder
+  @tracker.read_output(text.replace("\n", "\r\n"), @status)
+  @saved.extend(@tracker.take_text())
+}
+
+// Output that a pause follows.
+fn Watched.show(edit self, holder: Group, text: Str) {
+  @print(holder, text)
+  @pause(1s)
+}
+
+fn Watched.pause(edit self, duration: Duration) {
+  _ = tasks.sleep(duration)
+  @status.now = Clock.monotonic()
+  @tracker.rest(@status, false)
+  @saved.extend(@tracker.take_text())
+}
+
+fn Watched.press(edit self, keys: Str) {
+  @tracker.rest(@status, true)
+  @tracker.read_keys(keys, @status)
+}
+
+fn Watched.enter(edit self, line: Str) {
+  @press("{line}\r")
+  @print(@status.holder, "{line}\n")
+}
+
+// Each block as "command: line|line", indented by its depth, and with a * while it's running.
+fn Watched.blocks(self) -> List<Text> {
+  lines = @saved.utf8_lossy().lines().map(line => "{line}")
+  var described = List<Text>()
+  for id, block in @tracker.outline.blocks {
+    own = @tracker.outline.spans.filter(span => span.block == id)
+    output = own.flat_map(span => copy lines[span.start..span.end]).join("|")
+    running = if block.ended is none { "*" } else { "" }
+    described.push("{"  ".repeat(block.depth)}{block.command_text()}{running}: {output}")
+  }
+
+  described
+}
+
+test "a command runs from its line to the next prompt" {
+  var watched = at_first_prompt("welcome\n~$ ")
+  watched.enter("make")
+  watched.show(job, "one\n")
+  watched.show(job, "two\n")
+  watched.show(shell, "/tmp$ ")
+  watched.enter("")
+  watched.show(shell, "/tmp$ ")
+  watched.enter("sleep 9")
+  expect watched.blocks() == [": welcome", "make: one|two", "sleep 9*: "]
+  block = watched.tracker.outline.blocks[1]
+  expect block.ended == block.started + 2s
+}
+
+test "a job's copy of the prompt doesn't end its block" {
+  var watched = at_first_prompt()
+  watched.enter("imitate")
+  watched.show(job, "$ ")
+  watched.show(job, "ls\n$ ")
+  expect watched.blocks() == ["imitate*: $ ls"]
+  watched.show(shell, "$ ")
+  expect watched.blocks() == ["imitate: $ ls|$ "]
+}
+
+test "nor does it when the shell holds the terminal between two jobs" {
+  var watched = at_first_prompt()
+  watched.enter("imitate; sleep 9")
+  watched.print(job, "$ ")
+  watched.status.holder = shell
+  watched.pause(1s)
+  expect watched.blocks() == ["imitate; sleep 9*: "]
+}
+
+test "nor do prompts that are read after the job has gone, and that more output follows" {
+  var watched = at_first_prompt()
+  watched.enter("cat log")
+  watched.print(shell, "$ ")
+  watched.pause(5ms)
+  watched.show(shell, "ls\nlast\n$ ")
+  expect watched.blocks() == ["cat log: $ ls|last"]
+}
+
+test "a user who types at once needn't wait for the prompt to settle" {
+  var watched = at_first_prompt()
+  watched.enter("a")
+  watched.print(shell, "$ ")
+  watched.enter("b")
+  expect watched.blocks() == ["a: ", "b*: "]
+}
+
+test "the command is what the console shows, and not the keys" {
+  var watched = at_first_prompt("% \u{1b}[60C12:00\r\u{1b}[2C")
+  watched.press("\u{1b}[A")
+  watched.show(shell, "echo a > ")
+  watched.press("b\r")
+  watched.print(shell, "b\n")
+  expect watched.blocks() == ["echo a > b*: "]
+}
+
+test "an abandoned line is no command, and a background job's output has a block of its own" {
+  var watched = at_first_prompt()
+  watched.press("rm\u{3}")
+  watched.show(shell, "rm^C\n$ ")
+  watched.enter("work &")
+  watched.show(shell, "[1] 7\n$ ")
+  watched.show(shell, "done\n")
+  watched.enter("ls")
+  expect watched.blocks() == ["work &: [1] 7", ": done", "ls*: "]
+}
+
+test "answers to questions aren't commands, and a password isn't kept" {
+  var watched = at_first_prompt("hello: ")
+  watched.enter("read x; sudo y")
+  watched.show(shell, "Name? ")
+  watched.enter("Ann")
+  watched.status.hides_lines = true
+  watched.show(job, "secret> ")
+  watched.press("hunter2\r")
+  watched.status.hides_lines = false
+  watched.show(shell, "\nhello: ")
+  expect watched.blocks() == ["read x; sudo y: Name? Ann|secret> "]
+  expect not watched.tracker.typed.any(line => line.text == "hunter2")
+}
+
+test "a full-screen program leaves no lines" {
+  var watched = at_first_prompt()
+  watched.enter("vim")
+  watched.show(job, "\u{1b}[?1049htext\n$ ")
+  watched.enter(":q")
+  watched.show(shell, "\u{1b}[?1049l$ ")
+  expect watched.blocks() == ["vim: "] and watched.tracker.outline.blocks[0].used_full_screen
+}
