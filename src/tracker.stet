@@ -9,11 +9,15 @@ import ./typing { TypedLine, Typing }
 // Output that stops for this long has come to rest.
 const settle_time = 30ms
 
+// Nothing tells us when a nested console exits, so we look this often while it runs a command.
+const exit_poll_time = 100ms
+
 // What the kernel says about the child's terminal at one moment.
 pub data Status {
   holder: Group,
   now: MonotonicTime,
   hides_lines: Bool = false,  // It's reading a password.
+  is_relayed: Bool = false,   // It's passed on raw, as ssh does, to consoles that we can't see.
 }
 
 // A console: any program that takes commands. Its blocks' depth is its place in the list.
@@ -59,8 +63,19 @@ pub fn Tracker.read_output(edit self, bytes: [u8], status: Status) {
 
 // How long the relay may wait, if nothing happens, before it calls `rest`.
 pub fn Tracker.patience(self, now: MonotonicTime) -> Duration {
-  output = @last_output else return forever
+  output = @last_output else return if @outline.running.size > 1 { exit_poll_time } else { forever }
   max(output.now + settle_time - now, 0s)
+}
+
+pub fn Tracker.console_groups(self) -> List<Group> { @consoles.map(console => console.group) }
+
+// Call this once all that the console printed has been read. What follows belongs to the command
+// that started it, as in `python3; make`.
+pub fn Tracker.console_exited(edit self, group: Group, now: MonotonicTime) {
+  depth = @consoles.find_where(console => console.group == group) else return
+  @outline.end_from(depth, now)
+  @consoles.truncate(depth)
+  if @waiting is some(waiting) and waiting.depth >= depth { @waiting = none }
 }
 
 // Call this when there's no output left to read. `status` has to be taken before that was found, or
@@ -107,13 +122,29 @@ fn Tracker.look_for_prompt(edit self, status: Status) {
 }
 
 fn Tracker.prompt_in(self, line: Line, typed: Str, status: Status) -> Waiting? {
-  console = @consoles.first() else {
-    found = prompts.find(line, "", typed) else try first_prompt(line)
-    return Waiting.new(:possible, 0, found, line, status)
+  innermost = @consoles.find_last_where(console => console.group == status.holder)
+    else return @new_prompt_in(line, typed, status)
+
+  // The consoles behind one ssh share its group, so only their marks tell them apart.
+  for depth, console in reverse @consoles {
+    if console.group != status.holder { continue }
+    found = prompts.find(line, console.prompt, typed) else continue
+    if prompts.mark(found.prompt) == prompts.mark(console.prompt) {
+      return Waiting.new(:known, depth, found, line, status)
+    }
   }
 
-  if console.group != status.holder { return none }
-  Waiting.new(:known, 0, try prompts.find(line, console.prompt, typed), line, status)
+  if status.is_relayed and @new_prompt_in(line, typed, status) is some(nested) { return nested }
+  changed = try prompts.find(line, @consoles[innermost].prompt, typed)
+  Waiting.new(:known, innermost, changed, line, status)
+}
+
+fn Tracker.new_prompt_in(self, line: Line, typed: Str, status: Status) -> Waiting? {
+  // A console can only be inside a running command.
+  if @waiting is not none or @outline.running.size < @consoles.size { return none }
+  found = prompts.find(line, "", typed)
+    else try if @consoles.is_empty() { first_prompt(line) } else { none }
+  Waiting.new(:possible, @consoles.size, found, line, status)
 }
 
 // The program is meant to be a console, so any text that it waits after will do, but a question.
@@ -145,6 +176,7 @@ fn Tracker.wait_at(edit self, take waiting: Waiting, status: Status) -> Bool {
   if waiting.kind is :known {
     @save_text(waiting.found.output, status)
     if not @outline.end_at_prompt(waiting.depth, status.holder, status.now) { return false }
+    @consoles.truncate(waiting.depth + 1)
     @consoles[waiting.depth].prompt = waiting.found.prompt
   }
 

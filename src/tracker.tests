@@ -148,3 +148,66 @@ test "a full-screen program leaves no lines" {
   watched.show(shell, "\u{1b}[?1049l$ ")
   expect watched.blocks() == ["vim: "] and watched.tracker.outline.blocks[0].used_full_screen
 }
+
+test "a console inside another has nested blocks" {
+  var watched = at_first_prompt()
+  watched.enter("bash")
+  watched.show(job, "$ ")
+  watched.enter("python3")
+  watched.show(300, "Python 3\n>>> ")
+  watched.enter("6 * 7")
+  watched.show(300, "42\n>>> ")
+  watched.press("\u{4}")
+  watched.show(job, "\n$ ")
+  watched.enter("imitate")
+  watched.show(400, "$ ")
+  expect watched.blocks() == ["bash*: ", "  python3: Python 3", "    6 * 7: 42", "  imitate*: "]
+
+  watched.show(shell, "\nKilled\n$ ")
+  expect watched.tracker.outline.running.is_empty() and watched.tracker.console_groups() == [shell]
+}
+
+test "what follows a console's exit belongs to the command that started it" {
+  var watched = at_first_prompt()
+  watched.enter("python3; make")
+  watched.show(job, ">>> ")
+  watched.enter("exit()")
+  watched.tracker.console_exited(job, watched.status.now)
+  watched.show(300, "built\n")
+  expect watched.blocks() == ["python3; make*: built", "  exit(): "]
+}
+
+test "consoles behind ssh nest by their marks" {
+  var watched = at_first_prompt()
+  watched.enter("ssh far")
+  watched.status.is_relayed = true
+  watched.show(job, "far:~$ ")
+  watched.enter("cd /")
+  watched.show(job, "far:/$ ")
+  watched.enter("python3")
+  watched.show(job, ">>> ")
+  watched.enter("exit()")
+  watched.show(job, "far:/$ ")
+  watched.enter("ls")
+  expect watched.blocks() == ["ssh far*: ", "  cd /: ", "  python3: ", "    exit(): ", "  ls*: "]
+}
+
+test "a local shell that changes its mark is still the same console" {
+  var watched = at_first_prompt()
+  watched.enter("PS1='go> '")
+  watched.show(shell, "go> ")
+  watched.enter("ls")
+  expect watched.blocks() == ["PS1='go> ': ", "ls*: "]
+}
+
+test "a picker that a key opens at the prompt is no console" {
+  var watched = at_first_prompt()
+  watched.enter("")
+  watched.show(shell, "$ ")
+  watched.press("\u{12}")
+  watched.show(job, "\n> ")
+  watched.press("ma\r")
+  watched.show(shell, "\r\u{1b}[K$ make")
+  watched.enter("")
+  expect watched.blocks() == ["make*: "]
+}
