@@ -53,12 +53,15 @@ pub fn find(line: Line, known: Str, typed: Str) -> Found? {
     }
   }
 
-  // A line editor has just started, so this is its prompt however it looks.
-  if line.is_editing and line.editor_start is not none and not shown.is_blank() {
-    return Found { output, prompt: shown, typed: "" }
+  // If a line editor has just started, this is its prompt however it looks. It may have shown a
+  // command from its history too.
+  if not line.is_editing or line.editor_start is none or shown.is_blank() { return none }
+  ending = "{mark(known)} "
+  if ending != " " and shown.cut_text(ending) is (start, some(rest)) {
+    return Found { output, prompt: "{start}{ending}", typed: rest }
   }
 
-  none
+  Found { output, prompt: shown, typed: "" }
 }
 
 // Readline starts before its prompt, but zsh after it, which says nothing of where it begins.

@@ -23,6 +23,7 @@ expect split("host% |", "") == ["", "host% ", ""]
 expect split("host% |ls", "host% ", "ls") == ["", "host% ", "ls"]
 expect split("$ echo a > ", "$ ", "echo a > b") == ["", "$ ", "echo a > "]
 expect split("^[[A|$ make", "$ ") == ["^[[A", "$ ", "make"]
+expect split("|a$ make", "b$ ") == ["", "a$ ", "make"]
 expect split(each("", "$ 5 each", "working..."), "$ ") is none
 
 test "the parts make up the line" (text: Text, known: Text, typed: Text) {

@@ -9,6 +9,10 @@ import ./typing { TypedLine, Typing }
 // Output that stops for this long has come to rest.
 const settle_time = 30ms
 
+// Jobs may have read some of the lines that were typed ahead. Looking past all of a huge paste, for
+// every line of output, would be too slow.
+const max_skipped_lines = 100
+
 // Nothing tells us when a nested console exits, so we look this often while it runs a command.
 const exit_poll_time = 100ms
 
@@ -17,6 +21,7 @@ pub data Status {
   holder: Group,
   now: MonotonicTime,
   hides_lines: Bool = false,  // It's reading a password.
+  is_raw: Bool = false,       // Keys arrive one by one, as a line editor wants them.
   is_relayed: Bool = false,   // It's passed on raw, as ssh does, to consoles that we can't see.
 }
 
@@ -57,7 +62,13 @@ pub fn Tracker.take_text(edit self) -> List<u8> { @outline.take_text() }
 // `status` has to be taken after the bytes were read.
 pub fn Tracker.read_output(edit self, bytes: [u8], status: Status) {
   for line in @scanner.push(bytes) { @read_line(line, status) }
-  if @scanner.modes.is_full_screen { @outline.note_full_screen() }
+  if @scanner.modes.is_full_screen {
+    @outline.note_full_screen()
+  } else if status.is_raw {
+    // A command that was typed ahead will start at once, and take the terminal with it.
+    @look_for_hurried_prompt(@scanner.current_line(), status)
+  }
+
   @last_output = status
 }
 
@@ -90,6 +101,12 @@ pub fn Tracker.rest(edit self, status: Status, has_keys: Bool) {
       and not @scanner.modes.is_full_screen {
     @look_for_prompt(output)
   }
+
+  // A console that rests has read all that was typed ahead. A line that's left was a job's, and an
+  // inexact one would match any text.
+  if not has_keys and @waiting is some(waiting) and waiting.entered is none {
+    @typed.retain(line => line.is_exact)
+  }
 }
 
 pub fn Tracker.read_keys(edit self, keys: [u8], status: Status) {
@@ -119,6 +136,32 @@ fn Tracker.look_for_prompt(edit self, status: Status) {
   typed = @typing.draft.text
   waiting = @prompt_in(line, typed, status) else return
   if @wait_at(waiting, status) { @typing.draft.text = waiting.found.typed }
+}
+
+// A console doesn't rest at its prompt if a command was typed ahead. What vouches for that prompt
+// instead is the command after it, so it takes a line editor, which shows the command there.
+fn Tracker.look_for_hurried_prompt(edit self, line: Line, status: Status) {
+  if @waiting is not none or not @consoles.any(console => console.group == status.holder) { return }
+  whole = Line { ..line, cursor: line.text.size }
+  for typed in @typed.first_items(max_skipped_lines) {
+    if @hurried_prompt_in(whole, typed, status) is some(waiting) {
+      _ = @wait_at(waiting, status)
+      return
+    }
+  }
+}
+
+fn Tracker.hurried_prompt_in(self, line: Line, typed: TypedLine, status: Status) -> Waiting? {
+  has_editor = line.is_editing and line.editor_start is not none
+  is_partial = line.ending is :unfinished
+  may_differ = is_partial or (has_editor and not typed.is_exact)
+  if not may_differ and not line.text.ends_with(typed.text) { return none }
+
+  waiting = try @prompt_in(line, typed.text, status)
+  console = try @consoles.get(waiting.depth)
+  prompt = waiting.found.prompt
+  is_familiar = prompt == console.prompt or (has_editor and prompts.looks_like_prompt(prompt))
+  if is_familiar and (may_differ or waiting.found.typed == typed.text) { waiting } else { none }
 }
 
 fn Tracker.prompt_in(self, line: Line, typed: Str, status: Status) -> Waiting? {
@@ -185,10 +228,11 @@ fn Tracker.wait_at(edit self, take waiting: Waiting, status: Status) -> Bool {
 }
 
 fn Tracker.read_line(edit self, line: Line, status: Status) {
+  if line.ending is :line_break { @look_for_hurried_prompt(line, status) }
   waiting = @waiting else return @save(line, status)
   after_prompt = waiting.after_prompt(line.text)
   text = (after_prompt else line.text).trim_end().trim_suffix(waiting.right_prompt).trim_end()
-  if line.ending is :line_break and waiting.entered is some(index) {
+  if line.ending is :line_break and @typed_index(waiting, text) is some(index) {
     @typed.remove_range(0, index + 1)
     return @begin(waiting, text, status)
   }
@@ -208,6 +252,16 @@ fn Tracker.read_line(edit self, line: Line, status: Status) {
       status,
     )
   }
+}
+
+// Which typed line the console has just shown at its prompt, if any. One that was entered at this
+// prompt needn't match, since it may come from the history.
+fn Tracker.typed_index(self, waiting: Waiting, text: Str) -> Size? {
+  if waiting.kind is :possible { return waiting.entered }
+  earlier = @typed.first_items(min(waiting.entered else @typed.size, max_skipped_lines))
+  earlier.find_where(typed => typed.text.trim_end() == text)
+    else waiting.entered
+    else earlier.find_where(typed => not typed.is_exact)
 }
 
 fn Tracker.begin(edit self, waiting: Waiting, text: Str, status: Status) {

@@ -211,3 +211,50 @@ test "a picker that a key opens at the prompt is no console" {
   watched.enter("")
   expect watched.blocks() == ["make*: "]
 }
+
+const editor = "\u{1b}[?2004h"
+const editor_done = "\u{1b}[?2004l\r"
+
+fn running_with_editor(command: Str) -> Watched {
+  var watched = at_first_prompt("{editor}$ ")
+  watched.status.is_raw = true
+  watched.enter(command)
+  watched.show(job, editor_done)
+  watched
+}
+
+test "commands that were typed ahead get their own blocks" {
+  var watched = running_with_editor("ask")
+  watched.press("yes\rcd a\r\u{1b}[A\rpwd\r")
+  watched.print(shell, "{editor}$ cd a\n{editor_done}{editor}a$ c")
+  watched.print(shell, "d a\n{editor_done}")
+  expect watched.blocks() == ["ask: ", "cd a: ", "cd a*: "]
+  watched.print(shell, "no a\n{editor}a$ ")
+  watched.print(job, "pwd\n{editor_done}/a\n")
+  expect watched.blocks() == ["ask: ", "cd a: ", "cd a: no a", "pwd*: /a"]
+}
+
+test "a job that repeats a typed line after the prompt doesn't end its block" {
+  var watched = running_with_editor("sed")
+  watched.press("ls\r")
+  watched.show(each(job, 300), "{each("", editor)}$ ls\n{editor_done}")
+  expect watched.blocks() == ["sed*: $ ls"]
+}
+
+test "half a command that was typed ahead isn't part of the prompt" {
+  var watched = running_with_editor("sleep 1")
+  watched.press("ec")
+  watched.show(shell, "{editor}a$ ec")
+  watched.enter("ho")
+  expect watched.blocks() == ["sleep 1: ", "echo*: "]
+}
+
+test "lines that a job read don't become commands" {
+  var watched = running_with_editor("menu")
+  watched.press("secret\r\u{1b}[B\r")
+  watched.show(shell, "{editor}$ ")
+  watched.show(shell, "news\n")
+  watched.enter("ls")
+  expect watched.blocks() == ["menu: ", ": news", "ls*: "]
+  expect watched.tracker.typed.is_empty()
+}
