@@ -9,6 +9,9 @@ import ./typing { TypedLine, Typing }
 // Output that stops for this long has come to rest.
 const settle_time = 30ms
 
+// The most lines that a prompt can have above the one that's typed on.
+const max_upper_prompt_lines = 4
+
 // Jobs may have read some of the lines that were typed ahead. Looking past all of a huge paste, for
 // every line of output, would be too slow.
 const max_skipped_lines = 100
@@ -29,8 +32,9 @@ pub data Status {
 data Shell { group: Group, prompt: Text }
 
 type PromptKind =
-  | known     // A known console wants its next command.
-  | possible  // It may be a new console's, which only an entered line can confirm.
+  | known         // A known console wants its next command.
+  | continuation  // It wants the rest of the running command.
+  | possible      // It may be a new console's, which only an entered line can confirm.
 
 // A prompt that's waiting for its command.
 data Waiting {
@@ -50,6 +54,10 @@ pub type Tracker {
   typed: List<TypedLine> = [],  // Lines that no console has shown as a command yet.
   consoles: List<Shell> = [],
   waiting: Waiting? = none,
+  // Lines that came after a line editor started. They're the top of its prompt, if one follows.
+  upper_prompt: List<Text> = [],
+  pasted_command: Text = "",  // A command of several lines, which the editor may still be showing.
+  screen_owner: Group? = none,  // The job that switched to the alternate screen.
   last_output: Status? = none,  // This is none once the output has settled.
 }
 
@@ -62,11 +70,15 @@ pub fn Tracker.take_text(edit self) -> List<u8> { @outline.take_text() }
 // `status` has to be taken after the bytes were read.
 pub fn Tracker.read_output(edit self, bytes: [u8], status: Status) {
   for line in @scanner.push(bytes) { @read_line(line, status) }
+  current = @scanner.current_line()
+  if current.editor_start is not none or not current.is_editing { @release_upper_prompt(status) }
+  if not @scanner.modes.is_full_screen { @screen_owner = none }
   if @scanner.modes.is_full_screen {
     @outline.note_full_screen()
+    @screen_owner = @screen_owner else status.holder
   } else if status.is_raw {
     // A command that was typed ahead will start at once, and take the terminal with it.
-    @look_for_hurried_prompt(@scanner.current_line(), status)
+    @look_for_hurried_prompt(current, status)
   }
 
   @last_output = status
@@ -79,6 +91,10 @@ pub fn Tracker.patience(self, now: MonotonicTime) -> Duration {
 }
 
 pub fn Tracker.console_groups(self) -> List<Group> { @consoles.map(console => console.group) }
+
+fn Tracker.is_console(self, group: Group) -> Bool {
+  @consoles.any(console => console.group == group)
+}
 
 // Call this once all that the console printed has been read. What follows belongs to the command
 // that started it, as in `python3; make`.
@@ -96,11 +112,17 @@ pub fn Tracker.rest(edit self, status: Status, has_keys: Bool) {
   output = @last_output else return
   if not has_keys and status.now - output.now < settle_time { return }
   @last_output = none
+  if @screen_owner is some(owner) and owner != status.holder and @is_console(status.holder) {
+    @scanner.forget_full_screen()  // Its program died without leaving it.
+  }
+
   if output.holder == status.holder
       and not status.hides_lines
       and not @scanner.modes.is_full_screen {
     @look_for_prompt(output)
   }
+
+  @release_upper_prompt(output)
 
   // A console that rests has read all that was typed ahead. A line that's left was a job's, and an
   // inexact one would match any text.
@@ -126,10 +148,10 @@ pub fn Tracker.read_keys(edit self, keys: [u8], status: Status) {
 }
 
 fn Tracker.look_for_prompt(edit self, status: Status) {
-  line = @scanner.current_line()
+  line = @with_upper_prompt(@scanner.current_line())
   if @waiting is some(waiting) {
     is_unchanged = waiting.has_keys or waiting.after_prompt(line.text) is not none
-    if waiting.group == status.holder and is_unchanged { return }
+    if waiting.group == status.holder and is_unchanged { return @upper_prompt.clear() }
     if waiting.kind is :possible { @waiting = none }
   }
 
@@ -138,11 +160,17 @@ fn Tracker.look_for_prompt(edit self, status: Status) {
   if @wait_at(waiting, status) { @typing.draft.text = waiting.found.typed }
 }
 
+// The last line of a tall prompt is the editor's from its start.
+fn Tracker.with_upper_prompt(self, line: Line) -> Line {
+  is_below = line.is_editing and not @upper_prompt.is_empty()
+  Line { ..line, editor_start: line.editor_start else if is_below { 0 } else { none } }
+}
+
 // A console doesn't rest at its prompt if a command was typed ahead. What vouches for that prompt
 // instead is the command after it, so it takes a line editor, which shows the command there.
 fn Tracker.look_for_hurried_prompt(edit self, line: Line, status: Status) {
-  if @waiting is not none or not @consoles.any(console => console.group == status.holder) { return }
-  whole = Line { ..line, cursor: line.text.size }
+  if @typed.is_empty() or @waiting is not none or not @is_console(status.holder) { return }
+  whole = Line { ..@with_upper_prompt(line), cursor: line.text.size }
   for typed in @typed.first_items(max_skipped_lines) {
     if @hurried_prompt_in(whole, typed, status) is some(waiting) {
       _ = @wait_at(waiting, status)
@@ -160,13 +188,19 @@ fn Tracker.hurried_prompt_in(self, line: Line, typed: TypedLine, status: Status)
   waiting = try @prompt_in(line, typed.text, status)
   console = try @consoles.get(waiting.depth)
   prompt = waiting.found.prompt
-  is_familiar = prompt == console.prompt or (has_editor and prompts.looks_like_prompt(prompt))
+  is_familiar = prompt == console.prompt
+    or waiting.kind is :continuation
+    or (has_editor and prompts.looks_like_prompt(prompt))
   if is_familiar and (may_differ or waiting.found.typed == typed.text) { waiting } else { none }
 }
 
 fn Tracker.prompt_in(self, line: Line, typed: Str, status: Status) -> Waiting? {
   innermost = @consoles.find_last_where(console => console.group == status.holder)
     else return @new_prompt_in(line, typed, status)
+
+  if @continuation_in(line, typed, innermost) is some(found) {
+    return Waiting.new(:continuation, innermost, found, line, status)
+  }
 
   // The consoles behind one ssh share its group, so only their marks tell them apart.
   for depth, console in reverse @consoles {
@@ -180,6 +214,17 @@ fn Tracker.prompt_in(self, line: Line, typed: Str, status: Status) -> Waiting? {
   if status.is_relayed and @new_prompt_in(line, typed, status) is some(nested) { return nested }
   changed = try prompts.find(line, @consoles[innermost].prompt, typed)
   Waiting.new(:known, innermost, changed, line, status)
+}
+
+fn Tracker.continuation_in(self, line: Line, typed: Str, depth: Size) -> Found? {
+  running = try @outline.running.get(depth)
+  if @outline.running.size > depth + 1 or @outline.blocks[running.block].line_count > 0 {
+    return none
+  }
+
+  found = try prompts.find(line, "", typed)
+  is_new = found.prompt != @consoles[depth].prompt
+  if is_new and prompts.is_continuation(found.prompt) { found } else { none }
 }
 
 fn Tracker.new_prompt_in(self, line: Line, typed: Str, status: Status) -> Waiting? {
@@ -216,6 +261,7 @@ fn Waiting.after_prompt(self, text: Str) -> Str? {
 
 // This is the only place where text ends a block. Returns false if the outline refuses.
 fn Tracker.wait_at(edit self, take waiting: Waiting, status: Status) -> Bool {
+  @upper_prompt.clear()
   if waiting.kind is :known {
     @save_text(waiting.found.output, status)
     if not @outline.end_at_prompt(waiting.depth, status.holder, status.now) { return false }
@@ -228,14 +274,24 @@ fn Tracker.wait_at(edit self, take waiting: Waiting, status: Status) -> Bool {
 }
 
 fn Tracker.read_line(edit self, line: Line, status: Status) {
+  if line.is_editing and line.editor_start is none and @repeats_paste(line) { return }
+  if line.editor_start is not none or not line.is_editing { @release_upper_prompt(status) }
+  @pasted_command.clear()
   if line.ending is :line_break { @look_for_hurried_prompt(line, status) }
   waiting = @waiting else return @save(line, status)
   after_prompt = waiting.after_prompt(line.text)
   text = (after_prompt else line.text).trim_end().trim_suffix(waiting.right_prompt).trim_end()
   if line.ending is :line_break and @typed_index(waiting, text) is some(index) {
+    if line.is_editing and @typed[index].text.has('\n') { @pasted_command = @typed[index].text }
     @typed.remove_range(0, index + 1)
-    return @begin(waiting, text, status)
+    return @begin(
+      waiting,
+      if @pasted_command.is_empty() { text } else { "{@pasted_command}" },
+      status,
+    )
   }
+
+  if @typing.draft.text.has('\n') and @typing.draft.text.contains(text) { return }
 
   // The line is a draft that was abandoned or is being redrawn, or else a background job's output.
   @waiting = Waiting { ..waiting, has_keys: waiting.entered is not none }
@@ -252,6 +308,10 @@ fn Tracker.read_line(edit self, line: Line, status: Status) {
       status,
     )
   }
+}
+
+fn Tracker.repeats_paste(self, line: Line) -> Bool {
+  @pasted_command.has('\n') and @pasted_command.contains(line.text.trim())
 }
 
 // Which typed line the console has just shown at its prompt, if any. One that was entered at this
@@ -271,7 +331,10 @@ fn Tracker.begin(edit self, waiting: Waiting, text: Str, status: Status) {
     @consoles.push(Shell { group: waiting.group, prompt: waiting.found.prompt })
   }
 
-  if not text.is_blank() {
+  if text.is_blank() { return }
+  if waiting.kind is :continuation {
+    @outline.continue_command(text, status.now)
+  } else {
     @outline.begin(
       Command { prompt: waiting.found.prompt, text: text.trim() },
       waiting.group,
@@ -281,7 +344,21 @@ fn Tracker.begin(edit self, waiting: Waiting, text: Str, status: Status) {
 }
 
 fn Tracker.save(edit self, line: Line, status: Status) {
-  @outline.add_line(line.text, line.ending is :overflow, status.now)
+  may_be_prompt = line.is_editing and line.ending is :line_break
+  if may_be_prompt and line.editor_start is some(start) {
+    @save_text(line.text[..start], status)
+    @upper_prompt.push(line.text[start..])
+  } else if may_be_prompt and 0 < @upper_prompt.size < max_upper_prompt_lines {
+    @upper_prompt.push(line.text)
+  } else {
+    @release_upper_prompt(status)
+    @outline.add_line(line.text, line.ending is :overflow, status.now)
+  }
+}
+
+// No prompt followed those lines, so they were output.
+fn Tracker.release_upper_prompt(edit self, status: Status) {
+  for text in replace(edit @upper_prompt, []) { @outline.add_line(text, false, status.now) }
 }
 
 fn Tracker.save_text(edit self, text: Str, status: Status) {

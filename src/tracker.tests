@@ -258,3 +258,120 @@ test "lines that a job read don't become commands" {
   expect watched.blocks() == ["menu: ", ": news", "ls*: "]
   expect watched.tracker.typed.is_empty()
 }
+
+test "a command can go on over several lines" {
+  var watched = at_first_prompt()
+  watched.enter("for i in 1")
+  watched.show(shell, "> ")
+  watched.enter("do echo $i; done")
+  watched.show(shell, "1\n$ ")
+  watched.enter("node")
+  watched.show(job, "> ")
+  watched.enter("a = 1")
+  watched.show(job, "> ")
+  expect watched.blocks() == ["for i in 1\ndo echo $i; done: 1", "node*: ", "  a = 1: "]
+}
+
+test "a paste of several lines is one command" {
+  var watched = at_first_prompt("{editor}$ ")
+  watched.press("\u{1b}[200~echo a\recho b\recho c\u{1b}[201~")
+  watched.show(shell, "echo a\necho b\necho c")
+  watched.press("\r")
+  watched.show(shell, "\r\u{1b}[2A$ echo a\necho b\necho c\n{editor_done}a\nb\nc\n{editor}$ ")
+  expect watched.blocks() == ["echo a\necho b\necho c: a|b|c"]
+}
+
+test "the upper lines of a prompt aren't output" {
+  var watched = at_first_prompt("{editor}\n[12:00]\n$ ")
+  watched.enter("printf a")
+  watched.show(shell, "{editor_done}a{editor}\n[12:01]\n$ ")
+  expect watched.blocks() == ["printf a: a"]
+}
+
+test "lines after a line editor's start are output if no prompt follows them" {
+  var watched = running_with_editor("chat")
+  count = each(1..8)
+  watched.print(job, editor + "hi\n".repeat(count))
+  if each(false, true) { watched.pause(1s) } else { watched.show(shell, "{editor}$ ") }
+  expect watched.tracker.outline.blocks[0].line_count == count
+}
+
+test "blocks go on after a full-screen program is killed" {
+  var watched = at_first_prompt()
+  watched.enter("vim")
+  watched.show(job, "\u{1b}[?1049htext")
+  watched.show(shell, "Killed\n$ ")
+  watched.enter("ls")
+  watched.show(shell, "a\n")
+  expect watched.blocks() == ["vim: ", "ls*: a"]
+}
+
+table Party | group: Group {
+  outer     | shell
+  inner     | job
+  innermost | 300
+}
+
+table Fragment | text: Str {
+  prompt       | "$ "
+  other_prompt | ">>> "
+  more         | "> "
+  command      | "ls"
+  line_break   | "\n"
+  editor_on    | editor
+  editor_off   | editor_done
+  full_screen  | "\u{1b}[?1049h"
+  main_screen  | "\u{1b}[?1049l"
+  home         | "\u{1b}[H"
+  accent       | "é"
+}
+
+table Keys  | text: Str {
+  enter     | "\r"
+  command   | "ls"
+  up        | "\u{1b}[A"
+  interrupt | "\u{3}"
+  paste     | "\u{1b}[200~ls\rls\u{1b}[201~"
+}
+
+type Step =
+  | print(Party, List<Fragment>)
+  | prompt_and_command(Party, Fragment)
+  | press(Keys)
+  | pause
+  | exit(Party)
+  | set_modes(is_raw: Bool, is_relayed: Bool)
+
+fn Watched.take_step(edit self, step: Step) {
+  match step {
+    :print(party, fragments) => @print(party.group, fragments.map(part => part.text).join(""))
+    :prompt_and_command(party, shown) => {
+      @show(party.group, "\n{shown.text}")
+      @enter("ls")
+    }
+    :press(keys) => @press(keys.text)
+    :pause => @pause(1s)
+    :exit(party) => @tracker.console_exited(party.group, @status.now)
+    :set_modes(is_raw, is_relayed) => @status = Status { ..@status, is_raw, is_relayed }
+  }
+}
+
+test "whatever happens, the saved lines are those that the blocks own" (steps: List<Step>) {
+  var watched = at_first_prompt()
+  for step in steps { watched.take_step(step) }
+  watched.pause(1s)
+  owned = watched.tracker.outline.spans.sum(span => span.end - span.start)
+  expect watched.saved.count(byte => byte == '\n') == owned
+}
+
+test "whatever other jobs do, the outer block runs until the shell is back" (steps: List<Step>) {
+  var watched = running_with_editor("anything")
+  for step in steps {
+    if step is :print(:outer, _) | :prompt_and_command(:outer, _) | :exit(:outer) { continue }
+    watched.take_step(step)
+    expect watched.tracker.outline.blocks[0].ended is none
+  }
+
+  watched.show(shell, "\n{editor}$ ")
+  expect watched.tracker.outline.running.is_empty()
+}
