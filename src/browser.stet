@@ -1,0 +1,166 @@
+// The browser of blocks. It only reads the session, and has no way to reach the child.
+import extra/tui { Event, Frame, Style }
+import ./drawing
+import ./folds { Direction, Folds, Row }
+import ./outline { Outline }
+import ./transcript { Transcript }
+
+const sideways_step = 20
+const key_help = "↑↓ move  [ ] block  enter fold  z fold all  q quit"
+
+// What the browser shows, which goes on growing while it's open.
+pub data Scrollback { outline: read Outline, transcript: read Transcript }
+
+pub type Outcome = stay | leave
+
+type Action =
+  | move(Direction)
+  | page(Direction)
+  | jump_to_end(Direction)
+  | next_block(Direction)
+  | scroll_sideways(Direction)
+  | fold
+  | fold_all
+  | quit
+
+// Esc doesn't quit. It may be the start of a slow arrow key, whose rest would go to the child.
+fn action_for(event: Event) -> Action? {
+  match event {
+    :key(:down | :char('j'), :plain) => :move(:forward)
+    :key(:up | :char('k'), :plain) => :move(:backward)
+    :key(:page_down | :char('f'), :plain) => :page(:forward)
+    :key(:page_up | :char('b'), :plain) => :page(:backward)
+    :key(:end | :char('G'), _) => :jump_to_end(:forward)
+    :key(:home | :char('g'), :plain) => :jump_to_end(:backward)
+    :key(:char(']'), :plain) => :next_block(:forward)
+    :key(:char('['), :plain) => :next_block(:backward)
+    :key(:right | :char('l'), :plain) => :scroll_sideways(:forward)
+    :key(:left | :char('h'), :plain) => :scroll_sideways(:backward)
+    :key(:enter | :char(' '), :plain) => :fold
+    :key(:char('z'), :plain) => :fold_all
+    :key(:char('q'), :plain) => :quit
+    else => none
+  }
+}
+
+pub type Browser {
+  folds: Folds = Folds.new(),
+  cursor: Row? = none,  // It's none only until there's a block.
+  cursor_y: Size = 0,
+  height: Size = 1,  // How many rows the last frame had room for.
+  shift: Size = 0,
+}
+
+pub fn Browser.new() -> Browser { Browser {} }
+
+// Starts at the latest block. The folds stay as the user left them.
+pub fn Browser.open(edit self, outline: Outline) {
+  @cursor = none
+  @shift = 0
+  @place_cursor(outline)
+}
+
+fn Browser.place_cursor(edit self, outline: Outline) {
+  if @cursor is not none or outline.blocks.is_empty() { return }
+  latest = folds.heading(outline, outline.blocks.size - 1)
+  @folds.reveal_row(outline, latest)
+  @cursor = latest
+  @cursor_y = outline.spans.size + outline.line_count  // As low as the screen allows.
+}
+
+pub fn Browser.handle(edit self, event: Event, scrollback: Scrollback) -> Outcome {
+  action = action_for(event) else return :stay
+  if action is :quit { return :leave }
+  @place_cursor(scrollback.outline)
+  if @cursor is some(cursor) { @act(action, cursor, scrollback) }
+  :stay
+}
+
+fn Browser.act(edit self, action: Action, cursor: Row, scrollback: Scrollback) {
+  outline = scrollback.outline
+  match action {
+    :move(direction) => if @folds.step(outline, cursor, direction) is some(row) {
+      @cursor = row
+      @cursor_y = if direction is :forward { @cursor_y + 1 } else { max(@cursor_y - 1, 0) }
+    }
+    :page(direction) =>
+      @cursor = @folds.walk(outline, cursor, direction, @height).last() else cursor
+    :jump_to_end(:forward) => @cursor = @folds.last_before(outline, outline.spans.size)
+    :jump_to_end(:backward) => @cursor = @folds.first_from(outline, 0)
+    :next_block(direction) => if @folds.next_heading(outline, cursor, direction) is some(row) {
+      @jump_to(row)
+    }
+    :scroll_sideways(direction) => @shift = shifted(@shift, direction)
+    :fold => {
+      block = cursor.block(outline)
+      @folds.toggle(outline, block)
+      @cursor = folds.heading(outline, block)
+      if @folds.is_open(outline, block) { @cursor_y = min(@cursor_y, @height / 3) }
+    }
+    :fold_all => {
+      @folds.toggle_all()
+      @cursor = folds.heading(outline, cursor.block(outline))
+    }
+    :quit => {}
+  }
+}
+
+fn Browser.jump_to(edit self, row: Row) {
+  @cursor = row
+  @cursor_y = @height / 3
+}
+
+fn shifted(shift: Size, direction: Direction) -> Size {
+  if direction is :forward { shift + sideways_step } else { max(shift - sideways_step, 0) }
+}
+
+// `notice` is something that the user should know about the session, or empty.
+pub fn Browser.draw(
+  edit self,
+  scrollback: Scrollback,
+  size: (Int, Int),
+  notice: Str,
+  now: MonotonicTime,
+) -> Frame {
+  var frame = Frame.new(size)
+  @height = max(frame.rows - 2, 1)
+  @place_cursor(scrollback.outline)
+  heading = @put_blocks(edit frame, scrollback, now)
+  drawing.put_bar(edit frame, 0, if notice.is_empty() { heading } else { "{notice} · {heading}" })
+  frame.put(0, @height + 1, key_help, Style { dim: true })
+  frame
+}
+
+// Returns the text for the top bar, since the cursor's own heading may be off the screen.
+fn Browser.put_blocks(
+  edit self,
+  edit frame: Frame,
+  scrollback: Scrollback,
+  now: MonotonicTime,
+) -> Text {
+  outline = scrollback.outline
+  cursor = @cursor else return "No blocks yet"
+  for y, row in @rows_around(cursor, outline) {
+    block = row.block(outline)
+    if row.line is some(line) {
+      drawing.put_margin(edit frame, y + 1, outline.blocks[block].depth, row == cursor)
+      drawing.append_line(edit frame, scrollback.transcript.line(line), @shift, Style {})
+    } else {
+      is_open = @folds.is_open(outline, block)
+      heading = drawing.Heading { block, is_open, is_selected: row == cursor }
+      drawing.put_heading(edit frame, y + 1, outline, heading, now)
+    }
+  }
+
+  block = cursor.block(outline)
+  "{drawing.label(block)} of {outline.blocks.size}: {drawing.title(outline.blocks[block])}"
+}
+
+// Keeps the cursor where it is on the screen, unless that would leave the bottom empty.
+fn Browser.rows_around(edit self, cursor: Row, outline: Outline) -> List<Row> {
+  others = @height - 1
+  below = @folds.walk(outline, cursor, :forward, others)
+  above = @folds.walk(outline, cursor, :backward, max(min(@cursor_y, others), others - below.size))
+  @cursor_y = above.size
+  above.reversed() + [cursor] + below.first_items(others - above.size)
+}

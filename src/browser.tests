@@ -1,0 +1,81 @@
+import system { FakeDisk }
+import ./samples { Sample, ScriptLine, generated, sample }
+
+with Fs, Disk, FileInfo, FileControl = FakeDisk.new()
+
+type Browsing { session: Sample, browser: Browser, size: (Int, Int) = (60, 9) }
+
+fn browsing(take session: Sample) -> Browsing {
+  var opened = Browsing { session, browser: Browser.new() }
+  opened.browser.open(opened.session.outline)
+  opened
+}
+
+// Returns the screen after the keys.
+fn Browsing.press(edit self, keys: Str) -> Text {
+  scrollback = Scrollback { outline: @session.outline, transcript: @session.transcript }
+  var parser = tui.InputParser.new(1000)
+  parser.push(keys)
+  parser.flush()
+  loop {
+    frame = @browser.draw(scrollback, @size, "", Clock.monotonic() + 1m)
+    event = parser.next() else return frame.text()
+    _ = @browser.handle(event, scrollback)
+  }
+}
+
+fn work() -> Browsing {
+  browsing(sample([
+    "hello", "$ make", "ok", "$ python3", "Python", "$$ 6 * 7", "42", "$ make", "Error", "$ top",
+  ]))
+}
+
+test "blocks start folded, with their durations and what has changed" {
+  var user = work()
+  expect user.press("").lines().first_items(7) == [
+    "#6 of 6: top",
+    "▸ #1 (between commands)                      1 line",
+    "▸ #2 make                                    1 line     1.0s",
+    "▾ #3 python3                                 2 lines    2.0s",
+    "│ Python",
+    "  ▸ #4 6 * 7                                 1 line     1.0s",
+    "▸ #5 make                   differs from #2  1 line     1.0s",
+  ]
+}
+
+test "a block folds from any of its lines" {
+  var user = work()
+  expect user.press("kk\rj").contains("  ▶ 42")
+  expect not user.press("\r").contains("42")
+  expect not user.press("[\r").contains("6 * 7")
+  expect user.press("zg").contains("│ hello\n")
+}
+
+test "paging and scrolling reach every part of a long result" {
+  var user = browsing(sample(["$ seq"] + List.filled_by(100, n => "{n}{"-".repeat(60)}far")))
+  expect user.press("\rff").contains("▶ 13-")
+  expect user.press("G").contains("▶ 99-")
+  expect user.press("bk").contains("▶ 91-")
+  expect user.press("lll").contains("▶ --far")
+}
+
+test "an empty session can be browsed" {
+  var user = browsing(sample([]))
+  expect user.press("j\rzG").starts_with("No blocks yet")
+}
+
+const all_keys = "jkfbgG[]lh\rz"
+
+test "any keys work at any size, and leave the cursor on a visible row" (
+  script: List<ScriptLine>,
+  keys: List<u8>,
+  size: (u8, u8),
+) {
+  var user = browsing(generated(script))
+  user.size = (size.0 % 70 + 1, size.1 % 12 + 1)
+  _ = user.press(keys.first_items(30).map(key => "{Char(all_keys[key % all_keys.size])}").join(""))
+  outline = user.session.outline
+  first = user.browser.folds.first_from(outline, 0) else return
+  rows = [first] + user.browser.folds.walk(outline, first, :forward, 10_000)
+  expect user.browser.cursor is some(cursor) and rows.has(cursor)
+}

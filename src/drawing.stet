@@ -1,0 +1,116 @@
+// How the browser's rows look.
+import unicode
+import extra/tui { Frame, Style }
+import ./outline { Block, Outline }
+
+const dim = Style { dim: true }
+
+// People count blocks from 1.
+pub fn label(block: Size) -> Text { "#{block + 1}" }
+
+pub fn duration_text(duration: Duration) -> Text {
+  seconds = duration.seconds()
+  if seconds < 1 { return "{duration.ms()}ms" }
+  if seconds < 60 { return "{seconds}.{duration.ms() % 1000 / 100}s" }
+  if seconds < 3600 { return "{seconds / 60}m{(seconds % 60).zero_pad(2)}s" }
+  "{seconds / 3600}h{(seconds / 60 % 60).zero_pad(2)}m"
+}
+
+pub fn title(block: Block) -> Text {
+  command = block.command else return "(between commands)"
+  command.text.replace("\n", " ⏎ ").replace("\t", " ")
+}
+
+// What's said of a block at the right of its heading.
+fn facts(outline: Outline, id: Size, now: MonotonicTime) -> List<tui.Run> {
+  block = outline.blocks[id]
+  var runs = List<tui.Run>()
+  if block.ended is not none and outline.previous_run(id) is some(previous) {
+    runs.push(
+      if outline.blocks[previous].digest == block.digest {
+        tui.Run { text: "same as {label(previous)}  ", style: dim }
+      } else {
+        tui.Run { text: "differs from {label(previous)}  ", style: Style { color: :yellow } }
+      }
+    )
+  }
+
+  if block.lost_lines > 0 {
+    runs.push(tui.Run {
+      text: "{block.lost_lines.with_commas()} not saved  ",
+      style: Style { color: :red },
+    })
+  }
+
+  if block.used_full_screen { runs.push(tui.Run { text: "full screen  ", style: dim }) }
+  noun = if block.line_count == 1 { "line " } else { "lines" }
+  runs.push(tui.Run { text: "{block.line_count.with_commas()} {noun} ", style: dim })
+  duration = duration_text((block.ended else now) - block.started)
+  runs.push(
+    if block.command is none {
+      tui.Run { text: " ".repeat(7) }
+    } else if block.ended is none {
+      tui.Run { text: " running {duration}", style: Style { color: :green } }
+    } else {
+      tui.Run { text: duration.pad_start(7) }
+    }
+  )
+
+  runs
+}
+
+pub data Heading { block: Size, is_open: Bool, is_selected: Bool }
+
+pub fn put_heading(
+  edit frame: Frame,
+  y: Int,
+  outline: Outline,
+  heading: Heading,
+  now: MonotonicTime,
+) {
+  block = outline.blocks[heading.block]
+  var right = facts(outline, heading.block, now)
+
+  // On a narrow screen, the command keeps a third of the row, and the last facts matter most.
+  while tui.row_width(right) > frame.columns - frame.columns / 3 { _ = right.remove(0) }
+  facts_start = frame.columns - tui.row_width(right)
+  fold = if heading.is_open { "▾" } else { "▸" }
+  left = "{"  ".repeat(block.depth)}{fold} {label(heading.block)} {title(block)}"
+  style = Style { bold: block.command is not none, reverse: heading.is_selected }
+  frame.put(0, y, tui.truncate(left, max(facts_start - 1, 0)), style)
+  frame.put_row(facts_start, y, right)
+}
+
+pub fn put_margin(edit frame: Frame, y: Int, depth: Size, is_selected: Bool) {
+  frame.put(2 * depth, y, if is_selected { "▶ " } else { "│ " }, Style { dim: not is_selected })
+}
+
+// Draws a line from the write position on, without its first `shift` columns.
+pub fn append_line(edit frame: Frame, text: Str, shift: Size, style: Style) {
+  frame.append(visible_part(text, shift, frame.columns), style)
+}
+
+fn visible_part(text: Str, shift: Size, columns: Size) -> Text {
+  var part = "", column = 0
+  for char in text.chars {
+    if column >= shift + columns { break }
+    end = column + width_at(column, char)
+    if char != '\t' and column >= shift {
+      part.push_char(char)
+    } else if end > shift {
+      part.add(" ".repeat(end - max(column, shift)))
+    }
+
+    column = end
+  }
+
+  part
+}
+
+fn width_at(column: Int, char: Char) -> Int {
+  if char == '\t' { 8 - column % 8 } else { unicode.char_width(char) }
+}
+
+pub fn put_bar(edit frame: Frame, y: Int, text: Str) {
+  frame.put(0, y, text + " ".repeat(frame.columns), Style { reverse: true })
+}
