@@ -144,7 +144,7 @@ fn Browser.put_blocks(
     block = row.block(outline)
     if row.line is some(line) {
       drawing.put_margin(edit frame, y + 1, outline.blocks[block].depth, row == cursor)
-      drawing.append_line(edit frame, scrollback.transcript.line(line), @shift, Style {})
+      drawing.append_line(edit frame, line_text(scrollback.transcript, line), @shift, Style {})
     } else {
       is_open = @folds.is_open(outline, block)
       heading = drawing.Heading { block, is_open, is_selected: row == cursor }
@@ -163,4 +163,9 @@ fn Browser.rows_around(edit self, cursor: Row, outline: Outline) -> List<Row> {
   above = @folds.walk(outline, cursor, :backward, max(min(@cursor_y, others), others - below.size))
   @cursor_y = above.size
   above.reversed() + [cursor] + below.first_items(others - above.size)
+}
+
+// A failing disk mustn't end the user's session.
+fn line_text(transcript: Transcript, number: Size) -> Text {
+  transcript.line(number) catch e { "(this line can't be read: {e})" }
 }

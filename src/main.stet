@@ -1,17 +1,24 @@
 import cli
 import exec
 import io
+import settings
 import unix
+import ./hotkey { Hotkey }
 import ./pty
 import ./relay
+import ./session { Settings }
 
-// Runs a console, and divides its scrollback into commands and their results.
+// Runs a console, and divides its scrollback into commands and their results. Press Ctrl-] to
+// browse them.
 data Options {
+  key: Hotkey = "]",      // open the browser with Ctrl and this key
   program: cli.Setting?,  // the console to run, if not $SHELL
   arguments: List<Text>,  // its arguments, after -- if any starts with a dash
 }
 
-Options is cli.Cli { program as "PROGRAM", arguments as "ARGUMENT" }
+Options is cli.Cli {
+  key as "-k --key KEY", program as "PROGRAM", arguments as "ARGUMENT"
+}
 
 fn main() -> u8 {
   options = cli.read<Options>("blocks") catch e { return cli.report(e) }
@@ -21,7 +28,10 @@ fn main() -> u8 {
 
   program = options.program?.setting() else Env.get("SHELL") else "/bin/sh"
   command = exec.any_program(program, options.arguments)
-  relay.run(command) catch e {
+
+  // /tmp is often in memory, where a spill would save nothing.
+  spill_folder = settings.path("TMPDIR") else "/var/tmp"
+  relay.run(command, Settings { hotkey: options.key, spill_folder }) catch e {
     return match e {
       pty.NotStarted(why) => io.report(why.exit_code(), "blocks: {program}: {why}")
       else => io.report(1, "blocks: {e}")

@@ -90,6 +90,15 @@ pub fn Pty.send(self, keys: [u8]) -> Size {
   if Net.write_some(@master, keys) is :sent(count) { count } else { 0 }
 }
 
+// Returns the process group that holds the terminal, or none if the terminal has closed.
+pub fn Pty.foreground(self) -> Int? {
+  if Exec.foreground(@master) is :ok(group) { group } else { none }
+}
+
+pub fn Pty.modes(self) -> exec.TerminalModes? {
+  if Exec.modes(@master) is :ok(modes) { modes } else { none }
+}
+
 pub fn Pty.resize(self, size: WindowSize) {
   // This fails only once the terminal has closed, when its size no longer matters.
   _ = Exec.resize(@master, size.rows, size.columns)

@@ -5,23 +5,35 @@ import io
 import sockets
 import system
 import tasks
+import terminal
 import unix
 import ./pty { Dimension, Pty, WindowSize }
+import ./session { Session, Settings }
+import ./tracker { Status }
 
 // A background job can keep printing after the child has exited. This many reads take far more
 // than a terminal buffers, so they get all that the child itself printed.
 const final_reads = 16
 
+// The holder of a terminal that has closed. No process group has this ID.
+const nobody = 0
+
 type Ending = child_exited | interrupted(unix.SignalKind)
 
-type Relay { pty: Pty, keys: List<u8> = [] }
+type Relay { pty: Pty, session: Session, has_child_exited: Bool = false }
 
 // Runs the command until it exits, and returns its exit code.
-pub fn run(command: Command) -> u8 {
+pub fn run(command: Command, take settings: Settings) -> u8 {
   sockets.receive_signals([:winch, :cont, :hup, :term, :int, :quit], signals => {
-    var relay = Relay { pty: Pty.start(command, window_size(), terminal_modes()) }
+    size = window_size()
+    var relay = Relay {
+      pty: Pty.start(command, size, terminal_modes()),
+      session: Session.new(settings, size, terminal.palette(:output)),
+    }
+
     set_mode(:raw)
     ending = relay.run(signals) catch io.Error(_) { :interrupted(:hup) }  // The terminal is gone.
+    relay.session.close_browser() catch _ {}
     _ = Terminal.set_input_mode(:normal)
     match ending {
       :child_exited => (take relay.pty).finish()
@@ -55,41 +67,102 @@ fn set_mode(mode: unix.InputMode) {
   }
 }
 
+// An open browser outlives the child, so that keys meant for it don't go to the shell outside.
 fn Relay.run(edit self, signals: sockets.SignalQueue) -> Ending {
-  while not @pty.has_ended() {
+  while not @has_child_exited or @session.is_browsing() {
+    patience = @session.patience(Clock.monotonic())
     (_, input, signal) = tasks.race(
-      () => @pty.wait(true, not @keys.is_empty()),
+      () => tasks.limit_waits(max(patience, 1ms), () => @wait_for_child()),
       () => Stdin.read(4096),
       () => signals.next(),
     )
 
-    _ = @pass_output()
+    @follow_child(input is :ok(_))
     match input {
-      :ok(keys) => @keys.extend(keys)
+      :ok(keys) => @read_keys(keys)
       :timed_out | :canceled => {}
       :closed | :failed(_) | :malformed => return :interrupted(:hup)
     }
 
-    if not @keys.is_empty() { @keys.remove_range(0, @pty.send(@keys)) }
+    if not @session.to_child.is_empty() { @session.mark_sent(@pty.send(@session.to_child)) }
     match signal {
       none => {}
-      some(:winch) => @pty.resize(window_size())
-      some(:cont) => set_mode(:raw)  // The shell that stopped us has reset the mode.
+      some(:winch) => @resize()
+      some(:cont) => {
+        set_mode(:raw)  // The shell that stopped us has reset the mode.
+        @resize()
+      }
       some(other) => return :interrupted(other)
     }
-  }
 
-  for _ in 0..final_reads {
-    if not @pass_output() { break }
+    @session.refresh(@has_child_exited, Clock.monotonic())
   }
 
   :child_exited
+}
+
+fn Relay.wait_for_child(self) {
+  if @has_child_exited {
+    _ = tasks.sleep(forever)
+  } else {
+    @pty.wait(@session.wants_output(), not @session.to_child.is_empty())
+  }
+}
+
+fn Relay.resize(edit self) {
+  size = window_size()
+  @pty.resize(size)
+  @session.resize(size)
+}
+
+fn Relay.read_keys(edit self, keys: [u8]) {
+  status = @status()
+  var at = 0
+  while at < keys.size { at += @session.read_keys(keys[at..], status) }
+}
+
+fn Relay.status(self) -> Status {
+  holder = @pty.foreground() else nobody
+  now = Clock.monotonic()
+  modes = @pty.modes() else return Status { holder, now }
+  Status {
+    holder,
+    now,
+    hides_lines: modes.hides_lines(),
+    is_raw: not modes.has(:icanon),
+    is_relayed: not modes.has(:isig) and not modes.has(:opost),
+  }
+}
+
+fn Relay.follow_child(edit self, has_keys: Bool) {
+  if @has_child_exited { return }
+  if @pty.has_ended() {
+    for _ in 0..final_reads {
+      if not @pass_output() { break }
+    }
+
+    @has_child_exited = true
+    return @session.tracker.finish(@status())
+  }
+
+  if not @session.wants_output() { return }
+  _ = @pass_output()
+
+  // These facts only count if a later read finds nothing, so that they hold for all the output.
+  status = @status()
+  exited = @session.tracker.console_groups().filter(group => {
+    group != status.holder and group > nobody and not Process.is_alive(group)
+  })
+
+  if @pass_output() { return }
+  for group in exited { @session.tracker.console_exited(group, status.now) }
+  @session.tracker.rest(status, has_keys and not @session.is_browsing())
 }
 
 // Returns false if there was none.
 fn Relay.pass_output(edit self) -> Bool {
   output = @pty.read()
   if output.is_empty() { return false }
-  io.write_stdout(output)
+  @session.read_output(output, @status())
   true
 }

@@ -36,6 +36,7 @@ pub type Scanner {
   pub readonly modes: Modes = Modes {},
   // The start of an escape sequence or a character whose end hasn't arrived.
   pub readonly unfinished: List<u8> = [],
+  pub readonly pen: List<u8> = [],  // The sequences that have set the style since it was reset.
   state: State = :text,
   cells: Cells,
   editor_cell: Size? = none,
@@ -195,6 +196,8 @@ fn Scanner.run_control_sequence(edit self, parameters: [u8], command: u8) {
     return
   }
 
+  if command == 'm' { return @set_style(parameters) }
+
   (first, _) = parameters.cut(';')
   number = if first.is_empty() { 0 } else { u16.of(first.parse_digits(10) else return) else return }
   count = max(Int(number), 1)
@@ -219,6 +222,12 @@ fn Scanner.run_control_sequence(edit self, parameters: [u8], command: u8) {
     '@' => @cells.insert(count)
     else => {}
   }
+}
+
+fn Scanner.set_style(edit self, codes: [u8]) {
+  (first, _) = codes.cut(';')
+  if first.all(digit => digit == '0') or @pen.size > max_sequence_bytes { @pen.clear() }
+  @pen.extend(@unfinished)
 }
 
 fn Scanner.move_rows(edit self, rows: Int) {

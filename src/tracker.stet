@@ -43,8 +43,9 @@ data Waiting {
   group: Group,
   found: Found,
   right_prompt: Text,
-  has_keys: Bool = false,  // The user has typed on the line that the cursor is on.
-  entered: Size? = none,   // The first of the typed lines that was entered at this prompt.
+  upper_prompt: List<Text> = [],  // They're output after all, if a possible prompt proves false.
+  has_keys: Bool = false,         // The user has typed on the line that the cursor is on.
+  entered: Size? = none,          // The first of the typed lines that was entered at this prompt.
 }
 
 pub type Tracker {
@@ -66,6 +67,10 @@ pub fn Tracker.new(columns: Columns) -> Tracker { Tracker { scanner: Scanner.new
 pub fn Tracker.resize(edit self, columns: Columns) { @scanner.resize(columns) }
 
 pub fn Tracker.take_text(edit self) -> List<u8> { @outline.take_text() }
+
+pub fn Tracker.set_out_of_room(edit self, is_out: Bool) { @outline.is_out_of_room = is_out }
+
+pub fn Tracker.is_pasting(self) -> Bool { @typing.is_pasting() }
 
 // `status` has to be taken after the bytes were read.
 pub fn Tracker.read_output(edit self, bytes: [u8], status: Status) {
@@ -105,6 +110,17 @@ pub fn Tracker.console_exited(edit self, group: Group, now: MonotonicTime) {
   if @waiting is some(waiting) and waiting.depth >= depth { @waiting = none }
 }
 
+// Call this once the child has exited, and all its output has been read.
+pub fn Tracker.finish(edit self, status: Status) {
+  @dismiss_possible_prompt(status)
+  @release_upper_prompt(status)
+  if @waiting is none { @save_text(@scanner.current_line().text, status) }
+  @outline.end_from(0, status.now)
+  @consoles.clear()
+  @waiting = none
+  @last_output = none
+}
+
 // Call this when there's no output left to read. `status` has to be taken before that was found, or
 // a job's last words could be taken for the prompt of the console that follows it. Keys that are
 // about to be sent mean that the user has seen enough, so there's no need to wait.
@@ -132,6 +148,7 @@ pub fn Tracker.rest(edit self, status: Status, has_keys: Bool) {
 }
 
 pub fn Tracker.read_keys(edit self, keys: [u8], status: Status) {
+  if keys.is_empty() { return }
   lines = @typing.push(keys)
   if status.hides_lines or @scanner.modes.is_full_screen {
     @typing.draft = TypedLine {}
@@ -152,7 +169,7 @@ fn Tracker.look_for_prompt(edit self, status: Status) {
   if @waiting is some(waiting) {
     is_unchanged = waiting.has_keys or waiting.after_prompt(line.text) is not none
     if waiting.group == status.holder and is_unchanged { return @upper_prompt.clear() }
-    if waiting.kind is :possible { @waiting = none }
+    @dismiss_possible_prompt(status)
   }
 
   typed = @typing.draft.text
@@ -261,9 +278,9 @@ fn Waiting.after_prompt(self, text: Str) -> Str? {
 
 // This is the only place where text ends a block. Returns false if the outline refuses.
 fn Tracker.wait_at(edit self, take waiting: Waiting, status: Status) -> Bool {
-  @upper_prompt.clear()
+  waiting.upper_prompt = replace(edit @upper_prompt, [])
+  if waiting.kind is not :possible { @save_text(waiting.found.output, status) }
   if waiting.kind is :known {
-    @save_text(waiting.found.output, status)
     if not @outline.end_at_prompt(waiting.depth, status.holder, status.now) { return false }
     @consoles.truncate(waiting.depth + 1)
     @consoles[waiting.depth].prompt = waiting.found.prompt
@@ -273,40 +290,49 @@ fn Tracker.wait_at(edit self, take waiting: Waiting, status: Status) -> Bool {
   true
 }
 
+fn Tracker.dismiss_possible_prompt(edit self, status: Status) {
+  waiting = @waiting else return
+  if waiting.kind is not :possible { return }
+  for text in waiting.upper_prompt { @outline.add_line(text, false, status.now) }
+  @waiting = none
+}
+
 fn Tracker.read_line(edit self, line: Line, status: Status) {
   if line.is_editing and line.editor_start is none and @repeats_paste(line) { return }
   if line.editor_start is not none or not line.is_editing { @release_upper_prompt(status) }
   @pasted_command.clear()
   if line.ending is :line_break { @look_for_hurried_prompt(line, status) }
   waiting = @waiting else return @save(line, status)
-  after_prompt = waiting.after_prompt(line.text)
-  text = (after_prompt else line.text).trim_end().trim_suffix(waiting.right_prompt).trim_end()
+  after_prompt = waiting.after_prompt(line.text) else line.text
+  text = after_prompt.trim_end().trim_suffix(waiting.right_prompt).trim_end()
   if line.ending is :line_break and @typed_index(waiting, text) is some(index) {
     if line.is_editing and @typed[index].text.has('\n') { @pasted_command = @typed[index].text }
     @typed.remove_range(0, index + 1)
-    return @begin(
-      waiting,
-      if @pasted_command.is_empty() { text } else { "{@pasted_command}" },
-      status,
-    )
+    command: Text = if @pasted_command.is_empty() { text } else { copy @pasted_command }
+    @begin(waiting, command, status)
+  } else if not (@typing.draft.text.has('\n') and @typing.draft.text.contains(text)) {
+    @read_stray_line(waiting, line, status)
   }
+}
 
-  if @typing.draft.text.has('\n') and @typing.draft.text.contains(text) { return }
-
-  // The line is a draft that was abandoned or is being redrawn, or else a background job's output.
-  @waiting = Waiting { ..waiting, has_keys: waiting.entered is not none }
+// A line that ends at a prompt, but is no command. It's a draft that was abandoned or is being
+// redrawn, a background job's output, or the end of something that only looked like a prompt.
+fn Tracker.read_stray_line(edit self, waiting: Waiting, line: Line, status: Status) {
+  is_abandoned = line.text.ends_with("^C")
+  if not is_abandoned { @dismiss_possible_prompt(status) }
   if waiting.kind is :possible and not waiting.has_keys and @typing.draft.text.is_empty() {
     @waiting = none
+    return @save(line, status)
+  }
+
+  @waiting = Waiting { ..waiting, has_keys: waiting.entered is not none, upper_prompt: [] }
+  if is_abandoned or line.ending is :cursor_moved or line.text.is_blank() { return }
+  if waiting.kind is not :possible and waiting.after_prompt(line.text) is some(rest) {
+    if not rest.is_blank() {
+      @outline.add_line(rest, line.ending is :overflow, status.now)
+    }
+  } else {
     @save(line, status)
-  } else if line.ending is not :cursor_moved and not text.is_blank() and not text.ends_with("^C") {
-    @save(
-      if after_prompt is some(rest) {
-        Line { text: rest, cursor: 0, ending: line.ending }
-      } else {
-        line
-      },
-      status,
-    )
   }
 }
 
@@ -335,11 +361,8 @@ fn Tracker.begin(edit self, waiting: Waiting, text: Str, status: Status) {
   if waiting.kind is :continuation {
     @outline.continue_command(text, status.now)
   } else {
-    @outline.begin(
-      Command { prompt: waiting.found.prompt, text: text.trim() },
-      waiting.group,
-      status.now,
-    )
+    command = Command { prompt: waiting.found.prompt, text: text.trim() }
+    @outline.begin(command, waiting.group, status.now)
   }
 }
 

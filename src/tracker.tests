@@ -375,3 +375,21 @@ test "whatever other jobs do, the outer block runs until the shell is back" (ste
   watched.show(shell, "\n{editor}$ ")
   expect watched.tracker.outline.running.is_empty()
 }
+
+test "the child's exit ends its blocks, and keeps its unfinished line" {
+  var watched = at_first_prompt()
+  watched.enter("exec printf bye")
+  watched.print(shell, "bye")
+  watched.tracker.finish(watched.status)
+  watched.pause(1s)
+  expect watched.blocks() == ["exec printf bye: bye"]
+}
+
+test "nothing is lost of output that only looked like a new console's prompt" {
+  var watched = running_with_editor("imitate")
+  watched.show(job, "{editor}top\n$ ")
+  watched.press(each("", "x"))
+  watched.show(job, "ls\n")
+  watched.show(shell, "{editor}$ ")
+  expect watched.blocks() == ["imitate: top|$ ls"]
+}

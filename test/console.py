@@ -7,7 +7,7 @@ import struct
 import termios
 import time
 
-PATIENCE = 60
+PATIENCE = 30
 
 
 class Console:

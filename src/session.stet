@@ -1,0 +1,154 @@
+// One session: where its keys and its output go, with and without the browser.
+import colors
+import extra/tui { InputParser }
+import ./browser { Browser, Scrollback }
+import ./hotkey { Hotkey }
+import ./pty { WindowSize }
+import ./screen { Screen }
+import ./spool { Limits }
+import ./tracker { Status, Tracker }
+import ./transcript { Transcript }
+
+const redraw_time = 100ms
+const max_paste_bytes = 1 << 20
+
+pub data Settings { hotkey: Hotkey, spill_folder: Path, limits: Limits = Limits {} }
+
+type Browsing { keys: InputParser, last_key: MonotonicTime, next_draw: MonotonicTime }
+
+pub type Session {
+  pub tracker: Tracker,
+  pub readonly to_child: List<u8> = [],  // Keys that the child hasn't had room for yet.
+  settings: Settings,
+  transcript: Transcript,
+  screen: Screen,
+  browser: Browser = Browser.new(),
+  browsing: Browsing? = none,
+}
+
+pub fn Session.new(
+  take settings: Settings,
+  size: WindowSize,
+  palette: colors.ColorSupport,
+) -> Session {
+  Session {
+    tracker: Tracker.new(size.columns),
+    transcript: Transcript.new(settings.spill_folder, settings.limits),
+    screen: Screen.new(size, palette),
+    settings,
+  }
+}
+
+pub fn Session.is_browsing(self) -> Bool { @browsing is not none }
+
+pub fn Session.wants_output(self) -> Bool { @screen.has_room() }
+
+pub fn Session.resize(edit self, size: WindowSize) {
+  @tracker.resize(size.columns)
+  @screen.resize(size)
+}
+
+pub fn Session.read_output(edit self, output: [u8], status: Status) {
+  @tracker.read_output(output, status)
+  @save_lines()
+  @screen.show(output, @tracker.scanner, status.now)
+}
+
+fn Session.save_lines(edit self) {
+  @transcript.add(@tracker.take_text())
+  @tracker.set_out_of_room(@transcript.spool.is_full())
+}
+
+// Takes the keys up to the one that opens or closes the browser, and returns how many it took.
+pub fn Session.read_keys(edit self, keys: [u8], status: Status) -> Size {
+  if @is_browsing() { @browse(keys, status.now) } else { @pass_keys(keys, status) }
+}
+
+pub fn Session.mark_sent(edit self, count: Size) { @to_child.remove_range(0, count) }
+
+fn Session.pass_keys(edit self, keys: [u8], status: Status) -> Size {
+  (start, end) = hotkey.find(@settings.hotkey, keys) else (keys.size, keys.size)
+  @send(keys[..start], status)
+  if @tracker.is_pasting() {
+    @send(keys[start..end], status)
+  } else if start < end {
+    @screen.cover(@tracker.scanner, @settings.spill_folder, @settings.limits)
+    @browser.open(@tracker.outline)
+    @browsing = Browsing {
+      keys: InputParser.new(max_paste_bytes),
+      last_key: status.now,
+      next_draw: status.now,
+    }
+  }
+
+  end
+}
+
+fn Session.send(edit self, keys: [u8], status: Status) {
+  @tracker.read_keys(keys, status)
+  @to_child.extend(keys)
+}
+
+// It goes a byte at a time, so that what's typed after the closing key is left for the child.
+fn Session.browse(edit self, keys: [u8], now: MonotonicTime) -> Size {
+  @save_lines()
+  for at, byte in keys {
+    edit browsing = @browsing else panic("it returns when the browser closes")
+    browsing.keys.push([byte])
+    browsing.last_key = now
+    browsing.next_draw = now
+    @handle_events()
+    if not @is_browsing() { return at + 1 }
+  }
+
+  keys.size
+}
+
+fn Session.handle_events(edit self) {
+  while edit @browsing is some(browsing) and browsing.keys.next() is some(event) {
+    is_hotkey =
+      event is :key(..) and hotkey.find(@settings.hotkey, browsing.keys.last_bytes()) is not none
+    scrollback = Scrollback { outline: @tracker.outline, transcript: @transcript }
+    if is_hotkey or @browser.handle(event, scrollback) is :leave { @close_browser() }
+  }
+}
+
+pub fn Session.close_browser(edit self) {
+  @browsing = none
+  @screen.uncover()
+  @screen.flush()
+}
+
+// How long the relay may wait, if nothing happens, before it calls `refresh`.
+pub fn Session.patience(self, now: MonotonicTime) -> Duration {
+  due = @browsing?.next_draw else @screen.flush_at
+  until_due = if due is some(time) { max(time - now, 0s) } else { forever }
+  if @wants_output() { min(until_due, @tracker.patience(now)) } else { until_due }
+}
+
+// Writes to the screen whatever is due.
+pub fn Session.refresh(edit self, has_child_exited: Bool, now: MonotonicTime) {
+  if @screen.flush_at is some(time) and time <= now { @screen.flush() }
+  edit browsing = @browsing else return
+  if now < browsing.next_draw { return }
+  browsing.next_draw = now + redraw_time
+  if browsing.keys.next_timeout() is some(timeout) and now - browsing.last_key >= timeout {
+    browsing.keys.flush()  // Nothing followed Esc, so it was that key itself.
+  }
+
+  @save_lines()
+  @handle_events()
+  if not @is_browsing() { return }
+  scrollback = Scrollback { outline: @tracker.outline, transcript: @transcript }
+  size = (@screen.size.columns, @screen.size.rows)
+  @screen.draw(@browser.draw(scrollback, size, @notice(has_child_exited), now))
+}
+
+fn Session.notice(self, has_child_exited: Bool) -> Text {
+  if has_child_exited { return "The console has exited" }
+  if not @wants_output() {
+    return "No room for more output: the console waits until you quit"
+  }
+
+  if @transcript.spool.problem is some(problem) { "Can't spill to disk: {problem}" } else { "" }
+}

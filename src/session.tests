@@ -1,0 +1,117 @@
+import system { FakeDisk, FakeStdout }
+import tasks
+
+with Fs, Disk, FileInfo, FileControl = FakeDisk.new(), Stdout = FakeStdout.new()
+
+const open = "\u{1d}"
+
+fn status(holder: Int = 1) -> Status { Status { holder, now: Clock.monotonic() } }
+
+fn started() -> Session {
+  limits = Limits { spill_bytes: 16, full_bytes: 64 }
+  settings = Settings { hotkey: "]", spill_folder: "/tmp", limits }
+  Session.new(settings, WindowSize { columns: 80, rows: 8 }, :plain)
+}
+
+fn Session.press(edit self, keys: [u8]) {
+  var at = 0
+  while at < keys.size { at += @read_keys(keys[at..], status()) }
+  @refresh(false, Clock.monotonic())
+}
+
+fn written() -> List<u8> {
+  Stdout.write_unbuffered.calls.flat_map(call => copy call.args.data)
+}
+
+fn terminal_after(output: [u8]) -> tui.Pane {
+  var pane = tui.Pane.new(80, 8, 100)
+  _ = pane.push(output)
+  pane
+}
+
+fn shown() -> Text { terminal_after(written()).frame(0).text() }
+
+test "only the keys outside the browser reach the child, however they're split" {
+  var session = started()
+  keys = "a{open}jk\r\u{3}\u{1b}[A\u{1b}[200~q{open}rm\r\u{1b}[201~qb{open}z{open}c"
+  for piece in keys.bytes.chunks(each(1, 2, 7, 100)) { session.press(piece) }
+  expect session.to_child == "abc".bytes and not session.is_browsing()
+}
+
+test "a hotkey inside a paste is only data" {
+  var session = started()
+  paste = "\u{1b}[200~a{open}b\u{1b}[201~"
+  session.press(paste)
+  expect session.to_child == paste.bytes and not session.is_browsing()
+}
+
+test "a slow arrow key doesn't close the browser" {
+  var session = started()
+  session.press("{open}\u{1b}")
+  _ = tasks.sleep(1s)
+  session.press("")
+  session.press("[A")
+  expect session.to_child.is_empty() and session.is_browsing()
+}
+
+test "output that comes while browsing follows the browser, whole and in order" (
+  pieces: List<List<u8>>,
+  free_bytes: u8,
+) {
+  var session = started()
+  Fs.free_bytes = free_bytes
+  session.press(open)
+  for piece in pieces {
+    session.read_output(piece, status())
+    session.press("z")
+  }
+
+  expect shown().contains("q quit")
+  session.press("q")
+  expect written().ends_with(concat(["\u{1b}[?7h", concat(pieces.map(piece => piece[..]))]))
+}
+
+test "the screen ends up as it would have, wherever browsing interrupts the output" {
+  output =
+    "$ \u{1b}[?2004h\u{1b}[31mré日\u{1b}]0;title\u{7}d\r\n\u{1b}[?1049h\u{1b}[?25l\u{1b}[3;4H"
+      + "\u{1b}[1mvim\u{1b}[?7l\u{1b}[5;1Hmore"
+      + each("", "\u{1b}[?1049lback")
+  cut = each(0..100)
+  if cut > output.size { return }
+  var session = started()
+  for piece in output.bytes[..cut].chunks(5) { session.read_output(piece, status()) }
+  session.press(open)
+  session.read_output(output.bytes[cut..], status())
+  session.press("q")
+  actual = terminal_after(written())
+  expected = terminal_after(output)
+  expect actual.frame(0).runs() == expected.frame(0).runs()
+  expect actual.frame(0).cursor == expected.frame(0).cursor
+  expect actual.encode_event(:paste("a"), 0, 0) == expected.encode_event(:paste("a"), 0, 0)
+}
+
+test "with a full disk, the child waits for the browser, and unsaved lines are counted" {
+  var session = started()
+  Fs.free_bytes = 0
+  session.press(open)
+  for _ in 0..2 { session.read_output("0123456789\r\n".repeat(10), status()) }
+  session.press("j")
+  expect not session.wants_output()
+  expect shown().contains("the console waits") and shown().contains("10 not saved")
+
+  Fs.free_bytes = 1_000_000
+  session.press("j")
+  expect session.wants_output()
+}
+
+test "output that only looks like half a character isn't kept waiting" {
+  var session = started()
+  session.read_output(['a', 0xe2], status())
+  for _ in 0..2 {
+    _ = tasks.sleep(session.patience(Clock.monotonic()))
+    session.tracker.rest(status(), false)
+    session.refresh(false, Clock.monotonic())
+  }
+
+  expect written() == ['a', 0xe2]
+}

@@ -1,0 +1,118 @@
+#!/usr/bin/env python3
+"""Real consoles are divided into the right blocks."""
+import os
+import time
+
+from console import run_tests, wait_until
+from window import BASH, Window, same
+
+
+def test_commands_in_each_shell():
+    for shell in BASH, "dash":
+        with Window(shell) as window:
+            for line in "echo one", "printf two", "sleep 1", "seq 2", "seq 2":
+                window.enter(line)
+            window.enter("for i in a b")
+            window.enter("do echo $i; done", at=">")
+            same(window.outline(), [
+                "echo one", "│ one", "printf two", "│ two", "sleep 1",
+                "seq 2", "│ 1", "│ 2", "seq 2", "│ 1", "│ 2",
+                "for i in a b ⏎ do echo $i; done", "│ a", "│ b",
+            ])
+            window.wait_for(r"sleep 1 +0 lines +\d+\.\ds\n(.*\n)*.*same as #4")
+
+
+def test_line_editing_and_history():
+    with Window() as window:
+        window.enter("echo " + "x" * 90 + " >/dev/null; echo long")
+        window.wait_for(r"long\nouter\$\Z")
+        window.type("abandoned")
+        window.wait_for("abandoned")
+        window.type("\x03")
+        window.wait_for(r"\^C\nouter\$\Z")
+        window.type("\x1b[A\x01\x1b[C\x1b[C\x1b[C\x1b[C ok;: \x1bf\x0b\r")
+        window.wait_for(r"ok\nouter\$\Z")
+        window.type("\x1b[200~echo a\recho b\x1b[201~")
+        window.wait_for(r"echo b\Z")
+        window.type("\r")
+        window.wait_for(r"b\nouter\$\Z")
+        rows = window.outline()
+        same([row[:14] for row in rows], [
+            "echo xxxxxxxxx", "│ long", "echo ok;:  xxx", "│ ok", "echo a ⏎ echo ", "│ a", "│ b",
+        ])
+
+
+def test_a_tall_prompt_that_changes():
+    with Window(prompt=r"[\t]\n\#$ ") as window:
+        window.enter("echo a", at=r"1\$")
+        window.enter("echo b", at=r"2\$")
+        same(window.outline(at=r"3\$"), ["echo a", "│ a", "echo b", "│ b"])
+
+
+def test_a_job_that_imitates_the_prompt():
+    with open("imitate", "w") as script:
+        script.write(r"""printf '\033[?2004houter$ '; sleep .3; printf 'ls\nouter$ '; touch shown
+            until [ -e go ]; do sleep .05; done; echo done""")
+    with Window() as window:
+        window.enter("sh imitate")
+        wait_until(lambda: os.path.exists("shown"))
+        time.sleep(0.3)
+        assert "running" in window.browse()
+        open("go", "w").close()
+        window.wait_for("2 lines")
+        window.type("q")
+        same(window.outline(), ["sh imitate", "│ outer$ ls", "│ outer$ done"])
+
+
+def test_typing_ahead():
+    with Window() as window:
+        window.enter("read -r x </dev/null; sleep 1")
+        window.wait_for(r"sleep 1\Z")
+        window.type("echo a\recho b\r")
+        window.wait_for(r"\nb\nouter\$\Z")
+        same(window.outline()[-4:], ["echo a", "│ a", "echo b", "│ b"])
+
+
+def test_nested_consoles():
+    with Window() as window:
+        window.enter("PS1='inner$ ' dash")
+        window.enter("python3 -q; sleep 1; echo after", at=r"inner\$")
+        window.enter("6 * 7", at=">>>")
+        window.enter("exit()", at=">>>")
+        window.enter("exit", at=r"inner\$")
+        window.enter("echo out")
+        same(window.outline(), [
+            "PS1='inner$ ' dash",
+            "  python3 -q; sleep 1; echo after",
+            "    6 * 7",
+            "    │ 42",
+            "    exit()",
+            "  │ after",
+            "  exit",
+            "echo out",
+            "│ out",
+        ])
+
+
+def test_consoles_behind_another_terminal():
+    with open("far.py", "w") as script:
+        script.write("import os, pty; os.environ['PS1'] = 'far$ '; pty.spawn('dash')")
+    with Window() as window:
+        window.enter("python3 far.py")
+        window.enter("python3 -q", at=r"far\$")
+        window.enter("exit()", at=">>>")
+        window.enter("echo back", at=r"far\$")
+        same(window.outline(at=r"far\$"), [
+            "python3 far.py", "  python3 -q", "    exit()", "  echo back", "  │ back",
+        ])
+
+
+def test_a_password_is_not_kept():
+    with Window() as window:
+        window.enter("read -sp 'secret> ' x")
+        window.wait_for(r"\nsecret>\Z")
+        window.type("hunter2\r")
+        same(window.outline(), ["read -sp 'secret> ' x", "│ secret>"])
+
+
+run_tests(globals())

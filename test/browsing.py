@@ -1,0 +1,71 @@
+#!/usr/bin/env python3
+"""Browsing never sends keys to the child, or loses its output."""
+import os
+import random
+import signal
+
+from console import Console, run_tests, wait_until
+from window import Window
+
+LEAVE_BROWSER = b"\x1b[?1049l"
+
+
+def test_keys_stay_in_the_browser():
+    console = Console("--key", "g", "--", "sh", "-c", "stty raw -echo; echo ready; head -c 4 >keys")
+    console.expect("ready")
+    console.type("a\x1d\x07")
+    console.expect("q quit")
+    console.type("jk\r\x03\x1a\x04\x1b[A\x1b[200~q rm\r\x1b[201~\x07bc")
+    assert console.exit_code() == 0
+    assert open("keys", "rb").read() == b"a\x1dbc"
+
+
+def test_output_is_held_while_keys_are_pressed_and_the_child_exits():
+    noise = random.Random(3).randbytes(5_000_000)
+    with open("noise", "wb") as file:
+        file.write(noise)
+    console = Console("--", "sh", "-c", "stty raw; echo ready; until [ -e go ]; do sleep .05; done; cat noise; exit 5")
+    console.expect("ready")
+    console.type("\x1d")
+    console.expect("q quit")
+    open("go", "w").close()
+    console.type("zjkGg\r" * 200)
+    console.expect("exited")
+    console.type("q")
+    assert console.exit_code() == 5
+    assert console.output.endswith(b"\x1b[?7h" + noise)
+
+
+def test_a_signal_closes_the_browser_and_shows_what_was_held():
+    script = "echo ready; until [ -e now ]; do sleep .05; done; echo held; sleep 60"
+    console = Console("--", "sh", "-c", script)
+    console.expect("ready")
+    console.type("\x1d")
+    console.expect("q quit")
+    open("now", "w").close()
+    console.expect("2 lines")
+    os.kill(console.pid, signal.SIGTERM)
+    console.expect(LEAVE_BROWSER)
+    console.expect("held")
+    assert console.exit_code() == 143
+
+
+def test_the_screen_comes_back():
+    with open("full.sh", "w") as script:
+        script.write(r"printf '\033[?1049h\033[5;9H\033[31mfull\033[9;3H'; read x; printf '\033[?1049l'")
+    with Window() as window:
+        look = lambda: window.tmux("capture-pane", "-pe", ";", "display", "-p", "#{cursor_x},#{cursor_y}")
+        window.enter("seq 3")
+        for command, shown in ("sh full.sh", r"outer\$ sh full.sh"), ("\r", r" full"):
+            window.wait_for(r"outer\$")
+            window.type(command)
+            window.wait_for(shown + r"\Z")
+            before = look()
+            window.browse("z", at=shown)
+            window.type("q")
+            wait_until(lambda: look() == before)
+        window.type("\r")
+        window.wait_for(r"3\nouter\$ sh full.sh\nouter\$\Z")
+
+
+run_tests(globals())
