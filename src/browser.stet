@@ -3,15 +3,21 @@ import extra/tui { Event, Frame, Style }
 import ./drawing
 import ./folds { Direction, Folds, Row }
 import ./outline { Outline }
+import ./search
 import ./transcript { Transcript }
 
 const sideways_step = 20
-const key_help = "↑↓ move  [ ] block  enter fold  z fold all  q quit"
+const key_help = "↑↓ move  [ ] block  enter fold  z all  / ? n N search  q quit"
 
 // What the browser shows, which goes on growing while it's open.
 pub data Scrollback { outline: read Outline, transcript: read Transcript }
 
 pub type Outcome = stay | leave
+
+type Question = query(Direction)
+
+// A question that the user is answering in the bottom row.
+data Entry { question: Question, text: Text = "" }
 
 type Action =
   | move(Direction)
@@ -21,6 +27,8 @@ type Action =
   | scroll_sideways(Direction)
   | fold
   | fold_all
+  | ask(Question)
+  | search_again(is_reversed: Bool)
   | quit
 
 // Esc doesn't quit. It may be the start of a slow arrow key, whose rest would go to the child.
@@ -38,6 +46,10 @@ fn action_for(event: Event) -> Action? {
     :key(:left | :char('h'), :plain) => :scroll_sideways(:backward)
     :key(:enter | :char(' '), :plain) => :fold
     :key(:char('z'), :plain) => :fold_all
+    :key(:char('/'), :plain) => :ask(:query(:forward))
+    :key(:char('?'), :plain) => :ask(:query(:backward))
+    :key(:char('n'), :plain) => :search_again(false)
+    :key(:char('N'), :plain) => :search_again(true)
     :key(:char('q'), :plain) => :quit
     else => none
   }
@@ -48,7 +60,12 @@ pub type Browser {
   cursor: Row? = none,  // It's none only until there's a block.
   cursor_y: Size = 0,
   height: Size = 1,  // How many rows the last frame had room for.
+  width: Size = 1,
   shift: Size = 0,
+  entry: Entry? = none,
+  message: Text = "",  // It shows until the next key.
+  query: Text = "",
+  search_direction: Direction = :forward,
 }
 
 pub fn Browser.new() -> Browser { Browser {} }
@@ -57,6 +74,8 @@ pub fn Browser.new() -> Browser { Browser {} }
 pub fn Browser.open(edit self, outline: Outline) {
   @cursor = none
   @shift = 0
+  @entry = none
+  @message = ""
   @place_cursor(outline)
 }
 
@@ -69,11 +88,64 @@ fn Browser.place_cursor(edit self, outline: Outline) {
 }
 
 pub fn Browser.handle(edit self, event: Event, scrollback: Scrollback) -> Outcome {
-  action = action_for(event) else return :stay
-  if action is :quit { return :leave }
+  @message = ""
+  if @entry is none and action_for(event) is some(:quit) { return :leave }
   @place_cursor(scrollback.outline)
-  if @cursor is some(cursor) { @act(action, cursor, scrollback) }
+  cursor = @cursor else return :stay
+
+  // A failing disk mustn't end the user's session.
+  {
+    if @entry is not none {
+      @edit_entry(event, cursor, scrollback)
+    } else if action_for(event) is some(action) {
+      @act(action, cursor, scrollback)
+    }
+  } catch e {
+    @message = "Failed: {e}"
+  }
+
   :stay
+}
+
+fn Browser.edit_entry(edit self, event: Event, cursor: Row, scrollback: Scrollback) {
+  var entry = @entry.take() else return
+  match event {
+    :key(:enter, _) => return @answer(entry, cursor, scrollback)
+    :key(:escape, _) | :key(:char('c'), :ctrl) => return
+    :key(:char('u'), :ctrl) => entry.text.clear()
+    :key(:backspace, _) => _ = entry.text.pop()
+    :key(:char(char), :plain) => entry.text.push_char(char)
+    :paste(text) => entry.text.add(text.replace("\r", "\n").cut('\n').0)
+    else => {}
+  }
+
+  @entry = entry
+}
+
+fn Browser.answer(edit self, entry: Entry, cursor: Row, scrollback: Scrollback) {
+  match entry.question {
+    :query(direction) => {
+      if not entry.text.is_empty() { @query = entry.text }
+      @search_direction = direction
+      @search(direction, cursor, scrollback)
+    }
+  }
+}
+
+fn Browser.search(edit self, direction: Direction, cursor: Row, scrollback: Scrollback) {
+  if @query.is_empty() { return }
+  outline = scrollback.outline
+  row = search.find(outline, scrollback.transcript, @query, cursor, direction) else {
+    @message = "Not found: {@query}"
+    return
+  }
+
+  @folds.reveal_row(outline, row)
+  @jump_to(row)
+  if row.line is some(line) {
+    room = max(@width - 2 * (outline.blocks[row.block(outline)].depth + 1), 0)
+    @shift = drawing.shift_to_show(scrollback.transcript.line(line), @query, room)
+  }
 }
 
 fn Browser.act(edit self, action: Action, cursor: Row, scrollback: Scrollback) {
@@ -101,6 +173,11 @@ fn Browser.act(edit self, action: Action, cursor: Row, scrollback: Scrollback) {
       @folds.toggle_all()
       @cursor = folds.heading(outline, cursor.block(outline))
     }
+    :ask(question) => @entry = Entry { question }
+    :search_again(is_reversed) => {
+      is_forward = (@search_direction is :forward) != is_reversed
+      @search(if is_forward { :forward } else { :backward }, cursor, scrollback)
+    }
     :quit => {}
   }
 }
@@ -124,11 +201,28 @@ pub fn Browser.draw(
 ) -> Frame {
   var frame = Frame.new(size)
   @height = max(frame.rows - 2, 1)
+  @width = frame.columns
   @place_cursor(scrollback.outline)
   heading = @put_blocks(edit frame, scrollback, now)
   drawing.put_bar(edit frame, 0, if notice.is_empty() { heading } else { "{notice} · {heading}" })
-  frame.put(0, @height + 1, key_help, Style { dim: true })
+  @put_footer(edit frame, @height + 1)
   frame
+}
+
+fn Browser.put_footer(self, edit frame: Frame, y: Int) {
+  if @entry is some(entry) {
+    label = match entry.question {
+      :query(:forward) => "Search down for: "
+      :query(:backward) => "Search up for: "
+    }
+
+    frame.put(0, y, label + entry.text.last_bytes(max(frame.columns - label.size - 1, 0)), Style {})
+    frame.cursor = frame.write_position()
+  } else if @message.is_empty() {
+    frame.put(0, y, key_help, Style { dim: true })
+  } else {
+    frame.put(0, y, @message, Style { bold: true })
+  }
 }
 
 // Returns the text for the top bar, since the cursor's own heading may be off the screen.
@@ -144,7 +238,13 @@ fn Browser.put_blocks(
     block = row.block(outline)
     if row.line is some(line) {
       drawing.put_margin(edit frame, y + 1, outline.blocks[block].depth, row == cursor)
-      drawing.append_line(edit frame, line_text(scrollback.transcript, line), @shift, Style {})
+      drawing.append_line(
+        edit frame,
+        line_text(scrollback.transcript, line),
+        @shift,
+        Style {},
+        @query,
+      )
     } else {
       is_open = @folds.is_open(outline, block)
       heading = drawing.Heading { block, is_open, is_selected: row == cursor }
@@ -165,7 +265,6 @@ fn Browser.rows_around(edit self, cursor: Row, outline: Outline) -> List<Row> {
   above.reversed() + [cursor] + below.first_items(others - above.size)
 }
 
-// A failing disk mustn't end the user's session.
 fn line_text(transcript: Transcript, number: Size) -> Text {
   transcript.line(number) catch e { "(this line can't be read: {e})" }
 }

@@ -59,12 +59,28 @@ test "paging and scrolling reach every part of a long result" {
   expect user.press("lll").contains("▶ --far")
 }
 
+test "a search unfolds what it finds, and goes on either way" {
+  var user = work()
+  expect user.press("?errq\u{7f}").ends_with("Search up for: err")
+  expect user.press("\r").contains("▶ Error")
+  expect user.press("/make\r").starts_with("#2 of 6")
+  expect user.press("n").starts_with("#5 of 6")
+  expect user.press("N").starts_with("#2 of 6")
+  expect user.press("/\u{1b}[200~nothing\rq\u{1b}[201~\r").ends_with("Not found: nothing")
+  expect user.press("/42\u{1b}").starts_with("#2 of 6")
+}
+
+test "a search scrolls sideways to its match" {
+  var user = browsing(sample(["$ cat", "{"日\t".repeat(99)}needle"]))
+  expect user.press("/needle\r").lines()[2].contains("needle")
+}
+
 test "an empty session can be browsed" {
   var user = browsing(sample([]))
   expect user.press("j\rzG").starts_with("No blocks yet")
 }
 
-const all_keys = "jkfbgG[]lh\rz"
+const all_keys = "jkfbgG[]lh\r\rz/?nNe"
 
 test "any keys work at any size, and leave the cursor on a visible row" (
   script: List<ScriptLine>,

@@ -2,6 +2,7 @@
 import unicode
 import extra/tui { Frame, Style }
 import ./outline { Block, Outline }
+import ./search
 
 const dim = Style { dim: true }
 
@@ -85,9 +86,25 @@ pub fn put_margin(edit frame: Frame, y: Int, depth: Size, is_selected: Bool) {
   frame.put(2 * depth, y, if is_selected { "▶ " } else { "│ " }, Style { dim: not is_selected })
 }
 
-// Draws a line from the write position on, without its first `shift` columns.
-pub fn append_line(edit frame: Frame, text: Str, shift: Size, style: Style) {
-  frame.append(visible_part(text, shift, frame.columns), style)
+// Draws a line from the write position on, without its first `shift` columns, and marks the query.
+pub fn append_line(edit frame: Frame, text: Str, shift: Size, style: Style, query: Str = "") {
+  shown = visible_part(text, shift, frame.columns)
+  var at = 0
+  while not query.is_empty() and search.offset_in(shown[at..], query) is some(offset) {
+    frame.append(shown[at..at + offset], style)
+    at += offset + query.size
+    frame.append(shown[at - query.size..at], Style { color: :yellow, reverse: true })
+  }
+
+  frame.append(shown[at..], style)
+}
+
+// How far to shift a line so that the query is in the first `columns` of it.
+pub fn shift_to_show(text: Str, query: Str, columns: Size) -> Size {
+  offset = search.offset_in(text, query) else return 0
+  var column = 0
+  for char in text[..offset].chars { column += width_at(column, char) }
+  if column + tui.display_width(query) <= columns { 0 } else { max(column - columns / 3, 0) }
 }
 
 fn visible_part(text: Str, shift: Size, columns: Size) -> Text {

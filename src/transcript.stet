@@ -10,6 +10,17 @@ data Page { first_line: Size, offset: Size }
 // Whole lines, each with its ending. `next` is the number of the line after them.
 pub data Excerpt { bytes: List<u8>, next: Size }
 
+// The lines, without their endings.
+pub fn Excerpt.lines(self) -> List<[u8]> {
+  var lines = List<[u8]>(), start = 0
+  while @bytes[start..].find_in(line_ends) is some(size) {
+    lines.push(@bytes[start..start + size])
+    start += size + 1
+  }
+
+  lines
+}
+
 pub type Transcript {
   pub readonly spool: Spool,
   pub readonly line_count: Size = 0,
@@ -37,6 +48,9 @@ pub fn Transcript.add(edit self, text: [u8]) {
 fn Transcript.page_of(self, line: Size) -> Size {
   @pages.partition_point(page => page.first_line <= line) - 1
 }
+
+// The first line of the page that this one is on.
+pub fn Transcript.page_start(self, line: Size) -> Size { @pages[@page_of(line)].first_line }
 
 // Returns the lines in this range that are on the same page as the first.
 pub fn Transcript.excerpt(self, from: Size, to: Size) -> Excerpt {
