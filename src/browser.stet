@@ -3,18 +3,19 @@ import extra/tui { Event, Frame, Style }
 import ./drawing
 import ./folds { Direction, Folds, Row }
 import ./outline { Outline }
+import ./results
 import ./search
 import ./transcript { Transcript }
 
 const sideways_step = 20
-const key_help = "↑↓ move  [ ] block  enter fold  z all  / ? n N search  q quit"
+const key_help = "↑↓ move  [ ] block  enter fold  z all  / search  s save  q quit"
 
 // What the browser shows, which goes on growing while it's open.
 pub data Scrollback { outline: read Outline, transcript: read Transcript }
 
 pub type Outcome = stay | leave
 
-type Question = query(Direction)
+type Question = query(Direction) | file_name(block: Size)
 
 // A question that the user is answering in the bottom row.
 data Entry { question: Question, text: Text = "" }
@@ -27,7 +28,8 @@ type Action =
   | scroll_sideways(Direction)
   | fold
   | fold_all
-  | ask(Question)
+  | search(Direction)
+  | save
   | search_again(is_reversed: Bool)
   | quit
 
@@ -46,8 +48,9 @@ fn action_for(event: Event) -> Action? {
     :key(:left | :char('h'), :plain) => :scroll_sideways(:backward)
     :key(:enter | :char(' '), :plain) => :fold
     :key(:char('z'), :plain) => :fold_all
-    :key(:char('/'), :plain) => :ask(:query(:forward))
-    :key(:char('?'), :plain) => :ask(:query(:backward))
+    :key(:char('/'), :plain) => :search(:forward)
+    :key(:char('?'), :plain) => :search(:backward)
+    :key(:char('s'), :plain) => :save
     :key(:char('n'), :plain) => :search_again(false)
     :key(:char('N'), :plain) => :search_again(true)
     :key(:char('q'), :plain) => :quit
@@ -56,6 +59,7 @@ fn action_for(event: Event) -> Action? {
 }
 
 pub type Browser {
+  save_folder: Path,
   folds: Folds = Folds.new(),
   cursor: Row? = none,  // It's none only until there's a block.
   cursor_y: Size = 0,
@@ -68,7 +72,7 @@ pub type Browser {
   search_direction: Direction = :forward,
 }
 
-pub fn Browser.new() -> Browser { Browser {} }
+pub fn Browser.new(save_folder: Path) -> Browser { Browser { save_folder } }
 
 // Starts at the latest block. The folds stay as the user left them.
 pub fn Browser.open(edit self, outline: Outline) {
@@ -129,8 +133,15 @@ fn Browser.answer(edit self, entry: Entry, cursor: Row, scrollback: Scrollback) 
       @search_direction = direction
       @search(direction, cursor, scrollback)
     }
+    :file_name(block) => {
+      name = if entry.text.is_empty() { default_file_name(block) } else { entry.text }
+      results.save(scrollback.outline, scrollback.transcript, block, @save_folder, name)
+      @message = "Saved {drawing.label(block)} as {name}"
+    }
   }
 }
+
+fn default_file_name(block: Size) -> Text { "block-{block + 1}.txt" }
 
 fn Browser.search(edit self, direction: Direction, cursor: Row, scrollback: Scrollback) {
   if @query.is_empty() { return }
@@ -173,7 +184,8 @@ fn Browser.act(edit self, action: Action, cursor: Row, scrollback: Scrollback) {
       @folds.toggle_all()
       @cursor = folds.heading(outline, cursor.block(outline))
     }
-    :ask(question) => @entry = Entry { question }
+    :search(direction) => @entry = Entry { question: :query(direction) }
+    :save => @entry = Entry { question: :file_name(cursor.block(outline)) }
     :search_again(is_reversed) => {
       is_forward = (@search_direction is :forward) != is_reversed
       @search(if is_forward { :forward } else { :backward }, cursor, scrollback)
@@ -214,6 +226,7 @@ fn Browser.put_footer(self, edit frame: Frame, y: Int) {
     label = match entry.question {
       :query(:forward) => "Search down for: "
       :query(:backward) => "Search up for: "
+      :file_name(block) => "Save as ({default_file_name(block)}): "
     }
 
     frame.put(0, y, label + entry.text.last_bytes(max(frame.columns - label.size - 1, 0)), Style {})

@@ -6,7 +6,7 @@ with Fs, Disk, FileInfo, FileControl = FakeDisk.new()
 type Browsing { session: Sample, browser: Browser, size: (Int, Int) = (60, 9) }
 
 fn browsing(take session: Sample) -> Browsing {
-  var opened = Browsing { session, browser: Browser.new() }
+  var opened = Browsing { session, browser: Browser.new(".") }
   opened.browser.open(opened.session.outline)
   opened
 }
@@ -73,6 +73,14 @@ test "a search unfolds what it finds, and goes on either way" {
 test "a search scrolls sideways to its match" {
   var user = browsing(sample(["$ cat", "{"日\t".repeat(99)}needle"]))
   expect user.press("/needle\r").lines()[2].contains("needle")
+}
+
+test "saving asks for a name, and says how it went" {
+  var user = work()
+  expect user.press("ks\r").ends_with("Saved #5 as block-5.txt")
+  expect user.press("s\r").lines().last() is some(footer) and footer.starts_with("Failed")
+  _ = user.press("gsquiet\r")
+  expect Fs.files["block-5.txt"] == "Error\n".bytes and Fs.files["quiet"] == "hello\n".bytes
 }
 
 test "an empty session can be browsed" {

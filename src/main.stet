@@ -12,12 +12,16 @@ import ./session { Settings }
 // browse them.
 data Options {
   key: Hotkey = "]",      // open the browser with Ctrl and this key
+  save_to: cli.File?,     // save blocks in this folder, if not the current one
   program: cli.Setting?,  // the console to run, if not $SHELL
   arguments: List<Text>,  // its arguments, after -- if any starts with a dash
 }
 
 Options is cli.Cli {
-  key as "-k --key KEY", program as "PROGRAM", arguments as "ARGUMENT"
+  key as "-k --key KEY",
+  save_to as "-s --save-to FOLDER",
+  program as "PROGRAM",
+  arguments as "ARGUMENT"
 }
 
 fn main() -> u8 {
@@ -31,7 +35,8 @@ fn main() -> u8 {
 
   // /tmp is often in memory, where a spill would save nothing.
   spill_folder = settings.path("TMPDIR") else "/var/tmp"
-  relay.run(command, Settings { hotkey: options.key, spill_folder }) catch e {
+  save_folder = options.save_to?.path() else "."
+  relay.run(command, Settings { hotkey: options.key, spill_folder, save_folder }) catch e {
     return match e {
       pty.NotStarted(why) => io.report(why.exit_code(), "blocks: {program}: {why}")
       else => io.report(1, "blocks: {e}")

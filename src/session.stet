@@ -12,7 +12,12 @@ import ./transcript { Transcript }
 const redraw_time = 100ms
 const max_paste_bytes = 1 << 20
 
-pub data Settings { hotkey: Hotkey, spill_folder: Path, limits: Limits = Limits {} }
+pub data Settings {
+  hotkey: Hotkey,
+  spill_folder: Path,
+  save_folder: Path,
+  limits: Limits = Limits {},
+}
 
 type Browsing { keys: InputParser, last_key: MonotonicTime, next_draw: MonotonicTime }
 
@@ -22,7 +27,7 @@ pub type Session {
   settings: Settings,
   transcript: Transcript,
   screen: Screen,
-  browser: Browser = Browser.new(),
+  browser: Browser,
   browsing: Browsing? = none,
 }
 
@@ -35,6 +40,7 @@ pub fn Session.new(
     tracker: Tracker.new(size.columns),
     transcript: Transcript.new(settings.spill_folder, settings.limits),
     screen: Screen.new(size, palette),
+    browser: Browser.new(settings.save_folder),
     settings,
   }
 }

@@ -9,7 +9,7 @@ fn status(holder: Int = 1) -> Status { Status { holder, now: Clock.monotonic() }
 
 fn started() -> Session {
   limits = Limits { spill_bytes: 16, full_bytes: 64 }
-  settings = Settings { hotkey: "]", spill_folder: "/tmp", limits }
+  settings = Settings { hotkey: "]", spill_folder: "/tmp", save_folder: ".", limits }
   Session.new(settings, WindowSize { columns: 80, rows: 8 }, :plain)
 }
 
