@@ -1,5 +1,6 @@
 // The browser of blocks. It only reads the session, and has no way to reach the child.
 import extra/tui { Event, Frame, Style }
+import ./comparison { Comparison }
 import ./drawing
 import ./folds { Direction, Folds, Row }
 import ./outline { Outline }
@@ -8,7 +9,8 @@ import ./search
 import ./transcript { Transcript }
 
 const sideways_step = 20
-const key_help = "↑↓ move  [ ] block  enter fold  z all  / search  s save  q quit"
+const key_help = "enter fold  z all  [ ] block  / ? search  s save  d diff  m mark  q quit"
+const diff_key_help = "↑ ↓ ← → scroll  d earlier run  q back"
 
 // What the browser shows, which goes on growing while it's open.
 pub data Scrollback { outline: read Outline, transcript: read Transcript }
@@ -19,6 +21,9 @@ type Question = query(Direction) | file_name(block: Size)
 
 // A question that the user is answering in the bottom row.
 data Entry { question: Question, text: Text = "" }
+
+// A comparison that's on the screen in place of the blocks.
+type DiffView { comparison: Comparison, top: Size = 0, shift: Size = 0 }
 
 type Action =
   | move(Direction)
@@ -31,6 +36,8 @@ type Action =
   | search(Direction)
   | save
   | search_again(is_reversed: Bool)
+  | compare
+  | mark
   | quit
 
 // Esc doesn't quit. It may be the start of a slow arrow key, whose rest would go to the child.
@@ -53,6 +60,8 @@ fn action_for(event: Event) -> Action? {
     :key(:char('s'), :plain) => :save
     :key(:char('n'), :plain) => :search_again(false)
     :key(:char('N'), :plain) => :search_again(true)
+    :key(:char('d'), :plain) => :compare
+    :key(:char('m'), :plain) => :mark
     :key(:char('q'), :plain) => :quit
     else => none
   }
@@ -67,7 +76,9 @@ pub type Browser {
   width: Size = 1,
   shift: Size = 0,
   entry: Entry? = none,
-  message: Text = "",  // It shows until the next key.
+  diff: DiffView? = none,
+  marked: Size? = none,  // The block to compare with, in place of a command's previous run.
+  message: Text = "",    // It shows until the next key.
   query: Text = "",
   search_direction: Direction = :forward,
 }
@@ -79,6 +90,7 @@ pub fn Browser.open(edit self, outline: Outline) {
   @cursor = none
   @shift = 0
   @entry = none
+  @diff = none
   @message = ""
   @place_cursor(outline)
 }
@@ -93,7 +105,7 @@ fn Browser.place_cursor(edit self, outline: Outline) {
 
 pub fn Browser.handle(edit self, event: Event, scrollback: Scrollback) -> Outcome {
   @message = ""
-  if @entry is none and action_for(event) is some(:quit) { return :leave }
+  if @entry is none and @diff is none and action_for(event) is some(:quit) { return :leave }
   @place_cursor(scrollback.outline)
   cursor = @cursor else return :stay
 
@@ -102,7 +114,11 @@ pub fn Browser.handle(edit self, event: Event, scrollback: Scrollback) -> Outcom
     if @entry is not none {
       @edit_entry(event, cursor, scrollback)
     } else if action_for(event) is some(action) {
-      @act(action, cursor, scrollback)
+      if @diff is none {
+        @act(action, cursor, scrollback)
+      } else {
+        @act_on_diff(action, scrollback)
+      }
     }
   } catch e {
     @message = "Failed: {e}"
@@ -190,8 +206,54 @@ fn Browser.act(edit self, action: Action, cursor: Row, scrollback: Scrollback) {
       is_forward = (@search_direction is :forward) != is_reversed
       @search(if is_forward { :forward } else { :backward }, cursor, scrollback)
     }
+    :compare => {
+      block = cursor.block(outline)
+      before = if @marked != block { @marked } else { none }
+      @compare(before else outline.previous_run(block), block, scrollback)
+    }
+    :mark => {
+      block = cursor.block(outline)
+      @marked = if @marked == block { none } else { block }
+      @message = if @marked is none {
+        "Unmarked"
+      } else {
+        "Marked. Press d on another block to compare them"
+      }
+    }
     :quit => {}
   }
+}
+
+fn Browser.compare(edit self, before: Size?, after: Size, scrollback: Scrollback) {
+  earlier = before else {
+    @message = "No earlier run. To compare with any block, mark it with m"
+    return
+  }
+
+  @diff = DiffView {
+    comparison: comparison.compare(scrollback.outline, scrollback.transcript, earlier, after),
+  }
+}
+
+fn Browser.act_on_diff(edit self, action: Action, scrollback: Scrollback) {
+  edit view = @diff else return
+  last_top = max(view.comparison.lines.line_count - @height, 0)
+  match action {
+    :move(direction) => view.top = scrolled(view.top, direction, 1, last_top)
+    :page(direction) => view.top = scrolled(view.top, direction, @height, last_top)
+    :jump_to_end(direction) => view.top = if direction is :forward { last_top } else { 0 }
+    :scroll_sideways(direction) => view.shift = shifted(view.shift, direction)
+    :compare => {
+      after = view.comparison.after
+      @compare(scrollback.outline.previous_run(view.comparison.before), after, scrollback)
+    }
+    :quit => @diff = none
+    else => {}
+  }
+}
+
+fn scrolled(top: Size, direction: Direction, distance: Size, last_top: Size) -> Size {
+  (if direction is :forward { top + distance } else { top - distance }).clamp(0, last_top)
 }
 
 fn Browser.jump_to(edit self, row: Row) {
@@ -215,7 +277,12 @@ pub fn Browser.draw(
   @height = max(frame.rows - 2, 1)
   @width = frame.columns
   @place_cursor(scrollback.outline)
-  heading = @put_blocks(edit frame, scrollback, now)
+  heading = if @diff is some(view) {
+    view.put(edit frame, @height, scrollback.outline, now)
+  } else {
+    @put_blocks(edit frame, scrollback, now)
+  }
+
   drawing.put_bar(edit frame, 0, if notice.is_empty() { heading } else { "{notice} · {heading}" })
   @put_footer(edit frame, @height + 1)
   frame
@@ -232,7 +299,7 @@ fn Browser.put_footer(self, edit frame: Frame, y: Int) {
     frame.put(0, y, label + entry.text.last_bytes(max(frame.columns - label.size - 1, 0)), Style {})
     frame.cursor = frame.write_position()
   } else if @message.is_empty() {
-    frame.put(0, y, key_help, Style { dim: true })
+    frame.put(0, y, if @diff is none { key_help } else { diff_key_help }, Style { dim: true })
   } else {
     frame.put(0, y, @message, Style { bold: true })
   }
@@ -260,13 +327,45 @@ fn Browser.put_blocks(
       )
     } else {
       is_open = @folds.is_open(outline, block)
-      heading = drawing.Heading { block, is_open, is_selected: row == cursor }
+      heading = drawing.Heading {
+        block,
+        is_open,
+        is_selected: row == cursor,
+        is_marked: @marked == block,
+      }
+
       drawing.put_heading(edit frame, y + 1, outline, heading, now)
     }
   }
 
   block = cursor.block(outline)
   "{drawing.label(block)} of {outline.blocks.size}: {drawing.title(outline.blocks[block])}"
+}
+
+// Returns the text for the top bar.
+fn DiffView.put(
+  self,
+  edit frame: Frame,
+  height: Size,
+  outline: Outline,
+  now: MonotonicTime,
+) -> Text {
+  for number in @top..min(@top + height, @comparison.lines.line_count) {
+    drawing.put_diff_line(
+      edit frame,
+      number - @top + 1,
+      line_text(@comparison.lines, number),
+      @shift,
+    )
+  }
+
+  runs = [@comparison.before, @comparison.after].map(block => {
+    "{drawing.label(block)} ({drawing.duration_text(outline.blocks[block].duration(now))})"
+  })
+
+  counts = "+{@comparison.added} -{@comparison.removed}"
+  summary = if @comparison.added + @comparison.removed == 0 { "no differences" } else { counts }
+  "{runs.join(" → ")}, {summary}: {drawing.title(outline.blocks[@comparison.after])}"
 }
 
 // Keeps the cursor where it is on the screen, unless that would leave the bottom empty.

@@ -83,12 +83,27 @@ test "saving asks for a name, and says how it went" {
   expect Fs.files["block-5.txt"] == "Error\n".bytes and Fs.files["quiet"] == "hello\n".bytes
 }
 
+test "a run is compared with each earlier one, or with a marked block" {
+  var user = browsing(sample(["$ ls", "a", "$ pwd", "/", "$ ls", "b", "$ ls", "b", "."]))
+  expect user.press("d").starts_with("#3 (1.0s) → #4 (1.0s), no differences: ls")
+  expect user.press("d").starts_with("#1 (1.0s) → #4 (1.0s), +1 -1: ls\n- a\n+ b\n")
+  expect user.press("d").contains("No earlier run")
+  expect user.press("qkkm").contains("#2 ★ pwd")
+  expect user.press("jd").contains("\n- /\n+ b\n")
+}
+
+test "a long diff scrolls" {
+  var user = browsing(sample(["$ seq", "$ seq"] + List.filled_by(50, n => "{n}")))
+  expect user.press("dfj").lines()[1] == "+ 8"
+  expect user.press("Gj").lines()[7] == "+ 49"
+}
+
 test "an empty session can be browsed" {
   var user = browsing(sample([]))
   expect user.press("j\rzG").starts_with("No blocks yet")
 }
 
-const all_keys = "jkfbgG[]lh\r\rz/?nNe"
+const all_keys = "jkfbgG[]lh\r\rz/?nNedmq"
 
 test "any keys work at any size, and leave the cursor on a visible row" (
   script: List<ScriptLine>,

@@ -46,7 +46,7 @@ fn facts(outline: Outline, id: Size, now: MonotonicTime) -> List<tui.Run> {
   if block.used_full_screen { runs.push(tui.Run { text: "full screen  ", style: dim }) }
   noun = if block.line_count == 1 { "line " } else { "lines" }
   runs.push(tui.Run { text: "{block.line_count.with_commas()} {noun} ", style: dim })
-  duration = duration_text((block.ended else now) - block.started)
+  duration = duration_text(block.duration(now))
   runs.push(
     if block.command is none {
       tui.Run { text: " ".repeat(7) }
@@ -60,7 +60,7 @@ fn facts(outline: Outline, id: Size, now: MonotonicTime) -> List<tui.Run> {
   runs
 }
 
-pub data Heading { block: Size, is_open: Bool, is_selected: Bool }
+pub data Heading { block: Size, is_open: Bool, is_selected: Bool, is_marked: Bool }
 
 pub fn put_heading(
   edit frame: Frame,
@@ -76,7 +76,8 @@ pub fn put_heading(
   while tui.row_width(right) > frame.columns - frame.columns / 3 { _ = right.remove(0) }
   facts_start = frame.columns - tui.row_width(right)
   fold = if heading.is_open { "▾" } else { "▸" }
-  left = "{"  ".repeat(block.depth)}{fold} {label(heading.block)} {title(block)}"
+  mark = if heading.is_marked { "★ " } else { "" }
+  left = "{"  ".repeat(block.depth)}{fold} {label(heading.block)} {mark}{title(block)}"
   style = Style { bold: block.command is not none, reverse: heading.is_selected }
   frame.put(0, y, tui.truncate(left, max(facts_start - 1, 0)), style)
   frame.put_row(facts_start, y, right)
@@ -97,6 +98,21 @@ pub fn append_line(edit frame: Frame, text: Str, shift: Size, style: Style, quer
   }
 
   frame.append(shown[at..], style)
+}
+
+pub fn put_diff_line(edit frame: Frame, y: Int, line: Str, shift: Size) {
+  if line.starts_with("⋯") { return frame.put(0, y, line, dim) }
+  style = Style {
+    color: match line[0] {
+      '+' => :green
+      '-' => :red
+      else => :usual
+    },
+  }
+
+  mark = line.first_bytes(1)
+  frame.put(0, y, "{mark} ", style)
+  append_line(edit frame, line[mark.size..], shift, style)
 }
 
 // How far to shift a line so that the query is in the first `columns` of it.

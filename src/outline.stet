@@ -99,6 +99,8 @@ pub fn Block.command_text(self) -> Str {
   if @command is some(command) { command.text } else { "" }
 }
 
+pub fn Block.duration(self, now: MonotonicTime) -> Duration { (@ended else now) - @started }
+
 // The latest finished run of the same command before this one.
 pub fn Outline.previous_run(self, id: Size) -> Size? {
   if @blocks[id].ended is none { @last_runs.get(@run_key(id)) } else { @blocks[id].previous_run }

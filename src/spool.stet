@@ -12,8 +12,8 @@ pub data Limits {
 type Positive = Size where it >= 1
 
 pub type Spool {
-  folder: Path,
-  limits: Limits,
+  pub readonly folder: Path,
+  pub readonly limits: Limits,
   file: io.File? = none,
   spilled: Size = 0,
   newest: List<u8> = [],

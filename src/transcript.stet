@@ -31,6 +31,9 @@ pub fn Transcript.new(folder: Path, limits: Limits) -> Transcript {
   Transcript { spool: Spool.new(folder, limits) }
 }
 
+// A new transcript that spills to the same place.
+pub fn Transcript.empty_copy(self) -> Transcript { Transcript.new(@spool.folder, @spool.limits) }
+
 // Adds whole lines.
 pub fn Transcript.add(edit self, text: [u8]) {
   for at, byte in text {

@@ -1,0 +1,62 @@
+#!/usr/bin/env python3
+"""Oversized results spill to disk, and can still be searched, compared and saved."""
+import filecmp
+import os
+import subprocess
+
+from console import Console, run_tests
+
+LINES = int(os.environ.get("LINES_TO_PRINT", 1_000_000))
+PROMPT = "outer$ "
+
+
+def peak_megabytes(console):
+    status = open(f"/proc/{console.pid}/status").read()
+    return int(status.split("VmHWM:")[1].split()[0]) // 1024
+
+
+def run(console, command):
+    console.type(command + "\r")
+    console.expect(PROMPT)
+
+
+def test_two_long_results():
+    subprocess.run(f"seq -f 'line %.0f {'-' * 80}' {LINES} >lines", shell=True, check=True)
+    os.mkdir("saved")
+    console = Console("--save-to", "saved", "dash")
+    console.expect(PROMPT)
+    run(console, "cat lines")
+    subprocess.run("sed -i 's/^line 777777 /changed /' lines", shell=True, check=True)
+    run(console, "cat lines")
+    assert peak_megabytes(console) < 40, peak_megabytes(console)
+
+    console.type("\x1d")
+    console.expect("differs from #1")
+    console.type("d")
+    console.expect("+1 -1")
+    console.type("q?line 777777 \r")
+    console.expect("line 777778 ")
+    console.type("]s\r")
+    console.expect("Saved")
+    assert filecmp.cmp("lines", "saved/block-2.txt", shallow=False)
+    assert peak_megabytes(console) < 80, peak_megabytes(console)
+    console.type("qexit\r")
+    assert console.exit_code() == 0
+    assert sorted(os.listdir()) == ["lines", "saved"], "a spill file was left behind"
+
+
+def test_one_huge_line():
+    with open("line", "w") as file:
+        file.write("é0123456\t" * 3_000_000 + "\n")
+    console = Console("dash")
+    console.expect(PROMPT)
+    run(console, "cat line")
+    console.type("\x1ds\r")
+    console.expect("Saved")
+    assert filecmp.cmp("line", "block-1.txt", shallow=False)
+    assert peak_megabytes(console) < 40, peak_megabytes(console)
+    console.type("qexit\r")
+    assert console.exit_code() == 0
+
+
+run_tests(globals())
