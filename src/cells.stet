@@ -12,25 +12,27 @@ pub type Columns = Int where 1 <= it <= 0xffff
 type Cell = blank | covered | char(Char) | cluster(Text)
 
 pub type Cells {
-  pub columns: Columns,
+  pub readonly columns: Columns,
   cells: List<Cell> = [],
   at: Size = 0,
+  pub readonly column: Size = 0,  // This is `at % columns`, which is too slow for every character.
   // The cursor stays on a row's last cell after writing it, and moves on at the next character.
   is_wrap_pending: Bool = false,
 }
 
 pub fn Cells.new(columns: Columns) -> Cells { Cells { columns } }
 
-pub fn Cells.size(self) -> Size { @cells.size }
+pub fn Cells.resize(edit self, columns: Columns) {
+  @columns = columns
+  @column = @at % columns
+}
 
 // The cell that the next character will go in.
 pub fn Cells.cursor(self) -> Size {
   if @is_wrap_pending { @at + 1 } else { @at }
 }
 
-pub fn Cells.column(self) -> Size { @at % @columns }
-
-fn Cells.row_start(self) -> Size { @at - @column() }
+fn Cells.row_start(self) -> Size { @at - @column }
 
 fn Cells.row_end(self) -> Size { @row_start() + @columns }
 
@@ -62,7 +64,11 @@ pub fn Cells.put(edit self, char: Char) {
 }
 
 fn Cells.write(edit self, take cell: Cell) {
-  @at = @cursor()
+  if @is_wrap_pending {
+    @at += 1
+    @column = @at % @columns
+  }
+
   if @at < @cells.size {
     @cells[@at] = cell
   } else {
@@ -70,8 +76,11 @@ fn Cells.write(edit self, take cell: Cell) {
     @cells.push(cell)
   }
 
-  @is_wrap_pending = @column() == @columns - 1
-  if not @is_wrap_pending { @at += 1 }
+  @is_wrap_pending = @column == @columns - 1
+  if not @is_wrap_pending {
+    @at += 1
+    @column += 1
+  }
 }
 
 fn Cells.attach_mark(edit self, mark: Char) -> Bool {
@@ -89,14 +98,16 @@ fn Cells.attach_mark(edit self, mark: Char) -> Bool {
 // A tab stays a tab at the end of the line. Anywhere else it only moves the cursor.
 pub fn Cells.tab(edit self) {
   distance = tab_width - @cursor() % @columns % tab_width
-  if @cursor() < @cells.size { return @move_to_column(@column() + distance) }
+  if @cursor() < @cells.size { return @move_to_column(@column + distance) }
   @write(:char('\t'))
   for _ in 1..distance { @write(:covered) }
 }
 
 // The cursor stops at the row's edges, as it does in a terminal.
 pub fn Cells.move_to_column(edit self, column: Int) {
-  @at = @row_start() + column.clamp(0, @columns - 1)
+  start = @row_start()
+  @column = column.clamp(0, @columns - 1)
+  @at = start + @column
   @is_wrap_pending = false
 }
 
@@ -104,7 +115,7 @@ pub fn Cells.move_to_column(edit self, column: Int) {
 pub fn Cells.move_rows(edit self, rows: Int) -> Bool {
   start = @row_start() + rows * @columns
   if start < 0 or start >= @cells.size { return false }
-  @at = start + @column()
+  @at = start + @column
   @is_wrap_pending = false
   true
 }
@@ -144,6 +155,7 @@ pub fn Cells.insert(edit self, count: Size) {
 pub fn Cells.clear(edit self) {
   @cells.clear()
   @at = 0
+  @column = 0
   @is_wrap_pending = false
 }
 

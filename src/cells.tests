@@ -50,3 +50,11 @@ test "a wide character takes two columns" {
   cells.put('語')
   expect cells.text() == "日語x"
 }
+
+test "the cursor keeps its place in the text when the width changes" {
+  var cells = written("0123456789ab")
+  cells.resize(8)
+  cells.move_to_column(0)
+  cells.put('X')
+  expect cells.text() == "01234567X9ab"
+}

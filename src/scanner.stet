@@ -17,7 +17,7 @@ pub type Ending =
 // command. `is_editing` says that it's on, and `editor_start` where in this line that happened.
 pub data Line {
   text: Text,
-  cursor: Size,  // This and `editor_start` are offsets in the text.
+  cursor: Size,  // This and `editor_start` are offsets in the text. It ends a finished line.
   ending: Ending,
   is_editing: Bool = false,
   editor_start: Size? = none,
@@ -45,7 +45,7 @@ pub type Scanner {
 
 pub fn Scanner.new(columns: Columns) -> Scanner { Scanner { cells: Cells.new(columns) } }
 
-pub fn Scanner.resize(edit self, columns: Columns) { @cells.columns = columns }
+pub fn Scanner.resize(edit self, columns: Columns) { @cells.resize(columns) }
 
 // Returns the lines that the bytes finish. What's drawn on the alternate screen isn't among them.
 pub fn Scanner.push(edit self, bytes: [u8]) -> List<Line> {
@@ -61,7 +61,7 @@ pub fn Scanner.forget_full_screen(edit self) { @modes.is_full_screen = false }
 fn Scanner.line(self, ending: Ending) -> Line {
   text = @cells.text()
   Line {
-    cursor: @offset(@cells.cursor(), text),
+    cursor: if ending is :unfinished { @offset(@cells.cursor(), text) } else { text.size },
     editor_start: @editor_cell.map(cell => @offset(cell, text)),
     text,
     ending,
@@ -154,14 +154,16 @@ fn Scanner.limit_line(edit self) {
   if @cells.cursor() <= max_line_cells { return }
   text = @cells.take_earlier_rows()
   @editor_cell = none
-  if not @modes.is_full_screen { @lines.push(Line { text, cursor: 0, ending: :overflow }) }
+  if not @modes.is_full_screen {
+    @lines.push(Line { cursor: text.size, text, ending: :overflow })
+  }
 }
 
 fn Scanner.read_control(edit self, byte: u8) {
   match byte {
     '\n' | 0x0b | 0x0c => if not @cells.move_rows(1) { @finish_line(:line_break) }
     '\r' => @cells.move_to_column(0)
-    0x08 => @cells.move_to_column(@cells.column() - 1)
+    0x08 => @cells.move_to_column(@cells.column - 1)
     '\t' => {
       @cells.tab()
       @limit_line()
@@ -204,8 +206,8 @@ fn Scanner.run_control_sequence(edit self, parameters: [u8], command: u8) {
   match command {
     'A' => @move_rows(-count)
     'B' => @move_rows(count)
-    'C' => @cells.move_to_column(@cells.column() + count)
-    'D' => @cells.move_to_column(@cells.column() - count)
+    'C' => @cells.move_to_column(@cells.column + count)
+    'D' => @cells.move_to_column(@cells.column - count)
     'E' | 'F' => {
       @move_rows(if command == 'E' { count } else { -count })
       @cells.move_to_column(0)
