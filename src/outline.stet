@@ -63,11 +63,12 @@ fn Outline.add_block(edit self, take command: Command?, now: MonotonicTime) -> S
   id
 }
 
-// Adds a line to the innermost running command, which is being typed over several lines.
+// Adds a line to the innermost running command, which is being typed over several lines. Its clock
+// starts again, even at the blank line that ends a Python block.
 pub fn Outline.continue_command(edit self, text: Str, now: MonotonicTime) {
   innermost = @running.last() else panic("only a running command can be continued")
   edit block = @blocks[innermost.block]
-  if edit block.command is some(command) { command.text.add("\n{text}") }
+  if edit block.command is some(command) and not text.is_blank() { command.text.add("\n{text}") }
   block.started = now
 }
 

@@ -357,10 +357,9 @@ fn Tracker.begin(edit self, waiting: Waiting, text: Str, status: Status) {
     @consoles.push(Shell { group: waiting.group, prompt: waiting.found.prompt })
   }
 
-  if text.is_blank() { return }
   if waiting.kind is :continuation {
     @outline.continue_command(text, status.now)
-  } else {
+  } else if not text.is_blank() {
     command = Command { prompt: waiting.found.prompt, text: text.trim() }
     @outline.begin(command, waiting.group, status.now)
   }

@@ -393,3 +393,13 @@ test "nothing is lost of output that only looked like a new console's prompt" {
   watched.show(shell, "{editor}$ ")
   expect watched.blocks() == ["imitate: top|$ ls"]
 }
+
+test "the time spent typing a command isn't part of its duration" {
+  var watched = at_first_prompt(">>> ")
+  watched.enter("if x: f()")
+  watched.show(shell, "... ")
+  watched.enter("")
+  watched.show(shell, ">>> ")
+  expect watched.blocks() == ["if x: f(): "]
+  expect watched.tracker.outline.blocks[0].duration(watched.status.now) == 0s
+}
