@@ -7,6 +7,9 @@ import tasks
 // A reader that never pauses would starve the keyboard, so one read takes at most this much.
 const max_read_bytes = 64 << 10
 
+// Nothing says when a closed terminal is opened again, so we look this often.
+const poll_time = 50ms
+
 pub data WindowSize { columns: Dimension, rows: Dimension }
 pub type Dimension = Int where 1 <= it <= 0xffff
 
@@ -53,14 +56,14 @@ pub fn Pty.start(command: Command, size: WindowSize, modes: exec.TerminalModes?)
   Pty { child, master }
 }
 
-// Waits until there may be output, room for keys, or an exit. It consumes nothing.
+// Waits until there may be output or room for keys, and consumes nothing. It doesn't wait for the
+// child, which would count as ready for as long as it's stopped. SIGCHLD says when to look at that.
 pub fn Pty.wait(self, wants_output: Bool, has_keys: Bool) {
-  var targets: List<exec.Awaited> = [:child(@child.id())]
-  if wants_output and not @is_closed { targets.push(:readable(@master)) }
-  if has_keys and not @is_closed { targets.push(:writable(@master)) }
-  match Exec.wait_for_any(targets) {
-    :unknown => _ = tasks.sleep(5ms)
-    else => {}
+  var targets = List<exec.Awaited>()
+  if wants_output { targets.push(:readable(@master)) }
+  if has_keys { targets.push(:writable(@master)) }
+  if @is_closed or targets.is_empty() or Exec.wait_for_any(targets) is :unknown {
+    _ = tasks.sleep(poll_time)
   }
 }
 

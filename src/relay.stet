@@ -24,7 +24,7 @@ type Relay { pty: Pty, session: Session, has_child_exited: Bool = false }
 
 // Runs the command until it exits, and returns its exit code.
 pub fn run(command: Command, take settings: Settings) -> u8 {
-  sockets.receive_signals([:winch, :cont, :hup, :term, :int, :quit], signals => {
+  sockets.receive_signals([:chld, :winch, :cont, :hup, :term, :int, :quit], signals => {
     size = window_size()
     var relay = Relay {
       pty: Pty.start(command, size, terminal_modes()),
@@ -86,7 +86,7 @@ fn Relay.run(edit self, signals: sockets.SignalQueue) -> Ending {
 
     if not @session.to_child.is_empty() { @session.mark_sent(@pty.send(@session.to_child)) }
     match signal {
-      none => {}
+      none | some(:chld) => {}
       some(:winch) => @resize()
       some(:cont) => {
         set_mode(:raw)  // The shell that stopped us has reset the mode.

@@ -5,6 +5,7 @@ import random
 import signal
 import subprocess
 import termios
+import time
 
 from console import Console, run_tests, wait_until
 
@@ -72,6 +73,23 @@ def test_closing_the_window_hangs_up_the_child():
 
 def test_a_noisy_leftover_job_does_not_keep_the_relay_running():
     assert Console("--", "sh", "-c", "trap '' HUP; timeout 20 yes & sleep .1").exit_code() == 0
+
+
+def test_a_stopped_child_does_not_make_the_relay_spin():
+    console = Console("--", "sh", "-c", "echo $$ ready; kill -STOP $$")
+    child = int(console.expect("ready"))
+    time.sleep(1)
+    ticks = open(f"/proc/{console.pid}/stat").read().split()[13:15]
+    assert sum(map(int, ticks)) < 20, ticks
+    os.kill(child, signal.SIGCONT)
+    assert console.exit_code() == 0
+
+
+def test_a_child_can_close_its_terminal_and_open_it_again():
+    console = Console("--", "sh", "-c", "exec <&- >&- 2>&-; sleep .3; echo back >/dev/tty; sleep 99")
+    console.expect("back")
+    os.kill(console.pid, signal.SIGHUP)
+    assert console.exit_code() == 129
 
 
 run_tests(globals())
