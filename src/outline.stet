@@ -38,6 +38,24 @@ pub type Outline {
   last_runs: Map<(Text, Text), Size> = Map(),
   new_text: List<u8> = [],
 }
+  // The spans cover the lines from first to last, with no gap and no overlap.
+  claim @line_count == if @spans.last() is some(last) { last.end } else { 0 }
+  claim every at, span in @spans {
+    span.start <= span.end and span.start == if at == 0 { 0 } else { @spans[at - 1].end }
+  }
+  claim every i in 0..@spans.size {
+    every j in i + 1..@spans.size { @spans[i].end <= @spans[j].start }
+  }
+  claim every span in @spans { span.block < @blocks.size }
+  claim every running in @running { running.block < @blocks.size }
+  // No line moves to another block.
+  claim every method { keeps_lines(old @spans, @spans) }
+
+spec fn keeps_lines(before: [Span], after: [Span]) -> Bool {
+  before.size <= after.size and every at, span in before {
+    after[at].block == span.block and after[at].start == span.start and after[at].end >= span.end
+  }
+}
 
 pub fn Outline.new() -> Outline { Outline {} }
 
@@ -113,6 +131,11 @@ pub fn Outline.note_full_screen(edit self) {
 
 // Gives a line to the innermost running block. `is_piece` says that the next line continues it.
 pub fn Outline.add_line(edit self, text: Str, is_piece: Bool, now: MonotonicTime) {
+  claim @line_count == old @line_count + if @is_out_of_room { 0 } else { 1 }
+  claim if not @is_out_of_room and @running.last() is some(innermost) {
+    @spans.last() is some(span) and span.block == innermost.block and span.start <= old @line_count
+  }
+
   owner = @running.last()?.block else @unprompted_block(now)
   @add_to_digests(text)
   @count_line(owner)
@@ -155,6 +178,10 @@ pub fn Outline.take_text(edit self) -> List<u8> { replace(edit @new_text, []) }
 // Returns the index of the span that has this line.
 pub fn Outline.span_of(self, line: Size) -> Size {
   require line < @line_count
+
+  // Exactly one span has the line.
+  claim result < @spans.size
+  claim every at, span in @spans { (span.start <= line < span.end) == (at == result) }
 
   @spans.partition_point(span => span.end <= line)
 }
