@@ -13,6 +13,8 @@ fn spellings(key: Hotkey) -> List<Text> {
 
 // Returns where the first press of the key starts and ends.
 pub fn find(key: Hotkey, keys: [u8]) -> (Size, Size)? {
+  claim if result is some((start, end)) { start < end <= keys.size }
+
   var first: (Size, Size)? = none
   for spelling in spellings(key) {
     start = keys.find_bytes(spelling) else continue

@@ -47,13 +47,28 @@ pub type Outline {
     every j in i + 1..@spans.size { @spans[i].end <= @spans[j].start }
   }
   claim every span in @spans { span.block < @blocks.size }
-  claim every running in @running { running.block < @blocks.size }
+  // A running block has no end.
+  claim every running in @running {
+    running.block < @blocks.size and @blocks[running.block].ended is none
+  }
+  claim every i in 0..@running.size {
+    every j in i + 1..@running.size { @running[i].block < @running[j].block }
+  }
   // No line moves to another block.
   claim every method { keeps_lines(old @spans, @spans) }
 
 spec fn keeps_lines(before: [Span], after: [Span]) -> Bool {
   before.size <= after.size and every at, span in before {
     after[at].block == span.block and after[at].start == span.start and after[at].end >= span.end
+  }
+}
+
+// Each block is still running, unless its own console or one around it holds the terminal.
+pub spec fn spares_others(before: [Running], after: [Running], holder: Group) -> Bool {
+  every depth, running in before {
+    if every outer in 0..=depth { before[outer].console != holder } {
+      depth < after.size and after[depth] == running
+    }
   }
 }
 
@@ -93,6 +108,9 @@ pub fn Outline.continue_command(edit self, text: Str, now: MonotonicTime) {
 // Ends the block at this depth and those inside it, but only if the console that it was typed at
 // holds the terminal. Returns whether no block is left running there.
 pub fn Outline.end_at_prompt(edit self, depth: Size, holder: Group, now: MonotonicTime) -> Bool {
+  claim spares_others(old @running, @running, holder)
+  claim if (old @running).get(depth)?.console == holder { result and @running.size == depth }
+
   if @running.get(depth) is some(running) and running.console != holder { return false }
   @end_from(depth, now)
   true
@@ -100,6 +118,8 @@ pub fn Outline.end_at_prompt(edit self, depth: Size, holder: Group, now: Monoton
 
 // Ends the block at this depth and those inside it, because their console has exited.
 pub fn Outline.end_from(edit self, depth: Size, now: MonotonicTime) {
+  claim @running == (old @running).first_items(depth)
+
   while @running.size > depth {
     innermost = @running.pop() else panic("one is running")
     key = @run_key(innermost.block)

@@ -34,6 +34,21 @@ pub fn Reader.next(edit self, outline: Outline, transcript: Transcript) -> List<
 
 // Writes the result to a new file in the folder. If that fails, it leaves no file behind.
 pub fn save(outline: Outline, transcript: Transcript, block: Size, folder: Path, name: Str) {
+  // It only writes to a file that it has just created, and removes no other.
+  claim never uses files except [
+    io.create_new,
+    io.File.add,
+    io.File.sync,
+    io.sync_parent,
+    io.remove,
+    io.File.read_exact,
+  ]
+  claim before io.File.add(written, _) {
+    any io.create_new(_, _) returned created { written.name == created.name }
+  }
+
+  claim before io.remove(removed, _) { io.create_new(removed, _) returned _ }
+
   path = folder.inside(name) else fail error.other("the name has to be inside the save folder")
   file = io.create_new(path, none)
   {

@@ -41,6 +41,11 @@ pub fn Screen.has_room(self) -> Bool { not (@cover is some(cover) and cover.held
 
 // `scanner` has already read these bytes.
 pub fn Screen.show(edit self, output: [u8], scanner: Scanner, now: MonotonicTime) {
+  // Under the browser, every byte is held, however the disk behaves.
+  claim if old @cover is some(before) {
+    succeeds and @cover is some(after) and after.held.size() == before.held.size() + output.size
+  }
+
   @follow_full_screen(output, scanner)
   if edit @cover is some(cover) { return cover.held.add(output) }
   bytes = @half_character + output

@@ -30,6 +30,10 @@ pub type Session {
   browser: Browser,
   browsing: Browsing? = none,
 }
+  // Nothing that happens while the browser is open adds a key for the child.
+  claim every method {
+    if old @browsing is not none { (old @to_child).ends_with(@to_child) }
+  }
 
 pub fn Session.new(
   take settings: Settings,
@@ -73,6 +77,11 @@ pub fn Session.read_keys(edit self, keys: [u8], status: Status) -> Size {
 pub fn Session.mark_sent(edit self, count: Size) { @to_child.remove_range(0, count) }
 
 fn Session.pass_keys(edit self, keys: [u8], status: Status) -> Size {
+  proved require @browsing is none
+
+  // Unless the browser opens, the child gets every key that's taken.
+  claim if succeeds and @browsing is none { @to_child == old @to_child + keys[..result] }
+
   (start, end) = hotkey.find(@settings.hotkey, keys) else (keys.size, keys.size)
   @send(keys[..start], status)
   if @tracker.is_pasting() {
@@ -91,6 +100,8 @@ fn Session.pass_keys(edit self, keys: [u8], status: Status) -> Size {
 }
 
 fn Session.send(edit self, keys: [u8], status: Status) {
+  proved require @browsing is none
+
   @tracker.read_keys(keys, status)
   @to_child.extend(keys)
 }

@@ -29,6 +29,8 @@ pub fn Spool.is_full(self) -> Bool { @problem is not none and @newest.size >= @l
 
 // This also retries a spill that failed, even if there are no bytes to add.
 pub fn Spool.add(edit self, bytes: [u8]) {
+  claim @size() == old @size() + bytes.size
+
   @newest.extend(bytes)
   while @newest.size >= @limits.spill_bytes {
     @spill() catch e {

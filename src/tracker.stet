@@ -1,7 +1,7 @@
 // Works out where commands begin and end. A command begins when the user enters a line at a
 // console's prompt. It ends when that console holds the terminal again and rests at a prompt.
 import ./cells { Columns }
-import ./outline { Command, Group, Outline }
+import ./outline { Command, Group, Outline, spares_others }
 import ./prompts { Found }
 import ./scanner { Line, Scanner }
 import ./typing { TypedLine, Typing }
@@ -74,6 +74,8 @@ pub fn Tracker.is_pasting(self) -> Bool { @typing.is_pasting() }
 
 // `status` has to be taken after the bytes were read.
 pub fn Tracker.read_output(edit self, bytes: [u8], status: Status) {
+  claim spares_others(old @outline.running, @outline.running, status.holder)
+
   for line in @scanner.push(bytes) { @read_line(line, status) }
   current = @scanner.current_line()
   if current.editor_start is not none or not current.is_editing { @release_upper_prompt(status) }
@@ -125,6 +127,8 @@ pub fn Tracker.finish(edit self, status: Status) {
 // a job's last words could be taken for the prompt of the console that follows it. Keys that are
 // about to be sent mean that the user has seen enough, so there's no need to wait.
 pub fn Tracker.rest(edit self, status: Status, has_keys: Bool) {
+  claim spares_others(old @outline.running, @outline.running, status.holder)
+
   output = @last_output else return
   if not has_keys and status.now - output.now < settle_time { return }
   @last_output = none
@@ -148,6 +152,13 @@ pub fn Tracker.rest(edit self, status: Status, has_keys: Bool) {
 }
 
 pub fn Tracker.read_keys(edit self, keys: [u8], status: Status) {
+  claim @outline.running == old @outline.running
+
+  // A password isn't kept.
+  claim if status.hides_lines and not keys.is_empty() {
+    @typed == old @typed and @typing.draft.text == ""
+  }
+
   if keys.is_empty() { return }
   lines = @typing.push(keys)
   if status.hides_lines or @scanner.modes.is_full_screen {
@@ -165,6 +176,8 @@ pub fn Tracker.read_keys(edit self, keys: [u8], status: Status) {
 }
 
 fn Tracker.look_for_prompt(edit self, status: Status) {
+  claim spares_others(old @outline.running, @outline.running, status.holder)
+
   line = @with_upper_prompt(@scanner.current_line())
   if @waiting is some(waiting) {
     is_unchanged = waiting.has_keys or waiting.after_prompt(line.text) is not none
@@ -186,6 +199,8 @@ fn Tracker.with_upper_prompt(self, line: Line) -> Line {
 // A console doesn't rest at its prompt if a command was typed ahead. What vouches for that prompt
 // instead is the command after it, so it takes a line editor, which shows the command there.
 fn Tracker.look_for_hurried_prompt(edit self, line: Line, status: Status) {
+  claim spares_others(old @outline.running, @outline.running, status.holder)
+
   if @typed.is_empty() or @waiting is not none or not @is_console(status.holder) { return }
   whole = Line { ..@with_upper_prompt(line), cursor: line.text.size }
   for typed in @typed.first_items(max_skipped_lines) {
@@ -278,6 +293,8 @@ fn Waiting.after_prompt(self, text: Str) -> Str? {
 
 // This is the only place where text ends a block. Returns false if the outline refuses.
 fn Tracker.wait_at(edit self, take waiting: Waiting, status: Status) -> Bool {
+  claim spares_others(old @outline.running, @outline.running, status.holder)
+
   waiting.upper_prompt = replace(edit @upper_prompt, [])
   if waiting.kind is not :possible { @save_text(waiting.found.output, status) }
   if waiting.kind is :known {
@@ -298,6 +315,8 @@ fn Tracker.dismiss_possible_prompt(edit self, status: Status) {
 }
 
 fn Tracker.read_line(edit self, line: Line, status: Status) {
+  claim spares_others(old @outline.running, @outline.running, status.holder)
+
   if line.is_editing and line.editor_start is none and @repeats_paste(line) { return }
   if line.editor_start is not none or not line.is_editing { @release_upper_prompt(status) }
   @pasted_command.clear()
