@@ -325,7 +325,12 @@ fn Tracker.read_line(edit self, line: Line, status: Status) {
   after_prompt = waiting.after_prompt(line.text) else line.text
   text = after_prompt.trim_end().trim_suffix(waiting.right_prompt).trim_end()
   if line.ending is :line_break and @typed_index(waiting, text) is some(index) {
-    if line.is_editing and @typed[index].text.has('\n') { @pasted_command = @typed[index].text }
+    // Typed text is only kept if the console is seen to be showing it.
+    typed = @typed[index].text
+    if line.is_editing and typed.has('\n') and typed.contains(text) and not text.is_blank() {
+      @pasted_command = typed
+    }
+
     @typed.remove_range(0, index + 1)
     command: Text = if @pasted_command.is_empty() { text } else { copy @pasted_command }
     @begin(waiting, command, status)

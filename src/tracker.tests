@@ -403,3 +403,10 @@ test "the time spent typing a command isn't part of its duration" {
   expect watched.blocks() == ["if x: f(): "]
   expect watched.tracker.outline.blocks[0].duration(watched.status.now) == 0s
 }
+
+test "a secret that was pasted into a job isn't taken for the next command" {
+  var watched = running_with_editor("login")
+  watched.press("\u{1b}[200~top\rsecret\u{1b}[201~\t\r")
+  watched.print(shell, "{editor}$ ls\n")
+  expect watched.blocks() == ["login: ", "ls*: "]
+}
