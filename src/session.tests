@@ -115,3 +115,57 @@ test "output that only looks like half a character isn't kept waiting" {
 
   expect written() == ['a', 0xe2]
 }
+
+table Phrase  | text: Str {
+  prompt      | "\u{1b}[?2004h$ "
+  other       | ">>> "
+  wide        | "日\t\u{301}e"
+  line_break  | "\r\n"
+  enter       | "\r"
+  edits       | "\u{8}\u{1b}[A\u{1b}[2@\u{1b}[1K\u{1b}[P"
+  full_screen | "\u{1b}[?1049h"
+  main_screen | "\u{1b}[?1049l"
+  hotkey      | open
+  search      | "/e\r"
+  compare     | "mkd"
+  unfold      | "zG"
+  save        | "s\r"
+}
+
+type Small = Int where 1 <= it <= 12
+
+type Step =
+  | print(List<Phrase>, holder: Bool)
+  | print_junk(List<u8>)
+  | press(List<Phrase>)
+  | press_junk(List<u8>)
+  | resize(columns: Small, rows: Small)
+  | pause
+
+test "no mix of output, keys and sizes ends the session or leaks a key" (steps: List<Step>) {
+  var session = started()
+  for step in steps {
+    keys_before = session.to_child.size
+    was_browsing = session.is_browsing()
+    match step {
+      :print(phrases, is_job) => {
+        output = phrases.map(phrase => phrase.text).join("")
+        session.read_output(output, status(if is_job { 2 } else { 1 }))
+      }
+      :print_junk(bytes) => session.read_output(bytes, status())
+      :press(phrases) => session.press(phrases.map(phrase => phrase.text).join(""))
+      :press_junk(bytes) => _ = session.read_keys(bytes, status())
+      :resize(columns, rows) => session.resize(WindowSize { columns, rows })
+      :pause => {
+        _ = tasks.sleep(1s)
+        session.tracker.rest(status(), false)
+        session.press("")
+      }
+    }
+
+    if was_browsing and step is not :press(_) { expect session.to_child.size == keys_before }
+  }
+
+  session.save_lines()
+  expect session.transcript.line_count == session.tracker.outline.line_count
+}
