@@ -327,7 +327,7 @@ fn Tracker.read_line(edit self, line: Line, status: Status) {
   if line.ending is :line_break and @typed_index(waiting, text) is some(index) {
     // Typed text is only kept if the console is seen to be showing it.
     typed = @typed[index].text
-    if line.is_editing and typed.has('\n') and typed.contains(text) and not text.is_blank() {
+    if line.is_editing and typed.has('\n') and typed.contains(text.trim()) and not text.is_blank() {
       @pasted_command = typed
     }
 

@@ -410,3 +410,12 @@ test "a secret that was pasted into a job isn't taken for the next command" {
   watched.print(shell, "{editor}$ ls\n")
   expect watched.blocks() == ["login: ", "ls*: "]
 }
+
+test "a paste is one command when bash redraws it from the middle of the line above" {
+  var watched = at_first_prompt("{editor}outer$ ")
+  watched.press("\u{1b}[200~echo a\recho b\u{1b}[201~")
+  watched.show(shell, "echo a\n\recho b")
+  watched.press("\r")
+  watched.show(shell, "\u{1b}[A\u{1b}[Cecho a\n\recho b\n{editor_done}a\nb\n{editor}outer$ ")
+  expect watched.blocks() == ["echo a\necho b: a|b"]
+}
