@@ -46,6 +46,7 @@ data Waiting {
   upper_prompt: List<Text> = [],  // They're output after all, if a possible prompt proves false.
   has_keys: Bool = false,         // The user has typed on the line that the cursor is on.
   entered: Size? = none,          // The first of the typed lines that was entered at this prompt.
+  entered_at: MonotonicTime? = none,
 }
 
 pub type Tracker {
@@ -169,7 +170,10 @@ pub fn Tracker.read_keys(edit self, keys: [u8], status: Status) {
   if edit @waiting is some(waiting) {
     if waiting.group != status.holder { return }  // A key has started a job, such as a file picker.
     waiting.has_keys = true
-    if waiting.entered is none and not lines.is_empty() { waiting.entered = @typed.size }
+    if waiting.entered is none and not lines.is_empty() {
+      waiting.entered = @typed.size
+      waiting.entered_at = status.now
+    }
   }
 
   @typed.extend(lines)
@@ -333,7 +337,10 @@ fn Tracker.read_line(edit self, line: Line, status: Status) {
 
     @typed.remove_range(0, index + 1)
     command: Text = if @pasted_command.is_empty() { text } else { copy @pasted_command }
-    @begin(waiting, command, status)
+
+    // The echo can be read well after the command has started.
+    started = (if waiting.entered == index { waiting.entered_at } else { none }) else status.now
+    @begin(waiting, command, Status { ..status, now: started })
   } else if not (@typing.draft.text.has('\n') and @typing.draft.text.contains(text)) {
     @read_stray_line(waiting, line, status)
   }

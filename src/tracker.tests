@@ -419,3 +419,11 @@ test "a paste is one command when bash redraws it from the middle of the line ab
   watched.show(shell, "\u{1b}[A\u{1b}[Cecho a\n\recho b\n{editor_done}a\nb\n{editor}outer$ ")
   expect watched.blocks() == ["echo a\necho b: a|b"]
 }
+
+test "a duration starts at Enter, even if the echo is read late" {
+  var watched = at_first_prompt()
+  watched.press("sleep 1\r")
+  watched.pause(1s)
+  watched.show(shell, "sleep 1\n$ ")
+  expect watched.tracker.outline.blocks[0].duration(watched.status.now) == 1s
+}
