@@ -6,6 +6,8 @@
   shows secrets, so nothing outlives the session unless the user saves it.
 - **What does "saved" mean in "every saved output line"?** We take it to mean every line that the
   session keeps, whether or not the user has written it to a file.
+- **What about a console behind ssh?** The kernel here sees only ssh holding the terminal. So rule 2
+  protects the ssh block itself, while the blocks inside it go by what their prompts look like.
 
 ## Rules that must always hold
 
@@ -16,3 +18,33 @@
 5. Outside the browser, the console behaves as it would without the relay.
 6. A password that wasn't shown on the screen never turns up in a block.
 7. Saving a block never overwrites a file.
+
+## Other rules that a user would notice
+
+- A command's text is what the console showed after its prompt, so history and completion count.
+- A duration runs from Enter on the command's last line to the next prompt.
+- A prompt ends in one of `$ # % > ❯ ➜ » λ` and a space, or is gdb's, pdb's or IPython's. Any other
+  text counts if a line editor has just started, if it was the console's last prompt, or if it's the
+  session's first and ends in a space but not in `? `.
+- A job's prompt only makes it a nested console once a line is entered there.
+- Behind ssh, a prompt with another symbol at its end is a nested console, and one with the same
+  symbol is the same console.
+- Output that no command accounts for, such as a greeting, a background job's or a list of
+  completions, goes in a block named "(between commands)". In a nested console, it goes to the
+  command that opened the console.
+- The terminal's echo of keys that are typed while a job runs is part of that job's output.
+- Lines are saved as they were left on the screen: without colors, with only the last state of a
+  progress bar, and with U+FFFD for bytes that aren't UTF-8. An unfinished line is saved when its
+  block ends, with a line break. What's drawn on the alternate screen isn't saved.
+- A line of more than 65,536 columns takes several rows in the browser, and a search doesn't match
+  across them. It's saved as one line.
+- Two runs are of the same command if their text is the same, and so is that of the command that
+  opened their console. "Same as" in a heading compares 64-bit hashes, while `d` compares the text.
+- Results of more than 2 MiB are compared a window at a time, so their diff may be longer than needed.
+- A search wraps around, and ignores the case of ASCII letters unless it has a capital.
+- Esc doesn't close the browser, since it may be the start of an arrow key. Keys that follow the
+  closing key go to the console. The hotkey never does, except inside a paste.
+- If the console exits while the browser is open, the program waits for the browser to close.
+- If the disk refuses a spill, up to 64 MiB waits in memory. After that, new lines are still shown
+  but are counted as "not saved", and under the browser the console is paused.
+- SIGHUP, SIGTERM, SIGINT and SIGQUIT hang up the console, and exit with 128 plus their number.

@@ -8,8 +8,8 @@ import ./pty
 import ./relay
 import ./session { Settings }
 
-// Runs a console, and divides its scrollback into commands and their results. Press Ctrl-] to
-// browse them.
+// Runs a console, and divides its scrollback into commands and their results.
+// Press Ctrl-] to browse them.
 data Options {
   key: Hotkey = "]",      // open the browser with Ctrl and this key
   save_to: cli.File?,     // save blocks in this folder, if not the current one
