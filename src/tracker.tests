@@ -427,3 +427,17 @@ test "a duration starts at Enter, even if the echo is read late" {
   watched.show(shell, "sleep 1\n$ ")
   expect watched.tracker.outline.blocks[0].duration(watched.status.now) == 1s
 }
+
+const up = "\u{1b}[A"
+const right = "\u{1b}[C"
+const erase = "\u{1b}[K"
+
+test "a command that fills its row doesn't swallow the next line" {
+  var watched = at_first_prompt("{editor}me$ ")
+  command = "seq 3 #" + "y".repeat(69)
+  watched.press(command)
+  watched.show(shell, "{command} \r")
+  watched.press("\r")
+  watched.show(shell, "{up}{right.repeat(79)}{erase}y\n{editor_done}1\n2\n3\n{editor}me$ ")
+  expect watched.blocks() == ["{command}: 1|2|3"]
+}

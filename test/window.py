@@ -50,7 +50,7 @@ class Window:
         """Waits for the prompt, and types a line. Its echo keeps the prompt from matching again."""
         self.wait_for(at + r"\Z")
         self.type(line)
-        self.wait_for(re.escape(line[-3:].strip()) + r"\Z")
+        self.wait_for(r"\n?".join(map(re.escape, line[-3:].strip())) + r"\Z")
         self.type("\r")
 
     def browse(self, keys="", at=r"outer\$"):
