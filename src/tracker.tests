@@ -4,10 +4,11 @@ const shell = 100
 const job = 200
 
 // A tracker, and the terminal that it watches.
-type Watched { tracker: Tracker = Tracker.new(80), status: Status, saved: List<u8> = [] }
+type Watched { tracker: Tracker, status: Status, saved: List<u8> = [] }
 
-fn at_first_prompt(prompt: Str = "$ ") -> Watched {
-  var watched = Watched { status: Status { holder: shell, now: Clock.monotonic() } }
+fn at_first_prompt(prompt: Str = "$ ", columns: Columns = 80) -> Watched {
+  status = Status { holder: shell, now: Clock.monotonic() }
+  var watched = Watched { tracker: Tracker.new(columns), status }
   watched.show(shell, prompt)
   watched
 }
@@ -440,4 +441,62 @@ test "a command that fills its row doesn't swallow the next line" {
   watched.press("\r")
   watched.show(shell, "{up}{right.repeat(79)}{erase}y\n{editor_done}1\n2\n3\n{editor}me$ ")
   expect watched.blocks() == ["{command}: 1|2|3"]
+}
+
+type Width = Int where 3 <= it <= 8
+type Length = Int where 0 <= it <= 20
+
+// How the cursor gets to where it is at Enter, and whether the user waits to see that.
+type Route = stays | home | home_and_end
+data Run { length: Length, route: Route, is_hurried: Bool, output: List<Length> }
+
+// Readline shows a row that's exactly full by wrapping onto the next with a space.
+fn readline_echo(text: Str, first_column: Int, columns: Int) -> Text {
+  var echo = ""
+  for at, char in text.char_list() {
+    echo.push_char(char)
+    if (first_column + at + 1) % columns == 0 { echo.add(" \r") }
+  }
+
+  echo
+}
+
+// The keys that enter a command after "$ ", each with what readline prints for it.
+fn readline_exchanges(command: Str, route: Route, columns: Int) -> List<(Text, Text)> {
+  size = 2 + command.size
+  home: (Text, Text) = ("\u{1}", "\r{up.repeat(size / columns)}{right.repeat(2)}")
+  end: (Text, Text) = ("\u{5}", "\r{"\n".repeat(size / columns)}{right.repeat(size % columns)}")
+  last_again = "{up}{right.repeat(columns - 1)}{erase}{command.last_bytes(1)}"
+  enter: (Text, Text) = ("\r", if size % columns == 0 { "{last_again}\n" } else { "\n" })
+  typing: (Text, Text) = (command, readline_echo(command, 2, columns))
+  match route {
+    :stays => [typing, enter]
+    :home => [typing, home, ("\r", "\n".repeat(size.ceil_div(columns)))]
+    :home_and_end => [typing, home, end, enter]
+  }
+}
+
+test "each block has its command and its lines, whatever their lengths" (
+  columns: Width,
+  marks_editing: Bool,
+  runs: List<Run>,
+) {
+  prompt = if marks_editing { "{editor}$ " } else { "$ " }
+  var watched = at_first_prompt(prompt, columns), expected = List<Text>()
+  watched.status.is_raw = true
+  for run in runs.first_items(8) {
+    command = "c" + "y".repeat(run.length)
+    for (keys, answer) in readline_exchanges(command, run.route, columns) {
+      watched.press(keys)
+      if run.is_hurried { watched.print(shell, answer) } else { watched.show(shell, answer) }
+    }
+
+    lines = run.output.first_items(8).map(length => "o".repeat(length))
+    if marks_editing { watched.print(shell, editor_done) }
+    for line in lines { watched.print(job, "{line}\n") }
+    watched.show(shell, prompt)
+    expected.push("{command}: {lines.join("|")}")
+  }
+
+  expect watched.blocks() == expected
 }
