@@ -11,6 +11,9 @@ pub type Columns = Int where 1 <= it <= 0xffff
 // A covered cell is the rest of the tab or the wide character before it.
 type Cell = blank | covered | char(Char) | cluster(Text)
 
+// What a line has below the cursor's row. Readline pads a full row with a space, to make it wrap.
+pub type Below = nothing | padding | text
+
 pub type Cells {
   pub readonly columns: Columns,
   cells: List<Cell> = [],
@@ -35,6 +38,11 @@ pub fn Cells.cursor(self) -> Size {
 fn Cells.row_start(self) -> Size { @at - @column }
 
 fn Cells.row_end(self) -> Size { @row_start() + @columns }
+
+pub fn Cells.below(self) -> Below {
+  if @cells.size <= @row_end() { return :nothing }
+  if @cells[@row_end()..] is [:char(' ')] { :padding } else { :text }
+}
 
 pub fn Cells.text(self) -> Text {
   last = @cells.find_last_where(cell => cell is not :blank) else return ""
@@ -159,11 +167,11 @@ pub fn Cells.clear(edit self) {
   @is_wrap_pending = false
 }
 
-// Removes the rows above the cursor's, and returns their text.
-pub fn Cells.take_earlier_rows(edit self) -> Text {
+// The text of the rows above the cursor's.
+pub fn Cells.earlier_rows(self) -> Text { @text_before(@row_start()) }
+
+pub fn Cells.drop_earlier_rows(edit self) {
   end = @row_start()
-  text = @text_before(end)
   @cells.remove_range(0, min(end, @cells.size))
   @at -= end
-  text
 }

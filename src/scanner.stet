@@ -1,5 +1,5 @@
 // Turns a program's output into plain lines, and follows the terminal modes that it sets.
-import ./cells { Cells, Columns }
+import ./cells { Below, Cells, Columns }
 
 // A line that outgrows this is passed on in pieces, so that it needn't fit in memory.
 const max_line_cells = 64 << 10
@@ -36,30 +36,46 @@ pub type Scanner {
   pub readonly modes: Modes = Modes {},
   // The start of an escape sequence or a character whose end hasn't arrived.
   pub readonly unfinished: List<u8> = [],
-  pub readonly pen: List<u8> = [],  // The sequences that have set the style since it was reset.
+  pub readonly pen: List<u8> = [],      // The sequences that have set the style since it was reset.
+  pub readonly ending: Ending? = none,  // What the scanner has stopped at.
   state: State = :text,
   cells: Cells,
   editor_cell: Size? = none,
-  lines: List<Line> = [],
 }
 
 pub fn Scanner.new(columns: Columns) -> Scanner { Scanner { cells: Cells.new(columns) } }
 
 pub fn Scanner.resize(edit self, columns: Columns) { @cells.resize(columns) }
 
-// Returns the lines that the bytes finish. What's drawn on the alternate screen isn't among them.
-pub fn Scanner.push(edit self, bytes: [u8]) -> List<Line> {
-  for byte in bytes { @read(byte) }
-  replace(edit @lines, [])
+// Returns how many of the bytes it read. It stops where a line may end, and then needs `end_line`
+// or `stay_in_line`. It doesn't stop for what's drawn on the alternate screen.
+pub fn Scanner.push(edit self, bytes: [u8]) -> Size {
+  require @ending is none
+
+  for at, byte in bytes {
+    @read(byte)
+    if @ending is not none { return at + 1 }
+  }
+
+  bytes.size
 }
 
-pub fn Scanner.current_line(self) -> Line { @line(:unfinished) }
+pub fn Scanner.end_line(edit self) {
+  if @ending.take() is some(:overflow) { @cells.drop_earlier_rows() } else { @cells.clear() }
+  @editor_cell = none
+}
 
-// For when a program has died on the alternate screen, and left the shell there.
-pub fn Scanner.forget_full_screen(edit self) { @modes.is_full_screen = false }
+// Has a line feed move to the line's next row, as it does in an editor.
+pub fn Scanner.stay_in_line(edit self) {
+  @ending = none
+  _ = @cells.move_rows(1)
+}
 
-fn Scanner.line(self, ending: Ending) -> Line {
-  text = @cells.text()
+pub fn Scanner.below(self) -> Below { @cells.below() }
+
+pub fn Scanner.current_line(self) -> Line {
+  ending = @ending else :unfinished
+  text = if ending is :overflow { @cells.earlier_rows() } else { @cells.text() }
   Line {
     cursor: if ending is :unfinished { @offset(@cells.cursor(), text) } else { text.size },
     editor_start: @editor_cell.map(cell => @offset(cell, text)),
@@ -69,19 +85,17 @@ fn Scanner.line(self, ending: Ending) -> Line {
   }
 }
 
+// For when a program has died on the alternate screen, and left the shell there.
+pub fn Scanner.forget_full_screen(edit self) { @modes.is_full_screen = false }
+
 // The text leaves out the blank cells at the line's end, so a cell can be past it.
 fn Scanner.offset(self, cell: Size, text: Str) -> Size {
   min(@cells.text_before(cell).size, text.size)
 }
 
 fn Scanner.finish_line(edit self, ending: Ending) {
-  line = @line(ending)
-  if not @modes.is_full_screen and (ending is :line_break or not line.text.is_blank()) {
-    @lines.push(line)
-  }
-
-  @cells.clear()
-  @editor_cell = none
+  @ending = ending
+  if @modes.is_full_screen or (ending is :cursor_moved and @cells.text().is_blank()) { @end_line() }
 }
 
 fn Scanner.read(edit self, byte: u8) {
@@ -151,17 +165,16 @@ fn Scanner.put(edit self, char: Char) {
 }
 
 fn Scanner.limit_line(edit self) {
-  if @cells.cursor() <= max_line_cells { return }
-  text = @cells.take_earlier_rows()
-  @editor_cell = none
-  if not @modes.is_full_screen {
-    @lines.push(Line { cursor: text.size, text, ending: :overflow })
-  }
+  if @cells.cursor() > max_line_cells { @finish_line(:overflow) }
 }
 
 fn Scanner.read_control(edit self, byte: u8) {
   match byte {
-    '\n' | 0x0b | 0x0c => if not @cells.move_rows(1) { @finish_line(:line_break) }
+    '\n' | 0x0b | 0x0c => if @cells.below() is :text {
+      _ = @cells.move_rows(1)
+    } else {
+      @finish_line(:line_break)
+    }
     '\r' => @cells.move_to_column(0)
     0x08 => @cells.move_to_column(@cells.column - 1)
     '\t' => {

@@ -1,8 +1,20 @@
 import extra/tui
 
+fn Scanner.lines_in(edit self, output: [u8]) -> List<Line> {
+  var lines = List<Line>(), at = 0
+  while at < output.size {
+    at += @push(output[at..])
+    if @ending is none { break }
+    lines.push(@current_line())
+    @end_line()
+  }
+
+  lines
+}
+
 fn texts(output: [u8]) -> List<Text> {
   var scanner = Scanner.new(20)
-  scanner.push(output).map(line => line.text)
+  scanner.lines_in(output).map(line => line.text)
 }
 
 expect texts("one\r\n\r\ntwo \r\nunfinished") == ["one", "", "two "]
@@ -16,7 +28,7 @@ expect texts(['a', 0xff, 0xe2, 0x82, 'b', '\n']) == ["a\u{fffd}\u{fffd}b"]
 
 test "the line editor's start and the cursor are offsets in the text" {
   var scanner = Scanner.new(20)
-  _ = scanner.push("é\u{1b}[?2004h$ ls\u{8}")
+  _ = scanner.lines_in("é\u{1b}[?2004h$ ls\u{8}")
   expect scanner.current_line()
     == Line { text: "é$ ls", cursor: 5, ending: :unfinished, is_editing: true, editor_start: 2 }
 }
@@ -24,7 +36,7 @@ test "the line editor's start and the cursor are offsets in the text" {
 test "a huge line comes in pieces that add up to it" {
   var scanner = Scanner.new(each(1, 80, 0xffff))
   huge = "0123456789".repeat(20_000)
-  lines = scanner.push("{huge}\r\n")
+  lines = scanner.lines_in("{huge}\r\n")
   expect lines.size > 1 and lines.count(line => line.ending is not :overflow) == 1
   expect lines.map(line => line.text).join("") == huge
 }
@@ -55,8 +67,8 @@ table Piece   | bytes: Str {
 test "where the output is split makes no difference" (pieces: List<Piece>, junk: List<u8>) {
   output = concat([pieces.map(piece => piece.bytes).join(""), junk])
   var whole = Scanner.new(7), split = Scanner.new(7)
-  lines = whole.push(output)
-  expect output.flat_map(byte => split.push([byte])) == lines
+  lines = whole.lines_in(output)
+  expect output.flat_map(byte => split.lines_in([byte])) == lines
   expect split.current_line() == whole.current_line()
   expect lines.all(line => line.text.bytes.all(byte => byte >= ' ' or byte == '\t'))
 }
@@ -68,7 +80,7 @@ type Edit = Piece
 test "edits to a row agree with a full terminal emulator" (edits: List<Edit>) {
   output = edits.first_items(60).map(each_edit => each_edit.bytes).join("")
   var scanner = Scanner.new(400), pane = tui.Pane.new(400, 1, 0)
-  _ = scanner.push(output)
+  _ = scanner.lines_in(output)
   _ = pane.push(output)
   expect scanner.current_line().text == pane.frame(0).text().trim_end()
 }

@@ -77,7 +77,18 @@ pub fn Tracker.is_pasting(self) -> Bool { @typing.is_pasting() }
 pub fn Tracker.read_output(edit self, bytes: [u8], status: Status) {
   claim spares_others(old @outline.running, @outline.running, status.holder)
 
-  for line in @scanner.push(bytes) { @read_line(line, status) }
+  var at = 0
+  while at < bytes.size {
+    at += @scanner.push(bytes[at..])
+    if @scanner.ending is none { break }
+    if @moves_in_draft() {
+      @scanner.stay_in_line()
+    } else {
+      @read_line(@scanner.current_line(), status)
+      @scanner.end_line()
+    }
+  }
+
   current = @scanner.current_line()
   if current.editor_start is not none or not current.is_editing { @release_upper_prompt(status) }
   if not @scanner.modes.is_full_screen { @screen_owner = none }
@@ -90,6 +101,13 @@ pub fn Tracker.read_output(edit self, bytes: [u8], status: Status) {
   }
 
   @last_output = status
+}
+
+// After a full row, an editor prints the same line feed for End as for Enter.
+fn Tracker.moves_in_draft(self) -> Bool {
+  waiting = @waiting else return false
+  if @scanner.ending is not some(:line_break) or @scanner.below() is :nothing { return false }
+  @typed_index(waiting, waiting.command_in(@scanner.current_line())) is none
 }
 
 // How long the relay may wait, if nothing happens, before it calls `rest`.
@@ -295,6 +313,10 @@ fn Waiting.after_prompt(self, text: Str) -> Str? {
   text.strip_prefix("{@found.output}{@found.prompt}") else text.strip_prefix(@found.prompt)
 }
 
+fn Waiting.command_in(self, line: Line) -> Text {
+  (@after_prompt(line.text) else line.text).trim_end().trim_suffix(@right_prompt).trim_end()
+}
+
 // This is the only place where text ends a block. Returns false if the outline refuses.
 fn Tracker.wait_at(edit self, take waiting: Waiting, status: Status) -> Bool {
   claim spares_others(old @outline.running, @outline.running, status.holder)
@@ -326,8 +348,7 @@ fn Tracker.read_line(edit self, line: Line, status: Status) {
   @pasted_command.clear()
   if line.ending is :line_break { @look_for_hurried_prompt(line, status) }
   waiting = @waiting else return @save(line, status)
-  after_prompt = waiting.after_prompt(line.text) else line.text
-  text = after_prompt.trim_end().trim_suffix(waiting.right_prompt).trim_end()
+  text = waiting.command_in(line)
   if line.ending is :line_break and @typed_index(waiting, text) is some(index) {
     // Typed text is only kept if the console is seen to be showing it.
     typed = @typed[index].text
