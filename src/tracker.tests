@@ -500,3 +500,15 @@ test "each block has its command and its lines, whatever their lengths" (
 
   expect watched.blocks() == expected
 }
+
+test "progress on several lines is saved as it was left" {
+  var watched = running_with_editor("pull")
+  watched.show(job, "a 0%\nb 0%\n")
+  for percent in [50, 100] {
+    watched.show(job, "{up}{up}{erase}a {percent}%\n{erase}b {percent}%\n")
+  }
+
+  expect watched.blocks() == ["pull*: a 100%|b 100%"]
+  watched.show(shell, "done\n{editor}$ ")
+  expect watched.blocks() == ["pull: a 100%|b 100%|done"]
+}

@@ -63,4 +63,38 @@ def test_a_python_command_that_fills_its_row():
         same(blocks(window), ["python3 -q", "  " + command, "  │ 2", "  exit()"])
 
 
+def test_progress_on_several_lines():
+    with open("pull.sh", "w") as script:
+        script.write(r"""printf 'a 0%%\nb 0%%\n'
+            for i in 50 100; do sleep 0.1; printf '\033[2A\033[Ka %s%%\n\033[Kb %s%%\n' $i $i; done
+            echo done""")
+    with session() as window:
+        window.enter("sh pull.sh", at=PROMPT)
+        same(blocks(window), ["sh pull.sh", "│ a 100%", "│ b 100%", "│ done"])
+        assert save(window, 1) == "a 100%\nb 100%\ndone\n"
+        window.type("/a 50%\r")
+        window.wait_for("Not found: a 50%")
+
+
+def test_a_running_block_shows_its_latest_frame():
+    with open("build.sh", "w") as script:
+        script.write(r"""printf 'one\ntwo\nthree\n'; until [ -e go ]; do sleep .05; done
+            printf '\033[3A\033[Jbuilt\n'; sleep 99""")
+    with session() as window:
+        window.enter("sh build.sh", at=PROMPT)
+        window.browse("zG", at="three")
+        window.wait_for(r"3 lines +running.*\n│ one\n│ two\n▶ three\n")
+        open("go", "w").close()
+        window.wait_for(r"1 line +running.*\n▶ built\n\n")
+        assert save(window, 1) == "built\n"
+
+
+def test_a_job_that_draws_over_an_ended_block():
+    command = r"printf '\033[2A\033[Kgone\n\n'"
+    with session() as window:
+        window.enter("echo keep", at=PROMPT)
+        window.enter(command, at=PROMPT)
+        same(blocks(window), ["echo keep", "│ keep", command, "│ gone"])
+
+
 run_tests(globals())
