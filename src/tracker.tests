@@ -1,4 +1,5 @@
 import tasks
+import extra/tui
 
 const shell = 100
 const job = 200
@@ -511,4 +512,94 @@ test "progress on several lines is saved as it was left" {
   expect watched.blocks() == ["pull*: a 100%|b 100%"]
   watched.show(shell, "done\n{editor}$ ")
   expect watched.blocks() == ["pull: a 100%|b 100%|done"]
+}
+
+const screen_rows = 6
+
+table Stroke   | text: Str {
+  word         | "abc"
+  other_word   | "XYZW"
+  line_break   | "\n"
+  row_start    | "\r"
+  forward      | right
+  row_up       | "\u{1b}[F"
+  two_up       | "\u{1b}[2A"
+  reverse_feed | "\u{1b}M"
+  down         | "\u{1b}[B"
+  erase_right  | "\r{right}{erase}"
+  erase_row    | "\u{1b}[2K\r"
+  erase_below  | "\r\u{1b}[J"
+}
+
+fn cursor_row(pane: tui.Pane) -> Int { (pane.frame(0).cursor else panic("it's shown")).1 }
+
+// All that a terminal has shown or still shows, without the blank rows at the end.
+fn rows_of(pane: tui.Pane) -> List<Text> {
+  rows = List.filled_by(pane.lines_scrolled + pane.rows, number => {
+    "{pane.row(number).map(run => run.text).join("").trim_end()}"
+  })
+
+  copy rows[..(rows.find_last_where(row => not row.is_empty()) else -1) + 1]
+}
+
+test "a block has what a terminal emulator shows of its job's rows" (
+  columns: Width,
+  strokes: List<(Stroke, Bool)>,
+) {
+  var watched = at_first_prompt("$ ", columns)
+  watched.enter("x")
+  var drawn = tui.Pane.new(columns, screen_rows, 1000)
+  for (stroke, pauses) in strokes.first_items(80) {
+    // The job keeps to its own rows.
+    if cursor_row(drawn) < 2 and stroke is :row_up | :two_up | :reverse_feed { continue }
+    _ = drawn.push(stroke.text.replace("\n", "\r\n"))
+    if pauses { watched.show(job, stroke.text) } else { watched.print(job, stroke.text) }
+  }
+
+  watched.tracker.finish(watched.status)
+  watched.pause(1s)
+  var saved = tui.Pane.new(columns, screen_rows, 1000)
+  _ = saved.push(watched.saved.replace("\n", "\r\n"))
+  expect rows_of(saved) == rows_of(drawn)
+}
+
+type Redraw = erase_each_row | erase_upward | erase_below
+
+test "only a job's last frame is kept, even if its lines wrap" (
+  redraw: Redraw,
+  frames: List<List<Length>>,
+) {
+  var watched = at_first_prompt("$ ", 20), height = 0, last = List<Text>()
+  watched.enter("x")
+  for number, frame in frames.first_items(10) {
+    last = frame.first_items(2).map(length => "{number}".repeat(2 * length))
+    lines = last.map(line => "{line}\n").join("")
+    watched.show(job, match redraw {
+      :erase_each_row => "{up.repeat(height)}{"{erase}\n".repeat(height)}{up.repeat(height)}{lines}"
+      :erase_upward => "{"{up}\u{1b}[2K".repeat(height)}{lines}"
+      :erase_below => "{up.repeat(height)}\u{1b}[J{lines}"
+    })
+
+    height = last.sum(line => max(line.size.ceil_div(20), 1))
+    expect watched.blocks() == ["x*: {last.join("|")}"]
+  }
+
+  watched.show(shell, "$ ")
+  expect watched.blocks() == ["x: {last.join("|")}"]
+}
+
+test "whatever a job draws, an ended block keeps its lines" (
+  strokes: List<Stroke>,
+  is_background: Bool,
+) {
+  var watched = at_first_prompt()
+  watched.enter("first")
+  watched.show(shell, "one\ntwo\n$ ")
+  if not is_background { watched.enter("second") }
+  for stroke in strokes {
+    watched.show(if is_background { shell } else { job }, stroke.text)
+  }
+
+  watched.show(shell, "\n$ ")
+  expect watched.blocks()[0] == "first: one|two"
 }
