@@ -16,6 +16,7 @@ pub type Below = nothing | padding | text
 
 pub type Cells {
   pub readonly columns: Columns,
+  pub readonly height: Size = 1,  // Erasing a row doesn't take it out of the line.
   cells: List<Cell> = [],
   at: Size = 0,
   pub readonly column: Size = 0,  // This is `at % columns`, which is too slow for every character.
@@ -26,8 +27,10 @@ pub type Cells {
 pub fn Cells.new(columns: Columns) -> Cells { Cells { columns } }
 
 pub fn Cells.resize(edit self, columns: Columns) {
+  if columns == @columns { return }
   @columns = columns
   @column = @at % columns
+  @height = max(@cells.size.ceil_div(columns), @row() + 1)
 }
 
 // The cell that the next character will go in.
@@ -35,13 +38,15 @@ pub fn Cells.cursor(self) -> Size {
   if @is_wrap_pending { @at + 1 } else { @at }
 }
 
+pub fn Cells.row(self) -> Size { @at / @columns }
+
 fn Cells.row_start(self) -> Size { @at - @column }
 
 fn Cells.row_end(self) -> Size { @row_start() + @columns }
 
 pub fn Cells.below(self) -> Below {
-  if @cells.size <= @row_end() { return :nothing }
-  if @cells[@row_end()..] is [:char(' ')] { :padding } else { :text }
+  if @row() + 1 == @height { return :nothing }
+  if @cells.size <= @row_end() or @cells[@row_end()..] is [:char(' ')] { :padding } else { :text }
 }
 
 pub fn Cells.text(self) -> Text {
@@ -75,6 +80,7 @@ fn Cells.write(edit self, take cell: Cell) {
   if @is_wrap_pending {
     @at += 1
     @column = @at % @columns
+    @height = max(@height, @row() + 1)
   }
 
   if @at < @cells.size {
@@ -116,6 +122,14 @@ pub fn Cells.move_to_column(edit self, column: Int) {
   start = @row_start()
   @column = column.clamp(0, @columns - 1)
   @at = start + @column
+  @is_wrap_pending = false
+}
+
+pub fn Cells.move_to(edit self, row: Size, column: Size) {
+  require row < @height and column < @columns
+
+  @at = row * @columns + column
+  @column = column
   @is_wrap_pending = false
 }
 
@@ -162,9 +176,31 @@ pub fn Cells.insert(edit self, count: Size) {
 
 pub fn Cells.clear(edit self) {
   @cells.clear()
+  @height = 1
   @at = 0
   @column = 0
   @is_wrap_pending = false
+}
+
+// An empty line that has this one's memory.
+pub fn Cells.cleared(take self) -> Cells {
+  @cells.clear()
+  Cells { columns: @columns, cells: take @cells }
+}
+
+// Removes the rows below the cursor's, if there are any, and returns them as a line.
+pub fn Cells.split_off_below(edit self) -> Cells? {
+  height = @height - @row() - 1
+  if height == 0 { return none }
+  @height -= height
+  Cells { columns: @columns, height, cells: @cells.split_off(min(@row_end(), @cells.size)) }
+}
+
+// Takes in a line that began at this row, and that this one has just wrapped onto.
+pub fn Cells.lay_over(edit self, under: Cells, row: Size) {
+  covered = @cells.size - row * @columns
+  if covered < under.cells.size { @cells.extend(under.cells[covered..]) }
+  @height = max(@height, row + under.height)
 }
 
 // The text of the rows above the cursor's.
@@ -172,6 +208,7 @@ pub fn Cells.earlier_rows(self) -> Text { @text_before(@row_start()) }
 
 pub fn Cells.drop_earlier_rows(edit self) {
   end = @row_start()
+  @height -= @row()
   @cells.remove_range(0, min(end, @cells.size))
   @at -= end
 }
