@@ -95,7 +95,23 @@ pub fn Browser.open(edit self, outline: Outline) {
   @place_cursor(outline)
 }
 
+// A job can erase lines that are still on its screen, and with them a block that has no command.
+fn Browser.forget_erased(edit self, outline: Outline) {
+  count = outline.blocks.size
+  if @marked is some(block) and block >= count { @marked = none }
+  if @entry?.question is some(:file_name(block)) and block >= count { @entry = none }
+  if @diff is some(view) and max(view.comparison.before, view.comparison.after) >= count {
+    @diff = none
+  }
+
+  cursor = @cursor else return
+  is_erased = cursor.span >= outline.spans.size
+    or (cursor.line is some(line) and line >= outline.spans[cursor.span].end)
+  if is_erased { @cursor = @folds.last_before(outline, outline.spans.size) }
+}
+
 fn Browser.place_cursor(edit self, outline: Outline) {
+  @forget_erased(outline)
   if @cursor is not none or outline.blocks.is_empty() { return }
   latest = folds.heading(outline, outline.blocks.size - 1)
   @folds.reveal_row(outline, latest)

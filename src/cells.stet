@@ -54,8 +54,14 @@ pub fn Cells.text(self) -> Text {
   @text_before(last + 1)
 }
 
+// How many rows at the line's end have been left blank, not counting its first.
+pub fn Cells.erased_rows(self) -> Size {
+  @height - 1 - (@cells.find_last_where(cell => cell is not :blank) else 0) / @columns
+}
+
 pub fn Cells.text_before(self, end: Size) -> Text {
   var text = ""
+  text.reserve(min(end, @cells.size))
   for cell in @cells.first_items(end) {
     match cell {
       :blank => text.push(' ')
@@ -172,14 +178,6 @@ pub fn Cells.insert(edit self, count: Size) {
   for at in reverse @at..end {
     @cells[at] = if at - count >= @at { @cells[at - count] } else { :blank }
   }
-}
-
-pub fn Cells.clear(edit self) {
-  @cells.clear()
-  @height = 1
-  @at = 0
-  @column = 0
-  @is_wrap_pending = false
 }
 
 // An empty line that has this one's memory.

@@ -93,7 +93,7 @@ pub fn Page.feed(edit self) {
   while @above.first() is some(first)
       and @line_row - @rows_above + first.cells.height <= @lowest_row - @rows + 1 {
     line = @pop_first()
-    if line.left() is some(left) { @gone.push(left) }
+    line.add_to(edit @gone)
     spare = line.cells
   }
 
@@ -191,18 +191,24 @@ pub fn Page.forget_line(edit self) {
   @line = Placed { ..@blank_line(), is_borrowed: true }
 }
 
-fn Placed.left(self) -> Left? {
+fn Placed.add_to(self, edit lines: List<Left>) {
   text = @cells.text()
-  if @is_borrowed and text.is_blank() { none } else { Left { id: @id, text } }
+  if @is_borrowed and text.is_blank() { return }
+  lines.push(Left { id: @id, text })
+  for _ in 0..@cells.erased_rows() { lines.push(Left { id: @id, text: "" }) }
 }
 
-pub fn Page.above_cursor(self) -> List<Left> { @above.filter_map(line => line.left()) }
+pub fn Page.above_cursor(self) -> List<Left> {
+  var lines = List<Left>()
+  for line in @above { line.add_to(edit lines) }
+  lines
+}
 
 // The cursor's line and those below it, as far as the last that has any text.
 pub fn Page.from_cursor(self) -> List<Left> {
   var lines = List<Left>()
-  if @line.left() is some(left) { lines.push(left) }
-  lines.append(@below.filter_map(line => line.left()).reversed())
+  @line.add_to(edit lines)
+  for _, line in reverse @below { line.add_to(edit lines) }
   while lines.last() is some(last) and last.text.is_blank() { _ = lines.pop() }
   lines
 }

@@ -1,5 +1,6 @@
 // Turns a program's output into plain lines, and follows the terminal modes that it sets.
-import ./cells { Below, Cells, Columns }
+import ./cells { Below, Columns }
+import ./page { LineId, Page, Rows }
 
 // A line that outgrows this is passed on in pieces, so that it needn't fit in memory.
 const max_line_cells = 64 << 10
@@ -9,13 +10,14 @@ const max_sequence_bytes = 4096
 
 pub type Ending =
   | line_break
-  | cursor_moved  // The cursor jumped elsewhere, as it does in a redraw.
+  | cursor_moved  // The screen was cleared, or the cursor jumped to a place that we can't tell.
   | overflow      // The next Line continues this one.
   | unfinished    // The cursor is still on it.
 
 // A line editor turns bracketed paste on just before it prints its prompt, and off once it has a
 // command. `is_editing` says that it's on, and `editor_start` where in this line that happened.
 pub data Line {
+  id: LineId = 0,
   text: Text,
   cursor: Size,  // This and `editor_start` are offsets in the text. It ends a finished line.
   ending: Ending,
@@ -39,13 +41,12 @@ pub type Scanner {
   pub readonly pen: List<u8> = [],      // The sequences that have set the style since it was reset.
   pub readonly ending: Ending? = none,  // What the scanner has stopped at.
   state: State = :text,
-  cells: Cells,
-  editor_cell: Size? = none,
+  pub page: Page,
 }
 
-pub fn Scanner.new(columns: Columns) -> Scanner { Scanner { cells: Cells.new(columns) } }
-
-pub fn Scanner.resize(edit self, columns: Columns) { @cells.resize(columns) }
+pub fn Scanner.new(columns: Columns, rows: Rows) -> Scanner {
+  Scanner { page: Page.new(columns, rows) }
+}
 
 // Returns how many of the bytes it read. It stops where a line may end, and then needs `end_line`
 // or `stay_in_line`. It doesn't stop for what's drawn on the alternate screen.
@@ -61,24 +62,33 @@ pub fn Scanner.push(edit self, bytes: [u8]) -> Size {
 }
 
 pub fn Scanner.end_line(edit self) {
-  if @ending.take() is some(:overflow) { @cells.drop_earlier_rows() } else { @cells.clear() }
-  @editor_cell = none
+  match @ending.take() else :unfinished {
+    :line_break => @page.feed()
+    :cursor_moved => @page.turn()
+    :overflow => @page.cut_line()
+    :unfinished => {}
+  }
 }
 
 // Has a line feed move to the line's next row, as it does in an editor.
 pub fn Scanner.stay_in_line(edit self) {
   @ending = none
-  _ = @cells.move_rows(1)
+  _ = @page.line.cells.move_rows(1)
 }
 
-pub fn Scanner.below(self) -> Below { @cells.below() }
+pub fn Scanner.below(self) -> Below { @page.line.cells.below() }
 
 pub fn Scanner.current_line(self) -> Line {
   ending = @ending else :unfinished
-  text = if ending is :overflow { @cells.earlier_rows() } else { @cells.text() }
+  text = if ending is :overflow { @page.line.cells.earlier_rows() } else { @page.line.cells.text() }
   Line {
-    cursor: if ending is :unfinished { @offset(@cells.cursor(), text) } else { text.size },
-    editor_start: @editor_cell.map(cell => @offset(cell, text)),
+    id: @page.line.id,
+    cursor: if ending is :unfinished {
+      @offset(@page.line.cells.cursor(), text)
+    } else {
+      text.size
+    },
+    editor_start: @page.line.editor_cell.map(cell => @offset(cell, text)),
     text,
     ending,
     is_editing: @modes.has_bracketed_paste,
@@ -90,12 +100,13 @@ pub fn Scanner.forget_full_screen(edit self) { @modes.is_full_screen = false }
 
 // The text leaves out the blank cells at the line's end, so a cell can be past it.
 fn Scanner.offset(self, cell: Size, text: Str) -> Size {
-  min(@cells.text_before(cell).size, text.size)
+  min(@page.line.cells.text_before(cell).size, text.size)
 }
 
 fn Scanner.finish_line(edit self, ending: Ending) {
+  if @modes.is_full_screen { return @page.clear() }
   @ending = ending
-  if @modes.is_full_screen or (ending is :cursor_moved and @cells.text().is_blank()) { @end_line() }
+  if ending is :cursor_moved and @page.line.cells.text().is_blank() { @end_line() }
 }
 
 fn Scanner.read(edit self, byte: u8) {
@@ -160,27 +171,20 @@ fn Scanner.read_character(edit self, byte: u8) {
 }
 
 fn Scanner.put(edit self, char: Char) {
-  @cells.put(char)
-  @limit_line()
-}
-
-fn Scanner.limit_line(edit self) {
-  if @cells.cursor() > max_line_cells { @finish_line(:overflow) }
+  @page.put(char)
+  if @page.line.cells.cursor() > max_line_cells { @finish_line(:overflow) }
 }
 
 fn Scanner.read_control(edit self, byte: u8) {
   match byte {
-    '\n' | 0x0b | 0x0c => if @cells.below() is :text {
-      _ = @cells.move_rows(1)
+    '\n' | 0x0b | 0x0c => if @page.line.cells.below() is :text {
+      _ = @page.line.cells.move_rows(1)
     } else {
       @finish_line(:line_break)
     }
-    '\r' => @cells.move_to_column(0)
-    0x08 => @cells.move_to_column(@cells.column - 1)
-    '\t' => {
-      @cells.tab()
-      @limit_line()
-    }
+    '\r' => @page.line.cells.move_to_column(0)
+    0x08 => @page.line.cells.move_to_column(@page.line.cells.column - 1)
+    '\t' => @put('\t')
     else => {}
   }
 }
@@ -194,6 +198,8 @@ fn Scanner.read_escape(edit self, byte: u8) {
     ']' | 'P' | 'X' | '^' | '_' | 'k' => @state = :string
     else => {
       if byte == 'M' { @move_rows(-1) }
+      if byte == '7' { @page.save_cursor() }
+      if byte == '8' and not @modes.is_full_screen { @page.restore_cursor() }
       if byte is 'D' | 'E' { @finish_line(:line_break) }
       if byte == 'c' {
         @finish_line(:cursor_moved)
@@ -219,22 +225,28 @@ fn Scanner.run_control_sequence(edit self, parameters: [u8], command: u8) {
   match command {
     'A' => @move_rows(-count)
     'B' => @move_rows(count)
-    'C' => @cells.move_to_column(@cells.column + count)
-    'D' => @cells.move_to_column(@cells.column - count)
+    'C' => @page.line.cells.move_to_column(@page.line.cells.column + count)
+    'D' => @page.line.cells.move_to_column(@page.line.cells.column - count)
     'E' | 'F' => {
       @move_rows(if command == 'E' { count } else { -count })
-      @cells.move_to_column(0)
+      @page.line.cells.move_to_column(0)
     }
-    'G' => @cells.move_to_column(count - 1)
+    'G' => @page.line.cells.move_to_column(count - 1)
     'H' | 'f' | 'd' => @finish_line(:cursor_moved)
-    'J' if number == 0 => @cells.erase_below()
+    'J' if number == 0 => @page.erase_below()
+    'J' if number <= 2 => @finish_line(:cursor_moved)
+    'L' | 'M' if @modes.is_full_screen or @page.line.cells.row() > 0 => @finish_line(:cursor_moved)
+    'L' => @page.insert_rows(count)
+    'M' => @page.delete_rows(count)
+    's' if parameters.is_empty() => @page.save_cursor()
+    'u' if parameters.is_empty() and not @modes.is_full_screen => @page.restore_cursor()
     'K' => {
-      if number != 1 { @cells.erase_right(@cells.columns) }
-      if number != 0 { @cells.erase_left() }
+      if number != 1 { @page.erase_right() }
+      if number != 0 { @page.line.cells.erase_left() }
     }
-    'P' => @cells.delete(count)
-    'X' => @cells.erase_right(count)
-    '@' => @cells.insert(count)
+    'P' => @page.line.cells.delete(count)
+    'X' => @page.line.cells.erase_right(count)
+    '@' => @page.line.cells.insert(count)
     else => {}
   }
 }
@@ -246,7 +258,7 @@ fn Scanner.set_style(edit self, codes: [u8]) {
 }
 
 fn Scanner.move_rows(edit self, rows: Int) {
-  if not @cells.move_rows(rows) { @finish_line(:cursor_moved) }
+  if @modes.is_full_screen { @page.clear() } else { @page.move_rows(rows) }
 }
 
 fn Scanner.set_mode(edit self, number: Int?, is_on: Bool) {
@@ -259,7 +271,7 @@ fn Scanner.set_mode(edit self, number: Int?, is_on: Bool) {
     }
     some(2004) => {
       @modes.has_bracketed_paste = is_on
-      if is_on { @editor_cell = @cells.cursor() }
+      if is_on { @page.line.editor_cell = @page.line.cells.cursor() }
     }
     else => {}
   }

@@ -13,7 +13,7 @@ fn Scanner.lines_in(edit self, output: [u8]) -> List<Line> {
 }
 
 fn texts(output: [u8]) -> List<Text> {
-  var scanner = Scanner.new(20)
+  var scanner = Scanner.new(20, 4)
   scanner.lines_in(output).map(line => line.text)
 }
 
@@ -27,14 +27,14 @@ expect texts("a\r\n\u{1b}[?1049hvim\r\n~\u{1b}[?1049lb\r\n") == ["a", "b"]
 expect texts(['a', 0xff, 0xe2, 0x82, 'b', '\n']) == ["a\u{fffd}\u{fffd}b"]
 
 test "the line editor's start and the cursor are offsets in the text" {
-  var scanner = Scanner.new(20)
+  var scanner = Scanner.new(20, 4)
   _ = scanner.lines_in("é\u{1b}[?2004h$ ls\u{8}")
   expect scanner.current_line()
     == Line { text: "é$ ls", cursor: 5, ending: :unfinished, is_editing: true, editor_start: 2 }
 }
 
 test "a huge line comes in pieces that add up to it" {
-  var scanner = Scanner.new(each(1, 80, 0xffff))
+  var scanner = Scanner.new(each(1, 80, 0xffff), 4)
   huge = "0123456789".repeat(20_000)
   lines = scanner.lines_in("{huge}\r\n")
   expect lines.size > 1 and lines.count(line => line.ending is not :overflow) == 1
@@ -66,7 +66,7 @@ table Piece   | bytes: Str {
 
 test "where the output is split makes no difference" (pieces: List<Piece>, junk: List<u8>) {
   output = concat([pieces.map(piece => piece.bytes).join(""), junk])
-  var whole = Scanner.new(7), split = Scanner.new(7)
+  var whole = Scanner.new(7, 4), split = Scanner.new(7, 4)
   lines = whole.lines_in(output)
   expect output.flat_map(byte => split.lines_in([byte])) == lines
   expect split.current_line() == whole.current_line()
@@ -79,7 +79,7 @@ type Edit = Piece
 
 test "edits to a row agree with a full terminal emulator" (edits: List<Edit>) {
   output = edits.first_items(60).map(each_edit => each_edit.bytes).join("")
-  var scanner = Scanner.new(400), pane = tui.Pane.new(400, 1, 0)
+  var scanner = Scanner.new(400, 4), pane = tui.Pane.new(400, 1, 0)
   _ = scanner.lines_in(output)
   _ = pane.push(output)
   expect scanner.current_line().text == pane.frame(0).text().trim_end()

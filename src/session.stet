@@ -3,6 +3,7 @@ import colors
 import extra/tui { InputParser }
 import ./browser { Browser, Scrollback }
 import ./hotkey { Hotkey }
+import ./outline { Outline }
 import ./pty { WindowSize }
 import ./screen { Screen }
 import ./spool { Limits }
@@ -41,7 +42,7 @@ pub fn Session.new(
   palette: colors.ColorSupport,
 ) -> Session {
   Session {
-    tracker: Tracker.new(size.columns),
+    tracker: Tracker.new(size.columns, size.rows),
     transcript: Transcript.new(settings.spill_folder, settings.limits),
     screen: Screen.new(size, palette),
     browser: Browser.new(settings.save_folder),
@@ -54,7 +55,7 @@ pub fn Session.is_browsing(self) -> Bool { @browsing is not none }
 pub fn Session.wants_output(self) -> Bool { @screen.has_room() }
 
 pub fn Session.resize(edit self, size: WindowSize) {
-  @tracker.resize(size.columns)
+  @tracker.resize(size.columns, size.rows)
   @screen.resize(size)
 }
 
@@ -67,6 +68,14 @@ pub fn Session.read_output(edit self, output: [u8], status: Status) {
 fn Session.save_lines(edit self) {
   @transcript.add(@tracker.take_text())
   @tracker.set_out_of_room(@transcript.spool.is_full())
+}
+
+// What the browser shows. The transcript has its lines until more are saved.
+fn Session.outline_so_far(edit self, now: MonotonicTime) -> Outline {
+  @save_lines()
+  var outline = @tracker.outline_so_far(now)
+  @transcript.set_tail(outline.take_text())
+  outline
 }
 
 // Takes the keys up to the one that opens or closes the browser, and returns how many it took.
@@ -88,7 +97,7 @@ fn Session.pass_keys(edit self, keys: [u8], status: Status) -> Size {
     @send(keys[start..end], status)
   } else if start < end {
     @screen.cover(@tracker.scanner, @settings.spill_folder, @settings.limits)
-    @browser.open(@tracker.outline)
+    @browser.open(@tracker.outline_so_far(status.now))
     @browsing = Browsing {
       keys: InputParser.new(max_paste_bytes),
       last_key: status.now,
@@ -108,24 +117,24 @@ fn Session.send(edit self, keys: [u8], status: Status) {
 
 // It goes a byte at a time, so that what's typed after the closing key is left for the child.
 fn Session.browse(edit self, keys: [u8], now: MonotonicTime) -> Size {
-  @save_lines()
+  outline = @outline_so_far(now)
   for at, byte in keys {
     edit browsing = @browsing else panic("it returns when the browser closes")
     browsing.keys.push([byte])
     browsing.last_key = now
     browsing.next_draw = now
-    @handle_events()
+    @handle_events(outline)
     if not @is_browsing() { return at + 1 }
   }
 
   keys.size
 }
 
-fn Session.handle_events(edit self) {
+fn Session.handle_events(edit self, outline: Outline) {
   while edit @browsing is some(browsing) and browsing.keys.next() is some(event) {
     is_hotkey =
       event is :key(..) and hotkey.find(@settings.hotkey, browsing.keys.last_bytes()) is not none
-    scrollback = Scrollback { outline: @tracker.outline, transcript: @transcript }
+    scrollback = Scrollback { outline, transcript: @transcript }
     if is_hotkey or @browser.handle(event, scrollback) is :leave { @close_browser() }
   }
 }
@@ -153,10 +162,10 @@ pub fn Session.refresh(edit self, has_child_exited: Bool, now: MonotonicTime) {
     browsing.keys.flush()  // Nothing followed Esc, so it was that key itself.
   }
 
-  @save_lines()
-  @handle_events()
+  outline = @outline_so_far(now)
+  @handle_events(outline)
   if not @is_browsing() { return }
-  scrollback = Scrollback { outline: @tracker.outline, transcript: @transcript }
+  scrollback = Scrollback { outline, transcript: @transcript }
   size = (@screen.size.columns, @screen.size.rows)
   @screen.draw(@browser.draw(scrollback, size, @notice(has_child_exited), now))
 }

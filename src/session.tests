@@ -94,7 +94,7 @@ test "with a full disk, the child waits for the browser, and unsaved lines are c
   var session = started()
   Fs.free_bytes = 0
   session.press(open)
-  for _ in 0..2 { session.read_output("0123456789\r\n".repeat(10), status()) }
+  for _ in 0..3 { session.read_output("0123456789\r\n".repeat(10), status()) }
   session.press("j")
   expect not session.wants_output()
   expect shown().contains("the console waits") and shown().contains("10 not saved")
@@ -123,6 +123,8 @@ table Phrase  | text: Str {
   line_break  | "\r\n"
   enter       | "\r"
   edits       | "\u{8}\u{1b}[A\u{1b}[2@\u{1b}[1K\u{1b}[P"
+  erase_rows  | "\u{1b}[2A\u{1b}[J"
+  move_rows   | "\u{1b}7\u{1b}[3B\u{1b}[L\u{1b}8\u{1b}[M"
   full_screen | "\u{1b}[?1049h"
   main_screen | "\u{1b}[?1049l"
   hotkey      | open
@@ -168,4 +170,14 @@ test "no mix of output, keys and sizes ends the session or leaks a key" (steps: 
 
   session.save_lines()
   expect session.transcript.line_count == session.tracker.outline.line_count
+}
+
+test "the browser copes when the lines that it's on are erased" {
+  var session = started()
+  session.read_output("a\r\nb\r\n", status())
+  session.press(open + "zG" + each("", "m", "s"))
+  expect shown().contains("▶ b")
+  session.read_output("\u{1b}[2A\u{1b}[J", status())
+  session.press("\rd")
+  expect shown().starts_with("No blocks yet")
 }

@@ -2,6 +2,7 @@
 // console's prompt. It ends when that console holds the terminal again and rests at a prompt.
 import ./cells { Columns }
 import ./outline { Command, Group, Outline, spares_others }
+import ./page { Left, LineId, Rows }
 import ./prompts { Found }
 import ./scanner { Line, Scanner }
 import ./typing { TypedLine, Typing }
@@ -36,6 +37,9 @@ type PromptKind =
   | continuation  // It wants the rest of the running command.
   | possible      // It may be a new console's, which only an entered line can confirm.
 
+// Says which part of a line is output, if any, for as long as the line keeps this text.
+data Note { id: LineId, text: Text, output: Text? }
+
 // A prompt that's waiting for its command.
 data Waiting {
   kind: PromptKind,
@@ -43,7 +47,7 @@ data Waiting {
   group: Group,
   found: Found,
   right_prompt: Text,
-  upper_prompt: List<Text> = [],  // They're output after all, if a possible prompt proves false.
+  upper_prompt: List<Note> = [],  // They're output after all, if a possible prompt proves false.
   has_keys: Bool = false,         // The user has typed on the line that the cursor is on.
   entered: Size? = none,          // The first of the typed lines that was entered at this prompt.
   entered_at: MonotonicTime? = none,
@@ -57,15 +61,37 @@ pub type Tracker {
   consoles: List<Shell> = [],
   waiting: Waiting? = none,
   // Lines that came after a line editor started. They're the top of its prompt, if one follows.
-  upper_prompt: List<Text> = [],
+  upper_prompt: List<Note> = [],
+  notes: Map<LineId, Note> = Map(),  // Any other line on the page is all output.
   pasted_command: Text = "",  // A command of several lines, which the editor may still be showing.
   screen_owner: Group? = none,  // The job that switched to the alternate screen.
   last_output: Status? = none,  // This is none once the output has settled.
 }
 
-pub fn Tracker.new(columns: Columns) -> Tracker { Tracker { scanner: Scanner.new(columns) } }
+pub fn Tracker.new(columns: Columns, rows: Rows) -> Tracker {
+  Tracker { scanner: Scanner.new(columns, rows) }
+}
 
-pub fn Tracker.resize(edit self, columns: Columns) { @scanner.resize(columns) }
+pub fn Tracker.resize(edit self, columns: Columns, rows: Rows) {
+  @scanner.page.resize(columns, rows)
+}
+
+// A line is only saved once its job can no longer change it. This has the others too, as they are
+// now.
+pub fn Tracker.outline_so_far(self, now: MonotonicTime) -> Outline {
+  var outline = copy @outline, lines = @scanner.page.above_cursor()
+  outline.is_out_of_room = false
+  is_at_prompt = @waiting is some(waiting) and waiting.kind is not :possible
+  if @scanner.page.line.is_finished and not is_at_prompt {
+    lines.append(@scanner.page.from_cursor())
+  }
+
+  for line in lines {
+    if output_of(line, @notes.get(line.id)) is some(text) { outline.add_line(text, false, now) }
+  }
+
+  outline
+}
 
 pub fn Tracker.take_text(edit self) -> List<u8> { @outline.take_text() }
 
@@ -80,17 +106,19 @@ pub fn Tracker.read_output(edit self, bytes: [u8], status: Status) {
   var at = 0
   while at < bytes.size {
     at += @scanner.push(bytes[at..])
+    @save(@scanner.page.take_gone(), status.now)
     if @scanner.ending is none { break }
     if @moves_in_draft() {
       @scanner.stay_in_line()
     } else {
-      @read_line(@scanner.current_line(), status)
+      if not @is_plain_output() { @read_line(@scanner.current_line(), status) }
       @scanner.end_line()
     }
   }
 
+  @save(@scanner.page.take_gone(), status.now)
   current = @scanner.current_line()
-  if current.editor_start is not none or not current.is_editing { @release_upper_prompt(status) }
+  if current.editor_start is not none or not current.is_editing { @upper_prompt.clear() }
   if not @scanner.modes.is_full_screen { @screen_owner = none }
   if @scanner.modes.is_full_screen {
     @outline.note_full_screen()
@@ -101,6 +129,15 @@ pub fn Tracker.read_output(edit self, bytes: [u8], status: Status) {
   }
 
   @last_output = status
+}
+
+// Most lines are, and then their text isn't needed until they're saved.
+fn Tracker.is_plain_output(self) -> Bool {
+  @waiting is none
+    and @typed.is_empty()
+    and @upper_prompt.is_empty()
+    and @pasted_command.is_empty()
+    and not @scanner.modes.has_bracketed_paste
 }
 
 // After a full row, an editor prints the same line feed for End as for Enter.
@@ -126,6 +163,7 @@ fn Tracker.is_console(self, group: Group) -> Bool {
 // that started it, as in `python3; make`.
 pub fn Tracker.console_exited(edit self, group: Group, now: MonotonicTime) {
   depth = @consoles.find_where(console => console.group == group) else return
+  @save(@scanner.page.take_above(), now)
   @outline.end_from(depth, now)
   @consoles.truncate(depth)
   if @waiting is some(waiting) and waiting.depth >= depth { @waiting = none }
@@ -133,9 +171,9 @@ pub fn Tracker.console_exited(edit self, group: Group, now: MonotonicTime) {
 
 // Call this once the child has exited, and all its output has been read.
 pub fn Tracker.finish(edit self, status: Status) {
-  @dismiss_possible_prompt(status)
-  @release_upper_prompt(status)
-  if @waiting is none { @save_text(@scanner.current_line().text, status) }
+  @dismiss_possible_prompt()
+  @save(@scanner.page.take_above(), status.now)
+  if @waiting is none { @save(@scanner.page.from_cursor(), status.now) }
   @outline.end_from(0, status.now)
   @consoles.clear()
   @waiting = none
@@ -161,7 +199,7 @@ pub fn Tracker.rest(edit self, status: Status, has_keys: Bool) {
     @look_for_prompt(output)
   }
 
-  @release_upper_prompt(output)
+  @upper_prompt.clear()
 
   // A console that rests has read all that was typed ahead. A line that's left was a job's, and an
   // inexact one would match any text.
@@ -203,8 +241,11 @@ fn Tracker.look_for_prompt(edit self, status: Status) {
   line = @with_upper_prompt(@scanner.current_line())
   if @waiting is some(waiting) {
     is_unchanged = waiting.has_keys or waiting.after_prompt(line.text) is not none
-    if waiting.group == status.holder and is_unchanged { return @upper_prompt.clear() }
-    @dismiss_possible_prompt(status)
+    if waiting.group == status.holder and is_unchanged {
+      return @add_notes(replace(edit @upper_prompt, []))
+    }
+
+    @dismiss_possible_prompt()
   }
 
   typed = @typing.draft.text
@@ -277,8 +318,16 @@ fn Tracker.continuation_in(self, line: Line, typed: Str, depth: Size) -> Found? 
   }
 
   found = try prompts.find(line, "", typed)
-  is_new = found.prompt != @consoles[depth].prompt
-  if is_new and prompts.is_continuation(found.prompt) { found } else { none }
+  if found.prompt == @consoles[depth].prompt or not prompts.is_continuation(found.prompt) {
+    return none
+  }
+
+  has_output = @scanner.page.above_cursor().any(above => {
+    not @upper_prompt.any(note => note.id == above.id)
+      and output_of(above, @notes.get(above.id)) is not none
+  })
+
+  if has_output { none } else { found }
 }
 
 fn Tracker.new_prompt_in(self, line: Line, typed: Str, status: Status) -> Waiting? {
@@ -322,7 +371,11 @@ fn Tracker.wait_at(edit self, take waiting: Waiting, status: Status) -> Bool {
   claim spares_others(old @outline.running, @outline.running, status.holder)
 
   waiting.upper_prompt = replace(edit @upper_prompt, [])
-  if waiting.kind is not :possible { @save_text(waiting.found.output, status) }
+  if waiting.kind is not :possible {
+    @save_before_prompt(waiting, status)
+    if @waiting is none { @save_under_prompt(waiting, status) }
+  }
+
   if waiting.kind is :known {
     if not @outline.end_at_prompt(waiting.depth, status.holder, status.now) { return false }
     @consoles.truncate(waiting.depth + 1)
@@ -333,21 +386,21 @@ fn Tracker.wait_at(edit self, take waiting: Waiting, status: Status) -> Bool {
   true
 }
 
-fn Tracker.dismiss_possible_prompt(edit self, status: Status) {
-  waiting = @waiting else return
-  if waiting.kind is not :possible { return }
-  for text in waiting.upper_prompt { @outline.add_line(text, false, status.now) }
-  @waiting = none
+fn Tracker.dismiss_possible_prompt(edit self) {
+  if @waiting?.kind is some(:possible) { @waiting = none }
 }
 
 fn Tracker.read_line(edit self, line: Line, status: Status) {
   claim spares_others(old @outline.running, @outline.running, status.holder)
 
-  if line.is_editing and line.editor_start is none and @repeats_paste(line) { return }
-  if line.editor_start is not none or not line.is_editing { @release_upper_prompt(status) }
+  if line.is_editing and line.editor_start is none and @repeats_paste(line) {
+    return @note(line, none)
+  }
+
+  if line.editor_start is not none or not line.is_editing { @upper_prompt.clear() }
   @pasted_command.clear()
   if line.ending is :line_break { @look_for_hurried_prompt(line, status) }
-  waiting = @waiting else return @save(line, status)
+  waiting = @waiting else return @read_output_line(line)
   text = waiting.command_in(line)
   if line.ending is :line_break and @typed_index(waiting, text) is some(index) {
     // Typed text is only kept if the console is seen to be showing it.
@@ -362,29 +415,28 @@ fn Tracker.read_line(edit self, line: Line, status: Status) {
     // The echo can be read well after the command has started.
     started = (if waiting.entered == index { waiting.entered_at } else { none }) else status.now
     @begin(waiting, command, Status { ..status, now: started })
-  } else if not (@typing.draft.text.has('\n') and @typing.draft.text.contains(text)) {
-    @read_stray_line(waiting, line, status)
+  } else if @typing.draft.text.has('\n') and @typing.draft.text.contains(text) {
+    @note(line, none)
+  } else {
+    @read_stray_line(waiting, line)
   }
 }
 
 // A line that ends at a prompt, but is no command. It's a draft that was abandoned or is being
 // redrawn, a background job's output, or the end of something that only looked like a prompt.
-fn Tracker.read_stray_line(edit self, waiting: Waiting, line: Line, status: Status) {
-  is_abandoned = line.text.ends_with("^C")
-  if not is_abandoned { @dismiss_possible_prompt(status) }
+fn Tracker.read_stray_line(edit self, waiting: Waiting, line: Line) {
   if waiting.kind is :possible and not waiting.has_keys and @typing.draft.text.is_empty() {
     @waiting = none
-    return @save(line, status)
+    return @read_output_line(line)
   }
 
   @waiting = Waiting { ..waiting, has_keys: waiting.entered is not none, upper_prompt: [] }
-  if is_abandoned or line.ending is :cursor_moved or line.text.is_blank() { return }
-  if waiting.kind is not :possible and waiting.after_prompt(line.text) is some(rest) {
-    if not rest.is_blank() {
-      @outline.add_line(rest, line.ending is :overflow, status.now)
-    }
+  if line.text.ends_with("^C") or line.ending is :cursor_moved or line.text.is_blank() {
+    @note(line, none)
+  } else if waiting.kind is not :possible and waiting.after_prompt(line.text) is some(rest) {
+    @note(line, unless_blank(rest))
   } else {
-    @save(line, status)
+    @read_output_line(line)
   }
 }
 
@@ -405,10 +457,13 @@ fn Tracker.typed_index(self, waiting: Waiting, text: Str) -> Size? {
 fn Tracker.begin(edit self, waiting: Waiting, text: Str, status: Status) {
   @waiting = none
   if waiting.kind is :possible {
-    @save_text(waiting.found.output, status)
+    @save_before_prompt(waiting, status)
     @consoles.push(Shell { group: waiting.group, prompt: waiting.found.prompt })
   }
 
+  @save(@scanner.page.take_above(), status.now)
+  @scanner.page.forget_line()
+  @notes.clear()
   if waiting.kind is :continuation {
     @outline.continue_command(text, status.now)
   } else if not text.is_blank() {
@@ -417,24 +472,53 @@ fn Tracker.begin(edit self, waiting: Waiting, text: Str, status: Status) {
   }
 }
 
-fn Tracker.save(edit self, line: Line, status: Status) {
+fn Tracker.read_output_line(edit self, line: Line) {
   may_be_prompt = line.is_editing and line.ending is :line_break
   if may_be_prompt and line.editor_start is some(start) {
-    @save_text(line.text[..start], status)
-    @upper_prompt.push(line.text[start..])
+    @upper_prompt.push(Note {
+      id: line.id,
+      text: line.text,
+      output: unless_blank(line.text[..start]),
+    })
   } else if may_be_prompt and 0 < @upper_prompt.size < max_upper_prompt_lines {
-    @upper_prompt.push(line.text)
+    @upper_prompt.push(Note { id: line.id, text: line.text, output: none })
   } else {
-    @release_upper_prompt(status)
-    @outline.add_line(line.text, line.ending is :overflow, status.now)
+    @upper_prompt.clear()
   }
 }
 
-// No prompt followed those lines, so they were output.
-fn Tracker.release_upper_prompt(edit self, status: Status) {
-  for text in replace(edit @upper_prompt, []) { @outline.add_line(text, false, status.now) }
+fn Tracker.note(edit self, line: Line, take output: Text?) {
+  @notes[line.id] = Note { id: line.id, text: line.text, output }
 }
 
-fn Tracker.save_text(edit self, text: Str, status: Status) {
-  if not text.is_blank() { @outline.add_line(text, false, status.now) }
+fn Tracker.add_notes(edit self, notes: [Note]) {
+  for note in notes { @notes[note.id] = note }
+}
+
+fn output_of(line: Left, note: read Note?) -> Text? {
+  if note is some(noted) and noted.text == line.text { noted.output } else { line.text }
+}
+
+fn unless_blank(text: Str) -> Text? {
+  if text.is_blank() { none } else { text }
+}
+
+fn Tracker.save(edit self, lines: [Left], now: MonotonicTime) {
+  for line in lines {
+    text = output_of(line, @notes.swap_remove(line.id)) else continue
+    @outline.add_line(text, line.is_piece, now)
+  }
+}
+
+fn Tracker.save_before_prompt(edit self, waiting: Waiting, status: Status) {
+  @add_notes(waiting.upper_prompt)
+  @save(@scanner.page.take_above(), status.now)
+  if unless_blank(waiting.found.output) is some(text) { @outline.add_line(text, false, status.now) }
+}
+
+// A job may leave the cursor among its own lines. The one that the prompt is drawn over is lost.
+fn Tracker.save_under_prompt(edit self, waiting: Waiting, status: Status) {
+  if not @scanner.page.line.is_finished { return }
+  if waiting.found.typed.is_empty() { @scanner.page.erase_right() }
+  @save(@scanner.page.take_below(), status.now)
 }

@@ -3,13 +3,14 @@ import extra/tui
 
 const shell = 100
 const job = 200
+const screen_rows = 6
 
 // A tracker, and the terminal that it watches.
 type Watched { tracker: Tracker, status: Status, saved: List<u8> = [] }
 
 fn at_first_prompt(prompt: Str = "$ ", columns: Columns = 80) -> Watched {
   status = Status { holder: shell, now: Clock.monotonic() }
-  var watched = Watched { tracker: Tracker.new(columns), status }
+  var watched = Watched { tracker: Tracker.new(columns, screen_rows), status }
   watched.show(shell, prompt)
   watched
 }
@@ -46,10 +47,11 @@ fn Watched.enter(edit self, line: Str) {
 
 // Each block as "command: line|line", indented by its depth, and with a * while it's running.
 fn Watched.blocks(self) -> List<Text> {
-  lines = @saved.utf8_lossy().lines().map(line => "{line}")
+  var outline = @tracker.outline_so_far(@status.now)
+  lines = (@saved + outline.take_text()).utf8_lossy().lines().map(line => "{line}")
   var described = List<Text>()
-  for id, block in @tracker.outline.blocks {
-    own = @tracker.outline.spans.filter(span => span.block == id)
+  for id, block in outline.blocks {
+    own = outline.spans.filter(span => span.block == id)
     output = own.flat_map(span => copy lines[span.start..span.end]).join("|")
     running = if block.ended is none { "*" } else { "" }
     described.push("{"  ".repeat(block.depth)}{block.command_text()}{running}: {output}")
@@ -295,7 +297,7 @@ test "lines after a line editor's start are output if no prompt follows them" {
   count = each(1..8)
   watched.print(job, editor + "hi\n".repeat(count))
   if each(false, true) { watched.pause(1s) } else { watched.show(shell, "{editor}$ ") }
-  expect watched.tracker.outline.blocks[0].line_count == count
+  expect watched.tracker.outline_so_far(watched.status.now).blocks[0].line_count == count
 }
 
 test "blocks go on after a full-screen program is killed" {
@@ -514,8 +516,6 @@ test "progress on several lines is saved as it was left" {
   expect watched.blocks() == ["pull: a 100%|b 100%|done"]
 }
 
-const screen_rows = 6
-
 table Stroke   | text: Str {
   word         | "abc"
   other_word   | "XYZW"
@@ -549,9 +549,14 @@ test "a block has what a terminal emulator shows of its job's rows" (
   var watched = at_first_prompt("$ ", columns)
   watched.enter("x")
   var drawn = tui.Pane.new(columns, screen_rows, 1000)
+  _ = drawn.push("$ x\r\n")
   for (stroke, pauses) in strokes.first_items(80) {
     // The job keeps to its own rows.
-    if cursor_row(drawn) < 2 and stroke is :row_up | :two_up | :reverse_feed { continue }
+    if cursor_row(drawn) < (if drawn.lines_scrolled == 0 { 3 } else { 2 })
+        and stroke is :row_up | :two_up | :reverse_feed {
+      continue
+    }
+
     _ = drawn.push(stroke.text.replace("\n", "\r\n"))
     if pauses { watched.show(job, stroke.text) } else { watched.print(job, stroke.text) }
   }
@@ -559,7 +564,7 @@ test "a block has what a terminal emulator shows of its job's rows" (
   watched.tracker.finish(watched.status)
   watched.pause(1s)
   var saved = tui.Pane.new(columns, screen_rows, 1000)
-  _ = saved.push(watched.saved.replace("\n", "\r\n"))
+  _ = saved.push(concat(["$ x\n", watched.saved]).replace("\n", "\r\n"))
   expect rows_of(saved) == rows_of(drawn)
 }
 
@@ -602,4 +607,37 @@ test "whatever a job draws, an ended block keeps its lines" (
 
   watched.show(shell, "\n$ ")
   expect watched.blocks()[0] == "first: one|two"
+}
+
+test "a job that ends above its last lines leaves them in its block, and out of the next command" {
+  var watched = running_with_editor("bars")
+  watched.show(job, "first bar\nsecond bar\nthird bar\n{up}{up}")
+  watched.show(shell, "{editor}$ ")
+  watched.enter("ls")
+  watched.show(job, "{editor_done}a\n")
+  expect watched.blocks() == ["bars: first bar|third bar", "ls*: a"]
+}
+
+test "a frame that looks like a prompt can still be redrawn" {
+  var watched = running_with_editor("pull")
+  watched.show(job, "a 0%\n==> ")
+  watched.show(job, "\r{up}a 100%\n====\n")
+  expect watched.blocks() == ["pull*: a 100%|===="]
+}
+
+test "clearing the screen keeps the lines so far" {
+  var watched = running_with_editor("top")
+  clear = each("\u{1b}[H\u{1b}[2J", "\u{1b}[H\u{1b}[J", "\u{1b}[2J", "\u{1b}c")
+  watched.show(job, "one\n{clear}two\n{clear}{up}three\n")
+  expect watched.blocks() == ["top*: one|two|three"]
+}
+
+test "a background job can redraw its rows too" {
+  var watched = at_first_prompt()
+  watched.enter("pull &")
+  watched.show(shell, "$ ")
+  watched.show(shell, "a 0%\nb 0%\n")
+  watched.show(shell, "{up}{up}{erase}a 100%\n{erase}b 100%\n")
+  watched.enter("ls")
+  expect watched.blocks() == ["pull &: ", ": a 100%|b 100%", "ls*: "]
 }

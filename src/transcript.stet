@@ -23,7 +23,9 @@ pub fn Excerpt.lines(self) -> List<[u8]> {
 
 pub type Transcript {
   pub readonly spool: Spool,
-  pub readonly line_count: Size = 0,
+  pub readonly line_count: Size = 0,  // This leaves out the lines in `tail`.
+  tail: List<u8> = [],
+  tail_lines: Size = 0,
   pages: List<Page> = [Page { first_line: 0, offset: 0 }],
 }
 
@@ -34,8 +36,15 @@ pub fn Transcript.new(folder: Path, limits: Limits) -> Transcript {
 // A new transcript that spills to the same place.
 pub fn Transcript.empty_copy(self) -> Transcript { Transcript.new(@spool.folder, @spool.limits) }
 
+// Has these whole lines, which may yet change, follow the saved ones until the next call or `add`.
+pub fn Transcript.set_tail(edit self, take text: List<u8>) {
+  @tail_lines = text.count(byte => line_ends.has(byte))
+  @tail = text
+}
+
 // Adds whole lines.
 pub fn Transcript.add(edit self, text: [u8]) {
+  @set_tail([])
   for at, byte in text {
     if not line_ends.has(byte) { continue }
     @line_count += 1
@@ -57,13 +66,14 @@ pub fn Transcript.page_start(self, line: Size) -> Size { @pages[@page_of(line)].
 
 // Returns the lines in this range that are on the same page as the first.
 pub fn Transcript.excerpt(self, from: Size, to: Size) -> Excerpt {
-  require from < to <= @line_count
+  require from < to <= @line_count + @tail_lines
 
   index = @page_of(from)
   page = @pages[index]
-  following = @pages.get(index + 1) else Page { first_line: @line_count, offset: @spool.size() }
-  bytes = @spool.read(page.offset, following.offset)
-  next = min(to, following.first_line)
+  following = @pages.get(index + 1)
+  var bytes = @spool.read(page.offset, following?.offset else @spool.size())
+  if following is none { bytes.extend(@tail) }
+  next = min(to, following?.first_line else to)
   start = skip_lines(bytes, 0, from - page.first_line)
   Excerpt { bytes: copy bytes[start..skip_lines(bytes, start, next - from)], next }
 }
