@@ -641,3 +641,11 @@ test "a background job can redraw its rows too" {
   watched.enter("ls")
   expect watched.blocks() == ["pull &: ", ": a 100%|b 100%", "ls*: "]
 }
+
+test "a prompt that a job left unfinished isn't the shell's, when the shell breaks the line" {
+  var watched = running_with_editor("imitate")
+  watched.press("ls\r")
+  watched.print(job, each("{editor}$ ls", "{editor}top\n> ls"))
+  watched.show(shell, "\n{editor}$ ")
+  expect watched.tracker.outline.blocks.size == 1 and watched.tracker.outline.running.is_empty()
+}
