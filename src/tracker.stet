@@ -53,6 +53,9 @@ data Waiting {
   entered_at: MonotonicTime? = none,
 }
 
+// Where the cursor was when a group took the terminal. The text before it is another's.
+data Handover { holder: Group, line: LineId, offset: Size }
+
 pub type Tracker {
   pub readonly outline: Outline = Outline.new(),
   pub readonly scanner: Scanner,
@@ -65,6 +68,7 @@ pub type Tracker {
   notes: Map<LineId, Note> = Map(),  // Any other line on the page is all output.
   pasted_command: Text = "",  // A command of several lines, which the editor may still be showing.
   screen_owner: Group? = none,  // The job that switched to the alternate screen.
+  handover: Handover? = none,
   last_output: Status? = none,  // This is none once the output has settled.
 }
 
@@ -102,6 +106,11 @@ pub fn Tracker.is_pasting(self) -> Bool { @typing.is_pasting() }
 // `status` has to be taken after the bytes were read.
 pub fn Tracker.read_output(edit self, bytes: [u8], status: Status) {
   claim spares_others(old @outline.running, @outline.running, status.holder)
+
+  if @handover?.holder != status.holder {
+    line = @scanner.current_line()
+    @handover = Handover { holder: status.holder, line: line.id, offset: line.cursor }
+  }
 
   var at = 0
   while at < bytes.size {
@@ -281,6 +290,12 @@ fn Tracker.hurried_prompt_in(self, line: Line, typed: TypedLine, status: Status)
   if not may_differ and not line.text.ends_with(typed.text) { return none }
 
   waiting = try @prompt_in(line, typed.text, status)
+  if @handover is some(start)
+      and start.line == line.id
+      and waiting.found.output.size < start.offset {
+    return none
+  }
+
   console = try @consoles.get(waiting.depth)
   prompt = waiting.found.prompt
   is_familiar = prompt == console.prompt
