@@ -649,3 +649,24 @@ test "a prompt that a job left unfinished isn't the shell's, when the shell brea
   watched.show(shell, "\n{editor}$ ")
   expect watched.tracker.outline.blocks.size == 1 and watched.tracker.outline.running.is_empty()
 }
+
+const node_prompt = "\u{1b}[1G\u{1b}[0J> \u{1b}[3G"
+const erase_preview = "\u{1b}[1B\u{1b}[2K\u{1b}[1A"
+
+fn in_node() -> Watched {
+  var watched = running_with_editor("node")
+  watched.show(job, "Welcome\n{node_prompt}")
+  watched
+}
+
+test "a preview and a suggestion that node erases are neither command nor output" {
+  var watched = in_node()
+  watched.press("Math.ma")
+  watched.show(job, "Math.max\u{1b}[10G\n[Function: max]\u{1b}[10G{up}")
+  expect watched.blocks() == ["node*: Welcome"]
+  watched.press("x(1, 2)")
+  watched.show(job, "{erase_preview}{erase}x(1, 2)\n2\u{1b}[17G{up}")
+  watched.press("\r")
+  watched.show(job, "{erase_preview}\r\n2\n{node_prompt}")
+  expect watched.blocks() == ["node*: Welcome", "  Math.max(1, 2): 2"]
+}

@@ -1,6 +1,8 @@
 #!/usr/bin/env python3
 """A block holds what was seen on the screen, however the console or the job drew it."""
 import os
+import shutil
+import time
 
 from console import run_tests
 from window import Window, same
@@ -61,6 +63,34 @@ def test_a_python_command_that_fills_its_row():
         window.enter(command, at=">>>")
         window.enter("exit()", at=">>>")
         same(blocks(window), ["python3 -q", "  " + command, "  │ 2", "  exit()"])
+
+
+def enter_in_node(window, *parts):
+    """Pauses after each part, which gives node time to show a preview."""
+    window.wait_for(r"\n>\Z")
+    for part in parts:
+        window.type(part)
+        time.sleep(0.5)
+    window.type("\r")
+
+
+def test_previews_in_node():
+    if not shutil.which("node"):
+        return print("node isn't installed")
+    commands = ["6 * 7", "│ 42", "Math.max(1, 2)", "│ 2", "6 * 7", "│ 42"]
+    with session() as window:
+        window.enter("node", at=PROMPT)
+        for parts in ["6 * 7"], ["Math.ma", "x(1, 2)"], ["6 * 7"], [".exit"]:
+            enter_in_node(window, *parts)
+        rows = blocks(window)
+        same([row[:9] for row in rows[:3]], ["node", "│ Welcome", '│ Type ".'])
+        same(rows[3:], ["  " + row for row in commands + [".exit"]])
+        window.wait_for(r"#4 6 \* 7 +same as #2")
+
+    with session("node") as window:
+        for parts in ["6 * 7"], ["Math.ma", "x(1, 2)"], ["6 * 7"]:
+            enter_in_node(window, *parts)
+        same(blocks(window, at=r"\n>")[3:], commands)
 
 
 def test_progress_on_several_lines():
