@@ -670,3 +670,41 @@ test "a preview and a suggestion that node erases are neither command nor output
   watched.show(job, "{erase_preview}\r\n2\n{node_prompt}")
   expect watched.blocks() == ["node*: Welcome", "  Math.max(1, 2): 2"]
 }
+
+type PreviewRows = Int where 0 <= it <= 3
+
+// A key, what the console draws besides its echo, and how much of that is yet to be read when the
+// next key is typed.
+data Keystroke { suggests: Bool, preview: PreviewRows, unread: Length, pauses: Bool }
+
+test "a line is a block with its own result, whatever was shown and erased as it was typed" (
+  lines: List<List<Keystroke>>,
+) {
+  var watched = in_node(), expected: List<Text> = ["node*: Welcome"]
+  for keystrokes in lines.first_items(4) {
+    var command = "", unread = "", cleanup = ""
+    for at, keystroke in keystrokes.first_items(6) {
+      command.add("{at}")
+      back = "\u{1b}[{command.size + 3}G"
+      suggestion = if keystroke.suggests { "xy{back}" } else { "" }
+      preview = "\nview".repeat(keystroke.preview) + back + up.repeat(keystroke.preview)
+      answer = "{unread}{cleanup}{at}{suggestion}{preview}"
+      cleanup = "\u{1b}[B\u{1b}[2K".repeat(keystroke.preview) + up.repeat(keystroke.preview) + erase
+      unread = if keystroke.pauses { "" } else { answer.last_bytes(2 * keystroke.unread) }
+      watched.press("{at}")
+      watched.print(job, answer[..answer.size - unread.size])
+      if keystroke.pauses { watched.pause(1s) }
+    }
+
+    watched.press("\r")
+    watched.show(job, "{unread}{cleanup}\r\n")
+    if not command.is_empty() {
+      watched.print(job, "={command}\n")
+      expected.push("  {command}: ={command}")
+    }
+
+    watched.show(job, node_prompt)
+  }
+
+  expect watched.blocks() == expected
+}
