@@ -86,7 +86,9 @@ pub fn Page.erase_below(edit self) {
 
 // Ends the line at the cursor's row, and goes to the start of the next.
 pub fn Page.feed(edit self) {
+  is_padded = @line.cells.below() is :padding
   @split()
+  if is_padded { @below[@below.size - 1].cells.erase_below() }
   @line.is_finished = true
   @lowest_row = max(@lowest_row, @cursor_row() + 1)
   var spare: Cells? = none
@@ -215,6 +217,27 @@ pub fn Page.from_cursor(self) -> List<Left> {
 
 // Returns the lines that have left the screen since the last call.
 pub fn Page.take_gone(edit self) -> List<Left> { replace(edit @gone, []) }
+
+pub fn Page.is_above(self, id: LineId) -> Bool { @above.any(line => line.id == id) }
+
+pub fn Page.is_gone(self, id: LineId) -> Bool { @gone.any(line => line.id == id) }
+
+// Takes this line and those before it, or all that are above the cursor if it isn't one of them.
+pub fn Page.take_through(edit self, id: LineId) -> List<Left> {
+  if @gone.find_last_where(line => line.id == id) is some(at) {
+    later = @gone.split_off(at + 1)
+    return replace(edit @gone, later)
+  }
+
+  var lines = @take_gone()
+  while not @above.is_empty() {
+    line = @pop_first()
+    line.add_to(edit lines)
+    if line.id == id { break }
+  }
+
+  lines
+}
 
 // Nothing can change these lines afterward. What's drawn on their rows makes new ones.
 pub fn Page.take_above(edit self) -> List<Left> {

@@ -48,9 +48,13 @@ data Waiting {
   found: Found,
   right_prompt: Text,
   upper_prompt: List<Note> = [],  // They're output after all, if a possible prompt proves false.
+  is_used: Bool = false,          // The user has typed at it.
   has_keys: Bool = false,         // The user has typed on the line that the cursor is on.
   entered: Size? = none,          // The first of the typed lines that was entered at this prompt.
   entered_at: MonotonicTime? = none,
+  // A line that ended after Enter, but isn't what was typed. It's the command unless the console,
+  // which may be behind the keys, comes back to it from a preview.
+  candidate: Line? = none,
 }
 
 // Where the cursor was when a group took the terminal. The text before it is another's.
@@ -85,7 +89,7 @@ pub fn Tracker.resize(edit self, columns: Columns, rows: Rows) {
 pub fn Tracker.outline_so_far(self, now: MonotonicTime) -> Outline {
   var outline = copy @outline, lines = @scanner.page.above_cursor()
   outline.is_out_of_room = false
-  is_at_prompt = @waiting is some(waiting) and waiting.kind is not :possible
+  is_at_prompt = @waiting is some(waiting) and (waiting.kind is not :possible or waiting.is_used)
   if @scanner.page.line.is_finished and not is_at_prompt {
     lines.append(@scanner.page.from_cursor())
   }
@@ -115,7 +119,7 @@ pub fn Tracker.read_output(edit self, bytes: [u8], status: Status) {
   var at = 0
   while at < bytes.size {
     at += @scanner.push(bytes[at..])
-    @save(@scanner.page.take_gone(), status.now)
+    @save_gone(status.now)
     if @scanner.ending is none { break }
     if @moves_in_draft() {
       @scanner.stay_in_line()
@@ -125,7 +129,7 @@ pub fn Tracker.read_output(edit self, bytes: [u8], status: Status) {
     }
   }
 
-  @save(@scanner.page.take_gone(), status.now)
+  @save_gone(status.now)
   current = @scanner.current_line()
   if current.editor_start is not none or not current.is_editing { @upper_prompt.clear() }
   if not @scanner.modes.is_full_screen { @screen_owner = none }
@@ -172,6 +176,7 @@ fn Tracker.is_console(self, group: Group) -> Bool {
 // that started it, as in `python3; make`.
 pub fn Tracker.console_exited(edit self, group: Group, now: MonotonicTime) {
   depth = @consoles.find_where(console => console.group == group) else return
+  @accept_candidate(now)
   @save(@scanner.page.take_above(), now)
   @outline.end_from(depth, now)
   @consoles.truncate(depth)
@@ -180,6 +185,7 @@ pub fn Tracker.console_exited(edit self, group: Group, now: MonotonicTime) {
 
 // Call this once the child has exited, and all its output has been read.
 pub fn Tracker.finish(edit self, status: Status) {
+  @accept_candidate(status.now)
   @dismiss_possible_prompt()
   @save(@scanner.page.take_above(), status.now)
   if @waiting is none { @save(@scanner.page.from_cursor(), status.now) }
@@ -196,8 +202,10 @@ pub fn Tracker.rest(edit self, status: Status, has_keys: Bool) {
   claim spares_others(old @outline.running, @outline.running, status.holder)
 
   output = @last_output else return
-  if not has_keys and status.now - output.now < settle_time { return }
+  is_settled = status.now - output.now >= settle_time
+  if not has_keys and not is_settled { return }
   @last_output = none
+  if not @is_back_at_prompt(@scanner.current_line()) { @accept_candidate(status.now) }
   if @screen_owner is some(owner) and owner != status.holder and @is_console(status.holder) {
     @scanner.forget_full_screen()  // Its program died without leaving it.
   }
@@ -205,7 +213,7 @@ pub fn Tracker.rest(edit self, status: Status, has_keys: Bool) {
   if output.holder == status.holder
       and not status.hides_lines
       and not @scanner.modes.is_full_screen {
-    @look_for_prompt(output)
+    @look_for_prompt(output, is_settled)
   }
 
   @upper_prompt.clear()
@@ -233,7 +241,12 @@ pub fn Tracker.read_keys(edit self, keys: [u8], status: Status) {
   }
 
   if edit @waiting is some(waiting) {
-    if waiting.group != status.holder { return }  // A key has started a job, such as a file picker.
+    if waiting.group != status.holder {
+      @typing.draft.is_exact = false  // A key has started a job, such as a file picker.
+      return
+    }
+
+    waiting.is_used = true
     waiting.has_keys = true
     if waiting.entered is none and not lines.is_empty() {
       waiting.entered = @typed.size
@@ -244,7 +257,7 @@ pub fn Tracker.read_keys(edit self, keys: [u8], status: Status) {
   @typed.extend(lines)
 }
 
-fn Tracker.look_for_prompt(edit self, status: Status) {
+fn Tracker.look_for_prompt(edit self, status: Status, is_settled: Bool) {
   claim spares_others(old @outline.running, @outline.running, status.holder)
 
   line = @with_upper_prompt(@scanner.current_line())
@@ -254,7 +267,13 @@ fn Tracker.look_for_prompt(edit self, status: Status) {
       return @add_notes(replace(edit @upper_prompt, []))
     }
 
-    @dismiss_possible_prompt()
+    may_be_previewing = status.is_raw and waiting.is_used and not is_settled
+    if not may_be_previewing
+        or waiting.group != status.holder
+        or line.editor_start is not none
+        or prompts.looks_like_prompt(line.text[..line.cursor]) {
+      @dismiss_possible_prompt()
+    }
   }
 
   typed = @typing.draft.text
@@ -387,7 +406,9 @@ fn Tracker.wait_at(edit self, take waiting: Waiting, status: Status) -> Bool {
 
   waiting.upper_prompt = replace(edit @upper_prompt, [])
   if waiting.kind is not :possible {
-    @save_before_prompt(waiting, status)
+    @add_notes(replace(edit waiting.upper_prompt, []))
+    @save(@scanner.page.take_above(), status.now)
+    @save_text(waiting.found.output, status.now)
     if @waiting is none { @save_under_prompt(waiting, status) }
   }
 
@@ -414,6 +435,17 @@ fn Tracker.read_line(edit self, line: Line, status: Status) {
 
   if line.editor_start is not none or not line.is_editing { @upper_prompt.clear() }
   @pasted_command.clear()
+  if @waiting is some(waiting) and waiting.candidate is some(candidate) {
+    is_still_editing = line.is_editing == candidate.is_editing and waiting.group == status.holder
+    if is_still_editing and @is_back_at_prompt(line) {
+      @waiting = Waiting { ..waiting, candidate: none }
+    } else if is_still_editing and waiting.entered == @typed.size - 1 {
+      return @read_output_line(line)
+    } else {
+      @accept_candidate(status.now)
+    }
+  }
+
   if line.ending is :line_break { @look_for_hurried_prompt(line, status) }
   waiting = @waiting else return @read_output_line(line)
   text = waiting.command_in(line)
@@ -424,12 +456,18 @@ fn Tracker.read_line(edit self, line: Line, status: Status) {
       @pasted_command = typed
     }
 
-    @typed.remove_range(0, index + 1)
-    command: Text = if @pasted_command.is_empty() { text } else { copy @pasted_command }
+    // After a full row, the line feed for End looks like the one for Enter.
+    is_in_doubt = if @typed[index].is_exact {
+      typed.trim() != text.trim()
+    } else {
+      @scanner.below() is :padding
+    }
 
-    // The echo can be read well after the command has started.
-    started = (if waiting.entered == index { waiting.entered_at } else { none }) else status.now
-    @begin(waiting, command, Status { ..status, now: started })
+    if is_in_doubt and waiting.entered == index and @pasted_command.is_empty() {
+      @waiting = Waiting { ..waiting, candidate: line }
+    } else {
+      @begin(waiting, line, index, status.now)
+    }
   } else if @typing.draft.text.has('\n') and @typing.draft.text.contains(text) {
     @note(line, none)
   } else {
@@ -469,21 +507,41 @@ fn Tracker.typed_index(self, waiting: Waiting, text: Str) -> Size? {
     else earlier.find_where(typed => not typed.is_exact)
 }
 
-fn Tracker.begin(edit self, waiting: Waiting, text: Str, status: Status) {
+// Whether the cursor has come back from the candidate, or from below it, to the prompt's line.
+fn Tracker.is_back_at_prompt(self, line: Line) -> Bool {
+  waiting = @waiting else return false
+  candidate = waiting.candidate else return false
+  not @scanner.page.is_above(candidate.id) and waiting.after_prompt(line.text) is not none
+}
+
+fn Tracker.accept_candidate(edit self, now: MonotonicTime) {
+  waiting = @waiting else return
+  line = waiting.candidate else return
+  @begin(waiting, line, waiting.entered else panic("a candidate follows Enter"), now)
+}
+
+// The console has shown the typed line at `index` as this line.
+fn Tracker.begin(edit self, waiting: Waiting, line: Line, index: Size, now: MonotonicTime) {
+  text = if @pasted_command.is_empty() { waiting.command_in(line) } else { copy @pasted_command }
+  @typed.remove_range(0, index + 1)
   @waiting = none
+  @note(line, none)
+  @add_notes(waiting.upper_prompt)
+  @save(@scanner.page.take_through(line.id), now)
+  if @scanner.current_line() == line { @scanner.page.forget_line() }
+  @notes.retain((id, _) => id == @scanner.page.line.id)
   if waiting.kind is :possible {
-    @save_before_prompt(waiting, status)
+    @save_text(waiting.found.output, now)
     @consoles.push(Shell { group: waiting.group, prompt: waiting.found.prompt })
   }
 
-  @save(@scanner.page.take_above(), status.now)
-  @scanner.page.forget_line()
-  @notes.clear()
+  // The echo can be read well after the command has started.
+  started = (if waiting.entered == index { waiting.entered_at } else { none }) else now
   if waiting.kind is :continuation {
-    @outline.continue_command(text, status.now)
+    @outline.continue_command(text, started)
   } else if not text.is_blank() {
     command = Command { prompt: waiting.found.prompt, text: text.trim() }
-    @outline.begin(command, waiting.group, status.now)
+    @outline.begin(command, waiting.group, started)
   }
 }
 
@@ -511,7 +569,11 @@ fn Tracker.add_notes(edit self, notes: [Note]) {
 }
 
 fn output_of(line: Left, note: read Note?) -> Text? {
-  if note is some(noted) and noted.text == line.text { noted.output } else { line.text }
+  if note is some(noted) and noted.text.trim_end() == line.text.trim_end() {
+    noted.output
+  } else {
+    line.text
+  }
 }
 
 fn unless_blank(text: Str) -> Text? {
@@ -525,10 +587,13 @@ fn Tracker.save(edit self, lines: [Left], now: MonotonicTime) {
   }
 }
 
-fn Tracker.save_before_prompt(edit self, waiting: Waiting, status: Status) {
-  @add_notes(waiting.upper_prompt)
-  @save(@scanner.page.take_above(), status.now)
-  if unless_blank(waiting.found.output) is some(text) { @outline.add_line(text, false, status.now) }
+fn Tracker.save_gone(edit self, now: MonotonicTime) {
+  if @waiting?.candidate is some(line) and @scanner.page.is_gone(line.id) { @accept_candidate(now) }
+  @save(@scanner.page.take_gone(), now)
+}
+
+fn Tracker.save_text(edit self, text: Str, now: MonotonicTime) {
+  if not text.is_blank() { @outline.add_line(text, false, now) }
 }
 
 // A job may leave the cursor among its own lines. The one that the prompt is drawn over is lost.

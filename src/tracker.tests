@@ -451,7 +451,14 @@ type Length = Int where 0 <= it <= 20
 
 // How the cursor gets to where it is at Enter, and whether the user waits to see that.
 type Route = stays | home | home_and_end
-data Run { length: Length, route: Route, is_hurried: Bool, output: List<Length> }
+
+data Run {
+  length: Length,
+  route: Route,
+  is_hurried: Bool,
+  is_one_burst: Bool,
+  output: List<Length>,
+}
 
 // Readline shows a row that's exactly full by wrapping onto the next with a space.
 fn readline_echo(text: Str, first_column: Int, columns: Int) -> Text {
@@ -489,9 +496,18 @@ test "each block has its command and its lines, whatever their lengths" (
   watched.status.is_raw = true
   for run in runs.first_items(8) {
     command = "c" + "y".repeat(run.length)
-    for (keys, answer) in readline_exchanges(command, run.route, columns) {
-      watched.press(keys)
-      if run.is_hurried { watched.print(shell, answer) } else { watched.show(shell, answer) }
+    exchanges = readline_exchanges(command, run.route, columns)
+    if run.is_one_burst {
+      watched.press(exchanges.map(exchange => exchange.0).join(""))
+    }
+
+    for (keys, answer) in exchanges {
+      if not run.is_one_burst { watched.press(keys) }
+      if run.is_hurried or run.is_one_burst {
+        watched.print(shell, answer)
+      } else {
+        watched.show(shell, answer)
+      }
     }
 
     lines = run.output.first_items(8).map(length => "o".repeat(length))
@@ -707,4 +723,12 @@ test "a line is a block with its own result, whatever was shown and erased as it
   }
 
   expect watched.blocks() == expected
+}
+
+test "a suggestion that Enter accepts is part of the command" {
+  var watched = in_node()
+  count = each(0, 1, 9)
+  watched.press("Math.ma\r")
+  watched.show(job, "Math.max\n{"f\n".repeat(count)}{node_prompt}")
+  expect watched.blocks() == ["node*: Welcome", "  Math.max: {List.filled(count, "f").join("|")}"]
 }
