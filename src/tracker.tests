@@ -732,3 +732,15 @@ test "a suggestion that Enter accepts is part of the command" {
   watched.show(job, "Math.max\n{"f\n".repeat(count)}{node_prompt}")
   expect watched.blocks() == ["node*: Welcome", "  Math.max: {List.filled(count, "f").join("|")}"]
 }
+
+test "a background job's line doesn't break the command that's being typed" {
+  var watched = running_with_editor("serve &")
+  watched.show(shell, "{editor}$ ")
+  (before, after) = each(("echo par", "tial"), ("echo partial", ""))
+  watched.press(before)
+  watched.show(shell, before)
+  watched.show(shell, "late\n")
+  watched.enter(after)
+  watched.show(shell, "{editor_done}partial\n{editor}$ ")
+  expect watched.blocks() == ["serve &: ", ": late", "echo partial: partial"]
+}

@@ -93,6 +93,34 @@ def test_previews_in_node():
         same(blocks(window, at=r"\n>")[3:], commands)
 
 
+def interrupt(window, before, after):
+    """Types a line, in the middle of which a background job prints."""
+    window.enter("(until [ -e now ]; do sleep .05; done; rm now; echo late) & disown", at=PROMPT)
+    window.wait_for(r"\d\nme\$\Z")
+    window.type(before)
+    window.wait_for(r"me\$ \S[^\n]*\Z")
+    time.sleep(0.2)
+    open("now", "w").close()
+    window.wait_for(r"late\Z")
+    window.type(after + "\r")
+
+
+def test_a_background_job_that_interrupts_typing():
+    for before, after, word in ("echo par", "tial", "partial"), ("echo whole", "", "whole"):
+        with session() as window:
+            interrupt(window, before, after)
+            same(blocks(window)[2:], ["(between commands)", "│ late", f"echo {word}", f"│ {word}"])
+
+
+def test_an_interrupted_line_that_was_completed():
+    open("uniquely-named", "w").close()
+    with session() as window:
+        interrupt(window, "echo uniq\t", "too")
+        same(blocks(window)[2:], [
+            "(between commands)", "│ late", "echo uniquely-named too", "│ uniquely-named too",
+        ])
+
+
 def test_progress_on_several_lines():
     with open("pull.sh", "w") as script:
         script.write(r"""printf 'a 0%%\nb 0%%\n'
