@@ -744,3 +744,87 @@ test "a background job's line doesn't break the command that's being typed" {
   watched.show(shell, "{editor_done}partial\n{editor}$ ")
   expect watched.blocks() == ["serve &: ", ": late", "echo partial: partial"]
 }
+
+table Logged | text: Str {
+  plain      | "late"
+  indented   | "  GET /"
+  rewritten  | "1%\r\u{1b}[K99%"
+}
+
+// When a job prints: after a key's echo has rested, just after it, just before it, or in two
+// writes.
+type Timing = later | after_echo | before_echo | in_two_writes
+
+table Typed | key: Str | echo: Str {
+  letter    | "a"      | "a"
+  word      | "bc d"   | "bc d"
+  backspace | "\u{7f}" | "\u{8}\u{1b}[K"
+}
+
+data Interruption { timing: Timing, lines: List<Logged> }
+
+// Presses keys, and shows their echo with the job's lines around it. Returns those lines.
+fn Watched.type_amid(edit self, keys: Str, echo: Str, interruption: Interruption?) -> List<Text> {
+  @press(keys)
+  timing = interruption?.timing else :later
+  lines = interruption?.lines else []
+  shown = lines.first_items(9)
+  output = shown.map(line => "{line.text}\n").join("")
+  match timing {
+    :later => {
+      @show(shell, echo)
+      @show(shell, output)
+    }
+    :after_echo => @print(shell, echo + output)
+    :before_echo => @print(shell, output + echo)
+    :in_two_writes => {
+      @print(shell, echo)
+      for line in shown {
+        for part in [line.text, "\n"] { @print(shell, part) }
+      }
+    }
+  }
+
+  shown.map(line => if line is :rewritten { "99%" } else { line.text })
+}
+
+test "wherever a job's lines fall among the keys, they're kept apart from the command" (
+  strokes: List<(Typed, Interruption?)>,
+  before_enter: List<Logged>,
+) {
+  var watched = running_with_editor("serve &"), command = "x", logged = List<Text>()
+  watched.show(shell, "{editor}$ ")
+  _ = watched.type_amid("x", "x", none)
+  for (stroke, interruption) in strokes.first_items(12) {
+    if stroke is :backspace and command.size == 1 { continue }
+    if stroke is :backspace { _ = command.pop() } else { command.add(stroke.key) }
+    logged.append(watched.type_amid(stroke.key, stroke.echo, interruption))
+  }
+
+  racing = Interruption { timing: :before_echo, lines: copy before_enter.first_items(3) }
+  logged.append(watched.type_amid("\r", "\n{editor_done}", racing))
+  watched.show(shell, "result\n{editor}$ ")
+  between: List<Text> = if logged.is_empty() { [] } else { [": {logged.join("|")}"] }
+  expect watched.blocks() == ["serve &: "] + between + ["{command.trim()}: result"]
+}
+
+test "whatever a job prints meanwhile, keys that weren't shown stay out of every block" (
+  strokes: List<(Bool, Interruption?)>,
+  is_own_prompt: Bool,
+) {
+  var watched = running_with_editor("login")
+  watched.show(if is_own_prompt { shell } else { job }, "$ ")
+  holder = watched.status.holder
+  for (is_masked, interruption) in strokes.first_items(12) {
+    watched.press("Z")
+    lines = interruption?.lines else []
+    output = lines.first_items(3).map(line => "{line.text}\n").join("")
+    watched.print(holder, if is_masked { "*{output}" } else { output })
+    if interruption?.timing is some(:later) { watched.pause(1s) }
+  }
+
+  watched.press("\r")
+  watched.show(holder, "\nwelcome\n")
+  watched.show(shell, "{editor}$ ")
+  expect not watched.blocks().any(block => block.contains("Z"))
+}
