@@ -81,6 +81,11 @@ pub fn Page.erase_right(edit self) {
 
 pub fn Page.erase_below(edit self) {
   @erase_right()
+  @erase_lower_rows()
+}
+
+pub fn Page.erase_lower_rows(edit self) {
+  @split()
   @below.clear()
 }
 
@@ -217,6 +222,8 @@ pub fn Page.from_cursor(self) -> List<Left> {
 
 // Returns the lines that have left the screen since the last call.
 pub fn Page.take_gone(edit self) -> List<Left> { replace(edit @gone, []) }
+
+pub fn Page.previous_line(self) -> LineId? { @above.last()?.id }
 
 pub fn Page.is_above(self, id: LineId) -> Bool { @above.any(line => line.id == id) }
 

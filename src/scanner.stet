@@ -42,6 +42,8 @@ pub type Scanner {
   pub readonly ending: Ending? = none,  // What the scanner has stopped at.
   state: State = :text,
   pub page: Page,
+  // Unless it's none, this collects the characters, with a CR for any move back or to another row.
+  pub printed: Text? = none,
 }
 
 pub fn Scanner.new(columns: Columns, rows: Rows) -> Scanner {
@@ -172,18 +174,24 @@ fn Scanner.read_character(edit self, byte: u8) {
 
 fn Scanner.put(edit self, char: Char) {
   @page.put(char)
+  @record(char)
   if @page.line.cells.cursor() > max_line_cells { @finish_line(:overflow) }
+}
+
+fn Scanner.record(edit self, char: Char) {
+  if edit @printed is some(printed) and not @modes.is_full_screen { printed.push_char(char) }
+}
+
+fn Scanner.move_to_column(edit self, column: Int) {
+  if column <= @page.line.cells.column { @record('\r') }
+  @page.line.cells.move_to_column(column)
 }
 
 fn Scanner.read_control(edit self, byte: u8) {
   match byte {
-    '\n' | 0x0b | 0x0c => if @page.line.cells.below() is :text {
-      _ = @page.line.cells.move_rows(1)
-    } else {
-      @finish_line(:line_break)
-    }
-    '\r' => @page.line.cells.move_to_column(0)
-    0x08 => @page.line.cells.move_to_column(@page.line.cells.column - 1)
+    '\n' | 0x0b | 0x0c => @finish_line(:line_break)
+    '\r' => @move_to_column(0)
+    0x08 => @move_to_column(@page.line.cells.column - 1)
     '\t' => @put('\t')
     else => {}
   }
@@ -225,13 +233,13 @@ fn Scanner.run_control_sequence(edit self, parameters: [u8], command: u8) {
   match command {
     'A' => @move_rows(-count)
     'B' => @move_rows(count)
-    'C' => @page.line.cells.move_to_column(@page.line.cells.column + count)
-    'D' => @page.line.cells.move_to_column(@page.line.cells.column - count)
+    'C' => @move_to_column(@page.line.cells.column + count)
+    'D' => @move_to_column(@page.line.cells.column - count)
     'E' | 'F' => {
       @move_rows(if command == 'E' { count } else { -count })
-      @page.line.cells.move_to_column(0)
+      @move_to_column(0)
     }
-    'G' => @page.line.cells.move_to_column(count - 1)
+    'G' => @move_to_column(count - 1)
     'H' | 'f' | 'd' => @finish_line(:cursor_moved)
     'J' if number == 0 => @page.erase_below()
     'J' if number <= 2 => @finish_line(:cursor_moved)
@@ -258,6 +266,7 @@ fn Scanner.set_style(edit self, codes: [u8]) {
 }
 
 fn Scanner.move_rows(edit self, rows: Int) {
+  @record('\r')
   if @modes.is_full_screen { @page.clear() } else { @page.move_rows(rows) }
 }
 

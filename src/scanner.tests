@@ -5,8 +5,12 @@ fn Scanner.lines_in(edit self, output: [u8]) -> List<Line> {
   while at < output.size {
     at += @push(output[at..])
     if @ending is none { break }
-    lines.push(@current_line())
-    @end_line()
+    if @ending is some(:line_break) and @below() is :text {
+      @stay_in_line()
+    } else {
+      lines.push(@current_line())
+      @end_line()
+    }
   }
 
   lines

@@ -1,6 +1,7 @@
 // Works out where commands begin and end. A command begins when the user enters a line at a
 // console's prompt. It ends when that console holds the terminal again and rests at a prompt.
 import ./cells { Columns }
+import ./echo { Echo, Row }
 import ./outline { Command, Group, Outline, spares_others }
 import ./page { Left, LineId, Rows }
 import ./prompts { Found }
@@ -47,15 +48,16 @@ data Waiting {
   group: Group,
   found: Found,
   right_prompt: Text,
-  upper_prompt: List<Note> = [],  // They're output after all, if a possible prompt proves false.
-  is_used: Bool = false,          // The user has typed at it.
-  has_keys: Bool = false,         // The user has typed on the line that the cursor is on.
-  entered: Size? = none,          // The first of the typed lines that was entered at this prompt.
+  notes: List<Note> = [],  // They only count once a command is entered.
+  is_used: Bool = false,   // The user has typed at it.
+  entered: Size? = none,   // The first of the typed lines that was entered at this prompt.
   entered_at: MonotonicTime? = none,
   // A line that ended after Enter, but isn't what was typed. It's the command unless the console,
-  // which may be behind the keys, comes back to it from a preview.
-  candidate: Line? = none,
+  // which may be behind the keys, comes back to it from a preview, or ends the command further on.
+  candidate: Candidate? = none,
 }
+
+data Candidate { line: Line, command: Text, has_job_text: Bool }
 
 // Where the cursor was when a group took the terminal. The text before it is another's.
 data Handover { holder: Group, line: LineId, offset: Size }
@@ -67,6 +69,7 @@ pub type Tracker {
   typed: List<TypedLine> = [],  // Lines that no console has shown as a command yet.
   consoles: List<Shell> = [],
   waiting: Waiting? = none,
+  echo: Echo = Echo.new("", "", :complete),  // It's for the prompt that's waiting.
   // Lines that came after a line editor started. They're the top of its prompt, if one follows.
   upper_prompt: List<Note> = [],
   notes: Map<LineId, Note> = Map(),  // Any other line on the page is all output.
@@ -118,10 +121,12 @@ pub fn Tracker.read_output(edit self, bytes: [u8], status: Status) {
 
   var at = 0
   while at < bytes.size {
+    @scanner.printed = if @waiting is none { none } else { "" }
     at += @scanner.push(bytes[at..])
+    if @scanner.printed.take() is some(printed) { @echo.read(printed, status.now) }
     @save_gone(status.now)
     if @scanner.ending is none { break }
-    if @moves_in_draft() {
+    if @stays_in_line() {
       @scanner.stay_in_line()
     } else {
       if not @is_plain_output() { @read_line(@scanner.current_line(), status) }
@@ -131,6 +136,7 @@ pub fn Tracker.read_output(edit self, bytes: [u8], status: Status) {
 
   @save_gone(status.now)
   current = @scanner.current_line()
+  if @waiting is some(waiting) { @echo.look(waiting.row(current)) }
   if current.editor_start is not none or not current.is_editing { @upper_prompt.clear() }
   if not @scanner.modes.is_full_screen { @screen_owner = none }
   if @scanner.modes.is_full_screen {
@@ -153,11 +159,14 @@ fn Tracker.is_plain_output(self) -> Bool {
     and not @scanner.modes.has_bracketed_paste
 }
 
-// After a full row, an editor prints the same line feed for End as for Enter.
-fn Tracker.moves_in_draft(self) -> Bool {
-  waiting = @waiting else return false
-  if @scanner.ending is not some(:line_break) or @scanner.below() is :nothing { return false }
-  @typed_index(waiting, waiting.command_in(@scanner.current_line())) is none
+// Whether a line feed only moves to a lower row of the same line. After a full row, an editor
+// prints the same one for End as for Enter.
+fn Tracker.stays_in_line(self) -> Bool {
+  below = @scanner.below()
+  if @scanner.ending is not some(:line_break) or below is :nothing { return false }
+  waiting = @waiting else return below is :text
+  if waiting.entered is none and @echo.is_interrupted() { return false }
+  below is :text or @typed_index(waiting, waiting.command_in(@scanner.current_line())) is none
 }
 
 // How long the relay may wait, if nothing happens, before it calls `rest`.
@@ -205,7 +214,9 @@ pub fn Tracker.rest(edit self, status: Status, has_keys: Bool) {
   is_settled = status.now - output.now >= settle_time
   if not has_keys and not is_settled { return }
   @last_output = none
-  if not @is_back_at_prompt(@scanner.current_line()) { @accept_candidate(status.now) }
+  line = @scanner.current_line()
+  if not @is_back_at_prompt(line) { @accept_candidate(status.now) }
+  if @waiting is some(waiting) { @echo.rest(waiting.row(line), is_settled) }
   if @screen_owner is some(owner) and owner != status.holder and @is_console(status.holder) {
     @scanner.forget_full_screen()  // Its program died without leaving it.
   }
@@ -221,7 +232,7 @@ pub fn Tracker.rest(edit self, status: Status, has_keys: Bool) {
   // A console that rests has read all that was typed ahead. A line that's left was a job's, and an
   // inexact one would match any text.
   if not has_keys and @waiting is some(waiting) and waiting.entered is none {
-    @typed.retain(line => line.is_exact)
+    @typed.retain(typed => typed.is_exact)
   }
 }
 
@@ -247,14 +258,26 @@ pub fn Tracker.read_keys(edit self, keys: [u8], status: Status) {
     }
 
     waiting.is_used = true
-    waiting.has_keys = true
-    if waiting.entered is none and not lines.is_empty() {
-      waiting.entered = @typed.size
-      waiting.entered_at = status.now
+    if waiting.entered is none {
+      if not lines.is_empty() {
+        waiting.entered = @typed.size
+        waiting.entered_at = status.now
+      }
+
+      @type_at_prompt(lines.first() else @typing.draft, status.now)
     }
   }
 
   @typed.extend(lines)
+}
+
+// What jobs have printed so far is saved, since the editor believes that those rows are its own.
+fn Tracker.type_at_prompt(edit self, take typed: TypedLine, now: MonotonicTime) {
+  waiting = @waiting else panic("a prompt is waiting")
+  unfinished = @echo.press(typed, waiting.row(@scanner.current_line()), now)
+  if waiting.kind is :possible or not @echo.is_settled { return }
+  @save(@scanner.page.take_above(), now)
+  if unfinished is some(text) { @save_text(text, now) }
 }
 
 fn Tracker.look_for_prompt(edit self, status: Status, is_settled: Bool) {
@@ -262,23 +285,30 @@ fn Tracker.look_for_prompt(edit self, status: Status, is_settled: Bool) {
 
   line = @with_upper_prompt(@scanner.current_line())
   if @waiting is some(waiting) {
-    is_unchanged = waiting.has_keys or waiting.after_prompt(line.text) is not none
+    is_unchanged = waiting.entered is not none or @echo.is_on(waiting.row(line))
     if waiting.group == status.holder and is_unchanged {
       return @add_notes(replace(edit @upper_prompt, []))
     }
 
-    may_be_previewing = status.is_raw and waiting.is_used and not is_settled
-    if not may_be_previewing
-        or waiting.group != status.holder
-        or line.editor_start is not none
-        or prompts.looks_like_prompt(line.text[..line.cursor]) {
-      @dismiss_possible_prompt()
+    // Its console may be drawing a preview, or a job may have printed over it.
+    is_pushed_aside = if line.text.is_blank() {
+      waiting.is_used or (status.is_raw and not status.is_relayed)
+    } else {
+      status.is_raw
+        and waiting.is_used
+        and not is_settled
+        and not prompts.looks_like_prompt(line.text)
     }
+
+    if not is_pushed_aside or waiting.group != status.holder { @dismiss_possible_prompt() }
   }
 
   typed = @typing.draft.text
   waiting = @prompt_in(line, typed, status) else return
-  if @wait_at(waiting, status) { @typing.draft.text = waiting.found.typed }
+  shown = waiting.found.typed
+  if @wait_at(waiting, status) {
+    @typing.draft = TypedLine { text: shown, is_exact: @typing.draft.is_exact or shown.is_empty() }
+  }
 }
 
 // The last line of a tall prompt is the editor's from its start.
@@ -400,13 +430,22 @@ fn Waiting.command_in(self, line: Line) -> Text {
   (@after_prompt(line.text) else line.text).trim_end().trim_suffix(@right_prompt).trim_end()
 }
 
+fn Waiting.row(self, line: Line) -> Row {
+  Row {
+    id: line.id,
+    text: (@after_prompt(line.text) else line.text),
+    before_cursor: @after_prompt(line.text[..line.cursor]) else "",
+    has_prompt: @after_prompt(line.text) is not none,
+  }
+}
+
 // This is the only place where text ends a block. Returns false if the outline refuses.
 fn Tracker.wait_at(edit self, take waiting: Waiting, status: Status) -> Bool {
   claim spares_others(old @outline.running, @outline.running, status.holder)
 
-  waiting.upper_prompt = replace(edit @upper_prompt, [])
+  waiting.notes = replace(edit @upper_prompt, [])
   if waiting.kind is not :possible {
-    @add_notes(replace(edit waiting.upper_prompt, []))
+    @add_notes(replace(edit waiting.notes, []))
     @save(@scanner.page.take_above(), status.now)
     @save_text(waiting.found.output, status.now)
     if @waiting is none { @save_under_prompt(waiting, status) }
@@ -418,6 +457,10 @@ fn Tracker.wait_at(edit self, take waiting: Waiting, status: Status) -> Bool {
     @consoles[waiting.depth].prompt = waiting.found.prompt
   }
 
+  // The console may have more to show of what was typed ahead.
+  is_behind = not @typed.is_empty() or @typing.draft != TypedLine { text: waiting.found.typed }
+  @echo =
+    Echo.new(waiting.found.prompt, waiting.found.typed, if is_behind { :begun } else { :complete })
   @waiting = waiting
   true
 }
@@ -436,10 +479,13 @@ fn Tracker.read_line(edit self, line: Line, status: Status) {
   if line.editor_start is not none or not line.is_editing { @upper_prompt.clear() }
   @pasted_command.clear()
   if @waiting is some(waiting) and waiting.candidate is some(candidate) {
-    is_still_editing = line.is_editing == candidate.is_editing and waiting.group == status.holder
-    if is_still_editing and @is_back_at_prompt(line) {
+    is_still_editing =
+      line.is_editing == candidate.line.is_editing and waiting.group == status.holder
+    if is_still_editing
+        and (@is_back_at_prompt(line) or @ends_command_after(candidate, waiting.row(line), line)) {
       @waiting = Waiting { ..waiting, candidate: none }
     } else if is_still_editing and waiting.entered == @typed.size - 1 {
+      @read_interruption(waiting, line)
       return @read_output_line(line)
     } else {
       @accept_candidate(status.now)
@@ -450,47 +496,95 @@ fn Tracker.read_line(edit self, line: Line, status: Status) {
   waiting = @waiting else return @read_output_line(line)
   text = waiting.command_in(line)
   if line.ending is :line_break and @typed_index(waiting, text) is some(index) {
-    // Typed text is only kept if the console is seen to be showing it.
-    typed = @typed[index].text
-    if line.is_editing and typed.has('\n') and typed.contains(text.trim()) and not text.is_blank() {
-      @pasted_command = typed
-    }
-
-    // After a full row, the line feed for End looks like the one for Enter.
-    is_in_doubt = if @typed[index].is_exact {
-      typed.trim() != text.trim()
-    } else {
-      @scanner.below() is :padding
-    }
-
-    if is_in_doubt and waiting.entered == index and @pasted_command.is_empty() {
-      @waiting = Waiting { ..waiting, candidate: line }
-    } else {
-      @begin(waiting, line, index, status.now)
-    }
+    @read_command(waiting, line, index, status.now)
   } else if @typing.draft.text.has('\n') and @typing.draft.text.contains(text) {
+    _ = @echo.end_line(waiting.row(line))
     @note(line, none)
   } else {
-    @read_stray_line(waiting, line)
+    @read_stray_line(waiting, line, status)
   }
+}
+
+// Whether the candidate was a job's line that came just before the console showed Enter. Only an
+// editor that says it's still editing, or shows more keys, can vouch for a later line than the
+// next.
+fn Tracker.ends_command_after(self, candidate: Candidate, row: Row, line: Line) -> Bool {
+  is_next = candidate.has_job_text and @scanner.page.previous_line() == candidate.line.id
+  @echo.ends_command()
+    and (is_next or @echo.is_on(row) or (candidate.has_job_text and line.is_editing))
+}
+
+fn Tracker.read_command(edit self, waiting: Waiting, line: Line, index: Size, now: MonotonicTime) {
+  typed = @typed[index]
+  text = waiting.command_in(line)
+
+  // Typed text is only kept if the console is seen to be showing it.
+  if line.is_editing
+      and typed.text.has('\n')
+      and typed.text.contains(text.trim())
+      and not text.is_blank() {
+    @pasted_command = typed.text
+    return @begin(waiting, line, typed.text, index, now)
+  }
+
+  if waiting.entered != index { return @begin(waiting, line, text, index, now) }
+  row = Row { ..waiting.row(line), text }
+  command = @echo.command(row)
+  has_job_text = @echo.job_part(row) is not none
+
+  // After a full row, the line feed for End looks like the one for Enter.
+  is_in_doubt = if typed.is_exact {
+    typed.text.trim() != command.trim() or (has_job_text and not row.has_prompt)
+  } else {
+    @scanner.below() is :padding
+  }
+
+  if not is_in_doubt { return @begin(waiting, line, command, index, now) }
+  @scanner.page.erase_lower_rows()  // They're the editor's, whichever way it turns out.
+  @read_interruption(
+    Waiting { ..waiting, candidate: Candidate { line, command, has_job_text } },
+    line,
+  )
 }
 
 // A line that ends at a prompt, but is no command. It's a draft that was abandoned or is being
 // redrawn, a background job's output, or the end of something that only looked like a prompt.
-fn Tracker.read_stray_line(edit self, waiting: Waiting, line: Line) {
-  if waiting.kind is :possible and not waiting.has_keys and @typing.draft.text.is_empty() {
+fn Tracker.read_stray_line(edit self, waiting: Waiting, line: Line, status: Status) {
+  is_editor = status.is_raw and not status.is_relayed
+  if waiting.kind is :possible
+      and (waiting.group != status.holder
+        or not (waiting.is_used or is_editor or not @typing.draft.text.is_empty())) {
     @waiting = none
     return @read_output_line(line)
   }
 
-  @waiting = Waiting { ..waiting, has_keys: waiting.entered is not none, upper_prompt: [] }
-  if line.text.ends_with("^C") or line.ending is :cursor_moved or line.text.is_blank() {
-    @note(line, none)
-  } else if waiting.kind is not :possible and waiting.after_prompt(line.text) is some(rest) {
-    @note(line, unless_blank(rest))
-  } else {
-    @read_output_line(line)
+  if line.ending is :line_break and not @echo.is_on(waiting.row(line)) { @read_output_line(line) }
+  @read_interruption(waiting, line)
+}
+
+// Notes which part of a line that ends at a prompt is a job's.
+fn Tracker.read_interruption(edit self, take waiting: Waiting, line: Line) {
+  row = waiting.row(line)
+  is_shared = @echo.is_on(row)
+  if is_shared and waiting.candidate is none and @echo.is_interrupted() {
+    @scanner.page.erase_lower_rows()
   }
+
+  job = @echo.end_line(row)
+  is_abandoned = line.text.ends_with("^C") or job is some(text) and text.ends_with("^C")
+  is_certain = waiting.kind is not :possible and waiting.candidate is none
+  left = @scanner.current_line()
+  if is_abandoned and waiting.candidate is none
+      or is_certain and (line.ending is :cursor_moved or line.text.is_blank()) {
+    @note(left, none)
+  } else if is_shared and is_certain {
+    @note(left, if line.ending is :overflow and job is not none { row.text } else { job })
+  } else if is_shared {
+    waiting.notes.retain(note => @scanner.page.is_above(note.id))
+    waiting.notes.push(Note { id: line.id, text: left.text, output: job })
+  }
+
+  @waiting = waiting
 }
 
 fn Tracker.repeats_paste(self, line: Line) -> Bool {
@@ -511,22 +605,29 @@ fn Tracker.typed_index(self, waiting: Waiting, text: Str) -> Size? {
 fn Tracker.is_back_at_prompt(self, line: Line) -> Bool {
   waiting = @waiting else return false
   candidate = waiting.candidate else return false
-  not @scanner.page.is_above(candidate.id) and waiting.after_prompt(line.text) is not none
+  not @scanner.page.is_above(candidate.line.id) and waiting.after_prompt(line.text) is not none
 }
 
 fn Tracker.accept_candidate(edit self, now: MonotonicTime) {
   waiting = @waiting else return
-  line = waiting.candidate else return
-  @begin(waiting, line, waiting.entered else panic("a candidate follows Enter"), now)
+  candidate = waiting.candidate else return
+  index = waiting.entered else panic("a candidate follows Enter")
+  @begin(waiting, candidate.line, candidate.command, index, now)
 }
 
 // The console has shown the typed line at `index` as this line.
-fn Tracker.begin(edit self, waiting: Waiting, line: Line, index: Size, now: MonotonicTime) {
-  text = if @pasted_command.is_empty() { waiting.command_in(line) } else { copy @pasted_command }
+fn Tracker.begin(
+  edit self,
+  waiting: Waiting,
+  line: Line,
+  text: Str,
+  index: Size,
+  now: MonotonicTime,
+) {
   @typed.remove_range(0, index + 1)
   @waiting = none
+  @add_notes(waiting.notes)
   @note(line, none)
-  @add_notes(waiting.upper_prompt)
   @save(@scanner.page.take_through(line.id), now)
   if @scanner.current_line() == line { @scanner.page.forget_line() }
   @notes.retain((id, _) => id == @scanner.page.line.id)
@@ -588,7 +689,10 @@ fn Tracker.save(edit self, lines: [Left], now: MonotonicTime) {
 }
 
 fn Tracker.save_gone(edit self, now: MonotonicTime) {
-  if @waiting?.candidate is some(line) and @scanner.page.is_gone(line.id) { @accept_candidate(now) }
+  if @waiting?.candidate?.line is some(line) and @scanner.page.is_gone(line.id) {
+    @accept_candidate(now)
+  }
+
   @save(@scanner.page.take_gone(), now)
 }
 

@@ -734,8 +734,7 @@ test "a suggestion that Enter accepts is part of the command" {
 }
 
 test "a background job's line doesn't break the command that's being typed" {
-  var watched = running_with_editor("serve &")
-  watched.show(shell, "{editor}$ ")
+  var watched = beside_a_job()
   (before, after) = each(("echo par", "tial"), ("echo partial", ""))
   watched.press(before)
   watched.show(shell, before)
@@ -792,8 +791,7 @@ test "wherever a job's lines fall among the keys, they're kept apart from the co
   strokes: List<(Typed, Interruption?)>,
   before_enter: List<Logged>,
 ) {
-  var watched = running_with_editor("serve &"), command = "x", logged = List<Text>()
-  watched.show(shell, "{editor}$ ")
+  var watched = beside_a_job(), command = "x", logged = List<Text>()
   _ = watched.type_amid("x", "x", none)
   for (stroke, interruption) in strokes.first_items(12) {
     if stroke is :backspace and command.size == 1 { continue }
@@ -827,4 +825,105 @@ test "whatever a job prints meanwhile, keys that weren't shown stay out of every
   watched.show(holder, "\nwelcome\n")
   watched.show(shell, "{editor}$ ")
   expect not watched.blocks().any(block => block.contains("Z"))
+}
+
+fn beside_a_job() -> Watched {
+  var watched = running_with_editor("serve &")
+  watched.show(shell, "{editor}$ ")
+  watched
+}
+
+fn Watched.type_shown(edit self, keys: Str, echo: Str) {
+  @press(keys)
+  @show(@status.holder, echo)
+}
+
+test "a job's text without a line break is kept apart too" {
+  var watched = beside_a_job()
+  watched.type_shown("echo par", "echo par")
+  watched.show(shell, "late")
+  watched.enter("tial")
+  expect watched.blocks() == ["serve &: ", ": late", "echo partial*: "]
+}
+
+test "an interrupted line can be erased, or abandoned" {
+  var watched = beside_a_job()
+  watched.type_shown("rm", "rm")
+  watched.show(shell, "late\n")
+  (keys, echo) = each(("\u{15}", "\r{right}{right}{erase}"), ("\u{3}", "^C\n{editor}$ "))
+  watched.type_shown(keys, echo)
+  watched.show(shell, "later\n")
+  watched.enter("ls")
+  expect watched.blocks() == ["serve &: ", ": late|later", "ls*: "]
+}
+
+test "an interrupted line that was edited is named by the pieces that were shown" {
+  var watched = beside_a_job()
+  watched.type_shown(up, "make test")
+  watched.type_shown("\u{1b}b", "\u{8}".repeat(4))
+  watched.show(shell, "ok\n")
+  watched.type_shown("\u{5}", "")
+  watched.enter("s")
+  expect watched.blocks() == ["serve &: ", ": ok", "make tests*: "]
+}
+
+test "it gets a block even if none could be made out" {
+  var watched = beside_a_job()
+  watched.type_shown(up, "makelate\n")
+  watched.enter("")
+  expect watched.blocks() == ["serve &: ", ": makelate", "…*: "]
+}
+
+test "an interrupted command can fill its row" {
+  var watched = beside_a_job()
+  watched.type_shown("c", "c")
+  watched.show(shell, "late\n")
+  rest = "y".repeat(each(77, 78, 157))
+  for (keys, echo) in readline_exchanges("c" + rest, :stays, 80) {
+    watched.type_shown(keys.trim_prefix("c"), echo.trim_prefix("c"))
+  }
+
+  watched.show(shell, "{editor_done}1\n{editor}$ ")
+  expect watched.blocks() == ["serve &: ", ": late", "c{rest}: 1"]
+}
+
+test "a job can interrupt a new console's first command, even between previews" {
+  var watched = in_node()
+  watched.show(job, each("", "soon\n"))
+  watched.type_shown("6 * 7", "6 * 7\n42\u{1b}[8G{up}")
+  watched.show(job, "late\n")
+  watched.type_shown("0", "{erase_preview}0\n420\u{1b}[9G{up}")
+  watched.type_shown("\r", "{erase_preview}\r\n420\n{node_prompt}")
+  blocks = watched.blocks()
+  expect blocks[0].replace("|soon", "") == "node*: Welcome|late"
+    and blocks[1..] == ["  6 * 70: 420"]
+}
+
+test "a key that answers something like a prompt stays in its job's output" {
+  var watched = running_with_editor("menu")
+  watched.show(job, "pick> ")
+  watched.type_shown("y", "y\nchosen\n")
+  watched.show(shell, "{editor}$ ")
+  expect watched.blocks() == ["menu: pick> y|chosen"]
+}
+
+test "a list of completions is output, but the half-typed line isn't" {
+  var watched = beside_a_job()
+  watched.type_shown("ls l", "ls l")
+  watched.type_shown("\t\t", "\nlib  local\n$ ls l")
+  watched.enter("ib")
+  expect watched.blocks() == ["serve &: ", ": lib  local", "ls lib*: "]
+}
+
+test "a job that counts doesn't vouch for a hidden PIN" {
+  var watched = running_with_editor("unlock")
+  watched.show(job, "pin> ")
+  watched.type_shown("1234", "")
+  for number in 1..=4 {
+    for part in ["{number}", "\n"] { watched.print(job, part) }
+  }
+
+  watched.type_shown("\r", "\n")
+  watched.show(shell, "{editor}$ ")
+  expect watched.blocks() == ["unlock: 1|2|3|4"]
 }

@@ -1,0 +1,188 @@
+// Tells what a console shows of a command that's being typed from what background jobs print into
+// it. Both come down the same terminal, so all there is to go by is the keys and their timing.
+import ./page { LineId }
+import ./typing { TypedLine }
+
+// A job's line may begin like the keys by chance, and they may be a password. So part of them only
+// counts as shown if it comes this soon, is this long, or follows earlier echoes.
+const echo_time = 30ms
+const telling_bytes = 8
+
+// The name of an edited line of which nothing could be made out.
+const unknown_command = "…"
+
+// The line that the cursor is on, without the prompt.
+pub data Row { id: LineId, text: Text, before_cursor: Text, has_prompt: Bool }
+
+// We can't foresee what a console prints for a key such as Tab, so whatever comes next is taken
+// for its answer. That may take several writes, so it lasts until the output has settled.
+pub type Answer = due | begun | complete
+
+data Piece { line: LineId, text: Text }
+
+pub type Echo {
+  prompt: Text,
+  typed: TypedLine,
+  seen: Size,  // How many bytes of the typed text the console has shown.
+  answer: Answer,
+  typed_at: MonotonicTime? = none,
+  is_echoing: Bool = false,
+  pub readonly is_settled: Bool = false,
+  // What's been printed on this line that isn't known to be the console's. A CR stands for any
+  // move of the cursor, back or to another row.
+  unclaimed: Text = "",
+  is_on_line: Bool = false,  // Keys have been typed or shown since the last line ended.
+  is_mixed: Bool = false,    // A job's text is in the middle of the line.
+  shown: Text = "",          // The line as the console last left it.
+  pieces: List<Piece> = [],  // The same for the earlier lines that jobs broke off.
+}
+
+// `shown` is what the console already shows after its prompt.
+pub fn Echo.new(take prompt: Text, shown: Str, answer: Answer) -> Echo {
+  Echo { prompt, typed: TypedLine { text: shown }, seen: shown.size, answer, shown }
+}
+
+fn common_size(one: [u8], other: [u8]) -> Size {
+  claim result <= min(one.size, other.size)
+
+  size = min(one.size, other.size)
+  for at in 0..size {
+    if one[at] != other[at] { return at }
+  }
+
+  size
+}
+
+fn Echo.is_complete(self) -> Bool { @seen == @typed.text.size }
+
+// Whether the console has drawn on this line, or is about to.
+pub fn Echo.is_on(self, row: Row) -> Bool {
+  row.has_prompt or @is_on_line or @pieces.last()?.line == row.id
+}
+
+// `typed` is the line after the keys. Returns a job's text that they follow with no line break.
+pub fn Echo.press(edit self, take typed: TypedLine, row: Row, now: MonotonicTime) -> Text? {
+  @rest(row, false)
+  job = if @unclaimed.ends_with("\r") { none } else { @job_text() }
+  @is_mixed = @is_mixed or job is not none
+
+  // Text that hasn't settled may yet get its line break, or turn out to be a preview.
+  if @is_settled { @unclaimed.clear() } else { @unclaimed.push('\r') }
+  @seen = common_size(@typed.text.bytes[..@seen], typed.text)
+  if not typed.is_exact { @answer = :due }
+  @typed = typed
+  @typed_at = now
+  @is_on_line = true
+  if @is_settled { job } else { none }
+}
+
+pub fn Echo.read(edit self, printed: Str, now: MonotonicTime) {
+  is_prompt = @typed_at is some(time) and now - time < echo_time
+  @is_settled = false
+  var rest = ""
+  for at, run in (@unclaimed + printed).split('\r').list() {
+    if at > 0 and not rest.is_empty() and not rest.ends_with("\r") { rest.push('\r') }
+    if run.is_empty() { continue }
+    after_echo = @claim_echo(run, is_prompt)
+
+    // Only the last run that has any text is left to see.
+    if after_echo.size < run.size or not run.is_blank() { rest.clear() }
+    rest.add(after_echo)
+  }
+
+  @unclaimed = rest
+}
+
+// Returns what follows the keys that the run shows.
+fn Echo.claim_echo(edit self, run: Str, is_prompt: Bool) -> Text {
+  unseen = @typed.text.bytes[@seen..]
+
+  // Readline pads a full row with a space, which may have been taken for one that was typed.
+  text = if unseen.starts_with(" ") or @seen == 0 { run } else { run.trim_prefix(" ") }
+  size = text.first_bytes(common_size(text, unseen)).size
+  is_echo = size == unseen.size or size >= telling_bytes or is_prompt or @is_echoing
+  if size == 0 or not is_echo { return run }
+  @seen += size
+  @is_on_line = true
+  text[size..]
+}
+
+// Call this after each read of output.
+pub fn Echo.look(edit self, row: Row) {
+  if not @is_on(row) { return }
+  if row.has_prompt and @typed.is_exact and row.before_cursor.trim_end() == @typed.text.trim_end() {
+    @seen = @typed.text.size
+    @is_mixed = false
+    @unclaimed.clear()
+  }
+
+  if @answer is :due and @is_on_line {
+    @answer = :begun
+    @unclaimed.clear()
+  }
+
+  if @unclaimed.is_blank() { @shown = row.text }
+}
+
+// Call this when the output pauses.
+pub fn Echo.rest(edit self, row: Row, is_settled: Bool) {
+  if @is_on(row) and not @unclaimed.ends_with("\r") {
+    @unclaimed = @claim_echo(copy @unclaimed, true)
+  }
+
+  is_consoles = @answer is not :complete or not @is_complete() or @unclaimed.contains(@prompt)
+  if is_consoles and @is_on(row) {
+    @unclaimed.clear()
+    @shown = row.text
+  }
+
+  @is_settled = @is_settled or is_settled
+  if is_settled and @answer is :begun { @answer = :complete }
+  if @is_complete() and not @shown.is_blank() {
+    @is_echoing = true
+  } else if is_settled {
+    @is_echoing = false
+  }
+}
+
+fn Echo.job_text(self) -> Text? {
+  text = @unclaimed.trim_chars("\r")
+  if text.is_blank() or text.starts_with(@prompt) { none } else { text }
+}
+
+// Whether a line feed now is a job's, and not the console's own move to a lower row of its line.
+pub fn Echo.is_interrupted(self) -> Bool {
+  @answer is :complete and @is_complete() and @job_text() is not none
+}
+
+// Call this when a line ends that isn't the command. Returns the part of it that's a job's.
+pub fn Echo.end_line(edit self, row: Row) -> Text? {
+  job = @job_part(row)
+  if @typed.text.get(@seen) == '\n' and job is none { @seen += 1 }
+  if @is_on(row) {
+    @pieces.retain(piece => not row.has_prompt and piece.line != row.id)
+    @pieces.push(Piece { line: row.id, text: replace(edit @shown, "") })
+  }
+
+  @unclaimed.clear()
+  @is_on_line = false
+  @is_mixed = false
+  job
+}
+
+pub fn Echo.job_part(self, row: Row) -> Text? {
+  if @typed_at is not none { return @job_text() }
+  text = row.text.trim_prefix(@typed.text)
+  if text.is_blank() { none } else { text }
+}
+
+// Whether the console has shown all of the keys, and the line has nothing else.
+pub fn Echo.ends_command(self) -> Bool { @is_complete() and @job_text() is none }
+
+// The command, if it's entered on this row.
+pub fn Echo.command(self, row: Row) -> Text {
+  if row.has_prompt and not @is_mixed { return row.text }
+  if @typed.is_exact and @is_complete() { return @typed.text }
+  shown = @pieces.filter(piece => piece.line != row.id).map(piece => piece.text).join("") + row.text
+  if shown.is_blank() and not @typed.is_exact { unknown_command } else { shown }
+}
