@@ -927,3 +927,26 @@ test "a job that counts doesn't vouch for a hidden PIN" {
   watched.show(shell, "{editor}$ ")
   expect watched.blocks() == ["unlock: 1|2|3|4"]
 }
+
+test "a prompt counts even if a job prints before it has rested" {
+  prompt = each("{editor}$ ", "{editor}[12:00]\n$ ", ">>> ")
+  var watched = at_first_prompt(prompt)
+  watched.status.is_raw = true
+  watched.enter("serve &")
+  typed_ahead = each("", "l")
+  watched.press(typed_ahead)
+  watched.print(shell, "{editor_done}[1] 7\n{prompt}{typed_ahead}ready\nlistening\n")
+  if each(false, true) { watched.pause(1s) }
+  watched.enter("ls".trim_prefix(typed_ahead))
+  expect watched.blocks() == ["serve &: [1] 7", ": ready|listening", "ls*: "]
+}
+
+test "a line that only starts like the prompt ends no block" {
+  (holder, start) = each((job, editor), (job, ""), (shell, ""))
+  var watched = running_with_editor("imitate")
+  watched.print(holder, "{start}$ ls\n")
+  watched.status.holder = each(job, shell)
+  watched.pause(1s)
+  watched.press("x")
+  expect watched.blocks() == ["imitate*: $ ls"]
+}
