@@ -229,7 +229,7 @@ pub fn Page.is_above(self, id: LineId) -> Bool { @above.any(line => line.id == i
 
 pub fn Page.is_gone(self, id: LineId) -> Bool { @gone.any(line => line.id == id) }
 
-// Takes this line and those before it, or all that are above the cursor if it isn't one of them.
+// Takes the lines as far as this one, but not the cursor's.
 pub fn Page.take_through(edit self, id: LineId) -> List<Left> {
   if @gone.find_last_where(line => line.id == id) is some(at) {
     later = @gone.split_off(at + 1)
@@ -237,11 +237,13 @@ pub fn Page.take_through(edit self, id: LineId) -> List<Left> {
   }
 
   var lines = @take_gone()
-  while not @above.is_empty() {
-    line = @pop_first()
-    line.add_to(edit lines)
-    if line.id == id { break }
+  count = if id == @line.id {
+    @above.size
+  } else {
+    (@above.map(line => line.id).find(id) else -1) + 1
   }
+
+  for _ in 0..count { @pop_first().add_to(edit lines) }
 
   lines
 }

@@ -56,12 +56,30 @@ pub fn find(line: Line, known: Str, typed: Str) -> Found? {
   // If a line editor has just started, this is its prompt however it looks. It may have shown a
   // command from its history too.
   if not line.is_editing or line.editor_start is none or shown.is_blank() { return none }
-  ending = "{mark(known)} "
-  if ending != " " and shown.cut_text(ending) is (start, some(rest)) {
-    return Found { output, prompt: "{start}{ending}", typed: rest }
+  prompt = cut_at_mark(shown, known) else shown
+  Found { output, prompt, typed: shown[prompt.size..] }
+}
+
+// Looks for the console's prompt at the start of a finished line, in which a job's text follows it.
+pub fn find_before_output(line: Line, known: Str, typed: Str) -> Found? {
+  if line.is_editing and line.editor_start is none { return none }
+  output = line.text[..editor_prompt_start(line) else 0]
+  shown = line.text[output.size..]
+  prompt = if shown.starts_with(known) {
+    known
+  } else if line.is_editing {
+    try cut_at_mark(shown, known)
+  } else {
+    return none
   }
 
-  Found { output, prompt: shown, typed: "" }
+  Found { output, prompt, typed: if shown[prompt.size..].starts_with(typed) { typed } else { "" } }
+}
+
+// The text up to the first mark like the known prompt's, and the space after that.
+fn cut_at_mark(text: Str, known: Str) -> Str? {
+  ending = "{mark(known)} "
+  if ending == " " { none } else { text[..(try text.find_bytes(ending)) + ending.size] }
 }
 
 // Readline starts before its prompt, but zsh after it, which says nothing of where it begins.

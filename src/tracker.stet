@@ -30,8 +30,11 @@ pub data Status {
   is_relayed: Bool = false,   // It's passed on raw, as ssh does, to consoles that we can't see.
 }
 
+// Behind ssh the terminal is always raw, so that says nothing.
+fn Status.has_local_editor(self) -> Bool { @is_raw and not @is_relayed }
+
 // A console: any program that takes commands. Its blocks' depth is its place in the list.
-data Shell { group: Group, prompt: Text }
+data Shell { group: Group, prompt: Text, has_editor: Bool }
 
 type PromptKind =
   | known         // A known console wants its next command.
@@ -48,6 +51,7 @@ data Waiting {
   group: Group,
   found: Found,
   right_prompt: Text,
+  has_editor: Bool,
   notes: List<Note> = [],  // They only count once a command is entered.
   is_used: Bool = false,   // The user has typed at it.
   entered: Size? = none,   // The first of the typed lines that was entered at this prompt.
@@ -59,6 +63,10 @@ data Waiting {
 
 data Candidate { line: Line, command: Text, has_job_text: Bool }
 
+// A prompt that a job printed after at once. It counts if its console is still reading keys when
+// the output rests, and has shown no other.
+data Buried { waiting: Waiting, line: Line, line_before: LineId? }
+
 // Where the cursor was when a group took the terminal. The text before it is another's.
 data Handover { holder: Group, line: LineId, offset: Size }
 
@@ -69,6 +77,7 @@ pub type Tracker {
   typed: List<TypedLine> = [],  // Lines that no console has shown as a command yet.
   consoles: List<Shell> = [],
   waiting: Waiting? = none,
+  buried: Buried? = none,
   echo: Echo = Echo.new("", "", :complete),  // It's for the prompt that's waiting.
   // Lines that came after a line editor started. They're the top of its prompt, if one follows.
   upper_prompt: List<Note> = [],
@@ -129,7 +138,7 @@ pub fn Tracker.read_output(edit self, bytes: [u8], status: Status) {
     if @stays_in_line() {
       @scanner.stay_in_line()
     } else {
-      if not @is_plain_output() { @read_line(@scanner.current_line(), status) }
+      if not @is_plain_output(status) { @read_line(@scanner.current_line(), status) }
       @scanner.end_line()
     }
   }
@@ -151,12 +160,13 @@ pub fn Tracker.read_output(edit self, bytes: [u8], status: Status) {
 }
 
 // Most lines are, and then their text isn't needed until they're saved.
-fn Tracker.is_plain_output(self) -> Bool {
+fn Tracker.is_plain_output(self, status: Status) -> Bool {
   @waiting is none
     and @typed.is_empty()
     and @upper_prompt.is_empty()
     and @pasted_command.is_empty()
     and not @scanner.modes.has_bracketed_paste
+    and not status.has_local_editor()
 }
 
 // Whether a line feed only moves to a lower row of the same line. After a full row, an editor
@@ -224,9 +234,10 @@ pub fn Tracker.rest(edit self, status: Status, has_keys: Bool) {
   if output.holder == status.holder
       and not status.hides_lines
       and not @scanner.modes.is_full_screen {
-    @look_for_prompt(output, is_settled)
+    if not @uncover_prompt(status) { @look_for_prompt(output, is_settled) }
   }
 
+  @buried = none
   @upper_prompt.clear()
 
   // A console that rests has read all that was typed ahead. A line that's left was a job's, and an
@@ -292,7 +303,7 @@ fn Tracker.look_for_prompt(edit self, status: Status, is_settled: Bool) {
 
     // Its console may be drawing a preview, or a job may have printed over it.
     is_pushed_aside = if line.text.is_blank() {
-      waiting.is_used or (status.is_raw and not status.is_relayed)
+      waiting.is_used or status.has_local_editor()
     } else {
       status.is_raw
         and waiting.is_used
@@ -305,10 +316,51 @@ fn Tracker.look_for_prompt(edit self, status: Status, is_settled: Bool) {
 
   typed = @typing.draft.text
   waiting = @prompt_in(line, typed, status) else return
-  shown = waiting.found.typed
-  if @wait_at(waiting, status) {
-    @typing.draft = TypedLine { text: shown, is_exact: @typing.draft.is_exact or shown.is_empty() }
+  if @wait_at(waiting, line.id, status) { @keep_shown_draft(waiting.found.typed) }
+}
+
+// The other keys that were typed before the prompt went to a job.
+fn Tracker.keep_shown_draft(edit self, shown: Str) {
+  @typing.draft = TypedLine { text: shown, is_exact: @typing.draft.is_exact or shown.is_empty() }
+}
+
+fn Tracker.look_for_buried_prompt(edit self, line: Line, status: Status) {
+  if line.editor_start is not none { @buried = none }
+  depth = @consoles.find_last_where(console => console.group == status.holder) else return
+  console = @consoles[depth]
+  is_reading = if console.has_editor { line.is_editing } else { status.has_local_editor() }
+  if not is_reading or (console.has_editor and @buried is not none) { return }
+  found = prompts.find_before_output(@with_upper_prompt(line), console.prompt, @typing.draft.text)
+    else return
+  if @is_left_by_another(line, found) { return }
+  waiting = Waiting { ..Waiting.new(:known, depth, found, line, status), notes: @upper_prompt }
+  @buried = Buried { waiting, line, line_before: @scanner.page.previous_line() }
+}
+
+// Returns whether a buried prompt is now the one that's waiting.
+fn Tracker.uncover_prompt(edit self, status: Status) -> Bool {
+  claim spares_others(old @outline.running, @outline.running, status.holder)
+
+  Buried { waiting, line, line_before } = @buried.take() else return false
+  current = @scanner.current_line()
+  is_reading = if waiting.has_editor {
+    current.is_editing
+      and current.editor_start is none
+      and not prompts.looks_like_prompt(current.text)
+  } else {
+    status.has_local_editor() and current.text.is_blank()
   }
+
+  if not is_reading or waiting.group != status.holder or @waiting is not none { return false }
+  @upper_prompt = waiting.notes
+  if not @wait_at(waiting, line_before, status) { return false }
+  @keep_shown_draft(waiting.found.typed)
+  @note(line, @echo.end_line(waiting.row(line)))
+  true
+}
+
+fn Tracker.is_left_by_another(self, line: Line, found: Found) -> Bool {
+  @handover is some(start) and start.line == line.id and found.output.size < start.offset
 }
 
 // The last line of a tall prompt is the editor's from its start.
@@ -326,7 +378,7 @@ fn Tracker.look_for_hurried_prompt(edit self, line: Line, status: Status) {
   whole = Line { ..@with_upper_prompt(line), cursor: line.text.size }
   for typed in @typed.first_items(max_skipped_lines) {
     if @hurried_prompt_in(whole, typed, status) is some(waiting) {
-      _ = @wait_at(waiting, status)
+      _ = @wait_at(waiting, line.id, status)
       return
     }
   }
@@ -339,12 +391,7 @@ fn Tracker.hurried_prompt_in(self, line: Line, typed: TypedLine, status: Status)
   if not may_differ and not line.text.ends_with(typed.text) { return none }
 
   waiting = try @prompt_in(line, typed.text, status)
-  if @handover is some(start)
-      and start.line == line.id
-      and waiting.found.output.size < start.offset {
-    return none
-  }
-
+  if @is_left_by_another(line, waiting.found) { return none }
   console = try @consoles.get(waiting.depth)
   prompt = waiting.found.prompt
   is_familiar = prompt == console.prompt
@@ -418,7 +465,7 @@ fn Waiting.new(
 ) -> Waiting {
   after_cursor = line.text[line.cursor..]
   right_prompt = if after_cursor.starts_with("  ") { after_cursor.trim() } else { "" }
-  Waiting { kind, depth, group: status.holder, found, right_prompt }
+  Waiting { kind, depth, group: status.holder, found, right_prompt, has_editor: line.is_editing }
 }
 
 // A line editor that redraws the line leaves out the output that was before its prompt.
@@ -439,14 +486,15 @@ fn Waiting.row(self, line: Line) -> Row {
   }
 }
 
-// This is the only place where text ends a block. Returns false if the outline refuses.
-fn Tracker.wait_at(edit self, take waiting: Waiting, status: Status) -> Bool {
+// This is the only place where text ends a block. Its lines go as far as `last`. Returns false if
+// the outline refuses.
+fn Tracker.wait_at(edit self, take waiting: Waiting, last: LineId?, status: Status) -> Bool {
   claim spares_others(old @outline.running, @outline.running, status.holder)
 
   waiting.notes = replace(edit @upper_prompt, [])
   if waiting.kind is not :possible {
     @add_notes(replace(edit waiting.notes, []))
-    @save(@scanner.page.take_above(), status.now)
+    if last is some(id) { @save(@scanner.page.take_through(id), status.now) }
     @save_text(waiting.found.output, status.now)
     if @waiting is none { @save_under_prompt(waiting, status) }
   }
@@ -461,6 +509,7 @@ fn Tracker.wait_at(edit self, take waiting: Waiting, status: Status) -> Bool {
   is_behind = not @typed.is_empty() or @typing.draft != TypedLine { text: waiting.found.typed }
   @echo =
     Echo.new(waiting.found.prompt, waiting.found.typed, if is_behind { :begun } else { :complete })
+  @buried = none
   @waiting = waiting
   true
 }
@@ -493,7 +542,11 @@ fn Tracker.read_line(edit self, line: Line, status: Status) {
   }
 
   if line.ending is :line_break { @look_for_hurried_prompt(line, status) }
-  waiting = @waiting else return @read_output_line(line)
+  waiting = @waiting else {
+    if line.ending is :line_break { @look_for_buried_prompt(line, status) }
+    return @read_output_line(line)
+  }
+
   text = waiting.command_in(line)
   if line.ending is :line_break and @typed_index(waiting, text) is some(index) {
     @read_command(waiting, line, index, status.now)
@@ -550,10 +603,11 @@ fn Tracker.read_command(edit self, waiting: Waiting, line: Line, index: Size, no
 // A line that ends at a prompt, but is no command. It's a draft that was abandoned or is being
 // redrawn, a background job's output, or the end of something that only looked like a prompt.
 fn Tracker.read_stray_line(edit self, waiting: Waiting, line: Line, status: Status) {
-  is_editor = status.is_raw and not status.is_relayed
   if waiting.kind is :possible
       and (waiting.group != status.holder
-        or not (waiting.is_used or is_editor or not @typing.draft.text.is_empty())) {
+        or not (waiting.is_used
+          or status.has_local_editor()
+          or not @typing.draft.text.is_empty())) {
     @waiting = none
     return @read_output_line(line)
   }
@@ -633,7 +687,11 @@ fn Tracker.begin(
   @notes.retain((id, _) => id == @scanner.page.line.id)
   if waiting.kind is :possible {
     @save_text(waiting.found.output, now)
-    @consoles.push(Shell { group: waiting.group, prompt: waiting.found.prompt })
+    @consoles.push(Shell {
+      group: waiting.group,
+      prompt: waiting.found.prompt,
+      has_editor: waiting.has_editor,
+    })
   }
 
   // The echo can be read well after the command has started.
