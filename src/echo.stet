@@ -27,9 +27,10 @@ pub type Echo {
   answer: Answer,
   typed_at: MonotonicTime? = none,
   is_echoing: Bool = false,
-  pub readonly is_settled: Bool = false,
-  // What's been printed on this line that isn't known to be the console's. A CR stands for any
-  // move of the cursor, back or to another row.
+  is_settled: Bool = false,
+  // The console has moved the cursor by itself, and neither a pause nor a job's line has followed.
+  pub readonly may_be_previewing: Bool = false,
+  // The last text on this line that isn't known to be the console's, and any CR after it.
   unclaimed: Text = "",
   is_on_line: Bool = false,  // Keys have been typed or shown since the last line ended.
   is_mixed: Bool = false,    // A job's text is in the middle of the line.
@@ -56,8 +57,10 @@ fn common_size(one: [u8], other: [u8]) -> Size {
 fn Echo.is_complete(self) -> Bool { @seen == @typed.text.size }
 
 // Whether the console has drawn on this line, or is about to.
-pub fn Echo.is_on(self, row: Row) -> Bool {
-  row.has_prompt or @is_on_line or @pieces.last()?.line == row.id
+pub fn Echo.is_on(self, row: Row) -> Bool { @is_on_line or @has_shown_on(row) }
+
+fn Echo.has_shown_on(self, row: Row) -> Bool {
+  row.has_prompt or @pieces.any(piece => piece.line == row.id)
 }
 
 // `typed` is the line after the keys. Returns a job's text that they follow with no line break.
@@ -76,31 +79,34 @@ pub fn Echo.press(edit self, take typed: TypedLine, row: Row, now: MonotonicTime
   if @is_settled { job } else { none }
 }
 
+// `printed` is as the scanner collects it.
 pub fn Echo.read(edit self, printed: Str, now: MonotonicTime) {
-  is_prompt = @typed_at is some(time) and now - time < echo_time
+  is_soon = @typed_at is some(time) and now - time < echo_time
   @is_settled = false
-  var rest = ""
-  for at, run in (@unclaimed + printed).split('\r').list() {
-    if at > 0 and not rest.is_empty() and not rest.ends_with("\r") { rest.push('\r') }
-    if run.is_empty() { continue }
-    after_echo = @claim_echo(run, is_prompt)
+  if printed.has('\u{8}') { @may_be_previewing = true }
 
-    // Only the last run that has any text is left to see.
-    if after_echo.size < run.size or not run.is_blank() { rest.clear() }
-    rest.add(after_echo)
+  // Text that the cursor backs away from is a suggestion or a preview.
+  for part in (@unclaimed + printed).split('\u{8}') {
+    var rest = ""
+    for at, run in part.split('\r').list() {
+      if at > 0 and not rest.is_empty() and not rest.ends_with("\r") { rest.push('\r') }
+      after_echo = @claim_echo(run, is_soon)
+      if after_echo.size < run.size or not run.is_blank() { rest.clear() }  // It's overwritten.
+      rest.add(after_echo)
+    }
+
+    @unclaimed = rest
   }
-
-  @unclaimed = rest
 }
 
 // Returns what follows the keys that the run shows.
-fn Echo.claim_echo(edit self, run: Str, is_prompt: Bool) -> Text {
+fn Echo.claim_echo(edit self, run: Str, is_soon: Bool) -> Text {
   unseen = @typed.text.bytes[@seen..]
 
   // Readline pads a full row with a space, which may have been taken for one that was typed.
   text = if unseen.starts_with(" ") or @seen == 0 { run } else { run.trim_prefix(" ") }
   size = text.first_bytes(common_size(text, unseen)).size
-  is_echo = size == unseen.size or size >= telling_bytes or is_prompt or @is_echoing
+  is_echo = size == unseen.size or size >= telling_bytes or is_soon or @is_echoing
   if size == 0 or not is_echo { return run }
   @seen += size
   @is_on_line = true
@@ -137,6 +143,7 @@ pub fn Echo.rest(edit self, row: Row, is_settled: Bool) {
   }
 
   @is_settled = @is_settled or is_settled
+  if is_settled { @may_be_previewing = false }
   if is_settled and @answer is :begun { @answer = :complete }
   if @is_complete() and not @shown.is_blank() {
     @is_echoing = true
@@ -160,6 +167,12 @@ pub fn Echo.end_line(edit self, row: Row) -> Text? {
   job = @job_part(row)
   if @typed.text.get(@seen) == '\n' and job is none { @seen += 1 }
   if @is_on(row) {
+    if job is none {
+      @may_be_previewing = true
+    } else if @has_shown_on(row) {
+      @may_be_previewing = false
+    }
+
     @pieces.retain(piece => not row.has_prompt and piece.line != row.id)
     @pieces.push(Piece { line: row.id, text: replace(edit @shown, "") })
   }

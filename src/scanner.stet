@@ -42,7 +42,8 @@ pub type Scanner {
   pub readonly ending: Ending? = none,  // What the scanner has stopped at.
   state: State = :text,
   pub page: Page,
-  // Unless it's none, this collects the characters, with a CR for any move back or to another row.
+  // Unless it's none, this collects the characters, and CR. BS stands for any other move back, or
+  // to another row.
   pub printed: Text? = none,
 }
 
@@ -183,14 +184,17 @@ fn Scanner.record(edit self, char: Char) {
 }
 
 fn Scanner.move_to_column(edit self, column: Int) {
-  if column <= @page.line.cells.column { @record('\r') }
+  if column < @page.line.cells.column { @record('\u{8}') }
   @page.line.cells.move_to_column(column)
 }
 
 fn Scanner.read_control(edit self, byte: u8) {
   match byte {
     '\n' | 0x0b | 0x0c => @finish_line(:line_break)
-    '\r' => @move_to_column(0)
+    '\r' => {
+      @record('\r')
+      @page.line.cells.move_to_column(0)
+    }
     0x08 => @move_to_column(@page.line.cells.column - 1)
     '\t' => @put('\t')
     else => {}
@@ -266,7 +270,7 @@ fn Scanner.set_style(edit self, codes: [u8]) {
 }
 
 fn Scanner.move_rows(edit self, rows: Int) {
-  @record('\r')
+  @record('\u{8}')
   if @modes.is_full_screen { @page.clear() } else { @page.move_rows(rows) }
 }
 

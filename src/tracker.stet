@@ -234,7 +234,7 @@ pub fn Tracker.rest(edit self, status: Status, has_keys: Bool) {
   if output.holder == status.holder
       and not status.hides_lines
       and not @scanner.modes.is_full_screen {
-    if not @uncover_prompt(status) { @look_for_prompt(output, is_settled) }
+    if not @uncover_prompt(status) { @look_for_prompt(output) }
   }
 
   @buried = none
@@ -286,12 +286,12 @@ pub fn Tracker.read_keys(edit self, keys: [u8], status: Status) {
 fn Tracker.type_at_prompt(edit self, take typed: TypedLine, now: MonotonicTime) {
   waiting = @waiting else panic("a prompt is waiting")
   unfinished = @echo.press(typed, waiting.row(@scanner.current_line()), now)
-  if waiting.kind is :possible or not @echo.is_settled { return }
+  if waiting.kind is :possible or @echo.may_be_previewing { return }
   @save(@scanner.page.take_above(), now)
   if unfinished is some(text) { @save_text(text, now) }
 }
 
-fn Tracker.look_for_prompt(edit self, status: Status, is_settled: Bool) {
+fn Tracker.look_for_prompt(edit self, status: Status) {
   claim spares_others(old @outline.running, @outline.running, status.holder)
 
   line = @with_upper_prompt(@scanner.current_line())
@@ -305,10 +305,7 @@ fn Tracker.look_for_prompt(edit self, status: Status, is_settled: Bool) {
     is_pushed_aside = if line.text.is_blank() {
       waiting.is_used or status.has_local_editor()
     } else {
-      status.is_raw
-        and waiting.is_used
-        and not is_settled
-        and not prompts.looks_like_prompt(line.text)
+      status.is_raw and @echo.may_be_previewing and not prompts.looks_like_prompt(line.text)
     }
 
     if not is_pushed_aside or waiting.group != status.holder { @dismiss_possible_prompt() }

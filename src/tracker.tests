@@ -950,3 +950,14 @@ test "a line that only starts like the prompt ends no block" {
   watched.press("x")
   expect watched.blocks() == ["imitate*: $ ls"]
 }
+
+test "a job's line is safe from an editor that moves up onto it" {
+  var watched = in_node()
+  watched.type_shown("1\r", "1\r\n1\n{node_prompt}")
+  watched.type_shown("6", "6\n6\u{1b}[4G{up}")
+  watched.print(job, "late\n")
+
+  // At the bottom of the screen, node can't move down to erase its preview.
+  watched.type_shown("0\r", "\u{1b}[2K{up}0\r\n60\n{node_prompt}")
+  expect watched.blocks() == ["node*: Welcome|late", "  1: 1", "  60: 60"]
+}
