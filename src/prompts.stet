@@ -61,11 +61,15 @@ pub fn find(line: Line, known: Str, typed: Str) -> Found? {
 }
 
 // Looks for the console's prompt at the start of a finished line, in which a job's text follows it.
+// A new console's has to be a single word.
 pub fn find_before_output(line: Line, known: Str, typed: Str) -> Found? {
   if line.is_editing and line.editor_start is none { return none }
   output = line.text[..editor_prompt_start(line) else 0]
   shown = line.text[output.size..]
-  prompt = if shown.starts_with(known) {
+  prompt = if known.is_empty() {
+    word = shown[..(try shown.find(' ')) + 1]
+    if looks_like_prompt(word) { word } else { return none }
+  } else if shown.starts_with(known) {
     known
   } else if line.is_editing {
     try cut_at_mark(shown, known)

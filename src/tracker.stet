@@ -323,14 +323,20 @@ fn Tracker.keep_shown_draft(edit self, shown: Str) {
 
 fn Tracker.look_for_buried_prompt(edit self, line: Line, status: Status) {
   if line.editor_start is not none { @buried = none }
-  depth = @consoles.find_last_where(console => console.group == status.holder) else return
-  console = @consoles[depth]
-  is_reading = if console.has_editor { line.is_editing } else { status.has_local_editor() }
-  if not is_reading or (console.has_editor and @buried is not none) { return }
-  found = prompts.find_before_output(@with_upper_prompt(line), console.prompt, @typing.draft.text)
-    else return
+  depth = @consoles.find_last_where(console => console.group == status.holder) else @consoles.size
+  console = @consoles.get(depth)
+  has_editor = console?.has_editor else line.is_editing
+  is_reading = if has_editor { line.is_editing } else { status.has_local_editor() }
+  if not is_reading or (has_editor and @buried is not none) or @outline.running.size < depth {
+    return
+  }
+
+  known = console?.prompt else ""
+  found =
+    prompts.find_before_output(@with_upper_prompt(line), known, @typing.draft.text) else return
   if @is_left_by_another(line, found) { return }
-  waiting = Waiting { ..Waiting.new(:known, depth, found, line, status), notes: @upper_prompt }
+  kind: PromptKind = if console is none { :possible } else { :known }
+  waiting = Waiting { ..Waiting.new(kind, depth, found, line, status), notes: @upper_prompt }
   @buried = Buried { waiting, line, line_before: @scanner.page.previous_line() }
 }
 
@@ -352,7 +358,13 @@ fn Tracker.uncover_prompt(edit self, status: Status) -> Bool {
   @upper_prompt = waiting.notes
   if not @wait_at(waiting, line_before, status) { return false }
   @keep_shown_draft(waiting.found.typed)
-  @note(line, @echo.end_line(waiting.row(line)))
+  note = Note { id: line.id, text: line.text, output: @echo.end_line(waiting.row(line)) }
+  if edit @waiting is some(now_waiting) and waiting.kind is :possible {
+    now_waiting.notes.push(note)
+  } else {
+    @add_notes([note])
+  }
+
   true
 }
 

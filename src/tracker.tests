@@ -961,3 +961,11 @@ test "a job's line is safe from an editor that moves up onto it" {
   watched.type_shown("0\r", "\u{1b}[2K{up}0\r\n60\n{node_prompt}")
   expect watched.blocks() == ["node*: Welcome|late", "  1: 1", "  60: 60"]
 }
+
+test "a new console's first prompt counts even if a job prints right after it" {
+  var watched = running_with_editor("python3")
+  watched.show(job, "Python\n>>> late\n")
+  expect watched.blocks() == ["python3*: Python|>>> late"]
+  watched.enter("1")
+  expect watched.blocks() == ["python3*: Python|late", "  1*: "]
+}
