@@ -199,6 +199,7 @@ pub fn Tracker.console_exited(edit self, group: Group, now: MonotonicTime) {
   @save(@scanner.page.take_above(), now)
   @outline.end_from(depth, now)
   @consoles.truncate(depth)
+  @buried = none
   if @waiting is some(waiting) and waiting.depth >= depth { @waiting = none }
 }
 

@@ -969,3 +969,12 @@ test "a new console's first prompt counts even if a job prints right after it" {
   watched.enter("1")
   expect watched.blocks() == ["python3*: Python|late", "  1*: "]
 }
+
+test "a console can exit between its prompt and a pause" {
+  var watched = in_node()
+  watched.enter("1")
+  watched.print(job, "> late\n")
+  watched.tracker.console_exited(job, watched.status.now)
+  watched.pause(1s)
+  expect watched.blocks() == ["node*: Welcome", "  1: > late"]
+}
