@@ -28,6 +28,7 @@ pub type Echo {
   typed_at: MonotonicTime? = none,
   is_echoing: Bool = false,
   is_settled: Bool = false,
+  pub readonly has_met_job: Bool = false,  // A job has broken off the console's line.
   // The console has moved the cursor by itself, and neither a pause nor a job's line has followed.
   pub readonly may_be_previewing: Bool = false,
   // The last text on this line that isn't known to be the console's, and any CR after it.
@@ -171,6 +172,7 @@ pub fn Echo.end_line(edit self, row: Row) -> Text? {
       @may_be_previewing = true
     } else if @has_shown_on(row) {
       @may_be_previewing = false
+      @has_met_job = true
     }
 
     @pieces.retain(piece => not row.has_prompt and piece.line != row.id)

@@ -52,6 +52,7 @@ data Waiting {
   found: Found,
   right_prompt: Text,
   has_editor: Bool,
+  is_raw: Bool,
   notes: List<Note> = [],  // They only count once a command is entered.
   is_used: Bool = false,   // The user has typed at it.
   entered: Size? = none,   // The first of the typed lines that was entered at this prompt.
@@ -302,19 +303,26 @@ fn Tracker.look_for_prompt(edit self, status: Status) {
       return @add_notes(replace(edit @upper_prompt, []))
     }
 
-    // Its console may be drawing a preview, or a job may have printed over it.
-    is_pushed_aside = if line.text.is_blank() {
-      waiting.is_used or status.has_local_editor()
-    } else {
-      status.is_raw and @echo.may_be_previewing and not prompts.looks_like_prompt(line.text)
-    }
-
-    if not is_pushed_aside or waiting.group != status.holder { @dismiss_possible_prompt() }
+    if not @may_return_to(waiting, line, status) { @dismiss_possible_prompt() }
   }
 
   typed = @typing.draft.text
   waiting = @prompt_in(line, typed, status) else return
   if @wait_at(waiting, line.id, status) { @keep_shown_draft(waiting.found.typed) }
+}
+
+// Whether a prompt's console may still be reading, though the cursor has left the prompt's line.
+fn Tracker.may_return_to(self, waiting: Waiting, line: Line, status: Status) -> Bool {
+  if not @may_be_reading(waiting, status) or prompts.looks_like_prompt(line.text) { return false }
+  (status.is_raw and @echo.may_be_previewing) or (@echo.has_met_job and line.text.is_blank())
+}
+
+// A possible prompt needs more to go on than its looks, to outlast a line break.
+fn Tracker.may_be_reading(self, waiting: Waiting, status: Status) -> Bool {
+  has_keys = waiting.is_used or not @typing.draft.text.is_empty()
+  waiting.group == status.holder
+    and waiting.is_raw == status.is_raw
+    and (has_keys or status.has_local_editor())
 }
 
 // The other keys that were typed before the prompt went to a job.
@@ -475,7 +483,15 @@ fn Waiting.new(
 ) -> Waiting {
   after_cursor = line.text[line.cursor..]
   right_prompt = if after_cursor.starts_with("  ") { after_cursor.trim() } else { "" }
-  Waiting { kind, depth, group: status.holder, found, right_prompt, has_editor: line.is_editing }
+  Waiting {
+    kind,
+    depth,
+    group: status.holder,
+    found,
+    right_prompt,
+    has_editor: line.is_editing,
+    is_raw: status.is_raw,
+  }
 }
 
 // A line editor that redraws the line leaves out the output that was before its prompt.
@@ -613,11 +629,7 @@ fn Tracker.read_command(edit self, waiting: Waiting, line: Line, index: Size, no
 // A line that ends at a prompt, but is no command. It's a draft that was abandoned or is being
 // redrawn, a background job's output, or the end of something that only looked like a prompt.
 fn Tracker.read_stray_line(edit self, waiting: Waiting, line: Line, status: Status) {
-  if waiting.kind is :possible
-      and (waiting.group != status.holder
-        or not (waiting.is_used
-          or status.has_local_editor()
-          or not @typing.draft.text.is_empty())) {
+  if waiting.kind is :possible and not @may_be_reading(waiting, status) {
     @waiting = none
     return @read_output_line(line)
   }

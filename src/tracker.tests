@@ -978,3 +978,14 @@ test "a console can exit between its prompt and a pause" {
   watched.pause(1s)
   expect watched.blocks() == ["node*: Welcome", "  1: > late"]
 }
+
+test "an answer after such a key isn't a command" {
+  var watched = running_with_editor("menu")
+  watched.show(job, "pick> ")
+  (echo, stays_raw) = each(("y", true), ("yes", false))
+  watched.press("y")
+  watched.status.is_raw = stays_raw
+  watched.show(job, "{echo}\nName?\n")
+  watched.enter("Ann")
+  expect watched.blocks() == ["menu*: pick> {echo}|Name?|Ann"]
+}
