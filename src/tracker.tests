@@ -989,3 +989,28 @@ test "an answer after such a key isn't a command" {
   watched.enter("Ann")
   expect watched.blocks() == ["menu*: pick> {echo}|Name?|Ann"]
 }
+
+test "a command that fills its row can be typed ahead, and end in a wide character" {
+  var watched = running_with_editor("sleep 1")
+  command = "y".repeat(76) + "日"
+  watched.press("{command}\r")
+  watched.print(shell, "{editor}$ {command} \r{up}\n{editor_done}1\n")
+  expect watched.blocks() == ["sleep 1: ", "{command}*: 1"]
+}
+
+test "a command is whole even if readline draws over it, after output with no line break" {
+  var watched = running_with_editor("printf abc")
+  watched.show(shell, "abc{editor}$ ")
+  command = "y".repeat(each(78, 90))
+  for (keys, echo) in readline_exchanges(command, :stays, 80) { watched.type_shown(keys, echo) }
+  watched.show(shell, "{editor_done}1\n")
+  expect watched.blocks() == ["printf abc: abc", "{command}*: 1"]
+}
+
+test "a command can be longer than the longest line that's held" {
+  var watched = at_first_prompt()
+  command = "y".repeat(70_000)
+  watched.enter(command)
+  watched.show(shell, "1\n$ ")
+  expect watched.blocks() == ["{command}: 1"]
+}
