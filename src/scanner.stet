@@ -83,7 +83,12 @@ pub fn Scanner.below(self) -> Below { @page.line.cells.below() }
 
 pub fn Scanner.current_line(self) -> Line {
   ending = @ending else :unfinished
-  text = if ending is :overflow { @page.line.cells.earlier_rows() } else { @page.line.cells.text() }
+  text: Text = match ending {
+    :overflow => @page.line.cells.earlier_rows()
+    :line_break if @below() is :padding => @page.line.cells.text().trim_suffix(" ")
+    else => @page.line.cells.text()
+  }
+
   Line {
     id: @page.line.id,
     cursor: if ending is :unfinished {

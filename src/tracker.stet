@@ -647,14 +647,17 @@ fn Tracker.read_interruption(edit self, take waiting: Waiting, line: Line) {
   }
 
   job = @echo.end_line(row)
-  is_abandoned = line.text.ends_with("^C") or job is some(text) and text.ends_with("^C")
-  is_certain = waiting.kind is not :possible and waiting.candidate is none
   left = @scanner.current_line()
-  if is_abandoned and waiting.candidate is none
-      or is_certain and (line.ending is :cursor_moved or line.text.is_blank()) {
+  has_candidate = waiting.candidate is not none
+  is_abandoned = not has_candidate and (job else line.text).ends_with("^C")
+  is_certain = waiting.kind is not :possible and not has_candidate
+  is_empty = line.ending is :cursor_moved or line.text.is_blank()
+  if is_abandoned or (is_certain and is_empty) {
     @note(left, none)
+  } else if is_shared and line.ending is :overflow {
+    if job is none or is_certain { @note(left, job.map(_ => row.text)) }  // It's saved at once.
   } else if is_shared and is_certain {
-    @note(left, if line.ending is :overflow and job is not none { row.text } else { job })
+    @note(left, job)
   } else if is_shared {
     waiting.notes.retain(note => @scanner.page.is_above(note.id))
     waiting.notes.push(Note { id: line.id, text: left.text, output: job })
