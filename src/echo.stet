@@ -196,12 +196,10 @@ pub fn Echo.ends_command(self) -> Bool { @is_complete() and @job_text() is none 
 
 // The command, if it's entered on this row.
 pub fn Echo.command(self, row: Row) -> Text {
-  is_all_shown = @typed.is_exact and @is_complete()
-
   // An editor that's wrong about where the cursor is draws over what it has shown.
-  is_overdrawn = is_all_shown and row.text.size < @typed.text.trim_end().size
-  if row.has_prompt and not @is_mixed and not is_overdrawn { return row.text }
-  if is_all_shown { return @typed.text }
+  is_intact = row.has_prompt and not @is_mixed and row.text.size >= @typed.text.trim_end().size
+  if not is_intact and @typed.is_exact and @is_complete() { return @typed.text }
+  if row.has_prompt { return row.text }
   shown = @pieces.filter(piece => piece.line != row.id).map(piece => piece.text).join("") + row.text
   if shown.is_blank() and not @typed.is_exact { unknown_command } else { shown }
 }

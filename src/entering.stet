@@ -1,0 +1,227 @@
+// The part of the tracker that reads the lines that end at a prompt, and begins blocks at them.
+part of tracker
+
+// `has_job_text` says that the line has more than the keys, which may be a job's.
+data Candidate { line: Line, command: Text, has_job_text: Bool }
+
+// What jobs have printed so far is saved, since the editor believes that those rows are its own.
+fn Tracker.type_at_prompt(edit self, take typed: TypedLine, now: MonotonicTime) {
+  waiting = @waiting else panic("a prompt is waiting")
+  unfinished = @echo.press(typed, waiting.row(@scanner.current_line()), now)
+  if waiting.kind is :possible or @echo.may_be_previewing { return }
+  @save(@scanner.page.take_above(), now)
+  if unfinished is some(text) { @save_text(text, now) }
+}
+
+// Whether a line feed only moves to a lower row of the same line. After a full row, an editor
+// prints the same one for End as for Enter.
+fn Tracker.stays_in_line(self) -> Bool {
+  below = @scanner.below()
+  if @scanner.ending is not some(:line_break) or below is :nothing { return false }
+  waiting = @waiting else return below is :text
+  if waiting.entered is none and @echo.is_interrupted() { return false }
+  below is :text or @typed_index(waiting, waiting.command_in(@scanner.current_line())) is none
+}
+
+fn Tracker.read_line(edit self, line: Line, status: Status) {
+  claim spares_others(old @outline.running, @outline.running, status.holder)
+
+  if line.is_editing and line.editor_start is none and @repeats_paste(line) {
+    return @note(line, none)
+  }
+
+  if line.editor_start is not none or not line.is_editing { @upper_prompt.clear() }
+  @pasted_command.clear()
+  if @waiting is some(waiting) and waiting.candidate is some(candidate) {
+    is_still_editing =
+      line.is_editing == candidate.line.is_editing and waiting.group == status.holder
+    if is_still_editing
+        and (@is_back_at_prompt(line) or @ends_command_after(candidate, waiting.row(line), line)) {
+      @waiting = Waiting { ..waiting, candidate: none }
+    } else if is_still_editing and waiting.entered == @typed.size - 1 {
+      @read_interruption(waiting, line)
+      return @read_output_line(line)
+    } else {
+      @accept_candidate(status.now)
+    }
+  }
+
+  if line.ending is :line_break { @look_for_hurried_prompt(line, status) }
+  waiting = @waiting else {
+    if line.ending is :line_break { @look_for_buried_prompt(line, status) }
+    return @read_output_line(line)
+  }
+
+  text = waiting.command_in(line)
+  if line.ending is :line_break and @typed_index(waiting, text) is some(index) {
+    @read_command(waiting, line, index, status.now)
+  } else if @typing.draft.text.has('\n') and @typing.draft.text.contains(text) {
+    _ = @echo.end_line(waiting.row(line))
+    @note(line, none)
+  } else {
+    @read_stray_line(waiting, line, status)
+  }
+}
+
+fn Tracker.repeats_paste(self, line: Line) -> Bool {
+  @pasted_command.has('\n') and @pasted_command.contains(line.text.trim())
+}
+
+// Which typed line the console has just shown at its prompt, if any. One that was entered at this
+// prompt needn't match, since it may come from the history.
+fn Tracker.typed_index(self, waiting: Waiting, text: Str) -> Size? {
+  if waiting.kind is :possible { return waiting.entered }
+  earlier = @typed.first_items(min(waiting.entered else @typed.size, max_skipped_lines))
+  earlier.find_where(typed => typed.text.trim_end() == text)
+    else waiting.entered
+    else earlier.find_where(typed => not typed.is_exact)
+}
+
+fn Tracker.read_command(edit self, waiting: Waiting, line: Line, index: Size, now: MonotonicTime) {
+  typed = @typed[index]
+  text = waiting.command_in(line)
+
+  // Typed text is only kept if the console is seen to be showing it.
+  if line.is_editing
+      and typed.text.has('\n')
+      and typed.text.contains(text.trim())
+      and not text.is_blank() {
+    @pasted_command = typed.text
+    return @begin(waiting, line, typed.text, index, now)
+  }
+
+  if waiting.entered != index { return @begin(waiting, line, text, index, now) }
+  row = Row { ..waiting.row(line), text }
+  command = @echo.command(row)
+  has_job_text = @echo.job_part(row) is not none
+
+  // After a full row, the line feed for End looks like the one for Enter.
+  is_in_doubt = if typed.is_exact {
+    typed.text.trim() != command.trim() or (has_job_text and not row.has_prompt)
+  } else {
+    @scanner.below() is :padding
+  }
+
+  if not is_in_doubt { return @begin(waiting, line, command, index, now) }
+  @scanner.page.erase_lower_rows()  // They're the editor's, whichever way it turns out.
+  @read_interruption(
+    Waiting { ..waiting, candidate: Candidate { line, command, has_job_text } },
+    line,
+  )
+}
+
+// Whether the cursor has come back from the candidate, or from below it, to the prompt's line.
+fn Tracker.is_back_at_prompt(self, line: Line) -> Bool {
+  waiting = @waiting else return false
+  candidate = waiting.candidate else return false
+  not @scanner.page.is_above(candidate.line.id) and waiting.after_prompt(line.text) is not none
+}
+
+// Whether the candidate was a job's line that came just before the console showed Enter. Only an
+// editor that says it's still editing, or shows more keys, can vouch for a later line than the
+// next.
+fn Tracker.ends_command_after(self, candidate: Candidate, row: Row, line: Line) -> Bool {
+  is_next = candidate.has_job_text and @scanner.page.previous_line() == candidate.line.id
+  @echo.ends_command()
+    and (is_next or @echo.is_on(row) or (candidate.has_job_text and line.is_editing))
+}
+
+fn Tracker.accept_candidate(edit self, now: MonotonicTime) {
+  waiting = @waiting else return
+  candidate = waiting.candidate else return
+  index = waiting.entered else panic("a candidate follows Enter")
+  @begin(waiting, candidate.line, candidate.command, index, now)
+}
+
+// The console has shown the typed line at `index` as this line.
+fn Tracker.begin(
+  edit self,
+  waiting: Waiting,
+  line: Line,
+  text: Str,
+  index: Size,
+  now: MonotonicTime,
+) {
+  @typed.remove_range(0, index + 1)
+  @waiting = none
+  @add_notes(waiting.notes)
+  @note(line, none)
+  @save(@scanner.page.take_through(line.id), now)
+  if @scanner.current_line() == line { @scanner.page.forget_line() }
+  @notes.retain((id, _) => id == @scanner.page.line.id)
+  if waiting.kind is :possible {
+    @save_text(waiting.found.output, now)
+    @consoles.push(Shell {
+      group: waiting.group,
+      prompt: waiting.found.prompt,
+      has_editor: waiting.has_editor,
+    })
+  }
+
+  // The echo can be read well after the command has started.
+  started = (if waiting.entered == index { waiting.entered_at } else { none }) else now
+  if waiting.kind is :continuation {
+    @outline.continue_command(text, started)
+  } else if not text.is_blank() {
+    command = Command { prompt: waiting.found.prompt, text: text.trim() }
+    @outline.begin(command, waiting.group, started)
+  }
+}
+
+// A line that ends at a prompt, but is no command. It's a draft that was abandoned or is being
+// redrawn, a background job's output, or the end of something that only looked like a prompt.
+fn Tracker.read_stray_line(edit self, waiting: Waiting, line: Line, status: Status) {
+  if waiting.kind is :possible and not @may_be_reading(waiting, status) {
+    @waiting = none
+    return @read_output_line(line)
+  }
+
+  if line.ending is :line_break and not @echo.is_on(waiting.row(line)) { @read_output_line(line) }
+  @read_interruption(waiting, line)
+}
+
+// Notes which part of a line that ends at a prompt is a job's.
+fn Tracker.read_interruption(edit self, take waiting: Waiting, line: Line) {
+  row = waiting.row(line)
+  is_shared = @echo.is_on(row)
+  if is_shared and waiting.candidate is none and @echo.is_interrupted() {
+    @scanner.page.erase_lower_rows()
+  }
+
+  job = @echo.end_line(row)
+  left = @scanner.current_line()
+  has_candidate = waiting.candidate is not none
+  is_abandoned = not has_candidate and (job else line.text).ends_with("^C")
+  is_certain = waiting.kind is not :possible and not has_candidate
+  is_empty = line.ending is :cursor_moved or line.text.is_blank()
+  if is_abandoned or (is_certain and is_empty) {
+    @note(left, none)
+  } else if is_shared and line.ending is :overflow {
+    if job is none or is_certain { @note(left, job.map(_ => row.text)) }  // It's saved at once.
+  } else if is_shared and is_certain {
+    @note(left, job)
+  } else if is_shared {
+    waiting.notes.retain(note => @scanner.page.is_above(note.id))
+    waiting.notes.push(Note { id: line.id, text: left.text, output: job })
+  }
+
+  @waiting = waiting
+}
+
+// A line editor that redraws the line leaves out the output that was before its prompt.
+fn Waiting.after_prompt(self, text: Str) -> Str? {
+  text.strip_prefix("{@found.output}{@found.prompt}") else text.strip_prefix(@found.prompt)
+}
+
+fn Waiting.command_in(self, line: Line) -> Text {
+  (@after_prompt(line.text) else line.text).trim_end().trim_suffix(@right_prompt).trim_end()
+}
+
+fn Waiting.row(self, line: Line) -> Row {
+  Row {
+    id: line.id,
+    text: (@after_prompt(line.text) else line.text),
+    before_cursor: @after_prompt(line.text[..line.cursor]) else "",
+    has_prompt: @after_prompt(line.text) is not none,
+  }
+}

@@ -1,0 +1,264 @@
+// The part of the tracker that finds prompts, and ends blocks at them.
+part of tracker
+
+// The most lines that a prompt can have above the one that's typed on.
+const max_upper_prompt_lines = 4
+
+// A prompt that a job printed after at once. It counts if its console is still reading keys when
+// the output rests, and has shown no other.
+data Buried { waiting: Waiting, line: Line, line_before: LineId? }
+
+// Where the cursor was when a group took the terminal. The text before it is another's.
+data Handover { holder: Group, line: LineId, offset: Size }
+
+fn Tracker.look_for_prompt(edit self, status: Status) {
+  claim spares_others(old @outline.running, @outline.running, status.holder)
+
+  line = @with_upper_prompt(@scanner.current_line())
+  if @waiting is some(waiting) {
+    is_unchanged = waiting.entered is not none or @echo.is_on(waiting.row(line))
+    if waiting.group == status.holder and is_unchanged {
+      return @add_notes(replace(edit @upper_prompt, []))
+    }
+
+    if not @may_return_to(waiting, line, status) { @dismiss_possible_prompt() }
+  }
+
+  typed = @typing.draft.text
+  waiting = @prompt_in(line, typed, status) else return
+  if @wait_at(waiting, line.id, status) { @keep_shown_draft(waiting.found.typed) }
+}
+
+// Whether a prompt's console may still be reading, though the cursor has left the prompt's line.
+fn Tracker.may_return_to(self, waiting: Waiting, line: Line, status: Status) -> Bool {
+  if not @may_be_reading(waiting, status) or prompts.looks_like_prompt(line.text) { return false }
+  (status.is_raw and @echo.may_be_previewing) or (@echo.has_met_job and line.text.is_blank())
+}
+
+// A possible prompt needs more to go on than its looks, to outlast a line break.
+fn Tracker.may_be_reading(self, waiting: Waiting, status: Status) -> Bool {
+  has_keys = waiting.is_used or not @typing.draft.text.is_empty()
+  waiting.group == status.holder
+    and waiting.is_raw == status.is_raw
+    and (has_keys or status.has_local_editor())
+}
+
+// The other keys that were typed before the prompt went to a job.
+fn Tracker.keep_shown_draft(edit self, shown: Str) {
+  @typing.draft = TypedLine { text: shown, is_exact: @typing.draft.is_exact or shown.is_empty() }
+}
+
+// The last line of a tall prompt is the editor's from its start.
+fn Tracker.with_upper_prompt(self, line: Line) -> Line {
+  is_below = line.is_editing and not @upper_prompt.is_empty()
+  Line { ..line, editor_start: line.editor_start else if is_below { 0 } else { none } }
+}
+
+fn Tracker.read_output_line(edit self, line: Line) {
+  may_be_prompt = line.is_editing and line.ending is :line_break
+  if may_be_prompt and line.editor_start is some(start) {
+    output: Text? = if line.text[..start].is_blank() { none } else { line.text[..start] }
+    @upper_prompt.push(Note { id: line.id, text: line.text, output })
+  } else if may_be_prompt and 0 < @upper_prompt.size < max_upper_prompt_lines {
+    @upper_prompt.push(Note { id: line.id, text: line.text, output: none })
+  } else {
+    @upper_prompt.clear()
+  }
+}
+
+// A console doesn't rest at its prompt if a command was typed ahead. What vouches for that prompt
+// instead is the command after it, so it takes a line editor, which shows the command there.
+fn Tracker.look_for_hurried_prompt(edit self, line: Line, status: Status) {
+  claim spares_others(old @outline.running, @outline.running, status.holder)
+
+  if @typed.is_empty() or @waiting is not none or not @is_console(status.holder) { return }
+  whole = Line { ..@with_upper_prompt(line), cursor: line.text.size }
+  for typed in @typed.first_items(max_skipped_lines) {
+    if @hurried_prompt_in(whole, typed, status) is some(waiting) {
+      _ = @wait_at(waiting, line.id, status)
+      return
+    }
+  }
+}
+
+fn Tracker.hurried_prompt_in(self, line: Line, typed: TypedLine, status: Status) -> Waiting? {
+  has_editor = line.is_editing and line.editor_start is not none
+  is_partial = line.ending is :unfinished
+  may_differ = is_partial or (has_editor and not typed.is_exact)
+  if not may_differ and not line.text.ends_with(typed.text) { return none }
+
+  waiting = try @prompt_in(line, typed.text, status)
+  if @is_left_by_another(line, waiting.found) { return none }
+  console = try @consoles.get(waiting.depth)
+  prompt = waiting.found.prompt
+  is_familiar = prompt == console.prompt
+    or waiting.kind is :continuation
+    or (has_editor and prompts.looks_like_prompt(prompt))
+  if is_familiar and (may_differ or waiting.found.typed == typed.text) { waiting } else { none }
+}
+
+fn Tracker.look_for_buried_prompt(edit self, line: Line, status: Status) {
+  if line.editor_start is not none { @buried = none }
+  depth = @consoles.find_last_where(console => console.group == status.holder) else @consoles.size
+  console = @consoles.get(depth)
+  has_editor = console?.has_editor else line.is_editing
+  is_reading = if has_editor { line.is_editing } else { status.has_local_editor() }
+  if not is_reading or (has_editor and @buried is not none) or @outline.running.size < depth {
+    return
+  }
+
+  known = console?.prompt else ""
+  found =
+    prompts.find_before_output(@with_upper_prompt(line), known, @typing.draft.text) else return
+  if @is_left_by_another(line, found) { return }
+  kind: PromptKind = if console is none { :possible } else { :known }
+  waiting = Waiting { ..Waiting.new(kind, depth, found, line, status), notes: @upper_prompt }
+  @buried = Buried { waiting, line, line_before: @scanner.page.previous_line() }
+}
+
+// Returns whether a buried prompt is now the one that's waiting.
+fn Tracker.uncover_prompt(edit self, status: Status) -> Bool {
+  claim spares_others(old @outline.running, @outline.running, status.holder)
+
+  Buried { waiting, line, line_before } = @buried.take() else return false
+  current = @scanner.current_line()
+  is_reading = if waiting.has_editor {
+    current.is_editing
+      and current.editor_start is none
+      and not prompts.looks_like_prompt(current.text)
+  } else {
+    status.has_local_editor() and current.text.is_blank()
+  }
+
+  if not is_reading or waiting.group != status.holder or @waiting is not none { return false }
+  @upper_prompt = waiting.notes
+  if not @wait_at(waiting, line_before, status) { return false }
+  @keep_shown_draft(waiting.found.typed)
+  note = Note { id: line.id, text: line.text, output: @echo.end_line(waiting.row(line)) }
+  if edit @waiting is some(now_waiting) and waiting.kind is :possible {
+    now_waiting.notes.push(note)
+  } else {
+    @add_notes([note])
+  }
+
+  true
+}
+
+fn Tracker.is_left_by_another(self, line: Line, found: Found) -> Bool {
+  @handover is some(start) and start.line == line.id and found.output.size < start.offset
+}
+
+fn Tracker.prompt_in(self, line: Line, typed: Str, status: Status) -> Waiting? {
+  innermost = @consoles.find_last_where(console => console.group == status.holder)
+    else return @new_prompt_in(line, typed, status)
+
+  if @continuation_in(line, typed, innermost) is some(found) {
+    return Waiting.new(:continuation, innermost, found, line, status)
+  }
+
+  // The consoles behind one ssh share its group, so only their marks tell them apart.
+  for depth, console in reverse @consoles {
+    if console.group != status.holder { continue }
+    found = prompts.find(line, console.prompt, typed) else continue
+    if prompts.mark(found.prompt) == prompts.mark(console.prompt) {
+      return Waiting.new(:known, depth, found, line, status)
+    }
+  }
+
+  if status.is_relayed and @new_prompt_in(line, typed, status) is some(nested) { return nested }
+  changed = try prompts.find(line, @consoles[innermost].prompt, typed)
+  Waiting.new(:known, innermost, changed, line, status)
+}
+
+fn Tracker.continuation_in(self, line: Line, typed: Str, depth: Size) -> Found? {
+  running = try @outline.running.get(depth)
+  if @outline.running.size > depth + 1 or @outline.blocks[running.block].line_count > 0 {
+    return none
+  }
+
+  found = try prompts.find(line, "", typed)
+  if found.prompt == @consoles[depth].prompt or not prompts.is_continuation(found.prompt) {
+    return none
+  }
+
+  has_output = @scanner.page.above_cursor().any(above => {
+    not @upper_prompt.any(note => note.id == above.id)
+      and output_of(above, @notes.get(above.id)) is not none
+  })
+
+  if has_output { none } else { found }
+}
+
+fn Tracker.new_prompt_in(self, line: Line, typed: Str, status: Status) -> Waiting? {
+  // A console can only be inside a running command.
+  if @waiting is not none or @outline.running.size < @consoles.size { return none }
+  found = prompts.find(line, "", typed)
+    else try if @consoles.is_empty() { first_prompt(line) } else { none }
+  Waiting.new(:possible, @consoles.size, found, line, status)
+}
+
+// The program is meant to be a console, so any text that it waits after will do, but a question.
+fn first_prompt(line: Line) -> Found? {
+  prompt = line.text[..line.cursor]
+  if prompt.is_blank() or not prompt.ends_with(" ") or prompt.ends_with("? ") { return none }
+  Found { output: "", prompt, typed: "" }
+}
+
+fn Waiting.new(
+  kind: PromptKind,
+  depth: Size,
+  take found: Found,
+  line: Line,
+  status: Status,
+) -> Waiting {
+  after_cursor = line.text[line.cursor..]
+  right_prompt = if after_cursor.starts_with("  ") { after_cursor.trim() } else { "" }
+  Waiting {
+    kind,
+    depth,
+    group: status.holder,
+    found,
+    right_prompt,
+    has_editor: line.is_editing,
+    is_raw: status.is_raw,
+  }
+}
+
+// This is the only place where text ends a block. Its lines go as far as `last`. Returns false if
+// the outline refuses.
+fn Tracker.wait_at(edit self, take waiting: Waiting, last: LineId?, status: Status) -> Bool {
+  claim spares_others(old @outline.running, @outline.running, status.holder)
+
+  waiting.notes = replace(edit @upper_prompt, [])
+  if waiting.kind is not :possible {
+    @add_notes(replace(edit waiting.notes, []))
+    if last is some(id) { @save(@scanner.page.take_through(id), status.now) }
+    @save_text(waiting.found.output, status.now)
+    if @waiting is none { @save_under_prompt(waiting, status) }
+  }
+
+  if waiting.kind is :known {
+    if not @outline.end_at_prompt(waiting.depth, status.holder, status.now) { return false }
+    @consoles.truncate(waiting.depth + 1)
+    @consoles[waiting.depth].prompt = waiting.found.prompt
+  }
+
+  // The console may have more to show of what was typed ahead.
+  is_behind = not @typed.is_empty() or @typing.draft != TypedLine { text: waiting.found.typed }
+  @echo =
+    Echo.new(waiting.found.prompt, waiting.found.typed, if is_behind { :begun } else { :complete })
+  @buried = none
+  @waiting = waiting
+  true
+}
+
+// A job may leave the cursor among its own lines. The one that the prompt is drawn over is lost.
+fn Tracker.save_under_prompt(edit self, waiting: Waiting, status: Status) {
+  if not @scanner.page.line.is_finished { return }
+  if waiting.found.typed.is_empty() { @scanner.page.erase_right() }
+  @save(@scanner.page.take_below(), status.now)
+}
+
+fn Tracker.dismiss_possible_prompt(edit self) {
+  if @waiting?.kind is some(:possible) { @waiting = none }
+}
