@@ -155,7 +155,9 @@ pub fn Echo.rest(edit self, row: Row, is_settled: Bool) {
 
 fn Echo.job_text(self) -> Text? {
   text = @unclaimed.trim_chars("\r")
-  if text.is_blank() or text.starts_with(@prompt) { none } else { text }
+  is_redraw = text.strip_prefix(@prompt) is some(rest)
+    and (not @typed.is_exact or @typed.text.starts_with(rest.trim_end()))
+  if text.is_blank() or is_redraw { none } else { text }
 }
 
 // Whether a line feed now is a job's, and not the console's own move to a lower row of its line.

@@ -97,7 +97,7 @@ fn Tracker.read_command(edit self, waiting: Waiting, line: Line, index: Size, no
 
   // After a full row, the line feed for End looks like the one for Enter.
   is_in_doubt = if typed.is_exact {
-    typed.text.trim() != command.trim() or (has_job_text and not row.has_prompt)
+    typed.text.trim() != command.trim() or (has_job_text and command != row.text)
   } else {
     @scanner.below() is :padding
   }

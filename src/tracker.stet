@@ -93,9 +93,10 @@ pub fn Tracker.outline_so_far(self, now: MonotonicTime) -> Outline {
   var outline = copy @outline, lines = @scanner.page.above_cursor()
   outline.is_out_of_room = false
   is_at_prompt = @waiting is some(waiting) and (waiting.kind is not :possible or waiting.is_used)
-  if @scanner.page.line.is_finished and not is_at_prompt {
-    lines.append(@scanner.page.from_cursor())
-  }
+  lower = @scanner.page.from_cursor()
+  is_redrawing =
+    @scanner.page.line.is_finished or lower.any(line => line.id != @scanner.page.line.id)
+  if is_redrawing and not is_at_prompt { lines.append(lower) }
 
   for line in lines {
     if output_of(line, @notes.get(line.id)) is some(text) { outline.add_line(text, false, now) }
@@ -234,7 +235,7 @@ pub fn Tracker.read_keys(edit self, keys: [u8], status: Status) {
 
   // A password isn't kept.
   claim if status.hides_lines and not keys.is_empty() {
-    @typed == old @typed and @typing.draft.text == ""
+    @typed == old @typed and @typing.draft.text == "" and identical(@echo, old @echo)
   }
 
   if keys.is_empty() { return }

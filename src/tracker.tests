@@ -744,10 +744,11 @@ test "a background job's line doesn't break the command that's being typed" {
   expect watched.blocks() == ["serve &: ", ": late", "echo partial: partial"]
 }
 
-table Logged | text: Str {
-  plain      | "late"
-  indented   | "  GET /"
-  rewritten  | "1%\r\u{1b}[K99%"
+table Logged  | text: Str {
+  plain       | "late"
+  indented    | "  GET /"
+  like_prompt | "$ make"
+  rewritten   | "1%\r\u{1b}[K99%"
 }
 
 // When a job prints: after a key's echo has rested, just after it, just before it, or in two
@@ -1013,4 +1014,10 @@ test "a command can be longer than the longest line that's held" {
   watched.enter(command)
   watched.show(shell, "1\n$ ")
   expect watched.blocks() == ["{command}: 1"]
+}
+
+test "a running block shows its lines while the cursor is above them" {
+  var watched = running_with_editor("bars")
+  watched.show(job, "one\ntwo\n{up.repeat(each(1..5))}")
+  expect watched.blocks() == ["bars*: one|two"]
 }
