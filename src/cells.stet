@@ -82,6 +82,18 @@ pub fn Cells.put(edit self, char: Char) {
   if width == 2 { @write(:covered) }
 }
 
+// Adds the plain characters that the bytes begin with, if they only lengthen the line's last row.
+// Returns how many it took.
+pub fn Cells.extend(edit self, bytes: [u8]) -> Size {
+  if @at != @cells.size or @is_wrap_pending { return 0 }
+  room = bytes.first_items(@columns - 1 - @column)
+  count = room.find_where(byte => byte is not ' '..='~') else room.size
+  for byte in room[..count] { @cells.push(:char(Char(byte))) }
+  @at += count
+  @column += count
+  count
+}
+
 fn Cells.write(edit self, take cell: Cell) {
   if @is_wrap_pending {
     @at += 1

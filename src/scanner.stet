@@ -56,12 +56,16 @@ pub fn Scanner.new(columns: Columns, rows: Rows) -> Scanner {
 pub fn Scanner.push(edit self, bytes: [u8]) -> Size {
   require @ending is none
 
-  for at, byte in bytes {
-    @read(byte)
-    if @ending is not none { return at + 1 }
+  var at = 0
+  while at < bytes.size and @ending is none {
+    // Most output is plain text, which is much quicker to take a run at a time.
+    is_plain = @state is :text and @printed is none and bytes[at] is ' '..='~'
+    count = if is_plain { @page.line.cells.extend(bytes[at..]) } else { 0 }
+    if count == 0 { @read(bytes[at]) }
+    at += max(count, 1)
   }
 
-  bytes.size
+  at
 }
 
 pub fn Scanner.end_line(edit self) {
