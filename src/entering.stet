@@ -148,7 +148,7 @@ fn Tracker.begin(
   @note(line, none)
   @save(@scanner.page.take_through(line.id), now)
   if @scanner.current_line() == line { @scanner.page.forget_line() }
-  @notes.retain((id, _) => id == @scanner.page.line.id)
+  @notes.retain((id, _) => @scanner.page.has(id))
   if waiting.kind is :possible {
     @save_text(waiting.found.output, now)
     @consoles.push(Shell {

@@ -227,6 +227,10 @@ pub fn Page.previous_line(self) -> LineId? { @above.last()?.id }
 
 pub fn Page.is_above(self, id: LineId) -> Bool { @above.any(line => line.id == id) }
 
+pub fn Page.has(self, id: LineId) -> Bool {
+  @line.id == id or @is_above(id) or @below.any(line => line.id == id)
+}
+
 pub fn Page.is_gone(self, id: LineId) -> Bool { @gone.any(line => line.id == id) }
 
 // Takes the lines as far as this one, but not the cursor's.

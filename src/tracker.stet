@@ -222,6 +222,7 @@ pub fn Tracker.rest(edit self, status: Status, has_keys: Bool) {
 
   @buried = none
   @upper_prompt.clear()
+  @notes.retain((id, _) => @scanner.page.has(id))
 
   // A console that rests has read all that was typed ahead. A line that's left was a job's, and an
   // inexact one would match any text.

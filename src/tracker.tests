@@ -1021,3 +1021,9 @@ test "a running block shows its lines while the cursor is above them" {
   watched.show(job, "one\ntwo\n{up.repeat(each(1..5))}")
   expect watched.blocks() == ["bars*: one|two"]
 }
+
+test "a background job that keeps redrawing leaves no pile of notes" {
+  var watched = beside_a_job()
+  for _ in 0..50 { watched.show(shell, "a\n\n{up}{up}\u{1b}[J") }
+  expect watched.tracker.notes.size <= screen_rows
+}

@@ -121,6 +121,20 @@ def test_an_interrupted_line_that_was_completed():
         ])
 
 
+def test_a_job_that_interrupts_a_password():
+    with session() as window:
+        window.enter("(until [ -e now ]; do sleep .05; done; rm now; echo late) & disown", at=PROMPT)
+        window.enter("read -sn 20 -p 'pin> ' x", at=PROMPT)
+        window.wait_for(r"\npin>\Z")
+        window.type("hunt")
+        time.sleep(0.2)
+        open("now", "w").close()
+        window.wait_for(r"late\Z")
+        window.type("er2\r")
+        rows = blocks(window)
+        assert not any("hunt" in row or "er2" in row for row in rows) and "late" in rows[-1], rows
+
+
 def test_progress_on_several_lines():
     with open("pull.sh", "w") as script:
         script.write(r"""printf 'a 0%%\nb 0%%\n'

@@ -59,4 +59,21 @@ def test_one_huge_line():
     assert console.exit_code() == 0
 
 
+def test_many_frames_of_progress():
+    with open("frames", "w") as file:
+        file.write("\n" * 20)
+        for frame in range(50_000):
+            file.write("\033[20A" + "".join(f"\033[Kpart {row}: {frame}\n" for row in range(20)))
+    os.mkdir("last")
+    console = Console("--save-to", "last", "dash")
+    console.expect(PROMPT)
+    run(console, "cat frames")
+    console.type("\x1ds\r")
+    console.expect("Saved")
+    assert open("last/block-1.txt").read() == "".join(f"part {row}: 49999\n" for row in range(20))
+    assert peak_megabytes(console) < 40, peak_megabytes(console)
+    console.type("qexit\r")
+    assert console.exit_code() == 0
+
+
 run_tests(globals())
