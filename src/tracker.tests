@@ -328,6 +328,11 @@ table Fragment | text: Str {
   main_screen  | "\u{1b}[?1049l"
   home         | "\u{1b}[H"
   accent       | "é"
+  full_row     | "{"y".repeat(78)} \r"
+  row_up       | up
+  row_down     | "\u{1b}[B"
+  erase_right  | erase
+  erase_below  | "\u{1b}[J"
 }
 
 table Keys  | text: Str {
@@ -335,6 +340,7 @@ table Keys  | text: Str {
   command   | "ls"
   up        | "\u{1b}[A"
   interrupt | "\u{3}"
+  accent    | "éè\u{7f}"
   paste     | "\u{1b}[200~ls\rls\u{1b}[201~"
 }
 
@@ -344,6 +350,7 @@ type Step =
   | press(Keys)
   | pause
   | exit(Party)
+  | resize(Width)
   | set_modes(is_raw: Bool, is_relayed: Bool)
 
 fn Watched.take_step(edit self, step: Step) {
@@ -355,6 +362,7 @@ fn Watched.take_step(edit self, step: Step) {
     }
     :press(keys) => @press(keys.text)
     :pause => @pause(1s)
+    :resize(size) => @tracker.resize(size, size - 2)
     :exit(party) => @tracker.console_exited(party.group, @status.now)
     :set_modes(is_raw, is_relayed) => @status = Status { ..@status, is_raw, is_relayed }
   }
