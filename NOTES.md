@@ -2,26 +2,28 @@
 
 ## Open questions
 
-- **Does "earlier runs" reach into earlier sessions?** We take it to mean this session. A console
-  shows secrets, so nothing outlives the session unless the user saves it.
-- **What does "saved" mean in "every saved output line"?** We take it to mean every line that the
-  session keeps, whether or not the user has written it to a file.
-- **What about a console behind ssh?** The kernel here sees only ssh holding the terminal. So rule 2
-  protects the ssh block itself, while the blocks inside it go by what their prompts look like.
+None.
 
 ## Rules that must always hold
 
-1. Every saved output line belongs to exactly one block, and never moves to another.
+1. Every saved output line belongs to exactly one block, whatever the length of its command, and
+   never moves to another. A saved line is any that the session keeps, in a file or not.
 2. Text that merely looks like my prompt never ends a block while another job holds the terminal.
+   Behind ssh, only the ssh block itself is protected.
 3. Nothing that I type in the browser reaches the program underneath.
 4. Whatever that program prints while I browse is shown afterward, whole and in order.
 5. Outside the browser, the console behaves as it would without the relay.
 6. A password that wasn't shown on the screen never turns up in a block.
 7. Saving a block never overwrites a file.
+8. A job never changes the lines of a block that has ended.
 
 ## Other rules that a user would notice
 
-- A command's text is what the console showed after its prompt, so history and completion count.
+- Earlier runs are this session's. Nothing outlives the session unless the user saves it.
+- A command's text is what the console showed after its prompt, so history and completion count. If
+  a job or the editor itself drew over that, it's the keys, provided that all of them were shown.
+- A preview or a suggestion that the console erases is neither command nor output. Nor is a
+  half-typed line that's abandoned, or redrawn below a list of completions.
 - A duration runs from Enter on the command's last line to the next prompt.
 - A prompt ends in one of `$ # % > ❯ ➜ » λ` and a space, or is gdb's, pdb's or IPython's. Any other
   text counts if a line editor has just started, if it was the console's last prompt, or if it's the
@@ -29,13 +31,18 @@
 - A job's prompt only makes it a nested console once a line is entered there.
 - Behind ssh, a prompt with another symbol at its end is a nested console, and one with the same
   symbol is the same console.
+- A prompt that a job prints right after still counts if its console has a line editor. A new
+  console's first prompt then has to be a single word.
 - Output that no command accounts for, such as a greeting, a background job's or a list of
   completions, goes in a block named "(between commands)". In a nested console, it goes to the
-  command that opened the console.
+  command that opened the console. A job's blank lines at a prompt aren't kept, and its unfinished
+  line ends at the next key.
 - The terminal's echo of keys that are typed while a job runs is part of that job's output.
 - Lines are saved as they were left on the screen: without colors, with only the last state of a
   progress bar, and with U+FFFD for bytes that aren't UTF-8. An unfinished line is saved when its
   block ends, with a line break. What's drawn on the alternate screen isn't saved.
+- What a job draws over a command, or over another block's rows, is a new line of its own block.
+- If a job leaves the cursor among its rows, the one that the prompt is drawn over isn't kept.
 - A line of more than 65,536 columns takes several rows in the browser, and a search doesn't match
   across them. It's saved as one line.
 - Two runs are of the same command if their text is the same, and so is that of the command that

@@ -49,12 +49,23 @@ command that's typed ahead joins the block before it if the console has no line 
 had a command yet, or starts the job before the prompt is seen. Nothing is recorded inside tmux or
 another full-screen program. NOTES.md has the details.
 
+A background job that prints while you type gets its line in "(between commands)", and your command
+stays whole. But if that command was edited by history, completion or the arrow keys, its text can't
+be known. **It's named by the pieces that the console showed of it, joined in order**, or "…" if none
+could be made out. In dash, a job that prints within 30 ms of a prompt hides that prompt.
+
+A job that moves up and rewrites or erases its own rows, while they're still on the screen, changes
+its block's lines too. But **when it clears the screen or jumps to a fixed place, the lines so far
+are kept, and what it draws next is added after them**. So a pager that scrolls back, or a program
+that repaints from the top, repeats its lines.
+
 ## What's proved, and what's tested
 
 Proved:
 
-- Every saved line's number belongs to exactly one block, and never moves to another. That the right
-  text is stored under that number is only tested.
+- Every saved line's number belongs to exactly one block, and never moves to another. A line gets
+  its number for good once its job can't redraw it. Following it until then, and storing the right
+  text under that number, are only tested.
 - No output, pause or key ends a block unless its own console, or one around it, is the reported
   holder of the terminal. Asking the kernel who that is, and ending blocks when their console
   exits, are only tested.
@@ -66,7 +77,8 @@ Proved:
   line. That other hidden typing stays out of blocks is only tested.
 - Saving writes only to a file that it has just created, and removes no other.
 
-Everything else is only tested: recognizing prompts and commands, nesting, durations, folding,
-searching, comparing and spilling. The scripts in test/ run the built program with bash, dash and
-Python on real pseudo-terminals and in tmux, with results of 90 MB. Indexes and arithmetic are
-checked at run time.
+Everything else is only tested: recognizing prompts and commands, telling them from previews and
+background output, redrawn rows (against a terminal emulator), nesting, durations, folding,
+searching, comparing and spilling. The scripts in test/ run the built program with bash, dash,
+Python and node on real pseudo-terminals and in tmux, with results of 90 MB. Indexes and arithmetic
+are checked at run time.
