@@ -154,7 +154,7 @@ pub fn Echo.rest(edit self, row: Row, is_settled: Bool) {
 }
 
 fn Echo.job_text(self) -> Text? {
-  text = @unclaimed.trim_chars("\r")
+  (text, _) = @unclaimed.trim_chars("\r").cut('\r')  // Only blanks can follow a CR.
   is_redraw = text.strip_prefix(@prompt) is some(rest)
     and (not @typed.is_exact or @typed.text.starts_with(rest.trim_end()))
   if text.is_blank() or is_redraw { none } else { text }

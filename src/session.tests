@@ -1,3 +1,4 @@
+import io
 import system { FakeDisk, FakeStdout }
 import tasks
 
@@ -180,4 +181,23 @@ test "the browser copes when the lines that it's on are erased" {
   session.read_output("\u{1b}[2A\u{1b}[J", status())
   session.press("\rd")
   expect shown().starts_with("No blocks yet")
+}
+
+// Shows the output, and lets it come to rest.
+fn Session.print(edit self, output: Str) {
+  @read_output(output.replace("\n", "\r\n"), status())
+  _ = tasks.sleep(1s)
+  @tracker.rest(status(), false)
+}
+
+test "a job's carriage return among the keys doesn't shift the later blocks' lines" {
+  var session = started()
+  session.print("$ ")
+  for (keys, output) in [("\r", "\n$ "), ("ls", "ls"), ("", "50%\r   \n"), ("\r", "\na\nb\n$ ")] {
+    session.press(keys)
+    session.print(output)
+  }
+
+  session.press("{open}s\r")
+  expect io.read_text("block-2.txt") == "a\nb\n"
 }

@@ -333,6 +333,7 @@ table Fragment | text: Str {
   row_down     | "\u{1b}[B"
   erase_right  | erase
   erase_below  | "\u{1b}[J"
+  blanked      | "50%\r   "
 }
 
 table Keys  | text: Str {
@@ -373,7 +374,7 @@ test "whatever happens, the saved lines are those that the blocks own" (steps: L
   for step in steps { watched.take_step(step) }
   watched.pause(1s)
   owned = watched.tracker.outline.spans.sum(span => span.end - span.start)
-  expect watched.saved.count(byte => byte == '\n') == owned
+  expect watched.saved.count(byte => byte == '\n') == owned and not watched.saved.has('\r')
 }
 
 test "whatever other jobs do, the outer block runs until the shell is back" (steps: List<Step>) {
@@ -757,6 +758,7 @@ table Logged  | text: Str {
   indented    | "  GET /"
   like_prompt | "$ make"
   rewritten   | "1%\r\u{1b}[K99%"
+  padded      | "  99%\r  "
 }
 
 // When a job prints: after a key's echo has rested, just after it, just before it, or in two
@@ -793,7 +795,7 @@ fn Watched.type_amid(edit self, keys: Str, echo: Str, interruption: Interruption
     }
   }
 
-  shown.map(line => if line is :rewritten { "99%" } else { line.text })
+  shown.map(line => if line is :rewritten { "99%" } else { line.text.cut('\r').0 })
 }
 
 test "wherever a job's lines fall among the keys, they're kept apart from the command" (
