@@ -27,6 +27,10 @@ pub type Echo {
   answer: Answer,
   typed_at: MonotonicTime? = none,
   is_echoing: Bool = false,
+  // A busy job's lines can begin with each key of a password in turn. So the console only counts as
+  // one that shows keys once the output has stopped at an echo, or an echo is too long for chance.
+  shows_keys: Bool,
+  doubtful: Text = "",  // Until then, this has what was taken for an echo on this line.
   is_settled: Bool = false,
   pub readonly has_met_job: Bool = false,  // A job has broken off the console's line.
   // The console has moved the cursor by itself, and neither a pause nor a job's line has followed.
@@ -41,7 +45,8 @@ pub type Echo {
 
 // `shown` is what the console already shows after its prompt.
 pub fn Echo.new(take prompt: Text, shown: Str, answer: Answer) -> Echo {
-  Echo { prompt, typed: TypedLine { text: shown }, seen: shown.size, answer, shown }
+  typed = TypedLine { text: shown }
+  Echo { prompt, typed, seen: shown.size, answer, shows_keys: not shown.is_empty(), shown }
 }
 
 fn common_size(one: [u8], other: [u8]) -> Size {
@@ -111,7 +116,15 @@ fn Echo.claim_echo(edit self, run: Str, is_soon: Bool) -> Text {
   if size == 0 or not is_echo { return run }
   @seen += size
   @is_on_line = true
+  if size >= telling_bytes { @shows_keys = true }
+  if not @shows_keys { @doubtful.add(text[..size]) }
   text[size..]
+}
+
+fn Echo.confirm(edit self, row: Row) {
+  if @unclaimed.is_blank() and not @doubtful.is_blank() and row.text.ends_with(@doubtful) {
+    @shows_keys = true
+  }
 }
 
 // Call this after each read of output.
@@ -121,8 +134,10 @@ pub fn Echo.look(edit self, row: Row) {
     @seen = @typed.text.size
     @is_mixed = false
     @unclaimed.clear()
+    if @seen > 0 { @shows_keys = true }
   }
 
+  @confirm(row)
   if @answer is :due and @is_on_line {
     @answer = :begun
     @unclaimed.clear()
@@ -135,6 +150,7 @@ pub fn Echo.look(edit self, row: Row) {
 pub fn Echo.rest(edit self, row: Row, is_settled: Bool) {
   if @is_on(row) and not @unclaimed.ends_with("\r") {
     @unclaimed = @claim_echo(copy @unclaimed, true)
+    @confirm(row)
   }
 
   is_consoles = @answer is not :complete or not @is_complete() or @unclaimed.contains(@prompt)
@@ -184,7 +200,9 @@ pub fn Echo.end_line(edit self, row: Row) -> Text? {
   @unclaimed.clear()
   @is_on_line = false
   @is_mixed = false
-  job
+  doubtful = replace(edit @doubtful, "")
+  is_consoles = @shows_keys or doubtful.is_empty() or (row.has_prompt and job is none)
+  if is_consoles { job } else { doubtful + (job else "") }
 }
 
 pub fn Echo.job_part(self, row: Row) -> Text? {
@@ -200,8 +218,9 @@ pub fn Echo.ends_command(self) -> Bool { @is_complete() and @job_text() is none 
 pub fn Echo.command(self, row: Row) -> Text {
   // An editor that's wrong about where the cursor is draws over what it has shown.
   is_intact = row.has_prompt and not @is_mixed and row.text.size >= @typed.text.trim_end().size
-  if not is_intact and @typed.is_exact and @is_complete() { return @typed.text }
+  seems_shown = @typed.is_exact and @is_complete()
+  if not is_intact and seems_shown and (@shows_keys or @seen == 0) { return @typed.text }
   if row.has_prompt { return row.text }
   shown = @pieces.filter(piece => piece.line != row.id).map(piece => piece.text).join("") + row.text
-  if shown.is_blank() and not @typed.is_exact { unknown_command } else { shown }
+  if shown.is_blank() and (seems_shown or not @typed.is_exact) { unknown_command } else { shown }
 }

@@ -1037,3 +1037,47 @@ test "a background job that keeps redrawing leaves no pile of notes" {
   for _ in 0..50 { watched.show(shell, "a\n\n{up}{up}\u{1b}[J") }
   expect watched.tracker.notes.size <= screen_rows
 }
+
+type Digit = Int where 0 <= it <= 9
+
+test "a job whose lines begin like the keys of a hidden PIN doesn't give it away" (
+  pin: [Digit; 4],
+  is_own_prompt: Bool,
+  is_masked: Bool,
+  is_slow: Bool,
+) {
+  var watched = running_with_editor("unlock"), counted = List<Text>()
+  suffix = each("", "0 done")
+  watched.show(if is_own_prompt { shell } else { job }, "{editor}$ ")
+  watched.show(watched.status.holder, "counting\n")
+  for digit in pin {
+    watched.press("{digit}")
+    if is_masked { watched.show(watched.status.holder, "*") }
+    for number in 0..10 {
+      counted.push("{number}{suffix}")
+      watched.print(watched.status.holder, "{number}{suffix}\n")
+      if is_slow { watched.pause(1s) }
+    }
+  }
+
+  watched.type_shown("\r", "\n")
+  watched.show(shell, "{editor}$ ")
+  commands = watched.tracker.outline.blocks.map(block => "{block.command_text()}")
+  expect not commands.any(command => command.bytes.any(byte => byte.is_digit()))
+
+  // Lines that lacked their first digit would spell it out too.
+  expect watched.saved.utf8_lossy().replace("*", "").ends_with("{counted.join("\n")}\n")
+}
+
+test "a command keeps its name beside a job that never pauses" {
+  var watched = beside_a_job()
+  watched.print(shell, "late\n")
+  for key in "ls -l".chars {
+    watched.press("{key}")
+    watched.print(shell, "{key}")
+    watched.print(shell, "late\n")
+  }
+
+  watched.enter("")
+  expect watched.blocks() == ["serve &: ", ": {List.filled(6, "late").join("|")}", "ls -l*: "]
+}
