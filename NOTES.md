@@ -22,6 +22,7 @@ None.
 - Earlier runs are this session's. Nothing outlives the session unless the user saves it.
 - A command's text is what the console showed after its prompt, so history and completion count. If
   a job or the editor itself drew over that, it's the keys, provided that all of them were shown.
+- A pasted command has the lines that the console showed, up to the first one that it didn't.
 - A preview or a suggestion that the console erases is neither command nor output. Nor is a
   half-typed line that's abandoned, or redrawn below a list of completions.
 - A duration runs from Enter on the command's last line to the next prompt.

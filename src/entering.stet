@@ -4,13 +4,17 @@ part of tracker
 // `has_job_text` says that the line has more than the keys, which may be a job's.
 data Candidate { line: Line, command: Text, has_job_text: Bool }
 
+// A command of several lines that has been entered, and that the editor may still be showing.
+data Pasted { typed: TypedLine, block: Size? }
+
 // What jobs have printed so far is saved, since the editor believes that those rows are its own.
-fn Tracker.type_at_prompt(edit self, take typed: TypedLine, now: MonotonicTime) {
+fn Tracker.type_at_prompt(edit self, typed: TypedLine, now: MonotonicTime) {
   waiting = @waiting else panic("a prompt is waiting")
+  if not @paste.fits(typed) { @paste = Paste.new() }
   unfinished = @echo.press(typed, waiting.row(@scanner.current_line()), now)
   if waiting.kind is :possible or @echo.may_be_previewing { return }
   @save(@scanner.page.take_above(), now)
-  if unfinished is some(text) { @save_text(text, now) }
+  if unfinished is some(text) and not @paste.goes_on_with(typed, text) { @save_text(text, now) }
 }
 
 // Whether a line feed only moves to a lower row of the same line. After a full row, an editor
@@ -26,12 +30,12 @@ fn Tracker.stays_in_line(self) -> Bool {
 fn Tracker.read_line(edit self, line: Line, status: Status) {
   claim spares_others(old @outline.running, @outline.running, status.holder)
 
-  if line.is_editing and line.editor_start is none and @repeats_paste(line) {
+  if line.is_editing and line.editor_start is none and @read_pasted_line(line) {
     return @note(line, none)
   }
 
   if line.editor_start is not none or not line.is_editing { @upper_prompt.clear() }
-  @pasted_command.clear()
+  @pasted = none
   if @waiting is some(waiting) and waiting.candidate is some(candidate) {
     is_still_editing =
       line.is_editing == candidate.line.is_editing and waiting.group == status.holder
@@ -54,8 +58,11 @@ fn Tracker.read_line(edit self, line: Line, status: Status) {
 
   text = waiting.command_in(line)
   if line.ending is :line_break and @typed_index(waiting, text) is some(index) {
-    @read_command(waiting, line, index, status.now)
-  } else if @typing.draft.text.has('\n') and @typing.draft.text.contains(text) {
+    return @read_command(waiting, line, index, status.now)
+  }
+
+  draft = @typing.draft
+  if draft.text.has('\n') and (@paste.read(draft, text) is not none or draft.text.contains(text)) {
     _ = @echo.end_line(waiting.row(line))
     @note(line, none)
   } else {
@@ -63,8 +70,17 @@ fn Tracker.read_line(edit self, line: Line, status: Status) {
   }
 }
 
-fn Tracker.repeats_paste(self, line: Line) -> Bool {
-  @pasted_command.has('\n') and @pasted_command.contains(line.text.trim())
+// Returns whether the line is part of the command that was pasted.
+fn Tracker.read_pasted_line(edit self, line: Line) -> Bool {
+  pasted = @pasted else return false
+  text = line.text.trim()
+  lines = @paste.read(pasted.typed, line.text)
+    else return pasted.typed.text.contains(text) or @paste.shown.contains(text)
+  if @outline.running.last() is some(innermost) and innermost.block == pasted.block {
+    @outline.continue_command(lines, @outline.blocks[innermost.block].started)
+  }
+
+  true
 }
 
 // Which typed line the console has just shown at its prompt, if any. One that was entered at this
@@ -80,14 +96,15 @@ fn Tracker.typed_index(self, waiting: Waiting, text: Str) -> Size? {
 fn Tracker.read_command(edit self, waiting: Waiting, line: Line, index: Size, now: MonotonicTime) {
   typed = @typed[index]
   text = waiting.command_in(line)
-
-  // Typed text is only kept if the console is seen to be showing it.
   if line.is_editing
       and typed.text.has('\n')
       and typed.text.contains(text.trim())
       and not text.is_blank() {
-    @pasted_command = typed.text
-    return @begin(waiting, line, typed.text, index, now)
+    if waiting.entered != index { @paste = Paste.new() }
+    _ = @paste.read(typed, text)
+    @begin(waiting, line, if @paste.shown.is_empty() { text } else { @paste.shown }, index, now)
+    @pasted = Pasted { typed, block: @outline.running.last()?.block }
+    return
   }
 
   if waiting.entered != index { return @begin(waiting, line, text, index, now) }

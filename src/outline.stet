@@ -76,7 +76,7 @@ pub fn Outline.new() -> Outline { Outline {} }
 
 // Starts a block inside the innermost running one.
 pub fn Outline.begin(edit self, take command: Command, console: Group, now: MonotonicTime) {
-  @add_to_digests(command.text)
+  @add_to_digests(command.text, @running.size)
   @running.push(Running { block: @add_block(command, now), console })
 }
 
@@ -100,6 +100,7 @@ fn Outline.add_block(edit self, take command: Command?, now: MonotonicTime) -> S
 // starts again, even at the blank line that ends a Python block.
 pub fn Outline.continue_command(edit self, text: Str, now: MonotonicTime) {
   innermost = @running.last() else panic("only a running command can be continued")
+  if not text.is_blank() { @add_to_digests(text, @running.size - 1) }
   edit block = @blocks[innermost.block]
   if edit block.command is some(command) and not text.is_blank() { command.text.add("\n{text}") }
   block.started = now
@@ -157,7 +158,7 @@ pub fn Outline.add_line(edit self, text: Str, is_piece: Bool, now: MonotonicTime
   }
 
   owner = @running.last()?.block else @unprompted_block(now)
-  @add_to_digests(text)
+  @add_to_digests(text, @running.size)
   @count_line(owner)
   if @is_out_of_room { return }
 
@@ -185,8 +186,9 @@ fn Outline.count_line(edit self, owner: Size) {
   }
 }
 
-fn Outline.add_to_digests(edit self, text: Str) {
-  for running in @running {
+// Adds a line to the results of this many running blocks, from the outermost in.
+fn Outline.add_to_digests(edit self, text: Str, count: Size) {
+  for running in @running[..count] {
     edit block = @blocks[running.block]
     block.digest = fnv.hash_64("\n", fnv.hash_64(text, block.digest))
   }

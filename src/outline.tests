@@ -85,3 +85,16 @@ test "each line stays with the command that was innermost when it came" (steps: 
     expect outline.blocks[outline.spans[outline.span_of(line)].block].command_text() == owner
   }
 }
+
+test "a command counts the same in the results around it, whole or a line at a time" {
+  var outline = Outline.new()
+  for lines in [["a\nb"][..], ["a", "b"][..], ["a", "c"][..]] {
+    outline.run("sh", 1)
+    outline.run(lines[0], 2)
+    for line in lines[1..] { outline.continue_command(line, Clock.monotonic()) }
+    _ = outline.prompt(0, 1)
+  }
+
+  digests = outline.blocks.map(block => block.digest)
+  expect digests[0] == digests[2] and digests[1] == digests[3] and digests[2] != digests[4]
+}

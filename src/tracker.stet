@@ -6,6 +6,7 @@ import ./cells { Columns }
 import ./echo { Echo, Row }
 import ./outline { Command, Group, Outline, spares_others }
 import ./page { Left, LineId, Rows }
+import ./paste { Paste }
 import ./prompts { Found }
 import ./scanner { Line, Scanner }
 import ./typing { TypedLine, Typing }
@@ -73,7 +74,8 @@ pub type Tracker {
   // Lines that came after a line editor started. They're the top of its prompt, if one follows.
   upper_prompt: List<Note> = [],
   notes: Map<LineId, Note> = Map(),  // Any other line on the page is all output.
-  pasted_command: Text = "",  // A command of several lines, which the editor may still be showing.
+  paste: Paste = Paste.new(),
+  pasted: Pasted? = none,
   screen_owner: Group? = none,  // The job that switched to the alternate screen.
   handover: Handover? = none,
   last_output: Status? = none,  // This is none once the output has settled.
@@ -156,7 +158,7 @@ fn Tracker.is_plain_output(self, status: Status) -> Bool {
   @waiting is none
     and @typed.is_empty()
     and @upper_prompt.is_empty()
-    and @pasted_command.is_empty()
+    and @pasted is none
     and not @scanner.modes.has_bracketed_paste
     and not status.has_local_editor()
 }

@@ -1081,3 +1081,59 @@ test "a command keeps its name beside a job that never pauses" {
   watched.enter("")
   expect watched.blocks() == ["serve &: ", ": {List.filled(6, "late").join("|")}", "ls -l*: "]
 }
+
+fn pasted(text: Str) -> Text { "\u{1b}[200~{text.replace("\n", "\r")}\u{1b}[201~" }
+
+test "a line of a paste that's read as a password is no part of the command" {
+  var watched = running_with_editor("db")
+  watched.show(job, "{editor}db> ")
+  watched.press(pasted("login ann\nhunter2" + each("", "\n", "\nquit")) + "\r")
+  watched.show(job, "login ann\nPassword: \nwelcome\ndb> ")
+  expect watched.blocks() == ["db*: ", "  login ann: Password: |welcome"]
+}
+
+test "nor is a secret that a job was given, when the next command is part of it" {
+  var watched = running_with_editor("login")
+  watched.press(pasted("top\nsecret") + "\t\r")
+  command = each("top", "to", "e")
+  watched.print(shell, "{editor}$ {command}\n{editor_done}")
+  expect watched.blocks() == ["login: ", "{command}*: "]
+}
+
+table PastedLine | keys: Str | shown: Str {
+  plain          | "echo a"  | "echo a"
+  other          | "fi"      | "fi"
+  blank          | ""        | ""
+  tabs           | "\tb\tc"  | "        b       c"
+}
+
+type PastedLines = List<PastedLine> where it.size <= 3
+
+test "a paste is named by all of its lines, however often they're drawn" (
+  middle: PastedLines,
+  is_one_burst: Bool,
+  is_redrawn: Bool,
+) {
+  lines = [PastedLine.plain] + middle + [PastedLine.other]
+  (keys, shown) =
+    (lines.map(line => line.keys).join("\n"), lines.map(line => line.shown).join("\n"))
+  var watched = beside_a_job()
+  watched.press(pasted(keys) + if is_one_burst { "\r" } else { "" })
+  watched.show(shell, shown)
+  if not is_one_burst { watched.press("\r") }
+  if is_redrawn {
+    watched.print(shell, "\r{up.repeat(lines.size - 1)}{right}{right}{shown}")
+  }
+
+  watched.show(shell, "\n{editor_done}a\n{editor}$ ")
+  expect watched.blocks() == ["serve &: ", "{shown}: a"]
+}
+
+test "lines of a paste that were erased again aren't in its name" {
+  var watched = beside_a_job()
+  watched.type_shown(pasted("rm a\nrm b"), "rm a\nrm b")
+  watched.type_shown("\u{15}", "\r{up}{right}{right}\u{1b}[J")
+  watched.type_shown(pasted("ls a\nls b"), "ls a\nls b")
+  watched.enter("")
+  expect watched.blocks() == ["serve &: ", "ls a\nls b*: "]
+}

@@ -8,6 +8,22 @@ const max_paste_bytes = 1 << 20
 // It isn't exact if it was edited by keys that only the console understands, such as Tab or Up.
 pub data TypedLine { text: Text = "", is_exact: Bool = true }
 
+// If the first line from `start` that isn't blank has the text's words, returns how many lines were
+// skipped, and where the next one starts. Spaces don't count, since editors show them for tabs.
+pub fn TypedLine.match_line(self, start: Size, text: Str) -> (Size, Size)? {
+  var skipped: Size = 0, next = start
+  for line in (try @text.bytes.slice(start, @text.size)).split('\n') {
+    next += line.size + 1
+    if not line.trim().is_empty() {
+      return if line.words().list() == text.bytes.words().list() { (skipped, next) } else { none }
+    }
+
+    skipped += 1
+  }
+
+  none
+}
+
 pub type Typing { pub draft: TypedLine = TypedLine {}, parser: tui.InputParser }
 
 pub fn Typing.new() -> Typing { Typing { parser: tui.InputParser.new(max_paste_bytes) } }

@@ -42,6 +42,14 @@ def test_line_editing_and_history():
         ])
 
 
+def test_a_paste_that_is_sent_with_its_enter():
+    with Window() as window:
+        window.wait_for(r"outer\$\Z")
+        window.type("\x1b[200~echo a\r\recho b\recho c\x1b[201~\r")
+        window.wait_for(r"\nc\nouter\$\Z")
+        same(window.outline(), ["echo a ⏎  ⏎ echo b ⏎ echo c", "│ a", "│ b", "│ c"])
+
+
 def test_a_tall_prompt_that_changes():
     with Window(prompt=r"[\t]\n\#$ ") as window:
         window.enter("echo a", at=r"1\$")
