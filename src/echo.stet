@@ -23,7 +23,7 @@ data Piece { line: LineId, text: Text }
 pub type Echo {
   prompt: Text,
   typed: TypedLine,
-  seen: Size,  // How many bytes of the typed text the console has shown.
+  echoed: Text,  // As much of the typed text as the console has shown, taken from its output.
   answer: Answer,
   typed_at: MonotonicTime? = none,
   is_echoing: Bool = false,
@@ -45,22 +45,14 @@ pub type Echo {
 
 // `shown` is what the console already shows after its prompt.
 pub fn Echo.new(take prompt: Text, shown: Str, answer: Answer) -> Echo {
-  typed = TypedLine { text: shown }
-  Echo { prompt, typed, seen: shown.size, answer, shows_keys: not shown.is_empty(), shown }
+  typed = TypedLine.new(shown)
+  Echo { prompt, typed, echoed: shown, answer, shows_keys: not shown.is_empty(), shown }
 }
 
-fn common_size(one: [u8], other: [u8]) -> Size {
-  claim result <= min(one.size, other.size)
+fn Echo.is_complete(self) -> Bool { @echoed.size == @typed.size() }
 
-  size = min(one.size, other.size)
-  for at in 0..size {
-    if one[at] != other[at] { return at }
-  }
-
-  size
-}
-
-fn Echo.is_complete(self) -> Bool { @seen == @typed.text.size }
+// How many of the text's first bytes are the keys that have yet to be shown.
+fn Echo.match_size(self, text: Str) -> Size { @typed.match_size(@echoed.size, text) }
 
 // Whether the console has drawn on this line, or is about to.
 pub fn Echo.is_on(self, row: Row) -> Bool { @is_on_line or @has_shown_on(row) }
@@ -77,7 +69,7 @@ pub fn Echo.press(edit self, take typed: TypedLine, row: Row, now: MonotonicTime
 
   // Text that hasn't settled may yet get its line break, or turn out to be a preview.
   if @is_settled { @unclaimed.clear() } else { @unclaimed.push('\r') }
-  @seen = common_size(@typed.text.bytes[..@seen], typed.text)
+  @echoed.truncate(@echoed.first_bytes(@typed.shared_size(typed)).size)
   if not typed.is_exact { @answer = :due }
   @typed = typed
   @typed_at = now
@@ -107,14 +99,13 @@ pub fn Echo.read(edit self, printed: Str, now: MonotonicTime) {
 
 // Returns what follows the keys that the run shows.
 fn Echo.claim_echo(edit self, run: Str, is_soon: Bool) -> Text {
-  unseen = @typed.text.bytes[@seen..]
-
   // Readline pads a full row with a space, which may have been taken for one that was typed.
-  text = if unseen.starts_with(" ") or @seen == 0 { run } else { run.trim_prefix(" ") }
-  size = text.first_bytes(common_size(text, unseen)).size
-  is_echo = size == unseen.size or size >= telling_bytes or is_soon or @is_echoing
+  text = if @match_size(" ") > 0 or @echoed.is_empty() { run } else { run.trim_prefix(" ") }
+  size = text.first_bytes(@match_size(text)).size
+  is_whole = @echoed.size + size == @typed.size()
+  is_echo = is_whole or size >= telling_bytes or is_soon or @is_echoing
   if size == 0 or not is_echo { return run }
-  @seen += size
+  @echoed.add(text[..size])
   @is_on_line = true
   if size >= telling_bytes { @shows_keys = true }
   if not @shows_keys { @doubtful.add(text[..size]) }
@@ -130,11 +121,11 @@ fn Echo.confirm(edit self, row: Row) {
 // Call this after each read of output.
 pub fn Echo.look(edit self, row: Row) {
   if not @is_on(row) { return }
-  if row.has_prompt and @typed.is_exact and row.before_cursor.trim_end() == @typed.text.trim_end() {
-    @seen = @typed.text.size
+  if row.has_prompt and @typed.is_exact and @typed.looks_like(row.before_cursor) {
+    @echoed = row.before_cursor.trim_end() + " ".repeat(@typed.size() - @typed.trimmed_size())
     @is_mixed = false
     @unclaimed.clear()
-    if @seen > 0 { @shows_keys = true }
+    if not @echoed.is_empty() { @shows_keys = true }
   }
 
   @confirm(row)
@@ -172,7 +163,7 @@ pub fn Echo.rest(edit self, row: Row, is_settled: Bool) {
 fn Echo.job_text(self) -> Text? {
   (text, _) = @unclaimed.trim_chars("\r").cut('\r')  // Only blanks can follow a CR.
   is_redraw = text.strip_prefix(@prompt) is some(rest)
-    and (not @typed.is_exact or @typed.text.starts_with(rest.trim_end()))
+    and (not @typed.is_exact or @typed.starts_with(rest.trim_end()))
   if text.is_blank() or is_redraw { none } else { text }
 }
 
@@ -184,7 +175,7 @@ pub fn Echo.is_interrupted(self) -> Bool {
 // Call this when a line ends that isn't the command. Returns the part of it that's a job's.
 pub fn Echo.end_line(edit self, row: Row) -> Text? {
   job = @job_part(row)
-  if @typed.text.get(@seen) == '\n' and job is none { @seen += 1 }
+  if @match_size("\n") > 0 and job is none { @echoed.push('\n') }
   if @is_on(row) {
     if job is none {
       @may_be_previewing = true
@@ -207,7 +198,7 @@ pub fn Echo.end_line(edit self, row: Row) -> Text? {
 
 pub fn Echo.job_part(self, row: Row) -> Text? {
   if @typed_at is not none { return @job_text() }
-  text = row.text.trim_prefix(@typed.text)
+  text = row.text.trim_prefix(@echoed)
   if text.is_blank() { none } else { text }
 }
 
@@ -217,9 +208,9 @@ pub fn Echo.ends_command(self) -> Bool { @is_complete() and @job_text() is none 
 // The command, if it's entered on this row.
 pub fn Echo.command(self, row: Row) -> Text {
   // An editor that's wrong about where the cursor is draws over what it has shown.
-  is_intact = row.has_prompt and not @is_mixed and row.text.size >= @typed.text.trim_end().size
+  is_intact = row.has_prompt and not @is_mixed and row.text.size >= @typed.trimmed_size()
   seems_shown = @typed.is_exact and @is_complete()
-  if not is_intact and seems_shown and (@shows_keys or @seen == 0) { return @typed.text }
+  if not is_intact and seems_shown and (@shows_keys or @echoed.is_empty()) { return @echoed }
   if row.has_prompt { return row.text }
   shown = @pieces.filter(piece => piece.line != row.id).map(piece => piece.text).join("") + row.text
   if shown.is_blank() and (seems_shown or not @typed.is_exact) { unknown_command } else { shown }

@@ -62,7 +62,7 @@ fn Tracker.read_line(edit self, line: Line, status: Status) {
   }
 
   draft = @typing.draft
-  if draft.text.has('\n') and (@paste.read(draft, text) is not none or draft.text.contains(text)) {
+  if draft.has_line_break() and (@paste.read(draft, text) is not none or draft.contains(text)) {
     _ = @echo.end_line(waiting.row(line))
     @note(line, none)
   } else {
@@ -75,7 +75,7 @@ fn Tracker.read_pasted_line(edit self, line: Line) -> Bool {
   pasted = @pasted else return false
   text = line.text.trim()
   lines = @paste.read(pasted.typed, line.text)
-    else return pasted.typed.text.contains(text) or @paste.shown.contains(text)
+    else return pasted.typed.contains(text) or @paste.shown.contains(text)
   if @outline.running.last() is some(innermost) and innermost.block == pasted.block {
     @outline.continue_command(lines, @outline.blocks[innermost.block].started)
   }
@@ -88,7 +88,7 @@ fn Tracker.read_pasted_line(edit self, line: Line) -> Bool {
 fn Tracker.typed_index(self, waiting: Waiting, text: Str) -> Size? {
   if waiting.kind is :possible { return waiting.entered }
   earlier = @typed.first_items(min(waiting.entered else @typed.size, max_skipped_lines))
-  earlier.find_where(typed => typed.text.trim_end() == text)
+  earlier.find_where(typed => typed.looks_like(text))
     else waiting.entered
     else earlier.find_where(typed => not typed.is_exact)
 }
@@ -97,8 +97,8 @@ fn Tracker.read_command(edit self, waiting: Waiting, line: Line, index: Size, no
   typed = @typed[index]
   text = waiting.command_in(line)
   if line.is_editing
-      and typed.text.has('\n')
-      and typed.text.contains(text.trim())
+      and typed.has_line_break()
+      and typed.contains(text.trim())
       and not text.is_blank() {
     if waiting.entered != index { @paste = Paste.new() }
     _ = @paste.read(typed, text)
@@ -114,7 +114,7 @@ fn Tracker.read_command(edit self, waiting: Waiting, line: Line, index: Size, no
 
   // After a full row, the line feed for End looks like the one for Enter.
   is_in_doubt = if typed.is_exact {
-    typed.text.trim() != command.trim() or (has_job_text and command != row.text)
+    not typed.is_command(command) or (has_job_text and command != row.text)
   } else {
     @scanner.below() is :padding
   }

@@ -8,7 +8,7 @@ pub type Paste { next: Size = 0, pub readonly shown: Text = "" }
 pub fn Paste.new() -> Paste { Paste {} }
 
 // Whether the keys still have all the lines that were shown.
-pub fn Paste.fits(self, typed: TypedLine) -> Bool { @next <= typed.text.size }
+pub fn Paste.fits(self, typed: TypedLine) -> Bool { @next <= typed.size() }
 
 pub fn Paste.goes_on_with(self, typed: TypedLine, text: Str) -> Bool {
   @next > 0 and typed.match_line(@next, text) is not none

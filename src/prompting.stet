@@ -24,8 +24,7 @@ fn Tracker.look_for_prompt(edit self, status: Status) {
     if not @may_return_to(waiting, line, status) { @dismiss_possible_prompt() }
   }
 
-  typed = @typing.draft.text
-  waiting = @prompt_in(line, typed, status) else return
+  waiting = @prompt_in(line, @typing.draft, status) else return
   if @wait_at(waiting, line.id, status) { @keep_shown_draft(waiting.found.typed) }
 }
 
@@ -37,7 +36,7 @@ fn Tracker.may_return_to(self, waiting: Waiting, line: Line, status: Status) -> 
 
 // A possible prompt needs more to go on than its looks, to outlast a line break.
 fn Tracker.may_be_reading(self, waiting: Waiting, status: Status) -> Bool {
-  has_keys = waiting.is_used or not @typing.draft.text.is_empty()
+  has_keys = waiting.is_used or not @typing.draft.is_empty()
   waiting.group == status.holder
     and waiting.is_raw == status.is_raw
     and (has_keys or status.has_local_editor())
@@ -45,7 +44,9 @@ fn Tracker.may_be_reading(self, waiting: Waiting, status: Status) -> Bool {
 
 // The other keys that were typed before the prompt went to a job.
 fn Tracker.keep_shown_draft(edit self, shown: Str) {
-  @typing.draft = TypedLine { text: shown, is_exact: @typing.draft.is_exact or shown.is_empty() }
+  is_exact = @typing.draft.is_exact or shown.is_empty()
+  @typing.draft = TypedLine.new(shown)
+  @typing.draft.is_exact = is_exact
 }
 
 // The last line of a tall prompt is the editor's from its start.
@@ -85,16 +86,17 @@ fn Tracker.hurried_prompt_in(self, line: Line, typed: TypedLine, status: Status)
   has_editor = line.is_editing and line.editor_start is not none
   is_partial = line.ending is :unfinished
   may_differ = is_partial or (has_editor and not typed.is_exact)
-  if not may_differ and not line.text.ends_with(typed.text) { return none }
+  if not may_differ and not typed.is_end_of(line.text) { return none }
 
-  waiting = try @prompt_in(line, typed.text, status)
+  waiting = try @prompt_in(line, typed, status)
   if @is_left_by_another(line, waiting.found) { return none }
   console = try @consoles.get(waiting.depth)
   prompt = waiting.found.prompt
   is_familiar = prompt == console.prompt
     or waiting.kind is :continuation
     or (has_editor and prompts.looks_like_prompt(prompt))
-  if is_familiar and (may_differ or waiting.found.typed == typed.text) { waiting } else { none }
+  is_whole = waiting.found.typed.size == typed.size() and typed.starts_with(waiting.found.typed)
+  if is_familiar and (may_differ or is_whole) { waiting } else { none }
 }
 
 fn Tracker.look_for_buried_prompt(edit self, line: Line, status: Status) {
@@ -108,8 +110,7 @@ fn Tracker.look_for_buried_prompt(edit self, line: Line, status: Status) {
   }
 
   known = console?.prompt else ""
-  found =
-    prompts.find_before_output(@with_upper_prompt(line), known, @typing.draft.text) else return
+  found = prompts.find_before_output(@with_upper_prompt(line), known, @typing.draft) else return
   if @is_left_by_another(line, found) { return }
   kind: PromptKind = if console is none { :possible } else { :known }
   waiting = Waiting { ..Waiting.new(kind, depth, found, line, status), notes: @upper_prompt }
@@ -148,7 +149,7 @@ fn Tracker.is_left_by_another(self, line: Line, found: Found) -> Bool {
   @handover is some(start) and start.line == line.id and found.output.size < start.offset
 }
 
-fn Tracker.prompt_in(self, line: Line, typed: Str, status: Status) -> Waiting? {
+fn Tracker.prompt_in(self, line: Line, typed: TypedLine, status: Status) -> Waiting? {
   innermost = @consoles.find_last_where(console => console.group == status.holder)
     else return @new_prompt_in(line, typed, status)
 
@@ -170,7 +171,7 @@ fn Tracker.prompt_in(self, line: Line, typed: Str, status: Status) -> Waiting? {
   Waiting.new(:known, innermost, changed, line, status)
 }
 
-fn Tracker.continuation_in(self, line: Line, typed: Str, depth: Size) -> Found? {
+fn Tracker.continuation_in(self, line: Line, typed: TypedLine, depth: Size) -> Found? {
   running = try @outline.running.get(depth)
   if @outline.running.size > depth + 1 or @outline.blocks[running.block].line_count > 0 {
     return none
@@ -189,7 +190,7 @@ fn Tracker.continuation_in(self, line: Line, typed: Str, depth: Size) -> Found? 
   if has_output { none } else { found }
 }
 
-fn Tracker.new_prompt_in(self, line: Line, typed: Str, status: Status) -> Waiting? {
+fn Tracker.new_prompt_in(self, line: Line, typed: TypedLine, status: Status) -> Waiting? {
   // A console can only be inside a running command.
   if @waiting is not none or @outline.running.size < @consoles.size { return none }
   found = prompts.find(line, "", typed)
@@ -244,7 +245,7 @@ fn Tracker.wait_at(edit self, take waiting: Waiting, last: LineId?, status: Stat
   }
 
   // The console may have more to show of what was typed ahead.
-  is_behind = not @typed.is_empty() or @typing.draft != TypedLine { text: waiting.found.typed }
+  is_behind = not @typed.is_empty() or @typing.draft != TypedLine.new(waiting.found.typed)
   @echo =
     Echo.new(waiting.found.prompt, waiting.found.typed, if is_behind { :begun } else { :complete })
   @buried = none

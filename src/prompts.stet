@@ -1,5 +1,6 @@
 // What a prompt looks like. Looks alone never end a block: see tracker.stet for the rest.
 import ./scanner { Line }
+import ./typing { TypedLine }
 
 const marks = "$#%>❯➜»λ"
 
@@ -33,7 +34,7 @@ pub fn is_continuation(prompt: Str) -> Bool {
 
 // Looks for a prompt before the cursor. `known` is the console's last prompt, or empty, and `typed`
 // is what the user has typed ahead, of which the console may have shown any start.
-pub fn find(line: Line, known: Str, typed: Str) -> Found? {
+pub fn find(line: Line, known: Str, typed: TypedLine) -> Found? {
   editor_start = editor_prompt_start(line)
   output = line.text[..editor_start else 0]
   shown = line.text[output.size..line.cursor]
@@ -41,9 +42,10 @@ pub fn find(line: Line, known: Str, typed: Str) -> Found? {
     return Found { output, prompt: known, typed: rest }
   }
 
-  for size in reverse 0..=min(typed.size, shown.size) {
-    echo = typed.first_bytes(size)
-    prompt = shown.strip_suffix(echo) else continue
+  for size in reverse 0..=min(typed.size(), shown.size) {
+    echo = shown.last_bytes(size)
+    if not typed.starts_with(echo) { continue }
+    prompt = shown[..shown.size - echo.size]
     if editor_start is none and output_before(prompt, known) is some(before) {
       return Found { output: before, prompt: known, typed: echo }
     }
@@ -62,7 +64,7 @@ pub fn find(line: Line, known: Str, typed: Str) -> Found? {
 
 // Looks for the console's prompt at the start of a finished line, in which a job's text follows it.
 // A new console's has to be a single word.
-pub fn find_before_output(line: Line, known: Str, typed: Str) -> Found? {
+pub fn find_before_output(line: Line, known: Str, typed: TypedLine) -> Found? {
   if line.is_editing and line.editor_start is none { return none }
   output = line.text[..editor_prompt_start(line) else 0]
   shown = line.text[output.size..]
@@ -77,7 +79,9 @@ pub fn find_before_output(line: Line, known: Str, typed: Str) -> Found? {
     return none
   }
 
-  Found { output, prompt, typed: if shown[prompt.size..].starts_with(typed) { typed } else { "" } }
+  echo = shown[prompt.size..].first_bytes(typed.size())
+  is_whole = echo.size == typed.size() and typed.starts_with(echo)
+  Found { output, prompt, typed: if is_whole { echo } else { "" } }
 }
 
 // The text up to the first mark like the known prompt's, and the space after that.

@@ -10,7 +10,7 @@ fn split(text: Str, known: Str, typed: Str = "") -> List<Text>? {
   editor_start = text.find('|')
   is_editing = editor_start is not none
   line = Line { text: plain, cursor: plain.size, ending: :unfinished, is_editing, editor_start }
-  find(line, known, typed).map(found => [found.output, found.prompt, found.typed])
+  find(line, known, TypedLine.new(typed)).map(found => [found.output, found.prompt, found.typed])
 }
 
 expect split("/tmp$ ", "~$ ") == ["", "/tmp$ ", ""]

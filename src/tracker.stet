@@ -236,15 +236,15 @@ pub fn Tracker.rest(edit self, status: Status, has_keys: Bool) {
 pub fn Tracker.read_keys(edit self, keys: [u8], status: Status) {
   claim @outline.running == old @outline.running
 
-  // A password isn't kept.
+  // A password isn't kept, and changes nothing in the blocks or in what they're made from.
   claim if status.hides_lines and not keys.is_empty() {
-    @typed == old @typed and @typing.draft.text == "" and identical(@echo, old @echo)
+    @typing.draft.is_empty() and identical(self, Tracker { ..old self, typing: @typing })
   }
 
   if keys.is_empty() { return }
   lines = @typing.push(keys)
   if status.hides_lines or @scanner.modes.is_full_screen {
-    @typing.draft = TypedLine {}
+    @typing.draft = TypedLine.new()
     return
   }
 

@@ -141,7 +141,7 @@ test "answers to questions aren't commands, and a password isn't kept" {
   watched.status.hides_lines = false
   watched.show(shell, "\nhello: ")
   expect watched.blocks() == ["read x; sudo y: Name? Ann|secret> "]
-  expect not watched.tracker.typed.any(line => line.text == "hunter2")
+  expect not watched.tracker.typed.any(line => line.contains("hunter2"))
 }
 
 test "a full-screen program leaves no lines" {
@@ -343,6 +343,8 @@ table Keys  | text: Str {
   interrupt | "\u{3}"
   accent    | "éè\u{7f}"
   paste     | "\u{1b}[200~ls\rls\u{1b}[201~"
+  secret    | "Z"
+  login     | "\u{1b}[200~ls\rZ\u{1b}[201~\r"
 }
 
 type Step =
@@ -375,6 +377,17 @@ test "whatever happens, the saved lines are those that the blocks own" (steps: L
   watched.pause(1s)
   owned = watched.tracker.outline.spans.sum(span => span.end - span.start)
   expect watched.saved.count(byte => byte == '\n') == owned and not watched.saved.has('\r')
+}
+
+test "whatever happens, no block has a key that wasn't shown" (steps: List<Step>) {
+  var watched = beside_a_job()
+  for step in steps { watched.take_step(step) }
+  watched.tracker.finish(watched.status)
+  watched.pause(1s)
+  expect not watched.saved.has('Z')
+  for block in watched.tracker.outline.blocks {
+    expect not "{block.command?.prompt else ""}{block.command_text()}".has('Z')
+  }
 }
 
 test "whatever other jobs do, the outer block runs until the shell is back" (steps: List<Step>) {

@@ -1,12 +1,57 @@
 // Follows the keys that go to the child, to guess the lines that they make. A guess is only used to
 // recognize a line when the console shows it, since what's typed may be a password.
+//
+// That's why nothing here gives the keys out. Other modules can only compare them with output, so
+// all the text that they can put in a block is the console's. Keep it that way.
 import extra/tui
 
 // A longer paste still reaches the child whole, but isn't recognized.
 const max_paste_bytes = 1 << 20
 
 // It isn't exact if it was edited by keys that only the console understands, such as Tab or Up.
-pub data TypedLine { text: Text = "", is_exact: Bool = true }
+pub type TypedLine { text: Text = "", pub is_exact: Bool = true }
+
+pub fn TypedLine.new(take text: Text = "") -> TypedLine { TypedLine { text } }
+
+pub fn TypedLine.size(self) -> Size { @text.size }
+
+pub fn TypedLine.trimmed_size(self) -> Size { @text.trim_end().size }
+
+pub fn TypedLine.is_empty(self) -> Bool { @text.is_empty() }
+
+pub fn TypedLine.has_line_break(self) -> Bool { @text.has('\n') }
+
+pub fn TypedLine.contains(self, text: Str) -> Bool { @text.contains(text) }
+
+pub fn TypedLine.starts_with(self, text: Str) -> Bool { @text.starts_with(text) }
+
+pub fn TypedLine.is_end_of(self, text: Str) -> Bool { text.ends_with(@text) }
+
+// Spaces at the end can't be seen, so they don't count.
+pub fn TypedLine.looks_like(self, text: Str) -> Bool { @text.trim_end() == text.trim_end() }
+
+// Nor do those at the start, here.
+pub fn TypedLine.is_command(self, text: Str) -> Bool { @text.trim() == text.trim() }
+
+// How many of the text's first bytes are the keys from `start` on.
+pub fn TypedLine.match_size(self, start: Size, text: Str) -> Size {
+  common_size(@text.bytes[start..], text)
+}
+
+// How many bytes the two lines both begin with.
+pub fn TypedLine.shared_size(self, other: TypedLine) -> Size { common_size(@text, other.text) }
+
+fn common_size(one: [u8], other: [u8]) -> Size {
+  claim result <= min(one.size, other.size) and one[..result] == other[..result]
+  claim result == min(one.size, other.size) or one[result] != other[result]
+
+  size = min(one.size, other.size)
+  for at in 0..size {
+    if one[at] != other[at] { return at }
+  }
+
+  size
+}
 
 // If the first line from `start` that isn't blank has the text's words, returns how many lines were
 // skipped, and where the next one starts. Spaces don't count, since editors show them for tabs.
