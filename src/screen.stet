@@ -43,7 +43,7 @@ pub fn Screen.has_room(self) -> Bool { not (@cover is some(cover) and cover.held
 pub fn Screen.show(edit self, output: [u8], scanner: Scanner, now: MonotonicTime) {
   // Under the browser, every byte is held, however the disk behaves.
   claim if old @cover is some(before) {
-    succeeds and @cover is some(after) and after.held.size() == before.held.size() + output.size
+    succeeds and @cover is some(after) and after.held.contents == before.held.contents + output
   }
 
   @follow_full_screen(output, scanner)

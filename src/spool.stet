@@ -17,21 +17,39 @@ pub type Spool {
   file: io.File? = none,
   spilled: Size = 0,
   newest: List<u8> = [],
-  pub readonly problem: Text? = none,  // Why the last spill failed.
+  pub readonly problem: Text? = none,                           // Why the last spill failed.
+  pub readonly contents: ProofOnly<List<u8>> = proof_only([]),  // All that has been added.
+}
+  claim @contents.size == @spilled + @newest.size and @contents[@spilled..] == @newest
+  claim @spilled == 0 or @file is not none
+
+// What the proofs assume of the disk: each read of the file gave what had been spilled there.
+pub spec fn Spool.is_intact(self) -> Bool {
+  if @file is some(file) { io.holds(file.name, @contents) }
 }
 
-pub fn Spool.new(folder: Path, limits: Limits) -> Spool { Spool { folder, limits } }
+pub fn Spool.new(folder: Path, limits: Limits) -> Spool {
+  claim result.contents.is_empty()
 
-pub fn Spool.size(self) -> Size { @spilled + @newest.size }
+  Spool { folder, limits }
+}
+
+pub fn Spool.size(self) -> Size {
+  claim result == @contents.size
+
+  @spilled + @newest.size
+}
 
 // A full spool still takes what it's given, so it's for the caller to stop.
 pub fn Spool.is_full(self) -> Bool { @problem is not none and @newest.size >= @limits.full_bytes }
 
 // This also retries a spill that failed, even if there are no bytes to add.
 pub fn Spool.add(edit self, bytes: [u8]) {
-  claim @size() == old @size() + bytes.size
+  claim @contents == old @contents + bytes
+  claim never uses files except [Spool.spill]
 
   @newest.extend(bytes)
+  @contents = proof_only(@contents + bytes)
   while @newest.size >= @limits.spill_bytes {
     @spill() catch e {
       @problem = "{e}"
@@ -43,6 +61,16 @@ pub fn Spool.add(edit self, bytes: [u8]) {
 }
 
 fn Spool.spill(edit self) {
+  claim @contents == old @contents
+
+  // Bytes only leave memory once they're written, each at its own place in the one file.
+  claim never uses files except [file_changes.create_unnamed, io.File.write_at]
+  claim if old @file is some(file) { @file?.name == file.name }
+  claim before io.File.write_at(_, at, bytes) { appears_at(old @contents, bytes, at) }
+  claim @spilled == old @spilled or any io.File.write_at(file, at, bytes) returned _ {
+    @file?.name == file.name and at == old @spilled and at + bytes.size == @spilled
+  }
+
   if @file is none { @file = file_changes.create_unnamed(@folder) }
   file = @file else panic("it was just created")
   file.write_at(@spilled, @newest[..@limits.spill_bytes])
@@ -52,6 +80,9 @@ fn Spool.spill(edit self) {
 
 pub fn Spool.read(self, from: Size, to: Size) -> List<u8> {
   require from <= to <= @size()
+  claim if succeeds and @is_intact() { result == @contents[from..to] }
+  claim if from >= @spilled { succeeds }
+  claim never uses files except [io.File.read_exact]
 
   var bytes = List<u8>()
   if from < @spilled {
