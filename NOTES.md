@@ -55,4 +55,5 @@ None.
 - If the console exits while the browser is open, the program waits for the browser to close.
 - If the disk refuses a spill, up to 64 MiB waits in memory. After that, new lines are still shown
   but are counted as "not saved", and under the browser the console is paused.
+- If the disk doesn't give back output that was held under the browser, a message takes its place.
 - SIGHUP, SIGTERM, SIGINT and SIGQUIT hang up the console, and exit with 128 plus their number.

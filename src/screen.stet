@@ -22,11 +22,31 @@ pub type Screen {
   full_screen: Pane? = none,
   lead_in: List<u8> = [],  // What a new pane needs of the output before the piece that starts it.
   cover: Cover? = none,
-  half_character: List<u8> = [],
+  pub readonly half_character: List<u8> = [],
   pub readonly flush_at: MonotonicTime? = none,
+}
+  claim @half_character.is_empty() == (@flush_at is none)
+  claim if @is_covered() { @half_character.is_empty() }
+  // Held output stays as it is, but for what's added to it, until it's replayed.
+  claim every method except [show, cover, uncover] {
+    @is_covered() == (old self).is_covered() and @held() == (old self).held()
+  }
+
+pub spec fn Screen.is_covered(self) -> Bool { @cover is not none }
+
+// The child's output since the cover went up.
+pub spec fn Screen.held(self) -> [u8] {
+  if @cover is some(cover) { cover.held.contents } else { [] }
+}
+
+// Whether the disk has given back the held output that was spilled to it, when asked.
+pub spec fn Screen.reads_back(self) -> Bool {
+  Spool.read never failed and if @cover is some(cover) { cover.held.is_intact() }
 }
 
 pub fn Screen.new(size: WindowSize, palette: colors.ColorSupport) -> Screen {
+  claim not result.is_covered()
+
   Screen { size, palette }
 }
 
@@ -41,9 +61,16 @@ pub fn Screen.has_room(self) -> Bool { not (@cover is some(cover) and cover.held
 
 // `scanner` has already read these bytes.
 pub fn Screen.show(edit self, output: [u8], scanner: Scanner, now: MonotonicTime) {
+  claim @is_covered() == (old self).is_covered()
+
   // Under the browser, every byte is held, however the disk behaves.
-  claim if old @cover is some(before) {
-    succeeds and @cover is some(after) and after.held.contents == before.held.contents + output
+  claim if @is_covered() {
+    succeeds and @held() == (old self).held() + output and io.write_stdout never called
+  }
+
+  // Otherwise it's all printed, unchanged, and only the start of a character has to wait.
+  claim if succeeds and not @is_covered() {
+    io.printed() is some(printed) and printed + @half_character == old @half_character + output
   }
 
   @follow_full_screen(output, scanner)
@@ -56,6 +83,10 @@ pub fn Screen.show(edit self, output: [u8], scanner: Scanner, now: MonotonicTime
 }
 
 pub fn Screen.flush(edit self) {
+  claim if succeeds {
+    io.printed() == old @half_character and @half_character.is_empty()
+  }
+
   if @flush_at.take() is not none { io.write_stdout(replace(edit @half_character, [])) }
 }
 
@@ -75,6 +106,7 @@ fn Screen.follow_full_screen(edit self, output: [u8], scanner: Scanner) {
 
 pub fn Screen.cover(edit self, scanner: Scanner, spill_folder: Path, limits: Limits) {
   require @cover is none
+  claim @is_covered() == succeeds and @held().is_empty()
 
   // Both ways of saving the cursor also save its colors and its character set.
   var start = "\u{1b}[?1049h", finish = "\u{1b}[?1049l"
@@ -112,13 +144,36 @@ pub fn Screen.draw(edit self, take frame: Frame) {
 }
 
 pub fn Screen.uncover(edit self) {
+  claim not @is_covered()
+
+  // After what restores the screen, it prints the held output, whole and in order.
+  claim if succeeds and (old self).reads_back() {
+    io.printed() is some(printed) and printed.ends_with((old self).held())
+  }
+
   var cover = @cover.take() else return
   io.write_stdout(concat([cover.display.restore(), cover.restore]))
-  for start in 0..cover.held.size() by replay_bytes {
-    output = cover.held.read(start, min(start + replay_bytes, cover.held.size())) catch e {
+  replay(cover.held)
+}
+
+fn replay(held: Spool) {
+  claim if succeeds and held.is_intact() and Spool.read never failed {
+    io.printed() == held.contents
+  }
+
+  var start: Size = 0
+  while start < held.size() {
+    invariant start <= held.contents.size
+    invariant if held.is_intact() and Spool.read never failed {
+      io.printed() == held.contents[..start]
+    }
+
+    end = min(start + replay_bytes, held.size())
+    output = held.read(start, end) catch e {
       copy "\r\nblocks: some output couldn't be read back: {e}\r\n".bytes
     }
 
     io.write_stdout(output)
+    start = end
   }
 }

@@ -1,5 +1,6 @@
 // One session: where its keys and its output go, with and without the browser.
 import colors
+import io
 import extra/tui { InputParser }
 import ./browser { Browser, Scrollback }
 import ./hotkey { Hotkey }
@@ -27,10 +28,19 @@ pub type Session {
   pub readonly to_child: List<u8> = [],  // Keys that the child hasn't had room for yet.
   settings: Settings,
   transcript: Transcript,
-  screen: Screen,
+  pub readonly screen: Screen,
   browser: Browser,
   browsing: Browsing? = none,
 }
+  claim @screen.is_covered() == (@browsing is not none)
+  // Held output is kept for as long as the browser is open, however it closes.
+  claim every method except [read_output] {
+    if @browsing is not none {
+      @screen.held() == (old @screen).held()
+    } else if old @browsing is not none {
+      Screen.uncover called
+    }
+  }
   // Nothing that happens while the browser is open adds a key for the child.
   claim every method {
     if old @browsing is not none { (old @to_child).ends_with(@to_child) }
@@ -60,6 +70,13 @@ pub fn Session.resize(edit self, size: WindowSize) {
 }
 
 pub fn Session.read_output(edit self, output: [u8], status: Status) {
+  claim @is_browsing() == (old self).is_browsing()
+  claim if @is_browsing() { succeeds and @screen.held() == (old @screen).held() + output }
+  claim if succeeds and not @is_browsing() {
+    io.printed() is some(printed)
+      and printed + @screen.half_character == old @screen.half_character + output
+  }
+
   @tracker.read_output(output, status)
   @save_lines()
   @screen.show(output, @tracker.scanner, status.now)
@@ -140,6 +157,11 @@ fn Session.handle_events(edit self, outline: Outline) {
 }
 
 pub fn Session.close_browser(edit self) {
+  claim @browsing is none
+  claim if succeeds and (old @screen).reads_back() {
+    io.printed() is some(printed) and printed.ends_with((old @screen).held())
+  }
+
   @browsing = none
   @screen.uncover()
   @screen.flush()

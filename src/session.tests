@@ -201,3 +201,13 @@ test "a job's carriage return among the keys doesn't shift the later blocks' lin
   session.press("{open}s\r")
   expect io.read_text("block-2.txt") == "a\nb\n"
 }
+
+test "held output that can't be read back is reported, and the rest is still shown" {
+  var session = started()
+  session.press(open)
+  session.read_output("\u{1b}[?1049h" + "a".repeat(64 << 10) + "the rest", status())
+  Disk.read_at.answer_next(:failed(:denied))
+  session.press("q")
+  expect written().contains("blocks: some output couldn't be read back")
+  expect written().ends_with("aaaaaaaathe rest") and not session.is_browsing()
+}
