@@ -7,16 +7,48 @@ pub type Hotkey = Text
 
 // A program may ask the terminal for kitty's or xterm's way to report keys, in place of the byte.
 fn spellings(key: Hotkey) -> List<Text> {
+  claim result.size == 3
+  claim every keys: List<u8> {
+    is_press(key, keys) == result.any(text => text.bytes == keys)
+  }
+
   code = key[0]
   ["{Char(code & 0x1f)}", "\u{1b}[{code};5u", "\u{1b}[27;5;{code}~"]
 }
 
+pub spec fn is_press(key: Hotkey, keys: [u8]) -> Bool {
+  code = key[0]
+  keys == [code & 0x1f]
+    or keys == [0x1b] + "[".bytes + signed_decimal(code) + ";5u".bytes
+    or keys == [0x1b] + "[27;5;".bytes + signed_decimal(code) + "~".bytes
+}
+
+// Whether no press of the key starts in the first `count` bytes.
+pub spec fn is_absent(key: Hotkey, keys: [u8], count: Int) -> Bool {
+  every start in 0..count {
+    every end in start..=keys.size { not is_press(key, keys[start..end]) }
+  }
+}
+
 // Returns where the first press of the key starts and ends.
 pub fn find(key: Hotkey, keys: [u8]) -> (Size, Size)? {
-  claim if result is some((start, end)) { start < end <= keys.size }
+  claim if result is some((start, end)) {
+    start < end <= keys.size and is_press(key, keys[start..end]) and is_absent(key, keys, start)
+  } else {
+    is_absent(key, keys, keys.size)
+  }
 
   var first: (Size, Size)? = none
-  for spelling in spellings(key) {
+  known = spellings(key)
+  for at, spelling in known {
+    invariant if first is some((start, end)) {
+      start < end <= keys.size and is_press(key, keys[start..end])
+    }
+
+    invariant every done in known[..at] {
+      every before in 0..(first?.0 else keys.size) { not appears_at(keys, done.bytes, before) }
+    }
+
     start = keys.find_bytes(spelling) else continue
     if first is some((earlier, _)) and earlier < start { continue }
     first = (start, start + spelling.size)

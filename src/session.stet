@@ -41,6 +41,8 @@ pub type Session {
       Screen.uncover called
     }
   }
+  // Only keys change the queue, and only sending takes them off it.
+  claim every method except [read_keys, pass_keys, send, mark_sent] { @to_child == old @to_child }
   // Nothing that happens while the browser is open adds a key for the child.
   claim every method {
     if old @browsing is not none { (old @to_child).ends_with(@to_child) }
@@ -97,16 +99,48 @@ fn Session.outline_so_far(edit self, now: MonotonicTime) -> Outline {
 
 // Takes the keys up to the one that opens or closes the browser, and returns how many it took.
 pub fn Session.read_keys(edit self, keys: [u8], status: Status) -> Size {
+  claim if succeeds { result <= keys.size and (result > 0 or keys.is_empty()) }
+
+  // The browser has all the keys until it closes.
+  claim if old @browsing is not none {
+    @to_child == old @to_child and if succeeds and @browsing is not none { result == keys.size }
+  }
+
+  claim if old @browsing is none and succeeds { passes(old self, self, keys[..result]) }
+
+  // The first press of the hotkey does open it, unless it's inside a paste.
+  claim if old @browsing is none and succeeds {
+    if hotkey.find(old @settings.hotkey, keys) is some((_, end)) {
+      result == end and (@browsing is not none or Tracker.is_pasting returned true)
+    } else {
+      result == keys.size and @browsing is none
+    }
+  }
+
   if @is_browsing() { @browse(keys, status.now) } else { @pass_keys(keys, status) }
 }
 
-pub fn Session.mark_sent(edit self, count: Size) { @to_child.remove_range(0, count) }
+// Outside the browser, the keys that were taken are all queued for the child, unchanged. The only
+// exception is a press of the hotkey at their end, which then has opened the browser.
+pub spec fn passes(before: Session, after: Session, taken: [u8]) -> Bool {
+  count = after.to_child.size - before.to_child.size
+  0 <= count <= taken.size
+    and after.to_child == before.to_child + taken[..count]
+    and if after.browsing is none {
+      count == taken.size
+    } else {
+      hotkey.is_press(before.settings.hotkey, taken[count..])
+    }
+}
+
+pub fn Session.mark_sent(edit self, count: Size) {
+  claim @to_child == (old @to_child)[count..]
+
+  @to_child.remove_range(0, count)
+}
 
 fn Session.pass_keys(edit self, keys: [u8], status: Status) -> Size {
   proved require @browsing is none
-
-  // Unless the browser opens, the child gets every key that's taken.
-  claim if succeeds and @browsing is none { @to_child == old @to_child + keys[..result] }
 
   (start, end) = hotkey.find(@settings.hotkey, keys) else (keys.size, keys.size)
   @send(keys[..start], status)
