@@ -1,9 +1,11 @@
-// The text of every saved line, by number. A line ends in LF, or in CR if it's a piece of a huge
-// one that the next continues. Only the start of each page is indexed, so the index stays small.
+// The text of every saved line, by number. Only the start of each page is indexed, so the index
+// stays small.
+import ./lines {
+  count_lines, is_whole, line_ends, lines_of, start_is_unique, starts_at, starts_further,
+}
 import ./spool { Limits, Spool }
 
 const page_bytes = 16 << 10
-const line_ends = ascii_set("\r\n")
 
 data Page { first_line: Size, offset: Size }
 
@@ -28,8 +30,16 @@ pub type Transcript {
   tail_lines: Size = 0,
   pages: List<Page> = [Page { first_line: 0, offset: 0 }],
 }
+  claim @line_count == count_lines(@spool.contents) and @tail_lines == count_lines(@tail)
+  claim @pages.first() == Page { first_line: 0, offset: 0 }
+  claim every page in @pages { starts_at(@spool.contents, page.first_line, page.offset) }
+
+// The saved lines, and then those that may yet change.
+pub spec fn Transcript.text(self) -> [u8] { @spool.contents + @tail }
 
 pub fn Transcript.new(folder: Path, limits: Limits) -> Transcript {
+  claim result.text().is_empty()
+
   Transcript { spool: Spool.new(folder, limits) }
 }
 
@@ -38,14 +48,24 @@ pub fn Transcript.empty_copy(self) -> Transcript { Transcript.new(@spool.folder,
 
 // Has these whole lines, which may yet change, follow the saved ones until the next call or `add`.
 pub fn Transcript.set_tail(edit self, take text: List<u8>) {
+  claim @spool.contents == old @spool.contents and @text() == @spool.contents + old text
+
   @tail_lines = text.count(byte => line_ends.has(byte))
   @tail = text
 }
 
 // Adds whole lines.
 pub fn Transcript.add(edit self, text: [u8]) {
+  claim @spool.contents == old @spool.contents + text and @text() == @spool.contents
+
   @set_tail([])
   for at, byte in text {
+    invariant @line_count == count_lines(@spool.contents) + count_lines(text[..at])
+    invariant @pages.first() == Page { first_line: 0, offset: 0 }
+    invariant every page in @pages {
+      starts_at(@spool.contents + text, page.first_line, page.offset)
+    }
+
     if not line_ends.has(byte) { continue }
     @line_count += 1
     offset = @spool.size() + at + 1
@@ -67,6 +87,8 @@ pub fn Transcript.page_start(self, line: Size) -> Size { @pages[@page_of(line)].
 // Returns the lines in this range that are on the same page as the first.
 pub fn Transcript.excerpt(self, from: Size, to: Size) -> Excerpt {
   require from < to <= @line_count + @tail_lines
+  claim if succeeds { from < result.next <= to }
+  claim if succeeds and @spool.is_intact() { result.bytes == lines_of(@text(), from, result.next) }
 
   index = @page_of(from)
   page = @pages[index]
@@ -75,12 +97,27 @@ pub fn Transcript.excerpt(self, from: Size, to: Size) -> Excerpt {
   if following is none { bytes.extend(@tail) }
   next = min(to, following?.first_line else to)
   start = skip_lines(bytes, 0, from - page.first_line)
-  Excerpt { bytes: copy bytes[start..skip_lines(bytes, start, next - from)], next }
+  end = skip_lines(bytes, start, next - from)
+  prove if @spool.is_intact() { bytes[start..end] == lines_of(@text(), from, next) } by {
+    prove appears_at(@text(), bytes, page.offset)
+    prove starts_at(@text(), page.first_line, page.offset)
+    starts_further(@text(), page.first_line, page.offset, bytes[..start])
+    starts_further(@text(), from, page.offset + start, bytes[start..end])
+    start_is_unique(@text(), from, page.offset + start)
+    start_is_unique(@text(), next, page.offset + end)
+  }
+
+  Excerpt { bytes: copy bytes[start..end], next }
 }
 
 fn skip_lines(bytes: [u8], from: Size, count: Size) -> Size {
+  proved require from <= bytes.size
+  claim from <= result <= bytes.size and is_whole(bytes[from..result], count)
+
   var at = from
-  for _ in 0..count {
+  for done in 0..count {
+    invariant from <= at <= bytes.size and is_whole(bytes[from..at], done)
+
     at += (bytes[at..].find_in(line_ends) else panic("a page has its lines")) + 1
   }
 
@@ -88,6 +125,11 @@ fn skip_lines(bytes: [u8], from: Size, count: Size) -> Size {
 }
 
 pub fn Transcript.line(self, number: Size) -> Text {
+  claim if succeeds and @spool.is_intact() {
+    line = lines_of(@text(), number, number + 1)
+    line.size > 0 and result.bytes == line[..line.size - 1].utf8_lossy().bytes
+  }
+
   bytes = @excerpt(number, number + 1).bytes
   bytes[..bytes.size - 1].utf8_lossy()
 }

@@ -1,0 +1,64 @@
+// How lines are laid out in a session's text. A line ends in LF, or in CR if it's a piece of a huge
+// one that the next continues. The outline and the transcript are both proved against these terms.
+
+pub const line_ends = ascii_set("\r\n")
+
+pub spec fn is_end(byte: u8) -> Bool { byte == '\n' or byte == '\r' }
+
+pub spec fn count_lines(text: [u8]) -> Int { text.count(byte => is_end(byte)) }
+
+// Whether the text is this many lines, and no part of another.
+pub spec fn is_whole(text: [u8], count: Int) -> Bool {
+  count_lines(text) == count and (text.is_empty() or is_end(text[text.size - 1]))
+}
+
+// Whether the line with this number starts at this offset. Lines are numbered from 0.
+pub spec fn starts_at(text: [u8], number: Int, offset: Int) -> Bool {
+  0 <= offset <= text.size and is_whole(text[..offset], number)
+}
+
+// Where that line starts, or the text's size if it has no such line.
+pub spec fn start_of(text: [u8], number: Int) -> Int {
+  claim 0 <= result <= text.size
+
+  if number <= 0 or text.is_empty() { return 0 }
+  earlier = text[..text.size - 1]
+  if count_lines(earlier) >= number { start_of(earlier, number) } else { text.size }
+}
+
+// These lines of the text, each with its ending.
+pub spec fn lines_of(text: [u8], from: Int, to: Int) -> [u8] {
+  start = start_of(text, from)
+  text[start..max(start, start_of(text, to))]
+}
+
+pub proof fn start_is_unique(text: [u8], number: Int, offset: Int) {
+  require starts_at(text, number, offset)
+  claim start_of(text, number) == offset
+
+  if 0 < offset < text.size { start_is_unique(text[..text.size - 1], number, offset) }
+}
+
+pub proof fn start_exists(text: [u8], number: Int) {
+  require 0 <= number <= count_lines(text)
+  claim starts_at(text, number, start_of(text, number))
+}
+
+pub proof fn starts_further(text: [u8], number: Int, offset: Int, lines: [u8]) {
+  require starts_at(text, number, offset) and appears_at(text, lines, offset)
+  require is_whole(lines, count_lines(lines))
+  claim starts_at(text, number + count_lines(lines), offset + lines.size)
+
+  prove text[..offset + lines.size] == text[..offset] + lines
+}
+
+// Adding to a text changes none of the lines that it had.
+pub proof fn lines_stay(text: [u8], longer: [u8], from: Int, to: Int) {
+  require text.is_prefix_of(longer) and 0 <= from <= to <= count_lines(text)
+  claim lines_of(longer, from, to) == lines_of(text, from, to)
+
+  start_exists(text, from)
+  start_exists(text, to)
+  start_is_unique(longer, from, start_of(text, from))
+  start_is_unique(longer, to, start_of(text, to))
+}
