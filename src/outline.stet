@@ -1,6 +1,7 @@
 // The session's blocks: how they nest, which are still running, and which lines each one owns. The
 // text of those lines is in the transcript.
 import fnv
+import ./lines { is_end, is_whole, line_ends, lines_of, start_is_unique }
 
 // A process group's ID. The one that's in a terminal's foreground is said to hold the terminal.
 pub type Group = Int
@@ -32,12 +33,14 @@ pub type Outline {
   pub readonly blocks: List<Block> = [],
   pub readonly spans: List<Span> = [],
   pub readonly line_count: Size = 0,
-  pub readonly running: List<Running> = [],  // Each is nested in the one before it.
-  pub is_out_of_room: Bool = false,          // New lines are then only counted as lost.
+  pub readonly running: List<Running> = [],   // Each is nested in the one before it.
+  pub readonly is_out_of_room: Bool = false,  // New lines are then only counted as lost.
   // The key is the enclosing command and the command, since `help` differs from console to console.
   last_runs: Map<(Text, Text), Size> = Map(),
   new_text: List<u8> = [],
+  pub readonly taken: ProofOnly<List<u8>> = proof_only([]),  // All that `take_text` has returned.
 }
+  claim is_whole(@text(), @line_count)
   // The spans cover the lines from first to last, with no gap and no overlap.
   claim @line_count == if @spans.last() is some(last) { last.end } else { 0 }
   claim every at, span in @spans {
@@ -54,8 +57,40 @@ pub type Outline {
   claim every i in 0..@running.size {
     every j in i + 1..@running.size { @running[i].block < @running[j].block }
   }
-  // No line moves to another block.
-  claim every method { keeps_lines(old @spans, @spans) }
+  claim every depth, running in @running {
+    block = @blocks[running.block]
+    block.command is not none and block.parent == @running.get(depth - 1)?.block
+  }
+  claim every block in @blocks { block.command is not none or block.parent is none }
+  claim every method { extends(old self, self) }
+  claim every method except [take_text] { @taken == old @taken }
+
+// The text of all the lines, in the order of their numbers.
+pub spec fn Outline.text(self) -> [u8] { @taken + @new_text }
+
+// "(between commands)" has no command to end, so it takes lines until another block follows it.
+pub spec fn Outline.has_ended(self, id: Int) -> Bool {
+  @blocks.get(id) is some(block)
+    and block.ended is not none
+    and (block.command is not none or id + 1 < @blocks.size)
+}
+
+// No line changes or moves to another block, and a block that has ended stays exactly as it is.
+pub spec fn extends(before: Outline, after: Outline) -> Bool {
+  before.text().is_prefix_of(after.text())
+    and keeps_lines(before.spans, after.spans)
+    and keeps_ended(before, after)
+}
+
+spec fn keeps_ended(before: Outline, after: Outline) -> Bool {
+  before.blocks.size <= after.blocks.size
+    and (every id, block in before.blocks {
+      if before.has_ended(id) { after.blocks[id] == block }
+    })
+    and every at, span in after.spans {
+      if before.has_ended(span.block) { before.spans.get(at) == span }
+    }
+}
 
 spec fn keeps_lines(before: [Span], after: [Span]) -> Bool {
   before.size <= after.size and every at, span in before {
@@ -72,7 +107,13 @@ pub spec fn spares_others(before: [Running], after: [Running], holder: Group) ->
   }
 }
 
-pub fn Outline.new() -> Outline { Outline {} }
+pub fn Outline.new() -> Outline {
+  claim result.text().is_empty() and result.running.is_empty()
+
+  Outline {}
+}
+
+pub fn Outline.set_out_of_room(edit self, is_out: Bool) { @is_out_of_room = is_out }
 
 // Starts a block inside the innermost running one.
 pub fn Outline.begin(edit self, take command: Command, console: Group, now: MonotonicTime) {
@@ -81,6 +122,8 @@ pub fn Outline.begin(edit self, take command: Command, console: Group, now: Mono
 }
 
 fn Outline.add_block(edit self, take command: Command?, now: MonotonicTime) -> Size {
+  proved require command is not none or @running.is_empty()
+
   id = @blocks.size
   parent = @running.last()?.block
   @blocks.push(Block {
@@ -153,6 +196,11 @@ pub fn Outline.note_full_screen(edit self) {
 // Gives a line to the innermost running block. `is_piece` says that the next line continues it.
 pub fn Outline.add_line(edit self, text: Str, is_piece: Bool, now: MonotonicTime) {
   claim @line_count == old @line_count + if @is_out_of_room { 0 } else { 1 }
+  claim if not @is_out_of_room and every byte in text.bytes { not is_end(byte) } {
+    line = lines_of(@text(), old @line_count, @line_count)
+    line == text.bytes + [if is_piece { '\r' } else { '\n' }]
+  }
+
   claim if not @is_out_of_room and @running.last() is some(innermost) {
     @spans.last() is some(span) and span.block == innermost.block and span.start <= old @line_count
   }
@@ -168,18 +216,41 @@ pub fn Outline.add_line(edit self, text: Str, is_piece: Bool, now: MonotonicTime
 
   @line_count += 1
   @spans[@spans.size - 1].end = @line_count
-  @new_text.extend(text)
+  spec before = @text()
+  add_unbroken(edit @new_text, text)
   @new_text.push(if is_piece { '\r' } else { '\n' })
+  proof start_is_unique(@text(), @line_count - 1, before.size)
+  proof start_is_unique(@text(), @line_count, @text().size)
+}
+
+// No caller should pass a line's ending. If one did, every later line would get the wrong number.
+fn add_unbroken(edit bytes: List<u8>, text: [u8]) {
+  claim bytes == old bytes + text.map(byte => if is_end(byte) { ' ' } else { byte })
+
+  if text.find_in(line_ends) is none { return bytes.extend(text) }
+  bytes.append(text.map(byte => if line_ends.has(byte) { ' ' } else { byte }))
+}
+
+// Whether the block can take lines.
+spec fn Outline.is_open(self, id: Int) -> Bool {
+  @running.any(running => running.block == id)
+    or (id + 1 == @blocks.size and @blocks.get(id) is some(block) and block.command is none)
 }
 
 fn Outline.unprompted_block(edit self, now: MonotonicTime) -> Size {
+  proved require @running.is_empty()
+
   if @blocks.last() is some(last) and last.command is none { return @blocks.size - 1 }
   @add_block(none, now)
 }
 
 fn Outline.count_line(edit self, owner: Size) {
+  proved require @is_open(owner)
+
   var next: Size? = owner
   while next is some(id) {
+    invariant if next is some(open) { @is_open(open) }
+
     edit block = @blocks[id]
     if @is_out_of_room { block.lost_lines += 1 } else { block.line_count += 1 }
     next = block.parent
@@ -195,7 +266,12 @@ fn Outline.add_to_digests(edit self, text: Str, count: Size) {
 }
 
 // Returns the lines that were added since the last call. Each ends in LF, or in CR if it's a piece.
-pub fn Outline.take_text(edit self) -> List<u8> { replace(edit @new_text, []) }
+pub fn Outline.take_text(edit self) -> List<u8> {
+  claim @taken == old @taken + result and @taken == @text() and @text() == (old self).text()
+
+  @taken = proof_only(@taken + @new_text)
+  replace(edit @new_text, [])
+}
 
 // Returns the index of the span that has this line.
 pub fn Outline.span_of(self, line: Size) -> Size {

@@ -51,7 +51,7 @@ test "a repeated command finds its last run in the same kind of console" {
 test "lines that there's no room for are counted as lost" {
   var outline = Outline.new()
   outline.run("yes", 1)
-  outline.is_out_of_room = true
+  outline.set_out_of_room(true)
   outline.print("y")
   expect outline.blocks[0].lost_lines == 1 and outline.line_count == 0
   expect outline.take_text().is_empty()
@@ -97,4 +97,10 @@ test "a command counts the same in the results around it, whole or a line at a t
 
   digests = outline.blocks.map(block => block.digest)
   expect digests[0] == digests[2] and digests[1] == digests[3] and digests[2] != digests[4]
+}
+
+test "a line is one line, whatever its text" {
+  var outline = Outline.new()
+  outline.print("a\rb\nc")
+  expect outline.take_text() == "a b c\n".bytes
 }

@@ -93,7 +93,7 @@ pub fn Tracker.resize(edit self, columns: Columns, rows: Rows) {
 // now.
 pub fn Tracker.outline_so_far(self, now: MonotonicTime) -> Outline {
   var outline = copy @outline, lines = @scanner.page.above_cursor()
-  outline.is_out_of_room = false
+  outline.set_out_of_room(false)
   is_at_prompt = @waiting is some(waiting) and (waiting.kind is not :possible or waiting.is_used)
   lower = @scanner.page.from_cursor()
   is_redrawing =
@@ -109,7 +109,7 @@ pub fn Tracker.outline_so_far(self, now: MonotonicTime) -> Outline {
 
 pub fn Tracker.take_text(edit self) -> List<u8> { @outline.take_text() }
 
-pub fn Tracker.set_out_of_room(edit self, is_out: Bool) { @outline.is_out_of_room = is_out }
+pub fn Tracker.set_out_of_room(edit self, is_out: Bool) { @outline.set_out_of_room(is_out) }
 
 pub fn Tracker.is_pasting(self) -> Bool { @typing.is_pasting() }
 
