@@ -13,7 +13,15 @@ const key_help = "enter fold  z all  [ ] block  / ? search  s save  d diff  m ma
 const diff_key_help = "↑ ↓ ← → scroll  d earlier run  q back"
 
 // What the browser shows, which goes on growing while it's open.
-pub data Scrollback { outline: read Outline, transcript: read Transcript }
+pub type Scrollback { outline: read Outline, transcript: read Transcript }
+  // So a line's number means the same to both.
+  claim @transcript.text() == @outline.text()
+
+pub fn Scrollback.new(outline: Outline, transcript: Transcript) -> Scrollback {
+  proved require transcript.text() == outline.text()
+
+  Scrollback { outline, transcript }
+}
 
 pub type Outcome = stay | leave
 

@@ -142,7 +142,7 @@ fn Relay.follow_child(edit self, has_keys: Bool) {
     }
 
     @has_child_exited = true
-    return @session.tracker.finish(@status())
+    return @session.finish(@status())
   }
 
   if not @session.wants_output() { return }
@@ -155,8 +155,8 @@ fn Relay.follow_child(edit self, has_keys: Bool) {
   })
 
   if @pass_output() { return }
-  for group in exited { @session.tracker.console_exited(group, status.now) }
-  @session.tracker.rest(status, has_keys and not @session.is_browsing())
+  for group in exited { @session.console_exited(group, status.now) }
+  @session.rest(status, has_keys)
 }
 
 // Returns false if there was none.

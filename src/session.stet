@@ -4,7 +4,7 @@ import io
 import extra/tui { InputParser }
 import ./browser { Browser, Scrollback }
 import ./hotkey { Hotkey }
-import ./outline { Outline }
+import ./outline { Group, Outline, extends }
 import ./pty { WindowSize }
 import ./screen { Screen }
 import ./spool { Limits }
@@ -24,7 +24,7 @@ pub data Settings {
 type Browsing { keys: InputParser, last_key: MonotonicTime, next_draw: MonotonicTime }
 
 pub type Session {
-  pub tracker: Tracker,
+  pub readonly tracker: Tracker,
   pub readonly to_child: List<u8> = [],  // Keys that the child hasn't had room for yet.
   settings: Settings,
   transcript: Transcript,
@@ -32,6 +32,9 @@ pub type Session {
   browser: Browser,
   browsing: Browsing? = none,
 }
+  // The transcript has all the text that the outline has handed over, and nothing else.
+  claim @transcript.spool.contents == @tracker.outline.taken
+  claim every method { extends(old @tracker.outline, @tracker.outline) }
   claim @screen.is_covered() == (@browsing is not none)
   // Held output is kept for as long as the browser is open, however it closes.
   claim every method except [read_output] {
@@ -84,6 +87,17 @@ pub fn Session.read_output(edit self, output: [u8], status: Status) {
   @screen.show(output, @tracker.scanner, status.now)
 }
 
+// The relay calls these three as the tracker's own comments say.
+pub fn Session.rest(edit self, status: Status, has_keys: Bool) {
+  @tracker.rest(status, has_keys and not @is_browsing())
+}
+
+pub fn Session.console_exited(edit self, group: Group, now: MonotonicTime) {
+  @tracker.console_exited(group, now)
+}
+
+pub fn Session.finish(edit self, status: Status) { @tracker.finish(status) }
+
 fn Session.save_lines(edit self) {
   @transcript.add(@tracker.take_text())
   @tracker.set_out_of_room(@transcript.spool.is_full())
@@ -91,6 +105,8 @@ fn Session.save_lines(edit self) {
 
 // What the browser shows. The transcript has its lines until more are saved.
 fn Session.outline_so_far(edit self, now: MonotonicTime) -> Outline {
+  claim @transcript.text() == result.text() and extends(@tracker.outline, result)
+
   @save_lines()
   var outline = @tracker.outline_so_far(now)
   @transcript.set_tail(outline.take_text())
@@ -182,10 +198,13 @@ fn Session.browse(edit self, keys: [u8], now: MonotonicTime) -> Size {
 }
 
 fn Session.handle_events(edit self, outline: Outline) {
+  proved require @transcript.text() == outline.text()
+  claim @transcript.text() == outline.text()
+
   while edit @browsing is some(browsing) and browsing.keys.next() is some(event) {
     is_hotkey =
       event is :key(..) and hotkey.find(@settings.hotkey, browsing.keys.last_bytes()) is not none
-    scrollback = Scrollback { outline, transcript: @transcript }
+    scrollback = Scrollback.new(outline, @transcript)
     if is_hotkey or @browser.handle(event, scrollback) is :leave { @close_browser() }
   }
 }
@@ -221,7 +240,7 @@ pub fn Session.refresh(edit self, has_child_exited: Bool, now: MonotonicTime) {
   outline = @outline_so_far(now)
   @handle_events(outline)
   if not @is_browsing() { return }
-  scrollback = Scrollback { outline, transcript: @transcript }
+  scrollback = Scrollback.new(outline, @transcript)
   size = (@screen.size.columns, @screen.size.rows)
   @screen.draw(@browser.draw(scrollback, size, @notice(has_child_exited), now))
 }

@@ -110,7 +110,7 @@ test "output that only looks like half a character isn't kept waiting" {
   session.read_output(['a', 0xe2], status())
   for _ in 0..2 {
     _ = tasks.sleep(session.patience(Clock.monotonic()))
-    session.tracker.rest(status(), false)
+    session.rest(status(), false)
     session.refresh(false, Clock.monotonic())
   }
 
@@ -161,7 +161,7 @@ test "no mix of output, keys and sizes ends the session or leaks a key" (steps: 
       :resize(columns, rows) => session.resize(WindowSize { columns, rows })
       :pause => {
         _ = tasks.sleep(1s)
-        session.tracker.rest(status(), false)
+        session.rest(status(), false)
         session.press("")
       }
     }
@@ -187,7 +187,7 @@ test "the browser copes when the lines that it's on are erased" {
 fn Session.print(edit self, output: Str) {
   @read_output(output.replace("\n", "\r\n"), status())
   _ = tasks.sleep(1s)
-  @tracker.rest(status(), false)
+  @rest(status(), false)
 }
 
 test "a job's carriage return among the keys doesn't shift the later blocks' lines" {

@@ -4,7 +4,7 @@ part prompting, entering
 
 import ./cells { Columns }
 import ./echo { Echo, Row }
-import ./outline { Command, Group, Outline, spares_others }
+import ./outline { Command, Group, Outline, extends, spares_others }
 import ./page { Left, LineId, Rows }
 import ./paste { Paste }
 import ./prompts { Found }
@@ -80,8 +80,13 @@ pub type Tracker {
   handover: Handover? = none,
   last_output: Status? = none,  // This is none once the output has settled.
 }
+  // No output, key, pause or exit changes a saved line, or a block that has ended.
+  claim every method { extends(old @outline, @outline) }
+  claim every method except [take_text] { @outline.taken == old @outline.taken }
 
 pub fn Tracker.new(columns: Columns, rows: Rows) -> Tracker {
+  claim result.outline.text().is_empty()
+
   Tracker { scanner: Scanner.new(columns, rows) }
 }
 
@@ -92,6 +97,8 @@ pub fn Tracker.resize(edit self, columns: Columns, rows: Rows) {
 // A line is only saved once its job can no longer change it. This has the others too, as they are
 // now.
 pub fn Tracker.outline_so_far(self, now: MonotonicTime) -> Outline {
+  claim extends(@outline, result) and result.taken == @outline.taken
+
   var outline = copy @outline, lines = @scanner.page.above_cursor()
   outline.set_out_of_room(false)
   is_at_prompt = @waiting is some(waiting) and (waiting.kind is not :possible or waiting.is_used)
