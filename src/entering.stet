@@ -7,6 +7,11 @@ data Candidate { line: Line, command: Text, has_job_text: Bool }
 // A command of several lines that has been entered, and that the editor may still be showing.
 data Pasted { typed: TypedLine, block: Size? }
 
+spec fn Tracker.is_waiting_at(self, prompt: Waiting) -> Bool {
+  @waiting is some(waiting)
+    and (waiting.kind, waiting.depth, waiting.group) == (prompt.kind, prompt.depth, prompt.group)
+}
+
 // What jobs have printed so far is saved, since the editor believes that those rows are its own.
 fn Tracker.type_at_prompt(edit self, typed: TypedLine, now: MonotonicTime) {
   waiting = @waiting else panic("a prompt is waiting")
@@ -28,7 +33,7 @@ fn Tracker.stays_in_line(self) -> Bool {
 }
 
 fn Tracker.read_line(edit self, line: Line, status: Status) {
-  claim spares_others(old @outline.running, @outline.running, status.holder)
+  claim respects(old self, self, status.holder)
 
   if line.is_editing and line.editor_start is none and @read_pasted_line(line) {
     return @note(line, none)
@@ -94,6 +99,8 @@ fn Tracker.typed_index(self, waiting: Waiting, text: Str) -> Size? {
 }
 
 fn Tracker.read_command(edit self, waiting: Waiting, line: Line, index: Size, now: MonotonicTime) {
+  proved require @is_waiting_at(waiting)
+
   typed = @typed[index]
   text = waiting.command_in(line)
   if line.is_editing
@@ -159,6 +166,12 @@ fn Tracker.begin(
   index: Size,
   now: MonotonicTime,
 ) {
+  proved require @is_waiting_at(waiting)
+  claim if waiting.kind is not :continuation and not text.is_blank() {
+    @outline.running.size == waiting.depth + 1
+      and @outline.running[waiting.depth].console == waiting.group
+  }
+
   @typed.remove_range(0, index + 1)
   @waiting = none
   @add_notes(waiting.notes)
@@ -188,6 +201,8 @@ fn Tracker.begin(
 // A line that ends at a prompt, but is no command. It's a draft that was abandoned or is being
 // redrawn, a background job's output, or the end of something that only looked like a prompt.
 fn Tracker.read_stray_line(edit self, waiting: Waiting, line: Line, status: Status) {
+  proved require @is_waiting_at(waiting)
+
   if waiting.kind is :possible and not @may_be_reading(waiting, status) {
     @waiting = none
     return @read_output_line(line)
@@ -199,6 +214,8 @@ fn Tracker.read_stray_line(edit self, waiting: Waiting, line: Line, status: Stat
 
 // Notes which part of a line that ends at a prompt is a job's.
 fn Tracker.read_interruption(edit self, take waiting: Waiting, line: Line) {
+  proved require @is_waiting_at(waiting)
+
   row = waiting.row(line)
   is_shared = @echo.is_on(row)
   if is_shared and waiting.candidate is none and @echo.is_interrupted() {

@@ -12,7 +12,7 @@ data Buried { waiting: Waiting, line: Line, line_before: LineId? }
 data Handover { holder: Group, line: LineId, offset: Size }
 
 fn Tracker.look_for_prompt(edit self, status: Status) {
-  claim spares_others(old @outline.running, @outline.running, status.holder)
+  claim respects(old self, self, status.holder)
 
   line = @with_upper_prompt(@scanner.current_line())
   if @waiting is some(waiting) {
@@ -70,7 +70,7 @@ fn Tracker.read_output_line(edit self, line: Line) {
 // A console doesn't rest at its prompt if a command was typed ahead. What vouches for that prompt
 // instead is the command after it, so it takes a line editor, which shows the command there.
 fn Tracker.look_for_hurried_prompt(edit self, line: Line, status: Status) {
-  claim spares_others(old @outline.running, @outline.running, status.holder)
+  claim respects(old self, self, status.holder)
 
   if @typed.is_empty() or @waiting is not none or not @is_console(status.holder) { return }
   whole = Line { ..@with_upper_prompt(line), cursor: line.text.size }
@@ -100,6 +100,8 @@ fn Tracker.hurried_prompt_in(self, line: Line, typed: TypedLine, status: Status)
 }
 
 fn Tracker.look_for_buried_prompt(edit self, line: Line, status: Status) {
+  proved require @waiting is none
+
   if line.editor_start is not none { @buried = none }
   depth = @consoles.find_last_where(console => console.group == status.holder) else @consoles.size
   console = @consoles.get(depth)
@@ -119,7 +121,7 @@ fn Tracker.look_for_buried_prompt(edit self, line: Line, status: Status) {
 
 // Returns whether a buried prompt is now the one that's waiting.
 fn Tracker.uncover_prompt(edit self, status: Status) -> Bool {
-  claim spares_others(old @outline.running, @outline.running, status.holder)
+  claim respects(old self, self, status.holder)
 
   Buried { waiting, line, line_before } = @buried.take() else return false
   current = @scanner.current_line()
@@ -150,6 +152,8 @@ fn Tracker.is_left_by_another(self, line: Line, found: Found) -> Bool {
 }
 
 fn Tracker.prompt_in(self, line: Line, typed: TypedLine, status: Status) -> Waiting? {
+  claim if result is some(waiting) { waiting.group == status.holder and @has_place_for(waiting) }
+
   innermost = @consoles.find_last_where(console => console.group == status.holder)
     else return @new_prompt_in(line, typed, status)
 
@@ -228,7 +232,9 @@ fn Waiting.new(
 // This is the only place where text ends a block. Its lines go as far as `last`. Returns false if
 // the outline refuses.
 fn Tracker.wait_at(edit self, take waiting: Waiting, last: LineId?, status: Status) -> Bool {
-  claim spares_others(old @outline.running, @outline.running, status.holder)
+  proved require waiting.group == status.holder and @has_place_for(waiting)
+  claim result and @waiting is some(now_waiting) and now_waiting.depth == old waiting.depth
+  claim respects(old self, self, status.holder)
 
   waiting.notes = replace(edit @upper_prompt, [])
   if waiting.kind is not :possible {

@@ -83,6 +83,60 @@ pub type Tracker {
   // No output, key, pause or exit changes a saved line, or a block that has ended.
   claim every method { extends(old @outline, @outline) }
   claim every method except [take_text] { @outline.taken == old @outline.taken }
+  // Each running block has the group of the console at its depth.
+  claim @outline.running.size <= @consoles.size <= @outline.running.size + 1
+  claim every depth, running in @outline.running { running.console == @consoles[depth].group }
+  claim if @waiting is some(waiting) { @is_ready_for(waiting) }
+  claim if @buried is some(buried) { @waiting is none and @has_place_for(buried.waiting) }
+  // Nothing ends a block but these, each of which claims when it may.
+  claim every method except [
+    read_output,
+    read_line,
+    rest,
+    look_for_prompt,
+    look_for_hurried_prompt,
+    uncover_prompt,
+    wait_at,
+    console_exited,
+    finish,
+  ] {
+    (old @outline.running).is_prefix_of(@outline.running) and records_groups(old self, self, none)
+  }
+
+// A prompt is the console's at its depth, or else it's a new one's inside the innermost block.
+spec fn Tracker.has_place_for(self, prompt: Waiting) -> Bool {
+  is_its_console = @consoles.get(prompt.depth)?.group == prompt.group
+  match prompt.kind {
+    :known => is_its_console
+    :continuation => is_its_console and @outline.running.size == prompt.depth + 1
+    :possible => @consoles.size == prompt.depth and @outline.running.size == prompt.depth
+  }
+}
+
+// Once a console is back at its prompt, nothing is left running there.
+spec fn Tracker.is_ready_for(self, prompt: Waiting) -> Bool {
+  @has_place_for(prompt)
+    and if prompt.kind is :known {
+      @outline.running.size == prompt.depth and @consoles.size == prompt.depth + 1
+    }
+}
+
+// A new prompt gets the group that holds the terminal, and a new block gets its prompt's.
+pub spec fn records_groups(before: Tracker, after: Tracker, holder: Group?) -> Bool {
+  prompted = before.waiting?.group
+  (if after.waiting is some(waiting) { waiting.group == prompted or waiting.group == holder })
+    and every depth, running in after.outline.running {
+      before.outline.running.get(depth) == running
+        or running.console == prompted
+        or running.console == holder
+    }
+}
+
+// What output or a pause may do to the running blocks while this group holds the terminal.
+pub spec fn respects(before: Tracker, after: Tracker, holder: Group) -> Bool {
+  spares_others(before.outline.running, after.outline.running, holder)
+    and records_groups(before, after, holder)
+}
 
 pub fn Tracker.new(columns: Columns, rows: Rows) -> Tracker {
   claim result.outline.text().is_empty()
@@ -122,7 +176,7 @@ pub fn Tracker.is_pasting(self) -> Bool { @typing.is_pasting() }
 
 // `status` has to be taken after the bytes were read.
 pub fn Tracker.read_output(edit self, bytes: [u8], status: Status) {
-  claim spares_others(old @outline.running, @outline.running, status.holder)
+  claim respects(old self, self, status.holder)
 
   if @handover?.holder != status.holder {
     line = @scanner.current_line()
@@ -131,6 +185,10 @@ pub fn Tracker.read_output(edit self, bytes: [u8], status: Status) {
 
   var at = 0
   while at < bytes.size {
+    // The prover finds these by itself, but slowly.
+    invariant respects(old self, self, status.holder)
+    invariant extends(old @outline, @outline) and @outline.taken == old @outline.taken
+
     @scanner.printed = if @waiting is none { none } else { "" }
     at += @scanner.push(bytes[at..])
     if @scanner.printed.take() is some(printed) { @echo.read(printed, status.now) }
@@ -185,6 +243,11 @@ fn Tracker.is_console(self, group: Group) -> Bool {
 // Call this once all that the console printed has been read. What follows belongs to the command
 // that started it, as in `python3; make`.
 pub fn Tracker.console_exited(edit self, group: Group, now: MonotonicTime) {
+  // It ends the blocks of that console and of those inside it, and no others.
+  claim spares_others(old @outline.running, @outline.running, group)
+  claim every running in @outline.running { running.console != group }
+  claim records_groups(old self, self, none)
+
   depth = @consoles.find_where(console => console.group == group) else return
   @accept_candidate(now)
   @save(@scanner.page.take_above(), now)
@@ -196,12 +259,15 @@ pub fn Tracker.console_exited(edit self, group: Group, now: MonotonicTime) {
 
 // Call this once the child has exited, and all its output has been read.
 pub fn Tracker.finish(edit self, status: Status) {
+  claim @outline.running.is_empty()
+
   @accept_candidate(status.now)
   @dismiss_possible_prompt()
   @save(@scanner.page.take_above(), status.now)
   if @waiting is none { @save(@scanner.page.from_cursor(), status.now) }
   @outline.end_from(0, status.now)
   @consoles.clear()
+  @buried = none
   @waiting = none
   @last_output = none
 }
@@ -210,7 +276,7 @@ pub fn Tracker.finish(edit self, status: Status) {
 // a job's last words could be taken for the prompt of the console that follows it. Keys that are
 // about to be sent mean that the user has seen enough, so there's no need to wait.
 pub fn Tracker.rest(edit self, status: Status, has_keys: Bool) {
-  claim spares_others(old @outline.running, @outline.running, status.holder)
+  claim respects(old self, self, status.holder)
 
   output = @last_output else return
   is_settled = status.now - output.now >= settle_time
