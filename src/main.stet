@@ -6,7 +6,9 @@ import unix
 import ./hotkey { Hotkey }
 import ./pty
 import ./relay
+import ./results
 import ./session { Settings }
+import ./spool { Spool }
 
 // Runs a console, and divides its scrollback into commands and their results.
 // Press Ctrl-] to browse them.
@@ -25,6 +27,9 @@ Options is cli.Cli {
 }
 
 fn main() -> u8 {
+  // Apart from the console, only saving and spilling write files, and each creates its own.
+  claim never uses files except [files.read, results.save, Spool.spill, exec.start]
+
   options = cli.read<Options>("blocks") catch e { return cli.report(e) }
   if not Terminal.is_terminal(:input) or not Terminal.is_terminal(:output) {
     return io.report(2, "blocks: standard input and output have to be a terminal")

@@ -24,6 +24,19 @@ type Relay { pty: Pty, session: Session, has_child_exited: Bool = false }
 
 // Runs the command until it exits, and returns its exit code.
 pub fn run(command: Command, take settings: Settings) -> u8 {
+  // These are the only ways to and from the console, and each has its own claims.
+  claim never uses Net.write except [Pty.send]
+  claim never uses Pty.send except [Relay.send_keys]
+  claim never uses Session.mark_sent except [Relay.send_keys]
+  claim never uses Pty.read except [Relay.pass_output]
+  claim never uses Session.read_output except [Relay.pass_output]
+  claim never uses Session.console_exited except [Relay.follow_child]
+  claim never uses Session.rest except [Relay.follow_child]
+  claim never uses Session.finish except [Relay.follow_child]
+
+  // What's held is shown, even if a signal ends the session while the browser is open.
+  claim if succeeds { Session.close_browser called }
+
   sockets.receive_signals([:chld, :winch, :cont, :hup, :term, :int, :quit], signals => {
     size = window_size()
     var relay = Relay {
@@ -84,7 +97,7 @@ fn Relay.run(edit self, signals: sockets.SignalQueue) -> Ending {
       :closed | :failed(_) | :malformed => return :interrupted(:hup)
     }
 
-    if not @session.to_child.is_empty() { @session.mark_sent(@pty.send(@session.to_child)) }
+    if not @session.to_child.is_empty() { @send_keys() }
     match signal {
       none | some(:chld) => {}
       some(:winch) => @resize()
@@ -116,12 +129,36 @@ fn Relay.resize(edit self) {
 }
 
 fn Relay.read_keys(edit self, keys: [u8]) {
+  // The session is given each key once, and in order.
+  claim before Session.read_keys(_, rest) {
+    keys_taken() + rest.size == keys.size and keys.ends_with(rest)
+  }
+
+  claim if succeeds { keys_taken() == keys.size }
+
   status = @status()
   var at = 0
-  while at < keys.size { at += @session.read_keys(keys[at..], status) }
+  while at < keys.size {
+    invariant 0 <= at <= keys.size and at == keys_taken()
+
+    at += @session.read_keys(keys[at..], status)
+  }
+}
+
+spec fn keys_taken() -> Int { Session.read_keys.calls.sum(call => call.result else 0) }
+
+fn Relay.send_keys(edit self) {
+  // The console is offered the queue, which loses just the keys that it takes.
+  claim Pty.send.calls.size == 1
+  claim before Pty.send(_, keys) { keys == old @session.to_child }
+  claim last Pty.send returned count and @session.to_child == (old @session.to_child)[count..]
+
+  @session.mark_sent(@pty.send(@session.to_child))
 }
 
 fn Relay.status(self) -> Status {
+  claim last Pty.foreground returned group and result.holder == (group else nobody)
+
   holder = @pty.foreground() else nobody
   now = Clock.monotonic()
   modes = @pty.modes() else return Status { holder, now }
@@ -135,6 +172,16 @@ fn Relay.status(self) -> Status {
 }
 
 fn Relay.follow_child(edit self, has_keys: Bool) {
+  claim before Session.finish(_, _) { Pty.has_ended returned true }
+  claim before Session.rest(_, status) { Relay.status returned status }
+
+  // A console only counts as exited if the kernel has no such process, and another group is in
+  // front.
+  claim before Session.console_exited(_, group) {
+    Process.is_alive(group) returned false
+      and any Relay.status returned status { status.holder != group }
+  }
+
   if @has_child_exited { return }
   if @pty.has_ended() {
     for _ in 0..final_reads {
@@ -150,17 +197,35 @@ fn Relay.follow_child(edit self, has_keys: Bool) {
 
   // These facts only count if a later read finds nothing, so that they hold for all the output.
   status = @status()
-  exited = @session.tracker.console_groups().filter(group => {
-    group != status.holder and group > nobody and not Process.is_alive(group)
-  })
-
+  exited = exited_among(@session.tracker.console_groups(), status.holder)
   if @pass_output() { return }
   for group in exited { @session.console_exited(group, status.now) }
   @session.rest(status, has_keys)
 }
 
+fn exited_among(groups: [Int], holder: Int) -> List<Int> {
+  claim every group in result { group != holder and Process.is_alive(group) returned false }
+
+  var exited = List<Int>()
+  for group in groups {
+    invariant every gone in exited { gone != holder and Process.is_alive(gone) returned false }
+
+    if group != holder and group > nobody and not Process.is_alive(group) { exited.push(group) }
+  }
+
+  exited
+}
+
 // Returns false if there was none.
 fn Relay.pass_output(edit self) -> Bool {
+  // The session is given all that's read, once, with what the kernel then says.
+  claim Pty.read.calls.size == 1 and Session.read_output.calls.size <= 1
+  claim before Session.read_output(_, output, status) {
+    last Pty.read returned output and last Relay.status returned status
+  }
+
+  claim after Pty.read returned output { output.is_empty() or Session.read_output called }
+
   output = @pty.read()
   if output.is_empty() { return false }
   @session.read_output(output, @status())
