@@ -32,6 +32,11 @@ pub spec fn lines_of(text: [u8], from: Int, to: Int) -> [u8] {
   text[start..max(start, start_of(text, to))]
 }
 
+// The text as one line, with a space for any ending that it has itself.
+pub spec fn as_line(text: [u8], is_piece: Bool) -> [u8] {
+  text.map(byte => if is_end(byte) { ' ' } else { byte }) + [if is_piece { '\r' } else { '\n' }]
+}
+
 pub proof fn start_is_unique(text: [u8], number: Int, offset: Int) {
   require starts_at(text, number, offset)
   claim start_of(text, number) == offset
@@ -50,6 +55,17 @@ pub proof fn starts_further(text: [u8], number: Int, offset: Int, lines: [u8]) {
   claim starts_at(text, number + count_lines(lines), offset + lines.size)
 
   prove text[..offset + lines.size] == text[..offset] + lines
+}
+
+pub proof fn adds_one_line(before: [u8], count: Int, text: [u8], is_piece: Bool) {
+  require is_whole(before, count)
+  claim is_whole(before + as_line(text, is_piece), count + 1)
+  claim lines_of(before + as_line(text, is_piece), count, count + 1) == as_line(text, is_piece)
+
+  after = before + as_line(text, is_piece)
+  prove count_lines(as_line(text, is_piece)) == 1
+  start_is_unique(after, count, before.size)
+  start_is_unique(after, count + 1, after.size)
 }
 
 // Adding to a text changes none of the lines that it had.

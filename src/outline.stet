@@ -1,7 +1,7 @@
 // The session's blocks: how they nest, which are still running, and which lines each one owns. The
 // text of those lines is in the transcript.
 import fnv
-import ./lines { is_end, is_whole, line_ends, lines_of, start_is_unique }
+import ./lines { adds_one_line, as_line, is_end, is_whole, line_ends, lines_of }
 
 // A process group's ID. The one that's in a terminal's foreground is said to hold the terminal.
 pub type Group = Int
@@ -39,6 +39,8 @@ pub type Outline {
   last_runs: Map<(Text, Text), Size> = Map(),
   new_text: List<u8> = [],
   pub readonly taken: ProofOnly<List<u8>> = proof_only([]),  // All that `take_text` has returned.
+  // For each block, those that it's nested in from the outermost on, and then itself.
+  paths: ProofOnly<List<List<Size>>> = proof_only([]),
 }
   claim is_whole(@text(), @line_count)
   // The spans cover the lines from first to last, with no gap and no overlap.
@@ -61,12 +63,45 @@ pub type Outline {
     block = @blocks[running.block]
     block.command is not none and block.parent == @running.get(depth - 1)?.block
   }
-  claim every block in @blocks { block.command is not none or block.parent is none }
+  claim every id, block in @blocks {
+    if block.parent is some(parent) { parent < id and block.command is not none }
+  }
+  // A block's spans, with those of the blocks inside it, are all next to each other.
+  claim @paths.size == @blocks.size and every id, block in @blocks {
+    outer = if block.parent is some(parent) { @paths.get(parent) else [] } else { [] }
+    @paths[id] == outer + [id]
+      and block.depth == outer.size
+      and @spans.get(block.first_span)?.block == id
+  }
+  claim every path in @paths {
+    every depth, id in path { @blocks.get(id)?.depth == depth }
+  }
+  claim every at, span in @spans {
+    every id in @paths[span.block] {
+      @blocks[id].first_span <= at
+        and if @blocks[id].first_span < at { @has_span(id, at - 1) } else { id == span.block }
+    }
+  }
+  claim every depth, running in @running {
+    @paths[running.block].size == depth + 1
+      and @has_span(running.block, @spans.size - 1)
+      and every outer in 0..=depth { @paths[running.block][outer] == @running[outer].block }
+  }
+  claim if @blocks.last() is some(last) and last.command is none {
+    @spans.last()?.block == @blocks.size - 1
+  }
   claim every method { extends(old self, self) }
   claim every method except [take_text] { @taken == old @taken }
 
 // The text of all the lines, in the order of their numbers.
 pub spec fn Outline.text(self) -> [u8] { @taken + @new_text }
+
+// Whether the span is this block's own, or belongs to a block inside it.
+pub spec fn Outline.has_span(self, id: Int, at: Int) -> Bool {
+  @spans.get(at) is some(span)
+    and @paths.get(span.block) is some(path)
+    and path.any(each => each == id)
+}
 
 // "(between commands)" has no command to end, so it takes lines until another block follows it.
 pub spec fn Outline.has_ended(self, id: Int) -> Bool {
@@ -87,8 +122,10 @@ spec fn keeps_ended(before: Outline, after: Outline) -> Bool {
     and (every id, block in before.blocks {
       if before.has_ended(id) { after.blocks[id] == block }
     })
+    and before.paths.is_prefix_of(after.paths)
     and every at, span in after.spans {
-      if before.has_ended(span.block) { before.spans.get(at) == span }
+      before.spans.get(at) == span
+        or every id in (after.paths.get(span.block) else []) { not before.has_ended(id) }
     }
 }
 
@@ -135,6 +172,7 @@ fn Outline.add_block(edit self, take command: Command?, now: MonotonicTime) -> S
     started: now,
   })
 
+  @paths = proof_only(@paths + [(if parent is some(outer) { @paths[outer] } else { [] }) + [id]])
   @spans.push(Span { block: id, start: @line_count, end: @line_count })
   id
 }
@@ -196,10 +234,8 @@ pub fn Outline.note_full_screen(edit self) {
 // Gives a line to the innermost running block. `is_piece` says that the next line continues it.
 pub fn Outline.add_line(edit self, text: Str, is_piece: Bool, now: MonotonicTime) {
   claim @line_count == old @line_count + if @is_out_of_room { 0 } else { 1 }
-  claim if not @is_out_of_room and every byte in text.bytes { not is_end(byte) } {
-    line = lines_of(@text(), old @line_count, @line_count)
-    line == text.bytes + [if is_piece { '\r' } else { '\n' }]
-  }
+  claim @is_out_of_room
+    or lines_of(@text(), old @line_count, @line_count) == as_line(text.bytes, is_piece)
 
   claim if not @is_out_of_room and @running.last() is some(innermost) {
     @spans.last() is some(span) and span.block == innermost.block and span.start <= old @line_count
@@ -219,8 +255,8 @@ pub fn Outline.add_line(edit self, text: Str, is_piece: Bool, now: MonotonicTime
   spec before = @text()
   add_unbroken(edit @new_text, text)
   @new_text.push(if is_piece { '\r' } else { '\n' })
-  proof start_is_unique(@text(), @line_count - 1, before.size)
-  proof start_is_unique(@text(), @line_count, @text().size)
+  prove @text() == before + as_line(text.bytes, is_piece)
+  proof adds_one_line(before, @line_count - 1, text.bytes, is_piece)
 }
 
 // No caller should pass a line's ending. If one did, every later line would get the wrong number.
@@ -286,10 +322,29 @@ pub fn Outline.span_of(self, line: Size) -> Size {
 
 // Returns the index just past the spans of this block and of those inside it.
 pub fn Outline.end_of_spans(self, id: Size) -> Size {
+  claim @blocks[id].first_span < result <= @spans.size
+  claim every at in 0..@spans.size { @has_span(id, at) == (@blocks[id].first_span <= at < result) }
+
   for at in @blocks[id].first_span + 1..@spans.size {
+    invariant every done in @blocks[id].first_span..at { @has_span(id, done) }
+
     owner = @spans[at].block
-    if owner != id and @blocks[owner].depth <= @blocks[id].depth { return at }
+    if owner != id and @blocks[owner].depth <= @blocks[id].depth {
+      prove every later in at..@spans.size { not @has_span(id, later) } by {
+        never_resumes(self, id, at, later)
+      }
+
+      return at
+    }
   }
 
   @spans.size
+}
+
+proof fn never_resumes(outline: Outline, id: Size, gap: Size, later: Size) {
+  require id < outline.blocks.size and outline.blocks[id].first_span < gap <= later
+  require not outline.has_span(id, gap)
+  claim not outline.has_span(id, later)
+
+  if gap < later { never_resumes(outline, id, gap, later - 1) }
 }
