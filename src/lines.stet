@@ -78,3 +78,16 @@ pub proof fn lines_stay(text: [u8], longer: [u8], from: Int, to: Int) {
   start_is_unique(longer, from, start_of(text, from))
   start_is_unique(longer, to, start_of(text, to))
 }
+
+pub proof fn lines_join(text: [u8], from: Int, middle: Int, to: Int) {
+  require from <= middle <= to
+  claim lines_of(text, from, middle) + lines_of(text, middle, to) == lines_of(text, from, to)
+
+  starts_rise(text, from, middle)
+  starts_rise(text, middle, to)
+}
+
+proof fn starts_rise(text: [u8], number: Int, later: Int) {
+  require number <= later
+  claim start_of(text, number) <= start_of(text, later)
+}

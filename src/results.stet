@@ -1,28 +1,69 @@
 // A block's result as text: its lines, with the commands and the lines of the blocks inside it.
+part proofs/results
+
 import error
 import io
+import ./lines { lines_join, lines_of }
 import ./outline { Outline }
 import ./transcript { Transcript }
 
+pub spec fn result_of(outline: Outline, block: Size) -> [u8] {
+  spans_of(outline, block, outline.spans.size).flat_map(at => part_of(outline, block, at))
+}
+
+// Those of the first `count` spans that are the block's own, or belong to a block inside it.
+spec fn spans_of(outline: Outline, block: Size, count: Int) -> [Int] {
+  range_list(0, count).filter(at => outline.has_span(block, at))
+}
+
+// A span's lines, below its command if a nested block begins there.
+spec fn part_of(outline: Outline, block: Size, at: Int) -> [u8] {
+  span = outline.spans.get(at) else return []
+  lines = lines_of(outline.text(), span.start, span.end)
+  owner = outline.blocks.get(span.block) else return lines
+  if span.block != block and owner.first_span == at and owner.command is some(command) {
+    command.prompt.bytes + command.text.bytes + ['\n'] + lines
+  } else {
+    lines
+  }
+}
+
 // Reads a result a page at a time, since it may not fit in memory.
-pub type Reader { span: Size, end: Size, line: Size }
+pub type Reader { span: Size, end: Size, line: Size, block: ProofOnly<Size> }
 
 pub fn Reader.new(outline: Outline, block: Size) -> Reader {
+  claim result.fits(outline) and result.remaining(outline) == result_of(outline, block)
+
   span = outline.blocks[block].first_span
-  Reader { span, end: outline.end_of_spans(block), line: outline.spans[span].start }
+  end = outline.end_of_spans(block)
+  proof spans_are_a_range(outline, block, span, end, outline.spans.size)
+  prove range_list(span, end) == [span] + range_list(span + 1, end)
+  Reader { span, end, line: outline.spans[span].start, block: proof_only(block) }
 }
 
 // Returns some whole lines, which end as the transcript's do, or none after the last.
 pub fn Reader.next(edit self, outline: Outline, transcript: Transcript) -> List<u8>? {
+  claim if succeeds and (old self).fits(outline) { @fits(outline) }
+  claim if succeeds and (old self).fits(outline) and has_text(transcript, outline) {
+    (old self).remaining(outline)
+      == if result is some(lines) { lines + @remaining(outline) } else { [] }
+  }
+
   while @span < @end {
+    invariant if (old self).fits(outline) {
+      @fits(outline) and @remaining(outline) == (old self).remaining(outline)
+    }
+
     if @line < outline.spans[@span].end {
       excerpt = transcript.excerpt(@line, outline.spans[@span].end)
+      proof lines_join(outline.text(), @line, excerpt.next, outline.spans[@span].end)
       @line = excerpt.next
       return excerpt.bytes
     }
 
     @span += 1
     if @span == @end { break }
+    prove range_list(@span, @end) == [@span] + range_list(@span + 1, @end)
     block = outline.blocks[outline.spans[@span].block]
     if block.first_span == @span and block.command is some(command) {
       return "{command.prompt}{command.text}\n".into_bytes()
@@ -34,6 +75,16 @@ pub fn Reader.next(edit self, outline: Outline, transcript: Transcript) -> List<
 
 // Writes the result to a new file in the folder. If that fails, it leaves no file behind.
 pub fn save(outline: Outline, transcript: Transcript, block: Size, folder: Path, name: Str) {
+  proved require transcript.text() == outline.text()
+
+  // The file gets the block's result, with the pieces of a huge line joined again.
+  claim if succeeds and transcript.spool.is_intact() {
+    last write_result returned written and written == without_pieces(result_of(outline, block))
+  }
+
+  claim write_result.calls.size <= 1
+  claim never uses io.File.add except [write_result]
+
   // It only writes to a file that it has just created, and removes no other.
   claim never uses files except [
     io.create_new,
@@ -52,8 +103,7 @@ pub fn save(outline: Outline, transcript: Transcript, block: Size, folder: Path,
   path = folder.inside(name) else fail error.other("the name has to be inside the save folder")
   file = io.create_new(path, none)
   {
-    var reader = Reader.new(outline, block)
-    while reader.next(outline, transcript) is some(lines) { file.add(lines.replace("\r", "")) }
+    _ = write_result(file, outline, transcript, block)
     file.sync()
   } catch e {
     io.remove(path, durable: false)
@@ -61,4 +111,45 @@ pub fn save(outline: Outline, transcript: Transcript, block: Size, folder: Path,
   }
 
   io.sync_parent(path)
+}
+
+spec fn without_pieces(text: [u8]) -> [u8] { text.filter(byte => byte != '\r') }
+
+// Returns all that it added to the file.
+fn write_result(
+  file: io.File,
+  outline: Outline,
+  transcript: Transcript,
+  block: Size,
+) -> ProofOnly<List<u8>> {
+  claim if succeeds and has_text(transcript, outline) {
+    result == without_pieces(result_of(outline, block))
+  }
+
+  claim never uses io.File.add except [write_lines]
+
+  var reader = Reader.new(outline, block), written: ProofOnly<List<u8>> = proof_only([])
+  while reader.next(outline, transcript) is some(lines) {
+    invariant reader.fits(outline)
+    invariant if has_text(transcript, outline) {
+      written + without_pieces(reader.remaining(outline))
+        == without_pieces(result_of(outline, block))
+    }
+
+    write_lines(file, lines, edit written)
+  }
+
+  written
+}
+
+fn write_lines(file: io.File, take lines: List<u8>, edit written: ProofOnly<List<u8>>) {
+  claim io.File.add.calls.size <= 1
+  claim if succeeds {
+    written == old written + without_pieces(old lines)
+      and any io.File.add(_, added) returned _ { added == without_pieces(old lines) }
+  }
+
+  if lines.has('\r') { lines.retain(byte => byte != '\r') }
+  file.add(lines)
+  written = proof_only(written + lines)
 }
