@@ -23,9 +23,12 @@ pub type Spool {
   claim @contents.size == @spilled + @newest.size and @contents[@spilled..] == @newest
   claim @spilled == 0 or @file is not none
 
-// What the proofs assume of the disk: each read of the file gave what had been spilled there.
+// What the proofs assume of the disk: no read of the file gave other bytes than were spilled there.
+// The file's size isn't part of that, since a failed write may have left more.
 pub spec fn Spool.is_intact(self) -> Bool {
-  if @file is some(file) { io.holds(file.name, @contents) }
+  every io.File.read_exact(file, at, _) returned got {
+    file.name != @file?.name or if got is some(bytes) { appears_at(@contents, bytes, at) }
+  }
 }
 
 pub fn Spool.new(folder: Path, limits: Limits) -> Spool {
@@ -83,6 +86,7 @@ pub fn Spool.read(self, from: Size, to: Size) -> List<u8> {
   claim if succeeds and @is_intact() { result == @contents[from..to] }
   claim if from >= @spilled { succeeds }
   claim never uses files except [io.File.read_exact]
+  claim before io.File.read_exact(_, at, size) { at + size <= @spilled }
 
   var bytes = List<u8>()
   if from < @spilled {
