@@ -3,6 +3,7 @@ import extra/tui { Event, Frame, Style }
 import ./comparison { Comparison }
 import ./drawing
 import ./folds { Direction, Folds, Row }
+import ./lines { lines_of }
 import ./outline { Outline }
 import ./results
 import ./search
@@ -21,6 +22,20 @@ pub fn Scrollback.new(outline: Outline, transcript: Transcript) -> Scrollback {
   proved require transcript.text() == outline.text()
 
   Scrollback { outline, transcript }
+}
+
+fn Scrollback.text_at(self, row: Row) -> Text {
+  proved require row.fits(@outline)
+
+  // It's the text that the outline was given under the row's number.
+  claim if @transcript.spool.is_intact() and Transcript.line never failed {
+    row.line is some(number) and {
+      line = lines_of(@outline.text(), number, number + 1)
+      line.size > 0 and result.bytes == line[..line.size - 1].utf8_lossy().bytes
+    }
+  }
+
+  line_text(@transcript, row.line else panic("a heading has no line"))
 }
 
 pub type Outcome = stay | leave
@@ -114,11 +129,14 @@ fn Browser.forget_erased(edit self, outline: Outline) {
 
   cursor = @cursor else return
   is_erased = cursor.span >= outline.spans.size
-    or (cursor.line is some(line) and line >= outline.spans[cursor.span].end)
+    or (cursor.line is some(line)
+      and not (outline.spans[cursor.span].start <= line < outline.spans[cursor.span].end))
   if is_erased { @cursor = @folds.last_before(outline, outline.spans.size) }
 }
 
 fn Browser.place_cursor(edit self, outline: Outline) {
+  claim if @cursor is some(cursor) { cursor.fits(outline) }
+
   @forget_erased(outline)
   if @cursor is not none or outline.blocks.is_empty() { return }
   latest = folds.heading(outline, outline.blocks.size - 1)
@@ -336,19 +354,15 @@ fn Browser.put_blocks(
   scrollback: Scrollback,
   now: MonotonicTime,
 ) -> Text {
+  proved require if @cursor is some(cursor) { cursor.fits(scrollback.outline) }
+
   outline = scrollback.outline
   cursor = @cursor else return "No blocks yet"
   for y, row in @rows_around(cursor, outline) {
     block = row.block(outline)
-    if row.line is some(line) {
+    if row.line is not none {
       drawing.put_margin(edit frame, y + 1, outline.blocks[block].depth, row == cursor)
-      drawing.append_line(
-        edit frame,
-        line_text(scrollback.transcript, line),
-        @shift,
-        Style {},
-        @query,
-      )
+      drawing.append_line(edit frame, scrollback.text_at(row), @shift, Style {}, @query)
     } else {
       is_open = @folds.is_open(outline, block)
       heading = drawing.Heading {

@@ -5,6 +5,12 @@ import ./outline { Outline }
 // A block's heading if `line` is none, and otherwise one of its lines. New output doesn't move it.
 pub data Row { span: Size, line: Size? }
 
+// Whether the row's line, if it has one, belongs to the block that it's shown under.
+pub spec fn Row.fits(self, outline: Outline) -> Bool {
+  outline.spans.get(@span) is some(span)
+    and if @line is some(line) { span.start <= line < span.end }
+}
+
 pub type Direction = forward | backward
 
 pub fn heading(outline: Outline, block: Size) -> Row {
@@ -63,6 +69,8 @@ fn Folds.entry(self, outline: Outline, index: Size, direction: Direction) -> Row
 
 // The first visible row in this span or a later one.
 pub fn Folds.first_from(self, outline: Outline, span: Size) -> Row? {
+  claim if result is some(row) { row.fits(outline) }
+
   for index in span..outline.spans.size {
     if @entry(outline, index, :forward) is some(row) { return row }
   }
@@ -72,6 +80,8 @@ pub fn Folds.first_from(self, outline: Outline, span: Size) -> Row? {
 
 // The last visible row before this span.
 pub fn Folds.last_before(self, outline: Outline, span: Size) -> Row? {
+  claim if result is some(row) { row.fits(outline) }
+
   for index in reverse 0..span {
     if @entry(outline, index, :backward) is some(row) { return row }
   }
@@ -80,6 +90,8 @@ pub fn Folds.last_before(self, outline: Outline, span: Size) -> Row? {
 }
 
 pub fn Folds.step(self, outline: Outline, row: Row, direction: Direction) -> Row? {
+  claim if row.fits(outline) and result is some(next) { next.fits(outline) }
+
   span = outline.spans[row.span]
   match direction {
     :forward => {
@@ -103,6 +115,8 @@ pub fn Folds.walk(
   direction: Direction,
   count: Int,
 ) -> List<Row> {
+  claim if from.fits(outline) { result.all(row => row.fits(outline)) }
+
   var rows = List<Row>()
   while rows.size < count and @step(outline, rows.last() else from, direction) is some(row) {
     rows.push(row)
