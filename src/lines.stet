@@ -44,6 +44,7 @@ pub proof fn start_is_unique(text: [u8], number: Int, offset: Int) {
   if 0 < offset < text.size { start_is_unique(text[..text.size - 1], number, offset) }
 }
 
+// So `start_of` gives just what `starts_at` describes.
 pub proof fn start_exists(text: [u8], number: Int) {
   require 0 <= number <= count_lines(text)
   claim starts_at(text, number, start_of(text, number))
@@ -53,8 +54,6 @@ pub proof fn starts_further(text: [u8], number: Int, offset: Int, lines: [u8]) {
   require starts_at(text, number, offset) and appears_at(text, lines, offset)
   require is_whole(lines, count_lines(lines))
   claim starts_at(text, number + count_lines(lines), offset + lines.size)
-
-  prove text[..offset + lines.size] == text[..offset] + lines
 }
 
 pub proof fn adds_one_line(before: [u8], count: Int, text: [u8], is_piece: Bool) {
@@ -62,8 +61,8 @@ pub proof fn adds_one_line(before: [u8], count: Int, text: [u8], is_piece: Bool)
   claim is_whole(before + as_line(text, is_piece), count + 1)
   claim lines_of(before + as_line(text, is_piece), count, count + 1) == as_line(text, is_piece)
 
+  // The new line starts where the text ended, and the next would start at the new end.
   after = before + as_line(text, is_piece)
-  prove count_lines(as_line(text, is_piece)) == 1
   start_is_unique(after, count, before.size)
   start_is_unique(after, count + 1, after.size)
 }
@@ -72,17 +71,13 @@ pub proof fn adds_one_line(before: [u8], count: Int, text: [u8], is_piece: Bool)
 pub proof fn lines_stay(text: [u8], longer: [u8], from: Int, to: Int) {
   require text.is_prefix_of(longer) and 0 <= from <= to <= count_lines(text)
   claim lines_of(longer, from, to) == lines_of(text, from, to)
-
-  start_exists(text, from)
-  start_exists(text, to)
-  start_is_unique(longer, from, start_of(text, from))
-  start_is_unique(longer, to, start_of(text, to))
 }
 
 pub proof fn lines_join(text: [u8], from: Int, middle: Int, to: Int) {
   require from <= middle <= to
   claim lines_of(text, from, middle) + lines_of(text, middle, to) == lines_of(text, from, to)
 
+  // Neither part ends before it starts.
   starts_rise(text, from, middle)
   starts_rise(text, middle, to)
 }

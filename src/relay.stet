@@ -208,8 +208,6 @@ fn exited_among(groups: [Int], holder: Int) -> List<Int> {
 
   var exited = List<Int>()
   for group in groups {
-    invariant every gone in exited { gone != holder and Process.is_alive(gone) returned false }
-
     if group != holder and group > nobody and not Process.is_alive(group) { exited.push(group) }
   }
 

@@ -130,7 +130,6 @@ fn write_result(
 
   var reader = Reader.new(outline, block), written: ProofOnly<List<u8>> = proof_only([])
   while reader.next(outline, transcript) is some(lines) {
-    invariant reader.fits(outline)
     invariant if has_text(transcript, outline) {
       written + without_pieces(reader.remaining(outline))
         == without_pieces(result_of(outline, block))

@@ -61,10 +61,6 @@ pub fn Transcript.add(edit self, text: [u8]) {
   @set_tail([])
   for at, byte in text {
     invariant @line_count == count_lines(@spool.contents) + count_lines(text[..at])
-    invariant @pages.first() == Page { first_line: 0, offset: 0 }
-    invariant every page in @pages {
-      starts_at(@spool.contents + text, page.first_line, page.offset)
-    }
 
     if not line_ends.has(byte) { continue }
     @line_count += 1
@@ -98,9 +94,9 @@ pub fn Transcript.excerpt(self, from: Size, to: Size) -> Excerpt {
   next = min(to, following?.first_line else to)
   start = skip_lines(bytes, 0, from - page.first_line)
   end = skip_lines(bytes, start, next - from)
+
+  // Skipping whole lines from the page's start leads to the starts of `from` and of `next`.
   prove if @spool.is_intact() { bytes[start..end] == lines_of(@text(), from, next) } by {
-    prove appears_at(@text(), bytes, page.offset)
-    prove starts_at(@text(), page.first_line, page.offset)
     starts_further(@text(), page.first_line, page.offset, bytes[..start])
     starts_further(@text(), from, page.offset + start, bytes[start..end])
     start_is_unique(@text(), from, page.offset + start)

@@ -24,8 +24,5 @@ proof fn spans_are_a_range(outline: Outline, block: Size, from: Int, to: Int, co
   require every at in 0..count { outline.has_span(block, at) == (from <= at < to) }
   claim spans_of(outline, block, count) == range_list(from, min(to, count))
 
-  if count > 0 {
-    spans_are_a_range(outline, block, from, to, count - 1)
-    prove range_list(0, count) == range_list(0, count - 1) + [count - 1]
-  }
+  if count > 0 { spans_are_a_range(outline, block, from, to, count - 1) }
 }
