@@ -42,6 +42,7 @@ pub type Outline {
   // For each block, those that it's nested in from the outermost on, and then itself.
   paths: ProofOnly<List<List<Size>>> = proof_only([]),
 }
+  // The text has one line for each number.
   claim is_whole(@text(), @line_count)
   // The spans cover the lines from first to last, with no gap and no overlap.
   claim @line_count == if @spans.last() is some(last) { last.end } else { 0 }
@@ -59,6 +60,7 @@ pub type Outline {
   claim every i in 0..@running.size {
     every j in i + 1..@running.size { @running[i].block < @running[j].block }
   }
+  // Only commands run or nest, and the running ones form a chain.
   claim every depth, running in @running {
     block = @blocks[running.block]
     block.command is not none and block.parent == @running.get(depth - 1)?.block
@@ -66,7 +68,7 @@ pub type Outline {
   claim every id, block in @blocks {
     if block.parent is some(parent) { parent < id and block.command is not none }
   }
-  // A block's spans, with those of the blocks inside it, are all next to each other.
+  // The paths agree with the blocks' parents and depths.
   claim @paths.size == @blocks.size and every id, block in @blocks {
     outer = if block.parent is some(parent) { @paths.get(parent) else [] } else { [] }
     @paths[id] == outer + [id]
@@ -76,12 +78,14 @@ pub type Outline {
   claim every path in @paths {
     every depth, id in path { @blocks.get(id)?.depth == depth }
   }
+  // A block's spans, with those of the blocks inside it, are all next to each other.
   claim every at, span in @spans {
     every id in @paths[span.block] {
       @blocks[id].first_span <= at
         and if @blocks[id].first_span < at { @has_span(id, at - 1) } else { id == span.block }
     }
   }
+  // The last span is within each block that can still take lines.
   claim every depth, running in @running {
     @paths[running.block].size == depth + 1
       and @has_span(running.block, @spans.size - 1)
@@ -90,6 +94,7 @@ pub type Outline {
   claim if @blocks.last() is some(last) and last.command is none {
     @spans.last()?.block == @blocks.size - 1
   }
+  // What has been recorded stays as it is.
   claim every method { extends(old self, self) }
   claim every method except [take_text] { @taken == old @taken }
 

@@ -36,13 +36,12 @@ pub type Session {
   claim @transcript.spool.contents == @tracker.outline.taken
   claim every method { extends(old @tracker.outline, @tracker.outline) }
   claim @screen.is_covered() == (@browsing is not none)
-  // Held output is kept for as long as the browser is open, however it closes.
+  // Held output is kept for as long as the browser is open, and replayed however it closes.
   claim every method except [read_output] {
-    if @browsing is not none {
-      @screen.held() == (old @screen).held()
-    } else if old @browsing is not none {
-      Screen.uncover called
-    }
+    if @browsing is not none { @screen.held() == (old @screen).held() }
+  }
+  claim every method {
+    if old @browsing is not none and @browsing is none { Screen.uncover called }
   }
   // Only keys change the queue, and only sending takes them off it.
   claim every method except [read_keys, pass_keys, send, mark_sent] { @to_child == old @to_child }
