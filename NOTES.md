@@ -2,7 +2,11 @@
 
 ## Open questions
 
-None.
+- Rule 6 has a case that no evidence can settle. Say that a program hides a password in raw mode,
+  after text that looks like a prompt, and a job prints each of its characters in turn, at the start
+  of a line and just after that key. If one of those ends a write, it looks just like an echo, and
+  the password can become a command's name. Ruling that out means never naming a command that a job
+  has interrupted. Is that worth it? For now, such commands keep their names.
 
 ## Rules that must always hold
 
@@ -22,6 +26,8 @@ None.
 - Earlier runs are this session's. Nothing outlives the session unless the user saves it.
 - A command's text is what the console showed after its prompt, so history and completion count. If
   a job or the editor itself drew over that, it's the keys, provided that all of them were shown.
+- If a job's text came right after every short echo of a command, the echoes stay in the job's
+  lines, and the command is named by what's left, or "…".
 - A pasted command has the lines that the console showed, up to the first one that it didn't.
 - A preview or a suggestion that the console erases is neither command nor output. Nor is a
   half-typed line that's abandoned, or redrawn below a list of completions.
@@ -51,7 +57,8 @@ None.
 - Results of more than 2 MiB are compared a window at a time, so their diff may be longer than needed.
 - A search wraps around, and ignores the case of ASCII letters unless it has a capital.
 - Esc doesn't close the browser, since it may be the start of an arrow key. Keys that follow the
-  closing key go to the console. The hotkey never does, except inside a paste.
+  closing key go to the console. The hotkey never does, except inside a paste, or if the terminal
+  sends it as an escape sequence that arrives in two reads.
 - If the console exits while the browser is open, the program waits for the browser to close.
 - If the disk refuses a spill, up to 64 MiB waits in memory. After that, new lines are still shown
   but are counted as "not saved", and under the browser the console is paused.

@@ -61,24 +61,43 @@ that repaints from the top, repeats its lines.
 
 ## What's proved, and what's tested
 
-Proved:
+Proved, each with the place where the proof stops:
 
-- Every saved line's number belongs to exactly one block, and never moves to another. A line gets
-  its number for good once its job can't redraw it. Following it until then, and storing the right
-  text under that number, are only tested.
-- No output, pause or key ends a block unless its own console, or one around it, is the reported
-  holder of the terminal. Asking the kernel who that is, and ending blocks when their console
-  exits, are only tested.
-- Nothing that happens while the browser is open adds to the keys that are queued for the console.
-  That the relay sends nothing but that queue is only tested.
-- Output that comes while browsing is held, to the byte count, even if the disk fails. That it's
-  replayed unchanged, and that the screen is restored, is only tested.
-- Keys that are typed while the terminal hides its lines, as for a password, aren't kept as a typed
-  line. That other hidden typing stays out of blocks is only tested.
-- Saving writes only to a file that it has just created, and removes no other.
+- **Lines.** Every line belongs to exactly one block. Once its job can't redraw it, it gets its
+  number for good, and never changes or moves to another block. Following it until then, and so
+  working out its text and which command it came from, is only tested.
+- **Ended blocks.** No output, key, pause or exit changes a block that has ended, or adds a line to
+  it or to a block inside it. Nor do the lines that are still on the screen. "(between commands)"
+  counts as ended once another block follows it.
+- **What you see and save.** A row in the browser gets the line that has its number, from the block
+  that it's listed under, whether that line is spilled, in memory or still on the screen. A save
+  that succeeds has written exactly that block's lines, with the commands and lines of the blocks
+  inside it. Drawing the rows, reaching all of them, and choosing the block to save are only tested.
+- **False prompts.** No output, pause or key ends a block unless its own console, or one around it,
+  is the reported holder of the terminal. A block's console is the group that was reported to hold
+  the terminal at its prompt. A console's exit ends just its own blocks and those inside them, and
+  only counts if the kernel has no such process. That a report isn't out of date, and that a real
+  prompt or exit is noticed, are only tested.
+- **Keys.** Nothing that happens while the browser is open adds a key for the console. Outside it,
+  every key is queued unchanged and in order, up to the hotkey that opens the browser. The console
+  is offered only that queue, which loses just the keys that it takes. Reading the keyboard,
+  recognizing a paste or the closing key, and the write itself are only tested.
+- **Output.** What's read from the console while you browse is held, even if the disk fails. However
+  the browser closes, that's printed whole and in order. At other times, output is printed
+  unchanged. Restoring the screen, and reading all that the console prints, are only tested.
+- **Passwords.** Keys that are typed while the terminal hides its lines aren't kept as a typed line,
+  and change no block. For any other keys, the compiler checks that they can only be compared with
+  the output, so no code can copy them into a block. That a job's output isn't mistaken for their
+  echo is only tested, and NOTES.md has a case in which it can be.
+- **Files.** Saving writes only to a file that it has just created, and removes no other. The spill
+  files are the only others that are written.
+
+The proofs about spilled text assume that the disk gives back what was written to it, and those
+about printing assume that the terminal takes it. They don't rule out a panic: indexes and
+arithmetic are checked at run time.
 
 Everything else is only tested: recognizing prompts and commands, telling them from previews and
-background output, redrawn rows (against a terminal emulator), nesting, durations, folding,
-searching, comparing and spilling. The scripts in test/ run the built program with bash, dash,
-Python and node on real pseudo-terminals and in tmux, with results of 90 MB. Indexes and arithmetic
-are checked at run time.
+background output, redrawn rows (against a terminal emulator), when consoles nest, durations, the
+headings' counts, folding, searching, comparing and the use of memory. The scripts in test/ run the
+built program with bash, dash, Python and node on real pseudo-terminals and in tmux, with results
+of 90 MB.
