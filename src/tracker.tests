@@ -1150,3 +1150,41 @@ test "lines of a paste that were erased again aren't in its name" {
   watched.enter("")
   expect watched.blocks() == ["serve &: ", "ls a\nls b*: "]
 }
+
+const left = "\u{1b}[D"
+
+// The answers in the next tests are those of bash 5.2 and Python 3.11, without their colors.
+test "a paste that's edited is named by its lines as they stood at Enter" {
+  var watched = beside_a_job()
+  watched.type_shown(pasted("echo a\necho b\nc"), "echo a\n\recho b\n\rc")
+  watched.type_shown(left, "{up}{up}{right}echo a\n\recho b\n\rc\r")
+  watched.type_shown(left, up + right.repeat(6))
+  watched.type_shown("Q", "Q")
+  watched.type_shown("\r", "\n\r\n{editor_done}a\nbQ\n{editor}$ ")
+  expect watched.blocks() == ["serve &: ", "echo a\necho bQ\nc: a|bQ"]
+}
+
+const heredoc = "cat <<E\n\rone\n\rE\n\r"
+
+test "a command of several lines can be recalled, or passed on the way to another" {
+  var watched = beside_a_job()
+  watched.type_shown(up, heredoc)
+  watched.type_shown("\r", "{up}\n{editor_done}one\n{editor}$ ")
+  watched.type_shown(up, heredoc)
+  erased = "\n\r{erase}".repeat(3) + up.repeat(3) + right.repeat(6)
+  watched.type_shown(up, "{up.repeat(3)}{right.repeat(2)}\u{1b}[3Pecho{erased}")
+  watched.type_shown("\r", "\n{editor_done}\n{editor}$ ")
+  expect watched.blocks() == ["serve &: ", "cat <<E\none\nE: one", "echo: "]
+  expect watched.tracker.outline.blocks[2].line_count == 1
+}
+
+test "a paste that ends in a line break can be a console's first command" {
+  var watched = running_with_editor("python3")
+  watched.show(job, ">>> ")
+  for _ in 0..2 {
+    watched.type_shown(pasted("6 * 7\n"), "6 * 7\n\r")
+    watched.type_shown("\r", "{up}\n42\n>>> ")
+  }
+
+  expect watched.blocks() == ["python3*: ", "  6 * 7: 42", "  6 * 7: 42"]
+}
