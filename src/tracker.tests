@@ -1,5 +1,6 @@
 import tasks
 import extra/tui
+import ./readline { Action, Readline }
 
 const shell = 100
 const job = 200
@@ -8,9 +9,9 @@ const screen_rows = 6
 // A tracker, and the terminal that it watches.
 type Watched { tracker: Tracker, status: Status, saved: List<u8> = [] }
 
-fn at_first_prompt(prompt: Str = "$ ", columns: Columns = 80) -> Watched {
+fn at_first_prompt(prompt: Str = "$ ", columns: Columns = 80, rows: Rows = screen_rows) -> Watched {
   status = Status { holder: shell, now: Clock.monotonic() }
-  var watched = Watched { tracker: Tracker.new(columns, screen_rows), status }
+  var watched = Watched { tracker: Tracker.new(columns, rows), status }
   watched.show(shell, prompt)
   watched
 }
@@ -1187,4 +1188,72 @@ test "a paste that ends in a line break can be a console's first command" {
   }
 
   expect watched.blocks() == ["python3*: ", "  6 * 7: 42", "  6 * 7: 42"]
+}
+
+// How the console's answers are divided into reads.
+type Reads = whole | by_line | by_byte
+
+fn Watched.print_in(edit self, reads: Reads, holder: Group, text: Str) {
+  pieces = text.bytes.chunks_by(byte => reads is :by_line and byte == '\n')
+  for piece in if reads is :by_byte { text.bytes.chunks(1).list() } else { pieces.list() } {
+    @print(holder, piece.utf8_lossy())
+  }
+}
+
+table Printed | text: Str   | saved: Str {
+  word        | "out"       | "out"
+  blank       | ""          | ""
+  like_keys   | "ls"        | "ls"
+  progress    | "\r1%\r99%" | "99%"
+}
+
+data Editing { actions: List<Action>, is_one_burst: Bool, reads: Reads, output: List<Printed> }
+
+test "however a command is pasted, recalled and edited, its block has its lines and its output" (
+  marks_editing: Bool,
+  is_nested: Bool,
+  editings: List<Editing>,
+) {
+  (start, done) = if marks_editing { (editor, editor_done) } else { ("", "") }
+  var watched = at_first_prompt("{start}$ ", readline.columns, 99), expected = List<Text>()
+  watched.status.is_raw = true
+  if is_nested {
+    watched.enter("sh")
+    watched.show(job, "{done}{start}$ ")
+    expected.push("sh*: ")
+  }
+
+  console = watched.status.holder
+  for editing in editings.first_items(3) {
+    var line = Readline.new(marks_editing)
+    actions = editing.actions.first_items(8)
+    exchanges = actions.map(action => line.act(action)) + [line.enter()]
+
+    // Without marks, only the keys can tell the lines of a hurried command from its output.
+    is_foreseen = actions.all(action => action is :paste(_) | :letter)
+    is_one_burst = editing.is_one_burst and (marks_editing or is_foreseen)
+    if is_one_burst {
+      watched.press(exchanges.map(exchange => exchange.0).join(""))
+    }
+
+    for (keys, answer) in exchanges {
+      if not is_one_burst {
+        watched.pause(1s)
+        watched.press(keys)
+      }
+
+      watched.print_in(editing.reads, console, answer)
+    }
+
+    output = editing.output.first_items(if line.command().is_empty() { 0 } else { 3 })
+    lines = output.map(printed => "{printed.text}\n").join("")
+    watched.print_in(editing.reads, console, "{done}{lines}{start}$ ")
+    watched.pause(1s)
+    if line.command().is_empty() { continue }
+    result = output.map(printed => printed.saved).join("|")
+    expected.push("{if is_nested { "  " } else { "" }}{line.command()}: {result}")
+    expect watched.tracker.outline.blocks.last()?.line_count == output.size
+  }
+
+  expect watched.blocks() == expected
 }
