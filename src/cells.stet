@@ -1,5 +1,6 @@
 // The line that a terminal's cursor is on, with all the rows that it has wrapped onto. Programs
-// edit that line in place, so this is what gives the text that was finally left there.
+// edit that line in place, so this is what gives the text that was finally left there. A command of
+// several lines is edited as a whole, so it's kept as one line too, with breaks in it.
 import unicode
 
 // More marks than this on one character get cells of their own, which bounds a cell's size.
@@ -8,15 +9,19 @@ const tab_width = 8
 
 pub type Columns = Int where 1 <= it <= 0xffff
 
-// A covered cell is the rest of the tab or the wide character before it.
-type Cell = blank | covered | char(Char) | cluster(Text)
+// A covered cell is the rest of the tab or the wide character before it. A wiped one is a space
+// that was written over text.
+type Cell = blank | covered | wiped | char(Char) | cluster(Text)
+
+fn Cell.is_space(self) -> Bool { self is :blank | :wiped | :char(' ') }
 
 // What a line has below the cursor's row. Readline pads a full row with a space, to make it wrap.
 pub type Below = nothing | padding | text
 
 pub type Cells {
   pub readonly columns: Columns,
-  pub readonly height: Size = 1,  // Erasing a row doesn't take it out of the line.
+  pub readonly height: Size = 1,          // Erasing a row doesn't take it out of the line.
+  pub readonly has_breaks: Bool = false,  // A row that isn't full then ends in a line break.
   cells: List<Cell> = [],
   at: Size = 0,
   pub readonly column: Size = 0,  // This is `at % columns`, which is too slow for every character.
@@ -28,9 +33,24 @@ pub fn Cells.new(columns: Columns) -> Cells { Cells { columns } }
 
 pub fn Cells.resize(edit self, columns: Columns) {
   if columns == @columns { return }
+  if @has_breaks { return @resize_rows(columns) }
   @columns = columns
   @column = @at % columns
   @height = max(@cells.size.ceil_div(columns), @row() + 1)
+}
+
+// Each row keeps its place, since that's where the editor will erase it before it draws it again.
+fn Cells.resize_rows(edit self, columns: Columns) {
+  var cells = List<Cell>()
+  for row in 0..@cells.size.ceil_div(@columns) {
+    cells.grow_to(row * columns, :blank)
+    cells.extend(@cells[row * @columns..].first_items(min(columns, @columns)))
+  }
+
+  row = @row()
+  @cells = cells
+  @columns = columns
+  @move_to(row, min(@column, columns - 1))
 }
 
 // The cell that the next character will go in.
@@ -45,8 +65,29 @@ fn Cells.row_start(self) -> Size { @at - @column }
 fn Cells.row_end(self) -> Size { @row_start() + @columns }
 
 pub fn Cells.below(self) -> Below {
-  if @row() + 1 == @height { return :nothing }
-  if @cells.size <= @row_end() or @cells[@row_end()..] is [:char(' ')] { :padding } else { :text }
+  if @rows_below() == 0 { return :nothing }
+  lower = @cells[min(@row_end(), @cells.size)..]
+  if @has_breaks {
+    return if lower.all(cell => cell.is_space()) { :nothing } else { :text }
+  }
+
+  if lower is [] | [:wiped | :char(' ')] { :padding } else { :text }
+}
+
+pub fn Cells.rows_below(self) -> Size { @height - @row() - 1 }
+
+// Goes to the start of the next row, which is added if there's none.
+pub fn Cells.break_row(edit self) {
+  @has_breaks = true
+  @height = max(@height, @row() + 2)
+  @move_to(@row() + 1, 0)
+}
+
+// Whether a row's text goes on in the next. Readline shortens a row by writing spaces over its end.
+fn wraps(row: [Cell], columns: Columns) -> Bool {
+  spaces = row[(row.find_last_where(cell => not cell.is_space()) else -1) + 1..]
+  is_wiped = spaces.size > 1 and spaces.any(cell => cell is :wiped)
+  row.size == columns and row.last() is not some(:blank) and not is_wiped
 }
 
 pub fn Cells.text(self) -> Text {
@@ -56,15 +97,29 @@ pub fn Cells.text(self) -> Text {
 
 // How many rows at the line's end have been left blank, not counting its first.
 pub fn Cells.erased_rows(self) -> Size {
+  if @has_breaks { return 0 }
   @height - 1 - (@cells.find_last_where(cell => cell is not :blank) else 0) / @columns
 }
 
 pub fn Cells.text_before(self, end: Size) -> Text {
+  if not @has_breaks { return text_of(@cells.first_items(end)) }
   var text = ""
-  text.reserve(min(end, @cells.size))
-  for cell in @cells.first_items(end) {
+  for start in 0..min(end, @cells.size) by @columns {
+    row = @cells[start..].first_items(@columns)
+    size = (row.find_last_where(cell => cell is not :blank) else -1) + 1
+    text.add(text_of(row.first_items(min(size, end - start))))
+    if start + @columns <= end and not wraps(row, @columns) { text.push('\n') }
+  }
+
+  text
+}
+
+fn text_of(cells: [Cell]) -> Text {
+  var text = ""
+  text.reserve(cells.size)
+  for cell in cells {
     match cell {
-      :blank => text.push(' ')
+      :blank | :wiped => text.push(' ')
       :covered => {}
       :char(char) => text.push_char(char)
       :cluster(cluster) => text.add(cluster)
@@ -102,7 +157,8 @@ fn Cells.write(edit self, take cell: Cell) {
   }
 
   if @at < @cells.size {
-    @cells[@at] = cell
+    wipes = cell is :char(' ') and @cells[@at] is not :blank | :char(' ')
+    @cells[@at] = if wipes { :wiped } else { cell }
   } else {
     @cells.grow_to(@at, :blank)
     @cells.push(cell)
@@ -119,6 +175,7 @@ fn Cells.attach_mark(edit self, mark: Char) -> Bool {
   before = @cells.first_items(@cursor())
   base = before.find_last_where(cell => cell is not :covered) else return false
   match @cells[base] {
+    :wiped => @cells[base] = :cluster(" {mark}")
     :char(char) => @cells[base] = :cluster("{char}{mark}")
     :cluster(text) if text.size < max_cluster_bytes => @cells[base] = :cluster("{text}{mark}")
     else => return false
@@ -200,14 +257,15 @@ pub fn Cells.cleared(take self) -> Cells {
 
 // Removes the rows below the cursor's, if there are any, and returns them as a line.
 pub fn Cells.split_off_below(edit self) -> Cells? {
-  height = @height - @row() - 1
+  height = @rows_below()
   if height == 0 { return none }
   @height -= height
   Cells { columns: @columns, height, cells: @cells.split_off(min(@row_end(), @cells.size)) }
 }
 
-// Takes in a line that began at this row, and that this one has just wrapped onto.
+// Takes in a line that began at this row, and that this one has just gone on to.
 pub fn Cells.lay_over(edit self, under: Cells, row: Size) {
+  @cells.grow_to(row * @columns, :blank)
   covered = @cells.size - row * @columns
   if covered < under.cells.size { @cells.extend(under.cells[covered..]) }
   @height = max(@height, row + under.height)

@@ -75,6 +75,7 @@ fn Page.split(edit self) {
 
 // As in a terminal, the row then no longer wraps.
 pub fn Page.erase_right(edit self) {
+  if @line.cells.has_breaks { return @line.cells.erase_right(@line.cells.columns) }
   @split()
   @line.cells.erase_below()
 }
@@ -91,6 +92,7 @@ pub fn Page.erase_lower_rows(edit self) {
 
 // Ends the line at the cursor's row, and goes to the start of the next.
 pub fn Page.feed(edit self) {
+  if @line.cells.has_breaks { _ = @line.cells.split_off_below() }  // They were only the editor's.
   is_padded = @line.cells.below() is :padding
   @split()
   if is_padded { @below[@below.size - 1].cells.erase_below() }
@@ -108,6 +110,13 @@ pub fn Page.feed(edit self) {
   if @below.is_empty() and take spare is some(cells) { @below.push(@new_line(cells.cleared())) }
   @step_down()
   @line.cells.move_to(0, 0)
+}
+
+// Goes to the start of the next row, which becomes part of the cursor's line.
+pub fn Page.break_row(edit self) {
+  is_new = @line.cells.rows_below() == 0
+  @line.cells.break_row()
+  if is_new and @below.pop() is some(next) { @line.cells.lay_over(next.cells, @line.cells.row()) }
 }
 
 fn Page.pop_first(edit self) -> Placed {

@@ -1,4 +1,5 @@
 // A page of 5 columns and 3 rows. In the text, ^ and v move the cursor, and ~ erases to the right.
+// | is an editor's move to its next line.
 fn drawn(text: Str) -> Page {
   var page = Page.new(5, 3)
   page.draw(text)
@@ -9,6 +10,7 @@ fn Page.draw(edit self, text: Str) {
   for char in text.chars {
     match char {
       '\n' => @feed()
+      '|' => @break_row()
       '^' => @move_rows(-1)
       'v' => @move_rows(1)
       '~' => @erase_right()
@@ -70,4 +72,20 @@ test "lines wrap anew when the width changes" {
   page.resize(10, 3)
   page.draw("^A")
   expect page.texts() == ["A234567"]
+}
+
+// An editor's lines stay together, and only a full row goes on in the next.
+expect drawn("a|123456||b").texts() == ["a\n123456\n\nb"]
+expect drawn("ab|c^~").texts() == ["a\nc"]
+expect drawn("a|b|c|d^^^X").texts() == ["aX\nb\nc\nd"]
+expect drawn("a\nb\n^^|").texts() == ["a\nb"]
+expect drawn("a||^^\nb").texts() == ["a", "b"]
+expect drawn("|12   6").texts() == ["\n12   6"]
+expect drawn("|123456^^|12   7").texts() == ["\n12   \n7"]
+
+test "an editor's lines keep their rows when the width changes" {
+  var page = drawn("ab|cd")
+  page.resize(each(4, 10), 3)
+  page.draw("^X")
+  expect page.texts() == ["abX\ncd"]
 }
