@@ -76,6 +76,11 @@ pub fn Cells.below(self) -> Below {
 
 pub fn Cells.rows_below(self) -> Size { @height - @row() - 1 }
 
+// Whether nothing shows from the start of the cursor's row on.
+pub fn Cells.is_past_text(self) -> Bool {
+  @cells[min(@row_start(), @cells.size)..].all(cell => cell.is_space())
+}
+
 // Goes to the start of the next row, which is added if there's none.
 pub fn Cells.break_row(edit self) {
   @has_breaks = true
@@ -83,11 +88,21 @@ pub fn Cells.break_row(edit self) {
   @move_to(@row() + 1, 0)
 }
 
-// Whether a row's text goes on in the next. Readline shortens a row by writing spaces over its end.
+// An editor can also break a line with no line feed, by wiping the rest of a full row.
+pub fn Cells.look_for_breaks(edit self) {
+  upper = @cells.first_items((@height - 1) * @columns)
+  if upper.chunks(@columns).any(row => is_wiped(row)) { @has_breaks = true }
+}
+
+// Whether a row's text goes on in the next.
 fn wraps(row: [Cell], columns: Columns) -> Bool {
+  row.size == columns and row.last() is not some(:blank) and not is_wiped(row)
+}
+
+// Readline shortens a row by writing spaces over its end. Just one may be the space between words.
+fn is_wiped(row: [Cell]) -> Bool {
   spaces = row[(row.find_last_where(cell => not cell.is_space()) else -1) + 1..]
-  is_wiped = spaces.size > 1 and spaces.any(cell => cell is :wiped)
-  row.size == columns and row.last() is not some(:blank) and not is_wiped
+  spaces.size > 1 and spaces.any(cell => cell is :wiped)
 }
 
 pub fn Cells.text(self) -> Text {

@@ -37,10 +37,12 @@ pub type Echo {
   pub readonly may_be_previewing: Bool = false,
   // The last text on this line that isn't known to be the console's, and any CR after it.
   unclaimed: Text = "",
-  is_on_line: Bool = false,  // Keys have been typed or shown since the last line ended.
-  is_mixed: Bool = false,    // A job's text is in the middle of the line.
-  shown: Text = "",          // The line as the console last left it.
-  pieces: List<Piece> = [],  // The same for the earlier lines that jobs broke off.
+  is_on_line: Bool = false,             // Keys have been typed or shown since the last line ended.
+  is_mixed: Bool = false,               // A job's text is in the middle of the line.
+  begins_with_return: Bool? = none,     // It's none until something is printed on this line.
+  has_job_like_readline: Bool = false,  // A job's line has begun with CR since the output settled.
+  shown: Text = "",                     // The line as the console last left it.
+  pieces: List<Piece> = [],             // The same for the earlier lines that jobs broke off.
 }
 
 // `shown` is what the console already shows after its prompt.
@@ -70,15 +72,33 @@ pub fn Echo.press(edit self, take typed: TypedLine, row: Row, now: MonotonicTime
   // Text that hasn't settled may yet get its line break, or turn out to be a preview.
   if @is_settled { @unclaimed.clear() } else { @unclaimed.push('\r') }
   @echoed.truncate(@echoed.first_bytes(@typed.shared_size(typed)).size)
-  if not typed.is_exact { @answer = :due }
+  if not typed.is_exact or typed.has_line_break() { @expect_answer() }
   @typed = typed
   @typed_at = now
   @is_on_line = true
   if @is_settled { job } else { none }
 }
 
+pub fn Echo.expect_answer(edit self) { @answer = :due }
+
+// Whether a line feed that a CR follows can be taken for readline's.
+pub fn Echo.may_be_drawing(self) -> Bool { @answer is not :complete and not @has_job_like_readline }
+
+// Whether all that's been printed is the keys, as far as a line break.
+pub fn Echo.is_at_line_break(self) -> Bool { @match_size("\n") > 0 and @job_text() is none }
+
+// Call this when the console goes on to the next line of its command. `shown` is the command so
+// far.
+pub fn Echo.break_row(edit self, take shown: Text) {
+  if @is_at_line_break() { @echoed.push('\n') }
+  @shown = shown
+  @unclaimed.clear()
+  @is_on_line = true
+}
+
 // `printed` is as the scanner collects it.
 pub fn Echo.read(edit self, printed: Str, now: MonotonicTime) {
+  @begins_with_return = @begins_with_return else printed.bytes.first().map(byte => byte == '\r')
   is_soon = @typed_at is some(time) and now - time < echo_time
   @is_settled = false
   if printed.has('\u{8}') { @may_be_previewing = true }
@@ -151,7 +171,11 @@ pub fn Echo.rest(edit self, row: Row, is_settled: Bool) {
   }
 
   @is_settled = @is_settled or is_settled
-  if is_settled { @may_be_previewing = false }
+  if is_settled {
+    @may_be_previewing = false
+    @has_job_like_readline = false
+  }
+
   if is_settled and @answer is :begun { @answer = :complete }
   if @is_complete() and not @shown.is_blank() {
     @is_echoing = true
@@ -175,7 +199,8 @@ pub fn Echo.is_interrupted(self) -> Bool {
 // Call this when a line ends that isn't the command. Returns the part of it that's a job's.
 pub fn Echo.end_line(edit self, row: Row) -> Text? {
   job = @job_part(row)
-  if @match_size("\n") > 0 and job is none { @echoed.push('\n') }
+  if @is_at_line_break() { @echoed.push('\n') }
+  if @begins_with_return.take() is some(true) and job is not none { @has_job_like_readline = true }
   if @is_on(row) {
     if job is none {
       @may_be_previewing = true
@@ -212,6 +237,24 @@ pub fn Echo.command(self, row: Row) -> Text {
   seems_shown = @typed.is_exact and @is_complete()
   if not is_intact and seems_shown and (@shows_keys or @echoed.is_empty()) { return @echoed }
   if row.has_prompt { return row.text }
-  shown = @pieces.filter(piece => piece.line != row.id).map(piece => piece.text).join("") + row.text
+  tail = row.text.last_bytes(@typed.trimmed_size())
+  if @typed.is_exact and tail.has('\n') and @typed.looks_like(tail) { return tail }
+  earlier = @pieces.filter(piece => piece.line != row.id).map(piece => piece.text)
+  shown = join_pieces(earlier + [row.text])
   if shown.is_blank() and (seems_shown or not @typed.is_exact) { unknown_command } else { shown }
+}
+
+// An editor draws a command of several lines again from its top, so that's not a further piece.
+fn join_pieces(pieces: [Text]) -> Text {
+  var joined = ""
+  for piece in pieces {
+    breaks = joined.trim().count("\n")
+    if breaks > 0 and piece.trim().count("\n") >= breaks {
+      joined = piece
+    } else if breaks == 0 or not joined.starts_with(piece.trim()) {
+      joined.add(piece)
+    }
+  }
+
+  joined
 }

@@ -5,7 +5,7 @@ part of tracker
 data Candidate { line: Line, command: Text, has_job_text: Bool }
 
 // A command of several lines that has been entered, and that the editor may still be showing.
-data Pasted { typed: TypedLine, block: Size? }
+data Pasted { paste: Paste, block: Size? }
 
 spec fn Tracker.is_waiting_at(self, prompt: Waiting) -> Bool {
   @waiting is some(waiting)
@@ -15,21 +15,11 @@ spec fn Tracker.is_waiting_at(self, prompt: Waiting) -> Bool {
 // What jobs have printed so far is saved, since the editor believes that those rows are its own.
 fn Tracker.type_at_prompt(edit self, typed: TypedLine, now: MonotonicTime) {
   waiting = @waiting else panic("a prompt is waiting")
-  if not @paste.fits(typed) { @paste = Paste.new() }
   unfinished = @echo.press(typed, waiting.row(@scanner.current_line()), now)
+  if @scanner.page.line.cells.has_breaks { @echo.expect_answer() }
   if waiting.kind is :possible or @echo.may_be_previewing { return }
   @save(@scanner.page.take_above(), now)
-  if unfinished is some(text) and not @paste.goes_on_with(typed, text) { @save_text(text, now) }
-}
-
-// Whether a line feed only moves to a lower row of the same line. After a full row, an editor
-// prints the same one for End as for Enter.
-fn Tracker.stays_in_line(self) -> Bool {
-  below = @scanner.below()
-  if @scanner.ending is not some(:line_break) or below is :nothing { return false }
-  waiting = @waiting else return below is :text
-  if waiting.entered is none and @echo.is_interrupted() { return false }
-  below is :text or @typed_index(waiting, waiting.command_in(@scanner.current_line())) is none
+  if unfinished is some(text) { @save_text(text, now) }
 }
 
 fn Tracker.read_line(edit self, line: Line, status: Status) {
@@ -67,7 +57,7 @@ fn Tracker.read_line(edit self, line: Line, status: Status) {
   }
 
   draft = @typing.draft
-  if draft.has_line_break() and (@paste.read(draft, text) is not none or draft.contains(text)) {
+  if draft.has_line_break() and draft.contains(text) {
     _ = @echo.end_line(waiting.row(line))
     @note(line, none)
   } else {
@@ -77,10 +67,8 @@ fn Tracker.read_line(edit self, line: Line, status: Status) {
 
 // Returns whether the line is part of the command that was pasted.
 fn Tracker.read_pasted_line(edit self, line: Line) -> Bool {
-  pasted = @pasted else return false
-  text = line.text.trim()
-  lines = @paste.read(pasted.typed, line.text)
-    else return pasted.typed.contains(text) or @paste.shown.contains(text)
+  edit pasted = @pasted else return false
+  lines = pasted.paste.read(line.text) else return pasted.paste.contains(line.text.trim())
   if @outline.running.last() is some(innermost) and innermost.block == pasted.block {
     @outline.continue_command(lines, @outline.blocks[innermost.block].started)
   }
@@ -103,20 +91,19 @@ fn Tracker.read_command(edit self, waiting: Waiting, line: Line, index: Size, no
 
   typed = @typed[index]
   text = waiting.command_in(line)
+  row = Row { ..waiting.row(line), text }
+  command = if waiting.entered == index { @echo.command(row) } else { text }
   if line.is_editing
       and typed.has_line_break()
       and typed.contains(text.trim())
       and not text.is_blank() {
-    if waiting.entered != index { @paste = Paste.new() }
-    _ = @paste.read(typed, text)
-    @begin(waiting, line, if @paste.shown.is_empty() { text } else { @paste.shown }, index, now)
-    @pasted = Pasted { typed, block: @outline.running.last()?.block }
+    paste = Paste.new(typed, command)
+    @begin(waiting, line, command, index, now)
+    @pasted = Pasted { paste, block: @outline.running.last()?.block }
     return
   }
 
-  if waiting.entered != index { return @begin(waiting, line, text, index, now) }
-  row = Row { ..waiting.row(line), text }
-  command = @echo.command(row)
+  if waiting.entered != index { return @begin(waiting, line, command, index, now) }
   has_job_text = @echo.job_part(row) is not none
 
   // After a full row, the line feed for End looks like the one for Enter.
@@ -190,12 +177,18 @@ fn Tracker.begin(
 
   // The echo can be read well after the command has started.
   started = (if waiting.entered == index { waiting.entered_at } else { none }) else now
+  name = name_of(text)
   if waiting.kind is :continuation {
-    @outline.continue_command(text, started)
+    @outline.continue_command(name, started)
   } else if not text.is_blank() {
-    command = Command { prompt: waiting.found.prompt, text: text.trim() }
+    command = Command { prompt: waiting.found.prompt, text: name.trim() }
     @outline.begin(command, waiting.group, started)
   }
+}
+
+// Spaces at the end of a line can't be seen, and nor can blank lines at the end of a command.
+fn name_of(command: Str) -> Text {
+  command.trim_end().split('\n').map(line => "{line.trim_end()}").join("\n")
 }
 
 // A line that ends at a prompt, but is no command. It's a draft that was abandoned or is being
@@ -204,6 +197,7 @@ fn Tracker.read_stray_line(edit self, waiting: Waiting, line: Line, status: Stat
   proved require @is_waiting_at(waiting)
 
   if waiting.kind is :possible and not @may_be_reading(waiting, status) {
+    if @is_editors_draft(waiting) { @note(line, @echo.job_part(waiting.row(line))) }
     @waiting = none
     return @read_output_line(line)
   }
@@ -212,21 +206,25 @@ fn Tracker.read_stray_line(edit self, waiting: Waiting, line: Line, status: Stat
   @read_interruption(waiting, line)
 }
 
+// Whether the line is a command of several, and can't be a job's that only looks like one.
+fn Tracker.is_editors_draft(self, waiting: Waiting) -> Bool {
+  (waiting.has_editor or waiting.has_paste) and @scanner.page.line.cells.has_breaks
+}
+
 // Notes which part of a line that ends at a prompt is a job's.
 fn Tracker.read_interruption(edit self, take waiting: Waiting, line: Line) {
   proved require @is_waiting_at(waiting)
 
   row = waiting.row(line)
   is_shared = @echo.is_on(row)
-  if is_shared and waiting.candidate is none and @echo.is_interrupted() {
-    @scanner.page.erase_lower_rows()
-  }
+  is_broken_off = @echo.is_interrupted() or @scanner.page.line.cells.has_breaks
+  if is_shared and waiting.candidate is none and is_broken_off { @scanner.page.erase_lower_rows() }
 
   job = @echo.end_line(row)
   left = @scanner.current_line()
   has_candidate = waiting.candidate is not none
   is_abandoned = not has_candidate and (job else line.text).ends_with("^C")
-  is_certain = waiting.kind is not :possible and not has_candidate
+  is_certain = (waiting.kind is not :possible or @is_editors_draft(waiting)) and not has_candidate
   is_empty = line.ending is :cursor_moved or line.text.is_blank()
   if is_abandoned or (is_certain and is_empty) {
     @note(left, none)
@@ -248,7 +246,9 @@ fn Waiting.after_prompt(self, text: Str) -> Str? {
 }
 
 fn Waiting.command_in(self, line: Line) -> Text {
-  (@after_prompt(line.text) else line.text).trim_end().trim_suffix(@right_prompt).trim_end()
+  (first, rest) = (@after_prompt(line.text) else line.text).trim_end().cut('\n')
+  top = first.trim_end().trim_suffix(@right_prompt).trim_end()
+  if rest is some(lower) { "{top}\n{lower}" } else { top }
 }
 
 fn Waiting.row(self, line: Line) -> Row {

@@ -22,7 +22,7 @@ pub data Placed {
 // Rows are numbered from where the cursor was when the page began.
 pub type Page {
   pub line: Placed,  // The one that the cursor is on.
-  rows: Rows,
+  pub readonly rows: Rows,
   above: Deque<Placed> = Deque(),
   below: List<Placed> = [],  // The nearest is last.
   rows_above: Size = 0,
@@ -233,6 +233,8 @@ pub fn Page.from_cursor(self) -> List<Left> {
 pub fn Page.take_gone(edit self) -> List<Left> { replace(edit @gone, []) }
 
 pub fn Page.previous_line(self) -> LineId? { @above.last()?.id }
+
+pub fn Page.has_lower_rows(self) -> Bool { @line.cells.rows_below() > 0 or not @below.is_empty() }
 
 pub fn Page.is_above(self, id: LineId) -> Bool { @above.any(line => line.id == id) }
 

@@ -255,7 +255,6 @@ fn Tracker.wait_at(edit self, take waiting: Waiting, last: LineId?, status: Stat
   @echo =
     Echo.new(waiting.found.prompt, waiting.found.typed, if is_behind { :begun } else { :complete })
   @buried = none
-  @paste = Paste.new()
   @waiting = waiting
   true
 }

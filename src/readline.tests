@@ -43,6 +43,12 @@ pub fn Readline.command(self) -> Text {
   lines_of(@text).map(line => "{line.trim_end()}").join("\n").trim_prefix("$").trim()
 }
 
+// Whether it ends in blank rows that Enter has to move down over, besides an empty last one.
+pub fn Readline.is_above_blank_rows(self) -> Bool {
+  rows = rows_of(@text.trim_suffix("\n"))
+  @cursor < @text.size and rows[rows.size - 1].is_blank()
+}
+
 // Returns the keys, and what it prints for them.
 pub fn Readline.act(edit self, action: Action) -> (Text, Text) {
   // Tabs stay at the start of their lines, where they're always as wide.

@@ -45,14 +45,15 @@ pub type Scanner {
   // Unless it's none, this collects the characters, and CR. BS stands for any other move back, or
   // to another row.
   pub printed: Text? = none,
+  pub readonly is_in_readline: Bool = false,  // It's readline that has moved down in this line.
 }
 
 pub fn Scanner.new(columns: Columns, rows: Rows) -> Scanner {
   Scanner { page: Page.new(columns, rows) }
 }
 
-// Returns how many of the bytes it read. It stops where a line may end, and then needs `end_line`
-// or `stay_in_line`. It doesn't stop for what's drawn on the alternate screen.
+// Returns how many of the bytes it read. It stops where a line may end, and then needs `end_line`,
+// `stay_in_line` or `break_row`. It doesn't stop for what's drawn on the alternate screen.
 pub fn Scanner.push(edit self, bytes: [u8]) -> Size {
   require @ending is none
 
@@ -69,6 +70,7 @@ pub fn Scanner.push(edit self, bytes: [u8]) -> Size {
 }
 
 pub fn Scanner.end_line(edit self) {
+  @is_in_readline = false
   match @ending.take() else :unfinished {
     :line_break => @page.feed()
     :cursor_moved => @page.turn()
@@ -81,6 +83,14 @@ pub fn Scanner.end_line(edit self) {
 pub fn Scanner.stay_in_line(edit self) {
   @ending = none
   _ = @page.line.cells.move_rows(1)
+}
+
+// Has a line feed move to the next line of a command of several.
+pub fn Scanner.break_row(edit self, is_readline: Bool) {
+  @ending = none
+  @is_in_readline = is_readline
+  @page.break_row()
+  if @page.line.cells.cursor() > max_line_cells { @finish_line(:overflow) }
 }
 
 pub fn Scanner.below(self) -> Below { @page.line.cells.below() }
@@ -294,6 +304,11 @@ fn Scanner.set_mode(edit self, number: Int?, is_on: Bool) {
     some(2004) => {
       @modes.has_bracketed_paste = is_on
       if is_on { @page.line.editor_cell = @page.line.cells.cursor() }
+
+      // If Enter takes readline to an empty last row, it prints no further line feed.
+      if not is_on and @is_in_readline and @page.line.cells.is_past_text() {
+        @finish_line(:line_break)
+      }
     }
     else => {}
   }

@@ -1,6 +1,6 @@
 // Works out where commands begin and end. A command begins when the user enters a line at a
 // console's prompt. It ends when that console holds the terminal again and rests at a prompt.
-part prompting, entering
+part prompting, feeding, entering
 
 import ./cells { Columns }
 import ./echo { Echo, Row }
@@ -53,9 +53,10 @@ data Waiting {
   right_prompt: Text,
   has_editor: Bool,
   is_raw: Bool,
-  notes: List<Note> = [],  // They only count once a command is entered.
-  is_used: Bool = false,   // The user has typed at it.
-  entered: Size? = none,   // The first of the typed lines that was entered at this prompt.
+  notes: List<Note> = [],   // They only count once a command is entered.
+  is_used: Bool = false,    // The user has typed at it.
+  has_paste: Bool = false,  // Some of that was a paste of several lines.
+  entered: Size? = none,    // The first of the typed lines that was entered at this prompt.
   entered_at: MonotonicTime? = none,
   // A line that ended after Enter, but isn't what was typed. It's the command unless the console,
   // which may be behind the keys, comes back to it from a preview, or ends the command further on.
@@ -74,8 +75,8 @@ pub type Tracker {
   // Lines that came after a line editor started. They're the top of its prompt, if one follows.
   upper_prompt: List<Note> = [],
   notes: Map<LineId, Note> = Map(),  // Any other line on the page is all output.
-  paste: Paste = Paste.new(),
   pasted: Pasted? = none,
+  held: List<u8> = [],  // What follows the line feed that the scanner has stopped at, if any.
   screen_owner: Group? = none,  // The job that switched to the alternate screen.
   handover: Handover? = none,
   last_output: Status? = none,  // This is none once the output has settled.
@@ -91,6 +92,7 @@ pub type Tracker {
   // Nothing ends a block but these, each of which claims when it may.
   claim every method except [
     read_output,
+    scan,
     read_line,
     rest,
     look_for_prompt,
@@ -146,6 +148,7 @@ pub fn Tracker.new(columns: Columns, rows: Rows) -> Tracker {
 
 pub fn Tracker.resize(edit self, columns: Columns, rows: Rows) {
   @scanner.page.resize(columns, rows)
+  if @scanner.page.line.cells.has_breaks { @echo.expect_answer() }  // The editor draws it again.
 }
 
 // A line is only saved once its job can no longer change it. This has the others too, as they are
@@ -162,7 +165,8 @@ pub fn Tracker.outline_so_far(self, now: MonotonicTime) -> Outline {
   if is_redrawing and not is_at_prompt { lines.append(lower) }
 
   for line in lines {
-    if output_of(line, @notes.get(line.id)) is some(text) { outline.add_line(text, false, now) }
+    text = output_of(line, @notes.get(line.id)) else continue
+    add_lines(edit outline, text, false, now)
   }
 
   outline
@@ -183,22 +187,38 @@ pub fn Tracker.read_output(edit self, bytes: [u8], status: Status) {
     @handover = Handover { holder: status.holder, line: line.id, offset: line.cursor }
   }
 
+  if @held.is_empty() {
+    @scan(bytes, status, false)
+  } else {
+    @scan(replace(edit @held, []) + bytes, status, false)
+  }
+
+  @last_output = status
+}
+
+// `is_all` says that no more output is on its way.
+fn Tracker.scan(edit self, bytes: [u8], status: Status, is_all: Bool) {
+  claim respects(old self, self, status.holder)
+
   var at = 0
-  while at < bytes.size {
+  while at < bytes.size or @scanner.ending is not none {
     // The prover finds these by itself, but slowly.
     invariant respects(old self, self, status.holder)
     invariant extends(old @outline, @outline) and @outline.taken == old @outline.taken
 
-    @scanner.printed = if @waiting is none { none } else { "" }
-    at += @scanner.push(bytes[at..])
-    if @scanner.printed.take() is some(printed) { @echo.read(printed, status.now) }
-    @save_gone(status.now)
+    if @scanner.ending is none { at += @print(bytes[at..], status.now) }
     if @scanner.ending is none { break }
-    if @stays_in_line() {
-      @scanner.stay_in_line()
-    } else {
-      if not @is_plain_output(status) { @read_line(@scanner.current_line(), status) }
-      @scanner.end_line()
+    match @feed(bytes[at..], status, is_all) {
+      :undecided => {
+        @held = bytes[at..]
+        return
+      }
+      :next_row => @scanner.stay_in_line()
+      :next_line(is_readline) => @break_row(is_readline)
+      :end => {
+        if not @is_plain_output(status) { @read_line(@scanner.current_line(), status) }
+        @scanner.end_line()
+      }
     }
   }
 
@@ -214,8 +234,19 @@ pub fn Tracker.read_output(edit self, bytes: [u8], status: Status) {
     // A command that was typed ahead will start at once, and take the terminal with it.
     @look_for_hurried_prompt(current, status)
   }
+}
 
-  @last_output = status
+// Returns how many of the bytes come before the place where a line may end.
+fn Tracker.print(edit self, bytes: [u8], now: MonotonicTime) -> Size {
+  @scanner.printed = if @waiting is none { none } else { "" }
+  count = @scanner.push(bytes)
+  if @scanner.printed.take() is some(printed) {
+    @echo.read(printed, now)
+    if @echo.may_be_drawing() { @scanner.page.line.cells.look_for_breaks() }
+  }
+
+  @save_gone(now)
+  count
 }
 
 // Most lines are, and then their text isn't needed until they're saved.
@@ -261,6 +292,7 @@ pub fn Tracker.console_exited(edit self, group: Group, now: MonotonicTime) {
 pub fn Tracker.finish(edit self, status: Status) {
   claim @outline.running.is_empty()
 
+  if @scanner.ending is not none { @scan(replace(edit @held, []), status, true) }
   @accept_candidate(status.now)
   @dismiss_possible_prompt()
   @save(@scanner.page.take_above(), status.now)
@@ -281,6 +313,12 @@ pub fn Tracker.rest(edit self, status: Status, has_keys: Bool) {
   output = @last_output else return
   is_settled = status.now - output.now >= settle_time
   if not has_keys and not is_settled { return }
+  if @scanner.ending is not none {
+    // Keys can come between two of an editor's writes. But a job's line has to be read before them.
+    if not is_settled and not @echo.has_met_job { return }
+    @scan(replace(edit @held, []), status, true)
+  }
+
   @last_output = none
   line = @scanner.current_line()
   if not @is_back_at_prompt(line) { @accept_candidate(status.now) }
@@ -328,6 +366,7 @@ pub fn Tracker.read_keys(edit self, keys: [u8], status: Status) {
     }
 
     waiting.is_used = true
+    if @typing.draft.has_line_break() { waiting.has_paste = true }
     if waiting.entered is none {
       if not lines.is_empty() {
         waiting.entered = @typed.size
@@ -360,8 +399,19 @@ fn output_of(line: Left, note: read Note?) -> Text? {
 fn Tracker.save(edit self, lines: [Left], now: MonotonicTime) {
   for line in lines {
     text = output_of(line, @notes.swap_remove(line.id)) else continue
-    @outline.add_line(text, line.is_piece, now)
+    add_lines(edit @outline, text, line.is_piece, now)
   }
+}
+
+// What was taken for a command of several lines may turn out to be output.
+fn add_lines(edit outline: Outline, text: Str, is_piece: Bool, now: MonotonicTime) {
+  var rest = text
+  while rest.cut('\n') is (line, some(later)) {
+    outline.add_line(line, false, now)
+    rest = later
+  }
+
+  outline.add_line(rest, is_piece, now)
 }
 
 fn Tracker.save_gone(edit self, now: MonotonicTime) {

@@ -888,14 +888,14 @@ test "an interrupted line that was edited is named by the pieces that were shown
   watched.type_shown("\u{1b}b", "\u{8}".repeat(4))
   watched.show(shell, "ok\n")
   watched.type_shown("\u{5}", "")
-  watched.enter("s")
+  watched.type_shown("s\r", "s\n")
   expect watched.blocks() == ["serve &: ", ": ok", "make tests*: "]
 }
 
 test "it gets a block even if none could be made out" {
   var watched = beside_a_job()
   watched.type_shown(up, "makelate\n")
-  watched.enter("")
+  watched.type_shown("\r", "\n")
   expect watched.blocks() == ["serve &: ", ": makelate", "…*: "]
 }
 
@@ -936,7 +936,7 @@ test "a list of completions is output, but the half-typed line isn't" {
   var watched = beside_a_job()
   watched.type_shown("ls l", "ls l")
   watched.type_shown("\t\t", "\nlib  local\n$ ls l")
-  watched.enter("ib")
+  watched.type_shown("ib\r", "ib\n")
   expect watched.blocks() == ["serve &: ", ": lib  local", "ls lib*: "]
 }
 
@@ -1148,7 +1148,7 @@ test "lines of a paste that were erased again aren't in its name" {
   watched.type_shown(pasted("rm a\nrm b"), "rm a\nrm b")
   watched.type_shown("\u{15}", "\r{up}{right}{right}\u{1b}[J")
   watched.type_shown(pasted("ls a\nls b"), "ls a\nls b")
-  watched.enter("")
+  watched.type_shown("\r", "\n")
   expect watched.blocks() == ["serve &: ", "ls a\nls b*: "]
 }
 
@@ -1247,6 +1247,10 @@ test "however a command is pasted, recalled and edited, its block has its lines 
 
     output = editing.output.first_items(if line.command().is_empty() { 0 } else { 3 })
     lines = output.map(printed => "{printed.text}\n").join("")
+
+    // Nor can blank rows at a command's end then be told from a result that begins the same way.
+    is_like_move = lines.starts_with("\n") and lines.trim_chars("\n").starts_with("\r")
+    if not marks_editing and (is_like_move or line.is_above_blank_rows()) { return }
     watched.print_in(editing.reads, console, "{done}{lines}{start}$ ")
     watched.pause(1s)
     if line.command().is_empty() { continue }
@@ -1256,4 +1260,106 @@ test "however a command is pasted, recalled and edited, its block has its lines 
   }
 
   expect watched.blocks() == expected
+}
+
+test "a command of several lines that's abandoned leaves nothing, even at the first prompt" {
+  (start, keys): (Text, Text) = each((editor, up), ("", pasted("a\nb")))
+  var watched = at_first_prompt("{start}$ ")
+  watched.type_shown(keys, "a\n\rb")
+  watched.type_shown("\u{1}", "{up}{right}")
+  watched.press("\u{3}")
+  watched.status.is_raw = each(false, true)
+  watched.show(shell, "^C\n\r{editor_done}\n{start}$ ")
+  watched.type_shown("ls\r", "ls\n{editor_done}")
+  expect watched.blocks() == ["ls*: "]
+}
+
+test "a job can interrupt a command of several lines, wherever the cursor is" {
+  var watched = beside_a_job()
+  watched.type_shown(up, "echo a\n\recho b")
+  (keys, move, enter) = each(("\u{5}", "\u{7}", "\n"), ("\u{1}", "{up}\r{right}{right}", "\n\r\n"))
+  watched.type_shown(keys, move)
+  watched.show(shell, "late\n")
+  watched.type_shown("\r", "{enter}{editor_done}a\n")
+  expect watched.blocks() == ["serve &: ", ": late", "echo a\necho b*: a"]
+}
+
+test "a paste keeps its name when a job has made readline draw it in the wrong place" {
+  var watched = beside_a_job()
+  is_first = each(false, true)
+  if is_first { watched.show(shell, "late\n") }
+  watched.type_shown(pasted("echo a\n  b"), "echo a\n\r  b")
+  if not is_first { watched.show(shell, "late\n") }
+  watched.type_shown(" c", "{up}\r{right}{right}echo a\n\r  b c")
+  watched.type_shown("\r", "\n{editor_done}a\n")
+  expect watched.blocks() == ["serve &: ", ": late", "echo a\n  b c*: a"]
+}
+
+test "a busy job whose lines begin with CR isn't taken for readline" {
+  var watched = beside_a_job()
+  watched.show(shell, "late\n")
+  watched.print(shell, "\rlate\n")
+  watched.press(up)
+  for _ in 0..3 { watched.print(shell, "\rlate\n") }
+  watched.pause(1s)
+  expect watched.blocks() == ["serve &: ", ": late|late|late|late|late"]
+}
+
+test "a key can come between readline's line feed and its CR" {
+  var watched = beside_a_job()
+  watched.press(up)
+  watched.print(shell, "echo a\n")
+  watched.type_shown("\r", "\recho b\n{editor_done}a\n")
+  expect watched.blocks() == ["serve &: ", "echo a\necho b*: a"]
+}
+
+test "a command of several lines outlasts a change of width" {
+  var watched = beside_a_job()
+  watched.type_shown(up, "echo a\n\recho b")
+  watched.tracker.resize(each(20, 100), screen_rows)
+  watched.show(shell, "\r{erase}\r{up}{erase}$ echo a\n\recho b")
+  watched.type_shown("\r", "\n{editor_done}a\n")
+  expect watched.blocks() == ["serve &: ", "echo a\necho b*: a"]
+}
+
+test "lines that only seemed to be a command's are output, each by itself" {
+  var watched = running_with_editor("menu")
+  watched.show(job, "pick> ")
+  watched.type_shown(up, "one\n\rtwo")
+  watched.show(shell, "\n{editor}$ ")
+  expect watched.blocks() == ["menu: pick> one|two"]
+}
+
+test "a recalled command keeps its lines when it's drawn over one that wrapped" {
+  var watched = beside_a_job()
+  watched.type_shown(up, "y".repeat(80))
+  watched.type_shown(up, "{up}echo a{" ".repeat(72)}ls")
+  watched.type_shown("\r", "\n{editor_done}")
+  expect watched.blocks() == ["serve &: ", "echo a\nls*: "]
+}
+
+test "a console without marks can move down over a command's blank last lines" {
+  var watched = at_first_prompt(">>> ")
+  watched.status.is_raw = true
+  watched.type_shown(pasted("if 1:\n  f()\n\n"), "if 1:\n\r  f()\n\r\n\r")
+  watched.type_shown("\u{1}", up.repeat(3) + right.repeat(4))
+  watched.type_shown("\r", "\n\n\n\r1\n>>> ")
+  expect watched.blocks() == ["if 1:\n  f(): 1"]
+}
+
+test "a result that begins with CR isn't taken for a paste's empty last line" {
+  var watched = at_first_prompt(">>> ")
+  watched.type_shown(pasted("f()\n"), "f()\n\r")
+  watched.type_shown("\u{1}", up + right.repeat(4))
+  watched.type_shown(pasted("f()\n"), "\n\rf()\r")
+  watched.type_shown("\r", "\n\r99%\n>>> ")
+  expect watched.blocks() == ["f()\nf(): 99%"]
+}
+
+test "a line that wrapped can be erased and replaced in a hurry" {
+  var watched = beside_a_job()
+  watched.press("{"y".repeat(80)}\u{15}ls\r")
+  watched.print(shell, "{"y".repeat(80)}{up}{erase}\n")
+  watched.show(shell, "\r{erase}{up}{right}{right}ls\n{editor_done}a\n")
+  expect watched.blocks() == ["serve &: ", "ls*: a"]
 }

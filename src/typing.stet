@@ -9,6 +9,7 @@ import extra/tui
 const max_paste_bytes = 1 << 20
 
 // It isn't exact if it was edited by keys that only the console understands, such as Tab or Up.
+// Nor is it once a line break has been erased, which the console may still have to draw.
 pub type TypedLine { text: Text = "", pub is_exact: Bool = true }
 
 pub fn TypedLine.new(take text: Text = "") -> TypedLine { TypedLine { text } }
@@ -30,8 +31,22 @@ pub fn TypedLine.is_end_of(self, text: Str) -> Bool { text.ends_with(@text) }
 // Spaces at the end can't be seen, so they don't count.
 pub fn TypedLine.looks_like(self, text: Str) -> Bool { @text.trim_end() == text.trim_end() }
 
-// Nor do those at the start, here.
-pub fn TypedLine.is_command(self, text: Str) -> Bool { @text.trim() == text.trim() }
+// Nor do any others, here, since editors show them for tabs.
+pub fn TypedLine.is_command(self, text: Str) -> Bool { has_same_words(@text, text) }
+
+// If the text shows the first lines of the keys, returns how many bytes follow their line break.
+pub fn TypedLine.size_after(self, text: Str) -> Size? {
+  var start: Size = 0
+  for shown in text.split('\n') {
+    (line, some(_)) = @text[start..].cut('\n') else return none
+    if not has_same_words(line, shown) { return none }
+    start += line.size + 1
+  }
+
+  @text.size - start
+}
+
+fn has_same_words(one: [u8], other: [u8]) -> Bool { one.words().list() == other.words().list() }
 
 // How many of the text's first bytes are the keys from `start` on.
 pub fn TypedLine.match_size(self, start: Size, text: Str) -> Size {
@@ -60,7 +75,7 @@ pub fn TypedLine.match_line(self, start: Size, text: Str) -> (Size, Size)? {
   for line in (try @text.bytes.slice(start, @text.size)).split('\n') {
     next += line.size + 1
     if not line.trim().is_empty() {
-      return if line.words().list() == text.bytes.words().list() { (skipped, next) } else { none }
+      return if has_same_words(line, text) { (skipped, next) } else { none }
     }
 
     skipped += 1
@@ -83,8 +98,11 @@ pub fn Typing.push(edit self, keys: [u8]) -> List<TypedLine> {
     match event {
       :key(:enter, _) | :key(:char('j'), :ctrl) => lines.push(replace(edit @draft, TypedLine {}))
       :key(:char('c'), :ctrl) => @draft = TypedLine {}
-      :key(:char('u'), :ctrl) => @draft.text.clear()
-      :key(:backspace, :plain) => _ = @draft.text.pop()
+      :key(:char('u'), :ctrl) => {
+        if @draft.has_line_break() { @draft.is_exact = false }
+        @draft.text.clear()
+      }
+      :key(:backspace, :plain) => if @draft.text.pop() == '\n' { @draft.is_exact = false }
       :key(:char(char), :plain) => @draft.text.push_char(char)
       :key(..) => @draft.is_exact = false
       :paste(text) => @draft.text.add(text.replace("\r\n", "\n").replace("\r", "\n"))

@@ -1,0 +1,90 @@
+// The part of the tracker that tells a line feed that ends a line from an editor's move within its
+// command. All of a command's lines stay together as the cursor's line, until Enter ends that.
+part of tracker
+
+type Feed =
+  | end
+  | next_row                      // The line has wrapped onto that row.
+  | next_line(is_readline: Bool)  // It's the next one of a command of several.
+  | undecided                     // It depends on output that hasn't come yet.
+
+// `after` is the output that follows the place where the scanner has stopped.
+fn Tracker.feed(self, after: [u8], status: Status, is_all: Bool) -> Feed {
+  if @scanner.ending is not some(:line_break) { return :end }
+  if @waiting is some(waiting) and waiting.candidate is none {
+    if @may_be_drawing(waiting, status) {
+      // Readline moves down by a line feed for each row, and then a CR. It prints no CR after the
+      // one for Enter, and jobs seldom do.
+      rest = after_feeds(after, @scanner.page.rows)
+      if not is_all and rest is [] | ['\r'] { return :undecided }
+      is_move = rest.starts_with("\r") and not rest.starts_with("\r\n")
+      if is_move and not @may_be_result(waiting, after) { return :next_line(true) }
+      if not is_move and @scanner.is_in_readline { return :end }
+    }
+
+    if waiting.entered is none and @is_showing_paste(waiting) { return :next_line(false) }
+  }
+
+  if not @stays_in_line() { return :end }
+  if @scanner.page.line.cells.has_breaks { :next_line(@scanner.is_in_readline) } else { :next_row }
+}
+
+fn after_feeds(output: [u8], max_count: Size) -> [u8] {
+  var rest = output
+  for _ in 0..max_count { rest = rest.strip_prefix("\r\n") else break }
+  rest
+}
+
+// Whether the console may be drawing a command of several lines.
+fn Tracker.may_be_drawing(self, waiting: Waiting, status: Status) -> Bool {
+  is_editing = @scanner.modes.has_bracketed_paste
+  if waiting.has_editor and not is_editing { return false }
+  index = waiting.entered
+    else return @echo.may_be_drawing() and (waiting.group == status.holder or not @typed.is_empty())
+
+  if is_editing {
+    return @echo.may_be_drawing() or @scanner.page.has_lower_rows()
+  }
+
+  @echo.may_be_drawing() and (@scanner.page.line.cells.has_breaks or @typed[index].has_line_break())
+}
+
+// A result can begin with CR too, as a progress bar does. So after Enter, if the console doesn't
+// say when it's done, a new row has to be the keys', and a move to an old one can't be the last.
+fn Tracker.may_be_result(self, waiting: Waiting, after: [u8]) -> Bool {
+  index = waiting.entered else return false
+  if @scanner.modes.has_bracketed_paste { return false }
+  rows = @scanner.page.line.cells.rows_below()
+  if rows == 0 {
+    return @typed[index].size_after(@command_at(waiting)) is none | some(0)
+  }
+
+  rows == 1 or not after.starts_with("\r\n")
+}
+
+// Whether the console has shown the keys as far as one of their line breaks.
+fn Tracker.is_showing_paste(self, waiting: Waiting) -> Bool {
+  draft = @typing.draft
+  if not draft.has_line_break() { return false }
+  @echo.is_at_line_break() or draft.size_after(@command_at(waiting)) is not none
+}
+
+fn Tracker.command_at(self, waiting: Waiting) -> Text {
+  waiting.command_in(@scanner.current_line())
+}
+
+// Whether a line feed only moves to a lower row of the same line. After a full row, an editor
+// prints the same one for End as for Enter.
+fn Tracker.stays_in_line(self) -> Bool {
+  below = @scanner.below()
+  if below is :nothing { return false }
+  waiting = @waiting else return below is :text
+  if waiting.entered is none and @echo.is_interrupted() { return false }
+  below is :text or @typed_index(waiting, @command_at(waiting)) is none
+}
+
+fn Tracker.break_row(edit self, is_readline: Bool) {
+  @scanner.break_row(is_readline)
+  waiting = @waiting else return
+  @echo.break_row(waiting.row(@scanner.current_line()).text)
+}
