@@ -68,9 +68,9 @@ fn Tracker.read_line(edit self, line: Line, status: Status) {
 // Returns whether the line is part of the command that was pasted.
 fn Tracker.read_pasted_line(edit self, line: Line) -> Bool {
   edit pasted = @pasted else return false
-  lines = pasted.paste.read(line.text) else return pasted.paste.contains(line.text.trim())
+  added = pasted.paste.read(line.text) else return pasted.paste.contains(line.text.trim())
   if @outline.running.last() is some(innermost) and innermost.block == pasted.block {
-    @outline.continue_command(lines, @outline.blocks[innermost.block].started)
+    @outline.continue_command(added, @outline.blocks[innermost.block].started)
   }
 
   true
@@ -97,7 +97,7 @@ fn Tracker.read_command(edit self, waiting: Waiting, line: Line, index: Size, no
       and typed.has_line_break()
       and typed.contains(text.trim())
       and not text.is_blank() {
-    paste = Paste.new(typed, command)
+    paste = Paste.new(typed, waiting.found.prompt, command, @window())
     @begin(waiting, line, command, index, now)
     @pasted = Pasted { paste, block: @outline.running.last()?.block }
     return
@@ -177,7 +177,7 @@ fn Tracker.begin(
 
   // The echo can be read well after the command has started.
   started = (if waiting.entered == index { waiting.entered_at } else { none }) else now
-  name = name_of(text)
+  name = name_of(waiting.found.prompt, text, @window())
   if waiting.kind is :continuation {
     @outline.continue_command(name, started)
   } else if not text.is_blank() {
@@ -186,9 +186,8 @@ fn Tracker.begin(
   }
 }
 
-// Spaces at the end of a line can't be seen, and nor can blank lines at the end of a command.
-fn name_of(command: Str) -> Text {
-  command.trim_end().split('\n').map(line => "{line.trim_end()}").join("\n")
+fn Tracker.window(self) -> Window {
+  Window { columns: @scanner.page.line.cells.columns, rows: @scanner.page.rows }
 }
 
 // A line that ends at a prompt, but is no command. It's a draft that was abandoned or is being

@@ -4,6 +4,7 @@ part prompting, feeding, entering
 
 import ./cells { Columns }
 import ./echo { Echo, Row }
+import ./naming { Window, name_of }
 import ./outline { Command, Group, Outline, extends, spares_others }
 import ./page { Left, LineId, Rows }
 import ./paste { Paste }

@@ -1363,3 +1363,24 @@ test "a line that wrapped can be erased and replaced in a hurry" {
   watched.show(shell, "\r{erase}{up}{right}{right}ls\n{editor_done}a\n")
   expect watched.blocks() == ["serve &: ", "ls*: a"]
 }
+
+test "a command that's taller than the window is named by the lines that fit" {
+  var watched = beside_a_job()
+  lines = List.filled_by(screen_rows + each(0, 1, 9), number => "l{number}")
+  paste = pasted(lines.join("\n"))
+
+  // Readline stops moving down just below the window's height. Other editors may not.
+  drawn = lines.first_items(screen_rows + 1).join("\n\r")
+  by_readline = drawn + lines[min(screen_rows + 1, lines.size)..].map(line => "\r{line}").join("")
+  (keys, shown): (Text, Text) =
+    each((paste, by_readline), (up, by_readline), (paste, lines.join("\n")))
+  if each(false, true) {
+    watched.type_shown(keys, shown)
+    watched.type_shown("\r", "\n{editor_done}a\n")
+  } else {
+    watched.type_shown("{keys}\r", "{shown}\n{editor_done}a\n")
+  }
+
+  name = lines[..screen_rows].join("\n") + if lines.size > screen_rows { "\n…" } else { "" }
+  expect watched.blocks() == ["serve &: ", "{name}*: a"]
+}

@@ -83,4 +83,17 @@ def test_a_paste_as_a_nested_consoles_first_command():
             same(rows, [command, *[f"  {text}", "  │ 42"] * 2, f"  {leave}"])
 
 
+def test_a_command_that_is_taller_than_the_window():
+    lines = ["echo \\"] + ["\\"] * 5000 + ["end"]
+    with session() as window:
+        window.wait_for(rf"{PROMPT}\Z")
+        window.tmux("set-buffer", "\n".join(lines), ";", "paste-buffer", "-p")
+        window.wait_for(r"end\Z")
+        window.type(HOME + "\r")
+        window.wait_for(rf"(?m)^end\n{PROMPT}")
+        window.tmux("resize-window", "-x", "160")
+        window.browse("z", at=r"(?s).*")
+        window.wait_for(r"#1 echo \\( ⏎ \\){23} ⏎ … +1 line .*\n│ end\n\n")
+
+
 run_tests(globals())

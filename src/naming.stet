@@ -1,0 +1,29 @@
+// What a command's block is called, given the text that the console showed.
+import extra/tui
+import ./cells { Columns }
+import ./page { Rows }
+
+pub data Window { columns: Columns, rows: Rows }
+
+// Blanks at the end of a line or of the command can't be seen, so they don't count. Nor can an
+// editor show more rows than the window has, so "…" stands for the lines that don't fit.
+pub fn name_of(prompt: Str, command: Str, window: Window) -> Text {
+  var lines = List<Text>(), rows = 0
+  for line in command.trim_end().split('\n') {
+    start = if lines.is_empty() { prompt } else { "" }
+    rows += max(tui.display_width(start + line.trim_end()).ceil_div(window.columns), 1)
+    if rows > window.rows and not lines.is_empty() { return (lines + ["…"]).join("\n") }
+    lines.push(line.trim_end())
+  }
+
+  lines.join("\n")
+}
+
+const small = Window { columns: 4, rows: 3 }
+
+expect name_of("$ ", "a \n\n b\n \n\n", small) == "a\n\n b"
+expect name_of("$ ", "a\nb\nc\nd\ne", small) == "a\nb\nc\n…"
+expect name_of("$ ", "ab\ncdef\ng", small) == "ab\ncdef\ng"
+expect name_of("$ ", "abc\nd\ne", small) == "abc\nd\n…"
+expect name_of("$ ", "a very long line", small) == "a very long line"
+expect name_of("$ ", "a very long line\nb", small) == "a very long line\n…"
