@@ -72,7 +72,7 @@ pub fn Echo.press(edit self, take typed: TypedLine, row: Row, now: MonotonicTime
   // Text that hasn't settled may yet get its line break, or turn out to be a preview.
   if @is_settled { @unclaimed.clear() } else { @unclaimed.push('\r') }
   @echoed.truncate(@echoed.first_bytes(@typed.shared_size(typed)).size)
-  if not typed.is_exact or typed.has_line_break() { @expect_answer() }
+  if typed.may_have_lines() { @expect_answer() }
   @typed = typed
   @typed_at = now
   @is_on_line = true

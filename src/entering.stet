@@ -82,6 +82,7 @@ fn Tracker.typed_index(self, waiting: Waiting, text: Str) -> Size? {
   if waiting.kind is :possible { return waiting.entered }
   earlier = @typed.first_items(min(waiting.entered else @typed.size, max_skipped_lines))
   earlier.find_where(typed => typed.looks_like(text))
+    else earlier.find_where(typed => typed.has_line_break() and typed.is_command(text))
     else waiting.entered
     else earlier.find_where(typed => not typed.is_exact)
 }

@@ -6,6 +6,7 @@ type Feed =
   | end
   | next_row                      // The line has wrapped onto that row.
   | next_line(is_readline: Bool)  // It's the next one of a command of several.
+  | after_prompt                  // So is this, if the line has a prompt that hasn't been seen yet.
   | undecided                     // It depends on output that hasn't come yet.
 
 // `after` is the output that follows the place where the scanner has stopped.
@@ -13,26 +14,37 @@ fn Tracker.feed(self, after: [u8], status: Status, is_all: Bool) -> Feed {
   if @scanner.ending is not some(:line_break) { return :end }
   if @waiting is some(waiting) and waiting.candidate is none {
     if @may_be_drawing(waiting, status) {
-      // Readline moves down by a line feed for each row, and then a CR. It prints no CR after the
-      // one for Enter, and jobs seldom do.
-      rest = after_feeds(after, @scanner.page.rows)
-      if not is_all and rest is [] | ['\r'] { return :undecided }
-      is_move = rest.starts_with("\r") and not rest.starts_with("\r\n")
+      is_move = @is_readlines_move(after, is_all) else return :undecided
       if is_move and not @may_be_result(waiting, after) { return :next_line(true) }
       if not is_move and @scanner.is_in_readline { return :end }
     }
 
     if waiting.entered is none and @is_showing_paste(waiting) { return :next_line(false) }
+  } else if @may_be_drawing_ahead(status) {
+    is_move = @is_readlines_move(after, is_all) else return :undecided
+    if is_move { return :after_prompt }
   }
 
   if not @stays_in_line() { return :end }
   if @scanner.page.line.cells.has_breaks { :next_line(@scanner.is_in_readline) } else { :next_row }
 }
 
-fn after_feeds(output: [u8], max_count: Size) -> [u8] {
-  var rest = output
-  for _ in 0..max_count { rest = rest.strip_prefix("\r\n") else break }
-  rest
+// Readline moves down by a line feed for each row, and then a CR. It prints no CR after the one for
+// Enter, and jobs seldom do. Returns none if it's too soon to say.
+fn Tracker.is_readlines_move(self, after: [u8], is_all: Bool) -> Bool? {
+  var rest = after
+  for _ in 0..@scanner.page.rows { rest = rest.strip_prefix("\r\n") else break }
+  if not is_all and rest is [] | ['\r'] { return none }
+  rest.starts_with("\r") and not rest.starts_with("\r\n")
+}
+
+// Whether a console's editor has just started, with keys typed ahead that may give several lines.
+fn Tracker.may_be_drawing_ahead(self, status: Status) -> Bool {
+  @scanner.modes.has_bracketed_paste
+    and @waiting is none
+    and @is_console(status.holder)
+    and @with_upper_prompt(@scanner.current_line()).editor_start is not none
+    and @next_typed().any(typed => typed.may_have_lines())
 }
 
 // Whether the console may be drawing a command of several lines.
@@ -52,8 +64,8 @@ fn Tracker.may_be_drawing(self, waiting: Waiting, status: Status) -> Bool {
 // A result can begin with CR too, as a progress bar does. So after Enter, if the console doesn't
 // say when it's done, a new row has to be the keys', and a move to an old one can't be the last.
 fn Tracker.may_be_result(self, waiting: Waiting, after: [u8]) -> Bool {
-  index = waiting.entered else return false
   if @scanner.modes.has_bracketed_paste { return false }
+  index = waiting.entered else return @typed_index(waiting, @command_at(waiting)) is not none
   rows = @scanner.page.line.cells.rows_below()
   if rows == 0 {
     return @typed[index].size_after(@command_at(waiting)) is none | some(0)

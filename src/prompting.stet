@@ -73,8 +73,20 @@ fn Tracker.look_for_hurried_prompt(edit self, line: Line, status: Status) {
   claim respects(old self, self, status.holder)
 
   if @typed.is_empty() or @waiting is not none or not @is_console(status.holder) { return }
+  @look_for_prompt_before(line, status)
+}
+
+// The lines that a console may show at its next prompt.
+fn Tracker.next_typed(self) -> List<TypedLine> {
+  if @typed.is_empty() { [@typing.draft] } else { @typed.first_items(max_skipped_lines) }
+}
+
+// Looks for a prompt before a command that was typed ahead.
+fn Tracker.look_for_prompt_before(edit self, line: Line, status: Status) {
+  claim respects(old self, self, status.holder)
+
   whole = Line { ..@with_upper_prompt(line), cursor: line.text.size }
-  for typed in @typed.first_items(max_skipped_lines) {
+  for typed in @next_typed() {
     if @hurried_prompt_in(whole, typed, status) is some(waiting) {
       _ = @wait_at(waiting, line.id, status)
       return
@@ -85,7 +97,7 @@ fn Tracker.look_for_hurried_prompt(edit self, line: Line, status: Status) {
 fn Tracker.hurried_prompt_in(self, line: Line, typed: TypedLine, status: Status) -> Waiting? {
   has_editor = line.is_editing and line.editor_start is not none
   is_partial = line.ending is :unfinished
-  may_differ = is_partial or (has_editor and not typed.is_exact)
+  may_differ = is_partial or (has_editor and typed.may_have_lines())
   if not may_differ and not typed.is_end_of(line.text) { return none }
 
   waiting = try @prompt_in(line, typed, status)

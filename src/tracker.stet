@@ -94,10 +94,12 @@ pub type Tracker {
   claim every method except [
     read_output,
     scan,
+    end_line,
     read_line,
     rest,
     look_for_prompt,
     look_for_hurried_prompt,
+    look_for_prompt_before,
     uncover_prompt,
     wait_at,
     console_exited,
@@ -216,10 +218,11 @@ fn Tracker.scan(edit self, bytes: [u8], status: Status, is_all: Bool) {
       }
       :next_row => @scanner.stay_in_line()
       :next_line(is_readline) => @break_row(is_readline)
-      :end => {
-        if not @is_plain_output(status) { @read_line(@scanner.current_line(), status) }
-        @scanner.end_line()
+      :after_prompt => {
+        @look_for_prompt_before(@scanner.current_line(), status)
+        if @waiting is none { @end_line(status) } else { @break_row(true) }
       }
+      :end => @end_line(status)
     }
   }
 
@@ -248,6 +251,13 @@ fn Tracker.print(edit self, bytes: [u8], now: MonotonicTime) -> Size {
 
   @save_gone(now)
   count
+}
+
+fn Tracker.end_line(edit self, status: Status) {
+  claim respects(old self, self, status.holder)
+
+  if not @is_plain_output(status) { @read_line(@scanner.current_line(), status) }
+  @scanner.end_line()
 }
 
 // Most lines are, and then their text isn't needed until they're saved.

@@ -434,7 +434,7 @@ test "the time spent typing a command isn't part of its duration" {
 test "a secret that was pasted into a job isn't taken for the next command" {
   var watched = running_with_editor("login")
   watched.press("\u{1b}[200~top\rsecret\u{1b}[201~\t\r")
-  watched.print(shell, "{editor}$ ls\n")
+  watched.show(shell, "{editor}$ ls\n")
   expect watched.blocks() == ["login: ", "ls*: "]
 }
 
@@ -1383,4 +1383,32 @@ test "a command that's taller than the window is named by the lines that fit" {
 
   name = lines[..screen_rows].join("\n") + if lines.size > screen_rows { "\n…" } else { "" }
   expect watched.blocks() == ["serve &: ", "{name}*: a"]
+}
+
+test "a command of several lines can be recalled or pasted before its prompt" {
+  var watched = running_with_editor("sleep 1")
+  keys: Text = each(up, pasted("do\n\tls"))
+  (shown, result) = ("{editor}$ do\n\r        ls", "\n{editor_done}a\n")
+  reads = each(Reads.all)
+  if each(false, true) {
+    watched.press(keys)
+    watched.print_in(reads, shell, shown)
+    watched.pause(1s)
+    watched.type_shown("\r", result)
+  } else {
+    watched.press("{keys}\r")
+    watched.print_in(reads, shell, shown + result)
+  }
+
+  expect watched.blocks() == ["sleep 1: ", "do\n        ls*: a"]
+}
+
+test "a result that begins with CR isn't part of a command that was typed ahead" {
+  var watched = at_first_prompt(">>> ")
+  watched.status.is_raw = true
+  watched.enter("f()")
+  watched.press("g()\r")
+  watched.print(shell, ">>> g")
+  watched.show(shell, "()\n\r99%\n>>> ")
+  expect watched.blocks() == ["f(): ", "g(): 99%"]
 }

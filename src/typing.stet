@@ -22,6 +22,8 @@ pub fn TypedLine.is_empty(self) -> Bool { @text.is_empty() }
 
 pub fn TypedLine.has_line_break(self) -> Bool { @text.has('\n') }
 
+pub fn TypedLine.may_have_lines(self) -> Bool { not @is_exact or @has_line_break() }
+
 pub fn TypedLine.contains(self, text: Str) -> Bool { @text.contains(text) }
 
 pub fn TypedLine.starts_with(self, text: Str) -> Bool { @text.starts_with(text) }
