@@ -13,7 +13,9 @@ type Feed =
 fn Tracker.feed(self, after: [u8], status: Status, is_all: Bool) -> Feed {
   if @scanner.ending is not some(:line_break) { return :end }
   if @waiting is some(waiting) and waiting.candidate is none {
-    if @may_be_drawing(waiting, status) {
+    if waiting.has_editor and not @scanner.modes.has_bracketed_paste {
+      if @scanner.is_in_readline { return :end }
+    } else if @may_be_drawing(waiting, status) {
       is_move = @is_readlines_move(after, is_all) else return :undecided
       if is_move and not @may_be_result(waiting, after) { return :next_line(true) }
       if not is_move and @scanner.is_in_readline { return :end }
@@ -50,7 +52,6 @@ fn Tracker.may_be_drawing_ahead(self, status: Status) -> Bool {
 // Whether the console may be drawing a command of several lines.
 fn Tracker.may_be_drawing(self, waiting: Waiting, status: Status) -> Bool {
   is_editing = @scanner.modes.has_bracketed_paste
-  if waiting.has_editor and not is_editing { return false }
   index = waiting.entered
     else return @echo.may_be_drawing() and (waiting.group == status.holder or not @typed.is_empty())
 

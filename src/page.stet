@@ -75,6 +75,8 @@ fn Page.split(edit self) {
 
 // As in a terminal, the row then no longer wraps.
 pub fn Page.erase_right(edit self) {
+  // Readline can't get any lower than this row, so it leaves whatever has wrapped below it.
+  if @line.cells.has_breaks and @line.cells.row() == @rows { return @line.cells.erase_below() }
   if @line.cells.has_breaks { return @line.cells.erase_right(@line.cells.columns) }
   @split()
   @line.cells.erase_below()

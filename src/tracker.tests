@@ -1412,3 +1412,14 @@ test "a result that begins with CR isn't part of a command that was typed ahead"
   watched.show(shell, "()\n\r99%\n>>> ")
   expect watched.blocks() == ["f(): ", "g(): 99%"]
 }
+
+test "nothing is left of a tall command that's erased or abandoned" {
+  var watched = beside_a_job()
+  watched.type_shown(up, "a\n\r".repeat(screen_rows) + "y".repeat(81))
+  watched.type_shown("\u{1}", up.repeat(screen_rows + 1) + right)
+  erased = erase + "\n\r{erase}".repeat(screen_rows) + up.repeat(screen_rows) + right.repeat(2)
+  (keys, answer): (Text, Text) = each(("\u{b}", erased), ("\u{3}", "^C{editor_done}\n{editor}$ "))
+  watched.type_shown(keys, answer)
+  watched.type_shown("ls\r", "ls\n{editor_done}")
+  expect watched.blocks() == ["serve &: ", "ls*: "]
+}
