@@ -211,3 +211,12 @@ test "held output that can't be read back is reported, and the rest is still sho
   expect written().contains("blocks: some output couldn't be read back")
   expect written().ends_with("aaaaaaaathe rest") and not session.is_browsing()
 }
+
+test "a hotkey that's reported in two reads opens the browser" {
+  var session = started()
+  session.print("\u{1b}[>1u")
+  session.press("\u{1b}[93;")
+  _ = tasks.sleep(10ms)
+  session.press("5u")
+  expect session.to_child.is_empty() and session.is_browsing()
+}

@@ -3,6 +3,7 @@
 import os
 import random
 import signal
+import time
 
 from console import Console, run_tests, wait_until
 from window import Window
@@ -18,6 +19,19 @@ def test_keys_stay_in_the_browser():
     console.type("jk\r\x03\x1a\x04\x1b[A\x1b[200~q rm\r\x1b[201~\x07bc")
     assert console.exit_code() == 0
     assert open("keys", "rb").read() == b"a\x1dbc"
+
+
+def test_a_hotkey_that_arrives_in_parts():
+    script = r"stty raw -echo; printf '\033[>1uready'; head -c 4 >keys"
+    console = Console("--", "sh", "-c", script)
+    console.expect("ready")
+    console.type("a\x1b[93;")
+    time.sleep(0.01)
+    console.type("5u")
+    console.expect("q quit")
+    console.type("qok\x1b")  # Nothing follows Esc, which still has to arrive.
+    assert console.exit_code() == 0
+    assert open("keys", "rb").read() == b"aok\x1b"
 
 
 def test_output_is_held_while_keys_are_pressed_and_the_child_exits():
