@@ -220,3 +220,96 @@ test "a hotkey that's reported in two reads opens the browser" {
   session.press("5u")
   expect session.to_child.is_empty() and session.is_browsing()
 }
+
+table Request   | text: Str                              | asks: Bool {
+  nothing       | ""                                     | false
+  kitty         | "\u{1b}[>1u"                           | true
+  kitty_set     | "\u{1b}[=9;1u"                         | true
+  kitty_popped  | "\u{1b}[>1u\u{1b}[<u"                  | false
+  kitty_nested  | "\u{1b}[>1u\u{1b}[>0u\u{1b}[<1u"       | true
+  kitty_cleared | "\u{1b}[>1u\u{1b}[=1;3u"               | false
+  kitty_query   | "\u{1b}[?u"                            | false
+  full_screen   | "\u{1b}[?1049h\u{1b}[>1u"              | true
+  left_behind   | "\u{1b}[?1049h\u{1b}[>1u\u{1b}[?1049l" | false
+  xterm         | "\u{1b}[>4;2m"                         | true
+  xterm_ended   | "\u{1b}[>4;2m\u{1b}[>4m"               | false
+  reset         | "\u{1b}[>1u\u{1b}[>4;2m\u{1b}c"        | false
+}
+
+table OtherKey | text: Str {
+  letter       | "u"
+  escape       | "\u{1b}"
+  arrow        | "\u{1b}[A"
+  alt_bracket  | "\u{1b}[93;3u"
+  control_a    | "\u{1b}[27;5;97~"
+  cut_off      | "\u{1b}[93;"
+}
+
+type Gap = Int where 0 <= it <= 60
+
+// Lets time pass, and wakes the session when it asks, as the relay does.
+fn Session.wait(edit self, duration: Duration) {
+  end = Clock.monotonic() + duration
+  while Clock.monotonic() + @patience(Clock.monotonic()) <= end {
+    _ = tasks.sleep(@patience(Clock.monotonic()))
+    @rest(status(), false)
+    @press("")
+  }
+
+  _ = tasks.sleep(end - Clock.monotonic())
+}
+
+// Divides the keys into reads, each with the milliseconds that follow it.
+fn in_reads(keys: Str, cuts: [(Small, Gap)]) -> List<(Text, Gap)> {
+  var reads = List<(Text, Gap)>(), rest = keys
+  for (size, gap) in cuts {
+    if size >= rest.size { break }
+    reads.push((rest[..size], gap))
+    rest = rest[size..]
+  }
+
+  reads + [(rest, 0)]
+}
+
+test "however a reported hotkey is split, it opens the browser and the console gets none of it" (
+  request: Request,
+  others: List<OtherKey>,
+  cuts: List<(Small, Gap)>,
+  is_xterms: Bool,
+) {
+  if not request.asks { return }
+  var session = started()
+  session.print(request.text)
+  before = others.map(key => key.text).join("")
+  keys = before + if is_xterms { "\u{1b}[27;5;93~" } else { "\u{1b}[93;5u" }
+  var given = 0, left = 49
+  for (part, gap) in in_reads(keys, cuts) {
+    session.press(part)
+    given += part.size
+    pause = if given > before.size { min(gap, left) } else { gap }
+    if given > before.size { left -= pause }
+    session.wait(Duration.from_ms(pause))
+  }
+
+  expect session.is_browsing() and session.to_child == before.bytes
+}
+
+test "other keys all arrive in order, and only wait if they're reported, for 50 ms at most" (
+  request: Request,
+  others: List<OtherKey>,
+  cuts: List<(Small, Gap)>,
+) {
+  var session = started(), arrivals = List<MonotonicTime>()
+  session.print(request.text)
+  keys = others.map(key => key.text).join("")
+  for (part, gap) in in_reads(keys, cuts) {
+    arrivals.grow_by(part.size, Clock.monotonic())
+    session.press(part)
+    session.wait(Duration.from_ms(gap))
+    limit = if request.asks { 50ms } else { 0ms }
+    expect session.to_child.size >= arrivals.count(time => time + limit <= Clock.monotonic())
+  }
+
+  session.wait(50ms)
+  expect session.to_child == keys.bytes and not session.is_browsing()
+}
