@@ -12,6 +12,10 @@ fn spellings(key: Hotkey) -> List<Text> {
     is_press(key, keys) == result.any(text => text.bytes == keys)
   }
 
+  claim every keys: List<u8> {
+    is_cut_off(key, keys) == result.any(text => is_start_of(keys, text.bytes))
+  }
+
   code = key[0]
   ["{Char(code & 0x1f)}", "\u{1b}[{code};5u", "\u{1b}[27;5;{code}~"]
 }
@@ -21,6 +25,17 @@ pub spec fn is_press(key: Hotkey, keys: [u8]) -> Bool {
   keys == [code & 0x1f]
     or keys == [0x1b] + "[".bytes + signed_decimal(code) + ";5u".bytes
     or keys == [0x1b] + "[27;5;".bytes + signed_decimal(code) + "~".bytes
+}
+
+// Whether the keys are the start of a press, but not all of it.
+pub spec fn is_cut_off(key: Hotkey, keys: [u8]) -> Bool {
+  code = key[0]
+  is_start_of(keys, [0x1b] + "[".bytes + signed_decimal(code) + ";5u".bytes)
+    or is_start_of(keys, [0x1b] + "[27;5;".bytes + signed_decimal(code) + "~".bytes)
+}
+
+spec fn is_start_of(part: [u8], whole: [u8]) -> Bool {
+  0 < part.size < whole.size and part.is_prefix_of(whole)
 }
 
 // Whether no press of the key starts in the first `count` bytes.
@@ -56,6 +71,23 @@ pub fn find(key: Hotkey, keys: [u8]) -> (Size, Size)? {
 
   first
 }
+
+// Returns where a press starts that the end of the keys may have cut off, or else their size.
+pub fn find_cut_off(key: Hotkey, keys: [u8]) -> Size {
+  claim result == keys.size or (result < keys.size and is_cut_off(key, keys[result..]))
+  claim every start in 0..result { not is_cut_off(key, keys[start..]) }
+
+  known = spellings(key)
+  for start in 0..keys.size {
+    part = keys[start..]
+    if known.any(text => part.size < text.size and text.bytes.starts_with(part)) { return start }
+  }
+
+  keys.size
+}
+
+expect find_cut_off("]", "\u{1b}[9\u{1b}[27;5;93") == 3
+expect find_cut_off("]", "\u{1b}[A") == 3
 
 expect find("]", "ls\u{1d}") == (2, 3)
 expect find("g", "a\u{1b}[103;5u\u{7}") == (1, 9)

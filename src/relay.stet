@@ -90,6 +90,7 @@ fn Relay.run(edit self, signals: sockets.SignalQueue) -> Ending {
       () => signals.next(),
     )
 
+    read_until = Clock.monotonic()
     @follow_child(input is :ok(_))
     match input {
       :ok(keys) => @read_keys(keys)
@@ -97,6 +98,7 @@ fn Relay.run(edit self, signals: sockets.SignalQueue) -> Ending {
       :closed | :failed(_) | :malformed => return :interrupted(:hup)
     }
 
+    if @session.has_due_keys(read_until) { @session.release_keys(read_until, @status()) }
     if not @session.to_child.is_empty() { @send_keys() }
     match signal {
       none | some(:chld) => {}

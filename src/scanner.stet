@@ -1,5 +1,6 @@
 // Turns a program's output into plain lines, and follows the terminal modes that it sets.
 import ./cells { Below, Columns }
+import ./key_reports { KeyReports }
 import ./page { LineId, Page, Rows }
 
 // A line that outgrows this is passed on in pieces, so that it needn't fit in memory.
@@ -30,6 +31,7 @@ pub data Modes {
   has_bracketed_paste: Bool = false,
   shows_cursor: Bool = true,
   wraps: Bool = true,
+  key_reports: KeyReports = KeyReports.new(),
 }
 
 type State = text | character | escape | control_sequence | string
@@ -248,6 +250,7 @@ fn Scanner.run_control_sequence(edit self, parameters: [u8], command: u8) {
     return
   }
 
+  @modes.key_reports.read(parameters, command, @modes.is_full_screen)
   if command == 'm' { return @set_style(parameters) }
 
   (first, _) = parameters.cut(';')
@@ -300,6 +303,7 @@ fn Scanner.set_mode(edit self, number: Int?, is_on: Bool) {
     some(47 | 1047 | 1049) => {
       @finish_line(:cursor_moved)
       @modes.is_full_screen = is_on
+      if not is_on { @modes.key_reports.leave_full_screen() }
     }
     some(2004) => {
       @modes.has_bracketed_paste = is_on

@@ -12,6 +12,7 @@ import ./tracker { Status, Tracker }
 import ./transcript { Transcript }
 
 const redraw_time = 100ms
+const hotkey_time = 50ms  // The start of the hotkey's sequence waits this long for the rest.
 const max_paste_bytes = 1 << 20
 
 pub data Settings {
@@ -26,6 +27,8 @@ type Browsing { keys: InputParser, last_key: MonotonicTime, next_draw: Monotonic
 pub type Session {
   pub readonly tracker: Tracker,
   pub readonly to_child: List<u8> = [],  // Keys that the child hasn't had room for yet.
+  held_keys: List<u8> = [],              // They may be the start of the hotkey, and follow those.
+  release_at: MonotonicTime? = none,
   settings: Settings,
   transcript: Transcript,
   pub readonly screen: Screen,
@@ -44,7 +47,17 @@ pub type Session {
     if old @browsing is not none and @browsing is none { Screen.uncover called }
   }
   // Only keys change the queue, and only sending takes them off it.
-  claim every method except [read_keys, pass_keys, send, mark_sent] { @to_child == old @to_child }
+  claim every method except [read_keys, pass_keys, hold_cut_off, release_keys, send, mark_sent] {
+    @to_child == old @to_child
+  }
+  claim every method except [read_keys, pass_keys, hold_cut_off, release_keys] {
+    @held_keys == old @held_keys and @release_at == old @release_at
+  }
+  // Only part of the hotkey is ever held, with a time to let it go, and never under the browser.
+  claim @held_keys.is_empty() == (@release_at is none)
+  claim @held_keys.is_empty()
+    or (@browsing is none and hotkey.is_cut_off(@settings.hotkey, @held_keys))
+  claim hotkey.is_absent(@settings.hotkey, @held_keys, @held_keys.size)
   // Nothing that happens while the browser is open adds a key for the child.
   claim every method {
     if old @browsing is not none { (old @to_child).ends_with(@to_child) }
@@ -125,27 +138,61 @@ pub fn Session.read_keys(edit self, keys: [u8], status: Status) -> Size {
 
   // The first press of the hotkey does open it, unless it's inside a paste.
   claim if old @browsing is none and succeeds {
-    if hotkey.find(old @settings.hotkey, keys) is some((_, end)) {
-      result == end and (@browsing is not none or Tracker.is_pasting returned true)
+    if hotkey.find(old @settings.hotkey, (old self).after_held(keys)) is some((_, end)) {
+      old @held_keys.size + result == end
+        and (@browsing is not none or Tracker.is_pasting returned true)
     } else {
-      result == keys.size and @browsing is none
+      result == keys.size and @browsing is none and holds_cut_off(old self, self, keys, status.now)
     }
   }
 
   if @is_browsing() { @browse(keys, status.now) } else { @pass_keys(keys, status) }
 }
 
-// Outside the browser, the keys that were taken are all queued for the child, unchanged. The only
-// exception is a press of the hotkey at their end, which then has opened the browser.
+// Outside the browser, the keys that were held and those that were taken are queued for the child,
+// unchanged. Any that are left are held, or are a press of the hotkey that has opened the browser.
 pub spec fn passes(before: Session, after: Session, taken: [u8]) -> Bool {
+  keys = before.held_keys + taken
   count = after.to_child.size - before.to_child.size
-  0 <= count <= taken.size
-    and after.to_child == before.to_child + taken[..count]
+  0 <= count <= keys.size
+    and after.to_child == before.to_child + keys[..count]
     and if after.browsing is none {
-      count == taken.size
+      after.held_keys == keys[count..]
     } else {
-      hotkey.is_press(before.settings.hotkey, taken[count..])
+      hotkey.is_press(before.settings.hotkey, keys[count..])
     }
+}
+
+// While keys are reported as sequences, the child gets no start of the hotkey's that may go on. At
+// other times nothing is held. No key's wait is ever made longer than 50 ms.
+spec fn holds_cut_off(before: Session, after: Session, taken: [u8], now: MonotonicTime) -> Bool {
+  keys = before.held_keys + taken
+  if not before.tracker.scanner.modes.key_reports.are_on() { return after.held_keys.is_empty() }
+  (every start in 0..keys.size - after.held_keys.size {
+    not hotkey.is_cut_off(before.settings.hotkey, keys[start..])
+  })
+    and if after.held_keys.size > taken.size {
+      after.release_at == before.release_at
+    } else {
+      after.held_keys.is_empty() or after.release_at == now + 50ms
+    }
+}
+
+fn Session.after_held(self, keys: [u8]) -> List<u8> { @held_keys + keys }
+
+// Queues the held keys if their time is up. No others can have come before `read_until`.
+pub fn Session.release_keys(edit self, read_until: MonotonicTime, status: Status) {
+  claim @to_child + @held_keys == old @to_child + old @held_keys
+  claim @held_keys == if (old self).has_due_keys(read_until) { [] } else { old @held_keys }
+  claim @held_keys.is_empty() or @release_at == old @release_at
+
+  if not @has_due_keys(read_until) { return }
+  @release_at = none
+  @send(replace(edit @held_keys, []), status)
+}
+
+pub fn Session.has_due_keys(self, now: MonotonicTime) -> Bool {
+  @release_at is some(time) and (time <= now or not @tracker.scanner.modes.key_reports.are_on())
 }
 
 pub fn Session.mark_sent(edit self, count: Size) {
@@ -157,11 +204,18 @@ pub fn Session.mark_sent(edit self, count: Size) {
 fn Session.pass_keys(edit self, keys: [u8], status: Status) -> Size {
   proved require @browsing is none
 
-  (start, end) = hotkey.find(@settings.hotkey, keys) else (keys.size, keys.size)
-  @send(keys[..start], status)
+  all = @after_held(keys)
+  (start, end) = hotkey.find(@settings.hotkey, all) else {
+    @hold_cut_off(all, status)
+    return keys.size
+  }
+
+  held = replace(edit @held_keys, [])
+  @release_at = none
+  @send(all[..start], status)
   if @tracker.is_pasting() {
-    @send(keys[start..end], status)
-  } else if start < end {
+    @send(all[start..end], status)
+  } else {
     @screen.cover(@tracker.scanner, @settings.spill_folder, @settings.limits)
     @browser.open(@tracker.outline_so_far(status.now))
     @browsing = Browsing {
@@ -171,7 +225,22 @@ fn Session.pass_keys(edit self, keys: [u8], status: Status) -> Size {
     }
   }
 
-  end
+  end - held.size
+}
+
+// Sends the keys, which begin with the held ones, but for an end that may be the hotkey's start.
+fn Session.hold_cut_off(edit self, keys: [u8], status: Status) {
+  proved require @browsing is none and @held_keys.is_prefix_of(keys)
+  proved require hotkey.is_absent(@settings.hotkey, keys, keys.size)
+
+  is_reported = @tracker.scanner.modes.key_reports.are_on()
+  start = if is_reported { hotkey.find_cut_off(@settings.hotkey, keys) } else { keys.size }
+  if start >= @held_keys.size {
+    @release_at = if start < keys.size { status.now + hotkey_time } else { none }
+  }
+
+  @held_keys = keys[start..]
+  @send(keys[..start], status)
 }
 
 fn Session.send(edit self, keys: [u8], status: Status) {
@@ -219,9 +288,9 @@ pub fn Session.close_browser(edit self) {
   @screen.flush()
 }
 
-// How long the relay may wait, if nothing happens, before it calls `refresh`.
+// How long the relay may wait, if nothing happens, before it calls `release_keys` and `refresh`.
 pub fn Session.patience(self, now: MonotonicTime) -> Duration {
-  due = @browsing?.next_draw else @screen.flush_at
+  due = [@browsing?.next_draw, @screen.flush_at, @release_at].filter_map(time => time).min()
   until_due = if due is some(time) { max(time - now, 0s) } else { forever }
   if @wants_output() { min(until_due, @tracker.patience(now)) } else { until_due }
 }

@@ -17,6 +17,7 @@ fn started() -> Session {
 fn Session.press(edit self, keys: [u8]) {
   var at = 0
   while at < keys.size { at += @read_keys(keys[at..], status()) }
+  @release_keys(Clock.monotonic(), status())
   @refresh(false, Clock.monotonic())
 }
 
@@ -312,4 +313,26 @@ test "other keys all arrive in order, and only wait if they're reported, for 50 
 
   session.wait(50ms)
   expect session.to_child == keys.bytes and not session.is_browsing()
+}
+
+test "a key stops waiting when the program stops asking for reports" {
+  var session = started()
+  session.print("\u{1b}[>1u")
+  session.press("\u{1b}")
+  expect session.to_child.is_empty()
+  session.read_output("\u{1b}[<u", status())
+  session.press("")
+  expect session.to_child == [0x1b]
+}
+
+test "a hotkey in parts closes the browser too, and is still only data in a paste" {
+  var session = started()
+  session.print("\u{1b}[>1u")
+  paste = "\u{1b}[200~\u{1b}[93;5u\u{1b}[201~"
+  for byte in "{open}\u{1b}[93;5u{paste}".bytes {
+    session.press([byte])
+    session.wait(5ms)
+  }
+
+  expect session.to_child == paste.bytes and not session.is_browsing()
 }
