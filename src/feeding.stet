@@ -7,23 +7,23 @@ type Feed =
   | next_row                      // The line has wrapped onto that row.
   | next_line(is_readline: Bool)  // It's the next one of a command of several.
   | after_prompt                  // So is this, if the line has a prompt that hasn't been seen yet.
-  | undecided                     // It depends on output that hasn't come yet.
 
-// `after` is the output that follows the place where the scanner has stopped.
-fn Tracker.feed(self, after: [u8], status: Status, is_all: Bool) -> Feed {
+// `after` is the output that follows the place where the scanner has stopped. Returns none if
+// it depends on output that hasn't come yet.
+fn Tracker.feed(self, after: [u8], status: Status, is_all: Bool) -> Feed? {
   if @scanner.ending is not some(:line_break) { return :end }
   if @waiting is some(waiting) and waiting.candidate is none {
     if waiting.has_editor and not @scanner.modes.has_bracketed_paste {
       if @scanner.is_in_readline { return :end }
     } else if @may_be_drawing(waiting, status) {
-      is_move = @is_readlines_move(after, is_all) else return :undecided
+      is_move = @is_readlines_move(after, is_all) else return none
       if is_move and not @may_be_result(waiting, after) { return :next_line(true) }
       if not is_move and @scanner.is_in_readline { return :end }
     }
 
     if waiting.entered is none and @is_showing_paste(waiting) { return :next_line(false) }
   } else if @may_be_drawing_ahead(status) {
-    is_move = @is_readlines_move(after, is_all) else return :undecided
+    is_move = @is_readlines_move(after, is_all) else return none
     if is_move { return :after_prompt }
   }
 
@@ -94,6 +94,21 @@ fn Tracker.stays_in_line(self) -> Bool {
   waiting = @waiting else return below is :text
   if waiting.entered is none and @echo.is_interrupted() { return false }
   below is :text or @typed_index(waiting, @command_at(waiting)) is none
+}
+
+fn Tracker.follow(edit self, feed: Feed, status: Status) {
+  claim respects(old self, self, status.holder)
+
+  if feed is :after_prompt { @look_for_prompt_before(@scanner.current_line(), status) }
+  match feed {
+    :next_row => @scanner.stay_in_line()
+    :next_line(is_readline) => @break_row(is_readline)
+    :after_prompt if @waiting is not none => @break_row(true)
+    :after_prompt | :end => {
+      if not @is_plain_output(status) { @read_line(@scanner.current_line(), status) }
+      @scanner.end_line()
+    }
+  }
 }
 
 fn Tracker.break_row(edit self, is_readline: Bool) {

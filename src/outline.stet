@@ -264,6 +264,21 @@ pub fn Outline.add_line(edit self, text: Str, is_piece: Bool, now: MonotonicTime
   proof adds_one_line(before, @line_count - 1, text.bytes, is_piece)
 }
 
+// The same for text that may have line breaks, as what was taken for a command may.
+pub fn Outline.add_lines(edit self, text: Str, is_piece: Bool, now: MonotonicTime) {
+  claim @running == old @running
+
+  var rest = text
+  while rest.cut('\n') is (line, some(later)) {
+    invariant extends(old self, self) and @taken == old @taken and @running == old @running
+
+    @add_line(line, false, now)
+    rest = later
+  }
+
+  @add_line(rest, is_piece, now)
+}
+
 // No caller should pass a line's ending. If one did, every later line would get the wrong number.
 fn add_unbroken(edit bytes: List<u8>, text: [u8]) {
   claim bytes == old bytes + text.map(byte => if is_end(byte) { ' ' } else { byte })

@@ -94,9 +94,10 @@ pub type Tracker {
   claim every method except [
     read_output,
     scan,
-    end_line,
+    follow,
     read_line,
     rest,
+    look_at_rest,
     look_for_prompt,
     look_for_hurried_prompt,
     look_for_prompt_before,
@@ -169,7 +170,7 @@ pub fn Tracker.outline_so_far(self, now: MonotonicTime) -> Outline {
 
   for line in lines {
     text = output_of(line, @notes.get(line.id)) else continue
-    add_lines(edit outline, text, false, now)
+    outline.add_lines(text, false, now)
   }
 
   outline
@@ -211,19 +212,12 @@ fn Tracker.scan(edit self, bytes: [u8], status: Status, is_all: Bool) {
 
     if @scanner.ending is none { at += @print(bytes[at..], status.now) }
     if @scanner.ending is none { break }
-    match @feed(bytes[at..], status, is_all) {
-      :undecided => {
-        @held = bytes[at..]
-        return
-      }
-      :next_row => @scanner.stay_in_line()
-      :next_line(is_readline) => @break_row(is_readline)
-      :after_prompt => {
-        @look_for_prompt_before(@scanner.current_line(), status)
-        if @waiting is none { @end_line(status) } else { @break_row(true) }
-      }
-      :end => @end_line(status)
+    feed = @feed(bytes[at..], status, is_all) else {
+      @held = bytes[at..]
+      return
     }
+
+    @follow(feed, status)
   }
 
   @save_gone(status.now)
@@ -251,13 +245,6 @@ fn Tracker.print(edit self, bytes: [u8], now: MonotonicTime) -> Size {
 
   @save_gone(now)
   count
-}
-
-fn Tracker.end_line(edit self, status: Status) {
-  claim respects(old self, self, status.holder)
-
-  if not @is_plain_output(status) { @read_line(@scanner.current_line(), status) }
-  @scanner.end_line()
 }
 
 // Most lines are, and then their text isn't needed until they're saved.
@@ -331,6 +318,19 @@ pub fn Tracker.rest(edit self, status: Status, has_keys: Bool) {
   }
 
   @last_output = none
+  @look_at_rest(output, status, is_settled, has_keys)
+}
+
+// `output` is the status that came with the last output.
+fn Tracker.look_at_rest(
+  edit self,
+  output: Status,
+  status: Status,
+  is_settled: Bool,
+  has_keys: Bool,
+) {
+  claim respects(old self, self, status.holder)
+
   line = @scanner.current_line()
   if not @is_back_at_prompt(line) { @accept_candidate(status.now) }
   if @waiting is some(waiting) { @echo.rest(waiting.row(line), is_settled) }
@@ -410,19 +410,8 @@ fn output_of(line: Left, note: read Note?) -> Text? {
 fn Tracker.save(edit self, lines: [Left], now: MonotonicTime) {
   for line in lines {
     text = output_of(line, @notes.swap_remove(line.id)) else continue
-    add_lines(edit @outline, text, line.is_piece, now)
+    @outline.add_lines(text, line.is_piece, now)
   }
-}
-
-// What was taken for a command of several lines may turn out to be output.
-fn add_lines(edit outline: Outline, text: Str, is_piece: Bool, now: MonotonicTime) {
-  var rest = text
-  while rest.cut('\n') is (line, some(later)) {
-    outline.add_line(line, false, now)
-    rest = later
-  }
-
-  outline.add_line(rest, is_piece, now)
 }
 
 fn Tracker.save_gone(edit self, now: MonotonicTime) {
