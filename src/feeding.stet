@@ -45,8 +45,8 @@ fn Tracker.may_be_drawing_ahead(self, status: Status) -> Bool {
   @scanner.modes.has_bracketed_paste
     and @waiting is none
     and @is_console(status.holder)
-    and @with_upper_prompt(@scanner.current_line()).editor_start is not none
-    and @next_typed().any(typed => typed.may_have_lines())
+    and (@scanner.page.line.editor_cell is not none or not @upper_prompt.is_empty())
+    and (@typing.draft.may_have_lines() or @typed.any(typed => typed.may_have_lines()))
 }
 
 // Whether the console may be drawing a command of several lines.

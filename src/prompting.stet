@@ -76,18 +76,13 @@ fn Tracker.look_for_hurried_prompt(edit self, line: Line, status: Status) {
   @look_for_prompt_before(line, status)
 }
 
-// The lines that a console may show at its next prompt.
-fn Tracker.next_typed(self) -> List<TypedLine> {
-  if @typed.is_empty() { [@typing.draft] } else { @typed.first_items(max_skipped_lines) }
-}
-
-// Looks for a prompt before a command that was typed ahead.
+// Looks for a prompt before a command that was typed ahead, or else before the half-typed one.
 fn Tracker.look_for_prompt_before(edit self, line: Line, status: Status) {
   claim respects(old self, self, status.holder)
 
   whole = Line { ..@with_upper_prompt(line), cursor: line.text.size }
-  for typed in @next_typed() {
-    if @hurried_prompt_in(whole, typed, status) is some(waiting) {
+  for at in 0..@typed.size.clamp(1, max_skipped_lines) {
+    if @hurried_prompt_in(whole, @typed.get(at) else @typing.draft, status) is some(waiting) {
       _ = @wait_at(waiting, line.id, status)
       return
     }
