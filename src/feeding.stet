@@ -111,6 +111,15 @@ fn Tracker.follow(edit self, feed: Feed, status: Status) {
   }
 }
 
+// If a console has exited, a line feed that was in doubt was the one for Enter.
+fn Tracker.read_last_command(edit self, now: MonotonicTime) {
+  if @scanner.ending is none { return }
+  waiting = @waiting else return
+  index = @typed_index(waiting, @command_at(waiting)) else return
+  @read_command(waiting, @scanner.current_line(), index, now)
+  @scanner.end_line()
+}
+
 fn Tracker.break_row(edit self, is_readline: Bool) {
   @scanner.break_row(is_readline)
   waiting = @waiting else return

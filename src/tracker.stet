@@ -278,6 +278,7 @@ pub fn Tracker.console_exited(edit self, group: Group, now: MonotonicTime) {
   claim records_groups(old self, self, none)
 
   depth = @consoles.find_where(console => console.group == group) else return
+  @read_last_command(now)
   @accept_candidate(now)
   @save(@scanner.page.take_above(), now)
   @outline.end_from(depth, now)

@@ -1423,3 +1423,20 @@ test "nothing is left of a tall command that's erased or abandoned" {
   watched.type_shown("ls\r", "ls\n{editor_done}")
   expect watched.blocks() == ["serve &: ", "ls*: "]
 }
+
+test "a paste gets its block even if its console exits right after Enter's line feed" {
+  var watched = running_with_editor("python3; sleep 9")
+  watched.show(job, ">>> ")
+  watched.type_shown("1\r", "1\n>>> ")
+  watched.type_shown(pasted("exit()\n"), "exit()\n\r")
+  watched.press("\r")
+  watched.print(job, "{up}\n")
+  if each(false, true) {
+    watched.tracker.finish(watched.status)
+  } else {
+    watched.tracker.console_exited(job, watched.status.now)
+  }
+
+  watched.pause(1s)
+  expect watched.blocks()[0].ends_with(": ") and watched.blocks()[1..] == ["  1: ", "  exit(): "]
+}
