@@ -91,7 +91,7 @@ pub fn Cells.break_row(edit self) {
 // An editor can also break a line with no line feed, by wiping the rest of a full row.
 pub fn Cells.look_for_breaks(edit self) {
   upper = @cells.first_items((@height - 1) * @columns)
-  if upper.chunks(@columns).any(row => is_wiped(row)) { @has_breaks = true }
+  @has_breaks = @has_breaks or upper.chunks(@columns).any(row => is_wiped(row))
 }
 
 // Whether a row's text goes on in the next.

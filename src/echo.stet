@@ -43,6 +43,7 @@ pub type Echo {
   has_job_like_readline: Bool = false,  // A job's line has begun with CR since the output settled.
   shown: Text = "",                     // The line as the console last left it.
   pieces: List<Piece> = [],             // The same for the earlier lines that jobs broke off.
+  pub readonly top: Text? = none,       // The first rows of a command that has overflowed.
 }
 
 // `shown` is what the console already shows after its prompt.
@@ -79,6 +80,9 @@ pub fn Echo.press(edit self, take typed: TypedLine, row: Row, now: MonotonicTime
   if @is_settled { job } else { none }
 }
 
+// Call this when a command of several lines is too large to hold, and its upper rows are let go.
+pub fn Echo.overflow(edit self, row: Row) { @top = @top else row.text }
+
 pub fn Echo.expect_answer(edit self) { @answer = :due }
 
 // Whether a line feed that a CR follows can be taken for readline's.
@@ -89,9 +93,9 @@ pub fn Echo.is_at_line_break(self) -> Bool { @match_size("\n") > 0 and @job_text
 
 // Call this when the console goes on to the next line of its command. `shown` is the command so
 // far.
-pub fn Echo.break_row(edit self, take shown: Text) {
+pub fn Echo.break_row(edit self, take shown: Text?) {
   if @is_at_line_break() { @echoed.push('\n') }
-  @shown = shown
+  if take shown is some(text) { @shown = text }
   @unclaimed.clear()
   @is_on_line = true
 }
@@ -237,6 +241,7 @@ pub fn Echo.command(self, row: Row) -> Text {
   seems_shown = @typed.is_exact and @is_complete()
   if not is_intact and seems_shown and (@shows_keys or @echoed.is_empty()) { return @echoed }
   if row.has_prompt { return row.text }
+  if @top is some(top) { return "{top.trim_end()}\n{unknown_command}" }
   tail = row.text.last_bytes(@typed.trimmed_size())
   if @typed.is_exact and tail.has('\n') and @typed.looks_like(tail) { return tail }
   earlier = @pieces.filter(piece => piece.line != row.id).map(piece => piece.text)

@@ -57,7 +57,10 @@ fn Tracker.read_line(edit self, line: Line, status: Status) {
   }
 
   draft = @typing.draft
-  if draft.has_line_break() and draft.contains(text) {
+  if line.ending is :overflow and @scanner.page.line.cells.has_breaks and @echo.may_be_drawing() {
+    @echo.overflow(waiting.row(line))
+    @note(line, none)
+  } else if draft.has_line_break() and draft.contains(text) {
     _ = @echo.end_line(waiting.row(line))
     @note(line, none)
   } else {

@@ -79,6 +79,7 @@ fn Tracker.may_be_result(self, waiting: Waiting, after: [u8]) -> Bool {
 fn Tracker.is_showing_paste(self, waiting: Waiting) -> Bool {
   draft = @typing.draft
   if not draft.has_line_break() { return false }
+  if @echo.top is not none and @echo.may_be_drawing() { return true }  // We've lost our place.
   @echo.is_at_line_break() or draft.size_after(@command_at(waiting)) is not none
 }
 
@@ -123,5 +124,8 @@ fn Tracker.read_last_command(edit self, now: MonotonicTime) {
 fn Tracker.break_row(edit self, is_readline: Bool) {
   @scanner.break_row(is_readline)
   waiting = @waiting else return
-  @echo.break_row(waiting.row(@scanner.current_line()).text)
+
+  // Rows far below the window's height are no part of a name, and would be slow to read each time.
+  is_named = @scanner.page.line.cells.height <= @scanner.page.rows + 2
+  @echo.break_row(if is_named { waiting.row(@scanner.current_line()).text } else { none })
 }

@@ -1440,3 +1440,13 @@ test "a paste gets its block even if its console exits right after Enter's line 
   watched.pause(1s)
   expect watched.blocks()[0].ends_with(": ") and watched.blocks()[1..] == ["  1: ", "  exit(): "]
 }
+
+test "a command of several lines can be larger than the longest line that's held" {
+  var watched = beside_a_job()
+  lines = List.filled_by(2000, number => "{number}")
+  paste = pasted(lines.join("\n\t"))
+  (keys, feed): (Text, Str) = each((paste, "\n\r"), (paste, "\n"), (up, "\n\r"))
+  watched.type_shown(keys, lines.join("{feed}  "))
+  watched.type_shown("\r", "\n{editor_done}a\n")
+  expect watched.blocks() == ["serve &: ", "{lines[..screen_rows].join("\n  ")}\n…*: a"]
+}
