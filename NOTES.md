@@ -2,11 +2,7 @@
 
 ## Open questions
 
-- Rule 6 has a case that no evidence can settle. Say that a program hides a password in raw mode,
-  after text that looks like a prompt, and a job prints each of its characters in turn, at the start
-  of a line and just after that key. If one of those ends a write, it looks just like an echo, and
-  the password can become a command's name. Ruling that out means never naming a command that a job
-  has interrupted. Is that worth it? For now, such commands keep their names.
+None.
 
 ## Rules that must always hold
 
@@ -16,10 +12,12 @@
    Behind ssh, only the ssh block itself is protected.
 3. Nothing that I type in the browser reaches the program underneath.
 4. Whatever that program prints while I browse is shown afterward, whole and in order.
-5. Outside the browser, the console behaves as it would without the relay.
-6. A password that wasn't shown on the screen never turns up in a block.
+5. Outside the browser, the console behaves as it would without the relay. Every key but the hotkey
+   reaches it, unchanged and in order.
+6. A password that wasn't shown on the screen never turns up in a block, even if it was part of a
+   paste. README.md gives this rule's one limit.
 7. Saving a block never overwrites a file.
-8. A job never changes the lines of a block that has ended.
+8. A block that has ended never changes.
 
 ## Other rules that a user would notice
 
@@ -28,7 +26,17 @@
   a job or the editor itself drew over that, it's the keys, provided that all of them were shown.
 - If a job's text came right after every short echo of a command, the echoes stay in the job's
   lines, and the command is named by what's left, or "…".
-- A pasted command has the lines that the console showed, up to the first one that it didn't.
+- A pasted command has the lines that the console showed, up to the first one that it didn't. Its
+  tabs appear as spaces. Blanks at the end of a line, or of the command, aren't part of a name.
+- Nothing that an editor draws of a command of several lines is output, even if it's abandoned or
+  passed in the history.
+- Readline shortens a row by writing spaces over it. So after an edit, a line that's one column
+  short of filling its last row can be joined to the next in the name, and one that wraps right
+  after two spaces can be broken there.
+- Some consoles, such as Python 3.11, don't turn bracketed paste on and off, and so don't say when
+  they've finished with a command. There, a command of several lines that's recalled or cut short
+  within 30 ms of Enter can be named by its first line, with the rest as output. Blank rows at a
+  command's end can be confused with a result that begins with a blank line.
 - A preview or a suggestion that the console erases is neither command nor output. Nor is a
   half-typed line that's abandoned, or redrawn below a list of completions.
 - A duration runs from Enter on the command's last line to the next prompt.
@@ -54,11 +62,14 @@
   across them. It's saved as one line.
 - Two runs are of the same command if their text is the same, and so is that of the command that
   opened their console. "Same as" in a heading compares 64-bit hashes, while `d` compares the text.
-- Results of more than 2 MiB are compared a window at a time, so their diff may be longer than needed.
+- Results of more than 2 MiB are compared a window at a time, so their diff may be longer than
+  needed.
 - A search wraps around, and ignores the case of ASCII letters unless it has a capital.
 - Esc doesn't close the browser, since it may be the start of an arrow key. Keys that follow the
-  closing key go to the console. The hotkey never does, except inside a paste, or if the terminal
-  sends it as an escape sequence that arrives in two reads.
+  closing key go to the console. The hotkey never does, except inside a paste.
+- While a program has asked for kitty's or xterm's key reports, the hotkey is an escape sequence,
+  whose parts have to arrive within 50 ms. Keys that could be its start, such as Esc, wait for up to
+  that long. No key waits at any other time.
 - If the console exits while the browser is open, the program waits for the browser to close.
 - If the disk refuses a spill, up to 64 MiB waits in memory. After that, new lines are still shown
   but are counted as "not saved", and under the browser the console is paused.

@@ -45,14 +45,26 @@ prompt holds the terminal again, and rests at a prompt. A job with a prompt of i
 another shell, Python or sqlite3, gets nested blocks.
 
 That's an inference, and where the evidence is missing, output stays with the earlier block. So a
-command that's typed ahead joins the block before it if the console has no line editor (dash), hasn't
-had a command yet, or starts the job before the prompt is seen. Nothing is recorded inside tmux or
-another full-screen program. NOTES.md has the details.
+command that's typed ahead joins the block before it if the console has no line editor (dash),
+hasn't had a command yet, or starts the job before the prompt is seen. Nothing is recorded inside
+tmux or another full-screen program. NOTES.md has the details.
+
+A command of several lines is named by all of them, as they stood on the screen at Enter, whether it
+was pasted, recalled or edited. Recalling and editing one is followed in consoles that use readline,
+such as bash, Python and sqlite3. **If it's pasted or recalled, and is taller than the window, it's
+named by as many of its first lines as fit, and then "…"**. So two that only differ further down
+count as runs of the same command.
 
 A background job that prints while you type gets its line in "(between commands)", and your command
 stays whole. But if that command was edited by history, completion or the arrow keys, its text can't
-be known. **It's named by the pieces that the console showed of it, joined in order**, or "…" if none
-could be made out. In dash, a job that prints within 30 ms of a prompt hides that prompt.
+be known. **It's named by the pieces that the console showed of it, joined in order**, or "…" if
+none could be made out. In dash, a job that prints within 30 ms of a prompt hides that prompt.
+
+A password that wasn't shown stays out of every block, with one limit. Say that a program hides it
+in raw mode, after text that looks like a prompt, and a job prints each of its characters in turn,
+at the start of a line and just after that key. **If one of those ends a write, it looks just like
+an echo, and the password can become a command's name**, since an interrupted command keeps its
+name.
 
 A job that moves up and rewrites or erases its own rows, while they're still on the screen, changes
 its block's lines too. But **when it clears the screen or jumps to a fixed place, the lines so far
@@ -79,16 +91,18 @@ Proved, each with the place where the proof stops:
   only counts if the kernel has no such process. That a report isn't out of date, and that a real
   prompt or exit is noticed, are only tested.
 - **Keys.** Nothing that happens while the browser is open adds a key for the console. Outside it,
-  every key is queued unchanged and in order, up to the hotkey that opens the browser. The console
-  is offered only that queue, which loses just the keys that it takes. Reading the keyboard,
-  recognizing a paste or the closing key, and the write itself are only tested.
+  every key is queued unchanged and in order, up to the hotkey that opens the browser. Only the
+  start of the hotkey's sequence is held back, and only while key reports are on. It's joined to the
+  next read, or else queued once 50 ms have passed. The console is offered only that queue, which
+  loses just the keys that it takes. Reading the keyboard, noticing that reports are on, waking up
+  in time, recognizing a paste or the closing key, and the write itself are only tested.
 - **Output.** What's read from the console while you browse is held, even if the disk fails. However
   the browser closes, that's printed whole and in order. At other times, output is printed
   unchanged. Restoring the screen, and reading all that the console prints, are only tested.
 - **Passwords.** Keys that are typed while the terminal hides its lines aren't kept as a typed line,
   and change no block. For any other keys, the compiler checks that they can only be compared with
   the output, so no code can copy them into a block. That a job's output isn't mistaken for their
-  echo is only tested, and NOTES.md has a case in which it can be.
+  echo is only tested, and the limit above is a case in which it can be.
 - **Files.** Saving writes only to a file that it has just created, and removes no other. The spill
   files are the only others that are written.
 
@@ -97,7 +111,7 @@ about printing assume that the terminal takes it. They don't rule out a panic: i
 arithmetic are checked at run time.
 
 Everything else is only tested: recognizing prompts and commands, telling them from previews and
-background output, redrawn rows (against a terminal emulator), when consoles nest, durations, the
-headings' counts, folding, searching, comparing and the use of memory. The scripts in test/ run the
-built program with bash, dash, Python and node on real pseudo-terminals and in tmux, with results
-of 90 MB.
+background output, commands of several lines (against a model of readline), redrawn rows (against a
+terminal emulator), when consoles nest, durations, the headings' counts, folding, searching,
+comparing and the use of memory. The scripts in test/ run the built program with bash, dash, Python,
+sqlite3 and node on real pseudo-terminals and in tmux, with results of 90 MB.
