@@ -180,11 +180,13 @@ spec fn holds_cut_off(before: Session, after: Session, taken: [u8], now: Monoton
 
 fn Session.after_held(self, keys: [u8]) -> List<u8> { @held_keys + keys }
 
-// Queues the held keys if their time is up. No others can have come before `read_until`.
+// Queues the held keys if their time is up. All keys that came before `read_until` have been read.
 pub fn Session.release_keys(edit self, read_until: MonotonicTime, status: Status) {
   claim @to_child + @held_keys == old @to_child + old @held_keys
-  claim @held_keys == if (old self).has_due_keys(read_until) { [] } else { old @held_keys }
-  claim @held_keys.is_empty() or @release_at == old @release_at
+  claim if old @release_at is some(time) {
+    must_wait = read_until < time and old @tracker.scanner.modes.key_reports.are_on()
+    if must_wait { @held_keys == old @held_keys and @release_at == time } else { @held_keys == [] }
+  }
 
   if not @has_due_keys(read_until) { return }
   @release_at = none
