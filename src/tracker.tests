@@ -1450,3 +1450,30 @@ test "a command of several lines can be larger than the longest line that's held
   watched.type_shown("\r", "\n{editor_done}a\n")
   expect watched.blocks() == ["serve &: ", "{lines[..screen_rows].join("\n  ")}\n…*: a"]
 }
+
+fn in_python() -> Watched {
+  var watched = running_with_editor("python3")
+  watched.show(job, ">>> ")
+  watched
+}
+
+test "lines that are pasted as plain keys are one command, when node writes each prompt by itself" {
+  var watched = in_node()
+  watched.press("o = \{\r  a: 1,\r  b: 2\r}\r")
+  watched.print(job, "o = \{\r\n")
+  for line in ["  a: 1,", "  b: 2", "}"] {
+    watched.print(job, "\u{1b}[1G\u{1b}[0J... \u{1b}[5G")
+    watched.print(job, "{line}\r\n")
+  }
+
+  watched.show(job, "\{ a: 1, b: 2 }\n{node_prompt}")
+  expect watched.blocks() == ["node*: Welcome", "  o = \{\n  a: 1,\n  b: 2\n}: \{ a: 1, b: 2 }"]
+}
+
+test "the start of a prompt isn't taken for one that wants the rest of a pasted command" {
+  var watched = in_python()
+  watched.press("import os\rd\r")
+  watched.print(job, "import os\n>")
+  watched.show(job, ">> d\n1\n>>> ")
+  expect watched.blocks() == ["python3*: ", "  import os: ", "  d: 1"]
+}

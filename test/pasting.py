@@ -1,0 +1,95 @@
+#!/usr/bin/env python3
+"""Lines that are pasted as plain keys get the blocks that they'd get if each were typed."""
+import os
+import re
+import shutil
+import time
+
+from console import run_tests
+from window import Window, same
+
+RUNS = int(os.environ.get("RUNS", 3))  # What goes wrong depends on how the output is read.
+BASH, NODE, PYTHON = r"me\$", ">", ">>>"
+OBJECT = "o = {\n  a: 1,\n  b: 2\n}"
+FUNCTION = "function f(x) {\n  return x + 1\n}"
+LOOP = "for i in range(2):\n    print(i)"
+
+
+def paste(window, text, at):
+    """Waits for the console to rest at a prompt, and sends the text in one write."""
+    while True:
+        screen = window.wait_for(rf"(?m)^{at}\Z")
+        time.sleep(0.1)
+        if window.screen() == screen:
+            break
+    window.tmux("set-buffer", "--", text, ";", "paste-buffer")
+    window.wait_for(rf"\A(?!{re.escape(screen)}\Z)")
+
+
+def check(steps, expected, heading=""):
+    """Each step is a prompt, and what's sent to it."""
+    for _ in range(RUNS):
+        with Window(prompt="me$ ", rows=24) as window:
+            for at, text in steps:
+                paste(window, text, at)
+            window.wait_for(rf"(?m)^{BASH}\Z")
+            time.sleep(0.1)
+            rows = [row.replace(" ⏎ ", "\n") for row in window.outline(at=BASH)]
+            same([row for row in rows if not row.startswith(("│ Welcome", "│ Type"))], expected)
+            window.wait_for(heading)
+
+
+def check_inside(command, prompt, leave, steps, expected, heading=""):
+    if not shutil.which(command.split()[0]):
+        return print(f"{command} isn't installed")
+    steps = [step if isinstance(step, tuple) else (prompt, step) for step in steps]
+    steps = [(BASH, command + "\n"), *steps, (prompt, leave + "\n")]
+    check(steps, [command] + ["  " + row for row in expected + [leave]], heading)
+
+
+def in_node(*arguments):
+    check_inside("node", NODE, ".exit", *arguments)
+
+
+def in_python(*arguments):
+    check_inside("python3 -q", PYTHON, "exit()", *arguments)
+
+
+def test_an_object_in_node():
+    in_node(["1\n", OBJECT + "\n"], ["1", "│ 1", OBJECT, "│ { a: 1, b: 2 }"])
+
+
+def test_enter_after_a_pause():
+    in_node(["1\n", FUNCTION, (r"\.\.\. }", "\n")], ["1", "│ 1", FUNCTION, "│ undefined"])
+
+
+def test_a_paste_as_nodes_first_command():
+    in_node([FUNCTION + "\nf(41)\n"], [FUNCTION, "│ undefined", "f(41)", "│ 42"])
+
+
+def test_a_loop_that_is_pasted_twice():
+    in_python([LOOP + "\n\n"] * 2, [LOOP, "│ 0", "│ 1"] * 2, "#3 for.* same as #2")
+
+
+def test_a_script():
+    function, table = "def f(x):\n    return x+1", "d = {\n  'a': f(1),\n}"
+    script = f"import os\n{function}\n\n{table}\nd\n"
+    in_python([script], ["import os", function, table, "d", "│ {'a': 2}"])
+
+
+def test_a_result_that_begins_like_a_prompt():
+    in_python(["print('... wait')\n6 * 7\n"], ["print('... wait')", "│ ... wait", "6 * 7", "│ 42"])
+
+
+def test_a_password_in_a_paste():
+    steps = ["import os\n", "p = os.read(0, 8)\nhunter2\nlen(p)\n"]
+    in_python(steps, ["import os", "p = os.read(0, 8)", "len(p)", "│ 8"])
+
+
+def test_bash_without_bracketed_paste():
+    bind, loop = "bind 'set enable-bracketed-paste off'", "for i in 1 2; do\n  echo $i\ndone"
+    steps = [(BASH, bind + "\n"), (BASH, loop + "\necho z\n")]
+    check(steps, [bind, loop, "│ 1", "│ 2", "echo z", "│ z"])
+
+
+run_tests(globals())
