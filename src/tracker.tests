@@ -1,5 +1,6 @@
 import tasks
 import extra/tui
+import ./consoles { Exchange, Kind, Statement }
 import ./readline { Action, Readline }
 
 const shell = 100
@@ -1476,4 +1477,76 @@ test "the start of a prompt isn't taken for one that wants the rest of a pasted 
   watched.print(job, "import os\n>")
   watched.show(job, ">> d\n1\n>>> ")
   expect watched.blocks() == ["python3*: ", "  import os: ", "  d: 1"]
+}
+
+// What happens between two reads of a line's prompt and echo.
+type Gap = nothing | stall | more_keys(Length)
+
+// Unless the console pauses, it may have changed the terminal's mode again before that's looked at.
+data Read { size: Length, is_raw: Bool, gap: Gap }
+
+// Divides a console's output into reads, and a paste into writes.
+type Divider { reads: List<Read>, count: Size = 0, unsent: Text }
+
+fn Divider.send(edit self, edit watched: Watched, size: Size) {
+  keys = copy @unsent.first_bytes(size)
+  @unsent = @unsent[keys.size..]
+  if not keys.is_empty() { watched.press(keys) }
+}
+
+fn Divider.send_all_but(edit self, edit watched: Watched, later: [Exchange]) {
+  @send(edit watched, max(@unsent.size - later.sum(exchange => exchange.keys.size), 0))
+}
+
+fn Divider.print(edit self, edit watched: Watched, text: Str, may_pause: Bool, may_be_raw: Bool) {
+  var rest = text
+  while not rest.is_empty() {
+    next = @reads.get(@count % max(@reads.size, 1))
+      else Read { size: 20, is_raw: true, gap: :nothing }
+    @count += 1
+    part = rest.first_bytes(next.size + 1)
+    rest = rest[part.size..]
+    gap = if may_pause { next.gap } else { :nothing }
+    watched.status.is_raw = may_be_raw and (next.is_raw or gap is not :nothing)
+    watched.print(watched.status.holder, part)
+    if watched.tracker.scanner.current_line().text.is_empty() { continue }
+    match gap {
+      :nothing => {}
+      :stall => if @unsent.is_empty() { watched.pause(1s) }
+      :more_keys(size) => @send(edit watched, size)
+    }
+  }
+}
+
+test "however a paste and its echo are divided, each line gets the block that typing it would" (
+  kind: Kind,
+  is_first: Bool,
+  is_one_write: Bool,
+  script: List<Statement>,
+  reads: List<Read>,
+) {
+  var watched = running_with_editor("start"), expected: List<Text> = ["start*: "]
+  watched.show(job, kind.first_prompt())
+  if not is_first { watched.type_shown("\r", kind.enter + kind.first_prompt()) }
+
+  dialog = kind.run(script.first_items(5))
+  keys = dialog.exchanges.map(exchange => exchange.keys).join("")
+  var divider = Divider { reads, unsent: keys }
+  if is_one_write { divider.send(edit watched, keys.size) }
+  for at, exchange in dialog.exchanges {
+    // Even if nothing is pasted, a pause can make a prompt of a result, or of a new prompt's start.
+    divider.send_all_but(edit watched, dialog.exchanges[at + 1..])
+    divider.print(edit watched, exchange.echo, not exchange.is_new_prompt, true)
+
+    // Without marks, only the mode tells a shell's prompt in time from a result that starts like
+    // it.
+    divider.send_all_but(edit watched, dialog.exchanges[min(at + 2, dialog.exchanges.size)..])
+    divider.print(edit watched, exchange.output, false, kind is not :plain_bash)
+  }
+
+  watched.status.is_raw = true
+  if not keys.is_empty() { watched.show(job, dialog.last_prompt) }
+  watched.type_shown("quit\r", "quit{kind.enter}")
+  expected.append(dialog.blocks.map(block => "  {block}") + ["  quit*: "])
+  expect watched.blocks() == expected
 }
