@@ -84,10 +84,10 @@ fn Tracker.read_pasted_line(edit self, line: Line) -> Bool {
 fn Tracker.typed_index(self, waiting: Waiting, text: Str) -> Size? {
   if waiting.kind is :possible { return waiting.entered }
   earlier = @typed.first_items(min(waiting.entered else @typed.size, max_skipped_lines))
-  earlier.find_where(typed => typed.looks_like(text))
+  earlier.find_where(typed => typed.may_show_as(text))
     else earlier.find_where(typed => typed.has_line_break() and typed.is_command(text))
     else waiting.entered
-    else earlier.find_where(typed => not typed.is_exact)
+    else earlier.find_where(typed => not typed.is_exact and not waiting.has_rested)
 }
 
 fn Tracker.read_command(edit self, waiting: Waiting, line: Line, index: Size, now: MonotonicTime) {
@@ -176,6 +176,7 @@ fn Tracker.begin(
       group: waiting.group,
       prompt: waiting.found.prompt,
       has_editor: waiting.has_editor,
+      is_raw: waiting.is_raw,
     })
   }
 

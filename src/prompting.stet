@@ -24,8 +24,32 @@ fn Tracker.look_for_prompt(edit self, status: Status) {
     if not @may_return_to(waiting, line, status) { @dismiss_possible_prompt() }
   }
 
-  waiting = @prompt_in(line, @typing.draft, status) else return
-  if @wait_at(waiting, line.id, status) { @keep_shown_draft(waiting.found.typed) }
+  waiting = @resting_prompt_in(line, status) else return
+  if @wait_at(waiting, line.id, status) and @typed.is_empty() {
+    @keep_shown_draft(waiting.found.typed)
+  }
+}
+
+// While typed lines have yet to be shown, the console may have paused anywhere in the next one or
+// in its prompt. What's in doubt is left until the line has ended.
+fn Tracker.resting_prompt_in(self, line: Line, status: Status) -> Waiting? {
+  claim if result is some(waiting) { waiting.group == status.holder and @has_place_for(waiting) }
+
+  var best = @prompt_in(line, @typing.draft, status)
+  if @typed.is_empty() or not @is_console(status.holder) { return best }
+  for typed in @typed.first_items(max_skipped_lines) {
+    invariant if best is some(waiting) {
+      waiting.group == status.holder and @has_place_for(waiting)
+    }
+
+    other = @prompt_in(line, typed, status) else continue
+    if other.found.typed.size > (best?.found.typed.size else -1) { best = other }
+  }
+
+  waiting = try best
+  known = @consoles.get(waiting.depth)?.prompt else ""
+  is_in_doubt = waiting.kind is :continuation or prompts.may_be_cut_off(waiting.found.prompt, known)
+  if is_in_doubt { none } else { waiting }
 }
 
 // Whether a prompt's console may still be reading, though the cursor has left the prompt's line.
@@ -47,6 +71,14 @@ fn Tracker.keep_shown_draft(edit self, shown: Str) {
   is_exact = @typing.draft.is_exact or shown.is_empty()
   @typing.draft = TypedLine.new(shown)
   @typing.draft.is_exact = is_exact
+}
+
+// A user who types at a prompt that has rested sees all that its console has read.
+fn Tracker.drop_unshown_keys(edit self) {
+  waiting = @waiting else return
+  if not waiting.has_rested or waiting.is_used or @typed.is_empty() { return }
+  @typed.retain(typed => typed.is_exact)
+  @keep_shown_draft(waiting.found.typed)
 }
 
 // The last line of a tall prompt is the editor's from its start.
@@ -72,8 +104,75 @@ fn Tracker.read_output_line(edit self, line: Line) {
 fn Tracker.look_for_hurried_prompt(edit self, line: Line, status: Status) {
   claim respects(old self, self, status.holder)
 
-  if @typed.is_empty() or @waiting is not none or not @is_console(status.holder) { return }
-  @look_for_prompt_before(line, status)
+  if @typed.is_empty() or not @is_console(status.holder) { return }
+  if @waiting is some(waiting) and @typed_index(waiting, waiting.command_in(line)) is not none {
+    return
+  }
+
+  if line.ending is :line_break and @echoed_prompt_in(line, status) is some(waiting) {
+    _ = @wait_at(waiting, line.id, status)
+  } else if @waiting is none and (line.is_editing or @must_hurry(line, status)) {
+    @look_for_prompt_before(line, status)
+  }
+}
+
+// Unless an editor marks its prompts, it takes the whole line to tell one from a result. But by
+// then a shell may have given the terminal to a job.
+fn Tracker.must_hurry(self, line: Line, status: Status) -> Bool {
+  console = @consoles.last_where(shell => shell.group == status.holder) else return false
+  line.ending is :unfinished
+    and not status.is_relayed
+    and not console.has_editor
+    and prompts.is_shells(console.prompt)
+}
+
+// Looks for a prompt and then a typed line, in a line that has ended.
+fn Tracker.echoed_prompt_in(self, line: Line, status: Status) -> Waiting? {
+  claim if result is some(waiting) { waiting.group == status.holder and @has_place_for(waiting) }
+
+  own = @consoles.filter(console => console.group == status.holder)
+  for end in own.flat_map(console => prompts.possible_ends(line.text, console.prompt)).sorted() {
+    index = @echoed_index(line.text[end..]) else continue
+    start = Line { ..@with_upper_prompt(line), text: line.text[..end], cursor: end }
+    waiting = @prompt_in(start, TypedLine.new(), status) else continue
+    if @can_precede(waiting, index) and not @is_left_by_another(line, waiting.found) {
+      return waiting
+    }
+  }
+
+  none
+}
+
+fn Tracker.echoed_index(self, text: Str) -> Size? {
+  @typed.first_items(max_skipped_lines).find_where(typed => typed.may_show_as(text))
+    else @typed.first_items(1).find_where(typed => typed.is_unknown())
+}
+
+// Whether the typed line at `index` vouches for the prompt. A job may have read those before it,
+// but none runs within a command, and a prompt that's quite new needs more to go on.
+fn Tracker.can_precede(self, waiting: Waiting, index: Size) -> Bool {
+  console = @consoles.get(waiting.depth) else return false
+  prompt = waiting.found.prompt
+  if waiting.kind is :continuation {
+    return index == 0 or @ends_running_command(@typed[index - 1])
+  }
+
+  if prompt == console.prompt { return true }
+  if not console.is_raw
+      or not prompts.looks_like_prompt(prompt)
+      or prompts.is_continuation(prompt) {
+    return false
+  }
+
+  prompts.mark(prompt) == prompts.mark(console.prompt)
+    or (index == 0 and not @typed[0].looks_like("") and waiting.depth == @consoles.size - 1)
+}
+
+// A line stays among the typed ones if an older copy of it, which a job had read, was taken for it.
+fn Tracker.ends_running_command(self, typed: TypedLine) -> Bool {
+  running = @outline.running.last() else return false
+  name = @outline.blocks[running.block].command_text()
+  typed.is_command(name.split('\n').last() else "")
 }
 
 // Looks for a prompt before a command that was typed ahead, or else before the half-typed one.
@@ -99,6 +198,9 @@ fn Tracker.hurried_prompt_in(self, line: Line, typed: TypedLine, status: Status)
   if @is_left_by_another(line, waiting.found) { return none }
   console = try @consoles.get(waiting.depth)
   prompt = waiting.found.prompt
+  is_in_doubt =
+    prompts.may_be_cut_off(prompt, console.prompt) or prompts.may_run_on(prompt, console.prompt)
+  if is_partial and is_in_doubt { return none }
   is_familiar = prompt == console.prompt
     or waiting.kind is :continuation
     or (has_editor and prompts.looks_like_prompt(prompt))
@@ -255,6 +357,7 @@ fn Tracker.wait_at(edit self, take waiting: Waiting, last: LineId?, status: Stat
     if not @outline.end_at_prompt(waiting.depth, status.holder, status.now) { return false }
     @consoles.truncate(waiting.depth + 1)
     @consoles[waiting.depth].prompt = waiting.found.prompt
+    @consoles[waiting.depth].has_editor = waiting.has_editor
   }
 
   // The console may have more to show of what was typed ahead.

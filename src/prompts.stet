@@ -32,6 +32,44 @@ pub fn is_continuation(prompt: Str) -> Bool {
     or ["quote>", "...:", "-#", "->"].any(ending => word.ends_with(ending))
 }
 
+// Other consoles, such as Python and node, keep the terminal while they run a command.
+pub fn is_shells(prompt: Str) -> Bool { not prompt.trim_end().ends_with(">") }
+
+// Whether it may be the start of a prompt whose end is still to be read.
+pub fn may_be_cut_off(prompt: Str, known: Str) -> Bool {
+  prompt != known
+    and (known.starts_with(prompt) or not (prompt.ends_with(" ") or ends_alike(prompt, known)))
+}
+
+// Whether it may be a shorter prompt, and the start of a command.
+pub fn may_run_on(prompt: Str, known: Str) -> Bool {
+  starts = possible_ends(prompt, known).map(end => "{prompt[..end]}")
+  prompt != known
+    and starts.any(
+      start => start != prompt and (looks_like_prompt(start) or is_continuation(start))
+    )
+}
+
+// Where a prompt may end, if a command follows it: after one word, or where the known one's end is.
+pub fn possible_ends(text: Str, known: Str) -> List<Size> {
+  var ends = List<Size>(), at: Size = 0
+  if first_word(text) is some(word) { ends.push(word.size) }
+  symbols = mark(known)
+  ending = if symbols.is_empty() { known } else { known[known.trim_end().size - symbols.size..] }
+  while not ending.is_empty() and text[at..].find_bytes(ending) is some(distance) {
+    at += distance + ending.size
+    ends.push_unique(at)
+  }
+
+  ends
+}
+
+// It has the blanks before it, and the space after it.
+fn first_word(text: Str) -> Str? {
+  rest = text.trim_start()
+  text[..text.size - rest.size + (try rest.find(' ')) + 1]
+}
+
 // Looks for a prompt before the cursor. `known` is the console's last prompt, or empty, and `typed`
 // is what the user has typed ahead, of which the console may have shown any start.
 pub fn find(line: Line, known: Str, typed: TypedLine) -> Found? {
@@ -42,6 +80,16 @@ pub fn find(line: Line, known: Str, typed: TypedLine) -> Found? {
     return Found { output, prompt: known, typed: rest }
   }
 
+  // A line that's indented by tabs, or completed, doesn't show as its keys.
+  if not typed.is_exact and first_word(shown) is some(word) and is_continuation(word) {
+    rest = shown[word.size..]
+    if editor_start is not none or typed.starts_with(rest.trim_start()) {
+      return Found { output, prompt: word, typed: rest }
+    }
+  }
+
+  // The space after "..." is the prompt's, even if the keys begin with one.
+  var unspaced: Found? = none
   for size in reverse 0..=min(typed.size(), shown.size) {
     echo = shown.last_bytes(size)
     if not typed.starts_with(echo) { continue }
@@ -50,10 +98,13 @@ pub fn find(line: Line, known: Str, typed: TypedLine) -> Found? {
       return Found { output: before, prompt: known, typed: echo }
     }
 
-    if looks_like_prompt(prompt) or is_continuation(prompt) or ends_alike(prompt, known) {
-      return Found { output, prompt, typed: echo }
-    }
+    found = Found { output, prompt, typed: echo }
+    if looks_like_prompt(prompt) or ends_alike(prompt, known) { return found }
+    if is_continuation(prompt) and prompt.ends_with(" ") { return found }
+    if is_continuation(prompt) { unspaced = found }
   }
+
+  if unspaced is not none { return unspaced }
 
   // If a line editor has just started, this is its prompt however it looks. It may have shown a
   // command from its history too.

@@ -3,6 +3,11 @@ expect not looks_like_prompt(each("", " ", "Password: ", "Go on? [y/n] ", "50% "
 expect is_continuation(each("> ", "... ", "   ...> ", "dquote> ", "shop-# "))
 expect not is_continuation(each("$ ", ">>> ", "sqlite> ", "shop=# "))
 expect [mark("~/a$ "), mark(">>> "), mark("ok: "), mark("")] == ["$", ">>>", "", ""]
+expect possible_ends("   ...> a> b", "sqlite> ") == [8, 11]
+expect possible_ends("me ~$ echo $ a", "me /$ ") == [3, 6, 13]
+expect possible_ends("no break(Pdb) n", "(Pdb) ") == [3, 14]
+expect may_be_cut_off(each(">", ">>>", "..."), ">>> ") and not may_be_cut_off("... ", ">>> ")
+expect may_run_on(each("a$ echo > ", "> b$ "), "$ ") and not may_run_on("me a$ ", "$ ")
 
 // A | in the text shows where a line editor started.
 fn split(text: Str, known: Str, typed: Str = "") -> List<Text>? {
@@ -24,6 +29,8 @@ expect split("host% |ls", "host% ", "ls") == ["", "host% ", "ls"]
 expect split("$ echo a > ", "$ ", "echo a > b") == ["", "$ ", "echo a > "]
 expect split("^[[A|$ make", "$ ") == ["^[[A", "$ ", "make"]
 expect split("|a$ make", "b$ ") == ["", "a$ ", "make"]
+expect split("... ", "", "  a") == ["", "... ", ""]
+expect split("...  ", "", "  a") == ["", "... ", " "]
 expect split(each("", "$ 5 each", "working..."), "$ ") is none
 
 test "the parts make up the line" (text: Text, known: Text, typed: Text) {

@@ -35,7 +35,7 @@ pub data Status {
 fn Status.has_local_editor(self) -> Bool { @is_raw and not @is_relayed }
 
 // A console: any program that takes commands. Its blocks' depth is its place in the list.
-data Shell { group: Group, prompt: Text, has_editor: Bool }
+data Shell { group: Group, prompt: Text, has_editor: Bool, is_raw: Bool }
 
 type PromptKind =
   | known         // A known console wants its next command.
@@ -54,10 +54,11 @@ data Waiting {
   right_prompt: Text,
   has_editor: Bool,
   is_raw: Bool,
-  notes: List<Note> = [],   // They only count once a command is entered.
-  is_used: Bool = false,    // The user has typed at it.
-  has_paste: Bool = false,  // Some of that was a paste of several lines.
-  entered: Size? = none,    // The first of the typed lines that was entered at this prompt.
+  notes: List<Note> = [],    // They only count once a command is entered.
+  is_used: Bool = false,     // The user has typed at it.
+  has_paste: Bool = false,   // Some of that was a paste of several lines.
+  has_rested: Bool = false,  // The output has settled at it.
+  entered: Size? = none,     // The first of the typed lines that was entered at this prompt.
   entered_at: MonotonicTime? = none,
   // A line that ended after Enter, but isn't what was typed. It's the command unless the console,
   // which may be behind the keys, comes back to it from a preview, or ends the command further on.
@@ -319,17 +320,11 @@ pub fn Tracker.rest(edit self, status: Status, has_keys: Bool) {
   }
 
   @last_output = none
-  @look_at_rest(output, status, is_settled, has_keys)
+  @look_at_rest(output, status, is_settled)
 }
 
 // `output` is the status that came with the last output.
-fn Tracker.look_at_rest(
-  edit self,
-  output: Status,
-  status: Status,
-  is_settled: Bool,
-  has_keys: Bool,
-) {
+fn Tracker.look_at_rest(edit self, output: Status, status: Status, is_settled: Bool) {
   claim respects(old self, self, status.holder)
 
   line = @scanner.current_line()
@@ -349,10 +344,12 @@ fn Tracker.look_at_rest(
   @upper_prompt.clear()
   @notes.retain((id, _) => @scanner.page.has(id))
 
-  // A console that rests has read all that was typed ahead. A line that's left was a job's, and an
-  // inexact one would match any text.
-  if not has_keys and @waiting is some(waiting) and waiting.entered is none {
-    @typed.retain(typed => typed.is_exact)
+  // A line that's left by now was a job's, unless the console is slow to show it. So it's only kept
+  // if it wouldn't match any text.
+  if is_settled and edit @waiting is some(waiting) and waiting.entered is none {
+    waiting.has_rested = true
+    is_used = waiting.is_used
+    @typed.retain(typed => typed.is_exact or not (is_used or typed.is_unknown()))
   }
 }
 
@@ -365,6 +362,7 @@ pub fn Tracker.read_keys(edit self, keys: [u8], status: Status) {
   }
 
   if keys.is_empty() { return }
+  if not status.hides_lines { @drop_unshown_keys() }
   lines = @typing.push(keys)
   if status.hides_lines or @scanner.modes.is_full_screen {
     @typing.draft = TypedLine.new()

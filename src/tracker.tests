@@ -1479,6 +1479,66 @@ test "the start of a prompt isn't taken for one that wants the rest of a pasted 
   expect watched.blocks() == ["python3*: ", "  import os: ", "  d: 1"]
 }
 
+test "a result is only taken for a prompt if a pasted line that could come next follows it" {
+  var watched = in_python()
+  watched.press("f()\r{each("\r", "\tb\r", "b\rwait\r")}")
+  result = each("...", "... wait", ">>> other", "x$ wait", "> wait")
+  watched.print(job, "f()\n{result}\n>>> ")
+  watched.show(job, "")
+  expect watched.blocks() == ["python3*: ", "  f(): {result}"]
+}
+
+test "a pasted line can change the prompt of the next" {
+  var watched = in_python()
+  watched.press("a\rb\rc\r")
+  prompt = each("py$ ", "py> ", "(py) ")
+  watched.show(job, "a\n{prompt}b\n1\n{prompt}c\n2\n{prompt}")
+  expect watched.blocks() == ["python3*: ", "  a: ", "  b: 1", "  c: 2"]
+}
+
+test "a line from the history can be typed ahead in a console without marks" {
+  var watched = in_python()
+  watched.press("f()\r{up}\r")
+  watched.show(job, "f()\n1\n>>> f()\n2\n>>> ")
+  expect watched.blocks() == ["python3*: ", "  f(): 1", "  f(): 2"]
+}
+
+test "a paste goes on after a result that paused like a prompt" {
+  var watched = in_python()
+  watched.press("f()\rg()\r")
+  watched.show(each(job, 300), "f()\n{each("... ", "9$ ")}")
+  watched.print(watched.status.holder, "done\n")
+  watched.show(job, ">>> g()\n1\n>>> ")
+  expect watched.blocks().last() == "  g(): 1"
+}
+
+test "a shell without marks can start a pasted line's job before that line is read" {
+  var watched = at_first_prompt()
+  watched.status.is_raw = true
+  watched.press("a\rb |\rc\rd\r")
+  watched.print(shell, "a\n$ b |\n> ")
+  watched.print(job, "c\n1\n")
+  watched.print(shell, "$ ")
+  watched.print(job, "d\n2\n")
+  expect watched.blocks() == ["a: ", "b |\nc: 1", "d*: 2"]
+}
+
+test "a paste that a job has read can be pasted again, with a change" {
+  var watched = in_python()
+  watched.enter("f()")
+  watched.press("if a:\r  b\r")
+  watched.show(job, ">>> ")
+  watched.type_shown("if a:\r  c\r\r", "if a:\n...   c\n... \n1\n>>> ")
+  expect watched.blocks() == ["python3*: ", "  f(): ", "  if a:\n  c: 1"]
+}
+
+test "a paste's last line can be indented by a tab, and wait for Enter" {
+  var watched = in_python()
+  watched.type_shown("if a:\r\tb", "if a:\n...     b")
+  watched.type_shown("\r\r", "\n... \n1\n>>> ")
+  expect watched.blocks() == ["python3*: ", "  if a:\n    b: 1"]
+}
+
 // What happens between two reads of a line's prompt and echo.
 type Gap = nothing | stall | more_keys(Length)
 

@@ -20,6 +20,9 @@ pub fn TypedLine.trimmed_size(self) -> Size { @text.trim_end().size }
 
 pub fn TypedLine.is_empty(self) -> Bool { @text.is_empty() }
 
+// None of it can be foreseen, as when it's from the history.
+pub fn TypedLine.is_unknown(self) -> Bool { not @is_exact and @is_empty() }
+
 pub fn TypedLine.has_line_break(self) -> Bool { @text.has('\n') }
 
 pub fn TypedLine.may_have_lines(self) -> Bool { not @is_exact or @has_line_break() }
@@ -35,6 +38,20 @@ pub fn TypedLine.looks_like(self, text: Str) -> Bool { @text.trim_end() == text.
 
 // Nor do any others, here, since editors show them for tabs.
 pub fn TypedLine.is_command(self, text: Str) -> Bool { has_same_words(@text, text) }
+
+// Whether an editor may show the keys as this text. It can pad a row before a wide character, and
+// add to an inexact line, as it does for Tab.
+pub fn TypedLine.may_show_as(self, text: Str) -> Bool {
+  if @is_empty() or (@is_exact and @text.is_ascii()) { return @looks_like(text) }
+  var rest = text.trim_start()
+  for at, key in @text.char_list().filter(char => not char.is_space()) {
+    added = rest.find_bytes("{key}") else return false
+    if added > 0 and (at == 0 or @is_exact) { return false }
+    rest = rest[added + key.utf8_size()..].trim_start()
+  }
+
+  rest.is_empty() or not @is_exact
+}
 
 // If the text shows the first lines of the keys, returns how many bytes follow their line break.
 pub fn TypedLine.size_after(self, text: Str) -> Size? {
