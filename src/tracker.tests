@@ -1539,6 +1539,21 @@ test "a paste's last line can be indented by a tab, and wait for Enter" {
   expect watched.blocks() == ["python3*: ", "  if a:\n    b: 1"]
 }
 
+test "the preview of a paste's unfinished last line isn't output" {
+  var watched = in_node()
+  watched.type_shown("a=1\ra+1", "a=1\r\n1\n{node_prompt}a+1\r\n2\u{1b}[6G{up}")
+  watched.type_shown("\r", "{erase_preview}\r\n2\n{node_prompt}")
+  expect watched.blocks() == ["node*: Welcome", "  a=1: 1", "  a+1: 2"]
+}
+
+test "nor is the rest of that line, if the console pauses in it" {
+  var watched = in_python()
+  watched.type_shown("(1,\r2)", "(1,\n... ")
+  for key in ["2", ")"] { watched.show(job, key) }
+  watched.type_shown("\r", "\n(1, 2)\n>>> ")
+  expect watched.blocks() == ["python3*: ", "  (1,\n2): (1, 2)"]
+}
+
 // What happens between two reads of a line's prompt and echo.
 type Gap = nothing | stall | more_keys(Length)
 

@@ -92,4 +92,12 @@ def test_bash_without_bracketed_paste():
     check(steps, [bind, loop, "│ 1", "│ 2", "echo z", "│ z"])
 
 
+def test_tabs():
+    in_python([LOOP.replace("    ", "\t") + "\n\n3\n"], [LOOP, "│ 0", "│ 1", "3", "│ 3"])
+
+
+def test_a_preview_of_the_last_line():
+    in_node(["a = 1\na + 1", (r"> a \+ 1\n2", "\n")], ["a = 1", "│ 1", "a + 1", "│ 2"])
+
+
 run_tests(globals())
