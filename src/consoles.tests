@@ -44,25 +44,33 @@ pub data Statement {
 }
 
 // A line of the script, the prompt and the echo that show it, and the output that follows.
-pub data Exchange { keys: Text, echo: Text, is_new_prompt: Bool, output: Text = "" }
+pub data Exchange { keys: Text, echo: Text, is_new_prompt: Bool = false, output: Text = "" }
 
 // `blocks` has each command as "command: line|line".
-pub data Dialog { exchanges: List<Exchange>, last_prompt: Text, blocks: List<Text> }
+pub data Dialog {
+  exchanges: List<Exchange>,
+  last_column: Size?,  // Where the last statement ends, if it has one line.
+  last_prompt: Text,
+  blocks: List<Text>,
+}
 
 pub fn Kind.first_prompt(self) -> Text { @start + @prompt }
 
 // The first echo has no prompt, since the script is pasted at that.
 pub fn Kind.run(self, script: [Statement]) -> Dialog {
   var exchanges = List<Exchange>(), blocks = List<Text>(), prompt: Text = @prompt, has_moved = false
+  var last_column: Size? = none
   for statement in script {
     sources = statement.lines.first_items(4)
     var lines: List<(Text, Text)> = sources.map(line => (line.keys, line.shown))
     if sources.is_empty() or statement.ends_in_blank { lines.push(("", "")) }
     for at, (keys, shown) in lines {
-      before = if exchanges.is_empty() {
-        ""
+      asking: Text = if at == 0 { prompt } else { @more }
+      before = if exchanges.is_empty() { "" } else { @start + asking }
+      last_column = if at == 0 and not keys.is_empty() {
+        (asking.size + shown.size) % 80
       } else {
-        @start + if at == 0 { prompt } else { @more }
+        none
       }
 
       echo = "{before}{shown}{@enter}"
@@ -81,5 +89,21 @@ pub fn Kind.run(self, script: [Statement]) -> Dialog {
     if has_moved { prompt = prompt.replace("~", "~/a") }
   }
 
-  Dialog { exchanges, last_prompt: @start + prompt, blocks }
+  Dialog { exchanges, last_column, last_prompt: @start + prompt, blocks }
+}
+
+// Returns a paste that stops short of the last Enter, and then the rest. Node shows a preview
+// meanwhile.
+pub fn Kind.hold_last_enter(self, dialog: Dialog) -> List<List<Exchange>> {
+  var paste = dialog.exchanges
+  last = paste.pop() else return []
+  (keys, password) = last.keys.cut('\r')
+  (preview, erase): (Text, Str) = if self is :node and dialog.last_column is some(column) {
+    ("\r\n42\u{1b}[{column + 1}G\u{1b}[1A", "\u{1b}[1B\u{1b}[2K\u{1b}[1A")
+  } else {
+    ("", "")
+  }
+
+  paste.push(Exchange { ..last, keys, echo: last.echo.trim_suffix(@enter), output: preview })
+  [paste, [Exchange { keys: "\r{password else ""}", echo: erase + @enter, output: last.output }]]
 }

@@ -1539,11 +1539,35 @@ test "a paste's last line can be indented by a tab, and wait for Enter" {
   expect watched.blocks() == ["python3*: ", "  if a:\n    b: 1"]
 }
 
+test "the blanks that a console shows for a pasted tab aren't part of its prompt" {
+  var watched = in_python()
+  watched.type_shown("a\r\tb\r", "a\n>>>   ")
+  watched.show(job, "  b\n>>> ")
+  expect watched.blocks() == ["python3*: ", "  a: ", "  b: "]
+  expect watched.tracker.outline.blocks[2].command?.prompt == ">>> "
+}
+
+test "a line with a tab isn't forgotten if the paste comes in parts, and the console pauses" {
+  var watched = in_python()
+  watched.press("a\r\tb\r")
+  watched.print(job, "a\n>>> ")
+  watched.type_shown("c", "    ")
+  watched.show(job, "b\n1\n>>> c")
+  expect watched.blocks() == ["python3*: ", "  a: ", "  b: 1"]
+}
+
 test "the preview of a paste's unfinished last line isn't output" {
   var watched = in_node()
-  watched.type_shown("a=1\ra+1", "a=1\r\n1\n{node_prompt}a+1\r\n2\u{1b}[6G{up}")
+  watched.type_shown("a=1\r{each("", "\t")}a+1", "a=1\r\n1\n{node_prompt}a+1\r\n2\u{1b}[6G{up}")
   watched.type_shown("\r", "{erase_preview}\r\n2\n{node_prompt}")
   expect watched.blocks() == ["node*: Welcome", "  a=1: 1", "  a+1: 2"]
+}
+
+test "nor is a blank line in its place, if a tab has completed that line" {
+  var watched = in_node()
+  watched.type_shown("1\rMa\t", "1\r\n1\n{node_prompt}Math\r\nObject\u{1b}[7G{up}")
+  watched.type_shown("\r", "{erase_preview}\r\nObject\n{node_prompt}")
+  expect watched.blocks() == ["node*: Welcome", "  1: 1", "  Math: Object"]
 }
 
 test "nor is the rest of that line, if the console pauses in it" {
@@ -1561,7 +1585,7 @@ type Gap = nothing | stall | more_keys(Length)
 data Read { size: Length, is_raw: Bool, gap: Gap }
 
 // Divides a console's output into reads, and a paste into writes.
-type Divider { reads: List<Read>, count: Size = 0, unsent: Text }
+type Divider { reads: List<Read>, is_one_write: Bool, count: Size = 0, unsent: Text = "" }
 
 fn Divider.send(edit self, edit watched: Watched, size: Size) {
   keys = copy @unsent.first_bytes(size)
@@ -1573,7 +1597,7 @@ fn Divider.send_all_but(edit self, edit watched: Watched, later: [Exchange]) {
   @send(edit watched, max(@unsent.size - later.sum(exchange => exchange.keys.size), 0))
 }
 
-fn Divider.print(edit self, edit watched: Watched, text: Str, may_pause: Bool, may_be_raw: Bool) {
+fn Divider.print(edit self, edit watched: Watched, text: Str, may_pause: Bool, is_raw: Bool?) {
   var rest = text
   while not rest.is_empty() {
     next = @reads.get(@count % max(@reads.size, 1))
@@ -1582,7 +1606,7 @@ fn Divider.print(edit self, edit watched: Watched, text: Str, may_pause: Bool, m
     part = rest.first_bytes(next.size + 1)
     rest = rest[part.size..]
     gap = if may_pause { next.gap } else { :nothing }
-    watched.status.is_raw = may_be_raw and (next.is_raw or gap is not :nothing)
+    watched.status.is_raw = is_raw else (next.is_raw or gap is not :nothing)
     watched.print(watched.status.holder, part)
     if watched.tracker.scanner.current_line().text.is_empty() { continue }
     match gap {
@@ -1593,10 +1617,31 @@ fn Divider.print(edit self, edit watched: Watched, text: Str, may_pause: Bool, m
   }
 }
 
+fn Divider.paste(edit self, edit watched: Watched, kind: Kind, exchanges: [Exchange]) {
+  @unsent = exchanges.map(exchange => exchange.keys).join("")
+  if @is_one_write { @send(edit watched, @unsent.size) }
+  for at, exchange in exchanges {
+    // Even if nothing is pasted, a pause can make a prompt of a result, or of a new prompt's start.
+    @send_all_but(edit watched, exchanges[at + 1..])
+    has_keys = not exchange.keys.is_empty()
+    @print(edit watched, exchange.echo, has_keys and not exchange.is_new_prompt, none)
+
+    // Without marks, only the mode tells a shell's prompt in time from a result that starts like
+    // it.
+    @send_all_but(edit watched, exchanges[min(at + 2, exchanges.size)..])
+    is_editing = not exchange.keys.has('\r')
+    is_raw: Bool? = if is_editing or kind is :plain_bash { is_editing } else { none }
+    @print(edit watched, exchange.output, false, is_raw)
+  }
+
+  watched.status.is_raw = true
+}
+
 test "however a paste and its echo are divided, each line gets the block that typing it would" (
   kind: Kind,
   is_first: Bool,
   is_one_write: Bool,
+  holds_last_enter: Bool,
   script: List<Statement>,
   reads: List<Read>,
 ) {
@@ -1605,22 +1650,17 @@ test "however a paste and its echo are divided, each line gets the block that ty
   if not is_first { watched.type_shown("\r", kind.enter + kind.first_prompt()) }
 
   dialog = kind.run(script.first_items(5))
-  keys = dialog.exchanges.map(exchange => exchange.keys).join("")
-  var divider = Divider { reads, unsent: keys }
-  if is_one_write { divider.send(edit watched, keys.size) }
-  for at, exchange in dialog.exchanges {
-    // Even if nothing is pasted, a pause can make a prompt of a result, or of a new prompt's start.
-    divider.send_all_but(edit watched, dialog.exchanges[at + 1..])
-    divider.print(edit watched, exchange.echo, not exchange.is_new_prompt, true)
-
-    // Without marks, only the mode tells a shell's prompt in time from a result that starts like
-    // it.
-    divider.send_all_but(edit watched, dialog.exchanges[min(at + 2, dialog.exchanges.size)..])
-    divider.print(edit watched, exchange.output, false, kind is not :plain_bash)
+  var divider = Divider { reads, is_one_write }
+  for at, paste in if holds_last_enter {
+    kind.hold_last_enter(dialog)
+  } else {
+    [dialog.exchanges]
+  } {
+    if at > 0 { watched.show(job, "") }
+    divider.paste(edit watched, kind, paste)
   }
 
-  watched.status.is_raw = true
-  if not keys.is_empty() { watched.show(job, dialog.last_prompt) }
+  if not script.is_empty() { watched.show(job, dialog.last_prompt) }
   watched.type_shown("quit\r", "quit{kind.enter}")
   expected.append(dialog.blocks.map(block => "  {block}") + ["  quit*: "])
   expect watched.blocks() == expected
