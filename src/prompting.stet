@@ -36,7 +36,8 @@ fn Tracker.resting_prompt_in(self, line: Line, status: Status) -> Waiting? {
   claim if result is some(waiting) { waiting.group == status.holder and @has_place_for(waiting) }
 
   var best = @prompt_in(line, @typing.draft, status)
-  if @typed.is_empty() or not @is_console(status.holder) { return best }
+  is_behind = not @typed.is_empty() or not @typing.draft.is_empty()
+  if not is_behind or not @is_console(status.holder) { return best }
   for typed in @typed.first_items(max_skipped_lines) {
     invariant if best is some(waiting) {
       waiting.group == status.holder and @has_place_for(waiting)
@@ -48,7 +49,8 @@ fn Tracker.resting_prompt_in(self, line: Line, status: Status) -> Waiting? {
 
   waiting = try best
   known = @consoles.get(waiting.depth)?.prompt else ""
-  is_in_doubt = waiting.kind is :continuation or prompts.may_be_cut_off(waiting.found.prompt, known)
+  is_in_doubt = (waiting.kind is :continuation and not @typed.is_empty())
+    or prompts.may_be_cut_off(waiting.found.prompt, known)
   if is_in_doubt { none } else { waiting }
 }
 
@@ -73,12 +75,23 @@ fn Tracker.keep_shown_draft(edit self, shown: Str) {
   @typing.draft.is_exact = is_exact
 }
 
+// Or else the console had only paused, and has now shown more of them.
+fn Tracker.catch_up_with_draft(edit self, line: Line) {
+  edit waiting = @waiting else return
+  shown = waiting.row(line).before_cursor
+  if waiting.is_used or shown.size <= waiting.found.typed.size { return }
+  if not waiting.draft.starts_with(shown) and not waiting.draft.may_show_as(shown) { return }
+  waiting.found.typed = shown
+  @echo = Echo.new(waiting.found.prompt, shown, :begun)
+  if @typed.is_empty() { @keep_shown_draft(shown) }
+}
+
 // A user who types at a prompt that has rested sees all that its console has read.
 fn Tracker.drop_unshown_keys(edit self) {
   waiting = @waiting else return
-  if not waiting.has_rested or waiting.is_used or @typed.is_empty() { return }
+  if not waiting.has_rested or waiting.entered is not none { return }
   @typed.retain(typed => typed.is_exact)
-  @keep_shown_draft(waiting.found.typed)
+  if not waiting.is_used { @keep_shown_draft(waiting.found.typed) }
 }
 
 // The last line of a tall prompt is the editor's from its start.
@@ -234,6 +247,14 @@ fn Tracker.uncover_prompt(edit self, status: Status) -> Bool {
 
   Buried { waiting, line, line_before } = @buried.take() else return false
   current = @scanner.current_line()
+
+  // If the cursor has come back to keys that were typed ahead, what's below is the editor's
+  // preview.
+  shown = waiting.row(current).before_cursor
+  if current.id == line.id and not shown.is_blank() and @typing.draft.may_show_as(shown) {
+    @scanner.page.erase_lower_rows()
+  }
+
   is_reading = if waiting.has_editor {
     current.is_editing
       and current.editor_start is none
@@ -346,6 +367,7 @@ fn Tracker.wait_at(edit self, take waiting: Waiting, last: LineId?, status: Stat
   claim respects(old self, self, status.holder)
 
   waiting.notes = replace(edit @upper_prompt, [])
+  waiting.draft = @typing.draft
   if waiting.kind is not :possible {
     @add_notes(replace(edit waiting.notes, []))
     if last is some(id) { @save(@scanner.page.take_through(id), status.now) }
@@ -372,7 +394,7 @@ fn Tracker.wait_at(edit self, take waiting: Waiting, last: LineId?, status: Stat
 // A job may leave the cursor among its own lines. The one that the prompt is drawn over is lost.
 fn Tracker.save_under_prompt(edit self, waiting: Waiting, status: Status) {
   if not @scanner.page.line.is_finished { return }
-  if waiting.found.typed.is_empty() { @scanner.page.erase_right() }
+  if waiting.found.typed.is_empty() and @scanner.ending is none { @scanner.page.erase_right() }
   @save(@scanner.page.take_below(), status.now)
 }
 

@@ -80,20 +80,14 @@ pub fn find(line: Line, known: Str, typed: TypedLine) -> Found? {
     return Found { output, prompt: known, typed: rest }
   }
 
-  // A line that's indented by tabs, or completed, doesn't show as its keys.
-  if not typed.is_exact and first_word(shown) is some(word) and is_continuation(word) {
-    rest = shown[word.size..]
-    if editor_start is not none or typed.starts_with(rest.trim_start()) {
-      return Found { output, prompt: word, typed: rest }
-    }
-  }
-
   // The space after "..." is the prompt's, even if the keys begin with one.
   var unspaced: Found? = none
   for size in reverse 0..=min(typed.size(), shown.size) {
-    echo = shown.last_bytes(size)
-    if not typed.starts_with(echo) { continue }
-    prompt = shown[..shown.size - echo.size]
+    keys = shown.last_bytes(size)
+    if not typed.starts_with(keys) { continue }
+    before_keys = shown[..shown.size - keys.size]
+    prompt = if typed.is_exact { before_keys } else { without_indent(before_keys, known) }
+    echo = shown[prompt.size..]
     if editor_start is none and output_before(prompt, known) is some(before) {
       return Found { output: before, prompt: known, typed: echo }
     }
@@ -109,8 +103,16 @@ pub fn find(line: Line, known: Str, typed: TypedLine) -> Found? {
   // If a line editor has just started, this is its prompt however it looks. It may have shown a
   // command from its history too.
   if not line.is_editing or line.editor_start is none or shown.is_blank() { return none }
-  prompt = cut_at_mark(shown, known) else shown
+  word = first_word(shown) else shown
+  is_continued = not typed.is_exact and is_continuation(word)
+  prompt = if is_continued { word } else { cut_at_mark(shown, known) else shown }
   Found { output, prompt, typed: shown[prompt.size..] }
+}
+
+// An editor shows blanks for a Tab at the start of a line.
+fn without_indent(text: Str, known: Str) -> Str {
+  is_indented = text.ends_with("  ") and output_before(text, known) is none
+  if is_indented { text.first_bytes(text.trim_end().size + 1) } else { text }
 }
 
 // Looks for the console's prompt at the start of a finished line, in which a job's text follows it.

@@ -54,6 +54,8 @@ data Waiting {
   right_prompt: Text,
   has_editor: Bool,
   is_raw: Bool,
+  // What had been half typed when the prompt was found.
+  draft: TypedLine = TypedLine.new(),
   notes: List<Note> = [],    // They only count once a command is entered.
   is_used: Bool = false,     // The user has typed at it.
   has_paste: Bool = false,   // Some of that was a paste of several lines.
@@ -329,6 +331,7 @@ fn Tracker.look_at_rest(edit self, output: Status, status: Status, is_settled: B
 
   line = @scanner.current_line()
   if not @is_back_at_prompt(line) { @accept_candidate(status.now) }
+  @catch_up_with_draft(line)
   if @waiting is some(waiting) { @echo.rest(waiting.row(line), is_settled) }
   if @screen_owner is some(owner) and owner != status.holder and @is_console(status.holder) {
     @scanner.forget_full_screen()  // Its program died without leaving it.
@@ -348,8 +351,7 @@ fn Tracker.look_at_rest(edit self, output: Status, status: Status, is_settled: B
   // if it wouldn't match any text.
   if is_settled and edit @waiting is some(waiting) and waiting.entered is none {
     waiting.has_rested = true
-    is_used = waiting.is_used
-    @typed.retain(typed => typed.is_exact or not (is_used or typed.is_unknown()))
+    @typed.retain(typed => not typed.is_unknown())
   }
 }
 
