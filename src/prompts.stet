@@ -2,16 +2,20 @@
 import ./scanner { Line }
 import ./typing { TypedLine }
 
-const marks = "$#%>❯➜»λ"
+const marks: List<Text> = ["$", "#", "%", ">", "❯", "➜", "»", "λ"]
 
 // A line, split into the output that had no line break, the prompt, and the start of a command.
 pub data Found { output: Text, prompt: Text, typed: Text }
 
 // The symbols that a prompt ends with, which stay the same when its folder or its clock changes.
 pub fn mark(prompt: Str) -> Text {
-  chars = prompt.trim_end().char_list()
-  before = chars.find_last_where(char => not marks.contains("{char}"))
-  chars[if before is some(at) { at + 1 } else { 0 }..].map(char => "{char}").join("")
+  word = prompt.trim_end()
+  var start: Size = word.size
+  while marks.first_where(symbol => word[..start].ends_with(symbol)) is some(last) {
+    start -= last.size
+  }
+
+  word[start..]
 }
 
 pub fn looks_like_prompt(text: Str) -> Bool {
@@ -50,10 +54,14 @@ pub fn may_run_on(prompt: Str, known: Str) -> Bool {
     )
 }
 
-// Where a prompt may end, if a command follows it: after one word, or where the known one's end is.
+// Where a prompt may end, if a command follows it: after a word that looks like one, or where the
+// known one's end is.
 pub fn possible_ends(text: Str, known: Str) -> List<Size> {
   var ends = List<Size>(), at: Size = 0
-  if first_word(text) is some(word) { ends.push(word.size) }
+  if first_word(text) is some(word) and (looks_like_prompt(word) or is_continuation(word)) {
+    ends.push(word.size)
+  }
+
   symbols = mark(known)
   ending = if symbols.is_empty() { known } else { known[known.trim_end().size - symbols.size..] }
   while not ending.is_empty() and text[at..].find_bytes(ending) is some(distance) {

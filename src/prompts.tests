@@ -4,8 +4,8 @@ expect is_continuation(each("> ", "... ", "   ...> ", "dquote> ", "shop-# "))
 expect not is_continuation(each("$ ", ">>> ", "sqlite> ", "shop=# "))
 expect [mark("~/a$ "), mark(">>> "), mark("ok: "), mark("")] == ["$", ">>>", "", ""]
 expect possible_ends("   ...> a> b", "sqlite> ") == [8, 11]
-expect possible_ends("me ~$ echo $ a", "me /$ ") == [3, 6, 13]
-expect possible_ends("no break(Pdb) n", "(Pdb) ") == [3, 14]
+expect possible_ends("me ~$ echo $ a", "me /$ ") == [6, 13]
+expect possible_ends("no break(Pdb) n", "(Pdb) ") == [14]
 expect may_be_cut_off(each(">", ">>>", "..."), ">>> ") and not may_be_cut_off("... ", ">>> ")
 expect may_run_on(each("a$ echo > ", "> b$ "), "$ ") and not may_run_on("me a$ ", "$ ")
 

@@ -44,9 +44,11 @@ pub fn TypedLine.is_command(self, text: Str) -> Bool { has_same_words(@text, tex
 pub fn TypedLine.may_show_as(self, text: Str) -> Bool {
   if @is_empty() or (@is_exact and @text.is_ascii()) { return @looks_like(text) }
   var rest = text.trim_start()
-  for at, key in @text.char_list().filter(char => not char.is_space()) {
+  if rest.get(0) != @text.trim_start().get(0) { return false }
+  for key in @text.chars {
+    if key.is_space() { continue }
     added = rest.find_bytes("{key}") else return false
-    if added > 0 and (at == 0 or @is_exact) { return false }
+    if added > 0 and @is_exact { return false }
     rest = rest[added + key.utf8_size()..].trim_start()
   }
 
