@@ -100,4 +100,17 @@ def test_a_preview_of_the_last_line():
     in_node(["a = 1\na + 1", (r"> a \+ 1\n2", "\n")], ["a = 1", "│ 1", "a + 1", "│ 2"])
 
 
+def test_a_long_script():
+    if not shutil.which("node"):
+        return print("node isn't installed")
+    with open("script.js", "w") as script:
+        script.writelines(f"[\n  {number},\n]\n" for number in range(5000))
+    with Window(prompt="me$ ", rows=24) as window:
+        paste(window, "node\n", BASH)
+        paste(window, "1\n", NODE)
+        window.tmux("load-buffer", "script.js", ";", "paste-buffer")
+        screen = window.browse(at=r"\[ 4999 \]\n>")
+        assert "#5002 of 5002: [ ⏎   4999, ⏎ ]" in screen, screen
+
+
 run_tests(globals())
