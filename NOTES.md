@@ -28,6 +28,14 @@ None.
   lines, and the command is named by what's left, or "…".
 - A pasted command has the lines that the console showed, up to the first one that it didn't. Its
   tabs appear as spaces. Blanks at the end of a line, or of the command, aren't part of a name.
+- A line that's pasted as plain keys, or typed ahead, is a command once the console shows it after
+  a prompt. The lines before it are then taken to have gone to a job. The console's last prompt, or
+  one that ends in the same symbol, can show any of the next 100 lines. A prompt for the rest of a
+  command, or one word with another symbol, can only show the next.
+- Such a line matches whatever the editor adds for its tabs, if it begins the same way. If it's only
+  keys such as Up, it matches any text.
+- In a shell that doesn't turn bracketed paste on, a prompt before such a line counts as soon as
+  it's seen in raw mode, unless the shell's last prompt ended in `>`.
 - Nothing that an editor draws of a command of several lines is output, even if it's abandoned or
   passed in the history.
 - Readline shortens a row by writing spaces over it. So after an edit, a line that's one column

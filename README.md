@@ -45,15 +45,23 @@ prompt holds the terminal again, and rests at a prompt. A job with a prompt of i
 another shell, Python or sqlite3, gets nested blocks.
 
 That's an inference, and where the evidence is missing, output stays with the earlier block. So a
-command that's typed ahead joins the block before it if the console has no line editor (dash),
-hasn't had a command yet, or starts the job before the prompt is seen. Nothing is recorded inside
-tmux or another full-screen program. NOTES.md has the details.
+command that's typed ahead joins the block before it if the console has no line editor (dash), had
+yet to show its first prompt, or starts the job or exits before the prompt is seen. Nothing is
+recorded inside tmux or another full-screen program. NOTES.md has the details.
+
+Python 3.11 and node don't ask for bracketed paste, so a paste reaches them as plain keys. In a
+console with a line editor, those lines get the blocks that they'd get if you typed each at its
+prompt. But a result can look just the same. So while the console itself holds the terminal, **a
+line that has its prompt, and then one of the next 100 pasted lines, counts as that command, even if
+it's a result**. NOTES.md says which prompts count. And in a paste of more than about 4 KB, readline
+lets the terminal echo some of the keys between two lines. That echo is output, and can split a
+command.
 
 A command of several lines is named by all of them, as they stood on the screen at Enter, whether it
 was pasted, recalled or edited. Recalling and editing one is followed in consoles that use readline,
-such as bash, Python and sqlite3. **If it's pasted or recalled, and is taller than the window, it's
-named by as many of its first lines as fit, and then "…"**. So two that only differ further down
-count as runs of the same command.
+such as bash, Python and sqlite3. **If it's a bracketed paste or is recalled, and is taller than the
+window, it's named by as many of its first lines as fit, and then "…"**. So two that only differ
+further down count as runs of the same command.
 
 A background job that prints while you type gets its line in "(between commands)", and your command
 stays whole. But if that command was edited by history, completion or the arrow keys, its text can't
@@ -111,7 +119,8 @@ about printing assume that the terminal takes it. They don't rule out a panic: i
 arithmetic are checked at run time.
 
 Everything else is only tested: recognizing prompts and commands, telling them from previews and
-background output, commands of several lines (against a model of readline), redrawn rows (against a
+background output, commands of several lines (against a model of readline), pastes of plain keys
+(against a model of five consoles, however their output is divided), redrawn rows (against a
 terminal emulator), when consoles nest, durations, the headings' counts, folding, searching,
 comparing and the use of memory. The scripts in test/ run the built program with bash, dash, Python,
 sqlite3 and node on real pseudo-terminals and in tmux, with results of 90 MB.

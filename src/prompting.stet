@@ -248,8 +248,7 @@ fn Tracker.uncover_prompt(edit self, status: Status) -> Bool {
   Buried { waiting, line, line_before } = @buried.take() else return false
   current = @scanner.current_line()
 
-  // If the cursor has come back to keys that were typed ahead, what's below is the editor's
-  // preview.
+  // If the cursor has come back to keys that were typed ahead, what's below is a preview.
   shown = waiting.row(current).before_cursor
   if current.id == line.id and not shown.is_blank() and @typing.draft.may_show_as(shown) {
     @scanner.page.erase_lower_rows()
