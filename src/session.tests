@@ -336,3 +336,10 @@ test "a hotkey in parts closes the browser too, and is still only data in a past
 
   expect session.to_child == paste.bytes and not session.is_browsing()
 }
+
+test "a search that's typed before there's any block stays in the browser" {
+  var session = started()
+  session.print("$ ")
+  session.press("{open}/sqlite\r")
+  expect session.to_child.is_empty() and session.is_browsing()
+}
