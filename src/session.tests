@@ -343,3 +343,32 @@ test "a search that's typed before there's any block stays in the browser" {
   session.press("{open}/sqlite\r")
   expect session.to_child.is_empty() and session.is_browsing()
 }
+
+table Asking | key: Str {
+  down       | "/"
+  up         | "?"
+  save       | "s"
+}
+
+table Meanwhile | output: Str {
+  nothing       | ""
+  line          | "a\r\n"
+  erasure       | "\u{1b}[9A\u{1b}[J"
+}
+
+test "whatever is printed meanwhile, the answer to a question is never taken for other keys" (
+  before: List<Meanwhile>,
+  asking: Asking,
+  answer: List<(Meanwhile, Bool)>,
+) {
+  var session = started()
+  for event in before { session.read_output(event.output, status()) }
+  session.press(open + asking.key)
+  for (event, is_closing_key) in answer {
+    session.read_output(event.output, status())
+    session.press(if is_closing_key { "q" } else { "x" })
+  }
+
+  session.press("\r")
+  expect session.to_child.is_empty() and session.is_browsing()
+}
