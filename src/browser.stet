@@ -122,7 +122,6 @@ pub fn Browser.open(edit self, outline: Outline) {
 fn Browser.forget_erased(edit self, outline: Outline) {
   count = outline.blocks.size
   if @marked is some(block) and block >= count { @marked = none }
-  if @entry?.question is some(:file_name(block)) and block >= count { @entry = none }
   if @diff is some(view) and max(view.comparison.before, view.comparison.after) >= count {
     @diff = none
   }
@@ -149,18 +148,13 @@ pub fn Browser.handle(edit self, event: Event, scrollback: Scrollback) -> Outcom
   @message = ""
   if @entry is none and @diff is none and action_for(event) is some(:quit) { return :leave }
   @place_cursor(scrollback.outline)
-  cursor = @cursor else return :stay
 
   // A failing disk mustn't end the user's session.
   {
     if @entry is not none {
-      @edit_entry(event, cursor, scrollback)
+      @edit_entry(event, scrollback)
     } else if action_for(event) is some(action) {
-      if @diff is none {
-        @act(action, cursor, scrollback)
-      } else {
-        @act_on_diff(action, scrollback)
-      }
+      if @diff is none { @act(action, scrollback) } else { @act_on_diff(action, scrollback) }
     }
   } catch e {
     @message = "Failed: {e}"
@@ -169,10 +163,10 @@ pub fn Browser.handle(edit self, event: Event, scrollback: Scrollback) -> Outcom
   :stay
 }
 
-fn Browser.edit_entry(edit self, event: Event, cursor: Row, scrollback: Scrollback) {
+fn Browser.edit_entry(edit self, event: Event, scrollback: Scrollback) {
   var entry = @entry.take() else return
   match event {
-    :key(:enter, _) => return @answer(entry, cursor, scrollback)
+    :key(:enter, _) => return @answer(entry, scrollback)
     :key(:escape, _) | :key(:char('c'), :ctrl) => return
     :key(:char('u'), :ctrl) => entry.text.clear()
     :key(:backspace, _) => _ = entry.text.pop()
@@ -184,13 +178,15 @@ fn Browser.edit_entry(edit self, event: Event, cursor: Row, scrollback: Scrollba
   @entry = entry
 }
 
-fn Browser.answer(edit self, entry: Entry, cursor: Row, scrollback: Scrollback) {
+fn Browser.answer(edit self, entry: Entry, scrollback: Scrollback) {
   match entry.question {
     :query(direction) => {
       if not entry.text.is_empty() { @query = entry.text }
       @search_direction = direction
-      @search(direction, cursor, scrollback)
+      @search(direction, scrollback)
     }
+    :file_name(block) if block >= scrollback.outline.blocks.size =>
+      @message = "There's no {drawing.label(block)} to save"
     :file_name(block) => {
       name = if entry.text.is_empty() { default_file_name(block) } else { entry.text }
       results.save(scrollback.outline, scrollback.transcript, block, @save_folder, name)
@@ -201,10 +197,16 @@ fn Browser.answer(edit self, entry: Entry, cursor: Row, scrollback: Scrollback) 
 
 fn default_file_name(block: Size) -> Text { "block-{block + 1}.txt" }
 
-fn Browser.search(edit self, direction: Direction, cursor: Row, scrollback: Scrollback) {
+fn Browser.search(edit self, direction: Direction, scrollback: Scrollback) {
   if @query.is_empty() { return }
   outline = scrollback.outline
-  row = search.find(outline, scrollback.transcript, @query, cursor, direction) else {
+  found = if @cursor is some(cursor) {
+    search.find(outline, scrollback.transcript, @query, cursor, direction)
+  } else {
+    none
+  }
+
+  row = found else {
     @message = "Not found: {@query}"
     return
   }
@@ -217,7 +219,16 @@ fn Browser.search(edit self, direction: Direction, cursor: Row, scrollback: Scro
   }
 }
 
-fn Browser.act(edit self, action: Action, cursor: Row, scrollback: Scrollback) {
+// A question is asked even if there's no block, or a q in its answer would close the browser.
+fn Browser.act(edit self, action: Action, scrollback: Scrollback) {
+  match action {
+    :search(direction) => @entry = Entry { question: :query(direction) }
+    :save => @entry = Entry { question: :file_name(@cursor?.block(scrollback.outline) else 0) }
+    else => if @cursor is some(cursor) { @act_at(cursor, action, scrollback) }
+  }
+}
+
+fn Browser.act_at(edit self, cursor: Row, action: Action, scrollback: Scrollback) {
   outline = scrollback.outline
   match action {
     :move(direction) => if @folds.step(outline, cursor, direction) is some(row) {
@@ -242,11 +253,9 @@ fn Browser.act(edit self, action: Action, cursor: Row, scrollback: Scrollback) {
       @folds.toggle_all()
       @cursor = folds.heading(outline, cursor.block(outline))
     }
-    :search(direction) => @entry = Entry { question: :query(direction) }
-    :save => @entry = Entry { question: :file_name(cursor.block(outline)) }
     :search_again(is_reversed) => {
       is_forward = (@search_direction is :forward) != is_reversed
-      @search(if is_forward { :forward } else { :backward }, cursor, scrollback)
+      @search(if is_forward { :forward } else { :backward }, scrollback)
     }
     :compare => {
       block = cursor.block(outline)
@@ -262,7 +271,7 @@ fn Browser.act(edit self, action: Action, cursor: Row, scrollback: Scrollback) {
         "Marked. Press d on another block to compare them"
       }
     }
-    :quit => {}
+    :search(_) | :save | :quit => {}
   }
 }
 

@@ -101,6 +101,8 @@ test "a long diff scrolls" {
 test "an empty session can be browsed" {
   var user = browsing(sample([]))
   expect user.press("j\rzG").starts_with("No blocks yet")
+  expect user.press("/a\r").ends_with("Not found: a")
+  expect user.press("s\r").ends_with("There's no #1 to save")
 }
 
 const all_keys = "jkfbgG[]lh\r\rz/?nNedmq"
