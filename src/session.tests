@@ -372,3 +372,15 @@ test "whatever is printed meanwhile, the answer to a question is never taken for
   session.press("\r")
   expect session.to_child.is_empty() and session.is_browsing()
 }
+
+test "browsing leaves the screen as it was after a full-screen program is killed" {
+  var session = started()
+  session.print("$ ")
+  session.press("vim\r")
+  session.print("vim\n")
+  session.read_output("\u{1b}[?1049h", status(2))
+  for output in ["Killed\n$ ", "ls"] { session.print(output) }
+  session.press(open)
+  session.press("q")
+  expect shown().trim() == "Killed\n$ ls"
+}
