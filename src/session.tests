@@ -384,3 +384,37 @@ test "browsing leaves the screen as it was after a full-screen program is killed
   session.press("q")
   expect shown().trim() == "Killed\n$ ls"
 }
+
+table Drawn   | text: Str {
+  line        | "a line\r\n"
+  prompt      | "\r\n$ "
+  color       | "\u{1b}[31m"
+  jump        | "\u{1b}[3;4H"
+  full_screen | "\u{1b}[?1049h\u{1b}[H"
+  main_screen | "\u{1b}[?1049l"
+}
+
+type Turn = shell(Drawn) | job(Drawn) | toggle_browser
+
+test "whichever job draws, and on either screen, browsing leaves no trace" (turns: List<Turn>) {
+  var session = started(), output = "$ x\r\n"
+  session.print("$ ")
+  session.press("x\r")
+  session.print("x\n")
+  for turn in turns.first_items(20) {
+    (:shell(drawn) | :job(drawn)) = turn else {
+      session.press(open)
+      continue
+    }
+
+    holder = if turn is :shell(_) { 1 } else { 2 }
+    output.add(drawn.text)
+    session.read_output(drawn.text, status(holder))
+    _ = tasks.sleep(1s)
+    session.rest(status(holder), false)
+  }
+
+  session.close_browser()
+  (actual, expected) = (terminal_after(written()).frame(0), terminal_after(output).frame(0))
+  expect actual.runs() == expected.runs() and actual.cursor == expected.cursor
+}
