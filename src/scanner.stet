@@ -27,7 +27,8 @@ pub data Line {
 }
 
 pub data Modes {
-  is_full_screen: Bool = false,
+  is_on_alternate_screen: Bool = false,
+  is_full_screen: Bool = false,  // It is, and the program that switched to it hasn't died there.
   has_bracketed_paste: Bool = false,
   shows_cursor: Bool = true,
   wraps: Bool = true,
@@ -43,6 +44,7 @@ pub type Scanner {
   pub readonly pen: List<u8> = [],      // The sequences that have set the style since it was reset.
   pub readonly ending: Ending? = none,  // What the scanner has stopped at.
   state: State = :text,
+  saved_pen: List<u8> = [],  // It's saved with the main screen's cursor.
   pub page: Page,
   // Unless it's none, this collects the characters, and CR. BS stands for any other move back, or
   // to another row.
@@ -231,8 +233,8 @@ fn Scanner.read_escape(edit self, byte: u8) {
     ']' | 'P' | 'X' | '^' | '_' | 'k' => @state = :string
     else => {
       if byte == 'M' { @move_rows(-1) }
-      if byte == '7' { @page.save_cursor() }
-      if byte == '8' and not @modes.is_full_screen { @page.restore_cursor() }
+      if byte == '7' { @save_cursor() }
+      if byte == '8' { @restore_cursor() }
       if byte is 'D' | 'E' { @finish_line(:line_break) }
       if byte == 'c' {
         @finish_line(:cursor_moved)
@@ -250,7 +252,7 @@ fn Scanner.run_control_sequence(edit self, parameters: [u8], command: u8) {
     return
   }
 
-  @modes.key_reports.read(parameters, command, @modes.is_full_screen)
+  @modes.key_reports.read(parameters, command, @modes.is_on_alternate_screen)
   if command == 'm' { return @set_style(parameters) }
 
   (first, _) = parameters.cut(';')
@@ -272,8 +274,8 @@ fn Scanner.run_control_sequence(edit self, parameters: [u8], command: u8) {
     'L' | 'M' if @modes.is_full_screen or @page.line.cells.row() > 0 => @finish_line(:cursor_moved)
     'L' => @page.insert_rows(count)
     'M' => @page.delete_rows(count)
-    's' if parameters.is_empty() => @page.save_cursor()
-    'u' if parameters.is_empty() and not @modes.is_full_screen => @page.restore_cursor()
+    's' if parameters.is_empty() => @save_cursor()
+    'u' if parameters.is_empty() => @restore_cursor()
     'K' => {
       if number != 1 { @page.erase_right() }
       if number != 0 { @page.line.cells.erase_left() }
@@ -291,6 +293,16 @@ fn Scanner.set_style(edit self, codes: [u8]) {
   @pen.extend(@unfinished)
 }
 
+fn Scanner.save_cursor(edit self) {
+  @page.save_cursor()
+  if not @modes.is_on_alternate_screen { @saved_pen = @pen }
+}
+
+fn Scanner.restore_cursor(edit self) {
+  if not @modes.is_full_screen { @page.restore_cursor() }
+  if not @modes.is_on_alternate_screen { @pen = @saved_pen }
+}
+
 fn Scanner.move_rows(edit self, rows: Int) {
   @record('\u{8}')
   if @modes.is_full_screen { @page.clear() } else { @page.move_rows(rows) }
@@ -302,6 +314,11 @@ fn Scanner.set_mode(edit self, number: Int?, is_on: Bool) {
     some(25) => @modes.shows_cursor = is_on
     some(47 | 1047 | 1049) => {
       @finish_line(:cursor_moved)
+      if number == 1049 and is_on != @modes.is_on_alternate_screen {
+        if is_on { @saved_pen = @pen } else { @pen = @saved_pen }
+      }
+
+      @modes.is_on_alternate_screen = is_on
       @modes.is_full_screen = is_on
       if not is_on { @modes.key_reports.leave_full_screen() }
     }

@@ -91,7 +91,7 @@ pub fn Screen.flush(edit self) {
 }
 
 fn Screen.follow_full_screen(edit self, output: [u8], scanner: Scanner) {
-  if not scanner.modes.is_full_screen {
+  if not scanner.modes.is_on_alternate_screen {
     @full_screen = none
   } else if edit @full_screen is some(pane) {
     _ = pane.push(output)
