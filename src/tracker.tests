@@ -1665,3 +1665,25 @@ test "however a paste and its echo are divided, each line gets the block that ty
   expected.append(dialog.blocks.map(block => "  {block}") + ["  quit*: "])
   expect watched.blocks() == expected
 }
+
+// Types the text as a person does, and shows each key.
+fn Watched.type_slowly(edit self, text: Str) {
+  for key in text.chars { @type_shown("{key}", "{key}".replace("\r", "\n")) }
+}
+
+test "a comment that's typed into cat isn't a prompt and a command" {
+  var watched = running_with_editor("cat >notes")
+  watched.status.is_raw = false
+  watched.type_slowly("# to do\r")
+  watched.show(shell, "{editor}$ ")
+  expect watched.blocks() == ["cat >notes: # to do"]
+}
+
+test "nor does an answer that has a prompt's mark end its block" {
+  var watched = in_python()
+  watched.enter("input('Price: ')")
+  watched.show(job, "Price: ")
+  watched.type_slowly("5$ each\r")
+  watched.show(job, "'5$ each'\n>>> ")
+  expect watched.blocks() == ["python3*: ", "  input('Price: '): Price: 5$ each|'5$ each'"]
+}
