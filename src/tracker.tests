@@ -1687,3 +1687,34 @@ test "nor does an answer that has a prompt's mark end its block" {
   watched.show(job, "'5$ each'\n>>> ")
   expect watched.blocks() == ["python3*: ", "  input('Price: '): Price: 5$ each|'5$ each'"]
 }
+
+table Word | text: Str {
+  plain    | "a"
+  comment  | "#"
+  price    | "5$"
+  redirect | ">"
+  dots     | "..."
+  aside    | "(b)"
+}
+
+test "whatever is typed for a command to read, it's part of that command's result" (
+  is_builtin: Bool,
+  is_raw: Bool,
+  is_asked: Bool,
+  lines: List<List<Word>>,
+) {
+  var watched = at_first_prompt("me$ "), expected = List<Text>()
+  watched.enter("read")
+  watched.status = Status { ..watched.status, holder: if is_builtin { shell } else { job }, is_raw }
+  question = if is_asked { "Line: " } else { "" }
+  for words in lines.first_items(3) {
+    text = words.first_items(4).map(word => word.text).join(" ")
+    watched.show(watched.status.holder, question)
+    watched.type_slowly("{text}\r")
+    expected.push(question + text)
+  }
+
+  watched.show(shell, "me$ ")
+  watched.enter("ls")
+  expect watched.blocks() == ["read: {expected.join("|")}", "ls*: "]
+}
