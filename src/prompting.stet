@@ -25,9 +25,20 @@ fn Tracker.look_for_prompt(edit self, status: Status) {
   }
 
   waiting = @resting_prompt_in(line, status) else return
+  if @is_echo_of(@typing.draft, line, waiting.found) { return }
   if @wait_at(waiting, line.id, status) and @typed.is_empty() {
     @keep_shown_draft(waiting.found.typed)
   }
+}
+
+// What the user types for a command to read can look like a prompt. But keys that a job didn't show
+// can match a real one's end by chance, so a console's own prompt counts if it's the line's start.
+fn Tracker.is_echo_of(self, typed: TypedLine, line: Line, found: Found) -> Bool {
+  shown = line.text[..line.cursor]
+  prompt_end = found.output.size + found.prompt.trim_end().size
+  typed.is_end_of(shown)
+    and shown.size - typed.size() < prompt_end
+    and not (found.output.is_empty() and @consoles.any(console => console.prompt == found.prompt))
 }
 
 // While typed lines have yet to be shown, the console may have paused anywhere in the next one or
@@ -236,6 +247,7 @@ fn Tracker.look_for_buried_prompt(edit self, line: Line, status: Status) {
   known = console?.prompt else ""
   found = prompts.find_before_output(@with_upper_prompt(line), known, @typing.draft) else return
   if @is_left_by_another(line, found) { return }
+  if @typed.last() is some(typed) and @is_echo_of(typed, line, found) { return }
   kind: PromptKind = if console is none { :possible } else { :known }
   waiting = Waiting { ..Waiting.new(kind, depth, found, line, status), notes: @upper_prompt }
   @buried = Buried { waiting, line, line_before: @scanner.page.previous_line() }
