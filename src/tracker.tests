@@ -1718,3 +1718,19 @@ test "whatever is typed for a command to read, it's part of that command's resul
   watched.enter("ls")
   expect watched.blocks() == ["read: {expected.join("|")}", "ls*: "]
 }
+
+test "a prompt that ends in an arrow doesn't ask for the rest of cd" {
+  var watched = at_first_prompt("~-> ")
+  watched.enter("cd /usr")
+  watched.show(shell, "/usr-> ")
+  watched.enter("ls")
+  expect watched.blocks() == ["cd /usr: ", "ls*: "]
+}
+
+test "psql asks for the rest of a command inside parentheses too" {
+  var watched = at_first_prompt("shop=# ")
+  watched.enter("create table t (")
+  watched.show(shell, "shop(# ")
+  watched.enter("a int);")
+  expect watched.blocks() == ["create table t (\na int);*: "]
+}
