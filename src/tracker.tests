@@ -1734,3 +1734,31 @@ test "psql asks for the rest of a command inside parentheses too" {
   watched.enter("a int);")
   expect watched.blocks() == ["create table t (\na int);*: "]
 }
+
+test "whatever the folder and the prompt's end, a command that changes folder has its own block" {
+  ending = each("$ ", "# ", "> ", "-> ", " -> ", "-# ", "=> ")
+  var watched = at_first_prompt("~{ending}")
+  watched.enter("cd")
+  watched.show(shell, "~/{each("src", "a-", "quote", "a=", "a...")}{ending}")
+  watched.enter("ls")
+  expect watched.blocks() == ["cd: ", "ls*: "]
+}
+
+test "each console's own ways to ask for the rest of a command keep it in one block" {
+  state = each("-", "(", "'", "\"", "$", "*")
+  (prompt, more): (Text, Text) = each(
+    ("shop=# ", "shop{state}# "),
+    ("shop=*> ", "shop{state}*> "),
+    ("mysql> ", "    -> "),
+    ("host% ", "for dquote> "),
+    ("In [1]: ", "   ...: "),
+  )
+
+  var watched = at_first_prompt(prompt)
+  watched.enter("a")
+  watched.show(shell, more)
+  watched.enter("b")
+  watched.show(shell, prompt)
+  watched.enter("c")
+  expect watched.blocks() == ["a\nb: ", "c*: "]
+}
