@@ -184,7 +184,7 @@ fn Tracker.can_precede(self, waiting: Waiting, index: Size) -> Bool {
   if prompt == console.prompt { return true }
   if not console.is_raw
       or not prompts.looks_like_prompt(prompt)
-      or prompts.is_continuation(prompt) {
+      or prompts.continues(prompt, console.prompt) {
     return false
   }
 
@@ -323,9 +323,7 @@ fn Tracker.continuation_in(self, line: Line, typed: TypedLine, depth: Size) -> F
   }
 
   found = try prompts.find(line, "", typed)
-  if found.prompt == @consoles[depth].prompt or not prompts.is_continuation(found.prompt) {
-    return none
-  }
+  if not prompts.continues(found.prompt, @consoles[depth].prompt) { return none }
 
   has_output = @scanner.page.above_cursor().any(above => {
     not @upper_prompt.any(note => note.id == above.id)

@@ -29,11 +29,18 @@ pub fn looks_like_prompt(text: Str) -> Bool {
   is_debugger or is_notebook or not mark(word).is_empty()
 }
 
-// Whether it asks for the rest of a command, as in sh, zsh, Python, sqlite3 and psql.
-pub fn is_continuation(prompt: Str) -> Bool {
-  word = prompt.trim()
-  word is ">" | "..." | "...>" | "for>" | "if>" | "then>" | "while>" | "heredoc>" | "pipe>"
-    or ["quote>", "...:", "-#", "->"].any(ending => word.ends_with(ending))
+// Whether it asks for the rest of a command, as in sh, zsh, Python, IPython, sqlite3 and mysql.
+fn is_continuation(prompt: Str) -> Bool {
+  prompt.trim() is ">" | "->" | "..." | "...:" | "...>"
+    or prompt.trim() is "for>" | "if>" | "then>" | "while>" | "heredoc>" | "pipe>"
+    or prompt.words().last() is some("quote>" | "dquote>" | "bquote>")
+}
+
+// The same at a console whose last prompt is known. Psql changes the = in that, to say what's open.
+pub fn continues(prompt: Str, known: Str) -> Bool {
+  if prompt == known { return false }
+  (database, some(rest)) = known.cut_last('=') else return is_continuation(prompt)
+  is_continuation(prompt) or `-('"$*`.chars.any(state => prompt == "{database}{state}{rest}")
 }
 
 // Other consoles, such as Python and node, keep the terminal while they run a command.

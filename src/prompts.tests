@@ -1,7 +1,7 @@
 expect looks_like_prompt(each("$ ", "me@host:~# ", "host% ", ">>> ", "❯ ", "(gdb) ", "In [3]: "))
 expect not looks_like_prompt(each("", " ", "Password: ", "Go on? [y/n] ", "50% ", "####", "<a>"))
-expect is_continuation(each("> ", "... ", "   ...> ", "dquote> ", "shop-# "))
-expect not is_continuation(each("$ ", ">>> ", "sqlite> ", "shop=# "))
+expect continues(each("> ", "... ", "   ...> ", "dquote> ", "shop-# "), "shop=# ")
+expect not continues(each("$ ", ">>> ", "sqlite> ", "shop=# "), each("% ", "shop=# "))
 expect [mark("~/a$ "), mark(">>> "), mark("ok: "), mark("")] == ["$", ">>>", "", ""]
 expect possible_ends("   ...> a> b", "sqlite> ") == [8, 11]
 expect possible_ends("me ~$ echo $ a", "me /$ ") == [6, 13]
