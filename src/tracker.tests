@@ -1762,3 +1762,12 @@ test "each console's own ways to ask for the rest of a command keep it in one bl
   watched.enter("c")
   expect watched.blocks() == ["a\nb: ", "c*: "]
 }
+
+test "the top of a tall prompt isn't the result of the console that has just exited" {
+  var watched = in_python()
+  watched.enter("exit()")
+  watched.print(shell, "{editor}[12:00]\n$ ")
+  watched.tracker.console_exited(job, watched.status.now)
+  watched.pause(1s)
+  expect watched.blocks() == ["python3: ", "  exit(): "]
+}
