@@ -1771,3 +1771,18 @@ test "the top of a tall prompt isn't the result of the console that has just exi
   watched.pause(1s)
   expect watched.blocks() == ["python3: ", "  exit(): "]
 }
+
+test "whenever a console's exit is noticed, the blocks have its last words and none of the prompt" {
+  var watched = in_python()
+  watched.enter("exit()")
+  (last_words, result) = each(("", ""), ("bye\n", "bye"))
+  watched.print(job, last_words)
+  prompt = editor + each("", "\n", "[12:00]\n", "\n~\nmain\n") + "$ "
+  cut = each(0..=20)
+  watched.print(shell, prompt.first_bytes(cut))
+  watched.tracker.console_exited(job, watched.status.now)
+  watched.show(shell, prompt[min(cut, prompt.size)..])
+  watched.enter("ls")
+  expect watched.blocks() == ["python3: ", "  exit(): {result}", "ls*: "]
+  expect watched.tracker.outline.line_count == last_words.count("\n")
+}
