@@ -236,6 +236,12 @@ pub fn Page.take_gone(edit self) -> List<Left> { replace(edit @gone, []) }
 
 pub fn Page.previous_line(self) -> LineId? { @above.last()?.id }
 
+// The line before one that's above the cursor.
+pub fn Page.line_above(self, id: LineId) -> LineId? {
+  at = try @above.map(line => line.id).find(id)
+  @above.get(at - 1)?.id
+}
+
 pub fn Page.has_lower_rows(self) -> Bool { @line.cells.rows_below() > 0 or not @below.is_empty() }
 
 pub fn Page.is_above(self, id: LineId) -> Bool { @above.any(line => line.id == id) }

@@ -283,11 +283,18 @@ pub fn Tracker.console_exited(edit self, group: Group, now: MonotonicTime) {
   depth = @consoles.find_where(console => console.group == group) else return
   @read_last_command(now)
   @accept_candidate(now)
-  @save(@scanner.page.take_above(), now)
+  @save(@take_above_prompt(), now)
   @outline.end_from(depth, now)
   @consoles.truncate(depth)
   @buried = none
   if @waiting is some(waiting) and waiting.depth >= depth { @waiting = none }
+}
+
+// The console around one that has exited may already have begun a tall prompt.
+fn Tracker.take_above_prompt(edit self) -> List<Left> {
+  top = @upper_prompt.first() else return @scanner.page.take_above()
+  last = @scanner.page.line_above(top.id) else return []
+  @scanner.page.take_through(last)
 }
 
 // Call this once the child has exited, and all its output has been read.
