@@ -76,4 +76,20 @@ def test_many_frames_of_progress():
     assert console.exit_code() == 0
 
 
+def test_a_flood_that_follows_a_consoles_exit():
+    os.mkdir("flood")
+    console = Console("--save-to", "flood", "dash")
+    console.expect(PROMPT)
+    console.type("PS1='inner$ ' dash; seq 3000000\r")
+    console.expect("\ninner$ ")
+    run(console, "exit")
+    console.type("\x1d?exit\rs\r")
+    console.expect("Saved")
+
+    # What's read before the exit is noticed can't be told from the console's last words.
+    assert os.path.getsize("flood/block-2.txt") < 200_000, os.path.getsize("flood/block-2.txt")
+    console.type("qexit\r")
+    assert console.exit_code() == 0
+
+
 run_tests(globals())
