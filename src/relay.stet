@@ -184,6 +184,13 @@ fn Relay.follow_child(edit self, has_keys: Bool) {
       and any Relay.status returned status { status.holder != group }
   }
 
+  // And once that's been seen, it does count, however much output follows.
+  claim if succeeds {
+    after exited_among returned groups {
+      every group in groups { Session.console_exited(_, group) called }
+    }
+  }
+
   if @has_child_exited { return }
   if @pty.has_ended() {
     for _ in 0..final_reads {
