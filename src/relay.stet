@@ -204,12 +204,18 @@ fn Relay.follow_child(edit self, has_keys: Bool) {
   if not @session.wants_output() { return }
   _ = @pass_output()
 
-  // These facts only count if a later read finds nothing, so that they hold for all the output.
+  // These facts have to hold for all the output. One more read takes more than a terminal buffers,
+  // so it has the last words of any console that has exited. A pause needs it to find nothing.
   status = @status()
   exited = exited_among(@session.tracker.console_groups(), status.holder)
-  if @pass_output() { return }
-  for group in exited { @session.console_exited(group, status.now) }
-  @session.rest(status, has_keys)
+  has_more = @pass_output()
+  for at, group in exited {
+    invariant every done in exited[..at] { Session.console_exited(_, done) called }
+
+    @session.console_exited(group, status.now)
+  }
+
+  if not has_more { @session.rest(status, has_keys) }
 }
 
 fn exited_among(groups: [Int], holder: Int) -> List<Int> {
