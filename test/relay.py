@@ -28,6 +28,18 @@ def test_runs_the_users_shell():
     assert console.exit_code() == 0
 
 
+def test_the_console_inherits_open_files():
+    reader, writer = os.pipe()
+    os.write(writer, b"PS1='from a pipe$ '\n")
+    os.close(writer)
+    os.set_inheritable(reader, True)
+    console = Console("--", "bash", "--rcfile", f"/dev/fd/{reader}", HOME=os.getcwd())
+    os.close(reader)
+    console.type("exit\r")
+    console.expect("from a pipe$ ")
+    assert console.exit_code() == 0
+
+
 def test_any_output_passes_unchanged():
     noise = random.Random(1).randbytes(2_000_000)
     with open("noise", "wb") as file:
