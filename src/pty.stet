@@ -44,6 +44,7 @@ pub fn Pty.start(command: Command, size: WindowSize, modes: exec.TerminalModes?)
     columns: size.columns,
     terminal_modes: modes,
     parent_death_signal: :hup,
+    passes_inherited_fds: true,
   }
 
   child = match exec.start(command, options) {
