@@ -418,3 +418,12 @@ test "whichever job draws, and on either screen, browsing leaves no trace" (turn
   (actual, expected) = (terminal_after(written()).frame(0), terminal_after(output).frame(0))
   expect actual.runs() == expected.runs() and actual.cursor == expected.cursor
 }
+
+test "a reported hotkey opens and closes the browser with Num Lock on" {
+  var session = started()
+  session.print("\u{1b}[>1u")
+  session.press("\u{1b}[93;133u")
+  expect session.is_browsing()
+  session.press("\u{1b}[93;133u")
+  expect session.to_child.is_empty() and not session.is_browsing()
+}
