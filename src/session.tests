@@ -427,3 +427,14 @@ test "a reported hotkey opens and closes the browser with Num Lock on" {
   session.press("\u{1b}[93;133u")
   expect session.to_child.is_empty() and not session.is_browsing()
 }
+
+test "whatever the library's parser reads as a press of the hotkey is one, and nothing else is" {
+  keys = "\u{1b}[93;{each(1..=256)}{each("", ":1", ":3")}u"
+  var parser = InputParser.new(100), session = started()
+  parser.push(keys)
+  is_press = parser.next() is some(:key(:char(']'), :ctrl))
+  session.print("\u{1b}[>1u")
+  for piece in keys.bytes.chunks(each(1, 20)) { session.press(piece) }
+  expect session.is_browsing() == is_press
+  expect session.to_child == (if is_press { "" } else { keys }).bytes
+}
