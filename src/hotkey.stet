@@ -6,8 +6,8 @@ pub type Hotkey = Text
     `has to be one of \ ] ^ _, or a small letter other than h, i, j and m`
 
 // A program may ask the terminal for kitty's or xterm's way to report keys, in place of the byte.
+// Kitty's adds 64 for Caps Lock and 128 for Num Lock, and may say that the event is a press.
 fn spellings(key: Hotkey) -> List<Text> {
-  claim result.size == 3
   claim every keys: List<u8> {
     is_press(key, keys) == result.any(text => text.bytes == keys)
   }
@@ -17,21 +17,38 @@ fn spellings(key: Hotkey) -> List<Text> {
   }
 
   code = key[0]
-  ["{Char(code & 0x1f)}", "\u{1b}[{code};5u", "\u{1b}[27;5;{code}~"]
+  endings = ["5u", "69u", "133u", "197u", "5:1u", "69:1u", "133:1u", "197:1u"]
+  by_kitty: List<Text> = endings.map(ending => "\u{1b}[{code};{ending}")
+  prove every locks in 0..4 {
+    by_kitty[locks].bytes == kitty_report(key, locks, false)
+      and by_kitty[locks + 4].bytes == kitty_report(key, locks, true)
+  }
+
+  ["{Char(code & 0x1f)}", "\u{1b}[27;5;{code}~"] + by_kitty
+}
+
+spec fn xterm_report(key: Hotkey) -> [u8] {
+  [0x1b] + "[27;5;".bytes + signed_decimal(key[0]) + "~".bytes
+}
+
+// `locks` has a bit for Caps Lock, and one for Num Lock.
+spec fn kitty_report(key: Hotkey, locks: Int, has_event: Bool) -> [u8] {
+  start = [0x1b] + "[".bytes + signed_decimal(key[0]) + ";".bytes + signed_decimal(5 + 64 * locks)
+  start + if has_event { ":1u".bytes } else { "u".bytes }
 }
 
 pub spec fn is_press(key: Hotkey, keys: [u8]) -> Bool {
-  code = key[0]
-  keys == [code & 0x1f]
-    or keys == [0x1b] + "[".bytes + signed_decimal(code) + ";5u".bytes
-    or keys == [0x1b] + "[27;5;".bytes + signed_decimal(code) + "~".bytes
+  keys == [key[0] & 0x1f] or keys == xterm_report(key) or any locks in 0..4 {
+    keys == kitty_report(key, locks, false) or keys == kitty_report(key, locks, true)
+  }
 }
 
 // Whether the keys are the start of a press, but not all of it.
 pub spec fn is_cut_off(key: Hotkey, keys: [u8]) -> Bool {
-  code = key[0]
-  is_start_of(keys, [0x1b] + "[".bytes + signed_decimal(code) + ";5u".bytes)
-    or is_start_of(keys, [0x1b] + "[27;5;".bytes + signed_decimal(code) + "~".bytes)
+  is_start_of(keys, xterm_report(key)) or any locks in 0..4 {
+    is_start_of(keys, kitty_report(key, locks, false))
+      or is_start_of(keys, kitty_report(key, locks, true))
+  }
 }
 
 spec fn is_start_of(part: [u8], whole: [u8]) -> Bool {
