@@ -88,3 +88,8 @@ test "edits to a row agree with a full terminal emulator" (edits: List<Edit>) {
   _ = pane.push(output)
   expect scanner.current_line().text == pane.frame(0).text().trim_end()
 }
+
+expect texts("a\tb\r12\r\n") == ["12      b"]
+expect texts("日本\rx\r\n") == ["x 本"]
+expect texts("ab\u{1b}[3bc\r\n") == ["abbbbc"]
+expect texts("\u{1b}[?7l{"1".repeat(25)}\r{"2".repeat(25)}\r\n") == ["2".repeat(20)]
