@@ -61,6 +61,8 @@ table Piece   | bytes: Str {
   erase_row   | "\u{1b}[2K"
   delete      | "\u{1b}[2P"
   insert      | "\u{1b}[2@"
+  erase_some  | "\u{1b}[2X"
+  repeated    | "x\u{1b}[2b"
   editor      | "\u{1b}[?2004h"
   full_screen | "\u{1b}[?1049h"
   title       | "\u{1b}]0;"
@@ -79,14 +81,20 @@ test "where the output is split makes no difference" (pieces: List<Piece>, junk:
 
 type Edit = Piece
   where it is :letters | :back | :row_start | :left | :right | :erase | :erase_left | :erase_row
-    | :delete | :insert
+    | :delete | :insert | :erase_some | :repeated | :tab | :wide
 
 test "edits to a row agree with a full terminal emulator" (edits: List<Edit>) {
   output = edits.first_items(60).map(each_edit => each_edit.bytes).join("")
-  var scanner = Scanner.new(400, 4), pane = tui.Pane.new(400, 1, 0)
+  var scanner = Scanner.new(600, 4), pane = tui.Pane.new(600, 1, 0)
   _ = scanner.lines_in(output)
   _ = pane.push(output)
-  expect scanner.current_line().text == pane.frame(0).text().trim_end()
+  text = scanner.current_line().text
+  if not text.has('\t') { expect text == pane.frame(0).text().trim_end() }
+
+  // A tab that's kept has to lead to the same column.
+  var copied = tui.Pane.new(600, 1, 0)
+  _ = copied.push(text)
+  expect copied.frame(0).text() == pane.frame(0).text()
 }
 
 expect texts("a\tb\r12\r\n") == ["12      b"]

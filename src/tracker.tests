@@ -569,6 +569,7 @@ table Stroke   | text: Str {
   erase_right  | "\r{right}{erase}"
   erase_row    | "\u{1b}[2K\r"
   erase_below  | "\r\u{1b}[J"
+  unwrapped    | "\u{1b}[?7lQRSTU\r\u{1b}[?7h"
 }
 
 fn cursor_row(pane: tui.Pane) -> Int { (pane.frame(0).cursor else panic("it's shown")).1 }
