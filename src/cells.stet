@@ -9,9 +9,9 @@ const tab_width = 8
 
 pub type Columns = Int where 1 <= it <= 0xffff
 
-// A covered cell is the rest of the tab or the wide character before it. A wiped one is a space
-// that was written over text.
-type Cell = blank | covered | wiped | char(Char) | cluster(Text)
+// A covered cell is the rest of the tab or the wide character before it. A skipped one ends a row
+// that had no room for a wide character. A wiped one is a space that was written over text.
+type Cell = blank | covered | skipped | wiped | char(Char) | cluster(Text)
 
 fn Cell.is_space(self) -> Bool { self is :blank | :wiped | :char(' ') }
 
@@ -135,7 +135,7 @@ fn text_of(cells: [Cell]) -> Text {
   for cell in cells {
     match cell {
       :blank | :wiped => text.push(' ')
-      :covered => {}
+      :covered | :skipped => {}
       :char(char) => text.push_char(char)
       :cluster(cluster) => text.add(cluster)
     }
@@ -145,11 +145,34 @@ fn text_of(cells: [Cell]) -> Text {
 }
 
 pub fn Cells.put(edit self, char: Char) {
-  width = if char is ' '..='~' { 1 } else { unicode.char_width(char) }
+  width = width_of(char)
   if width == 0 and @attach_mark(char) { return }
-  if width == 2 and @cursor() % @columns == @columns - 1 { @write(:covered) }
+  if width == 2 and @cursor() % @columns == @columns - 1 { @write(:skipped) }
   @write(:char(char))
   if width == 2 { @write(:covered) }
+}
+
+fn width_of(char: Char) -> Int {
+  if char is ' '..='~' { 1 } else { unicode.char_width(char) }
+}
+
+// With wrapping off, the cursor stops at the row's last cell, and what follows is written there.
+pub fn Cells.put_in_row(edit self, char: Char) {
+  @is_wrap_pending = false
+  room = @columns - @column
+  if char == '\t' {
+    if @tab_distance() < room { @tab() } else { @move_to_column(@columns - 1) }
+  } else if width_of(char) <= room {
+    @put(char)
+  }
+
+  @is_wrap_pending = false
+}
+
+pub fn Cells.previous_char(self) -> Char? {
+  :char(char) =
+    try @cells.first_items(@cursor()).last_where(cell => cell is not :covered) else return none
+  char
 }
 
 // Adds the plain characters that the bytes begin with, if they only lengthen the line's last row.
@@ -173,6 +196,8 @@ fn Cells.write(edit self, take cell: Cell) {
 
   if @at < @cells.size {
     wipes = cell is :char(' ') and @cells[@at] is not :blank | :char(' ')
+    @cut_before(@at)
+    @cut_before(@at + 1)
     @cells[@at] = if wipes { :wiped } else { cell }
   } else {
     @cells.grow_to(@at, :blank)
@@ -183,6 +208,24 @@ fn Cells.write(edit self, take cell: Cell) {
   if not @is_wrap_pending {
     @at += 1
     @column += 1
+  }
+}
+
+// A tab or a wide character can't be changed in part, so one that's cut here leaves blanks.
+fn Cells.cut_before(edit self, at: Size) {
+  if @cells.get(at) is not some(:covered) { return }
+  start = @cells[..at].find_last_where(cell => cell is not :covered) else 0
+  end = at + (@cells[at..].find_where(cell => cell is not :covered) else (@cells.size - at))
+  for cut in start..end { @cells[cut] = :blank }
+}
+
+// A tab would have another width in another column, so it leaves blanks too before it's moved.
+fn Cells.prepare_to_shift(edit self) {
+  @cut_before(@at)
+  for at in @at..min(@row_end(), @cells.size) {
+    if @cells[at] is not :char('\t') { continue }
+    @cut_before(at + 1)
+    @cells[at] = :blank
   }
 }
 
@@ -199,9 +242,11 @@ fn Cells.attach_mark(edit self, mark: Char) -> Bool {
   true
 }
 
+fn Cells.tab_distance(self) -> Int { tab_width - @cursor() % @columns % tab_width }
+
 // A tab stays a tab at the end of the line. Anywhere else it only moves the cursor.
 pub fn Cells.tab(edit self) {
-  distance = tab_width - @cursor() % @columns % tab_width
+  distance = @tab_distance()
   if @cursor() < @cells.size { return @move_to_column(@column + distance) }
   @write(:char('\t'))
   for _ in 1..distance { @write(:covered) }
@@ -233,6 +278,8 @@ pub fn Cells.move_rows(edit self, rows: Int) -> Bool {
 }
 
 fn Cells.erase(edit self, from: Size, to: Size) {
+  @cut_before(from)
+  @cut_before(to)
   if to >= @cells.size { return @cells.truncate(from) }
   for at in from..to { @cells[at] = :blank }
 }
@@ -244,11 +291,13 @@ pub fn Cells.erase_right(edit self, count: Size) {
 
 pub fn Cells.erase_left(edit self) { @erase(@row_start(), @at + 1) }
 
-pub fn Cells.erase_below(edit self) { @cells.truncate(@cursor()) }
+pub fn Cells.erase_below(edit self) { @erase(@cursor(), @cells.size) }
 
 // Pulls the rest of the row to the left, over the cells at the cursor.
 pub fn Cells.delete(edit self, count: Size) {
   end = min(@row_end(), @cells.size)
+  @prepare_to_shift()
+  @cut_before(min(@at + count, end))
   for at in @at..end {
     @cells[at] = if at + count < end { @cells[at + count] } else { :blank }
   }
@@ -258,6 +307,8 @@ pub fn Cells.delete(edit self, count: Size) {
 pub fn Cells.insert(edit self, count: Size) {
   if @at >= @cells.size { return }
   end = min(@row_end(), @cells.size + count)
+  @prepare_to_shift()
+  @cut_before(max(end - count, @at))
   @cells.grow_to(end, :blank)
   for at in reverse @at..end {
     @cells[at] = if at - count >= @at { @cells[at - count] } else { :blank }

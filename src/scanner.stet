@@ -197,7 +197,7 @@ fn Scanner.read_character(edit self, byte: u8) {
 }
 
 fn Scanner.put(edit self, char: Char) {
-  @page.put(char)
+  if @modes.wraps { @page.put(char) } else { @page.line.cells.put_in_row(char) }
   @record(char)
   if @page.line.cells.cursor() > max_line_cells { @finish_line(:overflow) }
 }
@@ -283,8 +283,15 @@ fn Scanner.run_control_sequence(edit self, parameters: [u8], command: u8) {
     'P' => @page.line.cells.delete(count)
     'X' => @page.line.cells.erase_right(count)
     '@' => @page.line.cells.insert(count)
+    'b' => @repeat(count)
     else => {}
   }
+}
+
+// Programs only repeat a character within a row, and a few bytes shouldn't make a huge line.
+fn Scanner.repeat(edit self, count: Int) {
+  char = @page.line.cells.previous_char() else return
+  for _ in 0..min(count, @page.line.cells.columns) { @put(char) }
 }
 
 fn Scanner.set_style(edit self, codes: [u8]) {
