@@ -1787,3 +1787,19 @@ test "whenever a console's exit is noticed, the blocks have its last words and n
   expect watched.blocks() == ["python3: ", "  exit(): {result}", "ls*: "]
   expect watched.tracker.outline.line_count == last_words.count("\n")
 }
+
+test "the word that Alt-_ inserts isn't a job's output" {
+  var watched = beside_a_job()
+  watched.type_shown("ls ", "ls ")
+  watched.type_shown("\u{1b}_", "src")
+  watched.type_shown("\r", "\n{editor_done}a\n")
+  expect watched.blocks() == ["serve &: ", "ls src*: a"]
+}
+
+test "Ctrl-O enters a line, and then the next one from the history" {
+  var watched = beside_a_job()
+  watched.type_shown(up, "make")
+  watched.type_shown("\u{f}", "\n{editor_done}built\n{editor}$ ls")
+  watched.type_shown("\u{f}", "\n{editor_done}a\n{editor}$ ")
+  expect watched.blocks() == ["serve &: ", "make: built", "ls: a"]
+}
