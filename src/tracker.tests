@@ -1803,3 +1803,18 @@ test "Ctrl-O enters a line, and then the next one from the history" {
   watched.type_shown("\u{f}", "\n{editor_done}a\n{editor}$ ")
   expect watched.blocks() == ["serve &: ", "make: built", "ls: a"]
 }
+
+test "whatever an editor draws for Alt and a key, or Esc and that key, is part of the command" {
+  key = Char(u8(each(0x20..0x7f)))
+  var watched = beside_a_job()
+  watched.type_shown("ls ", "ls ")
+  if each(false, true) {
+    watched.type_shown("\u{1b}", "")
+    watched.type_shown("{key}", "src")
+  } else {
+    watched.type_shown("\u{1b}{key}", "src")
+  }
+
+  watched.type_slowly(" b\r")
+  expect watched.blocks() == ["serve &: ", "ls src b*: "]
+}
