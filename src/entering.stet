@@ -16,7 +16,7 @@ spec fn Tracker.is_waiting_at(self, prompt: Waiting) -> Bool {
 fn Tracker.type_at_prompt(edit self, typed: TypedLine, now: MonotonicTime) {
   waiting = @waiting else panic("a prompt is waiting")
   unfinished = @echo.press(typed, waiting.row(@scanner.current_line()), now)
-  if @scanner.page.line.cells.has_breaks { @echo.expect_answer() }
+  if @scanner.page.line.cells.has_breaks or @typing.is_undecided() { @echo.expect_answer() }
   if waiting.kind is :possible or @echo.may_be_previewing { return }
   @save(@scanner.page.take_above(), now)
   if unfinished is some(text) { @save_text(text, now) }

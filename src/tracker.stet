@@ -372,7 +372,7 @@ pub fn Tracker.read_keys(edit self, keys: [u8], status: Status) {
 
   if keys.is_empty() { return }
   if not status.hides_lines { @drop_unshown_keys() }
-  lines = @typing.push(keys)
+  lines = @typing.push(keys, status.now)
   if status.hides_lines or @scanner.modes.is_full_screen {
     @typing.draft = TypedLine.new()
     return

@@ -105,19 +105,36 @@ pub fn TypedLine.match_line(self, start: Size, text: Str) -> (Size, Size)? {
   none
 }
 
-pub type Typing { pub draft: TypedLine = TypedLine {}, parser: tui.InputParser }
+pub type Typing {
+  pub draft: TypedLine = TypedLine {},
+  parser: tui.InputParser,
+  cut_off_at: MonotonicTime? = none,  // Bytes that still wait by then are keys by themselves.
+}
 
 pub fn Typing.new() -> Typing { Typing { parser: tui.InputParser.new(max_paste_bytes) } }
 
 pub fn Typing.is_pasting(self) -> Bool { @parser.bytes_to_end_paste() is not none }
 
+// Whether the last keys may begin a longer sequence, as Alt-_ does. The draft doesn't have them
+// yet.
+pub fn Typing.is_undecided(self) -> Bool { @cut_off_at is not none }
+
 // Returns the lines that the keys finish.
-pub fn Typing.push(edit self, keys: [u8]) -> List<TypedLine> {
-  var lines = List<TypedLine>()
+pub fn Typing.push(edit self, keys: [u8], now: MonotonicTime) -> List<TypedLine> {
+  if @cut_off_at is some(time) and time <= now { @parser.flush() }
+  var lines = @read_events()
   @parser.push(keys)
+  lines.append(@read_events())
+  @cut_off_at = @parser.next_timeout().map(timeout => now + timeout)
+  lines
+}
+
+fn Typing.read_events(edit self) -> List<TypedLine> {
+  var lines = List<TypedLine>()
   while @parser.next() is some(event) {
     match event {
-      :key(:enter, _) | :key(:char('j'), :ctrl) => lines.push(replace(edit @draft, TypedLine {}))
+      :key(:enter, _) | :key(:char('j' | 'o'), :ctrl) =>
+        lines.push(replace(edit @draft, TypedLine {}))
       :key(:char('c'), :ctrl) => @draft = TypedLine {}
       :key(:char('u'), :ctrl) => {
         if @draft.has_line_break() { @draft.is_exact = false }

@@ -1,6 +1,8 @@
 fn typed(keys: Str) -> List<(Text, Bool)> {
   var typing = Typing.new()
-  keys.bytes.flat_map(key => typing.push([key])).map(line => (line.text, line.is_exact))
+  keys.bytes
+    .flat_map(key => typing.push([key], Clock.monotonic()))
+    .map(line => (line.text, line.is_exact))
 }
 
 expect typed("ls\rpwd\nhalf") == [("ls", true), ("pwd", true)]
@@ -14,7 +16,7 @@ expect typed("\u{1b}[200~a\rb\u{1b}[201~\u{15}\r") == [("", false)]
 
 fn may_show(keys: Str, text: Str) -> Bool {
   var typing = Typing.new()
-  typing.push("{keys}\r")[0].may_show_as(text)
+  typing.push("{keys}\r", Clock.monotonic())[0].may_show_as(text)
 }
 
 expect may_show("a b", "a b ") and not may_show("a b", each(" a b", "ab", "a bc"))
