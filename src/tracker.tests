@@ -1818,3 +1818,18 @@ test "whatever an editor draws for Alt and a key, or Esc and that key, is part o
   watched.type_slowly(" b\r")
   expect watched.blocks() == ["serve &: ", "ls src b*: "]
 }
+
+// What bash 5.2 prints when the width changes: it erases the rows that it had, and draws new ones.
+fn redrawn_after(old_columns: Int, command: Str) -> Text {
+  "\r{erase}{"\r{up}{erase}".repeat((2 + command.size) / old_columns)}$ {command}"
+}
+
+test "a command that has wrapped keeps its name when the window is narrowed" {
+  var watched = beside_a_job()
+  command = "y".repeat(100)
+  watched.type_shown(command, readline_echo(command, 2, 80))
+  watched.tracker.resize(50, screen_rows)
+  watched.show(shell, redrawn_after(80, command))
+  watched.type_shown("\r", "\n{editor_done}a\n")
+  expect watched.blocks() == ["serve &: ", "{command}*: a"]
+}
