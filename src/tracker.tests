@@ -1833,3 +1833,25 @@ test "a command that has wrapped keeps its name when the window is narrowed" {
   watched.type_shown("\r", "\n{editor_done}a\n")
   expect watched.blocks() == ["serve &: ", "{command}*: a"]
 }
+
+test "however the width changes while a command is typed or recalled, it keeps its name" (
+  first: Width,
+  later: List<Width>,
+  length: Length,
+  is_recalled: Bool,
+) {
+  var watched = at_first_prompt("{editor}$ ", first, 20), columns = first
+  watched.status.is_raw = true
+  command = "c" + "y".repeat(length)
+  watched.type_shown(if is_recalled { up } else { command }, readline_echo(command, 2, columns))
+  for width in later.first_items(4) {
+    watched.tracker.resize(width, 20)
+    padding = if (2 + command.size) % width == 0 { " \r" } else { "" }
+    watched.show(shell, redrawn_after(columns, command) + padding)
+    columns = width
+  }
+
+  (keys, echo) = readline_exchanges(command, :stays, columns)[1]
+  watched.type_shown(keys, "{echo}{editor_done}a\n{editor}$ ")
+  expect watched.blocks() == ["{command}: a"]
+}
