@@ -32,15 +32,16 @@ pub type Cells {
 pub fn Cells.new(columns: Columns) -> Cells { Cells { columns } }
 
 pub fn Cells.resize(edit self, columns: Columns) {
-  if columns == @columns { return }
   if @has_breaks { return @resize_rows(columns) }
+  if columns == @columns { return }
   @columns = columns
   @column = @at % columns
   @height = max(@cells.size.ceil_div(columns), @row() + 1)
 }
 
 // Each row keeps its place, since that's where the editor will erase it before it draws it again.
-fn Cells.resize_rows(edit self, columns: Columns) {
+pub fn Cells.resize_rows(edit self, columns: Columns) {
+  if columns == @columns { return }
   var cells = List<Cell>()
   for row in 0..@cells.size.ceil_div(@columns) {
     cells.grow_to(row * columns, :blank)

@@ -365,6 +365,7 @@ fn Waiting.new(
     right_prompt,
     has_editor: line.is_editing,
     is_raw: status.is_raw,
+    redraws: line.is_editing or status.has_local_editor(),
   }
 }
 

@@ -54,6 +54,7 @@ data Waiting {
   right_prompt: Text,
   has_editor: Bool,
   is_raw: Bool,
+  redraws: Bool,  // Its console draws the line again when the width changes.
   // What had been half typed when the prompt was found.
   draft: TypedLine = TypedLine.new(),
   notes: List<Note> = [],    // They only count once a command is entered.
@@ -154,6 +155,10 @@ pub fn Tracker.new(columns: Columns, rows: Rows) -> Tracker {
 }
 
 pub fn Tracker.resize(edit self, columns: Columns, rows: Rows) {
+  if @waiting is some(waiting) and waiting.redraws and waiting.is_used and waiting.entered is none {
+    @scanner.page.line.cells.resize_rows(columns)
+  }
+
   @scanner.page.resize(columns, rows)
   if @scanner.page.line.cells.has_breaks { @echo.expect_answer() }  // The editor draws it again.
 }
