@@ -131,6 +131,8 @@ fn Relay.resize(edit self) {
 }
 
 fn Relay.read_keys(edit self, keys: [u8]) {
+  claim before Session.read_keys(_, _, status) { last Relay.status returned status }
+
   // The session is given each key once, and in order.
   claim before Session.read_keys(_, rest) {
     keys_taken() + rest.size == keys.size and keys.ends_with(rest)
@@ -160,6 +162,7 @@ fn Relay.send_keys(edit self) {
 
 fn Relay.status(self) -> Status {
   claim last Pty.foreground returned group and result.holder == (group else nobody)
+  claim last Pty.modes returned modes and result.hides_lines == (modes?.hides_lines() else false)
 
   holder = @pty.foreground() else nobody
   now = Clock.monotonic()

@@ -4,7 +4,7 @@ import io
 import extra/tui { InputParser }
 import ./browser { Browser, Scrollback }
 import ./hotkey { Hotkey }
-import ./outline { Group, Outline, extends }
+import ./outline { Group, Outline, extends, spares_others }
 import ./pty { WindowSize }
 import ./screen { Screen }
 import ./spool { Limits }
@@ -38,6 +38,10 @@ pub type Session {
   // The transcript has all the text that the outline has handed over, and nothing else.
   claim @transcript.spool.contents == @tracker.outline.taken
   claim every method { extends(old @tracker.outline, @tracker.outline) }
+  // Nothing ends a block but these, each of which claims when it may.
+  claim every method except [read_output, rest, console_exited, finish] {
+    @tracker.outline.running == old @tracker.outline.running
+  }
   claim @screen.is_covered() == (@browsing is not none)
   // Held output is kept for as long as the browser is open, and replayed however it closes.
   claim every method except [read_output] {
@@ -87,6 +91,7 @@ pub fn Session.resize(edit self, size: WindowSize) {
 }
 
 pub fn Session.read_output(edit self, output: [u8], status: Status) {
+  claim spares_others(old @tracker.outline.running, @tracker.outline.running, status.holder)
   claim @is_browsing() == (old self).is_browsing()
   claim if @is_browsing() { succeeds and @screen.held() == (old @screen).held() + output }
   claim if succeeds and not @is_browsing() {
@@ -101,10 +106,14 @@ pub fn Session.read_output(edit self, output: [u8], status: Status) {
 
 // The relay calls these three as the tracker's own comments say.
 pub fn Session.rest(edit self, status: Status, has_keys: Bool) {
+  claim spares_others(old @tracker.outline.running, @tracker.outline.running, status.holder)
+
   @tracker.rest(status, has_keys and not @is_browsing())
 }
 
 pub fn Session.console_exited(edit self, group: Group, now: MonotonicTime) {
+  claim spares_others(old @tracker.outline.running, @tracker.outline.running, group)
+
   @tracker.console_exited(group, now)
 }
 
@@ -127,6 +136,7 @@ fn Session.outline_so_far(edit self, now: MonotonicTime) -> Outline {
 
 // Takes the keys up to the one that opens or closes the browser, and returns how many it took.
 pub fn Session.read_keys(edit self, keys: [u8], status: Status) -> Size {
+  claim before Tracker.read_keys(_, _, given) { given == status }
   claim if succeeds { result <= keys.size and (result > 0 or keys.is_empty()) }
 
   // The browser has all the keys until it closes.
@@ -182,6 +192,7 @@ fn Session.after_held(self, keys: [u8]) -> List<u8> { @held_keys + keys }
 
 // Queues the held keys if their time is up. All keys that came before `read_until` have been read.
 pub fn Session.release_keys(edit self, read_until: MonotonicTime, status: Status) {
+  claim before Tracker.read_keys(_, _, given) { given == status }
   claim @to_child + @held_keys == old @to_child + old @held_keys
   claim if old @release_at is some(time) {
     must_wait = read_until < time and old @tracker.scanner.modes.key_reports.are_on()
