@@ -2,7 +2,25 @@
 
 ## Open questions
 
-None.
+Each of these was tried, and happens. They're left as they were built, since the other choice has a
+cost too.
+
+1. **May a command that was typed ahead end a block once its job holds the terminal?** Today it may
+   not, by rule 2. So on a busy machine it often joins the block before it, as 7 of 24 did in bash.
+   Trusting the editor's marks would mend that, but a job that imitates them could end a block.
+2. **Is rule 6's limit acceptable?** A job that prints each digit in a write of its own made a
+   hidden "41" a command's name. Asking for more evidence would make that rarer, but a command
+   that's typed beside a busy job would then be named "…".
+3. **Should a console's own question end its block?** `read -p 'name> '` does, and the answer
+   becomes a command. So does a copy of the prompt behind ssh, or one that's printed before a pasted
+   line. Accepting only an unchanged prompt would miss those that change.
+4. **Whose is the output that comes just after a nested console exits?** Today it's that console's
+   last command's. Giving it to the command around it would move some consoles' last words there.
+5. **Should two commands that are too tall to be named in full count as the same?** Today they do,
+   if they begin alike. Otherwise no such command would ever have an earlier run.
+6. **Should the relay run the shell with hooks, or draw the screen itself?** Today it does neither.
+   Hooks would give blocks to what's typed ahead in dash or before the first prompt, and to bc.
+   Drawing would stop a repainted screen from repeating its lines, and keep a saved cursor.
 
 ## Rules that must always hold
 
@@ -13,7 +31,7 @@ None.
 3. Nothing that I type in the browser reaches the program underneath.
 4. Whatever that program prints while I browse is shown afterward, whole and in order.
 5. Outside the browser, the console behaves as it would without the relay. Every key but the hotkey
-   reaches it, unchanged and in order.
+   reaches it, unchanged and in order. The last three lines below give this rule's limits.
 6. A password that wasn't shown on the screen never turns up in a block, even if it was part of a
    paste. README.md gives this rule's one limit.
 7. Saving a block never overwrites a file.
@@ -47,10 +65,16 @@ None.
   command's end can be confused with a result that begins with a blank line.
 - A preview or a suggestion that the console erases is neither command nor output. Nor is a
   half-typed line that's abandoned, or redrawn below a list of completions.
+- Ctrl-O enters a line, as Enter does. A command that's run from an editor, by Ctrl-X Ctrl-E, gets
+  no block of its own.
+- If node leaves a copy of a pasted line on the screen when the window is narrowed, that's part of
+  the name.
 - A duration runs from Enter on the command's last line to the next prompt.
 - A prompt ends in one of `$ # % > ❯ ➜ » λ` and a space, or is gdb's, pdb's or IPython's. Any other
   text counts if a line editor has just started, if it was the console's last prompt, or if it's the
   session's first and ends in a space but not in `? `.
+- What the user types for a command to read is no prompt, unless it's the console's own at the start
+  of a line, or was edited by other keys than Backspace and Ctrl-U.
 - A job's prompt only makes it a nested console once a line is entered there.
 - Behind ssh, a prompt with another symbol at its end is a nested console, and one with the same
   symbol is the same console.
@@ -64,6 +88,7 @@ None.
 - Lines are saved as they were left on the screen: without colors, with only the last state of a
   progress bar, and with U+FFFD for bytes that aren't UTF-8. An unfinished line is saved when its
   block ends, with a line break. What's drawn on the alternate screen isn't saved.
+- While a job has turned wrapping off, what doesn't fit in a row isn't saved.
 - What a job draws over a command, or over another block's rows, is a new line of its own block.
 - If a job leaves the cursor among its rows, the one that the prompt is drawn over isn't kept.
 - A line of more than 65,536 columns takes several rows in the browser, and a search doesn't match
@@ -83,3 +108,8 @@ None.
   but are counted as "not saved", and under the browser the console is paused.
 - If the disk doesn't give back output that was held under the browser, a message takes its place.
 - SIGHUP, SIGTERM, SIGINT and SIGQUIT hang up the console, and exit with 128 plus their number.
+- While the user's terminal takes no output, keys and signals wait too.
+- The console isn't told the window's size in pixels, and gets no variable that starts with STET_.
+- Browsing can replace a cursor position that a program has saved. It also takes the terminal's
+  answer to a query that was made just before, and cuts short a picture or another escape sequence
+  of more than 4 KB that it interrupts.

@@ -49,6 +49,9 @@ command that's typed ahead joins the block before it if the console has no line 
 yet to show its first prompt, or starts the job or exits before the prompt is seen. Nothing is
 recorded inside tmux or another full-screen program. NOTES.md has the details.
 
+An exit is only noticed once the console's output has been read. So in `python3; make`, **what make
+prints in its first tenth of a second can go in the block of `exit()`**, up to 192 KiB of it.
+
 Python 3.11 and node don't ask for bracketed paste, so a paste reaches them as plain keys. In a
 console with a line editor, those lines get the blocks that they'd get if you typed each at its
 prompt. But a result can look just the same. So while the console itself holds the terminal, **a
@@ -96,21 +99,23 @@ Proved, each with the place where the proof stops:
 - **False prompts.** No output, pause or key ends a block unless its own console, or one around it,
   is the reported holder of the terminal. A block's console is the group that was reported to hold
   the terminal at its prompt. A console's exit ends just its own blocks and those inside them, and
-  only counts if the kernel has no such process. That a report isn't out of date, and that a real
-  prompt or exit is noticed, are only tested.
+  only counts if the kernel has no such process. Once that's been seen, it does count. That a report
+  isn't out of date, and that a real prompt or exit is noticed, are only tested.
 - **Keys.** Nothing that happens while the browser is open adds a key for the console. Outside it,
   every key is queued unchanged and in order, up to the hotkey that opens the browser. Only the
   start of the hotkey's sequence is held back, and only while key reports are on. It's joined to the
   next read, or else queued once 50 ms have passed. The console is offered only that queue, which
   loses just the keys that it takes. Reading the keyboard, noticing that reports are on, waking up
-  in time, recognizing a paste or the closing key, and the write itself are only tested.
+  in time, recognizing a paste or the closing key, and the write itself are only tested. So is that
+  a `q` in a query or a file name doesn't close the browser.
 - **Output.** What's read from the console while you browse is held, even if the disk fails. However
   the browser closes, that's printed whole and in order. At other times, output is printed
   unchanged. Restoring the screen, and reading all that the console prints, are only tested.
-- **Passwords.** Keys that are typed while the terminal hides its lines aren't kept as a typed line,
-  and change no block. For any other keys, the compiler checks that they can only be compared with
-  the output, so no code can copy them into a block. That a job's output isn't mistaken for their
-  echo is only tested, and the limit above is a case in which it can be.
+- **Passwords.** Keys that are passed on while the terminal is reported to hide its lines aren't
+  kept as a typed line, and change no block. Once other keys are kept as a typed line, the compiler
+  checks that no code outside src/typing.stet can read them, except by comparing them with a text.
+  That the code which passes them on copies none into a block is only tested. So is that a job's
+  output isn't mistaken for their echo, and the limit above is a case in which it can be.
 - **Files.** Saving writes only to a file that it has just created, and removes no other. The spill
   files are the only others that are written.
 
