@@ -70,8 +70,8 @@ def test_the_screen_comes_back():
     with Window() as window:
         look = lambda: window.tmux("capture-pane", "-pe", ";", "display", "-p", "#{cursor_x},#{cursor_y}")
         window.enter("seq 3")
+        window.wait_for(r"\n3\nouter\$\Z")
         for command, shown in ("sh full.sh", r"outer\$ sh full.sh"), ("\r", r" full"):
-            window.wait_for(r"outer\$")
             window.type(command)
             window.wait_for(shown + r"\Z")
             before = look()
