@@ -63,6 +63,8 @@ cost too.
   they've finished with a command. There, a command of several lines that's recalled or cut short
   within 30 ms of Enter can be named by its first line, with the rest as output. Blank rows at a
   command's end can be confused with a result that begins with a blank line.
+- If a bracketed paste of several lines is sent to such a console, which hasn't asked for one, and
+  is shown along with its prompt, before Enter is pressed, it gets no block of its own.
 - A preview or a suggestion that the console erases is neither command nor output. Nor is a
   half-typed line that's abandoned, or redrawn below a list of completions.
 - Ctrl-O enters a line, as Enter does. A command that's run from an editor, by Ctrl-X Ctrl-E, gets

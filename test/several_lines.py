@@ -22,9 +22,10 @@ def paste(text):
 
 def run(window, *steps, at=PROMPT):
     """Waits for the prompt, pauses after each step, and presses Enter."""
-    window.wait_for(rf"(?m)^{at}\Z")
+    screen = window.wait_for(rf"(?m)^{at}\Z")
     for keys in *steps, "\r":
         window.type(keys)
+        window.wait_for(rf"\A(?!{re.escape(screen)}\Z)")  # Or this prompt could pass for the next.
         time.sleep(0.15)
 
 
