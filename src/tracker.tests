@@ -1855,3 +1855,17 @@ test "however the width changes while a command is typed or recalled, it keeps i
   watched.type_shown(keys, "{echo}{editor_done}a\n{editor}$ ")
   expect watched.blocks() == ["{command}: a"]
 }
+
+const edit_keys = "\u{18}\u{5}"
+
+test "a command that's run from an editor gets a block, which is timed from those keys" {
+  var watched = beside_a_job()
+  watched.type_shown("seq 2", "seq 2")
+  watched.press(edit_keys)
+  watched.pause(1s)
+  watched.print(shell, "\n{editor_done}")
+  watched.show(job, "\u{1b}[?1049h{editor}seq 2\n~{editor_done}\u{1b}[?1049l")
+  watched.show(shell, "seq 2 3\n2\n3\n{editor}$ ")
+  expect watched.blocks() == ["serve &: ", "(from the editor): seq 2 3|2|3"]
+  expect watched.tracker.outline.blocks[1].duration(watched.status.now) == 2s
+}
