@@ -345,6 +345,7 @@ table Keys  | text: Str {
   interrupt | "\u{3}"
   accent    | "éè\u{7f}"
   paste     | "\u{1b}[200~ls\rls\u{1b}[201~"
+  to_editor | edit_keys
   secret    | "Z"
   login     | "\u{1b}[200~ls\rZ\u{1b}[201~\r"
 }
@@ -1868,4 +1869,91 @@ test "a command that's run from an editor gets a block, which is timed from thos
   watched.show(shell, "seq 2 3\n2\n3\n{editor}$ ")
   expect watched.blocks() == ["serve &: ", "(from the editor): seq 2 3|2|3"]
   expect watched.tracker.outline.blocks[1].duration(watched.status.now) == 2s
+}
+
+test "however a draft is made and sent to the editor, its block has just what's printed after" (
+  marks_editing: Bool,
+  is_nested: Bool,
+  editings: List<Editing>,
+) {
+  (start, done) = if marks_editing { (editor, editor_done) } else { ("", "") }
+  var watched = at_first_prompt("{start}$ ", readline.columns, 99), expected = List<Text>()
+  watched.status.is_raw = true
+  if is_nested {
+    watched.enter("sh")
+    watched.show(job, "{done}{start}$ ")
+    expected.push("sh*: ")
+  }
+
+  console = watched.status.holder
+  for editing in editings.first_items(3) {
+    var line = Readline.new(marks_editing)
+    exchanges =
+      editing.actions.first_items(8).map(action => line.act(action)) + [(edit_keys, line.enter().1)]
+
+    // Without marks, nothing tells the lines of a hurried draft from the console's leaving it.
+    is_one_burst = editing.is_one_burst and marks_editing
+    if is_one_burst {
+      watched.press(exchanges.map(exchange => exchange.0).join(""))
+    }
+
+    for (keys, answer) in exchanges {
+      if not is_one_burst {
+        watched.pause(1s)
+        watched.press(keys)
+      }
+
+      watched.print_in(editing.reads, console, answer)
+    }
+
+    // Nor can blank rows at its end then be told from a result.
+    if not marks_editing and line.is_above_blank_rows() { return }
+    output = editing.output.first_items(3)
+    lines = output.map(printed => "{printed.text}\n").join("")
+    watched.print_in(editing.reads, console, "{done}copy\n{lines}{start}$ ")
+    watched.pause(1s)
+    result = output.map(printed => "|{printed.saved}").join("")
+    expected.push("{if is_nested { "  " } else { "" }}(from the editor): copy{result}")
+  }
+
+  expect watched.blocks() == expected
+}
+
+test "whatever happens next, a job from the editor has the blocks that Enter would give it" (
+  is_first: Bool,
+  steps: List<Step>,
+) {
+  var outcomes = List<List<Text>>()
+  for keys in ["\r", edit_keys] {
+    var watched = if is_first { at_first_prompt("{editor}$ ") } else { beside_a_job() }
+    watched.status.is_raw = true
+    watched.type_shown("start", "start")
+    watched.type_shown(keys, "\n{editor_done}copy\n")
+    for step in steps { watched.take_step(step) }
+    outcomes.push(watched.blocks().map(block => block.replace("(from the editor)", "start")))
+  }
+
+  expect outcomes[1] == outcomes[0]
+}
+
+test "wherever the editor's keys fall in a line, a console that ignores them has the same blocks" {
+  kind = each(Kind.all)
+  var watched = running_with_editor("start")
+  watched.show(job, kind.first_prompt())
+  if each(false, true) { watched.type_shown("\r", kind.enter + kind.first_prompt()) }
+  (before, after) = each(("", "6 * 7"), ("6 * ", "7"), ("6 * 7", ""))
+  exchanges: List<(Text, Text)> = [
+    (before, before),
+    (edit_keys, each("", "\u{7}")),
+    ("{after}\r", after + kind.enter),
+  ]
+  if each(false, true) {
+    watched.press(exchanges.map(exchange => exchange.0).join(""))
+    watched.show(job, exchanges.map(exchange => exchange.1).join(""))
+  } else {
+    for (keys, answer) in exchanges { watched.type_shown(keys, answer) }
+  }
+
+  watched.show(job, "42\n{kind.first_prompt()}")
+  expect watched.blocks() == ["start*: ", "  6 * 7: 42"]
 }
