@@ -26,14 +26,14 @@ cost too.
 
 1. Every saved output line belongs to exactly one block, whatever the length of its command, and
    never moves to another. A saved line is any that the session keeps, in a file or not.
-2. Text that merely looks like my prompt never ends a block while another job holds the terminal.
-   Behind ssh, only the ssh block itself is protected.
+2. Text that merely looks like my prompt never ends a block while another job holds the terminal,
+   however that job was started. Behind ssh, only the ssh block itself is protected.
 3. Nothing that I type in the browser reaches the program underneath.
 4. Whatever that program prints while I browse is shown afterward, whole and in order.
 5. Outside the browser, the console behaves as it would without the relay. Every key but the hotkey
    reaches it, unchanged and in order. The last three lines below give this rule's limits.
 6. A password that wasn't shown on the screen never turns up in a block, even if it was part of a
-   paste. README.md gives this rule's one limit.
+   paste, and however its command was started. README.md gives this rule's one limit.
 7. Saving a block never overwrites a file.
 8. A block that has ended never changes.
 
@@ -67,8 +67,12 @@ cost too.
   is shown along with its prompt, before Enter is pressed, it gets no block of its own.
 - A preview or a suggestion that the console erases is neither command nor output. Nor is a
   half-typed line that's abandoned, or redrawn below a list of completions.
-- Ctrl-O enters a line, as Enter does. A command that's run from an editor, by Ctrl-X Ctrl-E, gets
-  no block of its own.
+- Ctrl-O enters a line, as Enter does.
+- Ctrl-X Ctrl-E begins a block even if the editor then fails, or nothing is run. At a prompt for the
+  rest of a command, it takes the place of that command's block. If those keys were typed ahead, its
+  duration runs from its prompt, as any such command's does.
+- In a shell that doesn't turn bracketed paste on, Ctrl-X Ctrl-E can get no block if it's typed
+  ahead, or comes before a recalled command has been drawn.
 - If node leaves a copy of a pasted line on the screen when the window is narrowed, that's part of
   the name.
 - A duration runs from Enter on the command's last line to the next prompt.

@@ -44,6 +44,12 @@ A block begins when you enter a line at a prompt. It ends when the process group
 prompt holds the terminal again, and rests at a prompt. A job with a prompt of its own, such as
 another shell, Python or sqlite3, gets nested blocks.
 
+A block also begins when Ctrl-X Ctrl-E makes the console leave its prompt. It's named "(from the
+editor)", since your draft may not be what runs, and its lines begin with bash's copy of the edited
+command. Two such blocks never count as the same command, and nor do the commands of the consoles
+that they open, but `m` can mark one. **Other keys for an editor, such as vi mode's `v`, begin no
+block**, so that result goes in "(between commands)".
+
 That's an inference, and where the evidence is missing, output stays with the earlier block. So a
 command that's typed ahead joins the block before it if the console has no line editor (dash), had
 yet to show its first prompt, or starts the job or exits before the prompt is seen. Nothing is

@@ -164,6 +164,23 @@ fn Tracker.begin(
   }
 
   @typed.remove_range(0, index + 1)
+  @leave_prompt(waiting, line, now)
+
+  // The echo can be read well after the command has started.
+  started = (if waiting.entered == index { waiting.entered_at } else { none }) else now
+  name = name_of(waiting.found.prompt, text, @window())
+  if waiting.kind is :continuation {
+    @outline.continue_command(name, started)
+  } else if not text.is_blank() {
+    command = Command { prompt: waiting.found.prompt, text: name.trim() }
+    @outline.begin(command, waiting.group, started)
+  }
+}
+
+// The prompt and what was typed at it are no output, and what's above them is the earlier block's.
+fn Tracker.leave_prompt(edit self, waiting: Waiting, line: Line, now: MonotonicTime) {
+  proved require @is_waiting_at(waiting)
+
   @waiting = none
   @add_notes(waiting.notes)
   @note(line, none)
@@ -178,16 +195,6 @@ fn Tracker.begin(
       has_editor: waiting.has_editor,
       is_raw: waiting.is_raw,
     })
-  }
-
-  // The echo can be read well after the command has started.
-  started = (if waiting.entered == index { waiting.entered_at } else { none }) else now
-  name = name_of(waiting.found.prompt, text, @window())
-  if waiting.kind is :continuation {
-    @outline.continue_command(name, started)
-  } else if not text.is_blank() {
-    command = Command { prompt: waiting.found.prompt, text: name.trim() }
-    @outline.begin(command, waiting.group, started)
   }
 }
 

@@ -7,12 +7,14 @@ type Feed =
   | next_row                      // The line has wrapped onto that row.
   | next_line(is_readline: Bool)  // It's the next one of a command of several.
   | after_prompt                  // So is this, if the line has a prompt that hasn't been seen yet.
+  | to_editor                     // It ends a draft that the console takes to an editor.
 
 // `after` is the output that follows the place where the scanner has stopped. Returns none if
 // it depends on output that hasn't come yet.
 fn Tracker.feed(self, after: [u8], status: Status, is_all: Bool) -> Feed? {
   if @scanner.ending is not some(:line_break) { return :end }
   if @waiting is some(waiting) and waiting.candidate is none {
+    if try @leaves_for_editor(waiting, after, status, is_all) { return :to_editor }
     if waiting.has_editor and not @scanner.modes.has_bracketed_paste {
       if @scanner.is_in_readline { return :end }
     } else if @may_be_drawing(waiting, status) {
@@ -105,6 +107,10 @@ fn Tracker.follow(edit self, feed: Feed, status: Status) {
     :next_row => @scanner.stay_in_line()
     :next_line(is_readline) => @break_row(is_readline)
     :after_prompt if @waiting is not none => @break_row(true)
+    :to_editor => {
+      @begin_from_editor(status.now)
+      @scanner.end_line()
+    }
     :after_prompt | :end => {
       if not @is_plain_output(status) { @read_line(@scanner.current_line(), status) }
       @scanner.end_line()

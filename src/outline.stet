@@ -6,7 +6,10 @@ import ./lines { adds_one_line, as_line, is_end, is_whole, line_ends, lines_of }
 // A process group's ID. The one that's in a terminal's foreground is said to hold the terminal.
 pub type Group = Int
 
-pub data Command { prompt: Text, text: Text }
+pub data Command { prompt: Text, text: Text, is_from_editor: Bool = false }
+
+// What makes two runs the same command. One from an editor could be anything, so it's only itself.
+type Identity = text(Text) | block(Size)
 
 pub data Block {
   command: Command?,  // It's none for output that no command accounts for, such as a greeting.
@@ -36,7 +39,7 @@ pub type Outline {
   pub readonly running: List<Running> = [],   // Each is nested in the one before it.
   pub readonly is_out_of_room: Bool = false,  // New lines are then only counted as lost.
   // The key is the enclosing command and the command, since `help` differs from console to console.
-  last_runs: Map<(Text, Text), Size> = Map(),
+  last_runs: Map<(Identity?, Identity), Size> = Map(),
   new_text: List<u8> = [],
   pub readonly taken: ProofOnly<List<u8>> = proof_only([]),  // All that `take_text` has returned.
   // For each block, those that it's nested in from the outermost on, and then itself.
@@ -192,6 +195,13 @@ pub fn Outline.continue_command(edit self, text: Str, now: MonotonicTime) {
   block.started = now
 }
 
+// Puts another command in place of the innermost running one, which was still being typed.
+pub fn Outline.replace_command(edit self, take command: Command, now: MonotonicTime) {
+  innermost = @running.last() else panic("only a running command can be replaced")
+  @blocks[innermost.block].command = command
+  @blocks[innermost.block].started = now
+}
+
 // Ends the block at this depth and those inside it, but only if the console that it was typed at
 // holds the terminal. Returns whether no block is left running there.
 pub fn Outline.end_at_prompt(edit self, depth: Size, holder: Group, now: MonotonicTime) -> Bool {
@@ -216,10 +226,15 @@ pub fn Outline.end_from(edit self, depth: Size, now: MonotonicTime) {
   }
 }
 
-fn Outline.run_key(self, id: Size) -> (Text, Text) {
-  enclosing = if @blocks[id].parent is some(parent) { @blocks[parent].command_text() } else { "" }
-  (enclosing, @blocks[id].command_text())
+fn Outline.run_key(self, id: Size) -> (Identity?, Identity) {
+  (@blocks[id].parent.map(parent => @identity(parent)), @identity(id))
 }
+
+fn Outline.identity(self, id: Size) -> Identity {
+  if @blocks[id].is_from_editor() { :block(id) } else { :text(@blocks[id].command_text()) }
+}
+
+pub fn Block.is_from_editor(self) -> Bool { @command?.is_from_editor else false }
 
 pub fn Block.command_text(self) -> Str {
   if @command is some(command) { command.text } else { "" }

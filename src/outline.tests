@@ -104,3 +104,19 @@ test "a line is one line, whatever its text" {
   outline.print("a\rb\nc")
   expect outline.take_text() == "a b c\n".bytes
 }
+
+test "commands from an editor are never the same, and nor are the consoles that they open" {
+  var outline = Outline.new()
+  for is_from_editor in [true, true, false] {
+    outline.begin(Command { prompt: "$ ", text: "x", is_from_editor }, 1, Clock.monotonic())
+    for _ in 0..2 {
+      outline.run("help", 2)
+      _ = outline.prompt(1, 2)
+    }
+
+    _ = outline.prompt(0, 1)
+  }
+
+  earlier = List.filled_by(9, id => outline.previous_run(id))
+  expect earlier == [none, none, 1, none, none, 4, none, none, 7]
+}

@@ -128,7 +128,8 @@ fn Tracker.read_output_line(edit self, line: Line) {
 fn Tracker.look_for_hurried_prompt(edit self, line: Line, status: Status) {
   claim respects(old self, self, status.holder)
 
-  if @typed.is_empty() or not @is_console(status.holder) { return }
+  is_ahead = not @typed.is_empty() or @is_editor_called_ahead()
+  if not is_ahead or not @is_console(status.holder) { return }
   if @waiting is some(waiting) and @typed_index(waiting, waiting.command_in(line)) is not none {
     return
   }
@@ -204,7 +205,8 @@ fn Tracker.look_for_prompt_before(edit self, line: Line, status: Status) {
   claim respects(old self, self, status.holder)
 
   whole = Line { ..@with_upper_prompt(line), cursor: line.text.size }
-  for at in 0..@typed.size.clamp(1, max_skipped_lines) {
+  count = if @typing.draft.calls_editor() { @typed.size + 1 } else { @typed.size }
+  for at in 0..count.clamp(1, max_skipped_lines) {
     if @hurried_prompt_in(whole, @typed.get(at) else @typing.draft, status) is some(waiting) {
       _ = @wait_at(waiting, line.id, status)
       return
@@ -318,7 +320,8 @@ fn Tracker.prompt_in(self, line: Line, typed: TypedLine, status: Status) -> Wait
 
 fn Tracker.continuation_in(self, line: Line, typed: TypedLine, depth: Size) -> Found? {
   running = try @outline.running.get(depth)
-  if @outline.running.size > depth + 1 or @outline.blocks[running.block].line_count > 0 {
+  block = @outline.blocks[running.block]
+  if @outline.running.size > depth + 1 or block.line_count > 0 or block.is_from_editor() {
     return none
   }
 

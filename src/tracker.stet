@@ -1,6 +1,6 @@
 // Works out where commands begin and end. A command begins when the user enters a line at a
 // console's prompt. It ends when that console holds the terminal again and rests at a prompt.
-part prompting, feeding, entering
+part prompting, feeding, entering, editing
 
 import ./cells { Columns }
 import ./echo { Echo, Row }
@@ -220,6 +220,7 @@ fn Tracker.scan(edit self, bytes: [u8], status: Status, is_all: Bool) {
 
     if @scanner.ending is none { at += @print(bytes[at..], status.now) }
     if @scanner.ending is none { break }
+    if @is_editor_called_ahead() { @look_for_hurried_prompt(@scanner.current_line(), status) }
     feed = @feed(bytes[at..], status, is_all) else {
       @held = bytes[at..]
       return

@@ -1877,8 +1877,9 @@ test "however a draft is made and sent to the editor, its block has just what's 
   editings: List<Editing>,
 ) {
   (start, done) = if marks_editing { (editor, editor_done) } else { ("", "") }
-  var watched = at_first_prompt("{start}$ ", readline.columns, 99), expected = List<Text>()
+  var watched = at_first_prompt("", readline.columns, 99), expected = List<Text>()
   watched.status.is_raw = true
+  watched.show(shell, "{start}$ ")
   if is_nested {
     watched.enter("sh")
     watched.show(job, "{done}{start}$ ")
@@ -1956,4 +1957,55 @@ test "wherever the editor's keys fall in a line, a console that ignores them has
 
   watched.show(job, "42\n{kind.first_prompt()}")
   expect watched.blocks() == ["start*: ", "  6 * 7: 42"]
+}
+
+test "the editor's keys can be typed ahead, and the wait for the prompt isn't then counted" {
+  var watched = running_with_editor("sleep 1")
+  watched.press("{each("", "read by sleep\r")}cd\rseq 1{edit_keys}")
+  watched.pause(1s)
+  watched.print_in(each(Reads.all), shell, "{editor}$ cd\n{editor_done}{editor}$ seq 1\n")
+  watched.print(shell, "{editor_done}seq 1\n1\n")
+  expect watched.blocks() == ["sleep 1: ", "cd: ", "(from the editor)*: seq 1|1"]
+  expect watched.tracker.outline.blocks[2].duration(watched.status.now) == 0s
+}
+
+test "keys can follow the editor's before the console has answered" {
+  var watched = running_with_editor("serve &")
+  (enter, is_ahead) = each(("", false), ("\r", false), ("\r", true))
+  if not is_ahead { watched.show(shell, "{editor}$ ") }
+  watched.press("seq 1{edit_keys}ls{enter}")
+  prompt = if is_ahead { "{editor}$ " } else { "" }
+  watched.print_in(each(Reads.all), shell, "{prompt}seq 1\n{editor_done}seq 1\n1\n{editor}$ ls")
+  if enter.is_empty() { watched.press("\r") }
+  watched.show(shell, "\n{editor_done}a\n")
+  expect watched.blocks() == ["serve &: ", "(from the editor): seq 1|1", "ls*: a"]
+}
+
+test "a command that's half entered when it goes to the editor has just the editor's block" {
+  var watched = beside_a_job()
+  watched.type_shown("ls |\r", "ls |\n{editor_done}{editor}> ")
+  watched.type_shown("wc{edit_keys}", "wc\n{editor_done}")
+  (output, lines) = each(("", ""), ("ls | wc\n0\n", "ls | wc|0"))
+  watched.show(shell, "{output}{editor}> ")
+  expect watched.blocks() == ["serve &: ", "(from the editor): {lines}"]
+}
+
+test "neither a preview nor a job's line is taken for an answer to the editor's keys" {
+  var watched = in_node()
+  watched.type_shown("6 * 7{edit_keys}", "6 * 7\n42\u{1b}[8G{up}")
+  watched.type_shown("\r", "{erase_preview}\r\n42\n{node_prompt}")
+  expect watched.blocks() == ["node*: Welcome", "  6 * 7: 42"]
+
+  watched = beside_a_job()
+  watched.type_shown("ls{edit_keys}", "ls")
+  watched.show(shell, "late\n")
+  watched.type_shown("\r", "\n{editor_done}")
+  expect watched.blocks() == ["serve &: ", ": late", "ls*: "]
+}
+
+test "a console that has ignored the editor's keys can come back to the same text" {
+  var watched = beside_a_job()
+  watched.type_shown("ls {edit_keys}", "ls \u{7}")
+  watched.type_shown("a\u{17}\r", "a\u{8}{erase}\n{editor_done}")
+  expect watched.blocks() == ["serve &: ", "ls*: "]
 }

@@ -8,9 +8,16 @@ import extra/tui
 // A longer paste still reaches the child whole, but isn't recognized.
 const max_paste_bytes = 1 << 20
 
+// A console that's still on the same line this long after Ctrl-X Ctrl-E has ignored those keys.
+const editor_time = 500ms
+
+// Ctrl-X Ctrl-E, and the line as it was then. Bash leaves its prompt for an editor, but in most
+// consoles the line just goes on.
+data EditorCall { text: Text, is_exact: Bool, at: MonotonicTime, has_later_keys: Bool = false }
+
 // It isn't exact if it was edited by keys that only the console understands, such as Tab or Up.
 // Nor is it once a line break has been erased, which the console may still have to draw.
-pub type TypedLine { text: Text = "", pub is_exact: Bool = true }
+pub type TypedLine { text: Text = "", pub is_exact: Bool = true, editor_call: EditorCall? = none }
 
 pub fn TypedLine.new(take text: Text = "") -> TypedLine { TypedLine { text } }
 
@@ -53,6 +60,27 @@ pub fn TypedLine.may_show_as(self, text: Str) -> Bool {
   }
 
   rest.is_empty() or not @is_exact
+}
+
+pub fn TypedLine.calls_editor(self) -> Bool { @editor_call is not none }
+
+pub fn TypedLine.editor_called_at(self) -> MonotonicTime? { @editor_call?.at }
+
+// Whether the text is the line as it was at Ctrl-X Ctrl-E. Returns none if that can't be foreseen.
+pub fn TypedLine.was_at_editor_call(self, text: Str) -> Bool? {
+  call = try @editor_call
+  if has_same_words(call.text, text) { true } else if call.is_exact { false } else { none }
+}
+
+// Whether a console that shows this text can't have read any key that followed Ctrl-X Ctrl-E.
+pub fn TypedLine.stops_at_editor_call(self, text: Str) -> Bool {
+  call = @editor_call else return false
+  not call.has_later_keys or (has_same_words(call.text, text) and not @is_command(text))
+}
+
+// What's left for the next reader, once the console has acted on Ctrl-X Ctrl-E.
+pub fn TypedLine.after_editor_call(self) -> TypedLine {
+  TypedLine.new(@text.strip_prefix(@editor_call?.text else "") else "")
 }
 
 // If the text shows the first lines of the keys, returns how many bytes follow their line break.
@@ -109,6 +137,7 @@ pub type Typing {
   pub draft: TypedLine = TypedLine {},
   parser: tui.InputParser,
   cut_off_at: MonotonicTime? = none,  // Bytes that still wait by then are keys by themselves.
+  was_exact: Bool? = none,  // If the last key is Ctrl-X, whether the draft was exact before it.
 }
 
 pub fn Typing.new() -> Typing { Typing { parser: tui.InputParser.new(max_paste_bytes) } }
@@ -122,16 +151,17 @@ pub fn Typing.is_undecided(self) -> Bool { @cut_off_at is not none }
 // Returns the lines that the keys finish.
 pub fn Typing.push(edit self, keys: [u8], now: MonotonicTime) -> List<TypedLine> {
   if @cut_off_at is some(time) and time <= now { @parser.flush() }
-  var lines = @read_events()
+  var lines = @read_events(now)
   @parser.push(keys)
-  lines.append(@read_events())
+  lines.append(@read_events(now))
   @cut_off_at = @parser.next_timeout().map(timeout => now + timeout)
   lines
 }
 
-fn Typing.read_events(edit self) -> List<TypedLine> {
+fn Typing.read_events(edit self, now: MonotonicTime) -> List<TypedLine> {
   var lines = List<TypedLine>()
   while @parser.next() is some(event) {
+    if event is :key(..) | :paste(_) { @follow_editor_call(event, now) }
     match event {
       :key(:enter, _) | :key(:char('j' | 'o'), :ctrl) =>
         lines.push(replace(edit @draft, TypedLine {}))
@@ -149,4 +179,21 @@ fn Typing.read_events(edit self) -> List<TypedLine> {
   }
 
   lines
+}
+
+fn Typing.follow_editor_call(edit self, event: tui.Event, now: MonotonicTime) {
+  if edit @draft.editor_call is some(call) { call.has_later_keys = true }
+  if @draft.editor_called_at() is some(time) and now - time >= editor_time {
+    @draft.editor_call = none
+  }
+
+  match (@was_exact.take(), event) {
+    (none, :key(:char('x'), :ctrl)) => @was_exact = @draft.is_exact
+    (some(is_exact), :key(:char('e'), :ctrl)) => @draft.editor_call = EditorCall {
+      text: @draft.text,
+      is_exact,
+      at: now,
+    }
+    else => {}
+  }
 }
