@@ -438,3 +438,13 @@ test "whatever the library's parser reads as a press of the hotkey is one, and n
   expect session.is_browsing() == is_press
   expect session.to_child == (if is_press { "" } else { keys }).bytes
 }
+
+test "a job that redraws from a saved position isn't disturbed by browsing" {
+  (save, restore) = each(("\u{1b}7", "\u{1b}8"), ("\u{1b}[s", "\u{1b}[u"))
+  var session = started()
+  session.print("{each("", "\u{1b}[?1049h\u{1b}[H")}step: {save}{restore}20%")
+  session.press(open)
+  session.press("q")
+  session.print("{restore}40%")
+  expect shown().trim() == "step: 40%"
+}

@@ -6,7 +6,7 @@ import signal
 import time
 
 from console import Console, run_tests, wait_until
-from window import Window
+from window import Window, same
 
 LEAVE_BROWSER = b"\x1b[?1049l"
 
@@ -80,6 +80,23 @@ def test_the_screen_comes_back():
             wait_until(lambda: look() == before)
         window.type("\r")
         window.wait_for(r"3\nouter\$ sh full.sh\nouter\$\Z")
+
+
+def test_a_saved_cursor_survives():
+    for start in r"\033[?1049h\033[H", "":
+        for save, restore in (r"\0337", r"\0338"), (r"\033[s", r"\033[u"):
+            with open("steps.sh", "w") as script:
+                script.write(f"printf '{start}step: {save}'\n"
+                             f"for i in 20 40; do printf '{restore}%s%%' $i; read -s x; done")
+            with Window() as window:
+                window.enter("bash steps.sh")
+                window.browse(at="20%")
+                window.type("q\r")
+                screen = window.wait_for("40%")
+                assert screen == ("" if start else "outer$ bash steps.sh\n") + "step: 40%", screen
+                if not start:
+                    window.type("\r")
+                    same(window.outline(), ["bash steps.sh", "│ step: 40%"])
 
 
 run_tests(globals())
