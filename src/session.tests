@@ -448,3 +448,96 @@ test "a job that redraws from a saved position isn't disturbed by browsing" {
   session.print("{restore}40%")
   expect shown().trim() == "step: 40%"
 }
+
+table Stroke   | text: Str {
+  word         | "abc"
+  wide         | "日e\u{301}"
+  to_the_edge  | "\u{1b}[78Gyyz"
+  wide_at_edge | "\u{1b}[79G日"
+  repeated     | "\rx\u{1b}[3b"
+  unwrapped    | "\u{1b}[?7l\u{1b}[79Gyyz\r\u{1b}[?7h"
+  line_break   | "\r\n"
+  line_feed    | "\n"
+  next_line    | "\u{1b}E"
+  reverse_feed | "\u{1b}M"
+  back         | "\u{8}"
+  tab          | "\t"
+  up           | "\u{1b}[2A"
+  down         | "\u{1b}[B"
+  right        | "\u{1b}[30C"
+  left         | "\u{1b}[2D"
+  row_above    | "\u{1b}[F"
+  jump         | "\u{1b}[3;4H"
+  last_row     | "\u{1b}[99d"
+  margins      | "\u{1b}[2;6r"
+  no_margins   | "\u{1b}[r"
+  insert_row   | "\r\u{1b}[L"
+  erase        | "\r\u{1b}[K"
+  red          | "\u{1b}[31m"
+  bold         | "\u{1b}[1m"
+  plain        | "\u{1b}[m"
+  key_reports  | "\u{1b}[>4;2m"
+  line_drawing | "\u{1b}(0"
+  letters      | "\u{1b}(B"
+}
+
+type Act = draw(Stroke) | save(is_ansi: Bool) | restore(is_ansi: Bool) | switch_screen | toggle
+
+// Returns what the job printed. It only goes back to a position that it has saved on that screen.
+fn Session.play(edit self, acts: [Act]) -> Text {
+  var output = "", is_on_alternate_screen = false, has_saved = false
+  for act in acts {
+    text: Text = match act {
+      :draw(stroke) => stroke.text
+      // README.md has the limit for a position past a row's end.
+      :save(is_ansi) => "\u{1b}[C{if is_ansi { "\u{1b}[s" } else { "\u{1b}7" }}"
+      :restore(_) if not has_saved => ""
+      :restore(is_ansi) => if is_ansi { "\u{1b}[u" } else { "\u{1b}8" }
+      :switch_screen => if is_on_alternate_screen { "\u{1b}[?1049l" } else { "\u{1b}[?1049h" }
+      :toggle => ""
+    }
+
+    if act is :switch_screen { is_on_alternate_screen = not is_on_alternate_screen }
+    if act is :switch_screen | :save(_) { has_saved = act is :save(_) }
+    if act is :toggle { @press(open) } else { @read_output(text, status()) }
+    output.add(text)
+  }
+
+  @close_browser()
+  output
+}
+
+fn expect_same_screen(actual: [u8], expected: [u8]) {
+  (one, other) = (terminal_after(actual).frame(0), terminal_after(expected).frame(0))
+  expect one.runs() == other.runs() and one.cursor == other.cursor
+}
+
+test "wherever a job saves the cursor and moves on, browsing leaves both as they were" (
+  before: List<Act>,
+  between: List<Stroke>,
+  after: List<Act>,
+) {
+  var session = started()
+  acts = before.first_items(12)
+    + [Act.save(false)]
+    + between.first_items(8).map(stroke => Act.draw(stroke))
+    + [Act.toggle, Act.toggle, Act.draw(:word), Act.restore(false), Act.draw(:word)]
+    + after.first_items(12)
+  output = session.play(acts)
+  expect_same_screen(written(), output)
+}
+
+type StartRow = Int where 0 <= it < 8
+
+test "wherever on the screen the session began, keeping a saved position doesn't move the cursor" (
+  row: StartRow,
+  acts: List<Act>,
+) {
+  var session = started()
+  kept = acts.first_items(30)
+    .filter(act => { act is not :restore(_) | :switch_screen | :draw(:margins) })
+
+  output = session.play([Act.save(false)] + kept + [Act.toggle]) + "end"
+  session.read_output("end", status())
+  expect_same_screen(concat(["\n".repeat(row), written()]), "\n".repeat(row) + output)
+}
