@@ -29,7 +29,8 @@ cost too.
 2. Text that merely looks like my prompt never ends a block while another job holds the terminal,
    however that job was started. Behind ssh, only the ssh block itself is protected.
 3. Nothing that I type in the browser reaches the program underneath.
-4. Whatever that program prints while I browse is shown afterward, whole and in order.
+4. Whatever the console prints reaches my terminal whole and in order, whenever I browse, and the
+   screen ends up as if I hadn't. README.md gives this rule's limits.
 5. Outside the browser, the console behaves as it would without the relay. Every key but the hotkey
    reaches it, unchanged and in order. The last three lines below give this rule's limits.
 6. A password that wasn't shown on the screen never turns up in a block, even if it was part of a
@@ -116,6 +117,5 @@ cost too.
 - SIGHUP, SIGTERM, SIGINT and SIGQUIT hang up the console, and exit with 128 plus their number.
 - While the user's terminal takes no output, keys and signals wait too.
 - The console isn't told the window's size in pixels, and gets no variable that starts with STET_.
-- Browsing can replace a cursor position that a program has saved. It also takes the terminal's
-  answer to a query that was made just before, and cuts short a picture or another escape sequence
-  of more than 4 KB that it interrupts.
+- Browsing takes the terminal's answer to a query that was made just before, and cuts short a
+  picture or another escape sequence of more than 4 KB that it interrupts.

@@ -38,6 +38,17 @@ The console keeps running while you browse, and what it prints is shown when you
 last megabyte of output stays in memory. The rest spills to a private, unnamed file in `$TMPDIR` or
 /var/tmp, which is gone when the program ends.
 
+## What browsing leaves
+
+The screen comes back as it was, and so does a cursor position that a program has saved, on either
+screen. Most terminals have just one place for that, which the browser needs too. So the relay
+follows the cursor through the output, and saves the position again. Where the output doesn't say
+where the cursor is, **the session is taken to have begun on the top row, and a resize or a picture
+to have moved nothing**. If that's wrong, a saved position can come back in the wrong place: after a
+resize or a picture, or if the screen has scrolled or the cursor has jumped since it was saved,
+before the session has filled or cleared the screen. One that's saved just past the end of a full
+row comes back on that row's last cell.
+
 ## How blocks are found
 
 A block begins when you enter a line at a prompt. It ends when the process group that showed that

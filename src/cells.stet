@@ -5,7 +5,7 @@ import unicode
 
 // More marks than this on one character get cells of their own, which bounds a cell's size.
 const max_cluster_bytes = 64
-const tab_width = 8
+pub const tab_width = 8
 
 pub type Columns = Int where 1 <= it <= 0xffff
 

@@ -43,6 +43,7 @@ pub fn KeyReports.read(edit self, parameters: [u8], command: u8, is_full_screen:
   }
 }
 
-fn number_in(digits: [u8]) -> u16? {
+// One of a control sequence's numbers, which is 0 if it's left out.
+pub fn number_in(digits: [u8]) -> u16? {
   if digits.is_empty() { 0 } else { u16.of(try digits.parse_digits(10)) }
 }

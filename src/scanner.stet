@@ -1,6 +1,7 @@
 // Turns a program's output into plain lines, and follows the terminal modes that it sets.
 import ./cells { Below, Columns }
-import ./key_reports { KeyReports }
+import ./cursor { Cursor }
+import ./key_reports { KeyReports, number_in }
 import ./page { LineId, Page, Rows }
 
 // A line that outgrows this is passed on in pieces, so that it needn't fit in memory.
@@ -41,10 +42,9 @@ pub type Scanner {
   pub readonly modes: Modes = Modes {},
   // The start of an escape sequence or a character whose end hasn't arrived.
   pub readonly unfinished: List<u8> = [],
-  pub readonly pen: List<u8> = [],      // The sequences that have set the style since it was reset.
   pub readonly ending: Ending? = none,  // What the scanner has stopped at.
   state: State = :text,
-  saved_pen: List<u8> = [],  // It's saved with the main screen's cursor.
+  pub readonly cursor: Cursor,
   pub page: Page,
   // Unless it's none, this collects the characters, and CR. BS stands for any other move back, or
   // to another row.
@@ -53,7 +53,12 @@ pub type Scanner {
 }
 
 pub fn Scanner.new(columns: Columns, rows: Rows) -> Scanner {
-  Scanner { page: Page.new(columns, rows) }
+  Scanner { cursor: Cursor.new(columns, rows), page: Page.new(columns, rows) }
+}
+
+pub fn Scanner.resize(edit self, columns: Columns, rows: Rows) {
+  @cursor.resize(columns, rows)
+  @page.resize(columns, rows)
 }
 
 // Returns how many of the bytes it read. It stops where a line may end, and then needs `end_line`,
@@ -66,7 +71,12 @@ pub fn Scanner.push(edit self, bytes: [u8]) -> Size {
     // Most output is plain text, which is much quicker to take a run at a time.
     is_plain = @state is :text and @printed is none and bytes[at] is ' '..='~'
     count = if is_plain { @page.line.cells.extend(bytes[at..]) } else { 0 }
-    if count == 0 { @read(bytes[at]) }
+    if count == 0 {
+      @read(bytes[at])
+    } else {
+      @cursor.put_plain(bytes[at..at + count], @modes.wraps)
+    }
+
     at += max(count, 1)
   }
 
@@ -198,6 +208,7 @@ fn Scanner.read_character(edit self, byte: u8) {
 
 fn Scanner.put(edit self, char: Char) {
   if @modes.wraps { @page.put(char) } else { @page.line.cells.put_in_row(char) }
+  @cursor.put(char, @modes.wraps)
   @record(char)
   if @page.line.cells.cursor() > max_line_cells { @finish_line(:overflow) }
 }
@@ -213,12 +224,19 @@ fn Scanner.move_to_column(edit self, column: Int) {
 
 fn Scanner.read_control(edit self, byte: u8) {
   match byte {
-    '\n' | 0x0b | 0x0c => @finish_line(:line_break)
+    '\n' | 0x0b | 0x0c => {
+      @cursor.move_rows(1)
+      @finish_line(:line_break)
+    }
     '\r' => {
       @record('\r')
+      @cursor.move_to_column(0)
       @page.line.cells.move_to_column(0)
     }
-    0x08 => @move_to_column(@page.line.cells.column - 1)
+    0x08 => {
+      @cursor.move_columns(-1)
+      @move_to_column(@page.line.cells.column - 1)
+    }
     '\t' => @put('\t')
     else => {}
   }
@@ -227,11 +245,17 @@ fn Scanner.read_control(edit self, byte: u8) {
 fn Scanner.read_escape(edit self, byte: u8) {
   @keep(byte)
   if byte < '0' { return }  // There's more, as in ESC ( B.
+  if @unfinished is [_, '(', _] { @cursor.set_charset(byte) }
   if @unfinished.size > 2 { return @enter(:text) }
   match byte {
     '[' => @state = :control_sequence
     ']' | 'P' | 'X' | '^' | '_' | 'k' => @state = :string
     else => {
+      if byte is 'D' | 'M' {
+        @cursor.move_rows(if byte == 'D' { 1 } else { -1 })
+      }
+
+      if byte == 'E' { @cursor.feed_and_return() }
       if byte == 'M' { @move_rows(-1) }
       if byte == '7' { @save_cursor() }
       if byte == '8' { @restore_cursor() }
@@ -239,6 +263,7 @@ fn Scanner.read_escape(edit self, byte: u8) {
       if byte == 'c' {
         @finish_line(:cursor_moved)
         @modes = Modes {}
+        @cursor.reset()
       }
 
       @enter(:text)
@@ -253,10 +278,12 @@ fn Scanner.run_control_sequence(edit self, parameters: [u8], command: u8) {
   }
 
   @modes.key_reports.read(parameters, command, @modes.is_on_alternate_screen)
-  if command == 'm' { return @set_style(parameters) }
+  if command == 'm' and parameters.all(byte => byte is '0'..=';') {
+    return @cursor.set_style(parameters)
+  }
 
-  (first, _) = parameters.cut(';')
-  number = if first.is_empty() { 0 } else { u16.of(first.parse_digits(10) else return) else return }
+  number = number_in(parameters.cut(';').0) else return
+  @cursor.run(command, number, number_in(parameters.split(';').get(1) else []) else 0)
   count = max(Int(number), 1)
   match command {
     'A' => @move_rows(-count)
@@ -294,20 +321,14 @@ fn Scanner.repeat(edit self, count: Int) {
   for _ in 0..min(count, @page.line.cells.columns) { @put(char) }
 }
 
-fn Scanner.set_style(edit self, codes: [u8]) {
-  (first, _) = codes.cut(';')
-  if first.all(digit => digit == '0') or @pen.size > max_sequence_bytes { @pen.clear() }
-  @pen.extend(@unfinished)
-}
-
 fn Scanner.save_cursor(edit self) {
   @page.save_cursor()
-  if not @modes.is_on_alternate_screen { @saved_pen = @pen }
+  @cursor.save(@modes.is_on_alternate_screen)
 }
 
 fn Scanner.restore_cursor(edit self) {
   if not @modes.is_full_screen { @page.restore_cursor() }
-  if not @modes.is_on_alternate_screen { @pen = @saved_pen }
+  @cursor.restore(@modes.is_on_alternate_screen)
 }
 
 fn Scanner.move_rows(edit self, rows: Int) {
@@ -321,14 +342,13 @@ fn Scanner.set_mode(edit self, number: Int?, is_on: Bool) {
     some(25) => @modes.shows_cursor = is_on
     some(47 | 1047 | 1049) => {
       @finish_line(:cursor_moved)
-      if number == 1049 and is_on != @modes.is_on_alternate_screen {
-        if is_on { @saved_pen = @pen } else { @pen = @saved_pen }
-      }
-
+      if is_on != @modes.is_on_alternate_screen { @cursor.change_screen(is_on, number == 1049) }
       @modes.is_on_alternate_screen = is_on
       @modes.is_full_screen = is_on
       if not is_on { @modes.key_reports.leave_full_screen() }
     }
+    some(1048) if is_on => @cursor.save(@modes.is_on_alternate_screen)
+    some(1048) => @cursor.restore(@modes.is_on_alternate_screen)
     some(2004) => {
       @modes.has_bracketed_paste = is_on
       if is_on { @page.line.editor_cell = @page.line.cells.cursor() }

@@ -101,7 +101,7 @@ fn Screen.follow_full_screen(edit self, output: [u8], scanner: Scanner) {
     @full_screen = pane
   }
 
-  @lead_in = scanner.pen + scanner.unfinished
+  @lead_in = scanner.cursor.setup() + scanner.unfinished
 }
 
 pub fn Screen.cover(edit self, scanner: Scanner, spill_folder: Path, limits: Limits) {
@@ -119,11 +119,12 @@ pub fn Screen.cover(edit self, scanner: Scanner, spill_folder: Path, limits: Lim
   modes = scanner.modes
   finish.add(set_mode(2004, modes.has_bracketed_paste))
   finish.add(set_mode(25, modes.shows_cursor) + set_mode(7, modes.wraps))
+  saved_again = scanner.cursor.save_again(modes.is_on_alternate_screen)
 
   // If the child is halfway through a sequence, CAN cancels it, and it's started again afterward.
   unfinished = if scanner.unfinished.is_empty() { @half_character } else { scanner.unfinished }
   cancel = if unfinished == @half_character { "" } else { "\u{18}" }
-  restore = concat([finish, unfinished])
+  restore = concat([finish, saved_again, unfinished])
   @half_character = []
   @flush_at = none
   io.write_stdout("{cancel}{start}\u{1b}(B")

@@ -449,6 +449,8 @@ test "a job that redraws from a saved position isn't disturbed by browsing" {
   expect shown().trim() == "step: 40%"
 }
 
+// Terminals differ on where a feed or a change of screen leaves a cursor that's past a row's end.
+// So those come after a move to the right, which ends that.
 table Stroke   | text: Str {
   word         | "abc"
   wide         | "日e\u{301}"
@@ -457,9 +459,9 @@ table Stroke   | text: Str {
   repeated     | "\rx\u{1b}[3b"
   unwrapped    | "\u{1b}[?7l\u{1b}[79Gyyz\r\u{1b}[?7h"
   line_break   | "\r\n"
-  line_feed    | "\n"
+  line_feed    | "\u{1b}[C\n"
   next_line    | "\u{1b}E"
-  reverse_feed | "\u{1b}M"
+  reverse_feed | "\u{1b}[C\u{1b}M"
   back         | "\u{8}"
   tab          | "\t"
   up           | "\u{1b}[2A"
@@ -493,7 +495,7 @@ fn Session.play(edit self, acts: [Act]) -> Text {
       :save(is_ansi) => "\u{1b}[C{if is_ansi { "\u{1b}[s" } else { "\u{1b}7" }}"
       :restore(_) if not has_saved => ""
       :restore(is_ansi) => if is_ansi { "\u{1b}[u" } else { "\u{1b}8" }
-      :switch_screen => if is_on_alternate_screen { "\u{1b}[?1049l" } else { "\u{1b}[?1049h" }
+      :switch_screen => "\u{1b}[C\u{1b}[?1049{if is_on_alternate_screen { "l" } else { "h" }}"
       :toggle => ""
     }
 

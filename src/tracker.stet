@@ -159,7 +159,7 @@ pub fn Tracker.resize(edit self, columns: Columns, rows: Rows) {
     @scanner.page.line.cells.resize_rows(columns)
   }
 
-  @scanner.page.resize(columns, rows)
+  @scanner.resize(columns, rows)
   if @scanner.page.line.cells.has_breaks { @echo.expect_answer() }  // The editor draws it again.
 }
 
