@@ -543,3 +543,13 @@ test "wherever on the screen the session began, keeping a saved position doesn't
   session.read_output("end", status())
   expect_same_screen(concat(["\n".repeat(row), written()]), "\n".repeat(row) + output)
 }
+
+test "a long clipboard write is sent again whole, if browsing interrupts it" {
+  var session = started()
+  start = "\u{1b}]52;c;" + "A".repeat(6000)
+  session.print(start)
+  session.press(open)
+  session.print("BBBB\u{7}")
+  session.press("q")
+  expect written().ends_with("{start}BBBB\u{7}")
+}

@@ -2,6 +2,7 @@
 """Browsing never sends keys to the child, or loses its output."""
 import os
 import random
+import re
 import signal
 import time
 
@@ -97,6 +98,51 @@ def test_a_saved_cursor_survives():
                 if not start:
                     window.type("\r")
                     same(window.outline(), ["bash steps.sh", "│ step: 40%"])
+
+
+def write_interrupted(start, count, end):
+    """Returns a script that pauses in a sequence until it's told to go on."""
+    for name in "paused", "resume":
+        if os.path.exists(name):
+            os.remove(name)
+    with open("long.sh", "w") as script:
+        script.write(rf"""printf '{start}'; head -c {count} /dev/zero | tr '\0' A; sleep .3; touch paused
+            until [ -e resume ]; do sleep .05; done; printf 'BBBB{end}done\n'""")
+    return "sh long.sh"
+
+
+def test_a_long_clipboard_write_arrives_whole():
+    for count in 6000, 4_000_000, (8 << 20) - len("\033]52;c;BBBB\a"):
+        console = Console("--", "dash")
+        console.expect("outer$ ")
+        console.type(write_interrupted(r"\033]52;c;", count, r"\007") + "\r")
+        console.expect(b"A" * count)
+        console.type("\x1d")
+        console.expect("q quit")
+        open("resume", "w").close()
+        console.expect("1 line")
+        console.type("s\r")
+        console.expect("Saved")
+        console.type("qexit\r")
+        assert console.exit_code() == 0
+        writes = re.findall(rb"\x1b\]52;c;([^\a\x18\x1b]*)(?:\a|\x1b\\)", console.output)
+        assert writes == [b"A" * count + b"BBBB"], [len(text) for text in writes]
+        assert open("block-1.txt").read() == "done\n"
+        os.remove("block-1.txt")
+
+
+def test_tmux_acts_once_on_an_interrupted_sequence():
+    for start, end, buffers in (r"\033]52;c;", r"\007", "4503\n"), (r"\033Pq", r"\033\\", ""):
+        with Window() as window:
+            window.tmux("set", "-g", "set-clipboard", "on")
+            window.enter(write_interrupted(start, 6000, end))
+            wait_until(lambda: os.path.exists("paused"))
+            window.browse(at=r"long\.sh")
+            open("resume", "w").close()
+            window.wait_for("1 line")
+            window.type("q")
+            assert window.wait_for(r"done\nouter\$") == "outer$ sh long.sh\ndone\nouter$"
+            assert window.tmux("list-buffers", "-F", "#{buffer_size}") == buffers
 
 
 run_tests(globals())
