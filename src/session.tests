@@ -553,3 +553,53 @@ test "a long clipboard write is sent again whole, if browsing interrupts it" {
   session.press("q")
   expect written().ends_with("{start}BBBB\u{7}")
 }
+
+table Carried | start: Str                       | end: Str {
+  clipboard   | "\u{1b}]52;c;"                   | "\u{7}"
+  title       | "\u{1b}]2;é"                     | "\u{1b}\\"
+  sixel       | "\u{1b}Pq"                       | "\u{1b}\\"
+  kitty       | "\u{1b}_Gf=100;"                 | "\u{1b}\\"
+  for_tmux    | "\u{1b}Ptmux;\u{1b}\u{1b}]52;c;" | "\u{7}\u{1b}\\"
+}
+
+// What a terminal does with a string at CAN, or at an ESC that isn't its end.
+type Habit = drops_it | acts_on_it | reads_on
+
+// The strings that a terminal acts on. It refuses one that has a "!", as no base64 does.
+fn strings_in(output: [u8], habit: Habit) -> List<List<u8>> {
+  var strings = List<List<u8>>(), start: Size? = none
+  for at, byte in output {
+    follows_escape = output.get(at - 1) == 0x1b
+    if start is some(from) {
+      is_wrapped = output[from..].starts_with("Ptmux;")
+      is_broken = (byte == 0x18 or follows_escape) and habit is not :reads_on and not is_wrapped
+      is_end = (follows_escape and byte == '\\') or (byte == 0x07 and output[from] == ']')
+      if not is_end and not is_broken { continue }
+      text = output[from..if follows_escape { at - 1 } else { at }]
+      if (is_end or habit is :acts_on_it) and not text.has('!') { strings.push(text) }
+    }
+
+    start = if follows_escape and byte is ']' | 'P' | '_' { at } else { none }
+  }
+
+  strings
+}
+
+test "wherever browsing interrupts a string, and however often, a terminal acts on it just once" {
+  carried = each(Carried.all)
+  output = "a{carried.start}{"A".repeat(each(4, 5000))}{carried.end}b"
+  distance = each(0..16)
+  cut = each(min(distance, output.size), max(output.size - distance, 0))
+  var session = started()
+  session.read_output(each("", "\u{1b}[?1049h"), status())
+  session.read_output(output.bytes[..cut], status())
+  session.press(open.repeat(each(1, 2, 3)))
+  expect not session.is_browsing() or shown().contains("q quit")
+  session.read_output(output.bytes[cut..], status())
+  session.close_browser()
+  for habit in Habit.all {
+    expect strings_in(written(), habit) == strings_in(output, habit)
+  }
+
+  expect shown() == terminal_after(output).frame(0).text()
+}
