@@ -117,5 +117,4 @@ cost too.
 - SIGHUP, SIGTERM, SIGINT and SIGQUIT hang up the console, and exit with 128 plus their number.
 - While the user's terminal takes no output, keys and signals wait too.
 - The console isn't told the window's size in pixels, and gets no variable that starts with STET_.
-- Browsing takes the terminal's answer to a query that was made just before, and cuts short a
-  picture or another escape sequence of more than 4 KB that it interrupts.
+- Browsing takes the terminal's answer to a query that was made just before.

@@ -49,6 +49,12 @@ resize or a picture, or if the screen has scrolled or the cursor has jumped sinc
 before the session has filled or cleared the screen. One that's saved just past the end of a full
 row comes back on that row's last cell.
 
+If you open the browser partway through an escape sequence, such as a clipboard write or a picture,
+that's canceled, and sent again from its start when you go back. **If more than 8 MiB of it had
+come, it's dropped whole**: it takes no effect, and none of it shows as text. Some terminals, such
+as tmux, act on a canceled sequence anyway. So it's spoiled first, which keeps it out of the
+clipboard, but part of a window's title can show there while you browse.
+
 ## How blocks are found
 
 A block begins when you enter a line at a prompt. It ends when the process group that showed that

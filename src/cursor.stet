@@ -134,6 +134,7 @@ fn Cursor.set_margins(edit self, top: Size, bottom: Size) {
 }
 
 pub fn Cursor.set_style(edit self, codes: [u8]) {
+  if codes.size > max_pen_bytes { return }
   (first, _) = codes.cut(';')
   edit pen = @at.look.pen
   if first.all(digit => digit == '0') or pen.size > max_pen_bytes { pen.clear() }

@@ -7,8 +7,16 @@ import ./page { LineId, Page, Rows }
 // A line that outgrows this is passed on in pieces, so that it needn't fit in memory.
 const max_line_cells = 64 << 10
 
-// Only this much of an escape sequence is kept. Those that we act on are far shorter.
-const max_sequence_bytes = 4096
+// Only this much of an escape sequence is kept, to send again if the browser interrupts it.
+const max_sequence_bytes = 8 << 20
+
+// Tmux passes on what's in a string that starts so, where each ESC is doubled.
+const tmux_wrapper = "\u{1b}Ptmux;"
+
+// CAN cancels a string in xterm. Tmux acts on it unless it's spoiled, as the "!" does for base64,
+// and in a picture it only stops at ST. The second ESC keeps that from being a plain end to the
+// string.
+const cancel_string = "!\u{18}\u{1b}\u{18}\u{1b}\\"
 
 pub type Ending =
   | line_break
@@ -36,7 +44,10 @@ pub data Modes {
   key_reports: KeyReports = KeyReports.new(),
 }
 
-type State = text | character | escape | control_sequence | string
+type State = text | character | escape | control_sequence | string | escape_in_string
+
+// What takes a terminal out of an unfinished sequence, and what later puts it back in.
+pub data Interruption { stop: Text, restart: List<u8> }
 
 pub type Scanner {
   pub readonly modes: Modes = Modes {},
@@ -131,6 +142,28 @@ pub fn Scanner.current_line(self) -> Line {
   }
 }
 
+pub fn Scanner.interruption(self) -> Interruption {
+  // Some terminals have acted on the string by now, so it's finished for all of them.
+  if @state is :escape_in_string and not @is_for_tmux() {
+    return Interruption { stop: "\\", restart: [0x1b] }
+  }
+
+  // So is a wrapper that has nothing unfinished in it, and another takes whatever follows.
+  escape = if @state is :escape_in_string { "\u{1b}" } else { "" }
+  if @unfinished.strip_prefix(tmux_wrapper) is some(inside)
+      and inside[..inside.size - escape.size] is [] | [.., 0x07] | [.., 0x1b, '\\'] {
+    stop = "\u{1b}\\".trim_prefix(escape)
+    return Interruption { stop, restart: concat([tmux_wrapper, escape]) }
+  }
+
+  is_string = @unfinished is [0x1b, ']' | 'P' | '_', ..]
+  stop = if is_string { cancel_string } else { "\u{18}" }
+  if @unfinished.size < max_sequence_bytes { return Interruption { stop, restart: @unfinished } }
+
+  // The rest of one that's too long goes in a sequence of the same kind that means nothing.
+  Interruption { stop, restart: concat([@unfinished[..2], "!!!"]) }
+}
+
 // For when a program has died on the alternate screen, and left the shell there.
 pub fn Scanner.forget_full_screen(edit self) { @modes.is_full_screen = false }
 
@@ -149,7 +182,19 @@ fn Scanner.read(edit self, byte: u8) {
   match @state {
     :text => @read_text(byte)
     :character => @read_character(byte)
-    :string if byte == 0x07 => @enter(:text)
+    :string if byte == 0x07 and not @is_for_tmux() => @enter(:text)
+    :string if byte == 0x1b => {
+      @keep(byte)
+      @state = :escape_in_string
+    }
+    :escape_in_string if byte == 0x1b and @is_for_tmux() => {
+      @keep(byte)
+      @state = :string
+    }
+    :escape_in_string => {
+      @read_text(0x1b)
+      @read(byte)
+    }
     _ if byte is 0x1b | 0x18 | 0x1a => @read_text(byte)  // ESC, CAN and SUB end any sequence.
     :string => @keep(byte)
     _ if byte < ' ' => @read_control(byte)
@@ -163,6 +208,8 @@ fn Scanner.read(edit self, byte: u8) {
     }
   }
 }
+
+fn Scanner.is_for_tmux(self) -> Bool { @unfinished.starts_with(tmux_wrapper) }
 
 fn Scanner.enter(edit self, state: State) {
   @state = state

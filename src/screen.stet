@@ -4,10 +4,13 @@ import colors
 import io
 import extra/tui { Display, Frame, Pane }
 import ./pty { WindowSize }
-import ./scanner { Scanner }
+import ./scanner { Interruption, Scanner }
 import ./spool { Limits, Spool }
 
 const replay_bytes = 64 << 10
+
+// A pane only acts on sequences that are far shorter than this.
+const max_lead_in_bytes = 4096
 
 // Half a character can't be taken back from a terminal, so it waits this long for its other half.
 const character_time = 100ms
@@ -101,7 +104,7 @@ fn Screen.follow_full_screen(edit self, output: [u8], scanner: Scanner) {
     @full_screen = pane
   }
 
-  @lead_in = scanner.cursor.setup() + scanner.unfinished
+  @lead_in = scanner.cursor.setup() + scanner.unfinished.first_items(max_lead_in_bytes)
 }
 
 pub fn Screen.cover(edit self, scanner: Scanner, spill_folder: Path, limits: Limits) {
@@ -121,13 +124,18 @@ pub fn Screen.cover(edit self, scanner: Scanner, spill_folder: Path, limits: Lim
   finish.add(set_mode(25, modes.shows_cursor) + set_mode(7, modes.wraps))
   saved_again = scanner.cursor.save_again(modes.is_on_alternate_screen)
 
-  // If the child is halfway through a sequence, CAN cancels it, and it's started again afterward.
-  unfinished = if scanner.unfinished.is_empty() { @half_character } else { scanner.unfinished }
-  cancel = if unfinished == @half_character { "" } else { "\u{18}" }
-  restore = concat([finish, saved_again, unfinished])
+  // If the terminal is halfway through a sequence, that's stopped, and started again afterward.
+  is_in_sequence = not scanner.unfinished.is_empty() and scanner.unfinished != @half_character
+  Interruption { stop, restart } = if is_in_sequence {
+    scanner.interruption()
+  } else {
+    Interruption { stop: "", restart: @half_character }
+  }
+
+  restore = concat([finish, saved_again, restart])
   @half_character = []
   @flush_at = none
-  io.write_stdout("{cancel}{start}\u{1b}(B")
+  io.write_stdout("{stop}{start}\u{1b}(B")
   @cover = Cover {
     // With pastes marked, a q in one can't close the browser and send the rest to the child.
     display: Display.new(tui.Modes { paste: true, palette: @palette }),

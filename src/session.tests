@@ -565,7 +565,8 @@ table Carried | start: Str                       | end: Str {
 // What a terminal does with a string at CAN, or at an ESC that isn't its end.
 type Habit = drops_it | acts_on_it | reads_on
 
-// The strings that a terminal acts on. It refuses one that has a "!", as no base64 does.
+// The strings that a terminal acts on. It refuses one that has a "!", as no base64 does, and an
+// empty wrapper does nothing.
 fn strings_in(output: [u8], habit: Habit) -> List<List<u8>> {
   var strings = List<List<u8>>(), start: Size? = none
   for at, byte in output {
@@ -576,7 +577,8 @@ fn strings_in(output: [u8], habit: Habit) -> List<List<u8>> {
       is_end = (follows_escape and byte == '\\') or (byte == 0x07 and output[from] == ']')
       if not is_end and not is_broken { continue }
       text = output[from..if follows_escape { at - 1 } else { at }]
-      if (is_end or habit is :acts_on_it) and not text.has('!') { strings.push(text) }
+      is_void = text.has('!') or text == "Ptmux;".bytes
+      if (is_end or habit is :acts_on_it) and not is_void { strings.push(text) }
     }
 
     start = if follows_escape and byte is ']' | 'P' | '_' { at } else { none }

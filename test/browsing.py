@@ -111,8 +111,8 @@ def write_interrupted(start, count, end):
     return "sh long.sh"
 
 
-def test_a_long_clipboard_write_arrives_whole():
-    for count in 6000, 4_000_000, (8 << 20) - len("\033]52;c;BBBB\a"):
+def test_a_clipboard_write_arrives_whole_or_if_it_is_too_long_not_at_all():
+    for count in 6000, 4_000_000, (8 << 20) - len("\033]52;c;BBBB\a"), 9 << 20:
         console = Console("--", "dash")
         console.expect("outer$ ")
         console.type(write_interrupted(r"\033]52;c;", count, r"\007") + "\r")
@@ -126,7 +126,8 @@ def test_a_long_clipboard_write_arrives_whole():
         console.type("qexit\r")
         assert console.exit_code() == 0
         writes = re.findall(rb"\x1b\]52;c;([^\a\x18\x1b]*)(?:\a|\x1b\\)", console.output)
-        assert writes == [b"A" * count + b"BBBB"], [len(text) for text in writes]
+        assert writes == [b"A" * count + b"BBBB"] * (count < 8 << 20), [len(text) for text in writes]
+        assert count < 8 << 20 or b"\x1b]!!!BBBB\adone" in console.output
         assert open("block-1.txt").read() == "done\n"
         os.remove("block-1.txt")
 
