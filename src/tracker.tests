@@ -2009,3 +2009,22 @@ test "a console that has ignored the editor's keys can come back to the same tex
   watched.type_shown("a\u{17}\r", "a\u{8}{erase}\n{editor_done}")
   expect watched.blocks() == ["serve &: ", "ls*: "]
 }
+
+// What node 22 prints to draw its line again. It only goes up by the rows that it had when it last
+// did so, which leaves out those that a paste has added since.
+fn redrawn_by_node(rows_up: Int, command: Str, columns: Int) -> Text {
+  size = 2 + command.size
+  padding = if size % columns == 0 { " " } else { "" }
+  "{up.repeat(rows_up)}\u{1b}[1G\u{1b}[0J> {command}{padding}\u{1b}[{size % columns + 1}G"
+}
+
+test "a line that was pasted into node keeps its name when the window is narrowed" {
+  var watched = in_node()
+  command = "'{"x".repeat(100)}'.length"
+  preview = "\n100\u{1b}[32G{up}"
+  watched.type_shown(command, command + preview)
+  watched.tracker.resize(40, screen_rows)
+  watched.show(job, redrawn_by_node(0, command, 40) + preview)
+  watched.type_shown("\r", "{erase_preview}\r\n100\n{node_prompt}")
+  expect watched.blocks() == ["node*: Welcome", "  {command}: 100"]
+}

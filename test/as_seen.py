@@ -93,6 +93,22 @@ def test_previews_in_node():
         same(blocks(window, at=r"\n>")[3:], commands)
 
 
+def test_narrowing_the_window_under_a_paste_in_node():
+    if not shutil.which("node"):
+        return print("node isn't installed")
+    command = "'" + "x" * 100 + "'.length"
+    with session() as window:
+        window.enter("node", at=PROMPT)
+        enter_in_node(window, "1")
+        window.wait_for(r"\n1\n>\Z")
+        window.type(command)
+        window.wait_for(r"length\n100\Z")
+        window.tmux("resize-window", "-x", "40")
+        window.wait_for(r"(?s)\n> 'x.*\n> 'x.*length\n100\Z")
+        window.type("\r")
+        same(blocks(window, at=r"\n>")[-2:], ["  " + command, "  │ 100"])
+
+
 def interrupt(window, before, after):
     """Types a line, in the middle of which a background job prints."""
     window.enter("(until [ -e now ]; do sleep .05; done; rm now; echo late) & disown", at=PROMPT)
