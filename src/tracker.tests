@@ -2028,3 +2028,42 @@ test "a line that was pasted into node keeps its name when the window is narrowe
   watched.type_shown("\r", "{erase_preview}\r\n100\n{node_prompt}")
   expect watched.blocks() == ["node*: Welcome", "  {command}: 100"]
 }
+
+type NodeRedraw = resize(Width) | backspace
+
+test "whatever makes node draw a pasted line again, and over whichever row, it's named once" (
+  first: Width,
+  length: Length,
+  redraws: List<(NodeRedraw, Reads)>,
+  is_first_command: Bool,
+  has_preview: Bool,
+) {
+  var watched = at_first_prompt("$ ", first, 40), columns = first, rows_up = 0
+  watched.enter("n")
+  watched.status.is_raw = true
+  watched.show(job, node_prompt)
+  if not is_first_command { watched.type_shown("\r", "\r\n{node_prompt}") }
+
+  // It has what looks like the prompt at the start of some rows.
+  var command = "c" + "y> ".repeat(7).first_bytes(length) + "abcde"
+  watched.type_shown(command, command)
+  for (redraw, reads) in redraws.first_items(4) {
+    if redraw is :resize(width) {
+      columns = width
+      watched.tracker.resize(width, 40)
+    } else {
+      watched.press("\u{7f}")
+      _ = command.pop()
+    }
+
+    back = "\u{1b}[{(2 + command.size) % columns + 1}G"
+    preview = if has_preview { "\n1{back}{up}" } else { "" }
+    watched.print_in(reads, job, redrawn_by_node(rows_up, command, columns) + preview)
+    watched.pause(1s)
+    rows_up = (2 + command.size) / columns
+  }
+
+  is_previewed = has_preview and not redraws.is_empty()
+  watched.type_shown("\r", "{if is_previewed { erase_preview } else { "" }}\r\n1\n{node_prompt}")
+  expect watched.blocks() == ["n*: ", "  {command}: 1"]
+}
