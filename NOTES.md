@@ -74,8 +74,6 @@ cost too.
   duration runs from its prompt, as any such command's does.
 - In a shell that doesn't turn bracketed paste on, Ctrl-X Ctrl-E can get no block if it's typed
   ahead, or comes before a recalled command has been drawn.
-- If node leaves a copy of a pasted line on the screen when the window is narrowed, that's part of
-  the name.
 - A duration runs from Enter on the command's last line to the next prompt.
 - A prompt ends in one of `$ # % > ❯ ➜ » λ` and a space, or is gdb's, pdb's or IPython's. Any other
   text counts if a line editor has just started, if it was the console's last prompt, or if it's the

@@ -341,9 +341,16 @@ pub fn Cells.lay_over(edit self, under: Cells, row: Size) {
 // The text of the rows above the cursor's.
 pub fn Cells.earlier_rows(self) -> Text { @text_before(@row_start()) }
 
-pub fn Cells.drop_earlier_rows(edit self) {
-  end = @row_start()
-  @height -= @row()
+// The text from the start of this row on.
+pub fn Cells.text_from(self, row: Size) -> Text {
+  text_of(@cells[min(row * @columns, @cells.size)..])
+}
+
+pub fn Cells.drop_first_rows(edit self, count: Size) {
+  require count <= @row()
+
+  end = count * @columns
+  @height -= count
   @cells.remove_range(0, min(end, @cells.size))
   @at -= end
 }

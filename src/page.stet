@@ -17,6 +17,7 @@ pub data Placed {
   is_finished: Bool = false,  // A line feed has left it before.
   // It stands for a row whose line has been taken, so it's no line unless it's drawn on.
   is_borrowed: Bool = false,
+  erased_from: Size? = none,  // The screen was last erased from the start of this row of it.
 }
 
 // Rows are numbered from where the cursor was when the page began.
@@ -83,6 +84,7 @@ pub fn Page.erase_right(edit self) {
 }
 
 pub fn Page.erase_below(edit self) {
+  if @line.cells.column == 0 { @line.erased_from = @line.cells.row() }
   @erase_right()
   @erase_lower_rows()
 }
@@ -186,9 +188,22 @@ pub fn Page.delete_rows(edit self, count: Size) {
 pub fn Page.cut_line(edit self) {
   @gone.append(@take_above())
   @gone.push(Left { id: @line.id, text: @line.cells.earlier_rows(), is_piece: true })
-  @line_row = @cursor_row()
-  @line.cells.drop_earlier_rows()
+  @drop_first_rows(@line.cells.row())
+}
+
+pub fn Page.drop_first_rows(edit self, count: Size) {
+  @line_row += count
+  @line.cells.drop_first_rows(count)
   @line.editor_cell = none
+  @line.erased_from = none
+}
+
+// The lower row of the cursor's line where its prompt has been drawn again, if any.
+pub fn Page.redrawn_row(self, prompt: Str) -> Size? {
+  row = try @line.erased_from
+  is_redrawn = 0 < row <= @line.cells.row()
+    and [row, 0].all(start => @line.cells.text_from(start).starts_with(prompt))
+  if is_redrawn { row } else { none }
 }
 
 // Lets go of all the lines, and begins a new page.

@@ -247,6 +247,7 @@ fn Tracker.scan(edit self, bytes: [u8], status: Status, is_all: Bool) {
 fn Tracker.print(edit self, bytes: [u8], now: MonotonicTime) -> Size {
   @scanner.printed = if @waiting is none { none } else { "" }
   count = @scanner.push(bytes)
+  @drop_old_copy()
   if @scanner.printed.take() is some(printed) {
     @echo.read(printed, now)
     if @echo.may_be_drawing() { @scanner.page.line.cells.look_for_breaks() }
@@ -254,6 +255,17 @@ fn Tracker.print(edit self, bytes: [u8], now: MonotonicTime) -> Size {
 
   @save_gone(now)
   count
+}
+
+// Node can lose count of its line's rows, and then draw it again from a lower one. The rows above
+// are only an old copy, unless it's the keys that look like a prompt.
+fn Tracker.drop_old_copy(edit self) {
+  waiting = @waiting else return
+  row = @scanner.page.redrawn_row(waiting.found.prompt) else return
+  is_console = waiting.kind is not :possible or waiting.is_used
+  if is_console and not @typing.draft.starts_with(@command_at(waiting)) {
+    @scanner.page.drop_first_rows(row)
+  }
 }
 
 // Most lines are, and then their text isn't needed until they're saved.

@@ -2067,3 +2067,12 @@ test "whatever makes node draw a pasted line again, and over whichever row, it's
   watched.type_shown("\r", "{if is_previewed { erase_preview } else { "" }}\r\n1\n{node_prompt}")
   expect watched.blocks() == ["n*: ", "  {command}: 1"]
 }
+
+test "keys that look like node's prompt aren't one, where it has erased a suggestion" {
+  var watched = in_node()
+  start = "y".repeat(78)
+  watched.type_shown(start, "{start} \u{1b}[1G")
+  watched.type_shown("> 1", "\u{1b}[0J> 1")
+  watched.type_shown("\r", "\r\n")
+  expect watched.blocks() == ["node*: Welcome", "  {start}> 1*: "]
+}
