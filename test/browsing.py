@@ -100,6 +100,27 @@ def test_a_saved_cursor_survives():
                     same(window.outline(), ["bash steps.sh", "│ step: 40%"])
 
 
+def test_tmux_ends_up_as_if_there_had_been_no_browsing():
+    def screen_after(output, rest, keys):
+        with open("draw.sh", "w") as script:
+            script.write(rf"stty -echo; printf '{output}'; read x; printf '{rest}\017\033(B.'; sleep 99")
+        with Window("sh draw.sh") as window:
+            window.wait_for("ab")
+            window.type(keys + "\r")
+            window.wait_for(r"\.")
+            return window.tmux("capture-pane", "-pe")
+
+    for start in "", r"\033[?1049h\033[H":
+        for output, rest in [
+            ("ab" + "y" * 78, "z"),  # The cursor is past the row's end.
+            (r"ab\033(0", "qq"),
+            (r"\033)0ab\016", "qq"),
+            (r"top\033[3;9r\033[?6h\033[2;2Hab", r"cd\033[Hef"),
+        ]:
+            browsed, plain = (screen_after(start + output, rest, keys) for keys in ("\x1dq", ""))
+            assert browsed == plain, (browsed, plain)
+
+
 def write_interrupted(start, count, end):
     """Returns a script that pauses in a sequence until it's told to go on."""
     for name in "paused", "resume":
