@@ -481,6 +481,8 @@ table Stroke   | text: Str {
   key_reports  | "\u{1b}[>4;2m"
   line_drawing | "\u{1b}(0"
   letters      | "\u{1b}(B"
+  shift_out    | "\u{1b})0\u{e}"
+  shift_in     | "\u{f}"
 }
 
 type Act = draw(Stroke) | save(is_ansi: Bool) | restore(is_ansi: Bool) | switch_screen | toggle
@@ -604,4 +606,13 @@ test "wherever browsing interrupts a string, and however often, a terminal acts 
   }
 
   expect shown() == terminal_after(output).frame(0).text()
+}
+
+test "a job that counts rows from its margin finds its screen as it left it" (acts: List<Act>) {
+  var session = started()
+  start = "{each("", "\u{1b}[?1049h")}top\u{1b}[2;6r\u{1b}[?6h"
+  session.read_output(start, status())
+  kept = acts.first_items(20).filter(act => act is not :switch_screen | :draw(:no_margins))
+  output = session.play(kept + [Act.toggle, Act.draw(:word), Act.restore(false), Act.draw(:word)])
+  expect_same_screen(written(), start + output)
 }
