@@ -12,12 +12,19 @@ import ./page { Rows }
 const max_pen_bytes = 4096
 
 // `pen` has the sequences that have set the style since it was reset.
-data Look { pen: List<u8> = [], charset: u8 = 'B' }
+data Look { pen: List<u8> = [], charsets: Charsets = Charsets {} }
 
-fn Look.sequences(self) -> List<u8> { concat(["\u{1b}[m", @pen, "\u{1b}(", [@charset]]) }
+fn Look.sequences(self) -> List<u8> { concat(["\u{1b}[m", @pen, @charsets.sequences()]) }
+
+// A program shifts to the second, often to draw lines.
+data Charsets { first: u8 = 'B', second: u8 = 'B', is_shifted: Bool = false }
+
+fn Charsets.sequences(self) -> List<u8> {
+  [0x1b, '(', @first, 0x1b, ')', @second, if @is_shifted { 0x0e } else { 0x0f }]
+}
 
 // What a terminal saves. After a full row, the column is one past the last.
-data Place { row: Size = 0, column: Size = 0, look: Look = Look {} }
+data Place { row: Size = 0, column: Size = 0, look: Look = Look {}, is_from_margin: Bool = false }
 
 // The character that has just filled a row.
 data Edge { text: Text, column: Size, look: Look }
@@ -53,6 +60,16 @@ fn Cursor.move_to(edit self, row: Int, column: Int) {
   @at.row = row.clamp(0, @rows - 1)
   @at.column = column.clamp(0, @columns - 1)
   @edge = none
+}
+
+// In origin mode, rows count from the top margin, and the cursor stays between the two.
+fn Cursor.jump_to(edit self, row: Size, column: Int) {
+  @move_to(if @at.is_from_margin { min(@top + row, @bottom) } else { row }, column)
+}
+
+pub fn Cursor.set_origin(edit self, is_from_margin: Bool) {
+  @at.is_from_margin = is_from_margin
+  @jump_to(0, 0)
 }
 
 pub fn Cursor.move_to_column(edit self, column: Int) { @move_to(@at.row, column) }
@@ -112,10 +129,10 @@ pub fn Cursor.run(edit self, command: u8, first: Size, second: Size) {
     'C' | 'a' => @move_columns(count)
     'D' => @move_columns(-count)
     'G' | '`' => @move_to_column(count - 1)
-    'H' | 'f' => @move_to(count - 1, second - 1)
+    'H' | 'f' => @jump_to(count - 1, second - 1)
     'I' => @tab(count)
     'Z' => @move_to_column((@column().ceil_div(tab_width) - count) * tab_width)
-    'd' => @move_to(count - 1, @at.column)
+    'd' => @jump_to(count - 1, @at.column)
     'e' => @move_to(@at.row + count, @at.column)
     'r' => @set_margins(count - 1, (if second == 0 { @rows } else { min(second, @rows) }) - 1)
     'J' | 'K' | 'P' | 'S' | 'T' | 'X' | '@' => @edge = none  // That cell may have changed.
@@ -130,7 +147,7 @@ fn Cursor.set_margins(edit self, top: Size, bottom: Size) {
   if top >= bottom { return }
   @top = top
   @bottom = bottom
-  @move_to(0, 0)
+  @jump_to(0, 0)
 }
 
 pub fn Cursor.set_style(edit self, codes: [u8]) {
@@ -141,7 +158,11 @@ pub fn Cursor.set_style(edit self, codes: [u8]) {
   if codes is not [] | ['0'] { pen.extend(concat(["\u{1b}[", codes, "m"])) }
 }
 
-pub fn Cursor.set_charset(edit self, charset: u8) { @at.look.charset = charset }
+pub fn Cursor.set_charset(edit self, is_first: Bool, charset: u8) {
+  if is_first { @at.look.charsets.first = charset } else { @at.look.charsets.second = charset }
+}
+
+pub fn Cursor.shift(edit self, is_shifted: Bool) { @at.look.charsets.is_shifted = is_shifted }
 
 pub fn Cursor.save(edit self, is_on_alternate_screen: Bool) {
   @last_saved = @at
@@ -169,15 +190,34 @@ pub fn Cursor.restore(edit self, is_on_alternate_screen: Bool) {
 // What gives a blank screen this cursor.
 pub fn Cursor.setup(self) -> List<u8> {
   margins = "\u{1b}[{@top + 1};{@bottom + 1}r"
-  concat([margins, "\u{1b}[{@at.row + 1};{@column() + 1}H", @at.look.sequences()])
+  (origin, first_row) = if @at.is_from_margin { ("\u{1b}[?6h", @top) } else { ("", 0) }
+  jump = "\u{1b}[{max(@at.row - first_row, 0) + 1};{@column() + 1}H"
+  concat([margins, origin, jump, @at.look.sequences()])
 }
 
-// What goes to the saved position, if there is one, saves it again, and comes back.
-pub fn Cursor.save_again(self, is_on_alternate_screen: Bool) -> List<u8> {
-  if not is_on_alternate_screen and not @is_main_wanted { return [] }
-  saved = if is_on_alternate_screen { @last_saved else return [] } else { @on_main_screen }
-  if saved == @at { return [] }
+// What brings back the rest, once the terminal has restored the cursor after the browser. Tmux
+// restores neither the character sets nor a place past a row's end.
+pub fn Cursor.after_browser(self, is_on_alternate_screen: Bool) -> List<u8> {
+  charsets = if @at.look.charsets == Charsets {} {
+    List<u8>()
+  } else {
+    @at.look.charsets.sequences()
+  }
 
+  saved = if is_on_alternate_screen {
+    @last_saved
+  } else if @is_main_wanted {
+    @on_main_screen
+  } else {
+    none
+  }
+
+  if saved is some(place) and place != @at { return charsets + @save_again(is_on_alternate_screen) }
+  if @edge is none { charsets } else { @path_to(self) }
+}
+
+// What goes to the saved position, saves it again, and comes back.
+fn Cursor.save_again(self, is_on_alternate_screen: Bool) -> List<u8> {
   // A terminal that saves the cursor elsewhere for a change of screen hasn't lost anything, and
   // this leaves it so.
   save = if is_on_alternate_screen { "\u{1b}7" } else { "\u{1b}[?1049h\u{1b}[?1049l" }

@@ -285,6 +285,7 @@ fn Scanner.read_control(edit self, byte: u8) {
       @move_to_column(@page.line.cells.column - 1)
     }
     '\t' => @put('\t')
+    0x0e | 0x0f => @cursor.shift(byte == 0x0e)
     else => {}
   }
 }
@@ -292,7 +293,7 @@ fn Scanner.read_control(edit self, byte: u8) {
 fn Scanner.read_escape(edit self, byte: u8) {
   @keep(byte)
   if byte < '0' { return }  // There's more, as in ESC ( B.
-  if @unfinished is [_, '(', _] { @cursor.set_charset(byte) }
+  if @unfinished is [_, '(' | ')', _] { @cursor.set_charset(@unfinished[1] == '(', byte) }
   if @unfinished.size > 2 { return @enter(:text) }
   match byte {
     '[' => @state = :control_sequence
@@ -385,6 +386,7 @@ fn Scanner.move_rows(edit self, rows: Int) {
 
 fn Scanner.set_mode(edit self, number: Int?, is_on: Bool) {
   match number {
+    some(6) => @cursor.set_origin(is_on)
     some(7) => @modes.wraps = is_on
     some(25) => @modes.shows_cursor = is_on
     some(47 | 1047 | 1049) => {

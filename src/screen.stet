@@ -111,18 +111,18 @@ pub fn Screen.cover(edit self, scanner: Scanner, spill_folder: Path, limits: Lim
   require @cover is none
   claim @is_covered() == succeeds and @held().is_empty()
 
-  // Both ways of saving the cursor also save its colors and its character set.
+  // Both ways of saving the cursor also save its colors, its character set and its origin.
   var start = "\u{1b}[?1049h", finish = "\u{1b}[?1049l"
   if @full_screen is some(pane) {
     var painter = Display.new(tui.Modes { paste: false })
-    start = "\u{1b}7"
+    start = "\u{1b}7\u{1b}[?6l"
     finish = painter.draw(pane.frame(0)) + "\u{1b}8"
   }
 
   modes = scanner.modes
   finish.add(set_mode(2004, modes.has_bracketed_paste))
   finish.add(set_mode(25, modes.shows_cursor) + set_mode(7, modes.wraps))
-  saved_again = scanner.cursor.save_again(modes.is_on_alternate_screen)
+  cursor = scanner.cursor.after_browser(modes.is_on_alternate_screen)
 
   // If the terminal is halfway through a sequence, that's stopped, and started again afterward.
   is_in_sequence = not scanner.unfinished.is_empty() and scanner.unfinished != @half_character
@@ -132,10 +132,10 @@ pub fn Screen.cover(edit self, scanner: Scanner, spill_folder: Path, limits: Lim
     Interruption { stop: "", restart: @half_character }
   }
 
-  restore = concat([finish, saved_again, restart])
+  restore = concat([finish, cursor, restart])
   @half_character = []
   @flush_at = none
-  io.write_stdout("{stop}{start}\u{1b}(B")
+  io.write_stdout("{stop}{start}\u{1b}(B\u{f}")
   @cover = Cover {
     // With pastes marked, a q in one can't close the browser and send the rest to the child.
     display: Display.new(tui.Modes { paste: true, palette: @palette }),

@@ -108,7 +108,8 @@ def test_tmux_ends_up_as_if_there_had_been_no_browsing():
             window.wait_for("ab")
             window.type(keys + "\r")
             window.wait_for(r"\.")
-            return window.tmux("capture-pane", "-pe")
+            screen = window.tmux("capture-pane", "-pe")
+            return re.sub("\x0e(.*?)\x0f", lambda shifted: shifted[1].replace("q", "─"), screen)
 
     for start in "", r"\033[?1049h\033[H":
         for output, rest in [
