@@ -153,7 +153,7 @@ pub fn Cells.put(edit self, char: Char) {
   if width == 2 { @write(:covered) }
 }
 
-fn width_of(char: Char) -> Int {
+pub fn width_of(char: Char) -> Int {
   if char is ' '..='~' { 1 } else { unicode.char_width(char) }
 }
 

@@ -4,8 +4,7 @@
 //
 // The terminal is never asked, so the session is taken to have begun at the top of the screen. If
 // it began lower, distances are still right until the screen scrolls or the cursor jumps.
-import unicode
-import ./cells { Columns, tab_width }
+import ./cells { Columns, tab_width, width_of }
 import ./page { Rows }
 
 // A style that's built of more than this has lost its start.
@@ -96,7 +95,7 @@ fn Cursor.tab(edit self, count: Int) {
 
 pub fn Cursor.put(edit self, char: Char, wraps: Bool) {
   if char == '\t' { return @tab(1) }
-  width = unicode.char_width(char)
+  width = width_of(char)
   if width == 0 {
     if edit @edge is some(edge) and edge.text.size < max_pen_bytes { edge.text.push_char(char) }
     return
@@ -155,7 +154,10 @@ pub fn Cursor.set_style(edit self, codes: [u8]) {
   (first, _) = codes.cut(';')
   edit pen = @at.look.pen
   if first.all(digit => digit == '0') or pen.size > max_pen_bytes { pen.clear() }
-  if codes is not [] | ['0'] { pen.extend(concat(["\u{1b}[", codes, "m"])) }
+  if codes is [] | ['0'] { return }
+  pen.extend("\u{1b}[")
+  pen.extend(codes)
+  pen.push('m')
 }
 
 pub fn Cursor.set_charset(edit self, is_first: Bool, charset: u8) {

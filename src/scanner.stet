@@ -179,6 +179,8 @@ fn Scanner.finish_line(edit self, ending: Ending) {
 }
 
 fn Scanner.read(edit self, byte: u8) {
+  // Unless it's doubled for tmux, that ESC has ended the string, and begins the next sequence.
+  if @state is :escape_in_string and not (byte == 0x1b and @is_for_tmux()) { @read_text(0x1b) }
   match @state {
     :text => @read_text(byte)
     :character => @read_character(byte)
@@ -187,13 +189,9 @@ fn Scanner.read(edit self, byte: u8) {
       @keep(byte)
       @state = :escape_in_string
     }
-    :escape_in_string if byte == 0x1b and @is_for_tmux() => {
+    :escape_in_string => {
       @keep(byte)
       @state = :string
-    }
-    :escape_in_string => {
-      @read_text(0x1b)
-      @read(byte)
     }
     _ if byte is 0x1b | 0x18 | 0x1a => @read_text(byte)  // ESC, CAN and SUB end any sequence.
     :string => @keep(byte)
@@ -330,8 +328,9 @@ fn Scanner.run_control_sequence(edit self, parameters: [u8], command: u8) {
     return @cursor.set_style(parameters)
   }
 
-  number = number_in(parameters.cut(';').0) else return
-  @cursor.run(command, number, number_in(parameters.split(';').get(1) else []) else 0)
+  (first, rest) = parameters.cut(';')
+  number = number_in(first) else return
+  @cursor.run(command, number, if rest is some(later) { number_in(later) else 0 } else { 0 })
   count = max(Int(number), 1)
   match command {
     'A' => @move_rows(-count)
