@@ -2,37 +2,21 @@
 
 ## Open questions
 
-Each of these was tried, and happens. They're left as they were built, since the other choice has a
-cost too.
-
-1. **May a command that was typed ahead end a block once its job holds the terminal?** Today it may
-   not, by rule 2. So on a busy machine it often joins the block before it, as 7 of 24 did in bash.
-   Trusting the editor's marks would mend that, but a job that imitates them could end a block.
-2. **Is rule 6's limit acceptable?** A job that prints each digit in a write of its own made a
-   hidden "41" a command's name. Asking for more evidence would make that rarer, but a command
-   that's typed beside a busy job would then be named "…".
-3. **Should a console's own question end its block?** `read -p 'name> '` does, and the answer
-   becomes a command. So does a copy of the prompt behind ssh, or one that's printed before a pasted
-   line. Accepting only an unchanged prompt would miss those that change.
-4. **Whose is the output that comes just after a nested console exits?** Today it's that console's
-   last command's. Giving it to the command around it would move some consoles' last words there.
-5. **Should two commands that are too tall to be named in full count as the same?** Today they do,
-   if they begin alike. Otherwise no such command would ever have an earlier run.
-6. **Should the relay run the shell with hooks, or draw the screen itself?** Today it does neither.
-   Hooks would give blocks to what's typed ahead in dash or before the first prompt, and to bc.
-   Drawing would stop a repainted screen from repeating its lines, and keep a saved cursor.
+None.
 
 ## Rules that must always hold
 
 1. Every saved output line belongs to exactly one block, whatever the length of its command, and
    never moves to another. A saved line is any that the session keeps, in a file or not.
 2. Text that merely looks like my prompt never ends a block while another job holds the terminal,
-   however that job was started. Behind ssh, only the ssh block itself is protected.
+   however that job was started. Behind ssh, only the ssh block itself is protected. This outranks a
+   block for a command that's typed ahead.
 3. Nothing that I type in the browser reaches the program underneath.
 4. Whatever the console prints reaches my terminal whole and in order, whenever I browse, and the
    screen ends up as if I hadn't. README.md gives this rule's limits.
 5. Outside the browser, the console behaves as it would without the relay. Every key but the hotkey
-   reaches it, unchanged and in order. The last three lines below give this rule's limits.
+   reaches it, unchanged and in order. Its only limits are the four that README.md names: the size
+   in pixels, STET_ variables, a terminal that takes no output, and an answer under the browser.
 6. A password that wasn't shown on the screen never turns up in a block, even if it was part of a
    paste, and however its command was started. README.md gives this rule's one limit.
 7. Saving a block never overwrites a file.
@@ -113,6 +97,3 @@ cost too.
   but are counted as "not saved", and under the browser the console is paused.
 - If the disk doesn't give back output that was held under the browser, a message takes its place.
 - SIGHUP, SIGTERM, SIGINT and SIGQUIT hang up the console, and exit with 128 plus their number.
-- While the user's terminal takes no output, keys and signals wait too.
-- The console isn't told the window's size in pixels, and gets no variable that starts with STET_.
-- Browsing takes the terminal's answer to a query that was made just before.

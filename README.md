@@ -38,6 +38,14 @@ The console keeps running while you browse, and what it prints is shown when you
 last megabyte of output stays in memory. The rest spills to a private, unnamed file in `$TMPDIR` or
 /var/tmp, which is gone when the program ends.
 
+Outside the browser, the console behaves as it would without the relay, with these limits:
+
+- **Pixels.** The console isn't told the window's size in pixels.
+- **STET_ variables.** It gets no variables that start with STET_.
+- **A terminal that takes no output.** Keys and signals wait for as long as that lasts.
+- **An answer under the browser.** A terminal's answer that arrives while the browser is open is
+  lost, since it can look like a key.
+
 ## What browsing leaves
 
 The screen comes back as it was, and so does a cursor position that a program has saved, on either
@@ -69,8 +77,16 @@ block**, so that result goes in "(between commands)".
 
 That's an inference, and where the evidence is missing, output stays with the earlier block. So a
 command that's typed ahead joins the block before it if the console has no line editor (dash), had
-yet to show its first prompt, or starts the job or exits before the prompt is seen. Nothing is
-recorded inside tmux or another full-screen program. NOTES.md has the details.
+yet to show its first prompt, or starts the job or exits before the prompt is seen. So **on a busy
+machine, a command that's typed ahead often joins the earlier block**: 19 of 48 did with every core
+busy, and none when idle. Trusting that prompt once a job holds the terminal would let a job's copy
+of it end a block. The relay puts no hooks in your shell, so a program that shows no prompt, such as
+bc, gets no nested blocks. Nothing is recorded inside tmux or another full-screen program. NOTES.md
+has the details.
+
+A prompt may change, so **a console's own question can end its block**. `read -p 'name> '` does, and
+an answer that's shown becomes a command. A copy of the prompt behind ssh can end a block too, since
+only the ssh block itself is protected there.
 
 An exit is only noticed once the console's output has been read. So in `python3; make`, **what make
 prints in its first tenth of a second can go in the block of `exit()`**, up to 192 KiB of it.
@@ -133,7 +149,8 @@ Proved, each with the place where the proof stops:
   a `q` in a query or a file name doesn't close the browser.
 - **Output.** What's read from the console while you browse is held, even if the disk fails. However
   the browser closes, that's printed whole and in order. At other times, output is printed
-  unchanged. Restoring the screen, and reading all that the console prints, are only tested.
+  unchanged. Restoring the screen and a saved cursor, sending an interrupted sequence again, and
+  reading all that the console prints, are only tested.
 - **Passwords.** Keys that are passed on while the terminal is reported to hide its lines aren't
   kept as a typed line, and change no block. Once other keys are kept as a typed line, the compiler
   checks that no code outside src/typing.stet can read them, except by comparing them with a text.
@@ -147,8 +164,8 @@ about printing assume that the terminal takes it. They don't rule out a panic: i
 arithmetic are checked at run time.
 
 Everything else is only tested: recognizing prompts and commands, telling them from previews and
-background output, commands of several lines (against a model of readline), pastes of plain keys
-(against a model of five consoles, however their output is divided), redrawn rows (against a
-terminal emulator), when consoles nest, durations, the headings' counts, folding, searching,
-comparing and the use of memory. The scripts in test/ run the built program with bash, dash, Python,
-sqlite3 and node on real pseudo-terminals and in tmux, with results of 90 MB.
+background output, commands from an editor and of several lines (against a model of readline),
+pastes of plain keys (against a model of five consoles, however their output is divided), redrawn
+rows (against a terminal emulator), when consoles nest, durations, the headings' counts, folding,
+searching, comparing and the use of memory. The scripts in test/ run the built program with bash,
+dash, Python, sqlite3, node and vim on real pseudo-terminals and in tmux, with results of 90 MB.
