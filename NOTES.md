@@ -21,10 +21,34 @@ None.
    paste, and however its command was started. README.md gives this rule's one limit.
 7. Saving a block never overwrites a file.
 8. A block that has ended never changes.
+9. A kept block that's shown as whole has exactly the command and the lines that it had, however its
+   session ended and however many share the folder. What can't be trusted is left out or says that
+   it's damaged, and is never shown, compared or saved as if it were right.
+10. A password that wasn't shown never reaches the folder, within rule 6's limit.
+11. Sessions never share a number. Making room never counts or removes the latest session or a
+    running one, and never counts, changes or removes a file that the program didn't create.
 
 ## Other rules that a user would notice
 
-- Earlier runs are this session's. Nothing outlives the session unless the user saves it.
+- Without `--keep`, earlier runs are this session's, nothing outlives the session unless the user
+  saves it, and `--keep-mib` does nothing.
+- With it, a previous run is the nearest finished one above. Without it, that's the last one to end,
+  which differs only if a command is run inside itself, as `bash` in `bash` in `bash` is.
+- A running block is only kept once another has begun inside it, or its session is hung up. The last
+  "(between commands)" is only kept once its session ends or is hung up.
+- A session's heading says "unfinished" if it was killed, was still running or had stopped keeping.
+  An index that was cut short looks the same. Its time is shown in the zone of the session that
+  lists it.
+- If a session's index is damaged, or its lines are cut short, the blocks from there on are left
+  out. Its heading then says "damaged", and can't be saved or compared.
+- Other damage is found when the lines are read. Those rows say so, a save or a comparison that
+  needs them fails, and a search skips them and says so. `d` again goes on to the run before. "Same
+  as" still compares the hashes of what the blocks had.
+- A file is the program's own if it has a session's name, and its first line names that session. One
+  that has only the name still uses up that number.
+- Keeping also stops if the session's own files are removed, and never starts again.
+- A console that can't be started leaves no session.
+- Sessions take turns to begin. One that has waited 10 s for its turn exits with 1.
 - A command's text is what the console showed after its prompt, so history and completion count. If
   a job or the editor itself drew over that, it's the keys, provided that all of them were shown.
 - If a job's text came right after every short echo of a command, the echoes stay in the job's
