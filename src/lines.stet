@@ -37,6 +37,12 @@ pub spec fn as_line(text: [u8], is_piece: Bool) -> [u8] {
   text.map(byte => if is_end(byte) { ' ' } else { byte }) + [if is_piece { '\r' } else { '\n' }]
 }
 
+pub spec fn blank_lines(count: Int) -> [u8] {
+  claim is_whole(result, max(count, 0))
+
+  if count <= 0 { [] } else { blank_lines(count - 1) + ['\n'] }
+}
+
 pub proof fn start_is_unique(text: [u8], number: Int, offset: Int) {
   require starts_at(text, number, offset)
   claim start_of(text, number) == offset

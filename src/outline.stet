@@ -1,7 +1,7 @@
 // The session's blocks: how they nest, which are still running, and which lines each one owns. The
 // text of those lines is in the transcript.
 import fnv
-import ./lines { adds_one_line, as_line, is_end, is_whole, line_ends, lines_of }
+import ./lines { adds_one_line, as_line, blank_lines, is_end, is_whole, line_ends, lines_of }
 
 // A process group's ID. The one that's in a terminal's foreground is said to hold the terminal.
 pub type Group = Int
@@ -25,6 +25,9 @@ pub data Block {
   lost_lines: Size = 0,
   digest: u64 = 0,
 }
+
+// What's kept of a block once it's over. It has no duration if its session was hung up first.
+pub data Ending { duration: Duration?, used_full_screen: Bool, lost_lines: Size, digest: u64 }
 
 // Consecutive lines of one block. A block gets another span when it goes on after a nested one.
 pub data Span { block: Size, start: Size, end: Size }
@@ -99,7 +102,7 @@ pub type Outline {
   }
   // What has been recorded stays as it is.
   claim every method { extends(old self, self) }
-  claim every method except [take_text] { @taken == old @taken }
+  claim every method except [take_text, add_kept_lines] { @taken == old @taken }
 
 // The text of all the lines, in the order of their numbers.
 pub spec fn Outline.text(self) -> [u8] { @taken + @new_text }
@@ -263,7 +266,7 @@ pub fn Outline.add_line(edit self, text: Str, is_piece: Bool, now: MonotonicTime
 
   owner = @running.last()?.block else @unprompted_block(now)
   @add_to_digests(text, @running.size)
-  @count_line(owner)
+  @count_lines(owner, 1)
   if @is_out_of_room { return }
 
   if @spans.last()?.block != owner {
@@ -294,6 +297,32 @@ pub fn Outline.add_lines(edit self, text: Str, is_piece: Bool, now: MonotonicTim
   @add_line(rest, is_piece, now)
 }
 
+// Gives the innermost running block lines that an earlier session kept. Their text stays on the
+// disk, so for the proofs they're blank.
+pub fn Outline.add_kept_lines(edit self, count: Size, now: MonotonicTime) {
+  require @new_text.is_empty() and not @is_out_of_room
+
+  owner = @running.last()?.block else @unprompted_block(now)
+  @count_lines(owner, count)
+  if @spans.last()?.block != owner {
+    @spans.push(Span { block: owner, start: @line_count, end: @line_count })
+  }
+
+  @line_count += count
+  @spans[@spans.size - 1].end = @line_count
+  @taken = proof_only(@taken + blank_lines(count))
+}
+
+// Closes the innermost running block, or else "(between commands)", as an earlier session did.
+pub fn Outline.end_kept(edit self, ending: Ending, now: MonotonicTime) {
+  id = @running.pop()?.block else @unprompted_block(now)
+  edit block = @blocks[id]
+  block.used_full_screen = ending.used_full_screen
+  block.lost_lines = ending.lost_lines
+  block.digest = ending.digest
+  if ending.duration is some(duration) { block.ended = block.started + duration }
+}
+
 // No caller should pass a line's ending. If one did, every later line would get the wrong number.
 fn add_unbroken(edit bytes: List<u8>, text: [u8]) {
   claim bytes == old bytes + text.map(byte => if is_end(byte) { ' ' } else { byte })
@@ -315,7 +344,7 @@ fn Outline.unprompted_block(edit self, now: MonotonicTime) -> Size {
   @add_block(none, now)
 }
 
-fn Outline.count_line(edit self, owner: Size) {
+fn Outline.count_lines(edit self, owner: Size, count: Size) {
   proved require @is_open(owner)
 
   var next: Size? = owner
@@ -323,7 +352,7 @@ fn Outline.count_line(edit self, owner: Size) {
     invariant if next is some(open) { @is_open(open) }
 
     edit block = @blocks[id]
-    if @is_out_of_room { block.lost_lines += 1 } else { block.line_count += 1 }
+    if @is_out_of_room { block.lost_lines += count } else { block.line_count += count }
     next = block.parent
   }
 }
