@@ -28,7 +28,7 @@ fn Scrollback.text_at(self, row: Row) -> Text {
   proved require row.fits(@outline)
 
   // It's the text that the outline was given under the row's number.
-  claim if @transcript.spool.is_intact() and Transcript.line never failed {
+  claim if @transcript.is_intact() and Transcript.line never failed {
     row.line is some(number) and {
       line = lines_of(@outline.text(), number, number + 1)
       line.size > 0 and result.bytes == line[..line.size - 1].utf8_lossy().bytes

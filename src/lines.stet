@@ -3,6 +3,9 @@
 
 pub const line_ends = ascii_set("\r\n")
 
+// Lines are read a page at a time. A page ends with the first line that makes it this long.
+pub const page_bytes = 16 << 10
+
 pub spec fn is_end(byte: u8) -> Bool { byte == '\n' or byte == '\r' }
 
 pub spec fn count_lines(text: [u8]) -> Int { text.count(byte => is_end(byte)) }

@@ -2,6 +2,7 @@
 part proofs/results
 
 import error
+import file_details
 import io
 import ./lines { lines_join, lines_of }
 import ./outline { Outline }
@@ -78,7 +79,7 @@ pub fn save(outline: Outline, transcript: Transcript, block: Size, folder: Path,
   proved require transcript.text() == outline.text()
 
   // The file gets the block's result, with the pieces of a huge line joined again.
-  claim if succeeds and transcript.spool.is_intact() {
+  claim if succeeds and transcript.is_intact() {
     last write_result returned written and written == without_pieces(result_of(outline, block))
   }
 
@@ -93,6 +94,7 @@ pub fn save(outline: Outline, transcript: Transcript, block: Size, folder: Path,
     io.sync_parent,
     io.remove,
     io.File.read_exact,
+    file_details.open_regular_file,
   ]
   claim before io.File.add(written, _) {
     any io.create_new(_, _) returned created { written.name == created.name }

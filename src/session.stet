@@ -36,7 +36,7 @@ pub type Session {
   browsing: Browsing? = none,
 }
   // The transcript has all the text that the outline has handed over, and nothing else.
-  claim @transcript.spool.contents == @tracker.outline.taken
+  claim @transcript.spool.contents == @tracker.outline.taken and @transcript.kept is none
   claim every method { extends(old @tracker.outline, @tracker.outline) }
   // Nothing ends a block but these, each of which claims when it may.
   claim every method except [read_output, rest, console_exited, finish] {

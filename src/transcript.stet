@@ -1,11 +1,11 @@
 // The text of every saved line, by number. Only the start of each page is indexed, so the index
 // stays small.
+import ./kept_lines { KeptLines }
 import ./lines {
-  count_lines, is_whole, line_ends, lines_of, start_is_unique, starts_at, starts_further,
+  count_lines, is_whole, line_ends, lines_of, page_bytes, start_is_unique, starts_at,
+  starts_further,
 }
 import ./spool { Limits, Spool }
-
-const page_bytes = 16 << 10
 
 data Page { first_line: Size, offset: Size }
 
@@ -29,18 +29,30 @@ pub type Transcript {
   tail: List<u8> = [],
   tail_lines: Size = 0,
   pages: List<Page> = [Page { first_line: 0, offset: 0 }],
+  pub readonly kept: KeptLines? = none,  // An earlier session's lines are all here instead.
 }
   claim @line_count == count_lines(@spool.contents) and @tail_lines == count_lines(@tail)
   claim @pages.first() == Page { first_line: 0, offset: 0 }
   claim every page in @pages { starts_at(@spool.contents, page.first_line, page.offset) }
+  claim every method { (@kept is none) == (old @kept is none) }
 
 // The saved lines, and then those that may yet change.
 pub spec fn Transcript.text(self) -> [u8] { @spool.contents + @tail }
 
+// The proofs about text are about this session's, and assume that the disk gives it back.
+pub spec fn Transcript.is_intact(self) -> Bool { @kept is none and @spool.is_intact() }
+
 pub fn Transcript.new(folder: Path, limits: Limits) -> Transcript {
-  claim result.text().is_empty()
+  claim result.text().is_empty() and result.kept is none
 
   Transcript { spool: Spool.new(folder, limits) }
+}
+
+// The folder and the limits are for its empty copies.
+pub fn Transcript.of_kept(take kept: KeptLines, folder: Path, limits: Limits) -> Transcript {
+  claim result.kept is not none
+
+  Transcript { spool: Spool.new(folder, limits), kept }
 }
 
 // A new transcript that spills to the same place.
@@ -78,14 +90,21 @@ fn Transcript.page_of(self, line: Size) -> Size {
 }
 
 // The first line of the page that this one is on.
-pub fn Transcript.page_start(self, line: Size) -> Size { @pages[@page_of(line)].first_line }
+pub fn Transcript.page_start(self, line: Size) -> Size {
+  if @kept is some(kept) {
+    kept.page_of(line).first_line
+  } else {
+    @pages[@page_of(line)].first_line
+  }
+}
 
 // Returns the lines in this range that are on the same page as the first.
 pub fn Transcript.excerpt(self, from: Size, to: Size) -> Excerpt {
-  require from < to <= @line_count + @tail_lines
+  require from < to <= (@kept?.line_count else (@line_count + @tail_lines))
   claim if succeeds { from < result.next <= to }
-  claim if succeeds and @spool.is_intact() { result.bytes == lines_of(@text(), from, result.next) }
+  claim if succeeds and @is_intact() { result.bytes == lines_of(@text(), from, result.next) }
 
+  if @kept is some(kept) { return kept_excerpt(kept, from, to) }
   index = @page_of(from)
   page = @pages[index]
   following = @pages.get(index + 1)
@@ -106,6 +125,14 @@ pub fn Transcript.excerpt(self, from: Size, to: Size) -> Excerpt {
   Excerpt { bytes: copy bytes[start..end], next }
 }
 
+fn kept_excerpt(kept: KeptLines, from: Size, to: Size) -> Excerpt {
+  placed = kept.page_of(from)
+  bytes = kept.read(placed)
+  next = min(to, placed.end_line())
+  start = skip_lines(bytes, 0, from - placed.first_line)
+  Excerpt { bytes: copy bytes[start..skip_lines(bytes, start, next - from)], next }
+}
+
 fn skip_lines(bytes: [u8], from: Size, count: Size) -> Size {
   proved require from <= bytes.size
   claim from <= result <= bytes.size and is_whole(bytes[from..result], count)
@@ -121,7 +148,7 @@ fn skip_lines(bytes: [u8], from: Size, count: Size) -> Size {
 }
 
 pub fn Transcript.line(self, number: Size) -> Text {
-  claim if succeeds and @spool.is_intact() {
+  claim if succeeds and @is_intact() {
     line = lines_of(@text(), number, number + 1)
     line.size > 0 and result.bytes == line[..line.size - 1].utf8_lossy().bytes
   }

@@ -16,7 +16,7 @@ spec fn Reader.remaining(self, outline: Outline) -> [u8] {
 }
 
 spec fn has_text(transcript: Transcript, outline: Outline) -> Bool {
-  transcript.text() == outline.text() and transcript.spool.is_intact()
+  transcript.text() == outline.text() and transcript.is_intact()
 }
 
 proof fn spans_are_a_range(outline: Outline, block: Size, from: Int, to: Int, count: Int) {
