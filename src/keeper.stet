@@ -1,0 +1,82 @@
+// Writes this session's blocks to its files, as they end. Lines go first, and then the record that
+// speaks of them, so the files make sense wherever the writing stops.
+import file_details
+import io
+import ./journal { Journal }
+import ./kept_files { Chain, FileId, Record }
+import ./kept_lines { Page, pages_of }
+import ./outline { Outline }
+
+const write_bytes = 64 << 10
+
+// It locks its files for as long as it lasts, which tells other sessions that this one is running.
+pub type Keeper {
+  pub readonly session: Size,
+  index: io.File,
+  lines: io.File,
+  chain: Chain,
+  journal: Journal = Journal.new(),
+  text: List<u8> = [],     // Lines that have yet to be written.
+  pages: List<Page> = [],  // Lines that have yet to be put in the index.
+  is_closed: Bool = false,
+  pub readonly problem: Text? = none,  // Why it has stopped.
+}
+
+// If it fails, it leaves no file behind.
+pub fn Keeper.create(folder: io.Folder, session: Size, began: Moment) -> Keeper {
+  var chain = Chain.new(session)
+  lines_id = FileId { session, part: :lines }
+  lines = create_file(folder, lines_id, [])
+  index_id = FileId { session, part: :index }
+  index = create_file(folder, index_id, chain.add(Record { began })) catch e {
+    folder.remove(lines_id.name(), durable: false)
+    fail e
+  }
+
+  Keeper { session, index, lines, chain }
+}
+
+fn create_file(folder: io.Folder, id: FileId, start: [u8]) -> io.File {
+  file = folder.create_new(id.name(), none, mode: 0o600)
+  {
+    file.lock(wait: 0s)
+    file.add(concat([id.header(), start]))
+  } catch e {
+    folder.remove(id.name(), durable: false)
+    fail e
+  }
+
+  file
+}
+
+// `text` is what the outline has handed over since the last call. `is_last` ends the session.
+pub fn Keeper.keep(edit self, outline: Outline, text: [u8], is_last: Bool) {
+  // Nothing follows a failed write, so no record ever speaks of lines that weren't written.
+  claim if old @problem is not none { io.File.add never called and @problem is not none }
+  claim io.File.add never failed or @problem is not none
+
+  if @is_closed or @problem is not none { return }
+  @is_closed = is_last
+  @write(outline, text, is_last) catch e { @problem = "{e}" }
+}
+
+fn Keeper.write(edit self, outline: Outline, text: [u8], is_last: Bool) {
+  @text.extend(text)
+  entries = @journal.catch_up(outline, is_last)
+  has_record = is_last or not entries.is_empty()
+  if not has_record and @text.size < write_bytes { return }
+
+  check_is_there(@index)
+  check_is_there(@lines)
+  @lines.add(@text)
+  @pages.append(pages_of(@text))
+  @text.clear()
+  if has_record {
+    @index.add(@chain.add(Record { pages: replace(edit @pages, []), entries, is_last }))
+  }
+}
+
+// Writing to a file that has been removed would succeed, and keep nothing.
+fn check_is_there(file: io.File) {
+  if file_details.metadata_of(file).links == 0 { fail file.error(:missing) }
+}
