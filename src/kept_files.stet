@@ -11,6 +11,12 @@ pub data FileId { session: Size, part: Part }
 
 pub fn FileId.name(self) -> Text { "session-{@session}.{@part.name}" }
 
+pub fn FileId.from_name(name: Str) -> FileId? {
+  (number, suffix) = (try name.strip_prefix("session-")).cut('.')
+  id = FileId { session: try Size.of(try number.to_int()), part: try Part.from_name(try suffix) }
+  if id.name() == name { id } else { none }
+}
+
 pub fn FileId.header(self) -> Text { "This is {@name()}, kept by blocks.\n" }
 
 // The pages follow the earlier records' in the file of lines. Only the first record has `began`.
