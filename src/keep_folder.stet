@@ -2,31 +2,64 @@
 import error
 import io
 import ./keeper { Keeper }
-import ./kept_files { FileId }
+import ./kept_files { FileId, Part }
 import ./kept_session { KeptSession }
+import ./room { Stored }
 
 const turn_time = 10s
 
 // A new session's own files, and the sessions before it, in order of number.
 pub data Begun { keeper: Keeper, earlier: List<KeptSession> }
 
-pub fn begin(path: Path) -> Begun {
+pub fn begin(path: Path, max_bytes: Int) -> Begun {
   folder = io.Folder.open_to_edit(path) catch io.Error { reason: :missing, .. } {
     io.make_private_folders(path, durable: false)
     io.Folder.open_to_edit(path)
   }
 
-  (keeper, earlier) = take_turn(folder)
+  (keeper, earlier) = take_turn(folder, max_bytes)
   Begun { keeper, earlier: earlier.filter_map(number => KeptSession.load(folder, path, number)) }
 }
 
 // Sessions begin one at a time. Returns the new one, and the numbers of those that it can list.
-fn take_turn(folder: io.Folder) -> (Keeper, List<Size>) {
+fn take_turn(folder: io.Folder, max_bytes: Int) -> (Keeper, List<Size>) {
   _turn = folder.lock(turn_time)
   ids = folder.list_names().filter_map(name => FileId.from_name(name)).sorted_by(id => id.session)
   number = Size.of((ids.last()?.session else 0) + 1) else fail error.other("it has no numbers left")
-  indexes = ids.filter(id => id.part is :index and open_own(folder, id) is not none)
-  (Keeper.create(folder, number, Clock.now()), indexes.map(id => id.session))
+  stored = measure(folder, ids)
+  for gone in room.to_remove(stored, max_bytes) { remove(folder, gone.number) }
+  (Keeper.create(folder, number, Clock.now()), stored.map(session => session.number))
+}
+
+// The sessions that have a file of the program's own among these, which are in order.
+fn measure(folder: io.Folder, ids: [FileId]) -> List<Stored> {
+  var stored = List<Stored>()
+  for id in ids {
+    file = open_own(folder, id) else continue
+    if stored.last()?.number != id.session {
+      stored.push(Stored { number: id.session, bytes: 0, is_running: false })
+    }
+
+    edit session = stored[stored.size - 1]
+    session.bytes += file.size() catch _ { 0 }
+    file.lock(wait: 0s, shared: true) catch _ { session.is_running = true }
+  }
+
+  stored
+}
+
+// A file that can't be removed only takes up room, which is no reason not to begin.
+fn remove(folder: io.Folder, session: Size) {
+  claim before io.Folder.remove(_, name) {
+    any open_own(_, id) returned some(_) { name == id.name() }
+  }
+
+  for part in Part.all {
+    id = FileId { session, part }
+    if open_own(folder, id) is not none {
+      folder.remove(id.name(), durable: false) catch _ {}
+    }
+  }
 }
 
 // Returns none unless the program created this file.

@@ -4,11 +4,13 @@ import ./samples { sample }
 
 with Fs, Disk, FileInfo, FileControl = FakeDisk.new()
 
+const plenty = 1 << 30
+
 fn numbers(begun: Begun) -> List<Size> { begun.earlier.map(kept => kept.lines.session) }
 
 // Runs a session of one command, and returns its number.
 fn run(command: Str) -> Size {
-  var begun = begin("k")
+  var begun = begin("k", plenty)
   _ = tasks.sleep(1ms)
   begun.keeper.keep(sample(["$ {command}", "."]).outline, [], true)
   begun.keeper.session
@@ -20,14 +22,14 @@ test "a session's number is one more than the highest, and it lists the others i
     io.Folder.open_to_edit("k").remove(name)
   }
 
-  begun = begin("k")
+  begun = begin("k", plenty)
   expect begun.keeper.session == 11 and numbers(begun) == [1, 2, 4, 5, 6, 7, 8, 9, 10]
 }
 
 test "sessions that begin at once each get a number, and their own blocks" {
   words: List<Text> = ["a", "b", "c", "d", "e", "f", "g", "h"]
   given = tasks.map(words, word => run(word))
-  begun = begin("k")
+  begun = begin("k", plenty)
   earlier = begun.earlier
   expect given.sorted() == [1, 2, 3, 4, 5, 6, 7, 8]
   for at, word in words {
@@ -40,13 +42,29 @@ test "a file that only has a session's name isn't listed or changed, but uses up
     Fs.files["k/{name}"] = "mine".bytes
   }
 
-  expect run("ls") == 5 and numbers(begin("k")) == [5]
+  expect run("ls") == 5 and numbers(begin("k", plenty)) == [5]
   expect Fs.files["k/session-4.index"] == "mine".bytes
 }
 
 test "a session can't begin in a plain file, or while another keeps its turn" {
   io.save("n", "3")
-  expect begin("n") fails io.Error { .. }
+  expect begin("n", plenty) fails io.Error { .. }
   _turn = io.Folder.open_or_create("k").lock()
-  expect begin("k") fails io.Error { reason: :busy, .. }
+  expect begin("k", plenty) fails io.Error { reason: :busy, .. }
+}
+
+test "making room spares the latest session, running ones and other people's files" {
+  _running = begin("k", plenty)
+  for _ in 2..=4 { _ = run("ls") }
+  others = ["k/notes.txt", "k/session-2.lines", "k/session-3.index.copy"]
+  for name in others { Fs.files[name] = "mine".repeat(1000).bytes }
+  expect numbers(begin("k", 0)) == [1, 4]
+  for name in others { expect Fs.files[name] == "mine".repeat(1000).bytes }
+  expect Fs.files.size == 3 * 2 + others.size
+}
+
+test "only the program's own files are counted" {
+  for _ in 1..=3 { _ = run("ls") }
+  Fs.files["k/session-2.lines"] = "mine".repeat(1000).bytes
+  expect numbers(begin("k", 1000)) == [1, 2, 3]
 }
