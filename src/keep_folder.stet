@@ -9,7 +9,7 @@ import ./room { Stored }
 const turn_time = 10s
 
 // A new session's own files, and the sessions before it, in order of number.
-pub data Begun { keeper: Keeper, earlier: List<KeptSession> }
+pub data Begun { folder: io.Folder, keeper: Keeper, earlier: List<KeptSession> }
 
 pub fn begin(path: Path, max_bytes: Int) -> Begun {
   folder = io.Folder.open_to_edit(path) catch io.Error { reason: :missing, .. } {
@@ -17,9 +17,13 @@ pub fn begin(path: Path, max_bytes: Int) -> Begun {
     io.Folder.open_to_edit(path)
   }
 
-  (keeper, earlier) = take_turn(folder, max_bytes)
-  Begun { keeper, earlier: earlier.filter_map(number => KeptSession.load(folder, path, number)) }
+  (keeper, numbers) = take_turn(folder, max_bytes)
+  earlier = numbers.filter_map(number => KeptSession.load(folder, path, number))
+  Begun { folder, keeper, earlier }
 }
+
+// For a session whose console didn't start. It would otherwise count as the latest.
+pub fn Begun.discard(self) { remove(@folder, @keeper.session) }
 
 // Sessions begin one at a time. Returns the new one, and the numbers of those that it can list.
 fn take_turn(folder: io.Folder, max_bytes: Int) -> (Keeper, List<Size>) {

@@ -4,6 +4,8 @@ import io
 import settings
 import unix
 import ./hotkey { Hotkey }
+import ./keep_folder
+import ./keeper { Keeper }
 import ./pty
 import ./relay
 import ./results
@@ -15,6 +17,8 @@ import ./spool { Spool }
 data Options {
   key: Hotkey = "]",      // open the browser with Ctrl and this key
   save_to: cli.File?,     // save blocks in this folder, if not the current one
+  keep: cli.File?,        // keep sessions in this folder, and list the earlier ones
+  keep_mib: Size = 1024,  // remove old sessions until the rest fit in this many MiB
   program: cli.Setting?,  // the console to run, if not $SHELL
   arguments: List<Text>,  // its arguments, after -- if any starts with a dash
 }
@@ -22,13 +26,23 @@ data Options {
 Options is cli.Cli {
   key as "-k --key KEY",
   save_to as "-s --save-to FOLDER",
+  keep as "--keep FOLDER",
+  keep_mib as "--keep-mib N",
   program as "PROGRAM",
   arguments as "ARGUMENT"
 }
 
 fn main() -> u8 {
-  // Apart from the console, only saving and spilling write files, and each creates its own.
-  claim never uses files except [files.read, results.save, Spool.spill, exec.start]
+  // Apart from the console, only saving, spilling and keeping write files.
+  claim never uses files except [
+    files.read,
+    results.save,
+    Spool.spill,
+    keep_folder.begin,
+    Keeper.keep,
+    keep_folder.Begun.discard,
+    exec.start,
+  ]
 
   options = cli.read<Options>("blocks") catch e { return cli.report(e) }
   if not Terminal.is_terminal(:input) or not Terminal.is_terminal(:output) {
@@ -41,7 +55,15 @@ fn main() -> u8 {
   // /tmp is often in memory, where a spill would save nothing.
   spill_folder = settings.path("TMPDIR") else "/var/tmp"
   save_folder = options.save_to?.path() else "."
-  relay.run(command, Settings { hotkey: options.key, spill_folder, save_folder }) catch e {
+  var begun: keep_folder.Begun? = none
+  if options.keep is some(folder) {
+    max_bytes = Int(options.keep_mib).checked_mul(1 << 20) else Int.max_value()
+    begun = keep_folder.begin(folder.path(), max_bytes) catch e {
+      return io.report(1, "blocks: can't keep sessions in {folder}: {e}")
+    }
+  }
+
+  relay.run(command, Settings { hotkey: options.key, spill_folder, save_folder }, begun) catch e {
     return match e {
       pty.NotStarted(why) => io.report(why.exit_code(), "blocks: {program}: {why}")
       else => io.report(1, "blocks: {e}")

@@ -7,6 +7,7 @@ import system
 import tasks
 import terminal
 import unix
+import ./keep_folder { Begun }
 import ./pty { Dimension, Pty, WindowSize }
 import ./session { Session, Settings }
 import ./tracker { Status }
@@ -23,7 +24,7 @@ type Ending = child_exited | interrupted(unix.SignalKind)
 type Relay { pty: Pty, session: Session, has_child_exited: Bool = false }
 
 // Runs the command until it exits, and returns its exit code.
-pub fn run(command: Command, take settings: Settings) -> u8 {
+pub fn run(command: Command, take settings: Settings, take begun: Begun?) -> u8 {
   // These are the only ways to and from the console, and each has its own claims.
   claim never uses Net.write except [Pty.send]
   claim never uses Pty.send except [Relay.send_keys]
@@ -39,11 +40,13 @@ pub fn run(command: Command, take settings: Settings) -> u8 {
 
   sockets.receive_signals([:chld, :winch, :cont, :hup, :term, :int, :quit], signals => {
     size = window_size()
-    var relay = Relay {
-      pty: Pty.start(command, size, terminal_modes()),
-      session: Session.new(settings, size, terminal.palette(:output)),
+    pty = Pty.start(command, size, terminal_modes()) catch e {
+      if begun is some(unused) { unused.discard() }
+      fail e
     }
 
+    palette = terminal.palette(:output)
+    var relay = Relay { pty, session: Session.new(settings, size, palette, begun.take()) }
     set_mode(:raw)
     ending = relay.run(signals) catch io.Error(_) { :interrupted(:hup) }  // The terminal is gone.
     relay.session.close_browser() catch _ {}

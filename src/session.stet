@@ -4,6 +4,8 @@ import io
 import extra/tui { InputParser }
 import ./browser { Browser, Scrollback }
 import ./hotkey { Hotkey }
+import ./keep_folder { Begun }
+import ./keeper { Keeper }
 import ./outline { Group, Outline, extends, spares_others }
 import ./pty { WindowSize }
 import ./screen { Screen }
@@ -31,6 +33,7 @@ pub type Session {
   release_at: MonotonicTime? = none,
   settings: Settings,
   transcript: Transcript,
+  keeper: Keeper? = none,
   pub readonly screen: Screen,
   browser: Browser,
   browsing: Browsing? = none,
@@ -71,14 +74,18 @@ pub fn Session.new(
   take settings: Settings,
   size: WindowSize,
   palette: colors.ColorSupport,
+  take begun: Begun? = none,
 ) -> Session {
-  Session {
+  var session = Session {
     tracker: Tracker.new(size.columns, size.rows),
     transcript: Transcript.new(settings.spill_folder, settings.limits),
     screen: Screen.new(size, palette),
     browser: Browser.new(settings.save_folder),
     settings,
   }
+
+  if take begun is some(Begun { keeper, .. }) { session.keeper = keeper }
+  session
 }
 
 pub fn Session.is_browsing(self) -> Bool { @browsing is not none }
@@ -109,18 +116,37 @@ pub fn Session.rest(edit self, status: Status, has_keys: Bool) {
   claim spares_others(old @tracker.outline.running, @tracker.outline.running, status.holder)
 
   @tracker.rest(status, has_keys and not @is_browsing())
+  @keep_ended()
 }
 
 pub fn Session.console_exited(edit self, group: Group, now: MonotonicTime) {
   claim spares_others(old @tracker.outline.running, @tracker.outline.running, group)
 
   @tracker.console_exited(group, now)
+  @keep_ended()
 }
 
-pub fn Session.finish(edit self, status: Status) { @tracker.finish(status) }
+pub fn Session.finish(edit self, status: Status) {
+  @tracker.finish(status)
+  @keep_ended(is_last: true)
+}
 
-fn Session.save_lines(edit self) {
-  @transcript.add(@tracker.take_text())
+// A block that has ended goes to the folder at once, since no more output may follow it.
+fn Session.keep_ended(edit self, is_last: Bool = false) {
+  if @keeper is not none { @save_lines(is_last) }
+}
+
+fn Session.save_lines(edit self, is_last: Bool = false) {
+  // The folder gets the blocks and their lines, and nothing else of what was typed or printed.
+  claim before Keeper.keep(_, outline, text, _) {
+    outline.spans == old @tracker.outline.spans
+      and outline.blocks == old @tracker.outline.blocks
+      and last Tracker.take_text returned text
+  }
+
+  text = @tracker.take_text()
+  @transcript.add(text)
+  if edit @keeper is some(keeper) { keeper.keep(@tracker.outline, text, is_last) }
   @tracker.set_out_of_room(@transcript.spool.is_full())
 }
 
@@ -323,7 +349,13 @@ pub fn Session.refresh(edit self, has_child_exited: Bool, now: MonotonicTime) {
   if not @is_browsing() { return }
   scrollback = Scrollback.new(outline, @transcript)
   size = (@screen.size.columns, @screen.size.rows)
-  @screen.draw(@browser.draw(scrollback, size, @notice(has_child_exited), now))
+  @screen.draw(@browser.draw(scrollback, size, @notices(has_child_exited), now))
+}
+
+fn Session.notices(self, has_child_exited: Bool) -> Text {
+  other = @notice(has_child_exited)
+  problem = @keeper?.problem else return other
+  "Keeping has stopped ({problem}){if other.is_empty() { "" } else { " · {other}" }}"
 }
 
 fn Session.notice(self, has_child_exited: Bool) -> Text {

@@ -1,6 +1,7 @@
 import io
 import system { FakeDisk, FakeStdout }
 import tasks
+import ./keep_folder
 
 with Fs, Disk, FileInfo, FileControl = FakeDisk.new(), Stdout = FakeStdout.new()
 
@@ -615,4 +616,50 @@ test "a job that counts rows from its margin finds its screen as it left it" (ac
   kept = acts.first_items(20).filter(act => act is not :switch_screen | :draw(:no_margins))
   output = session.play(kept + [Act.toggle, Act.draw(:word), Act.restore(false), Act.draw(:word)])
   expect_same_screen(written(), start + output)
+}
+
+fn keeping() -> Session {
+  settings = Settings { hotkey: "]", spill_folder: "/tmp", save_folder: "." }
+  Session.new(
+    settings,
+    WindowSize { columns: 80, rows: 8 },
+    :plain,
+    keep_folder.begin("k", 1 << 30),
+  )
+}
+
+fn Session.run(edit self, command: Str, output: Str) {
+  @press(command)
+  @print(command)
+  @press("\r")
+  @print("\n{output}")
+}
+
+// Each command of the first session in the folder, and whether it has ended.
+fn kept_commands() -> List<(Text, Bool)> {
+  begun = keep_folder.begin("k", 1 << 30)
+  begun.earlier[0].outline.blocks.map(block => ("{block.command_text()}", block.ended is not none))
+}
+
+test "a block is kept as soon as it has ended" {
+  var session = keeping()
+  session.print("$ ")
+  session.run("ls", "a\n$ ")
+  expect kept_commands() == [("ls", true)]
+  session.run("exit", "")
+  session.finish(status())
+  expect kept_commands() == [("ls", true), ("exit", true)]
+}
+
+test "if the disk refuses a write, the session goes on and the top bar says so" {
+  var session = keeping()
+  session.print("$ ")
+  session.run("ls", "a\n$ ")
+  Fs.free_bytes = 0
+  session.run("pwd", "/\n$ ")
+  Fs.free_bytes = 1_000_000
+  session.run("id", "me\n$ ")
+  session.press(open)
+  expect shown().starts_with("Keeping has stopped") and shown().contains("#3 id")
+  expect kept_commands() == [("ls", true)]
 }

@@ -17,13 +17,13 @@ if not shutil.which("tmux"):
 
 
 class Window:
-    def __init__(self, command=BASH, options="", prompt="outer$ ", rows=30):
-        self.rows = rows
+    def __init__(self, command=BASH, options="", prompt="outer$ ", rows=30, columns=80):
+        self.size = ["-x", f"{columns}", "-y", f"{rows}"]
         self.line = f"env PS1='{prompt}' TMPDIR=. HOME=. \"$PROGRAM\" {options} -- {command}"
 
     def __enter__(self):
         self.socket = f"tmux-{time.monotonic_ns()}"
-        self.tmux("new-session", "-d", "-x", "80", "-y", f"{self.rows}", f"{self.line}; echo exited $?; sleep 99")
+        self.tmux("new-session", "-d", *self.size, f"{self.line}; echo exited $?; sleep 99")
         return self
 
     def __exit__(self, *_):
