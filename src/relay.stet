@@ -10,7 +10,7 @@ import unix
 import ./keep_folder { Begun }
 import ./pty { Dimension, Pty, WindowSize }
 import ./session { Session, Settings }
-import ./tracker { Status }
+import ./tracker { Status, settle_time }
 
 // A background job can keep printing after the child has exited. This many reads take far more
 // than a terminal buffers, so they get all that the child itself printed.
@@ -34,6 +34,7 @@ pub fn run(command: Command, take settings: Settings, take begun: Begun?) -> u8 
   claim never uses Session.console_exited except [Relay.follow_child]
   claim never uses Session.rest except [Relay.follow_child]
   claim never uses Session.finish except [Relay.follow_child]
+  claim never uses Session.hang_up except [Relay.keep_last_lines]
 
   // What's held is shown, even if a signal ends the session while the browser is open.
   claim if succeeds { Session.close_browser called }
@@ -49,6 +50,7 @@ pub fn run(command: Command, take settings: Settings, take begun: Begun?) -> u8 
     var relay = Relay { pty, session: Session.new(settings, size, palette, begun.take()) }
     set_mode(:raw)
     ending = relay.run(signals) catch io.Error(_) { :interrupted(:hup) }  // The terminal is gone.
+    if relay.session.is_keeping() and not relay.has_child_exited { relay.keep_last_lines() }
     relay.session.close_browser() catch _ {}
     _ = Terminal.set_input_mode(:normal)
     match ending {
@@ -117,6 +119,15 @@ fn Relay.run(edit self, signals: sockets.SignalQueue) -> Ending {
   }
 
   :child_exited
+}
+
+// The console's last output has yet to be read, and may be a prompt that ends a block. It's kept
+// even if it can't be shown.
+fn Relay.keep_last_lines(edit self) {
+  @follow_child(false) catch _ {}
+  _ = tasks.sleep(settle_time)
+  @follow_child(false) catch _ {}
+  @session.hang_up(@status())
 }
 
 fn Relay.wait_for_child(self) {

@@ -42,7 +42,7 @@ pub type Session {
   claim @transcript.spool.contents == @tracker.outline.taken and @transcript.kept is none
   claim every method { extends(old @tracker.outline, @tracker.outline) }
   // Nothing ends a block but these, each of which claims when it may.
-  claim every method except [read_output, rest, console_exited, finish] {
+  claim every method except [read_output, rest, console_exited, hang_up, finish] {
     @tracker.outline.running == old @tracker.outline.running
   }
   claim @screen.is_covered() == (@browsing is not none)
@@ -90,6 +90,8 @@ pub fn Session.new(
 
 pub fn Session.is_browsing(self) -> Bool { @browsing is not none }
 
+pub fn Session.is_keeping(self) -> Bool { @keeper is not none }
+
 pub fn Session.wants_output(self) -> Bool { @screen.has_room() }
 
 pub fn Session.resize(edit self, size: WindowSize) {
@@ -111,7 +113,7 @@ pub fn Session.read_output(edit self, output: [u8], status: Status) {
   @screen.show(output, @tracker.scanner, status.now)
 }
 
-// The relay calls these three as the tracker's own comments say.
+// The relay calls these four as the tracker's own comments say.
 pub fn Session.rest(edit self, status: Status, has_keys: Bool) {
   claim spares_others(old @tracker.outline.running, @tracker.outline.running, status.holder)
 
@@ -126,6 +128,14 @@ pub fn Session.console_exited(edit self, group: Group, now: MonotonicTime) {
   @keep_ended()
 }
 
+// The blocks that are still running are kept as unfinished, with all their lines so far.
+pub fn Session.hang_up(edit self, status: Status) {
+  claim spares_others(old @tracker.outline.running, @tracker.outline.running, status.holder)
+
+  @tracker.save_last_lines(status)
+  @keep_ended(is_last: true)
+}
+
 pub fn Session.finish(edit self, status: Status) {
   @tracker.finish(status)
   @keep_ended(is_last: true)
@@ -133,7 +143,7 @@ pub fn Session.finish(edit self, status: Status) {
 
 // A block that has ended goes to the folder at once, since no more output may follow it.
 fn Session.keep_ended(edit self, is_last: Bool = false) {
-  if @keeper is not none { @save_lines(is_last) }
+  if @is_keeping() { @save_lines(is_last) }
 }
 
 fn Session.save_lines(edit self, is_last: Bool = false) {

@@ -651,6 +651,17 @@ test "a block is kept as soon as it has ended" {
   expect kept_commands() == [("ls", true), ("exit", true)]
 }
 
+test "after a hangup, a running block is kept as unfinished, with all its lines" {
+  var session = keeping()
+  session.print("$ ")
+  session.run("make", "")
+  session.read_output("a\r\nb", status(2))
+  session.hang_up(status(2))
+  begun = keep_folder.begin("k", 1 << 30)
+  lines = begun.earlier[0].lines
+  expect kept_commands() == [("make", false)] and lines.read(lines.page_of(0)) == "a\nb\n".bytes
+}
+
 test "if the disk refuses a write, the session goes on and the top bar says so" {
   var session = keeping()
   session.print("$ ")

@@ -13,7 +13,7 @@ import ./scanner { Line, Scanner }
 import ./typing { TypedLine, Typing }
 
 // Output that stops for this long has come to rest.
-const settle_time = 30ms
+pub const settle_time = 30ms
 
 // Jobs may have read some of the lines that were typed ahead. Looking past all of a huge paste, for
 // every line of output, would be too slow.
@@ -108,6 +108,7 @@ pub type Tracker {
     uncover_prompt,
     wait_at,
     console_exited,
+    save_last_lines,
     finish,
   ] {
     (old @outline.running).is_prefix_of(@outline.running) and records_groups(old self, self, none)
@@ -315,15 +316,23 @@ fn Tracker.take_above_prompt(edit self) -> List<Left> {
   @scanner.page.take_through(last)
 }
 
-// Call this once the child has exited, and all its output has been read.
-pub fn Tracker.finish(edit self, status: Status) {
-  claim @outline.running.is_empty()
+// Call this once no more output will be read. The blocks get the lines that are still on the
+// screen.
+pub fn Tracker.save_last_lines(edit self, status: Status) {
+  claim spares_others(old @outline.running, @outline.running, status.holder)
 
   if @scanner.ending is not none { @scan(replace(edit @held, []), status, true) }
   @accept_candidate(status.now)
   @dismiss_possible_prompt()
   @save(@scanner.page.take_above(), status.now)
   if @waiting is none { @save(@scanner.page.from_cursor(), status.now) }
+}
+
+// Call this once the child has exited, and all its output has been read.
+pub fn Tracker.finish(edit self, status: Status) {
+  claim @outline.running.is_empty()
+
+  @save_last_lines(status)
   @outline.end_from(0, status.now)
   @consoles.clear()
   @buried = none
