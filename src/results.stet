@@ -1,4 +1,5 @@
 // A block's result as text: its lines, with the commands and the lines of the blocks inside it.
+// Where the block is none, it's the whole session's.
 part proofs/results
 
 import error
@@ -8,17 +9,21 @@ import ./lines { lines_join, lines_of }
 import ./outline { Outline }
 import ./transcript { Transcript }
 
-pub spec fn result_of(outline: Outline, block: Size) -> [u8] {
+pub spec fn result_of(outline: Outline, block: Size?) -> [u8] {
   spans_of(outline, block, outline.spans.size).flat_map(at => part_of(outline, block, at))
 }
 
 // Those of the first `count` spans that are the block's own, or belong to a block inside it.
-spec fn spans_of(outline: Outline, block: Size, count: Int) -> [Int] {
-  range_list(0, count).filter(at => outline.has_span(block, at))
+spec fn spans_of(outline: Outline, block: Size?, count: Int) -> [Int] {
+  range_list(0, count).filter(at => is_within(outline, block, at))
+}
+
+spec fn is_within(outline: Outline, block: Size?, at: Int) -> Bool {
+  if block is some(id) { outline.has_span(id, at) } else { true }
 }
 
 // A span's lines, below its command if a nested block begins there.
-spec fn part_of(outline: Outline, block: Size, at: Int) -> [u8] {
+spec fn part_of(outline: Outline, block: Size?, at: Int) -> [u8] {
   span = outline.spans.get(at) else return []
   lines = lines_of(outline.text(), span.start, span.end)
   owner = outline.blocks.get(span.block) else return lines
@@ -30,13 +35,20 @@ spec fn part_of(outline: Outline, block: Size, at: Int) -> [u8] {
 }
 
 // Reads a result a page at a time, since it may not fit in memory.
-pub type Reader { span: Size, end: Size, line: Size, block: ProofOnly<Size> }
+pub type Reader {
+  span: Size,
+  end: Size,
+  line: Size?,  // It's none before the span's command.
+  block: ProofOnly<Size?>,
+}
 
-pub fn Reader.new(outline: Outline, block: Size) -> Reader {
+pub fn Reader.new(outline: Outline, block: Size?) -> Reader {
   claim result.fits(outline) and result.remaining(outline) == result_of(outline, block)
 
-  span = outline.blocks[block].first_span
-  end = outline.end_of_spans(block)
+  id = block
+    else return Reader { span: 0, end: outline.spans.size, line: none, block: proof_only(block) }
+  span = outline.blocks[id].first_span
+  end = outline.end_of_spans(id)
   proof spans_are_a_range(outline, block, span, end, outline.spans.size)
   prove range_list(span, end) == [span] + range_list(span + 1, end)
   Reader { span, end, line: outline.spans[span].start, block: proof_only(block) }
@@ -55,27 +67,34 @@ pub fn Reader.next(edit self, outline: Outline, transcript: Transcript) -> List<
       @fits(outline) and @remaining(outline) == (old self).remaining(outline)
     }
 
-    if @line < outline.spans[@span].end {
-      excerpt = transcript.excerpt(@line, outline.spans[@span].end)
-      proof lines_join(outline.text(), @line, excerpt.next, outline.spans[@span].end)
+    span = outline.spans[@span]
+    line = @line else {
+      prove range_list(@span, @end) == [@span] + range_list(@span + 1, @end)
+      @line = span.start
+      block = outline.blocks[span.block]
+      if block.first_span == @span and block.command is some(command) {
+        return "{command.prompt}{command.text}\n".into_bytes()
+      }
+
+      continue
+    }
+
+    if line < span.end {
+      excerpt = transcript.excerpt(line, span.end)
+      proof lines_join(outline.text(), line, excerpt.next, span.end)
       @line = excerpt.next
       return excerpt.bytes
     }
 
     @span += 1
-    if @span == @end { break }
-    prove range_list(@span, @end) == [@span] + range_list(@span + 1, @end)
-    block = outline.blocks[outline.spans[@span].block]
-    if block.first_span == @span and block.command is some(command) {
-      return "{command.prompt}{command.text}\n".into_bytes()
-    }
+    @line = none
   }
 
   none
 }
 
 // Writes the result to a new file in the folder. If that fails, it leaves no file behind.
-pub fn save(outline: Outline, transcript: Transcript, block: Size, folder: Path, name: Str) {
+pub fn save(outline: Outline, transcript: Transcript, block: Size?, folder: Path, name: Str) {
   proved require transcript.text() == outline.text()
 
   // The file gets the block's result, with the pieces of a huge line joined again.
@@ -122,7 +141,7 @@ fn write_result(
   file: io.File,
   outline: Outline,
   transcript: Transcript,
-  block: Size,
+  block: Size?,
 ) -> ProofOnly<List<u8>> {
   claim if succeeds and has_text(transcript, outline) {
     result == without_pieces(result_of(outline, block))

@@ -3,7 +3,7 @@ import ./samples { sample }
 
 with Fs, Disk, FileInfo, FileControl = FakeDisk.new()
 
-fn save_block(block: Size, name: Str) {
+fn save_block(block: Size?, name: Str) {
   session =
     sample(["$ cat", "one \\", "line", "$ sh", "hi", "$$ true", "$$ ls", "a", ".", "bye", "$ true"])
 
@@ -15,6 +15,11 @@ test "a saved result has its own lines and its nested blocks, and nothing else" 
     save_block(block, "{block}.txt")
     expect io.read_text("./{block}.txt") == expected
   }
+}
+
+test "a saved session has all its commands and lines" {
+  save_block(none, "all")
+  expect io.read_text("all") == "$ cat\none line\n$ sh\nhi\n$$ true\n$$ ls\na\nbye\n$ true\n"
 }
 
 test "an existing file is left alone" {
