@@ -10,11 +10,11 @@ pub type State =
   | unfinished  // It was killed, is still running or stopped keeping.
   | damaged     // Its later blocks are left out.
 
-pub type KeptSession {
-  pub readonly began: Moment,
-  pub readonly state: State = :unfinished,
-  pub readonly outline: Outline = Outline.new(),
-  pub readonly lines: KeptLines,
+pub data KeptSession {
+  began: Moment,
+  state: State = :unfinished,
+  outline: Outline = Outline.new(),
+  lines: KeptLines,
 }
 
 // Returns none if nothing of it can be trusted.

@@ -2,7 +2,7 @@ import system { FakeDisk }
 import ./keeper { Keeper }
 import ./kept_lines { Damaged }
 import ./results { Reader }
-import ./samples { Sample, ScriptLine, generated, sample }
+import ./samples { Sample, ScriptLine, sample }
 import ./spool { Limits }
 import ./transcript { Transcript }
 

@@ -1,9 +1,15 @@
 // Builds sessions for the tests of the browser and its parts.
+import zone { Zone }
+import ./history { History }
+import ./keep_folder
 import ./outline { Command, Outline }
+import ./sessions { Sessions }
 import ./spool { Limits }
 import ./transcript { Transcript }
 
-pub data Sample { outline: Outline, transcript: Transcript }
+pub data Sample { outline: Outline, transcript: Transcript, history: History = History.new() }
+
+pub fn Sample.sessions(self) -> Sessions { Sessions.new(@history, @outline, @transcript) }
 
 // In the script, "$ x" starts a command, "$$ x" starts one inside it, and "." ends the innermost.
 // Any other line is output, and takes a second.
@@ -35,4 +41,21 @@ pub table ScriptLine | text: Str {
   green              | "green"
 }
 
-pub fn generated(lines: [ScriptLine]) -> Sample { sample(lines.map(line => "{line.text}")) }
+pub fn texts(lines: [ScriptLine]) -> List<Text> { lines.map(line => "{line.text}") }
+
+pub fn generated(lines: [ScriptLine]) -> Sample { sample(texts(lines)) }
+
+// Keeps a session in the folder k. It's hung up if the script leaves a block running.
+pub fn keep(script: [Text]) {
+  session = sample(script)
+  text = session.transcript.spool.read(0, session.transcript.spool.size())
+  var begun = keep_folder.begin("k", 1 << 30)
+  begun.keeper.keep(session.outline, text, true)
+}
+
+// A session that follows those in k.
+pub fn after_kept(script: [Text]) -> Sample {
+  var begun = keep_folder.begin("k", 1 << 30)
+  history = History.of(take begun.earlier, Zone.new_utc(), "/tmp", Limits {})
+  Sample { ..sample(script), history }
+}

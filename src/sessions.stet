@@ -1,0 +1,74 @@
+// All that the browser lists: the earlier sessions, and then this one. Here a session is known by
+// its position in that list, and not by its number.
+import ./folds { Row }
+import ./history { Earlier, History }
+import ./kept_session { State }
+import ./outline { Block, Outline }
+import ./transcript { Transcript }
+
+// One session's blocks and lines. This session's go on growing while the browser is open.
+pub type Scrollback { pub readonly outline: read Outline, pub readonly transcript: read Transcript }
+  // So a line's number means the same to both.
+  claim @transcript.kept is not none or @transcript.text() == @outline.text()
+
+pub type Sessions { history: read History, own: Scrollback }
+
+// The block is none for an earlier session as a whole.
+pub data BlockId { session: Size, block: Size? }
+
+// The row is none for an earlier session's heading.
+pub data Place { session: Size, row: Row? }
+
+pub fn Sessions.new(history: History, outline: Outline, transcript: Transcript) -> Sessions {
+  proved require transcript.text() == outline.text()
+
+  Sessions { history, own: Scrollback { outline, transcript } }
+}
+
+// The position of this session.
+pub fn Sessions.last(self) -> Size { @history.sessions.size }
+
+pub fn Sessions.earlier(self, session: Size) -> read Earlier? { @history.sessions.get(session) }
+
+pub fn Sessions.at(self, session: Size) -> Scrollback {
+  earlier = @earlier(session) else return @own
+  Scrollback { outline: earlier.outline, transcript: earlier.transcript }
+}
+
+pub fn Sessions.outline(self, session: Size) -> read Outline {
+  if @earlier(session) is some(earlier) { earlier.outline } else { @own.outline }
+}
+
+pub fn Sessions.block(self, id: BlockId) -> read Block? {
+  @outline(id.session).blocks.get(try id.block)
+}
+
+// A job can erase lines that are still on its screen, and with them a block that has no command.
+pub fn Sessions.has(self, id: BlockId) -> Bool { id.block is none or @block(id) is not none }
+
+pub fn Sessions.owner(self, place: Place) -> BlockId {
+  BlockId { session: place.session, block: place.row?.block(@outline(place.session)) }
+}
+
+pub fn Sessions.heading(self, id: BlockId) -> Place {
+  Place { session: id.session, row: id.block.map(at => folds.heading(@outline(id.session), at)) }
+}
+
+// How far it's nested. An earlier session's blocks are inside its heading.
+pub fn Sessions.depth(self, id: BlockId) -> Size {
+  block = @block(id) else return 0
+  block.depth + if id.session < @last() { 1 } else { 0 }
+}
+
+// Returns none for one of this session's blocks.
+pub fn Sessions.state(self, id: BlockId) -> State? {
+  earlier = try @earlier(id.session)
+  block = @block(id) else return earlier.state
+  if block.ended is not none { return State.whole }
+  if earlier.state is :damaged { State.damaged } else { State.unfinished }
+}
+
+// Whether the place's line, if it has one, belongs to the block that it's shown under.
+pub spec fn Place.fits(self, sessions: Sessions) -> Bool {
+  if @row is some(row) { row.fits(sessions.outline(@session)) }
+}
