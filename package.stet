@@ -3,5 +3,6 @@ stet 55 sha384:26ddffcae810c9e652173bd82c143449b901fbec22662ef3d37be99e9c436ea6b
 // All that this program may access.
 limits src/main.stet
   may edit $TMPDIR, /var/tmp, $--save-to, $--keep, .
+  may read /etc/localtime, /usr/share/zoneinfo
   may run anything
   only src/main may use exec.any_program

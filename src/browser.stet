@@ -2,45 +2,35 @@
 import extra/tui { Event, Frame, Style }
 import ./comparison { Comparison }
 import ./drawing
-import ./folds { Direction, Folds, Row }
+import ./folds { Direction, Row }
 import ./lines { lines_of }
-import ./outline { Outline }
+import ./listing { Listing }
 import ./results
 import ./search
+import ./sessions { BlockId, Place, Scrollback, Sessions }
 import ./transcript { Transcript }
 
 const sideways_step = 20
 const key_help = "enter fold  z all  [ ] block  / ? search  s save  d diff  m mark  q quit"
 const diff_key_help = "↑ ↓ ← → scroll  d earlier run  q back"
 
-// What the browser shows, which goes on growing while it's open.
-pub type Scrollback { outline: read Outline, transcript: read Transcript }
-  // So a line's number means the same to both.
-  claim @transcript.text() == @outline.text()
-
-pub fn Scrollback.new(outline: Outline, transcript: Transcript) -> Scrollback {
-  proved require transcript.text() == outline.text()
-
-  Scrollback { outline, transcript }
-}
-
-fn Scrollback.text_at(self, row: Row) -> Text {
-  proved require row.fits(@outline)
+fn text_at(scrollback: Scrollback, row: Row) -> Text {
+  proved require row.fits(scrollback.outline)
 
   // It's the text that the outline was given under the row's number.
-  claim if @transcript.is_intact() and Transcript.line never failed {
+  claim if scrollback.transcript.is_intact() and Transcript.line never failed {
     row.line is some(number) and {
-      line = lines_of(@outline.text(), number, number + 1)
+      line = lines_of(scrollback.outline.text(), number, number + 1)
       line.size > 0 and result.bytes == line[..line.size - 1].utf8_lossy().bytes
     }
   }
 
-  line_text(@transcript, row.line else panic("a heading has no line"))
+  line_text(scrollback.transcript, row.line else panic("a heading has no line"))
 }
 
 pub type Outcome = stay | leave
 
-type Question = query(Direction) | file_name(block: Size)
+type Question = query(Direction) | file_name(BlockId)
 
 // A question that the user is answering in the bottom row.
 data Entry { question: Question, text: Text = "" }
@@ -92,69 +82,71 @@ fn action_for(event: Event) -> Action? {
 
 pub type Browser {
   save_folder: Path,
-  folds: Folds = Folds.new(),
-  cursor: Row? = none,  // It's none only until there's a block.
+  listing: Listing,
+  cursor: Place? = none,  // It's none only until there's a block.
   cursor_y: Size = 0,
   height: Size = 1,  // How many rows the last frame had room for.
   width: Size = 1,
   shift: Size = 0,
   entry: Entry? = none,
   diff: DiffView? = none,
-  marked: Size? = none,  // The block to compare with, in place of a command's previous run.
-  message: Text = "",    // It shows until the next key.
+  marked: BlockId? = none,  // The block to compare with, in place of a command's previous run.
+  message: Text = "",       // It shows until the next key.
   query: Text = "",
   search_direction: Direction = :forward,
 }
 
-pub fn Browser.new(save_folder: Path) -> Browser { Browser { save_folder } }
+pub fn Browser.new(save_folder: Path, earlier_count: Size) -> Browser {
+  Browser { save_folder, listing: Listing.new(earlier_count) }
+}
 
 // Starts at the latest block. The folds stay as the user left them.
-pub fn Browser.open(edit self, outline: Outline) {
+pub fn Browser.open(edit self, sessions: Sessions) {
   @cursor = none
   @shift = 0
   @entry = none
   @diff = none
   @message = ""
-  @place_cursor(outline)
+  @place_cursor(sessions)
 }
 
-// A job can erase lines that are still on its screen, and with them a block that has no command.
-fn Browser.forget_erased(edit self, outline: Outline) {
-  count = outline.blocks.size
-  if @marked is some(block) and block >= count { @marked = none }
-  if @diff is some(view) and max(view.comparison.before, view.comparison.after) >= count {
+fn Browser.forget_erased(edit self, sessions: Sessions) {
+  if @marked is some(id) and not sessions.has(id) { @marked = none }
+  if @diff is some(view)
+      and not (sessions.has(view.comparison.before) and sessions.has(view.comparison.after)) {
     @diff = none
   }
 
   cursor = @cursor else return
-  is_erased = cursor.span >= outline.spans.size
-    or (cursor.line is some(line)
-      and not (outline.spans[cursor.span].start <= line < outline.spans[cursor.span].end))
-  if is_erased { @cursor = @folds.last_before(outline, outline.spans.size) }
+  row = cursor.row else return
+  spans = sessions.outline(cursor.session).spans[..]
+  is_erased = row.span >= spans.size
+    or (row.line is some(line) and not (spans[row.span].start <= line < spans[row.span].end))
+  if is_erased { @cursor = @listing.last(sessions) }
 }
 
-fn Browser.place_cursor(edit self, outline: Outline) {
-  claim if @cursor is some(cursor) { cursor.fits(outline) }
+fn Browser.place_cursor(edit self, sessions: Sessions) {
+  claim if @cursor is some(cursor) { cursor.fits(sessions) }
 
-  @forget_erased(outline)
-  if @cursor is not none or outline.blocks.is_empty() { return }
-  latest = folds.heading(outline, outline.blocks.size - 1)
-  @folds.reveal_row(outline, latest)
+  @forget_erased(sessions)
+  if @cursor is not none { return }
+  latest = sessions.heading(sessions.latest() else return)
+  @listing.reveal_place(sessions, latest)
   @cursor = latest
-  @cursor_y = outline.spans.size + outline.line_count  // As low as the screen allows.
+  @cursor_y = 0xffff  // As low as the screen allows.
 }
 
-pub fn Browser.handle(edit self, event: Event, scrollback: Scrollback) -> Outcome {
+pub fn Browser.handle(edit self, event: Event, sessions: Sessions) -> Outcome {
   @message = ""
   if @entry is none and @diff is none and action_for(event) is some(:quit) { return :leave }
-  @place_cursor(scrollback.outline)
+  @place_cursor(sessions)
 
   // A failing disk mustn't end the user's session.
   {
     if @entry is not none {
-      @edit_entry(event, scrollback)
+      @edit_entry(event, sessions)
     } else if action_for(event) is some(action) {
-      if @diff is none { @act(action, scrollback) } else { @act_on_diff(action, scrollback) }
+      if @diff is none { @act(action, sessions) } else { @act_on_diff(action, sessions) }
     }
   } catch e {
     @message = "Failed: {e}"
@@ -163,10 +155,10 @@ pub fn Browser.handle(edit self, event: Event, scrollback: Scrollback) -> Outcom
   :stay
 }
 
-fn Browser.edit_entry(edit self, event: Event, scrollback: Scrollback) {
+fn Browser.edit_entry(edit self, event: Event, sessions: Sessions) {
   var entry = @entry.take() else return
   match event {
-    :key(:enter, _) => return @answer(entry, scrollback)
+    :key(:enter, _) => return @answer(entry, sessions)
     :key(:escape, _) | :key(:char('c'), :ctrl) => return
     :key(:char('u'), :ctrl) => entry.text.clear()
     :key(:backspace, _) => _ = entry.text.pop()
@@ -178,93 +170,95 @@ fn Browser.edit_entry(edit self, event: Event, scrollback: Scrollback) {
   @entry = entry
 }
 
-fn Browser.answer(edit self, entry: Entry, scrollback: Scrollback) {
+fn Browser.answer(edit self, entry: Entry, sessions: Sessions) {
   match entry.question {
     :query(direction) => {
       if not entry.text.is_empty() { @query = entry.text }
       @search_direction = direction
-      @search(direction, scrollback)
+      @search(direction, sessions)
     }
-    :file_name(block) if block >= scrollback.outline.blocks.size =>
-      @message = "There's no {drawing.label(block)} to save"
-    :file_name(block) => {
-      name = if entry.text.is_empty() { default_file_name(block) } else { entry.text }
-      results.save(scrollback.outline, scrollback.transcript, block, @save_folder, name)
-      @message = "Saved {drawing.label(block)} as {name}"
+    :file_name(id) if not sessions.has(id) => @message = "There's no {sessions.label(id)} to save"
+    :file_name(id) => {
+      name = if entry.text.is_empty() { default_file_name(sessions, id) } else { entry.text }
+      scrollback = sessions.trusted(id)
+      results.save(scrollback.outline, scrollback.transcript, id.block, @save_folder, name)
+      @message = "Saved {sessions.label(id)} as {name}"
     }
   }
 }
 
-fn default_file_name(block: Size) -> Text { "block-{block + 1}.txt" }
+fn default_file_name(sessions: Sessions, id: BlockId) -> Text {
+  "{sessions.label(id).replace("#", "block-").replace(" ", "-")}.txt"
+}
 
-fn Browser.search(edit self, direction: Direction, scrollback: Scrollback) {
+fn Browser.search(edit self, direction: Direction, sessions: Sessions) {
   if @query.is_empty() { return }
-  outline = scrollback.outline
-  found = if @cursor is some(cursor) {
-    search.find(outline, scrollback.transcript, @query, cursor, direction)
+  found = if @cursor is some(Place { session, row: some(row) }) {
+    scrollback = sessions.at(session)
+    search.find(scrollback.outline, scrollback.transcript, @query, row, direction)
+      .map(at => Place { session, row: at })
   } else {
     none
   }
 
-  row = found else {
+  place = found else {
     @message = "Not found: {@query}"
     return
   }
 
-  @folds.reveal_row(outline, row)
-  @jump_to(row)
-  if row.line is some(line) {
-    room = max(@width - 2 * (outline.blocks[row.block(outline)].depth + 1), 0)
-    @shift = drawing.shift_to_show(scrollback.transcript.line(line), @query, room)
+  @listing.reveal_place(sessions, place)
+  @jump_to(place)
+  if place.row?.line is some(line) {
+    room = max(@width - 2 * (sessions.depth(sessions.owner(place)) + 1), 0)
+    @shift = drawing.shift_to_show(sessions.at(place.session).transcript.line(line), @query, room)
   }
 }
 
 // A question is asked even if there's no block, or a q in its answer would close the browser.
-fn Browser.act(edit self, action: Action, scrollback: Scrollback) {
+fn Browser.act(edit self, action: Action, sessions: Sessions) {
   match action {
     :search(direction) => @entry = Entry { question: :query(direction) }
-    :save => @entry = Entry { question: :file_name(@cursor?.block(scrollback.outline) else 0) }
-    else => if @cursor is some(cursor) { @act_at(cursor, action, scrollback) }
+    :save => {
+      first = BlockId { session: sessions.last(), block: 0 }
+      @entry = Entry {
+        question: :file_name(@cursor.map(place => sessions.owner(place)) else first),
+      }
+    }
+    else => if @cursor is some(cursor) { @act_at(cursor, action, sessions) }
   }
 }
 
-fn Browser.act_at(edit self, cursor: Row, action: Action, scrollback: Scrollback) {
-  outline = scrollback.outline
+fn Browser.act_at(edit self, cursor: Place, action: Action, sessions: Sessions) {
+  id = sessions.owner(cursor)
   match action {
-    :move(direction) => if @folds.step(outline, cursor, direction) is some(row) {
-      @cursor = row
+    :move(direction) => if @listing.step(sessions, cursor, direction) is some(place) {
+      @cursor = place
       @cursor_y = if direction is :forward { @cursor_y + 1 } else { max(@cursor_y - 1, 0) }
     }
     :page(direction) =>
-      @cursor = @folds.walk(outline, cursor, direction, @height).last() else cursor
-    :jump_to_end(:forward) => @cursor = @folds.last_before(outline, outline.spans.size)
-    :jump_to_end(:backward) => @cursor = @folds.first_from(outline, 0)
-    :next_block(direction) => if @folds.next_heading(outline, cursor, direction) is some(row) {
-      @jump_to(row)
+      @cursor = @listing.walk(sessions, cursor, direction, @height).last() else cursor
+    :jump_to_end(:forward) => @cursor = @listing.last(sessions)
+    :jump_to_end(:backward) => @cursor = @listing.first_of(sessions, 0)
+    :next_block(direction) => if @listing.next_heading(sessions, cursor, direction) is some(place) {
+      @jump_to(place)
     }
     :scroll_sideways(direction) => @shift = shifted(@shift, direction)
     :fold => {
-      block = cursor.block(outline)
-      @folds.toggle(outline, block)
-      @cursor = folds.heading(outline, block)
-      if @folds.is_open(outline, block) { @cursor_y = min(@cursor_y, @height / 3) }
+      @listing.toggle(sessions, id)
+      @cursor = sessions.heading(id)
+      if @listing.is_open(sessions, id) { @cursor_y = min(@cursor_y, @height / 3) }
     }
-    :fold_all => {
-      @folds.toggle_all()
-      @cursor = folds.heading(outline, cursor.block(outline))
-    }
+    :fold_all => @cursor = sessions.heading(@listing.toggle_all(id))
     :search_again(is_reversed) => {
       is_forward = (@search_direction is :forward) != is_reversed
-      @search(if is_forward { :forward } else { :backward }, scrollback)
+      @search(if is_forward { :forward } else { :backward }, sessions)
     }
     :compare => {
-      block = cursor.block(outline)
-      before = if @marked != block { @marked } else { none }
-      @compare(before else outline.previous_run(block), block, scrollback)
+      before = if @marked != id { @marked } else { none }
+      @compare(before else sessions.previous_run(id), id, sessions)
     }
     :mark => {
-      block = cursor.block(outline)
-      @marked = if @marked == block { none } else { block }
+      @marked = if @marked == id { none } else { id }
       @message = if @marked is none {
         "Unmarked"
       } else {
@@ -275,18 +269,16 @@ fn Browser.act_at(edit self, cursor: Row, action: Action, scrollback: Scrollback
   }
 }
 
-fn Browser.compare(edit self, before: Size?, after: Size, scrollback: Scrollback) {
+fn Browser.compare(edit self, before: BlockId?, after: BlockId, sessions: Sessions) {
   earlier = before else {
     @message = "No earlier run. To compare with any block, mark it with m"
     return
   }
 
-  @diff = DiffView {
-    comparison: comparison.compare(scrollback.outline, scrollback.transcript, earlier, after),
-  }
+  @diff = DiffView { comparison: comparison.compare(sessions, earlier, after) }
 }
 
-fn Browser.act_on_diff(edit self, action: Action, scrollback: Scrollback) {
+fn Browser.act_on_diff(edit self, action: Action, sessions: Sessions) {
   edit view = @diff else return
   last_top = max(view.comparison.lines.line_count - @height, 0)
   match action {
@@ -296,7 +288,7 @@ fn Browser.act_on_diff(edit self, action: Action, scrollback: Scrollback) {
     :scroll_sideways(direction) => view.shift = shifted(view.shift, direction)
     :compare => {
       after = view.comparison.after
-      @compare(scrollback.outline.previous_run(view.comparison.before), after, scrollback)
+      @compare(sessions.previous_run(view.comparison.before), after, sessions)
     }
     :quit => @diff = none
     else => {}
@@ -307,8 +299,8 @@ fn scrolled(top: Size, direction: Direction, distance: Size, last_top: Size) -> 
   (if direction is :forward { top + distance } else { top - distance }).clamp(0, last_top)
 }
 
-fn Browser.jump_to(edit self, row: Row) {
-  @cursor = row
+fn Browser.jump_to(edit self, place: Place) {
+  @cursor = place
   @cursor_y = @height / 3
 }
 
@@ -319,7 +311,7 @@ fn shifted(shift: Size, direction: Direction) -> Size {
 // `notice` is something that the user should know about the session, or empty.
 pub fn Browser.draw(
   edit self,
-  scrollback: Scrollback,
+  sessions: Sessions,
   size: (Int, Int),
   notice: Str,
   now: MonotonicTime,
@@ -327,24 +319,24 @@ pub fn Browser.draw(
   var frame = Frame.new(size)
   @height = max(frame.rows - 2, 1)
   @width = frame.columns
-  @place_cursor(scrollback.outline)
+  @place_cursor(sessions)
   heading = if @diff is some(view) {
-    view.put(edit frame, @height, scrollback.outline, now)
+    view.put(edit frame, @height, sessions, now)
   } else {
-    @put_blocks(edit frame, scrollback, now)
+    @put_blocks(edit frame, sessions, now)
   }
 
   drawing.put_bar(edit frame, 0, if notice.is_empty() { heading } else { "{notice} · {heading}" })
-  @put_footer(edit frame, @height + 1)
+  @put_footer(edit frame, @height + 1, sessions)
   frame
 }
 
-fn Browser.put_footer(self, edit frame: Frame, y: Int) {
+fn Browser.put_footer(self, edit frame: Frame, y: Int, sessions: Sessions) {
   if @entry is some(entry) {
     label = match entry.question {
       :query(:forward) => "Search down for: "
       :query(:backward) => "Search up for: "
-      :file_name(block) => "Save as ({default_file_name(block)}): "
+      :file_name(id) => "Save as ({default_file_name(sessions, id)}): "
     }
 
     frame.put(0, y, label + entry.text.last_bytes(max(frame.columns - label.size - 1, 0)), Style {})
@@ -360,33 +352,34 @@ fn Browser.put_footer(self, edit frame: Frame, y: Int) {
 fn Browser.put_blocks(
   edit self,
   edit frame: Frame,
-  scrollback: Scrollback,
+  sessions: Sessions,
   now: MonotonicTime,
 ) -> Text {
-  proved require if @cursor is some(cursor) { cursor.fits(scrollback.outline) }
+  proved require if @cursor is some(cursor) { cursor.fits(sessions) }
 
-  outline = scrollback.outline
   cursor = @cursor else return "No blocks yet"
-  for y, row in @rows_around(cursor, outline) {
-    block = row.block(outline)
-    if row.line is not none {
-      drawing.put_margin(edit frame, y + 1, outline.blocks[block].depth, row == cursor)
-      drawing.append_line(edit frame, scrollback.text_at(row), @shift, Style {}, @query)
+  for y, place in @places_around(cursor, sessions) {
+    id = sessions.owner(place)
+    if place.row is some(row) and row.line is not none {
+      drawing.put_margin(edit frame, y + 1, sessions.depth(id), place == cursor)
+      text = text_at(sessions.at(place.session), row)
+      drawing.append_line(edit frame, text, @shift, Style {}, @query)
     } else {
-      is_open = @folds.is_open(outline, block)
       heading = drawing.Heading {
-        block,
-        is_open,
-        is_selected: row == cursor,
-        is_marked: @marked == block,
+        id,
+        is_open: @listing.is_open(sessions, id),
+        is_selected: place == cursor,
+        is_marked: @marked == id,
       }
 
-      drawing.put_heading(edit frame, y + 1, outline, heading, now)
+      drawing.put_heading(edit frame, y + 1, sessions, heading, now)
     }
   }
 
-  block = cursor.block(outline)
-  "{drawing.label(block)} of {outline.blocks.size}: {drawing.title(outline.blocks[block])}"
+  id = sessions.owner(cursor)
+  title = drawing.title(sessions, id)
+  if id.block is none { return title }
+  "{sessions.label(id)} of {sessions.outline(id.session).blocks.size}: {title}"
 }
 
 // Returns the text for the top bar.
@@ -394,7 +387,7 @@ fn DiffView.put(
   self,
   edit frame: Frame,
   height: Size,
-  outline: Outline,
+  sessions: Sessions,
   now: MonotonicTime,
 ) -> Text {
   for number in @top..min(@top + height, @comparison.lines.line_count) {
@@ -406,20 +399,18 @@ fn DiffView.put(
     )
   }
 
-  runs = [@comparison.before, @comparison.after].map(block => {
-    "{drawing.label(block)} ({drawing.duration_text(outline.blocks[block].duration(now))})"
-  })
-
+  runs = [@comparison.before, @comparison.after].map(id => drawing.run_text(sessions, id, now))
   counts = "+{@comparison.added} -{@comparison.removed}"
   summary = if @comparison.added + @comparison.removed == 0 { "no differences" } else { counts }
-  "{runs.join(" → ")}, {summary}: {drawing.title(outline.blocks[@comparison.after])}"
+  "{runs.join(" → ")}, {summary}: {drawing.title(sessions, @comparison.after)}"
 }
 
 // Keeps the cursor where it is on the screen, unless that would leave the bottom empty.
-fn Browser.rows_around(edit self, cursor: Row, outline: Outline) -> List<Row> {
+fn Browser.places_around(edit self, cursor: Place, sessions: Sessions) -> List<Place> {
   others = @height - 1
-  below = @folds.walk(outline, cursor, :forward, others)
-  above = @folds.walk(outline, cursor, :backward, max(min(@cursor_y, others), others - below.size))
+  below = @listing.walk(sessions, cursor, :forward, others)
+  above =
+    @listing.walk(sessions, cursor, :backward, max(min(@cursor_y, others), others - below.size))
   @cursor_y = above.size
   above.reversed() + [cursor] + below.first_items(others - above.size)
 }

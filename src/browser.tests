@@ -1,26 +1,27 @@
 import system { FakeDisk }
-import ./samples { Sample, ScriptLine, generated, sample }
+import zone { Zone }
+import ./samples { Sample, ScriptLine, after_kept, keep, sample, texts }
 
 with Fs, Disk, FileInfo, FileControl = FakeDisk.new()
 
 type Browsing { session: Sample, browser: Browser, size: (Int, Int) = (60, 9) }
 
 fn browsing(take session: Sample) -> Browsing {
-  var opened = Browsing { session, browser: Browser.new(".") }
-  opened.browser.open(opened.session.outline)
-  opened
+  var browser = Browser.new(".", session.history.sessions.size)
+  browser.open(session.sessions())
+  Browsing { session, browser }
 }
 
 // Returns the screen after the keys.
 fn Browsing.press(edit self, keys: Str) -> Text {
-  scrollback = Scrollback { outline: @session.outline, transcript: @session.transcript }
+  sessions = @session.sessions()
   var parser = tui.InputParser.new(1000)
   parser.push(keys)
   parser.flush()
   loop {
-    frame = @browser.draw(scrollback, @size, "", Clock.monotonic() + 1m)
+    frame = @browser.draw(sessions, @size, "", Clock.monotonic() + 1m)
     event = parser.next() else return frame.text()
-    _ = @browser.handle(event, scrollback)
+    _ = @browser.handle(event, sessions)
   }
 }
 
@@ -105,18 +106,73 @@ test "an empty session can be browsed" {
   expect user.press("s\r").ends_with("There's no #1 to save")
 }
 
+fn after_two_sessions() -> Browsing {
+  keep(["$ make", "ok", "$ python3", "$$ 6 * 7", "42", "$ exit", "."])
+  keep(["$ ls", "a", "$ sleep", "zz"])
+  browsing(after_kept(["$ pwd", "/", "."]))
+}
+
+test "earlier sessions are folded headings above this one's blocks" {
+  var user = after_two_sessions()
+  date = Zone.new_utc().format("%Y-%m-%d %H:%M", Clock.now())
+  expect user.press("").lines().first_items(4) == [
+    "#1 of 1: pwd",
+    "▸ session 1, {date}                2 lines",
+    "▸ session 2, {date}                2 lines",
+    "▸ #1 pwd                                     1 line     1.0s",
+  ]
+  expect user.press("g\r").lines()[2..6] == [
+    "  ▸ #1.1 make                                1 line     1.0s",
+    "  ▾ #1.2 python3                             1 line     1.0s",
+    "    ▸ #1.3 6 * 7                             1 line     1.0s",
+    "  ▸ #1.4 exit                                0 lines     0ms",
+  ]
+  expect user.press("jjj\rj").contains("\n    ▶ 42\n")
+  expect user.press("zz").starts_with("session 1, ")
+}
+
+test "a kept block, or a whole session, can be saved or marked" {
+  var user = after_two_sessions()
+  expect user.press("gs\r").ends_with("Saved session 1 as session-1.txt")
+  expect user.press("\rjs\r").ends_with("Saved #1.1 as block-1.1.txt")
+  expect Fs.files["session-1.txt"] == "$ make\nok\n$ python3\n$$ 6 * 7\n42\n$ exit\n".bytes
+  expect Fs.files["block-1.1.txt"] == "ok\n".bytes
+  expect user.press("Gk\rjjm").contains("#2.2 ★ sleep                         1 line   unfinished")
+  expect user.press("Gd").starts_with("#2.2 (unfinished) → #1 (1.0s), +1 -1: pwd\n- zz\n+ /\n")
+}
+
+test "damaged lines say so, and can't be saved or compared" {
+  var user = after_two_sessions()
+  edit lines = Fs.files["k/session-1.lines"]
+  lines[lines.size - 2] = '3'
+  screen = user.press("zg")
+  expect screen.contains("session 1 is damaged") and not screen.contains("│ 43")
+  expect user.press(each("s\r", "js\r", "jmGd")).ends_with("session 1 is damaged or missing")
+  expect not Fs.files.any((name, _) => name.ends_with(".txt"))
+}
+
+test "a session that was cut short says that it's damaged, and can't be saved" {
+  keep(["$ ls", "a", "."])
+  _ = Fs.files["k/session-1.lines"].pop()
+  var user = browsing(after_kept([]))
+  expect user.press("").lines()[1].ends_with("damaged")
+  expect user.press("s\r").ends_with("Failed: session 1 is damaged or missing")
+}
+
 const all_keys = "jkfbgG[]lh\r\rz/?nNedmq"
 
 test "any keys work at any size, and leave the cursor on a visible row" (
+  kept: List<List<ScriptLine>>,
   script: List<ScriptLine>,
   keys: List<u8>,
   size: (u8, u8),
 ) {
-  var user = browsing(generated(script))
+  for earlier in kept.first_items(2) { keep(texts(earlier)) }
+  var user = browsing(after_kept(texts(script)))
   user.size = (size.0 % 70 + 1, size.1 % 12 + 1)
   _ = user.press(keys.first_items(30).map(key => "{Char(all_keys[key % all_keys.size])}").join(""))
-  outline = user.session.outline
-  first = user.browser.folds.first_from(outline, 0) else return
-  rows = [first] + user.browser.folds.walk(outline, first, :forward, 10_000)
+  sessions = user.session.sessions()
+  first = user.browser.listing.first_of(sessions, 0) else return
+  rows = [first] + user.browser.listing.walk(sessions, first, :forward, 10_000)
   expect user.browser.cursor is some(cursor) and rows.has(cursor)
 }

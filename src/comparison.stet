@@ -1,8 +1,8 @@
 // The differences between two blocks' results, as the lines of a diff.
 import diff
 import error
-import ./outline { Outline }
 import ./results { Reader }
+import ./sessions { BlockId, Scrollback, Sessions }
 import ./transcript { Transcript }
 
 const context_lines = 3
@@ -13,8 +13,8 @@ pub const window_bytes = 2 << 20
 
 // Each line starts with +, - or a space, or with ⋯ if it stands for several that are unchanged.
 pub type Comparison {
-  pub readonly before: Size,
-  pub readonly after: Size,
+  pub readonly before: BlockId,
+  pub readonly after: BlockId,
   pub readonly lines: Transcript,
   pub readonly added: Size = 0,
   pub readonly removed: Size = 0,
@@ -22,11 +22,16 @@ pub type Comparison {
 }
 
 // The part of a result that has been read but not yet compared.
-type Window { reader: Reader, text: List<u8> = [], is_last: Bool = false }
+type Window { scrollback: Scrollback, reader: Reader, text: List<u8> = [], is_last: Bool = false }
 
-fn Window.fill(edit self, outline: Outline, transcript: Transcript, size: Size) {
+fn Window.new(sessions: Sessions, id: BlockId) -> Window {
+  scrollback = sessions.trusted(id)
+  Window { scrollback, reader: Reader.new(scrollback.outline, id.block) }
+}
+
+fn Window.fill(edit self, size: Size) {
   while @text.size < size and not @is_last {
-    match @reader.next(outline, transcript) {
+    match @reader.next(@scrollback.outline, @scrollback.transcript) {
       some(lines) => @text.extend(lines.replace("\r", "\n"))
       none => @is_last = true
     }
@@ -34,18 +39,16 @@ fn Window.fill(edit self, outline: Outline, transcript: Transcript, size: Size) 
 }
 
 pub fn compare(
-  outline: Outline,
-  transcript: Transcript,
-  before: Size,
-  after: Size,
+  sessions: Sessions,
+  before: BlockId,
+  after: BlockId,
   window_size: Size = window_bytes,
 ) -> Comparison {
-  var comparison = Comparison { before, after, lines: transcript.empty_copy() }
-  var left = Window { reader: Reader.new(outline, before) }
-  var right = Window { reader: Reader.new(outline, after) }
+  var left = Window.new(sessions, before), right = Window.new(sessions, after)
+  var comparison = Comparison { before, after, lines: right.scrollback.transcript.empty_copy() }
   loop {
-    left.fill(outline, transcript, window_size)
-    right.fill(outline, transcript, window_size)
+    left.fill(window_size)
+    right.fill(window_size)
     is_last = left.is_last and right.is_last
     rows = diff.lines(left.text, right.text, context_lines)
     settled = if is_last { rows[..] } else { settled_rows(rows, window_size) }

@@ -5,7 +5,8 @@ with Fs, Disk, FileInfo, FileControl = FakeDisk.new()
 
 fn diff_lines(before: [Text], after: [Text], window_size: Size = window_bytes) -> List<Text> {
   session = sample(["$ run"] + before + ["$ run"] + after)
-  comparison = compare(session.outline, session.transcript, 0, 1, window_size)
+  (first, second) = (BlockId { session: 0, block: 0 }, BlockId { session: 0, block: 1 })
+  comparison = compare(session.sessions(), first, second, window_size)
   List.filled_by(comparison.lines.line_count, number => comparison.lines.line(number))
 }
 

@@ -1,13 +1,11 @@
 // How the browser's rows look.
 import unicode
 import extra/tui { Frame, Style }
-import ./outline { Block, Outline }
+import ./outline { Block }
 import ./search
+import ./sessions { BlockId, Sessions }
 
 const dim = Style { dim: true }
-
-// People count blocks from 1.
-pub fn label(block: Size) -> Text { "#{block + 1}" }
 
 pub fn duration_text(duration: Duration) -> Text {
   seconds = duration.seconds()
@@ -17,21 +15,60 @@ pub fn duration_text(duration: Duration) -> Text {
   "{seconds / 3600}h{(seconds / 60 % 60).zero_pad(2)}m"
 }
 
-pub fn title(block: Block) -> Text {
+pub fn title(sessions: Sessions, id: BlockId) -> Text {
+  block = sessions.block(id) else return sessions.earlier(id.session)?.title else ""
   command = block.command else return "(between commands)"
   command.text.replace("\n", " ⏎ ").replace("\t", " ")
 }
 
+// The word for a kept block, or session, that may lack some of its lines.
+fn warning(sessions: Sessions, id: BlockId) -> Text? {
+  state = try sessions.state(id)
+  if state is :whole { none } else { state.name }
+}
+
+// How one side of a comparison is named.
+pub fn run_text(sessions: Sessions, id: BlockId, now: MonotonicTime) -> Text {
+  label = sessions.label(id)
+  if warning(sessions, id) is some(word) { return "{label} ({word})" }
+  block = sessions.block(id) else return label
+  "{label} ({duration_text(block.duration(now))})"
+}
+
 // What's said of a block at the right of its heading.
-fn facts(outline: Outline, id: Size, now: MonotonicTime) -> List<tui.Run> {
-  block = outline.blocks[id]
-  var runs = List<tui.Run>()
-  if block.ended is not none and outline.previous_run(id) is some(previous) {
-    runs.push(
-      if outline.blocks[previous].digest == block.digest {
-        tui.Run { text: "same as {label(previous)}  ", style: dim }
+fn facts(sessions: Sessions, id: BlockId, now: MonotonicTime) -> List<tui.Run> {
+  block = sessions.block(id)
+  var runs = if block is some(found) { findings(sessions, id, found) } else { [] }
+  line_count = block?.line_count else sessions.outline(id.session).line_count
+  noun = if line_count == 1 { "line " } else { "lines" }
+  runs.push(tui.Run { text: "{line_count.with_commas()} {noun} ", style: dim })
+  runs.push(
+    if warning(sessions, id) is some(word) {
+      tui.Run { text: " {word}", style: Style { color: :red } }
+    } else if block is some(found) and found.command is not none {
+      duration = duration_text(found.duration(now))
+      if found.ended is none {
+        tui.Run { text: " running {duration}", style: Style { color: :green } }
       } else {
-        tui.Run { text: "differs from {label(previous)}  ", style: Style { color: :yellow } }
+        tui.Run { text: duration.pad_start(7) }
+      }
+    } else {
+      tui.Run { text: " ".repeat(7) }
+    }
+  )
+
+  runs
+}
+
+fn findings(sessions: Sessions, id: BlockId, block: Block) -> List<tui.Run> {
+  var runs = List<tui.Run>()
+  if block.ended is not none and sessions.previous_run(id) is some(previous) {
+    label = sessions.label(previous)
+    runs.push(
+      if sessions.block(previous)?.digest == block.digest {
+        tui.Run { text: "same as {label}  ", style: dim }
+      } else {
+        tui.Run { text: "differs from {label}  ", style: Style { color: :yellow } }
       }
     )
   }
@@ -44,41 +81,30 @@ fn facts(outline: Outline, id: Size, now: MonotonicTime) -> List<tui.Run> {
   }
 
   if block.used_full_screen { runs.push(tui.Run { text: "full screen  ", style: dim }) }
-  noun = if block.line_count == 1 { "line " } else { "lines" }
-  runs.push(tui.Run { text: "{block.line_count.with_commas()} {noun} ", style: dim })
-  duration = duration_text(block.duration(now))
-  runs.push(
-    if block.command is none {
-      tui.Run { text: " ".repeat(7) }
-    } else if block.ended is none {
-      tui.Run { text: " running {duration}", style: Style { color: :green } }
-    } else {
-      tui.Run { text: duration.pad_start(7) }
-    }
-  )
-
   runs
 }
 
-pub data Heading { block: Size, is_open: Bool, is_selected: Bool, is_marked: Bool }
+pub data Heading { id: BlockId, is_open: Bool, is_selected: Bool, is_marked: Bool }
 
 pub fn put_heading(
   edit frame: Frame,
   y: Int,
-  outline: Outline,
+  sessions: Sessions,
   heading: Heading,
   now: MonotonicTime,
 ) {
-  block = outline.blocks[heading.block]
-  var right = facts(outline, heading.block, now)
+  id = heading.id
+  var right = facts(sessions, id, now)
 
   // On a narrow screen, the command keeps a third of the row, and the last facts matter most.
   while tui.row_width(right) > frame.columns - frame.columns / 3 { _ = right.remove(0) }
   facts_start = frame.columns - tui.row_width(right)
   fold = if heading.is_open { "▾" } else { "▸" }
+  label = if id.block is none { "" } else { "{sessions.label(id)} " }
   mark = if heading.is_marked { "★ " } else { "" }
-  left = "{"  ".repeat(block.depth)}{fold} {label(heading.block)} {mark}{title(block)}"
-  style = Style { bold: block.command is not none, reverse: heading.is_selected }
+  left = "{"  ".repeat(sessions.depth(id))}{fold} {label}{mark}{title(sessions, id)}"
+  is_bold = id.block is none or sessions.block(id)?.command is not none
+  style = Style { bold: is_bold, reverse: heading.is_selected }
   frame.put(0, y, tui.truncate(left, max(facts_start - 1, 0)), style)
   frame.put_row(facts_start, y, right)
 }

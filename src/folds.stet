@@ -107,24 +107,6 @@ pub fn Folds.step(self, outline: Outline, row: Row, direction: Direction) -> Row
   }
 }
 
-// Up to this many visible rows beyond a row, nearest first.
-pub fn Folds.walk(
-  self,
-  outline: Outline,
-  from: Row,
-  direction: Direction,
-  count: Int,
-) -> List<Row> {
-  claim if from.fits(outline) { result.all(row => row.fits(outline)) }
-
-  var rows = List<Row>()
-  while rows.size < count and @step(outline, rows.last() else from, direction) is some(row) {
-    rows.push(row)
-  }
-
-  rows
-}
-
 // The nearest visible heading beyond a row.
 pub fn Folds.next_heading(self, outline: Outline, from: Row, direction: Direction) -> Row? {
   before = outline.blocks.partition_point(block => block.first_span < from.span)

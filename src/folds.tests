@@ -26,8 +26,8 @@ test "stepping either way visits the visible rows" (script: List<ScriptLine>, to
   expect folds.first_from(outline, 0) == rows.first()
   expect folds.last_before(outline, outline.spans.size) == rows.last()
   for at, row in rows {
-    expect folds.walk(outline, row, :forward, 3) == rows[at + 1..].first_items(3)
-    expect folds.walk(outline, row, :backward, 3) == rows[..at].last_items(3).reversed()
+    expect folds.step(outline, row, :forward) == rows.get(at + 1)
+    expect folds.step(outline, row, :backward) == rows.get(at - 1)
     expect folds.next_heading(outline, row, :forward) == rows[at + 1..].first_where(is_heading)
     expect folds.next_heading(outline, row, :backward) == rows[..at].last_where(is_heading)
   }

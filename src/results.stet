@@ -95,7 +95,7 @@ pub fn Reader.next(edit self, outline: Outline, transcript: Transcript) -> List<
 
 // Writes the result to a new file in the folder. If that fails, it leaves no file behind.
 pub fn save(outline: Outline, transcript: Transcript, block: Size?, folder: Path, name: Str) {
-  proved require transcript.text() == outline.text()
+  proved require transcript.kept is not none or transcript.text() == outline.text()
 
   // The file gets the block's result, with the pieces of a huge line joined again.
   claim if succeeds and transcript.is_intact() {

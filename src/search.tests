@@ -10,8 +10,11 @@ test "it finds the next matching row, as a scan of them all does" (script: List<
   session = generated([ScriptLine.command] + script)
   var all_open = Folds.new()
   all_open.toggle_all()
-  first = folds.heading(session.outline, 0)
-  var rows = [first] + all_open.walk(session.outline, first, :forward, 10_000)
+  var rows: List<Row> = [folds.heading(session.outline, 0)]
+  while all_open.step(session.outline, rows[rows.size - 1], :forward) is some(row) {
+    rows.push(row)
+  }
+
   direction = each(Direction.all)
   if direction is :backward { rows.reverse() }
   texts = rows.map(row => match row.line {

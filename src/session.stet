@@ -1,14 +1,18 @@
 // One session: where its keys and its output go, with and without the browser.
 import colors
 import io
+import system
+import zone { Zone }
 import extra/tui { InputParser }
-import ./browser { Browser, Scrollback }
+import ./browser { Browser }
+import ./history { History }
 import ./hotkey { Hotkey }
 import ./keep_folder { Begun }
 import ./keeper { Keeper }
 import ./outline { Group, Outline, extends, spares_others }
 import ./pty { WindowSize }
 import ./screen { Screen }
+import ./sessions { Sessions }
 import ./spool { Limits }
 import ./tracker { Status, Tracker }
 import ./transcript { Transcript }
@@ -33,7 +37,8 @@ pub type Session {
   release_at: MonotonicTime? = none,
   settings: Settings,
   transcript: Transcript,
-  keeper: Keeper? = none,
+  keeper: Keeper?,
+  history: History,
   pub readonly screen: Screen,
   browser: Browser,
   browsing: Browsing? = none,
@@ -76,16 +81,22 @@ pub fn Session.new(
   palette: colors.ColorSupport,
   take begun: Begun? = none,
 ) -> Session {
-  var session = Session {
+  var keeper: Keeper? = none, history = History.new()
+  if take begun is some(Begun { keeper: own, earlier, .. }) {
+    local = zone.local(system.time_zone()) catch _ { Zone.new_utc() }
+    keeper = own
+    history = History.of(earlier, local, settings.spill_folder, settings.limits)
+  }
+
+  Session {
     tracker: Tracker.new(size.columns, size.rows),
     transcript: Transcript.new(settings.spill_folder, settings.limits),
     screen: Screen.new(size, palette),
-    browser: Browser.new(settings.save_folder),
+    browser: Browser.new(settings.save_folder, history.sessions.size),
+    keeper,
+    history,
     settings,
   }
-
-  if take begun is some(Begun { keeper, .. }) { session.keeper = keeper }
-  session
 }
 
 pub fn Session.is_browsing(self) -> Bool { @browsing is not none }
@@ -266,7 +277,8 @@ fn Session.pass_keys(edit self, keys: [u8], status: Status) -> Size {
     @send(all[start..end], status)
   } else {
     @screen.cover(@tracker.scanner, @settings.spill_folder, @settings.limits)
-    @browser.open(@tracker.outline_so_far(status.now))
+    outline = @outline_so_far(status.now)
+    @browser.open(Sessions.new(@history, outline, @transcript))
     @browsing = Browsing {
       keys: InputParser.new(max_paste_bytes),
       last_key: status.now,
@@ -321,8 +333,8 @@ fn Session.handle_events(edit self, outline: Outline) {
   while edit @browsing is some(browsing) and browsing.keys.next() is some(event) {
     is_hotkey =
       event is :key(..) and hotkey.find(@settings.hotkey, browsing.keys.last_bytes()) is not none
-    scrollback = Scrollback.new(outline, @transcript)
-    if is_hotkey or @browser.handle(event, scrollback) is :leave { @close_browser() }
+    sessions = Sessions.new(@history, outline, @transcript)
+    if is_hotkey or @browser.handle(event, sessions) is :leave { @close_browser() }
   }
 }
 
@@ -357,9 +369,9 @@ pub fn Session.refresh(edit self, has_child_exited: Bool, now: MonotonicTime) {
   outline = @outline_so_far(now)
   @handle_events(outline)
   if not @is_browsing() { return }
-  scrollback = Scrollback.new(outline, @transcript)
+  sessions = Sessions.new(@history, outline, @transcript)
   size = (@screen.size.columns, @screen.size.rows)
-  @screen.draw(@browser.draw(scrollback, size, @notices(has_child_exited), now))
+  @screen.draw(@browser.draw(sessions, size, @notices(has_child_exited), now))
 }
 
 fn Session.notices(self, has_child_exited: Bool) -> Text {

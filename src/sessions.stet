@@ -2,6 +2,7 @@
 // its position in that list, and not by its number.
 import ./folds { Row }
 import ./history { Earlier, History }
+import ./kept_lines { Damaged }
 import ./kept_session { State }
 import ./outline { Block, Outline }
 import ./transcript { Transcript }
@@ -46,6 +47,25 @@ pub fn Sessions.block(self, id: BlockId) -> read Block? {
 // A job can erase lines that are still on its screen, and with them a block that has no command.
 pub fn Sessions.has(self, id: BlockId) -> Bool { id.block is none or @block(id) is not none }
 
+// This session's last block, or else the last session.
+pub fn Sessions.latest(self) -> BlockId? {
+  match Size.of(@own.outline.blocks.size - 1) {
+    some(block) => BlockId { session: @last(), block }
+    none => BlockId { session: try Size.of(@last() - 1), block: none }
+  }
+}
+
+// People count blocks from 1.
+pub fn Sessions.label(self, id: BlockId) -> Text {
+  prefix = if @earlier(id.session) is some(earlier) { "{earlier.number}" } else { "" }
+  block = id.block else return "session {prefix}"
+  if prefix.is_empty() { "#{block + 1}" } else { "#{prefix}.{block + 1}" }
+}
+
+pub fn Sessions.previous_run(self, id: BlockId) -> BlockId? {
+  BlockId { ..id, block: try @outline(id.session).previous_run(try id.block) }
+}
+
 pub fn Sessions.owner(self, place: Place) -> BlockId {
   BlockId { session: place.session, block: place.row?.block(@outline(place.session)) }
 }
@@ -66,6 +86,17 @@ pub fn Sessions.state(self, id: BlockId) -> State? {
   block = @block(id) else return earlier.state
   if block.ended is not none { return State.whole }
   if earlier.state is :damaged { State.damaged } else { State.unfinished }
+}
+
+// Where to read the block's result, unless damage has cut that short.
+pub fn Sessions.trusted(self, id: BlockId) -> Scrollback {
+  claim if succeeds { @state(id) != State.damaged }
+
+  if @state(id) is some(:damaged) and @earlier(id.session) is some(earlier) {
+    fail Damaged { session: earlier.number, next_line: earlier.outline.line_count }
+  }
+
+  @at(id.session)
 }
 
 // Whether the place's line, if it has one, belongs to the block that it's shown under.
