@@ -193,16 +193,11 @@ fn default_file_name(sessions: Sessions, id: BlockId) -> Text {
 
 fn Browser.search(edit self, direction: Direction, sessions: Sessions) {
   if @query.is_empty() { return }
-  found = if @cursor is some(Place { session, row: some(row) }) {
-    scrollback = sessions.at(session)
-    search.find(scrollback.outline, scrollback.transcript, @query, row, direction)
-      .map(at => Place { session, row: at })
-  } else {
-    none
-  }
-
-  place = found else {
-    @message = "Not found: {@query}"
+  from = @cursor else Place { session: sessions.last(), row: none }
+  found = search.find(sessions, @query, from, direction)
+  if found.has_skipped_damage { @message = "Damaged lines were skipped" }
+  place = found.place else {
+    @message = "Not found: {@query}{if @message.is_empty() { "" } else { " · {@message}" }}"
     return
   }
 

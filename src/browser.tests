@@ -1,3 +1,4 @@
+import io
 import system { FakeDisk }
 import zone { Zone }
 import ./samples { Sample, ScriptLine, after_kept, keep, sample, texts }
@@ -139,6 +140,14 @@ test "a kept block, or a whole session, can be saved or marked" {
   expect Fs.files["block-1.1.txt"] == "ok\n".bytes
   expect user.press("Gk\rjjm").contains("#2.2 ★ sleep                         1 line   unfinished")
   expect user.press("Gd").starts_with("#2.2 (unfinished) → #1 (1.0s), +1 -1: pwd\n- zz\n+ /\n")
+}
+
+test "a search unfolds an earlier session" {
+  var user = after_two_sessions()
+  expect user.press("?42\r").contains("\n    ▶ 42\n")
+  expect user.press("/pwd\r").starts_with("#1 of 1")
+  io.remove("k/session-2.lines")
+  expect user.press("/zz\r").ends_with("Not found: zz · Damaged lines were skipped")
 }
 
 test "damaged lines say so, and can't be saved or compared" {
