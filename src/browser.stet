@@ -90,8 +90,9 @@ pub type Browser {
   shift: Size = 0,
   entry: Entry? = none,
   diff: DiffView? = none,
-  marked: BlockId? = none,  // The block to compare with, in place of a command's previous run.
-  message: Text = "",       // It shows until the next key.
+  marked: BlockId? = none,      // The block to compare with, in place of a command's previous run.
+  failed_run: BlockId? = none,  // The last `d` couldn't read it, so the next goes on from there.
+  message: Text = "",           // It shows until the next key.
   query: Text = "",
   search_direction: Direction = :forward,
 }
@@ -106,12 +107,14 @@ pub fn Browser.open(edit self, sessions: Sessions) {
   @shift = 0
   @entry = none
   @diff = none
+  @failed_run = none
   @message = ""
   @place_cursor(sessions)
 }
 
 fn Browser.forget_erased(edit self, sessions: Sessions) {
   if @marked is some(id) and not sessions.has(id) { @marked = none }
+  if @failed_run is some(id) and not sessions.has(id) { @failed_run = none }
   if @diff is some(view)
       and not (sessions.has(view.comparison.before) and sessions.has(view.comparison.after)) {
     @diff = none
@@ -139,6 +142,7 @@ fn Browser.place_cursor(edit self, sessions: Sessions) {
 pub fn Browser.handle(edit self, event: Event, sessions: Sessions) -> Outcome {
   @message = ""
   if @entry is none and @diff is none and action_for(event) is some(:quit) { return :leave }
+  if action_for(event) is not some(:compare) { @failed_run = none }
   @place_cursor(sessions)
 
   // A failing disk mustn't end the user's session.
@@ -265,12 +269,15 @@ fn Browser.act_at(edit self, cursor: Place, action: Action, sessions: Sessions) 
 }
 
 fn Browser.compare(edit self, before: BlockId?, after: BlockId, sessions: Sessions) {
-  earlier = before else {
+  next = if @failed_run is some(run) { sessions.previous_run(run) } else { before }
+  earlier = next else {
     @message = "No earlier run. To compare with any block, mark it with m"
     return
   }
 
+  @failed_run = earlier
   @diff = DiffView { comparison: comparison.compare(sessions, earlier, after) }
+  @failed_run = none
 }
 
 fn Browser.act_on_diff(edit self, action: Action, sessions: Sessions) {

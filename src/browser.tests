@@ -150,6 +150,18 @@ test "a search unfolds an earlier session" {
   expect user.press("/zz\r").ends_with("Not found: zz · Damaged lines were skipped")
 }
 
+test "comparing goes back through the sessions, and past a damaged one" {
+  for count in 1..=3 { keep(["$ seq"] + List.filled_by(count, n => "{n}") + ["."]) }
+  var user = browsing(after_kept(["$ seq", "0", "1", "2", "."]))
+  io.remove("k/session-2.lines")
+  expect user.press("").contains("same as #3.1")
+  expect user.press("d").starts_with("#3.1 (3.0s) → #1 (3.0s), no differences")
+  expect user.press("d").ends_with("Failed: session 2 is damaged or missing")
+  expect user.press("d").starts_with("#1.1 (1.0s) → #1 (3.0s), +2 -0")
+  expect user.press("d").contains("No earlier run")
+  expect user.press("qk\r").contains("differs from #2.1")
+}
+
 test "damaged lines say so, and can't be saved or compared" {
   var user = after_two_sessions()
   edit lines = Fs.files["k/session-1.lines"]

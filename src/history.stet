@@ -2,6 +2,7 @@
 import zone { Zone }
 import ./kept_session { KeptSession, State }
 import ./outline { Outline }
+import ./sessions { BlockId }
 import ./spool { Limits }
 import ./transcript { Transcript }
 
@@ -14,7 +15,11 @@ pub type Earlier {
 }
   claim @transcript.kept is not none
 
-pub type History { pub readonly sessions: List<Earlier> = [] }
+pub type History {
+  pub readonly is_keeping: Bool = false,
+  pub readonly sessions: List<Earlier> = [],
+  runs: Map<(Text?, Text), List<BlockId>> = Map(),  // Each command's finished runs, in order.
+}
 
 pub fn History.new() -> History { History {} }
 
@@ -25,9 +30,16 @@ pub fn History.of(
   folder: Path,
   limits: Limits,
 ) -> History {
-  var history = History {}
+  var history = History { is_keeping: true }
   for session in take kept {
     KeptSession { began, state, outline, lines } = take session
+    for at, block in outline.blocks {
+      if block.ended is not none and outline.shared_key(at) is some(key) {
+        history.runs.get_or_insert(key, [])
+          .push(BlockId { session: history.sessions.size, block: at })
+      }
+    }
+
     history.sessions.push(Earlier {
       number: lines.session,
       title: "session {lines.session}, {local.format("%Y-%m-%d %H:%M", began)}",
@@ -38,4 +50,10 @@ pub fn History.of(
   }
 
   history
+}
+
+// The last finished run of a command in the sessions before the one at this position.
+pub fn History.run_before(self, session: Size, key: (Text?, Text)) -> BlockId? {
+  runs = try @runs.get(key)
+  runs.get(runs.partition_point(run => run.session < session) - 1)
 }

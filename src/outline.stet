@@ -250,6 +250,31 @@ pub fn Outline.previous_run(self, id: Size) -> Size? {
   if @blocks[id].ended is none { @last_runs.get(@run_key(id)) } else { @blocks[id].previous_run }
 }
 
+// The nearest finished run of the same command above this one.
+pub fn Outline.run_above(self, id: Size) -> Size? {
+  claim if result is some(run) { run < id and @blocks[run].ended is not none }
+
+  block = @blocks[id]
+  if block.command is none { return none }
+  for run in reverse 0..id {
+    other = @blocks[run]
+    if other.command is none or other.ended is none { continue }
+    if other.command_text() == block.command_text() and @run_key(run) == @run_key(id) { return run }
+  }
+
+  none
+}
+
+// What a run has in common with those in other sessions, if it can have any.
+pub fn Outline.shared_key(self, id: Size) -> (Text?, Text)? {
+  if @blocks[id].command is none { return none }
+  match @run_key(id) {
+    (none, :text(text)) => (none, text)
+    (some(:text(outer)), :text(text)) => (outer, text)
+    else => none
+  }
+}
+
 pub fn Outline.note_full_screen(edit self) {
   if @running.last() is some(innermost) { @blocks[innermost.block].used_full_screen = true }
 }

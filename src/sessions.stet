@@ -63,7 +63,14 @@ pub fn Sessions.label(self, id: BlockId) -> Text {
 }
 
 pub fn Sessions.previous_run(self, id: BlockId) -> BlockId? {
-  BlockId { ..id, block: try @outline(id.session).previous_run(try id.block) }
+  outline = @outline(id.session)
+  block = try id.block
+  if not @history.is_keeping {
+    return BlockId { ..id, block: try outline.previous_run(block) }
+  }
+
+  if outline.run_above(block) is some(run) { return BlockId { ..id, block: run } }
+  @history.run_before(id.session, try outline.shared_key(block))
 }
 
 pub fn Sessions.owner(self, place: Place) -> BlockId {
