@@ -1,14 +1,18 @@
 #!/usr/bin/env python3
 """Sessions are kept in a folder, and later ones list, search, save and compare their blocks."""
+import concurrent.futures
 import os
 import pathlib
+import re
 import resource
+import signal
 import subprocess
 import tempfile
 import termios
+import time
 
 from console import Console, run_tests, wait_until
-from window import Window
+from window import Window, same
 
 PROMPT = r"me\$"
 KEEP = ["--keep", "k"]
@@ -26,6 +30,29 @@ class Session(Window):
     def exit(self):
         self.run("exit")
         self.wait_for("exited 0")
+
+    def rows(self):
+        """The browser's rows, without their counts, durations and dates."""
+        rows = [row for row in self.screen().splitlines()[1:-1] if row]
+        facts = r"[\d,]+ lines?|[\d.]+m?s$|, \d{4}-\d\d-\d\d \d\d:\d\d"
+        return [re.sub(r"(?<=\S) +", " ", re.sub(facts, "", row)).rstrip() for row in rows]
+
+    def press(self, keys, shows):
+        self.type(keys)
+        return self.wait_for(shows)
+
+    def list(self, at=PROMPT):
+        self.browse(at=at)
+        return self.rows()
+
+    def unfold_all(self, at=PROMPT):
+        self.browse(at=at)
+        self.press("z", r"\A[^▸]*\Z")
+        return self.rows()
+
+    def save(self, name):
+        self.press(f"s{name}\r", f"Saved .* as {name}")
+        return open(name).read()
 
     def pid(self):
         return child_of(int(self.tmux("display", "-p", "#{pane_pid}")))
@@ -45,8 +72,8 @@ def start_afresh():
     os.chdir(tempfile.mkdtemp(dir=TOP))
 
 
-def session(*lines, options=""):
-    with Session(options) as window:
+def session(*lines):
+    with Session() as window:
         window.run(*lines)
         window.exit()
 
@@ -55,24 +82,214 @@ def kept_files():
     return {path: path.read_bytes() for path in pathlib.Path("k").iterdir()}
 
 
-def test_what_is_kept_is_private():
+def write(name, text):
+    pathlib.Path(name).write_text(text)
+
+
+def test_cases_1_and_2_comparing_with_earlier_sessions():
     start_afresh()
     umask = os.umask(0)
+    write("n", "3")
+    session("seq $(cat n)", "echo hi")
+    write("n", "4")
+    with Session() as window:
+        window.run("echo hi", "seq $(cat n)")
+        same(window.list(), ["▸ session 1", "▸ #1 echo hi same as #1.2", "▸ #2 seq $(cat n) differs from #1.1"])
+        assert "\n+ 4\n" in window.press("d", r"\+1 -0")
+        window.type("qq")
+        window.exit()
+    os.umask(umask)
+    assert all(os.stat(path).st_mode & 0o077 == 0 for path in ["k", *kept_files()])
+
+    before = kept_files()
+    with Session(keeps=False) as window:
+        window.run("echo hi")
+        same(window.list(), ["▸ #1 echo hi"])
+        window.type("q")
+        window.exit()
+    assert kept_files() == before
+
+    write("n", "5")
+    with Session() as window:
+        window.run("seq $(cat n)")
+        same(window.list(), ["▸ session 1", "▸ session 2", "▸ #1 seq $(cat n) differs from #2.2"])
+        window.press("d", r"\A#2\.2 .*\+1 -0")
+        window.press("d", r"\A#1\.1 .*\+2 -0")
+        window.press("q?hi\r", r"▾ session 2.*\n  ▾ #2\.1 .*\n  ▶ hi\n")
+        assert window.save("hi.txt") == "hi\n"
+
+
+def six_times_seven(window):
+    window.run("python3 -q")
+    window.enter("6 * 7", at=">>>")
+
+
+def test_case_3_nested_consoles():
+    start_afresh()
+    with Session() as window:
+        six_times_seven(window)
+        window.enter("exit()", at=">>>")
+        window.exit()
+    with Session() as window:
+        window.run("6 * 7")
+        six_times_seven(window)
+        same(window.list(at=">>>")[:2], ["▸ session 1", "▸ #1 6 * 7"])
+        assert window.rows()[-1] == "  ▸ #3 6 * 7 same as #1.2"
+        window.press("[[d", "No earlier run")
+        window.type("g")
+        assert window.save("all") == "me$ python3 -q\n>>> 6 * 7\n42\n>>> exit()\nme$ exit\nexit\n"
+
+
+def has_ended(pid):
+    try:
+        return "zombie" in open(f"/proc/{pid}/status").read()
+    except OSError:
+        return True
+
+
+def test_case_4_endings():
+    start_afresh()
+    with Session() as window:
+        window.run("sleep 1; echo a")
+        six_times_seven(window)
+        window.wait_for(r"42\n>>>\Z")
+        time.sleep(2)
+        os.kill(window.pid(), signal.SIGKILL)
+        window.wait_for("exited 137")
+    with Session() as window:
+        window.run("seq 3; sleep 100")
+        window.wait_for(r"\n3\Z")
+        time.sleep(1)
+        pid = window.pid()
+    wait_until(lambda: has_ended(pid))
+    with Session() as window:
+        six_times_seven(window)
+        rows = window.unfold_all(at=">>>")
+        same(rows[:-3], [
+            "▾ session 1 unfinished",
+            "  ▾ #1.1 sleep 1; echo a", "  │ a",
+            "  ▾ #1.2 python3 -q unfinished", "    ▾ #1.3 6 * 7", "    │ 42",
+            "▾ session 2",
+            "  ▾ #2.1 seq 3; sleep 100 unfinished", "  │ 1", "  │ 2", "  │ 3",
+        ])
+        assert rows[-2] == "  ▾ #2 6 * 7 same as #1.3"
+        assert re.search(r"#1\.1 .* 1\.\ds\n", window.screen())
+        window.press("[d", "No earlier run")
+
+
+def test_case_5_sessions_at_once():
+    start_afresh()
+    with Session() as first:
+        first.wait_for(PROMPT)
+        with Session() as second:
+            second.run("echo b")
+            first.run("echo a")
+            time.sleep(2)
+            with Session() as third:
+                same(third.unfold_all(), [
+                    "▾ session 1 unfinished", "  ▾ #1.1 echo a", "  │ a",
+                    "▾ session 2 unfinished", "  ▾ #2.1 echo b", "  │ b",
+                ])
+            same(first.list(), ["▸ #1 echo a"])
+
+    words = [f"word{letter}" for letter in "abcdefgh"]
+    with concurrent.futures.ThreadPoolExecutor(8) as pool:
+        list(pool.map(lambda word: session(f"echo {word}"), words))
+    with Session() as window:
+        same(window.list()[3:], [f"▸ session {number}" for number in range(4, 12)])
+        saved = []
+        for number in range(11, 3, -1):
+            saved.append(window.save(f"{number}.txt"))
+            window.type("k")
+        assert sorted(saved) == [f"me$ echo {word}\n{word}\nme$ exit\nexit\n" for word in words]
+
+
+def test_case_6_room():
+    def listed(*lines):
+        with Session(f"{KEEP[0]}-mib 1") as window:
+            numbers = [int(row.split()[-1]) for row in window.list()]
+            window.type("q")
+            window.run(*lines)
+            window.exit()
+        return numbers
+
+    start_afresh()
+    listed("echo old")
+    write("k/notes.txt", "x" * 2_000_000)
+    listed("head -c 3000000 /dev/urandom | base64")
+    assert listed() == [1, 2]
+    assert listed("head -c 560000 /dev/urandom | base64") == [1, 3]
+    for _ in range(2):
+        listed("head -c 560000 /dev/urandom | base64")
+    assert listed() == [5, 6]
+    assert open("k/notes.txt").read() == "x" * 2_000_000
+
+
+def test_case_7_a_password_and_damage():
+    for is_cut in False, True:
+        start_afresh()
+        with Session() as window:
+            window.run("read -s p")
+            wait_until(window.hides_lines)
+            window.type("hunter2\r")
+            window.run("seq 100000")
+            window.exit()
+        assert not any(b"hunter2" in data for data in kept_files().values())
+        session("echo fine")
+        path, data = max(kept_files().items(), key=lambda item: len(item[1]))
+        half = len(data) // 2
+        path.write_bytes(data[:half] + (b"" if is_cut else b"x" + data[half + 1:]))
+        with Session() as window:
+            window.list()
+            window.press("\rj\r", r"#2\.1 echo fine.*\n  │ fine\n")
+            if is_cut:
+                window.press("g\r", "▾ session 1")
+                same(window.rows()[:3], ["▾ session 1 damaged", "  ▸ #1.1 read -s p", "▾ session 2"])
+            else:
+                window.press("g/seq\r", r"\A#1\.2 ")
+            window.press("sout\r", "Failed: session 1 is damaged")
+            assert not os.path.exists("out")
+
+
+def test_case_8_large_results():
+    def peak_megabytes():
+        return int(open(f"/proc/{window.pid()}/status").read().split("VmHWM:")[1].split()[0]) / 1000
+
+    start_afresh()
+    with Session() as window:
+        window.run("seq 5000000")
+        window.wait_for(rf"5000000\n{PROMPT}")
+        assert peak_megabytes() < 64, peak_megabytes()
+        window.exit()
+    with Session() as window:
+        window.run("seq 5000000")
+        same(window.list(), ["▸ session 1", "▸ #1 seq 5000000 same as #1.1"])
+        window.press("d", "no differences")
+        window.type("qg\rj")
+        assert window.save("out") == subprocess.check_output(["seq", "5000000"], text=True)
+        assert peak_megabytes() < 64, peak_megabytes()
+
+
+def test_a_password_is_not_kept_even_if_the_session_is_hung_up_meanwhile():
+    start_afresh()
     with Session() as window:
         window.run("read -s p")
         wait_until(window.hides_lines)
         window.type("hunter2\r")
-        window.run("echo ${#p} shown")
-        window.exit()
-    os.umask(umask)
+        window.run("echo ${#p} shown; read -s p")
+        window.wait_for("7 shown")
+        wait_until(window.hides_lines)
+        window.type("hunter2")
+        time.sleep(0.1)
+        os.kill(window.pid(), signal.SIGHUP)
+        window.wait_for("exited 129")
     everything = b"".join(kept_files().values())
     assert b"7 shown" in everything and b"hunter2" not in everything
-    assert all(os.stat(path).st_mode & 0o077 == 0 for path in ["k", *kept_files()])
 
 
-def test_a_folder_that_cant_be_used():
+def test_case_7_a_folder_that_cant_be_used():
     start_afresh()
-    open("n", "w").write("3\n")
+    write("n", "3")
     console = Console(KEEP[0], "n", "touch", "started")
     console.expect("can't keep sessions in n: ")
     assert console.exit_code() == 1 and os.listdir() == ["n"]
