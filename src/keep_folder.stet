@@ -12,6 +12,16 @@ const turn_time = 10s
 pub data Begun { folder: io.Folder, keeper: Keeper, earlier: List<KeptSession> }
 
 pub fn begin(path: Path, max_bytes: Int) -> Begun {
+  claim never uses files except [
+    files.read,
+    io.make_private_folders,
+    io.Folder.open_to_edit,
+    io.Folder.lock,
+    io.File.lock,
+    remove,
+    Keeper.create,
+  ]
+
   folder = io.Folder.open_to_edit(path) catch io.Error { reason: :missing, .. } {
     io.make_private_folders(path, durable: false)
     io.Folder.open_to_edit(path)
@@ -27,6 +37,10 @@ pub fn Begun.discard(self) { remove(@folder, @keeper.session) }
 
 // Sessions begin one at a time. Returns the new one, and the numbers of those that it can list.
 fn take_turn(folder: io.Folder, max_bytes: Int) -> (Keeper, List<Size>) {
+  claim before remove(_, number) {
+    last room.to_remove returned chosen and chosen.any(gone => gone.number == number)
+  }
+
   _turn = folder.lock(turn_time)
   ids = folder.list_names().filter_map(name => FileId.from_name(name)).sorted_by(id => id.session)
   number = Size.of((ids.last()?.session else 0) + 1) else fail error.other("it has no numbers left")

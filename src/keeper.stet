@@ -24,6 +24,9 @@ pub type Keeper {
 
 // If it fails, it leaves no file behind.
 pub fn Keeper.create(folder: io.Folder, session: Size, began: Moment) -> Keeper {
+  // It removes no file that it hasn't just created.
+  claim before io.Folder.remove(_, name) { io.Folder.create_new(_, name) returned _ }
+
   var chain = Chain.new(session)
   lines_id = FileId { session, part: :lines }
   lines = create_file(folder, lines_id, [])

@@ -8,6 +8,7 @@ import tasks
 import terminal
 import unix
 import ./keep_folder { Begun }
+import ./keeper { Keeper }
 import ./pty { Dimension, Pty, WindowSize }
 import ./session { Session, Settings }
 import ./tracker { Status, settle_time }
@@ -35,6 +36,7 @@ pub fn run(command: Command, take settings: Settings, take begun: Begun?) -> u8 
   claim never uses Session.rest except [Relay.follow_child]
   claim never uses Session.finish except [Relay.follow_child]
   claim never uses Session.hang_up except [Relay.keep_last_lines]
+  claim never uses Keeper.keep except [Session.save_lines]
 
   // What's held is shown, even if a signal ends the session while the browser is open.
   claim if succeeds { Session.close_browser called }

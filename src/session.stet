@@ -276,9 +276,9 @@ fn Session.pass_keys(edit self, keys: [u8], status: Status) -> Size {
   if @tracker.is_pasting() {
     @send(all[start..end], status)
   } else {
-    @screen.cover(@tracker.scanner, @settings.spill_folder, @settings.limits)
     outline = @outline_so_far(status.now)
     @browser.open(Sessions.new(@history, outline, @transcript))
+    @screen.cover(@tracker.scanner, @settings.spill_folder, @settings.limits)
     @browsing = Browsing {
       keys: InputParser.new(max_paste_bytes),
       last_key: status.now,

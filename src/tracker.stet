@@ -324,7 +324,9 @@ pub fn Tracker.save_last_lines(edit self, status: Status) {
   if @scanner.ending is not none { @scan(replace(edit @held, []), status, true) }
   @accept_candidate(status.now)
   @dismiss_possible_prompt()
+  prove extends(old @outline, @outline)
   @save(@scanner.page.take_above(), status.now)
+  prove extends(old @outline, @outline)
   if @waiting is none { @save(@scanner.page.from_cursor(), status.now) }
 }
 
