@@ -56,6 +56,7 @@ fn create_file(folder: io.Folder, id: FileId, start: [u8]) -> io.File {
 pub fn Keeper.keep(edit self, outline: Outline, text: [u8], is_last: Bool) {
   // Nothing follows a failed write, so no record ever speaks of lines that weren't written.
   claim if old @problem is not none { io.File.add never called and @problem is not none }
+  claim before io.File.add { io.File.add never failed }
   claim io.File.add never failed or @problem is not none
 
   if @is_closed or @problem is not none { return }
