@@ -40,13 +40,19 @@ None.
   An index that was cut short looks the same. Its time is shown in the zone of the session that
   lists it.
 - If a session's index is damaged, or its lines are cut short, the blocks from there on are left
-  out. Its heading then says "damaged", and can't be saved or compared.
+  out. Its heading then says "damaged", as does any block that lost its end, and those can't be
+  saved or compared.
 - Other damage is found when the lines are read. Those rows say so, a save or a comparison that
   needs them fails, and a search skips them and says so. `d` again goes on to the run before. "Same
   as" still compares the hashes of what the blocks had.
 - A file is the program's own if it has a session's name, and its first line names that session. One
   that has only the name still uses up that number.
+- A search looks at kept commands and lines, but not at a session's heading. `z` also folds or
+  unfolds the sessions. A kept block is saved as block-2.5.txt by default, and a session as
+  session-2.txt.
 - Keeping also stops if the session's own files are removed, and never starts again.
+- A session's size is that of its two files. One that can't be removed stays, and the new session
+  begins anyway. A folder that's already there keeps its permissions.
 - A console that can't be started leaves no session.
 - Sessions take turns to begin. One that has waited 10 s for its turn exits with 1.
 - A command's text is what the console showed after its prompt, so history and completion count. If

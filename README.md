@@ -19,6 +19,7 @@ Runs a Linux console as usual, and divides its scrollback into commands and thei
     out/blocks                           # runs $SHELL
     out/blocks -- bash --norc            # or any other console
     out/blocks --key g --save-to /tmp    # browse with Ctrl-G, and save blocks in /tmp
+    out/blocks --keep ~/.blocks          # keep this session, and list the earlier ones
 
 It exits with the console's exit code.
 
@@ -45,6 +46,34 @@ Outside the browser, the console behaves as it would without the relay, with the
 - **A terminal that takes no output.** Keys and signals wait for as long as that lasts.
 - **An answer under the browser.** A terminal's answer that arrives while the browser is open is
   lost, since it can look like a key.
+
+## Keeping sessions
+
+With `--keep FOLDER`, each block is written to that folder as soon as it ends, and the browser lists
+the sessions that were there when this one began. Their blocks work like any other, and `d` goes
+back through them. Several sessions can share a folder at once.
+
+    ▸ session 1, 2027-01-06 17:40                               2,310 lines
+    ▾ session 2, 2027-01-07 09:14                               1,207 lines
+      ▸ #2.1 make test                          same as #1.4    1,204 lines   41.0s
+      ▸ #2.2 make serve                                             3 lines  unfinished
+    ▸ #1 make test                         differs from #2.1    1,198 lines   39.6s
+
+A block is "unfinished" if it was still running when its session was hung up or killed, or when this
+one began. After a hangup it has all its lines so far. It's never a previous run, but `m` can mark
+it. What's damaged or missing is left out or says so, and can't be saved or compared. Blocks outlast
+a killed program, but aren't synced to the disk, so **a power cut can lose the latest ones**.
+
+Session 2 is two files, which only you can read. To delete it by hand, at any time:
+
+    rm FOLDER/session-2.index FOLDER/session-2.lines
+
+A new session also removes old ones, until the rest fit in `--keep-mib N` MiB, 1024 by default.
+First goes any that's too large by itself, and then the oldest. The latest one and those that are
+running are neither counted nor removed, and nor are files that the program didn't create.
+
+If the folder can't be used at the start, the program says why and exits with 1. If a write fails
+later, the session goes on, and the browser's top bar says that keeping has stopped.
 
 ## What browsing leaves
 
@@ -131,10 +160,19 @@ Proved, each with the place where the proof stops:
 - **Ended blocks.** No output, key, pause or exit changes a block that has ended, or adds a line to
   it or to a block inside it. Nor do the lines that are still on the screen. "(between commands)"
   counts as ended once another block follows it.
-- **What you see and save.** A row in the browser gets the line that has its number, from the block
-  that it's listed under, whether that line is spilled, in memory or still on the screen. A save
-  that succeeds has written exactly that block's lines, with the commands and lines of the blocks
-  inside it. Drawing the rows, reaching all of them, and choosing the block to save are only tested.
+- **What you see and save.** A row of this session's gets the line that has its number, from the
+  block that it's listed under, whether that line is spilled, in memory or still on the screen. A
+  save of such a block that succeeds has written exactly its lines, with the commands and lines of
+  the blocks inside it. Drawing the rows, reaching all of them, and choosing the block to save are
+  only tested.
+- **Kept blocks.** An earlier session's lines are checked on every read, against the size, the line
+  count and the 64-bit checksum that its index gives. Nothing is written to a session's files after
+  a write has failed. That a block which is shown as whole has the command and the lines that it had
+  is only tested: with files that are changed, cut or removed, a disk that fills up at any point,
+  and sessions that are killed, hung up or run at once.
+- **Room.** No session is chosen for removal if it's the latest, or was found to be running. Making
+  room removes only the chosen ones, and only those of their files that were found to be the
+  program's own. Finding those two things, and that the rest fit, are only tested.
 - **False prompts.** No output, pause or key ends a block unless its own console, or one around it,
   is the reported holder of the terminal. A block's console is the group that was reported to hold
   the terminal at its prompt. A console's exit ends just its own blocks and those inside them, and
@@ -154,10 +192,11 @@ Proved, each with the place where the proof stops:
 - **Passwords.** Keys that are passed on while the terminal is reported to hide its lines aren't
   kept as a typed line, and change no block. Once other keys are kept as a typed line, the compiler
   checks that no code outside src/typing.stet can read them, except by comparing them with a text.
-  That the code which passes them on copies none into a block is only tested. So is that a job's
-  output isn't mistaken for their echo, and the limit above is a case in which it can be.
-- **Files.** Saving writes only to a file that it has just created, and removes no other. The spill
-  files are the only others that are written.
+  The folder is given the session's blocks and their lines, and no other keys or output. That the
+  code which passes keys on copies none into a block is only tested. So is that a job's output isn't
+  mistaken for their echo, and the limit above is a case in which it can be.
+- **Files.** Saving writes only to a file that it has just created, and removes no other. Only
+  spilling and keeping write any other files.
 
 The proofs about spilled text assume that the disk gives back what was written to it, and those
 about printing assume that the terminal takes it. They don't rule out a panic: indexes and
@@ -167,5 +206,6 @@ Everything else is only tested: recognizing prompts and commands, telling them f
 background output, commands from an editor and of several lines (against a model of readline),
 pastes of plain keys (against a model of five consoles, however their output is divided), redrawn
 rows (against a terminal emulator), when consoles nest, durations, the headings' counts, folding,
-searching, comparing and the use of memory. The scripts in test/ run the built program with bash,
-dash, Python, sqlite3, node and vim on real pseudo-terminals and in tmux, with results of 90 MB.
+searching, comparing, previous runs, sessions' numbers, the folder's permissions and the use of
+memory. The scripts in test/ run the built program with bash, dash, Python, sqlite3, node and vim on
+real pseudo-terminals and in tmux, with results of 90 MB and with 1,000 kept sessions.
