@@ -2,7 +2,11 @@
 
 ## Open questions
 
-None.
+- **Is bash's copy of a command from Ctrl-X Ctrl-E its command, or output?** `--dont-keep` never
+  matches output, but that copy is all that's seen of the command, and is mixed with its output.
+  Rule 12 was put first, so such a block is left out if any of its own lines has one of the texts.
+- **Should a command that can't be seen whole be kept?** It may have one of the texts, so with
+  `--dont-keep` it's left out. README.md says which commands those are.
 
 ## Rules that must always hold
 
@@ -27,6 +31,9 @@ None.
 10. A password that wasn't shown never reaches the folder, within rule 6's limit.
 11. Sessions never share a number. Making room never counts or removes the latest session or a
     running one, and never counts, changes or removes a file that the program didn't create.
+12. If a block's command contains a text that `--dont-keep` gives, neither the command nor any line
+    of that block, or of one inside it, is ever written to the folder, however long it is and
+    however its session ends. This outranks keeping a block as soon as it ends.
 
 ## Other rules that a user would notice
 
@@ -36,6 +43,12 @@ None.
   which differs only if a command is run inside itself, as `bash` in `bash` in `bash` is.
 - A running block is only kept once another has begun inside it, or its session is hung up. The last
   "(between commands)" is only kept once its session ends or is hung up.
+- With `--dont-keep`, nothing of a running block, or of those inside it, is kept while its command
+  could still go on: until it has a line, its own or theirs, and at a prompt for the rest of it. A
+  block from the editor waits until it ends. A hangup keeps what was waiting, but a kill loses it.
+- A kept block that had another left out of it says "partly kept". Its count of lines, its result
+  and "same as" are those of what was kept, and it can be a previous run.
+- In the top bar's "#1.3 of 4", 4 is the number of that session's last kept block.
 - A session's heading says "unfinished" if it was killed, was still running or had stopped keeping.
   An index that was cut short looks the same. Its time is shown in the zone of the session that
   lists it.
