@@ -12,7 +12,8 @@ fn numbers(begun: Begun) -> List<Size> { begun.earlier.map(kept => kept.lines.se
 fn run(command: Str) -> Size {
   var begun = begin("k", plenty)
   _ = tasks.sleep(1ms)
-  begun.keeper.keep(sample(["$ {command}", "."]).outline, [], true)
+  session = sample(["$ {command}", "."])
+  begun.keeper.keep(session.outline, session.transcript, true)
   begun.keeper.session
 }
 

@@ -6,6 +6,7 @@ import ./journal { Journal }
 import ./kept_files { Chain, FileId, Record }
 import ./kept_lines { Page, pages_of }
 import ./outline { Outline }
+import ./transcript { Transcript }
 
 const write_bytes = 64 << 10
 
@@ -16,7 +17,8 @@ pub type Keeper {
   lines: io.File,
   chain: Chain,
   journal: Journal = Journal.new(),
-  text: List<u8> = [],     // Lines that have yet to be written.
+  next_line: Size = 0,     // The first that has yet to be written.
+  seen_bytes: Size = 0,    // The transcript's size at the last write.
   pages: List<Page> = [],  // Lines that have yet to be put in the index.
   is_closed: Bool = false,
   pub readonly problem: Text? = none,  // Why it has stopped.
@@ -52,8 +54,8 @@ fn create_file(folder: io.Folder, id: FileId, start: [u8]) -> io.File {
   file
 }
 
-// `text` is what the outline has handed over since the last call. `is_last` ends the session.
-pub fn Keeper.keep(edit self, outline: Outline, text: [u8], is_last: Bool) {
+// The transcript has all of the outline's lines. `is_last` ends the session.
+pub fn Keeper.keep(edit self, outline: Outline, transcript: Transcript, is_last: Bool) {
   // Nothing follows a failed write, so no record ever speaks of lines that weren't written.
   claim if old @problem is not none { io.File.add never called and @problem is not none }
   claim before io.File.add { io.File.add never failed }
@@ -61,22 +63,33 @@ pub fn Keeper.keep(edit self, outline: Outline, text: [u8], is_last: Bool) {
 
   if @is_closed or @problem is not none { return }
   @is_closed = is_last
-  @write(outline, text, is_last) catch e { @problem = "{e}" }
+  @write(outline, transcript, is_last) catch e { @problem = "{e}" }
 }
 
-fn Keeper.write(edit self, outline: Outline, text: [u8], is_last: Bool) {
-  @text.extend(text)
+fn Keeper.write(edit self, outline: Outline, transcript: Transcript, is_last: Bool) {
   entries = @journal.catch_up(outline, is_last)
   has_record = is_last or not entries.is_empty()
-  if not has_record and @text.size < write_bytes { return }
+  if not has_record and transcript.spool.size() - @seen_bytes < write_bytes { return }
 
+  @seen_bytes = transcript.spool.size()
   check_is_there(@index)
   check_is_there(@lines)
-  @lines.add(@text)
-  @pages.append(pages_of(@text))
-  @text.clear()
+  @write_lines(transcript, outline.line_count)
   if has_record {
     @index.add(@chain.add(Record { pages: replace(edit @pages, []), entries, is_last }))
+  }
+}
+
+fn Keeper.write_lines(edit self, transcript: Transcript, end: Size) {
+  var text = List<u8>()
+  while @next_line < end {
+    excerpt = transcript.excerpt(@next_line, end)
+    @next_line = excerpt.next
+    text.extend(excerpt.bytes)
+    if text.size < write_bytes and @next_line < end { continue }
+    @lines.add(text)
+    @pages.append(pages_of(text))
+    text.clear()
   }
 }
 

@@ -12,12 +12,10 @@ fn folder() -> io.Folder { io.Folder.open_or_create("k") }
 
 // Keeps the script a line at a time, as a session would.
 fn keep(script: [Text], is_last: Bool) -> Keeper {
-  var keeper = Keeper.create(folder(), 1, Clock.now()), kept_bytes = 0
+  var keeper = Keeper.create(folder(), 1, Clock.now())
   for count in 0..=script.size {
     session = sample(script[..count])
-    text = session.transcript.spool.read(kept_bytes, session.transcript.spool.size())
-    kept_bytes += text.size
-    keeper.keep(session.outline, text, is_last and count == script.size)
+    keeper.keep(session.outline, session.transcript, is_last and count == script.size)
   }
 
   keeper
@@ -117,6 +115,7 @@ test "wherever the disk fills up, keeping stops and what was kept is right" (
 test "keeping stops if the session's files are removed" {
   var keeper = keep([], false)
   folder().remove(each("session-1.index", "session-1.lines"))
-  keeper.keep(sample(["$ true", "."]).outline, [], false)
+  session = sample(["$ true", "."])
+  keeper.keep(session.outline, session.transcript, false)
   expect keeper.problem is not none
 }

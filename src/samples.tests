@@ -48,9 +48,8 @@ pub fn generated(lines: [ScriptLine]) -> Sample { sample(texts(lines)) }
 // Keeps a session in the folder k. It's hung up if the script leaves a block running.
 pub fn keep(script: [Text]) {
   session = sample(script)
-  text = session.transcript.spool.read(0, session.transcript.spool.size())
   var begun = keep_folder.begin("k", 1 << 30)
-  begun.keeper.keep(session.outline, text, true)
+  begun.keeper.keep(session.outline, session.transcript, true)
 }
 
 // A session that follows those in k.

@@ -159,15 +159,14 @@ fn Session.keep_ended(edit self, is_last: Bool = false) {
 
 fn Session.save_lines(edit self, is_last: Bool = false) {
   // The folder gets the blocks and their lines, and nothing else of what was typed or printed.
-  claim before Keeper.keep(_, outline, text, _) {
+  claim before Keeper.keep(_, outline, transcript, _) {
     outline.spans == old @tracker.outline.spans
       and outline.blocks == old @tracker.outline.blocks
-      and last Tracker.take_text returned text
+      and transcript.text() == (old @tracker.outline).text()
   }
 
-  text = @tracker.take_text()
-  @transcript.add(text)
-  if edit @keeper is some(keeper) { keeper.keep(@tracker.outline, text, is_last) }
+  @transcript.add(@tracker.take_text())
+  if edit @keeper is some(keeper) { keeper.keep(@tracker.outline, @transcript, is_last) }
   @tracker.set_out_of_room(@transcript.spool.is_full())
 }
 
