@@ -381,7 +381,8 @@ fn Browser.put_blocks(
   id = sessions.owner(cursor)
   title = drawing.title(sessions, id)
   if id.block is none { return title }
-  "{sessions.label(id)} of {sessions.outline(id.session).blocks.size}: {title}"
+  blocks = sessions.outline(id.session).blocks[..]
+  "{sessions.label(id)} of {blocks[blocks.size - 1].number}: {title}"
 }
 
 // Returns the text for the top bar.

@@ -8,6 +8,7 @@ pub type Entry =
   | rename(Command)  // Its command went on after a block had begun inside it.
   | lines(Size)
   | end(Ending)
+  | skip  // The next block isn't kept, and has no other entry.
 
 // A block whose end has yet to be listed, and the command that was listed for it.
 data Open { block: Size, command: Command? }
@@ -73,5 +74,6 @@ pub fn replay(edit outline: Outline, take entry: Entry, now: MonotonicTime) {
     :rename(command) => if not outline.running.is_empty() { outline.replace_command(command, now) }
     :lines(count) => outline.add_kept_lines(count, now)
     :end(ending) => outline.end_kept(ending, now)
+    :skip => outline.skip_block()
   }
 }

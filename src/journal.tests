@@ -68,3 +68,13 @@ test "a job's output adds no entries until the job ends" {
     expect journal.catch_up(real, false).is_empty()
   }
 }
+
+test "a block that's skipped uses up its number, and parts the output around it" {
+  end = Entry.end(Ending { duration: 0s, used_full_screen: false, lost_lines: 0, digest: 0 })
+  var kept = Outline.new()
+  for entry in [Entry.lines(1), end, :skip, :skip, :lines(2), end] {
+    replay(edit kept, entry, Clock.monotonic())
+  }
+
+  expect kept.blocks.map(block => (block.number, block.line_count)) == [(1, 1), (4, 2)]
+}

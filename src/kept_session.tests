@@ -1,3 +1,4 @@
+import codec
 import system { FakeDisk }
 import ./keeper { Keeper }
 import ./kept_lines { Damaged }
@@ -118,4 +119,24 @@ test "keeping stops if the session's files are removed" {
   session = sample(["$ true", "."])
   keeper.keep(session.outline, session.transcript, false)
   expect keeper.problem is not none
+}
+
+// The program wrote these before it could skip a block.
+const old_records = "1400000000000000c3dc6e3857c26470842f3ee76ad57dabed601e14c97a3e81640600605800"
+  + "000000000000cc40d2fed362baa0842f3ee76ad57dabeda10306a887abfcfa011fdf166809fe"
+  + "b2c82204e00063c14ae2836387dd96d8f300476f757465722420486563686f206f6e65c1d8c7"
+  + "01c1241f840897c2aaf9acadd200001f6adb2f069fe5634518f058000000000000000cb4108b"
+  + "3754dca8842f3ee76ad57dabeda10306a887abfcfa011f0f2d04f91e96156e04e00063c14ae2"
+  + "836387dd96d8f300476f757465722420486563686f2074776fc1d8c701c1241f840897c2aaf9"
+  + "acadd200001f701bba93c84ca22918470d0000000000000039c2212807ba0850842f3ee76ad5"
+  + "7dabed60e00160"
+
+test "a session in the first format still opens" {
+  records = codec.from_hex(old_records) else panic("it's hex")
+  Fs.files["k/session-1.index"] = concat(["This is session-1.index, kept by blocks.\n", records])
+  Fs.files["k/session-1.lines"] = "This is session-1.lines, kept by blocks.\none\ntwo\n".bytes
+  kept = load() else panic("it opens")
+  expect kept.state is :whole and kept.lines.read(kept.lines.page_of(1)) == "two\n".bytes
+  expect kept.outline.blocks.map(block => "{block.number} {block.command_text()}")
+    == ["1 echo one", "2 echo two"]
 }

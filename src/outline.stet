@@ -12,6 +12,7 @@ pub data Command { prompt: Text, text: Text, is_from_editor: Bool = false }
 type Identity = text(Text) | block(Size)
 
 pub data Block {
+  number: Size,       // People count blocks from 1, and count those that weren't kept too.
   command: Command?,  // It's none for output that no command accounts for, such as a greeting.
   parent: Size?,
   depth: Size,
@@ -43,6 +44,7 @@ pub type Outline {
   pub readonly is_out_of_room: Bool = false,  // New lines are then only counted as lost.
   // The key is the enclosing command and the command, since `help` differs from console to console.
   last_runs: Map<(Identity?, Identity), Size> = Map(),
+  last_number: Size = 0,
   new_text: List<u8> = [],
   pub readonly taken: ProofOnly<List<u8>> = proof_only([]),  // All that `take_text` has returned.
   // For each block, those that it's nested in from the outermost on, and then itself.
@@ -174,7 +176,9 @@ fn Outline.add_block(edit self, take command: Command?, now: MonotonicTime) -> S
 
   id = @blocks.size
   parent = @running.last()?.block
+  @last_number += 1
   @blocks.push(Block {
+    number: @last_number,
     ended: if command is none { now } else { none },
     command,
     parent,
@@ -338,6 +342,9 @@ pub fn Outline.add_kept_lines(edit self, count: Size, now: MonotonicTime) {
   @taken = proof_only(@taken + blank_lines(count))
 }
 
+// Passes over the number of a block that an earlier session didn't keep.
+pub fn Outline.skip_block(edit self) { @last_number += 1 }
+
 // Closes the innermost running block, or else "(between commands)", as an earlier session did.
 pub fn Outline.end_kept(edit self, ending: Ending, now: MonotonicTime) {
   id = @running.pop()?.block else @unprompted_block(now)
@@ -365,7 +372,10 @@ spec fn Outline.is_open(self, id: Int) -> Bool {
 fn Outline.unprompted_block(edit self, now: MonotonicTime) -> Size {
   proved require @running.is_empty()
 
-  if @blocks.last() is some(last) and last.command is none { return @blocks.size - 1 }
+  if @blocks.last() is some(last) and last.command is none and last.number == @last_number {
+    return @blocks.size - 1
+  }
+
   @add_block(none, now)
 }
 

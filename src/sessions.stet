@@ -55,11 +55,15 @@ pub fn Sessions.latest(self) -> BlockId? {
   }
 }
 
-// People count blocks from 1.
+// This session's numbers have no gaps, so even a block that has been erased has its label.
 pub fn Sessions.label(self, id: BlockId) -> Text {
   prefix = if @earlier(id.session) is some(earlier) { "{earlier.number}" } else { "" }
   block = id.block else return "session {prefix}"
-  if prefix.is_empty() { "#{block + 1}" } else { "#{prefix}.{block + 1}" }
+  if prefix.is_empty() {
+    "#{block + 1}"
+  } else {
+    "#{prefix}.{@outline(id.session).blocks[block].number}"
+  }
 }
 
 pub fn Sessions.previous_run(self, id: BlockId) -> BlockId? {
