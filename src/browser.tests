@@ -1,6 +1,7 @@
 import io
 import system { FakeDisk }
 import zone { Zone }
+import ./dont_keep { DontKeep }
 import ./samples { Sample, ScriptLine, after_kept, keep, sample, texts }
 
 with Fs, Disk, FileInfo, FileControl = FakeDisk.new()
@@ -178,6 +179,15 @@ test "a session that was cut short says that it's damaged, and can't be saved" {
   var user = browsing(after_kept([]))
   expect user.press("").lines()[1].ends_with("damaged")
   expect user.press("s\r").ends_with("Failed: session 1 is damaged or missing")
+}
+
+test "a block that wasn't kept isn't listed, found or compared, and leaves a gap in the numbers" {
+  keep(["$ ls", "a", "$ env", "sesame", "$ pwd", "/", "."], DontKeep { texts: ["env"] })
+  var user = browsing(after_kept(["$ env", "sesame", "."]))
+  expect user.press("d").contains("No earlier run")
+  expect user.press("g\rj").starts_with("#1.1 of 3: ls")
+  expect user.press("j").starts_with("#1.3 of 3: pwd")
+  expect user.press("g/sesame\r").starts_with("#1 of 1: env")
 }
 
 const all_keys = "jkfbgG[]lh\r\rz/?nNedmq"

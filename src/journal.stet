@@ -29,12 +29,17 @@ pub fn Journal.catch_up(edit self, outline: Outline, is_last: Bool) -> List<Entr
     block = outline.blocks[span.block]
     is_first = block.first_span == @span_count
     while @open.size > block.depth + (if is_first { 0 } else { 1 }) { @end(outline, edit entries) }
-    if is_first {
-      @open.push(Open { block: span.block, command: block.command })
-      if block.command is some(command) { entries.push(:begin(command)) }
+    if outline.is_kept(span.block) {
+      if is_first {
+        @open.push(Open { block: span.block, command: block.command })
+        if block.command is some(command) { entries.push(:begin(command)) }
+      }
+
+      if span.start < span.end { entries.push(:lines(span.end - span.start)) }
+    } else if is_first {
+      entries.push(:skip)
     }
 
-    if span.start < span.end { entries.push(:lines(span.end - span.start)) }
     @span_count += 1
   }
 

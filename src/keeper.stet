@@ -17,7 +17,7 @@ pub type Keeper {
   lines: io.File,
   chain: Chain,
   journal: Journal = Journal.new(),
-  next_line: Size = 0,     // The first that has yet to be written.
+  next_line: Size = 0,     // The first that has yet to be written or passed over.
   seen_bytes: Size = 0,    // The transcript's size at the last write.
   pages: List<Page> = [],  // Lines that have yet to be put in the index.
   is_closed: Bool = false,
@@ -74,19 +74,25 @@ fn Keeper.write(edit self, outline: Outline, transcript: Transcript, is_last: Bo
   @seen_bytes = transcript.spool.size()
   check_is_there(@index)
   check_is_there(@lines)
-  @write_lines(transcript, outline.line_count)
+  @write_lines(outline, transcript)
   if has_record {
     @index.add(@chain.add(Record { pages: replace(edit @pages, []), entries, is_last }))
   }
 }
 
-fn Keeper.write_lines(edit self, transcript: Transcript, end: Size) {
+fn Keeper.write_lines(edit self, outline: Outline, transcript: Transcript) {
   var text = List<u8>()
-  while @next_line < end {
-    excerpt = transcript.excerpt(@next_line, end)
-    @next_line = excerpt.next
-    text.extend(excerpt.bytes)
-    if text.size < write_bytes and @next_line < end { continue }
+  while @next_line < outline.line_count {
+    span = outline.spans[outline.span_of(@next_line)]
+    if outline.is_kept(span.block) {
+      excerpt = transcript.excerpt(@next_line, span.end)
+      text.extend(excerpt.bytes)
+      @next_line = excerpt.next
+    } else {
+      @next_line = span.end
+    }
+
+    if text.size < write_bytes and @next_line < outline.line_count { continue }
     @lines.add(text)
     @pages.append(pages_of(text))
     text.clear()

@@ -3,6 +3,7 @@ import exec
 import io
 import settings
 import unix
+import ./dont_keep { DontKeep }
 import ./hotkey { Hotkey }
 import ./keep_folder
 import ./keeper { Keeper }
@@ -15,19 +16,21 @@ import ./spool { Spool }
 // Runs a console, and divides its scrollback into commands and their results.
 // Press Ctrl-] to browse them.
 data Options {
-  key: Hotkey = "]",      // open the browser with Ctrl and this key
-  save_to: cli.File?,     // save blocks in this folder, if not the current one
-  keep: cli.File?,        // keep sessions in this folder, and list the earlier ones
-  keep_mib: Size = 1024,  // remove old sessions until the rest fit in this many MiB
-  program: cli.Setting?,  // the console to run, if not $SHELL
-  arguments: List<Text>,  // its arguments, after -- if any starts with a dash
-}
+  key: Hotkey = "]",             // open the browser with Ctrl and this key
+  save_to: cli.File?,            // save blocks in this folder, if not the current one
+  keep: cli.File?,               // keep sessions in this folder, and list the earlier ones
+  keep_mib: Size = 1024,         // remove old sessions until the rest fit in this many MiB
+  dont_keep: List<cli.AnyText>,  // don't keep a block whose command contains this text
+  program: cli.Setting?,         // the console to run, if not $SHELL
+  arguments: List<Text>,         // its arguments, after -- if any starts with a dash
+} where not dont_keep.any(text => text.text().is_empty()), "--dont-keep's TEXT can't be empty"
 
 Options is cli.Cli {
   key as "-k --key KEY",
   save_to as "-s --save-to FOLDER",
   keep as "--keep FOLDER",
   keep_mib as "--keep-mib N",
+  dont_keep as "--dont-keep TEXT",
   program as "PROGRAM",
   arguments as "ARGUMENT"
 }
@@ -63,7 +66,9 @@ fn main() -> u8 {
     }
   }
 
-  relay.run(command, Settings { hotkey: options.key, spill_folder, save_folder }, begun) catch e {
+  dont_keep = DontKeep { texts: options.dont_keep.map(text => text.text()) }
+  chosen = Settings { hotkey: options.key, spill_folder, save_folder, dont_keep }
+  relay.run(command, chosen, begun) catch e {
     return match e {
       pty.NotStarted(why) => io.report(why.exit_code(), "blocks: {program}: {why}")
       else => io.report(1, "blocks: {e}")

@@ -1,6 +1,7 @@
 // The session's blocks: how they nest, which are still running, and which lines each one owns. The
 // text of those lines is in the transcript.
 import fnv
+import ./dont_keep { DontKeep }
 import ./lines { adds_one_line, as_line, blank_lines, is_end, is_whole, line_ends, lines_of }
 
 // A process group's ID. The one that's in a terminal's foreground is said to hold the terminal.
@@ -21,6 +22,7 @@ pub data Block {
   ended: MonotonicTime? = none,
   previous_run: Size? = none,
   used_full_screen: Bool = false,
+  is_unwanted: Bool = false,  // It stays out of the folder, and so do the blocks inside it.
   // These three cover the nested blocks too.
   line_count: Size = 0,
   lost_lines: Size = 0,
@@ -37,6 +39,7 @@ pub data Span { block: Size, start: Size, end: Size }
 pub data Running { block: Size, console: Group }
 
 pub type Outline {
+  pub readonly dont_keep: DontKeep,
   pub readonly blocks: List<Block> = [],
   pub readonly spans: List<Span> = [],
   pub readonly line_count: Size = 0,
@@ -102,6 +105,10 @@ pub type Outline {
   claim if @blocks.last() is some(last) and last.command is none {
     @spans.last()?.block == @blocks.size - 1
   }
+  // However a command got its text, its block is unwanted if that has one of the user's.
+  claim every block in @blocks {
+    if block.command is some(command) and @dont_keep.is_in(command.text) { block.is_unwanted }
+  }
   // What has been recorded stays as it is.
   claim every method { extends(old self, self) }
   claim every method except [take_text, add_kept_lines] { @taken == old @taken }
@@ -157,10 +164,10 @@ pub spec fn spares_others(before: [Running], after: [Running], holder: Group) ->
   }
 }
 
-pub fn Outline.new() -> Outline {
+pub fn Outline.new(take dont_keep: DontKeep = DontKeep {}) -> Outline {
   claim result.text().is_empty() and result.running.is_empty()
 
-  Outline {}
+  Outline { dont_keep }
 }
 
 pub fn Outline.set_out_of_room(edit self, is_out: Bool) { @is_out_of_room = is_out }
@@ -180,6 +187,7 @@ fn Outline.add_block(edit self, take command: Command?, now: MonotonicTime) -> S
   @blocks.push(Block {
     number: @last_number,
     ended: if command is none { now } else { none },
+    is_unwanted: command is some(known) and @dont_keep.is_in(known.text),
     command,
     parent,
     depth: @running.size,
@@ -198,13 +206,18 @@ pub fn Outline.continue_command(edit self, text: Str, now: MonotonicTime) {
   innermost = @running.last() else panic("only a running command can be continued")
   if not text.is_blank() { @add_to_digests(text, @running.size - 1) }
   edit block = @blocks[innermost.block]
-  if edit block.command is some(command) and not text.is_blank() { command.text.add("\n{text}") }
+  if edit block.command is some(command) and not text.is_blank() {
+    command.text.add("\n{text}")
+    if @dont_keep.is_in(command.text) { block.is_unwanted = true }
+  }
+
   block.started = now
 }
 
 // Puts another command in place of the innermost running one, which was still being typed.
 pub fn Outline.replace_command(edit self, take command: Command, now: MonotonicTime) {
   innermost = @running.last() else panic("only a running command can be replaced")
+  if @dont_keep.is_in(command.text) { @blocks[innermost.block].is_unwanted = true }
   @blocks[innermost.block].command = command
   @blocks[innermost.block].started = now
 }
@@ -239,6 +252,17 @@ fn Outline.run_key(self, id: Size) -> (Identity?, Identity) {
 
 fn Outline.identity(self, id: Size) -> Identity {
   if @blocks[id].is_from_editor() { :block(id) } else { :text(@blocks[id].command_text()) }
+}
+
+// Whether the block may go to the folder.
+pub fn Outline.is_kept(self, id: Size) -> Bool {
+  var next: Size? = id
+  while next is some(at) {
+    if @blocks[at].is_unwanted { return false }
+    next = @blocks[at].parent
+  }
+
+  true
 }
 
 pub fn Block.is_from_editor(self) -> Bool { @command?.is_from_editor else false }

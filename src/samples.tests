@@ -1,5 +1,6 @@
 // Builds sessions for the tests of the browser and its parts.
 import zone { Zone }
+import ./dont_keep { DontKeep }
 import ./history { History }
 import ./keep_folder
 import ./outline { Command, Outline }
@@ -13,8 +14,8 @@ pub fn Sample.sessions(self) -> Sessions { Sessions.new(@history, @outline, @tra
 
 // In the script, "$ x" starts a command, "$$ x" starts one inside it, and "." ends the innermost.
 // Any other line is output, and takes a second.
-pub fn sample(script: [Text]) -> Sample {
-  var outline = Outline.new(), now = Clock.monotonic()
+pub fn sample(script: [Text], dont_keep: DontKeep = DontKeep {}) -> Sample {
+  var outline = Outline.new(dont_keep), now = Clock.monotonic()
   for line in script {
     (word, rest) = line.cut(' ')
     if word is "$" | "$$" and rest is some(text) {
@@ -46,8 +47,8 @@ pub fn texts(lines: [ScriptLine]) -> List<Text> { lines.map(line => "{line.text}
 pub fn generated(lines: [ScriptLine]) -> Sample { sample(texts(lines)) }
 
 // Keeps a session in the folder k. It's hung up if the script leaves a block running.
-pub fn keep(script: [Text]) {
-  session = sample(script)
+pub fn keep(script: [Text], dont_keep: DontKeep = DontKeep {}) {
+  session = sample(script, dont_keep)
   var begun = keep_folder.begin("k", 1 << 30)
   begun.keeper.keep(session.outline, session.transcript, true)
 }

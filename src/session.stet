@@ -5,6 +5,7 @@ import system
 import zone { Zone }
 import extra/tui { InputParser }
 import ./browser { Browser }
+import ./dont_keep { DontKeep }
 import ./history { History }
 import ./hotkey { Hotkey }
 import ./keep_folder { Begun }
@@ -25,6 +26,7 @@ pub data Settings {
   hotkey: Hotkey,
   spill_folder: Path,
   save_folder: Path,
+  dont_keep: DontKeep = DontKeep {},
   limits: Limits = Limits {},
 }
 
@@ -89,7 +91,7 @@ pub fn Session.new(
   }
 
   Session {
-    tracker: Tracker.new(size.columns, size.rows),
+    tracker: Tracker.new(size.columns, size.rows, settings.dont_keep),
     transcript: Transcript.new(settings.spill_folder, settings.limits),
     screen: Screen.new(size, palette),
     browser: Browser.new(settings.save_folder, history.sessions.size),

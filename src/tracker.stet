@@ -3,6 +3,7 @@
 part prompting, feeding, entering, editing
 
 import ./cells { Columns }
+import ./dont_keep { DontKeep }
 import ./echo { Echo, Row }
 import ./naming { Window, name_of }
 import ./outline { Command, Group, Outline, extends, spares_others }
@@ -69,7 +70,7 @@ data Waiting {
 }
 
 pub type Tracker {
-  pub readonly outline: Outline = Outline.new(),
+  pub readonly outline: Outline,
   pub readonly scanner: Scanner,
   typing: Typing = Typing.new(),
   typed: List<TypedLine> = [],  // Lines that no console has shown as a command yet.
@@ -149,10 +150,14 @@ pub spec fn respects(before: Tracker, after: Tracker, holder: Group) -> Bool {
     and records_groups(before, after, holder)
 }
 
-pub fn Tracker.new(columns: Columns, rows: Rows) -> Tracker {
+pub fn Tracker.new(
+  columns: Columns,
+  rows: Rows,
+  take dont_keep: DontKeep = DontKeep {},
+) -> Tracker {
   claim result.outline.text().is_empty()
 
-  Tracker { scanner: Scanner.new(columns, rows) }
+  Tracker { outline: Outline.new(dont_keep), scanner: Scanner.new(columns, rows) }
 }
 
 pub fn Tracker.resize(edit self, columns: Columns, rows: Rows) {
