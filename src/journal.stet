@@ -19,10 +19,16 @@ pub type Journal { span_count: Size = 0, open: List<Open> = [] }
 pub fn Journal.new() -> Journal { Journal {} }
 
 // Returns the entries that are new since the last call. A span waits for as long as it can grow,
-// unless `is_last` says that the session is over.
-pub fn Journal.catch_up(edit self, outline: Outline, is_last: Bool) -> List<Entry> {
+// unless `is_last` says that the session is over. So does the undecided block, with all that
+// follows.
+pub fn Journal.catch_up(
+  edit self,
+  outline: Outline,
+  is_last: Bool,
+  undecided: Size? = none,
+) -> List<Entry> {
   var entries = List<Entry>()
-  while outline.spans.get(@span_count) is some(span) {
+  while outline.spans.get(@span_count) is some(span) and span.block != undecided {
     is_growing = @span_count + 1 == outline.spans.size and takes_lines(outline, span.block)
     if is_growing and not is_last { break }
 

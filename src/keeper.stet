@@ -54,8 +54,15 @@ fn create_file(folder: io.Folder, id: FileId, start: [u8]) -> io.File {
   file
 }
 
-// The transcript has all of the outline's lines. `is_last` ends the session.
-pub fn Keeper.keep(edit self, outline: Outline, transcript: Transcript, is_last: Bool) {
+// The transcript has all of the outline's lines. `is_last` ends the session. `undecided` is a
+// running block that may yet turn out to be unwanted, so nothing is written from there on.
+pub fn Keeper.keep(
+  edit self,
+  outline: Outline,
+  transcript: Transcript,
+  is_last: Bool,
+  undecided: Size? = none,
+) {
   // Nothing follows a failed write, so no record ever speaks of lines that weren't written.
   claim if old @problem is not none { io.File.add never called and @problem is not none }
   claim before io.File.add { io.File.add never failed }
@@ -63,26 +70,33 @@ pub fn Keeper.keep(edit self, outline: Outline, transcript: Transcript, is_last:
 
   if @is_closed or @problem is not none { return }
   @is_closed = is_last
-  @write(outline, transcript, is_last) catch e { @problem = "{e}" }
+  @write(outline, transcript, is_last, undecided) catch e { @problem = "{e}" }
 }
 
-fn Keeper.write(edit self, outline: Outline, transcript: Transcript, is_last: Bool) {
-  entries = @journal.catch_up(outline, is_last)
+fn Keeper.write(
+  edit self,
+  outline: Outline,
+  transcript: Transcript,
+  is_last: Bool,
+  undecided: Size?,
+) {
+  entries = @journal.catch_up(outline, is_last, undecided)
   has_record = is_last or not entries.is_empty()
   if not has_record and transcript.spool.size() - @seen_bytes < write_bytes { return }
 
   @seen_bytes = transcript.spool.size()
   check_is_there(@index)
   check_is_there(@lines)
-  @write_lines(outline, transcript)
+  end = undecided.map(id => outline.spans[outline.blocks[id].first_span].start)
+  @write_lines(outline, transcript, end else outline.line_count)
   if has_record {
     @index.add(@chain.add(Record { pages: replace(edit @pages, []), entries, is_last }))
   }
 }
 
-fn Keeper.write_lines(edit self, outline: Outline, transcript: Transcript) {
+fn Keeper.write_lines(edit self, outline: Outline, transcript: Transcript, end: Size) {
   var text = List<u8>()
-  while @next_line < outline.line_count {
+  while @next_line < end {
     span = outline.spans[outline.span_of(@next_line)]
     if outline.is_kept(span.block) {
       excerpt = transcript.excerpt(@next_line, span.end)
@@ -92,7 +106,7 @@ fn Keeper.write_lines(edit self, outline: Outline, transcript: Transcript) {
       @next_line = span.end
     }
 
-    if text.size < write_bytes and @next_line < outline.line_count { continue }
+    if text.size < write_bytes and @next_line < end { continue }
     @lines.add(text)
     @pages.append(pages_of(text))
     text.clear()

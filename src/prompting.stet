@@ -318,10 +318,12 @@ fn Tracker.prompt_in(self, line: Line, typed: TypedLine, status: Status) -> Wait
   Waiting.new(:known, innermost, changed, line, status)
 }
 
+// Whether its console may yet ask for the rest of a running block's command.
+fn may_go_on(block: Block) -> Bool { block.line_count == 0 and not block.is_from_editor() }
+
 fn Tracker.continuation_in(self, line: Line, typed: TypedLine, depth: Size) -> Found? {
   running = try @outline.running.get(depth)
-  block = @outline.blocks[running.block]
-  if @outline.running.size > depth + 1 or block.line_count > 0 or block.is_from_editor() {
+  if @outline.running.size > depth + 1 or not may_go_on(@outline.blocks[running.block]) {
     return none
   }
 

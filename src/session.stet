@@ -161,14 +161,18 @@ fn Session.keep_ended(edit self, is_last: Bool = false) {
 
 fn Session.save_lines(edit self, is_last: Bool = false) {
   // The folder gets the blocks and their lines, and nothing else of what was typed or printed.
-  claim before Keeper.keep(_, outline, transcript, _) {
+  claim before Keeper.keep(_, outline, transcript, _, _) {
     outline.spans == old @tracker.outline.spans
       and outline.blocks == old @tracker.outline.blocks
       and transcript.text() == (old @tracker.outline).text()
   }
 
   @transcript.add(@tracker.take_text())
-  if edit @keeper is some(keeper) { keeper.keep(@tracker.outline, @transcript, is_last) }
+  if edit @keeper is some(keeper) {
+    undecided = if is_last { none } else { @tracker.undecided_block() }
+    keeper.keep(@tracker.outline, @transcript, is_last, undecided)
+  }
+
   @tracker.set_out_of_room(@transcript.spool.is_full())
 }
 

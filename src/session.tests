@@ -618,8 +618,9 @@ test "a job that counts rows from its margin finds its screen as it left it" (ac
   expect_same_screen(written(), start + output)
 }
 
-fn keeping() -> Session {
-  settings = Settings { hotkey: "]", spill_folder: "/tmp", save_folder: "." }
+fn keeping(take texts: List<Text> = []) -> Session {
+  dont_keep = DontKeep { texts }
+  settings = Settings { hotkey: "]", spill_folder: "/tmp", save_folder: ".", dont_keep }
   Session.new(
     settings,
     WindowSize { columns: 80, rows: 8 },
@@ -673,4 +674,63 @@ test "if the disk refuses a write, the session goes on and the top bar says so" 
   session.press(open)
   expect shown().starts_with("Keeping has stopped") and shown().contains("#3 id")
   expect kept_commands() == [("ls", true)]
+}
+
+fn is_in_folder(text: Str) -> Bool {
+  Fs.files.any((name, file) => name.starts_with("k/") and file.contains(text))
+}
+
+test "a block that isn't kept can still be saved in its own session" {
+  var session = keeping(["cat s"])
+  session.print("$ ")
+  session.run("cat s", "sesame\n$ ")
+  session.press("{open}s\r")
+  session.finish(status())
+  expect io.read_text("block-1.txt") == "sesame\n"
+  expect not is_in_folder("sesame") and not is_in_folder("cat s")
+}
+
+test "a block's lines wait while its console asks for the rest of its command" {
+  is_secret = each(false, true)
+  var session = keeping(["TOKEN"])
+  session.print("$ ")
+  session.run("for i in 1 2; do", "> ")
+  session.print("\n" + "from a job\n".repeat(10_000))
+  expect not is_in_folder("from a job")
+  session.run(if is_secret { "echo TOKEN; done" } else { "echo; done" }, "")
+  session.hang_up(status())
+  expect is_in_folder("from a job") != is_secret and is_in_folder("for i in") != is_secret
+}
+
+// Opens another console, and runs one command there.
+fn Session.run_nested(edit self, command: Str, output: Str) {
+  @run("sh", "")
+  steps: List<(Text, Text)> = [("", "% "), ("{command}\r", "{command}\r\n{output}% ")]
+  for (keys, shown) in steps {
+    _ = @read_keys(keys, status(2))
+    @read_output(shown, status(2))
+    _ = tasks.sleep(1s)
+    @rest(status(2), false)
+  }
+}
+
+test "a command can go on after blocks inside it have ended, so they wait too" {
+  is_secret = each(false, true)
+  var session = keeping(["TOKEN"])
+  session.print("$ ")
+  session.run_nested("umask 077", "")
+  session.read_output("\r\u{1b}[K", status(2))
+  session.console_exited(2, Clock.monotonic())
+  session.print("> ")
+  expect not is_in_folder("umask")
+  session.run(if is_secret { "TOKEN" } else { "other" }, "$ ")
+  expect kept_commands() == if is_secret { [] } else { [("sh\nother", true), ("umask 077", true)] }
+}
+
+test "they're kept as they end once there's a line, or if no text is unwanted" {
+  (texts, output): (List<Text>, Str) = each((["TOKEN"], "077\r\n"), ([], ""))
+  var session = keeping(texts)
+  session.print("$ ")
+  session.run_nested("umask", output)
+  expect kept_commands() == [("sh", false), ("umask", true)]
 }

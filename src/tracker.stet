@@ -6,7 +6,7 @@ import ./cells { Columns }
 import ./dont_keep { DontKeep }
 import ./echo { Echo, Row }
 import ./naming { Window, name_of }
-import ./outline { Command, Group, Outline, extends, spares_others }
+import ./outline { Block, Command, Group, Outline, extends, spares_others }
 import ./page { Left, LineId, Rows }
 import ./paste { Paste }
 import ./prompts { Found }
@@ -193,6 +193,22 @@ pub fn Tracker.outline_so_far(self, now: MonotonicTime) -> Outline {
 pub fn Tracker.take_text(edit self) -> List<u8> { @outline.take_text() }
 
 pub fn Tracker.set_out_of_room(edit self, is_out: Bool) { @outline.set_out_of_room(is_out) }
+
+// The outermost running block whose command may yet get a text that the user doesn't want kept.
+pub fn Tracker.undecided_block(self) -> Size? {
+  if @outline.dont_keep.texts.is_empty() { return none }
+  for depth, running in @outline.running {
+    is_continuing =
+      @waiting is some(waiting) and waiting.kind is :continuation and waiting.depth == depth
+    if is_continuing
+        or @pasted?.block == running.block
+        or may_go_on(@outline.blocks[running.block]) {
+      return running.block
+    }
+  }
+
+  none
+}
 
 pub fn Tracker.is_pasting(self) -> Bool { @typing.is_pasting() }
 
