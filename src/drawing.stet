@@ -80,6 +80,10 @@ fn findings(sessions: Sessions, id: BlockId, block: Block) -> List<tui.Run> {
     })
   }
 
+  if block.is_partly_kept {
+    runs.push(tui.Run { text: "partly kept  ", style: Style { color: :yellow } })
+  }
+
   if block.used_full_screen { runs.push(tui.Run { text: "full screen  ", style: dim }) }
   runs
 }

@@ -1,6 +1,7 @@
 // An outline as a list of entries that's only ever added to. Replaying any first part of them gives
 // the blocks so far, so it's safe for them to stop anywhere.
-import ./outline { Command, Ending, Outline }
+import ./outline { Command, Ending, Outline, digest_after }
+import ./transcript { Transcript }
 
 // Each is about the innermost block that has begun and not ended, or else "(between commands)".
 pub type Entry =
@@ -24,6 +25,7 @@ pub fn Journal.new() -> Journal { Journal {} }
 pub fn Journal.catch_up(
   edit self,
   outline: Outline,
+  transcript: Transcript,
   is_last: Bool,
   undecided: Size? = none,
 ) -> List<Entry> {
@@ -34,7 +36,10 @@ pub fn Journal.catch_up(
 
     block = outline.blocks[span.block]
     is_first = block.first_span == @span_count
-    while @open.size > block.depth + (if is_first { 0 } else { 1 }) { @end(outline, edit entries) }
+    while @open.size > block.depth + (if is_first { 0 } else { 1 }) {
+      @end(outline, transcript, edit entries)
+    }
+
     if outline.is_kept(span.block) {
       if is_first {
         @open.push(Open { block: span.block, command: block.command })
@@ -50,7 +55,7 @@ pub fn Journal.catch_up(
   }
 
   while @open.last() is some(open) and (is_last or not takes_lines(outline, open.block)) {
-    @end(outline, edit entries)
+    @end(outline, transcript, edit entries)
   }
 
   entries
@@ -63,7 +68,7 @@ fn takes_lines(outline: Outline, id: Size) -> Bool {
   block.ended is none or (block.command is none and id + 1 == outline.blocks.size)
 }
 
-fn Journal.end(edit self, outline: Outline, edit entries: List<Entry>) {
+fn Journal.end(edit self, outline: Outline, transcript: Transcript, edit entries: List<Entry>) {
   open = @open.pop() else panic("a block is open")
   block = outline.blocks[open.block]
   if block.command != open.command and block.command is some(command) {
@@ -74,8 +79,33 @@ fn Journal.end(edit self, outline: Outline, edit entries: List<Entry>) {
     duration: block.ended.map(ended => ended - block.started),
     used_full_screen: block.used_full_screen,
     lost_lines: block.lost_lines,
-    digest: block.digest,
+    digest: kept_digest(outline, transcript, open.block),
   }))
+}
+
+// A block's own digest covers any unwanted blocks inside it, and would let a guess at their text be
+// checked. This one only covers what's kept.
+fn kept_digest(outline: Outline, transcript: Transcript, id: Size) -> u64 {
+  (first, end) = (outline.blocks[id].first_span, outline.end_of_spans(id))
+  if outline.spans[first..end].all(span => outline.is_kept(span.block)) {
+    return outline.blocks[id].digest
+  }
+
+  var digest: u64 = 0
+  for at in first..end {
+    span = outline.spans[at]
+    if not outline.is_kept(span.block) { continue }
+    block = outline.blocks[span.block]
+    if at > first and block.first_span == at { digest = digest_after(digest, block.command_text()) }
+    var next = span.start
+    while next < span.end {
+      excerpt = transcript.excerpt(next, span.end)
+      for line in excerpt.lines() { digest = digest_after(digest, line) }
+      next = excerpt.next
+    }
+  }
+
+  digest
 }
 
 // Every block starts at `now`, since only durations are kept. One that has no end is unfinished.

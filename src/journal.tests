@@ -1,3 +1,11 @@
+import system { FakeDisk }
+import ./spool { Limits }
+
+with Fs, Disk, FileInfo, FileControl = FakeDisk.new()
+
+// No lines are read unless a block is left out.
+fn unread() -> Transcript { Transcript.new("/tmp", Limits {}) }
+
 type Depth = Size where it <= 2
 type Step = run | go_on | print | lose | full_screen | prompt(Depth) | catch_up
 
@@ -33,7 +41,7 @@ test "each block is listed once it ends, and none is whole before that" (steps: 
   for number, step in steps {
     take_step(edit real, step, number, start + 1s * number)
     if step is not :catch_up { continue }
-    for entry in journal.catch_up(real, false) { replay(edit kept, entry, start) }
+    for entry in journal.catch_up(real, unread(), false) { replay(edit kept, entry, start) }
     for id, block in real.blocks {
       if block.ended is none or (block.command is none and id + 1 == real.blocks.size) {
         expect kept.blocks.get(id)?.ended is none
@@ -44,7 +52,7 @@ test "each block is listed once it ends, and none is whole before that" (steps: 
   }
 
   // After a hangup, the running ones have all that they had too.
-  for entry in journal.catch_up(real, true) { replay(edit kept, entry, start) }
+  for entry in journal.catch_up(real, unread(), true) { replay(edit kept, entry, start) }
   expect kept.blocks.size == real.blocks.size
   for id in 0..real.blocks.size { expect is_same_block(kept, real, id) }
 }
@@ -54,7 +62,7 @@ test "a command that goes on after a block inside it is kept whole" {
   var real = Outline.new(), kept = Outline.new(), journal = Journal.new()
   for number, step in [Step.run, :run, :prompt(1), :go_on, :prompt(0)] {
     take_step(edit real, step, number, now)
-    for entry in journal.catch_up(real, false) { replay(edit kept, entry, now) }
+    for entry in journal.catch_up(real, unread(), false) { replay(edit kept, entry, now) }
   }
 
   expect kept.blocks[0].command_text() == "command 0\nmore"
@@ -65,7 +73,7 @@ test "a job's output adds no entries until the job ends" {
   var real = Outline.new(), journal = Journal.new()
   for step in [Step.run, :print, :print] {
     take_step(edit real, step, 0, now)
-    expect journal.catch_up(real, false).is_empty()
+    expect journal.catch_up(real, unread(), false).is_empty()
   }
 }
 

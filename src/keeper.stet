@@ -80,7 +80,7 @@ fn Keeper.write(
   is_last: Bool,
   undecided: Size?,
 ) {
-  entries = @journal.catch_up(outline, is_last, undecided)
+  entries = @journal.catch_up(outline, transcript, is_last, undecided)
   has_record = is_last or not entries.is_empty()
   if not has_record and transcript.spool.size() - @seen_bytes < write_bytes { return }
 

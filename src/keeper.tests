@@ -97,3 +97,17 @@ test "lines that are written before their block ends are never an unwanted block
 
   expect not is_in_folder("sesame")
 }
+
+test "the digest of a block around an unwanted one is as if that had never run" (
+  before: List<Step>,
+  after: List<Step>,
+) {
+  around = [before, after].map(steps => script_of(steps.filter(step => step is :nested | :line)))
+  start = ["$ sh"] + around[0] + ["$$ true", "."]
+  real = sample(start + ["$$ passwd", "sesame", "."] + around[1], unwanted)
+  var keeper = Keeper.create(io.Folder.open_or_create("k"), 1, Clock.now())
+  keeper.keep(real.outline, real.transcript, true)
+  without = sample(start + around[1])
+  (kept, plain) = (load().outline.blocks[0], without.outline.blocks[0])
+  expect (kept.digest, kept.line_count) == (plain.digest, plain.line_count)
+}

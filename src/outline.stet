@@ -22,7 +22,8 @@ pub data Block {
   ended: MonotonicTime? = none,
   previous_run: Size? = none,
   used_full_screen: Bool = false,
-  is_unwanted: Bool = false,  // It stays out of the folder, and so do the blocks inside it.
+  is_unwanted: Bool = false,     // It stays out of the folder, and so do the blocks inside it.
+  is_partly_kept: Bool = false,  // An earlier session left out a block inside it.
   // These three cover the nested blocks too.
   line_count: Size = 0,
   lost_lines: Size = 0,
@@ -367,7 +368,10 @@ pub fn Outline.add_kept_lines(edit self, count: Size, now: MonotonicTime) {
 }
 
 // Passes over the number of a block that an earlier session didn't keep.
-pub fn Outline.skip_block(edit self) { @last_number += 1 }
+pub fn Outline.skip_block(edit self) {
+  @last_number += 1
+  for running in @running { @blocks[running.block].is_partly_kept = true }
+}
 
 // Closes the innermost running block, or else "(between commands)", as an earlier session did.
 pub fn Outline.end_kept(edit self, ending: Ending, now: MonotonicTime) {
@@ -420,9 +424,12 @@ fn Outline.count_lines(edit self, owner: Size, count: Size) {
 fn Outline.add_to_digests(edit self, text: Str, count: Size) {
   for running in @running[..count] {
     edit block = @blocks[running.block]
-    block.digest = fnv.hash_64("\n", fnv.hash_64(text, block.digest))
+    block.digest = digest_after(block.digest, text)
   }
 }
+
+// A result's digest once it has this line too.
+pub fn digest_after(digest: u64, line: [u8]) -> u64 { fnv.hash_64("\n", fnv.hash_64(line, digest)) }
 
 // Returns the lines that were added since the last call. Each ends in LF, or in CR if it's a piece.
 pub fn Outline.take_text(edit self) -> List<u8> {
