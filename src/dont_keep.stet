@@ -1,4 +1,5 @@
 // The texts that `--dont-keep` gives. A block whose command has one stays out of the folder.
+import ./typing { TypedLine }
 
 pub data DontKeep { texts: List<Text> = [] }
 
@@ -6,6 +7,12 @@ pub fn DontKeep.is_in(self, command: Str) -> Bool {
   claim result == any text in @texts { command.bytes.contains(text.bytes) }
 
   @texts.any(text => command.contains(text))
+}
+
+// Whether the keys may have entered such a command. If the console has edited them, only what it
+// showed can rule that out, and `is_seen_whole` says that this was all of the command.
+pub fn DontKeep.may_be_typed(self, typed: TypedLine, is_seen_whole: Bool) -> Bool {
+  @texts.any(text => if typed.is_exact { typed.contains(text) } else { not is_seen_whole })
 }
 
 expect DontKeep { texts: ["TOKEN", "e.*o"] }.is_in("ls\nexport MY_TOKEN=1")

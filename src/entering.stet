@@ -74,6 +74,9 @@ fn Tracker.read_pasted_line(edit self, line: Line) -> Bool {
   added = pasted.paste.read(line.text) else return pasted.paste.contains(line.text.trim())
   if @outline.running.last() is some(innermost) and innermost.block == pasted.block {
     @outline.continue_command(added, @outline.blocks[innermost.block].started)
+    if is_cut(added) and @outline.dont_keep.may_be_typed(pasted.paste.typed, false) {
+      @outline.mark_unwanted()
+    }
   }
 
   true
@@ -163,18 +166,39 @@ fn Tracker.begin(
       and @outline.running[waiting.depth].console == waiting.group
   }
 
+  name = name_of(waiting.found.prompt, text, @window())
+  is_unwanted = @may_be_unwanted(waiting, line, @typed[index], name)
   @typed.remove_range(0, index + 1)
   @leave_prompt(waiting, line, now)
 
   // The echo can be read well after the command has started.
   started = (if waiting.entered == index { waiting.entered_at } else { none }) else now
-  name = name_of(waiting.found.prompt, text, @window())
   if waiting.kind is :continuation {
     @outline.continue_command(name, started)
-  } else if not text.is_blank() {
+  } else if text.is_blank() {
+    return
+  } else {
     command = Command { prompt: waiting.found.prompt, text: name.trim() }
     @outline.begin(command, waiting.group, started)
   }
+
+  if is_unwanted { @outline.mark_unwanted() }
+}
+
+// The outline looks for the unwanted texts in a command's name, but that can lack some of it.
+fn Tracker.may_be_unwanted(
+  self,
+  waiting: Waiting,
+  line: Line,
+  typed: TypedLine,
+  name: Str,
+) -> Bool {
+  is_cut_short = may_lack_text(waiting.found.prompt, name, @window())
+
+  // Keys that came before the prompt may have been cut down to what the screen showed of them.
+  if is_cut_short and @outline.dont_keep.may_be_typed(waiting.draft, false) { return true }
+  is_in_pieces = @echo.has_met_job and not waiting.row(line).has_prompt
+  @outline.dont_keep.may_be_typed(typed, not is_cut_short and not is_in_pieces)
 }
 
 // The prompt and what was typed at it are no output, and what's above them is the earlier block's.

@@ -19,6 +19,14 @@ pub fn name_of(prompt: Str, command: Str, window: Window) -> Text {
   lines.join("\n")
 }
 
+// Whether "…" stands for some of the command, or for all of it.
+pub fn is_cut(name: Str) -> Bool { name == "…" or name.ends_with("\n…") }
+
+// The same, or its first line is too tall itself. An editor then draws the others over its end.
+pub fn may_lack_text(prompt: Str, name: Str, window: Window) -> Bool {
+  is_cut(name) or tui.display_width(prompt + name.cut('\n').0) > window.columns * window.rows
+}
+
 const small = Window { columns: 4, rows: 3 }
 
 expect name_of("$ ", "a \n\n b\n \n\n", small) == "a\n\n b"
@@ -27,3 +35,4 @@ expect name_of("$ ", "ab\ncdef\ng", small) == "ab\ncdef\ng"
 expect name_of("$ ", "abc\nd\ne", small) == "abc\nd\n…"
 expect name_of("$ ", "a very long line", small) == "a very long line"
 expect name_of("$ ", "a very long line\nb", small) == "a very long line\n…"
+expect may_lack_text("$ ", "a very long line", small) and not may_lack_text("$ ", "a\nb\nc…", small)

@@ -255,6 +255,12 @@ fn Outline.identity(self, id: Size) -> Identity {
   if @blocks[id].is_from_editor() { :block(id) } else { :text(@blocks[id].command_text()) }
 }
 
+// For when the innermost running command may have a text that its name lacks.
+pub fn Outline.mark_unwanted(edit self) {
+  innermost = @running.last() else panic("only a running command can be marked")
+  @blocks[innermost.block].is_unwanted = true
+}
+
 // Whether the block may go to the folder.
 pub fn Outline.is_kept(self, id: Size) -> Bool {
   var next: Size? = id

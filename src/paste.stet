@@ -4,7 +4,13 @@ import ./naming { Window, name_of }
 import ./typing { TypedLine }
 
 // `next` is where the first line that hasn't been shown starts in the keys.
-pub type Paste { typed: TypedLine, prompt: Text, window: Window, next: Size = 0, shown: Text = "" }
+pub type Paste {
+  pub readonly typed: TypedLine,
+  prompt: Text,
+  window: Window,
+  next: Size = 0,
+  shown: Text = "",
+}
 
 // `shown` is what the editor has shown of it so far.
 pub fn Paste.new(take typed: TypedLine, prompt: Str, shown: Str, window: Window) -> Paste {

@@ -5,7 +5,7 @@ part prompting, feeding, entering, editing
 import ./cells { Columns }
 import ./dont_keep { DontKeep }
 import ./echo { Echo, Row }
-import ./naming { Window, name_of }
+import ./naming { Window, is_cut, may_lack_text, name_of }
 import ./outline { Block, Command, Group, Outline, extends, spares_others }
 import ./page { Left, LineId, Rows }
 import ./paste { Paste }

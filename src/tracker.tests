@@ -2076,3 +2076,78 @@ test "keys that look like node's prompt aren't one, where it has erased a sugges
   watched.type_shown("\r", "\r\n")
   expect watched.blocks() == ["node*: Welcome", "  {start}> 1*: "]
 }
+
+fn watching_for(take text: Text) -> Watched {
+  status = Status { holder: shell, now: Clock.monotonic(), is_raw: true }
+  tracker = Tracker.new(80, screen_rows, DontKeep { texts: [text] })
+  var watched = Watched { tracker, status }
+  watched.show(shell, "{editor}$ ")
+  watched
+}
+
+fn Watched.keeps_last(self) -> Bool { @tracker.outline.is_kept(@tracker.outline.blocks.size - 1) }
+
+test "any line of a tall paste counts, and a tall command from the history may have any text" {
+  secret_line = each(0..=screen_rows + 4)  // The last choice is past the end.
+  lines =
+    List.filled_by(screen_rows + 4, at => if at == secret_line { "TOKEN" } else { "line {at}" })
+  drawn = lines[..screen_rows + 1].join("\n\r") + "\r" + lines[screen_rows + 1..].join("\r")
+  is_pasted = each(true, false)
+  keys: Text = if is_pasted { pasted(lines.join("\n")) } else { up }
+  var watched = watching_for("TOKEN"), prompt = ""
+  (is_ahead, is_entered_at_once) = each((false, false), (false, true), (true, false))
+  if is_ahead {
+    watched.enter("sleep 1")
+    watched.show(job, editor_done)
+    prompt = "{editor}$ "
+  }
+
+  watched.press(keys + if is_entered_at_once { "\r" } else { "" })
+  watched.print(shell, prompt + drawn)
+  if not is_entered_at_once {
+    watched.pause(1s)
+    watched.press("\r")
+  }
+
+  watched.show(shell, "\n{editor_done}a\n")
+  expect watched.blocks().last() is some(last) and last.ends_with("\n…*: a")
+  expect watched.keeps_last() == (is_pasted and secret_line == lines.size)
+}
+
+test "so does a line that an editor only shows after Enter" {
+  secret_line = each(0..=screen_rows + 2)
+  lines =
+    List.filled_by(screen_rows + 2, at => if at == secret_line { "TOKEN" } else { "line {at}" })
+  var watched = watching_for("TOKEN")
+  watched.press(pasted(lines.join("\n")) + each("", left) + "\r")
+  is_exact = watched.tracker.typed[0].is_exact
+  watched.show(shell, "{lines.join("\n")}\n{editor_done}")
+  expect watched.keeps_last() == (is_exact and secret_line == lines.size)
+}
+
+test "a text can have blanks that aren't in the command's name" {
+  (text, keys, shown): (Text, Text, Str) =
+    each(("env ", "env ", "env "), (" ls", " ls", " ls"), ("a\tb", pasted("a\tb"), "a     b"))
+  var watched = watching_for(text)
+  watched.type_shown(keys, shown)
+  watched.type_shown("\r", "\n{editor_done}")
+  expect not watched.keeps_last()
+}
+
+test "a text that was erased, or passed in the history, isn't in the command" {
+  (keys, erasing): (Text, Text) = each(("TOKEN", "\u{17}"), ("TOKEN", "\u{15}"), (up, up))
+  var watched = watching_for("TOKEN")
+  watched.type_shown(keys, "TOKEN")
+  watched.type_shown(erasing, "\u{8}".repeat(5) + erase)
+  watched.type_shown("ls\r", "ls\n{editor_done}")
+  expect watched.blocks() == ["ls*: "] and watched.keeps_last()
+}
+
+test "a command that a job broke into is matched by its keys, or else may have any text" {
+  (keys, rest): (Text, Text) = each(("TO", "KEN"), ("TO", "P"), (up, "P"))
+  var watched = watching_for("TOKEN")
+  watched.type_shown(keys, "TO")
+  watched.show(shell, "late\n")
+  watched.type_shown("{rest}\r", "{rest}\n{editor_done}")
+  expect watched.keeps_last() == (keys + rest == "TOP")
+}
