@@ -3,6 +3,8 @@ import ./typing { TypedLine }
 
 pub data DontKeep { texts: List<Text> = [] }
 
+pub fn DontKeep.is_used(self) -> Bool { not @texts.is_empty() }
+
 pub fn DontKeep.is_in(self, command: Str) -> Bool {
   claim result == any text in @texts { command.bytes.contains(text.bytes) }
 

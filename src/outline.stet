@@ -325,6 +325,13 @@ pub fn Outline.add_line(edit self, text: Str, is_piece: Bool, now: MonotonicTime
   }
 
   owner = @running.last()?.block else @unprompted_block(now)
+
+  // A command from an editor is only ever seen among its block's lines, where it may be in pieces.
+  if @blocks[owner].is_from_editor()
+      and (@dont_keep.is_in(text) or (is_piece and @dont_keep.is_used())) {
+    @blocks[owner].is_unwanted = true
+  }
+
   @add_to_digests(text, @running.size)
   @count_lines(owner, 1)
   if @is_out_of_room { return }

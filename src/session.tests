@@ -734,3 +734,15 @@ test "they're kept as they end once there's a line, or if no text is unwanted" {
   session.run_nested("umask", output)
   expect kept_commands() == [("sh", false), ("umask", true)]
 }
+
+test "a command from an editor is matched by its block's lines, which wait until it ends" {
+  is_secret = each(false, true)
+  var session = keeping(["TOKEN"])
+  session.print("\u{1b}[?2004h$ ")
+  session.press("\u{18}\u{5}")
+  session.print("\n\u{1b}[?2004l\rcat log\n" + "a line of it\n".repeat(10_000))
+  expect not is_in_folder("cat log")
+  session.print("{if is_secret { "export TOKEN" } else { "true" }}\n\u{1b}[?2004h$ ")
+  expect is_in_folder("cat log") != is_secret
+  expect kept_commands() == if is_secret { [] } else { [("(from the editor)", true)] }
+}

@@ -196,15 +196,13 @@ pub fn Tracker.set_out_of_room(edit self, is_out: Bool) { @outline.set_out_of_ro
 
 // The outermost running block whose command may yet get a text that the user doesn't want kept.
 pub fn Tracker.undecided_block(self) -> Size? {
-  if @outline.dont_keep.texts.is_empty() { return none }
+  if not @outline.dont_keep.is_used() { return none }
   for depth, running in @outline.running {
-    is_continuing =
+    block = @outline.blocks[running.block]
+    is_asked_for =
       @waiting is some(waiting) and waiting.kind is :continuation and waiting.depth == depth
-    if is_continuing
-        or @pasted?.block == running.block
-        or may_go_on(@outline.blocks[running.block]) {
-      return running.block
-    }
+    is_being_shown = block.is_from_editor() or @pasted?.block == running.block
+    if may_go_on(block) or is_asked_for or is_being_shown { return running.block }
   }
 
   none
