@@ -29,7 +29,7 @@ fn Tracker.feed(self, after: [u8], status: Status, is_all: Bool) -> Feed? {
     if is_move { return :after_prompt }
   }
 
-  if not @stays_in_line() { return :end }
+  if not @stays_in_line() or try @enters_tall_line(after, is_all) { return :end }
   if @scanner.page.line.cells.has_breaks { :next_line(@scanner.is_in_readline) } else { :next_row }
 }
 
@@ -97,6 +97,21 @@ fn Tracker.stays_in_line(self) -> Bool {
   waiting = @waiting else return below is :text
   if waiting.entered is none and @echo.is_interrupted() { return false }
   below is :text or @typed_index(waiting, @command_at(waiting)) is none
+}
+
+// Readline doesn't go down to the end of a line that's taller than the window, so only its mark
+// says that a line feed there was for Enter. Returns none if it's too soon to say.
+fn Tracker.enters_tall_line(self, after: [u8], is_all: Bool) -> Bool? {
+  is_tall = @scanner.page.line.cells.height > @scanner.page.rows
+  if not is_tall or @waiting?.entered is none or not @scanner.modes.has_bracketed_paste {
+    return false
+  }
+
+  if after.is_empty() {
+    return if is_all { false } else { none }
+  }
+
+  editor_done_mark.starts_with(after.first_items(editor_done_mark.size))
 }
 
 fn Tracker.follow(edit self, feed: Feed, status: Status) {

@@ -2151,3 +2151,14 @@ test "a command that a job broke into is matched by its keys, or else may have a
   watched.type_shown("{rest}\r", "{rest}\n{editor_done}")
   expect watched.keeps_last() == (keys + rest == "TOP")
 }
+
+test "a line that's taller than the window can be entered from its first row" {
+  var watched = watching_for("TOKEN")
+  command = "TOKEN={"y".repeat(80 * (screen_rows + 2))}"
+  watched.type_shown(pasted(command), command)
+  watched.type_shown("\u{1}", "{up.repeat(screen_rows + 2)}\r{right}{right}")
+  watched.press("\r")
+  watched.print_in(each(Reads.all), shell, "\n{editor_done}a\n")
+  watched.show(shell, "{editor}$ ")
+  expect watched.blocks() == ["{command}: a"] and not watched.keeps_last()
+}
