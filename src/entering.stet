@@ -57,7 +57,7 @@ fn Tracker.read_line(edit self, line: Line, status: Status) {
   }
 
   draft = @typing.draft
-  if line.ending is :overflow and @scanner.page.line.cells.has_breaks and @echo.may_be_drawing() {
+  if line.ending is :overflow and @is_drawing_huge_command(waiting, line) {
     @echo.overflow(waiting.row(line))
     @note(line, none)
   } else if draft.has_line_break() and draft.contains(text) {
@@ -66,6 +66,13 @@ fn Tracker.read_line(edit self, line: Line, status: Status) {
   } else {
     @read_stray_line(waiting, line, status)
   }
+}
+
+// Whether the rows that a line has to let go of are a command's, which the keys don't give us.
+fn Tracker.is_drawing_huge_command(self, waiting: Waiting, line: Line) -> Bool {
+  is_recalled = not @typed_or_draft(waiting.entered).is_exact
+    and (waiting.row(line).has_prompt or @echo.top is not none)
+  @echo.may_be_drawing() and (@scanner.page.line.cells.has_breaks or is_recalled)
 }
 
 // Returns whether the line is part of the command that was pasted.

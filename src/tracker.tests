@@ -2162,3 +2162,11 @@ test "a line that's taller than the window can be entered from its first row" {
   watched.show(shell, "{editor}$ ")
   expect watched.blocks() == ["{command}: a"] and not watched.keeps_last()
 }
+
+test "no part of a recalled line is output, even if it's longer than the longest that's held" {
+  var watched = watching_for("TOKEN")
+  watched.type_shown(up, "{"y".repeat(each(70_000, 140_000))}TOKEN{"y".repeat(70_000)}")
+  watched.type_shown("\r", "\n{editor_done}a\n")
+  [block] = watched.blocks() else panic("there's just the command's")
+  expect block.starts_with("yyy") and block.ends_with("y\n…*: a") and not watched.keeps_last()
+}
