@@ -1,0 +1,175 @@
+#!/usr/bin/env python3
+"""A block whose command has a text that --dont-keep gives never reaches the folder."""
+import os
+import signal
+import time
+
+from console import Console, run_tests, wait_until
+from kept import KEEP, PROMPT, Session, has_ended, kept_files, session, start_afresh, write
+from window import same
+
+
+def assert_nothing_holds(*texts):
+    for path, data in kept_files().items():
+        assert not [text for text in texts if text.encode() in data], path
+
+
+def listed_later():
+    """The rows that a new session has for the first one's blocks."""
+    with Session() as window:
+        return [row[2:] for row in window.unfold_all()[1:]]
+
+
+def exit_rows(number):
+    return [f"▾ #1.{number} exit", "│ exit"]
+
+
+def test_case_1_the_block_works_only_in_its_own_session():
+    start_afresh()
+    write("s", "sesame\n")
+    with Session("--dont-keep 'cat s'") as window:
+        window.run("echo one", "cat s", "echo two")
+        same(window.list(), ["▸ #1 echo one", "▸ #2 cat s", "▸ #3 echo two"])
+        window.type("k")
+        assert window.save("out") == "sesame\n"
+        window.type("q")
+        window.exit()
+    assert_nothing_holds("sesame", "cat s")
+    with Session() as window:
+        same(window.unfold_all(), [
+            "▾ session 1", "  ▾ #1.1 echo one", "  │ one", "  ▾ #1.3 echo two", "  │ two",
+            "  ▾ #1.4 exit", "  │ exit",
+        ])
+        window.press("/sesame\r", "Not found")
+        window.type("q")
+        window.run("cat s")
+        window.browse(at=rf"sesame\n{PROMPT}")
+        window.press("d", "No earlier run")
+
+
+def test_case_2_the_match_is_exact_and_only_of_commands():
+    start_afresh()
+    write("v", "vault\n")
+    with Session("--dont-keep TOKEN --dont-keep vault --dont-keep 'e.*o'") as window:
+        window.run("export MY_TOKEN=abc123", "echo token", "echo vaulted", "cat v")
+        window.exit()
+    assert_nothing_holds("abc123", "vaulted")
+    same(listed_later(), ["▾ #1.2 echo token", "│ token", "▾ #1.4 cat v", "│ vault", *exit_rows(5)])
+
+
+def test_case_3_previous_runs():
+    start_afresh()
+    command = "seq $(cat n)"
+    write("n", "3")
+    session(command)
+    write("n", "4")
+    with Session("--dont-keep seq") as window:
+        window.run(command, command)
+        same(window.list(), ["▸ session 1", f"▸ #1 {command} differs from #1.1", f"▸ #2 {command} same as #1"])
+        window.type("q")
+        window.exit()
+    write("n", "3")
+    with Session() as window:
+        window.run(command)
+        rows = window.unfold_all()
+        same(rows[rows.index("▾ session 2"):-3], [
+            "▾ session 2", "  ▾ #2.3 exit same as #1.2", "  │ exit", f"▾ #1 {command} same as #1.1",
+        ])
+
+
+def test_case_4_the_blocks_inside_it():
+    start_afresh()
+    with Session("--dont-keep python3") as window:
+        window.run("python3 -q")
+        window.enter("'ab' * 3", at=">>>")
+        window.enter("exit()", at="ababab'\n>>>")
+        window.run("echo after")
+        window.exit()
+    assert_nothing_holds("'ab'", "ababab")
+    same(listed_later(), ["▾ #1.4 echo after", "│ after", *exit_rows(5)])
+
+
+def test_case_5_a_later_line_of_the_command():
+    start_afresh()
+    with Session("--dont-keep TOKEN") as window:
+        window.run("for i in 1 2; do")
+        window.enter("echo TOKEN$i", at=">")
+        window.enter("done", at=">")
+        window.run("echo after")
+        window.exit()
+    assert_nothing_holds("for i in", "TOKEN")
+    same(listed_later(), ["▾ #1.2 echo after", "│ after", *exit_rows(3)])
+
+
+def test_case_6_a_long_result_and_a_sudden_end():
+    for is_killed in False, True:
+        start_afresh()
+        with Session("--dont-keep seq") as window:
+            window.run("echo one", "seq 7000000 7500000; sleep 100")
+            window.wait_for(r"\n7500000\Z")
+            time.sleep(2)
+            assert_nothing_holds("7000001", "7500000")
+            pid = window.pid()
+            if is_killed:
+                os.kill(pid, signal.SIGKILL)
+                window.wait_for("exited 137")
+        wait_until(lambda: has_ended(pid))
+        assert_nothing_holds("7000001", "7500000")
+        same(listed_later(), ["▾ #1.1 echo one", "│ one"])
+
+
+def test_case_7_an_empty_text_and_no_folder():
+    start_afresh()
+    console = Console(*KEEP, "--dont-keep", "", "touch", "started")
+    console.expect("TEXT can't be empty")
+    assert console.exit_code() == 2 and os.listdir() == []
+    with Session("--dont-keep echo", keeps=False) as window:
+        window.run("echo hi")
+        same(window.unfold_all(), ["▾ #1 echo hi", "│ hi"])
+    assert not os.path.exists("k")
+
+
+def test_a_command_at_a_nested_console_and_a_text_that_looks_like_an_option():
+    start_afresh()
+    with Session("--dont-keep --password") as window:
+        window.run("python3 -q")
+        window.enter("'--password ' + 'ab' * 3", at=">>>")
+        window.enter("6 * 7", at="ababab'\n>>>")
+        window.enter("exit()", at="42\n>>>")
+        window.exit()
+    assert_nothing_holds("password", "ababab")
+    same(listed_later(), [
+        "▾ #1.1 python3 -q partly kept", "  ▾ #1.3 6 * 7", "  │ 42", "  ▾ #1.4 exit()", *exit_rows(5),
+    ])
+
+
+def test_long_commands_that_are_pasted_recalled_and_edited():
+    """One paste is over a megabyte, and one line is longer than the longest that's held."""
+    def tall(count):
+        return ": 'first\r" + "filler\r" * count + "TOKEN'; echo res''ult"
+
+    def wide(count):
+        return ": first " + "filler " * count + "TOKEN; echo res''ult"
+
+    def enter(keys, edit=""):
+        console.type(keys)
+        console.expect("res''ult")
+        console.type(edit + "\r")
+        console.expect("result\r\n")
+        console.expect("outer$ ")
+
+    for command in tall(50), tall(160_000), wide(1000), wide(20_000):
+        start_afresh()
+        console = Console(*KEEP, "--dont-keep", "TOKEN", "--", "bash", "--norc", HISTFILE="")
+        console.resize(100, 30)
+        console.expect("outer$ ")
+        enter(f"\x1b[200~{command}\x1b[201~")
+        enter("\x1b[A")
+        enter("\x1b[A", edit="\x01")
+        console.type("exit\r")
+        assert console.exit_code() == 0
+        assert_nothing_holds("first", "filler", "TOKEN", "result")
+        same(listed_later(), exit_rows(4))
+
+
+run_tests(globals())
