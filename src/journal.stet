@@ -29,6 +29,10 @@ pub fn Journal.catch_up(
   is_last: Bool,
   undecided: Size? = none,
 ) -> List<Entry> {
+  claim if succeeds {
+    every entry in result { may_be_kept(entry, outline) }
+  }
+
   var entries = List<Entry>()
   while outline.spans.get(@span_count) is some(span) and span.block != undecided {
     is_growing = @span_count + 1 == outline.spans.size and takes_lines(outline, span.block)
@@ -61,6 +65,12 @@ pub fn Journal.catch_up(
   entries
 }
 
+// An entry only has the command of a block that the user hasn't asked to leave out.
+spec fn may_be_kept(entry: Entry, outline: Outline) -> Bool {
+  (:begin(command) | :rename(command)) = entry else return true
+  any id, block in outline.blocks { block.command == command and not outline.is_secret(id) }
+}
+
 fn takes_lines(outline: Outline, id: Size) -> Bool {
   claim result == not outline.has_ended(id)
 
@@ -71,7 +81,9 @@ fn takes_lines(outline: Outline, id: Size) -> Bool {
 fn Journal.end(edit self, outline: Outline, transcript: Transcript, edit entries: List<Entry>) {
   open = @open.pop() else panic("a block is open")
   block = outline.blocks[open.block]
-  if block.command != open.command and block.command is some(command) {
+  if block.command != open.command
+      and block.command is some(command)
+      and outline.is_kept(open.block) {
     entries.push(:rename(command))
   }
 

@@ -68,6 +68,9 @@ pub fn Keeper.keep(
   claim before io.File.add { io.File.add never failed }
   claim io.File.add never failed or @problem is not none
 
+  // These are its only ways to a line, and the second only hashes them.
+  claim never uses Transcript.excerpt except [Keeper.write_lines, Journal.catch_up]
+
   if @is_closed or @problem is not none { return }
   @is_closed = is_last
   @write(outline, transcript, is_last, undecided) catch e { @problem = "{e}" }
@@ -95,6 +98,13 @@ fn Keeper.write(
 }
 
 fn Keeper.write_lines(edit self, outline: Outline, transcript: Transcript, end: Size) {
+  // No line is taken from a block that mustn't be kept.
+  claim before Transcript.excerpt(_, from, to) {
+    every span in outline.spans {
+      if outline.is_secret(span.block) { span.end <= from or to <= span.start }
+    }
+  }
+
   var text = List<u8>()
   while @next_line < end {
     span = outline.spans[outline.span_of(@next_line)]

@@ -110,6 +110,7 @@ pub type Outline {
   claim every block in @blocks {
     if block.command is some(command) and @dont_keep.is_in(command.text) { block.is_unwanted }
   }
+  claim every method { @dont_keep == old @dont_keep }
   // What has been recorded stays as it is.
   claim every method { extends(old self, self) }
   claim every method except [take_text, add_kept_lines] { @taken == old @taken }
@@ -129,6 +130,15 @@ pub spec fn Outline.has_ended(self, id: Int) -> Bool {
   @blocks.get(id) is some(block)
     and block.ended is not none
     and (block.command is not none or id + 1 < @blocks.size)
+}
+
+// Whether the block's command, or that of a block around it, has a text that mustn't be kept.
+pub spec fn Outline.is_secret(self, id: Int) -> Bool {
+  @paths.get(id) is some(path) and any outer in path {
+    @blocks.get(outer) is some(block)
+      and block.command is some(command)
+      and @dont_keep.is_in(command.text)
+  }
 }
 
 // No line changes or moves to another block, and a block that has ended stays exactly as it is.
@@ -263,8 +273,17 @@ pub fn Outline.mark_unwanted(edit self) {
 
 // Whether the block may go to the folder.
 pub fn Outline.is_kept(self, id: Size) -> Bool {
+  require id < @blocks.size
+  claim result == every outer in @paths[id] { not @blocks[outer].is_unwanted }
+  claim if result { not @is_secret(id) }
+
   var next: Size? = id
   while next is some(at) {
+    invariant (every outer in @paths[id] { not @blocks[outer].is_unwanted })
+      == if next is some(rest) {
+        every outer in @paths[rest] { not @blocks[outer].is_unwanted }
+      }
+
     if @blocks[at].is_unwanted { return false }
     next = @blocks[at].parent
   }
