@@ -84,6 +84,7 @@
   it's seen in raw mode, unless the shell's last prompt ended in `>`.
 - Nothing that an editor draws of a command of several lines is output, even if it's abandoned or
   passed in the history.
+- A recalled or edited line of more than 65,536 columns is named by that many of them, and "…".
 - Readline shortens a row by writing spaces over it. So after an edit, a line that's one column
   short of filling its last row can be joined to the next in the name, and one that wraps right
   after two spaces can be broken there.

@@ -20,6 +20,7 @@ Runs a Linux console as usual, and divides its scrollback into commands and thei
     out/blocks -- bash --norc            # or any other console
     out/blocks --key g --save-to /tmp    # browse with Ctrl-G, and save blocks in /tmp
     out/blocks --keep ~/.blocks          # keep this session, and list the earlier ones
+    out/blocks --keep ~/.blocks --dont-keep TOKEN --dont-keep env    # but not these commands
 
 It exits with the console's exit code.
 
@@ -74,6 +75,30 @@ running are neither counted nor removed, and nor are files that the program didn
 
 If the folder can't be used at the start, the program says why and exits with 1. If a write fails
 later, the session goes on, and the browser's top bar says that keeping has stopped.
+
+## Leaving commands out
+
+With `--dont-keep TEXT`, which may be given several times, a block isn't kept if its command
+contains any of those texts, on any line and at any console. Nor are the blocks inside it. Case
+counts, and no character is special. Such a block works as usual in its own session, but neither its
+command nor its lines are ever written to the folder, so later sessions only see a gap in the
+numbers. A block around it says "partly kept". Earlier sessions aren't affected, and without
+`--keep` the option does nothing.
+
+**Only a block's command is matched, and never its output.** So what `history` prints is kept, and
+so is whatever an earlier block got of a command that you typed ahead. The same goes for anything
+else that ends up in another block: bash's copy of what `!!` stands for, what a job prints in the
+background or after `fg`, and a command that gets no block of its own (see "How blocks are found").
+
+Where a command can't be seen whole, the option errs toward leaving it out:
+
+- One that's taller than the window, or that a background job prints into, is matched by the keys
+  that you typed or pasted. If you recalled or edited it, it's **left out whatever it has**.
+- One from Ctrl-X Ctrl-E is only seen among its block's lines. So that block is left out if any of
+  them has a text, or has more than 65,536 columns.
+
+A block also waits to be written for as long as its command could go on. So if the program is
+killed, a nested console in which nothing has been printed yet is lost, with its blocks.
 
 ## What browsing leaves
 
@@ -170,6 +195,11 @@ Proved, each with the place where the proof stops:
   a write has failed. That a block which is shown as whole has the command and the lines that it had
   is only tested: with files that are changed, cut or removed, a disk that fills up at any point,
   and sessions that are killed, hung up or run at once.
+- **Commands that aren't kept.** If a block's name has a text from `--dont-keep`, neither it nor a
+  block inside it has its command put in an entry for the index, or a line picked for the file of
+  lines. That nothing is written of a block whose name only gets the text later, that the parts of a
+  command which its name lacks are matched, and that an outer block's hash leaves it out, are only
+  tested. So is that all other blocks are kept, with their numbers.
 - **Room.** No session is chosen for removal if it's the latest, or was found to be running. Making
   room removes only the chosen ones, and only those of their files that were found to be the
   program's own. Finding those two things, and that the rest fit, are only tested.
