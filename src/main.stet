@@ -23,7 +23,7 @@ data Options {
   dont_keep: List<cli.AnyText>,  // don't keep a block whose command contains this text
   program: cli.Setting?,         // the console to run, if not $SHELL
   arguments: List<Text>,         // its arguments, after -- if any starts with a dash
-} where not dont_keep.any(text => text.text().is_empty()), "--dont-keep's TEXT can't be empty"
+}
 
 Options is cli.Cli {
   key as "-k --key KEY",
@@ -48,6 +48,11 @@ fn main() -> u8 {
   ]
 
   options = cli.read<Options>("blocks") catch e { return cli.report(e) }
+  dont_keep = DontKeep { texts: options.dont_keep.map(text => text.text()) }
+  if dont_keep.texts.any(text => text.is_empty()) {
+    return cli.report(cli.invalid("blocks", "--dont-keep's TEXT can't be empty"))
+  }
+
   if not Terminal.is_terminal(:input) or not Terminal.is_terminal(:output) {
     return io.report(2, "blocks: standard input and output have to be a terminal")
   }
@@ -66,7 +71,6 @@ fn main() -> u8 {
     }
   }
 
-  dont_keep = DontKeep { texts: options.dont_keep.map(text => text.text()) }
   chosen = Settings { hotkey: options.key, spill_folder, save_folder, dont_keep }
   relay.run(command, chosen, begun) catch e {
     return match e {
