@@ -89,6 +89,8 @@ numbers. A block around it says "partly kept". Earlier sessions aren't affected,
 so is whatever an earlier block got of a command that you typed ahead. The same goes for anything
 else that ends up in another block: bash's copy of what `!!` stands for, what a job prints in the
 background or after `fg`, and a command that gets no block of its own (see "How blocks are found").
+And if a background job prints while you type a command of several lines, its later lines can get
+blocks of their own, each of which is matched by itself.
 
 Where a command can't be seen whole, the option errs toward leaving it out:
 

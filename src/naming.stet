@@ -35,4 +35,5 @@ expect name_of("$ ", "ab\ncdef\ng", small) == "ab\ncdef\ng"
 expect name_of("$ ", "abc\nd\ne", small) == "abc\nd\n…"
 expect name_of("$ ", "a very long line", small) == "a very long line"
 expect name_of("$ ", "a very long line\nb", small) == "a very long line\n…"
-expect may_lack_text("$ ", "a very long line", small) and not may_lack_text("$ ", "a\nb\nc…", small)
+expect may_lack_text("$ ", "a very long line", small)
+expect not may_lack_text("$ ", "a\nb\nc…", small)
