@@ -1,0 +1,73 @@
+# Reviews
+
+## 2027-01-07, at 9564d38
+
+I ran the built program in tmux in about 90 short sessions, mostly on `--dont-keep`. After each, I
+searched the folder's bytes and listed it from a new session. They covered bash, dash, Python, pdb,
+node, sqlite3 and gdb, with history, Ctrl-R, Ctrl-C, Ctrl-L, Ctrl-O, completion, pastes, the editor,
+resizes, background jobs, other prompts, hangups and kills. I found nothing wrong with two sessions
+at once, the program inside itself, a folder behind a link, a file of lines that's cut or
+overwritten, or saving and comparing kept results of 3,000,000 lines around one that was left out.
+
+Below, the console is bash 5.2 with the prompt `me$ `, in a window of 100 by 30, with `--keep k
+--dont-keep TOKEN` unless another text is given. Keys are typed one at a time. The file s holds
+`sesame`, and f1 and f2 are empty.
+
+### Bugs, worst first
+
+In each, the command has the text, so **k should hold neither it nor its output**, by the ticket's
+"Must hold" and rule 12 of NOTES.md. README.md gives none of them as a limit, and nothing warns the
+user.
+
+1. **Ctrl-L while typing a console's first command puts that command in the folder.** Start a
+   session, type `export TOKEN=abc123`, and press Ctrl-L and Enter. The next session lists #1.1
+   "(between commands)", with the line `me$ export TOKEN=abc123`. At later prompts nothing is kept.
+   - The same happens if the command came from Up, and at a nested console's first prompt: the
+     block of `python3 -q` kept `>>> TOKEN='abc123'`.
+   - It also happens after a list of completions that scrolls the prompt off the screen. With 40
+     files whose names begin with f and take a row each, type `TOKEN=abc123 cat s f`, Tab, Tab, `q`,
+     the rest of a name and Enter. The folder has `me$ TOKEN=abc123 cat s f`, though NOTES.md says
+     that a line which is redrawn below completions isn't output.
+2. **Listing completions splits a command of several lines, and a part of it is kept.** It should
+   be one block, as it is without the list. Run `true` first, to stay clear of bug 1.
+   - Enter `echo abc123 \`. Type `f`, Tab, Tab, `1 \` and Enter. Enter `TOKEN`. That gives two
+     blocks, `echo abc123 \ ⏎ f1 \` and `TOKEN`, and the first is kept.
+   - With `TOKEN=x cat \` as the first line and `s` as the last, a block `s` is kept, with `sesame`.
+   - In `python3 -q`, enter `1` and `if "TOKEN":`. Type two spaces, `pr`, Tab, Tab,
+     `int('ses' + 'ame')`, and Enter twice. `sesame` goes in the block of `python3 -q`, and is kept.
+3. **A command that's recalled after output with no last line break can be kept.** Use `--dont-keep
+   secrets`. secrets.env holds `abc123`, and settings-of-the-production-database.json holds
+   `{"a":1}` with no line break. `cat` the first, `cat` the second, and press Up, Up and Enter. The
+   folder gets #1.3, named `{"a":1}me$crets.env`, with the line `abc123`. README.md says that the
+   option errs toward leaving out a command that can't be seen whole. With the line break, it works.
+4. **Pressing Up twice while a job runs can lose the next command's block, and keep its output.**
+   Run `TOKEN=abc123 cat s` and `sleep 2`. Press Up twice during the sleep, and Enter a second after
+   it has ended. The command gets no block, and #1.3 "(between commands)" is kept with `sesame`.
+   This isn't one of README.md's cases of typing ahead, since bash had been resting at its prompt.
+   The block is lost without `--dont-keep` too. With the prompt `user@host:~/src$ `, it works.
+5. **A recalled command that scrolls sideways is kept.** Put `set horizontal-scroll-mode on` in
+   .inputrc, or give bash `TERM=dumb`. Run `true`, then `TOKEN=x cat s # ` followed by 100 `y`, and
+   press Up and Enter. The typed run is left out, but the recalled one is kept as `<yyy…`, with
+   `sesame` and with whatever ends the command.
+6. **A text of wide characters isn't matched where a recalled command wraps inside it.** Use
+   `--dont-keep 秘密`. Run `true`, then `: ` followed by 91 `y` and `秘密; cat s`, and press Up and
+   Enter. The recalled run is kept, with `sesame`, and its name has `秘 密`, with a space that was
+   never typed. With 92 `y`, it works.
+
+### Gaps for the owner to decide
+
+These follow from limits that README.md gives, or from how prompts are recognized, but each put in
+the folder what a user had asked to leave out.
+
+- **Another prompt for the rest of a command.** After `PS2='>> '`, the lines `cat <<E`, `abc123`,
+  `TOKEN` and `E` each get a block. All but the third are kept, and so is the output, with `TOKEN`
+  in it. `PS2='more> '` and `PS1='> '` split a command too. README.md doesn't mention this.
+- **Bash repeats a job's command.** After `TOKEN=abc123 sleep 0.5 &`, the next block keeps
+  `[1]+ Done TOKEN=abc123 sleep 0.5`. After Ctrl-Z, the block of `fg` keeps the whole command.
+- **An answer to the shell's own question is kept.** `read -e -p "Token: " TOKEN` is left out, but
+  the answer `abc123` is kept as a command. So it is with `read -p "TOKEN> " x`.
+- **Vi mode's `v`** keeps the whole command and its output, in "(between commands)".
+- **A command from Ctrl-X Ctrl-E that's cut short.** Of the lines `cat s`, `sleep 20` and
+  `echo TOKEN`, a hangup during the sleep keeps the first two, and `sesame`.
+- **A hangup before Enter.** At a session's first prompt, a half-typed `export TOKEN=abc123` is
+  kept as output. If `echo abc123 \` has been entered and `TOKEN` only typed, the first line is kept.
