@@ -197,14 +197,16 @@ Proved, each with the place where the proof stops:
   a write has failed. That a block which is shown as whole has the command and the lines that it had
   is only tested: with files that are changed, cut or removed, a disk that fills up at any point,
   and sessions that are killed, hung up or run at once.
-- **Commands that aren't kept.** If a block's name has a text from `--dont-keep`, neither it nor a
-  block inside it has its command put in an entry for the index, or a line picked for the file of
-  lines. That nothing is written of a block whose name only gets the text later, that the parts of a
-  command which its name lacks are matched, and that an outer block's hash leaves it out, are only
-  tested. So is that all other blocks are kept, with their numbers.
-- **Room.** No session is chosen for removal if it's the latest, or was found to be running. Making
-  room removes only the chosen ones, and only those of their files that were found to be the
-  program's own. Finding those two things, and that the rest fit, are only tested.
+- **Commands that aren't kept.** Once a block's name has a text from `--dont-keep`, neither its name
+  nor its lines are chosen for the folder, and nor are those of a block inside it. **That doesn't
+  prove that your command stays out of the folder.** The name is read off the screen, and can lack
+  the text, or the command or its output can end up in another block. Those things are only tested,
+  and REVIEWS.md has cases in which they go wrong. It's also only tested that nothing of a block is
+  written before its command is complete, that an outer block's hash leaves it out, and that all
+  other blocks are kept, with their numbers.
+- **Room.** No session is chosen for removal if it was found to be the latest, or to be running.
+  Making room only removes files that were found to be the program's own. It's only tested that
+  those findings are right, that the removed files are the chosen sessions', and that the rest fit.
 - **False prompts.** No output, pause or key ends a block unless its own console, or one around it,
   is the reported holder of the terminal. A block's console is the group that was reported to hold
   the terminal at its prompt. A console's exit ends just its own blocks and those inside them, and
