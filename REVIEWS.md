@@ -71,3 +71,71 @@ the folder what a user had asked to leave out.
   `echo TOKEN`, a hangup during the sleep keeps the first two, and `sesame`.
 - **A hangup before Enter.** At a session's first prompt, a half-typed `export TOKEN=abc123` is
   kept as output. If `echo abc123 \` has been entered and `TOKEN` only typed, the first line is kept.
+
+## 2027-01-08, at bbf3202
+
+I looked where the review above didn't, in about 100 sessions of the built program in tmux: at other
+consoles and prompts, unfinished lines, vi mode, and what browsing leaves of vim, less, curses and
+tmux. I found nothing wrong with clicks and a 1.5 MB paste under the browser, 2,000,000 held lines,
+odd names to save as, a missing spill folder, `--keep-mib`, the console's inherited settings, or the
+speed of floods and of diffs of 2,000,000 lines. 1,200 more sessions of random output, keys and
+sizes, down to 1 by 1, gave no panic. I couldn't try zsh, fish or a real ssh.
+
+Below, the console is bash 5.2 with the prompt `me$ `, in a window of 100 by 30, and each case
+follows a first command. Python is 3.11, unless it says 3.13.
+
+### Bugs, worst first
+
+1. **Output that pauses after text such as `db -> ` is lost, and different results are called the
+   same.** With `up` in the file n, run `printf 'db -> '; x=$(sleep .2; cat n); echo $x`. Change n
+   to `down`, and run it again. The screen shows `db -> up` and `db -> down`, so each block should
+   have its line, and the second should differ. Instead both have 0 lines and take 0ms, the second
+   is the **"same as"** the first, `d` says "no differences", and `s` saves an empty file. `up` and
+   `down` go in "(between commands)", and `db -> ` is in no block. README.md lets a console's own
+   question end a block, but nothing is asked or answered here, and it doesn't say that text is lost.
+   - In `python3 -q`, after `import time`, the same happens to
+     `print('(1/2)', end=' ', flush=True); time.sleep(.2); print('ok')`.
+   - With `--keep k --dont-keep TOKEN`, and `sesame` in s, the folder gets the `sesame` of
+     `printf 'TOKEN -> '; x=$(sleep .2; cat s); echo $x`.
+2. **Python 3.13's console puts commands in the output, and `--dont-keep` then keeps them.** Start
+   its `python3 -q` under `--keep k --dont-keep TOKEN`, and enter `1`. By rule 12, k should hold
+   nothing of these, but each is kept as lines of the block of `python3 -q`:
+   - Paste `TOKEN='abc123'` with its line break, as a bracketed paste, and press Enter. The folder
+     has `>>> TOKEN='abc123'`.
+   - Paste `TOKEN='`, 100 `a` and `'`, and press Enter. The folder has all of it. If it's typed a key
+     at a time, the folder has its first row.
+   - The blocks are wrong without the option too. Paste the four lines `def f(x):`,
+     `    return x+1`, an empty one and `print(f(2))`, and press Enter twice. That should be one
+     command, but the first three are output, and the block is named `... print(f(2))`.
+   - After Ctrl-L, a typed `6*7` is named "…". README.md limits only recalling and editing to
+     consoles that use readline, and none of these cases does either.
+3. **After output that ends in a carriage return, the next block is named for a command that was
+   never run.** Run `python3 -c "print('Copying file 3 of 3', end='\r')"`, as a progress loop ends,
+   and then type `ls n`. The block should be `ls n`, since the rest of the row is the job's and not
+   the console's. It's `ls nfile 3 of 3`, so it isn't compared with an earlier `ls n`, and a later
+   one passes over it. Dash does the same.
+4. **Equal results with a very long line "differ" if the window's width has changed.** Run
+   `seq -s, 20000`, widen the window to 120, and run it again. It should be the "same as" the first
+   run, but it "differs from" it, and `d` shows +2 -2. So it is between kept sessions of those
+   widths, though the two blocks save to identical files. NOTES.md only says that such a line takes
+   several rows, and that a search doesn't match across them.
+5. **Pressing Enter while a job waits after such text as `db -> ` loses that line.** Run
+   `sh -c 'printf "db -> "; sleep 1; echo ok'`, and press Enter during the sleep. The block should
+   have `db -> ` and `ok`, as it has `db: ` and `ok` with that text. It has `ok` and `me$ `, which is
+   bash's prompt and was never the job's.
+6. **Vi mode's indicator becomes part of a command's name.** Run `set -o vi`,
+   `bind "set show-mode-in-prompt on"` and `echo one`. Press Esc, `k` and Enter. That should be
+   `echo one`, and the same as the run before. It's `(cmd)me$ echo one`, with no previous run.
+
+### Smaller things, for the owner to decide
+
+- **Browsing changes a full-screen program's screen a little**, which rule 4's limits don't cover.
+  In tmux 3.3a, `less` gets an extra space after `❤️` (U+2764 U+FE0F), vim can lose that character,
+  and a curses program's blinking text stops blinking.
+- If a job has turned on insert mode (`printf '\033[4h'; read`), the browser's rows are garbled.
+- A typed here-document's blank lines aren't in its name, though README.md says that all lines are.
+- A line that's entered by a key macro (`bind '"\C-g":"seq 2\n"'`) or by Alt-# gets no block. The
+  macro's command and output go in "(between commands)", where `--dont-keep` doesn't look.
+- With a prompt of two lines, Ctrl-L while typing saves the upper line as output.
+- After a search in vi mode (Esc, `/one`, Enter), the duration runs from that Enter, and not from the
+  one that ran the command.
