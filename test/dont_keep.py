@@ -5,13 +5,8 @@ import signal
 import time
 
 from console import Console, run_tests, wait_until
-from kept import KEEP, PROMPT, Session, has_ended, kept_files, session, start_afresh, write
+from kept import KEEP, PROMPT, Session, assert_nothing_holds, has_ended, session, start_afresh, write
 from window import same
-
-
-def assert_nothing_holds(*texts):
-    for path, data in kept_files().items():
-        assert not [text for text in texts if text.encode() in data], path
 
 
 def listed_later():

@@ -76,6 +76,11 @@ def kept_files():
     return {path: path.read_bytes() for path in pathlib.Path("k").iterdir()}
 
 
+def assert_nothing_holds(*texts):
+    for path, data in kept_files().items():
+        assert not [text for text in texts if text.encode() in data], path
+
+
 def write(name, text):
     pathlib.Path(name).write_text(text)
 
