@@ -2077,11 +2077,11 @@ test "keys that look like node's prompt aren't one, where it has erased a sugges
   expect watched.blocks() == ["node*: Welcome", "  {start}> 1*: "]
 }
 
-fn watching_for(take text: Text) -> Watched {
+fn watching_for(take text: Text, prompt: Str = "\u{1b}[?2004h$ ") -> Watched {
   status = Status { holder: shell, now: Clock.monotonic(), is_raw: true }
   tracker = Tracker.new(80, screen_rows, DontKeep { texts: [text] })
   var watched = Watched { tracker, status }
-  watched.show(shell, "{editor}$ ")
+  watched.show(shell, prompt)
   watched
 }
 
@@ -2169,4 +2169,119 @@ test "no part of a recalled line is output, even if it's longer than the longest
   watched.type_shown("\r", "\n{editor_done}a\n")
   [block] = watched.blocks() else panic("there's just the command's")
   expect block.starts_with("yyy") and block.ends_with("y\n…*: a") and not watched.keeps_last()
+}
+
+// How a console reads its commands.
+table Reader | start: Str | done: Str   | is_raw: Bool {
+  marked     | editor     | editor_done | true
+  unmarked   | ""         | ""          | true
+  cooked     | ""         | ""          | false
+}
+
+fn Watched.prompt_as(edit self, reader: Reader, prompt: Str = "me$ ") {
+  @status.is_raw = reader.is_raw
+  @show(shell, "{reader.start}{prompt}")
+}
+
+fn Watched.run_in(edit self, reader: Reader, command: Str) {
+  @press("{command}\r")
+  @status.is_raw = false
+  @print(shell, "{command}\n{reader.done}")
+}
+
+fn after_true(reader: Reader) -> Watched {
+  var watched = watching_for("TOKEN", "")
+  watched.prompt_as(reader)
+  watched.run_in(reader, "true")
+  watched.prompt_as(reader)
+  watched
+}
+
+table Written | text: Str {
+  word        | "up"
+  arrow       | "db -> "
+  step        | "(1/2) "
+  price       | "5$ "
+  own_prompt  | "me$ "
+  more        | "> "
+  line        | "ok\n"
+  many_lines  | "{"line\n".repeat(screen_rows + 1)}"
+}
+
+fn sorted_letters(text: [u8]) -> List<u8> { text.filter(byte => not byte.is_space()).sorted() }
+
+test "whatever a command prints, and wherever it pauses, none of it is lost" (
+  reader: Reader,
+  writes: List<(Written, Bool)>,
+) {
+  var watched = after_true(reader), printed = ""
+  watched.run_in(reader, "work")
+  for (written, pauses) in writes.first_items(8) {
+    printed.add(written.text)
+    watched.print(shell, written.text)
+    if pauses { watched.pause(1s) }
+  }
+
+  watched.prompt_as(reader)
+  watched.run_in(reader, "ls")
+  watched.pause(1s)
+  expect sorted_letters(watched.saved) == sorted_letters(printed)
+  expect watched.blocks().last() == "ls*: "
+
+  // With no line editor, nothing tells such text from a prompt in time.
+  if reader is :cooked { return }
+  expect watched.blocks() == ["true: ", "work: {printed.lines().join("|")}", "ls*: "]
+}
+
+test "nor is it if the command is interrupted there, or its console exits" {
+  (reader, is_question) =
+    each((Reader.marked, false), (Reader.marked, true), (Reader.cooked, false))
+  var watched = after_true(reader)
+  watched.run_in(reader, "work")
+  if is_question { watched.prompt_as(reader, "db -> ") } else { watched.show(shell, "db -> ") }
+  if is_question or each(false, true) {
+    watched.type_shown("\u{3}", "^C\n")
+    watched.prompt_as(reader)
+  }
+
+  watched.tracker.finish(watched.status)
+  watched.pause(1s)
+  expect watched.saved.replace("^C", "") == "db -> \n".bytes
+}
+
+test "nor is it if a background job prints it" {
+  reader = each(Reader.marked, Reader.unmarked)
+  var watched = after_true(reader)
+  watched.show(shell, "late\ndb -> ")
+  watched.show(shell, "up\n")
+  watched.run_in(reader, "ls")
+  expect watched.blocks() == ["true: ", ": late|db -> up", "ls*: "]
+}
+
+test "nor is it if the next prompt is on its line, and has changed" {
+  var watched = after_true(:marked)
+  watched.run_in(:marked, "work")
+  watched.print(shell, each("db -> ", "db $ "))
+  watched.prompt_as(:marked, "tmp$ ")
+  expect watched.saved.starts_with("db ")
+}
+
+test "what an unwanted command prints after a pause is still its own" {
+  reader = each(Reader.all)
+  var watched = after_true(reader)
+  watched.run_in(reader, "TOKEN")
+  watched.show(shell, "db -> ")
+  watched.show(shell, "up\n")
+  watched.prompt_as(reader)
+  expect watched.blocks() == ["true: ", "TOKEN: db -> up"]
+}
+
+test "a line that's entered at such text makes it a prompt, from when it was shown" {
+  var watched = after_true(each(Reader.marked, Reader.unmarked))
+  watched.run_in(:marked, "exec dash")
+  watched.prompt_as(:cooked, each("me$ ", "go> "))
+  watched.type_slowly("echo a > b\r")
+  watched.prompt_as(:cooked)
+  expect watched.blocks() == ["true: ", "exec dash: ", "echo a > b: "]
+  expect watched.tracker.outline.blocks[1].duration(watched.status.now) == 0s
 }
