@@ -226,6 +226,13 @@ fn Tracker.leave_prompt(edit self, waiting: Waiting, line: Line, now: MonotonicT
       has_editor: waiting.has_editor,
       is_raw: waiting.is_raw,
     })
+  } else if waiting.kind is :known {
+    edit console = @consoles[waiting.depth]
+    console.prompt = waiting.found.prompt
+    console.has_editor = waiting.has_editor
+
+    // A console that didn't rest there may have changed the mode again before it was looked at.
+    console.is_raw = waiting.is_raw or (console.is_raw and not waiting.has_rested)
   }
 }
 
@@ -244,6 +251,7 @@ fn Tracker.read_stray_line(edit self, waiting: Waiting, line: Line, status: Stat
     return @read_output_line(line)
   }
 
+  if @is_jobs_copy(waiting, line) { return @read_output_line(line) }
   if line.ending is :line_break and not @echo.is_on(waiting.row(line)) { @read_output_line(line) }
   @read_interruption(waiting, line)
 }
@@ -294,6 +302,10 @@ fn Waiting.command_in(self, line: Line) -> Text {
 }
 
 fn Waiting.row(self, line: Line) -> Row {
+  if @is_unattended() and line.id != @line {
+    return Row { id: line.id, text: line.text, before_cursor: "", has_prompt: false }
+  }
+
   Row {
     id: line.id,
     text: (@after_prompt(line.text) else line.text),

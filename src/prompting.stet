@@ -14,10 +14,13 @@ data Handover { holder: Group, line: LineId, offset: Size }
 fn Tracker.look_for_prompt(edit self, status: Status) {
   claim respects(old self, self, status.holder)
 
-  line = @with_upper_prompt(@scanner.current_line())
-  if @waiting is some(waiting) {
+  var line = @with_upper_prompt(@scanner.current_line())
+  if @later_prompt_start(line, status.holder) is some(start) {
+    line.editor_start = line.editor_start else start
+  } else if @waiting is some(waiting) {
     is_unchanged = waiting.entered is not none or @echo.is_on(waiting.row(line))
     if waiting.group == status.holder and is_unchanged {
+      if waiting.row(line).has_prompt { @waiting = Waiting { ..waiting, line: line.id } }
       return @add_notes(replace(edit @upper_prompt, []))
     }
 
@@ -26,6 +29,8 @@ fn Tracker.look_for_prompt(edit self, status: Status) {
 
   waiting = @resting_prompt_in(line, status) else return
   if @is_echo_of(@typing.draft, line, waiting.found) { return }
+  if @is_jobs_text(waiting.found, line, status) { return }
+  if @is_doubtful(waiting, status) { return @doubt_prompt(waiting.found, line.id, status.now) }
   if @wait_at(waiting, line.id, status) and @typed.is_empty() {
     @keep_shown_draft(waiting.found.typed)
   }
@@ -366,6 +371,7 @@ fn Waiting.new(
     kind,
     depth,
     group: status.holder,
+    line: line.id,
     found,
     right_prompt,
     has_editor: line.is_editing,
@@ -384,17 +390,16 @@ fn Tracker.wait_at(edit self, take waiting: Waiting, last: LineId?, status: Stat
   waiting.notes = replace(edit @upper_prompt, [])
   waiting.draft = @typing.draft
   if waiting.kind is not :possible {
+    output = @replace_prompt(waiting, status.now)
     @add_notes(replace(edit waiting.notes, []))
     if last is some(id) { @save(@scanner.page.take_through(id), status.now) }
-    @save_text(waiting.found.output, status.now)
+    @save_text(output, status.now)
     if @waiting is none { @save_under_prompt(waiting, status) }
   }
 
   if waiting.kind is :known {
     if not @outline.end_at_prompt(waiting.depth, status.holder, status.now) { return false }
     @consoles.truncate(waiting.depth + 1)
-    @consoles[waiting.depth].prompt = waiting.found.prompt
-    @consoles[waiting.depth].has_editor = waiting.has_editor
   }
 
   // The console may have more to show of what was typed ahead.

@@ -88,7 +88,7 @@ fn first_word(text: Str) -> Str? {
 // Looks for a prompt before the cursor. `known` is the console's last prompt, or empty, and `typed`
 // is what the user has typed ahead, of which the console may have shown any start.
 pub fn find(line: Line, known: Str, typed: TypedLine) -> Found? {
-  editor_start = editor_prompt_start(line)
+  editor_start = editor_prompt_start(line, known, typed)
   output = line.text[..editor_start else 0]
   shown = line.text[output.size..line.cursor]
   if editor_start is not none and not known.is_empty() and shown.strip_prefix(known) is some(rest) {
@@ -134,7 +134,7 @@ fn without_indent(text: Str, known: Str) -> Str {
 // A new console's has to be a single word.
 pub fn find_before_output(line: Line, known: Str, typed: TypedLine) -> Found? {
   if line.is_editing and line.editor_start is none { return none }
-  output = line.text[..editor_prompt_start(line) else 0]
+  output = line.text[..editor_prompt_start(line, known, typed) else 0]
   shown = line.text[output.size..]
   prompt = if known.is_empty() {
     word = shown[..(try shown.find(' ')) + 1]
@@ -159,16 +159,28 @@ fn cut_at_mark(text: Str, known: Str) -> Str? {
 }
 
 // Readline starts before its prompt, but zsh after it, which says nothing of where it begins.
-fn editor_prompt_start(line: Line) -> Size? {
+// Output can look like a prompt too, but then the console's own comes after it.
+fn editor_prompt_start(line: Line, known: Str, typed: TypedLine) -> Size? {
   start = try line.editor_start
-  if start < line.cursor and not looks_like_prompt(line.text[..start]) { start } else { none }
+  if start >= line.cursor { return none }
+  (before, after) = (line.text[..start], line.text[start..line.cursor])
+  is_own = not known.is_empty()
+    and (after.starts_with(known)
+      or (ends_alike(after.trim_end(), known.trim_end()) and not typed.starts_with(after)))
+  if is_own or not looks_like_prompt(before) { start } else { none }
 }
 
 fn output_before(text: Str, known: Str) -> Str? {
   if known.is_empty() { return none }
   before = try text.strip_suffix(known)
-  is_environment_name = before.starts_with("(") and before.ends_with(") ")
-  if is_environment_name { none } else { before }
+  if names_environments(before) { none } else { before }
+}
+
+// As "(venv) " does, or "(base) (venv) ".
+fn names_environments(text: Str) -> Bool {
+  names = text.strip_suffix(") ") else return false
+  names.split_text(") ")
+    .all(name => name.starts_with("(") and name.bytes.any(byte => byte.is_letter()))
 }
 
 fn ends_alike(text: Str, known: Str) -> Bool {

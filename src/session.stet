@@ -49,9 +49,18 @@ pub type Session {
   claim @transcript.spool.contents == @tracker.outline.taken and @transcript.kept is none
   claim every method { extends(old @tracker.outline, @tracker.outline) }
   // Nothing ends a block but these, each of which claims when it may.
-  claim every method except [read_output, rest, console_exited, hang_up, finish] {
-    @tracker.outline.running == old @tracker.outline.running
-  }
+  claim every method except [
+    read_output,
+    rest,
+    console_exited,
+    hang_up,
+    finish,
+    read_keys,
+    pass_keys,
+    hold_cut_off,
+    release_keys,
+    send,
+  ] { @tracker.outline.running == old @tracker.outline.running }
   claim @screen.is_covered() == (@browsing is not none)
   // Held output is kept for as long as the browser is open, and replayed however it closes.
   claim every method except [read_output] {
@@ -188,6 +197,7 @@ fn Session.outline_so_far(edit self, now: MonotonicTime) -> Outline {
 
 // Takes the keys up to the one that opens or closes the browser, and returns how many it took.
 pub fn Session.read_keys(edit self, keys: [u8], status: Status) -> Size {
+  claim spares_others(old @tracker.outline.running, @tracker.outline.running, status.holder)
   claim before Tracker.read_keys(_, _, given) { given == status }
   claim if succeeds { result <= keys.size and (result > 0 or keys.is_empty()) }
 
@@ -244,6 +254,7 @@ fn Session.after_held(self, keys: [u8]) -> List<u8> { @held_keys + keys }
 
 // Queues the held keys if their time is up. All keys that came before `read_until` have been read.
 pub fn Session.release_keys(edit self, read_until: MonotonicTime, status: Status) {
+  claim spares_others(old @tracker.outline.running, @tracker.outline.running, status.holder)
   claim before Tracker.read_keys(_, _, given) { given == status }
   claim @to_child + @held_keys == old @to_child + old @held_keys
   claim if old @release_at is some(time) {
@@ -268,6 +279,7 @@ pub fn Session.mark_sent(edit self, count: Size) {
 
 fn Session.pass_keys(edit self, keys: [u8], status: Status) -> Size {
   proved require @browsing is none
+  claim spares_others(old @tracker.outline.running, @tracker.outline.running, status.holder)
 
   all = @after_held(keys)
   (start, end) = hotkey.find(@settings.hotkey, all) else {
@@ -298,6 +310,7 @@ fn Session.pass_keys(edit self, keys: [u8], status: Status) -> Size {
 fn Session.hold_cut_off(edit self, keys: [u8], status: Status) {
   proved require @browsing is none and @held_keys.is_prefix_of(keys)
   proved require hotkey.is_absent(@settings.hotkey, keys, keys.size)
+  claim spares_others(old @tracker.outline.running, @tracker.outline.running, status.holder)
 
   is_reported = @tracker.scanner.modes.key_reports.are_on()
   start = if is_reported { hotkey.find_cut_off(@settings.hotkey, keys) } else { keys.size }
@@ -311,6 +324,7 @@ fn Session.hold_cut_off(edit self, keys: [u8], status: Status) {
 
 fn Session.send(edit self, keys: [u8], status: Status) {
   proved require @browsing is none
+  claim spares_others(old @tracker.outline.running, @tracker.outline.running, status.holder)
 
   @tracker.read_keys(keys, status)
   @to_child.extend(keys)

@@ -1,6 +1,6 @@
 // Works out where commands begin and end. A command begins when the user enters a line at a
 // console's prompt. It ends when that console holds the terminal again and rests at a prompt.
-part prompting, feeding, entering, editing
+part prompting, doubting, feeding, entering, editing
 
 import ./cells { Columns }
 import ./dont_keep { DontKeep }
@@ -35,7 +35,8 @@ pub data Status {
 // Behind ssh the terminal is always raw, so that says nothing.
 fn Status.has_local_editor(self) -> Bool { @is_raw and not @is_relayed }
 
-// A console: any program that takes commands. Its blocks' depth is its place in the list.
+// A console: any program that takes commands, as it was at its last one. Its blocks' depth is its
+// place in the list.
 data Shell { group: Group, prompt: Text, has_editor: Bool, is_raw: Bool }
 
 type PromptKind =
@@ -51,6 +52,7 @@ data Waiting {
   kind: PromptKind,
   depth: Size,
   group: Group,
+  line: LineId,
   found: Found,
   right_prompt: Text,
   has_editor: Bool,
@@ -77,6 +79,7 @@ pub type Tracker {
   consoles: List<Shell> = [],
   waiting: Waiting? = none,
   buried: Buried? = none,
+  doubt: Doubt? = none,
   echo: Echo = Echo.new("", "", :complete),  // It's for the prompt that's waiting.
   // Lines that came after a line editor started. They're the top of its prompt, if one follows.
   upper_prompt: List<Note> = [],
@@ -107,6 +110,8 @@ pub type Tracker {
     look_for_hurried_prompt,
     look_for_prompt_before,
     uncover_prompt,
+    read_keys,
+    confirm_prompt,
     wait_at,
     console_exited,
     save_last_lines,
@@ -321,6 +326,7 @@ pub fn Tracker.console_exited(edit self, group: Group, now: MonotonicTime) {
   depth = @consoles.find_where(console => console.group == group) else return
   @read_last_command(now)
   @accept_candidate(now)
+  if @waiting is some(waiting) and waiting.depth >= depth { @drop_prompt(now) }
   @save(@take_above_prompt(), now)
   @outline.end_from(depth, now)
   @consoles.truncate(depth)
@@ -343,6 +349,7 @@ pub fn Tracker.save_last_lines(edit self, status: Status) {
   if @scanner.ending is not none { @scan(replace(edit @held, []), status, true) }
   @accept_candidate(status.now)
   @dismiss_possible_prompt()
+  @drop_prompt(status.now)
   prove extends(old @outline, @outline)
   @save(@scanner.page.take_above(), status.now)
   prove extends(old @outline, @outline)
@@ -411,7 +418,7 @@ fn Tracker.look_at_rest(edit self, output: Status, status: Status, is_settled: B
 }
 
 pub fn Tracker.read_keys(edit self, keys: [u8], status: Status) {
-  claim @outline.running == old @outline.running
+  claim respects(old self, self, status.holder)
 
   // A password isn't kept, and changes nothing in the blocks or in what they're made from.
   claim if status.hides_lines and not keys.is_empty() {
@@ -426,6 +433,7 @@ pub fn Tracker.read_keys(edit self, keys: [u8], status: Status) {
     return
   }
 
+  if not lines.is_empty() { @confirm_prompt(status) }
   if edit @waiting is some(waiting) {
     if waiting.group != status.holder {
       @typing.draft.is_exact = false  // A key has started a job, such as a file picker.

@@ -2252,10 +2252,10 @@ test "nor is it if the command is interrupted there, or its console exits" {
 test "nor is it if a background job prints it" {
   reader = each(Reader.marked, Reader.unmarked)
   var watched = after_true(reader)
-  watched.show(shell, "late\ndb -> ")
+  watched.show(shell, "late\nme$ ls\ndb -> ")
   watched.show(shell, "up\n")
   watched.run_in(reader, "ls")
-  expect watched.blocks() == ["true: ", ": late|db -> up", "ls*: "]
+  expect watched.blocks() == ["true: ", ": late|me$ ls|db -> up", "ls*: "]
 }
 
 test "nor is it if the next prompt is on its line, and has changed" {

@@ -30,7 +30,7 @@ def test_in_bash():
         window.press("d", r"\+1 -1")
         window.type("qq")
         window.run("printf 'TOKEN -> '; x=$(sleep .2; cat s); echo $x")
-        window.browse()
+        window.list()
         window.wait_for(r"#4 printf.* 1 line .*\n│ TOKEN -> sesame\n")
         window.type("q")
         window.exit()

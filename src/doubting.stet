@@ -1,0 +1,127 @@
+// The part of the tracker that keeps a command's text, when the output pauses there and it looks
+// like a prompt. A builtin or a Python statement runs while its console holds the terminal, so the
+// holder doesn't rule that out.
+part of tracker
+
+// Text that's only a prompt if a line is entered at it. `text` is its line as far as its end.
+data Doubt { line: LineId, text: Text, since: MonotonicTime }
+
+// A console with a line editor has that running at its prompt, unless it has just given it up, as
+// at `exec dash`. In any other, it's only worth waiting if the rest of a result mustn't be kept.
+fn Tracker.is_doubtful(self, waiting: Waiting, status: Status) -> Bool {
+  console = @consoles.get(waiting.depth) else return false
+  running = @outline.running.get(waiting.depth) else return false
+  if waiting.redraws { return false }
+  if console.has_editor or (console.is_raw and not status.is_raw) { return true }
+  waiting.kind is :known
+    and waiting.found.prompt != console.prompt
+    and not @outline.is_kept(running.block)
+}
+
+fn Tracker.doubt_prompt(edit self, found: Found, line: LineId, now: MonotonicTime) {
+  text = found.output + found.prompt
+  if @doubt?.line != line or @doubt?.text != text { @doubt = Doubt { line, text, since: now } }
+}
+
+// Call this when a line is entered.
+fn Tracker.confirm_prompt(edit self, status: Status) {
+  claim respects(old self, self, status.holder)
+
+  Doubt { line: id, text, since } = @doubt.take() else return
+  line = @scanner.current_line()
+  if @waiting is not none or line.id != id or not @is_console(status.holder) { return }
+  shown = line.text[..line.cursor].strip_prefix(text) else return
+  start = Line { ..line, text, cursor: text.size }
+  waiting = @prompt_in(start, TypedLine.new(), status) else return
+  found = Found { ..waiting.found, typed: shown }
+  _ = @wait_at(Waiting { ..waiting, found, has_rested: true }, id, Status { ..status, now: since })
+}
+
+// Where the console's own prompt begins, if it has come after such text on the same line.
+fn Tracker.later_prompt_start(self, line: Line, holder: Group) -> Size? {
+  console = try @consoles.last_where(shell => shell.group == holder)
+  before = try line.text[..line.cursor].strip_suffix(console.prompt)
+  is_later = match @waiting {
+    some(waiting) => waiting.is_unattended() and waiting.after_prompt(before) is not none
+    none => @doubt is some(doubt) and doubt.line == line.id and before.starts_with(doubt.text)
+  }
+
+  if is_later { before.size } else { none }
+}
+
+// A console with no line editor only shows another prompt once a key has been pressed.
+fn Waiting.is_unattended(self) -> Bool { not @redraws and not @is_used }
+
+// Whether a prompt at which no line was entered was only output. `next` is the one that takes its
+// place, or none if its console is gone.
+fn Tracker.was_output(self, waiting: Waiting, next: read Waiting?) -> Bool {
+  console = @consoles.get(waiting.depth) else return false
+  mark = prompts.mark(waiting.found.prompt)
+  is_strange = waiting.kind is :known and mark != prompts.mark(console.prompt)
+  if waiting.entered is not none { return false }
+  if next is some(later) and later.depth == waiting.depth {
+    waiting.is_unattended() or (is_strange and mark != prompts.mark(later.found.prompt))
+  } else {
+    is_strange and waiting.is_unattended()
+  }
+}
+
+// Makes the waiting prompt output again: on its own line if that's still to be saved, or else by
+// itself.
+fn Tracker.give_back_prompt(edit self, now: MonotonicTime) {
+  waiting = @waiting else return
+  if edit @notes.get(waiting.line) is some(note) {
+    note.output = waiting.found.prompt + (note.output else "")
+  } else {
+    @save_text(waiting.found.prompt, now)
+  }
+}
+
+// Saves what's left of a false prompt that `next` replaces. Returns the output before `next` that
+// has yet to be saved.
+fn Tracker.replace_prompt(edit self, next: Waiting, now: MonotonicTime) -> Text {
+  waiting = @waiting else return next.found.output
+  if waiting.kind is not :possible
+      and next.line == waiting.line
+      and waiting.after_prompt(next.found.output) is some(rest) {
+    return waiting.found.prompt + rest
+  }
+
+  if @was_output(waiting, next) { @give_back_prompt(now) }
+  next.found.output
+}
+
+// Call this when the waiting prompt's console is gone.
+fn Tracker.drop_prompt(edit self, now: MonotonicTime) {
+  waiting = @waiting else return
+  if not @was_output(waiting, none) { return }
+  line = @scanner.current_line()
+  if line.id == waiting.line {
+    @note(line, line.text.trim_prefix(waiting.found.output))
+  } else {
+    @give_back_prompt(now)
+  }
+
+  @waiting = none
+}
+
+// An editor doesn't change its prompt for a job's line, so what follows that is the job's too.
+fn Tracker.is_jobs_text(self, found: Found, line: Line, status: Status) -> Bool {
+  waiting = @waiting else return false
+  waiting.redraws
+    and waiting.group == status.holder
+    and @echo.has_met_job
+    and line.editor_start is none
+    and line.is_editing == waiting.has_editor
+    and found.prompt != waiting.found.prompt
+    and found.prompt != (@consoles.get(waiting.depth)?.prompt else "")
+}
+
+// Nor does it draw a command there, if nothing has been typed.
+fn Tracker.is_jobs_copy(self, waiting: Waiting, line: Line) -> Bool {
+  is_idle = not waiting.is_used and @typed.is_empty() and waiting.draft == TypedLine.new()
+  is_idle
+    and line.id != waiting.line
+    and line.ending is :line_break
+    and waiting.row(line).has_prompt
+}
