@@ -81,10 +81,11 @@ fn Tracker.give_back_prompt(edit self, now: MonotonicTime) {
 // has yet to be saved.
 fn Tracker.replace_prompt(edit self, next: Waiting, now: MonotonicTime) -> Text {
   waiting = @waiting else return next.found.output
-  if waiting.kind is not :possible
-      and next.line == waiting.line
-      and waiting.after_prompt(next.found.output) is some(rest) {
-    return waiting.found.prompt + rest
+  if waiting.kind is not :possible and next.line == waiting.line {
+    if waiting.after_prompt(next.found.output) is some(rest) { return waiting.found.prompt + rest }
+    if next.found.output == waiting.found.output and next.found.prompt == waiting.found.prompt {
+      return ""
+    }
   }
 
   if @was_output(waiting, next) { @give_back_prompt(now) }

@@ -4,6 +4,9 @@ part of tracker
 // `has_job_text` says that the line has more than the keys, which may be a job's.
 data Candidate { line: Line, command: Text, has_job_text: Bool }
 
+// A command, or a further line of one.
+data Entered { name: Text, is_unwanted: Bool, started: MonotonicTime }
+
 // A command of several lines that has been entered, and that the editor may still be showing.
 data Pasted { paste: Paste, block: Size? }
 
@@ -92,6 +95,7 @@ fn Tracker.read_pasted_line(edit self, line: Line) -> Bool {
 // Which typed line the console has just shown at its prompt, if any. One that was entered at this
 // prompt needn't match, since it may come from the history.
 fn Tracker.typed_index(self, waiting: Waiting, text: Str) -> Size? {
+  if @scanner.sheet is not none { return none }
   if waiting.kind is :possible { return waiting.entered }
   earlier = @typed.first_items(min(waiting.entered else @typed.size, max_skipped_lines))
   earlier.find_where(typed => typed.may_show_as(text))
@@ -176,13 +180,26 @@ fn Tracker.begin(
   name = name_of(waiting.found.prompt, text, @window())
   is_unwanted = @may_be_unwanted(waiting, line, @typed[index], name)
   @typed.remove_range(0, index + 1)
-  @leave_prompt(waiting, line, now)
 
   // The echo can be read well after the command has started.
   started = (if waiting.entered == index { waiting.entered_at } else { none }) else now
+  @add_command(waiting, line, Entered { name, is_unwanted, started }, now)
+}
+
+fn Tracker.add_command(
+  edit self,
+  waiting: Waiting,
+  line: Line,
+  entered: Entered,
+  now: MonotonicTime,
+) {
+  proved require @is_waiting_at(waiting)
+
+  Entered { name, is_unwanted, started } = entered
+  @leave_prompt(waiting, line, now)
   if waiting.kind is :continuation {
     @outline.continue_command(name, started)
-  } else if text.is_blank() {
+  } else if name.is_blank() {
     return
   } else {
     command = Command { prompt: waiting.found.prompt, text: name.trim() }

@@ -8,11 +8,16 @@ type Feed =
   | next_line(is_readline: Bool)  // It's the next one of a command of several.
   | after_prompt                  // So is this, if the line has a prompt that hasn't been seen yet.
   | to_editor                     // It ends a draft that the console takes to an editor.
+  | from_sheet                    // It ends the command on the scanner's sheet.
 
 // `after` is the output that follows the place where the scanner has stopped. Returns none if
 // it depends on output that hasn't come yet.
 fn Tracker.feed(self, after: [u8], status: Status, is_all: Bool) -> Feed? {
   if @scanner.ending is not some(:line_break) { return :end }
+  if @scanner.sheet is not none {
+    return if try @leaves_sheet(after, is_all) { :from_sheet } else { :end }
+  }
+
   if @waiting is some(waiting) and waiting.candidate is none {
     if try @leaves_for_editor(waiting, after, status, is_all) { return :to_editor }
     if waiting.has_editor and not @scanner.modes.has_bracketed_paste {
@@ -124,6 +129,10 @@ fn Tracker.follow(edit self, feed: Feed, status: Status) {
     :after_prompt if @waiting is not none => @break_row(true)
     :to_editor => {
       @begin_from_editor(status.now)
+      @scanner.end_line()
+    }
+    :from_sheet => {
+      @begin_from_sheet(status)
       @scanner.end_line()
     }
     :after_prompt | :end => {

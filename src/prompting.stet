@@ -86,6 +86,7 @@ fn Tracker.may_be_reading(self, waiting: Waiting, status: Status) -> Bool {
 
 // The other keys that were typed before the prompt went to a job.
 fn Tracker.keep_shown_draft(edit self, shown: Str) {
+  if @scanner.sheet is not none { return }  // They aren't shown on the page.
   is_exact = @typing.draft.is_exact or shown.is_empty()
   @typing.draft = TypedLine.new(shown)
   @typing.draft.is_exact = is_exact
@@ -106,6 +107,13 @@ fn Tracker.catch_up_with_draft(edit self, line: Line) {
 fn Tracker.drop_unshown_keys(edit self) {
   waiting = @waiting else return
   if not waiting.has_rested or waiting.entered is not none { return }
+  if @scanner.sheet is some(sheet) {
+    if waiting.is_used or sheet.command(@window().columns).text != "" { return }
+    @typed.clear()
+    @typing.draft = TypedLine.new()
+    return
+  }
+
   @typed.retain(typed => typed.is_exact)
   if not waiting.is_used { @keep_shown_draft(waiting.found.typed) }
 }
@@ -134,7 +142,7 @@ fn Tracker.look_for_hurried_prompt(edit self, line: Line, status: Status) {
   claim respects(old self, self, status.holder)
 
   is_ahead = not @typed.is_empty() or @is_editor_called_ahead()
-  if not is_ahead or not @is_console(status.holder) { return }
+  if not is_ahead or not @is_console(status.holder) or @scanner.sheet is not none { return }
   if @waiting is some(waiting) and @typed_index(waiting, waiting.command_in(line)) is not none {
     return
   }

@@ -65,9 +65,7 @@ pub fn may_run_on(prompt: Str, known: Str) -> Bool {
 // known one's end is.
 pub fn possible_ends(text: Str, known: Str) -> List<Size> {
   var ends = List<Size>(), at: Size = 0
-  if first_word(text) is some(word) and (looks_like_prompt(word) or is_continuation(word)) {
-    ends.push(word.size)
-  }
+  if leading_prompt(text) is some(word) { ends.push(word.size) }
 
   symbols = mark(known)
   ending = if symbols.is_empty() { known } else { known[known.trim_end().size - symbols.size..] }
@@ -77,6 +75,12 @@ pub fn possible_ends(text: Str, known: Str) -> List<Size> {
   }
 
   ends
+}
+
+// The text's first word, if that looks like a prompt.
+pub fn leading_prompt(text: Str) -> Str? {
+  word = try first_word(text)
+  if looks_like_prompt(word) or is_continuation(word) { word } else { none }
 }
 
 // It has the blanks before it, and the space after it.

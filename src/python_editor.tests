@@ -1,4 +1,5 @@
-// A line editor for the tracker's tests, which draws as Python 3.13's does. Its line feeds are bare.
+// A line editor for the tracker's tests, which draws as Python 3.13's does. Its line feeds are
+// bare.
 
 pub const columns = 24
 pub const rows = 6
@@ -6,15 +7,15 @@ pub const rows = 6
 const hide = "\u{1b}[?25l"
 const show = "\u{1b}[?25h"
 
-pub table Code  | text: Str {
-  word          | "x"
-  secret        | "TOKEN=1"
-  line_break    | "TOKEN=2\n"
-  function      | "def f(x):\n    return x\n\nf(2)"
-  backslash     | "a = \\\n1"
-  like_prompts  | "'''\n... b\n>>> c'''"
-  wide          | "{"y".repeat(17)}TOKEN{"z".repeat(30)}"
-  tall          | "TOKEN\n{"1\n".repeat(rows)}2"
+pub table Code | text: Str {
+  word         | "x"
+  secret       | "TOKEN=1"
+  line_break   | "TOKEN=2\n"
+  function     | "def f(x):\n    return x\n\nf(2)"
+  backslash    | "a = \\\n1"
+  like_prompts | "'''\n... b\n>>> c'''"
+  wide         | "{"y".repeat(17)}TOKEN{"z".repeat(30)}"
+  tall         | "TOKEN\n{"1\n".repeat(rows)}2"
 }
 
 pub type Stroke = paste(Code) | recall(Code) | letter | backspace | left | new_line | clear
@@ -127,11 +128,21 @@ fn PythonEditor.hide(edit self) {
 }
 
 fn step(distance: Int, back: Str, forward: Str) -> Text {
-  if distance == 0 { "" } else { "\u{1b}[{distance.abs()}{if distance < 0 { back } else { forward }}" }
+  if distance == 0 {
+    ""
+  } else {
+    "\u{1b}[{distance.abs()}{if distance < 0 { back } else { forward }}"
+  }
 }
 
 fn PythonEditor.move(edit self, x: Int, y: Int) {
-  @output.add(if @jumps { "\u{1b}[{y - @offset + 1};{x + 1}H" } else { step(x - @x, "D", "C") + step(y - @y, "A", "B") })
+  @output.add(
+    if @jumps {
+      "\u{1b}[{y - @offset + 1};{x + 1}H"
+    } else {
+      step(x - @x, "D", "C") + step(y - @y, "A", "B")
+    }
+  )
   @x = x
   @y = y
 }
@@ -192,7 +203,8 @@ fn PythonEditor.draw_row(edit self, y: Int, was: Row, now: Row) {
   var x = 0
   while is_plain and x < after.size and before.get(x) == after[x] { x += 1 }
   is_insertion = is_plain and x < after.size and before[x..] == after[x + 1..]
-  is_replacement = is_plain and x < min(before.size, after.size) and before[x + 1..] == after[x + 1..]
+  is_replacement =
+    is_plain and x < min(before.size, after.size) and before[x + 1..] == after[x + 1..]
   if not is_insertion and not is_replacement { @hide() }
   @move(x, y)
   if is_insertion { @output.add("\u{1b}[1@") }

@@ -3,6 +3,7 @@ import ./cells { Below, Columns }
 import ./cursor { Cursor }
 import ./key_reports { KeyReports, number_in }
 import ./page { LineId, Page, Rows }
+import ./sheet { Sheet }
 
 // A line that outgrows this is passed on in pieces, so that it needn't fit in memory.
 const max_line_cells = 64 << 10
@@ -44,7 +45,14 @@ pub data Modes {
   key_reports: KeyReports = KeyReports.new(),
 }
 
-type State = text | character | escape | control_sequence | string | escape_in_string
+type State =
+  | text
+  | character
+  | escape
+  | control_sequence
+  | string
+  | escape_in_string
+  | editor_above  // An editor has begun by moving up. Python 3.13's then prints a line feed.
 
 // What takes a terminal out of an unfinished sequence, and what later puts it back in.
 pub data Interruption { stop: Text, restart: List<u8> }
@@ -57,6 +65,7 @@ pub type Scanner {
   state: State = :text,
   pub readonly cursor: Cursor,
   pub page: Page,
+  pub sheet: Sheet? = none,  // It's there while Python 3.13's editor is running.
   // Unless it's none, this collects the characters, and CR. BS stands for any other move back, or
   // to another row.
   pub printed: Text? = none,
@@ -70,6 +79,7 @@ pub fn Scanner.new(columns: Columns, rows: Rows) -> Scanner {
 pub fn Scanner.resize(edit self, columns: Columns, rows: Rows) {
   @cursor.resize(columns, rows)
   @page.resize(columns, rows)
+  if edit @sheet is some(sheet) { sheet.height = rows }
 }
 
 // Returns how many of the bytes it read. It stops where a line may end, and then needs `end_line`,
@@ -80,7 +90,7 @@ pub fn Scanner.push(edit self, bytes: [u8]) -> Size {
   var at = 0
   while at < bytes.size and @ending is none {
     // Most output is plain text, which is much quicker to take a run at a time.
-    is_plain = @state is :text and @printed is none and bytes[at] is ' '..='~'
+    is_plain = @state is :text and @printed is none and @sheet is none and bytes[at] is ' '..='~'
     count = if is_plain { @page.line.cells.extend(bytes[at..]) } else { 0 }
     if count == 0 {
       @read(bytes[at])
@@ -183,6 +193,11 @@ fn Scanner.read(edit self, byte: u8) {
   if @state is :escape_in_string and not (byte == 0x1b and @is_for_tmux()) { @read_text(0x1b) }
   match @state {
     :text => @read_text(byte)
+    :editor_above if byte == '\n' => @open_sheet()
+    :editor_above => {
+      @enter(:text)
+      @read_text(byte)
+    }
     :character => @read_character(byte)
     :string if byte == 0x07 and not @is_for_tmux() => @enter(:text)
     :string if byte == 0x1b => {
@@ -200,11 +215,28 @@ fn Scanner.read(edit self, byte: u8) {
     :control_sequence => {
       @keep(byte)
       if byte >= '@' {
+        is_above = @unfinished == "\u{1b}[1A".bytes and @is_editor_starting()
         @run_control_sequence(copy @unfinished[2..@unfinished.size - 1], byte)
-        @enter(:text)
+        @enter(if is_above { :editor_above } else { :text })
       }
     }
   }
+}
+
+fn Scanner.is_editor_starting(self) -> Bool {
+  @modes.has_bracketed_paste
+    and not @modes.shows_cursor
+    and not @modes.is_full_screen
+    and @sheet is none
+    and @page.line.editor_cell == @page.line.cells.cursor()
+}
+
+// The line feed only takes the cursor back down, and leaves it in its column.
+fn Scanner.open_sheet(edit self) {
+  @enter(:text)
+  @cursor.move_rows(1)
+  @move_rows(1)
+  @sheet = Sheet.new(@page.rows)
 }
 
 fn Scanner.is_for_tmux(self) -> Bool { @unfinished.starts_with(tmux_wrapper) }
@@ -252,8 +284,17 @@ fn Scanner.read_character(edit self, byte: u8) {
 }
 
 fn Scanner.put(edit self, char: Char) {
-  if @modes.wraps { @page.put(char) } else { @page.line.cells.put_in_row(char) }
   @cursor.put(char, @modes.wraps)
+  edit sheet = @sheet else return @put_on_page(char)
+  @put_all_on_page(sheet.put(char))
+}
+
+fn Scanner.put_all_on_page(edit self, text: Str) {
+  for char in text.chars { @put_on_page(char) }
+}
+
+fn Scanner.put_on_page(edit self, char: Char) {
+  if @modes.wraps { @page.put(char) } else { @page.line.cells.put_in_row(char) }
   @record(char)
   if @page.line.cells.cursor() > max_line_cells { @finish_line(:overflow) }
 }
@@ -271,9 +312,15 @@ fn Scanner.read_control(edit self, byte: u8) {
   match byte {
     '\n' | 0x0b | 0x0c => {
       @cursor.move_rows(1)
+      if edit @sheet is some(sheet) {
+        if sheet.feed(true) { return }
+        if sheet.has_returned() { @sheet = none } else { @put_all_on_page(sheet.interrupt(false)) }
+      }
+
       @finish_line(:line_break)
     }
     '\r' => {
+      if edit @sheet is some(sheet) { @put_all_on_page(sheet.interrupt(true)) }
       @record('\r')
       @cursor.move_to_column(0)
       @page.line.cells.move_to_column(0)
@@ -302,13 +349,14 @@ fn Scanner.read_escape(edit self, byte: u8) {
       }
 
       if byte == 'E' { @cursor.feed_and_return() }
-      if byte == 'M' { @move_rows(-1) }
+      if byte == 'M' and not (edit @sheet is some(sheet) and sheet.feed(false)) { @move_rows(-1) }
       if byte == '7' { @save_cursor() }
       if byte == '8' { @restore_cursor() }
       if byte is 'D' | 'E' { @finish_line(:line_break) }
       if byte == 'c' {
         @finish_line(:cursor_moved)
         @modes = Modes {}
+        @sheet = none
         @cursor.reset()
       }
 
@@ -330,8 +378,10 @@ fn Scanner.run_control_sequence(edit self, parameters: [u8], command: u8) {
 
   (first, rest) = parameters.cut(';')
   number = number_in(first) else return
-  @cursor.run(command, number, if rest is some(later) { number_in(later) else 0 } else { 0 })
+  second = if rest is some(later) { number_in(later) else 0 } else { 0 }
+  @cursor.run(command, number, second)
   count = max(Int(number), 1)
+  if edit @sheet is some(sheet) and sheet.run(command, count, second) { return }
   match command {
     'A' => @move_rows(-count)
     'B' => @move_rows(count)
@@ -387,8 +437,14 @@ fn Scanner.set_mode(edit self, number: Int?, is_on: Bool) {
   match number {
     some(6) => @cursor.set_origin(is_on)
     some(7) => @modes.wraps = is_on
-    some(25) => @modes.shows_cursor = is_on
+    some(25) => {
+      @modes.shows_cursor = is_on
+      if edit @sheet is some(sheet) and sheet.show_cursor(is_on) is some(prompt) {
+        @put_all_on_page(prompt)
+      }
+    }
     some(47 | 1047 | 1049) => {
+      @sheet = none
       @finish_line(:cursor_moved)
       if is_on != @modes.is_on_alternate_screen { @cursor.change_screen(is_on, number == 1049) }
       @modes.is_on_alternate_screen = is_on
@@ -399,6 +455,7 @@ fn Scanner.set_mode(edit self, number: Int?, is_on: Bool) {
     some(1048) => @cursor.restore(@modes.is_on_alternate_screen)
     some(2004) => {
       @modes.has_bracketed_paste = is_on
+      if @sheet.take() is some(sheet) and sheet.is_cleared() { @page.forget_line() }
       if is_on { @page.line.editor_cell = @page.line.cells.cursor() }
 
       // If Enter takes readline to an empty last row, it prints no further line feed.

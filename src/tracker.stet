@@ -1,6 +1,6 @@
 // Works out where commands begin and end. A command begins when the user enters a line at a
 // console's prompt. It ends when that console holds the terminal again and rests at a prompt.
-part prompting, doubting, feeding, entering, editing
+part prompting, doubting, feeding, entering, editing, sheets
 
 import ./cells { Columns }
 import ./dont_keep { DontKeep }
@@ -11,6 +11,7 @@ import ./page { Left, LineId, Rows }
 import ./paste { Paste }
 import ./prompts { Found }
 import ./scanner { Line, Scanner }
+import ./sheet { Drawn, Sheet }
 import ./typing { TypedLine, Typing }
 
 // Output that stops for this long has come to rest.
@@ -104,6 +105,8 @@ pub type Tracker {
     scan,
     follow,
     read_line,
+    begin_from_sheet,
+    look_for_sheets_prompt,
     rest,
     look_at_rest,
     look_for_prompt,
@@ -326,7 +329,11 @@ pub fn Tracker.console_exited(edit self, group: Group, now: MonotonicTime) {
   depth = @consoles.find_where(console => console.group == group) else return
   @read_last_command(now)
   @accept_candidate(now)
-  if @waiting is some(waiting) and waiting.depth >= depth { @drop_prompt(now) }
+  if @waiting is some(waiting) and waiting.depth >= depth {
+    @drop_prompt(now)
+    @scanner.sheet = none
+  }
+
   @save(@take_above_prompt(), now)
   @outline.end_from(depth, now)
   @consoles.truncate(depth)
@@ -399,6 +406,11 @@ fn Tracker.look_at_rest(edit self, output: Status, status: Status, is_settled: B
     @scanner.forget_full_screen()  // Its program died without leaving it.
   }
 
+  if is_settled and edit @scanner.sheet is some(sheet) { sheet.resume() }
+  if @waiting is some(waiting) and waiting.group != status.holder {
+    @scanner.sheet = none  // Its program has died, or has been stopped.
+  }
+
   if output.holder == status.holder
       and not status.hides_lines
       and not @scanner.modes.is_full_screen {
@@ -413,7 +425,7 @@ fn Tracker.look_at_rest(edit self, output: Status, status: Status, is_settled: B
   // if it wouldn't match any text.
   if is_settled and edit @waiting is some(waiting) and waiting.entered is none {
     waiting.has_rested = true
-    @typed.retain(typed => not typed.is_unknown())
+    if @scanner.sheet is none { @typed.retain(typed => not typed.is_unknown()) }
   }
 }
 
@@ -442,7 +454,9 @@ pub fn Tracker.read_keys(edit self, keys: [u8], status: Status) {
 
     waiting.is_used = true
     if @typing.draft.has_line_break() { waiting.has_paste = true }
-    if waiting.entered is none {
+    if @scanner.sheet is not none {
+      if not lines.is_empty() { waiting.entered_at = status.now }  // It may only add a line.
+    } else if waiting.entered is none {
       if not lines.is_empty() {
         waiting.entered = @typed.size
         waiting.entered_at = status.now

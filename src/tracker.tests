@@ -2345,7 +2345,8 @@ test "however a command gets into Python 3.13's editor, it's one block, and none
     }
 
     name = line.text.split('\n').map(part => part.trim_end()).join("\n").trim()
-    if name.is_empty() and not line.is_tall() { continue }
+    if name.is_empty() and line.is_tall() { return }  // It may or may not be known to be blank.
+    if name.is_empty() { continue }
     result = "r".repeat(entry.result + 1)
     watched.show(job, result + if entry.ends_line { "\n" } else { "" })
     count += 1
@@ -2353,7 +2354,7 @@ test "however a command gets into Python 3.13's editor, it's one block, and none
     expect blocks.size == count
     if name.contains("TOKEN") { expect not watched.keeps_last() }
     if line.is_tall() {
-      expect is_cut(blocks[count - 1].command_text())
+      expect is_cut(blocks[count - 1].command_text()) or blocks[count - 1].command_text() == name
     } else {
       expect blocks[count - 1].command_text() == name
       if not strokes.any(stroke => stroke is :paste(_)) {
@@ -2393,6 +2394,7 @@ test "a command that's abandoned in Python 3.13 is no output, and its shell goes
   watched.print_bare(:whole, "Killed\n$ ")
   watched.pause(1s)
   watched.enter("ls")
+  watched.pause(1s)
   expect watched.blocks()[1..] == ["ls*: "] and not watched.saved.contains("TOKEN")
 }
 

@@ -32,6 +32,8 @@ pub fn TypedLine.is_unknown(self) -> Bool { not @is_exact and @is_empty() }
 
 pub fn TypedLine.has_line_break(self) -> Bool { @text.has('\n') }
 
+pub fn TypedLine.line_count(self) -> Size { @text.count("\n") + 1 }
+
 pub fn TypedLine.may_have_lines(self) -> Bool { not @is_exact or @has_line_break() }
 
 pub fn TypedLine.contains(self, text: Str) -> Bool { @text.contains(text) }
