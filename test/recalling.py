@@ -1,0 +1,59 @@
+#!/usr/bin/env python3
+"""A command that's recalled or drawn again gets its own block, and never gets past --dont-keep."""
+import time
+
+from console import run_tests
+from kept import PROMPT, Session, assert_nothing_holds, start_afresh, write
+from window import same
+
+UP = "\x1b[A"
+
+
+def start(text="TOKEN"):
+    start_afresh()
+    write("s", "sesame\n")
+    return Session(f"--dont-keep {text}")
+
+
+def send(window, *strokes):
+    """Leaves the console time to answer each."""
+    for keys in strokes:
+        window.type(keys)
+        time.sleep(0.1)
+
+
+def test_clearing_the_screen_at_a_first_prompt():
+    with start() as window:
+        window.wait_for(rf"{PROMPT}\Z")
+        send(window, *"export TOKEN=abc123\x0c\r")
+        window.run("python3 -q")
+        window.wait_for(r">>>\Z")
+        send(window, *"TOKEN='abc123'\x0c\r")
+        window.enter("exit()", at=">>>")
+        same(window.unfold_all(), [
+            "▾ #1 export TOKEN=abc123", "▾ #2 python3 -q", "  ▾ #3 TOKEN='abc123'", "  ▾ #4 exit()",
+        ])
+        window.type("q")
+        window.exit()
+    assert_nothing_holds("TOKEN", "abc123")
+
+
+def test_completions_that_scroll_a_first_prompt_away():
+    for more in "q", " ":
+        with start() as window:
+            for name in ["f1"] + [f"f{number:02}" + "x" * 60 for number in range(40)]:
+                write(name, "")
+            window.wait_for(rf"{PROMPT}\Z")
+            send(window, "TOKEN=abc123 cat s f", "\t", "\t")
+            window.wait_for("--More--")
+            send(window, more, "1", "\r")
+            same(window.list(), ["▸ #1 (between commands)", "▸ #2 TOKEN=abc123 cat s f1"])
+            assert window.save("out") == "sesame\n"
+            window.type("k")
+            assert window.save("list").startswith("f00x")
+            window.type("q")
+            window.exit()
+        assert_nothing_holds("TOKEN", "abc123", "sesame")
+
+
+run_tests(globals())
