@@ -2405,3 +2405,73 @@ test "a recording of Python 3.13 is only output" {
   watched.show(shell, "{editor}$ ")
   expect watched.blocks() == ["python3: >>> Q|1"]
 }
+
+// What makes an editor show its line again. A long list waits for a key halfway.
+type Redisplay = clear | list(Length) | long_list | typing
+
+// Returns the line as it's left.
+fn Watched.redisplay(edit self, prompt: Str, start: Str, redisplays: [Redisplay]) -> Text {
+  var line: Text = start
+  for redisplay in redisplays.first_items(4) {
+    match redisplay {
+      :clear => @type_shown("\u{c}", "\u{1b}[H\u{1b}[2J{prompt}{line}")
+      :list(count) => @type_shown("\t", "\n{"file\n".repeat(count)}{prompt}{line}")
+      :long_list => {
+        @type_shown("\t", "\n{"file\n".repeat(screen_rows - 1)}--More--")
+        @type_shown("q", "\r{erase}{prompt}{line}")
+      }
+      :typing => {
+        @type_shown("x", "x")
+        line.push('x')
+      }
+    }
+  }
+
+  line
+}
+
+test "however a line is shown again, a first prompt has the blocks that a later one would" (
+  is_marked: Bool,
+  is_nested: Bool,
+  is_recalled: Bool,
+  redisplays: List<Redisplay>,
+) {
+  reader: Reader = if is_marked { :marked } else { :unmarked }
+  var outcomes = List<List<Text>>()
+  for is_first in [true, false] {
+    var watched = watching_for("TOKEN", if is_nested { "{editor}$ " } else { "" })
+    if is_nested { watched.type_shown("sh\r", "sh\n{editor_done}") }
+    watched.show(if is_nested { job } else { shell }, "{reader.start}me$ ")
+    if not is_first {
+      watched.type_shown("\r", "\n{reader.done}{reader.start}me$ ")
+    }
+
+    watched.type_shown(if is_recalled { up } else { "TOKEN" }, "TOKEN")
+    line = watched.redisplay("me$ ", "TOKEN", redisplays)
+    watched.type_shown("\r", "\n{reader.done}a\n")
+    expect watched.blocks().last() is some(last) and last.trim() == "{line}*: a"
+    expect not watched.saved.contains("TOKEN")
+    outcomes.push(watched.blocks())
+  }
+
+  expect outcomes[0] == outcomes[1]
+}
+
+test "if no line is entered there, it's all output but a draft that mustn't be kept" (
+  is_unwanted: Bool,
+  redisplays: List<Redisplay>,
+) {
+  var watched = watching_for("TOKEN")
+  watched.type_shown("menu\r", "menu\n{editor_done}")
+  watched.show(job, "pick> ")
+  draft = if is_unwanted { "TOKEN" } else { "other" }
+  watched.type_shown(draft, draft)
+  _ = watched.redisplay("pick> ", draft, redisplays)
+  if each(false, true) { watched.show(shell, "\n{editor}$ ") }
+  watched.tracker.finish(watched.status)
+  watched.pause(1s)
+  saved = watched.saved.utf8_lossy()
+  copies = 1 + redisplays.first_items(4).count(redisplay => redisplay is not :typing)
+  expect saved.count("pick> ") == copies
+    and saved.count(draft) == if is_unwanted { 0 } else { copies }
+}
