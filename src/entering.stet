@@ -263,8 +263,8 @@ fn Tracker.read_stray_line(edit self, waiting: Waiting, line: Line, status: Stat
   proved require @is_waiting_at(waiting)
 
   if waiting.kind is :possible and not @may_be_reading(waiting, status) {
+    @dismiss_possible_prompt(status.now)
     if @is_editors_draft(waiting) { @note(line, @echo.job_part(waiting.row(line))) }
-    @waiting = none
     return @read_output_line(line)
   }
 
@@ -301,7 +301,11 @@ fn Tracker.read_interruption(edit self, take waiting: Waiting, line: Line) {
     @note(left, job)
   } else if is_shared {
     waiting.notes.retain(note => @scanner.page.is_above(note.id))
-    waiting.notes.push(Note { id: line.id, text: left.text, output: job })
+    waiting.notes.push(Note {
+      id: line.id,
+      text: left.text,
+      output: if is_empty and waiting.is_redrawn { none } else { job },
+    })
   }
 
   @waiting = waiting

@@ -24,7 +24,7 @@ fn Tracker.look_for_prompt(edit self, status: Status) {
       return @add_notes(replace(edit @upper_prompt, []))
     }
 
-    if not @may_return_to(waiting, line, status) { @dismiss_possible_prompt() }
+    if not @may_return_to(waiting, line, status) { @dismiss_possible_prompt(status.now) }
   }
 
   waiting = @resting_prompt_in(line, status) else return
@@ -73,7 +73,9 @@ fn Tracker.resting_prompt_in(self, line: Line, status: Status) -> Waiting? {
 // Whether a prompt's console may still be reading, though the cursor has left the prompt's line.
 fn Tracker.may_return_to(self, waiting: Waiting, line: Line, status: Status) -> Bool {
   if not @may_be_reading(waiting, status) or prompts.looks_like_prompt(line.text) { return false }
-  (status.is_raw and @echo.may_be_previewing) or (@echo.has_met_job and line.text.is_blank())
+  waiting.is_redrawn
+    or (status.is_raw and @echo.may_be_previewing)
+    or (@echo.has_met_job and line.text.is_blank())
 }
 
 // A possible prompt needs more to go on than its looks, to outlast a line break.
@@ -426,6 +428,37 @@ fn Tracker.save_under_prompt(edit self, waiting: Waiting, status: Status) {
   @save(@scanner.page.take_below(), status.now)
 }
 
-fn Tracker.dismiss_possible_prompt(edit self) {
-  if @waiting?.kind is some(:possible) { @waiting = none }
+// A possible prompt's lines can't wait to be saved once they're off the screen.
+fn Tracker.withhold_old_copies(edit self) {
+  edit waiting = @waiting else return
+  if not waiting.is_redrawn { return }
+  for note in waiting.notes {
+    if not @scanner.page.is_gone(note.id) { continue }
+    waiting.old_copies.push(note.text.trim_suffix(note.output else ""))
+    @notes[note.id] = note
+  }
+
+  waiting.notes.retain(note => not @scanner.page.is_gone(note.id))
+}
+
+// Its lines are output after all. But a draft at an editor's prompt is never output at a known
+// console, so one that mustn't be kept isn't here either.
+fn Tracker.dismiss_possible_prompt(edit self, now: MonotonicTime) {
+  if @waiting?.kind is not some(:possible) { return }
+  waiting = @waiting.take() else return
+  bare = waiting.found.output + waiting.found.prompt
+  for text in waiting.old_copies {
+    @save_text(if @is_unwanted_draft(waiting, text) { bare } else { text }, now)
+  }
+
+  line = @scanner.current_line()
+  for note in waiting.notes + [Note { id: line.id, text: line.text, output: none }] {
+    if not @is_unwanted_draft(waiting, note.text.trim_suffix(note.output else "")) { continue }
+    @notes[note.id] = Note { ..note, output: bare + (note.output else "") }
+  }
+}
+
+fn Tracker.is_unwanted_draft(self, waiting: Waiting, text: Str) -> Bool {
+  draft = waiting.after_prompt(text) else return false
+  waiting.redraws and waiting.is_used and @outline.dont_keep.is_in(draft)
 }

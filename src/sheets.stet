@@ -54,7 +54,7 @@ fn Tracker.begin_from_sheet(edit self, status: Status) {
 fn Tracker.look_for_sheets_prompt(edit self, prompt: Str, status: Status) {
   claim respects(old self, self, status.holder)
 
-  @dismiss_possible_prompt()
+  @dismiss_possible_prompt(status.now)
   line = @scanner.current_line()
   before = line.text.trim_suffix(prompt)
   whole = Line {

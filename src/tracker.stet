@@ -12,7 +12,7 @@ import ./paste { Paste }
 import ./prompts { Found }
 import ./scanner { Line, Scanner }
 import ./sheet { Drawn, Sheet }
-import ./typing { TypedLine, Typing }
+import ./typing { TypedLine, Typing, may_redraw }
 
 // Output that stops for this long has come to rest.
 pub const settle_time = 30ms
@@ -61,7 +61,11 @@ data Waiting {
   redraws: Bool,  // Its console draws the line again when the width changes.
   // What had been half typed when the prompt was found.
   draft: TypedLine = TypedLine.new(),
-  notes: List<Note> = [],    // They only count once a command is entered.
+  notes: List<Note> = [],  // They only count once a command is entered.
+  // The user has had its editor draw the line again. The old copies that have left the screen since
+  // are output too, unless a command is entered.
+  is_redrawn: Bool = false,
+  old_copies: List<Text> = [],
   is_used: Bool = false,     // The user has typed at it.
   has_paste: Bool = false,   // Some of that was a paste of several lines.
   has_rested: Bool = false,  // The output has settled at it.
@@ -355,7 +359,7 @@ pub fn Tracker.save_last_lines(edit self, status: Status) {
 
   if @scanner.ending is not none { @scan(replace(edit @held, []), status, true) }
   @accept_candidate(status.now)
-  @dismiss_possible_prompt()
+  @dismiss_possible_prompt(status.now)
   @drop_prompt(status.now)
   prove extends(old @outline, @outline)
   @save(@scanner.page.take_above(), status.now)
@@ -453,6 +457,7 @@ pub fn Tracker.read_keys(edit self, keys: [u8], status: Status) {
     }
 
     waiting.is_used = true
+    if waiting.redraws and may_redraw(keys) { waiting.is_redrawn = true }
     if @typing.draft.has_line_break() { waiting.has_paste = true }
     if @scanner.sheet is not none {
       if not lines.is_empty() { waiting.entered_at = status.now }  // It may only add a line.
@@ -497,6 +502,7 @@ fn Tracker.save_gone(edit self, now: MonotonicTime) {
     @accept_candidate(now)
   }
 
+  @withhold_old_copies()
   @save(@scanner.page.take_gone(), now)
 }
 

@@ -2451,7 +2451,9 @@ test "however a line is shown again, a first prompt has the blocks that a later 
     watched.type_shown("\r", "\n{reader.done}a\n")
     expect watched.blocks().last() is some(last) and last.trim() == "{line}*: a"
     expect not watched.saved.contains("TOKEN")
-    outcomes.push(watched.blocks())
+
+    // Only at a known prompt does a key end a job's unfinished line, which is then erased.
+    outcomes.push(watched.blocks().map(block => block.replace("|--More--", "")))
   }
 
   expect outcomes[0] == outcomes[1]

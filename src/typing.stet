@@ -135,6 +135,12 @@ pub fn TypedLine.match_line(self, start: Size, text: Str) -> (Size, Size)? {
   none
 }
 
+// Whether the keys may have an editor leave its line and draw it again, as Tab, Alt-? and Ctrl-L
+// do.
+pub fn may_redraw(keys: [u8]) -> Bool {
+  ["\t", "\u{c}", "\u{1b}?", "\u{1b}="].any(key => keys.contains(key))
+}
+
 pub type Typing {
   pub draft: TypedLine = TypedLine {},
   parser: tui.InputParser,
