@@ -56,4 +56,37 @@ def test_completions_that_scroll_a_first_prompt_away():
         assert_nothing_holds("TOKEN", "abc123", "sesame")
 
 
+def test_pressing_up_while_a_job_runs():
+    for command, line in ("echo one", "one"), ("TOKEN=abc123 cat s", "sesame"):
+        with start() as window:
+            window.run(command, "sleep 2")
+            send(window, "", UP, UP)
+            window.wait_for(rf"\[A.*{command[-5:]}\Z")
+            send(window, "", "\r")
+            same(window.unfold_all(), [
+                f"▾ #1 {command}", f"│ {line}", "▾ #2 sleep 2", "│ ^[[A^[[A",
+                f"▾ #3 {command} same as #1", f"│ {line}",
+            ])
+            window.type("q")
+            window.exit()
+        assert_nothing_holds("TOKE", "abc123", "sesame")
+
+
+def test_recalling_after_output_with_no_line_break():
+    settings = "settings-of-the-production-database.json"
+    with start("secrets") as window:
+        write("secrets.env", "abc123\n")
+        write(settings, '{"a":1}')
+        window.run("cat secrets.env", f"cat {settings}")
+        window.wait_for(rf"}}{PROMPT}\Z")
+        send(window, UP, UP, "\r")
+        same(window.unfold_all(), [
+            "▾ #1 cat secrets.env", "│ abc123", f"▾ #2 cat {settings}", '│ {"a":1}',
+            "▾ #3 cat secrets.env same as #1", "│ abc123",
+        ])
+        window.type("q")
+        window.exit()
+    assert_nothing_holds("abc123", "crets")
+
+
 run_tests(globals())
