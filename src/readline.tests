@@ -79,6 +79,11 @@ pub fn Readline.act(edit self, action: Action) -> (Text, Text) {
   (keys, answer)
 }
 
+pub fn Readline.clear(edit self) -> (Text, Text) {
+  self = Readline { highlights: @highlights, text: @text, cursor: @cursor }
+  ("\u{c}", "\u{1b}[H\u{1b}[2J{prompt}{@draw()}")
+}
+
 pub fn Readline.enter(edit self) -> (Text, Text) {
   redrawn = @draw()
   last = @shown.size - 1
@@ -97,6 +102,7 @@ fn Readline.move_to_row(edit self, row: Size) -> Text {
 fn Readline.move_to(edit self, row: Size, column: Size) -> Text {
   moved = @move_to_row(row)
   from = replace(edit @column, column)
+  if column < from - column { return moved + "\r" + "\u{1b}[C".repeat(column) }
   moved + "\u{1b}[C".repeat(max(column - from, 0)) + "\u{8}".repeat(max(from - column, 0))
 }
 

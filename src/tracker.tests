@@ -2477,3 +2477,42 @@ test "if no line is entered there, it's all output but a draft that mustn't be k
   expect saved.count("pick> ") == copies
     and saved.count(draft) == if is_unwanted { 0 } else { copies }
 }
+
+test "whatever is before its prompt, and however early it's recalled, a command has the same block" (
+  is_marked: Bool,
+  before: Length,
+  recalls: List<readline.Snippet>,
+  clears: Bool,
+  is_ahead: Bool,
+  actions: List<Action>,
+  reads: Reads,
+) {
+  reader: Reader = if is_marked { :marked } else { :unmarked }
+  var watched = at_first_prompt("", readline.columns, 99), line = Readline.new(false)
+  watched.prompt_as(reader, "$ ")
+  watched.run_in(reader, "job")
+  output = "o".repeat(2 * before)
+  watched.show(job, output)
+  var exchanges = recalls.first_items(3).map(snippet => line.act(:recall(snippet)))
+  if clears and not recalls.is_empty() { exchanges.push(line.clear()) }
+  if is_ahead {
+    watched.press(exchanges.map(exchange => exchange.0).join(""))
+  }
+
+  watched.status.is_raw = true
+  watched.print_in(reads, shell, "{reader.start}$ ")
+  if is_ahead {
+    watched.print_in(reads, shell, replace(edit exchanges, []).map(exchange => exchange.1).join(""))
+  }
+
+  exchanges.append(actions.first_items(4).map(action => line.act(action)) + [line.enter()])
+  for (keys, answer) in exchanges {
+    watched.pause(1s)
+    watched.press(keys)
+    watched.print_in(reads, shell, answer)
+  }
+
+  if line.command().is_empty() or (not is_marked and line.is_above_blank_rows()) { return }
+  watched.show(shell, "{reader.done}a\n{reader.start}$ ")
+  expect watched.blocks() == ["job: {output}", "{line.command()}: a"]
+}

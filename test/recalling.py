@@ -61,7 +61,7 @@ def test_pressing_up_while_a_job_runs():
         with start() as window:
             window.run(command, "sleep 2")
             send(window, "", UP, UP)
-            window.wait_for(rf"\[A.*{command[-5:]}\Z")
+            window.wait_for(rf"\[A{command[:4]}")
             send(window, "", "\r")
             same(window.unfold_all(), [
                 f"▾ #1 {command}", f"│ {line}", "▾ #2 sleep 2", "│ ^[[A^[[A",
