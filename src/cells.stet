@@ -20,8 +20,9 @@ pub type Below = nothing | padding | text
 
 pub type Cells {
   pub readonly columns: Columns,
-  pub readonly height: Size = 1,          // Erasing a row doesn't take it out of the line.
+  pub readonly height: Size = 1,  // Erasing a row doesn't take it out of the line.
   pub readonly has_breaks: Bool = false,  // A row that isn't full then ends in a line break.
+  lead: Text = "",  // The text before the cells, which nothing can change any more.
   cells: List<Cell> = [],
   at: Size = 0,
   pub readonly column: Size = 0,  // This is `at % columns`, which is too slow for every character.
@@ -107,7 +108,7 @@ fn is_wiped(row: [Cell]) -> Bool {
 }
 
 pub fn Cells.text(self) -> Text {
-  last = @cells.find_last_where(cell => cell is not :blank) else return ""
+  last = @cells.find_last_where(cell => cell is not :blank) else return @lead
   @text_before(last + 1)
 }
 
@@ -118,8 +119,8 @@ pub fn Cells.erased_rows(self) -> Size {
 }
 
 pub fn Cells.text_before(self, end: Size) -> Text {
-  if not @has_breaks { return text_of(@cells.first_items(end)) }
-  var text = ""
+  if not @has_breaks { return text_of(@cells.first_items(end), @lead) }
+  var text = @lead
   for start in 0..min(end, @cells.size) by @columns {
     row = @cells[start..].first_items(@columns)
     size = (row.find_last_where(cell => cell is not :blank) else -1) + 1
@@ -130,8 +131,8 @@ pub fn Cells.text_before(self, end: Size) -> Text {
   text
 }
 
-fn text_of(cells: [Cell]) -> Text {
-  var text = ""
+fn text_of(cells: [Cell], lead: Str = "") -> Text {
+  var text: Text = lead
   text.reserve(cells.size)
   for cell in cells {
     match cell {
@@ -351,6 +352,30 @@ pub fn Cells.drop_first_rows(edit self, count: Size) {
 
   end = count * @columns
   @height -= count
+  @lead.clear()
   @cells.remove_range(0, min(end, @cells.size))
   @at -= end
+}
+
+// Takes the cells of the text's first bytes out of the rows, and returns how many there were. The
+// text stays the same.
+pub fn Cells.set_aside(edit self, size: Size) -> Size {
+  if @has_breaks or @rows_below() > 0 or size <= @lead.size { return 0 }
+  var count = 0
+  while count < @cells.size and (@lead.size < size or @cells[count] is :covered) {
+    @lead.add(text_of(@cells[count..=count]))
+    count += 1
+  }
+
+  // A CR has taken the cursor to the start of the last row, whichever that now is.
+  has_returned = @column == 0 and not @is_wrap_pending
+  after_cursor = max(@cells.size - @cursor(), 0)
+  @cells.remove_range(0, count)
+  @cells.retain(cell => cell is not :skipped)
+  @height = max(@cells.size.ceil_div(@columns), 1)
+  next = if has_returned { (@height - 1) * @columns } else { max(@cells.size - after_cursor, 0) }
+  @is_wrap_pending = next == @height * @columns
+  @at = if @is_wrap_pending { next - 1 } else { next }
+  @column = @at % @columns
+  count
 }

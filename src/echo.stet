@@ -49,7 +49,16 @@ pub type Echo {
 // `shown` is what the console already shows after its prompt.
 pub fn Echo.new(take prompt: Text, shown: Str, answer: Answer) -> Echo {
   typed = TypedLine.new(shown)
-  Echo { prompt, typed, echoed: shown, answer, shows_keys: not shown.is_empty(), shown }
+  begins_with_return: Bool? = if answer is :begun { false } else { none }
+  Echo {
+    prompt,
+    typed,
+    echoed: shown,
+    answer,
+    shows_keys: not shown.is_empty(),
+    begins_with_return,
+    shown,
+  }
 }
 
 fn Echo.is_complete(self) -> Bool { @echoed.size == @typed.size() }

@@ -63,7 +63,7 @@ fn Tracker.read_line(edit self, line: Line, status: Status) {
   if line.ending is :overflow and @is_drawing_huge_command(waiting, line) {
     @echo.overflow(waiting.row(line))
     @note(line, none)
-  } else if draft.has_line_break() and draft.contains(text) {
+  } else if (draft.has_line_break() and draft.contains(text)) or @is_left_for_list(waiting, line) {
     _ = @echo.end_line(waiting.row(line))
     @note(line, none)
   } else {

@@ -29,7 +29,7 @@ fn Tracker.feed(self, after: [u8], status: Status, is_all: Bool) -> Feed? {
     }
 
     if waiting.entered is none and @is_showing_paste(waiting) { return :next_line(false) }
-  } else if @may_be_drawing_ahead(status) {
+  } else if @may_be_drawing_ahead(status) or @recalling_console(status) is not none {
     is_move = @is_readlines_move(after, is_all) else return none
     if is_move { return :after_prompt }
   }
@@ -122,7 +122,11 @@ fn Tracker.enters_tall_line(self, after: [u8], is_all: Bool) -> Bool? {
 fn Tracker.follow(edit self, feed: Feed, status: Status) {
   claim respects(old self, self, status.holder)
 
-  if feed is :after_prompt { @look_for_prompt_before(@scanner.current_line(), status) }
+  if feed is :after_prompt or @typing.draft.ends_in_tab { @look_for_recalled_prompt(status) }
+  if feed is :after_prompt and @waiting is none {
+    @look_for_prompt_before(@scanner.current_line(), status)
+  }
+
   match feed {
     :next_row => @scanner.stay_in_line()
     :next_line(is_readline) => @break_row(is_readline)

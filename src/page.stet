@@ -198,6 +198,12 @@ pub fn Page.drop_first_rows(edit self, count: Size) {
   @line.erased_from = none
 }
 
+// Moves the cursor's line to the left, so that its first row begins after this much of its text.
+pub fn Page.set_aside(edit self, size: Size) {
+  count = @line.cells.set_aside(size)
+  @line.editor_cell = @line.editor_cell.map(cell => max(cell - count, 0))
+}
+
 // The lower row of the cursor's line where its prompt has been drawn again, if any.
 pub fn Page.redrawn_row(self, prompt: Str) -> Size? {
   row = try @line.erased_from

@@ -98,7 +98,15 @@ fn Tracker.keep_shown_draft(edit self, shown: Str) {
 fn Tracker.catch_up_with_draft(edit self, line: Line) {
   edit waiting = @waiting else return
   shown = waiting.row(line).before_cursor
-  if waiting.is_used or shown.size <= waiting.found.typed.size { return }
+  if waiting.is_used { return }
+
+  // What the editor has drawn for keys such as Up can be any text.
+  if not waiting.draft.is_exact and not waiting.has_rested and @typed.is_empty() {
+    waiting.found.typed = shown
+    return @keep_shown_draft(shown)
+  }
+
+  if shown.size <= waiting.found.typed.size { return }
   if not waiting.draft.starts_with(shown) and not waiting.draft.may_show_as(shown) { return }
   waiting.found.typed = shown
   @echo = Echo.new(waiting.found.prompt, shown, :begun)
@@ -410,6 +418,11 @@ fn Tracker.wait_at(edit self, take waiting: Waiting, last: LineId?, status: Stat
   if waiting.kind is :known {
     if not @outline.end_at_prompt(waiting.depth, status.holder, status.now) { return false }
     @consoles.truncate(waiting.depth + 1)
+  }
+
+  // An editor takes its prompt to begin the row, and counts columns from there.
+  if waiting.redraws and waiting.line == @scanner.page.line.id {
+    @scanner.page.set_aside(waiting.found.output.size)
   }
 
   // The console may have more to show of what was typed ahead.

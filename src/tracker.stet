@@ -1,6 +1,6 @@
 // Works out where commands begin and end. A command begins when the user enters a line at a
 // console's prompt. It ends when that console holds the terminal again and rests at a prompt.
-part prompting, doubting, feeding, entering, editing, sheets
+part prompting, doubting, recalling, feeding, entering, editing, sheets
 
 import ./cells { Columns }
 import ./dont_keep { DontKeep }
@@ -116,6 +116,7 @@ pub type Tracker {
     look_for_prompt,
     look_for_hurried_prompt,
     look_for_prompt_before,
+    look_for_recalled_prompt,
     uncover_prompt,
     read_keys,
     confirm_prompt,
@@ -250,8 +251,14 @@ fn Tracker.scan(edit self, bytes: [u8], status: Status, is_all: Bool) {
     invariant respects(old self, self, status.holder)
     invariant extends(old @outline, @outline) and @outline.taken == old @outline.taken
 
-    if @scanner.ending is none { at += @print(bytes[at..], status.now) }
-    if @scanner.ending is none { break }
+    if @scanner.ending is none {
+      is_recalling = @recalling_console(status) is not none
+      if is_recalling and may_begin_with_move(bytes[at..]) { @look_for_recalled_prompt(status) }
+      end = if is_recalling { at + size_before_move(bytes[at..]) } else { bytes.size }
+      at += @print(bytes[at..end], status.now)
+    }
+
+    if @scanner.ending is none { continue }
     if @is_editor_called_ahead() { @look_for_hurried_prompt(@scanner.current_line(), status) }
     feed = @feed(bytes[at..], status, is_all) else {
       @held = bytes[at..]
@@ -419,6 +426,7 @@ fn Tracker.look_at_rest(edit self, output: Status, status: Status, is_settled: B
       and not status.hides_lines
       and not @scanner.modes.is_full_screen {
     if not @uncover_prompt(status) { @look_for_prompt(output) }
+    @look_for_recalled_prompt(output)
   }
 
   @buried = none

@@ -17,7 +17,12 @@ data EditorCall { text: Text, is_exact: Bool, at: MonotonicTime, has_later_keys:
 
 // It isn't exact if it was edited by keys that only the console understands, such as Tab or Up.
 // Nor is it once a line break has been erased, which the console may still have to draw.
-pub type TypedLine { text: Text = "", pub is_exact: Bool = true, editor_call: EditorCall? = none }
+pub type TypedLine {
+  text: Text = "",
+  pub is_exact: Bool = true,
+  pub readonly ends_in_tab: Bool = false,
+  editor_call: EditorCall? = none,
+}
 
 pub fn TypedLine.new(take text: Text = "") -> TypedLine { TypedLine { text } }
 
@@ -169,7 +174,11 @@ pub fn Typing.push(edit self, keys: [u8], now: MonotonicTime) -> List<TypedLine>
 fn Typing.read_events(edit self, now: MonotonicTime) -> List<TypedLine> {
   var lines = List<TypedLine>()
   while @parser.next() is some(event) {
-    if event is :key(..) | :paste(_) { @follow_editor_call(event, now) }
+    if event is :key(..) | :paste(_) {
+      @follow_editor_call(event, now)
+      @draft.ends_in_tab = event is :key(:tab, _)
+    }
+
     match event {
       :key(:enter, _) | :key(:char('j' | 'o'), :ctrl) =>
         lines.push(replace(edit @draft, TypedLine {}))

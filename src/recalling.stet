@@ -1,0 +1,65 @@
+// The part of the tracker that finds a prompt for which keys such as Up were pressed ahead. The
+// editor draws over its line at once, so the prompt has to be found before the first of those
+// moves.
+part of tracker
+
+// The console that holds the terminal, if its editor may be about to act on such keys.
+fn Tracker.recalling_console(self, status: Status) -> read Shell? {
+  if @waiting is not none or not status.is_raw or @scanner.modes.is_full_screen { return none }
+  console = try @consoles.last_where(shell => shell.group == status.holder)
+  if not console.has_editor and not (console.is_raw and status.has_local_editor()) { return none }
+  is_edited = not @typing.draft.is_exact and (console.has_editor or @typed.is_empty())
+  is_recalled = @typed.first_items(max_skipped_lines).any(typed => typed.is_unknown())
+  if is_edited or is_recalled { console } else { none }
+}
+
+// Whether the bytes begin with one of readline's moves or erasures in a line, or it's too soon to
+// say.
+fn may_begin_with_move(bytes: [u8]) -> Bool {
+  match bytes {
+    ['\r', '\n', ..] => false
+    ['\r' | 0x08, ..] | [0x1b] => true
+    [0x1b, '[', ..] => bytes[2..].first_where(byte => not byte.is_digit()) is none
+      | some('A' | 'C' | 'H' | 'K' | 'P' | '@')
+    else => false
+  }
+}
+
+// How many of the bytes come before the next such move.
+fn size_before_move(bytes: [u8]) -> Size {
+  claim result <= bytes.size
+
+  for at in 1..bytes.size {
+    if bytes[at] == '\n' { return at + 1 }
+    if may_begin_with_move(bytes[at..]) { return at }
+  }
+
+  bytes.size
+}
+
+// Looks for the console's prompt, with some of a command after it.
+fn Tracker.look_for_recalled_prompt(edit self, status: Status) {
+  claim respects(old self, self, status.holder)
+
+  console = @recalling_console(status) else return
+  if @scanner.sheet is not none { return }
+  if console.has_editor and @scanner.page.line.editor_cell is none and @upper_prompt.is_empty() {
+    return
+  }
+
+  var line = @with_upper_prompt(@scanner.current_line())
+  if not console.has_editor { line.editor_start = line.text.find_bytes(console.prompt) }
+  typed = @typed.first_where(keys => keys.is_unknown()) else @typing.draft
+  waiting = @hurried_prompt_in(Line { ..line, ending: :unfinished }, typed, status) else return
+  if waiting.found.typed.is_blank() and line.ending is :unfinished { return }
+  _ = @wait_at(waiting, line.id, status)
+}
+
+// Whether the line is one that the editor has left for a list, whatever it had just drawn on it.
+fn Tracker.is_left_for_list(self, waiting: Waiting, line: Line) -> Bool {
+  has_tab = @typing.draft.ends_in_tab or (waiting.draft.ends_in_tab and not waiting.is_used)
+  has_tab
+    and waiting.kind is not :possible
+    and @echo.may_be_drawing()
+    and waiting.row(line).has_prompt
+}
