@@ -89,4 +89,42 @@ def test_recalling_after_output_with_no_line_break():
     assert_nothing_holds("abc123", "crets")
 
 
+def test_a_recalled_command_that_scrolls_sideways():
+    long = "y" * 100
+    for command, edit in (f"TOKEN=x cat s # {long}", ""), (f"cat s # {long} TOKEN", "\x01"):
+        with start() as window:
+            window.run("bind 'set horizontal-scroll-mode on'")
+            window.wait_for(rf"{PROMPT}\Z")
+            send(window, command, "\r", UP, edit, "\r")
+            window.exit()
+        assert_nothing_holds("TOKEN", "yyy", "sesame")
+
+
+def test_a_recalled_command_that_wraps_inside_a_wide_text():
+    with start("秘密") as window:
+        window.run("true")
+        send(window, "", f": {'y' * 91}秘密; cat s", "\r", UP, "\r")
+        window.exit()
+    assert_nothing_holds("yyy", "sesame")
+
+
+def test_completions_in_a_command_of_several_lines():
+    with start() as window:
+        write("f1", "")
+        write("f2", "")
+        window.run("TOKEN=x cat \\")
+        send(window, "", "f", "\t", "\t", "1 \\", "\r", "s", "\r")
+        window.run("python3 -q")
+        window.enter("if 'TOKEN':", at=">>>")
+        send(window, "", "  pr", "\t", "\t", "int('ses' + 'ame')", "\r", "\r")
+        window.enter("exit()", at=">>>")
+        same(window.list(), [
+            "▸ #1 TOKEN=x cat \\ ⏎ f1 \\ ⏎ s", "▾ #2 python3 -q",
+            "  ▸ #3 if 'TOKEN': ⏎ print('ses' + 'ame')", "  ▸ #4 exit()",
+        ])
+        window.type("q")
+        window.exit()
+    assert_nothing_holds("TOKEN", "sesame")
+
+
 run_tests(globals())
