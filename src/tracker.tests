@@ -2516,3 +2516,74 @@ test "whatever is before its prompt, and however early it's recalled, a command 
   watched.show(shell, "{reader.done}a\n{reader.start}$ ")
   expect watched.blocks() == ["job: {output}", "{line.command()}: a"]
 }
+
+// How an editor shows a line that's wider than the window.
+type View = wrapped | from_start | from_end | after_job
+
+test "however a recalled command is shown, it isn't kept if it has the text" (
+  view: View,
+  before: Length,
+  after: Length,
+  is_wide: Bool,
+  is_next_line: Bool,
+) {
+  text = if is_wide { "秘密" } else { "TOKEN" }
+  command = "c{"y".repeat(before)}{text}{"y".repeat(after + 12)}"
+  var watched = watching_for(text, columns: 16), wrapped = "", column = 2
+  for char in command.chars {
+    padding = if column % 16 == 15 and cells.width_of(char) == 2 { " " } else { "" }
+    wrapped.add("{padding}{char}")
+    column += padding.size + cells.width_of(char)
+  }
+
+  if is_next_line {
+    watched.type_shown(up, "ls")
+    watched.press("\u{f}")
+    watched.print(shell, "\n{editor_done}{editor}$ ")
+  } else {
+    if view is :after_job { watched.show(shell, "late") }
+    watched.press(up)
+  }
+
+  letters = command.char_list().map(char => if char is 'c' | 'y' { "{char}" } else { "y" })
+  watched.show(shell, match view {
+    :wrapped => wrapped
+    :from_start => "{letters[..13].join("")}>"
+    :from_end => "\r<{letters.last_items(10).join("")}"
+    :after_job => "c\r{right.repeat(3)}{"y".repeat(12)}"
+  })
+
+  if view is :after_job and is_next_line { return }
+  watched.type_shown("\r", "\n{editor_done}a\n")
+  expect watched.blocks().last() is some(last)
+    and last.ends_with("*: a")
+    and not watched.keeps_last()
+}
+
+test "a recalled command is still kept if just the start of its prompt has changed" {
+  var watched = watching_for("TOKEN", "{editor}(ins)$ ")
+  watched.type_shown("\u{1b}k", "\r(cmd)$ ls")
+  watched.type_shown("\r", "\n{editor_done}")
+  expect watched.blocks().size == 1 and watched.keeps_last()
+}
+
+test "whatever is printed while the rest of a command is asked for, it's one block" (
+  is_marked: Bool,
+  lines: List<(List<Redisplay>, Bool)>,
+) {
+  reader: Reader = if is_marked { :marked } else { :unmarked }
+  var watched = after_true(reader), name = "a"
+  watched.type_shown("a\r", "a\n{reader.done}{reader.start}> ")
+  for (redisplays, has_job) in lines.first_items(3) {
+    watched.type_shown("b", "b")
+    name.add("\n{watched.redisplay("> ", "b", redisplays)}")
+    if has_job { watched.show(shell, "late\n") }
+    watched.type_shown("\r", "\n{reader.done}")
+    expect watched.tracker.undecided_block() == 1
+    watched.show(shell, "{reader.start}> ")
+  }
+
+  watched.type_shown("TOKEN\r", "TOKEN\n{reader.done}")
+  expect watched.tracker.outline.blocks.map(block => "{block.command_text()}")
+    == ["true", "{name}\nTOKEN"]
+}
