@@ -1,4 +1,5 @@
 // The texts that `--dont-keep` gives. A block whose command has one stays out of the folder.
+import ./cells { width_of }
 import ./typing { TypedLine }
 
 pub data DontKeep { texts: List<Text> = [] }
@@ -17,5 +18,23 @@ pub fn DontKeep.may_be_typed(self, typed: TypedLine, is_seen_whole: Bool) -> Boo
   @texts.any(text => if typed.is_exact { typed.contains(text) } else { not is_seen_whole })
 }
 
+// Whether an editor may be showing such a command as this text.
+pub fn DontKeep.may_be_shown(self, shown: Str) -> Bool {
+  @texts.any(text => without_padding(shown).contains(without_padding(text)))
+}
+
+// An editor shows spaces for a tab, and pads a row that has no room for a wide character.
+fn without_padding(text: Str) -> Text {
+  var plain = ""
+  for char in text.replace("\t", " ").chars {
+    if (char == ' ' or width_of(char) == 2) and plain.ends_with(" ") { _ = plain.pop() }
+    plain.push_char(char)
+  }
+
+  plain
+}
+
+expect DontKeep { texts: [each("a\tb", "秘密", "env ")] }.may_be_shown("a     b 秘 密 env ")
+expect not DontKeep { texts: [each("ab", "env ")] }.may_be_shown("a b environment")
 expect DontKeep { texts: ["TOKEN", "e.*o"] }.is_in("ls\nexport MY_TOKEN=1")
 expect not DontKeep { texts: ["TOKEN", "e.*o"] }.is_in("echo token")

@@ -38,7 +38,7 @@ pub type Echo {
   // The last text on this line that isn't known to be the console's, and any CR after it.
   unclaimed: Text = "",
   is_on_line: Bool = false,             // Keys have been typed or shown since the last line ended.
-  is_mixed: Bool = false,               // A job's text is in the middle of the line.
+  pub readonly is_mixed: Bool = false,  // A job's text is in the middle of the line.
   begins_with_return: Bool? = none,     // It's none until something is printed on this line.
   has_job_like_readline: Bool = false,  // A job's line has begun with CR since the output settled.
   shown: Text = "",                     // The line as the console last left it.

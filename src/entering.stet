@@ -206,6 +206,8 @@ fn Tracker.add_command(
     @outline.begin(command, waiting.group, started)
   }
 
+  innermost = @outline.running.last() else panic("the command is running")
+  @consoles[waiting.depth].early_lines = @outline.blocks[innermost.block].line_count
   if is_unwanted { @outline.mark_unwanted() }
 }
 
@@ -221,8 +223,18 @@ fn Tracker.may_be_unwanted(
 
   // Keys that came before the prompt may have been cut down to what the screen showed of them.
   if is_cut_short and @outline.dont_keep.may_be_typed(waiting.draft, false) { return true }
-  is_in_pieces = @echo.has_met_job and not waiting.row(line).has_prompt
-  @outline.dont_keep.may_be_typed(typed, not is_cut_short and not is_in_pieces)
+  if not typed.is_exact and @outline.dont_keep.may_be_shown(waiting.row(line).text) { return true }
+  @outline.dont_keep.may_be_typed(typed, not is_cut_short and @is_shown_whole(waiting, line))
+}
+
+// Whether the line has a prompt, and then all of its command and nothing else. The prompt may have
+// changed a little, as it does to show vi's mode.
+fn Tracker.is_shown_whole(self, waiting: Waiting, line: Line) -> Bool {
+  drawn = line.text.trim_prefix(waiting.found.output)
+  ending = prompts.mark(waiting.found.prompt)
+  has_prompt = waiting.row(line).has_prompt
+    or (not @echo.has_met_job and not ending.is_empty() and drawn.contains("{ending} "))
+  has_prompt and not @echo.is_mixed and not is_scrolled(waiting.found.prompt, drawn, @window())
 }
 
 // The prompt and what was typed at it are no output, and what's above them is the earlier block's.

@@ -27,6 +27,13 @@ pub fn may_lack_text(prompt: Str, name: Str, window: Window) -> Bool {
   is_cut(name) or tui.display_width(prompt + name.cut('\n').0) > window.columns * window.rows
 }
 
+// An editor that keeps to one row shows "<" or ">" at its ends, for what's beyond them.
+pub fn is_scrolled(prompt: Str, row: Str, window: Window) -> Bool {
+  is_full = window.columns - 2 <= tui.display_width(row.trim_end()) <= window.columns
+  (row.starts_with("<") and not row.starts_with(prompt))
+    or (is_full and row.trim_end().ends_with(">"))
+}
+
 const small = Window { columns: 4, rows: 3 }
 
 expect name_of("$ ", "a \n\n b\n \n\n", small) == "a\n\n b"

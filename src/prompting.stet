@@ -18,7 +18,8 @@ fn Tracker.look_for_prompt(edit self, status: Status) {
   if @later_prompt_start(line, status.holder) is some(start) {
     line.editor_start = line.editor_start else start
   } else if @waiting is some(waiting) {
-    is_unchanged = waiting.entered is not none or @echo.is_on(waiting.row(line))
+    is_unchanged =
+      waiting.entered is not none or @echo.is_on(waiting.row(line)) or waiting.is_drawn_over(line)
     if waiting.group == status.holder and is_unchanged {
       if waiting.row(line).has_prompt { @waiting = Waiting { ..waiting, line: line.id } }
       return @add_notes(replace(edit @upper_prompt, []))
@@ -102,8 +103,10 @@ fn Tracker.catch_up_with_draft(edit self, line: Line) {
 
   // What the editor has drawn for keys such as Up can be any text.
   if not waiting.draft.is_exact and not waiting.has_rested and @typed.is_empty() {
-    waiting.found.typed = shown
-    return @keep_shown_draft(shown)
+    recalled = if waiting.is_drawn_over(line) { line.text } else { shown }
+    waiting.found.typed = recalled
+    waiting.right_prompt = right_prompt_in(line)
+    return @keep_shown_draft(recalled)
   }
 
   if shown.size <= waiting.found.typed.size { return }
@@ -341,14 +344,14 @@ fn Tracker.prompt_in(self, line: Line, typed: TypedLine, status: Status) -> Wait
   Waiting.new(:known, innermost, changed, line, status)
 }
 
-// Whether its console may yet ask for the rest of a running block's command.
-fn may_go_on(block: Block) -> Bool { block.line_count == 0 and not block.is_from_editor() }
+// Whether the console at this depth may yet ask for the rest of a running block's command.
+fn Tracker.may_go_on(self, depth: Size) -> Bool {
+  block = @outline.blocks[(@outline.running.get(depth) else return false).block]
+  block.line_count == @consoles[depth].early_lines and not block.is_from_editor()
+}
 
 fn Tracker.continuation_in(self, line: Line, typed: TypedLine, depth: Size) -> Found? {
-  running = try @outline.running.get(depth)
-  if @outline.running.size > depth + 1 or not may_go_on(@outline.blocks[running.block]) {
-    return none
-  }
+  if @outline.running.size != depth + 1 or not @may_go_on(depth) { return none }
 
   found = try prompts.find(line, "", typed)
   if not prompts.continues(found.prompt, @consoles[depth].prompt) { return none }
@@ -376,6 +379,11 @@ fn first_prompt(line: Line) -> Found? {
   Found { output: "", prompt, typed: "" }
 }
 
+fn right_prompt_in(line: Line) -> Text {
+  after_cursor = line.text[line.cursor..]
+  if after_cursor.starts_with("  ") { after_cursor.trim() } else { "" }
+}
+
 fn Waiting.new(
   kind: PromptKind,
   depth: Size,
@@ -383,15 +391,13 @@ fn Waiting.new(
   line: Line,
   status: Status,
 ) -> Waiting {
-  after_cursor = line.text[line.cursor..]
-  right_prompt = if after_cursor.starts_with("  ") { after_cursor.trim() } else { "" }
   Waiting {
     kind,
     depth,
     group: status.holder,
     line: line.id,
     found,
-    right_prompt,
+    right_prompt: right_prompt_in(line),
     has_editor: line.is_editing,
     is_raw: status.is_raw,
     redraws: line.is_editing or status.has_local_editor(),

@@ -37,7 +37,7 @@ fn size_before_move(bytes: [u8]) -> Size {
   bytes.size
 }
 
-// Looks for the console's prompt, with some of a command after it.
+// Looks for the console's prompt, which any text may follow.
 fn Tracker.look_for_recalled_prompt(edit self, status: Status) {
   claim respects(old self, self, status.holder)
 
@@ -51,7 +51,6 @@ fn Tracker.look_for_recalled_prompt(edit self, status: Status) {
   if not console.has_editor { line.editor_start = line.text.find_bytes(console.prompt) }
   typed = @typed.first_where(keys => keys.is_unknown()) else @typing.draft
   waiting = @hurried_prompt_in(Line { ..line, ending: :unfinished }, typed, status) else return
-  if waiting.found.typed.is_blank() and line.ending is :unfinished { return }
   _ = @wait_at(waiting, line.id, status)
 }
 
@@ -62,4 +61,9 @@ fn Tracker.is_left_for_list(self, waiting: Waiting, line: Line) -> Bool {
     and waiting.kind is not :possible
     and @echo.may_be_drawing()
     and waiting.row(line).has_prompt
+}
+
+// Whether such a command has taken the prompt's place, as one that scrolls sideways does.
+fn Waiting.is_drawn_over(self, line: Line) -> Bool {
+  @redraws and not @draft.is_exact and line.id == @line and not @row(line).has_prompt
 }

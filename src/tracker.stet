@@ -5,7 +5,7 @@ part prompting, doubting, recalling, feeding, entering, editing, sheets
 import ./cells { Columns }
 import ./dont_keep { DontKeep }
 import ./echo { Echo, Row }
-import ./naming { Window, is_cut, may_lack_text, name_of }
+import ./naming { Window, is_cut, is_scrolled, may_lack_text, name_of }
 import ./outline { Block, Command, Group, Outline, extends, spares_others }
 import ./page { Left, LineId, Rows }
 import ./paste { Paste }
@@ -38,7 +38,13 @@ fn Status.has_local_editor(self) -> Bool { @is_raw and not @is_relayed }
 
 // A console: any program that takes commands, as it was at its last one. Its blocks' depth is its
 // place in the list.
-data Shell { group: Group, prompt: Text, has_editor: Bool, is_raw: Bool }
+data Shell {
+  group: Group,
+  prompt: Text,
+  has_editor: Bool,
+  is_raw: Bool,
+  early_lines: Size = 0,  // Those that its block got while the command was still being typed.
+}
 
 type PromptKind =
   | known         // A known console wants its next command.
@@ -215,7 +221,7 @@ pub fn Tracker.undecided_block(self) -> Size? {
     is_asked_for =
       @waiting is some(waiting) and waiting.kind is :continuation and waiting.depth == depth
     is_being_shown = block.is_from_editor() or @pasted?.block == running.block
-    if may_go_on(block) or is_asked_for or is_being_shown { return running.block }
+    if @may_go_on(depth) or is_asked_for or is_being_shown { return running.block }
   }
 
   none

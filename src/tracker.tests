@@ -2587,3 +2587,12 @@ test "whatever is printed while the rest of a command is asked for, it's one blo
   expect watched.tracker.outline.blocks.map(block => "{block.command_text()}")
     == ["true", "{name}\nTOKEN"]
 }
+
+test "arrow keys that a job has read change nothing about the next prompt" {
+  var watched = running_with_editor("menu")
+  watched.press("{up}q")
+  watched.print(shell, "{editor}$ {each("", "\u{1b}[60C12:00\r\u{1b}[2C")}")
+  if each(false, true) { watched.pause(1s) }
+  watched.type_slowly("ls\r")
+  expect watched.blocks() == ["menu: ", "ls*: "]
+}

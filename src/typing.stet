@@ -180,8 +180,9 @@ fn Typing.read_events(edit self, now: MonotonicTime) -> List<TypedLine> {
     }
 
     match event {
-      :key(:enter, _) | :key(:char('j' | 'o'), :ctrl) =>
-        lines.push(replace(edit @draft, TypedLine {}))
+      :key(:enter, _) | :key(:char('j'), :ctrl) => lines.push(replace(edit @draft, TypedLine {}))
+      // This one also recalls the next line.
+      :key(:char('o'), :ctrl) => lines.push(replace(edit @draft, TypedLine { is_exact: false }))
       :key(:char('c'), :ctrl) => @draft = TypedLine {}
       :key(:char('u'), :ctrl) => {
         if @draft.has_line_break() { @draft.is_exact = false }
