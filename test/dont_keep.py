@@ -138,6 +138,29 @@ def test_a_command_at_a_nested_console_and_a_text_that_looks_like_an_option():
     ])
 
 
+def test_a_block_that_is_partly_kept_is_only_compared_on_request():
+    def run_python(window, *extra):
+        window.run("python3 -q")
+        for line in "1+1", *extra, "exit()":
+            window.enter(line, at=">>>")
+
+    start_afresh()
+    for extra in [], ["print('TOKEN a')"], ["print('TOKEN b')"]:
+        with Session("--dont-keep TOKEN") as window:
+            run_python(window, *extra)
+            assert ("▾ #1 python3 -q differs from #1.1" in window.list()) == bool(extra)
+            window.type("q")
+            window.exit()
+    with Session("--dont-keep TOKEN") as window:
+        run_python(window)
+        same([row for row in window.unfold_all() if "python3" in row or "#3.2 " in row], [
+            "  ▾ #1.1 python3 -q", "  ▾ #2.1 python3 -q partly kept", "  ▾ #3.1 python3 -q partly kept",
+            "    ▾ #3.2 1+1 same as #2.2", "▾ #1 python3 -q same as #1.1",
+        ])
+        window.press("G?python3\rd", r"\A#1\.1 \(.*\) → #1 ")
+        window.press("qnmNd", r"\A#3\.1 \(partly kept\) → #1 ")
+
+
 def test_long_commands_that_are_pasted_recalled_and_edited():
     """One paste is over a megabyte, and one line is longer than the longest that's held."""
     def tall(count):
