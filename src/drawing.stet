@@ -62,7 +62,7 @@ fn facts(sessions: Sessions, id: BlockId, now: MonotonicTime) -> List<tui.Run> {
 
 fn findings(sessions: Sessions, id: BlockId, block: Block) -> List<tui.Run> {
   var runs = List<tui.Run>()
-  if block.ended is not none and sessions.previous_run(id) is some(previous) {
+  if sessions.compared_run(id) is some(previous) {
     label = sessions.label(previous)
     runs.push(
       if sessions.block(previous)?.digest == block.digest {

@@ -77,6 +77,18 @@ pub fn Sessions.previous_run(self, id: BlockId) -> BlockId? {
   @history.run_before(id.session, try outline.shared_key(block))
 }
 
+// The run that a block's heading says it's the same as, or differs from.
+pub fn Sessions.compared_run(self, id: BlockId) -> BlockId? {
+  // That never rests on a result that's unfinished or only partly kept, on either side.
+  claim if result is some(run) { @has_all_of(id) and @has_all_of(run) }
+
+  if (try @block(id)).ended is none { none } else { @previous_run(id) }
+}
+
+spec fn Sessions.has_all_of(self, id: BlockId) -> Bool {
+  @block(id) is some(block) and block.ended is not none and not block.is_partly_kept
+}
+
 pub fn Sessions.owner(self, place: Place) -> BlockId {
   BlockId { session: place.session, block: place.row?.block(@outline(place.session)) }
 }

@@ -1,4 +1,5 @@
 import system { FakeDisk }
+import ./dont_keep { DontKeep }
 import ./outline { Command }
 import ./samples { ScriptLine, after_kept, keep, texts }
 
@@ -16,11 +17,14 @@ fn commands(sessions: Sessions, id: BlockId) -> Text? {
   "{try outer}/{(try block.command).text}"
 }
 
-test "a previous run is the nearest finished one above, in whichever session" (
-  kept: List<List<ScriptLine>>,
+test "a previous run is the nearest whole one above, in whichever session" (
+  kept: List<(List<ScriptLine>, Bool)>,
   own: List<ScriptLine>,
 ) {
-  for script in kept.first_items(4) { keep(texts(script.first_items(12))) }
+  for (script, leaves_out) in kept.first_items(4) {
+    keep(texts(script.first_items(12)), DontKeep { texts: if leaves_out { ["green"] } else { [] } })
+  }
+
   sample = after_kept(texts(own))
   sessions = sample.sessions()
   var above = List<BlockId>()
@@ -29,7 +33,9 @@ test "a previous run is the nearest finished one above, in whichever session" (
       id = BlockId { session, block: at }
       expect sessions.previous_run(id)
         == above.last_where(run => commands(sessions, run) == commands(sessions, id))
-      if block.command is not none and block.ended is not none { above.push(id) }
+      if block.command is not none and block.ended is not none and not block.is_partly_kept {
+        above.push(id)
+      }
     }
   }
 }
