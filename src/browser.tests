@@ -190,12 +190,14 @@ test "a block that wasn't kept isn't listed, found or compared, and leaves a gap
   expect user.press("g/sesame\r").starts_with("#1 of 1: env")
 }
 
-test "a block that had another left out of it says so, and is compared as it was kept" {
+test "a block that had another left out of it says so, and is only compared on request" {
   keep(["$ sh", "$$ env", "sesame", "$$ pwd", "/", ".", "."], DontKeep { texts: ["env"] })
   var user = browsing(after_kept(["$ sh", "$$ pwd", "/", ".", "."]))
-  expect user.press("k").contains("same as #1.1")
-  expect user.press("d").contains("no differences")
-  rows = user.press("qg\rjs\r").lines()
+  expect user.press("").contains("same as #1.3") and not user.press("k").contains("#1.1")
+  expect user.press("d").contains("No earlier run")
+  expect user.press("g\rjmGkd").starts_with("#1.1 (partly kept) → #1 (1.0s), no differences")
+  expect user.press("qmgjd").starts_with("#1 (1.0s) → #1.1 (partly kept)")
+  rows = user.press("qs\r").lines()
   expect rows[2].contains("#1.1 sh") and rows[2].contains("partly kept  1 line ")
   expect rows[3].contains("#1.3 pwd") and not rows[3].contains("partly")
   expect Fs.files["block-1.1.txt"] == "$$ pwd\n/\n".bytes

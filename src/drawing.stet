@@ -30,7 +30,10 @@ fn warning(sessions: Sessions, id: BlockId) -> Text? {
 // How one side of a comparison is named.
 pub fn run_text(sessions: Sessions, id: BlockId, now: MonotonicTime) -> Text {
   label = sessions.label(id)
-  if warning(sessions, id) is some(word) { return "{label} ({word})" }
+  var words = List<Text>()
+  if warning(sessions, id) is some(word) { words.push(word) }
+  if sessions.block(id)?.is_partly_kept is some(true) { words.push("partly kept") }
+  if not words.is_empty() { return "{label} ({words.join(", ")})" }
   block = sessions.block(id) else return label
   "{label} ({duration_text(block.duration(now))})"
 }

@@ -18,7 +18,17 @@ pub type Earlier {
 pub type History {
   pub readonly is_keeping: Bool = false,
   pub readonly sessions: List<Earlier> = [],
-  runs: Map<(Text?, Text), List<BlockId>> = Map(),  // Each command's finished runs, in order.
+  runs: Map<(Text?, Text), List<BlockId>> = Map(),  // Each command's whole runs, in order.
+}
+  claim every _, runs in @runs {
+    every run in runs { @is_whole(run) }
+  }
+
+pub spec fn History.is_whole(self, id: BlockId) -> Bool {
+  id.block is some(at)
+    and @sessions.get(id.session) is some(earlier)
+    and earlier.outline.blocks.get(at) is some(block)
+    and block.is_whole()
 }
 
 pub fn History.new() -> History { History {} }
@@ -33,13 +43,6 @@ pub fn History.of(
   var history = History { is_keeping: true }
   for session in take kept {
     KeptSession { began, state, outline, lines } = take session
-    for at, block in outline.blocks {
-      if block.ended is not none and outline.shared_key(at) is some(key) {
-        history.runs.get_or_insert(key, [])
-          .push(BlockId { session: history.sessions.size, block: at })
-      }
-    }
-
     history.sessions.push(Earlier {
       number: lines.session,
       title: "session {lines.session}, {local.format("%Y-%m-%d %H:%M", began)}",
@@ -49,11 +52,21 @@ pub fn History.of(
     })
   }
 
+  for session, earlier in history.sessions {
+    for at, block in earlier.outline.blocks {
+      if block.is_whole() and earlier.outline.shared_key(at) is some(key) {
+        history.runs.get_or_insert(key, []).push(BlockId { session, block: at })
+      }
+    }
+  }
+
   history
 }
 
-// The last finished run of a command in the sessions before the one at this position.
+// The last whole run of a command in the sessions before the one at this position.
 pub fn History.run_before(self, session: Size, key: (Text?, Text)) -> BlockId? {
+  claim if result is some(run) { @is_whole(run) }
+
   runs = try @runs.get(key)
   runs.get(runs.partition_point(run => run.session < session) - 1)
 }

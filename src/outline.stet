@@ -293,6 +293,9 @@ pub fn Outline.is_kept(self, id: Size) -> Bool {
 
 pub fn Block.is_from_editor(self) -> Bool { @command?.is_from_editor else false }
 
+// Whether it has all of its result, so that another run can be said to be the same or to differ.
+pub fn Block.is_whole(self) -> Bool { @ended is not none and not @is_partly_kept }
+
 pub fn Block.command_text(self) -> Str {
   if @command is some(command) { command.text } else { "" }
 }
@@ -304,15 +307,15 @@ pub fn Outline.previous_run(self, id: Size) -> Size? {
   if @blocks[id].ended is none { @last_runs.get(@run_key(id)) } else { @blocks[id].previous_run }
 }
 
-// The nearest finished run of the same command above this one.
+// The nearest whole run of the same command above this one.
 pub fn Outline.run_above(self, id: Size) -> Size? {
-  claim if result is some(run) { run < id and @blocks[run].ended is not none }
+  claim if result is some(run) { run < id and @blocks[run].is_whole() }
 
   block = @blocks[id]
   if block.command is none { return none }
   for run in reverse 0..id {
     other = @blocks[run]
-    if other.command is none or other.ended is none { continue }
+    if other.command is none or not other.is_whole() { continue }
     if other.command_text() == block.command_text() and @run_key(run) == @run_key(id) { return run }
   }
 

@@ -67,6 +67,8 @@ pub fn Sessions.label(self, id: BlockId) -> Text {
 }
 
 pub fn Sessions.previous_run(self, id: BlockId) -> BlockId? {
+  claim if @history.is_keeping and result is some(run) { @has_all_of(run) }
+
   outline = @outline(id.session)
   block = try id.block
   if not @history.is_keeping {
@@ -79,10 +81,13 @@ pub fn Sessions.previous_run(self, id: BlockId) -> BlockId? {
 
 // The run that a block's heading says it's the same as, or differs from.
 pub fn Sessions.compared_run(self, id: BlockId) -> BlockId? {
-  // That never rests on a result that's unfinished or only partly kept, on either side.
-  claim if result is some(run) { @has_all_of(id) and @has_all_of(run) }
+  // That never rests on a result that's unfinished or only partly kept, on either side. Without a
+  // folder, nothing is partly kept.
+  claim if result is some(run) {
+    @has_all_of(id) and if @history.is_keeping { @has_all_of(run) }
+  }
 
-  if (try @block(id)).ended is none { none } else { @previous_run(id) }
+  if (try @block(id)).is_whole() { @previous_run(id) } else { none }
 }
 
 spec fn Sessions.has_all_of(self, id: BlockId) -> Bool {
