@@ -455,7 +455,9 @@ fn Scanner.set_mode(edit self, number: Int?, is_on: Bool) {
     some(1048) => @cursor.restore(@modes.is_on_alternate_screen)
     some(2004) => {
       @modes.has_bracketed_paste = is_on
-      if @sheet.take() is some(sheet) and sheet.is_cleared() { @page.forget_line() }
+
+      // After Ctrl-C, the editor still tidies its sheet once it has turned this off.
+      if is_on and @sheet.take() is some(sheet) and sheet.is_cleared() { @page.forget_line() }
       if is_on { @page.line.editor_cell = @page.line.cells.cursor() }
 
       // If Enter takes readline to an empty last row, it prints no further line feed.

@@ -2387,7 +2387,9 @@ test "a command that's abandoned in Python 3.13 is no output, and its shell goes
   var line = watched.prompt_in_python()
   watched.exchange(line.act(:recall(each(python_editor.Code.all))))
   if each(false, true) {
-    watched.exchange(("\u{3}", "\u{1b}[?2004l\r\nKeyboardInterrupt\r\n"))
+    // It draws the line once more, to take away any list of completions.
+    redrawn = "\u{1b}[?25l\u{1b}[9D>>> TOKEN\u{1b}[?25h"
+    watched.exchange(("\u{3}", "\u{1b}[?2004l{redrawn}\r\nKeyboardInterrupt\r\n"))
   }
 
   watched.status.holder = shell
