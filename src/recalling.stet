@@ -5,12 +5,23 @@ part of tracker
 
 // The console that holds the terminal, if its editor may be about to act on such keys.
 fn Tracker.recalling_console(self, status: Status) -> read Shell? {
-  if @waiting is not none or not status.is_raw or @scanner.modes.is_full_screen { return none }
+  if @waiting is not none or @scanner.modes.is_full_screen { return none }
   console = try @consoles.last_where(shell => shell.group == status.holder)
-  if not console.has_editor and not (console.is_raw and status.has_local_editor()) { return none }
-  is_edited = not @typing.draft.is_exact and (console.has_editor or @typed.is_empty())
-  is_recalled = @typed.first_items(max_skipped_lines).any(typed => typed.is_unknown())
-  if is_edited or is_recalled { console } else { none }
+
+  // Node draws its prompt again each time, and that text is too common in its results.
+  if console.prompt == "> " and not console.has_editor { return none }
+  is_entered = @typed.first_items(max_skipped_lines).any(typed => typed.is_unknown())
+
+  // If Enter was pressed too, the editor may be done by now, and only its marks tell of it.
+  is_due = if console.has_editor {
+    is_entered or (status.is_raw and not @typing.draft.is_exact)
+  } else {
+    console.is_raw
+      and status.has_local_editor()
+      and (is_entered or (@typed.is_empty() and not @typing.draft.is_exact))
+  }
+
+  if is_due { console } else { none }
 }
 
 // Whether the bytes begin with one of readline's moves or erasures in a line, or it's too soon to

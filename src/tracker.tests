@@ -2598,3 +2598,18 @@ test "arrow keys that a job has read change nothing about the next prompt" {
   watched.type_slowly("ls\r")
   expect watched.blocks() == ["menu: ", "ls*: "]
 }
+
+test "a recalled command can be entered ahead too, and be drawn before the mode is looked at" {
+  var watched = after_true(:marked)
+  watched.run_in(:marked, "printf abc")
+  watched.press("{up}{up}\r")
+  watched.show(shell, "abc{editor}me$ printf abc\r{right.repeat(4)}true{erase}\n{editor_done}")
+  expect watched.blocks() == ["true: ", "printf abc: abc", "true*: "]
+}
+
+test "the preview of a command that's recalled ahead in node has no prompt in it" {
+  var watched = in_node()
+  watched.type_shown("m\r{up}", "m\r\na => b\n{node_prompt}m\r\na => b\u{1b}[4G{up}")
+  watched.type_shown("\r", "{erase_preview}\r\nc\n{node_prompt}")
+  expect not watched.blocks().any(block => block.ends_with("=") or block.count("=>") > 1)
+}
