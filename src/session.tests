@@ -746,3 +746,29 @@ test "a command from an editor is matched by its block's lines, which wait until
   expect is_in_folder("cat log") != is_secret
   expect kept_commands() == if is_secret { [] } else { [("(from the editor)", true)] }
 }
+
+test "a recalled command that joins the block before it takes that out of the folder" {
+  (shown, is_secret) = each(
+    ("\u{1b}[?2004h$ cat TOKEN", true),
+    ("abc\u{1b}[?2004h$ cat TOKEN 1\r\u{1b}[10C2", true),
+    ("\u{1b}[?2004h$ cat other", false),
+  )
+  count = each(1, 20_000)
+  var session = keeping(["TOKEN"])
+  session.print("\u{1b}[?2004h$ ")
+  session.run("make", "\u{1b}[?2004l\r")
+  session.read_output("built\r\n".repeat(count), status(2))
+  _ = session.read_keys("\u{1b}[A\r", status(2))
+
+  // The shell has started the next job by the time that its prompt is read.
+  session.read_output("{shown}\r\n\u{1b}[?2004l\rsesame\r\n", status(3))
+  session.print("\u{1b}[?2004h$ ")
+  session.run("ls", "\u{1b}[?2004l\ra\n\u{1b}[?2004h$ ")
+
+  // It's too late for a block that has begun to be written, and the folder has to stay whole.
+  is_kept = count > 1 or not is_secret
+  expect is_in_folder("sesame") == is_kept and kept_commands().size == if is_kept { 2 } else { 1 }
+  begun = keep_folder.begin("k", 1 << 30)
+  earlier = begun.earlier[0]
+  expect earlier.lines.line_count == earlier.outline.line_count
+}
