@@ -50,6 +50,7 @@ fn Tracker.read_line(edit self, line: Line, status: Status) {
 
   if line.ending is :line_break { @look_for_hurried_prompt(line, status) }
   waiting = @waiting else {
+    @leave_out_joined(line)
     if line.ending is :line_break { @look_for_buried_prompt(line, status) }
     return @read_output_line(line)
   }
@@ -206,9 +207,12 @@ fn Tracker.add_command(
     @outline.begin(command, waiting.group, started)
   }
 
-  innermost = @outline.running.last() else panic("the command is running")
-  @consoles[waiting.depth].early_lines = @outline.blocks[innermost.block].line_count
   if is_unwanted { @outline.mark_unwanted() }
+  @count_early_lines(waiting.depth)
+}
+
+fn Tracker.count_early_lines(edit self, depth: Size) {
+  @consoles[depth].early_lines = @outline.blocks[@outline.running[depth].block].line_count
 }
 
 // The outline looks for the unwanted texts in a command's name, but that can lack some of it.

@@ -17,9 +17,9 @@ pub type Keeper {
   lines: io.File,
   chain: Chain,
   journal: Journal = Journal.new(),
-  next_line: Size = 0,     // The first that has yet to be written or passed over.
-  seen_bytes: Size = 0,    // The transcript's size at the last write.
-  pages: List<Page> = [],  // Lines that have yet to be put in the index.
+  pub readonly next_line: Size = 0,  // The first that has yet to be written or passed over.
+  seen_bytes: Size = 0,              // The transcript's size at the last write.
+  pages: List<Page> = [],            // Lines that have yet to be put in the index.
   is_closed: Bool = false,
   pub readonly problem: Text? = none,  // Why it has stopped.
 }

@@ -38,14 +38,21 @@ fn may_begin_with_move(bytes: [u8]) -> Bool {
 
 // How many of the bytes come before the next such move.
 fn size_before_move(bytes: [u8]) -> Size {
-  claim result <= bytes.size
-
   for at in 1..bytes.size {
     if bytes[at] == '\n' { return at + 1 }
     if may_begin_with_move(bytes[at..]) { return at }
   }
 
   bytes.size
+}
+
+// The same as `print`, but it also stops before each move while such a prompt is due.
+fn Tracker.print_to_move(edit self, bytes: [u8], status: Status) -> Size {
+  claim respects(old self, self, status.holder)
+
+  if @recalling_console(status) is none { return @print(bytes, status.now) }
+  if may_begin_with_move(bytes) { @look_for_recalled_prompt(status) }
+  @print(bytes[..size_before_move(bytes)], status.now)
 }
 
 // Looks for the console's prompt, which any text may follow.
@@ -77,4 +84,18 @@ fn Tracker.is_left_for_list(self, waiting: Waiting, line: Line) -> Bool {
 // Whether such a command has taken the prompt's place, as one that scrolls sideways does.
 fn Waiting.is_drawn_over(self, line: Line) -> Bool {
   @redraws and not @draft.is_exact and line.id == @line and not @row(line).has_prompt
+}
+
+// A recalled command gets no block if its job had the terminal before its prompt was read. So the
+// block that it joins is left out in its place, unless some of that is in the folder already.
+fn Tracker.leave_out_joined(edit self, line: Line) {
+  running = @outline.running.last() else return
+  if not line.is_editing or not @outline.dont_keep.is_used() { return }
+  if @typed.first_items(max_skipped_lines).all(typed => typed.is_exact) { return }
+  first = @outline.blocks[running.block].first_span
+  is_unwritten = first + 1 == @outline.spans.size and @outline.spans[first].start >= @written_lines
+  may_be_drawn_over = line.editor_start is some(start) and start > 0
+  if is_unwritten and (may_be_drawn_over or @outline.dont_keep.may_be_shown(line.text)) {
+    @outline.mark_unwanted()
+  }
 }

@@ -180,6 +180,7 @@ fn Session.save_lines(edit self, is_last: Bool = false) {
   if edit @keeper is some(keeper) {
     undecided = if is_last { none } else { @tracker.undecided_block() }
     keeper.keep(@tracker.outline, @transcript, is_last, undecided)
+    @tracker.set_written_lines(keeper.next_line)
   }
 
   @tracker.set_out_of_room(@transcript.spool.is_full())

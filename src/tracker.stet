@@ -100,6 +100,7 @@ pub type Tracker {
   screen_owner: Group? = none,  // The job that switched to the alternate screen.
   handover: Handover? = none,
   last_output: Status? = none,  // This is none once the output has settled.
+  written_lines: Size = 0,      // This many have gone to the folder, or have been passed over.
 }
   // No output, key, pause or exit changes a saved line, or a block that has ended.
   claim every method { extends(old @outline, @outline) }
@@ -123,6 +124,7 @@ pub type Tracker {
     look_for_hurried_prompt,
     look_for_prompt_before,
     look_for_recalled_prompt,
+    print_to_move,
     uncover_prompt,
     read_keys,
     confirm_prompt,
@@ -213,6 +215,8 @@ pub fn Tracker.take_text(edit self) -> List<u8> { @outline.take_text() }
 
 pub fn Tracker.set_out_of_room(edit self, is_out: Bool) { @outline.set_out_of_room(is_out) }
 
+pub fn Tracker.set_written_lines(edit self, count: Size) { @written_lines = count }
+
 // The outermost running block whose command may yet get a text that the user doesn't want kept.
 pub fn Tracker.undecided_block(self) -> Size? {
   if not @outline.dont_keep.is_used() { return none }
@@ -257,13 +261,7 @@ fn Tracker.scan(edit self, bytes: [u8], status: Status, is_all: Bool) {
     invariant respects(old self, self, status.holder)
     invariant extends(old @outline, @outline) and @outline.taken == old @outline.taken
 
-    if @scanner.ending is none {
-      is_recalling = @recalling_console(status) is not none
-      if is_recalling and may_begin_with_move(bytes[at..]) { @look_for_recalled_prompt(status) }
-      end = if is_recalling { at + size_before_move(bytes[at..]) } else { bytes.size }
-      at += @print(bytes[at..end], status.now)
-    }
-
+    if @scanner.ending is none { at += @print_to_move(bytes[at..], status) }
     if @scanner.ending is none { continue }
     if @is_editor_called_ahead() { @look_for_hurried_prompt(@scanner.current_line(), status) }
     feed = @feed(bytes[at..], status, is_all) else {
