@@ -5,7 +5,7 @@ part of tracker
 data Candidate { line: Line, command: Text, has_job_text: Bool }
 
 // A command, or a further line of one.
-data Entered { name: Text, is_unwanted: Bool, started: MonotonicTime }
+data Entered { name: Text, is_blank: Bool, is_unwanted: Bool, started: MonotonicTime }
 
 // A command of several lines that has been entered, and that the editor may still be showing.
 data Pasted { paste: Paste, block: Size? }
@@ -184,7 +184,12 @@ fn Tracker.begin(
 
   // The echo can be read well after the command has started.
   started = (if waiting.entered == index { waiting.entered_at } else { none }) else now
-  @add_command(waiting, line, Entered { name, is_unwanted, started }, now)
+  @add_command(
+    waiting,
+    line,
+    Entered { name, is_blank: text.is_blank(), is_unwanted, started },
+    now,
+  )
 }
 
 fn Tracker.add_command(
@@ -195,12 +200,16 @@ fn Tracker.add_command(
   now: MonotonicTime,
 ) {
   proved require @is_waiting_at(waiting)
+  claim if waiting.kind is not :continuation and not entered.is_blank {
+    @outline.running.size == waiting.depth + 1
+      and @outline.running[waiting.depth].console == waiting.group
+  }
 
-  Entered { name, is_unwanted, started } = entered
+  Entered { name, is_blank, is_unwanted, started } = entered
   @leave_prompt(waiting, line, now)
   if waiting.kind is :continuation {
     @outline.continue_command(name, started)
-  } else if name.is_blank() {
+  } else if is_blank {
     return
   } else {
     command = Command { prompt: waiting.found.prompt, text: name.trim() }
@@ -244,6 +253,9 @@ fn Tracker.is_shown_whole(self, waiting: Waiting, line: Line) -> Bool {
 // The prompt and what was typed at it are no output, and what's above them is the earlier block's.
 fn Tracker.leave_prompt(edit self, waiting: Waiting, line: Line, now: MonotonicTime) {
   proved require @is_waiting_at(waiting)
+  claim @waiting is none and @buried is none and @outline.running == old @outline.running
+  claim @consoles.get(waiting.depth)?.group == waiting.group
+  claim waiting.kind is :continuation or @consoles.size == waiting.depth + 1
 
   @waiting = none
   @add_notes(waiting.notes)

@@ -45,7 +45,12 @@ fn Tracker.begin_from_sheet(edit self, status: Status) {
   @add_command(
     waiting,
     line,
-    Entered { name, is_unwanted, started: waiting.entered_at else status.now },
+    Entered {
+      name,
+      is_blank: text.is_blank(),
+      is_unwanted,
+      started: waiting.entered_at else status.now,
+    },
     status.now,
   )
 }

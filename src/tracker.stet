@@ -114,12 +114,14 @@ pub type Tracker {
   claim every method except [
     read_output,
     scan,
+    look_at_last_line,
     follow,
     read_line,
     begin_from_sheet,
     look_for_sheets_prompt,
     rest,
     look_at_rest,
+    look_for_any_prompt,
     look_for_prompt,
     look_for_hurried_prompt,
     look_for_prompt_before,
@@ -272,6 +274,12 @@ fn Tracker.scan(edit self, bytes: [u8], status: Status, is_all: Bool) {
     @follow(feed, status)
   }
 
+  @look_at_last_line(status)
+}
+
+fn Tracker.look_at_last_line(edit self, status: Status) {
+  claim respects(old self, self, status.holder)
+
   @save_gone(status.now)
   current = @scanner.current_line()
   if @waiting is some(waiting) { @echo.look(waiting.row(current)) }
@@ -415,6 +423,17 @@ fn Tracker.look_at_rest(edit self, output: Status, status: Status, is_settled: B
 
   line = @scanner.current_line()
   if not @is_back_at_prompt(line) { @accept_candidate(status.now) }
+  @rest_editor(line, status, is_settled)
+  if output.holder == status.holder
+      and not status.hides_lines
+      and not @scanner.modes.is_full_screen {
+    @look_for_any_prompt(output, status)
+  }
+
+  @forget_stale(is_settled)
+}
+
+fn Tracker.rest_editor(edit self, line: Line, status: Status, is_settled: Bool) {
   @catch_up_with_draft(line)
   if @waiting is some(waiting) { @echo.rest(waiting.row(line), is_settled) }
   if @screen_owner is some(owner) and owner != status.holder and @is_console(status.holder) {
@@ -422,17 +441,22 @@ fn Tracker.look_at_rest(edit self, output: Status, status: Status, is_settled: B
   }
 
   if is_settled and edit @scanner.sheet is some(sheet) { sheet.resume() }
-  if @waiting is some(waiting) and waiting.group != status.holder {
+  if @waiting is some(waiting)
+      and waiting.group != status.holder
+      and waiting.found.prompt == @scanner.sheet?.prompt {
     @scanner.sheet = none  // Its program has died, or has been stopped.
   }
+}
 
-  if output.holder == status.holder
-      and not status.hides_lines
-      and not @scanner.modes.is_full_screen {
-    if not @uncover_prompt(status) { @look_for_prompt(output) }
-    @look_for_recalled_prompt(output)
-  }
+fn Tracker.look_for_any_prompt(edit self, output: Status, status: Status) {
+  proved require output.holder == status.holder
+  claim respects(old self, self, status.holder)
 
+  if not @uncover_prompt(status) { @look_for_prompt(output) }
+  @look_for_recalled_prompt(output)
+}
+
+fn Tracker.forget_stale(edit self, is_settled: Bool) {
   @buried = none
   @upper_prompt.clear()
   @notes.retain((id, _) => @scanner.page.has(id))
