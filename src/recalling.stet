@@ -50,9 +50,19 @@ fn size_before_move(bytes: [u8]) -> Size {
 fn Tracker.print_to_move(edit self, bytes: [u8], status: Status) -> Size {
   claim respects(old self, self, status.holder)
 
-  if @recalling_console(status) is none { return @print(bytes, status.now) }
-  if may_begin_with_move(bytes) { @look_for_recalled_prompt(status) }
-  @print(bytes[..size_before_move(bytes)], status.now)
+  console = @recalling_console(status) else {
+    @may_show_prompt = true
+    return @print(bytes, status.now)
+  }
+
+  piece = bytes[..size_before_move(bytes)]
+  has_mark = piece.contains(console.prompt.trim_end().bytes.last_items(1))
+  if may_begin_with_move(bytes) and replace(edit @may_show_prompt, false) {
+    @look_for_recalled_prompt(status)
+  }
+
+  if has_mark { @may_show_prompt = true }
+  @print(piece, status.now)
 }
 
 // Looks for the console's prompt, which any text may follow.

@@ -91,6 +91,9 @@ pub type Tracker {
   waiting: Waiting? = none,
   buried: Buried? = none,
   doubt: Doubt? = none,
+  // A prompt's last symbol may have come since the line was looked at. Looking before every move
+  // would be too slow.
+  may_show_prompt: Bool = true,
   echo: Echo = Echo.new("", "", :complete),  // It's for the prompt that's waiting.
   // Lines that came after a line editor started. They're the top of its prompt, if one follows.
   upper_prompt: List<Note> = [],
