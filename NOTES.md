@@ -2,11 +2,10 @@
 
 ## Open questions
 
-- **Is bash's copy of a command from Ctrl-X Ctrl-E its command, or output?** `--dont-keep` never
-  matches output, but that copy is all that's seen of the command, and is mixed with its output.
-  Rule 12 was put first, so such a block is left out if any of its own lines has one of the texts.
-- **Should a command that can't be seen whole be kept?** It may have one of the texts, so with
-  `--dont-keep` it's left out. README.md says which commands those are.
+- **Which should give way, rule 2 or rule 14?** If a command is recalled and entered while a job
+  runs, and its own job starts before its prompt is read, rule 2 denies it a block. So the block
+  that it joins is left out of the folder in its place. If some of that has been written, both are
+  kept.
 
 ## Rules that must always hold
 
@@ -34,20 +33,27 @@
 12. If a block's command contains a text that `--dont-keep` gives, neither the command nor any line
     of that block, or of one inside it, is ever written to the folder, however long it is and
     however its session ends. This outranks keeping a block as soon as it ends.
+13. What a command prints is never dropped for looking like a prompt, unless I enter a line at it.
+14. Recalling a command, or having the console redraw it, never gets it past `--dont-keep`.
+    README.md gives this rule's limits.
+15. No "same as" or "differs from" rests on a result that's only partly kept.
 
 ## Other rules that a user would notice
 
 - Without `--keep`, earlier runs are this session's, nothing outlives the session unless the user
   saves it, and `--keep-mib` does nothing.
-- With it, a previous run is the nearest finished one above. Without it, that's the last one to end,
+- With it, a previous run is the nearest whole one above. Without it, that's the last one to end,
   which differs only if a command is run inside itself, as `bash` in `bash` in `bash` is.
 - A running block is only kept once another has begun inside it, or its session is hung up. The last
   "(between commands)" is only kept once its session ends or is hung up.
 - With `--dont-keep`, nothing of a running block, or of those inside it, is kept while its command
-  could still go on: until it has a line, its own or theirs, and at a prompt for the rest of it. A
-  block from the editor waits until it ends. A hangup keeps what was waiting, but a kill loses it.
-- A kept block that had another left out of it says "partly kept". Its count of lines, its result
-  and "same as" are those of what was kept, and it can be a previous run.
+  could still go on: until it gets a line, its own or theirs, after the last Enter, and at a prompt
+  for the rest of it. A block from the editor waits until it ends. A hangup keeps what was waiting,
+  but a kill loses it.
+- A "partly kept" block's count of lines and its result are those of what was kept. `d` on it
+  compares that with the nearest whole run above.
+- With `--dont-keep`, a recalled or edited command also matches if it only differs from a text in
+  how many blanks are in a row, or by a blank before a wide character.
 - In the top bar's "#1.3 of 4", 4 is the number of that session's last kept block.
 - A session's heading says "unfinished" if it was killed, was still running or had stopped keeping.
   An index that was cut short looks the same. Its time is shown in the zone of the session that
@@ -95,8 +101,8 @@
 - If a bracketed paste of several lines is sent to such a console, which hasn't asked for one, and
   is shown along with its prompt, before Enter is pressed, it gets no block of its own.
 - A preview or a suggestion that the console erases is neither command nor output. Nor is a
-  half-typed line that's abandoned, or redrawn below a list of completions.
-- Ctrl-O enters a line, as Enter does.
+  half-typed line that's abandoned, or redrawn after Ctrl-L or below a list of completions.
+- Ctrl-O enters a line, as Enter does, and the next one counts as recalled.
 - Ctrl-X Ctrl-E begins a block even if the editor then fails, or nothing is run. At a prompt for the
   rest of a command, it takes the place of that command's block. If those keys were typed ahead, its
   duration runs from its prompt, as any such command's does.
@@ -108,7 +114,16 @@
   session's first and ends in a space but not in `? `.
 - What the user types for a command to read is no prompt, unless it's the console's own at the start
   of a line, or was edited by other keys than Backspace and Ctrl-U.
-- A job's prompt only makes it a nested console once a line is entered there.
+- A job's prompt only makes it a nested console once a line is entered there. Until then, the prompt
+  and what's typed at it are output, but for an editor's draft that has a text from `--dont-keep`.
+  Copies that Ctrl-L or a list took off the screen then come after the lines that followed them.
+- Text that ended a block, but wasn't a prompt, is saved once the real one comes. If its line has
+  left the screen by then, it's a later line by itself.
+- Just before a prompt that no line editor marks, a word in parentheses, as in `(venv) `, is part of
+  the prompt, unless it has no letter or the output paused after it.
+- What's printed while a console asks for the rest of a command is output of that command.
+- In Python 3.13, a list of completions is neither command nor output, and an Enter that only adds a
+  line doesn't begin the block.
 - Behind ssh, a prompt with another symbol at its end is a nested console, and one with the same
   symbol is the same console.
 - A prompt that a job prints right after still counts if its console has a line editor. A new

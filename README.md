@@ -82,20 +82,30 @@ With `--dont-keep TEXT`, which may be given several times, a block isn't kept if
 contains any of those texts, on any line and at any console. Nor are the blocks inside it. Case
 counts, and no character is special. Such a block works as usual in its own session, but neither its
 command nor its lines are ever written to the folder, so later sessions only see a gap in the
-numbers. A block around it says "partly kept". Earlier sessions aren't affected, and without
-`--keep` the option does nothing.
+numbers. Earlier sessions aren't affected, and without `--keep` the option does nothing.
+
+A block around one that was left out says "partly kept". Like an unfinished one, it's never a
+previous run, and its heading says neither "same as" nor "differs from". You can still mark it or
+press `d` on it, and the comparison's top bar then says "partly kept". The whole blocks inside it
+are compared as usual.
 
 **Only a block's command is matched, and never its output.** So what `history` prints is kept, and
 so is whatever an earlier block got of a command that you typed ahead. The same goes for anything
 else that ends up in another block: bash's copy of what `!!` stands for, what a job prints in the
 background or after `fg`, and a command that gets no block of its own (see "How blocks are found").
-And if a background job prints while you type a command of several lines, its later lines can get
-blocks of their own, each of which is matched by itself.
+And if anything is printed between one line of a command and the prompt for the next, as bash's
+"Done" for a background job is, the later lines get a block of their own, which is matched by
+itself.
 
 Where a command can't be seen whole, the option errs toward leaving it out:
 
-- One that's taller than the window, or that a background job prints into, is matched by the keys
-  that you typed or pasted. If you recalled or edited it, it's **left out whatever it has**.
+- One that's taller than the window, that scrolls sideways in its row, or that a background job
+  prints into, is matched by the keys that you typed or pasted. If you recalled or edited it, it's
+  **left out whatever it has**. So is one that Python 3.13 has garbled on the screen, as it can when
+  you insert into a line of three rows or more.
+- If you recall and enter a command while a job runs, and it gets no block of its own, **the block
+  that it joins is left out** if the command may have a text. That's too late if the block has
+  nested ones, or has begun to be written, as a large one has. **Then both are kept.**
 - One from Ctrl-X Ctrl-E is only seen among its block's lines. So that block is left out if any of
   them has a text, or has more than 65,536 columns.
 
@@ -140,9 +150,17 @@ of it end a block. The relay puts no hooks in your shell, so a program that show
 bc, gets no nested blocks. Nothing is recorded inside tmux or another full-screen program. NOTES.md
 has the details.
 
-A prompt may change, so **a console's own question can end its block**. `read -p 'name> '` does, and
-an answer that's shown becomes a command. A copy of the prompt behind ssh can end a block too, since
-only the ssh block itself is protected there.
+Output can pause after text that looks like a prompt, such as `db -> `, while the console itself
+holds the terminal. If its line editor isn't running, that only counts once you enter a line there.
+So **a question that you answer can end its block**. `read -p 'name> '` does, and an answer that's
+shown becomes a command. For the same reason, `exec dash` says "running" until your next command. A
+copy of the prompt behind ssh can end a block too, since only the ssh block itself is protected
+there.
+
+**In a console with no line editor, such as dash, such a pause ends the block early.** No text is
+lost, but it and the rest go in "(between commands)", or to the command that opened the console. A
+block that `--dont-keep` leaves out waits for a line to be entered instead. But **if the text ends
+in the console's very prompt, that block ends too, and the rest is kept**.
 
 An exit is only noticed once the console's output has been read. So in `python3; make`, **what make
 prints in its first tenth of a second can go in the block of `exit()`**, up to 192 KiB of it.
@@ -157,14 +175,21 @@ command.
 
 A command of several lines is named by all of them, as they stood on the screen at Enter, whether it
 was pasted, recalled or edited. Recalling and editing one is followed in consoles that use readline,
-such as bash, Python and sqlite3. **If it's a bracketed paste or is recalled, and is taller than the
-window, it's named by as many of its first lines as fit, and then "…"**. So two that only differ
-further down count as runs of the same command.
+such as bash, Python 3.11 and sqlite3, and in Python 3.13's own editor. **If it's a bracketed paste
+or is recalled, and is taller than the window, it's named by as many of its first lines as fit, and
+then "…"**. So two that only differ further down count as runs of the same command. Python 3.13's
+editor is known by how 3.13.0 draws, in a terminal that can hide its cursor. It never draws the top
+of a tall command that's recalled, so that's just named "…".
+
+**Where a recalled or edited command's text can't be known, it's named by what the console showed of
+it, joined in order, or "…" if none could be made out.** That's so if it scrolls sideways, or if a
+background job prints into it. A name can also have a blank where a wide character didn't fit in a
+row. And at the first prompt of a console such as Python 3.11, output with no last line break is
+taken for part of the prompt, so a command that's recalled there can be misnamed and matched
+wrongly.
 
 A background job that prints while you type gets its line in "(between commands)", and your command
-stays whole. But if that command was edited by history, completion or the arrow keys, its text can't
-be known. **It's named by the pieces that the console showed of it, joined in order**, or "…" if
-none could be made out. In dash, a job that prints within 30 ms of a prompt hides that prompt.
+stays whole. In dash, a job that prints within 30 ms of a prompt hides that prompt.
 
 A password that wasn't shown stays out of every block, with one limit. Say that a program hides it
 in raw mode, after text that looks like a prompt, and a job prints each of its characters in turn,
@@ -204,6 +229,10 @@ Proved, each with the place where the proof stops:
   and REVIEWS.md has cases in which they go wrong. It's also only tested that nothing of a block is
   written before its command is complete, that an outer block's hash leaves it out, and that all
   other blocks are kept, with their numbers.
+- **"Same as" and "differs from".** With `--keep`, the run that's chosen for a heading, or as a
+  previous run, has ended and isn't marked "partly kept". A heading only gets one if its own block
+  is such a run too. That the right blocks are marked, that the nearest run is chosen, and drawing
+  the heading are only tested.
 - **Room.** No session is chosen for removal if it was found to be the latest, or to be running.
   Making room only removes files that were found to be the program's own. It's only tested that
   those findings are right, that the removed files are the chosen sessions', and that the rest fit.
@@ -237,9 +266,11 @@ about printing assume that the terminal takes it. They don't rule out a panic: i
 arithmetic are checked at run time.
 
 Everything else is only tested: recognizing prompts and commands, telling them from previews and
-background output, commands from an editor and of several lines (against a model of readline),
-pastes of plain keys (against a model of five consoles, however their output is divided), redrawn
-rows (against a terminal emulator), when consoles nest, durations, the headings' counts, folding,
+background output, that no output is dropped for looking like a prompt, commands from an editor,
+recalled and of several lines (against models of readline and of Python 3.13's editor), pastes of
+plain keys (against a model of five consoles, however their output is divided), redrawn rows
+(against a terminal emulator), when consoles nest, durations, the headings' counts, folding,
 searching, comparing, previous runs, sessions' numbers, the folder's permissions and the use of
-memory. The scripts in test/ run the built program with bash, dash, Python, sqlite3, node and vim on
-real pseudo-terminals and in tmux, with results of 90 MB and with 1,000 kept sessions.
+memory. The scripts in test/ run the built program with bash, dash, Python 3.11 and 3.13, sqlite3,
+node and vim on real pseudo-terminals and in tmux, with results of 90 MB and with 1,000 kept
+sessions.

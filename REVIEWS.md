@@ -139,3 +139,9 @@ follows a first command. Python is 3.11, unless it says 3.13.
 - With a prompt of two lines, Ctrl-L while typing saves the upper line as output.
 - After a search in vi mode (Esc, `/one`, Enter), the duration runs from that Enter, and not from the
   one that ran the command.
+
+## 2027-01-08, after the ticket on lost output
+
+All six bugs of the first review have been fixed, and bugs 1 and 2 of the second. So has a
+half-typed line that's kept after a hangup at a first prompt. The second review's bugs 3 to 6, and
+the other gaps and smaller things, weren't in the ticket.
