@@ -117,6 +117,8 @@
 - A job's prompt only makes it a nested console once a line is entered there. Until then, the prompt
   and what's typed at it are output, but for an editor's draft that has a text from `--dont-keep`.
   Copies that Ctrl-L or a list took off the screen then come after the lines that followed them.
+- While a console's line editor isn't running, Enter by itself only makes a prompt of text that ends
+  in a console's own symbol.
 - Text that ended a block, but wasn't a prompt, is saved once the real one comes. If its line has
   left the screen by then, it's a later line by itself.
 - Just before a prompt that no line editor marks, a word in parentheses, as in `(venv) `, is part of

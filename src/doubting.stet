@@ -23,14 +23,20 @@ fn Tracker.doubt_prompt(edit self, found: Found, line: LineId, now: MonotonicTim
   if @doubt?.line != line or @doubt?.text != text { @doubt = Doubt { line, text, since: now } }
 }
 
-// Call this when a line is entered.
-fn Tracker.confirm_prompt(edit self, status: Status) {
+// Call this when a line is entered. It isn't entered there if other output has followed, and Enter
+// by itself may only be impatience.
+fn Tracker.confirm_prompt(edit self, typed: TypedLine, status: Status) {
   claim respects(old self, self, status.holder)
 
   Doubt { line: id, text, since } = @doubt.take() else return
   line = @scanner.current_line()
   if @waiting is not none or line.id != id or not @is_console(status.holder) { return }
   shown = line.text[..line.cursor].strip_prefix(text) else return
+  is_familiar = @consoles.any(console => prompts.mark(console.prompt) == prompts.mark(text))
+  if typed.is_exact and (not typed.contains(shown) or (typed.is_empty() and not is_familiar)) {
+    return
+  }
+
   start = Line { ..line, text, cursor: text.size }
   waiting = @prompt_in(start, TypedLine.new(), status) else return
   found = Found { ..waiting.found, typed: shown }

@@ -488,7 +488,7 @@ pub fn Tracker.read_keys(edit self, keys: [u8], status: Status) {
     return
   }
 
-  if not lines.is_empty() { @confirm_prompt(status) }
+  if lines.first() is some(typed) { @confirm_prompt(typed, status) }
   if edit @waiting is some(waiting) {
     if waiting.group != status.holder {
       @typing.draft.is_exact = false  // A key has started a job, such as a file picker.

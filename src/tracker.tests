@@ -2281,6 +2281,15 @@ test "what an unwanted command prints after a pause is still its own" {
   expect watched.blocks() == ["true: ", "TOKEN: db -> up"]
 }
 
+test "so it is if Enter is pressed meanwhile, or a line is entered after more of the output" {
+  (more, keys) = each(("", ""), ("wait", "ls"))
+  var watched = after_true(:marked)
+  watched.run_in(:marked, "TOKEN")
+  for text in ["db -> ", more] { watched.show(shell, text) }
+  watched.type_shown("{keys}\r", "{keys}\nup\n")
+  expect watched.blocks() == ["true: ", "TOKEN*: db -> {more}{keys}|up"]
+}
+
 test "a line that's entered at such text makes it a prompt, from when it was shown" {
   var watched = after_true(each(Reader.marked, Reader.unmarked))
   watched.run_in(:marked, "exec dash")
