@@ -414,11 +414,8 @@ fn Tracker.wait_at(edit self, take waiting: Waiting, last: LineId?, status: Stat
   waiting.notes = replace(edit @upper_prompt, [])
   waiting.draft = @typing.draft
   if waiting.kind is not :possible {
-    output = @replace_prompt(waiting, status.now)
-    @add_notes(replace(edit waiting.notes, []))
-    if last is some(id) { @save(@scanner.page.take_through(id), status.now) }
-    @save_text(output, status.now)
-    if @waiting is none { @save_under_prompt(waiting, status) }
+    @save_before_prompt(waiting, last, status)
+    waiting.notes.clear()
   }
 
   if waiting.kind is :known {
@@ -438,6 +435,14 @@ fn Tracker.wait_at(edit self, take waiting: Waiting, last: LineId?, status: Stat
   @buried = none
   @waiting = waiting
   true
+}
+
+fn Tracker.save_before_prompt(edit self, waiting: Waiting, last: LineId?, status: Status) {
+  output = @replace_prompt(waiting, status.now)
+  @add_notes(waiting.notes)
+  if last is some(id) { @save(@scanner.page.take_through(id), status.now) }
+  @save_text(output, status.now)
+  if @waiting is none { @save_under_prompt(waiting, status) }
 }
 
 // A job may leave the cursor among its own lines. The one that the prompt is drawn over is lost.
