@@ -40,6 +40,9 @@ The console keeps running while you browse, and what it prints is shown when you
 last megabyte of output stays in memory. The rest spills to a private, unnamed file in `$TMPDIR` or
 /var/tmp, which is gone when the program ends.
 
+Output that no command accounts for, such as a greeting or a background job's, goes in a block named
+"(between commands)".
+
 Outside the browser, the console behaves as it would without the relay, with these limits:
 
 - **Pixels.** The console isn't told the window's size in pixels.
