@@ -4,8 +4,8 @@ import os
 import shutil
 import time
 
-from console import run_tests
-from window import Window, same
+from helpers.console import run_tests
+from helpers.window import Window, same
 
 PROMPT = r"me\$"
 UP = "\x1b[A"

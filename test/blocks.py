@@ -3,8 +3,8 @@
 import os
 import time
 
-from console import run_tests, wait_until
-from window import BASH, Window, same
+from helpers.console import run_tests, wait_until
+from helpers.window import BASH, Window, same
 
 
 def test_commands_in_each_shell():

@@ -6,8 +6,8 @@ import re
 import signal
 import time
 
-from console import Console, run_tests, wait_until
-from window import Window, same
+from helpers.console import Console, run_tests, wait_until
+from helpers.window import Window, same
 
 LEAVE_BROWSER = b"\x1b[?1049l"
 

@@ -4,9 +4,11 @@ import os
 import signal
 import time
 
-from console import Console, run_tests, wait_until
-from kept import KEEP, PROMPT, Session, assert_nothing_holds, has_ended, session, start_afresh, write
-from window import same
+from helpers.console import Console, run_tests, wait_until
+from helpers.kept_folder import (
+    KEEP, PROMPT, Session, assert_nothing_holds, has_ended, session, start_afresh, write,
+)
+from helpers.window import same
 
 
 def listed_later():
@@ -19,7 +21,7 @@ def exit_rows(number):
     return [f"▾ #1.{number} exit", "│ exit"]
 
 
-def test_case_1_the_block_works_only_in_its_own_session():
+def test_a_block_that_is_left_out_works_only_in_its_own_session():
     start_afresh()
     write("s", "sesame\n")
     with Session("--dont-keep 'cat s'") as window:
@@ -42,7 +44,7 @@ def test_case_1_the_block_works_only_in_its_own_session():
         window.press("d", "No earlier run")
 
 
-def test_case_2_the_match_is_exact_and_only_of_commands():
+def test_the_match_is_exact_and_only_of_commands():
     start_afresh()
     write("v", "vault\n")
     with Session("--dont-keep TOKEN --dont-keep vault --dont-keep 'e.*o'") as window:
@@ -52,7 +54,7 @@ def test_case_2_the_match_is_exact_and_only_of_commands():
     same(listed_later(), ["▾ #1.2 echo token", "│ token", "▾ #1.4 cat v", "│ vault", *exit_rows(5)])
 
 
-def test_case_3_previous_runs():
+def test_a_block_that_is_left_out_is_no_previous_run_in_a_later_session():
     start_afresh()
     command = "seq $(cat n)"
     write("n", "3")
@@ -72,7 +74,7 @@ def test_case_3_previous_runs():
         ])
 
 
-def test_case_4_the_blocks_inside_it():
+def test_the_blocks_inside_one_that_is_left_out():
     start_afresh()
     with Session("--dont-keep python3") as window:
         window.run("python3 -q")
@@ -84,7 +86,7 @@ def test_case_4_the_blocks_inside_it():
     same(listed_later(), ["▾ #1.4 echo after", "│ after", *exit_rows(5)])
 
 
-def test_case_5_a_later_line_of_the_command():
+def test_a_later_line_of_the_command():
     start_afresh()
     with Session("--dont-keep TOKEN") as window:
         window.run("for i in 1 2; do")
@@ -96,7 +98,7 @@ def test_case_5_a_later_line_of_the_command():
     same(listed_later(), ["▾ #1.2 echo after", "│ after", *exit_rows(3)])
 
 
-def test_case_6_a_long_result_and_a_sudden_end():
+def test_a_long_result_and_a_sudden_end():
     for is_killed in False, True:
         start_afresh()
         with Session("--dont-keep seq") as window:
@@ -113,7 +115,7 @@ def test_case_6_a_long_result_and_a_sudden_end():
         same(listed_later(), ["▾ #1.1 echo one", "│ one"])
 
 
-def test_case_7_an_empty_text_and_no_folder():
+def test_an_empty_text_and_no_folder():
     start_afresh()
     console = Console(*KEEP, "--dont-keep", "", "touch", "started")
     console.expect("TEXT can't be empty")

@@ -5,8 +5,8 @@ import re
 import shutil
 import time
 
-from console import run_tests, wait_until
-from window import BASH, Window, same
+from helpers.console import run_tests, wait_until
+from helpers.window import BASH, Window, same
 
 PROMPT = r"me\$"
 NAME = "(from the editor)"

@@ -8,12 +8,12 @@ import signal
 import subprocess
 import time
 
-from console import Console, run_tests, wait_until
-from kept import KEEP, PROMPT, Session, has_ended, kept_files, session, start_afresh, write
-from window import same
+from helpers.console import Console, run_tests, wait_until
+from helpers.kept_folder import KEEP, PROMPT, Session, has_ended, kept_files, session, start_afresh, write
+from helpers.window import same
 
 
-def test_cases_1_and_2_comparing_with_earlier_sessions():
+def test_comparing_with_earlier_sessions():
     start_afresh()
     umask = os.umask(0)
     write("n", "3")
@@ -51,7 +51,7 @@ def six_times_seven(window):
     window.enter("6 * 7", at=">>>")
 
 
-def test_case_3_nested_consoles():
+def test_nested_consoles():
     start_afresh()
     with Session() as window:
         six_times_seven(window)
@@ -67,7 +67,7 @@ def test_case_3_nested_consoles():
         assert window.save("all") == "me$ python3 -q\n>>> 6 * 7\n42\n>>> exit()\nme$ exit\nexit\n"
 
 
-def test_case_4_endings():
+def test_sessions_that_are_killed_or_hung_up():
     start_afresh()
     with Session() as window:
         window.run("sleep 1; echo a")
@@ -97,7 +97,7 @@ def test_case_4_endings():
         window.press("[d", "No earlier run")
 
 
-def test_case_5_sessions_at_once():
+def test_sessions_at_once():
     start_afresh()
     with Session() as first:
         first.wait_for(PROMPT)
@@ -124,7 +124,7 @@ def test_case_5_sessions_at_once():
         assert sorted(saved) == [f"me$ echo {word}\n{word}\nme$ exit\nexit\n" for word in words]
 
 
-def test_case_6_room():
+def test_old_sessions_are_removed_to_make_room():
     def listed(*lines):
         with Session(f"{KEEP[0]}-mib 1") as window:
             numbers = [int(row.split()[-1]) for row in window.list()]
@@ -145,7 +145,7 @@ def test_case_6_room():
     assert open("k/notes.txt").read() == "x" * 2_000_000
 
 
-def test_case_7_a_password_and_damage():
+def test_a_hidden_password_and_a_damaged_session():
     for is_cut in False, True:
         start_afresh()
         with Session() as window:
@@ -171,7 +171,7 @@ def test_case_7_a_password_and_damage():
             assert not os.path.exists("out")
 
 
-def test_case_8_large_results():
+def test_large_results():
     def peak_megabytes():
         return int(open(f"/proc/{window.pid()}/status").read().split("VmHWM:")[1].split()[0]) / 1000
 
@@ -207,7 +207,7 @@ def test_a_password_is_not_kept_even_if_the_session_is_hung_up_meanwhile():
     assert b"7 shown" in everything and b"hunter2" not in everything
 
 
-def test_case_7_a_folder_that_cant_be_used():
+def test_a_folder_that_cant_be_used():
     start_afresh()
     write("n", "3")
     console = Console(KEEP[0], "n", "touch", "started")

@@ -4,7 +4,7 @@ import filecmp
 import os
 import subprocess
 
-from console import Console, run_tests
+from helpers.console import Console, run_tests
 
 LINES = int(os.environ.get("LINES_TO_PRINT", 1_000_000))
 PROMPT = "outer$ "

@@ -4,7 +4,7 @@ import os
 import struct
 import time
 
-from console import Console, run_tests
+from helpers.console import Console, run_tests
 
 PROMPT = "outer$ "
 KEEP = ["--keep", "k"]

@@ -5,8 +5,8 @@ import re
 import shutil
 import time
 
-from console import run_tests
-from window import Window, same
+from helpers.console import run_tests
+from helpers.window import Window, same
 
 RUNS = int(os.environ.get("RUNS", 3))  # What goes wrong depends on how the output is read.
 BASH, NODE, PYTHON = r"me\$", ">", ">>>"

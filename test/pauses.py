@@ -2,9 +2,9 @@
 """Output that pauses after text that looks like a prompt is still its command's."""
 import re
 
-from console import run_tests
-from kept import Session, assert_nothing_holds, start_afresh, write
-from window import same
+from helpers.console import run_tests
+from helpers.kept_folder import Session, assert_nothing_holds, start_afresh, write
+from helpers.window import same
 
 DB = "printf 'db -> '; x=$(sleep .2; cat n); echo $x"
 
@@ -16,7 +16,7 @@ def start():
     return Session("--dont-keep TOKEN")
 
 
-def test_in_bash():
+def test_a_pause_in_bash():
     with start() as window:
         window.run("true", DB)
         window.wait_for("db -> up")
@@ -37,7 +37,7 @@ def test_in_bash():
     assert_nothing_holds("sesame")
 
 
-def test_in_python_and_dash():
+def test_a_pause_in_python_and_dash():
     slow = "print('(1/2)', end=' ', flush=True); time.sleep(.2); print('ok')"
     with start() as window:
         window.run("python3 -q")

@@ -5,9 +5,9 @@ import subprocess
 import sys
 import time
 
-from console import run_tests
-from kept import Session, assert_nothing_holds, start_afresh
-from window import same
+from helpers.console import run_tests
+from helpers.kept_folder import Session, assert_nothing_holds, start_afresh
+from helpers.window import same
 
 LONG = "TOKEN='" + "a" * 100 + "'"
 UP = "\x1bOA"

@@ -2,9 +2,9 @@
 """A command that's recalled or drawn again gets its own block, and never gets past --dont-keep."""
 import time
 
-from console import run_tests
-from kept import PROMPT, Session, assert_nothing_holds, start_afresh, write
-from window import same
+from helpers.console import run_tests
+from helpers.kept_folder import PROMPT, Session, assert_nothing_holds, start_afresh, write
+from helpers.window import same
 
 UP = "\x1b[A"
 

@@ -7,7 +7,7 @@ import subprocess
 import termios
 import time
 
-from console import Console, run_tests, wait_until
+from helpers.console import Console, run_tests, wait_until
 
 
 def test_exit_codes():

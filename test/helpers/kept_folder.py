@@ -1,4 +1,4 @@
-"""Runs sessions that are kept in the folder k, for the scripts beside this file."""
+"""Runs sessions that are kept in the folder k."""
 import os
 import pathlib
 import re
@@ -6,7 +6,7 @@ import subprocess
 import tempfile
 import termios
 
-from window import Window
+from helpers.window import Window
 
 PROMPT = r"me\$"
 KEEP = ["--keep", "k"]

@@ -1,4 +1,4 @@
-"""Runs the built program on a real pseudo-terminal, for the scripts beside this file."""
+"""Runs the built program on a real pseudo-terminal."""
 import fcntl
 import os
 import pty

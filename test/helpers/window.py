@@ -6,7 +6,7 @@ import subprocess
 import sys
 import time
 
-from console import PATIENCE
+from helpers.console import PATIENCE
 
 BASH = "bash --norc --noprofile"
 
