@@ -3,21 +3,19 @@
 import os
 import time
 
-from helpers.console import run_tests, wait_until
-from helpers.window import BASH, Window, same
+from helpers.testing import run_tests, same, wait_until, write
+from helpers.window import BASH, Window
 
 
 def test_commands_in_each_shell():
     for shell in BASH, "dash":
         with Window(shell) as window:
-            for line in "echo one", "printf two", "sleep 1", "seq 2", "seq 2":
-                window.enter(line)
-            window.enter("for i in a b")
+            window.enter("echo one", "printf two", "sleep 1", "seq 2", "seq 2", "for i in a b")
             window.enter("do echo $i; done", at=">")
             same(window.outline(), [
                 "echo one", "│ one", "printf two", "│ two", "sleep 1",
                 "seq 2", "│ 1", "│ 2", "seq 2", "│ 1", "│ 2",
-                "for i in a b ⏎ do echo $i; done", "│ a", "│ b",
+                "for i in a b\ndo echo $i; done", "│ a", "│ b",
             ])
             window.wait_for(r"sleep 1 +0 lines +\d+\.\ds\n(.*\n)*.*same as #4")
 
@@ -25,29 +23,29 @@ def test_commands_in_each_shell():
 def test_line_editing_and_history():
     with Window() as window:
         window.enter("echo " + "x" * 90 + " >/dev/null; echo long")
-        window.wait_for(r"long\nouter\$\Z")
+        window.wait_for(r"long\nme\$\Z")
         window.type("abandoned")
         window.wait_for("abandoned")
         window.type("\x03")
-        window.wait_for(r"\^C\nouter\$\Z")
+        window.wait_for(r"\^C\nme\$\Z")
         window.type("\x1b[A\x01\x1b[C\x1b[C\x1b[C\x1b[C ok;: \x1bf\x0b\r")
-        window.wait_for(r"ok\nouter\$\Z")
+        window.wait_for(r"ok\nme\$\Z")
         window.type("\x1b[200~echo a\recho b\x1b[201~")
         window.wait_for(r"echo b\Z")
         window.type("\r")
-        window.wait_for(r"b\nouter\$\Z")
+        window.wait_for(r"b\nme\$\Z")
         rows = window.outline()
         same([row[:14] for row in rows], [
-            "echo xxxxxxxxx", "│ long", "echo ok;:  xxx", "│ ok", "echo a ⏎ echo ", "│ a", "│ b",
+            "echo xxxxxxxxx", "│ long", "echo ok;:  xxx", "│ ok", "echo a\necho b", "│ a", "│ b",
         ])
 
 
 def test_a_paste_that_is_sent_with_its_enter():
     with Window() as window:
-        window.wait_for(r"outer\$\Z")
+        window.wait_for(r"me\$\Z")
         window.type("\x1b[200~echo a\r\recho b\recho c\x1b[201~\r")
-        window.wait_for(r"\nc\nouter\$\Z")
-        same(window.outline(), ["echo a ⏎  ⏎ echo b ⏎ echo c", "│ a", "│ b", "│ c"])
+        window.wait_for(r"\nc\nme\$\Z")
+        same(window.outline(), ["echo a\n\necho b\necho c", "│ a", "│ b", "│ c"])
 
 
 def test_a_tall_prompt_that_changes():
@@ -59,17 +57,17 @@ def test_a_tall_prompt_that_changes():
 
 def test_a_job_that_imitates_the_prompt():
     with open("imitate", "w") as script:
-        script.write(r"""printf '\033[?2004houter$ '; sleep .3; printf 'ls\nouter$ '; touch shown
+        script.write(r"""printf '\033[?2004hme$ '; sleep .3; printf 'ls\nme$ '; touch shown
             until [ -e go ]; do sleep .05; done; echo done""")
     with Window() as window:
         window.enter("sh imitate")
         wait_until(lambda: os.path.exists("shown"))
         time.sleep(0.3)
         assert "running" in window.browse()
-        open("go", "w").close()
+        write("go")
         window.wait_for("2 lines")
         window.type("q")
-        same(window.outline(), ["sh imitate", "│ outer$ ls", "│ outer$ done"])
+        same(window.outline(), ["sh imitate", "│ me$ ls", "│ me$ done"])
 
 
 def test_typing_ahead():
@@ -77,7 +75,7 @@ def test_typing_ahead():
         window.enter("read -r x </dev/null; sleep 1")
         window.wait_for(r"sleep 1\Z")
         window.type("echo a\recho b\r")
-        window.wait_for(r"\nb\nouter\$\Z")
+        window.wait_for(r"\nb\nme\$\Z")
         same(window.outline()[-4:], ["echo a", "│ a", "echo b", "│ b"])
 
 

@@ -6,8 +6,9 @@ import re
 import signal
 import time
 
-from helpers.console import Console, run_tests, wait_until
-from helpers.window import Window, same
+from helpers.console import Console, PROMPT_TEXT
+from helpers.testing import run_tests, same, wait_until, write
+from helpers.window import Window
 
 LEAVE_BROWSER = b"\x1b[?1049l"
 
@@ -43,7 +44,7 @@ def test_output_is_held_while_keys_are_pressed_and_the_child_exits():
     console.expect("ready")
     console.type("\x1d")
     console.expect("q quit")
-    open("go", "w").close()
+    write("go")
     console.type("zjkGg\r" * 200)
     console.expect("exited")
     console.type("q")
@@ -57,7 +58,7 @@ def test_a_signal_closes_the_browser_and_shows_what_was_held():
     console.expect("ready")
     console.type("\x1d")
     console.expect("q quit")
-    open("now", "w").close()
+    write("now")
     console.expect("2 lines")
     os.kill(console.pid, signal.SIGTERM)
     console.expect(LEAVE_BROWSER)
@@ -71,8 +72,8 @@ def test_the_screen_comes_back():
     with Window() as window:
         look = lambda: window.tmux("capture-pane", "-pe", ";", "display", "-p", "#{cursor_x},#{cursor_y}")
         window.enter("seq 3")
-        window.wait_for(r"\n3\nouter\$\Z")
-        for command, shown in ("sh full.sh", r"outer\$ sh full.sh"), ("\r", r" full"):
+        window.wait_for(r"\n3\nme\$\Z")
+        for command, shown in ("sh full.sh", r"me\$ sh full.sh"), ("\r", r" full"):
             window.type(command)
             window.wait_for(shown + r"\Z")
             before = look()
@@ -80,7 +81,7 @@ def test_the_screen_comes_back():
             window.type("q")
             wait_until(lambda: look() == before)
         window.type("\r")
-        window.wait_for(r"3\nouter\$ sh full.sh\nouter\$\Z")
+        window.wait_for(r"3\nme\$ sh full.sh\nme\$\Z")
 
 
 def test_a_saved_cursor_survives():
@@ -94,7 +95,7 @@ def test_a_saved_cursor_survives():
                 window.browse(at="20%")
                 window.type("q\r")
                 screen = window.wait_for("40%")
-                assert screen == ("" if start else "outer$ bash steps.sh\n") + "step: 40%", screen
+                assert screen == ("" if start else "me$ bash steps.sh\n") + "step: 40%", screen
                 if not start:
                     window.type("\r")
                     same(window.outline(), ["bash steps.sh", "│ step: 40%"])
@@ -136,12 +137,12 @@ def write_interrupted(start, count, end):
 def test_a_clipboard_write_arrives_whole_or_if_it_is_too_long_not_at_all():
     for count in 6000, 4_000_000, (8 << 20) - len("\033]52;c;BBBB\a"), 9 << 20:
         console = Console("--", "dash")
-        console.expect("outer$ ")
+        console.expect(PROMPT_TEXT)
         console.type(write_interrupted(r"\033]52;c;", count, r"\007") + "\r")
         console.expect(b"A" * count)
         console.type("\x1d")
         console.expect("q quit")
-        open("resume", "w").close()
+        write("resume")
         console.expect("1 line")
         console.type("s\r")
         console.expect("Saved")
@@ -161,10 +162,10 @@ def test_tmux_acts_once_on_an_interrupted_sequence():
             window.enter(write_interrupted(start, 6000, end))
             wait_until(lambda: os.path.exists("paused"))
             window.browse(at=r"long\.sh")
-            open("resume", "w").close()
+            write("resume")
             window.wait_for("1 line")
             window.type("q")
-            assert window.wait_for(r"done\nouter\$") == "outer$ sh long.sh\ndone\nouter$"
+            assert window.wait_for(r"done\nme\$") == "me$ sh long.sh\ndone\nme$"
             assert window.tmux("list-buffers", "-F", "#{buffer_size}") == buffers
 
 

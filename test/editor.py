@@ -2,18 +2,16 @@
 """A command that's run from an editor, by Ctrl-X Ctrl-E, gets a block like any other."""
 import os
 import re
-import shutil
 import time
 
-from helpers.console import run_tests, wait_until
-from helpers.window import BASH, Window, same
+from helpers.testing import is_missing, run_tests, same, wait_until
+from helpers.window import BASH, PROMPT, Window
 
-PROMPT = r"me\$"
 NAME = "(from the editor)"
 
 
-def session(editor="true"):
-    return Window(f"env -u VISUAL EDITOR='{editor}' {BASH}", prompt="me$ ", rows=24)
+def bash_with_editor(editor="true"):
+    return Window(f"env -u VISUAL EDITOR='{editor}' {BASH}", rows=24)
 
 
 def edit(window, draft, at=PROMPT):
@@ -24,36 +22,36 @@ def edit(window, draft, at=PROMPT):
 
 
 def test_a_command_that_is_changed_in_vim():
-    if not shutil.which("vim"):
-        return print("vim isn't installed")
-    with session("vim -u NONE") as window:
-        window.enter("true", at=PROMPT)
+    if is_missing("vim"):
+        return
+    with bash_with_editor("vim -u NONE") as window:
+        window.enter("true")
         edit(window, "seq 2")
         window.wait_for("bash-fc")
         window.type("A 4\x1b:wq\r")
         window.enter("echo after", at=r"4\nme\$")
-        same(window.outline(at=PROMPT), [
+        same(window.outline(), [
             "true", NAME, "│ seq 2 4", "│ 2", "│ 3", "│ 4", "echo after", "│ after",
         ])
 
 
 def test_a_console_is_nested_and_ignores_those_keys():
-    with session() as window:
+    with bash_with_editor() as window:
         edit(window, "python3 -q")
         edit(window, "6 * ", at=">>>")
         window.type("7\r")
         window.enter("exit()", at="42\n>>>")
-        window.enter("echo after", at=PROMPT)
-        same(window.outline(at=PROMPT), [
+        window.enter("echo after")
+        same(window.outline(), [
             NAME, "│ python3 -q", "  6 * 7", "  │ 42", "  exit()", "echo after", "│ after",
         ])
 
 
 def test_two_runs_are_only_compared_by_a_mark():
-    with session() as window:
+    with bash_with_editor() as window:
         edit(window, "sleep 1; echo a")
         edit(window, "sleep 1; echo a", at=r"\na\nme\$")
-        same(window.outline(at=PROMPT), [NAME, "│ sleep 1; echo a", "│ a"] * 2)
+        same(window.outline(), [NAME, "│ sleep 1; echo a", "│ a"] * 2)
         screen = window.screen()
         assert len(re.findall(r"editor\) +2 lines +[1-9]\.\ds", screen)) == 2, screen
         window.type("Gd")
@@ -66,7 +64,7 @@ def test_a_job_that_imitates_the_prompt_and_hides_a_password():
     with open("ask.sh", "w") as script:
         script.write("printf 'me$ '; sleep 1; echo b; stty raw -echo; touch hidden; "
                      "head -c 8 >/dev/null; stty sane; echo ok")
-    with session() as window:
+    with bash_with_editor() as window:
         edit(window, "sh ask.sh")
         wait_until(lambda: os.path.exists("hidden"))
         time.sleep(0.2)

@@ -8,19 +8,19 @@ import signal
 import subprocess
 import time
 
-from helpers.console import Console, run_tests, wait_until
-from helpers.kept_folder import KEEP, PROMPT, Session, has_ended, kept_files, session, start_afresh, write
-from helpers.window import same
+from helpers.console import Console
+from helpers.kept_folder import KEEP, keep_session, keeping, kept_files
+from helpers.testing import enter_empty_folder, has_ended, peak_megabytes, run_tests, same, wait_until, write
+from helpers.window import PROMPT, Window
 
 
 def test_comparing_with_earlier_sessions():
-    start_afresh()
     umask = os.umask(0)
     write("n", "3")
-    session("seq $(cat n)", "echo hi")
+    keep_session("seq $(cat n)", "echo hi")
     write("n", "4")
-    with Session() as window:
-        window.run("echo hi", "seq $(cat n)")
+    with keeping() as window:
+        window.enter("echo hi", "seq $(cat n)")
         same(window.list(), ["▸ session 1", "▸ #1 echo hi same as #1.2", "▸ #2 seq $(cat n) differs from #1.1"])
         assert "\n+ 4\n" in window.press("d", r"\+1 -0")
         window.type("qq")
@@ -29,16 +29,16 @@ def test_comparing_with_earlier_sessions():
     assert all(os.stat(path).st_mode & 0o077 == 0 for path in ["k", *kept_files()])
 
     before = kept_files()
-    with Session(keeps=False) as window:
-        window.run("echo hi")
+    with Window(columns=100) as window:
+        window.enter("echo hi")
         same(window.list(), ["▸ #1 echo hi"])
         window.type("q")
         window.exit()
     assert kept_files() == before
 
     write("n", "5")
-    with Session() as window:
-        window.run("seq $(cat n)")
+    with keeping() as window:
+        window.enter("seq $(cat n)")
         same(window.list(), ["▸ session 1", "▸ session 2", "▸ #1 seq $(cat n) differs from #2.2"])
         window.press("d", r"\A#2\.2 .*\+1 -0")
         window.press("d", r"\A#1\.1 .*\+2 -0")
@@ -47,18 +47,17 @@ def test_comparing_with_earlier_sessions():
 
 
 def six_times_seven(window):
-    window.run("python3 -q")
+    window.enter("python3 -q")
     window.enter("6 * 7", at=">>>")
 
 
 def test_nested_consoles():
-    start_afresh()
-    with Session() as window:
+    with keeping() as window:
         six_times_seven(window)
         window.enter("exit()", at=">>>")
         window.exit()
-    with Session() as window:
-        window.run("6 * 7")
+    with keeping() as window:
+        window.enter("6 * 7")
         six_times_seven(window)
         same(window.list(at=">>>")[:2], ["▸ session 1", "▸ #1 6 * 7"])
         assert window.rows()[-1] == "  ▸ #3 6 * 7 same as #1.2"
@@ -68,21 +67,20 @@ def test_nested_consoles():
 
 
 def test_sessions_that_are_killed_or_hung_up():
-    start_afresh()
-    with Session() as window:
-        window.run("sleep 1; echo a")
+    with keeping() as window:
+        window.enter("sleep 1; echo a")
         six_times_seven(window)
         window.wait_for(r"42\n>>>\Z")
         time.sleep(2)
         os.kill(window.pid(), signal.SIGKILL)
         window.wait_for("exited 137")
-    with Session() as window:
-        window.run("seq 3; sleep 100")
+    with keeping() as window:
+        window.enter("seq 3; sleep 100")
         window.wait_for(r"\n3\Z")
         time.sleep(1)
         pid = window.pid()
     wait_until(lambda: has_ended(pid))
-    with Session() as window:
+    with keeping() as window:
         six_times_seven(window)
         rows = window.unfold_all(at=">>>")
         same(rows[:-3], [
@@ -98,14 +96,13 @@ def test_sessions_that_are_killed_or_hung_up():
 
 
 def test_sessions_at_once():
-    start_afresh()
-    with Session() as first:
+    with keeping() as first:
         first.wait_for(PROMPT)
-        with Session() as second:
-            second.run("echo b")
-            first.run("echo a")
+        with keeping() as second:
+            second.enter("echo b")
+            first.enter("echo a")
             time.sleep(2)
-            with Session() as third:
+            with keeping() as third:
                 same(third.unfold_all(), [
                     "▾ session 1 unfinished", "  ▾ #1.1 echo a", "  │ a",
                     "▾ session 2 unfinished", "  ▾ #2.1 echo b", "  │ b",
@@ -114,8 +111,8 @@ def test_sessions_at_once():
 
     words = [f"word{letter}" for letter in "abcdefgh"]
     with concurrent.futures.ThreadPoolExecutor(8) as pool:
-        list(pool.map(lambda word: session(f"echo {word}"), words))
-    with Session() as window:
+        list(pool.map(lambda word: keep_session(f"echo {word}"), words))
+    with keeping() as window:
         same(window.list()[3:], [f"▸ session {number}" for number in range(4, 12)])
         saved = []
         for number in range(11, 3, -1):
@@ -126,14 +123,13 @@ def test_sessions_at_once():
 
 def test_old_sessions_are_removed_to_make_room():
     def listed(*lines):
-        with Session(f"{KEEP[0]}-mib 1") as window:
+        with keeping("--keep-mib 1") as window:
             numbers = [int(row.split()[-1]) for row in window.list()]
             window.type("q")
-            window.run(*lines)
+            window.enter(*lines)
             window.exit()
         return numbers
 
-    start_afresh()
     listed("echo old")
     write("k/notes.txt", "x" * 2_000_000)
     listed("head -c 3000000 /dev/urandom | base64")
@@ -147,19 +143,19 @@ def test_old_sessions_are_removed_to_make_room():
 
 def test_a_hidden_password_and_a_damaged_session():
     for is_cut in False, True:
-        start_afresh()
-        with Session() as window:
-            window.run("read -s p")
+        enter_empty_folder()
+        with keeping() as window:
+            window.enter("read -s p")
             wait_until(window.hides_lines)
             window.type("hunter2\r")
-            window.run("seq 100000")
+            window.enter("seq 100000")
             window.exit()
         assert not any(b"hunter2" in data for data in kept_files().values())
-        session("echo fine")
+        keep_session("echo fine")
         path, data = max(kept_files().items(), key=lambda item: len(item[1]))
         half = len(data) // 2
         path.write_bytes(data[:half] + (b"" if is_cut else b"x" + data[half + 1:]))
-        with Session() as window:
+        with keeping() as window:
             window.list()
             window.press("\rj\r", r"#2\.1 echo fine.*\n  │ fine\n")
             if is_cut:
@@ -172,31 +168,26 @@ def test_a_hidden_password_and_a_damaged_session():
 
 
 def test_large_results():
-    def peak_megabytes():
-        return int(open(f"/proc/{window.pid()}/status").read().split("VmHWM:")[1].split()[0]) / 1000
-
-    start_afresh()
-    with Session() as window:
-        window.run("seq 5000000")
+    with keeping() as window:
+        window.enter("seq 5000000")
         window.wait_for(rf"5000000\n{PROMPT}")
-        assert peak_megabytes() < 64, peak_megabytes()
+        assert peak_megabytes(window.pid()) < 64, peak_megabytes(window.pid())
         window.exit()
-    with Session() as window:
-        window.run("seq 5000000")
+    with keeping() as window:
+        window.enter("seq 5000000")
         same(window.list(), ["▸ session 1", "▸ #1 seq 5000000 same as #1.1"])
         window.press("d", "no differences")
         window.type("qg\rj")
         assert window.save("out") == subprocess.check_output(["seq", "5000000"], text=True)
-        assert peak_megabytes() < 64, peak_megabytes()
+        assert peak_megabytes(window.pid()) < 64, peak_megabytes(window.pid())
 
 
 def test_a_password_is_not_kept_even_if_the_session_is_hung_up_meanwhile():
-    start_afresh()
-    with Session() as window:
-        window.run("read -s p")
+    with keeping() as window:
+        window.enter("read -s p")
         wait_until(window.hides_lines)
         window.type("hunter2\r")
-        window.run("echo ${#p} shown; read -s p")
+        window.enter("echo ${#p} shown; read -s p")
         window.wait_for("7 shown")
         wait_until(window.hides_lines)
         window.type("hunter2")
@@ -208,33 +199,29 @@ def test_a_password_is_not_kept_even_if_the_session_is_hung_up_meanwhile():
 
 
 def test_a_folder_that_cant_be_used():
-    start_afresh()
     write("n", "3")
-    console = Console(KEEP[0], "n", "touch", "started")
+    console = Console("--keep", "n", "touch", "started")
     console.expect("can't keep sessions in n: ")
     assert console.exit_code() == 1 and os.listdir() == ["n"]
 
 
 def test_a_console_that_cant_be_started_leaves_no_session():
-    start_afresh()
     assert Console(*KEEP, "./missing").exit_code() == 127
     assert kept_files() == {}
 
 
 def test_the_console_gets_none_of_the_files():
-    start_afresh()
     console = Console(*KEEP, "--", "ls", "-l", "/proc/self/fd")
     assert console.exit_code() == 0
     assert b"/k" not in console.output.replace(os.getcwd().encode(), b""), console.output
 
 
 def test_the_session_outlasts_a_refused_write():
-    start_afresh()
-    with Session() as window:
-        window.run("echo early")
+    with keeping() as window:
+        window.enter("echo early")
         resource.prlimit(window.pid(), resource.RLIMIT_FSIZE, (10_000, 10_000))
-        window.run("seq 10000", "echo late")
-        screen = window.browse(at=PROMPT)
+        window.enter("seq 10000", "echo late")
+        screen = window.browse()
         assert screen.startswith("Keeping has stopped") and "#3 echo late" in screen, screen
         window.type("q")
         window.exit()

@@ -4,31 +4,21 @@ import filecmp
 import os
 import subprocess
 
-from helpers.console import Console, run_tests
+from helpers.console import Console, PROMPT_TEXT
+from helpers.testing import peak_megabytes, run_tests
 
 LINES = int(os.environ.get("LINES_TO_PRINT", 1_000_000))
-PROMPT = "outer$ "
-
-
-def peak_megabytes(console):
-    status = open(f"/proc/{console.pid}/status").read()
-    return int(status.split("VmHWM:")[1].split()[0]) // 1024
-
-
-def run(console, command):
-    console.type(command + "\r")
-    console.expect(PROMPT)
 
 
 def test_two_long_results():
     subprocess.run(f"seq -f 'line %.0f {'-' * 80}' {LINES} >lines", shell=True, check=True)
     os.mkdir("saved")
     console = Console("--save-to", "saved", "dash")
-    console.expect(PROMPT)
-    run(console, "cat lines")
+    console.expect(PROMPT_TEXT)
+    console.run("cat lines")
     subprocess.run("sed -i 's/^line 777777 /changed /' lines", shell=True, check=True)
-    run(console, "cat lines")
-    assert peak_megabytes(console) < 40, peak_megabytes(console)
+    console.run("cat lines")
+    assert peak_megabytes(console.pid) < 40, peak_megabytes(console.pid)
 
     console.type("\x1d")
     console.expect("differs from #1")
@@ -39,7 +29,7 @@ def test_two_long_results():
     console.type("]s\r")
     console.expect("Saved")
     assert filecmp.cmp("lines", "saved/block-2.txt", shallow=False)
-    assert peak_megabytes(console) < 80, peak_megabytes(console)
+    assert peak_megabytes(console.pid) < 80, peak_megabytes(console.pid)
     console.type("qexit\r")
     assert console.exit_code() == 0
     assert sorted(os.listdir()) == ["lines", "saved"], "a spill file was left behind"
@@ -49,12 +39,12 @@ def test_one_huge_line():
     with open("line", "w") as file:
         file.write("é0123456\t" * 3_000_000 + "\n")
     console = Console("dash")
-    console.expect(PROMPT)
-    run(console, "cat line")
+    console.expect(PROMPT_TEXT)
+    console.run("cat line")
     console.type("\x1ds\r")
     console.expect("Saved")
     assert filecmp.cmp("line", "block-1.txt", shallow=False)
-    assert peak_megabytes(console) < 40, peak_megabytes(console)
+    assert peak_megabytes(console.pid) < 40, peak_megabytes(console.pid)
     console.type("qexit\r")
     assert console.exit_code() == 0
 
@@ -66,12 +56,12 @@ def test_many_frames_of_progress():
             file.write("\033[20A" + "".join(f"\033[Kpart {row}: {frame}\n" for row in range(20)))
     os.mkdir("last")
     console = Console("--save-to", "last", "dash")
-    console.expect(PROMPT)
-    run(console, "cat frames")
+    console.expect(PROMPT_TEXT)
+    console.run("cat frames")
     console.type("\x1ds\r")
     console.expect("Saved")
     assert open("last/block-1.txt").read() == "".join(f"part {row}: 49999\n" for row in range(20))
-    assert peak_megabytes(console) < 40, peak_megabytes(console)
+    assert peak_megabytes(console.pid) < 40, peak_megabytes(console.pid)
     console.type("qexit\r")
     assert console.exit_code() == 0
 
@@ -79,10 +69,10 @@ def test_many_frames_of_progress():
 def test_a_flood_that_follows_a_consoles_exit():
     os.mkdir("flood")
     console = Console("--save-to", "flood", "dash")
-    console.expect(PROMPT)
+    console.expect(PROMPT_TEXT)
     console.type("PS1='inner$ ' dash; seq 3000000\r")
     console.expect("\ninner$ ")
-    run(console, "exit")
+    console.run("exit")
     console.type("\x1d?exit\rs\r")
     console.expect("Saved")
 

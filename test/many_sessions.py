@@ -1,13 +1,12 @@
 #!/usr/bin/env python3
 """With 1,000 kept sessions of 100 blocks, and 1 GiB in all, the first prompt still comes soon."""
-import os
 import struct
 import time
 
-from helpers.console import Console, run_tests
+from helpers.console import Console, PROMPT_TEXT
+from helpers.kept_folder import KEEP
+from helpers.testing import peak_megabytes, run_tests
 
-PROMPT = "outer$ "
-KEEP = ["--keep", "k"]
 LINES = "".join(f"line {number:03} {'-' * 90}\n" for number in range(106))
 P1, P2, P3, P4, P5 = 0x9E3779B185EBCA87, 0xC2B2AE3D27D4EB4F, 0x165667B19E3779F9, 0x85EBCA77C2B2AE63, 0x27D4EB2F165667C5
 MASK = 2**64 - 1
@@ -61,10 +60,9 @@ def copy_first_session(number):
 def test_the_first_prompt_comes_soon():
     open("lines", "w").write(LINES)
     console = Console(*KEEP, "dash")
-    console.expect(PROMPT)
+    console.expect(PROMPT_TEXT)
     for block in range(1, 101):
-        console.type(f"cat lines # run 0001 of {block}\r")
-        console.expect(PROMPT)
+        console.run(f"cat lines # run 0001 of {block}")
     console.type("\x04")
     assert console.exit_code() == 0
     for number in range(2, 1001):
@@ -72,14 +70,12 @@ def test_the_first_prompt_comes_soon():
 
     started = time.monotonic()
     console = Console(*KEEP, "dash")
-    console.expect(PROMPT)
+    console.expect(PROMPT_TEXT)
     seconds = time.monotonic() - started
-    status = open(f"/proc/{console.pid}/status").read()
-    print(f"{seconds:.2f} s, {int(status.split('VmHWM:')[1].split()[0]) // 1024} MB")
+    print(f"{seconds:.2f} s, {peak_megabytes(console.pid):.0f} MB")
     assert seconds < 3, "it should take about a second at most, even if this machine is busy"
     for number in "0001", "1000":
-        console.type(f"cat lines # run {number} of 100\r")
-        console.expect(PROMPT)
+        console.run(f"cat lines # run {number} of 100")
     console.type("\x1d")
     console.expect("same as #1.100")
     console.expect("same as #1000.100")

@@ -2,14 +2,13 @@
 """Lines that are pasted as plain keys get the blocks that they'd get if each were typed."""
 import os
 import re
-import shutil
 import time
 
-from helpers.console import run_tests
-from helpers.window import Window, same
+from helpers.testing import is_missing, run_tests, same
+from helpers.window import PROMPT, Window
 
 RUNS = int(os.environ.get("RUNS", 3))  # What goes wrong depends on how the output is read.
-BASH, NODE, PYTHON = r"me\$", ">", ">>>"
+NODE, PYTHON = ">", ">>>"
 OBJECT = "o = {\n  a: 1,\n  b: 2\n}"
 FUNCTION = "function f(x) {\n  return x + 1\n}"
 LOOP = "for i in range(2):\n    print(i)"
@@ -29,21 +28,21 @@ def paste(window, text, at):
 def check(steps, expected, heading=""):
     """Each step is a prompt, and what's sent to it."""
     for _ in range(RUNS):
-        with Window(prompt="me$ ", rows=24) as window:
+        with Window(rows=24) as window:
             for at, text in steps:
                 paste(window, text, at)
-            window.wait_for(rf"(?m)^{BASH}\Z")
+            window.wait_for(rf"(?m)^{PROMPT}\Z")
             time.sleep(0.1)
-            rows = [row.replace(" ⏎ ", "\n") for row in window.outline(at=BASH)]
+            rows = window.outline()
             same([row for row in rows if not row.startswith(("│ Welcome", "│ Type"))], expected)
             window.wait_for(heading)
 
 
 def check_inside(command, prompt, leave, steps, expected, heading=""):
-    if not shutil.which(command.split()[0]):
-        return print(f"{command} isn't installed")
+    if is_missing(command.split()[0]):
+        return
     steps = [step if isinstance(step, tuple) else (prompt, step) for step in steps]
-    steps = [(BASH, command + "\n"), *steps, (prompt, leave + "\n")]
+    steps = [(PROMPT, command + "\n"), *steps, (prompt, leave + "\n")]
     check(steps, [command] + ["  " + row for row in expected + [leave]], heading)
 
 
@@ -88,7 +87,7 @@ def test_a_password_in_a_paste():
 
 def test_bash_without_bracketed_paste():
     bind, loop = "bind 'set enable-bracketed-paste off'", "for i in 1 2; do\n  echo $i\ndone"
-    steps = [(BASH, bind + "\n"), (BASH, loop + "\necho z\n")]
+    steps = [(PROMPT, bind + "\n"), (PROMPT, loop + "\necho z\n")]
     check(steps, [bind, loop, "│ 1", "│ 2", "echo z", "│ z"])
 
 
@@ -101,12 +100,12 @@ def test_a_preview_of_the_last_line():
 
 
 def test_a_long_script():
-    if not shutil.which("node"):
-        return print("node isn't installed")
+    if is_missing("node"):
+        return
     with open("script.js", "w") as script:
         script.writelines(f"[\n  {number},\n]\n" for number in range(5000))
-    with Window(prompt="me$ ", rows=24) as window:
-        paste(window, "node\n", BASH)
+    with Window(rows=24) as window:
+        paste(window, "node\n", PROMPT)
         paste(window, "1\n", NODE)
         window.tmux("load-buffer", "script.js", ";", "paste-buffer")
         screen = window.browse(at=r"\[ 4999 \]\n>")

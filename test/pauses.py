@@ -2,26 +2,19 @@
 """Output that pauses after text that looks like a prompt is still its command's."""
 import re
 
-from helpers.console import run_tests
-from helpers.kept_folder import Session, assert_nothing_holds, start_afresh, write
-from helpers.window import same
+from helpers.kept_folder import assert_nothing_holds, leaving_out
+from helpers.testing import run_tests, same, write
 
 DB = "printf 'db -> '; x=$(sleep .2; cat n); echo $x"
 
 
-def start():
-    start_afresh()
-    write("s", "sesame\n")
-    write("n", "up\n")
-    return Session("--dont-keep TOKEN")
-
-
 def test_a_pause_in_bash():
-    with start() as window:
-        window.run("true", DB)
+    with leaving_out() as window:
+        write("n", "up\n")
+        window.enter("true", DB)
         window.wait_for("db -> up")
         write("n", "down\n")
-        window.run(DB)
+        window.enter(DB)
         same(window.unfold_all(), [
             "▾ #1 true", f"▾ #2 {DB}", "│ db -> up", f"▾ #3 {DB} differs from #2", "│ db -> down",
         ])
@@ -29,7 +22,7 @@ def test_a_pause_in_bash():
         assert [float(number) >= 200 or not milli for number, milli in durations] == [True, True]
         window.press("d", r"\+1 -1")
         window.type("qq")
-        window.run("printf 'TOKEN -> '; x=$(sleep .2; cat s); echo $x")
+        window.enter("printf 'TOKEN -> '; x=$(sleep .2; cat s); echo $x")
         window.list()
         window.wait_for(r"#4 printf.* 1 line .*\n│ TOKEN -> sesame\n")
         window.type("q")
@@ -39,12 +32,13 @@ def test_a_pause_in_bash():
 
 def test_a_pause_in_python_and_dash():
     slow = "print('(1/2)', end=' ', flush=True); time.sleep(.2); print('ok')"
-    with start() as window:
-        window.run("python3 -q")
+    with leaving_out() as window:
+        write("n", "up\n")
+        window.enter("python3 -q")
         window.enter("import time", at=">>>")
         window.enter(slow, at=">>>")
         window.enter("exit()", at=">>>")
-        window.run("dash", "true", DB, "printf 'TOKEN -> '; x=$(sleep .2; cat s); echo $x", "exit")
+        window.enter("dash", "true", DB, "printf 'TOKEN -> '; x=$(sleep .2; cat s); echo $x", "exit")
         same(window.unfold_all()[:5], [
             "▾ #1 python3 -q", "  ▾ #2 import time", f"  ▾ #3 {slow}", "  │ (1/2) ok", "  ▾ #4 exit()",
         ])
@@ -57,8 +51,8 @@ def test_a_pause_in_python_and_dash():
 
 def test_a_console_that_gives_up_its_line_editor_still_has_blocks():
     for line in "exec dash", "set +o emacs":
-        with start() as window:
-            window.run(line, "echo a", "echo b")
+        with leaving_out() as window:
+            window.enter(line, "echo a", "echo b")
             same(window.unfold_all(), [f"▾ #1 {line}", "▾ #2 echo a", "│ a", "▾ #3 echo b", "│ b"])
 
 

@@ -2,12 +2,11 @@
 """Python 3.13's console has an editor of its own, and nothing that it draws is output."""
 import os
 import subprocess
-import sys
 import time
 
-from helpers.console import run_tests
-from helpers.kept_folder import Session, assert_nothing_holds, start_afresh
-from helpers.window import same
+from helpers.kept_folder import assert_nothing_holds
+from helpers.testing import run_tests, same, skip_script
+from helpers.window import Window
 
 LONG = "TOKEN='" + "a" * 100 + "'"
 UP = "\x1bOA"
@@ -19,9 +18,7 @@ def find_python():
         found = subprocess.run(command, shell=True, capture_output=True, text=True)
         if found.returncode == 0:
             return found.stdout.splitlines()[-1]
-    with open(os.environ["SKIP_FILE"], "w") as reason:
-        reason.write("Python 3.13 isn't installed")
-    sys.exit(0)
+    skip_script("Python 3.13 isn't installed")
 
 
 os.environ["PATH"] = os.path.dirname(find_python()) + os.pathsep + os.environ["PATH"]
@@ -31,13 +28,12 @@ def pasted(text):
     return "\x1b[200~" + text.replace("\n", "\r") + "\x1b[201~"
 
 
-class Python(Session):
+class Python(Window):
     def __init__(self):
-        start_afresh()
-        super().__init__("--dont-keep TOKEN")
+        super().__init__(options="--keep k --dont-keep TOKEN", columns=100)
 
     def start(self):
-        self.run("python3 -q")
+        self.enter("python3 -q")
         self.wait_for(r">>>\Z")
         self.send("1", "\r")
 
@@ -79,9 +75,8 @@ def test_a_function_and_a_cleared_screen():
         window.send(pasted("def f(x):\n    return x+1\n\nprint(f(2))"), "\r", "\r", "\x0c", *"6*7\r")
         same(window.unfold_all(at=">>>"), [
             "▾ #1 python3 -q running", "  ▾ #2 1", "  │ 1",
-            "  ▾ #3 def f(x): ⏎ return x+1 ⏎ ⏎ print(f(2))", "  │ 3", "  ▾ #4 6*7", "  │ 42",
+            "  ▾ #3 def f(x): ⏎     return x+1 ⏎  ⏎ print(f(2))", "  │ 3", "  ▾ #4 6*7", "  │ 42",
         ])
-        assert "def f(x): ⏎     return x+1 ⏎  ⏎ print(f(2)) " in window.screen()
 
 
 def test_typed_blocks_completions_and_searches():

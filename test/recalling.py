@@ -2,17 +2,11 @@
 """A command that's recalled or drawn again gets its own block, and never gets past --dont-keep."""
 import time
 
-from helpers.console import run_tests
-from helpers.kept_folder import PROMPT, Session, assert_nothing_holds, start_afresh, write
-from helpers.window import same
+from helpers.kept_folder import assert_nothing_holds, leaving_out
+from helpers.testing import run_tests, same, write
+from helpers.window import PROMPT
 
 UP = "\x1b[A"
-
-
-def start(text="TOKEN"):
-    start_afresh()
-    write("s", "sesame\n")
-    return Session(f"--dont-keep {text}")
 
 
 def send(window, *strokes):
@@ -23,10 +17,10 @@ def send(window, *strokes):
 
 
 def test_clearing_the_screen_at_a_first_prompt():
-    with start() as window:
+    with leaving_out() as window:
         window.wait_for(rf"{PROMPT}\Z")
         send(window, *"export TOKEN=abc123\x0c\r")
-        window.run("python3 -q")
+        window.enter("python3 -q")
         window.wait_for(r">>>\Z")
         send(window, *"TOKEN='abc123'\x0c\r")
         window.enter("exit()", at=">>>")
@@ -40,9 +34,9 @@ def test_clearing_the_screen_at_a_first_prompt():
 
 def test_completions_that_scroll_a_first_prompt_away():
     for more in "q", " ":
-        with start() as window:
+        with leaving_out() as window:
             for name in ["f1"] + [f"f{number:02}" + "x" * 60 for number in range(40)]:
-                write(name, "")
+                write(name)
             window.wait_for(rf"{PROMPT}\Z")
             send(window, "TOKEN=abc123 cat s f", "\t", "\t")
             window.wait_for("--More--")
@@ -58,8 +52,8 @@ def test_completions_that_scroll_a_first_prompt_away():
 
 def test_pressing_up_while_a_job_runs():
     for command, line in ("echo one", "one"), ("TOKEN=abc123 cat s", "sesame"):
-        with start() as window:
-            window.run(command, "sleep 2")
+        with leaving_out() as window:
+            window.enter(command, "sleep 2")
             send(window, "", UP, UP)
             window.wait_for(rf"\[A{command[:4]}")
             send(window, "", "\r")
@@ -74,10 +68,10 @@ def test_pressing_up_while_a_job_runs():
 
 def test_recalling_after_output_with_no_line_break():
     settings = "settings-of-the-production-database.json"
-    with start("secrets") as window:
+    with leaving_out("secrets") as window:
         write("secrets.env", "abc123\n")
         write(settings, '{"a":1}')
-        window.run("cat secrets.env", f"cat {settings}")
+        window.enter("cat secrets.env", f"cat {settings}")
         window.wait_for(rf"}}{PROMPT}\Z")
         send(window, UP, UP, "\r")
         same(window.unfold_all(), [
@@ -92,8 +86,8 @@ def test_recalling_after_output_with_no_line_break():
 def test_a_recalled_command_that_scrolls_sideways():
     long = "y" * 100
     for command, edit in (f"TOKEN=x cat s # {long}", ""), (f"cat s # {long} TOKEN", "\x01"):
-        with start() as window:
-            window.run("bind 'set horizontal-scroll-mode on'")
+        with leaving_out() as window:
+            window.enter("bind 'set horizontal-scroll-mode on'")
             window.wait_for(rf"{PROMPT}\Z")
             send(window, command, "\r", UP, edit, "\r")
             window.exit()
@@ -101,26 +95,26 @@ def test_a_recalled_command_that_scrolls_sideways():
 
 
 def test_a_recalled_command_that_wraps_inside_a_wide_text():
-    with start("秘密") as window:
-        window.run("true")
+    with leaving_out("秘密") as window:
+        window.enter("true")
         send(window, "", f": {'y' * 91}秘密; cat s", "\r", UP, "\r")
         window.exit()
     assert_nothing_holds("yyy", "sesame")
 
 
 def test_completions_in_a_command_of_several_lines():
-    with start() as window:
-        write("f1", "")
-        write("f2", "")
-        window.run("TOKEN=x cat \\")
+    with leaving_out() as window:
+        write("f1")
+        write("f2")
+        window.enter("TOKEN=x cat \\")
         send(window, "", "f", "\t", "\t", "1 \\", "\r", "s", "\r")
-        window.run("python3 -q")
+        window.enter("python3 -q")
         window.enter("if 'TOKEN':", at=">>>")
         send(window, "", "  pr", "\t", "\t", "int('ses' + 'ame')", "\r", "\r")
         window.enter("exit()", at=">>>")
         same(window.list(), [
             "▸ #1 TOKEN=x cat \\ ⏎ f1 \\ ⏎ s", "▾ #2 python3 -q",
-            "  ▸ #3 if 'TOKEN': ⏎ print('ses' + 'ame')", "  ▸ #4 exit()",
+            "  ▸ #3 if 'TOKEN': ⏎   print('ses' + 'ame')", "  ▸ #4 exit()",
         ])
         window.type("q")
         window.exit()

@@ -7,7 +7,8 @@ import subprocess
 import termios
 import time
 
-from helpers.console import Console, run_tests, wait_until
+from helpers.console import Console
+from helpers.testing import run_tests, wait_until
 
 
 def test_exit_codes():

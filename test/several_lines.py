@@ -1,19 +1,13 @@
 #!/usr/bin/env python3
 """A command of several lines is one block, whether it's pasted, edited or recalled."""
 import re
-import shutil
 import time
 
-from helpers.console import run_tests
-from helpers.window import Window, same
+from helpers.testing import is_missing, run_tests, same
+from helpers.window import PROMPT, Window
 
-PROMPT = r"me\$"
 UP, LEFT, HOME = "\x1b[A", "\x1b[D", "\x01"
 ECHO = "echo a \\\n  b \\\n  c"
-
-
-def session():
-    return Window(prompt="me$ ", rows=24)
 
 
 def paste(text):
@@ -29,32 +23,28 @@ def run(window, *steps, at=PROMPT):
         time.sleep(0.15)
 
 
-def blocks(window):
-    return [re.sub(" ⏎ ", "\n", row) for row in window.outline(at=PROMPT)]
-
-
 def test_editing_a_paste():
     for edits, name, line in (
         ([" | rev"], ECHO + " | rev", "c b a"),
         ([LEFT] * 6 + ["Q"], "echo a \\\n  bQ \\\n  c", "a bQ c"),
         ([HOME, "env "], "env " + ECHO, "a b c"),
     ):
-        with session() as window:
+        with Window(rows=24) as window:
             run(window, "true")
             run(window, paste(ECHO), *edits)
-            same(blocks(window), ["true", name, f"│ {line}"])
+            same(window.outline(), ["true", name, f"│ {line}"])
 
 
 def test_recalling_a_command():
     heredoc = ["cat <<E\none\nE", "│ one"]
     for ups, last in (1, heredoc), (2, ["true"]):
-        with session() as window:
+        with Window(rows=24) as window:
             run(window, "true")
             run(window, "cat <<E")
             run(window, "one", at=">")
             run(window, "E", at=">")
             run(window, *[UP] * ups)
-            same(blocks(window), ["true", *heredoc, *last])
+            same(window.outline(), ["true", *heredoc, *last])
             if ups == 1:
                 window.wait_for("#3 cat.* same as #2")
 
@@ -64,9 +54,9 @@ def test_a_paste_as_the_first_command():
         ("echo a\n", ["echo a", "│ a"]),
         ("for i in 1 2; do\n\techo $i\ndone", ["for i in 1 2; do\n        echo $i\ndone", "│ 1", "│ 2"]),
     ):
-        with session() as window:
+        with Window(rows=24) as window:
             run(window, paste(text))
-            same(blocks(window), expected)
+            same(window.outline(), expected)
 
 
 def test_a_paste_as_a_nested_consoles_first_command():
@@ -74,19 +64,19 @@ def test_a_paste_as_a_nested_consoles_first_command():
         ("python3 -q", ">>>", "6 * 7", "exit()"),
         ("sqlite3 db", "sqlite>", "select 6 * 7;", ".exit"),
     ):
-        if not shutil.which(command.split()[0]):
+        if is_missing(command.split()[0]):
             continue
-        with session() as window:
+        with Window(rows=24) as window:
             run(window, command)
             for keys in paste(text + "\n"), paste(text + "\n"), leave:
                 run(window, keys, at=prompt)
-            rows = [row for row in blocks(window) if not row.startswith(("│ SQLite", "│ Enter"))]
+            rows = [row for row in window.outline() if not row.startswith(("│ SQLite", "│ Enter"))]
             same(rows, [command, *[f"  {text}", "  │ 42"] * 2, f"  {leave}"])
 
 
 def test_a_command_that_is_taller_than_the_window():
     lines = ["echo \\"] + ["\\"] * 5000 + ["end"]
-    with session() as window:
+    with Window(rows=24) as window:
         window.wait_for(rf"{PROMPT}\Z")
         window.tmux("set-buffer", "\n".join(lines), ";", "paste-buffer", "-p")
         window.wait_for(r"end\Z")

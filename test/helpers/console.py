@@ -1,4 +1,4 @@
-"""Runs the built program on a real pseudo-terminal."""
+"""Runs the built program on a real pseudo-terminal, where the scripts see the very bytes."""
 import fcntl
 import os
 import pty
@@ -7,12 +7,14 @@ import struct
 import termios
 import time
 
-PATIENCE = 30
+from helpers.testing import PATIENCE
+
+PROMPT_TEXT = "me$ "
 
 
 class Console:
     def __init__(self, *arguments, **variables):
-        environment = dict(os.environ, TERM="xterm", PS1="outer$ ", TMPDIR=os.getcwd(), **variables)
+        environment = dict(os.environ, TERM="xterm", PS1=PROMPT_TEXT, TMPDIR=os.getcwd(), **variables)
         self.pid, self.master = pty.fork()
         if self.pid == 0:
             os.execve(os.environ["PROGRAM"], ["blocks", *arguments], environment)
@@ -52,6 +54,11 @@ class Console:
         self.position = found + len(text)
         return before
 
+    def run(self, keys):
+        """Enters a line, and waits for the next prompt."""
+        self.type(keys + "\r")
+        self.expect(PROMPT_TEXT)
+
     def resize(self, columns, rows):
         fcntl.ioctl(self.master, termios.TIOCSWINSZ, struct.pack("4H", rows, columns, 0, 0))
 
@@ -60,17 +67,3 @@ class Console:
         while self.read(0.1):
             assert time.time() < deadline, self.output[-600:]
         return os.waitstatus_to_exitcode(os.waitpid(self.pid, 0)[1])
-
-
-def wait_until(condition):
-    deadline = time.time() + PATIENCE
-    while not condition():
-        assert time.time() < deadline, "timed out"
-        time.sleep(0.02)
-
-
-def run_tests(names):
-    for name, test in list(names.items()):
-        if name.startswith("test_"):
-            print(name, flush=True)
-            test()

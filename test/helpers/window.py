@@ -1,27 +1,30 @@
 """Runs the built program in tmux, as a real terminal whose screen the scripts can read."""
 import os
 import re
-import shutil
 import subprocess
-import sys
+import termios
 import time
 
-from helpers.console import PATIENCE
+from helpers.testing import PATIENCE, is_missing, skip_script
 
 BASH = "bash --norc --noprofile"
+PROMPT = r"me\$"  # This is a pattern, as is every `at` and `shows`.
 
-if not shutil.which("tmux"):
-    with open(os.environ["SKIP_FILE"], "w") as reason:
-        reason.write("tmux isn't installed")
-    sys.exit(0)
+HEADING = re.compile(
+    r"(?P<indent> *)(?P<label>[▸▾] (#\S+ )?)(?P<title>.*?)(, \d{4}-\d\d-\d\d \d\d:\d\d)? +"
+    r"(?P<findings>((same as \S+|differs from \S+|partly kept|full screen)  )*)"
+    r"[\d,]+ lines?(?P<state> +(running|unfinished|damaged))?( +\d\S*s)?"
+)
 
 
 class Window:
-    def __init__(self, command=BASH, options="", prompt="outer$ ", rows=30, columns=80):
+    def __init__(self, command=BASH, options="", prompt="me$ ", rows=30, columns=80):
         self.size = ["-x", f"{columns}", "-y", f"{rows}"]
         self.line = f"env PS1='{prompt}' TMPDIR=. HOME=. \"$PROGRAM\" {options} -- {command}"
 
     def __enter__(self):
+        if is_missing("tmux"):
+            skip_script("tmux isn't installed")
         self.socket = f"tmux-{time.monotonic_ns()}"
         self.tmux("new-session", "-d", *self.size, f"{self.line}; echo exited $?; sleep 99")
         return self
@@ -44,27 +47,75 @@ class Window:
             time.sleep(0.02)
         return screen
 
+    # Keys
+
     def type(self, keys):
+        """Sends the keys in one write, and doesn't wait."""
         self.tmux("send-keys", "-H", *(f"{byte:x}" for byte in keys.encode()))
 
-    def enter(self, line, at=r"outer\$"):
-        """Waits for the prompt, and types a line. Its echo keeps the prompt from matching again."""
+    def press(self, keys, shows):
+        self.type(keys)
+        return self.wait_for(shows)
+
+    def enter(self, *lines, at=PROMPT):
+        """Types each line at a prompt. Its echo keeps that prompt from matching again."""
+        for line in lines:
+            self.wait_for(at + r"\Z")
+            self.press(line, r"\n?".join(map(re.escape, line[-3:].strip())) + r"\Z")
+            self.type("\r")
+
+    def exit(self):
+        self.enter("exit")
+        self.wait_for("exited 0")
+
+    # The browser
+
+    def browse(self, keys="", at=PROMPT):
         self.wait_for(at + r"\Z")
-        self.type(line)
-        self.wait_for(r"\n?".join(map(re.escape, line[-3:].strip())) + r"\Z")
-        self.type("\r")
+        return self.press("\x1d" + keys, "q quit")
 
-    def browse(self, keys="", at=r"outer\$"):
-        self.wait_for(at + r"\Z")
-        self.type("\x1d" + keys)
-        return self.wait_for("q quit")
+    def rows(self, titles_only=False):
+        """The open browser's rows, without their counts, durations and dates."""
+        def shorten(row):
+            if not (heading := HEADING.fullmatch(row)):
+                return row
+            if titles_only:
+                return heading["indent"] + heading["title"].replace(" ⏎ ", "\n")
+            facts = (heading["findings"] + (heading["state"] or "")).split()
+            return " ".join([row[:heading.end("title")], *facts])
 
-    def outline(self, at=r"outer\$"):
-        """Opens the browser with all blocks unfolded, and returns its rows without their facts."""
-        rows = self.browse("z", at=at)
-        rows = self.wait_for(r"\A[^▸]*\Z").splitlines()[1:-1]
-        return [re.sub(r"(?<=\S)  +(same|differs|full|\d).*|▾ #\d+ ", "", row) for row in rows if row]
+        return [shorten(row) for row in self.screen().splitlines()[1:-1] if row]
+
+    def list(self, at=PROMPT):
+        """Opens the browser, and returns its rows."""
+        self.browse(at=at)
+        return self.rows()
+
+    def unfold_all(self, at=PROMPT, titles_only=False):
+        """The same, with every block unfolded."""
+        self.browse("z", at=at)
+        self.wait_for(r"\A[^▸]*\Z")
+        return self.rows(titles_only)
+
+    def outline(self, at=PROMPT):
+        """The same, with nothing in a heading but its command."""
+        return self.unfold_all(at, titles_only=True)
+
+    def save(self, name):
+        self.press(f"s{name}\r", f"Saved .* as {name}")
+        return open(name).read()
+
+    # The processes
+
+    def pid(self):
+        return child_of(int(self.tmux("display", "-p", "#{pane_pid}")))
+
+    def hides_lines(self):
+        terminal = os.open(f"/proc/{child_of(self.pid())}/fd/0", os.O_RDONLY | os.O_NOCTTY)
+        modes = termios.tcgetattr(terminal)[3]
+        os.close(terminal)
+        return modes & (termios.ECHO | termios.ICANON) == termios.ICANON
 
 
-def same(actual, expected):
-    assert actual == expected, "\n" + "\n".join(actual)
+def child_of(pid):
+    return int(subprocess.check_output(["pgrep", "-P", f"{pid}"]))
