@@ -3,10 +3,9 @@
 import os
 import time
 
+from helpers.keys import UP
 from helpers.testing import is_missing, run_tests, same, write
 from helpers.window import PROMPT, Window
-
-UP = "\x1b[A"
 
 
 def wide_outline(window, at=PROMPT):
@@ -60,11 +59,7 @@ def test_a_python_command_that_fills_its_row():
 
 def enter_in_node(window, *parts):
     """Pauses after each part, which gives node time to show a preview."""
-    window.wait_for(r"\n>\Z")
-    for part in parts:
-        window.type(part)
-        time.sleep(0.5)
-    window.type("\r")
+    window.send(*parts, "\r", at=">", pause=0.5)
 
 
 def test_previews_in_node():

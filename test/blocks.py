@@ -3,6 +3,7 @@
 import os
 import time
 
+from helpers.keys import RIGHT, UP, bracketed_paste, ctrl
 from helpers.testing import run_tests, same, wait_until, write
 from helpers.window import BASH, Window
 
@@ -26,11 +27,11 @@ def test_line_editing_and_history():
         window.wait_for(r"long\nme\$\Z")
         window.type("abandoned")
         window.wait_for("abandoned")
-        window.type("\x03")
+        window.type(ctrl("C"))
         window.wait_for(r"\^C\nme\$\Z")
-        window.type("\x1b[A\x01\x1b[C\x1b[C\x1b[C\x1b[C ok;: \x1bf\x0b\r")
+        window.type(f"{UP}{ctrl('A')}{RIGHT * 4} ok;: \x1bf{ctrl('K')}\r")
         window.wait_for(r"ok\nme\$\Z")
-        window.type("\x1b[200~echo a\recho b\x1b[201~")
+        window.type(bracketed_paste("echo a\necho b"))
         window.wait_for(r"echo b\Z")
         window.type("\r")
         window.wait_for(r"b\nme\$\Z")
@@ -43,7 +44,7 @@ def test_line_editing_and_history():
 def test_a_paste_that_is_sent_with_its_enter():
     with Window() as window:
         window.wait_for(r"me\$\Z")
-        window.type("\x1b[200~echo a\r\recho b\recho c\x1b[201~\r")
+        window.type(bracketed_paste("echo a\n\necho b\necho c") + "\r")
         window.wait_for(r"\nc\nme\$\Z")
         same(window.outline(), ["echo a\n\necho b\necho c", "│ a", "│ b", "│ c"])
 

@@ -7,6 +7,7 @@ import signal
 import time
 
 from helpers.console import Console, PROMPT_TEXT
+from helpers.keys import HOTKEY, UP, bracketed_paste
 from helpers.testing import run_tests, same, wait_until, write
 from helpers.window import Window
 
@@ -18,7 +19,7 @@ def test_keys_stay_in_the_browser():
     console.expect("ready")
     console.type("a\x1d\x07")
     console.expect("q quit")
-    console.type("jk\r\x03\x1a\x04\x1b[A\x1b[200~q rm\r\x1b[201~\x07bc")
+    console.type("jk\r\x03\x1a\x04" + UP + bracketed_paste("q rm\n") + "\x07bc")
     assert console.exit_code() == 0
     assert open("keys", "rb").read() == b"a\x1dbc"
 
@@ -42,7 +43,7 @@ def test_output_is_held_while_keys_are_pressed_and_the_child_exits():
         file.write(noise)
     console = Console("--", "sh", "-c", "stty raw; echo ready; until [ -e go ]; do sleep .05; done; cat noise; exit 5")
     console.expect("ready")
-    console.type("\x1d")
+    console.type(HOTKEY)
     console.expect("q quit")
     write("go")
     console.type("zjkGg\r" * 200)
@@ -56,7 +57,7 @@ def test_a_signal_closes_the_browser_and_shows_what_was_held():
     script = "echo ready; until [ -e now ]; do sleep .05; done; echo held; sleep 60"
     console = Console("--", "sh", "-c", script)
     console.expect("ready")
-    console.type("\x1d")
+    console.type(HOTKEY)
     console.expect("q quit")
     write("now")
     console.expect("2 lines")
@@ -140,7 +141,7 @@ def test_a_clipboard_write_arrives_whole_or_if_it_is_too_long_not_at_all():
         console.expect(PROMPT_TEXT)
         console.type(write_interrupted(r"\033]52;c;", count, r"\007") + "\r")
         console.expect(b"A" * count)
-        console.type("\x1d")
+        console.type(HOTKEY)
         console.expect("q quit")
         write("resume")
         console.expect("1 line")

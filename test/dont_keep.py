@@ -6,6 +6,7 @@ import time
 
 from helpers.console import Console, PROMPT_TEXT
 from helpers.kept_folder import KEEP, assert_nothing_holds, keep_session, keeping, listed_later
+from helpers.keys import UP, bracketed_paste, ctrl
 from helpers.testing import enter_empty_folder, has_ended, run_tests, same, wait_until, write
 from helpers.window import PROMPT, Window
 
@@ -150,12 +151,12 @@ def test_a_block_that_is_partly_kept_is_only_compared_on_request():
 def test_long_commands_that_are_pasted_recalled_and_edited():
     """One paste is over a megabyte, and one line is longer than the longest that's held."""
     def tall(count):
-        return ": 'first\r" + "filler\r" * count + "TOKEN'; echo res''ult"
+        return ": 'first\n" + "filler\n" * count + "TOKEN'; echo res''ult"
 
     def wide(count):
         return ": first " + "filler " * count + "TOKEN; echo res''ult"
 
-    def enter(keys, edit=""):
+    def edit_and_run(keys, edit=""):
         console.type(keys)
         console.expect("res''ult")
         console.type(edit + "\r")
@@ -167,9 +168,9 @@ def test_long_commands_that_are_pasted_recalled_and_edited():
         console = Console(*KEEP, "--dont-keep", "TOKEN", "--", "bash", "--norc", HISTFILE="")
         console.resize(100, 30)
         console.expect(PROMPT_TEXT)
-        enter(f"\x1b[200~{command}\x1b[201~")
-        enter("\x1b[A")
-        enter("\x1b[A", edit="\x01")
+        edit_and_run(bracketed_paste(command))
+        edit_and_run(UP)
+        edit_and_run(UP, edit=ctrl("A"))
         console.type("exit\r")
         assert console.exit_code() == 0
         assert_nothing_holds("first", "filler", "TOKEN", "result")

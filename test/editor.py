@@ -4,6 +4,7 @@ import os
 import re
 import time
 
+from helpers.keys import ctrl
 from helpers.testing import is_missing, run_tests, same, wait_until
 from helpers.window import BASH, PROMPT, Window
 
@@ -15,10 +16,8 @@ def bash_with_editor(editor="true"):
 
 
 def edit(window, draft, at=PROMPT):
-    window.wait_for(at + r"\Z")
-    window.type(draft)
-    window.wait_for(re.escape(draft.strip()) + r"\Z")
-    window.type("\x18\x05")
+    window.send(draft, at=at)
+    window.type(ctrl("X") + ctrl("E"))
 
 
 def test_a_command_that_is_changed_in_vim():
@@ -50,7 +49,7 @@ def test_a_console_is_nested_and_ignores_those_keys():
 def test_two_runs_are_only_compared_by_a_mark():
     with bash_with_editor() as window:
         edit(window, "sleep 1; echo a")
-        edit(window, "sleep 1; echo a", at=r"\na\nme\$")
+        edit(window, "sleep 1; echo a", at=r"a\nme\$")
         same(window.outline(), [NAME, "│ sleep 1; echo a", "│ a"] * 2)
         screen = window.screen()
         assert len(re.findall(r"editor\) +2 lines +[1-9]\.\ds", screen)) == 2, screen

@@ -5,6 +5,7 @@ import os
 import subprocess
 
 from helpers.console import Console, PROMPT_TEXT
+from helpers.keys import HOTKEY
 from helpers.testing import peak_megabytes, run_tests
 
 LINES = int(os.environ.get("LINES_TO_PRINT", 1_000_000))
@@ -20,7 +21,7 @@ def test_two_long_results():
     console.run("cat lines")
     assert peak_megabytes(console.pid) < 40, peak_megabytes(console.pid)
 
-    console.type("\x1d")
+    console.type(HOTKEY)
     console.expect("differs from #1")
     console.type("d")
     console.expect("+1 -1")

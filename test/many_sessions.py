@@ -5,6 +5,7 @@ import time
 
 from helpers.console import Console, PROMPT_TEXT
 from helpers.kept_folder import KEEP
+from helpers.keys import HOTKEY
 from helpers.testing import peak_megabytes, run_tests
 
 LINES = "".join(f"line {number:03} {'-' * 90}\n" for number in range(106))
@@ -76,7 +77,7 @@ def test_the_first_prompt_comes_soon():
     assert seconds < 3, "it should take about a second at most, even if this machine is busy"
     for number in "0001", "1000":
         console.run(f"cat lines # run {number} of 100")
-    console.type("\x1d")
+    console.type(HOTKEY)
     console.expect("same as #1.100")
     console.expect("same as #1000.100")
     console.type("kd")

@@ -1,9 +1,8 @@
 #!/usr/bin/env python3
 """Lines that are pasted as plain keys get the blocks that they'd get if each were typed."""
 import os
-import re
-import time
 
+from helpers.keys import plain_paste
 from helpers.testing import is_missing, run_tests, same
 from helpers.window import PROMPT, Window
 
@@ -14,25 +13,13 @@ FUNCTION = "function f(x) {\n  return x + 1\n}"
 LOOP = "for i in range(2):\n    print(i)"
 
 
-def paste(window, text, at):
-    """Waits for the console to rest at a prompt, and sends the text in one write."""
-    while True:
-        screen = window.wait_for(rf"(?m)^{at}\Z")
-        time.sleep(0.1)
-        if window.screen() == screen:
-            break
-    window.tmux("set-buffer", "--", text, ";", "paste-buffer")
-    window.wait_for(rf"\A(?!{re.escape(screen)}\Z)")
-
-
 def check(steps, expected, heading=""):
     """Each step is a prompt, and what's sent to it."""
     for _ in range(RUNS):
         with Window(rows=24) as window:
             for at, text in steps:
-                paste(window, text, at)
-            window.wait_for(rf"(?m)^{PROMPT}\Z")
-            time.sleep(0.1)
+                window.send(plain_paste(text), at=at)
+            window.wait_for_rest(PROMPT)
             rows = window.outline()
             same([row for row in rows if not row.startswith(("│ Welcome", "│ Type"))], expected)
             window.wait_for(heading)
@@ -102,12 +89,11 @@ def test_a_preview_of_the_last_line():
 def test_a_long_script():
     if is_missing("node"):
         return
-    with open("script.js", "w") as script:
-        script.writelines(f"[\n  {number},\n]\n" for number in range(5000))
+    script = "".join(f"[\n  {number},\n]\n" for number in range(5000))
     with Window(rows=24) as window:
-        paste(window, "node\n", PROMPT)
-        paste(window, "1\n", NODE)
-        window.tmux("load-buffer", "script.js", ";", "paste-buffer")
+        window.send("node\r", at=PROMPT)
+        window.send("1\r", at=NODE)
+        window.send(plain_paste(script), at=NODE)
         screen = window.browse(at=r"\[ 4999 \]\n>")
         assert "#5002 of 5002: [ ⏎   4999, ⏎ ]" in screen, screen
 

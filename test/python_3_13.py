@@ -2,14 +2,12 @@
 """Python 3.13's console has an editor of its own, and nothing that it draws is output."""
 import os
 import subprocess
-import time
 
-from helpers.kept_folder import assert_nothing_holds
+from helpers.kept_folder import assert_nothing_holds, leaving_out
+from helpers.keys import APPLICATION_DOWN, APPLICATION_UP, bracketed_paste, ctrl
 from helpers.testing import run_tests, same, skip_script
-from helpers.window import Window
 
 LONG = "TOKEN='" + "a" * 100 + "'"
-UP = "\x1bOA"
 
 
 def find_python():
@@ -24,55 +22,35 @@ def find_python():
 os.environ["PATH"] = os.path.dirname(find_python()) + os.pathsep + os.environ["PATH"]
 
 
-def pasted(text):
-    return "\x1b[200~" + text.replace("\n", "\r") + "\x1b[201~"
+def start_python(window):
+    window.enter("python3 -q")
+    window.send("1", "\r", at=">>>")
 
 
-class Python(Window):
-    def __init__(self):
-        super().__init__(options="--keep k --dont-keep TOKEN", columns=100)
-
-    def start(self):
-        self.enter("python3 -q")
-        self.wait_for(r">>>\Z")
-        self.send("1", "\r")
-
-    def send(self, *strokes):
-        """Waits for each stroke to change the screen, or the cursor's place."""
-        def state():
-            return self.screen(), self.tmux("display", "-p", "#{cursor_x},#{cursor_y}")
-
-        for keys in strokes:
-            before, deadline = state(), time.time() + 5
-            self.type(keys)
-            while state() == before and time.time() < deadline:
-                time.sleep(0.02)
-            time.sleep(0.05)
-
-    def result(self):
-        """Leaves Python and the session, and returns Python's saved result."""
-        self.enter("exit()", at=">>>")
-        self.list()
-        self.press("g", r"\A#1 of")
-        result = self.save("out").splitlines()
-        self.type("q")
-        self.exit()
-        return result
+def pythons_result(window):
+    """Leaves Python and the session, and returns Python's saved result."""
+    window.enter("exit()", at=">>>")
+    window.browse()
+    window.press("g", r"\A#1 of")
+    result = window.save("out").splitlines()
+    window.type("q")
+    window.exit()
+    return result
 
 
 def test_pasted_long_and_recalled_commands():
-    with Python() as window:
-        window.start()
-        window.send(pasted("TOKEN='abc123'\n"), "\r", pasted(LONG), "\r")
-        window.send(LONG[:94], *LONG[94:], "\r", UP, "\r")
-        same(window.result(), [">>> 1", "1", ">>> TOKEN='abc123'", *[f">>> {LONG}"] * 3, ">>> exit()"])
+    with leaving_out() as window:
+        start_python(window)
+        window.send(bracketed_paste("TOKEN='abc123'\n"), "\r", bracketed_paste(LONG), "\r")
+        window.send(LONG[:94], *LONG[94:], "\r", APPLICATION_UP, "\r")
+        same(pythons_result(window), [">>> 1", "1", ">>> TOKEN='abc123'", *[f">>> {LONG}"] * 3, ">>> exit()"])
     assert_nothing_holds("TOKEN", "abc123", "a" * 8)
 
 
 def test_a_function_and_a_cleared_screen():
-    with Python() as window:
-        window.start()
-        window.send(pasted("def f(x):\n    return x+1\n\nprint(f(2))"), "\r", "\r", "\x0c", *"6*7\r")
+    with leaving_out() as window:
+        start_python(window)
+        window.send(bracketed_paste("def f(x):\n    return x+1\n\nprint(f(2))"), "\r", "\r", ctrl("L"), *"6*7\r")
         same(window.unfold_all(at=">>>"), [
             "▾ #1 python3 -q running", "  ▾ #2 1", "  │ 1",
             "  ▾ #3 def f(x): ⏎     return x+1 ⏎  ⏎ print(f(2))", "  │ 3", "  ▾ #4 6*7", "  │ 42",
@@ -80,24 +58,25 @@ def test_a_function_and_a_cleared_screen():
 
 
 def test_typed_blocks_completions_and_searches():
-    with Python() as window:
-        window.start()
+    with leaving_out() as window:
+        start_python(window)
         window.send("if 'TOKEN':", "\r", "pr", "\t", "\t", "i", "\t", "'ses' + 'ame')", "\r", "\r")
-        window.send(UP, "\x0c", "\r", "\r", "\x12", "ses", "\r", "\x1bOB", "\x1bOB", "\x03")
+        window.send(APPLICATION_UP, ctrl("L"), "\r", "\r")
+        window.send(ctrl("R"), "ses", "\r", *[APPLICATION_DOWN] * 2, ctrl("C"))
         window.wait_for("KeyboardInterrupt")
-        lines = window.result()
+        lines = pythons_result(window)
         same(lines[2:], [">>> if 'TOKEN':", "    print('ses' + 'ame')", "sesame"] * 2 + ["KeyboardInterrupt", ">>> exit()"])
     assert_nothing_holds("TOKEN", "ses'", "sesame")
 
 
 def test_a_command_that_is_taller_than_the_window():
     lines = ["TOKEN = 1", *[f"filler = {number}" for number in range(40)], "print('ses' + 'ame')"]
-    with Python() as window:
-        window.start()
-        window.send(pasted("\n".join(lines) + "\n"), "\r")
+    with leaving_out() as window:
+        start_python(window)
+        window.send(bracketed_paste("\n".join(lines) + "\n"), "\r")
         window.wait_for(r"sesame\n>>>\Z")
-        window.send(UP, "\r", "\r")
-        same(window.result()[2:], [">>> TOKEN = 1", *lines[1:30], "…", "sesame", ">>> …", "sesame", ">>> exit()"])
+        window.send(APPLICATION_UP, "\r", "\r")
+        same(pythons_result(window)[2:], [">>> TOKEN = 1", *lines[1:30], "…", "sesame", ">>> …", "sesame", ">>> exit()"])
     assert_nothing_holds("TOKEN", "filler", "sesame")
 
 

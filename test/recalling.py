@@ -3,26 +3,16 @@
 import time
 
 from helpers.kept_folder import assert_nothing_holds, leaving_out
+from helpers.keys import UP, ctrl
 from helpers.testing import run_tests, same, write
 from helpers.window import PROMPT
-
-UP = "\x1b[A"
-
-
-def send(window, *strokes):
-    """Leaves the console time to answer each."""
-    for keys in strokes:
-        window.type(keys)
-        time.sleep(0.1)
 
 
 def test_clearing_the_screen_at_a_first_prompt():
     with leaving_out() as window:
-        window.wait_for(rf"{PROMPT}\Z")
-        send(window, *"export TOKEN=abc123\x0c\r")
+        window.send(*"export TOKEN=abc123", ctrl("L"), "\r", at=PROMPT)
         window.enter("python3 -q")
-        window.wait_for(r">>>\Z")
-        send(window, *"TOKEN='abc123'\x0c\r")
+        window.send(*"TOKEN='abc123'", ctrl("L"), "\r", at=">>>")
         window.enter("exit()", at=">>>")
         same(window.unfold_all(), [
             "▾ #1 export TOKEN=abc123", "▾ #2 python3 -q", "  ▾ #3 TOKEN='abc123'", "  ▾ #4 exit()",
@@ -37,10 +27,9 @@ def test_completions_that_scroll_a_first_prompt_away():
         with leaving_out() as window:
             for name in ["f1"] + [f"f{number:02}" + "x" * 60 for number in range(40)]:
                 write(name)
-            window.wait_for(rf"{PROMPT}\Z")
-            send(window, "TOKEN=abc123 cat s f", "\t", "\t")
+            window.send("TOKEN=abc123 cat s f", "\t", "\t", at=PROMPT)
             window.wait_for("--More--")
-            send(window, more, "1", "\r")
+            window.send(more, "1", "\r")
             same(window.list(), ["▸ #1 (between commands)", "▸ #2 TOKEN=abc123 cat s f1"])
             assert window.save("out") == "sesame\n"
             window.type("k")
@@ -54,9 +43,10 @@ def test_pressing_up_while_a_job_runs():
     for command, line in ("echo one", "one"), ("TOKEN=abc123 cat s", "sesame"):
         with leaving_out() as window:
             window.enter(command, "sleep 2")
-            send(window, "", UP, UP)
-            window.wait_for(rf"\[A{command[:4]}")
-            send(window, "", "\r")
+            window.wait_for(r"sleep 2\Z")
+            time.sleep(0.1)
+            window.send(UP, UP)
+            window.send("\r", at=rf".*\[A{command[:4]}.*")
             same(window.unfold_all(), [
                 f"▾ #1 {command}", f"│ {line}", "▾ #2 sleep 2", "│ ^[[A^[[A",
                 f"▾ #3 {command} same as #1", f"│ {line}",
@@ -72,8 +62,7 @@ def test_recalling_after_output_with_no_line_break():
         write("secrets.env", "abc123\n")
         write(settings, '{"a":1}')
         window.enter("cat secrets.env", f"cat {settings}")
-        window.wait_for(rf"}}{PROMPT}\Z")
-        send(window, UP, UP, "\r")
+        window.send(UP, UP, "\r", at=f".*}}{PROMPT}")
         same(window.unfold_all(), [
             "▾ #1 cat secrets.env", "│ abc123", f"▾ #2 cat {settings}", '│ {"a":1}',
             "▾ #3 cat secrets.env same as #1", "│ abc123",
@@ -85,11 +74,10 @@ def test_recalling_after_output_with_no_line_break():
 
 def test_a_recalled_command_that_scrolls_sideways():
     long = "y" * 100
-    for command, edit in (f"TOKEN=x cat s # {long}", ""), (f"cat s # {long} TOKEN", "\x01"):
+    for command, edits in (f"TOKEN=x cat s # {long}", []), (f"cat s # {long} TOKEN", [ctrl("A")]):
         with leaving_out() as window:
             window.enter("bind 'set horizontal-scroll-mode on'")
-            window.wait_for(rf"{PROMPT}\Z")
-            send(window, command, "\r", UP, edit, "\r")
+            window.send(command, "\r", UP, *edits, "\r", at=PROMPT)
             window.exit()
         assert_nothing_holds("TOKEN", "yyy", "sesame")
 
@@ -97,7 +85,7 @@ def test_a_recalled_command_that_scrolls_sideways():
 def test_a_recalled_command_that_wraps_inside_a_wide_text():
     with leaving_out("秘密") as window:
         window.enter("true")
-        send(window, "", f": {'y' * 91}秘密; cat s", "\r", UP, "\r")
+        window.send(f": {'y' * 91}秘密; cat s", "\r", UP, "\r", at=PROMPT)
         window.exit()
     assert_nothing_holds("yyy", "sesame")
 
@@ -107,10 +95,10 @@ def test_completions_in_a_command_of_several_lines():
         write("f1")
         write("f2")
         window.enter("TOKEN=x cat \\")
-        send(window, "", "f", "\t", "\t", "1 \\", "\r", "s", "\r")
+        window.send("f", "\t", "\t", "1 \\", "\r", "s", "\r", at=">")
         window.enter("python3 -q")
         window.enter("if 'TOKEN':", at=">>>")
-        send(window, "", "  pr", "\t", "\t", "int('ses' + 'ame')", "\r", "\r")
+        window.send("  pr", "\t", "\t", "int('ses' + 'ame')", "\r", "\r", at=r"\.\.\.")
         window.enter("exit()", at=">>>")
         same(window.list(), [
             "▸ #1 TOKEN=x cat \\ ⏎ f1 \\ ⏎ s", "▾ #2 python3 -q",

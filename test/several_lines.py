@@ -1,37 +1,21 @@
 #!/usr/bin/env python3
 """A command of several lines is one block, whether it's pasted, edited or recalled."""
-import re
-import time
-
+from helpers.keys import LEFT, UP, bracketed_paste, ctrl
 from helpers.testing import is_missing, run_tests, same
 from helpers.window import PROMPT, Window
 
-UP, LEFT, HOME = "\x1b[A", "\x1b[D", "\x01"
 ECHO = "echo a \\\n  b \\\n  c"
-
-
-def paste(text):
-    return "\x1b[200~" + text.replace("\n", "\r") + "\x1b[201~"
-
-
-def run(window, *steps, at=PROMPT):
-    """Waits for the prompt, pauses after each step, and presses Enter."""
-    screen = window.wait_for(rf"(?m)^{at}\Z")
-    for keys in *steps, "\r":
-        window.type(keys)
-        window.wait_for(rf"\A(?!{re.escape(screen)}\Z)")  # Or this prompt could pass for the next.
-        time.sleep(0.15)
 
 
 def test_editing_a_paste():
     for edits, name, line in (
         ([" | rev"], ECHO + " | rev", "c b a"),
         ([LEFT] * 6 + ["Q"], "echo a \\\n  bQ \\\n  c", "a bQ c"),
-        ([HOME, "env "], "env " + ECHO, "a b c"),
+        ([ctrl("A"), "env "], "env " + ECHO, "a b c"),
     ):
         with Window(rows=24) as window:
-            run(window, "true")
-            run(window, paste(ECHO), *edits)
+            window.send("true", "\r", at=PROMPT)
+            window.send(bracketed_paste(ECHO), *edits, "\r", at=PROMPT)
             same(window.outline(), ["true", name, f"│ {line}"])
 
 
@@ -39,11 +23,11 @@ def test_recalling_a_command():
     heredoc = ["cat <<E\none\nE", "│ one"]
     for ups, last in (1, heredoc), (2, ["true"]):
         with Window(rows=24) as window:
-            run(window, "true")
-            run(window, "cat <<E")
-            run(window, "one", at=">")
-            run(window, "E", at=">")
-            run(window, *[UP] * ups)
+            window.send("true", "\r", at=PROMPT)
+            window.send("cat <<E", "\r", at=PROMPT)
+            window.send("one", "\r", at=">")
+            window.send("E", "\r", at=">")
+            window.send(*[UP] * ups, "\r", at=PROMPT)
             same(window.outline(), ["true", *heredoc, *last])
             if ups == 1:
                 window.wait_for("#3 cat.* same as #2")
@@ -55,7 +39,7 @@ def test_a_paste_as_the_first_command():
         ("for i in 1 2; do\n\techo $i\ndone", ["for i in 1 2; do\n        echo $i\ndone", "│ 1", "│ 2"]),
     ):
         with Window(rows=24) as window:
-            run(window, paste(text))
+            window.send(bracketed_paste(text), "\r", at=PROMPT)
             same(window.outline(), expected)
 
 
@@ -67,9 +51,9 @@ def test_a_paste_as_a_nested_consoles_first_command():
         if is_missing(command.split()[0]):
             continue
         with Window(rows=24) as window:
-            run(window, command)
-            for keys in paste(text + "\n"), paste(text + "\n"), leave:
-                run(window, keys, at=prompt)
+            window.send(command, "\r", at=PROMPT)
+            for keys in bracketed_paste(text + "\n"), bracketed_paste(text + "\n"), leave:
+                window.send(keys, "\r", at=prompt)
             rows = [row for row in window.outline() if not row.startswith(("│ SQLite", "│ Enter"))]
             same(rows, [command, *[f"  {text}", "  │ 42"] * 2, f"  {leave}"])
 
@@ -78,9 +62,9 @@ def test_a_command_that_is_taller_than_the_window():
     lines = ["echo \\"] + ["\\"] * 5000 + ["end"]
     with Window(rows=24) as window:
         window.wait_for(rf"{PROMPT}\Z")
-        window.tmux("set-buffer", "\n".join(lines), ";", "paste-buffer", "-p")
+        window.type(bracketed_paste("\n".join(lines)))
         window.wait_for(r"end\Z")
-        window.type(HOME + "\r")
+        window.type(ctrl("A") + "\r")
         window.wait_for(rf"(?m)^end\n{PROMPT}")
         window.tmux("resize-window", "-x", "160")
         window.browse("z", at=r"(?s).*")

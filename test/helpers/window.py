@@ -5,6 +5,7 @@ import subprocess
 import termios
 import time
 
+from helpers.keys import APPLICATION_DOWN, HOTKEY, ctrl
 from helpers.testing import PATIENCE, is_missing, skip_script
 
 BASH = "bash --norc --noprofile"
@@ -32,10 +33,11 @@ class Window:
     def __exit__(self, *_):
         self.tmux("kill-server")
 
-    def tmux(self, *arguments):
+    def tmux(self, *arguments, given=None):
         command = ["tmux", "-u", "-f", "/dev/null", "-S", self.socket, *arguments]
         environment = dict(os.environ, LC_ALL="C.UTF-8")
-        return subprocess.run(command, check=True, capture_output=True, env=environment).stdout.decode()
+        done = subprocess.run(command, check=True, capture_output=True, env=environment, input=given)
+        return done.stdout.decode()
 
     def screen(self):
         return self.tmux("capture-pane", "-p").rstrip()
@@ -47,15 +49,42 @@ class Window:
             time.sleep(0.02)
         return screen
 
+    def wait_for_rest(self, at):
+        """Waits until the last row is that prompt, and nothing more is being printed."""
+        while True:
+            screen = self.wait_for(rf"(?m)^{at}\Z")
+            time.sleep(0.1)
+            if self.screen() == screen:
+                return
+
     # Keys
 
     def type(self, keys):
         """Sends the keys in one write, and doesn't wait."""
-        self.tmux("send-keys", "-H", *(f"{byte:x}" for byte in keys.encode()))
+        if len(keys) < 1000:
+            self.tmux("send-keys", "-H", *(f"{byte:x}" for byte in keys.encode()))
+        else:  # That would be too long a command for tmux.
+            self.tmux("load-buffer", "-", ";", "paste-buffer", "-dr", given=keys.encode())
 
     def press(self, keys, shows):
         self.type(keys)
         return self.wait_for(shows)
+
+    def send(self, *strokes, at=None, pause=0.1):
+        """Types as a person does, who sees each stroke change the screen or move the cursor."""
+        def look():
+            return self.tmux("capture-pane", "-p", ";", "display", "-p", "#{cursor_x},#{cursor_y}")
+
+        if at:
+            self.wait_for_rest(at)
+        for keys in strokes:
+            may_show_nothing = keys in ("\t", ctrl("L"), APPLICATION_DOWN)
+            before, deadline = look(), time.time() + (1 if may_show_nothing else PATIENCE)
+            self.type(keys)
+            while look() == before and time.time() < deadline:
+                time.sleep(0.02)
+            assert may_show_nothing or time.time() < deadline, f"no answer to {keys!r} in:\n{before}"
+            time.sleep(pause)
 
     def enter(self, *lines, at=PROMPT):
         """Types each line at a prompt. Its echo keeps that prompt from matching again."""
@@ -72,7 +101,7 @@ class Window:
 
     def browse(self, keys="", at=PROMPT):
         self.wait_for(at + r"\Z")
-        return self.press("\x1d" + keys, "q quit")
+        return self.press(HOTKEY + keys, "q quit")
 
     def rows(self, titles_only=False):
         """The open browser's rows, without their counts, durations and dates."""
