@@ -122,4 +122,21 @@ def test_a_password_is_not_kept():
         same(window.outline(), ["read -sp 'secret> ' x", "│ secret>"])
 
 
+def test_a_console_that_is_stopped_and_brought_back():
+    with Window(columns=100) as window:
+        window.enter_by_keys("python3 -q")
+        window.enter_by_keys("1+1", at=">>>")
+        window.send(ctrl("Z"), at=">>>")
+        window.enter_by_keys("echo a", "fg")
+        window.send("\r", at="python3 -q")
+        window.enter_by_keys("1+1", "exit()", at=">>>")
+        window.enter_by_keys("echo b")
+        same(window.unfold_all(), [
+            "▾ #1 python3 -q", "  ▾ #2 1+1", "  │ 2", "│ [1]+  Stopped                 python3 -q",
+            "▾ #3 echo a", "│ a",
+            "▾ #4 fg", "│ python3 -q", "│", "│", "  ▾ #5 1+1", "  │ 2", "  ▾ #6 exit()",
+            "▾ #7 echo b", "│ b",
+        ])
+
+
 run_tests(globals())

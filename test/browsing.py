@@ -7,9 +7,9 @@ import signal
 import time
 
 from helpers.console import Console, PROMPT_TEXT
-from helpers.keys import HOTKEY, UP, bracketed_paste
+from helpers.keys import HOTKEY, UP, bracketed_paste, ctrl
 from helpers.testing import run_tests, same, wait_until, write
-from helpers.window import Window
+from helpers.window import PROMPT, Window
 
 LEAVE_BROWSER = b"\x1b[?1049l"
 
@@ -168,6 +168,33 @@ def test_tmux_acts_once_on_an_interrupted_sequence():
             window.type("q")
             assert window.wait_for(r"done\nme\$") == "me$ sh long.sh\ndone\nme$"
             assert window.tmux("list-buffers", "-F", "#{buffer_size}") == buffers
+
+
+def test_another_hotkey_and_a_folder_for_saved_blocks():
+    os.mkdir("out")
+    with Window(options="--key g --save-to out", columns=100) as window:
+        window.enter_by_keys("seq 2")
+        window.send(ctrl("G"), "s", "\r", at=PROMPT)
+        window.wait_for("Saved")
+        window.press("s\r", "it already exists")
+        window.press("s../x\r", "the name has to be inside the save folder")
+        assert open("out/block-1.txt").read() == "1\n2\n"
+        assert sorted(os.listdir()) == ["out", window.socket] and os.listdir("out") == ["block-1.txt"]
+        window.type("q")
+        window.enter_by_keys("head -c 2 | od -An -tx1")
+        time.sleep(0.3)
+        window.send(HOTKEY, "\r")
+        window.send(ctrl("G"), at=PROMPT)
+        window.press("z", r"\A[^▸]*\Z")
+        same(window.rows()[-3:], ["▾ #2 head -c 2 | od -An -tx1", "│ ^]", "│  1d 0a"])
+
+
+def test_the_browser_outlasts_the_console():
+    with Window(columns=100) as window:
+        window.enter_by_keys("sleep 1; echo bye; exit 3")
+        window.press(HOTKEY + "z", r"\AThe console has exited")
+        same(window.rows(), ["▾ #1 sleep 1; echo bye; exit 3", "│ bye", "│ exit"])
+        assert window.press("q", "exited 3") == "me$ sleep 1; echo bye; exit 3\nbye\nexit\nexited 3"
 
 
 run_tests(globals())

@@ -227,4 +227,32 @@ def test_the_session_outlasts_a_refused_write():
         window.exit()
 
 
+def test_which_run_is_the_previous_one_when_a_command_runs_inside_itself():
+    def findings(window):
+        window.enter_by_keys(*["bash --norc"] * 3, *["exit"] * 3, *["bash --norc"] * 2, *["exit"] * 2)
+        window.wait_for_rest(PROMPT)
+        return [row.strip()[2:] for row in window.list() if "bash --norc" in row]
+
+    with Window(columns=100) as window:
+        same(findings(window), [
+            "#1 bash --norc", "#2 bash --norc differs from #3", "#3 bash --norc",
+            "#7 bash --norc differs from #1", "#8 bash --norc differs from #2",
+        ])
+    with keeping() as window:
+        same(findings(window), [
+            "#1 bash --norc", "#2 bash --norc", "#3 bash --norc differs from #2",
+            "#7 bash --norc differs from #1", "#8 bash --norc same as #3",
+        ])
+
+
+def test_with_no_room_only_the_latest_session_is_left():
+    for number, listed in (1, []), (2, ["▸ session 1"]), (3, ["▸ session 2"]):
+        with keeping("--keep-mib 0") as window:
+            window.enter_by_keys(f"echo {number}")
+            same(window.list(), [*listed, f"▸ #1 echo {number}"])
+            window.type("q")
+            window.exit()
+    same(sorted(os.listdir("k")), ["session-2.index", "session-2.lines", "session-3.index", "session-3.lines"])
+
+
 run_tests(globals())

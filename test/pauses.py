@@ -2,7 +2,7 @@
 """Output that pauses after text that looks like a prompt is still its command's."""
 import re
 
-from helpers.kept_folder import assert_nothing_holds, leaving_out
+from helpers.kept_folder import assert_nothing_holds, keeping, leaving_out
 from helpers.testing import run_tests, same, write
 
 DB = "printf 'db -> '; x=$(sleep .2; cat n); echo $x"
@@ -54,6 +54,26 @@ def test_a_console_that_gives_up_its_line_editor_still_has_blocks():
         with leaving_out() as window:
             window.enter(line, "echo a", "echo b")
             same(window.unfold_all(), [f"▾ #1 {line}", "▾ #2 echo a", "│ a", "▾ #3 echo b", "│ b"])
+
+
+def test_answers_to_a_shells_own_questions():
+    with keeping() as window:
+        window.enter_by_keys("true")
+        for question in "name>", "name:":
+            window.enter_by_keys(f"read -p '{question} ' x; echo hi $x")
+            window.enter_by_keys("bob", at=question)
+        window.enter_by_keys("read -s -p 'pin> ' x; echo; echo ${#x}")
+        window.wait_for_rest("pin>")
+        for key in "abc123\r":
+            window.type(key)
+        same(window.unfold_all(), [
+            "▾ #1 true", "▾ #2 read -p 'name> ' x; echo hi $x", "▾ #3 bob", "│ hi bob",
+            "▾ #4 read -p 'name: ' x; echo hi $x", "│ name: bob", "│ hi bob",
+            "▾ #5 read -s -p 'pin> ' x; echo; echo ${#x}", "│ pin>", "│ 6",
+        ])
+        window.type("q")
+        window.exit()
+    assert_nothing_holds("abc123")
 
 
 run_tests(globals())

@@ -3,7 +3,7 @@
 import os
 import subprocess
 
-from helpers.kept_folder import assert_nothing_holds, leaving_out
+from helpers.kept_folder import assert_nothing_holds, keeping, leaving_out, listed_later
 from helpers.keys import APPLICATION_DOWN, APPLICATION_UP, bracketed_paste, ctrl
 from helpers.testing import run_tests, same, skip_script
 
@@ -78,6 +78,46 @@ def test_a_command_that_is_taller_than_the_window():
         window.send(APPLICATION_UP, "\r", "\r")
         same(pythons_result(window)[2:], [">>> TOKEN = 1", *lines[1:30], "…", "sesame", ">>> …", "sesame", ">>> exit()"])
     assert_nothing_holds("TOKEN", "filler", "sesame")
+
+
+def test_a_password_and_an_abandoned_line():
+    with keeping() as window:
+        window.enter_by_keys("python3 -q")
+        window.enter_by_keys("import getpass", "x = getpass.getpass()", at=">>>")
+        window.wait_for_rest("Password:")
+        for key in "abc123\r":
+            window.type(key)
+        window.enter_by_keys("len(x)", at=">>>")
+        window.send(*"6*7", ctrl("C"), at=">>>")
+        window.send(ctrl("D"), at=">>>")
+        window.enter_by_keys("true")
+        same(window.unfold_all(), [
+            "▾ #1 python3 -q", "  ▾ #2 import getpass", "  ▾ #3 x = getpass.getpass()", "  │ Password:",
+            "  ▾ #4 len(x)", "  │ 6", "│ KeyboardInterrupt", "▾ #5 true",
+        ])
+        window.type("q")
+        window.exit()
+    assert_nothing_holds("abc123", "6*7")
+
+
+def test_a_recalled_function_that_is_left_out():
+    name = "def f(): ⏎     return 'TOKEN'"
+    with leaving_out() as window:
+        window.enter_by_keys("python3 -q")
+        window.enter_by_keys("def f():", at=">>>")
+        window.enter_by_keys("return 'TOKEN'", "", at=r"\.\.\.")
+        window.enter_by_keys("2", at=">>>")
+        window.send(APPLICATION_UP, APPLICATION_UP, "\r", "\r", at=">>>")
+        window.enter_by_keys("exit()", at=">>>")
+        same(window.list(), [
+            "▾ #1 python3 -q", f"  ▸ #2 {name}", "  ▸ #3 2", f"  ▸ #4 {name} same as #2", "  ▸ #5 exit()",
+        ])
+        window.type("q")
+        window.exit()
+    assert_nothing_holds("TOKEN", "def f")
+    same(listed_later(), [
+        "▾ #1.1 python3 -q partly kept", "  ▾ #1.3 2", "  │ 2", "  ▾ #1.5 exit()", "▾ #1.6 exit", "│ exit",
+    ])
 
 
 run_tests(globals())

@@ -93,6 +93,11 @@ class Window:
             self.press(line, r"\n?".join(map(re.escape, line[-3:].strip())) + r"\Z")
             self.type("\r")
 
+    def enter_by_keys(self, *lines, at=PROMPT):
+        """The same, but a key at a time."""
+        for line in lines:
+            self.send(*line, "\r", at=at, pause=0.01)
+
     def exit(self):
         self.enter("exit")
         self.wait_for("exited 0")
