@@ -45,7 +45,7 @@ fn Tracker.confirm_prompt(edit self, typed: TypedLine, status: Status) {
 
 // Where the console's own prompt begins, if it has come after such text on the same line.
 fn Tracker.later_prompt_start(self, line: Line, holder: Group) -> Size? {
-  console = try @consoles.last_where(shell => shell.group == holder)
+  console = try @console_of(holder)
   before = try line.text[..line.cursor].strip_suffix(console.prompt)
   is_later = match @waiting {
     some(waiting) => waiting.is_unattended() and waiting.after_prompt(before) is not none

@@ -265,7 +265,7 @@ fn Tracker.leave_prompt(edit self, waiting: Waiting, line: Line, now: MonotonicT
   @notes.retain((id, _) => @scanner.page.has(id))
   if waiting.kind is :possible {
     @save_text(waiting.found.output, now)
-    @consoles.push(Shell {
+    @consoles.push(KnownConsole {
       group: waiting.group,
       prompt: waiting.found.prompt,
       has_editor: waiting.has_editor,

@@ -1,6 +1,6 @@
 // An outline as a list of entries that's only ever added to. Replaying any first part of them gives
 // the blocks so far, so it's safe for them to stop anywhere.
-import ./outline { Command, Ending, Outline, digest_after }
+import ./outline { Command, BlockSummary, Outline, digest_after }
 import ./transcript { Transcript }
 
 // Each is about the innermost block that has begun and not ended, or else "(between commands)".
@@ -8,7 +8,7 @@ pub type Entry =
   | begin(Command)
   | rename(Command)  // Its command went on after a block had begun inside it.
   | lines(Size)
-  | end(Ending)
+  | end(BlockSummary)
   | skip  // The next block isn't kept, and has no other entry.
 
 // A block whose end has yet to be listed, and the command that was listed for it.
@@ -87,7 +87,7 @@ fn Journal.end(edit self, outline: Outline, transcript: Transcript, edit entries
     entries.push(:rename(command))
   }
 
-  entries.push(:end(Ending {
+  entries.push(:end(BlockSummary {
     duration: block.ended.map(ended => ended - block.started),
     used_full_screen: block.used_full_screen,
     lost_lines: block.lost_lines,

@@ -78,7 +78,7 @@ test "a job's output adds no entries until the job ends" {
 }
 
 test "a block that's skipped uses up its number, and parts the output around it" {
-  end = Entry.end(Ending { duration: 0s, used_full_screen: false, lost_lines: 0, digest: 0 })
+  end = Entry.end(BlockSummary { duration: 0s, used_full_screen: false, lost_lines: 0, digest: 0 })
   var kept = Outline.new()
   for entry in [Entry.lines(1), end, :skip, :skip, :lines(2), end] {
     replay(edit kept, entry, Clock.monotonic())

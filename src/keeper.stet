@@ -4,7 +4,7 @@ import file_details
 import io
 import ./journal { Journal }
 import ./kept_files { Chain, FileId, Record }
-import ./kept_lines { Page, pages_of }
+import ./kept_lines { KeptPage, pages_of }
 import ./outline { Outline }
 import ./transcript { Transcript }
 
@@ -19,7 +19,7 @@ pub type Keeper {
   journal: Journal = Journal.new(),
   pub readonly next_line: Size = 0,  // The first that has yet to be written or passed over.
   seen_bytes: Size = 0,              // The transcript's size at the last write.
-  pages: List<Page> = [],            // Lines that have yet to be put in the index.
+  pages: List<KeptPage> = [],        // Lines that have yet to be put in the index.
   is_closed: Bool = false,
   pub readonly problem: Text? = none,  // Why it has stopped.
 }

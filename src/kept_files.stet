@@ -3,7 +3,7 @@
 import bytes { Bytes }
 import xxh
 import ./journal { Entry }
-import ./kept_lines { Page }
+import ./kept_lines { KeptPage }
 
 pub type Part = index | lines
 
@@ -22,7 +22,7 @@ pub fn FileId.header(self) -> Text { "This is {@name()}, kept by blocks.\n" }
 // The pages follow the earlier records' in the file of lines. Only the first record has `began`.
 pub data Record {
   began: Moment? = none,
-  pages: List<Page> = [],
+  pages: List<KeptPage> = [],
   entries: List<Entry> = [],
   is_last: Bool = false,
 }

@@ -5,10 +5,10 @@ import xxh
 import ./lines { line_ends, page_bytes }
 
 // Whole lines, as the session that wrote them described them.
-pub data Page { size: Size, line_count: Size, checksum: u64 }
+pub data KeptPage { size: Size, line_count: Size, checksum: u64 }
 
-pub fn Page.of(text: [u8]) -> Page {
-  Page {
+pub fn KeptPage.of(text: [u8]) -> KeptPage {
+  KeptPage {
     size: text.size,
     line_count: text.count(byte => line_ends.has(byte)),
     checksum: xxh.xxh64(text),
@@ -16,21 +16,21 @@ pub fn Page.of(text: [u8]) -> Page {
 }
 
 // Divides whole lines into pages.
-pub fn pages_of(text: [u8]) -> List<Page> {
-  var pages = List<Page>(), start = 0
+pub fn pages_of(text: [u8]) -> List<KeptPage> {
+  var pages = List<KeptPage>(), start = 0
   while start < text.size {
     last = min(start + page_bytes, text.size) - 1
     end = last + (text[last..].find_in(line_ends) else panic("the lines are whole")) + 1
-    pages.push(Page.of(text[start..end]))
+    pages.push(KeptPage.of(text[start..end]))
     start = end
   }
 
   pages
 }
 
-pub data Placed { page: Page, first_line: Size, offset: Size }
+pub data PlacedPage { page: KeptPage, first_line: Size, offset: Size }
 
-pub fn Placed.end_line(self) -> Size { @first_line + @page.line_count }
+pub fn PlacedPage.end_line(self) -> Size { @first_line + @page.line_count }
 
 // A kept session can't be trusted. Its lines from `next_line` on may still be right.
 pub data Damaged { session: Size, next_line: Size }
@@ -45,28 +45,28 @@ pub type KeptLines {
   path: Path,
   pub readonly end: Size,  // The offset of the next page.
   pub readonly line_count: Size = 0,
-  pages: List<Placed> = [],
+  pages: List<PlacedPage> = [],
 }
 
 pub fn KeptLines.new(session: Size, path: Path, start: Size) -> KeptLines {
   KeptLines { session, path, end: start }
 }
 
-pub fn KeptLines.add(edit self, page: Page) {
-  @pages.push(Placed { page, first_line: @line_count, offset: @end })
+pub fn KeptLines.add(edit self, page: KeptPage) {
+  @pages.push(PlacedPage { page, first_line: @line_count, offset: @end })
   @line_count += page.line_count
   @end += page.size
 }
 
-pub fn KeptLines.page_of(self, line: Size) -> Placed {
+pub fn KeptLines.page_of(self, line: Size) -> PlacedPage {
   require line < @line_count
 
   @pages[@pages.partition_point(placed => placed.end_line() <= line)]
 }
 
-pub fn KeptLines.read(self, placed: Placed) -> List<u8> {
+pub fn KeptLines.read(self, placed: PlacedPage) -> List<u8> {
   // Whatever the file holds, nothing comes back that doesn't match what its session wrote down.
-  claim if succeeds { Page.of(result) == placed.page }
+  claim if succeeds { KeptPage.of(result) == placed.page }
 
   damaged = Damaged { session: @session, next_line: placed.end_line() }
   found = file_details.open_regular_file(@path)
@@ -75,6 +75,6 @@ pub fn KeptLines.read(self, placed: Placed) -> List<u8> {
   }
 
   text = found else fail damaged
-  if Page.of(text) != placed.page { fail damaged }
+  if KeptPage.of(text) != placed.page { fail damaged }
   text
 }

@@ -20,7 +20,7 @@ pub data Block {
   first_span: Size,
   started: MonotonicTime,
   ended: MonotonicTime? = none,
-  previous_run: Size? = none,
+  last_ended_run: Size? = none,  // It's set when this one ends.
   used_full_screen: Bool = false,
   is_unwanted: Bool = false,     // It stays out of the folder, and so do the blocks inside it.
   is_partly_kept: Bool = false,  // An earlier session left out a block inside it.
@@ -31,7 +31,7 @@ pub data Block {
 }
 
 // What's kept of a block once it's over. It has no duration if its session was hung up first.
-pub data Ending { duration: Duration?, used_full_screen: Bool, lost_lines: Size, digest: u64 }
+pub data BlockSummary { duration: Duration?, used_full_screen: Bool, lost_lines: Size, digest: u64 }
 
 // Consecutive lines of one block. A block gets another span when it goes on after a nested one.
 pub data Span { block: Size, start: Size, end: Size }
@@ -252,7 +252,7 @@ pub fn Outline.end_from(edit self, depth: Size, now: MonotonicTime) {
     innermost = @running.pop() else panic("one is running")
     key = @run_key(innermost.block)
     @blocks[innermost.block].ended = now
-    @blocks[innermost.block].previous_run = @last_runs.get(key)
+    @blocks[innermost.block].last_ended_run = @last_runs.get(key)
     @last_runs[key] = innermost.block
   }
 }
@@ -302,13 +302,20 @@ pub fn Block.command_text(self) -> Str {
 
 pub fn Block.duration(self, now: MonotonicTime) -> Duration { (@ended else now) - @started }
 
-// The latest finished run of the same command before this one.
-pub fn Outline.previous_run(self, id: Size) -> Size? {
-  if @blocks[id].ended is none { @last_runs.get(@run_key(id)) } else { @blocks[id].previous_run }
+// There are two ways to find a command's previous run, and they differ if it's run inside itself.
+// Say that #1, #2 and #3 are each `bash`, and each is inside the one before. Then #2 and #3 are
+// runs of one command, and #3 ends first. So this gives #3 for #2, and nothing for #3, while
+// `nearest_run_above` gives nothing for #2, and #2 for #3.
+//
+// This one goes by when they ended: it's the last run to end before this one did, or so far. It's
+// for a session that has no folder.
+pub fn Outline.last_ended_run(self, id: Size) -> Size? {
+  if @blocks[id].ended is none { @last_runs.get(@run_key(id)) } else { @blocks[id].last_ended_run }
 }
 
-// The nearest whole run of the same command above this one.
-pub fn Outline.run_above(self, id: Size) -> Size? {
+// This one goes by the order in which they're listed: it's the nearest whole run above. It's for
+// sessions that are kept, since the folder doesn't say when a block ended.
+pub fn Outline.nearest_run_above(self, id: Size) -> Size? {
   claim if result is some(run) { run < id and @blocks[run].is_whole() }
 
   block = @blocks[id]
@@ -409,7 +416,7 @@ pub fn Outline.skip_block(edit self) {
 }
 
 // Closes the innermost running block, or else "(between commands)", as an earlier session did.
-pub fn Outline.end_kept(edit self, ending: Ending, now: MonotonicTime) {
+pub fn Outline.end_kept(edit self, ending: BlockSummary, now: MonotonicTime) {
   id = @running.pop()?.block else @unprompted_block(now)
   edit block = @blocks[id]
   block.used_full_screen = ending.used_full_screen

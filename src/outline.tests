@@ -43,7 +43,7 @@ test "a repeated command finds its last run in the same kind of console" {
 
   outline.run("sqlite3", 1)
   outline.run("help", 2)
-  expect [0, 1, 2, 4].map(id => outline.previous_run(id)) == [none, 0, 1, none]
+  expect [0, 1, 2, 4].map(id => outline.last_ended_run(id)) == [none, 0, 1, none]
   expect outline.blocks[0].digest == outline.blocks[1].digest
   expect outline.blocks[1].digest != outline.blocks[2].digest
 }
@@ -117,6 +117,6 @@ test "commands from an editor are never the same, and nor are the consoles that 
     _ = outline.prompt(0, 1)
   }
 
-  earlier = List.filled_by(9, id => outline.previous_run(id))
+  earlier = List.filled_by(9, id => outline.last_ended_run(id))
   expect earlier == [none, none, 1, none, none, 4, none, none, 7]
 }

@@ -170,7 +170,7 @@ fn Tracker.look_for_hurried_prompt(edit self, line: Line, status: Status) {
 // Unless an editor marks its prompts, it takes the whole line to tell one from a result. But by
 // then a shell may have given the terminal to a job.
 fn Tracker.must_hurry(self, line: Line, status: Status) -> Bool {
-  console = @consoles.last_where(shell => shell.group == status.holder) else return false
+  console = @console_of(status.holder) else return false
   line.ending is :unfinished
     and not status.is_relayed
     and not console.has_editor

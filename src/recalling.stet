@@ -4,9 +4,9 @@
 part of tracker
 
 // The console that holds the terminal, if its editor may be about to act on such keys.
-fn Tracker.recalling_console(self, status: Status) -> read Shell? {
+fn Tracker.recalling_console(self, status: Status) -> read KnownConsole? {
   if @waiting is not none or @scanner.modes.is_full_screen { return none }
-  console = try @consoles.last_where(shell => shell.group == status.holder)
+  console = try @console_of(status.holder)
 
   // Node draws its prompt again each time, and that text is too common in its results.
   if console.prompt == "> " and not console.has_editor { return none }

@@ -20,7 +20,7 @@ const final_reads = 16
 // The holder of a terminal that has closed. No process group has this ID.
 const nobody = 0
 
-type Ending = child_exited | interrupted(unix.SignalKind)
+type Outcome = child_exited | interrupted(unix.SignalKind)
 
 type Relay { pty: Pty, session: Session, has_child_exited: Bool = false }
 
@@ -88,7 +88,7 @@ fn set_mode(mode: unix.InputMode) {
 }
 
 // An open browser outlives the child, so that keys meant for it don't go to the shell outside.
-fn Relay.run(edit self, signals: sockets.SignalQueue) -> Ending {
+fn Relay.run(edit self, signals: sockets.SignalQueue) -> Outcome {
   while not @has_child_exited or @session.is_browsing() {
     patience = @session.patience(Clock.monotonic())
     (_, input, signal) = tasks.race(

@@ -19,7 +19,7 @@ const tmux_wrapper = "\u{1b}Ptmux;"
 // string.
 const cancel_string = "!\u{18}\u{1b}\u{18}\u{1b}\\"
 
-pub type Ending =
+pub type LineEnding =
   | line_break
   | cursor_moved  // The screen was cleared, or the cursor jumped to a place that we can't tell.
   | overflow      // The next Line continues this one.
@@ -31,7 +31,7 @@ pub data Line {
   id: LineId = 0,
   text: Text,
   cursor: Size,  // This and `editor_start` are offsets in the text. It ends a finished line.
-  ending: Ending,
+  ending: LineEnding,
   is_editing: Bool = false,
   editor_start: Size? = none,
 }
@@ -61,7 +61,7 @@ pub type Scanner {
   pub readonly modes: Modes = Modes {},
   // The start of an escape sequence or a character whose end hasn't arrived.
   pub readonly unfinished: List<u8> = [],
-  pub readonly ending: Ending? = none,  // What the scanner has stopped at.
+  pub readonly ending: LineEnding? = none,  // What the scanner has stopped at.
   state: State = :text,
   pub readonly cursor: Cursor,
   pub page: Page,
@@ -182,7 +182,7 @@ fn Scanner.offset(self, cell: Size, text: Str) -> Size {
   min(@page.line.cells.text_before(cell).size, text.size)
 }
 
-fn Scanner.finish_line(edit self, ending: Ending) {
+fn Scanner.finish_line(edit self, ending: LineEnding) {
   if @modes.is_full_screen { return @page.clear() }
   @ending = ending
   if ending is :cursor_moved and @page.line.cells.text().is_blank() { @end_line() }

@@ -72,10 +72,10 @@ pub fn Sessions.previous_run(self, id: BlockId) -> BlockId? {
   outline = @outline(id.session)
   block = try id.block
   if not @history.is_keeping {
-    return BlockId { ..id, block: try outline.previous_run(block) }
+    return BlockId { ..id, block: try outline.last_ended_run(block) }
   }
 
-  if outline.run_above(block) is some(run) { return BlockId { ..id, block: run } }
+  if outline.nearest_run_above(block) is some(run) { return BlockId { ..id, block: run } }
   @history.run_before(id.session, try outline.shared_key(block))
 }
 

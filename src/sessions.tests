@@ -49,5 +49,6 @@ test "a command from an editor, or one inside it, has no run in another session"
     outline.end_from(1, now)
   }
 
-  expect [0, 1, 2].all(block => outline.shared_key(block) is none) and outline.run_above(2) == 1
+  expect [0, 1, 2].all(block => outline.shared_key(block) is none)
+    and outline.nearest_run_above(2) == 1
 }

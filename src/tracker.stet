@@ -1,5 +1,6 @@
 // Works out where commands begin and end. A command begins when the user enters a line at a
-// console's prompt. It ends when that console holds the terminal again and rests at a prompt.
+// console's prompt. It ends when that console holds the terminal again and rests at a prompt. Where
+// it takes an entered line to tell a prompt from output, it's that key which ends the block.
 part prompting, doubting, recalling, feeding, entering, editing, sheets
 
 import ./cells { Columns }
@@ -38,7 +39,7 @@ fn Status.has_local_editor(self) -> Bool { @is_raw and not @is_relayed }
 
 // A console: any program that takes commands, as it was at its last one. Its blocks' depth is its
 // place in the list.
-data Shell {
+data KnownConsole {
   group: Group,
   prompt: Text,
   has_editor: Bool,
@@ -87,7 +88,7 @@ pub type Tracker {
   pub readonly scanner: Scanner,
   typing: Typing = Typing.new(),
   typed: List<TypedLine> = [],  // Lines that no console has shown as a command yet.
-  consoles: List<Shell> = [],
+  consoles: List<KnownConsole> = [],
   waiting: Waiting? = none,
   buried: Buried? = none,
   doubt: Doubt? = none,
@@ -170,7 +171,8 @@ pub spec fn records_groups(before: Tracker, after: Tracker, holder: Group?) -> B
     }
 }
 
-// What output or a pause may do to the running blocks while this group holds the terminal.
+// What output, a pause or a key may do to the running blocks while this group holds the terminal.
+// It may only end those of that group's console, and those inside them.
 pub spec fn respects(before: Tracker, after: Tracker, holder: Group) -> Bool {
   spares_others(before.outline.running, after.outline.running, holder)
     and records_groups(before, after, holder)
@@ -339,6 +341,11 @@ pub fn Tracker.patience(self, now: MonotonicTime) -> Duration {
 }
 
 pub fn Tracker.console_groups(self) -> List<Group> { @consoles.map(console => console.group) }
+
+// The consoles behind one ssh share its group, and then this is the innermost of them.
+fn Tracker.console_of(self, group: Group) -> read KnownConsole? {
+  @consoles.last_where(console => console.group == group)
+}
 
 fn Tracker.is_console(self, group: Group) -> Bool {
   @consoles.any(console => console.group == group)

@@ -7,7 +7,7 @@ import ./lines {
 }
 import ./spool { Limits, Spool }
 
-data Page { first_line: Size, offset: Size }
+data PageStart { first_line: Size, offset: Size }
 
 // Whole lines, each with its ending. `next` is the number of the line after them.
 pub data Excerpt { bytes: List<u8>, next: Size }
@@ -28,11 +28,11 @@ pub type Transcript {
   pub readonly line_count: Size = 0,  // This leaves out the lines in `tail`.
   tail: List<u8> = [],
   tail_lines: Size = 0,
-  pages: List<Page> = [Page { first_line: 0, offset: 0 }],
+  pages: List<PageStart> = [PageStart { first_line: 0, offset: 0 }],
   pub readonly kept: KeptLines? = none,  // An earlier session's lines are all here instead.
 }
   claim @line_count == count_lines(@spool.contents) and @tail_lines == count_lines(@tail)
-  claim @pages.first() == Page { first_line: 0, offset: 0 }
+  claim @pages.first() == PageStart { first_line: 0, offset: 0 }
   claim every page in @pages { starts_at(@spool.contents, page.first_line, page.offset) }
   claim every method { (@kept is none) == (old @kept is none) }
 
@@ -78,7 +78,7 @@ pub fn Transcript.add(edit self, text: [u8]) {
     @line_count += 1
     offset = @spool.size() + at + 1
     if offset - @pages[@pages.size - 1].offset >= page_bytes {
-      @pages.push(Page { first_line: @line_count, offset })
+      @pages.push(PageStart { first_line: @line_count, offset })
     }
   }
 
