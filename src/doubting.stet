@@ -12,7 +12,7 @@ fn Tracker.is_doubtful(self, waiting: Waiting, status: Status) -> Bool {
   console = @consoles.get(waiting.depth) else return false
   running = @outline.running.get(waiting.depth) else return false
   if waiting.redraws { return false }
-  if console.has_editor or (console.is_raw and not status.is_raw) { return true }
+  if console.has_line_editor or (console.is_raw and not status.is_raw) { return true }
   waiting.kind is :known
     and waiting.found.prompt != console.prompt
     and not @outline.is_kept(running.block)
@@ -119,7 +119,7 @@ fn Tracker.is_jobs_text(self, found: Found, line: Line, status: Status) -> Bool 
     and waiting.group == status.holder
     and @echo.has_met_job
     and line.editor_start is none
-    and line.is_editing == waiting.has_editor
+    and line.is_editing == waiting.has_line_editor
     and found.prompt != waiting.found.prompt
     and found.prompt != (@consoles.get(waiting.depth)?.prompt else "")
 }

@@ -105,6 +105,10 @@ fn Tracker.typed_index(self, waiting: Waiting, text: Str) -> Size? {
     else earlier.find_where(typed => not typed.is_exact and not waiting.has_rested)
 }
 
+fn Tracker.typed_or_draft(self, index: Size?) -> read TypedLine {
+  if index is some(at) { @typed[at] } else { @typing.draft }
+}
+
 fn Tracker.read_command(edit self, waiting: Waiting, line: Line, index: Size, now: MonotonicTime) {
   proved require @is_waiting_at(waiting)
 
@@ -268,13 +272,13 @@ fn Tracker.leave_prompt(edit self, waiting: Waiting, line: Line, now: MonotonicT
     @consoles.push(KnownConsole {
       group: waiting.group,
       prompt: waiting.found.prompt,
-      has_editor: waiting.has_editor,
+      has_line_editor: waiting.has_line_editor,
       is_raw: waiting.is_raw,
     })
   } else if waiting.kind is :known {
     edit console = @consoles[waiting.depth]
     console.prompt = waiting.found.prompt
-    console.has_editor = waiting.has_editor
+    console.has_line_editor = waiting.has_line_editor
 
     // A console that didn't rest there may have changed the mode again before it was looked at.
     console.is_raw = waiting.is_raw or (console.is_raw and not waiting.has_rested)
@@ -303,7 +307,7 @@ fn Tracker.read_stray_line(edit self, waiting: Waiting, line: Line, status: Stat
 
 // Whether the line is a command of several, and can't be a job's that only looks like one.
 fn Tracker.is_editors_draft(self, waiting: Waiting) -> Bool {
-  (waiting.has_editor or waiting.has_paste) and @scanner.page.line.cells.has_breaks
+  (waiting.has_line_editor or waiting.has_paste) and @scanner.page.line.cells.has_breaks
 }
 
 // Notes which part of a line that ends at a prompt is a job's.

@@ -2,12 +2,15 @@
 // command. All of a command's lines stay together as the cursor's line, until Enter ends that.
 part of tracker
 
+// A line editor turns bracketed paste off once it has its command.
+const line_editor_done_mark = "\u{1b}[?2004l"
+
 type Feed =
   | end
   | next_row                      // The line has wrapped onto that row.
   | next_line(is_readline: Bool)  // It's the next one of a command of several.
   | after_prompt                  // So is this, if the line has a prompt that hasn't been seen yet.
-  | to_editor                     // It ends a draft that the console takes to an editor.
+  | to_external_editor            // It ends a draft that the console takes to an external editor.
   | from_sheet                    // It ends the command on the scanner's sheet.
 
 // `after` is the output that follows the place where the scanner has stopped. Returns none if
@@ -19,8 +22,11 @@ fn Tracker.feed(self, after: [u8], status: Status, is_all: Bool) -> Feed? {
   }
 
   if @waiting is some(waiting) and waiting.candidate is none {
-    if try @leaves_for_editor(waiting, after, status, is_all) { return :to_editor }
-    if waiting.has_editor and not @scanner.modes.has_bracketed_paste {
+    if try @leaves_for_external_editor(waiting, after, status, is_all) {
+      return :to_external_editor
+    }
+
+    if waiting.has_line_editor and not @scanner.modes.has_bracketed_paste {
       if @scanner.is_in_readline { return :end }
     } else if @may_be_drawing(waiting, status) {
       is_move = @is_readlines_move(after, is_all) else return none
@@ -116,7 +122,7 @@ fn Tracker.enters_tall_line(self, after: [u8], is_all: Bool) -> Bool? {
     return if is_all { false } else { none }
   }
 
-  editor_done_mark.starts_with(after.first_items(editor_done_mark.size))
+  line_editor_done_mark.starts_with(after.first_items(line_editor_done_mark.size))
 }
 
 fn Tracker.follow(edit self, feed: Feed, status: Status) {
@@ -131,8 +137,8 @@ fn Tracker.follow(edit self, feed: Feed, status: Status) {
     :next_row => @scanner.stay_in_line()
     :next_line(is_readline) => @break_row(is_readline)
     :after_prompt if @waiting is not none => @break_row(true)
-    :to_editor => {
-      @begin_from_editor(status.now)
+    :to_external_editor => {
+      @begin_from_external_editor(status.now)
       @scanner.end_line()
     }
     :from_sheet => {

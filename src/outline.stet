@@ -1,5 +1,6 @@
 // The session's blocks: how they nest, which are still running, and which lines each one owns. The
 // text of those lines is in the transcript.
+import bytes { Bytes }
 import fnv
 import ./dont_keep { DontKeep }
 import ./lines { adds_one_line, as_line, blank_lines, is_end, is_whole, line_ends, lines_of }
@@ -7,9 +8,12 @@ import ./lines { adds_one_line, as_line, blank_lines, is_end, is_whole, line_end
 // A process group's ID. The one that's in a terminal's foreground is said to hold the terminal.
 pub type Group = Int
 
-pub data Command { prompt: Text, text: Text, is_from_editor: Bool = false }
+pub data Command { prompt: Text, text: Text, is_from_external_editor: Bool = false }
 
-// What makes two runs the same command. One from an editor could be anything, so it's only itself.
+pub Command is Bytes { is_from_external_editor as "is_from_editor" }
+
+// What makes two runs the same command. One from an external editor could be anything, so it's only
+// itself.
 type Identity = text(Text) | block(Size)
 
 pub data Block {
@@ -262,7 +266,7 @@ fn Outline.run_key(self, id: Size) -> (Identity?, Identity) {
 }
 
 fn Outline.identity(self, id: Size) -> Identity {
-  if @blocks[id].is_from_editor() { :block(id) } else { :text(@blocks[id].command_text()) }
+  if @blocks[id].is_from_external_editor() { :block(id) } else { :text(@blocks[id].command_text()) }
 }
 
 // For when the innermost running command may have a text that its name lacks.
@@ -291,7 +295,7 @@ pub fn Outline.is_kept(self, id: Size) -> Bool {
   true
 }
 
-pub fn Block.is_from_editor(self) -> Bool { @command?.is_from_editor else false }
+pub fn Block.is_from_external_editor(self) -> Bool { @command?.is_from_external_editor else false }
 
 // Whether it has all of its result, so that another run can be said to be the same or to differ.
 pub fn Block.is_whole(self) -> Bool { @ended is not none and not @is_partly_kept }
@@ -355,8 +359,9 @@ pub fn Outline.add_line(edit self, text: Str, is_piece: Bool, now: MonotonicTime
 
   owner = @running.last()?.block else @unprompted_block(now)
 
-  // A command from an editor is only ever seen among its block's lines, where it may be in pieces.
-  if @blocks[owner].is_from_editor()
+  // A command from an external editor is only ever seen among its block's lines, where it may be in
+  // pieces.
+  if @blocks[owner].is_from_external_editor()
       and (@dont_keep.is_in(text) or (is_piece and @dont_keep.is_used())) {
     @blocks[owner].is_unwanted = true
   }

@@ -107,8 +107,12 @@ test "a line is one line, whatever its text" {
 
 test "commands from an editor are never the same, and nor are the consoles that they open" {
   var outline = Outline.new()
-  for is_from_editor in [true, true, false] {
-    outline.begin(Command { prompt: "$ ", text: "x", is_from_editor }, 1, Clock.monotonic())
+  for is_from_external_editor in [true, true, false] {
+    outline.begin(
+      Command { prompt: "$ ", text: "x", is_from_external_editor },
+      1,
+      Clock.monotonic(),
+    )
     for _ in 0..2 {
       outline.run("help", 2)
       _ = outline.prompt(1, 2)

@@ -84,7 +84,7 @@ fn Tracker.may_be_reading(self, waiting: Waiting, status: Status) -> Bool {
   has_keys = waiting.is_used or not @typing.draft.is_empty()
   waiting.group == status.holder
     and waiting.is_raw == status.is_raw
-    and (has_keys or status.has_local_editor())
+    and (has_keys or status.has_local_line_editor())
 }
 
 // The other keys that were typed before the prompt went to a job.
@@ -154,7 +154,7 @@ fn Tracker.read_output_line(edit self, line: Line) {
 fn Tracker.look_for_hurried_prompt(edit self, line: Line, status: Status) {
   claim respects(old self, self, status.holder)
 
-  is_ahead = not @typed.is_empty() or @is_editor_called_ahead()
+  is_ahead = not @typed.is_empty() or @is_external_edit_ahead()
   if not is_ahead or not @is_console(status.holder) or @scanner.sheet is not none { return }
   if @waiting is some(waiting) and @typed_index(waiting, waiting.command_in(line)) is not none {
     return
@@ -173,7 +173,7 @@ fn Tracker.must_hurry(self, line: Line, status: Status) -> Bool {
   console = @console_of(status.holder) else return false
   line.ending is :unfinished
     and not status.is_relayed
-    and not console.has_editor
+    and not console.has_line_editor
     and prompts.is_shells(console.prompt)
 }
 
@@ -231,7 +231,7 @@ fn Tracker.look_for_prompt_before(edit self, line: Line, status: Status) {
   claim respects(old self, self, status.holder)
 
   whole = Line { ..@with_upper_prompt(line), cursor: line.text.size }
-  count = if @typing.draft.calls_editor() { @typed.size + 1 } else { @typed.size }
+  count = if @typing.draft.asks_for_external_edit() { @typed.size + 1 } else { @typed.size }
   for at in 0..count.clamp(1, max_skipped_lines) {
     if @hurried_prompt_in(whole, @typed.get(at) else @typing.draft, status) is some(waiting) {
       _ = @wait_at(waiting, line.id, status)
@@ -241,9 +241,9 @@ fn Tracker.look_for_prompt_before(edit self, line: Line, status: Status) {
 }
 
 fn Tracker.hurried_prompt_in(self, line: Line, typed: TypedLine, status: Status) -> Waiting? {
-  has_editor = line.is_editing and line.editor_start is not none
+  has_line_editor = line.is_editing and line.editor_start is not none
   is_partial = line.ending is :unfinished
-  may_differ = is_partial or (has_editor and typed.may_have_lines())
+  may_differ = is_partial or (has_line_editor and typed.may_have_lines())
   if not may_differ and not typed.is_end_of(line.text) { return none }
 
   waiting = try @prompt_in(line, typed, status)
@@ -255,7 +255,7 @@ fn Tracker.hurried_prompt_in(self, line: Line, typed: TypedLine, status: Status)
   if is_partial and is_in_doubt { return none }
   is_familiar = prompt == console.prompt
     or waiting.kind is :continuation
-    or (has_editor and prompts.looks_like_prompt(prompt))
+    or (has_line_editor and prompts.looks_like_prompt(prompt))
   is_whole = waiting.found.typed.size == typed.size() and typed.starts_with(waiting.found.typed)
   if is_familiar and (may_differ or is_whole) { waiting } else { none }
 }
@@ -266,9 +266,9 @@ fn Tracker.look_for_buried_prompt(edit self, line: Line, status: Status) {
   if line.editor_start is not none { @buried = none }
   depth = @consoles.find_last_where(console => console.group == status.holder) else @consoles.size
   console = @consoles.get(depth)
-  has_editor = console?.has_editor else line.is_editing
-  is_reading = if has_editor { line.is_editing } else { status.has_local_editor() }
-  if not is_reading or (has_editor and @buried is not none) or @outline.running.size < depth {
+  has_line_editor = console?.has_line_editor else line.is_editing
+  is_reading = if has_line_editor { line.is_editing } else { status.has_local_line_editor() }
+  if not is_reading or (has_line_editor and @buried is not none) or @outline.running.size < depth {
     return
   }
 
@@ -294,12 +294,12 @@ fn Tracker.uncover_prompt(edit self, status: Status) -> Bool {
     @scanner.page.erase_lower_rows()
   }
 
-  is_reading = if waiting.has_editor {
+  is_reading = if waiting.has_line_editor {
     current.is_editing
       and current.editor_start is none
       and not prompts.looks_like_prompt(current.text)
   } else {
-    status.has_local_editor() and current.text.is_blank()
+    status.has_local_line_editor() and current.text.is_blank()
   }
 
   if not is_reading or waiting.group != status.holder or @waiting is not none { return false }
@@ -347,7 +347,7 @@ fn Tracker.prompt_in(self, line: Line, typed: TypedLine, status: Status) -> Wait
 // Whether the console at this depth may yet ask for the rest of a running block's command.
 fn Tracker.may_go_on(self, depth: Size) -> Bool {
   block = @outline.blocks[(@outline.running.get(depth) else return false).block]
-  block.line_count == @consoles[depth].early_lines and not block.is_from_editor()
+  block.line_count == @consoles[depth].early_lines and not block.is_from_external_editor()
 }
 
 fn Tracker.continuation_in(self, line: Line, typed: TypedLine, depth: Size) -> Found? {
@@ -398,9 +398,9 @@ fn Waiting.new(
     line: line.id,
     found,
     right_prompt: right_prompt_in(line),
-    has_editor: line.is_editing,
+    has_line_editor: line.is_editing,
     is_raw: status.is_raw,
-    redraws: line.is_editing or status.has_local_editor(),
+    redraws: line.is_editing or status.has_local_line_editor(),
   }
 }
 

@@ -9,15 +9,15 @@ fn Tracker.recalling_console(self, status: Status) -> read KnownConsole? {
   console = try @console_of(status.holder)
 
   // Node draws its prompt again each time, and that text is too common in its results.
-  if console.prompt == "> " and not console.has_editor { return none }
+  if console.prompt == "> " and not console.has_line_editor { return none }
   is_entered = @typed.first_items(max_skipped_lines).any(typed => typed.is_unknown())
 
   // If Enter was pressed too, the editor may be done by now, and only its marks tell of it.
-  is_due = if console.has_editor {
+  is_due = if console.has_line_editor {
     is_entered or (status.is_raw and not @typing.draft.is_exact)
   } else {
     console.is_raw
-      and status.has_local_editor()
+      and status.has_local_line_editor()
       and (is_entered or (@typed.is_empty() and not @typing.draft.is_exact))
   }
 
@@ -71,12 +71,14 @@ fn Tracker.look_for_recalled_prompt(edit self, status: Status) {
 
   console = @recalling_console(status) else return
   if @scanner.sheet is not none { return }
-  if console.has_editor and @scanner.page.line.editor_cell is none and @upper_prompt.is_empty() {
+  if console.has_line_editor
+      and @scanner.page.line.editor_cell is none
+      and @upper_prompt.is_empty() {
     return
   }
 
   var line = @with_upper_prompt(@scanner.current_line())
-  if not console.has_editor { line.editor_start = line.text.find_bytes(console.prompt) }
+  if not console.has_line_editor { line.editor_start = line.text.find_bytes(console.prompt) }
   typed = @typed.first_where(keys => keys.is_unknown()) else @typing.draft
   waiting = @hurried_prompt_in(Line { ..line, ending: :unfinished }, typed, status) else return
   _ = @wait_at(waiting, line.id, status)

@@ -43,7 +43,11 @@ test "a previous run is the nearest whole one above, in whichever session" (
 test "a command from an editor, or one inside it, has no run in another session" {
   var outline = Outline.new()
   now = Clock.monotonic()
-  outline.begin(Command { prompt: "$ ", text: "(from the editor)", is_from_editor: true }, 1, now)
+  outline.begin(
+    Command { prompt: "$ ", text: "(from the editor)", is_from_external_editor: true },
+    1,
+    now,
+  )
   for _ in 0..2 {
     outline.begin(Command { prompt: ">>> ", text: "6 * 7" }, 2, now)
     outline.end_from(1, now)

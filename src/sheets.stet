@@ -2,7 +2,7 @@
 // only add a line there, so it's the editor that says when a command is complete.
 part of tracker
 
-const sheet_done_mark = "\r{editor_done_mark}"
+const sheet_done_mark = "\r{line_editor_done_mark}"
 
 // Whether the line feed that the scanner has stopped at is the editor's last, and not a job's.
 // Returns none if it's too soon to say.

@@ -1,7 +1,10 @@
 // Works out where commands begin and end. A command begins when the user enters a line at a
 // console's prompt. It ends when that console holds the terminal again and rests at a prompt. Where
 // it takes an entered line to tell a prompt from output, it's that key which ends the block.
-part prompting, doubting, recalling, feeding, entering, editing, sheets
+//
+// "Editor" by itself always means a console's line editor, such as readline. The one that Ctrl-X
+// Ctrl-E opens is the "external editor".
+part prompting, doubting, recalling, feeding, entering, external_editor, sheets
 
 import ./cells { Columns }
 import ./dont_keep { DontKeep }
@@ -35,14 +38,14 @@ pub data Status {
 }
 
 // Behind ssh the terminal is always raw, so that says nothing.
-fn Status.has_local_editor(self) -> Bool { @is_raw and not @is_relayed }
+fn Status.has_local_line_editor(self) -> Bool { @is_raw and not @is_relayed }
 
 // A console: any program that takes commands, as it was at its last one. Its blocks' depth is its
 // place in the list.
 data KnownConsole {
   group: Group,
   prompt: Text,
-  has_editor: Bool,
+  has_line_editor: Bool,
   is_raw: Bool,
   early_lines: Size = 0,  // Those that its block got while the command was still being typed.
 }
@@ -63,7 +66,7 @@ data Waiting {
   line: LineId,
   found: Found,
   right_prompt: Text,
-  has_editor: Bool,
+  has_line_editor: Bool,
   is_raw: Bool,
   redraws: Bool,  // Its console draws the line again when the width changes.
   // What had been half typed when the prompt was found.
@@ -231,7 +234,7 @@ pub fn Tracker.undecided_block(self) -> Size? {
     block = @outline.blocks[running.block]
     is_asked_for =
       @waiting is some(waiting) and waiting.kind is :continuation and waiting.depth == depth
-    is_being_shown = block.is_from_editor() or @pasted?.block == running.block
+    is_being_shown = block.is_from_external_editor() or @pasted?.block == running.block
     if @may_go_on(depth) or is_asked_for or is_being_shown { return running.block }
   }
 
@@ -270,7 +273,7 @@ fn Tracker.scan(edit self, bytes: [u8], status: Status, is_all: Bool) {
 
     if @scanner.ending is none { at += @print_to_move(bytes[at..], status) }
     if @scanner.ending is none { continue }
-    if @is_editor_called_ahead() { @look_for_hurried_prompt(@scanner.current_line(), status) }
+    if @is_external_edit_ahead() { @look_for_hurried_prompt(@scanner.current_line(), status) }
     feed = @feed(bytes[at..], status, is_all) else {
       @held = bytes[at..]
       return
@@ -331,7 +334,7 @@ fn Tracker.is_plain_output(self, status: Status) -> Bool {
     and @upper_prompt.is_empty()
     and @pasted is none
     and not @scanner.modes.has_bracketed_paste
-    and not status.has_local_editor()
+    and not status.has_local_line_editor()
 }
 
 // How long the relay may wait, if nothing happens, before it calls `rest`.
@@ -433,7 +436,7 @@ fn Tracker.look_at_rest(edit self, output: Status, status: Status, is_settled: B
 
   line = @scanner.current_line()
   if not @is_back_at_prompt(line) { @accept_candidate(status.now) }
-  @rest_editor(line, status, is_settled)
+  @rest_line_editor(line, status, is_settled)
   if output.holder == status.holder
       and not status.hides_lines
       and not @scanner.modes.is_full_screen {
@@ -443,7 +446,7 @@ fn Tracker.look_at_rest(edit self, output: Status, status: Status, is_settled: B
   @forget_stale(is_settled)
 }
 
-fn Tracker.rest_editor(edit self, line: Line, status: Status, is_settled: Bool) {
+fn Tracker.rest_line_editor(edit self, line: Line, status: Status, is_settled: Bool) {
   @catch_up_with_draft(line)
   if @waiting is some(waiting) { @echo.rest(waiting.row(line), is_settled) }
   if @screen_owner is some(owner) and owner != status.holder and @is_console(status.holder) {

@@ -339,16 +339,16 @@ table Fragment | text: Str {
   blanked      | "50%\r   "
 }
 
-table Keys  | text: Str {
-  enter     | "\r"
-  command   | "ls"
-  up        | "\u{1b}[A"
-  interrupt | "\u{3}"
-  accent    | "éè\u{7f}"
-  paste     | "\u{1b}[200~ls\rls\u{1b}[201~"
-  to_editor | edit_keys
-  secret    | "Z"
-  login     | "\u{1b}[200~ls\rZ\u{1b}[201~\r"
+table Keys           | text: Str {
+  enter              | "\r"
+  command            | "ls"
+  up                 | "\u{1b}[A"
+  interrupt          | "\u{3}"
+  accent             | "éè\u{7f}"
+  paste              | "\u{1b}[200~ls\rls\u{1b}[201~"
+  to_external_editor | external_edit_keys
+  secret             | "Z"
+  login              | "\u{1b}[200~ls\rZ\u{1b}[201~\r"
 }
 
 type Step =
@@ -1858,12 +1858,12 @@ test "however the width changes while a command is typed or recalled, it keeps i
   expect watched.blocks() == ["{command}: a"]
 }
 
-const edit_keys = "\u{18}\u{5}"
+const external_edit_keys = "\u{18}\u{5}"
 
 test "a command that's run from an editor gets a block, which is timed from those keys" {
   var watched = beside_a_job()
   watched.type_shown("seq 2", "seq 2")
-  watched.press(edit_keys)
+  watched.press(external_edit_keys)
   watched.pause(1s)
   watched.print(shell, "\n{editor_done}")
   watched.show(job, "\u{1b}[?1049h{editor}seq 2\n~{editor_done}\u{1b}[?1049l")
@@ -1890,8 +1890,8 @@ test "however a draft is made and sent to the editor, its block has just what's 
   console = watched.status.holder
   for editing in editings.first_items(3) {
     var line = Readline.new(marks_editing)
-    exchanges =
-      editing.actions.first_items(8).map(action => line.act(action)) + [(edit_keys, line.enter().1)]
+    exchanges = editing.actions.first_items(8).map(action => line.act(action))
+      + [(external_edit_keys, line.enter().1)]
 
     // Without marks, nothing tells the lines of a hurried draft from the console's leaving it.
     is_one_burst = editing.is_one_burst and marks_editing
@@ -1926,7 +1926,7 @@ test "whatever happens next, a job from the editor has the blocks that Enter wou
   steps: List<Step>,
 ) {
   var outcomes = List<List<Text>>()
-  for keys in ["\r", edit_keys] {
+  for keys in ["\r", external_edit_keys] {
     var watched = if is_first { at_first_prompt("{editor}$ ") } else { beside_a_job() }
     watched.status.is_raw = true
     watched.type_shown("start", "start")
@@ -1946,7 +1946,7 @@ test "wherever the editor's keys fall in a line, a console that ignores them has
   (before, after) = each(("", "6 * 7"), ("6 * ", "7"), ("6 * 7", ""))
   exchanges: List<(Text, Text)> = [
     (before, before),
-    (edit_keys, each("", "\u{7}")),
+    (external_edit_keys, each("", "\u{7}")),
     ("{after}\r", after + kind.enter),
   ]
   if each(false, true) {
@@ -1962,7 +1962,7 @@ test "wherever the editor's keys fall in a line, a console that ignores them has
 
 test "the editor's keys can be typed ahead, and the wait for the prompt isn't then counted" {
   var watched = running_with_editor("sleep 1")
-  watched.press("{each("", "read by sleep\r")}cd\rseq 1{edit_keys}")
+  watched.press("{each("", "read by sleep\r")}cd\rseq 1{external_edit_keys}")
   watched.pause(1s)
   watched.print_in(each(Reads.all), shell, "{editor}$ cd\n{editor_done}{editor}$ seq 1\n")
   watched.print(shell, "{editor_done}seq 1\n1\n")
@@ -1974,7 +1974,7 @@ test "keys can follow the editor's before the console has answered" {
   var watched = running_with_editor("serve &")
   (enter, is_ahead) = each(("", false), ("\r", false), ("\r", true))
   if not is_ahead { watched.show(shell, "{editor}$ ") }
-  watched.press("seq 1{edit_keys}ls{enter}")
+  watched.press("seq 1{external_edit_keys}ls{enter}")
   prompt = if is_ahead { "{editor}$ " } else { "" }
   watched.print_in(each(Reads.all), shell, "{prompt}seq 1\n{editor_done}seq 1\n1\n{editor}$ ls")
   if enter.is_empty() { watched.press("\r") }
@@ -1985,7 +1985,7 @@ test "keys can follow the editor's before the console has answered" {
 test "a command that's half entered when it goes to the editor has just the editor's block" {
   var watched = beside_a_job()
   watched.type_shown("ls |\r", "ls |\n{editor_done}{editor}> ")
-  watched.type_shown("wc{edit_keys}", "wc\n{editor_done}")
+  watched.type_shown("wc{external_edit_keys}", "wc\n{editor_done}")
   (output, lines) = each(("", ""), ("ls | wc\n0\n", "ls | wc|0"))
   watched.show(shell, "{output}{editor}> ")
   expect watched.blocks() == ["serve &: ", "(from the editor): {lines}"]
@@ -1993,12 +1993,12 @@ test "a command that's half entered when it goes to the editor has just the edit
 
 test "neither a preview nor a job's line is taken for an answer to the editor's keys" {
   var watched = in_node()
-  watched.type_shown("6 * 7{edit_keys}", "6 * 7\n42\u{1b}[8G{up}")
+  watched.type_shown("6 * 7{external_edit_keys}", "6 * 7\n42\u{1b}[8G{up}")
   watched.type_shown("\r", "{erase_preview}\r\n42\n{node_prompt}")
   expect watched.blocks() == ["node*: Welcome", "  6 * 7: 42"]
 
   watched = beside_a_job()
-  watched.type_shown("ls{edit_keys}", "ls")
+  watched.type_shown("ls{external_edit_keys}", "ls")
   watched.show(shell, "late\n")
   watched.type_shown("\r", "\n{editor_done}")
   expect watched.blocks() == ["serve &: ", ": late", "ls*: "]
@@ -2006,7 +2006,7 @@ test "neither a preview nor a job's line is taken for an answer to the editor's 
 
 test "a console that has ignored the editor's keys can come back to the same text" {
   var watched = beside_a_job()
-  watched.type_shown("ls {edit_keys}", "ls \u{7}")
+  watched.type_shown("ls {external_edit_keys}", "ls \u{7}")
   watched.type_shown("a\u{17}\r", "a\u{8}{erase}\n{editor_done}")
   expect watched.blocks() == ["serve &: ", "ls*: "]
 }

@@ -9,11 +9,11 @@ import extra/tui
 const max_paste_bytes = 1 << 20
 
 // A console that's still on the same line this long after Ctrl-X Ctrl-E has ignored those keys.
-const editor_time = 500ms
+const external_edit_time = 500ms
 
-// Ctrl-X Ctrl-E, and the line as it was then. Bash leaves its prompt for an editor, but in most
-// consoles the line just goes on.
-data EditorCall { text: Text, is_exact: Bool, at: MonotonicTime, has_later_keys: Bool = false }
+// Ctrl-X Ctrl-E, and the line as it was then. Bash leaves its prompt for an external editor, but
+// in most consoles the line just goes on.
+data ExternalEdit { text: Text, is_exact: Bool, at: MonotonicTime, has_later_keys: Bool = false }
 
 // It isn't exact if it was edited by keys that only the console understands, such as Tab or Up.
 // Nor is it once a line break has been erased, which the console may still have to draw.
@@ -21,7 +21,7 @@ pub type TypedLine {
   text: Text = "",
   pub is_exact: Bool = true,
   pub readonly ends_in_tab: Bool = false,
-  editor_call: EditorCall? = none,
+  external_edit: ExternalEdit? = none,
 }
 
 pub fn TypedLine.new(take text: Text = "") -> TypedLine { TypedLine { text } }
@@ -69,25 +69,25 @@ pub fn TypedLine.may_show_as(self, text: Str) -> Bool {
   rest.is_empty() or not @is_exact
 }
 
-pub fn TypedLine.calls_editor(self) -> Bool { @editor_call is not none }
+pub fn TypedLine.asks_for_external_edit(self) -> Bool { @external_edit is not none }
 
-pub fn TypedLine.editor_called_at(self) -> MonotonicTime? { @editor_call?.at }
+pub fn TypedLine.external_edit_asked_at(self) -> MonotonicTime? { @external_edit?.at }
 
 // Whether the text is the line as it was at Ctrl-X Ctrl-E. Returns none if that can't be foreseen.
-pub fn TypedLine.was_at_editor_call(self, text: Str) -> Bool? {
-  call = try @editor_call
-  if has_same_words(call.text, text) { true } else if call.is_exact { false } else { none }
+pub fn TypedLine.was_at_external_edit(self, text: Str) -> Bool? {
+  request = try @external_edit
+  if has_same_words(request.text, text) { true } else if request.is_exact { false } else { none }
 }
 
 // Whether a console that shows this text can't have read any key that followed Ctrl-X Ctrl-E.
-pub fn TypedLine.stops_at_editor_call(self, text: Str) -> Bool {
-  call = @editor_call else return false
-  not call.has_later_keys or (has_same_words(call.text, text) and not @is_command(text))
+pub fn TypedLine.stops_at_external_edit(self, text: Str) -> Bool {
+  request = @external_edit else return false
+  not request.has_later_keys or (has_same_words(request.text, text) and not @is_command(text))
 }
 
 // What's left for the next reader, once the console has acted on Ctrl-X Ctrl-E.
-pub fn TypedLine.after_editor_call(self) -> TypedLine {
-  TypedLine.new(@text.strip_prefix(@editor_call?.text else "") else "")
+pub fn TypedLine.after_external_edit(self) -> TypedLine {
+  TypedLine.new(@text.strip_prefix(@external_edit?.text else "") else "")
 }
 
 // If the text shows the first lines of the keys, returns how many bytes follow their line break.
@@ -175,7 +175,7 @@ fn Typing.read_events(edit self, now: MonotonicTime) -> List<TypedLine> {
   var lines = List<TypedLine>()
   while @parser.next() is some(event) {
     if event is :key(..) | :paste(_) {
-      @follow_editor_call(event, now)
+      @follow_external_edit(event, now)
       @draft.ends_in_tab = event is :key(:tab, _)
     }
 
@@ -199,15 +199,15 @@ fn Typing.read_events(edit self, now: MonotonicTime) -> List<TypedLine> {
   lines
 }
 
-fn Typing.follow_editor_call(edit self, event: tui.Event, now: MonotonicTime) {
-  if edit @draft.editor_call is some(call) { call.has_later_keys = true }
-  if @draft.editor_called_at() is some(time) and now - time >= editor_time {
-    @draft.editor_call = none
+fn Typing.follow_external_edit(edit self, event: tui.Event, now: MonotonicTime) {
+  if edit @draft.external_edit is some(request) { request.has_later_keys = true }
+  if @draft.external_edit_asked_at() is some(time) and now - time >= external_edit_time {
+    @draft.external_edit = none
   }
 
   match (@was_exact.take(), event) {
     (none, :key(:char('x'), :ctrl)) => @was_exact = @draft.is_exact
-    (some(is_exact), :key(:char('e'), :ctrl)) => @draft.editor_call = EditorCall {
+    (some(is_exact), :key(:char('e'), :ctrl)) => @draft.external_edit = ExternalEdit {
       text: @draft.text,
       is_exact,
       at: now,
