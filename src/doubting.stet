@@ -7,19 +7,17 @@ part of tracker
 data Doubt { line: LineId, text: Text, since: MonotonicTime }
 
 // A console with a line editor has that running at its prompt, unless it has just given it up, as
-// at `exec dash`. In any other, it's only worth waiting if the rest of a result mustn't be kept.
-fn Tracker.is_doubtful(self, waiting: Waiting, status: Status) -> Bool {
-  console = @consoles.get(waiting.depth) else return false
-  running = @outline.running.get(waiting.depth) else return false
-  if waiting.redraws { return false }
+// at `exec dash`. In any other, it's only worth prompt if the rest of a result mustn't be kept.
+fn Tracker.is_doubtful(self, prompt: Prompt, status: Status) -> Bool {
+  console = @consoles.get(prompt.depth) else return false
+  running = @outline.running.get(prompt.depth) else return false
+  if prompt.redraws { return false }
   if console.has_line_editor or (console.is_raw and not status.is_raw) { return true }
-  waiting.kind is :known
-    and waiting.found.prompt != console.prompt
-    and not @outline.is_kept(running.block)
+  prompt.kind is :known and prompt.text != console.prompt and not @outline.is_kept(running.block)
 }
 
-fn Tracker.doubt_prompt(edit self, found: Found, line: LineId, now: MonotonicTime) {
-  text = found.output + found.prompt
+fn Tracker.doubt_prompt(edit self, prompt: Prompt, now: MonotonicTime) {
+  (line, text) = (prompt.line, prompt.output_before + prompt.text)
   if @doubt?.line != line or @doubt?.text != text { @doubt = Doubt { line, text, since: now } }
 }
 
@@ -38,9 +36,9 @@ fn Tracker.confirm_prompt(edit self, typed: TypedLine, status: Status) {
   }
 
   start = Line { ..line, text, cursor: text.size }
-  waiting = @prompt_in(start, TypedLine.new(), status) else return
-  found = Found { ..waiting.found, typed: shown }
-  _ = @wait_at(Waiting { ..waiting, found, has_rested: true }, id, Status { ..status, now: since })
+  prompt = @prompt_in(start, TypedLine.new(), status) else return
+  @wait_at(Prompt { ..prompt, shown_keys: shown }, id, Status { ..status, now: since })
+  if edit @waiting is some(waiting) { waiting.has_rested = true }
 }
 
 // Where the console's own prompt begins, if it has come after such text on the same line.
@@ -48,25 +46,22 @@ fn Tracker.later_prompt_start(self, line: Line, holder: Group) -> Size? {
   console = try @console_of(holder)
   before = try line.text[..line.cursor].strip_suffix(console.prompt)
   is_later = match @waiting {
-    some(waiting) => waiting.is_unattended() and waiting.after_prompt(before) is not none
+    some(waiting) => waiting.is_unattended() and waiting.prompt.text_after(before) is not none
     none => @doubt is some(doubt) and doubt.line == line.id and before.starts_with(doubt.text)
   }
 
   if is_later { before.size } else { none }
 }
 
-// A console with no line editor only shows another prompt once a key has been pressed.
-fn Waiting.is_unattended(self) -> Bool { not @redraws and not @is_used }
-
 // Whether a prompt at which no line was entered was only output. `next` is the one that takes its
 // place, or none if its console is gone.
-fn Tracker.was_output(self, waiting: Waiting, next: read Waiting?) -> Bool {
-  console = @consoles.get(waiting.depth) else return false
-  mark = prompts.mark(waiting.found.prompt)
-  is_strange = waiting.kind is :known and mark != prompts.mark(console.prompt)
+fn Tracker.was_output(self, waiting: Waiting, next: read Prompt?) -> Bool {
+  console = @consoles.get(waiting.prompt.depth) else return false
+  mark = prompts.mark(waiting.prompt.text)
+  is_strange = waiting.prompt.kind is :known and mark != prompts.mark(console.prompt)
   if waiting.entered is not none { return false }
-  if next is some(later) and later.depth == waiting.depth {
-    waiting.is_unattended() or (is_strange and mark != prompts.mark(later.found.prompt))
+  if next is some(later) and later.depth == waiting.prompt.depth {
+    waiting.is_unattended() or (is_strange and mark != prompts.mark(later.text))
   } else {
     is_strange and waiting.is_unattended()
   }
@@ -76,26 +71,29 @@ fn Tracker.was_output(self, waiting: Waiting, next: read Waiting?) -> Bool {
 // itself.
 fn Tracker.give_back_prompt(edit self, now: MonotonicTime) {
   waiting = @waiting else return
-  if edit @notes.get(waiting.line) is some(note) {
-    note.output = waiting.found.prompt + (note.output else "")
+  if edit @notes.get(waiting.prompt.line) is some(note) {
+    note.output = waiting.prompt.text + (note.output else "")
   } else {
-    @save_text(waiting.found.prompt, now)
+    @save_text(waiting.prompt.text, now)
   }
 }
 
 // Saves what's left of a false prompt that `next` replaces. Returns the output before `next` that
 // has yet to be saved.
-fn Tracker.replace_prompt(edit self, next: Waiting, now: MonotonicTime) -> Text {
-  waiting = @waiting else return next.found.output
-  if waiting.kind is not :possible and next.line == waiting.line {
-    if waiting.after_prompt(next.found.output) is some(rest) { return waiting.found.prompt + rest }
-    if next.found.output == waiting.found.output and next.found.prompt == waiting.found.prompt {
+fn Tracker.replace_prompt(edit self, next: Prompt, now: MonotonicTime) -> Text {
+  waiting = @waiting else return next.output_before
+  if waiting.prompt.kind is not :possible and next.line == waiting.prompt.line {
+    if waiting.prompt.text_after(next.output_before) is some(rest) {
+      return waiting.prompt.text + rest
+    }
+
+    if next.output_before == waiting.prompt.output_before and next.text == waiting.prompt.text {
       return ""
     }
   }
 
   if @was_output(waiting, next) { @give_back_prompt(now) }
-  next.found.output
+  next.output_before
 }
 
 // Call this when the waiting prompt's console is gone.
@@ -103,8 +101,8 @@ fn Tracker.drop_prompt(edit self, now: MonotonicTime) {
   waiting = @waiting else return
   if not @was_output(waiting, none) { return }
   line = @scanner.current_line()
-  if line.id == waiting.line {
-    @note(line, line.text.trim_prefix(waiting.found.output))
+  if line.id == waiting.prompt.line {
+    @note(line, line.text.trim_prefix(waiting.prompt.output_before))
   } else {
     @give_back_prompt(now)
   }
@@ -113,22 +111,22 @@ fn Tracker.drop_prompt(edit self, now: MonotonicTime) {
 }
 
 // An editor doesn't change its prompt for a job's line, so what follows that is the job's too.
-fn Tracker.is_jobs_text(self, found: Found, line: Line, status: Status) -> Bool {
+fn Tracker.is_jobs_text(self, prompt: Prompt, line: Line, status: Status) -> Bool {
   waiting = @waiting else return false
-  waiting.redraws
-    and waiting.group == status.holder
+  waiting.prompt.redraws
+    and waiting.prompt.group == status.holder
     and @echo.has_met_job
     and line.editor_start is none
-    and line.is_editing == waiting.has_line_editor
-    and found.prompt != waiting.found.prompt
-    and found.prompt != (@consoles.get(waiting.depth)?.prompt else "")
+    and line.is_editing == waiting.prompt.has_line_editor
+    and prompt.text != waiting.prompt.text
+    and prompt.text != (@consoles.get(waiting.prompt.depth)?.prompt else "")
 }
 
 // Nor does it draw a command there, if nothing has been typed.
 fn Tracker.is_jobs_copy(self, waiting: Waiting, line: Line) -> Bool {
-  is_idle = not waiting.is_used and @typed.is_empty() and waiting.draft == TypedLine.new()
+  is_idle = not waiting.is_used and @typed.is_empty() and waiting.early_draft == TypedLine.new()
   is_idle
-    and line.id != waiting.line
+    and line.id != waiting.prompt.line
     and line.ending is :line_break
     and waiting.row(line).has_prompt
 }

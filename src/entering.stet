@@ -10,9 +10,9 @@ data Entered { name: Text, is_blank: Bool, is_unwanted: Bool, started: Monotonic
 // A command of several lines that has been entered, and that the editor may still be showing.
 data Pasted { paste: Paste, block: Size? }
 
-spec fn Tracker.is_waiting_at(self, prompt: Waiting) -> Bool {
-  @waiting is some(waiting)
-    and (waiting.kind, waiting.depth, waiting.group) == (prompt.kind, prompt.depth, prompt.group)
+spec fn Tracker.is_waiting_at(self, prompt: Prompt) -> Bool {
+  @waiting?.prompt is some(own)
+    and (own.kind, own.depth, own.group) == (prompt.kind, prompt.depth, prompt.group)
 }
 
 // What jobs have printed so far is saved, since the editor believes that those rows are its own.
@@ -20,7 +20,7 @@ fn Tracker.type_at_prompt(edit self, typed: TypedLine, now: MonotonicTime) {
   waiting = @waiting else panic("a prompt is waiting")
   unfinished = @echo.press(typed, waiting.row(@scanner.current_line()), now)
   if @scanner.page.line.cells.has_breaks or @typing.is_undecided() { @echo.expect_answer() }
-  if waiting.kind is :possible or @echo.may_be_previewing { return }
+  if waiting.prompt.kind is :possible or @echo.may_be_previewing { return }
   @save(@scanner.page.take_above(), now)
   if unfinished is some(text) { @save_text(text, now) }
 }
@@ -36,7 +36,7 @@ fn Tracker.read_line(edit self, line: Line, status: Status) {
   @pasted = none
   if @waiting is some(waiting) and waiting.candidate is some(candidate) {
     is_still_editing =
-      line.is_editing == candidate.line.is_editing and waiting.group == status.holder
+      line.is_editing == candidate.line.is_editing and waiting.prompt.group == status.holder
     if is_still_editing
         and (@is_back_at_prompt(line) or @ends_command_after(candidate, waiting.row(line), line)) {
       @waiting = Waiting { ..waiting, candidate: none }
@@ -55,7 +55,7 @@ fn Tracker.read_line(edit self, line: Line, status: Status) {
     return @read_output_line(line)
   }
 
-  text = waiting.command_in(line)
+  text = waiting.prompt.command_in(line)
   if line.ending is :line_break and @typed_index(waiting, text) is some(index) {
     return @read_command(waiting, line, index, status.now)
   }
@@ -97,7 +97,7 @@ fn Tracker.read_pasted_line(edit self, line: Line) -> Bool {
 // prompt needn't match, since it may come from the history.
 fn Tracker.typed_index(self, waiting: Waiting, text: Str) -> Size? {
   if @scanner.sheet is not none { return none }
-  if waiting.kind is :possible { return waiting.entered }
+  if waiting.prompt.kind is :possible { return waiting.entered }
   earlier = @typed.first_items(min(waiting.entered else @typed.size, max_skipped_lines))
   earlier.find_where(typed => typed.may_show_as(text))
     else earlier.find_where(typed => typed.has_line_break() and typed.is_command(text))
@@ -110,17 +110,17 @@ fn Tracker.typed_or_draft(self, index: Size?) -> read TypedLine {
 }
 
 fn Tracker.read_command(edit self, waiting: Waiting, line: Line, index: Size, now: MonotonicTime) {
-  proved require @is_waiting_at(waiting)
+  proved require @is_waiting_at(waiting.prompt)
 
   typed = @typed[index]
-  text = waiting.command_in(line)
+  text = waiting.prompt.command_in(line)
   row = Row { ..waiting.row(line), text }
   command = if waiting.entered == index { @echo.command(row) } else { text }
   if line.is_editing
       and typed.has_line_break()
       and typed.contains(text.trim())
       and not text.is_blank() {
-    paste = Paste.new(typed, waiting.found.prompt, command, @window())
+    paste = Paste.new(typed, waiting.prompt.text, command, @window())
     @begin(waiting, line, command, index, now)
     @pasted = Pasted { paste, block: @outline.running.last()?.block }
     return
@@ -148,7 +148,7 @@ fn Tracker.read_command(edit self, waiting: Waiting, line: Line, index: Size, no
 fn Tracker.is_back_at_prompt(self, line: Line) -> Bool {
   waiting = @waiting else return false
   candidate = waiting.candidate else return false
-  not @scanner.page.is_above(candidate.line.id) and waiting.after_prompt(line.text) is not none
+  not @scanner.page.is_above(candidate.line.id) and waiting.prompt.text_after(line.text) is not none
 }
 
 // Whether the candidate was a job's line that came just before the console showed Enter. Only an
@@ -176,13 +176,13 @@ fn Tracker.begin(
   index: Size,
   now: MonotonicTime,
 ) {
-  proved require @is_waiting_at(waiting)
-  claim if waiting.kind is not :continuation and not text.is_blank() {
-    @outline.running.size == waiting.depth + 1
-      and @outline.running[waiting.depth].console == waiting.group
+  proved require @is_waiting_at(waiting.prompt)
+  claim if waiting.prompt.kind is not :continuation and not text.is_blank() {
+    @outline.running.size == waiting.prompt.depth + 1
+      and @outline.running[waiting.prompt.depth].console == waiting.prompt.group
   }
 
-  name = name_of(waiting.found.prompt, text, @window())
+  name = name_of(waiting.prompt.text, text, @window())
   is_unwanted = @may_be_unwanted(waiting, line, @typed[index], name)
   @typed.remove_range(0, index + 1)
 
@@ -203,25 +203,25 @@ fn Tracker.add_command(
   entered: Entered,
   now: MonotonicTime,
 ) {
-  proved require @is_waiting_at(waiting)
-  claim if waiting.kind is not :continuation and not entered.is_blank {
-    @outline.running.size == waiting.depth + 1
-      and @outline.running[waiting.depth].console == waiting.group
+  proved require @is_waiting_at(waiting.prompt)
+  claim if waiting.prompt.kind is not :continuation and not entered.is_blank {
+    @outline.running.size == waiting.prompt.depth + 1
+      and @outline.running[waiting.prompt.depth].console == waiting.prompt.group
   }
 
   Entered { name, is_blank, is_unwanted, started } = entered
   @leave_prompt(waiting, line, now)
-  if waiting.kind is :continuation {
+  if waiting.prompt.kind is :continuation {
     @outline.continue_command(name, started)
   } else if is_blank {
     return
   } else {
-    command = Command { prompt: waiting.found.prompt, text: name.trim() }
-    @outline.begin(command, waiting.group, started)
+    command = Command { prompt: waiting.prompt.text, text: name.trim() }
+    @outline.begin(command, waiting.prompt.group, started)
   }
 
   if is_unwanted { @outline.mark_unwanted() }
-  @count_early_lines(waiting.depth)
+  @count_early_lines(waiting.prompt.depth)
 }
 
 fn Tracker.count_early_lines(edit self, depth: Size) {
@@ -236,10 +236,10 @@ fn Tracker.may_be_unwanted(
   typed: TypedLine,
   name: Str,
 ) -> Bool {
-  is_cut_short = may_lack_text(waiting.found.prompt, name, @window())
+  is_cut_short = may_lack_text(waiting.prompt.text, name, @window())
 
   // Keys that came before the prompt may have been cut down to what the screen showed of them.
-  if is_cut_short and @outline.dont_keep.may_be_typed(waiting.draft, false) { return true }
+  if is_cut_short and @outline.dont_keep.may_be_typed(waiting.early_draft, false) { return true }
   if not typed.is_exact and @outline.dont_keep.may_be_shown(waiting.row(line).text) { return true }
   @outline.dont_keep.may_be_typed(typed, not is_cut_short and @is_shown_whole(waiting, line))
 }
@@ -247,19 +247,19 @@ fn Tracker.may_be_unwanted(
 // Whether the line has a prompt, and then all of its command and nothing else. The prompt may have
 // changed a little, as it does to show vi's mode.
 fn Tracker.is_shown_whole(self, waiting: Waiting, line: Line) -> Bool {
-  drawn = line.text.trim_prefix(waiting.found.output)
-  ending = prompts.mark(waiting.found.prompt)
+  drawn = line.text.trim_prefix(waiting.prompt.output_before)
+  ending = prompts.mark(waiting.prompt.text)
   has_prompt = waiting.row(line).has_prompt
     or (not @echo.has_met_job and not ending.is_empty() and drawn.contains("{ending} "))
-  has_prompt and not @echo.is_mixed and not is_scrolled(waiting.found.prompt, drawn, @window())
+  has_prompt and not @echo.is_mixed and not is_scrolled(waiting.prompt.text, drawn, @window())
 }
 
 // The prompt and what was typed at it are no output, and what's above them is the earlier block's.
 fn Tracker.leave_prompt(edit self, waiting: Waiting, line: Line, now: MonotonicTime) {
-  proved require @is_waiting_at(waiting)
+  proved require @is_waiting_at(waiting.prompt)
   claim @waiting is none and @buried is none and @outline.running == old @outline.running
-  claim @consoles.get(waiting.depth)?.group == waiting.group
-  claim waiting.kind is :continuation or @consoles.size == waiting.depth + 1
+  claim @consoles.get(waiting.prompt.depth)?.group == waiting.prompt.group
+  claim waiting.prompt.kind is :continuation or @consoles.size == waiting.prompt.depth + 1
 
   @waiting = none
   @add_notes(waiting.notes)
@@ -267,21 +267,21 @@ fn Tracker.leave_prompt(edit self, waiting: Waiting, line: Line, now: MonotonicT
   @save(@scanner.page.take_through(line.id), now)
   if @scanner.current_line() == line { @scanner.page.forget_line() }
   @notes.retain((id, _) => @scanner.page.has(id))
-  if waiting.kind is :possible {
-    @save_text(waiting.found.output, now)
+  if waiting.prompt.kind is :possible {
+    @save_text(waiting.prompt.output_before, now)
     @consoles.push(KnownConsole {
-      group: waiting.group,
-      prompt: waiting.found.prompt,
-      has_line_editor: waiting.has_line_editor,
-      is_raw: waiting.is_raw,
+      group: waiting.prompt.group,
+      prompt: waiting.prompt.text,
+      has_line_editor: waiting.prompt.has_line_editor,
+      is_raw: waiting.prompt.is_raw,
     })
-  } else if waiting.kind is :known {
-    edit console = @consoles[waiting.depth]
-    console.prompt = waiting.found.prompt
-    console.has_line_editor = waiting.has_line_editor
+  } else if waiting.prompt.kind is :known {
+    edit console = @consoles[waiting.prompt.depth]
+    console.prompt = waiting.prompt.text
+    console.has_line_editor = waiting.prompt.has_line_editor
 
     // A console that didn't rest there may have changed the mode again before it was looked at.
-    console.is_raw = waiting.is_raw or (console.is_raw and not waiting.has_rested)
+    console.is_raw = waiting.prompt.is_raw or (console.is_raw and not waiting.has_rested)
   }
 }
 
@@ -292,9 +292,9 @@ fn Tracker.window(self) -> Window {
 // A line that ends at a prompt, but is no command. It's a draft that was abandoned or is being
 // redrawn, a background job's output, or the end of something that only looked like a prompt.
 fn Tracker.read_stray_line(edit self, waiting: Waiting, line: Line, status: Status) {
-  proved require @is_waiting_at(waiting)
+  proved require @is_waiting_at(waiting.prompt)
 
-  if waiting.kind is :possible and not @may_be_reading(waiting, status) {
+  if waiting.prompt.kind is :possible and not @may_be_reading(waiting, status) {
     @dismiss_possible_prompt(status.now)
     if @is_editors_draft(waiting) { @note(line, @echo.job_part(waiting.row(line))) }
     return @read_output_line(line)
@@ -307,12 +307,12 @@ fn Tracker.read_stray_line(edit self, waiting: Waiting, line: Line, status: Stat
 
 // Whether the line is a command of several, and can't be a job's that only looks like one.
 fn Tracker.is_editors_draft(self, waiting: Waiting) -> Bool {
-  (waiting.has_line_editor or waiting.has_paste) and @scanner.page.line.cells.has_breaks
+  (waiting.prompt.has_line_editor or waiting.has_paste) and @scanner.page.line.cells.has_breaks
 }
 
 // Notes which part of a line that ends at a prompt is a job's.
 fn Tracker.read_interruption(edit self, take waiting: Waiting, line: Line) {
-  proved require @is_waiting_at(waiting)
+  proved require @is_waiting_at(waiting.prompt)
 
   row = waiting.row(line)
   is_shared = @echo.is_on(row)
@@ -323,7 +323,8 @@ fn Tracker.read_interruption(edit self, take waiting: Waiting, line: Line) {
   left = @scanner.current_line()
   has_candidate = waiting.candidate is not none
   is_abandoned = not has_candidate and (job else line.text).ends_with("^C")
-  is_certain = (waiting.kind is not :possible or @is_editors_draft(waiting)) and not has_candidate
+  is_certain =
+    (waiting.prompt.kind is not :possible or @is_editors_draft(waiting)) and not has_candidate
   is_empty = line.ending is :cursor_moved or line.text.is_blank()
   if is_abandoned or (is_certain and is_empty) {
     @note(left, none)
@@ -341,28 +342,4 @@ fn Tracker.read_interruption(edit self, take waiting: Waiting, line: Line) {
   }
 
   @waiting = waiting
-}
-
-// A line editor that redraws the line leaves out the output that was before its prompt.
-fn Waiting.after_prompt(self, text: Str) -> Str? {
-  text.strip_prefix("{@found.output}{@found.prompt}") else text.strip_prefix(@found.prompt)
-}
-
-fn Waiting.command_in(self, line: Line) -> Text {
-  (first, rest) = (@after_prompt(line.text) else line.text).trim_end().cut('\n')
-  top = first.trim_end().trim_suffix(@right_prompt).trim_end()
-  if rest is some(lower) { "{top}\n{lower}" } else { top }
-}
-
-fn Waiting.row(self, line: Line) -> Row {
-  if @is_unattended() and line.id != @line {
-    return Row { id: line.id, text: line.text, before_cursor: "", has_prompt: false }
-  }
-
-  Row {
-    id: line.id,
-    text: (@after_prompt(line.text) else line.text),
-    before_cursor: @after_prompt(line.text[..line.cursor]) else "",
-    has_prompt: @after_prompt(line.text) is not none,
-  }
 }

@@ -40,7 +40,7 @@ fn Tracker.leaves_for_external_editor(
   is_earlier = @typed_index(waiting, text) != index
   if is_earlier and not (waiting.has_rested and is_draft != false) { return false }
 
-  if waiting.has_line_editor {
+  if waiting.prompt.has_line_editor {
     if not @scanner.modes.has_bracketed_paste { return true }
     if not after.is_empty() {
       return line_editor_done_mark.starts_with(after.first_items(line_editor_done_mark.size))
@@ -50,9 +50,9 @@ fn Tracker.leaves_for_external_editor(
   }
 
   // Without that mark, it's to be told from a job's line, a move to a lower row and node's preview.
-  prompt = @consoles.get(waiting.depth)?.prompt else waiting.found.prompt
-  has_left = not status.is_raw or status.holder != waiting.group
-  waiting.is_raw
+  prompt = @consoles.get(waiting.prompt.depth)?.prompt else waiting.prompt.text
+  has_left = not status.is_raw or status.holder != waiting.prompt.group
+  waiting.prompt.is_raw
     and (is_draft else (@echo.job_part(waiting.row(@scanner.current_line())) is none))
     and @scanner.below() is not :text
     and (has_left or prompts.is_shells(prompt))
@@ -65,7 +65,7 @@ fn Tracker.begin_from_external_editor(edit self, now: MonotonicTime) {
 
   // If the keys were typed ahead, the time until the prompt was another command's.
   asked_at = typed.external_edit_asked_at() else panic("those keys were pressed")
-  is_ahead = index != waiting.entered or waiting.draft.external_edit_asked_at() == asked_at
+  is_ahead = index != waiting.entered or waiting.early_draft.external_edit_asked_at() == asked_at
   rest = typed.after_external_edit()
   if index is some(at) {
     @typed = [rest] + @typed[at + 1..]
@@ -77,14 +77,14 @@ fn Tracker.begin_from_external_editor(edit self, now: MonotonicTime) {
   @leave_prompt(waiting, @scanner.current_line(), now)
   started = if is_ahead { now } else { asked_at }
   command = Command {
-    prompt: waiting.found.prompt,
+    prompt: waiting.prompt.text,
     text: external_edit_name,
     is_from_external_editor: true,
   }
 
-  if waiting.kind is :continuation {
+  if waiting.prompt.kind is :continuation {
     @outline.replace_command(command, started)
   } else {
-    @outline.begin(command, waiting.group, started)
+    @outline.begin(command, waiting.prompt.group, started)
   }
 }

@@ -26,7 +26,7 @@ fn Tracker.feed(self, after: [u8], status: Status, is_all: Bool) -> Feed? {
       return :to_external_editor
     }
 
-    if waiting.has_line_editor and not @scanner.modes.has_bracketed_paste {
+    if waiting.prompt.has_line_editor and not @scanner.modes.has_bracketed_paste {
       if @scanner.is_in_readline { return :end }
     } else if @may_be_drawing(waiting, status) {
       is_move = @is_readlines_move(after, is_all) else return none
@@ -66,7 +66,8 @@ fn Tracker.may_be_drawing_ahead(self, status: Status) -> Bool {
 fn Tracker.may_be_drawing(self, waiting: Waiting, status: Status) -> Bool {
   is_editing = @scanner.modes.has_bracketed_paste
   index = waiting.entered
-    else return @echo.may_be_drawing() and (waiting.group == status.holder or not @typed.is_empty())
+    else return @echo.may_be_drawing()
+      and (waiting.prompt.group == status.holder or not @typed.is_empty())
 
   if is_editing {
     return @echo.may_be_drawing() or @scanner.page.has_lower_rows()
@@ -97,7 +98,7 @@ fn Tracker.is_showing_paste(self, waiting: Waiting) -> Bool {
 }
 
 fn Tracker.command_at(self, waiting: Waiting) -> Text {
-  waiting.command_in(@scanner.current_line())
+  waiting.prompt.command_in(@scanner.current_line())
 }
 
 // Whether a line feed only moves to a lower row of the same line. After a full row, an editor

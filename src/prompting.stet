@@ -6,7 +6,7 @@ const max_upper_prompt_lines = 4
 
 // A prompt that a job printed after at once. It counts if its console is still reading keys when
 // the output rests, and has shown no other.
-data Buried { waiting: Waiting, line: Line, line_before: LineId? }
+data Buried { prompt: Prompt, upper_lines: List<Note>, line: Line, line_before: LineId? }
 
 // Where the cursor was when a group took the terminal. The text before it is another's.
 data Handover { holder: Group, line: LineId, offset: Size }
@@ -20,55 +20,52 @@ fn Tracker.look_for_prompt(edit self, status: Status) {
   } else if @waiting is some(waiting) {
     is_unchanged =
       waiting.entered is not none or @echo.is_on(waiting.row(line)) or waiting.is_drawn_over(line)
-    if waiting.group == status.holder and is_unchanged {
-      if waiting.row(line).has_prompt { @waiting = Waiting { ..waiting, line: line.id } }
+    if waiting.prompt.group == status.holder and is_unchanged {
+      if waiting.row(line).has_prompt { @move_prompt_to(line.id) }
       return @add_notes(replace(edit @upper_prompt, []))
     }
 
     if not @may_return_to(waiting, line, status) { @dismiss_possible_prompt(status.now) }
   }
 
-  waiting = @resting_prompt_in(line, status) else return
-  if @is_echo_of(@typing.draft, line, waiting.found) { return }
-  if @is_jobs_text(waiting.found, line, status) { return }
-  if @is_doubtful(waiting, status) { return @doubt_prompt(waiting.found, line.id, status.now) }
-  if @wait_at(waiting, line.id, status) and @typed.is_empty() {
-    @keep_shown_draft(waiting.found.typed)
-  }
+  prompt = @resting_prompt_in(line, status) else return
+  if @is_echo_of(@typing.draft, line, prompt) or @is_jobs_text(prompt, line, status) { return }
+  if @is_doubtful(prompt, status) { return @doubt_prompt(prompt, status.now) }
+  @wait_at(prompt, line.id, status)
+  if @typed.is_empty() { @keep_shown_draft(prompt.shown_keys) }
 }
 
 // What the user types for a command to read can look like a prompt. But keys that a job didn't show
 // can match a real one's end by chance, so a console's own prompt counts if it's the line's start.
-fn Tracker.is_echo_of(self, typed: TypedLine, line: Line, found: Found) -> Bool {
+fn Tracker.is_echo_of(self, typed: TypedLine, line: Line, prompt: Prompt) -> Bool {
   shown = line.text[..line.cursor]
-  prompt_end = found.output.size + found.prompt.trim_end().size
+  prompt_end = prompt.output_before.size + prompt.text.trim_end().size
   typed.is_end_of(shown)
     and shown.size - typed.size() < prompt_end
-    and not (found.output.is_empty() and @consoles.any(console => console.prompt == found.prompt))
+    and not (prompt.output_before.is_empty()
+      and @consoles.any(console => console.prompt == prompt.text))
 }
 
 // While typed lines have yet to be shown, the console may have paused anywhere in the next one or
 // in its prompt. What's in doubt is left until the line has ended.
-fn Tracker.resting_prompt_in(self, line: Line, status: Status) -> Waiting? {
-  claim if result is some(waiting) { waiting.group == status.holder and @has_place_for(waiting) }
+fn Tracker.resting_prompt_in(self, line: Line, status: Status) -> Prompt? {
+  claim if result is some(prompt) { @may_wait_at(prompt, status) }
 
   var best = @prompt_in(line, @typing.draft, status)
   is_behind = not @typed.is_empty() or not @typing.draft.is_empty()
   if not is_behind or not @is_console(status.holder) { return best }
   for typed in @typed.first_items(max_skipped_lines) {
-    invariant if best is some(waiting) {
-      waiting.group == status.holder and @has_place_for(waiting)
-    }
+    invariant if best is some(prompt) { @may_wait_at(prompt, status) }
 
     other = @prompt_in(line, typed, status) else continue
-    if other.found.typed.size > (best?.found.typed.size else -1) { best = other }
+    if other.shown_keys.size > (best?.shown_keys.size else -1) { best = other }
   }
 
-  waiting = try best
-  known = @consoles.get(waiting.depth)?.prompt else ""
-  is_in_doubt = (waiting.kind is :continuation and not @typed.is_empty())
-    or prompts.may_be_cut_off(waiting.found.prompt, known)
-  if is_in_doubt { none } else { waiting }
+  prompt = try best
+  known = @consoles.get(prompt.depth)?.prompt else ""
+  is_in_doubt = (prompt.kind is :continuation and not @typed.is_empty())
+    or prompts.may_be_cut_off(prompt.text, known)
+  if is_in_doubt { none } else { prompt }
 }
 
 // Whether a prompt's console may still be reading, though the cursor has left the prompt's line.
@@ -82,8 +79,8 @@ fn Tracker.may_return_to(self, waiting: Waiting, line: Line, status: Status) -> 
 // A possible prompt needs more to go on than its looks, to outlast a line break.
 fn Tracker.may_be_reading(self, waiting: Waiting, status: Status) -> Bool {
   has_keys = waiting.is_used or not @typing.draft.is_empty()
-  waiting.group == status.holder
-    and waiting.is_raw == status.is_raw
+  waiting.prompt.group == status.holder
+    and waiting.prompt.is_raw == status.is_raw
     and (has_keys or status.has_local_line_editor())
 }
 
@@ -102,17 +99,20 @@ fn Tracker.catch_up_with_draft(edit self, line: Line) {
   if waiting.is_used { return }
 
   // What the editor has drawn for keys such as Up can be any text.
-  if not waiting.draft.is_exact and not waiting.has_rested and @typed.is_empty() {
+  if not waiting.early_draft.is_exact and not waiting.has_rested and @typed.is_empty() {
     recalled = if waiting.is_drawn_over(line) { line.text } else { shown }
-    waiting.found.typed = recalled
-    waiting.right_prompt = right_prompt_in(line)
+    waiting.prompt.shown_keys = recalled
+    waiting.prompt.right_prompt = right_prompt_in(line)
     return @keep_shown_draft(recalled)
   }
 
-  if shown.size <= waiting.found.typed.size { return }
-  if not waiting.draft.starts_with(shown) and not waiting.draft.may_show_as(shown) { return }
-  waiting.found.typed = shown
-  @echo = Echo.new(waiting.found.prompt, shown, :begun)
+  if shown.size <= waiting.prompt.shown_keys.size { return }
+  if not waiting.early_draft.starts_with(shown) and not waiting.early_draft.may_show_as(shown) {
+    return
+  }
+
+  waiting.prompt.shown_keys = shown
+  @echo = Echo.new(waiting.prompt.text, shown, :begun)
   if @typed.is_empty() { @keep_shown_draft(shown) }
 }
 
@@ -128,7 +128,7 @@ fn Tracker.drop_unshown_keys(edit self) {
   }
 
   @typed.retain(typed => typed.is_exact)
-  if not waiting.is_used { @keep_shown_draft(waiting.found.typed) }
+  if not waiting.is_used { @keep_shown_draft(waiting.prompt.shown_keys) }
 }
 
 // The last line of a tall prompt is the editor's from its start.
@@ -156,12 +156,13 @@ fn Tracker.look_for_hurried_prompt(edit self, line: Line, status: Status) {
 
   is_ahead = not @typed.is_empty() or @is_external_edit_ahead()
   if not is_ahead or not @is_console(status.holder) or @scanner.sheet is not none { return }
-  if @waiting is some(waiting) and @typed_index(waiting, waiting.command_in(line)) is not none {
+  if @waiting is some(waiting)
+      and @typed_index(waiting, waiting.prompt.command_in(line)) is not none {
     return
   }
 
-  if line.ending is :line_break and @echoed_prompt_in(line, status) is some(waiting) {
-    _ = @wait_at(waiting, line.id, status)
+  if line.ending is :line_break and @echoed_prompt_in(line, status) is some(prompt) {
+    @wait_at(prompt, line.id, status)
   } else if @waiting is none and (line.is_editing or @must_hurry(line, status)) {
     @look_for_prompt_before(line, status)
   }
@@ -178,17 +179,15 @@ fn Tracker.must_hurry(self, line: Line, status: Status) -> Bool {
 }
 
 // Looks for a prompt and then a typed line, in a line that has ended.
-fn Tracker.echoed_prompt_in(self, line: Line, status: Status) -> Waiting? {
-  claim if result is some(waiting) { waiting.group == status.holder and @has_place_for(waiting) }
+fn Tracker.echoed_prompt_in(self, line: Line, status: Status) -> Prompt? {
+  claim if result is some(prompt) { @may_wait_at(prompt, status) }
 
   own = @consoles.filter(console => console.group == status.holder)
   for end in own.flat_map(console => prompts.possible_ends(line.text, console.prompt)).sorted() {
     index = @echoed_index(line.text[end..]) else continue
     start = Line { ..@with_upper_prompt(line), text: line.text[..end], cursor: end }
-    waiting = @prompt_in(start, TypedLine.new(), status) else continue
-    if @can_precede(waiting, index) and not @is_left_by_another(line, waiting.found) {
-      return waiting
-    }
+    prompt = @prompt_in(start, TypedLine.new(), status) else continue
+    if @can_precede(prompt, index) and not @is_left_by_another(line, prompt) { return prompt }
   }
 
   none
@@ -201,22 +200,21 @@ fn Tracker.echoed_index(self, text: Str) -> Size? {
 
 // Whether the typed line at `index` vouches for the prompt. A job may have read those before it,
 // but none runs within a command, and a prompt that's quite new needs more to go on.
-fn Tracker.can_precede(self, waiting: Waiting, index: Size) -> Bool {
-  console = @consoles.get(waiting.depth) else return false
-  prompt = waiting.found.prompt
-  if waiting.kind is :continuation {
+fn Tracker.can_precede(self, prompt: Prompt, index: Size) -> Bool {
+  console = @consoles.get(prompt.depth) else return false
+  if prompt.kind is :continuation {
     return index == 0 or @ends_running_command(@typed[index - 1])
   }
 
-  if prompt == console.prompt { return true }
+  if prompt.text == console.prompt { return true }
   if not console.is_raw
-      or not prompts.looks_like_prompt(prompt)
-      or prompts.continues(prompt, console.prompt) {
+      or not prompts.looks_like_prompt(prompt.text)
+      or prompts.continues(prompt.text, console.prompt) {
     return false
   }
 
-  prompts.mark(prompt) == prompts.mark(console.prompt)
-    or (index == 0 and not @typed[0].looks_like("") and waiting.depth == @consoles.size - 1)
+  prompts.mark(prompt.text) == prompts.mark(console.prompt)
+    or (index == 0 and not @typed[0].looks_like("") and prompt.depth == @consoles.size - 1)
 }
 
 // A line stays among the typed ones if an older copy of it, which a job had read, was taken for it.
@@ -233,31 +231,30 @@ fn Tracker.look_for_prompt_before(edit self, line: Line, status: Status) {
   whole = Line { ..@with_upper_prompt(line), cursor: line.text.size }
   count = if @typing.draft.asks_for_external_edit() { @typed.size + 1 } else { @typed.size }
   for at in 0..count.clamp(1, max_skipped_lines) {
-    if @hurried_prompt_in(whole, @typed.get(at) else @typing.draft, status) is some(waiting) {
-      _ = @wait_at(waiting, line.id, status)
+    if @hurried_prompt_in(whole, @typed.get(at) else @typing.draft, status) is some(prompt) {
+      @wait_at(prompt, line.id, status)
       return
     }
   }
 }
 
-fn Tracker.hurried_prompt_in(self, line: Line, typed: TypedLine, status: Status) -> Waiting? {
+fn Tracker.hurried_prompt_in(self, line: Line, typed: TypedLine, status: Status) -> Prompt? {
   has_line_editor = line.is_editing and line.editor_start is not none
   is_partial = line.ending is :unfinished
   may_differ = is_partial or (has_line_editor and typed.may_have_lines())
   if not may_differ and not typed.is_end_of(line.text) { return none }
 
-  waiting = try @prompt_in(line, typed, status)
-  if @is_left_by_another(line, waiting.found) { return none }
-  console = try @consoles.get(waiting.depth)
-  prompt = waiting.found.prompt
-  is_in_doubt =
-    prompts.may_be_cut_off(prompt, console.prompt) or prompts.may_run_on(prompt, console.prompt)
+  prompt = try @prompt_in(line, typed, status)
+  if @is_left_by_another(line, prompt) { return none }
+  console = try @consoles.get(prompt.depth)
+  is_in_doubt = prompts.may_be_cut_off(prompt.text, console.prompt)
+    or prompts.may_run_on(prompt.text, console.prompt)
   if is_partial and is_in_doubt { return none }
-  is_familiar = prompt == console.prompt
-    or waiting.kind is :continuation
-    or (has_line_editor and prompts.looks_like_prompt(prompt))
-  is_whole = waiting.found.typed.size == typed.size() and typed.starts_with(waiting.found.typed)
-  if is_familiar and (may_differ or is_whole) { waiting } else { none }
+  is_familiar = prompt.text == console.prompt
+    or prompt.kind is :continuation
+    or (has_line_editor and prompts.looks_like_prompt(prompt.text))
+  is_whole = prompt.shown_keys.size == typed.size() and typed.starts_with(prompt.shown_keys)
+  if is_familiar and (may_differ or is_whole) { prompt } else { none }
 }
 
 fn Tracker.look_for_buried_prompt(edit self, line: Line, status: Status) {
@@ -274,27 +271,28 @@ fn Tracker.look_for_buried_prompt(edit self, line: Line, status: Status) {
 
   known = console?.prompt else ""
   found = prompts.find_before_output(@with_upper_prompt(line), known, @typing.draft) else return
-  if @is_left_by_another(line, found) { return }
-  if @typed.last() is some(typed) and @is_echo_of(typed, line, found) { return }
-  kind: PromptKind = if console is none { :possible } else { :known }
-  waiting = Waiting { ..Waiting.new(kind, depth, found, line, status), notes: @upper_prompt }
-  @buried = Buried { waiting, line, line_before: @scanner.page.previous_line() }
+  prompt = Prompt.new(if console is none { :possible } else { :known }, depth, found, line, status)
+  if @is_left_by_another(line, prompt) { return }
+  if @typed.last() is some(typed) and @is_echo_of(typed, line, prompt) { return }
+  line_before = @scanner.page.previous_line()
+  @buried = Buried { prompt, upper_lines: @upper_prompt, line, line_before }
 }
 
 // Returns whether a buried prompt is now the one that's waiting.
 fn Tracker.uncover_prompt(edit self, status: Status) -> Bool {
   claim respects(old self, self, status.holder)
 
-  Buried { waiting, line, line_before } = @buried.take() else return false
+  Buried { prompt, upper_lines, line, line_before } = @buried.take() else return false
+  untouched = Waiting { prompt }
   current = @scanner.current_line()
 
   // If the cursor has come back to keys that were typed ahead, what's below is a preview.
-  shown = waiting.row(current).before_cursor
+  shown = untouched.row(current).before_cursor
   if current.id == line.id and not shown.is_blank() and @typing.draft.may_show_as(shown) {
     @scanner.page.erase_lower_rows()
   }
 
-  is_reading = if waiting.has_line_editor {
+  is_reading = if prompt.has_line_editor {
     current.is_editing
       and current.editor_start is none
       and not prompts.looks_like_prompt(current.text)
@@ -302,13 +300,13 @@ fn Tracker.uncover_prompt(edit self, status: Status) -> Bool {
     status.has_local_line_editor() and current.text.is_blank()
   }
 
-  if not is_reading or waiting.group != status.holder or @waiting is not none { return false }
-  @upper_prompt = waiting.notes
-  if not @wait_at(waiting, line_before, status) { return false }
-  @keep_shown_draft(waiting.found.typed)
-  note = Note { id: line.id, text: line.text, output: @echo.end_line(waiting.row(line)) }
-  if edit @waiting is some(now_waiting) and waiting.kind is :possible {
-    now_waiting.notes.push(note)
+  if not is_reading or prompt.group != status.holder or @waiting is not none { return false }
+  @upper_prompt = upper_lines
+  @wait_at(prompt, line_before, status)
+  @keep_shown_draft(prompt.shown_keys)
+  note = Note { id: line.id, text: line.text, output: @echo.end_line(untouched.row(line)) }
+  if edit @waiting is some(waiting) and prompt.kind is :possible {
+    waiting.notes.push(note)
   } else {
     @add_notes([note])
   }
@@ -316,18 +314,18 @@ fn Tracker.uncover_prompt(edit self, status: Status) -> Bool {
   true
 }
 
-fn Tracker.is_left_by_another(self, line: Line, found: Found) -> Bool {
-  @handover is some(start) and start.line == line.id and found.output.size < start.offset
+fn Tracker.is_left_by_another(self, line: Line, prompt: Prompt) -> Bool {
+  @handover is some(start) and start.line == line.id and prompt.output_before.size < start.offset
 }
 
-fn Tracker.prompt_in(self, line: Line, typed: TypedLine, status: Status) -> Waiting? {
-  claim if result is some(waiting) { waiting.group == status.holder and @has_place_for(waiting) }
+fn Tracker.prompt_in(self, line: Line, typed: TypedLine, status: Status) -> Prompt? {
+  claim if result is some(prompt) { @may_wait_at(prompt, status) }
 
   innermost = @consoles.find_last_where(console => console.group == status.holder)
     else return @new_prompt_in(line, typed, status)
 
   if @continuation_in(line, typed, innermost) is some(found) {
-    return Waiting.new(:continuation, innermost, found, line, status)
+    return Prompt.new(:continuation, innermost, found, line, status)
   }
 
   // The consoles behind one ssh share its group, so only their marks tell them apart.
@@ -335,13 +333,13 @@ fn Tracker.prompt_in(self, line: Line, typed: TypedLine, status: Status) -> Wait
     if console.group != status.holder { continue }
     found = prompts.find(line, console.prompt, typed) else continue
     if prompts.mark(found.prompt) == prompts.mark(console.prompt) {
-      return Waiting.new(:known, depth, found, line, status)
+      return Prompt.new(:known, depth, found, line, status)
     }
   }
 
   if status.is_relayed and @new_prompt_in(line, typed, status) is some(nested) { return nested }
   changed = try prompts.find(line, @consoles[innermost].prompt, typed)
-  Waiting.new(:known, innermost, changed, line, status)
+  Prompt.new(:known, innermost, changed, line, status)
 }
 
 // Whether the console at this depth may yet ask for the rest of a running block's command.
@@ -364,12 +362,12 @@ fn Tracker.continuation_in(self, line: Line, typed: TypedLine, depth: Size) -> F
   if has_output { none } else { found }
 }
 
-fn Tracker.new_prompt_in(self, line: Line, typed: TypedLine, status: Status) -> Waiting? {
+fn Tracker.new_prompt_in(self, line: Line, typed: TypedLine, status: Status) -> Prompt? {
   // A console can only be inside a running command.
   if @waiting is not none or @outline.running.size < @consoles.size { return none }
   found = prompts.find(line, "", typed)
     else try if @consoles.is_empty() { first_prompt(line) } else { none }
-  Waiting.new(:possible, @consoles.size, found, line, status)
+  Prompt.new(:possible, @consoles.size, found, line, status)
 }
 
 // The program is meant to be a console, so any text that it waits after will do, but a question.
@@ -377,79 +375,6 @@ fn first_prompt(line: Line) -> Found? {
   prompt = line.text[..line.cursor]
   if prompt.is_blank() or not prompt.ends_with(" ") or prompt.ends_with("? ") { return none }
   Found { output: "", prompt, typed: "" }
-}
-
-fn right_prompt_in(line: Line) -> Text {
-  after_cursor = line.text[line.cursor..]
-  if after_cursor.starts_with("  ") { after_cursor.trim() } else { "" }
-}
-
-fn Waiting.new(
-  kind: PromptKind,
-  depth: Size,
-  take found: Found,
-  line: Line,
-  status: Status,
-) -> Waiting {
-  Waiting {
-    kind,
-    depth,
-    group: status.holder,
-    line: line.id,
-    found,
-    right_prompt: right_prompt_in(line),
-    has_line_editor: line.is_editing,
-    is_raw: status.is_raw,
-    redraws: line.is_editing or status.has_local_line_editor(),
-  }
-}
-
-// This is the only place where text ends a block. Its lines go as far as `last`. Returns false if
-// the outline refuses.
-fn Tracker.wait_at(edit self, take waiting: Waiting, last: LineId?, status: Status) -> Bool {
-  proved require waiting.group == status.holder and @has_place_for(waiting)
-  claim result and @waiting is some(now_waiting) and now_waiting.depth == old waiting.depth
-  claim respects(old self, self, status.holder)
-
-  waiting.notes = replace(edit @upper_prompt, [])
-  waiting.draft = @typing.draft
-  if waiting.kind is not :possible {
-    @save_before_prompt(waiting, last, status)
-    waiting.notes.clear()
-  }
-
-  if waiting.kind is :known {
-    if not @outline.end_at_prompt(waiting.depth, status.holder, status.now) { return false }
-    @consoles.truncate(waiting.depth + 1)
-  }
-
-  // An editor takes its prompt to begin the row, and counts columns from there.
-  if waiting.redraws and waiting.line == @scanner.page.line.id {
-    @scanner.page.set_aside(waiting.found.output.size)
-  }
-
-  // The console may have more to show of what was typed ahead.
-  is_behind = not @typed.is_empty() or @typing.draft != TypedLine.new(waiting.found.typed)
-  @echo =
-    Echo.new(waiting.found.prompt, waiting.found.typed, if is_behind { :begun } else { :complete })
-  @buried = none
-  @waiting = waiting
-  true
-}
-
-fn Tracker.save_before_prompt(edit self, waiting: Waiting, last: LineId?, status: Status) {
-  output = @replace_prompt(waiting, status.now)
-  @add_notes(waiting.notes)
-  if last is some(id) { @save(@scanner.page.take_through(id), status.now) }
-  @save_text(output, status.now)
-  if @waiting is none { @save_under_prompt(waiting, status) }
-}
-
-// A job may leave the cursor among its own lines. The one that the prompt is drawn over is lost.
-fn Tracker.save_under_prompt(edit self, waiting: Waiting, status: Status) {
-  if not @scanner.page.line.is_finished { return }
-  if waiting.found.typed.is_empty() and @scanner.ending is none { @scanner.page.erase_right() }
-  @save(@scanner.page.take_below(), status.now)
 }
 
 // A possible prompt's lines can't wait to be saved once they're off the screen.
@@ -468,9 +393,9 @@ fn Tracker.withhold_old_copies(edit self) {
 // Its lines are output after all. But a draft at an editor's prompt is never output at a known
 // console, so one that mustn't be kept isn't here either.
 fn Tracker.dismiss_possible_prompt(edit self, now: MonotonicTime) {
-  if @waiting?.kind is not some(:possible) { return }
+  if @waiting?.prompt.kind is not some(:possible) { return }
   waiting = @waiting.take() else return
-  bare = waiting.found.output + waiting.found.prompt
+  bare = waiting.prompt.output_before + waiting.prompt.text
   for text in waiting.old_copies {
     @save_text(if @is_unwanted_draft(waiting, text) { bare } else { text }, now)
   }
@@ -483,6 +408,6 @@ fn Tracker.dismiss_possible_prompt(edit self, now: MonotonicTime) {
 }
 
 fn Tracker.is_unwanted_draft(self, waiting: Waiting, text: Str) -> Bool {
-  draft = waiting.after_prompt(text) else return false
-  waiting.redraws and waiting.is_used and @outline.dont_keep.is_in(draft)
+  draft = waiting.prompt.text_after(text) else return false
+  waiting.prompt.redraws and waiting.is_used and @outline.dont_keep.is_in(draft)
 }

@@ -80,22 +80,25 @@ fn Tracker.look_for_recalled_prompt(edit self, status: Status) {
   var line = @with_upper_prompt(@scanner.current_line())
   if not console.has_line_editor { line.editor_start = line.text.find_bytes(console.prompt) }
   typed = @typed.first_where(keys => keys.is_unknown()) else @typing.draft
-  waiting = @hurried_prompt_in(Line { ..line, ending: :unfinished }, typed, status) else return
-  _ = @wait_at(waiting, line.id, status)
+  prompt = @hurried_prompt_in(Line { ..line, ending: :unfinished }, typed, status) else return
+  @wait_at(prompt, line.id, status)
 }
 
 // Whether the line is one that the editor has left for a list, whatever it had just drawn on it.
 fn Tracker.is_left_for_list(self, waiting: Waiting, line: Line) -> Bool {
-  has_tab = @typing.draft.ends_in_tab or (waiting.draft.ends_in_tab and not waiting.is_used)
+  has_tab = @typing.draft.ends_in_tab or (waiting.early_draft.ends_in_tab and not waiting.is_used)
   has_tab
-    and waiting.kind is not :possible
+    and waiting.prompt.kind is not :possible
     and @echo.may_be_drawing()
     and waiting.row(line).has_prompt
 }
 
 // Whether such a command has taken the prompt's place, as one that scrolls sideways does.
 fn Waiting.is_drawn_over(self, line: Line) -> Bool {
-  @redraws and not @draft.is_exact and line.id == @line and not @row(line).has_prompt
+  @prompt.redraws
+    and not @early_draft.is_exact
+    and line.id == @prompt.line
+    and not @row(line).has_prompt
 }
 
 // A recalled command gets no block if its job had the terminal before its prompt was read. So the

@@ -16,7 +16,7 @@ fn Tracker.begin_from_sheet(edit self, status: Status) {
   claim respects(old self, self, status.holder)
 
   prompt = @scanner.sheet?.prompt else ""
-  if @waiting?.found.prompt != prompt { @look_for_sheets_prompt(prompt, status) }
+  if @waiting?.prompt.text != prompt { @look_for_sheets_prompt(prompt, status) }
   sheet = @scanner.sheet.take() else panic("the line feed was on a sheet")
   drawn = sheet.command(@window().columns)
   typed = @take_typed_for(drawn)
@@ -40,7 +40,7 @@ fn Tracker.begin_from_sheet(edit self, status: Status) {
   is_unwanted = dont_keep.is_in(drawn.text)
     or (not is_seen_whole and not is_exact and dont_keep.is_used())
     or (not is_seen_whole and typed.any(keys => dont_keep.may_be_typed(keys, false)))
-  name = name_of(waiting.found.prompt, text, @window())
+  name = name_of(waiting.prompt.text, text, @window())
   @save_jobs_text(waiting, line, status.now)
   @add_command(
     waiting,
@@ -56,26 +56,26 @@ fn Tracker.begin_from_sheet(edit self, status: Status) {
 }
 
 // A console doesn't rest at its prompt if the command was typed ahead.
-fn Tracker.look_for_sheets_prompt(edit self, prompt: Str, status: Status) {
+fn Tracker.look_for_sheets_prompt(edit self, text: Str, status: Status) {
   claim respects(old self, self, status.holder)
 
   @dismiss_possible_prompt(status.now)
   line = @scanner.current_line()
-  before = line.text.trim_suffix(prompt)
+  before = line.text.trim_suffix(text)
   whole = Line {
     ..line,
-    text: before + prompt,
-    cursor: before.size + prompt.size,
+    text: before + text,
+    cursor: before.size + text.size,
     editor_start: before.size,
   }
 
-  waiting = @prompt_in(whole, TypedLine.new(), status) else return
-  is_its_console = match @consoles.get(waiting.depth) {
-    some(console) => prompts.mark(console.prompt) == prompts.mark(prompt)
+  prompt = @prompt_in(whole, TypedLine.new(), status) else return
+  is_its_console = match @consoles.get(prompt.depth) {
+    some(console) => prompts.mark(console.prompt) == prompts.mark(text)
     none => not @typed.is_empty()
   }
 
-  if is_its_console { _ = @wait_at(waiting, line.id, status) }
+  if is_its_console { @wait_at(prompt, line.id, status) }
 }
 
 // As many of the typed lines as it takes to make the command's. Any others were typed ahead.
@@ -93,7 +93,7 @@ fn Tracker.take_typed_for(edit self, drawn: Drawn) -> List<TypedLine> {
 // All that follows the prompt on the page is a job's.
 fn Tracker.save_jobs_text(edit self, waiting: Waiting, line: Line, now: MonotonicTime) {
   text = waiting.row(line).text
-  if text.is_blank() or text == waiting.found.output { return }
+  if text.is_blank() or text == waiting.prompt.output_before { return }
   @add_notes(waiting.notes)
   @save(@scanner.page.take_through(line.id), now)
   @save_text(text, now)

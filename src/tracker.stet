@@ -4,7 +4,7 @@
 //
 // "Editor" by itself always means a console's line editor, such as readline. The one that Ctrl-X
 // Ctrl-E opens is the "external editor".
-part prompting, doubting, recalling, feeding, entering, external_editor, sheets
+part waiting, prompting, doubting, recalling, feeding, entering, external_editor, sheets
 
 import ./cells { Columns }
 import ./dont_keep { DontKeep }
@@ -50,41 +50,8 @@ data KnownConsole {
   early_lines: Size = 0,  // Those that its block got while the command was still being typed.
 }
 
-type PromptKind =
-  | known         // A known console wants its next command.
-  | continuation  // It wants the rest of the running command.
-  | possible      // It may be a new console's, which only an entered line can confirm.
-
 // Says which part of a line is output, if any, for as long as the line keeps this text.
 data Note { id: LineId, text: Text, output: Text? }
-
-// A prompt that's waiting for its command.
-data Waiting {
-  kind: PromptKind,
-  depth: Size,
-  group: Group,
-  line: LineId,
-  found: Found,
-  right_prompt: Text,
-  has_line_editor: Bool,
-  is_raw: Bool,
-  redraws: Bool,  // Its console draws the line again when the width changes.
-  // What had been half typed when the prompt was found.
-  draft: TypedLine = TypedLine.new(),
-  notes: List<Note> = [],  // They only count once a command is entered.
-  // The user has had its editor draw the line again. The old copies that have left the screen since
-  // are output too, unless a command is entered.
-  is_redrawn: Bool = false,
-  old_copies: List<Text> = [],
-  is_used: Bool = false,     // The user has typed at it.
-  has_paste: Bool = false,   // Some of that was a paste of several lines.
-  has_rested: Bool = false,  // The output has settled at it.
-  entered: Size? = none,     // The first of the typed lines that was entered at this prompt.
-  entered_at: MonotonicTime? = none,
-  // A line that ended after Enter, but isn't what was typed. It's the command unless the console,
-  // which may be behind the keys, comes back to it from a preview, or ends the command further on.
-  candidate: Candidate? = none,
-}
 
 pub type Tracker {
   pub readonly outline: Outline,
@@ -115,8 +82,8 @@ pub type Tracker {
   // Each running block has the group of the console at its depth.
   claim @outline.running.size <= @consoles.size <= @outline.running.size + 1
   claim every depth, running in @outline.running { running.console == @consoles[depth].group }
-  claim if @waiting is some(waiting) { @is_ready_for(waiting) }
-  claim if @buried is some(buried) { @waiting is none and @has_place_for(buried.waiting) }
+  claim if @waiting is some(waiting) { @is_ready_for(waiting.prompt) }
+  claim if @buried is some(buried) { @waiting is none and @has_place_for(buried.prompt) }
   // Nothing ends a block but these, each of which claims when it may.
   claim every method except [
     read_output,
@@ -146,7 +113,7 @@ pub type Tracker {
   }
 
 // A prompt is the console's at its depth, or else it's a new one's inside the innermost block.
-spec fn Tracker.has_place_for(self, prompt: Waiting) -> Bool {
+spec fn Tracker.has_place_for(self, prompt: Prompt) -> Bool {
   is_its_console = @consoles.get(prompt.depth)?.group == prompt.group
   match prompt.kind {
     :known => is_its_console
@@ -156,7 +123,7 @@ spec fn Tracker.has_place_for(self, prompt: Waiting) -> Bool {
 }
 
 // Once a console is back at its prompt, nothing is left running there.
-spec fn Tracker.is_ready_for(self, prompt: Waiting) -> Bool {
+spec fn Tracker.is_ready_for(self, prompt: Prompt) -> Bool {
   @has_place_for(prompt)
     and if prompt.kind is :known {
       @outline.running.size == prompt.depth and @consoles.size == prompt.depth + 1
@@ -165,8 +132,10 @@ spec fn Tracker.is_ready_for(self, prompt: Waiting) -> Bool {
 
 // A new prompt gets the group that holds the terminal, and a new block gets its prompt's.
 pub spec fn records_groups(before: Tracker, after: Tracker, holder: Group?) -> Bool {
-  prompted = before.waiting?.group
-  (if after.waiting is some(waiting) { waiting.group == prompted or waiting.group == holder })
+  prompted = before.waiting?.prompt.group
+  (if after.waiting is some(waiting) {
+    waiting.prompt.group == prompted or waiting.prompt.group == holder
+  })
     and every depth, running in after.outline.running {
       before.outline.running.get(depth) == running
         or running.console == prompted
@@ -192,7 +161,10 @@ pub fn Tracker.new(
 }
 
 pub fn Tracker.resize(edit self, columns: Columns, rows: Rows) {
-  if @waiting is some(waiting) and waiting.redraws and waiting.is_used and waiting.entered is none {
+  if @waiting is some(waiting)
+      and waiting.prompt.redraws
+      and waiting.is_used
+      and waiting.entered is none {
     @scanner.page.line.cells.resize_rows(columns)
   }
 
@@ -207,7 +179,8 @@ pub fn Tracker.outline_so_far(self, now: MonotonicTime) -> Outline {
 
   var outline = copy @outline, lines = @scanner.page.above_cursor()
   outline.set_out_of_room(false)
-  is_at_prompt = @waiting is some(waiting) and (waiting.kind is not :possible or waiting.is_used)
+  is_at_prompt =
+    @waiting is some(waiting) and (waiting.prompt.kind is not :possible or waiting.is_used)
   lower = @scanner.page.from_cursor()
   is_redrawing =
     @scanner.page.line.is_finished or lower.any(line => line.id != @scanner.page.line.id)
@@ -232,8 +205,9 @@ pub fn Tracker.undecided_block(self) -> Size? {
   if not @outline.dont_keep.is_used() { return none }
   for depth, running in @outline.running {
     block = @outline.blocks[running.block]
-    is_asked_for =
-      @waiting is some(waiting) and waiting.kind is :continuation and waiting.depth == depth
+    is_asked_for = @waiting is some(waiting)
+      and waiting.prompt.kind is :continuation
+      and waiting.prompt.depth == depth
     is_being_shown = block.is_from_external_editor() or @pasted?.block == running.block
     if @may_go_on(depth) or is_asked_for or is_being_shown { return running.block }
   }
@@ -320,8 +294,8 @@ fn Tracker.print(edit self, bytes: [u8], now: MonotonicTime) -> Size {
 // are only an old copy, unless it's the keys that look like a prompt.
 fn Tracker.drop_old_copy(edit self) {
   waiting = @waiting else return
-  row = @scanner.page.redrawn_row(waiting.found.prompt) else return
-  is_console = waiting.kind is not :possible or waiting.is_used
+  row = @scanner.page.redrawn_row(waiting.prompt.text) else return
+  is_console = waiting.prompt.kind is not :possible or waiting.is_used
   if is_console and not @typing.draft.starts_with(@command_at(waiting)) {
     @scanner.page.drop_first_rows(row)
   }
@@ -365,7 +339,7 @@ pub fn Tracker.console_exited(edit self, group: Group, now: MonotonicTime) {
   depth = @consoles.find_where(console => console.group == group) else return
   @read_last_command(now)
   @accept_candidate(now)
-  if @waiting is some(waiting) and waiting.depth >= depth {
+  if @waiting is some(waiting) and waiting.prompt.depth >= depth {
     @drop_prompt(now)
     @scanner.sheet = none
   }
@@ -374,7 +348,7 @@ pub fn Tracker.console_exited(edit self, group: Group, now: MonotonicTime) {
   @outline.end_from(depth, now)
   @consoles.truncate(depth)
   @buried = none
-  if @waiting is some(waiting) and waiting.depth >= depth { @waiting = none }
+  if @waiting is some(waiting) and waiting.prompt.depth >= depth { @waiting = none }
 }
 
 // The console around one that has exited may already have begun a tall prompt.
@@ -455,8 +429,8 @@ fn Tracker.rest_line_editor(edit self, line: Line, status: Status, is_settled: B
 
   if is_settled and edit @scanner.sheet is some(sheet) { sheet.resume() }
   if @waiting is some(waiting)
-      and waiting.group != status.holder
-      and waiting.found.prompt == @scanner.sheet?.prompt {
+      and waiting.prompt.group != status.holder
+      and waiting.prompt.text == @scanner.sheet?.prompt {
     @scanner.sheet = none  // Its program has died, or has been stopped.
   }
 }
@@ -500,13 +474,13 @@ pub fn Tracker.read_keys(edit self, keys: [u8], status: Status) {
 
   if lines.first() is some(typed) { @confirm_prompt(typed, status) }
   if edit @waiting is some(waiting) {
-    if waiting.group != status.holder {
+    if waiting.prompt.group != status.holder {
       @typing.draft.is_exact = false  // A key has started a job, such as a file picker.
       return
     }
 
     waiting.is_used = true
-    if waiting.redraws and may_redraw(keys) { waiting.is_redrawn = true }
+    if waiting.prompt.redraws and may_redraw(keys) { waiting.is_redrawn = true }
     if @typing.draft.has_line_break() { waiting.has_paste = true }
     if @scanner.sheet is not none {
       if not lines.is_empty() { waiting.entered_at = status.now }  // It may only add a line.
