@@ -41,18 +41,6 @@ fn Tracker.confirm_prompt(edit self, typed: TypedLine, status: Status) {
   if edit @waiting is some(waiting) { waiting.has_rested = true }
 }
 
-// Where the console's own prompt begins, if it has come after such text on the same line.
-fn Tracker.later_prompt_start(self, line: Line, holder: Group) -> Size? {
-  console = try @console_of(holder)
-  before = try line.text[..line.cursor].strip_suffix(console.prompt)
-  is_later = match @waiting {
-    some(waiting) => waiting.is_unattended() and waiting.prompt.text_after(before) is not none
-    none => @doubt is some(doubt) and doubt.line == line.id and before.starts_with(doubt.text)
-  }
-
-  if is_later { before.size } else { none }
-}
-
 // Whether a prompt at which no line was entered was only output. `next` is the one that takes its
 // place, or none if its console is gone.
 fn Tracker.was_output(self, waiting: Waiting, next: read Prompt?) -> Bool {
@@ -108,18 +96,6 @@ fn Tracker.drop_prompt(edit self, now: MonotonicTime) {
   }
 
   @waiting = none
-}
-
-// An editor doesn't change its prompt for a job's line, so what follows that is the job's too.
-fn Tracker.is_jobs_text(self, prompt: Prompt, line: Line, status: Status) -> Bool {
-  waiting = @waiting else return false
-  waiting.prompt.redraws
-    and waiting.prompt.group == status.holder
-    and @echo.has_met_job
-    and line.editor_start is none
-    and line.is_editing == waiting.prompt.has_line_editor
-    and prompt.text != waiting.prompt.text
-    and prompt.text != (@consoles.get(waiting.prompt.depth)?.prompt else "")
 }
 
 // Nor does it draw a command there, if nothing has been typed.

@@ -48,10 +48,9 @@ fn Tracker.read_line(edit self, line: Line, status: Status) {
     }
   }
 
-  if line.ending is :line_break { @look_for_hurried_prompt(line, status) }
+  if line.ending is :line_break { @look_for_prompt(:line_end(line), status) }
   waiting = @waiting else {
     @leave_out_joined(line)
-    if line.ending is :line_break { @look_for_buried_prompt(line, status) }
     return @read_output_line(line)
   }
 

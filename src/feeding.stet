@@ -129,9 +129,10 @@ fn Tracker.enters_tall_line(self, after: [u8], is_all: Bool) -> Bool? {
 fn Tracker.follow(edit self, feed: Feed, status: Status) {
   claim respects(old self, self, status.holder)
 
-  if feed is :after_prompt or @typing.draft.ends_in_tab { @look_for_recalled_prompt(status) }
-  if feed is :after_prompt and @waiting is none {
-    @look_for_prompt_before(@scanner.current_line(), status)
+  if feed is :after_prompt {
+    @look_for_prompt(:row_break, status)
+  } else if @typing.draft.ends_in_tab {
+    @look_for_prompt(:move, status)
   }
 
   match feed {

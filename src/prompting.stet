@@ -1,141 +1,136 @@
-// The part of the tracker that finds prompts, and ends blocks at them.
+// The part of the tracker that says when to look for a prompt, and in which ways. Text alone never
+// makes one, so each way has something else that vouches for it:
+//
+// - The output has come to rest there (resting.stet). That's the usual way, and the surest.
+// - A line that was typed ahead follows it (typing_ahead.stet).
+// - Keys such as Up were pressed ahead, and an editor is about to answer them (recalling.stet).
+// - Python 3.13's editor has just finished a command there (sheets.stet).
+//
+// The last three can't wait for a rest, since the command may have taken the terminal by then.
+// So they're stricter about how the prompt looks. Every way asks `prompt_in` whose prompt it is,
+// and ends in `wait_at`.
 part of tracker
 
-// The most lines that a prompt can have above the one that's typed on.
-const max_upper_prompt_lines = 4
+// The moments at which a prompt may be on the cursor's line.
+type Occasion =
+  | move                   // An editor is about to draw over its line, or leave it for a list.
+  | row_break              // It's about to go on to the second line of a command.
+  | read_end(read Line)    // A read has ended on this line.
+  | line_feed(read Line)   // The line feed after this line may be the answer to Ctrl-X Ctrl-E.
+  | line_end(read Line)    // A line feed has ended this line.
+  | sheet_end              // Python 3.13's editor has a complete command.
+  | rest(Status)           // The output has come to rest, and came with this status.
+  | enter(read TypedLine)  // The user has entered this line.
 
-// A prompt that a job printed after at once. It counts if its console is still reading keys when
-// the output rests, and has shown no other.
-data Buried { prompt: Prompt, upper_lines: List<Note>, line: Line, line_before: LineId? }
+// Each occasion tries its ways in order, and the first prompt that's found is the one.
+fn Tracker.look_for_prompt(edit self, occasion: Occasion, status: Status) {
+  claim respects(old self, self, status.holder)
+
+  match occasion {
+    :move => @wait_if_found(@recalled_prompt(status), status)
+
+    // That command was recalled, and then no typed text can match it, or else it was pasted.
+    :row_break => {
+      line = @scanner.current_line()
+      @wait_if_found(@recalled_prompt(status) else @prompt_before_any_keys(line, status), status)
+    }
+    :read_end(line) | :line_feed(line) => @wait_if_found(@typed_ahead_prompt(line, status), status)
+
+    // If what follows a prompt isn't a typed line, it may be a job's.
+    :line_end(line) => {
+      @wait_if_found(@typed_ahead_prompt(line, status), status)
+      if @waiting is none { @bury_prompt(line, status) }
+    }
+    :sheet_end => @wait_at_sheets_prompt(status)
+
+    // A buried prompt came before the cursor's line. A recalled command can be any text, so that's
+    // the last resort. If the terminal has changed hands, the last output was another group's.
+    :rest(output) => if output.holder == status.holder {
+      if not @uncover_prompt(status) { @rest_on_line(output) }
+      @wait_if_found(@recalled_prompt(output), output)
+    }
+    :enter(typed) => @confirm_prompt(typed, status)
+  }
+}
+
+fn Tracker.wait_if_found(edit self, take found: Prompt?, status: Status) {
+  proved require if found is some(prompt) { @may_wait_at(prompt, status) }
+  claim respects(old self, self, status.holder)
+
+  prompt = take found else return
+  line = prompt.line
+  @wait_at(prompt, line, status)
+}
+
+// Finds text that looks like a prompt, before any of the typed keys, and says whose it would be.
+fn Tracker.prompt_in(self, line: Line, typed: TypedLine, status: Status) -> Prompt? {
+  claim if result is some(prompt) { @may_wait_at(prompt, status) }
+
+  innermost = @consoles.find_last_where(console => console.group == status.holder)
+    else return @new_prompt_in(line, typed, status)
+
+  if @continuation_in(line, typed, innermost) is some(found) {
+    return Prompt.new(:continuation, innermost, found, line, status)
+  }
+
+  // The consoles behind one ssh share its group, so only their marks tell them apart.
+  for depth, console in reverse @consoles {
+    if console.group != status.holder { continue }
+    found = prompts.find(line, console.prompt, typed) else continue
+    if prompts.mark(found.prompt) == prompts.mark(console.prompt) {
+      return Prompt.new(:known, depth, found, line, status)
+    }
+  }
+
+  if status.is_relayed and @new_prompt_in(line, typed, status) is some(nested) { return nested }
+  changed = try prompts.find(line, @consoles[innermost].prompt, typed)
+  Prompt.new(:known, innermost, changed, line, status)
+}
+
+fn Tracker.continuation_in(self, line: Line, typed: TypedLine, depth: Size) -> Found? {
+  if @outline.running.size != depth + 1 or not @may_go_on(depth) { return none }
+
+  found = try prompts.find(line, "", typed)
+  if not prompts.continues(found.prompt, @consoles[depth].prompt) { return none }
+
+  has_output = @scanner.page.above_cursor().any(above => {
+    not @upper_prompt.any(note => note.id == above.id)
+      and output_of(above, @notes.get(above.id)) is not none
+  })
+
+  if has_output { none } else { found }
+}
+
+// Whether the console at this depth may yet ask for the rest of a running block's command.
+fn Tracker.may_go_on(self, depth: Size) -> Bool {
+  block = @outline.blocks[(@outline.running.get(depth) else return false).block]
+  block.line_count == @consoles[depth].early_lines and not block.is_from_external_editor()
+}
+
+fn Tracker.new_prompt_in(self, line: Line, typed: TypedLine, status: Status) -> Prompt? {
+  // A console can only be inside a running command.
+  if @waiting is not none or @outline.running.size < @consoles.size { return none }
+  found = prompts.find(line, "", typed)
+    else try if @consoles.is_empty() { first_prompt(line) } else { none }
+  Prompt.new(:possible, @consoles.size, found, line, status)
+}
+
+// The program is meant to be a console, so any text that it waits after will do, but a question.
+fn first_prompt(line: Line) -> Found? {
+  prompt = line.text[..line.cursor]
+  if prompt.is_blank() or not prompt.ends_with(" ") or prompt.ends_with("? ") { return none }
+  Found { output: "", prompt, typed: "" }
+}
 
 // Where the cursor was when a group took the terminal. The text before it is another's.
 data Handover { holder: Group, line: LineId, offset: Size }
 
-fn Tracker.look_for_prompt(edit self, status: Status) {
-  claim respects(old self, self, status.holder)
-
-  var line = @with_upper_prompt(@scanner.current_line())
-  if @later_prompt_start(line, status.holder) is some(start) {
-    line.editor_start = line.editor_start else start
-  } else if @waiting is some(waiting) {
-    is_unchanged =
-      waiting.entered is not none or @echo.is_on(waiting.row(line)) or waiting.is_drawn_over(line)
-    if waiting.prompt.group == status.holder and is_unchanged {
-      if waiting.row(line).has_prompt { @move_prompt_to(line.id) }
-      return @add_notes(replace(edit @upper_prompt, []))
-    }
-
-    if not @may_return_to(waiting, line, status) { @dismiss_possible_prompt(status.now) }
-  }
-
-  prompt = @resting_prompt_in(line, status) else return
-  if @is_echo_of(@typing.draft, line, prompt) or @is_jobs_text(prompt, line, status) { return }
-  if @is_doubtful(prompt, status) { return @doubt_prompt(prompt, status.now) }
-  @wait_at(prompt, line.id, status)
-  if @typed.is_empty() { @keep_shown_draft(prompt.shown_keys) }
+fn Tracker.is_left_by_another(self, line: Line, prompt: Prompt) -> Bool {
+  @handover is some(start) and start.line == line.id and prompt.output_before.size < start.offset
 }
 
-// What the user types for a command to read can look like a prompt. But keys that a job didn't show
-// can match a real one's end by chance, so a console's own prompt counts if it's the line's start.
-fn Tracker.is_echo_of(self, typed: TypedLine, line: Line, prompt: Prompt) -> Bool {
-  shown = line.text[..line.cursor]
-  prompt_end = prompt.output_before.size + prompt.text.trim_end().size
-  typed.is_end_of(shown)
-    and shown.size - typed.size() < prompt_end
-    and not (prompt.output_before.is_empty()
-      and @consoles.any(console => console.prompt == prompt.text))
-}
-
-// While typed lines have yet to be shown, the console may have paused anywhere in the next one or
-// in its prompt. What's in doubt is left until the line has ended.
-fn Tracker.resting_prompt_in(self, line: Line, status: Status) -> Prompt? {
-  claim if result is some(prompt) { @may_wait_at(prompt, status) }
-
-  var best = @prompt_in(line, @typing.draft, status)
-  is_behind = not @typed.is_empty() or not @typing.draft.is_empty()
-  if not is_behind or not @is_console(status.holder) { return best }
-  for typed in @typed.first_items(max_skipped_lines) {
-    invariant if best is some(prompt) { @may_wait_at(prompt, status) }
-
-    other = @prompt_in(line, typed, status) else continue
-    if other.shown_keys.size > (best?.shown_keys.size else -1) { best = other }
-  }
-
-  prompt = try best
-  known = @consoles.get(prompt.depth)?.prompt else ""
-  is_in_doubt = (prompt.kind is :continuation and not @typed.is_empty())
-    or prompts.may_be_cut_off(prompt.text, known)
-  if is_in_doubt { none } else { prompt }
-}
-
-// Whether a prompt's console may still be reading, though the cursor has left the prompt's line.
-fn Tracker.may_return_to(self, waiting: Waiting, line: Line, status: Status) -> Bool {
-  if not @may_be_reading(waiting, status) or prompts.looks_like_prompt(line.text) { return false }
-  waiting.is_redrawn
-    or (status.is_raw and @echo.may_be_previewing)
-    or (@echo.has_met_job and line.text.is_blank())
-}
-
-// A possible prompt needs more to go on than its looks, to outlast a line break.
-fn Tracker.may_be_reading(self, waiting: Waiting, status: Status) -> Bool {
-  has_keys = waiting.is_used or not @typing.draft.is_empty()
-  waiting.prompt.group == status.holder
-    and waiting.prompt.is_raw == status.is_raw
-    and (has_keys or status.has_local_line_editor())
-}
-
-// The other keys that were typed before the prompt went to a job.
-fn Tracker.keep_shown_draft(edit self, shown: Str) {
-  if @scanner.sheet is not none { return }  // They aren't shown on the page.
-  is_exact = @typing.draft.is_exact or shown.is_empty()
-  @typing.draft = TypedLine.new(shown)
-  @typing.draft.is_exact = is_exact
-}
-
-// Or else the console had only paused, and has now shown more of them.
-fn Tracker.catch_up_with_draft(edit self, line: Line) {
-  edit waiting = @waiting else return
-  shown = waiting.row(line).before_cursor
-  if waiting.is_used { return }
-
-  // What the editor has drawn for keys such as Up can be any text.
-  if not waiting.early_draft.is_exact and not waiting.has_rested and @typed.is_empty() {
-    recalled = if waiting.is_drawn_over(line) { line.text } else { shown }
-    waiting.prompt.shown_keys = recalled
-    waiting.prompt.right_prompt = right_prompt_in(line)
-    return @keep_shown_draft(recalled)
-  }
-
-  if shown.size <= waiting.prompt.shown_keys.size { return }
-  if not waiting.early_draft.starts_with(shown) and not waiting.early_draft.may_show_as(shown) {
-    return
-  }
-
-  waiting.prompt.shown_keys = shown
-  @echo = Echo.new(waiting.prompt.text, shown, :begun)
-  if @typed.is_empty() { @keep_shown_draft(shown) }
-}
-
-// A user who types at a prompt that has rested sees all that its console has read.
-fn Tracker.drop_unshown_keys(edit self) {
-  waiting = @waiting else return
-  if not waiting.has_rested or waiting.entered is not none { return }
-  if @scanner.sheet is some(sheet) {
-    if waiting.is_used or sheet.command(@window().columns).text != "" { return }
-    @typed.clear()
-    @typing.draft = TypedLine.new()
-    return
-  }
-
-  @typed.retain(typed => typed.is_exact)
-  if not waiting.is_used { @keep_shown_draft(waiting.prompt.shown_keys) }
-}
-
-// The last line of a tall prompt is the editor's from its start.
-fn Tracker.with_upper_prompt(self, line: Line) -> Line {
-  is_below = line.is_editing and not @upper_prompt.is_empty()
-  Line { ..line, editor_start: line.editor_start else if is_below { 0 } else { none } }
-}
+// The most lines that a prompt can have above the one that's typed on.
+const max_upper_prompt_lines = 4
 
 fn Tracker.read_output_line(edit self, line: Line) {
   may_be_prompt = line.is_editing and line.ending is :line_break
@@ -149,115 +144,25 @@ fn Tracker.read_output_line(edit self, line: Line) {
   }
 }
 
-// A console doesn't rest at its prompt if a command was typed ahead. What vouches for that prompt
-// instead is the command after it, so it takes a line editor, which shows the command there.
-fn Tracker.look_for_hurried_prompt(edit self, line: Line, status: Status) {
-  claim respects(old self, self, status.holder)
-
-  is_ahead = not @typed.is_empty() or @is_external_edit_ahead()
-  if not is_ahead or not @is_console(status.holder) or @scanner.sheet is not none { return }
-  if @waiting is some(waiting)
-      and @typed_index(waiting, waiting.prompt.command_in(line)) is not none {
-    return
-  }
-
-  if line.ending is :line_break and @echoed_prompt_in(line, status) is some(prompt) {
-    @wait_at(prompt, line.id, status)
-  } else if @waiting is none and (line.is_editing or @must_hurry(line, status)) {
-    @look_for_prompt_before(line, status)
-  }
+// The last line of a tall prompt is the editor's from its start.
+fn Tracker.with_upper_prompt(self, line: Line) -> Line {
+  is_below = line.is_editing and not @upper_prompt.is_empty()
+  Line { ..line, editor_start: line.editor_start else if is_below { 0 } else { none } }
 }
 
-// Unless an editor marks its prompts, it takes the whole line to tell one from a result. But by
-// then a shell may have given the terminal to a job.
-fn Tracker.must_hurry(self, line: Line, status: Status) -> Bool {
-  console = @console_of(status.holder) else return false
-  line.ending is :unfinished
-    and not status.is_relayed
-    and not console.has_line_editor
-    and prompts.is_shells(console.prompt)
+// A prompt that a job printed after at once. It counts if its console is still reading keys when
+// the output rests, and has shown no other.
+data Buried { prompt: Prompt, upper_lines: List<Note>, line: Line, line_before: LineId? }
+
+// A possible prompt needs more to go on than its looks, to outlast a line break.
+fn Tracker.may_be_reading(self, waiting: Waiting, status: Status) -> Bool {
+  has_keys = waiting.is_used or not @typing.draft.is_empty()
+  waiting.prompt.group == status.holder
+    and waiting.prompt.is_raw == status.is_raw
+    and (has_keys or status.has_local_line_editor())
 }
 
-// Looks for a prompt and then a typed line, in a line that has ended.
-fn Tracker.echoed_prompt_in(self, line: Line, status: Status) -> Prompt? {
-  claim if result is some(prompt) { @may_wait_at(prompt, status) }
-
-  own = @consoles.filter(console => console.group == status.holder)
-  for end in own.flat_map(console => prompts.possible_ends(line.text, console.prompt)).sorted() {
-    index = @echoed_index(line.text[end..]) else continue
-    start = Line { ..@with_upper_prompt(line), text: line.text[..end], cursor: end }
-    prompt = @prompt_in(start, TypedLine.new(), status) else continue
-    if @can_precede(prompt, index) and not @is_left_by_another(line, prompt) { return prompt }
-  }
-
-  none
-}
-
-fn Tracker.echoed_index(self, text: Str) -> Size? {
-  @typed.first_items(max_skipped_lines).find_where(typed => typed.may_show_as(text))
-    else @typed.first_items(1).find_where(typed => typed.is_unknown())
-}
-
-// Whether the typed line at `index` vouches for the prompt. A job may have read those before it,
-// but none runs within a command, and a prompt that's quite new needs more to go on.
-fn Tracker.can_precede(self, prompt: Prompt, index: Size) -> Bool {
-  console = @consoles.get(prompt.depth) else return false
-  if prompt.kind is :continuation {
-    return index == 0 or @ends_running_command(@typed[index - 1])
-  }
-
-  if prompt.text == console.prompt { return true }
-  if not console.is_raw
-      or not prompts.looks_like_prompt(prompt.text)
-      or prompts.continues(prompt.text, console.prompt) {
-    return false
-  }
-
-  prompts.mark(prompt.text) == prompts.mark(console.prompt)
-    or (index == 0 and not @typed[0].looks_like("") and prompt.depth == @consoles.size - 1)
-}
-
-// A line stays among the typed ones if an older copy of it, which a job had read, was taken for it.
-fn Tracker.ends_running_command(self, typed: TypedLine) -> Bool {
-  running = @outline.running.last() else return false
-  name = @outline.blocks[running.block].command_text()
-  typed.is_command(name.split('\n').last() else "")
-}
-
-// Looks for a prompt before a command that was typed ahead, or else before the half-typed one.
-fn Tracker.look_for_prompt_before(edit self, line: Line, status: Status) {
-  claim respects(old self, self, status.holder)
-
-  whole = Line { ..@with_upper_prompt(line), cursor: line.text.size }
-  count = if @typing.draft.asks_for_external_edit() { @typed.size + 1 } else { @typed.size }
-  for at in 0..count.clamp(1, max_skipped_lines) {
-    if @hurried_prompt_in(whole, @typed.get(at) else @typing.draft, status) is some(prompt) {
-      @wait_at(prompt, line.id, status)
-      return
-    }
-  }
-}
-
-fn Tracker.hurried_prompt_in(self, line: Line, typed: TypedLine, status: Status) -> Prompt? {
-  has_line_editor = line.is_editing and line.editor_start is not none
-  is_partial = line.ending is :unfinished
-  may_differ = is_partial or (has_line_editor and typed.may_have_lines())
-  if not may_differ and not typed.is_end_of(line.text) { return none }
-
-  prompt = try @prompt_in(line, typed, status)
-  if @is_left_by_another(line, prompt) { return none }
-  console = try @consoles.get(prompt.depth)
-  is_in_doubt = prompts.may_be_cut_off(prompt.text, console.prompt)
-    or prompts.may_run_on(prompt.text, console.prompt)
-  if is_partial and is_in_doubt { return none }
-  is_familiar = prompt.text == console.prompt
-    or prompt.kind is :continuation
-    or (has_line_editor and prompts.looks_like_prompt(prompt.text))
-  is_whole = prompt.shown_keys.size == typed.size() and typed.starts_with(prompt.shown_keys)
-  if is_familiar and (may_differ or is_whole) { prompt } else { none }
-}
-
-fn Tracker.look_for_buried_prompt(edit self, line: Line, status: Status) {
+fn Tracker.bury_prompt(edit self, line: Line, status: Status) {
   proved require @waiting is none
 
   if line.editor_start is not none { @buried = none }
@@ -312,69 +217,6 @@ fn Tracker.uncover_prompt(edit self, status: Status) -> Bool {
   }
 
   true
-}
-
-fn Tracker.is_left_by_another(self, line: Line, prompt: Prompt) -> Bool {
-  @handover is some(start) and start.line == line.id and prompt.output_before.size < start.offset
-}
-
-fn Tracker.prompt_in(self, line: Line, typed: TypedLine, status: Status) -> Prompt? {
-  claim if result is some(prompt) { @may_wait_at(prompt, status) }
-
-  innermost = @consoles.find_last_where(console => console.group == status.holder)
-    else return @new_prompt_in(line, typed, status)
-
-  if @continuation_in(line, typed, innermost) is some(found) {
-    return Prompt.new(:continuation, innermost, found, line, status)
-  }
-
-  // The consoles behind one ssh share its group, so only their marks tell them apart.
-  for depth, console in reverse @consoles {
-    if console.group != status.holder { continue }
-    found = prompts.find(line, console.prompt, typed) else continue
-    if prompts.mark(found.prompt) == prompts.mark(console.prompt) {
-      return Prompt.new(:known, depth, found, line, status)
-    }
-  }
-
-  if status.is_relayed and @new_prompt_in(line, typed, status) is some(nested) { return nested }
-  changed = try prompts.find(line, @consoles[innermost].prompt, typed)
-  Prompt.new(:known, innermost, changed, line, status)
-}
-
-// Whether the console at this depth may yet ask for the rest of a running block's command.
-fn Tracker.may_go_on(self, depth: Size) -> Bool {
-  block = @outline.blocks[(@outline.running.get(depth) else return false).block]
-  block.line_count == @consoles[depth].early_lines and not block.is_from_external_editor()
-}
-
-fn Tracker.continuation_in(self, line: Line, typed: TypedLine, depth: Size) -> Found? {
-  if @outline.running.size != depth + 1 or not @may_go_on(depth) { return none }
-
-  found = try prompts.find(line, "", typed)
-  if not prompts.continues(found.prompt, @consoles[depth].prompt) { return none }
-
-  has_output = @scanner.page.above_cursor().any(above => {
-    not @upper_prompt.any(note => note.id == above.id)
-      and output_of(above, @notes.get(above.id)) is not none
-  })
-
-  if has_output { none } else { found }
-}
-
-fn Tracker.new_prompt_in(self, line: Line, typed: TypedLine, status: Status) -> Prompt? {
-  // A console can only be inside a running command.
-  if @waiting is not none or @outline.running.size < @consoles.size { return none }
-  found = prompts.find(line, "", typed)
-    else try if @consoles.is_empty() { first_prompt(line) } else { none }
-  Prompt.new(:possible, @consoles.size, found, line, status)
-}
-
-// The program is meant to be a console, so any text that it waits after will do, but a question.
-fn first_prompt(line: Line) -> Found? {
-  prompt = line.text[..line.cursor]
-  if prompt.is_blank() or not prompt.ends_with(" ") or prompt.ends_with("? ") { return none }
-  Found { output: "", prompt, typed: "" }
 }
 
 // A possible prompt's lines can't wait to be saved once they're off the screen.

@@ -58,7 +58,7 @@ fn Tracker.print_to_move(edit self, bytes: [u8], status: Status) -> Size {
   piece = bytes[..size_before_move(bytes)]
   has_mark = piece.contains(console.prompt.trim_end().bytes.last_items(1))
   if may_begin_with_move(bytes) and replace(edit @may_show_prompt, false) {
-    @look_for_recalled_prompt(status)
+    @look_for_prompt(:move, status)
   }
 
   if has_mark { @may_show_prompt = true }
@@ -66,22 +66,21 @@ fn Tracker.print_to_move(edit self, bytes: [u8], status: Status) -> Size {
 }
 
 // Looks for the console's prompt, which any text may follow.
-fn Tracker.look_for_recalled_prompt(edit self, status: Status) {
-  claim respects(old self, self, status.holder)
+fn Tracker.recalled_prompt(self, status: Status) -> Prompt? {
+  claim if result is some(prompt) { @may_wait_at(prompt, status) }
 
-  console = @recalling_console(status) else return
-  if @scanner.sheet is not none { return }
+  console = try @recalling_console(status)
+  if @scanner.sheet is not none { return none }
   if console.has_line_editor
       and @scanner.page.line.editor_cell is none
       and @upper_prompt.is_empty() {
-    return
+    return none
   }
 
   var line = @with_upper_prompt(@scanner.current_line())
   if not console.has_line_editor { line.editor_start = line.text.find_bytes(console.prompt) }
   typed = @typed.first_where(keys => keys.is_unknown()) else @typing.draft
-  prompt = @hurried_prompt_in(Line { ..line, ending: :unfinished }, typed, status) else return
-  @wait_at(prompt, line.id, status)
+  @prompt_before(typed, Line { ..line, ending: :unfinished }, status)
 }
 
 // Whether the line is one that the editor has left for a list, whatever it had just drawn on it.

@@ -15,8 +15,7 @@ fn Tracker.leaves_sheet(self, after: [u8], is_all: Bool) -> Bool? {
 fn Tracker.begin_from_sheet(edit self, status: Status) {
   claim respects(old self, self, status.holder)
 
-  prompt = @scanner.sheet?.prompt else ""
-  if @waiting?.prompt.text != prompt { @look_for_sheets_prompt(prompt, status) }
+  @look_for_prompt(:sheet_end, status)
   sheet = @scanner.sheet.take() else panic("the line feed was on a sheet")
   drawn = sheet.command(@window().columns)
   typed = @take_typed_for(drawn)
@@ -56,9 +55,11 @@ fn Tracker.begin_from_sheet(edit self, status: Status) {
 }
 
 // A console doesn't rest at its prompt if the command was typed ahead.
-fn Tracker.look_for_sheets_prompt(edit self, text: Str, status: Status) {
+fn Tracker.wait_at_sheets_prompt(edit self, status: Status) {
   claim respects(old self, self, status.holder)
 
+  text: Text = @scanner.sheet?.prompt else ""
+  if @waiting?.prompt.text == text { return }
   @dismiss_possible_prompt(status.now)
   line = @scanner.current_line()
   before = line.text.trim_suffix(text)

@@ -4,7 +4,8 @@
 //
 // "Editor" by itself always means a console's line editor, such as readline. The one that Ctrl-X
 // Ctrl-E opens is the "external editor".
-part waiting, prompting, doubting, recalling, feeding, entering, external_editor, sheets
+part waiting, prompting, resting, typing_ahead, recalling, doubting
+part feeding, entering, external_editor, sheets
 
 import ./cells { Columns }
 import ./dont_keep { DontKeep }
@@ -92,14 +93,12 @@ pub type Tracker {
     follow,
     read_line,
     begin_from_sheet,
-    look_for_sheets_prompt,
+    wait_at_sheets_prompt,
     rest,
     look_at_rest,
-    look_for_any_prompt,
     look_for_prompt,
-    look_for_hurried_prompt,
-    look_for_prompt_before,
-    look_for_recalled_prompt,
+    wait_if_found,
+    rest_on_line,
     print_to_move,
     uncover_prompt,
     read_keys,
@@ -247,7 +246,10 @@ fn Tracker.scan(edit self, bytes: [u8], status: Status, is_all: Bool) {
 
     if @scanner.ending is none { at += @print_to_move(bytes[at..], status) }
     if @scanner.ending is none { continue }
-    if @is_external_edit_ahead() { @look_for_hurried_prompt(@scanner.current_line(), status) }
+    if @is_external_edit_ahead() {
+      @look_for_prompt(:line_feed(@scanner.current_line()), status)
+    }
+
     feed = @feed(bytes[at..], status, is_all) else {
       @held = bytes[at..]
       return
@@ -272,7 +274,7 @@ fn Tracker.look_at_last_line(edit self, status: Status) {
     @screen_owner = @screen_owner else status.holder
   } else if status.is_raw {
     // A command that was typed ahead will start at once, and take the terminal with it.
-    @look_for_hurried_prompt(current, status)
+    @look_for_prompt(:read_end(current), status)
   }
 }
 
@@ -411,10 +413,8 @@ fn Tracker.look_at_rest(edit self, output: Status, status: Status, is_settled: B
   line = @scanner.current_line()
   if not @is_back_at_prompt(line) { @accept_candidate(status.now) }
   @rest_line_editor(line, status, is_settled)
-  if output.holder == status.holder
-      and not status.hides_lines
-      and not @scanner.modes.is_full_screen {
-    @look_for_any_prompt(output, status)
+  if not status.hides_lines and not @scanner.modes.is_full_screen {
+    @look_for_prompt(:rest(output), status)
   }
 
   @forget_stale(is_settled)
@@ -433,14 +433,6 @@ fn Tracker.rest_line_editor(edit self, line: Line, status: Status, is_settled: B
       and waiting.prompt.text == @scanner.sheet?.prompt {
     @scanner.sheet = none  // Its program has died, or has been stopped.
   }
-}
-
-fn Tracker.look_for_any_prompt(edit self, output: Status, status: Status) {
-  proved require output.holder == status.holder
-  claim respects(old self, self, status.holder)
-
-  if not @uncover_prompt(status) { @look_for_prompt(output) }
-  @look_for_recalled_prompt(output)
 }
 
 fn Tracker.forget_stale(edit self, is_settled: Bool) {
@@ -472,7 +464,7 @@ pub fn Tracker.read_keys(edit self, keys: [u8], status: Status) {
     return
   }
 
-  if lines.first() is some(typed) { @confirm_prompt(typed, status) }
+  if lines.first() is some(typed) { @look_for_prompt(:enter(typed), status) }
   if edit @waiting is some(waiting) {
     if waiting.prompt.group != status.holder {
       @typing.draft.is_exact = false  // A key has started a job, such as a file picker.
