@@ -20,7 +20,7 @@ fn Tracker.type_at_prompt(edit self, typed: TypedLine, now: MonotonicTime) {
   waiting = @waiting else panic("a prompt is waiting")
   unfinished = @echo.press(typed, waiting.row(@scanner.current_line()), now)
   if @scanner.page.line.cells.has_breaks or @typing.is_undecided() { @echo.expect_answer() }
-  if waiting.prompt.kind is :possible or @echo.may_be_previewing { return }
+  if waiting.prompt.kind is :new_console or @echo.may_be_previewing { return }
   @save(@scanner.page.take_above(), now)
   if unfinished is some(text) { @save_text(text, now) }
 }
@@ -96,7 +96,7 @@ fn Tracker.read_pasted_line(edit self, line: Line) -> Bool {
 // prompt needn't match, since it may come from the history.
 fn Tracker.typed_index(self, waiting: Waiting, text: Str) -> Size? {
   if @scanner.sheet is not none { return none }
-  if waiting.prompt.kind is :possible { return waiting.entered }
+  if waiting.prompt.kind is :new_console { return waiting.entered }
   earlier = @typed.first_items(min(waiting.entered else @typed.size, max_skipped_lines))
   earlier.find_where(typed => typed.may_show_as(text))
     else earlier.find_where(typed => typed.has_line_break() and typed.is_command(text))
@@ -266,7 +266,7 @@ fn Tracker.leave_prompt(edit self, waiting: Waiting, line: Line, now: MonotonicT
   @save(@scanner.page.take_through(line.id), now)
   if @scanner.current_line() == line { @scanner.page.forget_line() }
   @notes.retain((id, _) => @scanner.page.has(id))
-  if waiting.prompt.kind is :possible {
+  if waiting.prompt.kind is :new_console {
     @save_text(waiting.prompt.output_before, now)
     @consoles.push(KnownConsole {
       group: waiting.prompt.group,
@@ -293,8 +293,8 @@ fn Tracker.window(self) -> Window {
 fn Tracker.read_stray_line(edit self, waiting: Waiting, line: Line, status: Status) {
   proved require @is_waiting_at(waiting.prompt)
 
-  if waiting.prompt.kind is :possible and not @may_be_reading(waiting, status) {
-    @dismiss_possible_prompt(status.now)
+  if waiting.prompt.kind is :new_console and not @may_be_reading(waiting, status) {
+    @dismiss_new_console(status.now)
     if @is_editors_draft(waiting) { @note(line, @echo.job_part(waiting.row(line))) }
     return @read_output_line(line)
   }
@@ -302,6 +302,15 @@ fn Tracker.read_stray_line(edit self, waiting: Waiting, line: Line, status: Stat
   if @is_jobs_copy(waiting, line) { return @read_output_line(line) }
   if line.ending is :line_break and not @echo.is_on(waiting.row(line)) { @read_output_line(line) }
   @read_interruption(waiting, line)
+}
+
+// An editor doesn't draw a command at its prompt, if nothing has been typed.
+fn Tracker.is_jobs_copy(self, waiting: Waiting, line: Line) -> Bool {
+  is_idle = not waiting.is_used and @typed.is_empty() and waiting.early_draft == TypedLine.new()
+  is_idle
+    and line.id != waiting.prompt.line
+    and line.ending is :line_break
+    and waiting.row(line).has_prompt
 }
 
 // Whether the line is a command of several, and can't be a job's that only looks like one.
@@ -323,7 +332,7 @@ fn Tracker.read_interruption(edit self, take waiting: Waiting, line: Line) {
   has_candidate = waiting.candidate is not none
   is_abandoned = not has_candidate and (job else line.text).ends_with("^C")
   is_certain =
-    (waiting.prompt.kind is not :possible or @is_editors_draft(waiting)) and not has_candidate
+    (waiting.prompt.kind is not :new_console or @is_editors_draft(waiting)) and not has_candidate
   is_empty = line.ending is :cursor_moved or line.text.is_blank()
   if is_abandoned or (is_certain and is_empty) {
     @note(left, none)

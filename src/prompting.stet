@@ -8,7 +8,7 @@
 //
 // The last three can't wait for a rest, since the command may have taken the terminal by then.
 // So they're stricter about how the prompt looks. Every way asks `prompt_in` whose prompt it is,
-// and ends in `wait_at`.
+// and ends in `wait_at`. If it's too soon to tell, the text is held as unconfirmed.stet says.
 part of tracker
 
 // The moments at which a prompt may be on the cursor's line.
@@ -49,7 +49,7 @@ fn Tracker.look_for_prompt(edit self, occasion: Occasion, status: Status) {
       if not @uncover_prompt(status) { @rest_on_line(output) }
       @wait_if_found(@recalled_prompt(output), output)
     }
-    :enter(typed) => @confirm_prompt(typed, status)
+    :enter(typed) => @confirm_paused(typed, status)
   }
 }
 
@@ -112,7 +112,7 @@ fn Tracker.new_prompt_in(self, line: Line, typed: TypedLine, status: Status) -> 
   if @waiting is not none or @outline.running.size < @consoles.size { return none }
   found = prompts.find(line, "", typed)
     else try if @consoles.is_empty() { first_prompt(line) } else { none }
-  Prompt.new(:possible, @consoles.size, found, line, status)
+  Prompt.new(:new_console, @consoles.size, found, line, status)
 }
 
 // The program is meant to be a console, so any text that it waits after will do, but a question.
@@ -148,108 +148,4 @@ fn Tracker.read_output_line(edit self, line: Line) {
 fn Tracker.with_upper_prompt(self, line: Line) -> Line {
   is_below = line.is_editing and not @upper_prompt.is_empty()
   Line { ..line, editor_start: line.editor_start else if is_below { 0 } else { none } }
-}
-
-// A prompt that a job printed after at once. It counts if its console is still reading keys when
-// the output rests, and has shown no other.
-data Buried { prompt: Prompt, upper_lines: List<Note>, line: Line, line_before: LineId? }
-
-// A possible prompt needs more to go on than its looks, to outlast a line break.
-fn Tracker.may_be_reading(self, waiting: Waiting, status: Status) -> Bool {
-  has_keys = waiting.is_used or not @typing.draft.is_empty()
-  waiting.prompt.group == status.holder
-    and waiting.prompt.is_raw == status.is_raw
-    and (has_keys or status.has_local_line_editor())
-}
-
-fn Tracker.bury_prompt(edit self, line: Line, status: Status) {
-  proved require @waiting is none
-
-  if line.editor_start is not none { @buried = none }
-  depth = @consoles.find_last_where(console => console.group == status.holder) else @consoles.size
-  console = @consoles.get(depth)
-  has_line_editor = console?.has_line_editor else line.is_editing
-  is_reading = if has_line_editor { line.is_editing } else { status.has_local_line_editor() }
-  if not is_reading or (has_line_editor and @buried is not none) or @outline.running.size < depth {
-    return
-  }
-
-  known = console?.prompt else ""
-  found = prompts.find_before_output(@with_upper_prompt(line), known, @typing.draft) else return
-  prompt = Prompt.new(if console is none { :possible } else { :known }, depth, found, line, status)
-  if @is_left_by_another(line, prompt) { return }
-  if @typed.last() is some(typed) and @is_echo_of(typed, line, prompt) { return }
-  line_before = @scanner.page.previous_line()
-  @buried = Buried { prompt, upper_lines: @upper_prompt, line, line_before }
-}
-
-// Returns whether a buried prompt is now the one that's waiting.
-fn Tracker.uncover_prompt(edit self, status: Status) -> Bool {
-  claim respects(old self, self, status.holder)
-
-  Buried { prompt, upper_lines, line, line_before } = @buried.take() else return false
-  untouched = Waiting { prompt }
-  current = @scanner.current_line()
-
-  // If the cursor has come back to keys that were typed ahead, what's below is a preview.
-  shown = untouched.row(current).before_cursor
-  if current.id == line.id and not shown.is_blank() and @typing.draft.may_show_as(shown) {
-    @scanner.page.erase_lower_rows()
-  }
-
-  is_reading = if prompt.has_line_editor {
-    current.is_editing
-      and current.editor_start is none
-      and not prompts.looks_like_prompt(current.text)
-  } else {
-    status.has_local_line_editor() and current.text.is_blank()
-  }
-
-  if not is_reading or prompt.group != status.holder or @waiting is not none { return false }
-  @upper_prompt = upper_lines
-  @wait_at(prompt, line_before, status)
-  @keep_shown_draft(prompt.shown_keys)
-  note = Note { id: line.id, text: line.text, output: @echo.end_line(untouched.row(line)) }
-  if edit @waiting is some(waiting) and prompt.kind is :possible {
-    waiting.notes.push(note)
-  } else {
-    @add_notes([note])
-  }
-
-  true
-}
-
-// A possible prompt's lines can't wait to be saved once they're off the screen.
-fn Tracker.withhold_old_copies(edit self) {
-  edit waiting = @waiting else return
-  if not waiting.is_redrawn { return }
-  for note in waiting.notes {
-    if not @scanner.page.is_gone(note.id) { continue }
-    waiting.old_copies.push(note.text.trim_suffix(note.output else ""))
-    @notes[note.id] = note
-  }
-
-  waiting.notes.retain(note => not @scanner.page.is_gone(note.id))
-}
-
-// Its lines are output after all. But a draft at an editor's prompt is never output at a known
-// console, so one that mustn't be kept isn't here either.
-fn Tracker.dismiss_possible_prompt(edit self, now: MonotonicTime) {
-  if @waiting?.prompt.kind is not some(:possible) { return }
-  waiting = @waiting.take() else return
-  bare = waiting.prompt.output_before + waiting.prompt.text
-  for text in waiting.old_copies {
-    @save_text(if @is_unwanted_draft(waiting, text) { bare } else { text }, now)
-  }
-
-  line = @scanner.current_line()
-  for note in waiting.notes + [Note { id: line.id, text: line.text, output: none }] {
-    if not @is_unwanted_draft(waiting, note.text.trim_suffix(note.output else "")) { continue }
-    @notes[note.id] = Note { ..note, output: bare + (note.output else "") }
-  }
-}
-
-fn Tracker.is_unwanted_draft(self, waiting: Waiting, text: Str) -> Bool {
-  draft = waiting.prompt.text_after(text) else return false
-  waiting.prompt.redraws and waiting.is_used and @outline.dont_keep.is_in(draft)
 }

@@ -87,7 +87,7 @@ fn Tracker.recalled_prompt(self, status: Status) -> Prompt? {
 fn Tracker.is_left_for_list(self, waiting: Waiting, line: Line) -> Bool {
   has_tab = @typing.draft.ends_in_tab or (waiting.early_draft.ends_in_tab and not waiting.is_used)
   has_tab
-    and waiting.prompt.kind is not :possible
+    and waiting.prompt.kind is not :new_console
     and @echo.may_be_drawing()
     and waiting.row(line).has_prompt
 }

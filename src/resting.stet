@@ -15,12 +15,12 @@ fn Tracker.rest_on_line(edit self, status: Status) {
       return @add_notes(replace(edit @upper_prompt, []))
     }
 
-    if not @may_return_to(waiting, line, status) { @dismiss_possible_prompt(status.now) }
+    if not @may_return_to(waiting, line, status) { @dismiss_new_console(status.now) }
   }
 
   prompt = @resting_prompt_in(line, status) else return
   if @is_echo_of(@typing.draft, line, prompt) or @is_jobs_text(prompt, line, status) { return }
-  if @is_doubtful(prompt, status) { return @doubt_prompt(prompt, status.now) }
+  if @may_be_paused(prompt, status) { return @hold_paused(prompt, status.now) }
   @wait_at(prompt, line.id, status)
   if @typed.is_empty() { @keep_shown_draft(prompt.shown_keys) }
 }
@@ -39,7 +39,7 @@ fn Tracker.later_prompt_start(self, line: Line, holder: Group) -> Size? {
   before = try line.text[..line.cursor].strip_suffix(console.prompt)
   is_later = match @waiting {
     some(waiting) => waiting.is_unattended() and waiting.prompt.text_after(before) is not none
-    none => @doubt is some(doubt) and doubt.line == line.id and before.starts_with(doubt.text)
+    none => @paused is some(paused) and paused.line == line.id and before.starts_with(paused.text)
   }
 
   if is_later { before.size } else { none }

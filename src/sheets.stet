@@ -60,7 +60,7 @@ fn Tracker.wait_at_sheets_prompt(edit self, status: Status) {
 
   text: Text = @scanner.sheet?.prompt else ""
   if @waiting?.prompt.text == text { return }
-  @dismiss_possible_prompt(status.now)
+  @dismiss_new_console(status.now)
   line = @scanner.current_line()
   before = line.text.trim_suffix(text)
   whole = Line {

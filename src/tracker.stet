@@ -4,7 +4,7 @@
 //
 // "Editor" by itself always means a console's line editor, such as readline. The one that Ctrl-X
 // Ctrl-E opens is the "external editor".
-part waiting, prompting, resting, typing_ahead, recalling, doubting
+part waiting, prompting, resting, typing_ahead, recalling, unconfirmed
 part feeding, entering, external_editor, sheets
 
 import ./cells { Columns }
@@ -62,7 +62,7 @@ pub type Tracker {
   consoles: List<KnownConsole> = [],
   waiting: Waiting? = none,
   buried: Buried? = none,
-  doubt: Doubt? = none,
+  paused: Paused? = none,
   // A prompt's last symbol may have come since the line was looked at. Looking before every move
   // would be too slow.
   may_show_prompt: Bool = true,
@@ -102,7 +102,7 @@ pub type Tracker {
     print_to_move,
     uncover_prompt,
     read_keys,
-    confirm_prompt,
+    confirm_paused,
     wait_at,
     console_exited,
     save_last_lines,
@@ -117,7 +117,7 @@ spec fn Tracker.has_place_for(self, prompt: Prompt) -> Bool {
   match prompt.kind {
     :known => is_its_console
     :continuation => is_its_console and @outline.running.size == prompt.depth + 1
-    :possible => @consoles.size == prompt.depth and @outline.running.size == prompt.depth
+    :new_console => @consoles.size == prompt.depth and @outline.running.size == prompt.depth
   }
 }
 
@@ -179,7 +179,7 @@ pub fn Tracker.outline_so_far(self, now: MonotonicTime) -> Outline {
   var outline = copy @outline, lines = @scanner.page.above_cursor()
   outline.set_out_of_room(false)
   is_at_prompt =
-    @waiting is some(waiting) and (waiting.prompt.kind is not :possible or waiting.is_used)
+    @waiting is some(waiting) and (waiting.prompt.kind is not :new_console or waiting.is_used)
   lower = @scanner.page.from_cursor()
   is_redrawing =
     @scanner.page.line.is_finished or lower.any(line => line.id != @scanner.page.line.id)
@@ -297,7 +297,7 @@ fn Tracker.print(edit self, bytes: [u8], now: MonotonicTime) -> Size {
 fn Tracker.drop_old_copy(edit self) {
   waiting = @waiting else return
   row = @scanner.page.redrawn_row(waiting.prompt.text) else return
-  is_console = waiting.prompt.kind is not :possible or waiting.is_used
+  is_console = waiting.prompt.kind is not :new_console or waiting.is_used
   if is_console and not @typing.draft.starts_with(@command_at(waiting)) {
     @scanner.page.drop_first_rows(row)
   }
@@ -367,7 +367,7 @@ pub fn Tracker.save_last_lines(edit self, status: Status) {
 
   if @scanner.ending is not none { @scan(replace(edit @held, []), status, true) }
   @accept_candidate(status.now)
-  @dismiss_possible_prompt(status.now)
+  @dismiss_new_console(status.now)
   @drop_prompt(status.now)
   prove extends(old @outline, @outline)
   @save(@scanner.page.take_above(), status.now)

@@ -4,7 +4,7 @@ part of tracker
 type PromptKind =
   | known         // A known console wants its next command.
   | continuation  // It wants the rest of the running command.
-  | possible      // It may be a new console's, which only an entered line can confirm.
+  | new_console   // A job may be a console too, which is unconfirmed until a line is entered.
 
 // A prompt, as it was found.
 data Prompt {
@@ -109,7 +109,7 @@ fn Tracker.wait_at(edit self, take prompt: Prompt, last: LineId?, status: Status
   claim respects(old self, self, status.holder)
 
   var upper_lines = replace(edit @upper_prompt, [])
-  if prompt.kind is not :possible {
+  if prompt.kind is not :new_console {
     @save_before_prompt(prompt, replace(edit upper_lines, []), last, status.now)
   }
 
@@ -155,4 +155,61 @@ fn Tracker.save_under_prompt(edit self, prompt: Prompt, now: MonotonicTime) {
 // Call this when the editor has drawn the same prompt on another line.
 fn Tracker.move_prompt_to(edit self, line: LineId) {
   if edit @waiting is some(waiting) { waiting.prompt.line = line }
+}
+
+// Saves what's left of a false prompt that `next` replaces. Returns the output before `next` that
+// has yet to be saved.
+fn Tracker.replace_prompt(edit self, next: Prompt, now: MonotonicTime) -> Text {
+  waiting = @waiting else return next.output_before
+  if waiting.prompt.kind is not :new_console and next.line == waiting.prompt.line {
+    if waiting.prompt.text_after(next.output_before) is some(rest) {
+      return waiting.prompt.text + rest
+    }
+
+    if next.output_before == waiting.prompt.output_before and next.text == waiting.prompt.text {
+      return ""
+    }
+  }
+
+  if @was_output(waiting, next) { @give_back_prompt(now) }
+  next.output_before
+}
+
+// Call this when the waiting prompt's console is gone.
+fn Tracker.drop_prompt(edit self, now: MonotonicTime) {
+  waiting = @waiting else return
+  if not @was_output(waiting, none) { return }
+  line = @scanner.current_line()
+  if line.id == waiting.prompt.line {
+    @note(line, line.text.trim_prefix(waiting.prompt.output_before))
+  } else {
+    @give_back_prompt(now)
+  }
+
+  @waiting = none
+}
+
+// Whether a prompt at which no line was entered was only output. `next` is the one that takes its
+// place, or none if its console is gone.
+fn Tracker.was_output(self, waiting: Waiting, next: read Prompt?) -> Bool {
+  console = @consoles.get(waiting.prompt.depth) else return false
+  mark = prompts.mark(waiting.prompt.text)
+  is_strange = waiting.prompt.kind is :known and mark != prompts.mark(console.prompt)
+  if waiting.entered is not none { return false }
+  if next is some(later) and later.depth == waiting.prompt.depth {
+    waiting.is_unattended() or (is_strange and mark != prompts.mark(later.text))
+  } else {
+    is_strange and waiting.is_unattended()
+  }
+}
+
+// Makes the waiting prompt output again: on its own line if that's still to be saved, or else by
+// itself.
+fn Tracker.give_back_prompt(edit self, now: MonotonicTime) {
+  waiting = @waiting else return
+  if edit @notes.get(waiting.prompt.line) is some(note) {
+    note.output = waiting.prompt.text + (note.output else "")
+  } else {
+    @save_text(waiting.prompt.text, now)
+  }
 }
