@@ -1,8 +1,11 @@
-// The part of the tracker that reads the lines that end at a prompt, and begins blocks at them.
+// The part of the tracker that begins a block once a console has shown a line that was entered.
 part of tracker
 
 // `has_job_text` says that the line has more than the keys, which may be a job's.
 data Candidate { line: Line, command: Text, has_job_text: Bool }
+
+// What a later line says about the candidate.
+type Verdict = accepted | rejected | undecided
 
 // A command, or a further line of one.
 data Entered { name: Text, is_blank: Bool, is_unwanted: Bool, started: MonotonicTime }
@@ -25,61 +28,9 @@ fn Tracker.type_at_prompt(edit self, typed: TypedLine, now: MonotonicTime) {
   if unfinished is some(text) { @save_text(text, now) }
 }
 
-fn Tracker.read_line(edit self, line: Line, status: Status) {
-  claim respects(old self, self, status.holder)
-
-  if line.is_editing and line.editor_start is none and @read_pasted_line(line) {
-    return @note(line, none)
-  }
-
-  if line.editor_start is not none or not line.is_editing { @upper_prompt.clear() }
-  @pasted = none
-  if @waiting is some(waiting) and waiting.candidate is some(candidate) {
-    is_still_editing =
-      line.is_editing == candidate.line.is_editing and waiting.prompt.group == status.holder
-    if is_still_editing
-        and (@is_back_at_prompt(line) or @ends_command_after(candidate, waiting.row(line), line)) {
-      @waiting = Waiting { ..waiting, candidate: none }
-    } else if is_still_editing and waiting.entered == @typed.size - 1 {
-      @read_interruption(waiting, line)
-      return @read_output_line(line)
-    } else {
-      @accept_candidate(status.now)
-    }
-  }
-
-  if line.ending is :line_break { @look_for_prompt(:line_end(line), status) }
-  waiting = @waiting else {
-    @leave_out_joined(line)
-    return @read_output_line(line)
-  }
-
-  text = waiting.prompt.command_in(line)
-  if line.ending is :line_break and @typed_index(waiting, text) is some(index) {
-    return @read_command(waiting, line, index, status.now)
-  }
-
-  draft = @typing.draft
-  if line.ending is :overflow and @is_drawing_huge_command(waiting, line) {
-    @echo.overflow(waiting.row(line))
-    @note(line, none)
-  } else if (draft.has_line_break() and draft.contains(text)) or @is_left_for_list(waiting, line) {
-    _ = @echo.end_line(waiting.row(line))
-    @note(line, none)
-  } else {
-    @read_stray_line(waiting, line, status)
-  }
-}
-
-// Whether the rows that a line has to let go of are a command's, which the keys don't give us.
-fn Tracker.is_drawing_huge_command(self, waiting: Waiting, line: Line) -> Bool {
-  is_recalled = not @typed_or_draft(waiting.entered).is_exact
-    and (waiting.row(line).has_prompt or @echo.top is not none)
-  @echo.may_be_drawing() and (@scanner.page.line.cells.has_breaks or is_recalled)
-}
-
 // Returns whether the line is part of the command that was pasted.
 fn Tracker.read_pasted_line(edit self, line: Line) -> Bool {
+  if not line.is_editing or line.editor_start is not none { return false }
   edit pasted = @pasted else return false
   added = pasted.paste.read(line.text) else return pasted.paste.contains(line.text.trim())
   if @outline.running.last() is some(innermost) and innermost.block == pasted.block {
@@ -137,10 +88,26 @@ fn Tracker.read_command(edit self, waiting: Waiting, line: Line, index: Size, no
 
   if not is_in_doubt { return @begin(waiting, line, command, index, now) }
   @scanner.page.erase_lower_rows()  // They're the editor's, whichever way it turns out.
-  @read_interruption(
-    Waiting { ..waiting, candidate: Candidate { line, command, has_job_text } },
-    line,
-  )
+  @set_candidate(Candidate { line, command, has_job_text })
+  @read_interruption(line)
+}
+
+fn Tracker.set_candidate(edit self, take candidate: Candidate?) {
+  if edit @waiting is some(waiting) { waiting.candidate = candidate }
+}
+
+// Returns none if there's no candidate.
+fn Tracker.verdict_on_candidate(self, line: Line, status: Status) -> Verdict? {
+  waiting = try @waiting
+  candidate = try waiting.candidate
+  is_still_editing =
+    line.is_editing == candidate.line.is_editing and waiting.prompt.group == status.holder
+  if not is_still_editing { return :accepted }
+  if @is_back_at_prompt(line) or @ends_command_after(candidate, waiting.row(line), line) {
+    return :rejected
+  }
+
+  if waiting.entered == @typed.size - 1 { :undecided } else { :accepted }
 }
 
 // Whether the cursor has come back from the candidate, or from below it, to the prompt's line.
@@ -260,94 +227,27 @@ fn Tracker.leave_prompt(edit self, waiting: Waiting, line: Line, now: MonotonicT
   claim @consoles.get(waiting.prompt.depth)?.group == waiting.prompt.group
   claim waiting.prompt.kind is :continuation or @consoles.size == waiting.prompt.depth + 1
 
+  prompt = waiting.prompt
   @waiting = none
   @add_notes(waiting.notes)
   @note(line, none)
   @save(@scanner.page.take_through(line.id), now)
   if @scanner.current_line() == line { @scanner.page.forget_line() }
   @notes.retain((id, _) => @scanner.page.has(id))
-  if waiting.prompt.kind is :new_console {
-    @save_text(waiting.prompt.output_before, now)
+  if prompt.kind is :new_console {
+    @save_text(prompt.output_before, now)
     @consoles.push(KnownConsole {
-      group: waiting.prompt.group,
-      prompt: waiting.prompt.text,
-      has_line_editor: waiting.prompt.has_line_editor,
-      is_raw: waiting.prompt.is_raw,
+      group: prompt.group,
+      prompt: prompt.text,
+      has_line_editor: prompt.has_line_editor,
+      is_raw: prompt.is_raw,
     })
-  } else if waiting.prompt.kind is :known {
-    edit console = @consoles[waiting.prompt.depth]
-    console.prompt = waiting.prompt.text
-    console.has_line_editor = waiting.prompt.has_line_editor
+  } else if prompt.kind is :known {
+    edit console = @consoles[prompt.depth]
+    console.prompt = prompt.text
+    console.has_line_editor = prompt.has_line_editor
 
     // A console that didn't rest there may have changed the mode again before it was looked at.
-    console.is_raw = waiting.prompt.is_raw or (console.is_raw and not waiting.has_rested)
+    console.is_raw = prompt.is_raw or (console.is_raw and not waiting.has_rested)
   }
-}
-
-fn Tracker.window(self) -> Window {
-  Window { columns: @scanner.page.line.cells.columns, rows: @scanner.page.rows }
-}
-
-// A line that ends at a prompt, but is no command. It's a draft that was abandoned or is being
-// redrawn, a background job's output, or the end of something that only looked like a prompt.
-fn Tracker.read_stray_line(edit self, waiting: Waiting, line: Line, status: Status) {
-  proved require @is_waiting_at(waiting.prompt)
-
-  if waiting.prompt.kind is :new_console and not @may_be_reading(waiting, status) {
-    @dismiss_new_console(status.now)
-    if @is_editors_draft(waiting) { @note(line, @echo.job_part(waiting.row(line))) }
-    return @read_output_line(line)
-  }
-
-  if @is_jobs_copy(waiting, line) { return @read_output_line(line) }
-  if line.ending is :line_break and not @echo.is_on(waiting.row(line)) { @read_output_line(line) }
-  @read_interruption(waiting, line)
-}
-
-// An editor doesn't draw a command at its prompt, if nothing has been typed.
-fn Tracker.is_jobs_copy(self, waiting: Waiting, line: Line) -> Bool {
-  is_idle = not waiting.is_used and @typed.is_empty() and waiting.early_draft == TypedLine.new()
-  is_idle
-    and line.id != waiting.prompt.line
-    and line.ending is :line_break
-    and waiting.row(line).has_prompt
-}
-
-// Whether the line is a command of several, and can't be a job's that only looks like one.
-fn Tracker.is_editors_draft(self, waiting: Waiting) -> Bool {
-  (waiting.prompt.has_line_editor or waiting.has_paste) and @scanner.page.line.cells.has_breaks
-}
-
-// Notes which part of a line that ends at a prompt is a job's.
-fn Tracker.read_interruption(edit self, take waiting: Waiting, line: Line) {
-  proved require @is_waiting_at(waiting.prompt)
-
-  row = waiting.row(line)
-  is_shared = @echo.is_on(row)
-  is_broken_off = @echo.is_interrupted() or @scanner.page.line.cells.has_breaks
-  if is_shared and waiting.candidate is none and is_broken_off { @scanner.page.erase_lower_rows() }
-
-  job = @echo.end_line(row)
-  left = @scanner.current_line()
-  has_candidate = waiting.candidate is not none
-  is_abandoned = not has_candidate and (job else line.text).ends_with("^C")
-  is_certain =
-    (waiting.prompt.kind is not :new_console or @is_editors_draft(waiting)) and not has_candidate
-  is_empty = line.ending is :cursor_moved or line.text.is_blank()
-  if is_abandoned or (is_certain and is_empty) {
-    @note(left, none)
-  } else if is_shared and line.ending is :overflow {
-    if job is none or is_certain { @note(left, job.map(_ => row.text)) }  // It's saved at once.
-  } else if is_shared and is_certain {
-    @note(left, job)
-  } else if is_shared {
-    waiting.notes.retain(note => @scanner.page.is_above(note.id))
-    waiting.notes.push(Note {
-      id: line.id,
-      text: left.text,
-      output: if is_empty and waiting.is_redrawn { none } else { job },
-    })
-  }
-
-  @waiting = waiting
 }

@@ -83,15 +83,6 @@ fn Tracker.recalled_prompt(self, status: Status) -> Prompt? {
   @prompt_before(typed, Line { ..line, ending: :unfinished }, status)
 }
 
-// Whether the line is one that the editor has left for a list, whatever it had just drawn on it.
-fn Tracker.is_left_for_list(self, waiting: Waiting, line: Line) -> Bool {
-  has_tab = @typing.draft.ends_in_tab or (waiting.early_draft.ends_in_tab and not waiting.is_used)
-  has_tab
-    and waiting.prompt.kind is not :new_console
-    and @echo.may_be_drawing()
-    and waiting.row(line).has_prompt
-}
-
 // Whether such a command has taken the prompt's place, as one that scrolls sideways does.
 fn Waiting.is_drawn_over(self, line: Line) -> Bool {
   @prompt.redraws

@@ -5,7 +5,7 @@
 // "Editor" by itself always means a console's line editor, such as readline. The one that Ctrl-X
 // Ctrl-E opens is the "external editor".
 part waiting, prompting, resting, typing_ahead, recalling, unconfirmed
-part feeding, entering, external_editor, sheets
+part feeding, reading, entering, external_editor, sheets
 
 import ./cells { Columns }
 import ./dont_keep { DontKeep }
@@ -301,6 +301,10 @@ fn Tracker.drop_old_copy(edit self) {
   if is_console and not @typing.draft.starts_with(@command_at(waiting)) {
     @scanner.page.drop_first_rows(row)
   }
+}
+
+fn Tracker.window(self) -> Window {
+  Window { columns: @scanner.page.line.cells.columns, rows: @scanner.page.rows }
 }
 
 // Most lines are, and then their text isn't needed until they're saved.
