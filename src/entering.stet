@@ -18,6 +18,25 @@ spec fn Tracker.is_waiting_at(self, prompt: Prompt) -> Bool {
     and (own.kind, own.depth, own.group) == (prompt.kind, prompt.depth, prompt.group)
 }
 
+// `lines` are those that the keys finish, which have yet to join the typed ones.
+fn Tracker.read_keys_at_prompt(edit self, keys: [u8], lines: [TypedLine], now: MonotonicTime) {
+  does_enter_end_command = @does_enter_end_command()
+  edit waiting = @waiting else panic("a prompt is waiting")
+  waiting.is_used = true
+  if waiting.prompt.redraws and may_redraw(keys) { waiting.is_redrawn = true }
+  if @typing.draft.has_line_break() { waiting.has_paste = true }
+  if not does_enter_end_command {
+    if not lines.is_empty() { waiting.entered_at = now }  // The last one will count.
+  } else if waiting.entered is none {
+    if not lines.is_empty() {
+      waiting.entered = @typed.size
+      waiting.entered_at = now
+    }
+
+    @type_at_prompt(lines.first() else @typing.draft, now)
+  }
+}
+
 // What jobs have printed so far is saved, since the editor believes that those rows are its own.
 fn Tracker.type_at_prompt(edit self, typed: TypedLine, now: MonotonicTime) {
   waiting = @waiting else panic("a prompt is waiting")
@@ -46,7 +65,7 @@ fn Tracker.read_pasted_line(edit self, line: Line) -> Bool {
 // Which typed line the console has just shown at its prompt, if any. One that was entered at this
 // prompt needn't match, since it may come from the history.
 fn Tracker.typed_index(self, waiting: Waiting, text: Str) -> Size? {
-  if @scanner.sheet is not none { return none }
+  if not @is_command_on_page() { return none }  // Then the text can only be a job's.
   if waiting.prompt.kind is :new_console { return waiting.entered }
   earlier = @typed.first_items(min(waiting.entered else @typed.size, max_skipped_lines))
   earlier.find_where(typed => typed.may_show_as(text))

@@ -17,9 +17,7 @@ type Feed =
 // it depends on output that hasn't come yet.
 fn Tracker.feed(self, after: [u8], status: Status, is_all: Bool) -> Feed? {
   if @scanner.ending is not some(:line_break) { return :end }
-  if @scanner.sheet is not none {
-    return if try @leaves_sheet(after, is_all) { :from_sheet } else { :end }
-  }
+  if not @is_command_on_page() { return @feed_on_sheet(after, is_all) }
 
   if @waiting is some(waiting) and waiting.candidate is none {
     if try @leaves_for_external_editor(waiting, after, status, is_all) {

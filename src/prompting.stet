@@ -4,7 +4,7 @@
 // - The output has come to rest there (resting.stet). That's the usual way, and the surest.
 // - A line that was typed ahead follows it (typing_ahead.stet).
 // - Keys such as Up were pressed ahead, and an editor is about to answer them (recalling.stet).
-// - Python 3.13's editor has just finished a command there (sheets.stet).
+// - Python 3.13's editor has just finished a command there (python_3_13.stet).
 //
 // The last three can't wait for a rest, since the command may have taken the terminal by then.
 // So they're stricter about how the prompt looks. Every way asks `prompt_in` whose prompt it is,

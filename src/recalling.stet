@@ -70,7 +70,7 @@ fn Tracker.recalled_prompt(self, status: Status) -> Prompt? {
   claim if result is some(prompt) { @may_wait_at(prompt, status) }
 
   console = try @recalling_console(status)
-  if @scanner.sheet is not none { return none }
+  if not @is_command_on_page() { return none }
   if console.has_line_editor
       and @scanner.page.line.editor_cell is none
       and @upper_prompt.is_empty() {

@@ -5,7 +5,7 @@
 // "Editor" by itself always means a console's line editor, such as readline. The one that Ctrl-X
 // Ctrl-E opens is the "external editor".
 part waiting, prompting, resting, typing_ahead, recalling, unconfirmed
-part feeding, reading, entering, external_editor, sheets
+part feeding, reading, entering, external_editor, python_3_13
 
 import ./cells { Columns }
 import ./dont_keep { DontKeep }
@@ -347,7 +347,7 @@ pub fn Tracker.console_exited(edit self, group: Group, now: MonotonicTime) {
   @accept_candidate(now)
   if @waiting is some(waiting) and waiting.prompt.depth >= depth {
     @drop_prompt(now)
-    @scanner.sheet = none
+    @close_sheet()
   }
 
   @save(@take_above_prompt(), now)
@@ -431,12 +431,7 @@ fn Tracker.rest_line_editor(edit self, line: Line, status: Status, is_settled: B
     @scanner.forget_full_screen()  // Its program died without leaving it.
   }
 
-  if is_settled and edit @scanner.sheet is some(sheet) { sheet.resume() }
-  if @waiting is some(waiting)
-      and waiting.prompt.group != status.holder
-      and waiting.prompt.text == @scanner.sheet?.prompt {
-    @scanner.sheet = none  // Its program has died, or has been stopped.
-  }
+  @rest_sheet(status, is_settled)
 }
 
 fn Tracker.forget_stale(edit self, is_settled: Bool) {
@@ -448,7 +443,7 @@ fn Tracker.forget_stale(edit self, is_settled: Bool) {
   // if it wouldn't match any text.
   if is_settled and edit @waiting is some(waiting) and waiting.entered is none {
     waiting.has_rested = true
-    if @scanner.sheet is none { @typed.retain(typed => not typed.is_unknown()) }
+    if @does_enter_end_command() { @typed.retain(typed => not typed.is_unknown()) }
   }
 }
 
@@ -469,25 +464,13 @@ pub fn Tracker.read_keys(edit self, keys: [u8], status: Status) {
   }
 
   if lines.first() is some(typed) { @look_for_prompt(:enter(typed), status) }
-  if edit @waiting is some(waiting) {
-    if waiting.prompt.group != status.holder {
+  if @waiting?.prompt.group is some(group) {
+    if group != status.holder {
       @typing.draft.is_exact = false  // A key has started a job, such as a file picker.
       return
     }
 
-    waiting.is_used = true
-    if waiting.prompt.redraws and may_redraw(keys) { waiting.is_redrawn = true }
-    if @typing.draft.has_line_break() { waiting.has_paste = true }
-    if @scanner.sheet is not none {
-      if not lines.is_empty() { waiting.entered_at = status.now }  // It may only add a line.
-    } else if waiting.entered is none {
-      if not lines.is_empty() {
-        waiting.entered = @typed.size
-        waiting.entered_at = status.now
-      }
-
-      @type_at_prompt(lines.first() else @typing.draft, status.now)
-    }
+    @read_keys_at_prompt(keys, lines, status.now)
   }
 
   @typed.extend(lines)

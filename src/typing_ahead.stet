@@ -7,7 +7,7 @@ fn Tracker.typed_ahead_prompt(self, line: Line, status: Status) -> Prompt? {
   claim if result is some(prompt) { @may_wait_at(prompt, status) }
 
   is_ahead = not @typed.is_empty() or @is_external_edit_ahead()
-  if not is_ahead or not @is_console(status.holder) or @scanner.sheet is not none { return none }
+  if not is_ahead or not @is_console(status.holder) or not @is_command_on_page() { return none }
   if @waiting is some(waiting)
       and @typed_index(waiting, waiting.prompt.command_in(line)) is not none {
     return none
@@ -119,7 +119,7 @@ fn Tracker.prompt_before(self, typed: TypedLine, line: Line, status: Status) -> 
 
 // The other keys that were typed before the prompt went to a job.
 fn Tracker.keep_shown_draft(edit self, shown: Str) {
-  if @scanner.sheet is not none { return }  // They aren't shown on the page.
+  if not @is_command_on_page() { return }  // Then `shown` says nothing of them.
   is_exact = @typing.draft.is_exact or shown.is_empty()
   @typing.draft = TypedLine.new(shown)
   @typing.draft.is_exact = is_exact
@@ -149,17 +149,15 @@ fn Tracker.catch_up_with_draft(edit self, line: Line) {
   if @typed.is_empty() { @keep_shown_draft(shown) }
 }
 
-// A user who types at a prompt that has rested sees all that its console has read.
+// A user who types at a prompt that has rested sees all that its console has read. So earlier keys
+// only count if they're shown wherever that console draws its command.
 fn Tracker.drop_unshown_keys(edit self) {
   waiting = @waiting else return
   if not waiting.has_rested or waiting.entered is not none { return }
-  if @scanner.sheet is some(sheet) {
-    if waiting.is_used or sheet.command(@window().columns).text != "" { return }
-    @typed.clear()
-    @typing.draft = TypedLine.new()
-    return
+  if @is_command_on_page() {
+    @typed.retain(typed => typed.is_exact)
+    if not waiting.is_used { @keep_shown_draft(waiting.prompt.shown_keys) }
+  } else if not waiting.is_used {
+    @drop_keys_before_sheet()
   }
-
-  @typed.retain(typed => typed.is_exact)
-  if not waiting.is_used { @keep_shown_draft(waiting.prompt.shown_keys) }
 }

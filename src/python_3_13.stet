@@ -1,15 +1,25 @@
-// The part of the tracker that begins a block for the command on the scanner's sheet. Enter may
-// only add a line there, so it's the editor that says when a command is complete.
+// The part of the tracker that deals with Python 3.13's editor. While that's running, the scanner
+// has a sheet for what it draws (sheet.stet), which no other part looks at. It differs from other
+// editors in two ways, and the other parts ask about those by the next two functions.
 part of tracker
+
+// The page only gets this editor's prompt. So no line there can show a typed one, or vouch for a
+// prompt, and any text after the prompt is a job's.
+fn Tracker.is_command_on_page(self) -> Bool { @scanner.sheet is none }
+
+// Enter may only add a line in this editor. So it's the editor that says when a command is
+// complete, and all the lines that were typed until then are that command's.
+fn Tracker.does_enter_end_command(self) -> Bool { @scanner.sheet is none }
 
 const sheet_done_mark = "\r{line_editor_done_mark}"
 
-// Whether the line feed that the scanner has stopped at is the editor's last, and not a job's.
-// Returns none if it's too soon to say.
-fn Tracker.leaves_sheet(self, after: [u8], is_all: Bool) -> Bool? {
-  if not sheet_done_mark.starts_with(after.first_items(sheet_done_mark.size)) { return false }
-  if after.size >= sheet_done_mark.size { return true }
-  if is_all { not after.is_empty() and not @typed.is_empty() } else { none }
+// The line feed that the scanner has stopped at is either the editor's last, or a job's. Returns
+// none if it's too soon to say.
+fn Tracker.feed_on_sheet(self, after: [u8], is_all: Bool) -> Feed? {
+  if not sheet_done_mark.starts_with(after.first_items(sheet_done_mark.size)) { return :end }
+  if after.size >= sheet_done_mark.size { return :from_sheet }
+  if not is_all { return none }
+  if after.is_empty() or @typed.is_empty() { :end } else { :from_sheet }
 }
 
 fn Tracker.begin_from_sheet(edit self, status: Status) {
@@ -99,3 +109,24 @@ fn Tracker.save_jobs_text(edit self, waiting: Waiting, line: Line, now: Monotoni
   @save(@scanner.page.take_through(line.id), now)
   @save_text(text, now)
 }
+
+// If the editor has drawn nothing by the first key at its prompt, the earlier keys went to a job.
+fn Tracker.drop_keys_before_sheet(edit self) {
+  sheet = @scanner.sheet else panic("there's a sheet")
+  if sheet.command(@window().columns).text != "" { return }
+  @typed.clear()
+  @typing.draft = TypedLine.new()
+}
+
+fn Tracker.rest_sheet(edit self, status: Status, is_settled: Bool) {
+  edit sheet = @scanner.sheet else return
+  if is_settled { sheet.resume() }
+  if @waiting?.prompt is some(prompt)
+      and prompt.group != status.holder
+      and prompt.text == sheet.prompt {
+    @close_sheet()  // Its program has died, or has been stopped.
+  }
+}
+
+// An editor that doesn't finish leaves its sheet open, which would swallow the next console's text.
+fn Tracker.close_sheet(edit self) { @scanner.sheet = none }
