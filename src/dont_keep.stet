@@ -1,4 +1,5 @@
 // The texts that `--dont-keep` gives. A block whose command has one stays out of the folder.
+// This only matches them, and leaving_out.stet has the rule.
 import ./cells { width_of }
 import ./typing { TypedLine }
 
@@ -12,10 +13,10 @@ pub fn DontKeep.is_in(self, command: Str) -> Bool {
   @texts.any(text => command.contains(text))
 }
 
-// Whether the keys may have entered such a command. If the console has edited them, only what it
-// showed can rule that out, and `is_seen_whole` says that this was all of the command.
-pub fn DontKeep.may_be_typed(self, typed: TypedLine, is_seen_whole: Bool) -> Bool {
-  @texts.any(text => if typed.is_exact { typed.contains(text) } else { not is_seen_whole })
+// Whether the keys may have entered such a command. If the console has edited them, they may have
+// entered anything.
+pub fn DontKeep.may_be_typed(self, typed: TypedLine) -> Bool {
+  @texts.any(text => not typed.is_exact or typed.contains(text))
 }
 
 // Whether an editor may be showing such a command as this text.

@@ -54,9 +54,7 @@ fn Tracker.read_pasted_line(edit self, line: Line) -> Bool {
   added = pasted.paste.read(line.text) else return pasted.paste.contains(line.text.trim())
   if @outline.running.last() is some(innermost) and innermost.block == pasted.block {
     @outline.continue_command(added, @outline.blocks[innermost.block].started)
-    if is_cut(added) and @outline.dont_keep.may_be_typed(pasted.paste.typed, false) {
-      @outline.mark_unwanted()
-    }
+    if @is_unwanted(:after_enter(added, pasted.paste.typed)) { @outline.mark_unwanted() }
   }
 
   true
@@ -168,7 +166,7 @@ fn Tracker.begin(
   }
 
   name = name_of(waiting.prompt.text, text, @window())
-  is_unwanted = @may_be_unwanted(waiting, line, @typed[index], name)
+  is_unwanted = @is_unwanted(:at_prompt(waiting, line, name, @typed[index]))
   @typed.remove_range(0, index + 1)
 
   // The echo can be read well after the command has started.
@@ -211,32 +209,6 @@ fn Tracker.add_command(
 
 fn Tracker.count_early_lines(edit self, depth: Size) {
   @consoles[depth].early_lines = @outline.blocks[@outline.running[depth].block].line_count
-}
-
-// The outline looks for the unwanted texts in a command's name, but that can lack some of it.
-fn Tracker.may_be_unwanted(
-  self,
-  waiting: Waiting,
-  line: Line,
-  typed: TypedLine,
-  name: Str,
-) -> Bool {
-  is_cut_short = may_lack_text(waiting.prompt.text, name, @window())
-
-  // Keys that came before the prompt may have been cut down to what the screen showed of them.
-  if is_cut_short and @outline.dont_keep.may_be_typed(waiting.early_draft, false) { return true }
-  if not typed.is_exact and @outline.dont_keep.may_be_shown(waiting.row(line).text) { return true }
-  @outline.dont_keep.may_be_typed(typed, not is_cut_short and @is_shown_whole(waiting, line))
-}
-
-// Whether the line has a prompt, and then all of its command and nothing else. The prompt may have
-// changed a little, as it does to show vi's mode.
-fn Tracker.is_shown_whole(self, waiting: Waiting, line: Line) -> Bool {
-  drawn = line.text.trim_prefix(waiting.prompt.output_before)
-  ending = prompts.mark(waiting.prompt.text)
-  has_prompt = waiting.row(line).has_prompt
-    or (not @echo.has_met_job and not ending.is_empty() and drawn.contains("{ending} "))
-  has_prompt and not @echo.is_mixed and not is_scrolled(waiting.prompt.text, drawn, @window())
 }
 
 // The prompt and what was typed at it are no output, and what's above them is the earlier block's.

@@ -44,11 +44,7 @@ fn Tracker.begin_from_sheet(edit self, status: Status) {
     drawn.text
   }
 
-  is_seen_whole = not drawn.is_tall and not drawn.is_cut and not sheet.may_be_garbled
-  dont_keep = @outline.dont_keep
-  is_unwanted = dont_keep.is_in(drawn.text)
-    or (not is_seen_whole and not is_exact and dont_keep.is_used())
-    or (not is_seen_whole and typed.any(keys => dont_keep.may_be_typed(keys, false)))
+  is_unwanted = @is_unwanted(:on_sheet(drawn, typed))
   name = name_of(waiting.prompt.text, text, @window())
   @save_jobs_text(waiting, line, status.now)
   @add_command(

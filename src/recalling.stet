@@ -90,17 +90,3 @@ fn Waiting.is_drawn_over(self, line: Line) -> Bool {
     and line.id == @prompt.line
     and not @row(line).has_prompt
 }
-
-// A recalled command gets no block if its job had the terminal before its prompt was read. So the
-// block that it joins is left out in its place, unless some of that is in the folder already.
-fn Tracker.leave_out_joined(edit self, line: Line) {
-  running = @outline.running.last() else return
-  if not line.is_editing or not @outline.dont_keep.is_used() { return }
-  if @typed.first_items(max_skipped_lines).all(typed => typed.is_exact) { return }
-  first = @outline.blocks[running.block].first_span
-  is_unwritten = first + 1 == @outline.spans.size and @outline.spans[first].start >= @written_lines
-  may_be_drawn_over = line.editor_start is some(start) and start > 0
-  if is_unwritten and (may_be_drawn_over or @outline.dont_keep.may_be_shown(line.text)) {
-    @outline.mark_unwanted()
-  }
-}

@@ -31,12 +31,12 @@ pub type Sheet {
   has_jumped: Bool = false,  // It then only prints a line feed to scroll.
   is_inserting: Bool = false,
   has_deleted: Bool = false,
-  pub readonly may_be_garbled: Bool = false,
+  may_be_garbled: Bool = false,
 }
 
 // `is_cut` says that the text lacks rows that were never drawn. A command that's taller than the
 // window may also have rows that were changed while they were out of it.
-pub data Drawn { text: Text, is_cut: Bool, is_tall: Bool }
+pub data Drawn { text: Text, is_cut: Bool, is_tall: Bool, may_be_garbled: Bool }
 
 pub fn Sheet.new(height: Rows) -> Sheet { Sheet { height } }
 
@@ -152,9 +152,9 @@ pub fn Sheet.run(edit self, command: u8, count: Size, second: Size) -> Bool {
 pub fn Sheet.command(self, columns: Columns) -> Drawn {
   rows = @rows[min(@first_row, @rows.size)..].map(cells => cells.text())
   size = (rows.find_last_where(row => not row.is_empty()) else -1) + 1
-  is_tall = @top > 0
+  (is_tall, may_be_garbled) = (@top > 0, @may_be_garbled)
   first = rows.first()?.strip_prefix(@prompt else "")
-    else return Drawn { text: "", is_cut: true, is_tall }
+    else return Drawn { text: "", is_cut: true, is_tall, may_be_garbled }
   var text: Text = first, more: Text? = none
   for at in 1..size {
     (above, row) = (rows[at - 1], rows[at])
@@ -166,11 +166,11 @@ pub fn Sheet.command(self, columns: Columns) -> Drawn {
 
     more = more else prompts.leading_prompt(row)
     line = if more is some(prompt) { row.strip_prefix(prompt) } else { none }
-    if line is none and is_tall { return Drawn { text, is_cut: true, is_tall } }
+    if line is none and is_tall { return Drawn { text, is_cut: true, is_tall, may_be_garbled } }
     text.add("\n{line else row}")
   }
 
-  Drawn { text, is_cut: size > 0 and wraps(rows[size - 1], "", columns), is_tall }
+  Drawn { text, is_cut: size > 0 and wraps(rows[size - 1], "", columns), is_tall, may_be_garbled }
 }
 
 // A row that goes on ends in a backslash, in the last column unless a wide character didn't fit.

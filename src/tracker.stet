@@ -5,7 +5,7 @@
 // "Editor" by itself always means a console's line editor, such as readline. The one that Ctrl-X
 // Ctrl-E opens is the "external editor".
 part waiting, prompting, resting, typing_ahead, recalling, unconfirmed
-part feeding, reading, entering, external_editor, python_3_13
+part feeding, reading, entering, external_editor, python_3_13, leaving_out
 
 import ./cells { Columns }
 import ./dont_keep { DontKeep }
@@ -198,21 +198,6 @@ pub fn Tracker.take_text(edit self) -> List<u8> { @outline.take_text() }
 pub fn Tracker.set_out_of_room(edit self, is_out: Bool) { @outline.set_out_of_room(is_out) }
 
 pub fn Tracker.set_written_lines(edit self, count: Size) { @written_lines = count }
-
-// The outermost running block whose command may yet get a text that the user doesn't want kept.
-pub fn Tracker.undecided_block(self) -> Size? {
-  if not @outline.dont_keep.is_used() { return none }
-  for depth, running in @outline.running {
-    block = @outline.blocks[running.block]
-    is_asked_for = @waiting is some(waiting)
-      and waiting.prompt.kind is :continuation
-      and waiting.prompt.depth == depth
-    is_being_shown = block.is_from_external_editor() or @pasted?.block == running.block
-    if @may_go_on(depth) or is_asked_for or is_being_shown { return running.block }
-  }
-
-  none
-}
 
 pub fn Tracker.is_pasting(self) -> Bool { @typing.is_pasting() }
 

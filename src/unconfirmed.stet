@@ -38,8 +38,7 @@ fn Tracker.withhold_old_copies(edit self) {
   waiting.notes.retain(note => not @scanner.page.is_gone(note.id))
 }
 
-// A new console's prompt wasn't one, so its lines are output after all. But a draft at an editor's
-// prompt is never output at a known console, so one that mustn't be kept isn't here either.
+// A new console's prompt wasn't one, so its lines are output after all, but for an unwanted draft.
 fn Tracker.dismiss_new_console(edit self, now: MonotonicTime) {
   if @waiting?.prompt.kind is not some(:new_console) { return }
   waiting = @waiting.take() else return
@@ -53,11 +52,6 @@ fn Tracker.dismiss_new_console(edit self, now: MonotonicTime) {
     if not @is_unwanted_draft(waiting, note.text.trim_suffix(note.output else "")) { continue }
     @notes[note.id] = Note { ..note, output: bare + (note.output else "") }
   }
-}
-
-fn Tracker.is_unwanted_draft(self, waiting: Waiting, text: Str) -> Bool {
-  draft = waiting.prompt.text_after(text) else return false
-  waiting.prompt.redraws and waiting.is_used and @outline.dont_keep.is_in(draft)
 }
 
 // Looks for a prompt at the start of a line that has ended, before a job's text.
@@ -121,14 +115,11 @@ fn Tracker.uncover_prompt(edit self, status: Status) -> Bool {
 
 // A builtin or a Python statement runs while its console holds the terminal, so the holder doesn't
 // rule out a pause. But a console with a line editor has that running at its prompt, unless it has
-// just given it up, as at `exec dash`. In any other, it's only worth waiting if the rest of a
-// result mustn't be kept.
+// just given it up, as at `exec dash`. In any other, it's only worth waiting for `--dont-keep`.
 fn Tracker.may_be_paused(self, prompt: Prompt, status: Status) -> Bool {
   console = @consoles.get(prompt.depth) else return false
-  running = @outline.running.get(prompt.depth) else return false
-  if prompt.redraws { return false }
-  if console.has_line_editor or (console.is_raw and not status.is_raw) { return true }
-  prompt.kind is :known and prompt.text != console.prompt and not @outline.is_kept(running.block)
+  if prompt.redraws or prompt.depth >= @outline.running.size { return false }
+  console.has_line_editor or (console.is_raw and not status.is_raw) or @must_outlast_pause(prompt)
 }
 
 fn Tracker.hold_paused(edit self, prompt: Prompt, now: MonotonicTime) {
