@@ -33,7 +33,7 @@ fn Tracker.is_still_at(self, waiting: Waiting, line: Line, status: Status) -> Bo
       or waiting.is_drawn_over(line))
 }
 
-// Where the console's own prompt begins, if it has come after such text on the same line.
+// Where the console's own prompt begins, if it has come after a false one on the same line.
 fn Tracker.later_prompt_start(self, line: Line, holder: Group) -> Size? {
   console = try @console_of(holder)
   before = try line.text[..line.cursor].strip_suffix(console.prompt)

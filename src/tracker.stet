@@ -4,8 +4,12 @@
 //
 // "Editor" by itself always means a console's line editor, such as readline. The one that Ctrl-X
 // Ctrl-E opens is the "external editor".
+//
+// The first row of parts finds prompts, and prompting.stet says how. The second follows a line from
+// its line feed to its block, and the last decides which blocks stay out of the folder.
 part waiting, prompting, resting, typing_ahead, recalling, unconfirmed
-part feeding, reading, entering, external_editor, python_3_13, leaving_out
+part feeding, reading, entering, external_editor, python_3_13
+part leaving_out
 
 import ./cells { Columns }
 import ./dont_keep { DontKeep }
