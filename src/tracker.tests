@@ -11,9 +11,15 @@ const screen_rows = 6
 // A tracker, and the terminal that it watches.
 type Watched { tracker: Tracker, status: Status, saved: List<u8> = [] }
 
-fn at_first_prompt(prompt: Str = "$ ", columns: Columns = 80, rows: Rows = screen_rows) -> Watched {
-  status = Status { holder: shell, now: Clock.monotonic() }
-  var watched = Watched { tracker: Tracker.new(columns, rows), status }
+fn at_first_prompt(
+  prompt: Str = "$ ",
+  columns: Columns = 80,
+  rows: Rows = screen_rows,
+  is_raw: Bool = false,
+  take dont_keep: DontKeep = DontKeep {},
+) -> Watched {
+  status = Status { holder: shell, now: Clock.monotonic(), is_raw }
+  var watched = Watched { tracker: Tracker.new(columns, rows, dont_keep), status }
   watched.show(shell, prompt)
   watched
 }
@@ -514,10 +520,10 @@ fn readline_exchanges(command: Str, route: Route, columns: Int) -> List<(Text, T
 
 test "each block has its command and its lines, whatever their lengths" (
   columns: Width,
-  marks_editing: Bool,
+  reader: Editor,
   runs: List<Run>,
 ) {
-  prompt = if marks_editing { "{editor}$ " } else { "$ " }
+  prompt = "{reader.start}$ "
   var watched = at_first_prompt(prompt, columns), expected = List<Text>()
   watched.status.is_raw = true
   for run in runs.first_items(8) {
@@ -537,7 +543,7 @@ test "each block has its command and its lines, whatever their lengths" (
     }
 
     lines = run.output.first_items(8).map(length => "o".repeat(length))
-    if marks_editing { watched.print(shell, editor_done) }
+    if reader is :marked { watched.print(shell, reader.done) }
     for line in lines { watched.print(job, "{line}\n") }
     watched.show(shell, prompt)
     expected.push("{command}: {lines.join("|")}")
@@ -1213,53 +1219,62 @@ table Printed | text: Str   | saved: Str {
 
 data Editing { actions: List<Action>, is_one_burst: Bool, reads: Reads, output: List<Printed> }
 
+// The console is the shell itself, or one inside it. Returns the blocks that it took to get there.
+fn Watched.open_readline(edit self, reader: Reader, is_nested: Bool) -> List<Text> {
+  @status.is_raw = true
+  if not is_nested { return [] }
+  @enter("sh")
+  @show(job, "{reader.done}{reader.start}$ ")
+  ["sh*: "]
+}
+
+// Presses keys and prints the console's answers, in turn or else with all the keys first.
+fn Watched.play(edit self, exchanges: [(Text, Text)], is_one_burst: Bool, reads: Reads) {
+  if is_one_burst { @press(exchanges.map(exchange => exchange.0).join("")) }
+  for (keys, answer) in exchanges {
+    if not is_one_burst {
+      @pause(1s)
+      @press(keys)
+    }
+
+    @print_in(reads, @status.holder, answer)
+  }
+}
+
+// Prints a command's result and the next prompt. Returns how `blocks` should describe that block.
+fn Watched.answer(edit self, reader: Reader, reads: Reads, name: Str, output: [Printed]) -> Text {
+  @print_in(reads, @status.holder, "{reader.done}{text_of(output)}{reader.start}$ ")
+  @pause(1s)
+  indent = if @status.holder == shell { "" } else { "  " }
+  "{indent}{name}: {output.map(printed => printed.saved).join("|")}"
+}
+
+fn text_of(output: [Printed]) -> Text { output.map(printed => "{printed.text}\n").join("") }
+
 test "however a command is pasted, recalled and edited, its block has its lines and its output" (
-  marks_editing: Bool,
+  reader: Editor,
   is_nested: Bool,
   editings: List<Editing>,
 ) {
-  (start, done) = if marks_editing { (editor, editor_done) } else { ("", "") }
-  var watched = at_first_prompt("{start}$ ", readline.columns, 99), expected = List<Text>()
-  watched.status.is_raw = true
-  if is_nested {
-    watched.enter("sh")
-    watched.show(job, "{done}{start}$ ")
-    expected.push("sh*: ")
-  }
-
-  console = watched.status.holder
+  var watched = at_first_prompt("{reader.start}$ ", readline.columns, 99)
+  var expected = watched.open_readline(reader, is_nested)
   for editing in editings.first_items(3) {
-    var line = Readline.new(marks_editing)
+    var line = Readline.new(reader is :marked)
     actions = editing.actions.first_items(8)
     exchanges = actions.map(action => line.act(action)) + [line.enter()]
 
     // Without marks, only the keys can tell the lines of a hurried command from its output.
-    is_foreseen = actions.all(action => action is :paste(_) | :letter)
-    is_one_burst = editing.is_one_burst and (marks_editing or is_foreseen)
-    if is_one_burst {
-      watched.press(exchanges.map(exchange => exchange.0).join(""))
-    }
-
-    for (keys, answer) in exchanges {
-      if not is_one_burst {
-        watched.pause(1s)
-        watched.press(keys)
-      }
-
-      watched.print_in(editing.reads, console, answer)
-    }
-
-    output = editing.output.first_items(if line.command().is_empty() { 0 } else { 3 })
-    lines = output.map(printed => "{printed.text}\n").join("")
+    is_foreseen = reader is :marked or actions.all(action => action is :paste(_) | :letter)
+    watched.play(exchanges, editing.is_one_burst and is_foreseen, editing.reads)
 
     // Nor can blank rows at a command's end then be told from a result that begins the same way.
+    output = editing.output.first_items(if line.command().is_empty() { 0 } else { 3 })
+    lines = text_of(output)
     is_like_move = lines.starts_with("\n") and lines.trim_chars("\n").starts_with("\r")
-    if not marks_editing and (is_like_move or line.is_above_blank_rows()) { return }
-    watched.print_in(editing.reads, console, "{done}{lines}{start}$ ")
-    watched.pause(1s)
+    if reader is :unmarked and (is_like_move or line.is_above_blank_rows()) { return }
+    block = watched.answer(reader, editing.reads, line.command(), output)
     if line.command().is_empty() { continue }
-    result = output.map(printed => printed.saved).join("|")
-    expected.push("{if is_nested { "  " } else { "" }}{line.command()}: {result}")
+    expected.push(block)
     expect watched.tracker.outline.blocks.last()?.line_count == output.size
   }
 
@@ -1872,50 +1887,26 @@ test "a command that's run from an editor gets a block, which is timed from thos
   expect watched.tracker.outline.blocks[1].duration(watched.status.now) == 2s
 }
 
-test "however a draft is made and sent to the editor, its block has just what's printed after" (
-  marks_editing: Bool,
+test "however a draft is made and sent to an external editor, its block has just what's printed after" (
+  reader: Editor,
   is_nested: Bool,
   editings: List<Editing>,
 ) {
-  (start, done) = if marks_editing { (editor, editor_done) } else { ("", "") }
-  var watched = at_first_prompt("", readline.columns, 99), expected = List<Text>()
-  watched.status.is_raw = true
-  watched.show(shell, "{start}$ ")
-  if is_nested {
-    watched.enter("sh")
-    watched.show(job, "{done}{start}$ ")
-    expected.push("sh*: ")
-  }
-
-  console = watched.status.holder
+  var watched = at_first_prompt("{reader.start}$ ", readline.columns, 99, is_raw: true)
+  var expected = watched.open_readline(reader, is_nested)
   for editing in editings.first_items(3) {
-    var line = Readline.new(marks_editing)
-    exchanges = editing.actions.first_items(8).map(action => line.act(action))
-      + [(external_edit_keys, line.enter().1)]
+    var line = Readline.new(reader is :marked)
+    drafting = editing.actions.first_items(8).map(action => line.act(action))
+    exchanges = drafting + [(external_edit_keys, line.enter().1)]
 
-    // Without marks, nothing tells the lines of a hurried draft from the console's leaving it.
-    is_one_burst = editing.is_one_burst and marks_editing
-    if is_one_burst {
-      watched.press(exchanges.map(exchange => exchange.0).join(""))
-    }
+    // Without marks, nothing tells the lines of a hurried draft from the console's leaving it, or
+    // blank rows at its end from a result.
+    watched.play(exchanges, editing.is_one_burst and reader is :marked, editing.reads)
+    if reader is :unmarked and line.is_above_blank_rows() { return }
 
-    for (keys, answer) in exchanges {
-      if not is_one_burst {
-        watched.pause(1s)
-        watched.press(keys)
-      }
-
-      watched.print_in(editing.reads, console, answer)
-    }
-
-    // Nor can blank rows at its end then be told from a result.
-    if not marks_editing and line.is_above_blank_rows() { return }
-    output = editing.output.first_items(3)
-    lines = output.map(printed => "{printed.text}\n").join("")
-    watched.print_in(editing.reads, console, "{done}copy\n{lines}{start}$ ")
-    watched.pause(1s)
-    result = output.map(printed => "|{printed.saved}").join("")
-    expected.push("{if is_nested { "  " } else { "" }}(from the editor): copy{result}")
+    // Bash begins with its copy of the command.
+    output = [Printed.word] + editing.output.first_items(3)
+    expected.push(watched.answer(reader, editing.reads, "(from the editor)", output))
   }
 
   expect watched.blocks() == expected
@@ -2078,16 +2069,9 @@ test "keys that look like node's prompt aren't one, where it has erased a sugges
   expect watched.blocks() == ["node*: Welcome", "  {start}> 1*: "]
 }
 
-fn watching_for(
-  take text: Text,
-  prompt: Str = "\u{1b}[?2004h$ ",
-  columns: Columns = 80,
-) -> Watched {
-  status = Status { holder: shell, now: Clock.monotonic(), is_raw: true }
-  tracker = Tracker.new(columns, screen_rows, DontKeep { texts: [text] })
-  var watched = Watched { tracker, status }
-  watched.show(shell, prompt)
-  watched
+// As with `--dont-keep` and this text.
+fn leaving_out(take text: Text, prompt: Str = "\u{1b}[?2004h$ ", columns: Columns = 80) -> Watched {
+  at_first_prompt(prompt, columns, is_raw: true, dont_keep: DontKeep { texts: [text] })
 }
 
 fn Watched.keeps_last(self) -> Bool { @tracker.outline.is_kept(@tracker.outline.blocks.size - 1) }
@@ -2099,7 +2083,7 @@ test "any line of a tall paste counts, and a tall command from the history may h
   drawn = lines[..screen_rows + 1].join("\n\r") + "\r" + lines[screen_rows + 1..].join("\r")
   is_pasted = each(true, false)
   keys: Text = if is_pasted { pasted(lines.join("\n")) } else { up }
-  var watched = watching_for("TOKEN"), prompt = ""
+  var watched = leaving_out("TOKEN"), prompt = ""
   (is_ahead, is_entered_at_once) = each((false, false), (false, true), (true, false))
   if is_ahead {
     watched.enter("sleep 1")
@@ -2123,7 +2107,7 @@ test "so does a line that an editor only shows after Enter" {
   secret_line = each(0..=screen_rows + 2)
   lines =
     List.filled_by(screen_rows + 2, at => if at == secret_line { "TOKEN" } else { "line {at}" })
-  var watched = watching_for("TOKEN")
+  var watched = leaving_out("TOKEN")
   watched.press(pasted(lines.join("\n")) + each("", left) + "\r")
   is_exact = watched.tracker.typed[0].is_exact
   watched.show(shell, "{lines.join("\n")}\n{editor_done}")
@@ -2133,7 +2117,7 @@ test "so does a line that an editor only shows after Enter" {
 test "a text can have blanks that aren't in the command's name" {
   (text, keys, shown): (Text, Text, Str) =
     each(("env ", "env ", "env "), (" ls", " ls", " ls"), ("a\tb", pasted("a\tb"), "a     b"))
-  var watched = watching_for(text)
+  var watched = leaving_out(text)
   watched.type_shown(keys, shown)
   watched.type_shown("\r", "\n{editor_done}")
   expect not watched.keeps_last()
@@ -2141,7 +2125,7 @@ test "a text can have blanks that aren't in the command's name" {
 
 test "a text that was erased, or passed in the history, isn't in the command" {
   (keys, erasing): (Text, Text) = each(("TOKEN", "\u{17}"), ("TOKEN", "\u{15}"), (up, up))
-  var watched = watching_for("TOKEN")
+  var watched = leaving_out("TOKEN")
   watched.type_shown(keys, "TOKEN")
   watched.type_shown(erasing, "\u{8}".repeat(5) + erase)
   watched.type_shown("ls\r", "ls\n{editor_done}")
@@ -2150,7 +2134,7 @@ test "a text that was erased, or passed in the history, isn't in the command" {
 
 test "a command that a job broke into is matched by its keys, or else may have any text" {
   (keys, rest): (Text, Text) = each(("TO", "KEN"), ("TO", "P"), (up, "P"))
-  var watched = watching_for("TOKEN")
+  var watched = leaving_out("TOKEN")
   watched.type_shown(keys, "TO")
   watched.show(shell, "late\n")
   watched.type_shown("{rest}\r", "{rest}\n{editor_done}")
@@ -2158,7 +2142,7 @@ test "a command that a job broke into is matched by its keys, or else may have a
 }
 
 test "a line that's taller than the window can be entered from its first row" {
-  var watched = watching_for("TOKEN")
+  var watched = leaving_out("TOKEN")
   command = "TOKEN={"y".repeat(80 * (screen_rows + 2))}"
   watched.type_shown(pasted(command), command)
   watched.type_shown("\u{1}", "{up.repeat(screen_rows + 2)}\r{right}{right}")
@@ -2169,7 +2153,7 @@ test "a line that's taller than the window can be entered from its first row" {
 }
 
 test "no part of a recalled line is output, even if it's longer than the longest that's held" {
-  var watched = watching_for("TOKEN")
+  var watched = leaving_out("TOKEN")
   watched.type_shown(up, "{"y".repeat(each(70_000, 140_000))}TOKEN{"y".repeat(70_000)}")
   watched.type_shown("\r", "\n{editor_done}a\n")
   [block] = watched.blocks() else panic("there's just the command's")
@@ -2183,6 +2167,9 @@ table Reader | start: Str | done: Str   | is_raw: Bool {
   cooked     | ""         | ""          | false
 }
 
+// One that has a line editor, which may or may not mark where it starts and ends.
+type Editor = Reader where it is not :cooked
+
 fn Watched.prompt_as(edit self, reader: Reader, prompt: Str = "me$ ") {
   @status.is_raw = reader.is_raw
   @show(shell, "{reader.start}{prompt}")
@@ -2195,7 +2182,7 @@ fn Watched.run_in(edit self, reader: Reader, command: Str) {
 }
 
 fn after_true(reader: Reader) -> Watched {
-  var watched = watching_for("TOKEN", "")
+  var watched = leaving_out("TOKEN", "")
   watched.prompt_as(reader)
   watched.run_in(reader, "true")
   watched.prompt_as(reader)
@@ -2309,7 +2296,7 @@ fn Watched.print_bare(edit self, reads: Reads, text: Str) {
 }
 
 fn starting_python_3_13() -> Watched {
-  var watched = watching_for("TOKEN", columns: python_editor.columns)
+  var watched = leaving_out("TOKEN", columns: python_editor.columns)
   watched.enter("python3")
   watched.show(job, editor_done)
   watched
@@ -2442,15 +2429,14 @@ fn Watched.redisplay(edit self, prompt: Str, start: Str, redisplays: [Redisplay]
 }
 
 test "however a line is shown again, a first prompt has the blocks that a later one would" (
-  is_marked: Bool,
+  reader: Editor,
   is_nested: Bool,
   is_recalled: Bool,
   redisplays: List<Redisplay>,
 ) {
-  reader: Reader = if is_marked { :marked } else { :unmarked }
   var outcomes = List<List<Text>>()
   for is_first in [true, false] {
-    var watched = watching_for("TOKEN", if is_nested { "{editor}$ " } else { "" })
+    var watched = leaving_out("TOKEN", if is_nested { "{editor}$ " } else { "" })
     if is_nested { watched.type_shown("sh\r", "sh\n{editor_done}") }
     watched.show(if is_nested { job } else { shell }, "{reader.start}me$ ")
     if not is_first {
@@ -2474,7 +2460,7 @@ test "if no line is entered there, it's all output but a draft that mustn't be k
   is_unwanted: Bool,
   redisplays: List<Redisplay>,
 ) {
-  var watched = watching_for("TOKEN")
+  var watched = leaving_out("TOKEN")
   watched.type_shown("menu\r", "menu\n{editor_done}")
   watched.show(job, "pick> ")
   draft = if is_unwanted { "TOKEN" } else { "other" }
@@ -2490,7 +2476,7 @@ test "if no line is entered there, it's all output but a draft that mustn't be k
 }
 
 test "whatever is before its prompt, and however early it's recalled, a command has the same block" (
-  is_marked: Bool,
+  reader: Editor,
   before: Length,
   recalls: List<readline.Snippet>,
   clears: Bool,
@@ -2498,7 +2484,6 @@ test "whatever is before its prompt, and however early it's recalled, a command 
   actions: List<Action>,
   reads: Reads,
 ) {
-  reader: Reader = if is_marked { :marked } else { :unmarked }
   var watched = at_first_prompt("", readline.columns, 99), line = Readline.new(false)
   watched.prompt_as(reader, "$ ")
   watched.run_in(reader, "job")
@@ -2517,13 +2502,8 @@ test "whatever is before its prompt, and however early it's recalled, a command 
   }
 
   exchanges.append(actions.first_items(4).map(action => line.act(action)) + [line.enter()])
-  for (keys, answer) in exchanges {
-    watched.pause(1s)
-    watched.press(keys)
-    watched.print_in(reads, shell, answer)
-  }
-
-  if line.command().is_empty() or (not is_marked and line.is_above_blank_rows()) { return }
+  watched.play(exchanges, false, reads)
+  if line.command().is_empty() or (reader is :unmarked and line.is_above_blank_rows()) { return }
   watched.show(shell, "{reader.done}a\n{reader.start}$ ")
   expect watched.blocks() == ["job: {output}", "{line.command()}: a"]
 }
@@ -2540,7 +2520,7 @@ test "however a recalled command is shown, it isn't kept if it has the text" (
 ) {
   text = if is_wide { "秘密" } else { "TOKEN" }
   command = "c{"y".repeat(before)}{text}{"y".repeat(after + 12)}"
-  var watched = watching_for(text, columns: 16), wrapped = "", column = 2
+  var watched = leaving_out(text, columns: 16), wrapped = "", column = 2
   for char in command.chars {
     padding = if column % 16 == 15 and cells.width_of(char) == 2 { " " } else { "" }
     wrapped.add("{padding}{char}")
@@ -2572,17 +2552,16 @@ test "however a recalled command is shown, it isn't kept if it has the text" (
 }
 
 test "a recalled command is still kept if just the start of its prompt has changed" {
-  var watched = watching_for("TOKEN", "{editor}(ins)$ ")
+  var watched = leaving_out("TOKEN", "{editor}(ins)$ ")
   watched.type_shown("\u{1b}k", "\r(cmd)$ ls")
   watched.type_shown("\r", "\n{editor_done}")
   expect watched.blocks().size == 1 and watched.keeps_last()
 }
 
 test "whatever is printed while the rest of a command is asked for, it's one block" (
-  is_marked: Bool,
+  reader: Editor,
   lines: List<(List<Redisplay>, Bool)>,
 ) {
-  reader: Reader = if is_marked { :marked } else { :unmarked }
   var watched = after_true(reader), name = "a"
   watched.type_shown("a\r", "a\n{reader.done}{reader.start}> ")
   for (redisplays, has_job) in lines.first_items(3) {
