@@ -93,7 +93,7 @@ test "a job's copy of the prompt doesn't end its block" {
   expect watched.blocks() == ["imitate: $ ls|$ "]
 }
 
-test "nor does it when the shell holds the terminal between two jobs" {
+test "a job's copy of the prompt ends no block when the shell has the terminal between two jobs" {
   var watched = at_first_prompt()
   watched.enter("imitate; sleep 9")
   watched.print(job, "$ ")
@@ -102,7 +102,7 @@ test "nor does it when the shell holds the terminal between two jobs" {
   expect watched.blocks() == ["imitate; sleep 9*: "]
 }
 
-test "nor do prompts that are read after the job has gone, and that more output follows" {
+test "a copy of the prompt ends no block if more output follows, even once its job has gone" {
   var watched = at_first_prompt()
   watched.enter("cat log")
   watched.print(shell, "$ ")
@@ -681,7 +681,7 @@ test "clearing the screen keeps the lines so far" {
   expect watched.blocks() == ["top*: one|two|three"]
 }
 
-test "a background job can redraw its rows too" {
+test "a background job can redraw its rows" {
   var watched = at_first_prompt()
   watched.enter("pull &")
   watched.show(shell, "$ ")
@@ -873,7 +873,7 @@ fn Watched.type_shown(edit self, keys: Str, echo: Str) {
   @show(@status.holder, echo)
 }
 
-test "a job's text without a line break is kept apart too" {
+test "a job's text without a line break is kept apart from the command that's being typed" {
   var watched = beside_a_job()
   watched.type_shown("echo par", "echo par")
   watched.show(shell, "late")
@@ -902,7 +902,7 @@ test "an interrupted line that was edited is named by the pieces that were shown
   expect watched.blocks() == ["serve &: ", ": ok", "make tests*: "]
 }
 
-test "it gets a block even if none could be made out" {
+test "an interrupted line gets a block even if none of it could be made out" {
   var watched = beside_a_job()
   watched.type_shown(up, "makelate\n")
   watched.type_shown("\r", "\n")
@@ -1014,7 +1014,7 @@ test "a console can exit between its prompt and a pause" {
   expect watched.blocks() == ["node*: Welcome", "  1: > late"]
 }
 
-test "an answer after such a key isn't a command" {
+test "after a key has answered something like a prompt, the next answer isn't a command" {
   var watched = running_with_editor("menu")
   watched.show(job, "pick> ")
   (echo, stays_raw) = each(("y", true), ("yes", false))
@@ -1116,7 +1116,7 @@ test "a line of a paste that's read as a password is no part of the command" {
   expect watched.blocks() == ["db*: ", "  login ann: Password: |welcome"]
 }
 
-test "nor is a secret that a job was given, when the next command is part of it" {
+test "a secret that a job was given is no part of the next command, even if that's a part of it" {
   var watched = running_with_editor("login")
   watched.press(pasted("top\nsecret") + "\t\r")
   command = each("top", "to", "e")
@@ -1581,14 +1581,14 @@ test "the preview of a paste's unfinished last line isn't output" {
   expect watched.blocks() == ["node*: Welcome", "  a=1: 1", "  a+1: 2"]
 }
 
-test "nor is a blank line in its place, if a tab has completed that line" {
+test "a preview leaves no blank line, if a tab has completed a paste's last line" {
   var watched = in_node()
   watched.type_shown("1\rMa\t", "1\r\n1\n{node_prompt}Math\r\nObject\u{1b}[7G{up}")
   watched.type_shown("\r", "{erase_preview}\r\nObject\n{node_prompt}")
   expect watched.blocks() == ["node*: Welcome", "  1: 1", "  Math: Object"]
 }
 
-test "nor is the rest of that line, if the console pauses in it" {
+test "the rest of a paste's unfinished last line isn't output, if the console pauses in it" {
   var watched = in_python()
   watched.type_shown("(1,\r2)", "(1,\n... ")
   for key in ["2", ")"] { watched.show(job, key) }
@@ -1697,7 +1697,7 @@ test "a comment that's typed into cat isn't a prompt and a command" {
   expect watched.blocks() == ["cat >notes: # to do"]
 }
 
-test "nor does an answer that has a prompt's mark end its block" {
+test "an answer that has a prompt's mark doesn't end its block" {
   var watched = in_python()
   watched.enter("input('Price: ')")
   watched.show(job, "Price: ")
@@ -1745,7 +1745,7 @@ test "a prompt that ends in an arrow doesn't ask for the rest of cd" {
   expect watched.blocks() == ["cd /usr: ", "ls*: "]
 }
 
-test "psql asks for the rest of a command inside parentheses too" {
+test "psql asks for the rest of a command inside parentheses" {
   var watched = at_first_prompt("shop=# ")
   watched.enter("create table t (")
   watched.show(shell, "shop(# ")
@@ -1875,7 +1875,7 @@ test "however the width changes while a command is typed or recalled, it keeps i
 
 const external_edit_keys = "\u{18}\u{5}"
 
-test "a command that's run from an editor gets a block, which is timed from those keys" {
+test "a command from an external editor gets a block, which is timed from those keys" {
   var watched = beside_a_job()
   watched.type_shown("seq 2", "seq 2")
   watched.press(external_edit_keys)
@@ -1887,7 +1887,7 @@ test "a command that's run from an editor gets a block, which is timed from thos
   expect watched.tracker.outline.blocks[1].duration(watched.status.now) == 2s
 }
 
-test "however a draft is made and sent to an external editor, its block has just what's printed after" (
+test "however a draft is made and sent to an external editor, its block has just what follows" (
   reader: Editor,
   is_nested: Bool,
   editings: List<Editing>,
@@ -1912,7 +1912,7 @@ test "however a draft is made and sent to an external editor, its block has just
   expect watched.blocks() == expected
 }
 
-test "whatever happens next, a job from the editor has the blocks that Enter would give it" (
+test "whatever happens next, a job from an external editor has the blocks that Enter would give it" (
   is_first: Bool,
   steps: List<Step>,
 ) {
@@ -1929,7 +1929,7 @@ test "whatever happens next, a job from the editor has the blocks that Enter wou
   expect outcomes[1] == outcomes[0]
 }
 
-test "wherever the editor's keys fall in a line, a console that ignores them has the same blocks" {
+test "wherever Ctrl-X Ctrl-E falls in a line, a console that ignores it has the same blocks" {
   kind = each(Kind.all)
   var watched = running_with_editor("start")
   watched.show(job, kind.first_prompt())
@@ -1951,7 +1951,7 @@ test "wherever the editor's keys fall in a line, a console that ignores them has
   expect watched.blocks() == ["start*: ", "  6 * 7: 42"]
 }
 
-test "the editor's keys can be typed ahead, and the wait for the prompt isn't then counted" {
+test "Ctrl-X Ctrl-E can be typed ahead, and the wait for the prompt isn't then counted" {
   var watched = running_with_editor("sleep 1")
   watched.press("{each("", "read by sleep\r")}cd\rseq 1{external_edit_keys}")
   watched.pause(1s)
@@ -1961,7 +1961,7 @@ test "the editor's keys can be typed ahead, and the wait for the prompt isn't th
   expect watched.tracker.outline.blocks[2].duration(watched.status.now) == 0s
 }
 
-test "keys can follow the editor's before the console has answered" {
+test "keys can follow Ctrl-X Ctrl-E before the console has answered" {
   var watched = running_with_editor("serve &")
   (enter, is_ahead) = each(("", false), ("\r", false), ("\r", true))
   if not is_ahead { watched.show(shell, "{editor}$ ") }
@@ -1973,7 +1973,7 @@ test "keys can follow the editor's before the console has answered" {
   expect watched.blocks() == ["serve &: ", "(from the editor): seq 1|1", "ls*: a"]
 }
 
-test "a command that's half entered when it goes to the editor has just the editor's block" {
+test "a command that's half entered when it goes to an external editor has just one block" {
   var watched = beside_a_job()
   watched.type_shown("ls |\r", "ls |\n{editor_done}{editor}> ")
   watched.type_shown("wc{external_edit_keys}", "wc\n{editor_done}")
@@ -1982,7 +1982,7 @@ test "a command that's half entered when it goes to the editor has just the edit
   expect watched.blocks() == ["serve &: ", "(from the editor): {lines}"]
 }
 
-test "neither a preview nor a job's line is taken for an answer to the editor's keys" {
+test "neither a preview nor a job's line is taken for an answer to Ctrl-X Ctrl-E" {
   var watched = in_node()
   watched.type_shown("6 * 7{external_edit_keys}", "6 * 7\n42\u{1b}[8G{up}")
   watched.type_shown("\r", "{erase_preview}\r\n42\n{node_prompt}")
@@ -1995,7 +1995,7 @@ test "neither a preview nor a job's line is taken for an answer to the editor's 
   expect watched.blocks() == ["serve &: ", ": late", "ls*: "]
 }
 
-test "a console that has ignored the editor's keys can come back to the same text" {
+test "a console that has ignored Ctrl-X Ctrl-E can come back to the same text" {
   var watched = beside_a_job()
   watched.type_shown("ls {external_edit_keys}", "ls \u{7}")
   watched.type_shown("a\u{17}\r", "a\u{8}{erase}\n{editor_done}")
@@ -2076,7 +2076,7 @@ fn leaving_out(take text: Text, prompt: Str = "\u{1b}[?2004h$ ", columns: Column
 
 fn Watched.keeps_last(self) -> Bool { @tracker.outline.is_kept(@tracker.outline.blocks.size - 1) }
 
-test "any line of a tall paste counts, and a tall command from the history may have any text" {
+test "a text counts on any line of a tall paste, and a tall command from the history may have any" {
   secret_line = each(0..=screen_rows + 4)  // The last choice is past the end.
   lines =
     List.filled_by(screen_rows + 4, at => if at == secret_line { "TOKEN" } else { "line {at}" })
@@ -2103,7 +2103,7 @@ test "any line of a tall paste counts, and a tall command from the history may h
   expect watched.keeps_last() == (is_pasted and secret_line == lines.size)
 }
 
-test "so does a line that an editor only shows after Enter" {
+test "a text counts on any line of a paste that an editor only shows after Enter" {
   secret_line = each(0..=screen_rows + 2)
   lines =
     List.filled_by(screen_rows + 2, at => if at == secret_line { "TOKEN" } else { "line {at}" })
@@ -2225,7 +2225,7 @@ test "whatever a command prints, and wherever it pauses, none of it is lost" (
   expect watched.blocks() == ["true: ", "work: {printed.lines().join("|")}", "ls*: "]
 }
 
-test "nor is it if the command is interrupted there, or its console exits" {
+test "text like a prompt isn't lost if its command is interrupted there, or its console exits" {
   (reader, is_question) =
     each((Reader.marked, false), (Reader.marked, true), (Reader.cooked, false))
   var watched = after_true(reader)
@@ -2241,7 +2241,7 @@ test "nor is it if the command is interrupted there, or its console exits" {
   expect watched.saved.replace("^C", "") == "db -> \n".bytes
 }
 
-test "nor is it if a background job prints it" {
+test "text like a prompt isn't lost if a background job prints it" {
   reader = each(Reader.marked, Reader.unmarked)
   var watched = after_true(reader)
   watched.show(shell, "late\nme$ ls\ndb -> ")
@@ -2250,7 +2250,7 @@ test "nor is it if a background job prints it" {
   expect watched.blocks() == ["true: ", ": late|me$ ls|db -> up", "ls*: "]
 }
 
-test "nor is it if the next prompt is on its line, and has changed" {
+test "text like a prompt isn't lost if the next prompt is on its line, and has changed" {
   var watched = after_true(:marked)
   watched.run_in(:marked, "work")
   watched.print(shell, each("db -> ", "db $ "))
@@ -2268,7 +2268,7 @@ test "what an unwanted command prints after a pause is still its own" {
   expect watched.blocks() == ["true: ", "TOKEN: db -> up"]
 }
 
-test "so it is if Enter is pressed meanwhile, or a line is entered after more of the output" {
+test "a paused command keeps its output despite Enter by itself, or a line after more output" {
   (more, keys) = each(("", ""), ("wait", "ls"))
   var watched = after_true(:marked)
   watched.run_in(:marked, "TOKEN")
@@ -2277,7 +2277,7 @@ test "so it is if Enter is pressed meanwhile, or a line is entered after more of
   expect watched.blocks() == ["true: ", "TOKEN*: db -> {more}{keys}|up"]
 }
 
-test "a line that's entered at such text makes it a prompt, from when it was shown" {
+test "a line that's entered at paused text makes it a prompt, from when it was shown" {
   var watched = after_true(each(Reader.marked, Reader.unmarked))
   watched.run_in(:marked, "exec dash")
   watched.prompt_as(:cooked, each("me$ ", "go> "))
@@ -2456,7 +2456,7 @@ test "however a line is shown again, a first prompt has the blocks that a later 
   expect outcomes[0] == outcomes[1]
 }
 
-test "if no line is entered there, it's all output but a draft that mustn't be kept" (
+test "if no line is entered at a first prompt, it's all output but a draft that mustn't be kept" (
   is_unwanted: Bool,
   redisplays: List<Redisplay>,
 ) {
@@ -2587,7 +2587,7 @@ test "arrow keys that a job has read change nothing about the next prompt" {
   expect watched.blocks() == ["menu: ", "ls*: "]
 }
 
-test "a recalled command can be entered ahead too, and be drawn before the mode is looked at" {
+test "a recalled command can be entered ahead, and be drawn before the mode is looked at" {
   var watched = after_true(:marked)
   watched.run_in(:marked, "printf abc")
   watched.press("{up}{up}\r")
