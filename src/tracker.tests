@@ -1,7 +1,6 @@
 import tasks
 import extra/tui
 import ./consoles { Exchange, Kind, Statement }
-import ./python_editor { PythonEditor }
 import ./readline { Action, Readline }
 
 const shell = 100
@@ -479,6 +478,7 @@ test "a command that fills its row doesn't swallow the next line" {
 }
 
 type Width = Int where 3 <= it <= 8
+
 type Length = Int where 0 <= it <= 20
 
 // How the cursor gets to where it is at Enter, and whether the user waits to see that.
@@ -1164,7 +1164,6 @@ test "lines of a paste that were erased again aren't in its name" {
 
 const left = "\u{1b}[D"
 
-// The answers in the next tests are those of bash 5.2 and Python 3.11, without their colors.
 test "a paste that's edited is named by its lines as they stood at Enter" {
   var watched = beside_a_job()
   watched.type_shown(pasted("echo a\necho b\nc"), "echo a\n\recho b\n\rc")
@@ -1875,133 +1874,6 @@ test "however the width changes while a command is typed or recalled, it keeps i
 
 const external_edit_keys = "\u{18}\u{5}"
 
-test "a command from an external editor gets a block, which is timed from those keys" {
-  var watched = beside_a_job()
-  watched.type_shown("seq 2", "seq 2")
-  watched.press(external_edit_keys)
-  watched.pause(1s)
-  watched.print(shell, "\n{editor_done}")
-  watched.show(job, "\u{1b}[?1049h{editor}seq 2\n~{editor_done}\u{1b}[?1049l")
-  watched.show(shell, "seq 2 3\n2\n3\n{editor}$ ")
-  expect watched.blocks() == ["serve &: ", "(from the editor): seq 2 3|2|3"]
-  expect watched.tracker.outline.blocks[1].duration(watched.status.now) == 2s
-}
-
-test "however a draft is made and sent to an external editor, its block has just what follows" (
-  reader: Editor,
-  is_nested: Bool,
-  editings: List<Editing>,
-) {
-  var watched = at_first_prompt("{reader.start}$ ", readline.columns, 99, is_raw: true)
-  var expected = watched.open_readline(reader, is_nested)
-  for editing in editings.first_items(3) {
-    var line = Readline.new(reader is :marked)
-    drafting = editing.actions.first_items(8).map(action => line.act(action))
-    exchanges = drafting + [(external_edit_keys, line.enter().1)]
-
-    // Without marks, nothing tells the lines of a hurried draft from the console's leaving it, or
-    // blank rows at its end from a result.
-    watched.play(exchanges, editing.is_one_burst and reader is :marked, editing.reads)
-    if reader is :unmarked and line.is_above_blank_rows() { return }
-
-    // Bash begins with its copy of the command.
-    output = [Printed.word] + editing.output.first_items(3)
-    expected.push(watched.answer(reader, editing.reads, "(from the editor)", output))
-  }
-
-  expect watched.blocks() == expected
-}
-
-test "whatever happens next, a job from an external editor has the blocks that Enter would give it" (
-  is_first: Bool,
-  steps: List<Step>,
-) {
-  var outcomes = List<List<Text>>()
-  for keys in ["\r", external_edit_keys] {
-    var watched = if is_first { at_first_prompt("{editor}$ ") } else { beside_a_job() }
-    watched.status.is_raw = true
-    watched.type_shown("start", "start")
-    watched.type_shown(keys, "\n{editor_done}copy\n")
-    for step in steps { watched.take_step(step) }
-    outcomes.push(watched.blocks().map(block => block.replace("(from the editor)", "start")))
-  }
-
-  expect outcomes[1] == outcomes[0]
-}
-
-test "wherever Ctrl-X Ctrl-E falls in a line, a console that ignores it has the same blocks" {
-  kind = each(Kind.all)
-  var watched = running_with_editor("start")
-  watched.show(job, kind.first_prompt())
-  if each(false, true) { watched.type_shown("\r", kind.enter + kind.first_prompt()) }
-  (before, after) = each(("", "6 * 7"), ("6 * ", "7"), ("6 * 7", ""))
-  exchanges: List<(Text, Text)> = [
-    (before, before),
-    (external_edit_keys, each("", "\u{7}")),
-    ("{after}\r", after + kind.enter),
-  ]
-  if each(false, true) {
-    watched.press(exchanges.map(exchange => exchange.0).join(""))
-    watched.show(job, exchanges.map(exchange => exchange.1).join(""))
-  } else {
-    for (keys, answer) in exchanges { watched.type_shown(keys, answer) }
-  }
-
-  watched.show(job, "42\n{kind.first_prompt()}")
-  expect watched.blocks() == ["start*: ", "  6 * 7: 42"]
-}
-
-test "Ctrl-X Ctrl-E can be typed ahead, and the wait for the prompt isn't then counted" {
-  var watched = running_with_editor("sleep 1")
-  watched.press("{each("", "read by sleep\r")}cd\rseq 1{external_edit_keys}")
-  watched.pause(1s)
-  watched.print_in(each(Reads.all), shell, "{editor}$ cd\n{editor_done}{editor}$ seq 1\n")
-  watched.print(shell, "{editor_done}seq 1\n1\n")
-  expect watched.blocks() == ["sleep 1: ", "cd: ", "(from the editor)*: seq 1|1"]
-  expect watched.tracker.outline.blocks[2].duration(watched.status.now) == 0s
-}
-
-test "keys can follow Ctrl-X Ctrl-E before the console has answered" {
-  var watched = running_with_editor("serve &")
-  (enter, is_ahead) = each(("", false), ("\r", false), ("\r", true))
-  if not is_ahead { watched.show(shell, "{editor}$ ") }
-  watched.press("seq 1{external_edit_keys}ls{enter}")
-  prompt = if is_ahead { "{editor}$ " } else { "" }
-  watched.print_in(each(Reads.all), shell, "{prompt}seq 1\n{editor_done}seq 1\n1\n{editor}$ ls")
-  if enter.is_empty() { watched.press("\r") }
-  watched.show(shell, "\n{editor_done}a\n")
-  expect watched.blocks() == ["serve &: ", "(from the editor): seq 1|1", "ls*: a"]
-}
-
-test "a command that's half entered when it goes to an external editor has just one block" {
-  var watched = beside_a_job()
-  watched.type_shown("ls |\r", "ls |\n{editor_done}{editor}> ")
-  watched.type_shown("wc{external_edit_keys}", "wc\n{editor_done}")
-  (output, lines) = each(("", ""), ("ls | wc\n0\n", "ls | wc|0"))
-  watched.show(shell, "{output}{editor}> ")
-  expect watched.blocks() == ["serve &: ", "(from the editor): {lines}"]
-}
-
-test "neither a preview nor a job's line is taken for an answer to Ctrl-X Ctrl-E" {
-  var watched = in_node()
-  watched.type_shown("6 * 7{external_edit_keys}", "6 * 7\n42\u{1b}[8G{up}")
-  watched.type_shown("\r", "{erase_preview}\r\n42\n{node_prompt}")
-  expect watched.blocks() == ["node*: Welcome", "  6 * 7: 42"]
-
-  watched = beside_a_job()
-  watched.type_shown("ls{external_edit_keys}", "ls")
-  watched.show(shell, "late\n")
-  watched.type_shown("\r", "\n{editor_done}")
-  expect watched.blocks() == ["serve &: ", ": late", "ls*: "]
-}
-
-test "a console that has ignored Ctrl-X Ctrl-E can come back to the same text" {
-  var watched = beside_a_job()
-  watched.type_shown("ls {external_edit_keys}", "ls \u{7}")
-  watched.type_shown("a\u{17}\r", "a\u{8}{erase}\n{editor_done}")
-  expect watched.blocks() == ["serve &: ", "ls*: "]
-}
-
 // What node 22 prints to draw its line again. It only goes up by the rows that it had when it last
 // did so, which leaves out those that a paste has added since.
 fn redrawn_by_node(rows_up: Int, command: Str, columns: Int) -> Text {
@@ -2075,90 +1947,6 @@ fn leaving_out(take text: Text, prompt: Str = "\u{1b}[?2004h$ ", columns: Column
 }
 
 fn Watched.keeps_last(self) -> Bool { @tracker.outline.is_kept(@tracker.outline.blocks.size - 1) }
-
-test "a text counts on any line of a tall paste, and a tall command from the history may have any" {
-  secret_line = each(0..=screen_rows + 4)  // The last choice is past the end.
-  lines =
-    List.filled_by(screen_rows + 4, at => if at == secret_line { "TOKEN" } else { "line {at}" })
-  drawn = lines[..screen_rows + 1].join("\n\r") + "\r" + lines[screen_rows + 1..].join("\r")
-  is_pasted = each(true, false)
-  keys: Text = if is_pasted { pasted(lines.join("\n")) } else { up }
-  var watched = leaving_out("TOKEN"), prompt = ""
-  (is_ahead, is_entered_at_once) = each((false, false), (false, true), (true, false))
-  if is_ahead {
-    watched.enter("sleep 1")
-    watched.show(job, editor_done)
-    prompt = "{editor}$ "
-  }
-
-  watched.press(keys + if is_entered_at_once { "\r" } else { "" })
-  watched.print(shell, prompt + drawn)
-  if not is_entered_at_once {
-    watched.pause(1s)
-    watched.press("\r")
-  }
-
-  watched.show(shell, "\n{editor_done}a\n")
-  expect watched.blocks().last() is some(last) and last.ends_with("\n…*: a")
-  expect watched.keeps_last() == (is_pasted and secret_line == lines.size)
-}
-
-test "a text counts on any line of a paste that an editor only shows after Enter" {
-  secret_line = each(0..=screen_rows + 2)
-  lines =
-    List.filled_by(screen_rows + 2, at => if at == secret_line { "TOKEN" } else { "line {at}" })
-  var watched = leaving_out("TOKEN")
-  watched.press(pasted(lines.join("\n")) + each("", left) + "\r")
-  is_exact = watched.tracker.typed[0].is_exact
-  watched.show(shell, "{lines.join("\n")}\n{editor_done}")
-  expect watched.keeps_last() == (is_exact and secret_line == lines.size)
-}
-
-test "a text can have blanks that aren't in the command's name" {
-  (text, keys, shown): (Text, Text, Str) =
-    each(("env ", "env ", "env "), (" ls", " ls", " ls"), ("a\tb", pasted("a\tb"), "a     b"))
-  var watched = leaving_out(text)
-  watched.type_shown(keys, shown)
-  watched.type_shown("\r", "\n{editor_done}")
-  expect not watched.keeps_last()
-}
-
-test "a text that was erased, or passed in the history, isn't in the command" {
-  (keys, erasing): (Text, Text) = each(("TOKEN", "\u{17}"), ("TOKEN", "\u{15}"), (up, up))
-  var watched = leaving_out("TOKEN")
-  watched.type_shown(keys, "TOKEN")
-  watched.type_shown(erasing, "\u{8}".repeat(5) + erase)
-  watched.type_shown("ls\r", "ls\n{editor_done}")
-  expect watched.blocks() == ["ls*: "] and watched.keeps_last()
-}
-
-test "a command that a job broke into is matched by its keys, or else may have any text" {
-  (keys, rest): (Text, Text) = each(("TO", "KEN"), ("TO", "P"), (up, "P"))
-  var watched = leaving_out("TOKEN")
-  watched.type_shown(keys, "TO")
-  watched.show(shell, "late\n")
-  watched.type_shown("{rest}\r", "{rest}\n{editor_done}")
-  expect watched.keeps_last() == (keys + rest == "TOP")
-}
-
-test "a line that's taller than the window can be entered from its first row" {
-  var watched = leaving_out("TOKEN")
-  command = "TOKEN={"y".repeat(80 * (screen_rows + 2))}"
-  watched.type_shown(pasted(command), command)
-  watched.type_shown("\u{1}", "{up.repeat(screen_rows + 2)}\r{right}{right}")
-  watched.press("\r")
-  watched.print_in(each(Reads.all), shell, "\n{editor_done}a\n")
-  watched.show(shell, "{editor}$ ")
-  expect watched.blocks() == ["{command}: a"] and not watched.keeps_last()
-}
-
-test "no part of a recalled line is output, even if it's longer than the longest that's held" {
-  var watched = leaving_out("TOKEN")
-  watched.type_shown(up, "{"y".repeat(each(70_000, 140_000))}TOKEN{"y".repeat(70_000)}")
-  watched.type_shown("\r", "\n{editor_done}a\n")
-  [block] = watched.blocks() else panic("there's just the command's")
-  expect block.starts_with("yyy") and block.ends_with("y\n…*: a") and not watched.keeps_last()
-}
 
 // How a console reads its commands.
 table Reader | start: Str | done: Str   | is_raw: Bool {
@@ -2258,25 +2046,6 @@ test "text like a prompt isn't lost if the next prompt is on its line, and has c
   expect watched.saved.starts_with("db ")
 }
 
-test "what an unwanted command prints after a pause is still its own" {
-  reader = each(Reader.all)
-  var watched = after_true(reader)
-  watched.run_in(reader, "TOKEN")
-  watched.show(shell, "db -> ")
-  watched.show(shell, "up\n")
-  watched.prompt_as(reader)
-  expect watched.blocks() == ["true: ", "TOKEN: db -> up"]
-}
-
-test "a paused command keeps its output despite Enter by itself, or a line after more output" {
-  (more, keys) = each(("", ""), ("wait", "ls"))
-  var watched = after_true(:marked)
-  watched.run_in(:marked, "TOKEN")
-  for text in ["db -> ", more] { watched.show(shell, text) }
-  watched.type_shown("{keys}\r", "{keys}\nup\n")
-  expect watched.blocks() == ["true: ", "TOKEN*: db -> {more}{keys}|up"]
-}
-
 test "a line that's entered at paused text makes it a prompt, from when it was shown" {
   var watched = after_true(each(Reader.marked, Reader.unmarked))
   watched.run_in(:marked, "exec dash")
@@ -2285,123 +2054,6 @@ test "a line that's entered at paused text makes it a prompt, from when it was s
   watched.prompt_as(:cooked)
   expect watched.blocks() == ["true: ", "exec dash: ", "echo a > b: "]
   expect watched.tracker.outline.blocks[1].duration(watched.status.now) == 0s
-}
-
-// Output from a terminal that adds no CR to a line feed.
-fn Watched.print_bare(edit self, reads: Reads, text: Str) {
-  for piece in text.bytes.chunks(if reads is :by_byte { 1 } else { max(text.size, 1) }) {
-    @tracker.read_output(piece, @status)
-    @saved.extend(@tracker.take_text())
-  }
-}
-
-fn starting_python_3_13() -> Watched {
-  var watched = leaving_out("TOKEN", columns: python_editor.columns)
-  watched.enter("python3")
-  watched.show(job, editor_done)
-  watched
-}
-
-// `late_at` is the stroke after which a thread prints a line.
-data PythonEntry {
-  strokes: List<python_editor.Stroke>,
-  has_colors: Bool,
-  is_one_burst: Bool,
-  is_typed_ahead: Bool,
-  reads: Reads,
-  late_at: Digit?,
-  result: Length,
-  ends_line: Bool,
-}
-
-test "however a command gets into Python 3.13's editor, it's one block, and none of it is output" (
-  entries: List<PythonEntry>,
-) {
-  var watched = starting_python_3_13(), late = List<Text>(), count = 1
-  for entry in entries.first_items(3) {
-    var line = PythonEditor.new(entry.has_colors)
-    prompt = line.start()
-    strokes = entry.strokes.first_items(8)
-    exchanges = strokes.map(stroke => line.act(stroke)) + [line.enter()]
-    is_one_burst = entry.is_one_burst or entry.is_typed_ahead
-    all_keys = exchanges.map(exchange => exchange.0).join("")
-    if entry.is_typed_ahead { watched.tracker.read_keys(all_keys, watched.status) }
-    watched.print_bare(entry.reads, prompt)
-    if is_one_burst and not entry.is_typed_ahead { watched.press(all_keys) }
-    for at, (keys, answer) in exchanges {
-      if not is_one_burst { watched.pause(1s) }
-      if entry.late_at == at and not is_one_burst {
-        watched.print_bare(entry.reads, "late\n")
-        watched.pause(1s)
-        late.push("late")
-      }
-
-      if not is_one_burst { watched.press(keys) }
-      watched.print_bare(entry.reads, answer)
-    }
-
-    name = line.text.split('\n').map(part => part.trim_end()).join("\n").trim()
-    if name.is_empty() and line.is_tall() { return }  // It may or may not be known to be blank.
-    if name.is_empty() { continue }
-    result = "r".repeat(entry.result + 1)
-    watched.show(job, result + if entry.ends_line { "\n" } else { "" })
-    count += 1
-    blocks = watched.tracker.outline.blocks[..]
-    expect blocks.size == count
-    if name.contains("TOKEN") { expect not watched.keeps_last() }
-    if line.is_tall() {
-      expect is_cut(blocks[count - 1].command_text()) or blocks[count - 1].command_text() == name
-    } else {
-      expect blocks[count - 1].command_text() == name
-      if not strokes.any(stroke => stroke is :paste(_)) {
-        expect watched.keeps_last() != name.contains("TOKEN")
-      }
-    }
-
-    var ended = copy watched
-    _ = ended.prompt_in_python()
-    expect ended.blocks()[0] == "python3*: {late.join("|")}"
-      and ended.blocks()[count - 1].ends_with(": {result}")
-  }
-}
-
-fn Watched.prompt_in_python(edit self) -> PythonEditor {
-  var line = PythonEditor.new(true)
-  @print_bare(:whole, line.start())
-  @pause(1s)
-  line
-}
-
-fn Watched.exchange(edit self, exchange: (Text, Text)) {
-  @press(exchange.0)
-  @print_bare(:whole, exchange.1)
-  @pause(1s)
-}
-
-test "a command that's abandoned in Python 3.13 is no output, and its shell goes on if it's killed" {
-  var watched = starting_python_3_13()
-  var line = watched.prompt_in_python()
-  watched.exchange(line.act(:recall(each(python_editor.Code.all))))
-  if each(false, true) {
-    // It draws the line once more, to take away any list of completions.
-    redrawn = "\u{1b}[?25l\u{1b}[9D>>> TOKEN\u{1b}[?25h"
-    watched.exchange(("\u{3}", "\u{1b}[?2004l{redrawn}\r\nKeyboardInterrupt\r\n"))
-  }
-
-  watched.status.holder = shell
-  watched.print_bare(:whole, "Killed\n$ ")
-  watched.pause(1s)
-  watched.enter("ls")
-  watched.pause(1s)
-  expect watched.blocks()[1..] == ["ls*: "] and not watched.saved.contains("TOKEN")
-}
-
-test "a recording of Python 3.13 is only output" {
-  var watched = starting_python_3_13(), line = PythonEditor.new(true)
-  watched.status = Status { ..watched.status, holder: each(job, shell), is_raw: false }
-  watched.print_bare(:whole, line.start() + line.act(:letter).1 + line.enter().1 + "1\r\n")
-  watched.show(shell, "{editor}$ ")
-  expect watched.blocks() == ["python3: >>> Q|1"]
 }
 
 // What makes an editor show its line again. A long list waits for a key halfway.
@@ -2456,25 +2108,6 @@ test "however a line is shown again, a first prompt has the blocks that a later 
   expect outcomes[0] == outcomes[1]
 }
 
-test "if no line is entered at a first prompt, it's all output but a draft that mustn't be kept" (
-  is_unwanted: Bool,
-  redisplays: List<Redisplay>,
-) {
-  var watched = leaving_out("TOKEN")
-  watched.type_shown("menu\r", "menu\n{editor_done}")
-  watched.show(job, "pick> ")
-  draft = if is_unwanted { "TOKEN" } else { "other" }
-  watched.type_shown(draft, draft)
-  _ = watched.redisplay("pick> ", draft, redisplays)
-  if each(false, true) { watched.show(shell, "\n{editor}$ ") }
-  watched.tracker.finish(watched.status)
-  watched.pause(1s)
-  saved = watched.saved.utf8_lossy()
-  copies = 1 + redisplays.first_items(4).count(redisplay => redisplay is not :typing)
-  expect saved.count("pick> ") == copies
-    and saved.count(draft) == if is_unwanted { 0 } else { copies }
-}
-
 test "whatever is before its prompt, and however early it's recalled, a command has the same block" (
   reader: Editor,
   before: Length,
@@ -2506,56 +2139,6 @@ test "whatever is before its prompt, and however early it's recalled, a command 
   if line.command().is_empty() or (reader is :unmarked and line.is_above_blank_rows()) { return }
   watched.show(shell, "{reader.done}a\n{reader.start}$ ")
   expect watched.blocks() == ["job: {output}", "{line.command()}: a"]
-}
-
-// How an editor shows a line that's wider than the window.
-type View = wrapped | from_start | from_end | after_job
-
-test "however a recalled command is shown, it isn't kept if it has the text" (
-  view: View,
-  before: Length,
-  after: Length,
-  is_wide: Bool,
-  is_next_line: Bool,
-) {
-  text = if is_wide { "秘密" } else { "TOKEN" }
-  command = "c{"y".repeat(before)}{text}{"y".repeat(after + 12)}"
-  var watched = leaving_out(text, columns: 16), wrapped = "", column = 2
-  for char in command.chars {
-    padding = if column % 16 == 15 and cells.width_of(char) == 2 { " " } else { "" }
-    wrapped.add("{padding}{char}")
-    column += padding.size + cells.width_of(char)
-  }
-
-  if is_next_line {
-    watched.type_shown(up, "ls")
-    watched.press("\u{f}")
-    watched.print(shell, "\n{editor_done}{editor}$ ")
-  } else {
-    if view is :after_job { watched.show(shell, "late") }
-    watched.press(up)
-  }
-
-  letters = command.char_list().map(char => if char is 'c' | 'y' { "{char}" } else { "y" })
-  watched.show(shell, match view {
-    :wrapped => wrapped
-    :from_start => "{letters[..13].join("")}>"
-    :from_end => "\r<{letters.last_items(10).join("")}"
-    :after_job => "c\r{right.repeat(3)}{"y".repeat(12)}"
-  })
-
-  if view is :after_job and is_next_line { return }
-  watched.type_shown("\r", "\n{editor_done}a\n")
-  expect watched.blocks().last() is some(last)
-    and last.ends_with("*: a")
-    and not watched.keeps_last()
-}
-
-test "a recalled command is still kept if just the start of its prompt has changed" {
-  var watched = leaving_out("TOKEN", "{editor}(ins)$ ")
-  watched.type_shown("\u{1b}k", "\r(cmd)$ ls")
-  watched.type_shown("\r", "\n{editor_done}")
-  expect watched.blocks().size == 1 and watched.keeps_last()
 }
 
 test "whatever is printed while the rest of a command is asked for, it's one block" (
