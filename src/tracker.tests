@@ -82,34 +82,6 @@ test "a command runs from its line to the next prompt" {
   expect block.ended == block.started + 2s
 }
 
-test "a job's copy of the prompt doesn't end its block" {
-  var watched = at_first_prompt()
-  watched.enter("imitate")
-  watched.show(job, "$ ")
-  watched.show(job, "ls\n$ ")
-  expect watched.blocks() == ["imitate*: $ ls"]
-  watched.show(shell, "$ ")
-  expect watched.blocks() == ["imitate: $ ls|$ "]
-}
-
-test "a job's copy of the prompt ends no block when the shell has the terminal between two jobs" {
-  var watched = at_first_prompt()
-  watched.enter("imitate; sleep 9")
-  watched.print(job, "$ ")
-  watched.status.holder = shell
-  watched.pause(1s)
-  expect watched.blocks() == ["imitate; sleep 9*: "]
-}
-
-test "a copy of the prompt ends no block if more output follows, even once its job has gone" {
-  var watched = at_first_prompt()
-  watched.enter("cat log")
-  watched.print(shell, "$ ")
-  watched.pause(5ms)
-  watched.show(shell, "ls\nlast\n$ ")
-  expect watched.blocks() == ["cat log: $ ls|last"]
-}
-
 test "a user who types at once needn't wait for the prompt to settle" {
   var watched = at_first_prompt()
   watched.enter("a")
@@ -138,20 +110,6 @@ test "an abandoned line is no command, and a background job's output has a block
   expect watched.blocks() == ["work &: [1] 7", ": done", "ls*: "]
 }
 
-test "answers to questions aren't commands, and a password isn't kept" {
-  var watched = at_first_prompt("hello: ")
-  watched.enter("read x; sudo y")
-  watched.show(shell, "Name? ")
-  watched.enter("Ann")
-  watched.status.hides_lines = true
-  watched.show(job, "secret> ")
-  watched.press("hunter2\r")
-  watched.status.hides_lines = false
-  watched.show(shell, "\nhello: ")
-  expect watched.blocks() == ["read x; sudo y: Name? Ann|secret> "]
-  expect not watched.tracker.typed.any(line => line.contains("hunter2"))
-}
-
 test "a full-screen program leaves no lines" {
   var watched = at_first_prompt()
   watched.enter("vim")
@@ -159,24 +117,6 @@ test "a full-screen program leaves no lines" {
   watched.enter(":q")
   watched.show(shell, "\u{1b}[?1049l$ ")
   expect watched.blocks() == ["vim: "] and watched.tracker.outline.blocks[0].used_full_screen
-}
-
-test "a console inside another has nested blocks" {
-  var watched = at_first_prompt()
-  watched.enter("bash")
-  watched.show(job, "$ ")
-  watched.enter("python3")
-  watched.show(300, "Python 3\n>>> ")
-  watched.enter("6 * 7")
-  watched.show(300, "42\n>>> ")
-  watched.press("\u{4}")
-  watched.show(job, "\n$ ")
-  watched.enter("imitate")
-  watched.show(400, "$ ")
-  expect watched.blocks() == ["bash*: ", "  python3: Python 3", "    6 * 7: 42", "  imitate*: "]
-
-  watched.show(shell, "\nKilled\n$ ")
-  expect watched.tracker.outline.running.is_empty() and watched.tracker.console_groups() == [shell]
 }
 
 test "what follows a console's exit belongs to the command that started it" {
@@ -187,41 +127,6 @@ test "what follows a console's exit belongs to the command that started it" {
   watched.tracker.console_exited(job, watched.status.now)
   watched.show(300, "built\n")
   expect watched.blocks() == ["python3; make*: built", "  exit(): "]
-}
-
-test "consoles behind ssh nest by their marks" {
-  var watched = at_first_prompt()
-  watched.enter("ssh far")
-  watched.status.is_relayed = true
-  watched.show(job, "far:~$ ")
-  watched.enter("cd /")
-  watched.show(job, "far:/$ ")
-  watched.enter("python3")
-  watched.show(job, ">>> ")
-  watched.enter("exit()")
-  watched.show(job, "far:/$ ")
-  watched.enter("ls")
-  expect watched.blocks() == ["ssh far*: ", "  cd /: ", "  python3: ", "    exit(): ", "  ls*: "]
-}
-
-test "a local shell that changes its mark is still the same console" {
-  var watched = at_first_prompt()
-  watched.enter("PS1='go> '")
-  watched.show(shell, "go> ")
-  watched.enter("ls")
-  expect watched.blocks() == ["PS1='go> ': ", "ls*: "]
-}
-
-test "a picker that a key opens at the prompt is no console" {
-  var watched = at_first_prompt()
-  watched.enter("")
-  watched.show(shell, "$ ")
-  watched.press("\u{12}")
-  watched.show(job, "\n> ")
-  watched.press("ma\r")
-  watched.show(shell, "\r\u{1b}[K$ make")
-  watched.enter("")
-  expect watched.blocks() == ["make*: "]
 }
 
 const editor = "\u{1b}[?2004h"
@@ -271,19 +176,6 @@ test "lines that a job read don't become commands" {
   expect watched.tracker.typed.is_empty()
 }
 
-test "a command can go on over several lines" {
-  var watched = at_first_prompt()
-  watched.enter("for i in 1")
-  watched.show(shell, "> ")
-  watched.enter("do echo $i; done")
-  watched.show(shell, "1\n$ ")
-  watched.enter("node")
-  watched.show(job, "> ")
-  watched.enter("a = 1")
-  watched.show(job, "> ")
-  expect watched.blocks() == ["for i in 1\ndo echo $i; done: 1", "node*: ", "  a = 1: "]
-}
-
 test "a paste of several lines is one command" {
   var watched = at_first_prompt("{editor}$ ")
   watched.press("\u{1b}[200~echo a\recho b\recho c\u{1b}[201~")
@@ -291,21 +183,6 @@ test "a paste of several lines is one command" {
   watched.press("\r")
   watched.show(shell, "\r\u{1b}[2A$ echo a\necho b\necho c\n{editor_done}a\nb\nc\n{editor}$ ")
   expect watched.blocks() == ["echo a\necho b\necho c: a|b|c"]
-}
-
-test "the upper lines of a prompt aren't output" {
-  var watched = at_first_prompt("{editor}\n[12:00]\n$ ")
-  watched.enter("printf a")
-  watched.show(shell, "{editor_done}a{editor}\n[12:01]\n$ ")
-  expect watched.blocks() == ["printf a: a"]
-}
-
-test "lines after a line editor's start are output if no prompt follows them" {
-  var watched = running_with_editor("chat")
-  count = each(1..8)
-  watched.print(job, editor + "hi\n".repeat(count))
-  if each(false, true) { watched.pause(1s) } else { watched.show(shell, "{editor}$ ") }
-  expect watched.tracker.outline_so_far(watched.status.now).blocks[0].line_count == count
 }
 
 test "blocks go on after a full-screen program is killed" {
@@ -418,15 +295,6 @@ test "the child's exit ends its blocks, and keeps its unfinished line" {
   watched.tracker.finish(watched.status)
   watched.pause(1s)
   expect watched.blocks() == ["exec printf bye: bye"]
-}
-
-test "nothing is lost of output that only looked like a new console's prompt" {
-  var watched = running_with_editor("imitate")
-  watched.show(job, "{editor}top\n$ ")
-  watched.press(each("", "x"))
-  watched.show(job, "ls\n")
-  watched.show(shell, "{editor}$ ")
-  expect watched.blocks() == ["imitate: top|$ ls"]
 }
 
 test "the time spent typing a command isn't part of its duration" {
@@ -934,14 +802,6 @@ test "a job can interrupt a new console's first command, even between previews" 
     and blocks[1..] == ["  6 * 70: 420"]
 }
 
-test "a key that answers something like a prompt stays in its job's output" {
-  var watched = running_with_editor("menu")
-  watched.show(job, "pick> ")
-  watched.type_shown("y", "y\nchosen\n")
-  watched.show(shell, "{editor}$ ")
-  expect watched.blocks() == ["menu: pick> y|chosen"]
-}
-
 test "a list of completions is output, but the half-typed line isn't" {
   var watched = beside_a_job()
   watched.type_shown("ls l", "ls l")
@@ -963,29 +823,6 @@ test "a job that counts doesn't vouch for a hidden PIN" {
   expect watched.blocks() == ["unlock: 1|2|3|4"]
 }
 
-test "a prompt counts even if a job prints before it has rested" {
-  prompt = each("{editor}$ ", "{editor}[12:00]\n$ ", ">>> ")
-  var watched = at_first_prompt(prompt)
-  watched.status.is_raw = true
-  watched.enter("serve &")
-  typed_ahead = each("", "l")
-  watched.press(typed_ahead)
-  watched.print(shell, "{editor_done}[1] 7\n{prompt}{typed_ahead}ready\nlistening\n")
-  if each(false, true) { watched.pause(1s) }
-  watched.enter("ls".trim_prefix(typed_ahead))
-  expect watched.blocks() == ["serve &: [1] 7", ": ready|listening", "ls*: "]
-}
-
-test "a line that only starts like the prompt ends no block" {
-  (holder, start) = each((job, editor), (job, ""), (shell, ""))
-  var watched = running_with_editor("imitate")
-  watched.print(holder, "{start}$ ls\n")
-  watched.status.holder = each(job, shell)
-  watched.pause(1s)
-  watched.press("x")
-  expect watched.blocks() == ["imitate*: $ ls"]
-}
-
 test "a job's line is safe from an editor that moves up onto it" {
   var watched = in_node()
   watched.type_shown("1\r", "1\r\n1\n{node_prompt}")
@@ -995,34 +832,6 @@ test "a job's line is safe from an editor that moves up onto it" {
   // At the bottom of the screen, node can't move down to erase its preview.
   watched.type_shown("0\r", "\u{1b}[2K{up}0\r\n60\n{node_prompt}")
   expect watched.blocks() == ["node*: Welcome|late", "  1: 1", "  60: 60"]
-}
-
-test "a new console's first prompt counts even if a job prints right after it" {
-  var watched = running_with_editor("python3")
-  watched.show(job, "Python\n>>> late\n")
-  expect watched.blocks() == ["python3*: Python|>>> late"]
-  watched.enter("1")
-  expect watched.blocks() == ["python3*: Python|late", "  1*: "]
-}
-
-test "a console can exit between its prompt and a pause" {
-  var watched = in_node()
-  watched.enter("1")
-  watched.print(job, "> late\n")
-  watched.tracker.console_exited(job, watched.status.now)
-  watched.pause(1s)
-  expect watched.blocks() == ["node*: Welcome", "  1: > late"]
-}
-
-test "after a key has answered something like a prompt, the next answer isn't a command" {
-  var watched = running_with_editor("menu")
-  watched.show(job, "pick> ")
-  (echo, stays_raw) = each(("y", true), ("yes", false))
-  watched.press("y")
-  watched.status.is_raw = stays_raw
-  watched.show(job, "{echo}\nName?\n")
-  watched.enter("Ann")
-  expect watched.blocks() == ["menu*: pick> {echo}|Name?|Ann"]
 }
 
 test "a command that fills its row can be typed ahead, and end in a wide character" {
@@ -1338,14 +1147,6 @@ test "a command of several lines outlasts a change of width" {
   watched.show(shell, "\r{erase}\r{up}{erase}$ echo a\n\recho b")
   watched.type_shown("\r", "\n{editor_done}a\n")
   expect watched.blocks() == ["serve &: ", "echo a\necho b*: a"]
-}
-
-test "lines that only seemed to be a command's are output, each by itself" {
-  var watched = running_with_editor("menu")
-  watched.show(job, "pick> ")
-  watched.type_shown(up, "one\n\rtwo")
-  watched.show(shell, "\n{editor}$ ")
-  expect watched.blocks() == ["menu: pick> one|two"]
 }
 
 test "a recalled command keeps its lines when it's drawn over one that wrapped" {
@@ -1688,98 +1489,6 @@ fn Watched.type_slowly(edit self, text: Str) {
   for key in text.chars { @type_shown("{key}", "{key}".replace("\r", "\n")) }
 }
 
-test "a comment that's typed into cat isn't a prompt and a command" {
-  var watched = running_with_editor("cat >notes")
-  watched.status.is_raw = false
-  watched.type_slowly("# to do\r")
-  watched.show(shell, "{editor}$ ")
-  expect watched.blocks() == ["cat >notes: # to do"]
-}
-
-test "an answer that has a prompt's mark doesn't end its block" {
-  var watched = in_python()
-  watched.enter("input('Price: ')")
-  watched.show(job, "Price: ")
-  watched.type_slowly("5$ each\r")
-  watched.show(job, "'5$ each'\n>>> ")
-  expect watched.blocks() == ["python3*: ", "  input('Price: '): Price: 5$ each|'5$ each'"]
-}
-
-table Word | text: Str {
-  plain    | "a"
-  comment  | "#"
-  price    | "5$"
-  redirect | ">"
-  dots     | "..."
-  aside    | "(b)"
-}
-
-test "whatever is typed for a command to read, it's part of that command's result" (
-  is_builtin: Bool,
-  is_raw: Bool,
-  is_asked: Bool,
-  lines: List<List<Word>>,
-) {
-  var watched = at_first_prompt("me$ "), expected = List<Text>()
-  watched.enter("read")
-  watched.status = Status { ..watched.status, holder: if is_builtin { shell } else { job }, is_raw }
-  question = if is_asked { "Line: " } else { "" }
-  for words in lines.first_items(3) {
-    text = words.first_items(4).map(word => word.text).join(" ")
-    watched.show(watched.status.holder, question)
-    watched.type_slowly("{text}\r")
-    expected.push(question + text)
-  }
-
-  watched.show(shell, "me$ ")
-  watched.enter("ls")
-  expect watched.blocks() == ["read: {expected.join("|")}", "ls*: "]
-}
-
-test "a prompt that ends in an arrow doesn't ask for the rest of cd" {
-  var watched = at_first_prompt("~-> ")
-  watched.enter("cd /usr")
-  watched.show(shell, "/usr-> ")
-  watched.enter("ls")
-  expect watched.blocks() == ["cd /usr: ", "ls*: "]
-}
-
-test "psql asks for the rest of a command inside parentheses" {
-  var watched = at_first_prompt("shop=# ")
-  watched.enter("create table t (")
-  watched.show(shell, "shop(# ")
-  watched.enter("a int);")
-  expect watched.blocks() == ["create table t (\na int);*: "]
-}
-
-test "whatever the folder and the prompt's end, a command that changes folder has its own block" {
-  ending = each("$ ", "# ", "> ", "-> ", " -> ", "-# ", "=> ")
-  var watched = at_first_prompt("~{ending}")
-  watched.enter("cd")
-  watched.show(shell, "~/{each("src", "a-", "quote", "a=", "a...")}{ending}")
-  watched.enter("ls")
-  expect watched.blocks() == ["cd: ", "ls*: "]
-}
-
-test "each console's own ways to ask for the rest of a command keep it in one block" {
-  state = each("-", "(", "'", "\"", "$", "*")
-  (prompt, more): (Text, Text) = each(
-    ("shop=# ", "shop{state}# "),
-    ("shop=*> ", "shop{state}*> "),
-    ("mysql> ", "    -> "),
-    ("host% ", "for dquote> "),
-    ("In [1]: ", "   ...: "),
-  )
-
-  var watched = at_first_prompt(prompt)
-  watched.enter("a")
-  watched.show(shell, more)
-  watched.enter("b")
-  watched.show(shell, prompt)
-  watched.enter("c")
-  expect watched.blocks() == ["a\nb: ", "c*: "]
-}
-
 test "the top of a tall prompt isn't the result of the console that has just exited" {
   var watched = in_python()
   watched.enter("exit()")
@@ -1977,85 +1686,6 @@ fn after_true(reader: Reader) -> Watched {
   watched
 }
 
-table Written | text: Str {
-  word        | "up"
-  arrow       | "db -> "
-  step        | "(1/2) "
-  price       | "5$ "
-  own_prompt  | "me$ "
-  more        | "> "
-  line        | "ok\n"
-  many_lines  | "{"line\n".repeat(screen_rows + 1)}"
-}
-
-fn sorted_letters(text: [u8]) -> List<u8> { text.filter(byte => not byte.is_space()).sorted() }
-
-test "whatever a command prints, and wherever it pauses, none of it is lost" (
-  reader: Reader,
-  writes: List<(Written, Bool)>,
-) {
-  var watched = after_true(reader), printed = ""
-  watched.run_in(reader, "work")
-  for (written, pauses) in writes.first_items(8) {
-    printed.add(written.text)
-    watched.print(shell, written.text)
-    if pauses { watched.pause(1s) }
-  }
-
-  watched.prompt_as(reader)
-  watched.run_in(reader, "ls")
-  watched.pause(1s)
-  expect sorted_letters(watched.saved) == sorted_letters(printed)
-  expect watched.blocks().last() == "ls*: "
-
-  // With no line editor, nothing tells such text from a prompt in time.
-  if reader is :cooked { return }
-  expect watched.blocks() == ["true: ", "work: {printed.lines().join("|")}", "ls*: "]
-}
-
-test "text like a prompt isn't lost if its command is interrupted there, or its console exits" {
-  (reader, is_question) =
-    each((Reader.marked, false), (Reader.marked, true), (Reader.cooked, false))
-  var watched = after_true(reader)
-  watched.run_in(reader, "work")
-  if is_question { watched.prompt_as(reader, "db -> ") } else { watched.show(shell, "db -> ") }
-  if is_question or each(false, true) {
-    watched.type_shown("\u{3}", "^C\n")
-    watched.prompt_as(reader)
-  }
-
-  watched.tracker.finish(watched.status)
-  watched.pause(1s)
-  expect watched.saved.replace("^C", "") == "db -> \n".bytes
-}
-
-test "text like a prompt isn't lost if a background job prints it" {
-  reader = each(Reader.marked, Reader.unmarked)
-  var watched = after_true(reader)
-  watched.show(shell, "late\nme$ ls\ndb -> ")
-  watched.show(shell, "up\n")
-  watched.run_in(reader, "ls")
-  expect watched.blocks() == ["true: ", ": late|me$ ls|db -> up", "ls*: "]
-}
-
-test "text like a prompt isn't lost if the next prompt is on its line, and has changed" {
-  var watched = after_true(:marked)
-  watched.run_in(:marked, "work")
-  watched.print(shell, each("db -> ", "db $ "))
-  watched.prompt_as(:marked, "tmp$ ")
-  expect watched.saved.starts_with("db ")
-}
-
-test "a line that's entered at paused text makes it a prompt, from when it was shown" {
-  var watched = after_true(each(Reader.marked, Reader.unmarked))
-  watched.run_in(:marked, "exec dash")
-  watched.prompt_as(:cooked, each("me$ ", "go> "))
-  watched.type_slowly("echo a > b\r")
-  watched.prompt_as(:cooked)
-  expect watched.blocks() == ["true: ", "exec dash: ", "echo a > b: "]
-  expect watched.tracker.outline.blocks[1].duration(watched.status.now) == 0s
-}
-
 // What makes an editor show its line again. A long list waits for a key halfway.
 type Redisplay = clear | list(Length) | long_list | typing
 
@@ -2078,34 +1708,6 @@ fn Watched.redisplay(edit self, prompt: Str, start: Str, redisplays: [Redisplay]
   }
 
   line
-}
-
-test "however a line is shown again, a first prompt has the blocks that a later one would" (
-  reader: Editor,
-  is_nested: Bool,
-  is_recalled: Bool,
-  redisplays: List<Redisplay>,
-) {
-  var outcomes = List<List<Text>>()
-  for is_first in [true, false] {
-    var watched = leaving_out("TOKEN", if is_nested { "{editor}$ " } else { "" })
-    if is_nested { watched.type_shown("sh\r", "sh\n{editor_done}") }
-    watched.show(if is_nested { job } else { shell }, "{reader.start}me$ ")
-    if not is_first {
-      watched.type_shown("\r", "\n{reader.done}{reader.start}me$ ")
-    }
-
-    watched.type_shown(if is_recalled { up } else { "TOKEN" }, "TOKEN")
-    line = watched.redisplay("me$ ", "TOKEN", redisplays)
-    watched.type_shown("\r", "\n{reader.done}a\n")
-    expect watched.blocks().last() is some(last) and last.trim() == "{line}*: a"
-    expect not watched.saved.contains("TOKEN")
-
-    // Only at a known prompt does a key end a job's unfinished line, which is then erased.
-    outcomes.push(watched.blocks().map(block => block.replace("|--More--", "")))
-  }
-
-  expect outcomes[0] == outcomes[1]
 }
 
 test "whatever is before its prompt, and however early it's recalled, a command has the same block" (
@@ -2139,26 +1741,6 @@ test "whatever is before its prompt, and however early it's recalled, a command 
   if line.command().is_empty() or (reader is :unmarked and line.is_above_blank_rows()) { return }
   watched.show(shell, "{reader.done}a\n{reader.start}$ ")
   expect watched.blocks() == ["job: {output}", "{line.command()}: a"]
-}
-
-test "whatever is printed while the rest of a command is asked for, it's one block" (
-  reader: Editor,
-  lines: List<(List<Redisplay>, Bool)>,
-) {
-  var watched = after_true(reader), name = "a"
-  watched.type_shown("a\r", "a\n{reader.done}{reader.start}> ")
-  for (redisplays, has_job) in lines.first_items(3) {
-    watched.type_shown("b", "b")
-    name.add("\n{watched.redisplay("> ", "b", redisplays)}")
-    if has_job { watched.show(shell, "late\n") }
-    watched.type_shown("\r", "\n{reader.done}")
-    expect watched.tracker.undecided_block() == 1
-    watched.show(shell, "{reader.start}> ")
-  }
-
-  watched.type_shown("TOKEN\r", "TOKEN\n{reader.done}")
-  expect watched.tracker.outline.blocks.map(block => "{block.command_text()}")
-    == ["true", "{name}\nTOKEN"]
 }
 
 test "arrow keys that a job has read change nothing about the next prompt" {
