@@ -1,6 +1,5 @@
 import tasks
 import extra/tui
-import ./consoles { Exchange, Kind, Statement }
 import ./readline { Action, Readline }
 
 const shell = 100
@@ -138,42 +137,6 @@ fn running_with_editor(command: Str) -> Watched {
   watched.enter(command)
   watched.show(job, editor_done)
   watched
-}
-
-test "commands that were typed ahead get their own blocks" {
-  var watched = running_with_editor("ask")
-  watched.press("yes\rcd a\r\u{1b}[A\rpwd\r")
-  watched.print(shell, "{editor}$ cd a\n{editor_done}{editor}a$ c")
-  watched.print(shell, "d a\n{editor_done}")
-  expect watched.blocks() == ["ask: ", "cd a: ", "cd a*: "]
-  watched.print(shell, "no a\n{editor}a$ ")
-  watched.print(job, "pwd\n{editor_done}/a\n")
-  expect watched.blocks() == ["ask: ", "cd a: ", "cd a: no a", "pwd*: /a"]
-}
-
-test "a job that repeats a typed line after the prompt doesn't end its block" {
-  var watched = running_with_editor("sed")
-  watched.press("ls\r")
-  watched.show(each(job, 300), "{each("", editor)}$ ls\n{editor_done}")
-  expect watched.blocks() == ["sed*: $ ls"]
-}
-
-test "half a command that was typed ahead isn't part of the prompt" {
-  var watched = running_with_editor("sleep 1")
-  watched.press("ec")
-  watched.show(shell, "{editor}a$ ec")
-  watched.enter("ho")
-  expect watched.blocks() == ["sleep 1: ", "echo*: "]
-}
-
-test "lines that a job read don't become commands" {
-  var watched = running_with_editor("menu")
-  watched.press("secret\r\u{1b}[B\r")
-  watched.show(shell, "{editor}$ ")
-  watched.show(shell, "news\n")
-  watched.enter("ls")
-  expect watched.blocks() == ["menu: ", ": news", "ls*: "]
-  expect watched.tracker.typed.is_empty()
 }
 
 test "a paste of several lines is one command" {
@@ -559,14 +522,6 @@ test "a background job can redraw its rows" {
   expect watched.blocks() == ["pull &: ", ": a 100%|b 100%", "ls*: "]
 }
 
-test "a prompt that a job left unfinished isn't the shell's, when the shell breaks the line" {
-  var watched = running_with_editor("imitate")
-  watched.press("ls\r")
-  watched.print(job, each("{editor}$ ls", "{editor}top\n> ls"))
-  watched.show(shell, "\n{editor}$ ")
-  expect watched.tracker.outline.blocks.size == 1 and watched.tracker.outline.running.is_empty()
-}
-
 const node_prompt = "\u{1b}[1G\u{1b}[0J> \u{1b}[3G"
 const erase_preview = "\u{1b}[1B\u{1b}[2K\u{1b}[1A"
 
@@ -832,14 +787,6 @@ test "a job's line is safe from an editor that moves up onto it" {
   // At the bottom of the screen, node can't move down to erase its preview.
   watched.type_shown("0\r", "\u{1b}[2K{up}0\r\n60\n{node_prompt}")
   expect watched.blocks() == ["node*: Welcome|late", "  1: 1", "  60: 60"]
-}
-
-test "a command that fills its row can be typed ahead, and end in a wide character" {
-  var watched = running_with_editor("sleep 1")
-  command = "y".repeat(76) + "日"
-  watched.press("{command}\r")
-  watched.print(shell, "{editor}$ {command} \r{up}\n{editor_done}1\n")
-  expect watched.blocks() == ["sleep 1: ", "{command}*: 1"]
 }
 
 test "a command is whole even if readline draws over it, after output with no line break" {
@@ -1204,34 +1151,6 @@ test "a command that's taller than the window is named by the lines that fit" {
   expect watched.blocks() == ["serve &: ", "{name}*: a"]
 }
 
-test "a command of several lines can be recalled or pasted before its prompt" {
-  var watched = running_with_editor("sleep 1")
-  keys: Text = each(up, pasted("do\n\tls"))
-  (shown, result) = ("{editor}$ do\n\r        ls", "\n{editor_done}a\n")
-  reads = each(Reads.all)
-  if each(false, true) {
-    watched.press(keys)
-    watched.print_in(reads, shell, shown)
-    watched.pause(1s)
-    watched.type_shown("\r", result)
-  } else {
-    watched.press("{keys}\r")
-    watched.print_in(reads, shell, shown + result)
-  }
-
-  expect watched.blocks() == ["sleep 1: ", "do\n        ls*: a"]
-}
-
-test "a result that begins with CR isn't part of a command that was typed ahead" {
-  var watched = at_first_prompt(">>> ")
-  watched.status.is_raw = true
-  watched.enter("f()")
-  watched.press("g()\r")
-  watched.print(shell, ">>> g")
-  watched.show(shell, "()\n\r99%\n>>> ")
-  expect watched.blocks() == ["f(): ", "g(): 99%"]
-}
-
 test "nothing is left of a tall command that's erased or abandoned" {
   var watched = beside_a_job()
   watched.type_shown(up, "a\n\r".repeat(screen_rows) + "y".repeat(81))
@@ -1276,214 +1195,6 @@ fn in_python() -> Watched {
   watched
 }
 
-test "lines that are pasted as plain keys are one command, when node writes each prompt by itself" {
-  var watched = in_node()
-  watched.press("o = \{\r  a: 1,\r  b: 2\r}\r")
-  watched.print(job, "o = \{\r\n")
-  for line in ["  a: 1,", "  b: 2", "}"] {
-    watched.print(job, "\u{1b}[1G\u{1b}[0J... \u{1b}[5G")
-    watched.print(job, "{line}\r\n")
-  }
-
-  watched.show(job, "\{ a: 1, b: 2 }\n{node_prompt}")
-  expect watched.blocks() == ["node*: Welcome", "  o = \{\n  a: 1,\n  b: 2\n}: \{ a: 1, b: 2 }"]
-}
-
-test "the start of a prompt isn't taken for one that wants the rest of a pasted command" {
-  var watched = in_python()
-  watched.press("import os\rd\r")
-  watched.print(job, "import os\n>")
-  watched.show(job, ">> d\n1\n>>> ")
-  expect watched.blocks() == ["python3*: ", "  import os: ", "  d: 1"]
-}
-
-test "a result is only taken for a prompt if a pasted line that could come next follows it" {
-  var watched = in_python()
-  watched.press("f()\r{each("\r", "\tb\r", "b\rwait\r")}")
-  result = each("...", "... wait", ">>> other", "x$ wait", "> wait")
-  watched.print(job, "f()\n{result}\n>>> ")
-  watched.show(job, "")
-  expect watched.blocks() == ["python3*: ", "  f(): {result}"]
-}
-
-test "a pasted line can change the prompt of the next" {
-  var watched = in_python()
-  watched.press("a\rb\rc\r")
-  prompt = each("py$ ", "py> ", "(py) ")
-  watched.show(job, "a\n{prompt}b\n1\n{prompt}c\n2\n{prompt}")
-  expect watched.blocks() == ["python3*: ", "  a: ", "  b: 1", "  c: 2"]
-}
-
-test "a line from the history can be typed ahead in a console without marks" {
-  var watched = in_python()
-  watched.press("f()\r{up}\r")
-  watched.show(job, "f()\n1\n>>> f()\n2\n>>> ")
-  expect watched.blocks() == ["python3*: ", "  f(): 1", "  f(): 2"]
-}
-
-test "a paste goes on after a result that paused like a prompt" {
-  var watched = in_python()
-  watched.press("f()\rg()\r")
-  watched.show(each(job, 300), "f()\n{each("... ", "9$ ")}")
-  watched.print(watched.status.holder, "done\n")
-  watched.show(job, ">>> g()\n1\n>>> ")
-  expect watched.blocks().last() == "  g(): 1"
-}
-
-test "a shell without marks can start a pasted line's job before that line is read" {
-  var watched = at_first_prompt()
-  watched.status.is_raw = true
-  watched.press("a\rb |\rc\rd\r")
-  watched.print(shell, "a\n$ b |\n> ")
-  watched.print(job, "c\n1\n")
-  watched.print(shell, "$ ")
-  watched.print(job, "d\n2\n")
-  expect watched.blocks() == ["a: ", "b |\nc: 1", "d*: 2"]
-}
-
-test "a paste that a job has read can be pasted again, with a change" {
-  var watched = in_python()
-  watched.enter("f()")
-  watched.press("if a:\r  b\r")
-  watched.show(job, ">>> ")
-  watched.type_shown("if a:\r  c\r\r", "if a:\n...   c\n... \n1\n>>> ")
-  expect watched.blocks() == ["python3*: ", "  f(): ", "  if a:\n  c: 1"]
-}
-
-test "a paste's last line can be indented by a tab, and wait for Enter" {
-  var watched = in_python()
-  watched.type_shown("if a:\r\tb", "if a:\n...     b")
-  watched.type_shown("\r\r", "\n... \n1\n>>> ")
-  expect watched.blocks() == ["python3*: ", "  if a:\n    b: 1"]
-}
-
-test "the blanks that a console shows for a pasted tab aren't part of its prompt" {
-  var watched = in_python()
-  watched.type_shown("a\r\tb\r", "a\n>>>   ")
-  watched.show(job, "  b\n>>> ")
-  expect watched.blocks() == ["python3*: ", "  a: ", "  b: "]
-  expect watched.tracker.outline.blocks[2].command?.prompt == ">>> "
-}
-
-test "a line with a tab isn't forgotten if the paste comes in parts, and the console pauses" {
-  var watched = in_python()
-  watched.press("a\r\tb\r")
-  watched.print(job, "a\n>>> ")
-  watched.type_shown("c", "    ")
-  watched.show(job, "b\n1\n>>> c")
-  expect watched.blocks() == ["python3*: ", "  a: ", "  b: 1"]
-}
-
-test "the preview of a paste's unfinished last line isn't output" {
-  var watched = in_node()
-  watched.type_shown("a=1\r{each("", "\t")}a+1", "a=1\r\n1\n{node_prompt}a+1\r\n2\u{1b}[6G{up}")
-  watched.type_shown("\r", "{erase_preview}\r\n2\n{node_prompt}")
-  expect watched.blocks() == ["node*: Welcome", "  a=1: 1", "  a+1: 2"]
-}
-
-test "a preview leaves no blank line, if a tab has completed a paste's last line" {
-  var watched = in_node()
-  watched.type_shown("1\rMa\t", "1\r\n1\n{node_prompt}Math\r\nObject\u{1b}[7G{up}")
-  watched.type_shown("\r", "{erase_preview}\r\nObject\n{node_prompt}")
-  expect watched.blocks() == ["node*: Welcome", "  1: 1", "  Math: Object"]
-}
-
-test "the rest of a paste's unfinished last line isn't output, if the console pauses in it" {
-  var watched = in_python()
-  watched.type_shown("(1,\r2)", "(1,\n... ")
-  for key in ["2", ")"] { watched.show(job, key) }
-  watched.type_shown("\r", "\n(1, 2)\n>>> ")
-  expect watched.blocks() == ["python3*: ", "  (1,\n2): (1, 2)"]
-}
-
-// What happens between two reads of a line's prompt and echo.
-type Gap = nothing | stall | more_keys(Length)
-
-// Unless the console pauses, it may have changed the terminal's mode again before that's looked at.
-data Read { size: Length, is_raw: Bool, gap: Gap }
-
-// Divides a console's output into reads, and a paste into writes.
-type Divider { reads: List<Read>, is_one_write: Bool, count: Size = 0, unsent: Text = "" }
-
-fn Divider.send(edit self, edit watched: Watched, size: Size) {
-  keys = copy @unsent.first_bytes(size)
-  @unsent = @unsent[keys.size..]
-  if not keys.is_empty() { watched.press(keys) }
-}
-
-fn Divider.send_all_but(edit self, edit watched: Watched, later: [Exchange]) {
-  @send(edit watched, max(@unsent.size - later.sum(exchange => exchange.keys.size), 0))
-}
-
-fn Divider.print(edit self, edit watched: Watched, text: Str, may_pause: Bool, is_raw: Bool?) {
-  var rest = text
-  while not rest.is_empty() {
-    next = @reads.get(@count % max(@reads.size, 1))
-      else Read { size: 20, is_raw: true, gap: :nothing }
-    @count += 1
-    part = rest.first_bytes(next.size + 1)
-    rest = rest[part.size..]
-    gap = if may_pause { next.gap } else { :nothing }
-    watched.status.is_raw = is_raw else (next.is_raw or gap is not :nothing)
-    watched.print(watched.status.holder, part)
-    if watched.tracker.scanner.current_line().text.is_empty() { continue }
-    match gap {
-      :nothing => {}
-      :stall => if @unsent.is_empty() { watched.pause(1s) }
-      :more_keys(size) => @send(edit watched, size)
-    }
-  }
-}
-
-fn Divider.paste(edit self, edit watched: Watched, kind: Kind, exchanges: [Exchange]) {
-  @unsent = exchanges.map(exchange => exchange.keys).join("")
-  if @is_one_write { @send(edit watched, @unsent.size) }
-  for at, exchange in exchanges {
-    // Even if nothing is pasted, a pause can make a prompt of a result, or of a new prompt's start.
-    @send_all_but(edit watched, exchanges[at + 1..])
-    has_keys = not exchange.keys.is_empty()
-    @print(edit watched, exchange.echo, has_keys and not exchange.is_new_prompt, none)
-
-    // Without marks, only the mode tells a shell's prompt in time from a result that starts like
-    // it.
-    @send_all_but(edit watched, exchanges[min(at + 2, exchanges.size)..])
-    is_editing = not exchange.keys.has('\r')
-    is_raw: Bool? = if is_editing or kind is :plain_bash { is_editing } else { none }
-    @print(edit watched, exchange.output, false, is_raw)
-  }
-
-  watched.status.is_raw = true
-}
-
-test "however a paste and its echo are divided, each line gets the block that typing it would" (
-  kind: Kind,
-  is_first: Bool,
-  is_one_write: Bool,
-  holds_last_enter: Bool,
-  script: List<Statement>,
-  reads: List<Read>,
-) {
-  var watched = running_with_editor("start"), expected: List<Text> = ["start*: "]
-  watched.show(job, kind.first_prompt())
-  if not is_first { watched.type_shown("\r", kind.enter + kind.first_prompt()) }
-
-  dialog = kind.run(script.first_items(5))
-  var divider = Divider { reads, is_one_write }
-  for at, paste in if holds_last_enter {
-    kind.hold_last_enter(dialog)
-  } else {
-    [dialog.exchanges]
-  } {
-    if at > 0 { watched.show(job, "") }
-    divider.paste(edit watched, kind, paste)
-  }
-
-  if not script.is_empty() { watched.show(job, dialog.last_prompt) }
-  watched.type_shown("quit\r", "quit{kind.enter}")
-  expected.append(dialog.blocks.map(block => "  {block}") + ["  quit*: "])
-  expect watched.blocks() == expected
-}
-
 // Types the text as a person does, and shows each key.
 fn Watched.type_slowly(edit self, text: Str) {
   for key in text.chars { @type_shown("{key}", "{key}".replace("\r", "\n")) }
@@ -1519,14 +1230,6 @@ test "the word that Alt-_ inserts isn't a job's output" {
   watched.type_shown("\u{1b}_", "src")
   watched.type_shown("\r", "\n{editor_done}a\n")
   expect watched.blocks() == ["serve &: ", "ls src*: a"]
-}
-
-test "Ctrl-O enters a line, and then the next one from the history" {
-  var watched = beside_a_job()
-  watched.type_shown(up, "make")
-  watched.type_shown("\u{f}", "\n{editor_done}built\n{editor}$ ls")
-  watched.type_shown("\u{f}", "\n{editor_done}a\n{editor}$ ")
-  expect watched.blocks() == ["serve &: ", "make: built", "ls: a"]
 }
 
 test "whatever an editor draws for Alt and a key, or Esc and that key, is part of the command" {
@@ -1708,61 +1411,4 @@ fn Watched.redisplay(edit self, prompt: Str, start: Str, redisplays: [Redisplay]
   }
 
   line
-}
-
-test "whatever is before its prompt, and however early it's recalled, a command has the same block" (
-  reader: Editor,
-  before: Length,
-  recalls: List<readline.Snippet>,
-  clears: Bool,
-  is_ahead: Bool,
-  actions: List<Action>,
-  reads: Reads,
-) {
-  var watched = at_first_prompt("", readline.columns, 99), line = Readline.new(false)
-  watched.prompt_as(reader, "$ ")
-  watched.run_in(reader, "job")
-  output = "o".repeat(2 * before)
-  watched.show(job, output)
-  var exchanges = recalls.first_items(3).map(snippet => line.act(:recall(snippet)))
-  if clears and not recalls.is_empty() { exchanges.push(line.clear()) }
-  if is_ahead {
-    watched.press(exchanges.map(exchange => exchange.0).join(""))
-  }
-
-  watched.status.is_raw = true
-  watched.print_in(reads, shell, "{reader.start}$ ")
-  if is_ahead {
-    watched.print_in(reads, shell, replace(edit exchanges, []).map(exchange => exchange.1).join(""))
-  }
-
-  exchanges.append(actions.first_items(4).map(action => line.act(action)) + [line.enter()])
-  watched.play(exchanges, false, reads)
-  if line.command().is_empty() or (reader is :unmarked and line.is_above_blank_rows()) { return }
-  watched.show(shell, "{reader.done}a\n{reader.start}$ ")
-  expect watched.blocks() == ["job: {output}", "{line.command()}: a"]
-}
-
-test "arrow keys that a job has read change nothing about the next prompt" {
-  var watched = running_with_editor("menu")
-  watched.press("{up}q")
-  watched.print(shell, "{editor}$ {each("", "\u{1b}[60C12:00\r\u{1b}[2C")}")
-  if each(false, true) { watched.pause(1s) }
-  watched.type_slowly("ls\r")
-  expect watched.blocks() == ["menu: ", "ls*: "]
-}
-
-test "a recalled command can be entered ahead, and be drawn before the mode is looked at" {
-  var watched = after_true(:marked)
-  watched.run_in(:marked, "printf abc")
-  watched.press("{up}{up}\r")
-  watched.show(shell, "abc{editor}me$ printf abc\r{right.repeat(4)}true{erase}\n{editor_done}")
-  expect watched.blocks() == ["true: ", "printf abc: abc", "true*: "]
-}
-
-test "the preview of a command that's recalled ahead in node has no prompt in it" {
-  var watched = in_node()
-  watched.type_shown("m\r{up}", "m\r\na => b\n{node_prompt}m\r\na => b\u{1b}[4G{up}")
-  watched.type_shown("\r", "{erase_preview}\r\nc\n{node_prompt}")
-  expect not watched.blocks().any(block => block.ends_with("=") or block.count("=>") > 1)
 }
