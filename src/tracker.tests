@@ -1,3 +1,5 @@
+// The helpers that the tracker's tests share, and then the tests of it as a whole. Each part has
+// its own tests beside it.
 import tasks
 import extra/tui
 import ./readline { Action }
@@ -5,6 +7,15 @@ import ./readline { Action }
 const shell = 100
 const job = 200
 const screen_rows = 6
+const editor = "\u{1b}[?2004h"
+const editor_done = "\u{1b}[?2004l\r"
+const up = "\u{1b}[A"
+const right = "\u{1b}[C"
+const erase = "\u{1b}[K"
+const node_prompt = "\u{1b}[1G\u{1b}[0J> \u{1b}[3G"
+const erase_preview = "\u{1b}[1B\u{1b}[2K\u{1b}[1A"
+const left = "\u{1b}[D"
+const external_edit_keys = "\u{18}\u{5}"
 
 // A tracker, and the terminal that it watches.
 type Watched { tracker: Tracker, status: Status, saved: List<u8> = [] }
@@ -67,66 +78,12 @@ fn Watched.blocks(self) -> List<Text> {
   described
 }
 
-test "a command runs from its line to the next prompt" {
-  var watched = at_first_prompt("welcome\n~$ ")
-  watched.enter("make")
-  watched.show(job, "one\n")
-  watched.show(job, "two\n")
-  watched.show(shell, "/tmp$ ")
-  watched.enter("")
-  watched.show(shell, "/tmp$ ")
-  watched.enter("sleep 9")
-  expect watched.blocks() == [": welcome", "make: one|two", "sleep 9*: "]
-  block = watched.tracker.outline.blocks[1]
-  expect block.ended == block.started + 2s
-}
-
-test "a user who types at once needn't wait for the prompt to settle" {
-  var watched = at_first_prompt()
-  watched.enter("a")
-  watched.print(shell, "$ ")
-  watched.enter("b")
-  expect watched.blocks() == ["a: ", "b*: "]
-}
-
-test "a full-screen program leaves no lines" {
-  var watched = at_first_prompt()
-  watched.enter("vim")
-  watched.show(job, "\u{1b}[?1049htext\n$ ")
-  watched.enter(":q")
-  watched.show(shell, "\u{1b}[?1049l$ ")
-  expect watched.blocks() == ["vim: "] and watched.tracker.outline.blocks[0].used_full_screen
-}
-
-test "what follows a console's exit belongs to the command that started it" {
-  var watched = at_first_prompt()
-  watched.enter("python3; make")
-  watched.show(job, ">>> ")
-  watched.enter("exit()")
-  watched.tracker.console_exited(job, watched.status.now)
-  watched.show(300, "built\n")
-  expect watched.blocks() == ["python3; make*: built", "  exit(): "]
-}
-
-const editor = "\u{1b}[?2004h"
-const editor_done = "\u{1b}[?2004l\r"
-
 fn running_with_editor(command: Str) -> Watched {
   var watched = at_first_prompt("{editor}$ ")
   watched.status.is_raw = true
   watched.enter(command)
   watched.show(job, editor_done)
   watched
-}
-
-test "blocks go on after a full-screen program is killed" {
-  var watched = at_first_prompt()
-  watched.enter("vim")
-  watched.show(job, "\u{1b}[?1049htext")
-  watched.show(shell, "Killed\n$ ")
-  watched.enter("ls")
-  watched.show(shell, "a\n")
-  expect watched.blocks() == ["vim: ", "ls*: a"]
 }
 
 table Party | group: Group {
@@ -191,50 +148,6 @@ fn Watched.take_step(edit self, step: Step) {
   }
 }
 
-test "whatever happens, the saved lines are those that the blocks own" (steps: List<Step>) {
-  var watched = at_first_prompt()
-  for step in steps { watched.take_step(step) }
-  watched.pause(1s)
-  owned = watched.tracker.outline.spans.sum(span => span.end - span.start)
-  expect watched.saved.count(byte => byte == '\n') == owned and not watched.saved.has('\r')
-}
-
-test "whatever happens, no block has a key that wasn't shown" (steps: List<Step>) {
-  var watched = beside_a_job()
-  for step in steps { watched.take_step(step) }
-  watched.tracker.finish(watched.status)
-  watched.pause(1s)
-  expect not watched.saved.has('Z')
-  for block in watched.tracker.outline.blocks {
-    expect not "{block.command?.prompt else ""}{block.command_text()}".has('Z')
-  }
-}
-
-test "whatever other jobs do, the outer block runs until the shell is back" (steps: List<Step>) {
-  var watched = running_with_editor("anything")
-  for step in steps {
-    if step is :print(:outer, _) | :prompt_and_command(:outer, _) | :exit(:outer) { continue }
-    watched.take_step(step)
-    expect watched.tracker.outline.blocks[0].ended is none
-  }
-
-  watched.show(shell, "\n{editor}$ ")
-  expect watched.tracker.outline.running.is_empty()
-}
-
-test "the child's exit ends its blocks, and keeps its unfinished line" {
-  var watched = at_first_prompt()
-  watched.enter("exec printf bye")
-  watched.print(shell, "bye")
-  watched.tracker.finish(watched.status)
-  watched.pause(1s)
-  expect watched.blocks() == ["exec printf bye: bye"]
-}
-
-const up = "\u{1b}[A"
-const right = "\u{1b}[C"
-const erase = "\u{1b}[K"
-
 type Width = Int where 3 <= it <= 8
 
 type Length = Int where 0 <= it <= 20
@@ -267,6 +180,253 @@ fn readline_exchanges(command: Str, route: Route, columns: Int) -> List<(Text, T
     :home_and_end => [typing, home, end, enter]
   }
 }
+
+fn in_node() -> Watched {
+  var watched = running_with_editor("node")
+  watched.show(job, "Welcome\n{node_prompt}")
+  watched
+}
+
+table Logged  | text: Str {
+  plain       | "late"
+  indented    | "  GET /"
+  like_prompt | "$ make"
+  rewritten   | "1%\r\u{1b}[K99%"
+  padded      | "  99%\r  "
+}
+
+// When a job prints: after a key's echo has rested, just after it, just before it, or in two
+// writes.
+type Timing = later | after_echo | before_echo | in_two_writes
+
+data Interruption { timing: Timing, lines: List<Logged> }
+
+fn beside_a_job() -> Watched {
+  var watched = running_with_editor("serve &")
+  watched.show(shell, "{editor}$ ")
+  watched
+}
+
+fn Watched.type_shown(edit self, keys: Str, echo: Str) {
+  @press(keys)
+  @show(@status.holder, echo)
+}
+
+type Digit = Int where 0 <= it <= 9
+
+fn pasted(text: Str) -> Text { "\u{1b}[200~{text.replace("\n", "\r")}\u{1b}[201~" }
+
+// How the console's answers are divided into reads.
+type Reads = whole | by_line | by_byte
+
+fn Watched.print_in(edit self, reads: Reads, holder: Group, text: Str) {
+  pieces = text.bytes.chunks_by(byte => reads is :by_line and byte == '\n')
+  for piece in if reads is :by_byte { text.bytes.chunks(1).list() } else { pieces.list() } {
+    @print(holder, piece.utf8_lossy())
+  }
+}
+
+table Printed | text: Str   | saved: Str {
+  word        | "out"       | "out"
+  blank       | ""          | ""
+  like_keys   | "ls"        | "ls"
+  progress    | "\r1%\r99%" | "99%"
+}
+
+data Editing { actions: List<Action>, is_one_burst: Bool, reads: Reads, output: List<Printed> }
+
+// The console is the shell itself, or one inside it. Returns the blocks that it took to get there.
+fn Watched.open_readline(edit self, reader: Reader, is_nested: Bool) -> List<Text> {
+  @status.is_raw = true
+  if not is_nested { return [] }
+  @enter("sh")
+  @show(job, "{reader.done}{reader.start}$ ")
+  ["sh*: "]
+}
+
+// Presses keys and prints the console's answers, in turn or else with all the keys first.
+fn Watched.play(edit self, exchanges: [(Text, Text)], is_one_burst: Bool, reads: Reads) {
+  if is_one_burst { @press(exchanges.map(exchange => exchange.0).join("")) }
+  for (keys, answer) in exchanges {
+    if not is_one_burst {
+      @pause(1s)
+      @press(keys)
+    }
+
+    @print_in(reads, @status.holder, answer)
+  }
+}
+
+// Prints a command's result and the next prompt. Returns how `blocks` should describe that block.
+fn Watched.answer(edit self, reader: Reader, reads: Reads, name: Str, output: [Printed]) -> Text {
+  @print_in(reads, @status.holder, "{reader.done}{text_of(output)}{reader.start}$ ")
+  @pause(1s)
+  indent = if @status.holder == shell { "" } else { "  " }
+  "{indent}{name}: {output.map(printed => printed.saved).join("|")}"
+}
+
+fn text_of(output: [Printed]) -> Text { output.map(printed => "{printed.text}\n").join("") }
+
+fn in_python() -> Watched {
+  var watched = running_with_editor("python3")
+  watched.show(job, ">>> ")
+  watched
+}
+
+// Types the text as a person does, and shows each key.
+fn Watched.type_slowly(edit self, text: Str) {
+  for key in text.chars { @type_shown("{key}", "{key}".replace("\r", "\n")) }
+}
+
+// As with `--dont-keep` and this text.
+fn leaving_out(take text: Text, prompt: Str = "\u{1b}[?2004h$ ", columns: Columns = 80) -> Watched {
+  at_first_prompt(prompt, columns, is_raw: true, dont_keep: DontKeep { texts: [text] })
+}
+
+fn Watched.keeps_last(self) -> Bool { @tracker.outline.is_kept(@tracker.outline.blocks.size - 1) }
+
+// How a console reads its commands.
+table Reader | start: Str | done: Str   | is_raw: Bool {
+  marked     | editor     | editor_done | true
+  unmarked   | ""         | ""          | true
+  cooked     | ""         | ""          | false
+}
+
+// One that has a line editor, which may or may not mark where it starts and ends.
+type Editor = Reader where it is not :cooked
+
+fn Watched.prompt_as(edit self, reader: Reader, prompt: Str = "me$ ") {
+  @status.is_raw = reader.is_raw
+  @show(shell, "{reader.start}{prompt}")
+}
+
+fn Watched.run_in(edit self, reader: Reader, command: Str) {
+  @press("{command}\r")
+  @status.is_raw = false
+  @print(shell, "{command}\n{reader.done}")
+}
+
+fn after_true(reader: Reader) -> Watched {
+  var watched = leaving_out("TOKEN", "")
+  watched.prompt_as(reader)
+  watched.run_in(reader, "true")
+  watched.prompt_as(reader)
+  watched
+}
+
+// What makes an editor show its line again. A long list waits for a key halfway.
+type Redisplay = clear | list(Length) | long_list | typing
+
+// Returns the line as it's left.
+fn Watched.redisplay(edit self, prompt: Str, start: Str, redisplays: [Redisplay]) -> Text {
+  var line: Text = start
+  for redisplay in redisplays.first_items(4) {
+    match redisplay {
+      :clear => @type_shown("\u{c}", "\u{1b}[H\u{1b}[2J{prompt}{line}")
+      :list(count) => @type_shown("\t", "\n{"file\n".repeat(count)}{prompt}{line}")
+      :long_list => {
+        @type_shown("\t", "\n{"file\n".repeat(screen_rows - 1)}--More--")
+        @type_shown("q", "\r{erase}{prompt}{line}")
+      }
+      :typing => {
+        @type_shown("x", "x")
+        line.push('x')
+      }
+    }
+  }
+
+  line
+}
+
+// --- A session's life ---
+
+test "a command runs from its line to the next prompt" {
+  var watched = at_first_prompt("welcome\n~$ ")
+  watched.enter("make")
+  watched.show(job, "one\n")
+  watched.show(job, "two\n")
+  watched.show(shell, "/tmp$ ")
+  watched.enter("")
+  watched.show(shell, "/tmp$ ")
+  watched.enter("sleep 9")
+  expect watched.blocks() == [": welcome", "make: one|two", "sleep 9*: "]
+  block = watched.tracker.outline.blocks[1]
+  expect block.ended == block.started + 2s
+}
+
+test "a user who types at once needn't wait for the prompt to settle" {
+  var watched = at_first_prompt()
+  watched.enter("a")
+  watched.print(shell, "$ ")
+  watched.enter("b")
+  expect watched.blocks() == ["a: ", "b*: "]
+}
+
+test "a full-screen program leaves no lines" {
+  var watched = at_first_prompt()
+  watched.enter("vim")
+  watched.show(job, "\u{1b}[?1049htext\n$ ")
+  watched.enter(":q")
+  watched.show(shell, "\u{1b}[?1049l$ ")
+  expect watched.blocks() == ["vim: "] and watched.tracker.outline.blocks[0].used_full_screen
+}
+
+test "blocks go on after a full-screen program is killed" {
+  var watched = at_first_prompt()
+  watched.enter("vim")
+  watched.show(job, "\u{1b}[?1049htext")
+  watched.show(shell, "Killed\n$ ")
+  watched.enter("ls")
+  watched.show(shell, "a\n")
+  expect watched.blocks() == ["vim: ", "ls*: a"]
+}
+
+test "the child's exit ends its blocks, and keeps its unfinished line" {
+  var watched = at_first_prompt()
+  watched.enter("exec printf bye")
+  watched.print(shell, "bye")
+  watched.tracker.finish(watched.status)
+  watched.pause(1s)
+  expect watched.blocks() == ["exec printf bye: bye"]
+}
+
+// --- A console's exit ---
+
+test "what follows a console's exit belongs to the command that started it" {
+  var watched = at_first_prompt()
+  watched.enter("python3; make")
+  watched.show(job, ">>> ")
+  watched.enter("exit()")
+  watched.tracker.console_exited(job, watched.status.now)
+  watched.show(300, "built\n")
+  expect watched.blocks() == ["python3; make*: built", "  exit(): "]
+}
+
+test "the top of a tall prompt isn't the result of the console that has just exited" {
+  var watched = in_python()
+  watched.enter("exit()")
+  watched.print(shell, "{editor}[12:00]\n$ ")
+  watched.tracker.console_exited(job, watched.status.now)
+  watched.pause(1s)
+  expect watched.blocks() == ["python3: ", "  exit(): "]
+}
+
+test "whenever a console's exit is noticed, the blocks have its last words and none of the prompt" {
+  var watched = in_python()
+  watched.enter("exit()")
+  (last_words, result) = each(("", ""), ("bye\n", "bye"))
+  watched.print(job, last_words)
+  prompt = editor + each("", "\n", "[12:00]\n", "\n~\nmain\n") + "$ "
+  cut = each(0..=20)
+  watched.print(shell, prompt.first_bytes(cut))
+  watched.tracker.console_exited(job, watched.status.now)
+  watched.show(shell, prompt[min(cut, prompt.size)..])
+  watched.enter("ls")
+  expect watched.blocks() == ["python3: ", "  exit(): {result}", "ls*: "]
+  expect watched.tracker.outline.line_count == last_words.count("\n")
+}
+
+// --- Rows that a job draws again ---
 
 test "progress on several lines is saved as it was left" {
   var watched = running_with_editor("pull")
@@ -407,40 +567,6 @@ test "a background job can redraw its rows" {
   expect watched.blocks() == ["pull &: ", ": a 100%|b 100%", "ls*: "]
 }
 
-const node_prompt = "\u{1b}[1G\u{1b}[0J> \u{1b}[3G"
-const erase_preview = "\u{1b}[1B\u{1b}[2K\u{1b}[1A"
-
-fn in_node() -> Watched {
-  var watched = running_with_editor("node")
-  watched.show(job, "Welcome\n{node_prompt}")
-  watched
-}
-
-table Logged  | text: Str {
-  plain       | "late"
-  indented    | "  GET /"
-  like_prompt | "$ make"
-  rewritten   | "1%\r\u{1b}[K99%"
-  padded      | "  99%\r  "
-}
-
-// When a job prints: after a key's echo has rested, just after it, just before it, or in two
-// writes.
-type Timing = later | after_echo | before_echo | in_two_writes
-
-data Interruption { timing: Timing, lines: List<Logged> }
-
-fn beside_a_job() -> Watched {
-  var watched = running_with_editor("serve &")
-  watched.show(shell, "{editor}$ ")
-  watched
-}
-
-fn Watched.type_shown(edit self, keys: Str, echo: Str) {
-  @press(keys)
-  @show(@status.holder, echo)
-}
-
 test "a running block shows its lines while the cursor is above them" {
   var watched = running_with_editor("bars")
   watched.show(job, "one\ntwo\n{up.repeat(each(1..5))}")
@@ -453,156 +579,35 @@ test "a background job that keeps redrawing leaves no pile of notes" {
   expect watched.tracker.notes.size <= screen_rows
 }
 
-type Digit = Int where 0 <= it <= 9
+// --- Any mix of output, keys and pauses ---
 
-fn pasted(text: Str) -> Text { "\u{1b}[200~{text.replace("\n", "\r")}\u{1b}[201~" }
-
-const left = "\u{1b}[D"
-
-// How the console's answers are divided into reads.
-type Reads = whole | by_line | by_byte
-
-fn Watched.print_in(edit self, reads: Reads, holder: Group, text: Str) {
-  pieces = text.bytes.chunks_by(byte => reads is :by_line and byte == '\n')
-  for piece in if reads is :by_byte { text.bytes.chunks(1).list() } else { pieces.list() } {
-    @print(holder, piece.utf8_lossy())
-  }
-}
-
-table Printed | text: Str   | saved: Str {
-  word        | "out"       | "out"
-  blank       | ""          | ""
-  like_keys   | "ls"        | "ls"
-  progress    | "\r1%\r99%" | "99%"
-}
-
-data Editing { actions: List<Action>, is_one_burst: Bool, reads: Reads, output: List<Printed> }
-
-// The console is the shell itself, or one inside it. Returns the blocks that it took to get there.
-fn Watched.open_readline(edit self, reader: Reader, is_nested: Bool) -> List<Text> {
-  @status.is_raw = true
-  if not is_nested { return [] }
-  @enter("sh")
-  @show(job, "{reader.done}{reader.start}$ ")
-  ["sh*: "]
-}
-
-// Presses keys and prints the console's answers, in turn or else with all the keys first.
-fn Watched.play(edit self, exchanges: [(Text, Text)], is_one_burst: Bool, reads: Reads) {
-  if is_one_burst { @press(exchanges.map(exchange => exchange.0).join("")) }
-  for (keys, answer) in exchanges {
-    if not is_one_burst {
-      @pause(1s)
-      @press(keys)
-    }
-
-    @print_in(reads, @status.holder, answer)
-  }
-}
-
-// Prints a command's result and the next prompt. Returns how `blocks` should describe that block.
-fn Watched.answer(edit self, reader: Reader, reads: Reads, name: Str, output: [Printed]) -> Text {
-  @print_in(reads, @status.holder, "{reader.done}{text_of(output)}{reader.start}$ ")
-  @pause(1s)
-  indent = if @status.holder == shell { "" } else { "  " }
-  "{indent}{name}: {output.map(printed => printed.saved).join("|")}"
-}
-
-fn text_of(output: [Printed]) -> Text { output.map(printed => "{printed.text}\n").join("") }
-
-fn in_python() -> Watched {
-  var watched = running_with_editor("python3")
-  watched.show(job, ">>> ")
-  watched
-}
-
-// Types the text as a person does, and shows each key.
-fn Watched.type_slowly(edit self, text: Str) {
-  for key in text.chars { @type_shown("{key}", "{key}".replace("\r", "\n")) }
-}
-
-test "the top of a tall prompt isn't the result of the console that has just exited" {
-  var watched = in_python()
-  watched.enter("exit()")
-  watched.print(shell, "{editor}[12:00]\n$ ")
-  watched.tracker.console_exited(job, watched.status.now)
+test "whatever happens, the saved lines are those that the blocks own" (steps: List<Step>) {
+  var watched = at_first_prompt()
+  for step in steps { watched.take_step(step) }
   watched.pause(1s)
-  expect watched.blocks() == ["python3: ", "  exit(): "]
+  owned = watched.tracker.outline.spans.sum(span => span.end - span.start)
+  expect watched.saved.count(byte => byte == '\n') == owned and not watched.saved.has('\r')
 }
 
-test "whenever a console's exit is noticed, the blocks have its last words and none of the prompt" {
-  var watched = in_python()
-  watched.enter("exit()")
-  (last_words, result) = each(("", ""), ("bye\n", "bye"))
-  watched.print(job, last_words)
-  prompt = editor + each("", "\n", "[12:00]\n", "\n~\nmain\n") + "$ "
-  cut = each(0..=20)
-  watched.print(shell, prompt.first_bytes(cut))
-  watched.tracker.console_exited(job, watched.status.now)
-  watched.show(shell, prompt[min(cut, prompt.size)..])
-  watched.enter("ls")
-  expect watched.blocks() == ["python3: ", "  exit(): {result}", "ls*: "]
-  expect watched.tracker.outline.line_count == last_words.count("\n")
+test "whatever happens, no block has a key that wasn't shown" (steps: List<Step>) {
+  var watched = beside_a_job()
+  for step in steps { watched.take_step(step) }
+  watched.tracker.finish(watched.status)
+  watched.pause(1s)
+  expect not watched.saved.has('Z')
+  for block in watched.tracker.outline.blocks {
+    expect not "{block.command?.prompt else ""}{block.command_text()}".has('Z')
+  }
 }
 
-const external_edit_keys = "\u{18}\u{5}"
-
-// As with `--dont-keep` and this text.
-fn leaving_out(take text: Text, prompt: Str = "\u{1b}[?2004h$ ", columns: Columns = 80) -> Watched {
-  at_first_prompt(prompt, columns, is_raw: true, dont_keep: DontKeep { texts: [text] })
-}
-
-fn Watched.keeps_last(self) -> Bool { @tracker.outline.is_kept(@tracker.outline.blocks.size - 1) }
-
-// How a console reads its commands.
-table Reader | start: Str | done: Str   | is_raw: Bool {
-  marked     | editor     | editor_done | true
-  unmarked   | ""         | ""          | true
-  cooked     | ""         | ""          | false
-}
-
-// One that has a line editor, which may or may not mark where it starts and ends.
-type Editor = Reader where it is not :cooked
-
-fn Watched.prompt_as(edit self, reader: Reader, prompt: Str = "me$ ") {
-  @status.is_raw = reader.is_raw
-  @show(shell, "{reader.start}{prompt}")
-}
-
-fn Watched.run_in(edit self, reader: Reader, command: Str) {
-  @press("{command}\r")
-  @status.is_raw = false
-  @print(shell, "{command}\n{reader.done}")
-}
-
-fn after_true(reader: Reader) -> Watched {
-  var watched = leaving_out("TOKEN", "")
-  watched.prompt_as(reader)
-  watched.run_in(reader, "true")
-  watched.prompt_as(reader)
-  watched
-}
-
-// What makes an editor show its line again. A long list waits for a key halfway.
-type Redisplay = clear | list(Length) | long_list | typing
-
-// Returns the line as it's left.
-fn Watched.redisplay(edit self, prompt: Str, start: Str, redisplays: [Redisplay]) -> Text {
-  var line: Text = start
-  for redisplay in redisplays.first_items(4) {
-    match redisplay {
-      :clear => @type_shown("\u{c}", "\u{1b}[H\u{1b}[2J{prompt}{line}")
-      :list(count) => @type_shown("\t", "\n{"file\n".repeat(count)}{prompt}{line}")
-      :long_list => {
-        @type_shown("\t", "\n{"file\n".repeat(screen_rows - 1)}--More--")
-        @type_shown("q", "\r{erase}{prompt}{line}")
-      }
-      :typing => {
-        @type_shown("x", "x")
-        line.push('x')
-      }
-    }
+test "whatever other jobs do, the outer block runs until the shell is back" (steps: List<Step>) {
+  var watched = running_with_editor("anything")
+  for step in steps {
+    if step is :print(:outer, _) | :prompt_and_command(:outer, _) | :exit(:outer) { continue }
+    watched.take_step(step)
+    expect watched.tracker.outline.blocks[0].ended is none
   }
 
-  line
+  watched.show(shell, "\n{editor}$ ")
+  expect watched.tracker.outline.running.is_empty()
 }
