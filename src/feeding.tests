@@ -81,7 +81,7 @@ test "a line that wrapped can be erased and replaced in a hurry" {
 }
 
 // --- Commands of several lines ---
-// The answers are those of bash 5.2 and Python 3.11, without their colors.
+// The answers that are written out are those of bash 5.2 and Python 3.11, without their colors.
 
 test "a paste of several lines is one command" {
   var watched = at_first_prompt("{editor}$ ")

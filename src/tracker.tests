@@ -7,31 +7,29 @@ import ./readline { Action }
 const shell = 100
 const job = 200
 const screen_rows = 6
+
+// What a line editor prints when it starts, and once it has its command.
 const editor = "\u{1b}[?2004h"
 const editor_done = "\u{1b}[?2004l\r"
+
+// The first three are both keys and moves.
 const up = "\u{1b}[A"
+const left = "\u{1b}[D"
 const right = "\u{1b}[C"
 const erase = "\u{1b}[K"
+const external_edit_keys = "\u{18}\u{5}"
+
 const node_prompt = "\u{1b}[1G\u{1b}[0J> \u{1b}[3G"
 const erase_preview = "\u{1b}[1B\u{1b}[2K\u{1b}[1A"
-const left = "\u{1b}[D"
-const external_edit_keys = "\u{18}\u{5}"
+
+type Width = Int where 3 <= it <= 8
+type Length = Int where 0 <= it <= 20
+type Digit = Int where 0 <= it <= 9
+
+// --- Driving a tracker ---
 
 // A tracker, and the terminal that it watches.
 type Watched { tracker: Tracker, status: Status, saved: List<u8> = [] }
-
-fn at_first_prompt(
-  prompt: Str = "$ ",
-  columns: Columns = 80,
-  rows: Rows = screen_rows,
-  is_raw: Bool = false,
-  take dont_keep: DontKeep = DontKeep {},
-) -> Watched {
-  status = Status { holder: shell, now: Clock.monotonic(), is_raw }
-  var watched = Watched { tracker: Tracker.new(columns, rows, dont_keep), status }
-  watched.show(shell, prompt)
-  watched
-}
 
 // Output that more follows at once.
 fn Watched.print(edit self, holder: Group, text: Str) {
@@ -44,6 +42,16 @@ fn Watched.print(edit self, holder: Group, text: Str) {
 fn Watched.show(edit self, holder: Group, text: Str) {
   @print(holder, text)
   @pause(1s)
+}
+
+// How the console's answers are divided into reads.
+type Reads = whole | by_line | by_byte
+
+fn Watched.print_in(edit self, reads: Reads, holder: Group, text: Str) {
+  pieces = text.bytes.chunks_by(byte => reads is :by_line and byte == '\n')
+  for piece in if reads is :by_byte { text.bytes.chunks(1).list() } else { pieces.list() } {
+    @print(holder, piece.utf8_lossy())
+  }
 }
 
 fn Watched.pause(edit self, duration: Duration) {
@@ -63,6 +71,18 @@ fn Watched.enter(edit self, line: Str) {
   @print(@status.holder, "{line}\n")
 }
 
+fn Watched.type_shown(edit self, keys: Str, echo: Str) {
+  @press(keys)
+  @show(@status.holder, echo)
+}
+
+// Types the text as a person does, and shows each key.
+fn Watched.type_slowly(edit self, text: Str) {
+  for key in text.chars { @type_shown("{key}", "{key}".replace("\r", "\n")) }
+}
+
+fn pasted(text: Str) -> Text { "\u{1b}[200~{text.replace("\n", "\r")}\u{1b}[201~" }
+
 // Each block as "command: line|line", indented by its depth, and with a * while it's running.
 fn Watched.blocks(self) -> List<Text> {
   var outline = @tracker.outline_so_far(@status.now)
@@ -78,6 +98,28 @@ fn Watched.blocks(self) -> List<Text> {
   described
 }
 
+fn Watched.keeps_last(self) -> Bool { @tracker.outline.is_kept(@tracker.outline.blocks.size - 1) }
+
+// --- Places to start from ---
+
+fn at_first_prompt(
+  prompt: Str = "$ ",
+  columns: Columns = 80,
+  rows: Rows = screen_rows,
+  is_raw: Bool = false,
+  take dont_keep: DontKeep = DontKeep {},
+) -> Watched {
+  status = Status { holder: shell, now: Clock.monotonic(), is_raw }
+  var watched = Watched { tracker: Tracker.new(columns, rows, dont_keep), status }
+  watched.show(shell, prompt)
+  watched
+}
+
+// As with `--dont-keep` and this text.
+fn leaving_out(take text: Text, prompt: Str = "\u{1b}[?2004h$ ", columns: Columns = 80) -> Watched {
+  at_first_prompt(prompt, columns, is_raw: true, dont_keep: DontKeep { texts: [text] })
+}
+
 fn running_with_editor(command: Str) -> Watched {
   var watched = at_first_prompt("{editor}$ ")
   watched.status.is_raw = true
@@ -86,71 +128,54 @@ fn running_with_editor(command: Str) -> Watched {
   watched
 }
 
-table Party | group: Group {
-  outer     | shell
-  inner     | job
-  innermost | 300
+fn beside_a_job() -> Watched {
+  var watched = running_with_editor("serve &")
+  watched.show(shell, "{editor}$ ")
+  watched
 }
 
-table Fragment | text: Str {
-  prompt       | "$ "
-  other_prompt | ">>> "
-  more         | "> "
-  command      | "ls"
-  line_break   | "\n"
-  editor_on    | editor
-  editor_off   | editor_done
-  full_screen  | "\u{1b}[?1049h"
-  main_screen  | "\u{1b}[?1049l"
-  home         | "\u{1b}[H"
-  accent       | "é"
-  full_row     | "{"y".repeat(78)} \r"
-  row_up       | up
-  row_down     | "\u{1b}[B"
-  erase_right  | erase
-  erase_below  | "\u{1b}[J"
-  blanked      | "50%\r   "
+fn in_node() -> Watched {
+  var watched = running_with_editor("node")
+  watched.show(job, "Welcome\n{node_prompt}")
+  watched
 }
 
-table Keys           | text: Str {
-  enter              | "\r"
-  command            | "ls"
-  up                 | "\u{1b}[A"
-  interrupt          | "\u{3}"
-  accent             | "éè\u{7f}"
-  paste              | "\u{1b}[200~ls\rls\u{1b}[201~"
-  to_external_editor | external_edit_keys
-  secret             | "Z"
-  login              | "\u{1b}[200~ls\rZ\u{1b}[201~\r"
+fn in_python() -> Watched {
+  var watched = running_with_editor("python3")
+  watched.show(job, ">>> ")
+  watched
 }
 
-type Step =
-  | print(Party, List<Fragment>)
-  | prompt_and_command(Party, Fragment)
-  | press(Keys)
-  | pause
-  | exit(Party)
-  | resize(Width)
-  | set_modes(is_raw: Bool, is_relayed: Bool)
-
-fn Watched.take_step(edit self, step: Step) {
-  match step {
-    :print(party, fragments) => @print(party.group, fragments.map(part => part.text).join(""))
-    :prompt_and_command(party, shown) => {
-      @show(party.group, "\n{shown.text}")
-      @enter("ls")
-    }
-    :press(keys) => @press(keys.text)
-    :pause => @pause(1s)
-    :resize(size) => @tracker.resize(size, size - 2)
-    :exit(party) => @tracker.console_exited(party.group, @status.now)
-    :set_modes(is_raw, is_relayed) => @status = Status { ..@status, is_raw, is_relayed }
-  }
+// How a console reads its commands.
+table Reader | start: Str | done: Str   | is_raw: Bool {
+  marked     | editor     | editor_done | true
+  unmarked   | ""         | ""          | true
+  cooked     | ""         | ""          | false
 }
 
-type Width = Int where 3 <= it <= 8
+// One that has a line editor, which may or may not mark where it starts and ends.
+type Editor = Reader where it is not :cooked
 
-type Length = Int where 0 <= it <= 20
+fn Watched.prompt_as(edit self, reader: Reader, prompt: Str = "me$ ") {
+  @status.is_raw = reader.is_raw
+  @show(shell, "{reader.start}{prompt}")
+}
+
+fn Watched.run_in(edit self, reader: Reader, command: Str) {
+  @press("{command}\r")
+  @status.is_raw = false
+  @print(shell, "{command}\n{reader.done}")
+}
+
+fn after_true(reader: Reader) -> Watched {
+  var watched = leaving_out("TOKEN", "")
+  watched.prompt_as(reader)
+  watched.run_in(reader, "true")
+  watched.prompt_as(reader)
+  watched
+}
+
+// --- What readline draws ---
 
 // How the cursor gets to where it is at Enter, and whether the user waits to see that.
 type Route = stays | home | home_and_end
@@ -181,49 +206,28 @@ fn readline_exchanges(command: Str, route: Route, columns: Int) -> List<(Text, T
   }
 }
 
-fn in_node() -> Watched {
-  var watched = running_with_editor("node")
-  watched.show(job, "Welcome\n{node_prompt}")
-  watched
-}
+// What makes an editor show its line again. A long list waits for a key halfway.
+type Redisplay = clear | list(Length) | long_list | typing
 
-table Logged  | text: Str {
-  plain       | "late"
-  indented    | "  GET /"
-  like_prompt | "$ make"
-  rewritten   | "1%\r\u{1b}[K99%"
-  padded      | "  99%\r  "
-}
-
-// When a job prints: after a key's echo has rested, just after it, just before it, or in two
-// writes.
-type Timing = later | after_echo | before_echo | in_two_writes
-
-data Interruption { timing: Timing, lines: List<Logged> }
-
-fn beside_a_job() -> Watched {
-  var watched = running_with_editor("serve &")
-  watched.show(shell, "{editor}$ ")
-  watched
-}
-
-fn Watched.type_shown(edit self, keys: Str, echo: Str) {
-  @press(keys)
-  @show(@status.holder, echo)
-}
-
-type Digit = Int where 0 <= it <= 9
-
-fn pasted(text: Str) -> Text { "\u{1b}[200~{text.replace("\n", "\r")}\u{1b}[201~" }
-
-// How the console's answers are divided into reads.
-type Reads = whole | by_line | by_byte
-
-fn Watched.print_in(edit self, reads: Reads, holder: Group, text: Str) {
-  pieces = text.bytes.chunks_by(byte => reads is :by_line and byte == '\n')
-  for piece in if reads is :by_byte { text.bytes.chunks(1).list() } else { pieces.list() } {
-    @print(holder, piece.utf8_lossy())
+// Returns the line as it's left.
+fn Watched.redisplay(edit self, prompt: Str, start: Str, redisplays: [Redisplay]) -> Text {
+  var line: Text = start
+  for redisplay in redisplays.first_items(4) {
+    match redisplay {
+      :clear => @type_shown("\u{c}", "\u{1b}[H\u{1b}[2J{prompt}{line}")
+      :list(count) => @type_shown("\t", "\n{"file\n".repeat(count)}{prompt}{line}")
+      :long_list => {
+        @type_shown("\t", "\n{"file\n".repeat(screen_rows - 1)}--More--")
+        @type_shown("q", "\r{erase}{prompt}{line}")
+      }
+      :typing => {
+        @type_shown("x", "x")
+        line.push('x')
+      }
+    }
   }
+
+  line
 }
 
 table Printed | text: Str   | saved: Str {
@@ -232,6 +236,8 @@ table Printed | text: Str   | saved: Str {
   like_keys   | "ls"        | "ls"
   progress    | "\r1%\r99%" | "99%"
 }
+
+fn text_of(output: [Printed]) -> Text { output.map(printed => "{printed.text}\n").join("") }
 
 data Editing { actions: List<Action>, is_one_burst: Bool, reads: Reads, output: List<Printed> }
 
@@ -265,78 +271,21 @@ fn Watched.answer(edit self, reader: Reader, reads: Reads, name: Str, output: [P
   "{indent}{name}: {output.map(printed => printed.saved).join("|")}"
 }
 
-fn text_of(output: [Printed]) -> Text { output.map(printed => "{printed.text}\n").join("") }
+// --- What a background job prints ---
 
-fn in_python() -> Watched {
-  var watched = running_with_editor("python3")
-  watched.show(job, ">>> ")
-  watched
+table Logged  | text: Str {
+  plain       | "late"
+  indented    | "  GET /"
+  like_prompt | "$ make"
+  rewritten   | "1%\r\u{1b}[K99%"
+  padded      | "  99%\r  "
 }
 
-// Types the text as a person does, and shows each key.
-fn Watched.type_slowly(edit self, text: Str) {
-  for key in text.chars { @type_shown("{key}", "{key}".replace("\r", "\n")) }
-}
+// When a job prints: after a key's echo has rested, just after it, just before it, or in two
+// writes.
+type Timing = later | after_echo | before_echo | in_two_writes
 
-// As with `--dont-keep` and this text.
-fn leaving_out(take text: Text, prompt: Str = "\u{1b}[?2004h$ ", columns: Columns = 80) -> Watched {
-  at_first_prompt(prompt, columns, is_raw: true, dont_keep: DontKeep { texts: [text] })
-}
-
-fn Watched.keeps_last(self) -> Bool { @tracker.outline.is_kept(@tracker.outline.blocks.size - 1) }
-
-// How a console reads its commands.
-table Reader | start: Str | done: Str   | is_raw: Bool {
-  marked     | editor     | editor_done | true
-  unmarked   | ""         | ""          | true
-  cooked     | ""         | ""          | false
-}
-
-// One that has a line editor, which may or may not mark where it starts and ends.
-type Editor = Reader where it is not :cooked
-
-fn Watched.prompt_as(edit self, reader: Reader, prompt: Str = "me$ ") {
-  @status.is_raw = reader.is_raw
-  @show(shell, "{reader.start}{prompt}")
-}
-
-fn Watched.run_in(edit self, reader: Reader, command: Str) {
-  @press("{command}\r")
-  @status.is_raw = false
-  @print(shell, "{command}\n{reader.done}")
-}
-
-fn after_true(reader: Reader) -> Watched {
-  var watched = leaving_out("TOKEN", "")
-  watched.prompt_as(reader)
-  watched.run_in(reader, "true")
-  watched.prompt_as(reader)
-  watched
-}
-
-// What makes an editor show its line again. A long list waits for a key halfway.
-type Redisplay = clear | list(Length) | long_list | typing
-
-// Returns the line as it's left.
-fn Watched.redisplay(edit self, prompt: Str, start: Str, redisplays: [Redisplay]) -> Text {
-  var line: Text = start
-  for redisplay in redisplays.first_items(4) {
-    match redisplay {
-      :clear => @type_shown("\u{c}", "\u{1b}[H\u{1b}[2J{prompt}{line}")
-      :list(count) => @type_shown("\t", "\n{"file\n".repeat(count)}{prompt}{line}")
-      :long_list => {
-        @type_shown("\t", "\n{"file\n".repeat(screen_rows - 1)}--More--")
-        @type_shown("q", "\r{erase}{prompt}{line}")
-      }
-      :typing => {
-        @type_shown("x", "x")
-        line.push('x')
-      }
-    }
-  }
-
-  line
-}
+data Interruption { timing: Timing, lines: List<Logged> }
 
 // --- A session's life ---
 
@@ -580,6 +529,68 @@ test "a background job that keeps redrawing leaves no pile of notes" {
 }
 
 // --- Any mix of output, keys and pauses ---
+
+table Party | group: Group {
+  outer     | shell
+  inner     | job
+  innermost | 300
+}
+
+table Fragment | text: Str {
+  prompt       | "$ "
+  other_prompt | ">>> "
+  more         | "> "
+  command      | "ls"
+  line_break   | "\n"
+  editor_on    | editor
+  editor_off   | editor_done
+  full_screen  | "\u{1b}[?1049h"
+  main_screen  | "\u{1b}[?1049l"
+  home         | "\u{1b}[H"
+  accent       | "é"
+  full_row     | "{"y".repeat(78)} \r"
+  row_up       | up
+  row_down     | "\u{1b}[B"
+  erase_right  | erase
+  erase_below  | "\u{1b}[J"
+  blanked      | "50%\r   "
+}
+
+table Keys           | text: Str {
+  enter              | "\r"
+  command            | "ls"
+  up                 | "\u{1b}[A"
+  interrupt          | "\u{3}"
+  accent             | "éè\u{7f}"
+  paste              | "\u{1b}[200~ls\rls\u{1b}[201~"
+  to_external_editor | external_edit_keys
+  secret             | "Z"
+  login              | "\u{1b}[200~ls\rZ\u{1b}[201~\r"
+}
+
+type Step =
+  | print(Party, List<Fragment>)
+  | prompt_and_command(Party, Fragment)
+  | press(Keys)
+  | pause
+  | exit(Party)
+  | resize(Width)
+  | set_modes(is_raw: Bool, is_relayed: Bool)
+
+fn Watched.take_step(edit self, step: Step) {
+  match step {
+    :print(party, fragments) => @print(party.group, fragments.map(part => part.text).join(""))
+    :prompt_and_command(party, shown) => {
+      @show(party.group, "\n{shown.text}")
+      @enter("ls")
+    }
+    :press(keys) => @press(keys.text)
+    :pause => @pause(1s)
+    :resize(size) => @tracker.resize(size, size - 2)
+    :exit(party) => @tracker.console_exited(party.group, @status.now)
+    :set_modes(is_raw, is_relayed) => @status = Status { ..@status, is_raw, is_relayed }
+  }
+}
 
 test "whatever happens, the saved lines are those that the blocks own" (steps: List<Step>) {
   var watched = at_first_prompt()
