@@ -14,6 +14,22 @@ from helpers.window import PROMPT, Window
 LEAVE_BROWSER = b"\x1b[?1049l"
 
 
+def test_the_example_in_the_readme():
+    with Window() as window:
+        window.enter("n=3", "seq $n", "n=4", "seq $n", "python3 -q")
+        window.enter("6 * 7", "exit()", at=">>>")
+        same(window.list(), [
+            "▸ #1 n=3", "▸ #2 seq $n", "▸ #3 n=4", "▸ #4 seq $n differs from #2",
+            "▾ #5 python3 -q", "  ▸ #6 6 * 7", "  ▸ #7 exit()",
+        ])
+        window.press("z?seq\rd", r"\A#2 \(.*\) → #4 \(.*\), \+1 -0: seq \$n")
+        same(window.rows(), ["  1", "  2", "  3", "+ 4"])
+        window.press("qs\r", "Saved #4 as block-4.txt")
+        assert open("block-4.txt").read() == "1\n2\n3\n4\n"
+        window.type("q")
+        window.exit()
+
+
 def test_keys_stay_in_the_browser():
     console = Console("--key", "g", "--", "sh", "-c", "stty raw -echo; echo ready; head -c 4 >keys")
     console.expect("ready")
