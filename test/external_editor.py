@@ -1,5 +1,5 @@
 #!/usr/bin/env python3
-"""A command that's run from an editor, by Ctrl-X Ctrl-E, gets a block like any other."""
+"""A command that's run from an external editor, by Ctrl-X Ctrl-E, gets a block like any other."""
 import os
 import re
 import time
