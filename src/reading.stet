@@ -83,6 +83,8 @@ fn Tracker.is_left_for_list(self, waiting: Waiting, line: Line) -> Bool {
 // It's a draft that was abandoned or is being redrawn, a background job's output, or the end of
 // something that only looked like a prompt.
 fn Tracker.read_stray_line(edit self, waiting: Waiting, line: Line, status: Status) {
+  proved require @is_waiting_at(waiting.prompt)
+
   if waiting.prompt.kind is :new_console and not @may_be_reading(waiting, status) {
     @dismiss_new_console(status.now)
     if @is_editors_draft(waiting) { @note(line, @echo.job_part(waiting.row(line))) }
@@ -105,6 +107,8 @@ fn Tracker.is_jobs_copy(self, waiting: Waiting, line: Line) -> Bool {
 
 // Notes which part of a line that ends at a prompt is a job's.
 fn Tracker.read_interruption(edit self, line: Line) {
+  proved require @waiting is not none
+
   waiting = @waiting else panic("a prompt is waiting")
   row = waiting.row(line)
   is_shared = @echo.is_on(row)

@@ -115,7 +115,7 @@ fn Tracker.wait_at(edit self, take prompt: Prompt, last: LineId?, status: Status
 
   if prompt.kind is :known {
     has_ended = @outline.end_at_prompt(prompt.depth, status.holder, status.now)
-    prove has_ended
+    prove has_ended  // The outline only refuses a group that isn't the block's console.
     @consoles.truncate(prompt.depth + 1)
   }
 
