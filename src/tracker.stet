@@ -239,6 +239,8 @@ fn Tracker.scan(edit self, bytes: [u8], status: Status, is_all: Bool) {
       @look_for_prompt(:line_feed(@scanner.current_line()), status)
     }
 
+    // Each half of the loop is much quicker to prove by itself.
+    prove extends(old @outline, @outline) and respects(old self, self, status.holder)
     feed = @feed(bytes[at..], status, is_all) else {
       @held = bytes[at..]
       return
